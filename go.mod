@@ -1,0 +1,3 @@
+module reqfields
+
+go 1.23

@@ -1,0 +1,20 @@
+// Reads Go source with go/parser and go/types. golang.go answers the port.
+
+pub data SourceFile { name: Text, contents: List<u8> }
+
+pub data Package { folder: Text, files: List<SourceFile> }
+
+pub data Program {
+  // What go/types complained of. The rest of the code can still be checked.
+  type_errors: List<Text>,
+}
+
+// Each message begins with its file, line and column.
+pub data SyntaxErrors { messages: List<Text> }
+
+pub port Golang {
+  // Returns false if the file's name or its build constraints leave it out on this platform.
+  is_built(file: SourceFile) readonly -> Bool
+
+  translate(packages: [Package]) readonly -> Program fails SyntaxErrors
+}

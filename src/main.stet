@@ -1,0 +1,43 @@
+// reqfields [FOLDER]
+import cli
+import io
+import system
+import ./golang { Golang, Program, SyntaxErrors }
+import ./sources
+
+// Finds the places in Go code that build a struct without a field that it needs.
+data Options {
+  folder: cli.File?,  // check the packages here and below (default: the current folder)
+}
+
+Options is cli.Cli { folder as "FOLDER" }
+
+data NoSources { folder: Text }
+
+const incomplete: u8 = 2
+
+fn complain(message: Str) { Log.line("reqfields: {system.unquoted_line(message)}") }
+
+fn read_program(options: Options) -> Program {
+  // Go's own commands spell "here and below" as ./...
+  folder = if options.folder is some(named) { named.text().trim_suffix("...") } else { "." }
+  packages = sources.load(if folder == "./" or folder == "" { "." } else { folder })
+  if packages.is_empty() { fail NoSources { folder } }
+  Golang.translate(packages)
+}
+
+fn main() -> u8 {
+  options = cli.read<Options>("reqfields") catch e { return cli.report(e) }
+  program = read_program(options) catch e {
+    match e {
+      io.Error(reason) => complain(reason.unquoted())
+      NoSources(empty) => complain("there are no Go files in {empty.folder}")
+      SyntaxErrors(errors) => for message in errors.messages { complain(message) }
+    }
+
+    return incomplete
+  }
+
+  for message in program.type_errors { complain(message) }
+  if program.type_errors.is_empty() { 0 } else { incomplete }
+}

@@ -1,0 +1,42 @@
+// These tests run the real main, with the real Go library, on a simulated machine.
+import server/scenarios { CommandResult, run_command }
+
+fn with_files(files: [(Str, [u8])], scene: fn()) {
+  scenarios.run(main, autostart: false, files: files, scene)
+}
+
+fn refusal(message: Str) -> CommandResult {
+  CommandResult { exit_code: 2, stderr: "reqfields: {message}\n" }
+}
+
+test "code with nothing wrong passes silently" with scenarios {
+  with_files(
+    [("app/a.go", "package a\nconst A = B"), ("app/b.go", "package a\nconst B = 1")],
+    () => {
+      expect run_command(each("", "app", "app/", "./...", "app/...")) == CommandResult {}
+    },
+  )
+}
+
+test "what can't be checked is never called fine" with scenarios {
+  files: List<(Str, [u8])> = [
+    ("syntax/a.go", "package a\nfunc \{"),
+    ("types/deep/a.go", "package a\nvar A = b"),
+    ("empty/README", ""),
+  ]
+
+  with_files(files, () => {
+    expect run_command("syntax") == refusal("syntax/a.go:2:6: expected 'IDENT', found '\{'")
+    expect run_command("types") == refusal("types/deep/a.go:2:9: undefined: b")
+    expect run_command("empty") == refusal("there are no Go files in empty")
+    expect run_command("absent") == refusal("absent: no such file or folder")
+  })
+}
+
+test "files that go build leaves out are left out" with scenarios {
+  name = each("a_test.go", "_a.go", "a_plan9.go", "vendor/a.go", "testdata/a.go", ".git/a.go")
+  ignored = "//go:build ignore\n\npackage other"
+  with_files([("ok.go", "package a"), ("gen.go", ignored), (name, "not Go")], () => {
+    expect run_command("") == CommandResult {}
+  })
+}
