@@ -7,14 +7,18 @@ import (
 	"reqfields/src/frontend"
 )
 
-func IsBuilt(file SourceFile) bool {
-	return frontend.IsBuilt(frontend.File(file))
+func ImportsOf(file SourceFile) *[]string {
+	if !frontend.IsBuilt(frontend.File(file)) {
+		return nil
+	}
+	imports := mapped(frontend.Imports(frontend.File(file)), validText)
+	return &imports
 }
 
 func Translate(packages []Package) (Program, error) {
 	code, syntaxErrors := frontend.Check(mapped(packages, func(p Package) frontend.Package {
 		files := mapped(p.Files, func(file SourceFile) frontend.File { return frontend.File(file) })
-		return frontend.Package{Folder: p.Folder, Files: files}
+		return frontend.Package{Folder: p.Folder, Files: files, Imports: p.Imports, IsChecked: p.IsChecked}
 	}))
 	if len(syntaxErrors) > 0 {
 		return Program{}, SyntaxErrors{Messages: mapped(syntaxErrors, validText)}

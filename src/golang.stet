@@ -2,7 +2,12 @@
 
 pub data SourceFile { name: Text, contents: List<u8> }
 
-pub data Package { folder: Text, files: List<SourceFile> }
+pub data Package {
+  folder: Text,
+  files: List<SourceFile>,
+  imports: Map<Text, Size>,  // Each import path that was found, with its package's index.
+  is_checked: Bool,          // Otherwise it's a dependency, and only its declarations are read.
+}
 
 pub data Program {
   // What go/types complained of. The rest of the code can still be checked.
@@ -13,8 +18,8 @@ pub data Program {
 pub data SyntaxErrors { messages: List<Text> }
 
 pub port Golang {
-  // Returns false if the file's name or its build constraints leave it out on this platform.
-  is_built(file: SourceFile) readonly -> Bool
+  // Returns none if the file's name or its build constraints leave it out on this platform.
+  imports_of(file: SourceFile) readonly -> List<Text>?
 
   translate(packages: [Package]) readonly -> Program fails SyntaxErrors
 }

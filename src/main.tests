@@ -40,3 +40,40 @@ test "files that go build leaves out are left out" with scenarios {
     expect run_command("") == CommandResult {}
   })
 }
+
+test "imports are found in the module, vendor, the module cache and GOROOT" with scenarios {
+  app = `
+    package app
+    import ("example.com/app/near"; "example.com/vendored"; "example.com/cached"; "unsafe")
+    const All = near.A + vendored.B + cached.C + unsafe.Sizeof(0)
+    `
+  files: List<(Str, [u8])> = [
+    ("app/go.mod", "module example.com/app\nrequire example.com/cached v1.0.0"),
+    ("app/cmd/app.go", app),
+    ("app/near/a.go", "package near\nconst A = 1"),
+    ("app/vendor/example.com/vendored/b.go", "package vendored\nconst B = 2"),
+    ("mod/example.com/cached@v1.0.0/c.go", "package cached\nimport \"math\"\nconst C = math.C"),
+    ("goroot/src/math/math.go", "package math\nconst C = 3\nvar unread = undefined"),
+  ]
+
+  with_files(files, () => {
+    folder = each("app", "app/cmd")
+    expect run_command("GOROOT=goroot GOMODCACHE=mod {folder}") == CommandResult {}
+
+    uncached = run_command("GOROOT=goroot {folder}")
+    expect uncached.exit_code == 2
+    expect uncached.stderr.contains("could not import example.com/cached")
+  })
+}
+
+test "an import cycle is reported" with scenarios {
+  files: List<(Str, [u8])> = [
+    ("go.mod", "module m"),
+    ("a/a.go", "package a\nimport _ \"m/b\""),
+    ("b/b.go", "package b\nimport _ \"m/a\""),
+  ]
+
+  with_files(files, () => {
+    expect run_command("") == refusal("b/b.go:2:10: could not import m/a (import cycle)")
+  })
+}

@@ -1,7 +1,9 @@
-// Finds and reads the Go packages in a folder.
+// Finds and reads the Go packages in a folder, and the packages that they import.
+import exec
 import io
 import system
 import ./golang { Golang, Package, SourceFile }
+import ./modules { Module, Toolchain }
 
 // Go code names the folders that it imports, and they can be anywhere.
 fn path_of(text: Str) -> Path { system.any_path(text) }
@@ -21,16 +23,19 @@ fn is_source(file_name: Str) -> Bool {
   file_name.ends_with(".go") and not file_name.ends_with("_test.go") and not is_hidden(file_name)
 }
 
-fn read_sources(folder: Str) -> List<SourceFile> {
-  var files = List<SourceFile>()
+data Sources { files: List<SourceFile> = [], imports: Set<Text> = Set() }
+
+fn read_sources(folder: Str) -> Sources {
+  var sources = Sources {}
   for entry in io.list(path_of(folder)) {
     if entry.stat.kind is not :file | :link or not is_source(entry.name) { continue }
     name = joined(folder, entry.name)
     file = SourceFile { name, contents: io.read(path_of(name)) }
-    if Golang.is_built(file) { files.push(file) }
+    sources.imports.extend(Golang.imports_of(file) else continue)
+    sources.files.push(file)
   }
 
-  files
+  sources
 }
 
 // Returns `top` and the folders below it, without following links.
@@ -45,13 +50,95 @@ fn folders_from(top: Str) -> List<Text> {
   folders
 }
 
-// Returns the packages in `top` and below it.
-pub fn load(top: Str) -> List<Package> {
-  var packages = List<Package>()
-  for folder in folders_from(top) {
-    files = read_sources(folder)
-    if not files.is_empty() { packages.push(Package { folder, files }) }
+// Go itself treats an empty variable as unset.
+fn nonempty(setting: system.Setting?) -> Text? {
+  text = "{try setting}"
+  if text.is_empty() { none } else { text }
+}
+
+fn installed_root() -> Text? {
+  command = io.real_path(try exec.which("go"))
+  copy try command.strip_suffix("/bin/go")
+}
+
+fn find_toolchain() -> Toolchain {
+  go_path = nonempty(Env.get("GOPATH")) else "{nonempty(Env.get("HOME")) else ""}/go"
+  Toolchain {
+    root: nonempty(Env.get("GOROOT")) else installed_root() else "/usr/local/go",
+    module_cache: nonempty(Env.get("GOMODCACHE")) else "{go_path.cut(':').0}/pkg/mod",
+  }
+}
+
+// Returns the nearest folder that has a go.mod, from `folder` upward.
+fn module_folder(folder: Str) -> Text? {
+  var above = io.real_path(path_of(folder))
+  while not io.exists(path_of("{above}/go.mod")) {
+    if above.is_empty() { return none }
+    above = copy above.cut_last('/').0
   }
 
-  packages
+  above
+}
+
+type Loader {
+  toolchain: Toolchain,
+  packages: List<Package> = [],
+  wanted: List<Set<Text>> = [],       // The import paths of each package.
+  indexes: Map<Text, Size?> = Map(),  // The package in each folder that was read, by its real path.
+}
+
+// Returns the index of the folder's package, or none if it has no Go files.
+fn Loader.add(edit self, folder: Str, is_checked: Bool) -> Size? {
+  real_path = io.real_path(path_of(folder))
+  if @indexes.get(real_path) is some(known) { return known }
+  Sources { files, imports } = read_sources(folder)
+  index: Size? = if files.is_empty() { none } else { @packages.size }
+  @indexes[real_path] = index
+  if index is not none {
+    @packages.push(Package { folder, files, imports: Map(), is_checked })
+    @wanted.push(imports)
+  }
+
+  index
+}
+
+fn Loader.find(edit self, import_path: Str, modules: [Module]) -> Size? {
+  for folder in @toolchain.folders_for(import_path, modules) {
+    path = path_of(folder)
+    if not path.is_valid() or io.stat(path)?.kind != :folder { continue }
+    if @add(folder, is_checked: false) is some(index) { return index }
+  }
+
+  none
+}
+
+// An import that isn't found is left out, and go/types then reports it.
+fn Loader.add_imports(edit self, importer: Size, modules: [Module]) {
+  for import_path in replace(edit @wanted[importer], Set()) {
+    imported = @find(import_path, modules) else continue
+    @packages[importer].imports[import_path] = imported
+    if not @packages[imported].is_checked { @add_imports(imported, modules) }
+  }
+}
+
+// Returns the packages in `top` and below it, and then all that they import.
+pub fn load(top: Str) -> List<Package> {
+  var loader = Loader { toolchain: find_toolchain() }
+  var modules = Map<Text, Module>(), homes = List<Text?>()
+  for folder in folders_from(top) {
+    if loader.add(folder, is_checked: true) is none { continue }
+    home = module_folder(folder)
+    if home is some(found) and not modules.has(found) {
+      modules[found] = Module.parse(found, io.read_text(path_of("{found}/go.mod")))
+    }
+
+    homes.push(home)
+  }
+
+  for index, home in homes {
+    nearest_first = modules.keys().sorted_by(folder => home != folder)
+    loader.add_imports(index, nearest_first.map(folder => modules[folder]))
+  }
+
+  loader.packages
 }

@@ -18,7 +18,7 @@ expect_text() {
   grep -qF -- "$2" "$1" || { echo "expected '$2' in $1, but got: $(cat "$1")"; exit 1; }
 }
 
-echo 'package fine' > fine.go
+printf 'package fine\nimport "net/http"\nvar Client http.Client\n' > fine.go
 expect_exit 0 "$PROGRAM"
 
 expect_exit 2 "$PROGRAM" missing

@@ -12,6 +12,8 @@ import (
 	"go/types"
 	"io"
 	"path"
+	"runtime"
+	"strconv"
 )
 
 type File struct {
@@ -20,8 +22,10 @@ type File struct {
 }
 
 type Package struct {
-	Folder string
-	Files  []File
+	Folder    string
+	Files     []File
+	Imports   map[string]int
+	IsChecked bool
 }
 
 // Code is the syntax and the types of the packages that are being checked.
@@ -44,7 +48,19 @@ func IsBuilt(file File) bool {
 	return matches || err != nil
 }
 
+// Imports returns the paths that the file imports. Check reports any syntax error among them.
+func Imports(file File) (paths []string) {
+	syntax, _ := parser.ParseFile(token.NewFileSet(), file.Name, file.Contents, parser.ImportsOnly)
+	for _, spec := range syntax.Imports {
+		if path, err := strconv.Unquote(spec.Path.Value); err == nil {
+			paths = append(paths, path)
+		}
+	}
+	return paths
+}
+
 type checker struct {
+	done         map[int]*types.Package // A package that's still being checked has nil.
 	code         *Code
 	packages     []Package
 	syntaxErrors []string
@@ -52,7 +68,7 @@ type checker struct {
 
 // Check parses and type-checks the packages. The code is only usable if there's no syntax error.
 func Check(packages []Package) (code *Code, syntaxErrors []string) {
-	c := checker{packages: packages, code: &Code{
+	c := checker{packages: packages, done: map[int]*types.Package{}, code: &Code{
 		Positions: token.NewFileSet(),
 		Info: &types.Info{
 			Types:      map[ast.Expr]types.TypeAndValue{},
@@ -68,22 +84,57 @@ func Check(packages []Package) (code *Code, syntaxErrors []string) {
 	return c.code, c.syntaxErrors
 }
 
-func (c *checker) check(index int) {
+// check returns nil if the package imports itself, directly or not.
+func (c *checker) check(index int) *types.Package {
+	if checked, isStarted := c.done[index]; isStarted {
+		return checked
+	}
+	c.done[index] = nil
 	source := c.packages[index]
 	files := c.parse(source)
-	c.code.Files = append(c.code.Files, files...)
-	config := types.Config{FakeImportC: true, Error: func(err error) {
-		c.code.TypeErrors = append(c.code.TypeErrors, err.Error())
-	}}
+	config := types.Config{
+		Importer:         importer{c, source.Imports},
+		Sizes:            types.SizesFor(runtime.Compiler, build.Default.GOARCH),
+		FakeImportC:      true,
+		IgnoreFuncBodies: !source.IsChecked,
+		// A dependency's errors only matter where they cause one in the checked code.
+		Error: func(error) {},
+	}
+	var info *types.Info
+	if source.IsChecked {
+		info = c.code.Info
+		c.code.Files = append(c.code.Files, files...)
+		config.Error = func(err error) { c.code.TypeErrors = append(c.code.TypeErrors, err.Error()) }
+	}
 	// Every error has already gone to config.Error.
-	_, _ = config.Check(source.Folder, c.code.Positions, files, c.code.Info)
+	c.done[index], _ = config.Check(source.Folder, c.code.Positions, files, info)
+	return c.done[index]
+}
+
+type importer struct {
+	checker *checker
+	imports map[string]int
+}
+
+func (i importer) Import(path string) (*types.Package, error) {
+	if path == "unsafe" {
+		return types.Unsafe, nil
+	}
+	index, isFound := i.imports[path]
+	if !isFound {
+		return nil, errors.New("it isn't in GOROOT, this module, vendor or the module cache")
+	}
+	if imported := i.checker.check(index); imported != nil {
+		return imported, nil
+	}
+	return nil, errors.New("import cycle")
 }
 
 func (c *checker) parse(source Package) (files []*ast.File) {
 	for _, file := range source.Files {
 		syntax, err := parser.ParseFile(c.code.Positions, file.Name, file.Contents, parser.SkipObjectResolution)
 		var list scanner.ErrorList
-		if errors.As(err, &list) {
+		if errors.As(err, &list) && source.IsChecked {
 			// The errors after the first are mostly its echoes.
 			c.syntaxErrors = append(c.syntaxErrors, list[0].Error())
 			continue
