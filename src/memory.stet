@@ -1,0 +1,102 @@
+// What's known about a Go function's variables, and what they point to, on a set of paths.
+import ./program { FieldId, Place, Test, Variable }
+
+// A variable, or an object on the heap, and then fields within it. Objects count down from -1.
+pub data Address { root: Int, fields: List<FieldId> = [] }
+
+Address is Ordered
+
+pub fn Address.covers(self, other: Address) -> Bool {
+  @root == other.root and other.fields.starts_with(@fields)
+}
+
+pub type Value =
+  | missing  // the empty field that's being followed, or a copy of it
+  | zero     // any other empty value
+  | nonzero
+  | constant(Size)
+  | pointer(Address)
+
+pub fn Value.is_empty(self) -> Bool { self is :missing | :zero }
+
+pub data Cell { address: Address, value: Value }
+
+// A value on its way somewhere. A struct has a part for each field that's known.
+pub data Part { fields: List<FieldId> = [], value: Value }
+
+// Nothing is known about an address that has no cell.
+pub data Memory { cells: List<Cell> = [], object_count: Size = 0 }
+
+pub fn Memory.value_at(self, address: Address) -> Value? {
+  (try @cells.first_where(cell => cell.address == address)).value
+}
+
+// Returns none if the way leads through a pointer that isn't known.
+pub fn Memory.locate(self, place: Place) -> Address? {
+  var address = Address { root: place.variable }
+  for step in place.steps {
+    match step {
+      :field(field) => address.fields.push(field)
+      :deref => {
+        :pointer(target) = try @value_at(address) else return none
+        address = target
+      }
+    }
+  }
+
+  address
+}
+
+pub fn Memory.value_of(self, place: Place) -> Value? { @value_at(try @locate(place)) }
+
+pub fn Memory.parts_at(self, address: Address) -> List<Part> {
+  @cells.filter_map(cell => {
+    if not address.covers(cell.address) { return none }
+    Part { fields: copy cell.address.fields[address.fields.size..], value: cell.value }
+  })
+}
+
+pub fn Memory.read(self, place: Place) -> List<Part> { @parts_at(@locate(place) else return []) }
+
+pub fn Memory.write(edit self, address: Address, parts: [Part]) {
+  @cells.retain(cell => not address.covers(cell.address))
+  for part in parts {
+    @cells.push(Cell {
+      address: Address { root: address.root, fields: address.fields + part.fields },
+      value: part.value,
+    })
+  }
+}
+
+pub fn Memory.set(edit self, variable: Variable, take value: Value) {
+  @write(Address { root: variable }, [Part { value }])
+}
+
+pub fn Memory.allocate(edit self) -> Address {
+  @object_count += 1
+  Address { root: -@object_count }
+}
+
+fn can_pass(value: Value, test: Test) -> Bool {
+  match test {
+    :empty => value.is_empty()
+    :filled => not value.is_empty()
+    :equals(number) => value is :nonzero or value == :constant(number)
+    :differs(number) => value != :constant(number)
+  }
+}
+
+table learned_from(test: Test) -> Value? {
+  :empty          => :zero
+  :filled         => :nonzero
+  :equals(number) => :constant(number)
+  :differs(_)     => none
+}
+
+// Enters a branch. Returns false if these paths can't take it.
+pub fn Memory.assume(edit self, place: Place, test: Test) -> Bool {
+  address = @locate(place) else return true
+  if @value_at(address) is some(value) { return can_pass(value, test) }
+  if learned_from(test) is some(value) { @cells.push(Cell { address, value }) }
+  true
+}
