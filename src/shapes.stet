@@ -1,0 +1,93 @@
+// Decides which paths are followed together. A memory's shape is where the missing field is, and
+// every way to reach it. Paths with the same shape are merged, and keep the facts that they share.
+// Paths with different shapes are kept apart, so the field is never lost in a merge.
+import ./memory { Address, Cell, Memory, Value }
+import ./program { Variable }
+
+pub data Shaped {
+  memory: Memory,
+  shape: List<Cell>,
+  origins: List<Int>,  // The root that each object had before it was renumbered.
+}
+
+// Returns, for each cell, whether it's the missing field or a way to it.
+pub fn leads_to_missing(cells: [Cell]) -> List<Bool> {
+  var leads = cells.map(cell => cell.value is :missing)
+  var unexplored = cells.filter(cell => cell.value is :missing)
+  while unexplored.pop() is some(found) {
+    for at, cell in cells {
+      if not leads[at] and cell.value is :pointer(target) and target.covers(found.address) {
+        leads[at] = true
+        unexplored.push(cell)
+      }
+    }
+  }
+
+  leads
+}
+
+fn renumbered(address: Address, origins: [Int]) -> Address {
+  if address.root >= 0 { return address }
+  Address { ..address, root: -1 - (origins.find(address.root) else panic("an unreached object")) }
+}
+
+// Forgets what can't be reached, and numbers the objects in a standard order, so that equal shapes
+// compare equal. The first `pinned` objects are a caller's, and stay as they are.
+pub fn shaped(take memory: Memory, live: [Variable], pinned: Size) -> Shaped {
+  var cells = take memory.cells
+  cells.sort_with((a, b) => a.address < b.address)
+  leads = leads_to_missing(cells)
+  var origins = List.filled_by(pinned, at => -1 - at), reached = List<Size>()
+  var is_reached = cells.map(cell => {
+    root = cell.address.root
+    if root < 0 { root >= -pinned } else { live.has(root) }
+  })
+
+  for at, is_root in is_reached {
+    if is_root { reached.push(at) }
+  }
+
+  // The objects in the shape are numbered first, so that no other pointer affects their numbers.
+  for only_shape in [true, false] {
+    var next = 0
+    while reached.get(next) is some(from) {
+      next += 1
+      :pointer(target) = cells[from].value else continue
+      if only_shape and not leads[from] { continue }
+      origins.push_unique(target.root)
+      for at, cell in cells {
+        if not is_reached[at] and target.covers(cell.address) {
+          is_reached[at] = true
+          reached.push(at)
+        }
+      }
+    }
+  }
+
+  var kept = List<Cell>(), shape = List<Cell>()
+  for at in reached {
+    value = cells[at].value
+    cell = Cell {
+      address: renumbered(cells[at].address, origins),
+      value: if value is :pointer(target) { :pointer(renumbered(target, origins)) } else { value },
+    }
+
+    if leads[at] { shape.push(cell) }
+    kept.push(cell)
+  }
+
+  Shaped { memory: Memory { cells: kept, object_count: origins.size }, shape, origins }
+}
+
+fn common_value(a: Value, b: Value) -> Value? {
+  if a == b { a } else if a.is_empty() or b.is_empty() { none } else { :nonzero }
+}
+
+// Returns what's known on both sets of paths.
+pub fn merged(a: Memory, b: Memory) -> Memory {
+  cells = a.cells.filter_map(cell => {
+    Cell { ..cell, value: try common_value(cell.value, try b.value_at(cell.address)) }
+  })
+
+  Memory { cells, object_count: a.object_count }
+}
