@@ -2,6 +2,11 @@
 package main
 
 import (
+	"go/ast"
+	"go/constant"
+	"go/token"
+	"go/types"
+	"slices"
 	"strings"
 
 	"reqfields/src/frontend"
@@ -23,7 +28,7 @@ func Translate(packages []Package) (Program, error) {
 	if len(syntaxErrors) > 0 {
 		return Program{}, SyntaxErrors{Messages: mapped(syntaxErrors, validText)}
 	}
-	return Program{TypeErrors: mapped(code.TypeErrors, validText)}, nil
+	return translate(code), nil
 }
 
 // A message may quote any bytes from the source, and Stet only takes UTF-8.
@@ -35,4 +40,400 @@ func mapped[T, U any](items []T, f func(T) U) []U {
 		results[i] = f(item)
 	}
 	return results
+}
+
+// numbering gives each distinct key the next number.
+type numbering[K comparable] map[K]int
+
+func (n numbering[K]) of(key K) (number int, isNew bool) {
+	number, isKnown := n[key]
+	if !isKnown {
+		number = len(n)
+		n[key] = number
+	}
+	return number, !isKnown
+}
+
+// The whole program
+
+type translator struct {
+	*frontend.Code
+	survey    *frontend.Survey
+	program   Program
+	files     numbering[string]
+	fields    numbering[*types.Var]
+	constants numbering[string]
+	functions map[*types.Func]int // Only those with a body in the checked code.
+}
+
+func translate(code *frontend.Code) Program {
+	t := &translator{
+		Code:      code,
+		survey:    frontend.NewSurvey(code),
+		program:   Program{TypeErrors: mapped(code.TypeErrors, validText)},
+		files:     numbering[string]{},
+		fields:    numbering[*types.Var]{},
+		constants: numbering[string]{},
+		functions: map[*types.Func]int{},
+	}
+	var declarations []*ast.FuncDecl
+	for _, file := range code.Files {
+		for _, node := range file.Decls {
+			if declaration, isFunction := node.(*ast.FuncDecl); isFunction && declaration.Body != nil {
+				// A function that's declared twice has no type the second time.
+				if function, _ := t.Info.Defs[declaration.Name].(*types.Func); function != nil && function.Type() != nil {
+					t.functions[function] = t.reserveFunction()
+					declarations = append(declarations, declaration)
+				}
+			}
+		}
+	}
+	for _, declaration := range declarations {
+		function := t.Info.Defs[declaration.Name].(*types.Func)
+		b := t.newBuilder(t.functions[function], function.Signature(), function.Signature().Recv() != nil)
+		b.body(functionName(function), declaration.Body)
+	}
+	return t.program
+}
+
+func (t *translator) reserveFunction() int {
+	t.program.Functions = append(t.program.Functions, Function{})
+	return len(t.program.Functions) - 1
+}
+
+func functionName(function *types.Func) string {
+	if receiver := function.Signature().Recv(); receiver != nil {
+		owner, _ := frontend.Pointee(receiver.Type())
+		return typeName(owner) + "." + function.Name()
+	}
+	return function.Name()
+}
+
+func typeName(t types.Type) string {
+	if named, isNamed := types.Unalias(t).(*types.Named); isNamed {
+		return named.Obj().Name()
+	}
+	return "struct"
+}
+
+func (t *translator) position(node ast.Node) Position {
+	position := t.Positions.PositionFor(node.Pos(), false)
+	file, isNew := t.files.of(position.Filename)
+	if isNew {
+		t.program.Files = append(t.program.Files, position.Filename)
+	}
+	return Position{File: file, Line: position.Line, Column: position.Column}
+}
+
+func (t *translator) fieldID(field *types.Var) int {
+	id, _ := t.fields.of(field.Origin())
+	return id
+}
+
+func (t *translator) constantNumber(value constant.Value) int {
+	number, _ := t.constants.of(value.ExactString())
+	return number
+}
+
+// One function
+//
+// An expression is translated to the *Place that holds its value, which is nil if nothing can be
+// known about it, as for a global or an item of a slice.
+
+type builder struct {
+	*translator
+	index          int
+	signature      *types.Signature
+	parameterCount int
+	variableCount  int
+	variables      map[*types.Var]*Place
+	current        *Block
+}
+
+func (t *translator) newBuilder(index int, signature *types.Signature, hasReceiver bool) *builder {
+	b := &builder{translator: t, index: index, signature: signature, variables: map[*types.Var]*Place{}}
+	b.parameterCount = signature.Params().Len()
+	if hasReceiver {
+		b.parameterCount++
+	}
+	b.variableCount = b.parameterCount + signature.Results().Len()
+	b.current = &Block{}
+	return b
+}
+
+func (b *builder) body(name string, body *ast.BlockStmt) {
+	if receiver := b.signature.Recv(); receiver != nil {
+		b.declare(receiver, &Place{Variable: 0})
+	}
+	parameters := b.signature.Params()
+	for i := range parameters.Len() {
+		b.declare(parameters.At(i), &Place{Variable: b.parameterCount - parameters.Len() + i})
+	}
+	b.statement(body)
+	b.finish(name)
+}
+
+func (b *builder) finish(name string) {
+	b.program.Functions[b.index] = Function{
+		Name:           name,
+		ParameterCount: b.parameterCount,
+		ResultCount:    b.signature.Results().Len(),
+		Blocks:         []Block{*b.current},
+	}
+}
+
+func (b *builder) emit(instruction Instruction) {
+	b.current.Instructions = append(b.current.Instructions, instruction)
+}
+
+func (b *builder) temporary() *Place {
+	b.variableCount++
+	return &Place{Variable: b.variableCount - 1}
+}
+
+func (b *builder) scalar(value Scalar) *Place {
+	result := b.temporary()
+	b.emit(InstructionSet{To: *result, Value: value})
+	return result
+}
+
+func (b *builder) assign(to, from *Place) {
+	switch {
+	case to == nil:
+	case from == nil:
+		b.emit(InstructionSet{To: *to, Value: ScalarUnknown{}})
+	default:
+		b.emit(InstructionAssign{To: *to, From: *from})
+	}
+}
+
+// snapshot copies the value, so that later assignments don't affect it.
+func (b *builder) snapshot(value *Place) *Place {
+	if value == nil {
+		return nil
+	}
+	result := b.temporary()
+	b.assign(result, value)
+	return result
+}
+
+// allocate returns a pointer to a new object that holds the value.
+func (b *builder) allocate(value *Place) *Place {
+	pointer := b.temporary()
+	b.emit(InstructionAllocate{To: pointer.Variable})
+	b.assign(follow(pointer, StepDeref{}), value)
+	return pointer
+}
+
+func (b *builder) addressOf(place *Place) *Place {
+	if place == nil {
+		return b.scalar(ScalarNonzero{})
+	}
+	pointer := b.temporary()
+	b.emit(InstructionPoint{To: pointer.Variable, At: *place})
+	return pointer
+}
+
+// A shared variable is put on the heap, so no pointer ever leads to a function's own variables.
+func (b *builder) declare(variable *types.Var, value *Place) {
+	if b.survey.IsShared(variable) {
+		b.variables[variable] = follow(b.allocate(value), StepDeref{})
+		return
+	}
+	b.variables[variable] = b.temporary()
+	b.assign(b.variables[variable], value)
+}
+
+func follow(place *Place, step Step) *Place {
+	if place == nil {
+		return nil
+	}
+	return &Place{Variable: place.Variable, Steps: append(slices.Clip(place.Steps), step)}
+}
+
+// fieldsFrom follows a selector's field indexes, through any embedded pointers.
+func (b *builder) fieldsFrom(place *Place, t types.Type, indexes []int) (*Place, types.Type) {
+	for _, index := range indexes {
+		owner, isPointer := frontend.Pointee(t)
+		if isPointer {
+			place = follow(place, StepDeref{})
+		}
+		field := owner.Underlying().(*types.Struct).Field(index)
+		place, t = follow(place, StepField{Value: b.fieldID(field)}), field.Type()
+	}
+	return place, t
+}
+
+// need marks an operation that fails if the value is empty.
+func (b *builder) need(value *Place, hazard Hazard, at ast.Node, source ast.Expr) {
+	if value != nil {
+		b.emit(InstructionNeed{Place: *value, Operation: len(b.program.Operations)})
+		b.program.Operations = append(b.program.Operations,
+			Operation{Hazard: hazard, Position: b.position(at), Source: validText(types.ExprString(source))})
+	}
+}
+
+// Expressions
+
+func (b *builder) value(e ast.Expr) *Place {
+	if e == nil {
+		return nil
+	}
+	if b.IsEmpty(e) {
+		return b.scalar(ScalarZero{})
+	}
+	if value := b.Info.Types[e].Value; value != nil {
+		return b.scalar(ScalarConstant{Value: b.constantNumber(value)})
+	}
+	switch e := e.(type) {
+	case *ast.ParenExpr:
+		return b.value(e.X)
+	case *ast.Ident:
+		return b.variables[b.Local(e)]
+	case *ast.SelectorExpr:
+		return b.selector(e)
+	case *ast.StarExpr:
+		return follow(b.value(e.X), StepDeref{})
+	case *ast.UnaryExpr:
+		return b.unary(e)
+	case *ast.BinaryExpr:
+		return b.arithmetic(e, b.value(e.X))
+	case *ast.IndexExpr:
+		b.evaluate(e.X, e.Index)
+	case *ast.SliceExpr:
+		b.evaluate(e.X, e.Low, e.High, e.Max)
+	}
+	return nil
+}
+
+// evaluate translates expressions just for their effects.
+func (b *builder) evaluate(expressions ...ast.Expr) {
+	for _, e := range expressions {
+		if !b.IsConstant(e) {
+			b.value(e)
+		}
+	}
+}
+
+func (b *builder) selector(e *ast.SelectorExpr) *Place {
+	base := b.value(e.X)
+	if selection := b.Info.Selections[e]; selection != nil && selection.Kind() == types.FieldVal {
+		place, _ := b.fieldsFrom(base, b.TypeOf(e.X), selection.Index())
+		return place
+	}
+	return nil
+}
+
+func (b *builder) unary(e *ast.UnaryExpr) *Place {
+	operand := b.value(e.X)
+	switch e.Op {
+	case token.AND:
+		return b.addressOf(operand)
+	case token.ADD, token.SUB:
+		return b.scale(operand)
+	}
+	return nil
+}
+
+func (b *builder) scale(operand *Place) *Place {
+	if operand == nil {
+		return nil
+	}
+	result := b.temporary()
+	b.emit(InstructionScale{To: result.Variable, From: *operand})
+	return result
+}
+
+// arithmetic translates e, whose left operand has been evaluated already.
+func (b *builder) arithmetic(e *ast.BinaryExpr, left *Place) *Place {
+	right := b.value(e.Y)
+	switch {
+	case (e.Op == token.QUO || e.Op == token.REM) && frontend.IsInteger(b.TypeOf(e.Y)) && !b.IsConstant(e.Y):
+		b.need(right, HazardDivision, e, e)
+	case e.Op == token.MUL && b.IsConstant(e.Y):
+		return b.scale(left)
+	case e.Op == token.MUL && b.IsConstant(e.X):
+		return b.scale(right)
+	}
+	return nil
+}
+
+// Statements
+
+func (b *builder) statement(s ast.Stmt) {
+	switch s := s.(type) {
+	case *ast.BlockStmt:
+		b.statements(s.List)
+	case *ast.ExprStmt:
+		b.evaluate(s.X)
+	case *ast.AssignStmt:
+		b.assignment(s)
+	case *ast.IncDecStmt:
+		b.store(s.X, b.destination(s.X), nil)
+	case *ast.ReturnStmt:
+		b.evaluate(s.Results...)
+	}
+}
+
+func (b *builder) statements(list []ast.Stmt) {
+	for _, s := range list {
+		b.statement(s)
+	}
+}
+
+func (b *builder) isMapItem(e ast.Expr) (item *ast.IndexExpr, is bool) {
+	item, isIndex := ast.Unparen(e).(*ast.IndexExpr)
+	return item, isIndex && frontend.Is[*types.Map](b.TypeOf(item.X))
+}
+
+// destination evaluates the left side of an assignment. For a map's item, it returns the map.
+func (b *builder) destination(target ast.Expr) *Place {
+	if item, is := b.isMapItem(target); is {
+		place := b.value(item.X)
+		b.evaluate(item.Index)
+		return place
+	}
+	return b.value(target)
+}
+
+func (b *builder) store(target ast.Expr, destination, value *Place) {
+	name, isName := ast.Unparen(target).(*ast.Ident)
+	if item, is := b.isMapItem(target); is {
+		b.need(destination, HazardMapWrite, item, item)
+	} else if isName && name.Name == "_" {
+		return
+	} else if isName && b.Info.Defs[name] != nil && b.Local(name) != nil {
+		b.declare(b.Local(name), value)
+	} else {
+		b.assign(destination, value)
+	}
+}
+
+func (b *builder) assignment(s *ast.AssignStmt) {
+	if s.Tok == token.ASSIGN || s.Tok == token.DEFINE {
+		b.assignAll(s.Lhs, s.Rhs)
+		return
+	}
+	// go/token lists the operators such as += in the same order as the plain ones.
+	e := &ast.BinaryExpr{X: s.Lhs[0], Op: s.Tok - token.ADD_ASSIGN + token.ADD, Y: s.Rhs[0]}
+	destination := b.destination(e.X)
+	left := destination
+	if _, is := b.isMapItem(e.X); is {
+		left = nil
+	}
+	b.store(e.X, destination, b.arithmetic(e, left))
+}
+
+func (b *builder) assignAll(targets, sources []ast.Expr) {
+	destinations := mapped(targets, b.destination)
+	values := make([]*Place, len(targets))
+	for i, source := range sources[:min(len(sources), len(targets))] {
+		values[i] = b.value(source)
+		if len(targets) > 1 {
+			values[i] = b.snapshot(values[i])
+		}
+	}
+	for i, target := range targets {
+		b.store(target, destinations[i], values[i])
+	}
 }

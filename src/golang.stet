@@ -1,4 +1,5 @@
 // Reads Go source with go/parser and go/types. golang.go answers the port.
+import ./program { Program }
 
 pub data SourceFile { name: Text, contents: List<u8> }
 
@@ -7,11 +8,6 @@ pub data Package {
   files: List<SourceFile>,
   imports: Map<Text, Size>,  // Each import path that was found, with its package's index.
   is_checked: Bool,          // Otherwise it's a dependency, and only its declarations are read.
-}
-
-pub data Program {
-  // What go/types complained of. The rest of the code can still be checked.
-  type_errors: List<Text>,
 }
 
 // Each message begins with its file, line and column.

@@ -2,7 +2,8 @@
 import cli
 import io
 import system
-import ./golang { Golang, Program, SyntaxErrors }
+import ./golang { Golang, SyntaxErrors }
+import ./program { Program }
 import ./sources
 
 // Finds the places in Go code that build a struct without a field that it needs.

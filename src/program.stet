@@ -9,3 +9,35 @@ pub type Step = deref | field(FieldId)
 
 // What a branch knows about a value. Equal constants have the same number, and none is empty.
 pub type Test = empty | filled | equals(Size) | differs(Size)
+
+pub data Position { file: Size, line: Int, column: Int }
+
+pub type Scalar = unknown | zero | nonzero | constant(Size)
+
+// The only operations that fail on an empty value.
+pub table Hazard | failure: Str {
+  map_write      | "writes to a nil map"
+  division       | "divides by zero"
+}
+
+pub data Operation { hazard: Hazard, position: Position, source: Text }
+
+pub type Instruction =
+  | assign(to: Place, from: Place)
+  | set(to: Place, value: Scalar)
+  | point(to: Variable, at: Place)
+  | allocate(to: Variable)
+  | scale(to: Variable, from: Place)  // The result is empty if the operand is.
+  | need(place: Place, operation: Size)
+
+pub data Block { instructions: List<Instruction> }
+
+// The first variables are the parameters, beginning with any receiver, and the results follow.
+pub data Function { name: Text, parameter_count: Size, result_count: Size, blocks: List<Block> }
+
+pub data Program {
+  files: List<Text>,
+  functions: List<Function>,
+  operations: List<Operation>,
+  type_errors: List<Text>,  // What go/types complained of. The rest can still be checked.
+}

@@ -1,0 +1,47 @@
+package frontend
+
+import (
+	"go/ast"
+	"go/token"
+	"go/types"
+)
+
+// Survey says how the code treats its variables, which has to be known before it's translated.
+type Survey struct {
+	code      *Code
+	addressed map[*types.Var]bool
+}
+
+func NewSurvey(code *Code) *Survey {
+	s := &Survey{code: code, addressed: map[*types.Var]bool{}}
+	for _, file := range code.Files {
+		ast.Inspect(file, s.visit)
+	}
+	return s
+}
+
+// IsShared says whether a local variable can be changed other than by its name.
+func (s *Survey) IsShared(variable *types.Var) bool { return s.addressed[variable] }
+
+func (s *Survey) visit(node ast.Node) bool {
+	switch node := node.(type) {
+	case *ast.UnaryExpr:
+		if node.Op == token.AND {
+			s.addressed[s.owner(node.X)] = true
+		}
+	}
+	return true
+}
+
+// owner returns the local variable that holds e, or nil if e is behind a pointer or isn't local.
+func (s *Survey) owner(e ast.Expr) *types.Var {
+	switch e := ast.Unparen(e).(type) {
+	case *ast.Ident:
+		return s.code.Local(e)
+	case *ast.SelectorExpr:
+		if selection := s.code.Info.Selections[e]; selection != nil && !selection.Indirect() {
+			return s.owner(e.X)
+		}
+	}
+	return nil
+}

@@ -1,0 +1,81 @@
+package frontend
+
+import (
+	"go/ast"
+	"go/constant"
+	"go/token"
+	"go/types"
+)
+
+// TypeOf never returns nil. Code with a type error may have the invalid type anywhere.
+func (c *Code) TypeOf(e ast.Expr) types.Type {
+	if t := c.Info.TypeOf(e); t != nil {
+		return t
+	}
+	return types.Typ[types.Invalid]
+}
+
+// Local returns the local variable that the name stands for, if it's one.
+func (c *Code) Local(name *ast.Ident) *types.Var {
+	variable, _ := c.Info.ObjectOf(name).(*types.Var)
+	if variable == nil || variable.IsField() || IsGlobal(variable) {
+		return nil
+	}
+	return variable
+}
+
+func IsGlobal(object types.Object) bool {
+	return object.Pkg() != nil && object.Parent() == object.Pkg().Scope()
+}
+
+func (c *Code) IsConstant(e ast.Expr) bool { return c.Info.Types[e].Value != nil }
+
+// IsEmpty says whether e is nil, or a constant that's 0, "" or false.
+func (c *Code) IsEmpty(e ast.Expr) bool {
+	value := c.Info.Types[e]
+	return value.IsNil() || value.Value != nil && constant.Compare(value.Value, token.EQL, Zero(value.Value))
+}
+
+// Zero returns the empty constant of the same kind.
+func Zero(like constant.Value) constant.Value {
+	switch like.Kind() {
+	case constant.Bool:
+		return constant.MakeBool(false)
+	case constant.String:
+		return constant.MakeString("")
+	}
+	return constant.MakeInt64(0)
+}
+
+// Is says whether t's underlying type is a T, such as a *types.Map.
+func Is[T types.Type](t types.Type) bool {
+	_, is := t.Underlying().(T)
+	return is
+}
+
+func IsInteger(t types.Type) bool {
+	basic, isBasic := t.Underlying().(*types.Basic)
+	return isBasic && basic.Info()&types.IsInteger != 0
+}
+
+// IsInterface is false for a type parameter, whose values needn't be interfaces.
+func IsInterface(t types.Type) bool {
+	_, isParameter := types.Unalias(t).(*types.TypeParam)
+	return !isParameter && types.IsInterface(t)
+}
+
+// Pointee returns what t points to, or t itself if it isn't a pointer.
+func Pointee(t types.Type) (pointee types.Type, isPointer bool) {
+	if pointer, isPointer := t.Underlying().(*types.Pointer); isPointer {
+		return pointer.Elem(), true
+	}
+	return t, false
+}
+
+// Origin returns the declared type that t is an alias or an instance of.
+func Origin(t types.Type) types.Type {
+	if named, isNamed := types.Unalias(t).(*types.Named); isNamed {
+		return named.Origin()
+	}
+	return types.Unalias(t)
+}
