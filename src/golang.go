@@ -63,6 +63,7 @@ type translator struct {
 	files     numbering[string]
 	fields    numbering[*types.Var]
 	constants numbering[string]
+	structs   numbering[types.Type]
 	functions map[*types.Func]int // Only those with a body in the checked code.
 }
 
@@ -74,6 +75,7 @@ func translate(code *frontend.Code) Program {
 		files:     numbering[string]{},
 		fields:    numbering[*types.Var]{},
 		constants: numbering[string]{},
+		structs:   numbering[types.Type]{},
 		functions: map[*types.Func]int{},
 	}
 	var declarations []*ast.FuncDecl
@@ -130,6 +132,42 @@ func (t *translator) fieldID(field *types.Var) int {
 	return id
 }
 
+// structIndex returns false if typ isn't a struct.
+func (t *translator) structIndex(typ types.Type) (index int, isStruct bool) {
+	typ = frontend.Origin(typ)
+	fields, isStruct := typ.Underlying().(*types.Struct)
+	if !isStruct {
+		return 0, false
+	}
+	index, isNew := t.structs.of(typ)
+	if isNew {
+		t.program.Structs = append(t.program.Structs, Struct{Name: typeName(typ), Fields: t.fieldsOf(fields)})
+	}
+	return index, true
+}
+
+// fieldsOf leaves out a dependency's fields, since the code that uses them isn't read.
+func (t *translator) fieldsOf(owner *types.Struct) (fields []Field) {
+	for i := range owner.NumFields() {
+		field := owner.Field(i)
+		if !t.IsChecked[field.Pkg()] || field.Name() == "_" {
+			continue
+		}
+		path := []int{t.fieldID(field)}
+		if inner, isStruct := field.Type().Underlying().(*types.Struct); isStruct {
+			for _, part := range t.fieldsOf(inner) {
+				part.Name, part.Path = field.Name()+"."+part.Name, slices.Concat(path, part.Path)
+				fields = append(fields, part)
+			}
+		} else {
+			fields = append(fields, Field{Name: field.Name(), Path: path, CanFail: canFail(field.Type())})
+		}
+	}
+	return fields
+}
+
+func canFail(t types.Type) bool { return frontend.Is[*types.Map](t) || frontend.IsInteger(t) }
+
 func (t *translator) constantNumber(value constant.Value) int {
 	number, _ := t.constants.of(value.ExactString())
 	return number
@@ -144,6 +182,7 @@ type builder struct {
 	*translator
 	index          int
 	signature      *types.Signature
+	receiver       *Receiver
 	parameterCount int
 	variableCount  int
 	variables      map[*types.Var]*Place
@@ -164,6 +203,10 @@ func (t *translator) newBuilder(index int, signature *types.Signature, hasReceiv
 func (b *builder) body(name string, body *ast.BlockStmt) {
 	if receiver := b.signature.Recv(); receiver != nil {
 		b.declare(receiver, &Place{Variable: 0})
+		owner, isPointer := frontend.Pointee(receiver.Type())
+		if index, isStruct := b.structIndex(owner); isStruct {
+			b.receiver = &Receiver{Owner: index, IsPointer: isPointer}
+		}
 	}
 	parameters := b.signature.Params()
 	for i := range parameters.Len() {
@@ -176,6 +219,7 @@ func (b *builder) body(name string, body *ast.BlockStmt) {
 func (b *builder) finish(name string) {
 	b.program.Functions[b.index] = Function{
 		Name:           name,
+		Receiver:       b.receiver,
 		ParameterCount: b.parameterCount,
 		ResultCount:    b.signature.Results().Len(),
 		Blocks:         []Block{*b.current},

@@ -1,13 +1,11 @@
 import ./program { Hazard }
+import ./samples
 
 // Returns the operations in a method's body that are marked as failing on an empty value.
 fn hazards(body: Str) -> List<(Hazard, Text)> {
-  source = "package p\ntype C struct \{ m map[int]int; s []int; n int; f float64 }\n"
-    + "func (c *C) M(x int) \{ {body} }"
-  files: List<SourceFile> = [SourceFile { name: "p.go", contents: copy source.bytes }]
-  translated = Golang.translate([Package { folder: ".", files, imports: Map(), is_checked: true }])
-  expect translated.type_errors == []
-  translated.operations.map(operation => (operation.hazard, operation.source))
+  fields = "m map[int]int; s []int; n int; f float64"
+  code = samples.translated("type C struct \{ {fields} }\nfunc (c *C) M(x int) \{ {body} }")
+  code.operations.map(operation => (operation.hazard, operation.source))
 }
 
 test hazards {

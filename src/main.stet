@@ -1,14 +1,17 @@
-// reqfields [FOLDER]
+// reqfields [--requirements] [FOLDER]
 import cli
 import io
 import system
 import ./golang { Golang, SyntaxErrors }
 import ./program { Program }
+import ./report
+import ./requirements
 import ./sources
 
 // Finds the places in Go code that build a struct without a field that it needs.
 data Options {
-  folder: cli.File?,  // check the packages here and below (default: the current folder)
+  folder: cli.File?,   // check the packages here and below (default: the current folder)
+  requirements: Bool,  // list the fields that each method requires
 }
 
 Options is cli.Cli { folder as "FOLDER" }
@@ -40,5 +43,13 @@ fn main() -> u8 {
   }
 
   for message in program.type_errors { complain(message) }
+  if options.requirements {
+    lines = requirements.learn(program).map(each => report.of_requirement(program, each))
+    io.write_stdout(lines.join("")) catch e {
+      complain("the output is incomplete: {e.unquoted()}")
+      return incomplete
+    }
+  }
+
   if program.type_errors.is_empty() { 0 } else { incomplete }
 }

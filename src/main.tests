@@ -77,3 +77,19 @@ test "an import cycle is reported" with scenarios {
     expect run_command("") == refusal("b/b.go:2:10: could not import m/a (import cycle)")
   })
 }
+
+test "--requirements lists each method's fields, with the operation" with scenarios {
+  source = `
+    package a
+    type Pool struct{ jobs map[int]bool; size int }
+    func (p *Pool) Add(job int) { p.jobs[job%p.size] = true }
+    `
+  stdout = """
+    a.go:3:31: Pool.Add requires jobs, or p.jobs[job % p.size] writes to a nil map
+    a.go:3:38: Pool.Add requires size, or job % p.size divides by zero
+
+    """
+  with_files([("a.go", source)], () => {
+    expect run_command("--requirements") == CommandResult { stdout }
+  })
+}

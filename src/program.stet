@@ -32,12 +32,27 @@ pub type Instruction =
 
 pub data Block { instructions: List<Instruction> }
 
+pub data Receiver { owner: Size, is_pointer: Bool }
+
 // The first variables are the parameters, beginning with any receiver, and the results follow.
-pub data Function { name: Text, parameter_count: Size, result_count: Size, blocks: List<Block> }
+pub data Function {
+  name: Text,
+  receiver: Receiver?,  // Only a struct's method has one.
+  parameter_count: Size,
+  result_count: Size,
+  blocks: List<Block>,
+}
+
+// A struct that's held by value is listed by its own fields, such as stats.seen, whose `path` has
+// two ids. A field can fail if its type is one that some Hazard applies to.
+pub data Field { name: Text, path: List<FieldId>, can_fail: Bool }
+
+pub data Struct { name: Text, fields: List<Field> }
 
 pub data Program {
   files: List<Text>,
   functions: List<Function>,
+  structs: List<Struct>,
   operations: List<Operation>,
   type_errors: List<Text>,  // What go/types complained of. The rest can still be checked.
 }

@@ -33,6 +33,7 @@ type Code struct {
 	Positions  *token.FileSet
 	Info       *types.Info
 	Files      []*ast.File
+	IsChecked  map[*types.Package]bool
 	TypeErrors []string
 }
 
@@ -70,6 +71,7 @@ type checker struct {
 func Check(packages []Package) (code *Code, syntaxErrors []string) {
 	c := checker{packages: packages, done: map[int]*types.Package{}, code: &Code{
 		Positions: token.NewFileSet(),
+		IsChecked: map[*types.Package]bool{},
 		Info: &types.Info{
 			Types:      map[ast.Expr]types.TypeAndValue{},
 			Defs:       map[*ast.Ident]types.Object{},
@@ -108,6 +110,7 @@ func (c *checker) check(index int) *types.Package {
 	}
 	// Every error has already gone to config.Error.
 	c.done[index], _ = config.Check(source.Folder, c.code.Positions, files, info)
+	c.code.IsChecked[c.done[index]] = source.IsChecked
 	return c.done[index]
 }
 

@@ -1,0 +1,38 @@
+// What each instruction does to what's known.
+import ./memory { Address, Memory, Part, Value }
+import ./program { Instruction, Place, Scalar }
+
+pub type Outcome = continued | fault(operation: Size)
+
+table known_value(scalar: Scalar) -> Value? {
+  :unknown          => none
+  :zero             => :zero
+  :nonzero          => :nonzero
+  :constant(number) => :constant(number)
+}
+
+fn single(take value: Value?) -> List<Part> { [Part { value: value else return [] }] }
+
+fn store(edit memory: Memory, place: Place, parts: [Part]) {
+  if memory.locate(place) is some(address) { memory.write(address, parts) }
+}
+
+pub fn run(instruction: Instruction, edit memory: Memory) -> Outcome {
+  match instruction {
+    :assign(to, from) => store(edit memory, to, memory.read(from))
+    :set(to, scalar) => store(edit memory, to, single(known_value(scalar)))
+    :point(to, at) => {
+      memory.set(to, if memory.locate(at) is some(address) { :pointer(address) } else { :nonzero })
+    }
+    :allocate(to) => {
+      object = memory.allocate()
+      memory.set(to, :pointer(object))
+    }
+    :scale(to, from) => {
+      memory.write(Address { root: to }, memory.read(from).filter(part => part.value.is_empty()))
+    }
+    :need(place, operation) => if memory.value_of(place) == :missing { return :fault(operation) }
+  }
+
+  :continued
+}

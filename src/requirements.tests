@@ -1,0 +1,63 @@
+import ./samples
+
+const controller = `
+  type Stats struct { seen map[int]int }
+  type C struct {
+    m     map[int]int
+    n     int
+    items []int
+    ratio float64
+    on    bool
+    stats Stats
+  }
+  `
+
+// Returns each requirement of these declarations, as in "C.M m".
+fn learned(declarations: Str) -> List<Text> {
+  code = samples.translated("{controller}\n{declarations}")
+  learn(code).map(each => "{code.functions[each.method].name} {each.field}")
+}
+
+// Returns the fields that a method with this body requires.
+fn required(body: Str) -> Text {
+  all = learned("func (c *C) M(x int) \{\n{body}\n}")
+  all.map(each => each.trim_prefix("C.M ")).join(" ")
+}
+
+test "writing to a map or dividing requires the field" {
+  expect required("c.m[x] = 1") == "m"
+  expect required("c.m[x]++") == "m"
+  expect required("c.m[0] = x % c.n") == "m n"
+  expect required("x /= -c.n * 2") == "n"
+  expect required("c.stats.seen[x] = 1") == "stats.seen"
+  expect learned("func (c C) M() \{ c.m[0] = 1 }") == ["C.M m"]
+  expect learned(
+    "type G[K comparable] struct \{ m map[K]K }\nfunc (g *G[K]) M(k K) \{ g.m[k] = k }"
+  ) == ["G.M m"]
+}
+
+test "a copy of the field or the receiver requires it too" {
+  expect required("m := c.m; m[x] = 1") == "m"
+  expect required("p := &c.m; (*p)[x] = 1") == "m"
+  expect required("d := *c; d.m[x] = 1") == "m"
+  expect required("m := c.m; c.m = nil; m, c.m = c.m, m; c.m[x] = 1") == "m"
+}
+
+test "reading an empty map or appending to an empty slice requires nothing" {
+  expect required("x = c.m[x]") == ""
+  expect required("c.items = append(c.items, c.m[x], len(c.m))") == ""
+  expect required("delete(c.m, x); clear(c.m)") == ""
+  expect required("x = c.n / 2; c.ratio = 1 / c.ratio") == ""
+}
+
+test "a field that's filled in first isn't required" {
+  expect required("c.m = make(map[int]int); c.m[x] = 1") == ""
+  expect required("c.n++; x /= c.n") == ""
+  expect required("d := c; d.n = 4; x /= c.n") == ""
+  expect required("p := &c.n; *p = x; x /= c.n") == ""
+}
+
+test "filling in a field too late, or in a copy, doesn't help" {
+  expect required("x /= c.n; c.n = 1") == "n"
+  expect required("d := *c; d.n = 4; x /= c.n") == "n"
+}
