@@ -186,7 +186,16 @@ type builder struct {
 	parameterCount int
 	variableCount  int
 	variables      map[*types.Var]*Place
-	current        *Block
+	blocks         []*block
+	current        *block
+	exit           *block
+	isComparing    bool // whether this is an operand of a comparison
+}
+
+type block struct {
+	Block
+	index int
+	next  []*block
 }
 
 func (t *translator) newBuilder(index int, signature *types.Signature, hasReceiver bool) *builder {
@@ -196,7 +205,8 @@ func (t *translator) newBuilder(index int, signature *types.Signature, hasReceiv
 		b.parameterCount++
 	}
 	b.variableCount = b.parameterCount + signature.Results().Len()
-	b.current = &Block{}
+	b.exit = &block{}
+	b.begin(&block{})
 	return b
 }
 
@@ -217,17 +227,51 @@ func (b *builder) body(name string, body *ast.BlockStmt) {
 }
 
 func (b *builder) finish(name string) {
+	b.enter(b.exit)
+	for _, each := range b.blocks {
+		each.Next = mapped(each.next, func(next *block) int { return next.index })
+	}
 	b.program.Functions[b.index] = Function{
 		Name:           name,
 		Receiver:       b.receiver,
 		ParameterCount: b.parameterCount,
 		ResultCount:    b.signature.Results().Len(),
-		Blocks:         []Block{*b.current},
+		Blocks:         mapped(b.blocks, func(each *block) Block { return each.Block }),
 	}
 }
 
+// begin continues in a block that only its own jumps lead to.
+func (b *builder) begin(next *block) {
+	next.index = len(b.blocks)
+	b.blocks = append(b.blocks, next)
+	b.current = next
+}
+
+// enter continues in a block that also follows the current one.
+func (b *builder) enter(next *block) {
+	b.jump(next)
+	b.begin(next)
+}
+
+// jump ends the current block. With no targets, it ends the path.
+func (b *builder) jump(targets ...*block) {
+	if b.current != nil {
+		b.current.next = targets
+		b.current = nil
+	}
+}
+
+// open returns the block to add to. Code after a jump gets one that nothing leads to.
+func (b *builder) open() *block {
+	if b.current == nil {
+		b.begin(&block{})
+	}
+	return b.current
+}
+
 func (b *builder) emit(instruction Instruction) {
-	b.current.Instructions = append(b.current.Instructions, instruction)
+	current := b.open()
+	current.Instructions = append(current.Instructions, instruction)
 }
 
 func (b *builder) temporary() *Place {
@@ -329,6 +373,9 @@ func (b *builder) value(e ast.Expr) *Place {
 	if value := b.Info.Types[e].Value; value != nil {
 		return b.scalar(ScalarConstant{Value: b.constantNumber(value)})
 	}
+	if isCondition(e) {
+		return b.truth(e)
+	}
 	switch e := e.(type) {
 	case *ast.ParenExpr:
 		return b.value(e.X)
@@ -399,7 +446,127 @@ func (b *builder) arithmetic(e *ast.BinaryExpr, left *Place) *Place {
 	case e.Op == token.MUL && b.IsConstant(e.X):
 		return b.scale(right)
 	}
+	if b.isComparing {
+		b.compare(left, right)
+	}
 	return nil
+}
+
+// Conditions
+
+func isComparison(operator token.Token) bool { return operator.Precedence() == token.EQL.Precedence() }
+
+func isCondition(e ast.Expr) bool {
+	switch e := e.(type) {
+	case *ast.UnaryExpr:
+		return e.Op == token.NOT
+	case *ast.BinaryExpr:
+		return e.Op == token.LAND || e.Op == token.LOR || isComparison(e.Op)
+	}
+	return false
+}
+
+// truth returns a condition's value.
+func (b *builder) truth(e ast.Expr) *Place {
+	result, yes, no, done := b.temporary(), &block{}, &block{}, &block{}
+	b.condition(e, yes, no)
+	b.begin(yes)
+	b.emit(InstructionSet{To: *result, Value: ScalarNonzero{}})
+	b.jump(done)
+	b.begin(no)
+	b.emit(InstructionSet{To: *result, Value: ScalarZero{}})
+	b.enter(done)
+	return result
+}
+
+// condition jumps to yes or no.
+func (b *builder) condition(e ast.Expr, yes, no *block) {
+	e = ast.Unparen(e)
+	binary, _ := e.(*ast.BinaryExpr)
+	switch {
+	case !isCondition(e) || b.IsConstant(e):
+		b.branch(b.value(e), TestFilled{}, yes, TestEmpty{}, no)
+	case binary == nil:
+		b.condition(e.(*ast.UnaryExpr).X, no, yes)
+	case binary.Op == token.LAND:
+		second := &block{}
+		b.condition(binary.X, second, no)
+		b.begin(second)
+		b.condition(binary.Y, yes, no)
+	case binary.Op == token.LOR:
+		second := &block{}
+		b.condition(binary.X, yes, second)
+		b.begin(second)
+		b.condition(binary.Y, yes, no)
+	case b.IsEmpty(binary.X) || b.IsConstant(binary.X):
+		b.comparison(b.operand(binary.Y), mirrored[binary.Op], binary.X, yes, no)
+	default:
+		b.comparison(b.operand(binary.X), binary.Op, binary.Y, yes, no)
+	}
+}
+
+var mirrored = map[token.Token]token.Token{
+	token.EQL: token.EQL, token.NEQ: token.NEQ,
+	token.LSS: token.GTR, token.GTR: token.LSS,
+	token.LEQ: token.GEQ, token.GEQ: token.LEQ,
+}
+
+func (b *builder) operand(e ast.Expr) *Place {
+	defer func(was bool) { b.isComparing = was }(b.isComparing)
+	b.isComparing = true
+	return b.value(e)
+}
+
+// comparison jumps to yes or no by `left operator right`.
+func (b *builder) comparison(left *Place, operator token.Token, right ast.Expr, yes, no *block) {
+	limit := b.Info.Types[right].Value
+	switch {
+	case operator == token.NEQ:
+		b.comparison(left, token.EQL, right, no, yes)
+	case operator == token.EQL && b.IsEmpty(right):
+		b.branch(left, TestEmpty{}, yes, TestFilled{}, no)
+	case limit == nil:
+		b.compare(left, b.operand(right))
+		b.jump(yes, no)
+	case operator == token.EQL && limit.Kind() == constant.Bool:
+		b.branch(left, TestFilled{}, yes, TestEmpty{}, no)
+	case operator == token.EQL:
+		number := b.constantNumber(limit)
+		b.branch(left, TestEquals{Value: number}, yes, TestDiffers{Value: number}, no)
+	case frontend.Holds(frontend.Zero(limit), operator, limit):
+		b.branch(left, nil, yes, TestFilled{}, no)
+	default:
+		b.branch(left, TestFilled{}, yes, nil, no)
+	}
+}
+
+func (b *builder) compare(values ...*Place) {
+	for _, value := range values {
+		if value != nil {
+			b.emit(InstructionCompare{Place: *value})
+		}
+	}
+}
+
+// branch jumps to each target on the paths where the value passes its test, if it has one.
+func (b *builder) branch(value *Place, yesTest Test, yes *block, noTest Test, no *block) {
+	from := b.open()
+	way := func(test Test, target *block) *block {
+		if value == nil || test == nil {
+			return target
+		}
+		b.begin(&block{next: []*block{target}})
+		b.assume(value, test)
+		return b.current
+	}
+	from.next = []*block{way(yesTest, yes), way(noTest, no)}
+	b.current = nil
+}
+
+func (b *builder) assume(value *Place, test Test) {
+	if value != nil {
+		b.emit(InstructionAssume{Place: *value, Test: test})
+	}
 }
 
 // Statements
@@ -416,7 +583,22 @@ func (b *builder) statement(s ast.Stmt) {
 		b.store(s.X, b.destination(s.X), nil)
 	case *ast.ReturnStmt:
 		b.evaluate(s.Results...)
+		b.jump(b.exit)
+	case *ast.IfStmt:
+		b.ifStatement(s)
 	}
+}
+
+func (b *builder) ifStatement(s *ast.IfStmt) {
+	yes, no, done := &block{}, &block{}, &block{}
+	b.statement(s.Init)
+	b.condition(s.Cond, yes, no)
+	b.begin(yes)
+	b.statement(s.Body)
+	b.jump(done)
+	b.begin(no)
+	b.statement(s.Else)
+	b.enter(done)
 }
 
 func (b *builder) statements(list []ast.Stmt) {

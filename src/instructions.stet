@@ -2,7 +2,7 @@
 import ./memory { Address, Memory, Part, Value }
 import ./program { Instruction, Place, Scalar }
 
-pub type Outcome = continued | fault(operation: Size)
+pub type Outcome = continued | ended | fault(operation: Size)
 
 table known_value(scalar: Scalar) -> Value? {
   :unknown          => none
@@ -32,6 +32,9 @@ pub fn run(instruction: Instruction, edit memory: Memory) -> Outcome {
       memory.write(Address { root: to }, memory.read(from).filter(part => part.value.is_empty()))
     }
     :need(place, operation) => if memory.value_of(place) == :missing { return :fault(operation) }
+    :assume(place, test) => if not memory.assume(place, test) { return :ended }
+    // There's no telling which way such a check goes, so it's trusted.
+    :compare(place) => if memory.read(place).any(part => part.value is :missing) { return :ended }
   }
 
   :continued

@@ -6,6 +6,7 @@ import ./golang { Golang, SyntaxErrors }
 import ./program { Program }
 import ./report
 import ./requirements
+import ./search { Code }
 import ./sources
 
 // Finds the places in Go code that build a struct without a field that it needs.
@@ -44,7 +45,7 @@ fn main() -> u8 {
 
   for message in program.type_errors { complain(message) }
   if options.requirements {
-    lines = requirements.learn(program).map(each => report.of_requirement(program, each))
+    lines = requirements.learn(Code.new(program)).map(each => report.of_requirement(program, each))
     io.write_stdout(lines.join("")) catch e {
       complain("the output is incomplete: {e.unquoted()}")
       return incomplete

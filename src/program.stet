@@ -29,8 +29,11 @@ pub type Instruction =
   | allocate(to: Variable)
   | scale(to: Variable, from: Place)  // The result is empty if the operand is.
   | need(place: Place, operation: Size)
+  | assume(place: Place, test: Test)
+  | compare(place: Place)  // It's checked against something that isn't a constant.
 
-pub data Block { instructions: List<Instruction> }
+// Any of the next blocks may follow. If there's none, the path ends.
+pub data Block { instructions: List<Instruction>, next: List<Size> }
 
 pub data Receiver { owner: Size, is_pointer: Bool }
 
@@ -42,6 +45,9 @@ pub data Function {
   result_count: Size,
   blocks: List<Block>,
 }
+
+// A function starts at its first block. It returns by going to its last, which is empty.
+pub fn Function.exit(self) -> Size { @blocks.size - 1 }
 
 // A struct that's held by value is listed by its own fields, such as stats.seen, whose `path` has
 // two ids. A field can fail if its type is one that some Hazard applies to.

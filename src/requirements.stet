@@ -1,7 +1,7 @@
 // Learns which fields each method can't do without.
-import ./instructions
 import ./memory { Address, Memory, Part }
-import ./program { Field, Program, Receiver }
+import ./program { Field, Receiver }
+import ./search { Code, Search }
 
 pub data Requirement { method: Size, field: Text, operation: Size }
 
@@ -14,18 +14,15 @@ fn receiver_without(field: Field, receiver: Receiver) -> Memory {
   entry
 }
 
-pub fn learn(program: Program) -> List<Requirement> {
+pub fn learn(code: Code) -> List<Requirement> {
   var requirements = List<Requirement>()
-  for method, function in program.functions {
+  for method, function in code.program.functions {
     receiver = function.receiver else continue
-    for field in program.structs[receiver.owner].fields {
+    for field in code.program.structs[receiver.owner].fields {
       if not field.can_fail { continue }
-      var memory = receiver_without(field, receiver)
-      for instruction in function.blocks[0].instructions {
-        :fault(operation) = instructions.run(instruction, edit memory) else continue
-        requirements.push(Requirement { method, field: field.name, operation })
-        break
-      }
+      var paths = Search.new()
+      fault = paths.follow(code, method, receiver_without(field, receiver)) else continue
+      requirements.push(Requirement { method, field: field.name, operation: fault.operation })
     }
   }
 

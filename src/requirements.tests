@@ -14,8 +14,8 @@ const controller = `
 
 // Returns each requirement of these declarations, as in "C.M m".
 fn learned(declarations: Str) -> List<Text> {
-  code = samples.translated("{controller}\n{declarations}")
-  learn(code).map(each => "{code.functions[each.method].name} {each.field}")
+  code = Code.new(samples.translated("{controller}\n{declarations}"))
+  learn(code).map(each => "{code.program.functions[each.method].name} {each.field}")
 }
 
 // Returns the fields that a method with this body requires.
@@ -60,4 +60,43 @@ test "a field that's filled in first isn't required" {
 test "filling in a field too late, or in a copy, doesn't help" {
   expect required("x /= c.n; c.n = 1") == "n"
   expect required("d := *c; d.n = 4; x /= c.n") == "n"
+}
+
+test "a field that's checked first isn't required" {
+  expect required(
+    each(
+      `if c.m != nil { c.m[x] = 1 }`,
+      `if nil == c.m { return }; c.m[x] = 1`,
+      `if c.m == nil { c.m = make(map[int]int) }; c.m[x] = 1`,
+      `if m := c.m; m != nil { c.m[x] = 1 }`,
+      `ok := c.m != nil && x > 0; if ok { c.m[x] = 1 }`,
+      `if ok := c.m == nil; ok == false { c.m[x] = 1 }`,
+      `if !(c.m == nil || c.n == 0) { c.m[x/c.n] = 1 }`,
+      `if c.n > 0 { x /= c.n }`,
+      `if c.n < 1 { c.n = 1 }; x /= c.n`,
+      `if 2 <= c.n { x /= c.n }`,
+      `if c.n == 8 { x /= c.n }`,
+      `if c.n < x { c.n = x }; x /= c.n`,
+      `if x < c.n-1 { x /= c.n }`,
+      `_ = c.n != 0 && x/c.n > 1`,
+      `if c.on { c.n = 2 }; if c.on { x /= c.n }`,
+      `if x > 0 { c.n = 1 } else { c.n = 2 }; x /= c.n`,
+    )
+  ) == ""
+}
+
+test "a check that lets the empty value through doesn't help" {
+  expect required(
+    each(
+      `if c.n == 0 { x /= c.n }`,
+      `if c.n == 0 { x = 1 }; x /= c.n`,
+      `if c.n >= 0 { x /= c.n }`,
+      `if c.n != 8 { x /= c.n }`,
+      `if c.n != 0 || c.on { x /= c.n }`,
+      `if c.m != nil { x /= c.n }`,
+      `if x > 0 { c.n = 1 }; x /= c.n`,
+      `x /= c.n; if c.n == 0 { return }`,
+      `if x/c.n > x { return }`,
+    )
+  ) == "n"
 }

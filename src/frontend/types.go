@@ -36,6 +36,11 @@ func (c *Code) IsEmpty(e ast.Expr) bool {
 	return value.IsNil() || value.Value != nil && constant.Compare(value.Value, token.EQL, Zero(value.Value))
 }
 
+// Holds compares two constants by < or the like. It's false for kinds that have no order, as after a type error.
+func Holds(x constant.Value, operator token.Token, y constant.Value) bool {
+	return y.Kind() != constant.Complex && y.Kind() != constant.Bool && constant.Compare(x, operator, y)
+}
+
 // Zero returns the empty constant of the same kind.
 func Zero(like constant.Value) constant.Value {
 	switch like.Kind() {

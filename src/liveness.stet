@@ -1,0 +1,49 @@
+// Finds the variables that may still be read, so that the others can be forgotten.
+import ./program { Block, Function, Instruction, Place, Variable }
+
+// Writing to part of a variable, or through it, still depends on the rest.
+fn note_write(edit live: Set<Variable>, place: Place) {
+  if place.steps.is_empty() { live.swap_remove(place.variable) } else { live.add(place.variable) }
+}
+
+fn step_back(edit live: Set<Variable>, instruction: Instruction) {
+  match instruction {
+    :assign(to, from) => {
+      note_write(edit live, to)
+      live.add(from.variable)
+    }
+    :set(to, _) => note_write(edit live, to)
+    :allocate(to) => live.swap_remove(to)
+    :point(to, from) | :scale(to, from) => {
+      live.swap_remove(to)
+      live.add(from.variable)
+    }
+    :need(place, _) | :assume(place, _) | :compare(place) => live.add(place.variable)
+  }
+}
+
+fn live_before(block: Block, live_at: [List<Variable>]) -> Set<Variable> {
+  var live = Set<Variable>()
+  for next in block.next { live.extend(live_at[next]) }
+  for instruction in reverse block.instructions { step_back(edit live, instruction) }
+  live
+}
+
+// Returns the live variables at the start of each block. Callers read the parameters and results.
+pub fn live_variables(function: Function) -> List<List<Variable>> {
+  var live_at = List.filled(function.blocks.size, List<Variable>()), is_changing = true
+  live_at[function.exit()] =
+    List.filled_by(function.parameter_count + function.result_count, at => at)
+  while is_changing {
+    is_changing = false
+    for at in reverse 0..function.exit() {
+      live = live_before(function.blocks[at], live_at)
+      if live.size > live_at[at].size {
+        live_at[at] = live.keys()
+        is_changing = true
+      }
+    }
+  }
+
+  live_at
+}
