@@ -189,8 +189,12 @@ type builder struct {
 	blocks         []*block
 	current        *block
 	exit           *block
-	isComparing    bool // whether this is an operand of a comparison
+	labels         map[string]*label
+	nearest        label // where a break, continue or fallthrough with no label goes
+	isComparing    bool  // whether this is an operand of a comparison
 }
+
+type label struct{ start, breakTo, continueTo, nextCase *block }
 
 type block struct {
 	Block
@@ -205,7 +209,7 @@ func (t *translator) newBuilder(index int, signature *types.Signature, hasReceiv
 		b.parameterCount++
 	}
 	b.variableCount = b.parameterCount + signature.Results().Len()
-	b.exit = &block{}
+	b.exit, b.labels = &block{}, map[string]*label{}
 	b.begin(&block{})
 	return b
 }
@@ -229,6 +233,8 @@ func (b *builder) body(name string, body *ast.BlockStmt) {
 func (b *builder) finish(name string) {
 	b.enter(b.exit)
 	for _, each := range b.blocks {
+		// A goto to a label that isn't defined is a type error, and leads nowhere.
+		each.next = slices.DeleteFunc(each.next, func(next *block) bool { return next == nil || b.blocks[next.index] != next })
 		each.Next = mapped(each.next, func(next *block) int { return next.index })
 	}
 	b.program.Functions[b.index] = Function{
@@ -586,6 +592,171 @@ func (b *builder) statement(s ast.Stmt) {
 		b.jump(b.exit)
 	case *ast.IfStmt:
 		b.ifStatement(s)
+	case *ast.SendStmt:
+		b.evaluate(s.Chan, s.Value)
+	case *ast.BranchStmt:
+		b.branchStatement(s)
+	case *ast.LabeledStmt:
+		named := b.label(s.Label)
+		b.enter(named.start)
+		if !b.breakable(s.Stmt, named) {
+			b.statement(s.Stmt)
+		}
+	default:
+		b.breakable(s, &label{})
+	}
+}
+
+func (b *builder) label(name *ast.Ident) *label {
+	if b.labels[name.Name] == nil {
+		b.labels[name.Name] = &label{start: &block{}}
+	}
+	return b.labels[name.Name]
+}
+
+func (b *builder) branchStatement(s *ast.BranchStmt) {
+	to := &b.nearest
+	if s.Label != nil {
+		to = b.label(s.Label)
+	}
+	switch s.Tok {
+	case token.BREAK:
+		b.jump(to.breakTo)
+	case token.CONTINUE:
+		b.jump(to.continueTo)
+	case token.FALLTHROUGH:
+		b.jump(to.nextCase)
+	case token.GOTO:
+		b.jump(to.start)
+	}
+}
+
+// breakable translates a loop, a switch or a select. It returns false for any other statement.
+func (b *builder) breakable(s ast.Stmt, named *label) bool {
+	defer func(outer label) { b.nearest = outer }(b.nearest)
+	named.breakTo, named.continueTo = &block{}, &block{}
+	b.nearest.breakTo = named.breakTo
+	switch s := s.(type) {
+	case *ast.ForStmt:
+		b.nearest.continueTo = named.continueTo
+		b.forStatement(s)
+	case *ast.RangeStmt:
+		b.nearest.continueTo = named.continueTo
+		b.rangeStatement(s)
+	case *ast.SwitchStmt:
+		b.switchStatement(s)
+	case *ast.TypeSwitchStmt:
+		b.typeSwitch(s)
+	case *ast.SelectStmt:
+		b.selectStatement(s)
+	default:
+		return false
+	}
+	b.begin(named.breakTo)
+	return true
+}
+
+func (b *builder) forStatement(s *ast.ForStmt) {
+	head, body := &block{}, &block{}
+	b.statement(s.Init)
+	b.enter(head)
+	if s.Cond != nil {
+		b.condition(s.Cond, body, b.nearest.breakTo)
+	}
+	b.enter(body)
+	b.statement(s.Body)
+	b.enter(b.nearest.continueTo)
+	b.statement(s.Post)
+	b.jump(head)
+}
+
+func (b *builder) rangeStatement(s *ast.RangeStmt) {
+	body, done, items := &block{}, b.nearest.breakTo, b.value(s.X)
+	switch b.TypeOf(s.X).Underlying().(type) {
+	case *types.Slice:
+		// A slice's value stands for its length, so one that's filled has an item.
+		b.branch(items, TestFilled{}, body, TestEmpty{}, done)
+	case *types.Map, *types.Basic:
+		b.branch(items, TestFilled{}, body, nil, done)
+	default:
+		b.jump(body, done)
+	}
+	b.begin(body)
+	for _, target := range []ast.Expr{s.Key, s.Value} {
+		if target != nil {
+			b.store(target, b.destination(target), nil)
+		}
+	}
+	b.statement(s.Body)
+	b.enter(b.nearest.continueTo)
+	b.jump(body, done)
+}
+
+// cases translates a switch's clauses. match jumps to yes or no for one item of a clause's list.
+func (b *builder) cases(clauses []ast.Stmt, match func(item ast.Expr, yes, no *block)) {
+	bodies := mapped(clauses, func(ast.Stmt) *block { return &block{} })
+	otherwise := b.nearest.breakTo
+	for i, clause := range clauses {
+		list := clause.(*ast.CaseClause).List
+		if list == nil {
+			otherwise = bodies[i]
+		}
+		for _, item := range list {
+			no := &block{}
+			match(item, bodies[i], no)
+			b.begin(no)
+		}
+	}
+	b.jump(otherwise)
+	bodies = append(bodies, nil)
+	for i, clause := range clauses {
+		b.begin(bodies[i])
+		if variable, _ := b.Info.Implicits[clause].(*types.Var); variable != nil {
+			b.declare(variable, nil)
+		}
+		b.nearest.nextCase = bodies[i+1]
+		b.statements(clause.(*ast.CaseClause).Body)
+		b.jump(b.nearest.breakTo)
+	}
+}
+
+func (b *builder) switchStatement(s *ast.SwitchStmt) {
+	b.statement(s.Init)
+	if s.Tag == nil || b.IsConstant(s.Tag) && b.Info.Types[s.Tag].Value.ExactString() == "true" {
+		b.cases(s.Body.List, b.condition)
+		return
+	}
+	tag := b.operand(s.Tag)
+	b.cases(s.Body.List, func(item ast.Expr, yes, no *block) { b.comparison(tag, token.EQL, item, yes, no) })
+}
+
+func (b *builder) typeSwitch(s *ast.TypeSwitchStmt) {
+	b.statement(s.Init)
+	var assertion ast.Expr
+	switch guard := s.Assign.(type) {
+	case *ast.AssignStmt:
+		assertion = guard.Rhs[0]
+	case *ast.ExprStmt:
+		assertion = guard.X
+	}
+	subject := b.value(assertion.(*ast.TypeAssertExpr).X)
+	b.cases(s.Body.List, func(item ast.Expr, yes, no *block) {
+		if b.IsEmpty(item) {
+			b.branch(subject, TestEmpty{}, yes, TestFilled{}, no)
+		} else {
+			b.branch(subject, TestFilled{}, yes, nil, no)
+		}
+	})
+}
+
+func (b *builder) selectStatement(s *ast.SelectStmt) {
+	bodies := mapped(s.Body.List, func(ast.Stmt) *block { return &block{} })
+	b.jump(bodies...)
+	for i, clause := range s.Body.List {
+		b.begin(bodies[i])
+		b.statement(clause.(*ast.CommClause).Comm)
+		b.statements(clause.(*ast.CommClause).Body)
+		b.jump(b.nearest.breakTo)
 	}
 }
 

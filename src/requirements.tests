@@ -100,3 +100,42 @@ test "a check that lets the empty value through doesn't help" {
     )
   ) == "n"
 }
+
+test "loops, switches and jumps are followed to a use" {
+  expect required(
+    each(
+      `for i := 0; i < x; i++ { x /= c.n }`,
+      `for ; x > 0; x /= c.n {}`,
+      `for range c.items { c.n = 1 }; x /= c.n`,
+      `first := true; for { if !first { x /= c.n }; first = false }`,
+      `for { if x > 0 { break }; c.n = 1 }; x /= c.n`,
+      `outer: for { for { break outer } }; x /= c.n`,
+      `switch x { case 1: c.n = 1; case 2: c.n = 2 }; x /= c.n`,
+      `switch { case c.n == 0: fallthrough; case c.n > 0: x /= c.n }`,
+      `switch c.n { default: x /= c.n; case 1, 2: }`,
+      `switch any(x).(type) { case int: x /= c.n }`,
+      `ready := make(chan int); select { case ready <- x / c.n: default: }`,
+      `if c.n == 0 { goto use }; return; use: x /= c.n`,
+    )
+  ) == "n"
+}
+
+test "loops, switches and jumps can check or fill in a field" {
+  expect required(
+    each(
+      `for key := range c.m { c.m[key] = 1 }`,
+      `for range c.n { x /= c.n }`,
+      `for i := 0; i < c.n; i++ { x /= c.n }`,
+      `for c.n == 0 { c.n = x }; x /= c.n`,
+      `for range c.items { if c.n == 0 { continue }; x /= c.n }`,
+      `for range c.items { switch c.n { case 0: continue }; x /= c.n }`,
+      `outer: for { for c.n == 0 { continue outer }; x /= c.n }`,
+      `for _, c.n = range c.items { x /= c.n }`,
+      `switch c.n { case 0: default: x /= c.n }`,
+      `switch c.n { case 1, 2: x /= c.n }`,
+      `switch { case c.n <= 0: c.n = 1; fallthrough; default: x /= c.n }`,
+      `select { case c.n = <-make(chan int): }; x /= c.n`,
+      `if c.n == 0 { goto end }; x /= c.n; end:`,
+    )
+  ) == ""
+}
