@@ -396,11 +396,54 @@ func (b *builder) value(e ast.Expr) *Place {
 	case *ast.BinaryExpr:
 		return b.arithmetic(e, b.value(e.X))
 	case *ast.IndexExpr:
+		if _, is := b.isMapItem(e); is {
+			return b.values(e, 1)[0]
+		}
 		b.evaluate(e.X, e.Index)
 	case *ast.SliceExpr:
 		b.evaluate(e.X, e.Low, e.High, e.Max)
+	case *ast.CompositeLit:
+		return b.literal(e)
+	case *ast.CallExpr, *ast.TypeAssertExpr:
+		return b.values(e, 1)[0]
 	}
 	return nil
+}
+
+// values translates an expression that may have several results, and returns count of them.
+func (b *builder) values(e ast.Expr, count int) []*Place {
+	var values []*Place
+	switch e := ast.Unparen(e).(type) {
+	case *ast.CallExpr:
+		values = b.call(e)
+	case *ast.IndexExpr:
+		source := b.value(e.X)
+		b.evaluate(e.Index)
+		values = []*Place{b.lookUp(source), b.lookUp(source)}
+	case *ast.TypeAssertExpr:
+		values = []*Place{nil, b.lookUp(b.value(e.X))}
+	default:
+		b.evaluate(e)
+	}
+	return append(values, make([]*Place, count)...)[:count]
+}
+
+// valueList translates the right side of an assignment, or the like, and returns count values.
+func (b *builder) valueList(sources []ast.Expr, count int) []*Place {
+	if len(sources) == 1 && count > 1 {
+		return b.values(sources[0], count)
+	}
+	values := mapped(sources, b.value)
+	return append(values, make([]*Place, count)...)[:count]
+}
+
+func (b *builder) lookUp(source *Place) *Place {
+	if source == nil {
+		return nil
+	}
+	result := b.temporary()
+	b.emit(InstructionLookUp{To: result.Variable, From: *source})
+	return result
 }
 
 // evaluate translates expressions just for their effects.
@@ -458,6 +501,129 @@ func (b *builder) arithmetic(e *ast.BinaryExpr, left *Place) *Place {
 	return nil
 }
 
+// New values
+
+func (b *builder) zero(t types.Type) *Place {
+	if index, isStruct := b.structIndex(t); isStruct {
+		result := b.temporary()
+		b.emit(InstructionBuild{To: result.Variable, Owner: index})
+		return result
+	}
+	return b.scalar(ScalarZero{})
+}
+
+func (b *builder) literal(e *ast.CompositeLit) *Place {
+	// In []*T{{…}}, the inner literal's type is the pointer.
+	t, isPointer := frontend.Pointee(b.TypeOf(e))
+	var result *Place
+	if fields, isStruct := t.Underlying().(*types.Struct); isStruct {
+		result = b.structLiteral(e, t, fields)
+	} else {
+		result = b.collection(e, t)
+	}
+	if isPointer {
+		return b.allocate(result)
+	}
+	return result
+}
+
+func (b *builder) structLiteral(e *ast.CompositeLit, t types.Type, fields *types.Struct) *Place {
+	var given []int
+	var values []*Place
+	for i, element := range e.Elts {
+		var field *types.Var
+		if pair, isKeyed := element.(*ast.KeyValueExpr); isKeyed {
+			name, _ := pair.Key.(*ast.Ident)
+			field, _ = b.Info.Uses[name].(*types.Var)
+			element = pair.Value
+		} else if i < fields.NumFields() {
+			field = fields.Field(i)
+		}
+		// Writing nil or 0 is the same as leaving the field out.
+		if field != nil && !b.IsEmpty(element) {
+			given, values = append(given, b.fieldID(field)), append(values, b.value(element))
+		}
+	}
+	result := b.zero(t)
+	for i, field := range given {
+		b.assign(follow(result, StepField{Value: field}), values[i])
+	}
+	return result
+}
+
+func (b *builder) collection(e *ast.CompositeLit, t types.Type) *Place {
+	for _, element := range e.Elts {
+		if pair, isKeyed := element.(*ast.KeyValueExpr); isKeyed {
+			b.evaluate(pair.Key)
+			element = pair.Value
+		}
+		b.evaluate(element)
+	}
+	if frontend.Is[*types.Map](t) || frontend.Is[*types.Slice](t) && len(e.Elts) > 0 {
+		return b.scalar(ScalarNonzero{})
+	}
+	return nil
+}
+
+// Calls
+
+func (b *builder) call(e *ast.CallExpr) []*Place {
+	switch kind := b.Info.Types[e.Fun]; {
+	case kind.IsType() && len(e.Args) == 1:
+		return []*Place{b.conversion(e.Args[0], kind.Type)}
+	case kind.IsBuiltin() && len(e.Args) > 0:
+		return []*Place{b.builtin(e)}
+	}
+	b.evaluate(e.Fun)
+	b.evaluate(e.Args...)
+	return nil
+}
+
+func (b *builder) conversion(e ast.Expr, to types.Type) *Place {
+	value, from := b.value(e), b.TypeOf(e)
+	switch {
+	case frontend.IsNumber(from) && frontend.IsNumber(to):
+		return b.scale(value)
+	case b.IsEmpty(e) || types.Identical(from.Underlying(), to.Underlying()):
+		return value
+	}
+	return nil
+}
+
+func (b *builder) builtin(e *ast.CallExpr) *Place {
+	first := e.Args[0]
+	switch frontend.CalledName(e) {
+	case "new":
+		if b.Info.Types[first].IsType() {
+			return b.allocate(b.zero(b.TypeOf(first)))
+		}
+		return b.allocate(b.value(first))
+	case "make":
+		b.evaluate(e.Args[1:]...)
+		if frontend.Is[*types.Slice](b.TypeOf(first)) {
+			return nil
+		}
+		return b.scalar(ScalarNonzero{})
+	case "len":
+		if frontend.Is[*types.Slice](b.TypeOf(first)) {
+			return b.value(first)
+		} else if frontend.Is[*types.Map](b.TypeOf(first)) {
+			return b.lookUp(b.value(first))
+		}
+	case "append":
+		if len(e.Args) > 1 && !e.Ellipsis.IsValid() {
+			b.evaluate(e.Args...)
+			return b.scalar(ScalarNonzero{})
+		}
+	case "panic":
+		b.evaluate(first)
+		b.jump()
+		return nil
+	}
+	b.evaluate(e.Args...)
+	return nil
+}
+
 // Conditions
 
 func isComparison(operator token.Token) bool { return operator.Precedence() == token.EQL.Precedence() }
@@ -504,10 +670,19 @@ func (b *builder) condition(e ast.Expr, yes, no *block) {
 		b.condition(binary.X, yes, second)
 		b.begin(second)
 		b.condition(binary.Y, yes, no)
-	case b.IsEmpty(binary.X) || b.IsConstant(binary.X):
-		b.comparison(b.operand(binary.Y), mirrored[binary.Op], binary.X, yes, no)
 	default:
-		b.comparison(b.operand(binary.X), binary.Op, binary.Y, yes, no)
+		left, operator, right := binary.X, binary.Op, binary.Y
+		if b.IsEmpty(left) || b.IsConstant(left) {
+			left, operator, right = right, mirrored[operator], left
+		}
+		if holdsIfEmpty, is := b.IsEmptinessTest(left, operator, right); is {
+			if holdsIfEmpty {
+				yes, no = no, yes
+			}
+			b.branch(b.value(left), TestFilled{}, yes, TestEmpty{}, no)
+		} else {
+			b.comparison(b.operand(left), operator, right, yes, no)
+		}
 	}
 }
 
@@ -590,6 +765,8 @@ func (b *builder) statement(s ast.Stmt) {
 	case *ast.ReturnStmt:
 		b.evaluate(s.Results...)
 		b.jump(b.exit)
+	case *ast.DeclStmt:
+		b.declaration(s.Decl.(*ast.GenDecl))
 	case *ast.IfStmt:
 		b.ifStatement(s)
 	case *ast.SendStmt:
@@ -823,14 +1000,28 @@ func (b *builder) assignment(s *ast.AssignStmt) {
 
 func (b *builder) assignAll(targets, sources []ast.Expr) {
 	destinations := mapped(targets, b.destination)
-	values := make([]*Place, len(targets))
-	for i, source := range sources[:min(len(sources), len(targets))] {
-		values[i] = b.value(source)
-		if len(targets) > 1 {
-			values[i] = b.snapshot(values[i])
-		}
+	values := b.valueList(sources, len(targets))
+	if len(sources) > 1 {
+		values = mapped(values, b.snapshot)
 	}
 	for i, target := range targets {
 		b.store(target, destinations[i], values[i])
+	}
+}
+
+func (b *builder) declaration(d *ast.GenDecl) {
+	if d.Tok != token.VAR {
+		return
+	}
+	for _, spec := range d.Specs {
+		spec := spec.(*ast.ValueSpec)
+		names := mapped(spec.Names, func(name *ast.Ident) ast.Expr { return name })
+		if len(spec.Values) > 0 {
+			b.assignAll(names, spec.Values)
+			continue
+		}
+		for _, name := range names {
+			b.store(name, nil, b.zero(b.TypeOf(name)))
+		}
 	}
 }

@@ -1,6 +1,6 @@
 // What each instruction does to what's known.
 import ./memory { Address, Memory, Part, Value }
-import ./program { Instruction, Place, Scalar }
+import ./program { Instruction, Place, Program, Scalar }
 
 pub type Outcome = continued | ended | fault(operation: Size)
 
@@ -17,7 +17,7 @@ fn store(edit memory: Memory, place: Place, parts: [Part]) {
   if memory.locate(place) is some(address) { memory.write(address, parts) }
 }
 
-pub fn run(instruction: Instruction, edit memory: Memory) -> Outcome {
+pub fn run(program: Program, instruction: Instruction, edit memory: Memory) -> Outcome {
   match instruction {
     :assign(to, from) => store(edit memory, to, memory.read(from))
     :set(to, scalar) => store(edit memory, to, single(known_value(scalar)))
@@ -30,6 +30,14 @@ pub fn run(instruction: Instruction, edit memory: Memory) -> Outcome {
     }
     :scale(to, from) => {
       memory.write(Address { root: to }, memory.read(from).filter(part => part.value.is_empty()))
+    }
+    :look_up(to, from) => {
+      is_empty = memory.value_of(from) is some(value) and value.is_empty()
+      memory.write(Address { root: to }, single(if is_empty { :zero } else { none }))
+    }
+    :build(to, owner) => {
+      parts = program.structs[owner].fields.map(field => Part { fields: field.path, value: :zero })
+      memory.write(Address { root: to }, parts)
     }
     :need(place, operation) => if memory.value_of(place) == :missing { return :fault(operation) }
     :assume(place, test) => if not memory.assume(place, test) { return :ended }

@@ -13,8 +13,8 @@ fn step_back(edit live: Set<Variable>, instruction: Instruction) {
       live.add(from.variable)
     }
     :set(to, _) => note_write(edit live, to)
-    :allocate(to) => live.swap_remove(to)
-    :point(to, from) | :scale(to, from) => {
+    :allocate(to) | :build(to, _) => live.swap_remove(to)
+    :point(to, from) | :scale(to, from) | :look_up(to, from) => {
       live.swap_remove(to)
       live.add(from.variable)
     }

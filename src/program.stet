@@ -27,7 +27,9 @@ pub type Instruction =
   | set(to: Place, value: Scalar)
   | point(to: Variable, at: Place)
   | allocate(to: Variable)
-  | scale(to: Variable, from: Place)  // The result is empty if the operand is.
+  | scale(to: Variable, from: Place)    // The result is empty if the operand is.
+  | look_up(to: Variable, from: Place)  // The same, but the result is never to blame for a fault.
+  | build(to: Variable, owner: Size)    // A struct with every field empty.
   | need(place: Place, operation: Size)
   | assume(place: Place, test: Test)
   | compare(place: Place)  // It's checked against something that isn't a constant.

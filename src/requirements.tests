@@ -139,3 +139,38 @@ test "loops, switches and jumps can check or fill in a field" {
     )
   ) == ""
 }
+
+test "uses are found inside conversions, literals and builtins" {
+  expect required(
+    each(
+      `_ = int64(x) / int64(c.n)`,
+      `var n = c.n; c.items = make([]int, x/n)`,
+      `c.items = append(c.items, x/c.n)`,
+      `_ = map[int][]int{1: {x / c.n}}`,
+      `d := &C{n: c.n}; x /= d.n`,
+      `panic(x / c.n)`,
+      `if len(c.items) > 1 { c.n = 1 }; if len(c.items) > 0 { x /= c.n }`,
+    )
+  ) == "n"
+}
+
+test "a length, a lookup or a panic can be the check" {
+  expect required(
+    each(
+      `if len(c.m) > 0 { c.m[x] = 1 }`,
+      `if len(c.m) == 0 { c.m = map[int]int{} }; c.m[x] = 1`,
+      `if count, ok := c.m[x]; ok { c.m[x] = count + 1 }`,
+      `if c.m[x] > 0 { c.m[x]-- }`,
+      `if c.m == nil { panic("no map") }; c.m[x] = 1`,
+      `if float64(c.n) > 0.5 { x /= c.n }`,
+      `x /= max(c.n, 1)`,
+      `if len(c.items) > 0 { c.n = 1 }; for range c.items { x /= c.n }`,
+      `var problems []int; if c.n == 0 { problems = append(problems, 1) }; if len(problems) < 1 { x /= c.n }`,
+      `*c = C{n: 1}; x /= c.n`,
+    )
+  ) == ""
+}
+
+test "what's read from an empty map isn't blamed on the map" {
+  expect required(each(`x /= c.m[x]`, `x /= len(c.m)`)) == ""
+}

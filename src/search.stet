@@ -58,7 +58,7 @@ fn Search.visit(edit self, code: Code, index: Size) {
   block = code.program.functions[@runs[run].function].blocks[@states[index].block]
   var memory = copy @states[index].memory
   for instruction in block.instructions {
-    match instructions.run(instruction, edit memory) {
+    match instructions.run(code.program, instruction, edit memory) {
       :continued => {}
       :ended => return
       :fault(operation) => {

@@ -36,6 +36,30 @@ func (c *Code) IsEmpty(e ast.Expr) bool {
 	return value.IsNil() || value.Value != nil && constant.Compare(value.Value, token.EQL, Zero(value.Value))
 }
 
+// IsEmptinessTest recognizes len(x) > 0, len(x) < 1 and the like. Since a length is never negative,
+// they ask only whether it's zero.
+func (c *Code) IsEmptinessTest(left ast.Expr, operator token.Token, right ast.Expr) (holdsIfEmpty, is bool) {
+	call, isCall := ast.Unparen(left).(*ast.CallExpr)
+	limit := c.Info.Types[right].Value
+	if !isCall || CalledName(call) != "len" || !c.Info.Types[call.Fun].IsBuiltin() ||
+		limit == nil || !IsNumber(c.TypeOf(right)) || operator == token.EQL || operator == token.NEQ {
+		return false, false
+	}
+	holdsIfEmpty = Holds(constant.MakeInt64(0), operator, limit)
+	return holdsIfEmpty, holdsIfEmpty != Holds(constant.MakeInt64(1), operator, limit)
+}
+
+// CalledName returns the F in F(x) or p.F(x), or else "".
+func CalledName(call *ast.CallExpr) string {
+	switch function := ast.Unparen(call.Fun).(type) {
+	case *ast.Ident:
+		return function.Name
+	case *ast.SelectorExpr:
+		return function.Sel.Name
+	}
+	return ""
+}
+
 // Holds compares two constants by < or the like. It's false for kinds that have no order, as after a type error.
 func Holds(x constant.Value, operator token.Token, y constant.Value) bool {
 	return y.Kind() != constant.Complex && y.Kind() != constant.Bool && constant.Compare(x, operator, y)
@@ -58,9 +82,13 @@ func Is[T types.Type](t types.Type) bool {
 	return is
 }
 
-func IsInteger(t types.Type) bool {
-	basic, isBasic := t.Underlying().(*types.Basic)
-	return isBasic && basic.Info()&types.IsInteger != 0
+func IsInteger(t types.Type) bool { return isBasic(t, types.IsInteger) }
+
+func IsNumber(t types.Type) bool { return isBasic(t, types.IsNumeric) }
+
+func isBasic(t types.Type, kind types.BasicInfo) bool {
+	basic, is := t.Underlying().(*types.Basic)
+	return is && basic.Info()&kind != 0
 }
 
 // IsInterface is false for a type parameter, whose values needn't be interfaces.
