@@ -188,7 +188,8 @@ type builder struct {
 	variables      map[*types.Var]*Place
 	blocks         []*block
 	current        *block
-	exit           *block
+	results        []*Place // where a return statement puts its values
+	leave          *block   // where it goes then
 	labels         map[string]*label
 	nearest        label // where a break, continue or fallthrough with no label goes
 	isComparing    bool  // whether this is an operand of a comparison
@@ -209,7 +210,7 @@ func (t *translator) newBuilder(index int, signature *types.Signature, hasReceiv
 		b.parameterCount++
 	}
 	b.variableCount = b.parameterCount + signature.Results().Len()
-	b.exit, b.labels = &block{}, map[string]*label{}
+	b.leave, b.labels = &block{}, map[string]*label{}
 	b.begin(&block{})
 	return b
 }
@@ -226,12 +227,27 @@ func (b *builder) body(name string, body *ast.BlockStmt) {
 	for i := range parameters.Len() {
 		b.declare(parameters.At(i), &Place{Variable: b.parameterCount - parameters.Len() + i})
 	}
+	results := b.signature.Results()
+	for i := range results.Len() {
+		result := &Place{Variable: b.parameterCount + i}
+		if named := results.At(i); named.Name() != "" {
+			b.declare(named, b.zero(named.Type()))
+			result = b.variables[named]
+		}
+		b.results = append(b.results, result)
+	}
 	b.statement(body)
+	b.enter(b.leave)
+	for i, result := range b.results {
+		if results.At(i).Name() != "" {
+			b.assign(&Place{Variable: b.parameterCount + i}, result)
+		}
+	}
 	b.finish(name)
 }
 
 func (b *builder) finish(name string) {
-	b.enter(b.exit)
+	b.enter(&block{})
 	for _, each := range b.blocks {
 		// A goto to a label that isn't defined is a type error, and leads nowhere.
 		each.next = slices.DeleteFunc(each.next, func(next *block) bool { return next == nil || b.blocks[next.index] != next })
@@ -386,6 +402,9 @@ func (b *builder) value(e ast.Expr) *Place {
 	case *ast.ParenExpr:
 		return b.value(e.X)
 	case *ast.Ident:
+		if b.IsNamedError(e) {
+			return b.scalar(ScalarNonzero{})
+		}
 		return b.variables[b.Local(e)]
 	case *ast.SelectorExpr:
 		return b.selector(e)
@@ -456,6 +475,9 @@ func (b *builder) evaluate(expressions ...ast.Expr) {
 }
 
 func (b *builder) selector(e *ast.SelectorExpr) *Place {
+	if b.IsPackage(e.X) {
+		return b.value(e.Sel)
+	}
 	base := b.value(e.X)
 	if selection := b.Info.Selections[e]; selection != nil && selection.Kind() == types.FieldVal {
 		place, _ := b.fieldsFrom(base, b.TypeOf(e.X), selection.Index())
@@ -574,9 +596,89 @@ func (b *builder) call(e *ast.CallExpr) []*Place {
 	case kind.IsBuiltin() && len(e.Args) > 0:
 		return []*Place{b.builtin(e)}
 	}
-	b.evaluate(e.Fun)
-	b.evaluate(e.Args...)
-	return nil
+	results := b.invoke(b.prepare(e))
+	switch {
+	case b.calleeOf(b.Called(e)) != (CalleeUnknown{}):
+	case b.NeverReturns(e):
+		b.jump()
+	case b.MakesError(e):
+		return []*Place{b.scalar(ScalarNonzero{})}
+	}
+	return results
+}
+
+// invocation is a call whose function and arguments have been evaluated.
+type invocation struct {
+	callee      Callee
+	arguments   []*Place
+	resultCount int
+	position    Position
+}
+
+func (t *translator) calleeOf(function *types.Func) Callee {
+	if index, isTranslated := t.functions[function]; isTranslated {
+		return CalleeFunction{Value: index}
+	}
+	return CalleeUnknown{}
+}
+
+func (b *builder) prepare(e *ast.CallExpr) invocation {
+	call := invocation{callee: b.calleeOf(b.Called(e)), position: b.position(e)}
+	selector, _ := ast.Unparen(e.Fun).(*ast.SelectorExpr)
+	switch selection := b.Info.Selections[selector]; {
+	case selection != nil && selection.Kind() == types.MethodVal:
+		call.arguments = []*Place{b.receiverFor(b.value(selector.X), b.TypeOf(selector.X), selection)}
+	case selection != nil || b.Called(e) == nil:
+		call.callee = CalleeUnknown{}
+		b.evaluate(e.Fun)
+	}
+	signature, _ := b.TypeOf(e.Fun).Underlying().(*types.Signature)
+	if signature != nil {
+		call.resultCount = signature.Results().Len()
+	}
+	call.arguments = append(call.arguments, b.arguments(e, signature)...)
+	return call
+}
+
+// receiverFor returns what the selected method is given, which may be an embedded field.
+func (b *builder) receiverFor(value *Place, t types.Type, selection *types.Selection) *Place {
+	path := selection.Index()
+	value, t = b.fieldsFrom(value, t, path[:len(path)-1])
+	_, isPointer := frontend.Pointee(t)
+	switch wantsPointer := frontend.HasPointerReceiver(selection); {
+	case wantsPointer && !isPointer:
+		return b.addressOf(value)
+	case isPointer && !wantsPointer:
+		return follow(value, StepDeref{})
+	}
+	return value
+}
+
+// arguments returns a value for each parameter. The signature is nil after a type error.
+func (b *builder) arguments(e *ast.CallExpr, signature *types.Signature) []*Place {
+	values := b.valueList(e.Args, len(b.ValueTypes(e.Args)))
+	if signature == nil || !signature.Variadic() || e.Ellipsis.IsValid() {
+		return values
+	}
+	fixed := signature.Params().Len() - 1
+	if len(values) > fixed {
+		return append(values[:fixed], b.scalar(ScalarNonzero{}))
+	}
+	return append(values, b.scalar(ScalarZero{}))
+}
+
+func (b *builder) invoke(call invocation) (results []*Place) {
+	for range call.resultCount {
+		results = append(results, b.temporary())
+	}
+	b.open().Call = &Call{
+		Callee:    call.callee,
+		Arguments: call.arguments,
+		Results:   mapped(results, func(result *Place) int { return result.Variable }),
+		Position:  call.position,
+	}
+	b.enter(&block{})
+	return results
 }
 
 func (b *builder) conversion(e ast.Expr, to types.Type) *Place {
@@ -763,8 +865,7 @@ func (b *builder) statement(s ast.Stmt) {
 	case *ast.IncDecStmt:
 		b.store(s.X, b.destination(s.X), nil)
 	case *ast.ReturnStmt:
-		b.evaluate(s.Results...)
-		b.jump(b.exit)
+		b.returnStatement(s)
 	case *ast.DeclStmt:
 		b.declaration(s.Decl.(*ast.GenDecl))
 	case *ast.IfStmt:
@@ -935,6 +1036,19 @@ func (b *builder) selectStatement(s *ast.SelectStmt) {
 		b.statements(clause.(*ast.CommClause).Body)
 		b.jump(b.nearest.breakTo)
 	}
+}
+
+func (b *builder) returnStatement(s *ast.ReturnStmt) {
+	if len(s.Results) > 0 {
+		values := b.valueList(s.Results, len(b.results))
+		if len(s.Results) > 1 {
+			values = mapped(values, b.snapshot)
+		}
+		for i, result := range b.results {
+			b.assign(result, values[i])
+		}
+	}
+	b.jump(b.leave)
 }
 
 func (b *builder) ifStatement(s *ast.IfStmt) {

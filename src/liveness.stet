@@ -25,6 +25,11 @@ fn step_back(edit live: Set<Variable>, instruction: Instruction) {
 fn live_before(block: Block, live_at: [List<Variable>]) -> Set<Variable> {
   var live = Set<Variable>()
   for next in block.next { live.extend(live_at[next]) }
+  if block.call is some(call) {
+    for result in call.results { live.swap_remove(result) }
+    live.extend(call.arguments.filter_map(argument => argument?.variable))
+  }
+
   for instruction in reverse block.instructions { step_back(edit live, instruction) }
   live
 }

@@ -10,6 +10,8 @@ pub fn Address.covers(self, other: Address) -> Bool {
   @root == other.root and other.fields.starts_with(@fields)
 }
 
+pub fn Address.moved_to(self, root: Int) -> Address { Address { root, fields: @fields } }
+
 pub type Value =
   | missing  // the empty field that's being followed, or a copy of it
   | zero     // any other empty value

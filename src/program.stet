@@ -34,8 +34,19 @@ pub type Instruction =
   | assume(place: Place, test: Test)
   | compare(place: Place)  // It's checked against something that isn't a constant.
 
-// Any of the next blocks may follow. If there's none, the path ends.
-pub data Block { instructions: List<Instruction>, next: List<Size> }
+pub type Callee = function(Size) | unknown
+
+// An argument is none if nothing is known about it.
+pub data Call {
+  callee: Callee,
+  arguments: List<Place?>,
+  results: List<Variable>,
+  position: Position,
+}
+
+// The call comes after the instructions. Any of the next blocks may follow, and if there's none,
+// the path ends.
+pub data Block { instructions: List<Instruction>, call: Call?, next: List<Size> }
 
 pub data Receiver { owner: Size, is_pointer: Bool }
 

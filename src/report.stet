@@ -9,7 +9,7 @@ fn line(program: Program, at: Position, message: Str) -> Text {
 
 pub fn of_requirement(program: Program, requirement: Requirement) -> Text {
   method = program.functions[requirement.method].name
-  operation = program.operations[requirement.operation]
+  operation = program.operations[requirement.fault.operation]
   failure = "{operation.source} {operation.hazard.failure}"
   line(program, operation.position, "{method} requires {requirement.field}, or {failure}")
 }

@@ -1,9 +1,9 @@
 // Learns which fields each method can't do without.
 import ./memory { Address, Memory, Part }
 import ./program { Field, Receiver }
-import ./search { Code, Search }
+import ./search { Code, Fault, Search }
 
-pub data Requirement { method: Size, field: Text, operation: Size }
+pub data Requirement { method: Size, field: Text, fault: Fault }
 
 // A receiver of which nothing is known, except that the field is empty.
 fn receiver_without(field: Field, receiver: Receiver) -> Memory {
@@ -22,7 +22,7 @@ pub fn learn(code: Code) -> List<Requirement> {
       if not field.can_fail { continue }
       var paths = Search.new()
       fault = paths.follow(code, method, receiver_without(field, receiver)) else continue
-      requirements.push(Requirement { method, field: field.name, operation: fault.operation })
+      requirements.push(Requirement { method, field: field.name, fault })
     }
   }
 

@@ -174,3 +174,92 @@ test "a length, a lookup or a panic can be the check" {
 test "what's read from an empty map isn't blamed on the map" {
   expect required(each(`x /= c.m[x]`, `x /= len(c.m)`)) == ""
 }
+
+test "requirements pass through helpers" {
+  source = `
+    func (c *C) Run()           { c.step(1) }
+    func (c *C) step(x int)     { put(c.m, x); c.stats.note(share(c, x)) }
+    func (s *Stats) note(x int) { s.seen[x]++ }
+    func put(m map[int]int, x int) { m[x] = 1 }
+    func share[T any](c *C, x T) int { return 100 / c.size() }
+    func (c C) size() int       { return c.n }
+    type Outer struct{ C }
+    func (o *Outer) Start()     { o.n = 1; o.Run() }
+    `
+  expect learned(source) == [
+    "C.Run m",
+    "C.Run n",
+    "C.Run stats.seen",
+    "C.step m",
+    "C.step n",
+    "C.step stats.seen",
+    "Stats.note seen",
+    "Outer.Start C.m",
+    "Outer.Start C.stats.seen",
+  ]
+}
+
+test "requirements pass through recursion" {
+  source = `
+    func (c *C) even(x int) { if x > 0 { c.odd(x - 1) } }
+    func (c *C) odd(x int)  { if x > 0 { c.even(x - 1); c.m[x] = 1 } }
+    func (c *C) fill(x int) { if x > 0 { c.fill(x - 1); x /= c.n } else { c.n = 1 } }
+    func (c *C) never()     { c.never(); c.m[0] = 1 }
+    `
+  expect learned(source) == ["C.even m", "C.odd m"]
+}
+
+test "a long chain of helpers that branch is followed to its end" {
+  flags = List.filled_by(60, at => "f{at}").join(", ")
+  var source = "type D struct \{ m map[int]int; {flags} bool }\nfunc h60(d *D) \{ d.m[0] = 1 }\n"
+  for at in 0..60 {
+    source.add("func h{at}(d *D) \{ if d.f{at} \{ h{at + 1}(d) } else \{ h{at + 1}(d) } }\n")
+  }
+
+  expect learned(source + "func (d *D) Run() \{ h0(d) }") == ["D.Run m"]
+}
+
+const helpers = `
+  var ErrNoMap = dep.Errorf("no map")
+  func (c *C) ensure()      { if c.m == nil { c.m = map[int]int{} } }
+  func (c C) ensureCopy()   { c.m = map[int]int{} }
+  func (c C) filled() C     { c.m = map[int]int{}; return c }
+  func (c C) isReady() bool { return c.m != nil }
+  func (c *C) table() (m map[int]int, ok bool) { m = c.m; ok = m != nil; return }
+  func (c *C) validate() error { if c.m == nil { return dep.Errorf("no map") }; return nil }
+  func (c *C) check() error { if len(c.m) == 0 { return ErrNoMap }; return nil }
+  func ensure(m *map[int]int) { *m = map[int]int{} }
+  func die()                { dep.Print("bye"); dep.Fatal() }
+  `
+
+fn required_with_helpers(body: Str) -> List<Text> {
+  learned("{helpers}\nfunc (c *C) M() \{ {body} }")
+}
+
+test "a helper can check or fill in the field" {
+  expect required_with_helpers(
+    each(
+      `c.ensure(); c.m[0] = 1`,
+      `d := *c; d.ensure(); d.m[0] = 1`,
+      `ensure(&c.m); c.m[0] = 1`,
+      `*c = c.filled(); c.m[0] = 1`,
+      `if c.isReady() { c.m[0] = 1 }`,
+      `if m, ok := c.table(); ok { m[0] = 1 }`,
+      `if err := c.validate(); err != nil { return }; c.m[0] = 1`,
+      `if c.check() == nil { c.m[0] = 1 }`,
+      `if c.m == nil { die() }; c.m[0] = 1`,
+    )
+  ) == []
+}
+
+test "a helper that fills in a copy, or whose answer is ignored, doesn't help" {
+  expect required_with_helpers(
+    each(
+      `c.ensureCopy(); c.m[0] = 1`,
+      `c.filled(); c.m[0] = 1`,
+      `c.validate(); c.m[0] = 1`,
+      `m, _ := c.table(); m[0] = 1`,
+      `if c.m == nil { dep.Print("oops") }; c.m[0] = 1`,
+    )
+  ) == ["C.M m"]
+}

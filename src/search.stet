@@ -1,28 +1,57 @@
 // Follows a missing field along every path, to the operations that fail without it.
+import ./calls
 import ./instructions
 import ./liveness
-import ./memory { Cell, Memory }
-import ./program { Program, Variable }
-import ./shapes
+import ./memory { Address, Cell, Memory }
+import ./program { Call, Position, Program, Variable }
+import ./shapes { Shaped }
 
-// A program, with what every search of it shares.
-pub type Code { pub readonly program: Program, live: List<List<List<Variable>>> }
+// A program, with what every search of it shares. `usual` has what's known at the start of each
+// block when nothing is known about the function's arguments, or none if nothing gets there.
+pub type Code {
+  pub readonly program: Program,
+  live: List<List<List<Variable>>>,
+  usual: List<List<Memory?>> = [],
+}
 
 pub fn Code.new(take program: Program) -> Code {
   live = program.functions.map(function => liveness.live_variables(function))
-  Code { program, live }
+  var code = Code { program, live }, search = Search.new()
+  for function in 0..code.program.functions.size { _ = search.follow(code, function, Memory {}) }
+
+  code.usual = code.program.functions.map(each => List.filled<Memory?>(each.blocks.size, none))
+  for state in take search.states {
+    code.usual[search.runs[state.run].function][state.block] = take state.memory
+  }
+
+  code
 }
 
-pub data Fault { operation: Size }
+// A step on the way to a fault.
+pub data Hop { position: Position, function: Size }
 
-// One function, followed from one starting state.
-data Run { function: Size, fault: Fault? = none }
+pub data Fault { operation: Size, hops: List<Hop> = [] }
+
+// One function, followed from one starting state. Every call that starts it that way shares the
+// run, which is why recursion ends. `callers` and `exits` are indexes of states.
+data Run {
+  function: Size,
+  entry: Memory,
+  callers: Set<Size> = Set(),
+  exits: List<Size> = [],
+  fault: Fault? = none,
+}
+
+// After this many runs of one function with one shape, the next ones keep only the facts that they
+// have in common. Otherwise each branch in a chain of helpers could double the number of runs.
+const exact_runs = 8
 
 // What's known at the start of a block, on all of a run's paths that have one shape.
 data State { run: Size, block: Size, memory: Memory, is_pending: Bool = false }
 
 pub type Search {
   runs: List<Run> = [],
+  runs_of: Map<(Size, List<Cell>), List<Size>> = Map(),  // by function and shape
   states: List<State> = [],
   state_of: Map<(Size, Size, List<Cell>), Size> = Map(),  // by run, block and shape
   pending: Heap<(Int, Size, Size)> = Heap(),
@@ -39,10 +68,12 @@ fn Search.schedule(edit self, index: Size) {
 }
 
 fn Search.arrive(edit self, code: Code, run: Size, block: Size, take memory: Memory) {
-  arrival = shapes.shaped(memory, code.live[@runs[run].function][block], pinned: 0)
+  function = @runs[run].function
+  arrival = shapes.shaped(memory, code.live[function][block], @runs[run].entry.object_count)
   index = @state_of.get_or_insert((run, block, arrival.shape), @states.size)
   if index == @states.size {
     @states.push(State { run, block, memory: arrival.memory })
+    if block == code.program.functions[function].exit() { @runs[run].exits.push(index) }
   } else {
     merged = shapes.merged(@states[index].memory, arrival.memory)
     if merged.cells == @states[index].memory.cells { return }
@@ -52,30 +83,97 @@ fn Search.arrive(edit self, code: Code, run: Size, block: Size, take memory: Mem
   @schedule(index)
 }
 
+fn Search.run_for(edit self, code: Code, function: Size, start: Shaped) -> Size {
+  edit alike = @runs_of.get_or_insert((function, start.shape), [])
+  entry = if alike.size < exact_runs {
+    start.memory
+  } else {
+    shapes.merged(start.memory, @runs[alike[alike.size - 1]].entry)
+  }
+
+  if alike.first_where(run => @runs[run].entry == entry) is some(run) { return run }
+  run = @runs.size
+  alike.push(run)
+  @runs.push(Run { function, entry })
+  @arrive(code, run, 0, entry)
+  run
+}
+
+fn Search.wake_callers(edit self, run: Size) {
+  for caller in @runs[run].callers.keys() { @schedule(caller) }
+}
+
+fn Search.note_fault(edit self, run: Size, take fault: Fault) {
+  if @runs[run].fault is not none { return }
+  @runs[run].fault = fault
+  @wake_callers(run)
+}
+
+// Returns what may be known after the call. If more turns up later, the state is visited again.
+fn Search.call(
+  edit self,
+  code: Code,
+  index: Size,
+  call: Call,
+  take memory: Memory,
+) -> List<Memory> {
+  passed = calls.entry(memory, call.arguments.map(place => memory.read(place else return [])))
+  calls.give_away(edit memory, passed)
+  for result in call.results { memory.write(Address { root: result }, []) }
+  :function(function) = call.callee else return [memory]
+
+  // A call that isn't given the missing field is treated like every other such call.
+  start = if passed.shape.is_empty() { calls.entry(Memory {}, []) } else { passed }
+  callee = code.program.functions[function]
+  var exits = List<Memory>()
+  if start.shape.is_empty() and code.usual.get(function) is some(usual) {
+    if usual[callee.exit()] is some(exit) { exits.push(exit) }
+  } else {
+    run = @run_for(code, function, start)
+    @runs[run].callers.add(index)
+    exits = @runs[run].exits.map(exit => @states[exit].memory)
+    if @runs[run].fault is some(fault) {
+      hops = [Hop { position: call.position, function }] + fault.hops
+      @note_fault(@states[index].run, Fault { ..fault, hops })
+    }
+  }
+
+  exits.map(exit => {
+    var after = copy memory
+    calls.take_back(edit after, start.origins, callee, exit, call.results)
+    after
+  })
+}
+
 fn Search.visit(edit self, code: Code, index: Size) {
   @states[index].is_pending = false
   run = @states[index].run
-  block = code.program.functions[@runs[run].function].blocks[@states[index].block]
+  function = code.program.functions[@runs[run].function]
+  if @states[index].block == function.exit() { return @wake_callers(run) }
+  block = function.blocks[@states[index].block]
   var memory = copy @states[index].memory
   for instruction in block.instructions {
     match instructions.run(code.program, instruction, edit memory) {
       :continued => {}
       :ended => return
-      :fault(operation) => {
-        if @runs[run].fault is none { @runs[run].fault = Fault { operation } }
-        return
-      }
+      :fault(operation) => return @note_fault(run, Fault { operation })
     }
   }
 
-  for next in block.next { @arrive(code, run, next, memory) }
+  outcomes: List<Memory> = if block.call is some(call) {
+    @call(code, index, call, memory)
+  } else {
+    [memory]
+  }
+
+  for after in outcomes {
+    for next in block.next { @arrive(code, run, next, after) }
+  }
 }
 
-// Returns the first operation that fails, if the function is entered with this memory.
+// Returns an operation that's the first to fail on some path, if the function starts this way.
 pub fn Search.follow(edit self, code: Code, function: Size, take memory: Memory) -> Fault? {
-  run = @runs.size
-  @runs.push(Run { function })
-  @arrive(code, run, 0, memory)
+  run = @run_for(code, function, shapes.shaped(memory, code.live[function][0], pinned: 0))
   while @pending.pop((a, b) => a < b) is some((_, _, index)) { @visit(code, index) }
   @runs[run].fault
 }

@@ -28,7 +28,7 @@ pub fn leads_to_missing(cells: [Cell]) -> List<Bool> {
 
 fn renumbered(address: Address, origins: [Int]) -> Address {
   if address.root >= 0 { return address }
-  Address { ..address, root: -1 - (origins.find(address.root) else panic("an unreached object")) }
+  address.moved_to(-1 - (origins.find(address.root) else panic("an unreached object")))
 }
 
 // Forgets what can't be reached, and numbers the objects in a standard order, so that equal shapes

@@ -29,6 +29,13 @@ func (s *Survey) visit(node ast.Node) bool {
 		if node.Op == token.AND {
 			s.addressed[s.owner(node.X)] = true
 		}
+	case *ast.SelectorExpr:
+		// Calling a pointer method takes the variable's address.
+		selection := s.code.Info.Selections[node]
+		_, isPointer := Pointee(s.code.TypeOf(node.X))
+		if selection != nil && selection.Kind() == types.MethodVal && HasPointerReceiver(selection) && !isPointer {
+			s.addressed[s.owner(node.X)] = true
+		}
 	}
 	return true
 }

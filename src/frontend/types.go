@@ -15,6 +15,26 @@ func (c *Code) TypeOf(e ast.Expr) types.Type {
 	return types.Typ[types.Invalid]
 }
 
+// ValueTypes returns the type of each value in the list, which may be one call with several results.
+func (c *Code) ValueTypes(list []ast.Expr) (all []types.Type) {
+	for _, e := range list {
+		if tuple, isTuple := c.TypeOf(e).(*types.Tuple); isTuple && len(list) == 1 {
+			for i := range tuple.Len() {
+				all = append(all, tuple.At(i).Type())
+			}
+		} else {
+			all = append(all, c.TypeOf(e))
+		}
+	}
+	return all
+}
+
+func (c *Code) IsPackage(e ast.Expr) bool {
+	name, _ := e.(*ast.Ident)
+	_, isPackage := c.Info.Uses[name].(*types.PkgName)
+	return isPackage
+}
+
 // Local returns the local variable that the name stands for, if it's one.
 func (c *Code) Local(name *ast.Ident) *types.Var {
 	variable, _ := c.Info.ObjectOf(name).(*types.Var)
@@ -47,17 +67,6 @@ func (c *Code) IsEmptinessTest(left ast.Expr, operator token.Token, right ast.Ex
 	}
 	holdsIfEmpty = Holds(constant.MakeInt64(0), operator, limit)
 	return holdsIfEmpty, holdsIfEmpty != Holds(constant.MakeInt64(1), operator, limit)
-}
-
-// CalledName returns the F in F(x) or p.F(x), or else "".
-func CalledName(call *ast.CallExpr) string {
-	switch function := ast.Unparen(call.Fun).(type) {
-	case *ast.Ident:
-		return function.Name
-	case *ast.SelectorExpr:
-		return function.Sel.Name
-	}
-	return ""
 }
 
 // Holds compares two constants by < or the like. It's false for kinds that have no order, as after a type error.

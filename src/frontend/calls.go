@@ -1,0 +1,71 @@
+package frontend
+
+import (
+	"go/ast"
+	"go/types"
+	"regexp"
+)
+
+// Called returns the function or method that the call names, or nil if it calls a value.
+func (c *Code) Called(call *ast.CallExpr) *types.Func { return c.Named(call.Fun) }
+
+// Named returns the declared function that e names, with or without type arguments.
+func (c *Code) Named(e ast.Expr) *types.Func {
+	switch e := ast.Unparen(e).(type) {
+	case *ast.Ident:
+		if function, isFunction := c.Info.Uses[e].(*types.Func); isFunction {
+			return function.Origin()
+		}
+	case *ast.SelectorExpr:
+		return c.Named(e.Sel)
+	case *ast.IndexExpr:
+		return c.Named(e.X)
+	case *ast.IndexListExpr:
+		return c.Named(e.X)
+	}
+	return nil
+}
+
+// CalledName returns the F in F(x) or p.F(x), or else "".
+func CalledName(call *ast.CallExpr) string {
+	switch function := ast.Unparen(call.Fun).(type) {
+	case *ast.Ident:
+		return function.Name
+	case *ast.SelectorExpr:
+		return function.Sel.Name
+	}
+	return ""
+}
+
+func HasPointerReceiver(method *types.Selection) bool {
+	receiver := method.Obj().(*types.Func).Signature().Recv()
+	return receiver != nil && Is[*types.Pointer](receiver.Type())
+}
+
+// The bodies of dependencies aren't read, so what they do is judged by Go's naming conventions.
+var (
+	exitNames  = regexp.MustCompile(`^((Fatal|Panic|Exit)(f|ln|w|Depth|Depthf)?|FailNow|Goexit|FlushAndExit)$`)
+	errorNames = regexp.MustCompile(`^(New|Wrap)|Error`)
+	errorType  = types.Universe.Lookup("error").Type()
+)
+
+// NeverReturns recognizes calls such as os.Exit, log.Fatalf and t.FailNow.
+func (c *Code) NeverReturns(call *ast.CallExpr) bool {
+	results, isTuple := c.TypeOf(call).(*types.Tuple)
+	return exitNames.MatchString(CalledName(call)) && (isTuple && results.Len() == 0 || !IsValid(c.TypeOf(call)))
+}
+
+// MakesError recognizes calls such as errors.New and fmt.Errorf, which don't return nil.
+func (c *Code) MakesError(call *ast.CallExpr) bool {
+	return errorNames.MatchString(CalledName(call)) && (IsError(c.TypeOf(call)) || !IsValid(c.TypeOf(call)))
+}
+
+// IsNamedError recognizes package-level errors such as io.EOF, which aren't nil.
+func (c *Code) IsNamedError(name *ast.Ident) bool {
+	object := c.Info.Uses[name]
+	return object != nil && IsGlobal(object) && IsError(object.Type())
+}
+
+func IsError(t types.Type) bool { return types.Identical(t, errorType) }
+
+func IsValid(t types.Type) bool { return t != types.Typ[types.Invalid] }
