@@ -118,7 +118,10 @@ func typeName(t types.Type) string {
 	return "struct"
 }
 
-func (t *translator) position(node ast.Node) Position {
+// positioned is a piece of syntax, or something that's declared.
+type positioned interface{ Pos() token.Pos }
+
+func (t *translator) position(node positioned) Position {
 	position := t.Positions.PositionFor(node.Pos(), false)
 	file, isNew := t.files.of(position.Filename)
 	if isNew {
@@ -231,7 +234,7 @@ func (b *builder) body(name string, body *ast.BlockStmt) {
 	for i := range results.Len() {
 		result := &Place{Variable: b.parameterCount + i}
 		if named := results.At(i); named.Name() != "" {
-			b.declare(named, b.zero(named.Type()))
+			b.declare(named, b.zero(named.Type(), named))
 			result = b.variables[named]
 		}
 		b.results = append(b.results, result)
@@ -338,6 +341,10 @@ func (b *builder) allocate(value *Place) *Place {
 func (b *builder) addressOf(place *Place) *Place {
 	if place == nil {
 		return b.scalar(ScalarNonzero{})
+	}
+	// Any variable whose address is taken is on the heap already, so this is a literal.
+	if !slices.Contains(place.Steps, Step(StepDeref{})) {
+		return b.allocate(place)
 	}
 	pointer := b.temporary()
 	b.emit(InstructionPoint{To: pointer.Variable, At: *place})
@@ -525,13 +532,29 @@ func (b *builder) arithmetic(e *ast.BinaryExpr, left *Place) *Place {
 
 // New values
 
-func (b *builder) zero(t types.Type) *Place {
-	if index, isStruct := b.structIndex(t); isStruct {
-		result := b.temporary()
-		b.emit(InstructionBuild{To: result.Variable, Owner: index})
-		return result
+func (b *builder) zero(t types.Type, at positioned) *Place {
+	if frontend.Is[*types.Struct](t) {
+		return b.build(t, at, nil, nil)
 	}
 	return b.scalar(ScalarZero{})
+}
+
+// build makes a struct whose given fields have these values, and records the site.
+func (b *builder) build(t types.Type, at positioned, given []int, values []*Place) *Place {
+	owner, _ := b.structIndex(t)
+	result := b.temporary()
+	b.emit(InstructionBuild{To: result.Variable, Owner: owner})
+	for i, field := range given {
+		b.assign(follow(result, StepField{Value: field}), values[i])
+	}
+	if len(b.program.Structs[owner].Fields) > 0 {
+		b.enter(&block{})
+		b.program.Sites = append(b.program.Sites, Site{
+			Position: b.position(at), Owner: owner, Given: given,
+			Function: b.index, Block: b.current.index, Variable: result.Variable,
+		})
+	}
+	return result
 }
 
 func (b *builder) literal(e *ast.CompositeLit) *Place {
@@ -566,11 +589,7 @@ func (b *builder) structLiteral(e *ast.CompositeLit, t types.Type, fields *types
 			given, values = append(given, b.fieldID(field)), append(values, b.value(element))
 		}
 	}
-	result := b.zero(t)
-	for i, field := range given {
-		b.assign(follow(result, StepField{Value: field}), values[i])
-	}
-	return result
+	return b.build(t, e, given, values)
 }
 
 func (b *builder) collection(e *ast.CompositeLit, t types.Type) *Place {
@@ -697,7 +716,7 @@ func (b *builder) builtin(e *ast.CallExpr) *Place {
 	switch frontend.CalledName(e) {
 	case "new":
 		if b.Info.Types[first].IsType() {
-			return b.allocate(b.zero(b.TypeOf(first)))
+			return b.allocate(b.zero(b.TypeOf(first), e))
 		}
 		return b.allocate(b.value(first))
 	case "make":
@@ -1135,7 +1154,7 @@ func (b *builder) declaration(d *ast.GenDecl) {
 			continue
 		}
 		for _, name := range names {
-			b.store(name, nil, b.zero(b.TypeOf(name)))
+			b.store(name, nil, b.zero(b.TypeOf(name), name))
 		}
 	}
 }

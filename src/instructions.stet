@@ -14,7 +14,11 @@ table known_value(scalar: Scalar) -> Value? {
 fn single(take value: Value?) -> List<Part> { [Part { value: value else return [] }] }
 
 fn store(edit memory: Memory, place: Place, parts: [Part]) {
-  if memory.locate(place) is some(address) { memory.write(address, parts) }
+  address = memory.locate(place) else return
+
+  // Emptying a field that's already missing doesn't take the blame off its site.
+  if parts == single(:zero) and memory.value_at(address) == :missing { return }
+  memory.write(address, parts)
 }
 
 pub fn run(program: Program, instruction: Instruction, edit memory: Memory) -> Outcome {

@@ -2,6 +2,7 @@
 import cli
 import io
 import system
+import ./findings
 import ./golang { Golang, SyntaxErrors }
 import ./program { Program }
 import ./report
@@ -20,6 +21,10 @@ Options is cli.Cli { folder as "FOLDER" }
 data NoSources { folder: Text }
 
 const incomplete: u8 = 2
+
+fn exit_code(finding_count: Size, is_complete: Bool) -> u8 {
+  if finding_count > 0 { 1 } else if is_complete { 0 } else { incomplete }
+}
 
 fn complain(message: Str) { Log.line("reqfields: {system.unquoted_line(message)}") }
 
@@ -44,13 +49,18 @@ fn main() -> u8 {
   }
 
   for message in program.type_errors { complain(message) }
-  if options.requirements {
-    lines = requirements.learn(Code.new(program)).map(each => report.of_requirement(program, each))
-    io.write_stdout(lines.join("")) catch e {
-      complain("the output is incomplete: {e.unquoted()}")
-      return incomplete
-    }
+  code = Code.new(program)
+  lines = if options.requirements {
+    requirements.learn(code).map(each => report.of_requirement(code.program, each))
+  } else {
+    findings.find(code).map(each => report.of_finding(code.program, each))
   }
 
-  if program.type_errors.is_empty() { 0 } else { incomplete }
+  io.write_stdout(lines.join("")) catch e {
+    complain("the output is incomplete: {e.unquoted()}")
+    return incomplete
+  }
+
+  finding_count = if options.requirements { 0 } else { lines.size }
+  exit_code(finding_count, is_complete: code.program.type_errors.is_empty())
 }

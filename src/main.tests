@@ -93,3 +93,30 @@ test "--requirements lists each method's fields, with the operation" with scenar
     expect run_command("--requirements") == CommandResult { stdout }
   })
 }
+
+test "a finding names the field, the site and the operation, across packages" with scenarios {
+  pool = `
+    package pool
+    type Pool struct{ Size int }
+    func (p *Pool) Add(job int) int { return p.slot(job) }
+    func (p *Pool) slot(job int) int { return job % p.Size }
+    `
+  app = `
+    package main
+    import "m/pool"
+    func main() {
+      workers := &pool.Pool{}
+      workers.Add(1)
+    }
+    `
+  stdout = """
+    main.go:4:15: Pool is built without Size
+        main.go:5:3: calls Pool.Add
+        pool/pool.go:3:42: calls Pool.slot
+        pool/pool.go:4:43: job % p.Size divides by zero
+
+    """
+  with_files([("go.mod", "module m"), ("main.go", app), ("pool/pool.go", pool)], () => {
+    expect run_command("") == CommandResult { exit_code: 1, stdout }
+  })
+}

@@ -68,10 +68,21 @@ pub data Field { name: Text, path: List<FieldId>, can_fail: Bool }
 
 pub data Struct { name: Text, fields: List<Field> }
 
+// A place that builds a struct. The new value is in `variable` at the start of `block`.
+pub data Site {
+  position: Position,
+  owner: Size,
+  given: List<FieldId>,
+  function: Size,
+  block: Size,
+  variable: Variable,
+}
+
 pub data Program {
   files: List<Text>,
   functions: List<Function>,
   structs: List<Struct>,
+  sites: List<Site>,
   operations: List<Operation>,
   type_errors: List<Text>,  // What go/types complained of. The rest can still be checked.
 }

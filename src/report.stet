@@ -1,15 +1,31 @@
 // Words the results, with positions that an editor can jump to.
 import printf
-import ./program { Position, Program }
+import ./findings { Finding }
+import ./program { Operation, Position, Program }
 import ./requirements { Requirement }
 
 fn line(program: Program, at: Position, message: Str) -> Text {
   printf.replace_control_chars("{program.files[at.file]}:{at.line}:{at.column}: {message}") + "\n"
 }
 
+fn failure(operation: Operation) -> Text { "{operation.source} {operation.hazard.failure}" }
+
 pub fn of_requirement(program: Program, requirement: Requirement) -> Text {
   method = program.functions[requirement.method].name
   operation = program.operations[requirement.fault.operation]
-  failure = "{operation.source} {operation.hazard.failure}"
-  line(program, operation.position, "{method} requires {requirement.field}, or {failure}")
+  message = "{method} requires {requirement.field}, or {failure(operation)}"
+  line(program, operation.position, message)
+}
+
+// The site, and below it each step on the way to the operation that fails.
+pub fn of_finding(program: Program, finding: Finding) -> Text {
+  site = program.sites[finding.site]
+  owner = program.structs[site.owner].name
+  var text = line(program, site.position, "{owner} is built without {finding.field}")
+  for hop in finding.fault.hops {
+    text.add("    " + line(program, hop.position, "calls {program.functions[hop.function].name}"))
+  }
+
+  operation = program.operations[finding.fault.operation]
+  text + "    " + line(program, operation.position, failure(operation))
 }

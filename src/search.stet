@@ -11,7 +11,7 @@ import ./shapes { Shaped }
 pub type Code {
   pub readonly program: Program,
   live: List<List<List<Variable>>>,
-  usual: List<List<Memory?>> = [],
+  pub readonly usual: List<List<Memory?>> = [],
 }
 
 pub fn Code.new(take program: Program) -> Code {
@@ -37,6 +37,7 @@ pub data Fault { operation: Size, hops: List<Hop> = [] }
 data Run {
   function: Size,
   entry: Memory,
+  is_called: Bool,  // Otherwise it starts partway through the function.
   callers: Set<Size> = Set(),
   exits: List<Size> = [],
   fault: Fault? = none,
@@ -70,6 +71,9 @@ fn Search.schedule(edit self, index: Size) {
 fn Search.arrive(edit self, code: Code, run: Size, block: Size, take memory: Memory) {
   function = @runs[run].function
   arrival = shapes.shaped(memory, code.live[function][block], @runs[run].entry.object_count)
+
+  // Once the field is gone, a path only matters to a caller that may still have a copy of it.
+  if arrival.shape.is_empty() and not @runs[run].is_called { return }
   index = @state_of.get_or_insert((run, block, arrival.shape), @states.size)
   if index == @states.size {
     @states.push(State { run, block, memory: arrival.memory })
@@ -94,7 +98,7 @@ fn Search.run_for(edit self, code: Code, function: Size, start: Shaped) -> Size 
   if alike.first_where(run => @runs[run].entry == entry) is some(run) { return run }
   run = @runs.size
   alike.push(run)
-  @runs.push(Run { function, entry })
+  @runs.push(Run { function, entry, is_called: true })
   @arrive(code, run, 0, entry)
   run
 }
@@ -171,9 +175,28 @@ fn Search.visit(edit self, code: Code, index: Size) {
   }
 }
 
+fn Search.finish(edit self, code: Code) {
+  while @pending.pop((a, b) => a < b) is some((_, _, index)) { @visit(code, index) }
+}
+
 // Returns an operation that's the first to fail on some path, if the function starts this way.
 pub fn Search.follow(edit self, code: Code, function: Size, take memory: Memory) -> Fault? {
   run = @run_for(code, function, shapes.shaped(memory, code.live[function][0], pinned: 0))
-  while @pending.pop((a, b) => a < b) is some((_, _, index)) { @visit(code, index) }
+  @finish(code)
+  @runs[run].fault
+}
+
+// The same, from the start of any block.
+pub fn Search.follow_from(
+  edit self,
+  code: Code,
+  function: Size,
+  block: Size,
+  take memory: Memory,
+) -> Fault? {
+  run = @runs.size
+  @runs.push(Run { function, entry: Memory {}, is_called: false })
+  @arrive(code, run, block, memory)
+  @finish(code)
   @runs[run].fault
 }

@@ -1,0 +1,97 @@
+import ./samples
+
+const controller = `
+  type C struct {
+    m    map[int]int
+    n    int
+    on   bool
+    mode int
+  }
+  type Outer struct { C; child *C }
+  func (c *C) Put()      { c.m[0] = 1 }
+  func (c *C) Get() int  { return c.m[0] }
+  func (c *C) Init()     { c.m = map[int]int{} }
+  func (c C) Share() int { return 100 / c.n }
+  func (c *C) Lazy()     { if !c.on { c.Init(); c.on = true }; c.Put() }
+  func (c *C) Optional() { if c.on { c.Put() } }
+  func (c *C) ByMode()   { switch c.mode { case 1: c.Put() } }
+  func (o *Outer) Run()  { o.child.Put() }
+  `
+
+// Returns each field that's reported, as in "C.m".
+fn found(declarations: Str) -> Text {
+  code = Code.new(samples.translated("{controller}\n{declarations}"))
+  names = find(code).map(finding => {
+    "{code.program.structs[code.program.sites[finding.site].owner].name}.{finding.field}"
+  })
+
+  names.join(" ")
+}
+
+fn found_in(body: Str) -> Text { found("func run(x bool) \{ {body} }") }
+
+test "each way to build a struct is a construction site" {
+  expect found_in(
+    each(
+      `c := &C{n: 1}; c.Put()`,
+      `c := C{}; c.Put()`,
+      `var c C; c.Put()`,
+      `new(C).Put()`,
+      `(&C{m: nil}).Put()`,
+      `(&C{nil, 1, true, 0}).Put()`,
+      `type Alias = C; c := Alias{}; c.m[0] = 1`,
+    )
+  ) == "C.m"
+
+  expect found(`func run() (c C) { c.Put(); return }`) == "C.m"
+}
+
+test "every missing field is reported once" {
+  expect found_in(`c := &C{}; c.Share(); c.Put(); c.Put()`) == "C.m C.n"
+}
+
+test "a value is followed through assignments" {
+  expect found_in(
+    each(
+      `c := &C{}; d := c; d.Put()`,
+      `c := &C{}; c.Get(); c.n = 1; c.Put()`,
+      `c := &C{}; c.Put(); c.Init()`,
+      `c := &C{}; if x { c.Init() }; c.Put()`,
+      `c := C{}; d := c; d.Init(); c.Put()`,
+      `c := C{}; d := c; c.Init(); d.Put()`,
+      `c := &C{m: map[int]int{}}; if x { c = &C{} }; c.Put()`,
+      `var c *C; for { if c != nil { c.Put() }; c = &C{} }`,
+      `c := &C{}; c.m = nil; c.Put()`,
+    )
+  ) == "C.m"
+}
+
+test "a value that's completed, replaced or only read isn't reported" {
+  expect found_in(
+    each(
+      `c := &C{m: map[int]int{}}; c.Put()`,
+      `c := &C{}; c.Get()`,
+      `c := &C{}; c.m = map[int]int{}; c.Put()`,
+      `var c C; c.Init(); c.Put()`,
+      `c := &C{}; d := c; d.Init(); c.Put()`,
+      `var c C; p := &c; c = C{n: 1}; p.Init(); c.Put()`,
+      `c := &C{}; c = &C{m: map[int]int{}}; c.Put()`,
+      `c := &C{}; if c.m != nil { c.Put() }`,
+      `c := &C{}; if x { c.Init() }; if x { c.Put() }`,
+      `c := &C{}; return; c.Put()`,
+    )
+  ) == ""
+}
+
+test "the other fields decide whether the operation is reached" {
+  expect found_in(each(`(&C{}).Lazy()`, `(&C{}).Optional()`, `(&C{mode: 2}).ByMode()`)) == ""
+  expect found_in(each(`(&C{on: true}).Lazy()`, `(&C{on: x}).Optional()`, `(&C{mode: 1}).ByMode()`))
+    == "C.m"
+}
+
+test "a struct inside another is blamed on the site that left it empty" {
+  expect found_in(`o := &Outer{}; o.Put()`) == "Outer.C.m"
+  expect found_in(`o := &Outer{C: C{n: 1}}; o.Put()`) == "C.m"
+  expect found_in(`o := &Outer{child: &C{}}; o.Init(); o.Run()`) == "C.m"
+  expect found_in(`c := &C{}; o := &Outer{}; o.child = c; c.Init(); o.Run()`) == ""
+}
