@@ -1,6 +1,6 @@
 // Moves what's known from a caller to the function that it calls, and back.
 import ./memory { Address, Cell, Memory, Part, Value }
-import ./program { Function, Variable }
+import ./program { Call, Function, Place, Step, Test, Variable }
 import ./shapes { Shaped }
 
 // Returns what the function knows when it starts, which is all that its arguments reach.
@@ -10,12 +10,16 @@ pub fn entry(caller: Memory, arguments: [List<Part>]) -> Shaped {
   shapes.shaped(callee, List.filled_by(arguments.size, at => at), pinned: 0)
 }
 
-// Removes what the caller knew of all that it passed, since the function may change it.
-pub fn give_away(edit caller: Memory, passed: Shaped) {
+// Returns the function's entry, and removes from the caller all that the call may change.
+pub fn begin(edit caller: Memory, call: Call) -> Shaped {
+  passed = entry(caller, call.arguments.map(place => caller.read(place else return [])))
   for cell in passed.memory.cells {
     :pointer(target) = cell.value else continue
     caller.write(target.moved_to(passed.origins[-1 - target.root]), [])
   }
+
+  for result in call.results { caller.write(Address { root: result }, []) }
+  passed
 }
 
 // Adds what the function knows when it returns. Its first objects are the caller's `origins`.
@@ -43,4 +47,27 @@ pub fn take_back(
 
     caller.cells.push(Cell { address: cell.address.moved_to(root), value })
   }
+}
+
+fn test_for(value: Value) -> Test {
+  match value {
+    :missing | :zero => :empty
+    :constant(number) => :equals(number)
+    :nonzero | :pointer(_) => :filled
+  }
+}
+
+// Returns false if the function can't have taken that way out with this call's arguments, as when
+// New(true) fills in a field that New(false) leaves empty.
+pub fn assume_arguments(edit caller: Memory, call: Call, exit: Memory) -> Bool {
+  for cell in exit.cells {
+    argument = call.arguments.get(cell.address.root) else continue
+    place = argument else continue
+    steps = place.steps + cell.address.fields.map(field => Step.field(field))
+    if not caller.assume(Place { variable: place.variable, steps }, test_for(cell.value)) {
+      return false
+    }
+  }
+
+  true
 }

@@ -8,7 +8,7 @@ pub data Finding { site: Size, field: Text, fault: Fault }
 fn first_fault(code: Code, site: Site, path: [Size]) -> Fault? {
   var memory = try code.usual[site.function][site.block], paths = Search.new()
   memory.write(Address { root: site.variable, fields: path }, [Part { value: :missing }])
-  paths.follow_from(code, site.function, site.block, memory)
+  paths.follow_outward(code, site.function, site.block, memory)
 }
 
 // Returns at most one finding for each field of each site, in the order of the source.

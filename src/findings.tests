@@ -95,3 +95,49 @@ test "a struct inside another is blamed on the site that left it empty" {
   expect found_in(`o := &Outer{child: &C{}}; o.Init(); o.Run()`) == "C.m"
   expect found_in(`c := &C{}; o := &Outer{}; o.child = c; c.Init(); o.Run()`) == ""
 }
+
+const constructors = `
+  func Old() *C            { return &C{n: 1} }
+  func ByValue() C         { return C{n: 1} }
+  func Wrapped() *Outer    { return &Outer{child: Old()} }
+  func Completed() *C      { c := Old(); c.Init(); return c }
+  func Deep(n int) *C      { if n == 0 { return Old() }; return Deep(n - 1) }
+  func Sized(big bool) *C  { c := &C{}; if big { c.Init() }; return c }
+  func With(options ...int) *C { c := &C{}; for range options { c.Init() }; return c }
+  func Parse(err error) (C, error) {
+    if err != nil { return C{n: 1}, err }
+    return C{m: map[int]int{}}, nil
+  }
+  func Open(x bool) (C, error) {
+    if x { return C{}, dep.Check() }
+    return C{m: map[int]int{}}, nil
+  }
+  `
+
+test "a value is followed out of its constructor" {
+  body = each(
+    `Old().Put()`,
+    `c := ByValue(); c.Put()`,
+    `Wrapped().Run()`,
+    `Deep(3).Put()`,
+    `a, b := Old(), Old(); a.Init(); b.Put()`,
+    `Sized(false).Put()`,
+    `With().Put()`,
+    `c, _ := Parse(dep.Check()); c.Put()`,
+  )
+
+  expect found("{constructors}\nfunc run() \{ {body} }") == "C.m"
+}
+
+test "a constructor or its caller can complete the value" {
+  body = each(
+    `c := Old(); c.Init(); c.Put()`,
+    `Completed().Put()`,
+    `Sized(true).Put()`,
+    `With(1).Put()`,
+    `if c, err := Parse(dep.Check()); err == nil { c.Put() }`,
+    `if c, err := Open(true); err == nil { c.Put() }`,
+  )
+
+  expect found("{constructors}\nfunc run() \{ {body} }") == ""
+}

@@ -220,7 +220,7 @@ func (t *translator) newBuilder(index int, signature *types.Signature, hasReceiv
 
 func (b *builder) body(name string, body *ast.BlockStmt) {
 	if receiver := b.signature.Recv(); receiver != nil {
-		b.declare(receiver, &Place{Variable: 0})
+		b.declareParameter(receiver, 0)
 		owner, isPointer := frontend.Pointee(receiver.Type())
 		if index, isStruct := b.structIndex(owner); isStruct {
 			b.receiver = &Receiver{Owner: index, IsPointer: isPointer}
@@ -228,7 +228,7 @@ func (b *builder) body(name string, body *ast.BlockStmt) {
 	}
 	parameters := b.signature.Params()
 	for i := range parameters.Len() {
-		b.declare(parameters.At(i), &Place{Variable: b.parameterCount - parameters.Len() + i})
+		b.declareParameter(parameters.At(i), b.parameterCount-parameters.Len()+i)
 	}
 	results := b.signature.Results()
 	for i := range results.Len() {
@@ -359,6 +359,14 @@ func (b *builder) declare(variable *types.Var, value *Place) {
 	}
 	b.variables[variable] = b.temporary()
 	b.assign(b.variables[variable], value)
+}
+
+// A parameter that changes is copied, so that what's known at the exit is true of the argument.
+func (b *builder) declareParameter(parameter *types.Var, index int) {
+	b.variables[parameter] = &Place{Variable: index}
+	if b.survey.IsChanged(parameter) {
+		b.declare(parameter, b.variables[parameter])
+	}
 }
 
 func follow(place *Place, step Step) *Place {
@@ -1059,7 +1067,7 @@ func (b *builder) selectStatement(s *ast.SelectStmt) {
 
 func (b *builder) returnStatement(s *ast.ReturnStmt) {
 	if len(s.Results) > 0 {
-		values := b.valueList(s.Results, len(b.results))
+		values := b.valueList(b.WithoutPlaceholders(s.Results), len(b.results))
 		if len(s.Results) > 1 {
 			values = mapped(values, b.snapshot)
 		}

@@ -21,7 +21,7 @@ fn store(edit memory: Memory, place: Place, parts: [Part]) {
   memory.write(address, parts)
 }
 
-pub fn run(program: Program, instruction: Instruction, edit memory: Memory) -> Outcome {
+fn run(program: Program, instruction: Instruction, edit memory: Memory) -> Outcome {
   match instruction {
     :assign(to, from) => store(edit memory, to, memory.read(from))
     :set(to, scalar) => store(edit memory, to, single(known_value(scalar)))
@@ -47,6 +47,15 @@ pub fn run(program: Program, instruction: Instruction, edit memory: Memory) -> O
     :assume(place, test) => if not memory.assume(place, test) { return :ended }
     // There's no telling which way such a check goes, so it's trusted.
     :compare(place) => if memory.read(place).any(part => part.value is :missing) { return :ended }
+  }
+
+  :continued
+}
+
+pub fn run_all(program: Program, instructions: [Instruction], edit memory: Memory) -> Outcome {
+  for instruction in instructions {
+    outcome = run(program, instruction, edit memory)
+    if outcome is not :continued { return outcome }
   }
 
   :continued

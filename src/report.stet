@@ -23,7 +23,10 @@ pub fn of_finding(program: Program, finding: Finding) -> Text {
   owner = program.structs[site.owner].name
   var text = line(program, site.position, "{owner} is built without {finding.field}")
   for hop in finding.fault.hops {
-    text.add("    " + line(program, hop.position, "calls {program.functions[hop.function].name}"))
+    text.add(
+      "    "
+        + line(program, hop.position, "{hop.kind.phrase} {program.functions[hop.function].name}")
+    )
   }
 
   operation = program.operations[finding.fault.operation]

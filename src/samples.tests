@@ -5,6 +5,7 @@ import ./program { Program }
 // A stand-in for the packages whose bodies aren't read, which every sample can use as `dep`.
 const dependency = `
   package dep
+  func Check(values ...any) error
   func Errorf(format string, values ...any) error
   func Fatal(values ...any)
   func Print(values ...any)

@@ -2,7 +2,7 @@
 import ./calls
 import ./instructions
 import ./liveness
-import ./memory { Address, Cell, Memory }
+import ./memory { Cell, Memory }
 import ./program { Call, Position, Program, Variable }
 import ./shapes { Shaped }
 
@@ -11,12 +11,27 @@ import ./shapes { Shaped }
 pub type Code {
   pub readonly program: Program,
   live: List<List<List<Variable>>>,
+  callers: List<List<(Size, Size)>>,  // The function and block of each call to a function.
   pub readonly usual: List<List<Memory?>> = [],
+}
+
+fn callers_in(program: Program) -> List<List<(Size, Size)>> {
+  var callers = List.filled(program.functions.size, List<(Size, Size)>())
+  for caller, function in program.functions {
+    for at, block in function.blocks {
+      if block.call is some(call) and call.callee is :function(callee) {
+        callers[callee].push((caller, at))
+      }
+    }
+  }
+
+  callers
 }
 
 pub fn Code.new(take program: Program) -> Code {
   live = program.functions.map(function => liveness.live_variables(function))
-  var code = Code { program, live }, search = Search.new()
+  callers = callers_in(program)
+  var code = Code { program, live, callers }, search = Search.new()
   for function in 0..code.program.functions.size { _ = search.follow(code, function, Memory {}) }
 
   code.usual = code.program.functions.map(each => List.filled<Memory?>(each.blocks.size, none))
@@ -28,7 +43,12 @@ pub fn Code.new(take program: Program) -> Code {
 }
 
 // A step on the way to a fault.
-pub data Hop { position: Position, function: Size }
+pub data Hop { kind: HopKind, position: Position, function: Size }
+
+pub table HopKind | phrase: Str {
+  into_call       | "calls"
+  returned        | "gets it from"
+}
 
 pub data Fault { operation: Size, hops: List<Hop> = [] }
 
@@ -121,9 +141,7 @@ fn Search.call(
   call: Call,
   take memory: Memory,
 ) -> List<Memory> {
-  passed = calls.entry(memory, call.arguments.map(place => memory.read(place else return [])))
-  calls.give_away(edit memory, passed)
-  for result in call.results { memory.write(Address { root: result }, []) }
+  passed = calls.begin(edit memory, call)
   :function(function) = call.callee else return [memory]
 
   // A call that isn't given the missing field is treated like every other such call.
@@ -137,7 +155,7 @@ fn Search.call(
     @runs[run].callers.add(index)
     exits = @runs[run].exits.map(exit => @states[exit].memory)
     if @runs[run].fault is some(fault) {
-      hops = [Hop { position: call.position, function }] + fault.hops
+      hops = [Hop { kind: :into_call, position: call.position, function }] + fault.hops
       @note_fault(@states[index].run, Fault { ..fault, hops })
     }
   }
@@ -156,12 +174,10 @@ fn Search.visit(edit self, code: Code, index: Size) {
   if @states[index].block == function.exit() { return @wake_callers(run) }
   block = function.blocks[@states[index].block]
   var memory = copy @states[index].memory
-  for instruction in block.instructions {
-    match instructions.run(code.program, instruction, edit memory) {
-      :continued => {}
-      :ended => return
-      :fault(operation) => return @note_fault(run, Fault { operation })
-    }
+  match instructions.run_all(code.program, block.instructions, edit memory) {
+    :continued => {}
+    :ended => return
+    :fault(operation) => return @note_fault(run, Fault { operation })
   }
 
   outcomes: List<Memory> = if block.call is some(call) {
@@ -186,17 +202,56 @@ pub fn Search.follow(edit self, code: Code, function: Size, take memory: Memory)
   @runs[run].fault
 }
 
-// The same, from the start of any block.
-pub fn Search.follow_from(
+fn Search.start_partway(edit self, function: Size) -> Size {
+  @runs.push(Run { function, entry: Memory {}, is_called: false })
+  @runs.size - 1
+}
+
+// Goes on after a call that returned the new value, in a caller that was doing whatever it usually
+// does.
+fn Search.resume(edit self, code: Code, run: Size, block: Size, callee: Size, exit: Memory) {
+  caller = @runs[run].function
+  calling = code.program.functions[caller].blocks[block]
+  call = calling.call else panic("a caller's block has a call")
+  var memory = code.usual[caller][block] else return
+  if instructions.run_all(code.program, calling.instructions, edit memory) is not :continued
+      or not calls.assume_arguments(edit memory, call, exit) {
+    return
+  }
+
+  _ = calls.begin(edit memory, call)
+  calls.take_back(edit memory, [], code.program.functions[callee], exit, call.results)
+  for next in calling.next { @arrive(code, run, next, memory) }
+}
+
+// Follows a new value from the start of a block, and then out through the function's callers,
+// nearest first.
+pub fn Search.follow_outward(
   edit self,
   code: Code,
   function: Size,
   block: Size,
   take memory: Memory,
 ) -> Fault? {
-  run = @runs.size
-  @runs.push(Run { function, entry: Memory {}, is_called: false })
-  @arrive(code, run, block, memory)
-  @finish(code)
-  @runs[run].fault
+  first = @start_partway(function)
+  @arrive(code, first, block, memory)
+  var waiting = Deque.of([(first, List<Hop>())]), resumed = Map<(Size, Size), Size>()
+  while waiting.pop_front() is some((run, hops)) {
+    @finish(code)
+    if @runs[run].fault is some(fault) { return Fault { ..fault, hops: hops + fault.hops } }
+    callee = @runs[run].function
+    exits = @runs[run].exits.map(exit => @states[exit].memory)
+    if exits.is_empty() { continue }
+    for (caller, at) in code.callers[callee] {
+      next = resumed.get_or_insert_by((caller, at), () => @start_partway(caller))
+      before = @pending.size
+      for exit in exits { @resume(code, next, at, callee, exit) }
+      if @pending.size == before { continue }
+      call = code.program.functions[caller].blocks[at].call else panic("a caller has a call")
+      hop = Hop { kind: :returned, position: call.position, function: callee }
+      waiting.push_back((next, hops + [hop]))
+    }
+  }
+
+  none
 }

@@ -10,10 +10,11 @@ import (
 type Survey struct {
 	code      *Code
 	addressed map[*types.Var]bool
+	assigned  map[*types.Var]bool
 }
 
 func NewSurvey(code *Code) *Survey {
-	s := &Survey{code: code, addressed: map[*types.Var]bool{}}
+	s := &Survey{code: code, addressed: map[*types.Var]bool{}, assigned: map[*types.Var]bool{}}
 	for _, file := range code.Files {
 		ast.Inspect(file, s.visit)
 	}
@@ -23,8 +24,19 @@ func NewSurvey(code *Code) *Survey {
 // IsShared says whether a local variable can be changed other than by its name.
 func (s *Survey) IsShared(variable *types.Var) bool { return s.addressed[variable] }
 
+// IsChanged says whether a local variable may change after it's declared.
+func (s *Survey) IsChanged(variable *types.Var) bool {
+	return s.addressed[variable] || s.assigned[variable]
+}
+
 func (s *Survey) visit(node ast.Node) bool {
 	switch node := node.(type) {
+	case *ast.AssignStmt:
+		s.noteAssigned(node.Lhs...)
+	case *ast.IncDecStmt:
+		s.noteAssigned(node.X)
+	case *ast.RangeStmt:
+		s.noteAssigned(node.Key, node.Value)
 	case *ast.UnaryExpr:
 		if node.Op == token.AND {
 			s.addressed[s.owner(node.X)] = true
@@ -38,6 +50,14 @@ func (s *Survey) visit(node ast.Node) bool {
 		}
 	}
 	return true
+}
+
+func (s *Survey) noteAssigned(targets ...ast.Expr) {
+	for _, target := range targets {
+		if name, isName := target.(*ast.Ident); !isName || s.code.Info.Defs[name] == nil {
+			s.assigned[s.owner(target)] = true
+		}
+	}
 }
 
 // owner returns the local variable that holds e, or nil if e is behind a pointer or isn't local.

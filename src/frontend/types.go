@@ -5,6 +5,7 @@ import (
 	"go/constant"
 	"go/token"
 	"go/types"
+	"slices"
 )
 
 // TypeOf never returns nil. Code with a type error may have the invalid type anywhere.
@@ -27,6 +28,23 @@ func (c *Code) ValueTypes(list []ast.Expr) (all []types.Type) {
 		}
 	}
 	return all
+}
+
+// WithoutPlaceholders replaces the T{} in `return T{}, err` or `return T{}, false` by nil, since
+// nobody is meant to use it.
+func (c *Code) WithoutPlaceholders(results []ast.Expr) []ast.Expr {
+	last := results[len(results)-1]
+	isFalse := c.IsEmpty(last) && isBasic(c.TypeOf(last), types.IsBoolean)
+	if !isFalse && !IsError(c.TypeOf(last)) {
+		return results
+	}
+	results = slices.Clone(results)
+	for i, result := range results[:len(results)-1] {
+		if literal, isLiteral := result.(*ast.CompositeLit); isLiteral && len(literal.Elts) == 0 && Is[*types.Struct](c.TypeOf(literal)) {
+			results[i] = nil
+		}
+	}
+	return results
 }
 
 func (c *Code) IsPackage(e ast.Expr) bool {
