@@ -1,7 +1,23 @@
 // Moves what's known from a caller to the function that it calls, and back.
 import ./memory { Address, Cell, Memory, Part, Value }
-import ./program { Call, Function, Place, Step, Test, Variable }
+import ./program { Call, Function, Place, Program, Step, Test, Variable, payload }
 import ./shapes { Shaped }
+
+// Returns the call that a closure or an interface stands for, if it's known which one it is.
+pub fn resolved(program: Program, caller: Memory, call: Call) -> Call? {
+  :method(name) = call.callee else return none
+  holder = try call.arguments[0]
+  :methods(list) = try caller.value_of(holder) else return none
+  method = try program.method_lists[list].first_where(method => method.name == name)
+  var arguments = copy call.arguments
+  if method.is_bound {
+    arguments[0] = Place { ..holder, steps: holder.steps + [:field(payload)] }
+  } else {
+    arguments.remove(0)
+  }
+
+  Call { ..call, callee: :function(method.function), arguments }
+}
 
 // Returns what the function knows when it starts, which is all that its arguments reach.
 pub fn entry(caller: Memory, arguments: [List<Part>]) -> Shaped {
@@ -53,7 +69,7 @@ fn test_for(value: Value) -> Test {
   match value {
     :missing | :zero => :empty
     :constant(number) => :equals(number)
-    :nonzero | :pointer(_) => :filled
+    :nonzero | :pointer(_) | :methods(_) => :filled
   }
 }
 

@@ -56,6 +56,8 @@ func (n numbering[K]) of(key K) (number int, isNew bool) {
 
 // The whole program
 
+const payload = 0 // as in program.stet
+
 type translator struct {
 	*frontend.Code
 	survey    *frontend.Survey
@@ -73,7 +75,7 @@ func translate(code *frontend.Code) Program {
 		survey:    frontend.NewSurvey(code),
 		program:   Program{TypeErrors: mapped(code.TypeErrors, validText)},
 		files:     numbering[string]{},
-		fields:    numbering[*types.Var]{},
+		fields:    numbering[*types.Var]{nil: payload},
 		constants: numbering[string]{},
 		structs:   numbering[types.Type]{},
 		functions: map[*types.Func]int{},
@@ -169,7 +171,9 @@ func (t *translator) fieldsOf(owner *types.Struct) (fields []Field) {
 	return fields
 }
 
-func canFail(t types.Type) bool { return frontend.Is[*types.Map](t) || frontend.IsInteger(t) }
+func canFail(t types.Type) bool {
+	return frontend.Is[*types.Map](t) || frontend.IsInteger(t) || frontend.Is[*types.Signature](t) || frontend.IsInterface(t)
+}
 
 func (t *translator) constantNumber(value constant.Value) int {
 	number, _ := t.constants.of(value.ExactString())
@@ -413,6 +417,9 @@ func (b *builder) value(e ast.Expr) *Place {
 	if isCondition(e) {
 		return b.truth(e)
 	}
+	if function := b.Named(e); function != nil {
+		return b.functionValue(e, function)
+	}
 	switch e := e.(type) {
 	case *ast.ParenExpr:
 		return b.value(e.X)
@@ -438,6 +445,8 @@ func (b *builder) value(e ast.Expr) *Place {
 		b.evaluate(e.X, e.Low, e.High, e.Max)
 	case *ast.CompositeLit:
 		return b.literal(e)
+	case *ast.FuncLit:
+		return b.closure(e)
 	case *ast.CallExpr, *ast.TypeAssertExpr:
 		return b.values(e, 1)[0]
 	}
@@ -614,6 +623,80 @@ func (b *builder) collection(e *ast.CompositeLit, t types.Type) *Place {
 	return nil
 }
 
+// Closures
+
+func (t *translator) methodList(methods ...Method) int {
+	t.program.MethodLists = append(t.program.MethodLists, methods)
+	return len(t.program.MethodLists) - 1
+}
+
+// bind makes a closure or an interface.
+func (b *builder) bind(methodList int, value *Place) *Place {
+	result := b.scalar(ScalarMethods{Value: methodList})
+	if value != nil {
+		b.assign(follow(result, StepField{Value: payload}), value)
+	}
+	return result
+}
+
+// A closure is bound to a struct that has a field for each variable that it captures.
+func (b *builder) closure(e *ast.FuncLit) *Place {
+	signature, isValid := b.TypeOf(e).(*types.Signature)
+	if !isValid {
+		return nil
+	}
+	inner := b.newBuilder(b.reserveFunction(), signature, true)
+	result := b.bind(b.methodList(Method{Function: inner.index, IsBound: true}), nil)
+	for _, variable := range b.survey.Captures[e] {
+		field := StepField{Value: b.fieldID(variable)}
+		outside, inside := b.variables[variable], follow(&Place{Variable: 0}, field)
+		if b.survey.IsShared(variable) {
+			outside, inside = b.addressOf(outside), follow(inside, StepDeref{})
+		}
+		b.assign(follow(follow(result, StepField{Value: payload}), field), outside)
+		inner.variables[variable] = inside
+	}
+	inner.body("a function literal", e.Body)
+	return result
+}
+
+// functionValue translates f, x.Method or T.Method where it isn't being called.
+func (b *builder) functionValue(e ast.Expr, function *types.Func) *Place {
+	var methods []Method
+	var receiver *Place
+	selector, _ := ast.Unparen(e).(*ast.SelectorExpr)
+	selection := b.Info.Selections[selector]
+	isBound := selection != nil && selection.Kind() == types.MethodVal
+	if isBound {
+		receiver = b.receiverFor(b.value(selector.X), b.TypeOf(selector.X), selection.Index(), function)
+	}
+	if index, isTranslated := b.functions[function]; isTranslated {
+		if selection != nil && !isBound {
+			index = b.adapter(selection.Recv(), selection.Index(), function)
+		}
+		methods = append(methods, Method{Function: index, IsBound: isBound})
+	}
+	return b.bind(b.methodList(methods...), receiver)
+}
+
+// adapter returns a function that takes a receiver of type from, and calls the method at path.
+func (t *translator) adapter(from types.Type, path []int, method *types.Func) int {
+	if _, isPointer := frontend.Pointee(from); len(path) == 1 && isPointer == frontend.HasPointerReceiver(method) {
+		return t.functions[method]
+	}
+	b := t.newBuilder(t.reserveFunction(), method.Signature(), true)
+	call := invocation{callee: t.calleeOf(method), resultCount: method.Signature().Results().Len()}
+	call.arguments = []*Place{b.receiverFor(&Place{Variable: 0}, from, path, method)}
+	for parameter := 1; parameter < b.parameterCount; parameter++ {
+		call.arguments = append(call.arguments, &Place{Variable: parameter})
+	}
+	for i, result := range b.invoke(call) {
+		b.assign(&Place{Variable: b.parameterCount + i}, result)
+	}
+	b.finish(functionName(method))
+	return b.index
+}
+
 // Calls
 
 func (b *builder) call(e *ast.CallExpr) []*Place {
@@ -639,7 +722,7 @@ type invocation struct {
 	callee      Callee
 	arguments   []*Place
 	resultCount int
-	position    Position
+	position    *Position
 }
 
 func (t *translator) calleeOf(function *types.Func) Callee {
@@ -650,29 +733,35 @@ func (t *translator) calleeOf(function *types.Func) Callee {
 }
 
 func (b *builder) prepare(e *ast.CallExpr) invocation {
-	call := invocation{callee: b.calleeOf(b.Called(e)), position: b.position(e)}
+	function, position := b.Called(e), b.position(e)
+	call := invocation{callee: b.calleeOf(function), position: &position}
 	selector, _ := ast.Unparen(e.Fun).(*ast.SelectorExpr)
 	switch selection := b.Info.Selections[selector]; {
+	case frontend.IsOnce(function) && len(e.Args) == 1:
+		call.callee, call.arguments = CalleeMethod{}, []*Place{b.value(e.Args[0])}
+		return call
 	case selection != nil && selection.Kind() == types.MethodVal:
-		call.arguments = []*Place{b.receiverFor(b.value(selector.X), b.TypeOf(selector.X), selection)}
-	case selection != nil || b.Called(e) == nil:
-		call.callee = CalleeUnknown{}
-		b.evaluate(e.Fun)
+		receiver := b.receiverFor(b.value(selector.X), b.TypeOf(selector.X), selection.Index(), function)
+		call.arguments = []*Place{receiver}
+	case selection != nil || function == nil:
+		call.callee, call.arguments = CalleeMethod{}, []*Place{b.value(e.Fun)}
 	}
 	signature, _ := b.TypeOf(e.Fun).Underlying().(*types.Signature)
 	if signature != nil {
 		call.resultCount = signature.Results().Len()
 	}
 	call.arguments = append(call.arguments, b.arguments(e, signature)...)
+	if _, isIndirect := call.callee.(CalleeMethod); isIndirect && signature != nil {
+		b.need(call.arguments[0], HazardCall, e, e)
+	}
 	return call
 }
 
 // receiverFor returns what the selected method is given, which may be an embedded field.
-func (b *builder) receiverFor(value *Place, t types.Type, selection *types.Selection) *Place {
-	path := selection.Index()
+func (b *builder) receiverFor(value *Place, t types.Type, path []int, method *types.Func) *Place {
 	value, t = b.fieldsFrom(value, t, path[:len(path)-1])
 	_, isPointer := frontend.Pointee(t)
-	switch wantsPointer := frontend.HasPointerReceiver(selection); {
+	switch wantsPointer := frontend.HasPointerReceiver(method); {
 	case wantsPointer && !isPointer:
 		return b.addressOf(value)
 	case isPointer && !wantsPointer:
@@ -983,6 +1072,9 @@ func (b *builder) rangeStatement(s *ast.RangeStmt) {
 		b.branch(items, TestFilled{}, body, TestEmpty{}, done)
 	case *types.Map, *types.Basic:
 		b.branch(items, TestFilled{}, body, nil, done)
+	case *types.Signature:
+		b.need(items, HazardCall, s.X, s.X)
+		b.jump(body, done)
 	default:
 		b.jump(body, done)
 	}

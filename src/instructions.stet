@@ -9,6 +9,7 @@ table known_value(scalar: Scalar) -> Value? {
   :zero             => :zero
   :nonzero          => :nonzero
   :constant(number) => :constant(number)
+  :methods(list)    => :methods(list)
 }
 
 fn single(take value: Value?) -> List<Part> { [Part { value: value else return [] }] }

@@ -18,6 +18,7 @@ pub type Value =
   | nonzero
   | constant(Size)
   | pointer(Address)
+  | methods(Size)  // a closure or an interface
 
 pub fn Value.is_empty(self) -> Bool { self is :missing | :zero }
 

@@ -10,13 +10,20 @@ pub type Step = deref | field(FieldId)
 // What a branch knows about a value. Equal constants have the same number, and none is empty.
 pub type Test = empty | filled | equals(Size) | differs(Size)
 
+// A closure or an interface is a list of methods, and keeps what it's bound to in this field.
+pub const payload: FieldId = 0
+
+// A closure has one method, whose name is empty. A bound method's first argument is the payload.
+pub data Method { name: Text, function: Size, is_bound: Bool }
+
 pub data Position { file: Size, line: Int, column: Int }
 
-pub type Scalar = unknown | zero | nonzero | constant(Size)
+pub type Scalar = unknown | zero | nonzero | constant(Size) | methods(Size)
 
 // The only operations that fail on an empty value.
 pub table Hazard | failure: Str {
   map_write      | "writes to a nil map"
+  call           | "calls a nil function"
   division       | "divides by zero"
 }
 
@@ -34,14 +41,15 @@ pub type Instruction =
   | assume(place: Place, test: Test)
   | compare(place: Place)  // It's checked against something that isn't a constant.
 
-pub type Callee = function(Size) | unknown
+// A method is looked up in the first argument.
+pub type Callee = function(Size) | method(name: Text) | unknown
 
 // An argument is none if nothing is known about it.
 pub data Call {
   callee: Callee,
   arguments: List<Place?>,
   results: List<Variable>,
-  position: Position,
+  position: Position?,  // An adapter's call isn't in the source.
 }
 
 // The call comes after the instructions. Any of the next blocks may follow, and if there's none,
@@ -82,6 +90,7 @@ pub data Program {
   files: List<Text>,
   functions: List<Function>,
   structs: List<Struct>,
+  method_lists: List<List<Method>>,
   sites: List<Site>,
   operations: List<Operation>,
   type_errors: List<Text>,  // What go/types complained of. The rest can still be checked.

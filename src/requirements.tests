@@ -9,6 +9,8 @@ const controller = `
     ratio float64
     on    bool
     stats Stats
+    hook  func(int)
+    seq   func(func() bool)
   }
   `
 
@@ -262,4 +264,42 @@ test "a helper that fills in a copy, or whose answer is ignored, doesn't help" {
       `if c.m == nil { dep.Print("oops") }; c.m[0] = 1`,
     )
   ) == ["C.M m"]
+}
+
+test "calling a function field requires it, unless it's checked or filled in" {
+  expect required(each(`c.hook(x)`, `hook := c.hook; hook(x)`, `(c.hook)(x)`)) == "hook"
+  expect required(`for range c.seq {}`) == "seq"
+  expect required(
+    each(
+      `_ = c.hook`,
+      `if c.hook != nil { c.hook(x) }`,
+      `if c.hook == nil { c.hook = func(int) {} }; c.hook(x)`,
+      `c.hook = c.M; c.hook(x)`,
+    )
+  ) == ""
+}
+
+test "a closure or a method value is followed where it's called" {
+  expect required_with_helpers(
+    each(
+      `func() { c.m[0] = 1 }()`,
+      `m := c.m; put := func() { m[0] = 1 }; c.ensure(); put()`,
+      `c.hook = func(x int) { c.m[x] = 1 }; c.hook(0)`,
+      `var down func(int); down = func(x int) { if x > 0 { down(x - 1) } else { c.m[0] = 1 } }; down(9)`,
+      `fill := c.ensureCopy; fill(); c.m[0] = 1`,
+      `fill := (*C).ensureCopy; fill(c); c.m[0] = 1`,
+      `_ = func() { c.ensure() }; c.m[0] = 1`,
+    )
+  ) == ["C.M m"]
+
+  expect required_with_helpers(
+    each(
+      `put := func() { c.m[0] = 1 }; c.ensure(); put()`,
+      `m := c.m; func() { m = map[int]int{} }(); m[0] = 1`,
+      `fill := c.ensure; fill(); c.m[0] = 1`,
+      `fill := (*C).ensure; fill(c); c.m[0] = 1`,
+      `fill := ensure; fill(&c.m); c.m[0] = 1`,
+      `ready := c.isReady; if ready() { c.m[0] = 1 }`,
+    )
+  ) == []
 }

@@ -19,7 +19,9 @@ fn callers_in(program: Program) -> List<List<(Size, Size)>> {
   var callers = List.filled(program.functions.size, List<(Size, Size)>())
   for caller, function in program.functions {
     for at, block in function.blocks {
-      if block.call is some(call) and call.callee is :function(callee) {
+      if block.call is some(call)
+          and call.callee is :function(callee)
+          and call.position is not none {
         callers[callee].push((caller, at))
       }
     }
@@ -48,6 +50,10 @@ pub data Hop { kind: HopKind, position: Position, function: Size }
 pub table HopKind | phrase: Str {
   into_call       | "calls"
   returned        | "gets it from"
+}
+
+fn hops_at(call: Call, kind: HopKind, function: Size) -> List<Hop> {
+  [Hop { kind, position: call.position else return [], function }]
 }
 
 pub data Fault { operation: Size, hops: List<Hop> = [] }
@@ -155,7 +161,7 @@ fn Search.call(
     @runs[run].callers.add(index)
     exits = @runs[run].exits.map(exit => @states[exit].memory)
     if @runs[run].fault is some(fault) {
-      hops = [Hop { kind: :into_call, position: call.position, function }] + fault.hops
+      hops = hops_at(call, :into_call, function) + fault.hops
       @note_fault(@states[index].run, Fault { ..fault, hops })
     }
   }
@@ -181,7 +187,12 @@ fn Search.visit(edit self, code: Code, index: Size) {
   }
 
   outcomes: List<Memory> = if block.call is some(call) {
-    @call(code, index, call, memory)
+    direct = calls.resolved(code.program, memory, call)
+    if direct is some(known) {
+      @call(code, index, known, memory)
+    } else {
+      @call(code, index, call, memory)
+    }
   } else {
     [memory]
   }
@@ -248,8 +259,7 @@ pub fn Search.follow_outward(
       for exit in exits { @resume(code, next, at, callee, exit) }
       if @pending.size == before { continue }
       call = code.program.functions[caller].blocks[at].call else panic("a caller has a call")
-      hop = Hop { kind: :returned, position: call.position, function: callee }
-      waiting.push_back((next, hops + [hop]))
+      waiting.push_back((next, hops + hops_at(call, :returned, callee)))
     }
   }
 

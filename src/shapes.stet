@@ -10,13 +10,21 @@ pub data Shaped {
   origins: List<Int>,  // The root that each object had before it was renumbered.
 }
 
+fn is_way_to(cell: Cell, address: Address) -> Bool {
+  match cell.value {
+    :pointer(target) => target.covers(address)
+    :methods(_) => cell.address.covers(address)
+    :missing | :zero | :nonzero | :constant(_) => false
+  }
+}
+
 // Returns, for each cell, whether it's the missing field or a way to it.
 pub fn leads_to_missing(cells: [Cell]) -> List<Bool> {
   var leads = cells.map(cell => cell.value is :missing)
   var unexplored = cells.filter(cell => cell.value is :missing)
   while unexplored.pop() is some(found) {
     for at, cell in cells {
-      if not leads[at] and cell.value is :pointer(target) and target.covers(found.address) {
+      if not leads[at] and is_way_to(cell, found.address) {
         leads[at] = true
         unexplored.push(cell)
       }

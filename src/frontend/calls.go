@@ -37,9 +37,14 @@ func CalledName(call *ast.CallExpr) string {
 	return ""
 }
 
-func HasPointerReceiver(method *types.Selection) bool {
-	receiver := method.Obj().(*types.Func).Signature().Recv()
+func HasPointerReceiver(method *types.Func) bool {
+	receiver := method.Signature().Recv()
 	return receiver != nil && Is[*types.Pointer](receiver.Type())
+}
+
+// IsOnce recognizes sync.Once's Do, which calls its argument before it returns.
+func IsOnce(function *types.Func) bool {
+	return function != nil && function.Name() == "Do" && function.Pkg().Name() == "sync"
 }
 
 // The bodies of dependencies aren't read, so what they do is judged by Go's naming conventions.
