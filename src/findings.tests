@@ -141,3 +141,22 @@ test "a constructor or its caller can complete the value" {
 
   expect found("{constructors}\nfunc run() \{ {body} }") == ""
 }
+
+test "a value is followed through an interface, to the methods that are called" {
+  interfaces = `
+    type Store interface { Init(); Put(); Share() int }
+    func newStore() Store { return &Outer{C: C{n: 1}} }
+    func use(s Store)     { s.Put() }
+    `
+  (body, expected) = each(
+    (`var s Store = &C{}; s.Put()`, "C.m"),
+    (`var s Store = &C{}; s.Share()`, "C.n"),
+    (`use(&C{})`, "C.m"),
+    (`Store(&Outer{}).Put()`, "Outer.C.m"),
+    (`newStore().Put()`, "C.m"),
+    (`s := newStore(); s.Init(); use(s)`, ""),
+    (`c := &C{}; var s Store = c; s.Init(); c.Put()`, ""),
+  )
+
+  expect found("{interfaces}\nfunc run() \{ {body} }") == expected
+}

@@ -60,25 +60,27 @@ const payload = 0 // as in program.stet
 
 type translator struct {
 	*frontend.Code
-	survey    *frontend.Survey
-	program   Program
-	files     numbering[string]
-	fields    numbering[*types.Var]
-	constants numbering[string]
-	structs   numbering[types.Type]
-	functions map[*types.Func]int // Only those with a body in the checked code.
+	survey      *frontend.Survey
+	program     Program
+	files       numbering[string]
+	fields      numbering[*types.Var]
+	constants   numbering[string]
+	structs     numbering[types.Type]
+	methodLists map[conversion]int
+	functions   map[*types.Func]int // Only those with a body in the checked code.
 }
 
 func translate(code *frontend.Code) Program {
 	t := &translator{
-		Code:      code,
-		survey:    frontend.NewSurvey(code),
-		program:   Program{TypeErrors: mapped(code.TypeErrors, validText)},
-		files:     numbering[string]{},
-		fields:    numbering[*types.Var]{nil: payload},
-		constants: numbering[string]{},
-		structs:   numbering[types.Type]{},
-		functions: map[*types.Func]int{},
+		Code:        code,
+		survey:      frontend.NewSurvey(code),
+		program:     Program{TypeErrors: mapped(code.TypeErrors, validText)},
+		files:       numbering[string]{},
+		fields:      numbering[*types.Var]{nil: payload},
+		constants:   numbering[string]{},
+		structs:     numbering[types.Type]{},
+		functions:   map[*types.Func]int{},
+		methodLists: map[conversion]int{},
 	}
 	var declarations []*ast.FuncDecl
 	for _, file := range code.Files {
@@ -471,13 +473,21 @@ func (b *builder) values(e ast.Expr, count int) []*Place {
 	return append(values, make([]*Place, count)...)[:count]
 }
 
-// valueList translates the right side of an assignment, or the like, and returns count values.
-func (b *builder) valueList(sources []ast.Expr, count int) []*Place {
-	if len(sources) == 1 && count > 1 {
-		return b.values(sources[0], count)
+// valueList translates the right side of an assignment, or the like, to a value of each type.
+func (b *builder) valueList(sources []ast.Expr, to []types.Type) []*Place {
+	var values []*Place
+	if len(sources) == 1 && len(to) > 1 {
+		values = b.values(sources[0], len(to))
+	} else {
+		values = mapped(sources, b.value)
 	}
-	values := mapped(sources, b.value)
-	return append(values, make([]*Place, count)...)[:count]
+	values = append(values, make([]*Place, len(to))...)[:len(to)]
+	for i, from := range b.ValueTypes(sources) {
+		if i < len(to) {
+			values[i] = b.converted(values[i], from, to[i])
+		}
+	}
+	return values
 }
 
 func (b *builder) lookUp(source *Place) *Place {
@@ -603,7 +613,7 @@ func (b *builder) structLiteral(e *ast.CompositeLit, t types.Type, fields *types
 		}
 		// Writing nil or 0 is the same as leaving the field out.
 		if field != nil && !b.IsEmpty(element) {
-			given, values = append(given, b.fieldID(field)), append(values, b.value(element))
+			given, values = append(given, b.fieldID(field)), append(values, b.valueAs(element, field.Type()))
 		}
 	}
 	return b.build(t, e, given, values)
@@ -697,6 +707,54 @@ func (t *translator) adapter(from types.Type, path []int, method *types.Func) in
 	return b.index
 }
 
+// Interfaces
+
+type conversion struct {
+	from      types.Type
+	isPointer bool
+	to        *types.Interface
+}
+
+// converted returns the value as it's held by a variable of type to.
+func (b *builder) converted(value *Place, from, to types.Type) *Place {
+	if !frontend.IsInterface(to) || types.IsInterface(from) || !frontend.IsValid(from) || from == types.Typ[types.UntypedNil] {
+		return value
+	}
+	if frontend.Is[*types.Basic](from) {
+		return b.scalar(ScalarNonzero{})
+	}
+	return b.bind(b.implementation(from, to.Underlying().(*types.Interface)), value)
+}
+
+func (b *builder) valueAs(e ast.Expr, to types.Type) *Place {
+	return b.converted(b.value(e), b.TypeOf(e), to)
+}
+
+// implementation lists the translated methods by which from implements to.
+func (t *translator) implementation(from types.Type, to *types.Interface) int {
+	owner, isPointer := frontend.Pointee(from)
+	key := conversion{frontend.Origin(owner), isPointer, to}
+	if list, isKnown := t.methodLists[key]; isKnown {
+		return list
+	}
+	var methods []Method
+	for i := range to.NumMethods() {
+		object, path, _ := types.LookupFieldOrMethod(from, false, to.Method(i).Pkg(), to.Method(i).Name())
+		if method, isMethod := object.(*types.Func); isMethod {
+			methods = t.withMethod(methods, from, path, method.Origin())
+		}
+	}
+	t.methodLists[key] = t.methodList(methods...)
+	return t.methodLists[key]
+}
+
+func (t *translator) withMethod(methods []Method, from types.Type, path []int, method *types.Func) []Method {
+	if _, isTranslated := t.functions[method]; !isTranslated {
+		return methods
+	}
+	return append(methods, Method{Name: method.Name(), Function: t.adapter(from, path, method), IsBound: true})
+}
+
 // Calls
 
 func (b *builder) call(e *ast.CallExpr) []*Place {
@@ -743,6 +801,9 @@ func (b *builder) prepare(e *ast.CallExpr) invocation {
 	case selection != nil && selection.Kind() == types.MethodVal:
 		receiver := b.receiverFor(b.value(selector.X), b.TypeOf(selector.X), selection.Index(), function)
 		call.arguments = []*Place{receiver}
+		if frontend.IsInterfaceMethod(selection) {
+			call.callee = CalleeMethod{Name: function.Name()}
+		}
 	case selection != nil || function == nil:
 		call.callee, call.arguments = CalleeMethod{}, []*Place{b.value(e.Fun)}
 	}
@@ -772,7 +833,7 @@ func (b *builder) receiverFor(value *Place, t types.Type, path []int, method *ty
 
 // arguments returns a value for each parameter. The signature is nil after a type error.
 func (b *builder) arguments(e *ast.CallExpr, signature *types.Signature) []*Place {
-	values := b.valueList(e.Args, len(b.ValueTypes(e.Args)))
+	values := b.valueList(e.Args, b.ParameterTypes(e, signature))
 	if signature == nil || !signature.Variadic() || e.Ellipsis.IsValid() {
 		return values
 	}
@@ -802,6 +863,8 @@ func (b *builder) conversion(e ast.Expr, to types.Type) *Place {
 	switch {
 	case frontend.IsNumber(from) && frontend.IsNumber(to):
 		return b.scale(value)
+	case frontend.IsInterface(to):
+		return b.converted(value, from, to)
 	case b.IsEmpty(e) || types.Identical(from.Underlying(), to.Underlying()):
 		return value
 	}
@@ -1159,7 +1222,7 @@ func (b *builder) selectStatement(s *ast.SelectStmt) {
 
 func (b *builder) returnStatement(s *ast.ReturnStmt) {
 	if len(s.Results) > 0 {
-		values := b.valueList(b.WithoutPlaceholders(s.Results), len(b.results))
+		values := b.valueList(b.WithoutPlaceholders(s.Results), frontend.TypesIn(b.signature.Results()))
 		if len(s.Results) > 1 {
 			values = mapped(values, b.snapshot)
 		}
@@ -1233,7 +1296,7 @@ func (b *builder) assignment(s *ast.AssignStmt) {
 
 func (b *builder) assignAll(targets, sources []ast.Expr) {
 	destinations := mapped(targets, b.destination)
-	values := b.valueList(sources, len(targets))
+	values := b.valueList(sources, mapped(targets, b.TypeOf))
 	if len(sources) > 1 {
 		values = mapped(values, b.snapshot)
 	}

@@ -23,7 +23,7 @@ pub type Scalar = unknown | zero | nonzero | constant(Size) | methods(Size)
 // The only operations that fail on an empty value.
 pub table Hazard | failure: Str {
   map_write      | "writes to a nil map"
-  call           | "calls a nil function"
+  call           | "is a call on nil"
   division       | "divides by zero"
 }
 

@@ -2,6 +2,7 @@ import ./samples
 
 const controller = `
   type Stats struct { seen map[int]int }
+  type Logger interface { Log(int) }
   type C struct {
     m     map[int]int
     n     int
@@ -10,6 +11,7 @@ const controller = `
     on    bool
     stats Stats
     hook  func(int)
+    log   Logger
     seq   func(func() bool)
   }
   `
@@ -302,4 +304,16 @@ test "a closure or a method value is followed where it's called" {
       `ready := c.isReady; if ready() { c.m[0] = 1 }`,
     )
   ) == []
+}
+
+test "calling a method of an interface field requires it, unless it's checked" {
+  expect required(each(`c.log.Log(x)`, `var l interface{ Log(int) } = c.log; l.Log(x)`)) == "log"
+  expect learned(`type E struct{ Logger }; func (e E) M() { e.Log(1) }`) == ["E.M Logger"]
+  expect required(
+    each(
+      `if c.log != nil { c.log.Log(x) }`,
+      `if _, ok := c.log.(error); ok { c.log.Log(x) }`,
+      `switch c.log.(type) { case nil: default: c.log.Log(x) }`,
+    )
+  ) == ""
 }

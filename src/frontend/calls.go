@@ -42,6 +42,33 @@ func HasPointerReceiver(method *types.Func) bool {
 	return receiver != nil && Is[*types.Pointer](receiver.Type())
 }
 
+// IsInterfaceMethod says whether the method's receiver is an interface, which may be embedded.
+func IsInterfaceMethod(method *types.Selection) bool {
+	receiver := method.Recv()
+	for _, index := range method.Index()[:len(method.Index())-1] {
+		owner, _ := Pointee(receiver)
+		receiver = owner.Underlying().(*types.Struct).Field(index).Type()
+	}
+	return IsInterface(receiver)
+}
+
+// ParameterTypes returns the type that each argument is passed as. The signature may be nil.
+func (c *Code) ParameterTypes(call *ast.CallExpr, signature *types.Signature) []types.Type {
+	all := c.ValueTypes(call.Args)
+	if signature == nil {
+		return all
+	}
+	declared := TypesIn(signature.Params())
+	for i := range all {
+		if last := len(declared) - 1; i >= last && signature.Variadic() && !call.Ellipsis.IsValid() {
+			all[i] = ItemType(declared[last])
+		} else if i <= last {
+			all[i] = declared[i]
+		}
+	}
+	return all
+}
+
 // IsOnce recognizes sync.Once's Do, which calls its argument before it returns.
 func IsOnce(function *types.Func) bool {
 	return function != nil && function.Name() == "Do" && function.Pkg().Name() == "sync"

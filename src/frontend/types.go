@@ -20,12 +20,16 @@ func (c *Code) TypeOf(e ast.Expr) types.Type {
 func (c *Code) ValueTypes(list []ast.Expr) (all []types.Type) {
 	for _, e := range list {
 		if tuple, isTuple := c.TypeOf(e).(*types.Tuple); isTuple && len(list) == 1 {
-			for i := range tuple.Len() {
-				all = append(all, tuple.At(i).Type())
-			}
-		} else {
-			all = append(all, c.TypeOf(e))
+			return TypesIn(tuple)
 		}
+		all = append(all, c.TypeOf(e))
+	}
+	return all
+}
+
+func TypesIn(tuple *types.Tuple) (all []types.Type) {
+	for i := range tuple.Len() {
+		all = append(all, tuple.At(i).Type())
 	}
 	return all
 }
@@ -130,6 +134,14 @@ func Pointee(t types.Type) (pointee types.Type, isPointer bool) {
 		return pointer.Elem(), true
 	}
 	return t, false
+}
+
+// ItemType returns the type of the items in a slice, an array, a map or a channel.
+func ItemType(t types.Type) types.Type {
+	if collection, is := t.Underlying().(interface{ Elem() types.Type }); is {
+		return collection.Elem()
+	}
+	return types.Typ[types.Invalid]
 }
 
 // Origin returns the declared type that t is an alias or an instance of.
