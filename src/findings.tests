@@ -160,3 +160,45 @@ test "a value is followed through an interface, to the methods that are called" 
 
   expect found("{interfaces}\nfunc run() \{ {body} }") == expected
 }
+
+test "a value that other code may have filled in isn't reported" {
+  body = each(
+    `dep.Check(c)`,
+    `global = c; global.Init()`,
+    `for _, d := range []*C{c} { d.Init() }`,
+    `append(all, c)[0].Init()`,
+    `byName := map[string]*C{}; byName["a"] = c; byName["a"].Init()`,
+    `queue := make(chan *C, 1); queue <- c; (<-queue).Init()`,
+    `any(c).(*C).Init()`,
+    `switch d := any(c).(type) { case *C: d.Init() }`,
+    `outer.child = c; outer.child.Init()`,
+    `option(c)`,
+    `done := make(chan bool); go func() { c.Init(); close(done) }(); <-done`,
+  )
+
+  parameters = "all []*C, outer *Outer, option func(*C)"
+  expect found("var global *C\nfunc run({parameters}) \{ c := &C\{}; {body}; c.Put() }") == ""
+}
+
+test "goroutines and deferred calls are followed" {
+  expect found_in(
+    each(
+      `c := &C{}; go c.Put()`,
+      `c := &C{}; defer c.Put()`,
+      `c := &C{}; defer c.Init(); c.Put()`,
+      `c := &C{}; defer c.Init(); defer c.Put()`,
+    )
+  ) == "C.m"
+
+  expect found_in(
+    each(
+      `c := &C{}; defer c.Put(); c.Init()`,
+      `c := &C{}; defer c.Put(); defer c.Init()`,
+      `c := &C{}; if x { return }; c.Init(); defer c.Put()`,
+    )
+  ) == ""
+
+  expect found(
+    `func New() (c C) { defer func() { c.Init() }(); return C{} }; func run() { c := New(); c.Put() }`
+  ) == ""
+}

@@ -199,6 +199,7 @@ type builder struct {
 	current        *block
 	results        []*Place // where a return statement puts its values
 	leave          *block   // where it goes then
+	deferred       []invocation
 	labels         map[string]*label
 	nearest        label // where a break, continue or fallthrough with no label goes
 	isComparing    bool  // whether this is an operand of a comparison
@@ -247,6 +248,10 @@ func (b *builder) body(name string, body *ast.BlockStmt) {
 	}
 	b.statement(body)
 	b.enter(b.leave)
+	// On a path that didn't pass a defer, nothing is known of its arguments, so it does nothing.
+	for _, call := range slices.Backward(b.deferred) {
+		b.invoke(call)
+	}
 	for i, result := range b.results {
 		if results.At(i).Name() != "" {
 			b.assign(&Place{Variable: b.parameterCount + i}, result)
@@ -319,10 +324,20 @@ func (b *builder) scalar(value Scalar) *Place {
 func (b *builder) assign(to, from *Place) {
 	switch {
 	case to == nil:
+		b.release(from)
 	case from == nil:
 		b.emit(InstructionSet{To: *to, Value: ScalarUnknown{}})
 	default:
 		b.emit(InstructionAssign{To: *to, From: *from})
+	}
+}
+
+// release marks values that go where they can't be followed, such as into a slice or a global.
+func (b *builder) release(values ...*Place) {
+	for _, value := range values {
+		if value != nil {
+			b.emit(InstructionRelease{Place: *value})
+		}
 	}
 }
 
@@ -466,7 +481,9 @@ func (b *builder) values(e ast.Expr, count int) []*Place {
 		b.evaluate(e.Index)
 		values = []*Place{b.lookUp(source), b.lookUp(source)}
 	case *ast.TypeAssertExpr:
-		values = []*Place{nil, b.lookUp(b.value(e.X))}
+		source := b.value(e.X)
+		values = []*Place{nil, b.lookUp(source)}
+		b.release(source)
 	default:
 		b.evaluate(e)
 	}
@@ -622,10 +639,10 @@ func (b *builder) structLiteral(e *ast.CompositeLit, t types.Type, fields *types
 func (b *builder) collection(e *ast.CompositeLit, t types.Type) *Place {
 	for _, element := range e.Elts {
 		if pair, isKeyed := element.(*ast.KeyValueExpr); isKeyed {
-			b.evaluate(pair.Key)
+			b.release(b.value(pair.Key))
 			element = pair.Value
 		}
-		b.evaluate(element)
+		b.release(b.valueAs(element, frontend.ItemType(t)))
 	}
 	if frontend.Is[*types.Map](t) || frontend.Is[*types.Slice](t) && len(e.Elts) > 0 {
 		return b.scalar(ScalarNonzero{})
@@ -839,6 +856,9 @@ func (b *builder) arguments(e *ast.CallExpr, signature *types.Signature) []*Plac
 	}
 	fixed := signature.Params().Len() - 1
 	if len(values) > fixed {
+		if !frontend.OnlyPrints(b.Called(e)) {
+			b.release(values[fixed:]...)
+		}
 		return append(values[:fixed], b.scalar(ScalarNonzero{}))
 	}
 	return append(values, b.scalar(ScalarZero{}))
@@ -868,6 +888,7 @@ func (b *builder) conversion(e ast.Expr, to types.Type) *Place {
 	case b.IsEmpty(e) || types.Identical(from.Underlying(), to.Underlying()):
 		return value
 	}
+	b.release(value)
 	return nil
 }
 
@@ -893,7 +914,10 @@ func (b *builder) builtin(e *ast.CallExpr) *Place {
 		}
 	case "append":
 		if len(e.Args) > 1 && !e.Ellipsis.IsValid() {
-			b.evaluate(e.Args...)
+			b.evaluate(first)
+			for _, item := range e.Args[1:] {
+				b.release(b.valueAs(item, frontend.ItemType(b.TypeOf(first))))
+			}
 			return b.scalar(ScalarNonzero{})
 		}
 	case "panic":
@@ -1050,7 +1074,14 @@ func (b *builder) statement(s ast.Stmt) {
 	case *ast.IfStmt:
 		b.ifStatement(s)
 	case *ast.SendStmt:
-		b.evaluate(s.Chan, s.Value)
+		b.evaluate(s.Chan)
+		b.release(b.valueAs(s.Value, frontend.ItemType(b.TypeOf(s.Chan))))
+	case *ast.DeferStmt:
+		if call, isCall := b.prepareForLater(s.Call); isCall {
+			b.deferred = append(b.deferred, call)
+		}
+	case *ast.GoStmt:
+		b.goStatement(s)
 	case *ast.BranchStmt:
 		b.branchStatement(s)
 	case *ast.LabeledStmt:
@@ -1200,6 +1231,7 @@ func (b *builder) typeSwitch(s *ast.TypeSwitchStmt) {
 		assertion = guard.X
 	}
 	subject := b.value(assertion.(*ast.TypeAssertExpr).X)
+	b.release(subject)
 	b.cases(s.Body.List, func(item ast.Expr, yes, no *block) {
 		if b.IsEmpty(item) {
 			b.branch(subject, TestEmpty{}, yes, TestFilled{}, no)
@@ -1233,6 +1265,32 @@ func (b *builder) returnStatement(s *ast.ReturnStmt) {
 	b.jump(b.leave)
 }
 
+// prepareForLater returns false for a builtin, which it translates on the spot.
+func (b *builder) prepareForLater(e *ast.CallExpr) (call invocation, isCall bool) {
+	if b.Info.Types[e.Fun].IsBuiltin() {
+		b.evaluate(e.Args...)
+		return call, false
+	}
+	call = b.prepare(e)
+	call.arguments = mapped(call.arguments, b.snapshot)
+	return call, true
+}
+
+// One path follows the goroutine. The other goes on without knowing how far that has got.
+func (b *builder) goStatement(s *ast.GoStmt) {
+	call, isCall := b.prepareForLater(s.Call)
+	if !isCall {
+		return
+	}
+	goroutine, rest := &block{}, &block{}
+	b.jump(goroutine, rest)
+	b.begin(goroutine)
+	b.invoke(call)
+	b.jump()
+	b.begin(rest)
+	b.release(call.arguments...)
+}
+
 func (b *builder) ifStatement(s *ast.IfStmt) {
 	yes, no, done := &block{}, &block{}, &block{}
 	b.statement(s.Init)
@@ -1260,7 +1318,7 @@ func (b *builder) isMapItem(e ast.Expr) (item *ast.IndexExpr, is bool) {
 func (b *builder) destination(target ast.Expr) *Place {
 	if item, is := b.isMapItem(target); is {
 		place := b.value(item.X)
-		b.evaluate(item.Index)
+		b.release(b.value(item.Index))
 		return place
 	}
 	return b.value(target)
@@ -1270,6 +1328,7 @@ func (b *builder) store(target ast.Expr, destination, value *Place) {
 	name, isName := ast.Unparen(target).(*ast.Ident)
 	if item, is := b.isMapItem(target); is {
 		b.need(destination, HazardMapWrite, item, item)
+		b.release(value)
 	} else if isName && name.Name == "_" {
 		return
 	} else if isName && b.Info.Defs[name] != nil && b.Local(name) != nil {

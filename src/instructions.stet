@@ -1,4 +1,5 @@
 // What each instruction does to what's known.
+import ./escapes
 import ./memory { Address, Memory, Part, Value }
 import ./program { Instruction, Place, Program, Scalar }
 
@@ -15,7 +16,7 @@ table known_value(scalar: Scalar) -> Value? {
 fn single(take value: Value?) -> List<Part> { [Part { value: value else return [] }] }
 
 fn store(edit memory: Memory, place: Place, parts: [Part]) {
-  address = memory.locate(place) else return
+  address = memory.locate(place) else return escapes.forget(edit memory, parts)
 
   // Emptying a field that's already missing doesn't take the blame off its site.
   if parts == single(:zero) and memory.value_at(address) == :missing { return }
@@ -44,6 +45,7 @@ fn run(program: Program, instruction: Instruction, edit memory: Memory) -> Outco
       parts = program.structs[owner].fields.map(field => Part { fields: field.path, value: :zero })
       memory.write(Address { root: to }, parts)
     }
+    :release(place) => escapes.forget(edit memory, memory.read(place))
     :need(place, operation) => if memory.value_of(place) == :missing { return :fault(operation) }
     :assume(place, test) => if not memory.assume(place, test) { return :ended }
     // There's no telling which way such a check goes, so it's trusted.

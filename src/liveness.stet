@@ -18,7 +18,8 @@ fn step_back(edit live: Set<Variable>, instruction: Instruction) {
       live.swap_remove(to)
       live.add(from.variable)
     }
-    :need(place, _) | :assume(place, _) | :compare(place) => live.add(place.variable)
+    :need(place, _) | :assume(place, _) | :compare(place) | :release(place) =>
+      live.add(place.variable)
   }
 }
 

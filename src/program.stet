@@ -37,6 +37,7 @@ pub type Instruction =
   | scale(to: Variable, from: Place)    // The result is empty if the operand is.
   | look_up(to: Variable, from: Place)  // The same, but the result is never to blame for a fault.
   | build(to: Variable, owner: Size)    // A struct with every field empty.
+  | release(place: Place)               // Code that isn't followed can now reach it.
   | need(place: Place, operation: Size)
   | assume(place: Place, test: Test)
   | compare(place: Place)  // It's checked against something that isn't a constant.

@@ -4,6 +4,8 @@ import (
 	"go/ast"
 	"go/types"
 	"regexp"
+	"slices"
+	"strings"
 )
 
 // Called returns the function or method that the call names, or nil if it calls a value.
@@ -72,6 +74,12 @@ func (c *Code) ParameterTypes(call *ast.CallExpr, signature *types.Signature) []
 // IsOnce recognizes sync.Once's Do, which calls its argument before it returns.
 func IsOnce(function *types.Func) bool {
 	return function != nil && function.Name() == "Do" && function.Pkg().Name() == "sync"
+}
+
+// OnlyPrints recognizes fmt.Printf and the like, which neither change nor keep their arguments.
+func OnlyPrints(function *types.Func) bool {
+	return function != nil && function.Pkg() != nil && !strings.Contains(strings.ToLower(function.Name()), "scan") &&
+		slices.Contains([]string{"fmt", "log", "slog", "klog", "logr"}, function.Pkg().Name())
 }
 
 // The bodies of dependencies aren't read, so what they do is judged by Go's naming conventions.
