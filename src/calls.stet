@@ -1,4 +1,5 @@
 // Moves what's known from a caller to the function that it calls, and back.
+import ./escapes
 import ./memory { Address, Cell, Memory, Part, Value }
 import ./program { Call, Function, Place, Program, Step, Test, Variable, payload }
 import ./shapes { Shaped }
@@ -19,23 +20,38 @@ pub fn resolved(program: Program, caller: Memory, call: Call) -> Call? {
   Call { ..call, callee: :function(method.function), arguments }
 }
 
-// Returns what the function knows when it starts, which is all that its arguments reach.
-pub fn entry(caller: Memory, arguments: [List<Part>]) -> Shaped {
-  var callee = Memory { ..caller, cells: caller.cells.filter(cell => cell.address.root < 0) }
-  for parameter, parts in arguments { callee.write(Address { root: parameter }, parts) }
-  shapes.shaped(callee, List.filled_by(arguments.size, at => at), pinned: 0)
+fn arguments_of(caller: Memory, call: Call) -> List<List<Part>> {
+  call.arguments.map(place => caller.read(place else return []))
 }
 
-// Returns the function's entry, and removes from the caller all that the call may change.
-pub fn begin(edit caller: Memory, call: Call) -> Shaped {
-  passed = entry(caller, call.arguments.map(place => caller.read(place else return [])))
+// Returns what the function knows when it starts, which is all that its arguments reach.
+pub fn entry(caller: Memory, call: Call) -> Shaped {
+  var callee = Memory { ..caller, cells: caller.cells.filter(cell => cell.address.root < 0) }
+  for parameter, parts in arguments_of(caller, call) {
+    callee.write(Address { root: parameter }, parts)
+  }
+
+  shapes.shaped(callee, List.filled_by(call.arguments.size, at => at), pinned: 0)
+}
+
+fn clear_results(edit caller: Memory, call: Call) {
+  for result in call.results { caller.write(Address { root: result }, []) }
+}
+
+// Removes all that was passed to a function that's followed, since its exit says how that ends up.
+pub fn lend(edit caller: Memory, call: Call, passed: Shaped) {
   for cell in passed.memory.cells {
     :pointer(target) = cell.value else continue
     caller.write(target.moved_to(passed.origins[-1 - target.root]), [])
   }
 
-  for result in call.results { caller.write(Address { root: result }, []) }
-  passed
+  clear_results(edit caller, call)
+}
+
+// Removes what a function could change, where it isn't followed with these arguments.
+pub fn skip(program: Program, edit caller: Memory, call: Call) {
+  escapes.forget(program, edit caller, arguments_of(caller, call).flatten())
+  clear_results(edit caller, call)
 }
 
 // Adds what the function knows when it returns. Its first objects are the caller's `origins`.

@@ -1,5 +1,6 @@
 // What happens to a value that code out of sight can reach, as through a global or a dependency.
 import ./memory { Address, Memory, Part }
+import ./program { Program }
 
 // Returns the addresses that the value's pointers lead to, directly or not.
 fn reached_from(memory: Memory, value: [Part]) -> List<Address> {
@@ -14,8 +15,17 @@ fn reached_from(memory: Memory, value: [Part]) -> List<Address> {
   reached
 }
 
-// Forgets all that such code could change.
-pub fn forget(edit memory: Memory, value: [Part]) {
+// An address with no fields is a variable that's on the heap, and any pointer to it can write it.
+fn can_change(program: Program, address: Address) -> Bool {
+  address.fields.is_empty() or address.fields.any(field => {
+    program.written_fields.has(field) or program.exported_fields.has(field)
+  })
+}
+
+// Forgets all that such code could change. A field that nothing ever writes stays as it was built.
+pub fn forget(program: Program, edit memory: Memory, value: [Part]) {
   reached = reached_from(memory, value)
-  memory.cells.retain(cell => not reached.any(area => area.covers(cell.address)))
+  memory.cells.retain(cell => {
+    not (reached.any(area => area.covers(cell.address)) and can_change(program, cell.address))
+  })
 }

@@ -202,3 +202,23 @@ test "goroutines and deferred calls are followed" {
     `func New() (c C) { defer func() { c.Init() }(); return C{} }; func run() { c := New(); c.Put() }`
   ) == ""
 }
+
+// Returns what's reported if a new value goes out of sight before it's used.
+fn found_after_escape(field: Str, other_code: Str) -> Text {
+  found("""
+    type D struct \{ {field} }
+    func (d *D) share() int \{ return 1 / d.{field.cut(' ').0} }
+    func run() \{ d := &D\{}; dep.Check(d); d.share() }
+    {other_code}
+    """)
+}
+
+test found_after_escape {
+  "n int", ""                                        => "D.n"
+  "n int", `func New() *D { d := &D{}; d.n = 1; return d }` => "D.n"
+  "n int", `func (d *D) set() { d.n = 1 }`           => ""
+  "n int", `func (d *D) reset() { *d = D{1} }`       => ""
+  "n int", `func (d *D) size() *int { return &d.n }` => ""
+  "n int", `func set(e *D) { d := &D{1}; d = e; d.n = 1 }` => ""
+  "N int", ""                                        => ""
+}

@@ -61,6 +61,7 @@ const payload = 0 // as in program.stet
 type translator struct {
 	*frontend.Code
 	survey      *frontend.Survey
+	writes      frontend.FieldWrites
 	program     Program
 	files       numbering[string]
 	fields      numbering[*types.Var]
@@ -82,6 +83,7 @@ func translate(code *frontend.Code) Program {
 		functions:   map[*types.Func]int{},
 		methodLists: map[conversion]int{},
 	}
+	t.writes = t.survey.FieldWrites()
 	var declarations []*ast.FuncDecl
 	for _, file := range code.Files {
 		for _, node := range file.Decls {
@@ -99,7 +101,20 @@ func translate(code *frontend.Code) Program {
 		b := t.newBuilder(t.functions[function], function.Signature(), function.Signature().Recv() != nil)
 		b.body(functionName(function), declaration.Body)
 	}
+	t.describeFields()
 	return t.program
+}
+
+func (t *translator) describeFields() {
+	t.program.WrittenFields, t.program.ExportedFields = map[int]struct{}{}, map[int]struct{}{}
+	for _, field := range t.writes.Anywhere {
+		t.program.WrittenFields[t.fieldID(field)] = struct{}{}
+	}
+	for field, id := range t.fields {
+		if field != nil && field.IsField() && field.Exported() {
+			t.program.ExportedFields[id] = struct{}{}
+		}
+	}
 }
 
 func (t *translator) reserveFunction() int {

@@ -15,8 +15,8 @@ table known_value(scalar: Scalar) -> Value? {
 
 fn single(take value: Value?) -> List<Part> { [Part { value: value else return [] }] }
 
-fn store(edit memory: Memory, place: Place, parts: [Part]) {
-  address = memory.locate(place) else return escapes.forget(edit memory, parts)
+fn store(program: Program, edit memory: Memory, place: Place, parts: [Part]) {
+  address = memory.locate(place) else return escapes.forget(program, edit memory, parts)
 
   // Emptying a field that's already missing doesn't take the blame off its site.
   if parts == single(:zero) and memory.value_at(address) == :missing { return }
@@ -25,8 +25,8 @@ fn store(edit memory: Memory, place: Place, parts: [Part]) {
 
 fn run(program: Program, instruction: Instruction, edit memory: Memory) -> Outcome {
   match instruction {
-    :assign(to, from) => store(edit memory, to, memory.read(from))
-    :set(to, scalar) => store(edit memory, to, single(known_value(scalar)))
+    :assign(to, from) => store(program, edit memory, to, memory.read(from))
+    :set(to, scalar) => store(program, edit memory, to, single(known_value(scalar)))
     :point(to, at) => {
       memory.set(to, if memory.locate(at) is some(address) { :pointer(address) } else { :nonzero })
     }
@@ -45,7 +45,7 @@ fn run(program: Program, instruction: Instruction, edit memory: Memory) -> Outco
       parts = program.structs[owner].fields.map(field => Part { fields: field.path, value: :zero })
       memory.write(Address { root: to }, parts)
     }
-    :release(place) => escapes.forget(edit memory, memory.read(place))
+    :release(place) => escapes.forget(program, edit memory, memory.read(place))
     :need(place, operation) => if memory.value_of(place) == :missing { return :fault(operation) }
     :assume(place, test) => if not memory.assume(place, test) { return :ended }
     // There's no telling which way such a check goes, so it's trusted.

@@ -93,6 +93,8 @@ pub data Program {
   structs: List<Struct>,
   method_lists: List<List<Method>>,
   sites: List<Site>,
+  written_fields: Set<FieldId>,   // Code that's given a struct may write these.
+  exported_fields: Set<FieldId>,  // Reflection may write these.
   operations: List<Operation>,
   type_errors: List<Text>,  // What go/types complained of. The rest can still be checked.
 }

@@ -147,11 +147,20 @@ fn Search.call(
   call: Call,
   take memory: Memory,
 ) -> List<Memory> {
-  passed = calls.begin(edit memory, call)
-  :function(function) = call.callee else return [memory]
+  :function(function) = call.callee else {
+    calls.skip(code.program, edit memory, call)
+    return [memory]
+  }
 
   // A call that isn't given the missing field is treated like every other such call.
-  start = if passed.shape.is_empty() { calls.entry(Memory {}, []) } else { passed }
+  var start = calls.entry(memory, call)
+  if start.shape.is_empty() {
+    calls.skip(code.program, edit memory, call)
+    start = shapes.shaped(Memory {}, [], pinned: 0)
+  } else {
+    calls.lend(edit memory, call, start)
+  }
+
   callee = code.program.functions[function]
   var exits = List<Memory>()
   if start.shape.is_empty() and code.usual.get(function) is some(usual) {
@@ -230,7 +239,7 @@ fn Search.resume(edit self, code: Code, run: Size, block: Size, callee: Size, ex
     return
   }
 
-  _ = calls.begin(edit memory, call)
+  calls.skip(code.program, edit memory, call)
   calls.take_back(edit memory, [], code.program.functions[callee], exit, call.results)
   for next in calling.next { @arrive(code, run, next, memory) }
 }

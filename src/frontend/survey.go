@@ -7,13 +7,17 @@ import (
 	"slices"
 )
 
-// Survey says how the code treats its variables, which has to be known before it's translated.
+// Survey says how the code treats its variables and fields, which translation has to know first.
 type Survey struct {
-	code      *Code
-	addressed map[*types.Var]bool
-	assigned  map[*types.Var]bool
-	captured  map[*types.Var]bool
-	Captures  map[*ast.FuncLit][]*types.Var // the outer variables that each closure uses
+	code          *Code
+	addressed     map[*types.Var]bool
+	assigned      map[*types.Var]bool
+	replaced      map[*types.Var]bool // assigned as a whole, which includes globals
+	sites         map[*types.Var]token.Pos
+	fieldTargets  []*ast.SelectorExpr
+	exposedFields []*types.Var
+	captured      map[*types.Var]bool
+	Captures      map[*ast.FuncLit][]*types.Var // the outer variables that each closure uses
 }
 
 func NewSurvey(code *Code) *Survey {
@@ -21,6 +25,8 @@ func NewSurvey(code *Code) *Survey {
 		code:      code,
 		addressed: map[*types.Var]bool{},
 		assigned:  map[*types.Var]bool{},
+		replaced:  map[*types.Var]bool{},
+		sites:     map[*types.Var]token.Pos{},
 		captured:  map[*types.Var]bool{},
 		Captures:  map[*ast.FuncLit][]*types.Var{},
 	}
@@ -44,6 +50,19 @@ func (s *Survey) visit(node ast.Node) bool {
 	switch node := node.(type) {
 	case *ast.AssignStmt:
 		s.noteAssigned(node.Lhs...)
+		if name, isName := node.Lhs[0].(*ast.Ident); isName && len(node.Lhs) == 1 {
+			s.noteSite(name, node.Rhs[0])
+		}
+	case *ast.ValueSpec:
+		for i, name := range node.Names {
+			if len(node.Values) == 0 {
+				s.noteSite(name, nil)
+			} else if i < len(node.Values) {
+				s.noteSite(name, node.Values[i])
+			}
+		}
+	case *ast.StructType:
+		s.noteTags(node)
 	case *ast.FuncLit:
 		s.noteCaptures(node)
 	case *ast.FuncType:
@@ -61,14 +80,14 @@ func (s *Survey) visit(node ast.Node) bool {
 		s.noteAssigned(node.Key, node.Value)
 	case *ast.UnaryExpr:
 		if node.Op == token.AND {
-			s.addressed[s.owner(node.X)] = true
+			s.noteAddressed(node.X)
 		}
 	case *ast.SelectorExpr:
 		// Calling a pointer method takes the variable's address.
 		selection := s.code.Info.Selections[node]
 		_, isPointer := Pointee(s.code.TypeOf(node.X))
 		if selection != nil && selection.Kind() == types.MethodVal && HasPointerReceiver(selection.Obj().(*types.Func)) && !isPointer {
-			s.addressed[s.owner(node.X)] = true
+			s.noteAddressed(node.X)
 		}
 	}
 	return true
@@ -91,8 +110,15 @@ func (s *Survey) noteAssigned(targets ...ast.Expr) {
 	for _, target := range targets {
 		if name, isName := target.(*ast.Ident); !isName || s.code.Info.Defs[name] == nil {
 			s.assigned[s.owner(target)] = true
+			s.replaced[s.code.Variable(target)] = true
+			s.noteFieldWrite(target)
 		}
 	}
+}
+
+func (s *Survey) noteAddressed(operand ast.Expr) {
+	s.addressed[s.owner(operand)] = true
+	s.noteFieldAddress(operand)
 }
 
 // owner returns the local variable that holds e, or nil if e is behind a pointer or isn't local.

@@ -57,9 +57,19 @@ func (c *Code) IsPackage(e ast.Expr) bool {
 	return isPackage
 }
 
+// Variable returns the local or global variable that e names, if it names one.
+func (c *Code) Variable(e ast.Expr) *types.Var {
+	if selector, isSelector := e.(*ast.SelectorExpr); isSelector && c.IsPackage(selector.X) {
+		e = selector.Sel
+	}
+	name, _ := e.(*ast.Ident)
+	variable, _ := c.Info.ObjectOf(name).(*types.Var)
+	return variable
+}
+
 // Local returns the local variable that the name stands for, if it's one.
 func (c *Code) Local(name *ast.Ident) *types.Var {
-	variable, _ := c.Info.ObjectOf(name).(*types.Var)
+	variable := c.Variable(name)
 	if variable == nil || variable.IsField() || IsGlobal(variable) {
 		return nil
 	}

@@ -1,0 +1,93 @@
+package frontend
+
+import (
+	"go/ast"
+	"go/token"
+	"go/types"
+)
+
+// FieldWrites says which fields can change after their struct has been built.
+type FieldWrites struct {
+	// Anywhere has the fields that some code can write in a struct that it was given.
+	Anywhere []*types.Var
+	// AtSite has, by a construction site's position, those that its function goes on to write, as
+	// in `c := &C{}; c.m = …`. Such a write never reaches a struct from another site.
+	AtSite map[token.Pos][]*types.Var
+}
+
+func (s *Survey) FieldWrites() FieldWrites {
+	writes := FieldWrites{Anywhere: s.exposedFields, AtSite: map[token.Pos][]*types.Var{}}
+	for _, target := range s.fieldTargets {
+		selection := s.code.Info.Selections[target]
+		field := selection.Obj().(*types.Var)
+		name, _ := target.X.(*ast.Ident)
+		variable, _ := s.code.Info.Uses[name].(*types.Var)
+		site, isNew := s.sites[variable]
+		if isNew && len(selection.Index()) == 1 && !s.replaced[variable] && !s.captured[variable] {
+			writes.AtSite[site] = append(writes.AtSite[site], field)
+		} else {
+			writes.Anywhere = append(writes.Anywhere, field)
+		}
+	}
+	return writes
+}
+
+// noteFieldWrite looks at the left side of an assignment.
+func (s *Survey) noteFieldWrite(target ast.Expr) {
+	switch target := ast.Unparen(target).(type) {
+	case *ast.SelectorExpr:
+		if selection := s.code.Info.Selections[target]; selection != nil && selection.Kind() == types.FieldVal {
+			s.fieldTargets = append(s.fieldTargets, target)
+		}
+	case *ast.StarExpr:
+		if owner, isStruct := s.code.TypeOf(target).Underlying().(*types.Struct); isStruct {
+			for i := range owner.NumFields() {
+				s.exposedFields = append(s.exposedFields, owner.Field(i))
+			}
+		}
+	}
+}
+
+// noteFieldAddress looks at the operand of &. A write to a struct's fields is seen where it's made.
+func (s *Survey) noteFieldAddress(operand ast.Expr) {
+	selector, _ := ast.Unparen(operand).(*ast.SelectorExpr)
+	if selection := s.code.Info.Selections[selector]; selection != nil && !Is[*types.Struct](selection.Type()) {
+		if field, isField := selection.Obj().(*types.Var); isField {
+			s.exposedFields = append(s.exposedFields, field)
+		}
+	}
+}
+
+// noteTags counts a field with a tag as one that a decoder writes.
+func (s *Survey) noteTags(owner *ast.StructType) {
+	if fields, isStruct := s.code.TypeOf(owner).(*types.Struct); isStruct {
+		for i := range fields.NumFields() {
+			if fields.Tag(i) != "" {
+				s.exposedFields = append(s.exposedFields, fields.Field(i))
+			}
+		}
+	}
+}
+
+// noteSite remembers a local variable that's declared with a new struct. value may be nil.
+func (s *Survey) noteSite(name *ast.Ident, value ast.Expr) {
+	variable := s.code.Local(name)
+	if variable == nil || s.code.Info.Defs[name] == nil {
+		return
+	}
+	if address, isUnary := value.(*ast.UnaryExpr); isUnary && address.Op == token.AND {
+		value = address.X
+	}
+	switch value := value.(type) {
+	case nil:
+		if Is[*types.Struct](variable.Type()) {
+			s.sites[variable] = name.Pos()
+		}
+	case *ast.CompositeLit:
+		s.sites[variable] = value.Pos()
+	case *ast.CallExpr:
+		if s.code.Info.Types[value.Fun].IsBuiltin() && CalledName(value) == "new" {
+			s.sites[variable] = value.Pos()
+		}
+	}
+}
