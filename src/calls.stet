@@ -20,7 +20,7 @@ pub fn resolved(program: Program, caller: Memory, call: Call) -> Call? {
   Call { ..call, callee: :function(method.function), arguments }
 }
 
-fn arguments_of(caller: Memory, call: Call) -> List<List<Part>> {
+pub fn arguments_of(caller: Memory, call: Call) -> List<List<Part>> {
   call.arguments.map(place => caller.read(place else return []))
 }
 
@@ -85,7 +85,7 @@ fn test_for(value: Value) -> Test {
   match value {
     :missing | :zero => :empty
     :constant(number) => :equals(number)
-    :nonzero | :pointer(_) | :methods(_) => :filled
+    :nonzero | :pointer(_) | :methods(_) | :instance(_) => :filled
   }
 }
 

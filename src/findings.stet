@@ -6,7 +6,7 @@ import ./search { Code, Fault, Search }
 pub data Finding { site: Size, field: Text, fault: Fault }
 
 fn first_fault(code: Code, site: Site, path: [Size]) -> Fault? {
-  var memory = try code.usual[site.function][site.block], paths = Search.new()
+  var memory = try code.usual[site.function][site.block], paths = Search.new(site.written_later)
   memory.write(Address { root: site.variable, fields: path }, [Part { value: :missing }])
   paths.follow_outward(code, site.function, site.block, memory)
 }

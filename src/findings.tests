@@ -12,6 +12,7 @@ const controller = `
   func (c *C) Get() int  { return c.m[0] }
   func (c *C) Init()     { c.m = map[int]int{} }
   func (c C) Share() int { return 100 / c.n }
+  func (c *C) Resize()   { c.n = 2 }
   func (c *C) Lazy()     { if !c.on { c.Init(); c.on = true }; c.Put() }
   func (c *C) Optional() { if c.on { c.Put() } }
   func (c *C) ByMode()   { switch c.mode { case 1: c.Put() } }
@@ -221,4 +222,49 @@ test found_after_escape {
   "n int", `func (d *D) size() *int { return &d.n }` => ""
   "n int", `func set(e *D) { d := &D{1}; d = e; d.n = 1 }` => ""
   "N int", ""                                        => ""
+}
+
+const worker = `
+  type W struct { hook func(); on bool }
+  type Runner interface { Run() }
+  func (w *W) Run()   { if w.on { w.work() } }
+  func (w *W) work()  { w.hook() }
+  func (w *W) Name()  {}
+  `
+
+test "a value that's handed over is reported if a method that can be called needs the field" {
+  code = each(
+    `func run() { dep.Register(&W{on: true}) }`,
+    `func run() { w := &W{on: true}; go dep.Every(w.work) }`,
+    `func run() { w := &W{}; dep.Every(func() { w.work() }) }`,
+    `func run(all []Runner) { all = append(all, &W{on: true}) }`,
+    `func run(all map[int]W) { all[0] = W{on: true} }`,
+    `type Host struct{ w *W }; func (h *Host) Start() { h.w = &W{on: true} }`,
+    `var Default = &W{on: true}`,
+    `func New() (*W, error) { return &W{on: true}, nil }`,
+  )
+
+  expect found("{worker}\n{code}") == "W.hook"
+}
+
+test "a value that's handed over isn't reported if the field may be filled in, or isn't needed" {
+  code = each(
+    `func run() { dep.Register(&W{}) }`,
+    `func run() { w := &W{on: true}; dep.Every(w.Name); dep.Print(w); dep.Check(w) }`,
+    `func run() { w := &W{on: true}; dep.Register(w); w.hook = func() {} }`,
+    `func (w *W) Set(f func()) { w.hook = f }; var Default = &W{on: true}`,
+    `var current = &W{on: true}; func init() { current = &W{} }`,
+    `var _ Runner = &W{on: true}`,
+    `func New() (*W, error) { return &W{on: true}, dep.Errorf("no") }`,
+    `func New() *W { return &W{on: true} }; func run() { New().Name() }`,
+  )
+
+  expect found("{worker}\n{code}") == ""
+}
+
+test "a use that's seen is reported in place of one that's only possible" {
+  source =
+    `func New() *W { w := &W{on: true}; dep.Register(w); return w }; func run() { New().Run() }`
+  [finding] = find(Code.new(samples.translated("{worker}\n{source}"))) else panic("not one finding")
+  expect finding.fault.hops.map(hop => hop.kind) == [:returned, :into_call, :into_call]
 }

@@ -99,10 +99,42 @@ func translate(code *frontend.Code) Program {
 	for _, declaration := range declarations {
 		function := t.Info.Defs[declaration.Name].(*types.Func)
 		b := t.newBuilder(t.functions[function], function.Signature(), function.Signature().Recv() != nil)
-		b.body(functionName(function), declaration.Body)
+		b.body(functionName(function), declaration.Name, declaration.Body)
 	}
+	t.translateGlobals()
+	t.listStructMethods()
 	t.describeFields()
 	return t.program
+}
+
+// translateGlobals makes a function for each declaration of package-level variables.
+func (t *translator) translateGlobals() {
+	for _, file := range t.Files {
+		for _, node := range file.Decls {
+			if declaration, is := node.(*ast.GenDecl); is && declaration.Tok == token.VAR {
+				b := t.newBuilder(t.reserveFunction(), types.NewSignatureType(nil, nil, nil, nil, nil, false), false)
+				b.declaration(declaration)
+				b.finish("a global's initializer", nil)
+			}
+		}
+	}
+}
+
+func (t *translator) listStructMethods() {
+	owners := make([]types.Type, len(t.structs))
+	for owner, index := range t.structs {
+		owners[index] = owner
+	}
+	for index, owner := range owners {
+		var methods []Method
+		all := types.NewMethodSet(types.NewPointer(owner))
+		for i := range all.Len() {
+			if method := all.At(i).Obj().(*types.Func).Origin(); !t.survey.IsHelper(method) {
+				methods = t.withMethod(methods, all.At(i).Recv(), all.At(i).Index(), method)
+			}
+		}
+		t.program.Structs[index].Methods = methods
+	}
 }
 
 func (t *translator) describeFields() {
@@ -147,6 +179,11 @@ func (t *translator) position(node positioned) Position {
 		t.program.Files = append(t.program.Files, position.Filename)
 	}
 	return Position{File: file, Line: position.Line, Column: position.Column}
+}
+
+func (t *translator) at(node positioned) *Position {
+	position := t.position(node)
+	return &position
 }
 
 func (t *translator) fieldID(field *types.Var) int {
@@ -240,7 +277,7 @@ func (t *translator) newBuilder(index int, signature *types.Signature, hasReceiv
 	return b
 }
 
-func (b *builder) body(name string, body *ast.BlockStmt) {
+func (b *builder) body(name string, at positioned, body *ast.BlockStmt) {
 	if receiver := b.signature.Recv(); receiver != nil {
 		b.declareParameter(receiver, 0)
 		owner, isPointer := frontend.Pointee(receiver.Type())
@@ -272,10 +309,11 @@ func (b *builder) body(name string, body *ast.BlockStmt) {
 			b.assign(&Place{Variable: b.parameterCount + i}, result)
 		}
 	}
-	b.finish(name)
+	b.finish(name, b.at(at))
 }
 
-func (b *builder) finish(name string) {
+func (b *builder) finish(name string, at *Position) {
+	results := frontend.TypesIn(b.signature.Results())
 	b.enter(&block{})
 	for _, each := range b.blocks {
 		// A goto to a label that isn't defined is a type error, and leads nowhere.
@@ -284,9 +322,11 @@ func (b *builder) finish(name string) {
 	}
 	b.program.Functions[b.index] = Function{
 		Name:           name,
+		Position:       at,
+		ReturnsError:   len(results) > 0 && frontend.IsError(results[len(results)-1]),
 		Receiver:       b.receiver,
 		ParameterCount: b.parameterCount,
-		ResultCount:    b.signature.Results().Len(),
+		ResultCount:    len(results),
 		Blocks:         mapped(b.blocks, func(each *block) Block { return each.Block }),
 	}
 }
@@ -336,22 +376,26 @@ func (b *builder) scalar(value Scalar) *Place {
 	return result
 }
 
-func (b *builder) assign(to, from *Place) {
+func (b *builder) assign(to, from *Place) { b.assignAt(nil, to, from) }
+
+// assignAt hands the value over at this position, if it's assigned to a place out of sight.
+func (b *builder) assignAt(at *Position, to, from *Place) {
 	switch {
 	case to == nil:
-		b.release(from)
+		b.release(at, from)
 	case from == nil:
 		b.emit(InstructionSet{To: *to, Value: ScalarUnknown{}})
 	default:
-		b.emit(InstructionAssign{To: *to, From: *from})
+		b.emit(InstructionAssign{To: *to, From: *from, HandedAt: at})
 	}
 }
 
 // release marks values that go where they can't be followed, such as into a slice or a global.
-func (b *builder) release(values ...*Place) {
+// Given a position, they're handed over there, to code that may call their methods.
+func (b *builder) release(at *Position, values ...*Place) {
 	for _, value := range values {
 		if value != nil {
-			b.emit(InstructionRelease{Place: *value})
+			b.emit(InstructionRelease{Place: *value, HandedAt: at})
 		}
 	}
 }
@@ -498,7 +542,7 @@ func (b *builder) values(e ast.Expr, count int) []*Place {
 	case *ast.TypeAssertExpr:
 		source := b.value(e.X)
 		values = []*Place{nil, b.lookUp(source)}
-		b.release(source)
+		b.release(nil, source)
 	default:
 		b.evaluate(e)
 	}
@@ -610,7 +654,8 @@ func (b *builder) build(t types.Type, at positioned, given []int, values []*Plac
 		b.enter(&block{})
 		b.program.Sites = append(b.program.Sites, Site{
 			Position: b.position(at), Owner: owner, Given: given,
-			Function: b.index, Block: b.current.index, Variable: result.Variable,
+			WrittenLater: mapped(b.writes.AtSite[at.Pos()], b.fieldID),
+			Function:     b.index, Block: b.current.index, Variable: result.Variable,
 		})
 	}
 	return result
@@ -654,10 +699,10 @@ func (b *builder) structLiteral(e *ast.CompositeLit, t types.Type, fields *types
 func (b *builder) collection(e *ast.CompositeLit, t types.Type) *Place {
 	for _, element := range e.Elts {
 		if pair, isKeyed := element.(*ast.KeyValueExpr); isKeyed {
-			b.release(b.value(pair.Key))
+			b.release(nil, b.value(pair.Key))
 			element = pair.Value
 		}
-		b.release(b.valueAs(element, frontend.ItemType(t)))
+		b.release(b.at(element), b.valueAs(element, frontend.ItemType(t)))
 	}
 	if frontend.Is[*types.Map](t) || frontend.Is[*types.Slice](t) && len(e.Elts) > 0 {
 		return b.scalar(ScalarNonzero{})
@@ -698,7 +743,7 @@ func (b *builder) closure(e *ast.FuncLit) *Place {
 		b.assign(follow(follow(result, StepField{Value: payload}), field), outside)
 		inner.variables[variable] = inside
 	}
-	inner.body("a function literal", e.Body)
+	inner.body("a function literal", e, e.Body)
 	return result
 }
 
@@ -735,7 +780,7 @@ func (t *translator) adapter(from types.Type, path []int, method *types.Func) in
 	for i, result := range b.invoke(call) {
 		b.assign(&Place{Variable: b.parameterCount + i}, result)
 	}
-	b.finish(functionName(method))
+	b.finish(functionName(method), nil)
 	return b.index
 }
 
@@ -823,8 +868,8 @@ func (t *translator) calleeOf(function *types.Func) Callee {
 }
 
 func (b *builder) prepare(e *ast.CallExpr) invocation {
-	function, position := b.Called(e), b.position(e)
-	call := invocation{callee: b.calleeOf(function), position: &position}
+	function := b.Called(e)
+	call := invocation{callee: b.calleeOf(function), position: b.at(e)}
 	selector, _ := ast.Unparen(e.Fun).(*ast.SelectorExpr)
 	switch selection := b.Info.Selections[selector]; {
 	case frontend.IsOnce(function) && len(e.Args) == 1:
@@ -872,7 +917,7 @@ func (b *builder) arguments(e *ast.CallExpr, signature *types.Signature) []*Plac
 	fixed := signature.Params().Len() - 1
 	if len(values) > fixed {
 		if !frontend.OnlyPrints(b.Called(e)) {
-			b.release(values[fixed:]...)
+			b.release(b.at(e), values[fixed:]...)
 		}
 		return append(values[:fixed], b.scalar(ScalarNonzero{}))
 	}
@@ -903,7 +948,7 @@ func (b *builder) conversion(e ast.Expr, to types.Type) *Place {
 	case b.IsEmpty(e) || types.Identical(from.Underlying(), to.Underlying()):
 		return value
 	}
-	b.release(value)
+	b.release(nil, value)
 	return nil
 }
 
@@ -931,7 +976,7 @@ func (b *builder) builtin(e *ast.CallExpr) *Place {
 		if len(e.Args) > 1 && !e.Ellipsis.IsValid() {
 			b.evaluate(first)
 			for _, item := range e.Args[1:] {
-				b.release(b.valueAs(item, frontend.ItemType(b.TypeOf(first))))
+				b.release(b.at(e), b.valueAs(item, frontend.ItemType(b.TypeOf(first))))
 			}
 			return b.scalar(ScalarNonzero{})
 		}
@@ -1090,7 +1135,7 @@ func (b *builder) statement(s ast.Stmt) {
 		b.ifStatement(s)
 	case *ast.SendStmt:
 		b.evaluate(s.Chan)
-		b.release(b.valueAs(s.Value, frontend.ItemType(b.TypeOf(s.Chan))))
+		b.release(b.at(s), b.valueAs(s.Value, frontend.ItemType(b.TypeOf(s.Chan))))
 	case *ast.DeferStmt:
 		if call, isCall := b.prepareForLater(s.Call); isCall {
 			b.deferred = append(b.deferred, call)
@@ -1246,7 +1291,7 @@ func (b *builder) typeSwitch(s *ast.TypeSwitchStmt) {
 		assertion = guard.X
 	}
 	subject := b.value(assertion.(*ast.TypeAssertExpr).X)
-	b.release(subject)
+	b.release(nil, subject)
 	b.cases(s.Body.List, func(item ast.Expr, yes, no *block) {
 		if b.IsEmpty(item) {
 			b.branch(subject, TestEmpty{}, yes, TestFilled{}, no)
@@ -1303,7 +1348,7 @@ func (b *builder) goStatement(s *ast.GoStmt) {
 	b.invoke(call)
 	b.jump()
 	b.begin(rest)
-	b.release(call.arguments...)
+	b.release(nil, call.arguments...)
 }
 
 func (b *builder) ifStatement(s *ast.IfStmt) {
@@ -1333,7 +1378,7 @@ func (b *builder) isMapItem(e ast.Expr) (item *ast.IndexExpr, is bool) {
 func (b *builder) destination(target ast.Expr) *Place {
 	if item, is := b.isMapItem(target); is {
 		place := b.value(item.X)
-		b.release(b.value(item.Index))
+		b.release(nil, b.value(item.Index))
 		return place
 	}
 	return b.value(target)
@@ -1343,13 +1388,16 @@ func (b *builder) store(target ast.Expr, destination, value *Place) {
 	name, isName := ast.Unparen(target).(*ast.Ident)
 	if item, is := b.isMapItem(target); is {
 		b.need(destination, HazardMapWrite, item, item)
-		b.release(value)
+		b.release(b.at(target), value)
 	} else if isName && name.Name == "_" {
 		return
 	} else if isName && b.Info.Defs[name] != nil && b.Local(name) != nil {
 		b.declare(b.Local(name), value)
+	} else if global := b.Variable(target); destination == nil && global != nil && b.survey.IsReplaced(global) {
+		// There's no telling which of its values a global has when it's used.
+		b.release(nil, value)
 	} else {
-		b.assign(destination, value)
+		b.assignAt(b.at(target), destination, value)
 	}
 }
 

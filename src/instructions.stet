@@ -1,7 +1,7 @@
 // What each instruction does to what's known.
-import ./escapes
+import ./escapes { Handover }
 import ./memory { Address, Memory, Part, Value }
-import ./program { Instruction, Place, Program, Scalar }
+import ./program { Instruction, Place, Position, Program, Scalar }
 
 pub type Outcome = continued | ended | fault(operation: Size)
 
@@ -15,18 +15,44 @@ table known_value(scalar: Scalar) -> Value? {
 
 fn single(take value: Value?) -> List<Part> { [Part { value: value else return [] }] }
 
-fn store(program: Program, edit memory: Memory, place: Place, parts: [Part]) {
-  address = memory.locate(place) else return escapes.forget(program, edit memory, parts)
+fn empty_struct(program: Program, owner: Size) -> List<Part> {
+  built = program.structs[owner]
+  var parts = built.fields.map(field => Part { fields: field.path, value: :zero })
+  if not built.methods.is_empty() { parts.push(Part { value: :instance(owner) }) }
+  parts
+}
 
+fn release(
+  program: Program,
+  edit memory: Memory,
+  edit handovers: List<Handover>,
+  value: [Part],
+  handed_at: Position?,
+) {
+  escapes.note_handover(edit handovers, handed_at, memory, value)
+  escapes.forget(program, edit memory, value)
+}
+
+fn store(edit memory: Memory, address: Address, parts: [Part]) {
   // Emptying a field that's already missing doesn't take the blame off its site.
   if parts == single(:zero) and memory.value_at(address) == :missing { return }
   memory.write(address, parts)
 }
 
-fn run(program: Program, instruction: Instruction, edit memory: Memory) -> Outcome {
+fn run(
+  program: Program,
+  instruction: Instruction,
+  edit memory: Memory,
+  edit handovers: List<Handover>,
+) -> Outcome {
   match instruction {
-    :assign(to, from) => store(program, edit memory, to, memory.read(from))
-    :set(to, scalar) => store(program, edit memory, to, single(known_value(scalar)))
+    :assign(to, from, handed_at) => match memory.locate(to) {
+      some(address) => store(edit memory, address, memory.read(from))
+      none => release(program, edit memory, edit handovers, memory.read(from), handed_at)
+    }
+    :set(to, scalar) => if memory.locate(to) is some(address) {
+      store(edit memory, address, single(known_value(scalar)))
+    }
     :point(to, at) => {
       memory.set(to, if memory.locate(at) is some(address) { :pointer(address) } else { :nonzero })
     }
@@ -41,11 +67,9 @@ fn run(program: Program, instruction: Instruction, edit memory: Memory) -> Outco
       is_empty = memory.value_of(from) is some(value) and value.is_empty()
       memory.write(Address { root: to }, single(if is_empty { :zero } else { none }))
     }
-    :build(to, owner) => {
-      parts = program.structs[owner].fields.map(field => Part { fields: field.path, value: :zero })
-      memory.write(Address { root: to }, parts)
-    }
-    :release(place) => escapes.forget(program, edit memory, memory.read(place))
+    :build(to, owner) => memory.write(Address { root: to }, empty_struct(program, owner))
+    :release(place, handed_at) =>
+      release(program, edit memory, edit handovers, memory.read(place), handed_at)
     :need(place, operation) => if memory.value_of(place) == :missing { return :fault(operation) }
     :assume(place, test) => if not memory.assume(place, test) { return :ended }
     // There's no telling which way such a check goes, so it's trusted.
@@ -55,9 +79,14 @@ fn run(program: Program, instruction: Instruction, edit memory: Memory) -> Outco
   :continued
 }
 
-pub fn run_all(program: Program, instructions: [Instruction], edit memory: Memory) -> Outcome {
+pub fn run_all(
+  program: Program,
+  instructions: [Instruction],
+  edit memory: Memory,
+  edit handovers: List<Handover>,
+) -> Outcome {
   for instruction in instructions {
-    outcome = run(program, instruction, edit memory)
+    outcome = run(program, instruction, edit memory, edit handovers)
     if outcome is not :continued { return outcome }
   }
 

@@ -8,7 +8,7 @@ fn note_write(edit live: Set<Variable>, place: Place) {
 
 fn step_back(edit live: Set<Variable>, instruction: Instruction) {
   match instruction {
-    :assign(to, from) => {
+    :assign(to, from, _) => {
       note_write(edit live, to)
       live.add(from.variable)
     }
@@ -18,7 +18,7 @@ fn step_back(edit live: Set<Variable>, instruction: Instruction) {
       live.swap_remove(to)
       live.add(from.variable)
     }
-    :need(place, _) | :assume(place, _) | :compare(place) | :release(place) =>
+    :need(place, _) | :assume(place, _) | :compare(place) | :release(place, _) =>
       live.add(place.variable)
   }
 }

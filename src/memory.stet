@@ -18,7 +18,8 @@ pub type Value =
   | nonzero
   | constant(Size)
   | pointer(Address)
-  | methods(Size)  // a closure or an interface
+  | methods(Size)   // a closure or an interface
+  | instance(Size)  // This marks the start of a struct that has methods.
 
 pub fn Value.is_empty(self) -> Bool { self is :missing | :zero }
 
@@ -29,6 +30,8 @@ pub data Part { fields: List<FieldId> = [], value: Value }
 
 // Nothing is known about an address that has no cell.
 pub data Memory { cells: List<Cell> = [], object_count: Size = 0 }
+
+pub fn Memory.has_missing(self) -> Bool { @cells.any(cell => cell.value is :missing) }
 
 pub fn Memory.value_at(self, address: Address) -> Value? {
   (try @cells.first_where(cell => cell.address == address)).value

@@ -29,15 +29,16 @@ pub table Hazard | failure: Str {
 
 pub data Operation { hazard: Hazard, position: Position, source: Text }
 
+// If a value goes out of sight at `handed_at`, whoever gets it may call its methods.
 pub type Instruction =
-  | assign(to: Place, from: Place)
+  | assign(to: Place, from: Place, handed_at: Position?)
   | set(to: Place, value: Scalar)
   | point(to: Variable, at: Place)
   | allocate(to: Variable)
-  | scale(to: Variable, from: Place)    // The result is empty if the operand is.
+  | scale(to: Variable, from: Place)  // The result is empty if the operand is.
   | look_up(to: Variable, from: Place)  // The same, but the result is never to blame for a fault.
-  | build(to: Variable, owner: Size)    // A struct with every field empty.
-  | release(place: Place)               // Code that isn't followed can now reach it.
+  | build(to: Variable, owner: Size)  // A struct with every field empty.
+  | release(place: Place, handed_at: Position?)  // Code that isn't followed can now reach it.
   | need(place: Place, operation: Size)
   | assume(place: Place, test: Test)
   | compare(place: Place)  // It's checked against something that isn't a constant.
@@ -62,6 +63,8 @@ pub data Receiver { owner: Size, is_pointer: Bool }
 // The first variables are the parameters, beginning with any receiver, and the results follow.
 pub data Function {
   name: Text,
+  position: Position?,
+  returns_error: Bool,  // as its last result
   receiver: Receiver?,  // Only a struct's method has one.
   parameter_count: Size,
   result_count: Size,
@@ -75,13 +78,15 @@ pub fn Function.exit(self) -> Size { @blocks.size - 1 }
 // two ids. A field can fail if its type is one that some Hazard applies to.
 pub data Field { name: Text, path: List<FieldId>, can_fail: Bool }
 
-pub data Struct { name: Text, fields: List<Field> }
+// `methods` are those that other code would call, and take a pointer to the struct.
+pub data Struct { name: Text, fields: List<Field>, methods: List<Method> }
 
 // A place that builds a struct. The new value is in `variable` at the start of `block`.
 pub data Site {
   position: Position,
   owner: Size,
   given: List<FieldId>,
+  written_later: List<FieldId>,  // by the same function
   function: Size,
   block: Size,
   variable: Variable,

@@ -6,6 +6,8 @@ import ./program { Program }
 const dependency = `
   package dep
   func Check(values ...any) error
+  func Register(runner interface{ Run() })
+  func Every(work func())
   func Errorf(format string, values ...any) error
   func Fatal(values ...any)
   func Print(values ...any)

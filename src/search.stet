@@ -1,9 +1,10 @@
 // Follows a missing field along every path, to the operations that fail without it.
 import ./calls
+import ./escapes { Handover }
 import ./instructions
 import ./liveness
-import ./memory { Cell, Memory }
-import ./program { Call, Position, Program, Variable }
+import ./memory { Address, Cell, Memory }
+import ./program { Call, FieldId, Place, Position, Program, Variable }
 import ./shapes { Shaped }
 
 // A program, with what every search of it shares. `usual` has what's known at the start of each
@@ -47,9 +48,11 @@ pub fn Code.new(take program: Program) -> Code {
 // A step on the way to a fault.
 pub data Hop { kind: HopKind, position: Position, function: Size }
 
-pub table HopKind | phrase: Str {
-  into_call       | "calls"
-  returned        | "gets it from"
+pub table HopKind  | phrase: Str {
+  into_call        | "calls"
+  returned         | "gets it from"
+  handed_over      | "hands it to code that may call"
+  returned_outside | "returns it to code that may call"
 }
 
 fn hops_at(call: Call, kind: HopKind, function: Size) -> List<Hop> {
@@ -57,6 +60,16 @@ fn hops_at(call: Call, kind: HopKind, function: Size) -> List<Hop> {
 }
 
 pub data Fault { operation: Size, hops: List<Hop> = [] }
+
+// Otherwise the fault depends on what code out of sight does with the value.
+pub fn Fault.is_direct(self) -> Bool { @hops.all(hop => hop.kind is :into_call | :returned) }
+
+fn Fault.after(self, hops: [Hop]) -> Fault { Fault { ..self, hops: hops + @hops } }
+
+fn improves_on(fault: Fault, known: Fault?) -> Bool {
+  earlier = known else return true
+  fault.is_direct() and not earlier.is_direct()
+}
 
 // One function, followed from one starting state. Every call that starts it that way shares the
 // run, which is why recursion ends. `callers` and `exits` are indexes of states.
@@ -77,6 +90,7 @@ const exact_runs = 8
 data State { run: Size, block: Size, memory: Memory, is_pending: Bool = false }
 
 pub type Search {
+  written_later: List<FieldId>,  // These may still be filled in after the value is handed over.
   runs: List<Run> = [],
   runs_of: Map<(Size, List<Cell>), List<Size>> = Map(),  // by function and shape
   states: List<State> = [],
@@ -84,7 +98,7 @@ pub type Search {
   pending: Heap<(Int, Size, Size)> = Heap(),
 }
 
-pub fn Search.new() -> Search { Search {} }
+pub fn Search.new(take written_later: List<FieldId> = []) -> Search { Search { written_later } }
 
 // The newest run goes first, and its blocks go in order, so that few have to be visited twice.
 fn Search.schedule(edit self, index: Size) {
@@ -134,9 +148,40 @@ fn Search.wake_callers(edit self, run: Size) {
 }
 
 fn Search.note_fault(edit self, run: Size, take fault: Fault) {
-  if @runs[run].fault is not none { return }
+  if not improves_on(fault, @runs[run].fault) { return }
   @runs[run].fault = fault
   @wake_callers(run)
+}
+
+// Tries each method that the value's new holder may call.
+fn Search.hand_over(edit self, code: Code, index: Size, handover: Handover, kind: HopKind) {
+  for callback in escapes.callbacks(code.program, handover, @written_later) {
+    run = @run_for(code, callback.function, callback.start)
+    @runs[run].callers.add(index)
+    fault = @runs[run].fault else continue
+    hop = Hop { kind, position: handover.position, function: callback.function }
+    @note_fault(@states[index].run, fault.after([hop]))
+  }
+}
+
+// A function that nothing here calls is taken to be called from outside, by code that checks
+// errors.
+fn Search.return_outside(edit self, code: Code, index: Size) {
+  function = code.program.functions[@runs[@states[index].run].function]
+  var memory = copy @states[index].memory
+  results_end = function.parameter_count + function.result_count
+  if function.returns_error and not memory.assume(Place { variable: results_end - 1 }, :empty) {
+    return
+  }
+
+  var handovers = List<Handover>()
+  for result in function.parameter_count..results_end {
+    escapes.note_handover(edit handovers, function.position, memory, memory.parts_at(Address {
+      root: result,
+    }))
+  }
+
+  for handover in handovers { @hand_over(code, index, handover, :returned_outside) }
 }
 
 // Returns what may be known after the call. If more turns up later, the state is visited again.
@@ -148,6 +193,12 @@ fn Search.call(
   take memory: Memory,
 ) -> List<Memory> {
   :function(function) = call.callee else {
+    var handovers = List<Handover>()
+    for argument in calls.arguments_of(memory, call) {
+      escapes.note_handover(edit handovers, call.position, memory, argument)
+    }
+
+    for handover in handovers { @hand_over(code, index, handover, :handed_over) }
     calls.skip(code.program, edit memory, call)
     return [memory]
   }
@@ -170,8 +221,7 @@ fn Search.call(
     @runs[run].callers.add(index)
     exits = @runs[run].exits.map(exit => @states[exit].memory)
     if @runs[run].fault is some(fault) {
-      hops = hops_at(call, :into_call, function) + fault.hops
-      @note_fault(@states[index].run, Fault { ..fault, hops })
+      @note_fault(@states[index].run, fault.after(hops_at(call, :into_call, function)))
     }
   }
 
@@ -186,10 +236,20 @@ fn Search.visit(edit self, code: Code, index: Size) {
   @states[index].is_pending = false
   run = @states[index].run
   function = code.program.functions[@runs[run].function]
-  if @states[index].block == function.exit() { return @wake_callers(run) }
+  if @states[index].block == function.exit() {
+    if not @runs[run].is_called and code.callers[@runs[run].function].is_empty() {
+      @return_outside(code, index)
+    }
+
+    return @wake_callers(run)
+  }
+
   block = function.blocks[@states[index].block]
   var memory = copy @states[index].memory
-  match instructions.run_all(code.program, block.instructions, edit memory) {
+  var handovers = List<Handover>()
+  outcome = instructions.run_all(code.program, block.instructions, edit memory, edit handovers)
+  for handover in handovers { @hand_over(code, index, handover, :handed_over) }
+  match outcome {
     :continued => {}
     :ended => return
     :fault(operation) => return @note_fault(run, Fault { operation })
@@ -234,7 +294,9 @@ fn Search.resume(edit self, code: Code, run: Size, block: Size, callee: Size, ex
   calling = code.program.functions[caller].blocks[block]
   call = calling.call else panic("a caller's block has a call")
   var memory = code.usual[caller][block] else return
-  if instructions.run_all(code.program, calling.instructions, edit memory) is not :continued
+  var handovers = List<Handover>()  // This stays empty, since the field isn't missing yet.
+  if instructions.run_all(code.program, calling.instructions, edit memory, edit handovers)
+        is not :continued
       or not calls.assume_arguments(edit memory, call, exit) {
     return
   }
@@ -256,9 +318,14 @@ pub fn Search.follow_outward(
   first = @start_partway(function)
   @arrive(code, first, block, memory)
   var waiting = Deque.of([(first, List<Hop>())]), resumed = Map<(Size, Size), Size>()
+  var best: Fault? = none
   while waiting.pop_front() is some((run, hops)) {
     @finish(code)
-    if @runs[run].fault is some(fault) { return Fault { ..fault, hops: hops + fault.hops } }
+    if @runs[run].fault is some(fault) and improves_on(fault, best) {
+      best = fault.after(hops)
+      if fault.is_direct() { break }
+    }
+
     callee = @runs[run].function
     exits = @runs[run].exits.map(exit => @states[exit].memory)
     if exits.is_empty() { continue }
@@ -272,5 +339,5 @@ pub fn Search.follow_outward(
     }
   }
 
-  none
+  best
 }

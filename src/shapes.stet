@@ -13,7 +13,7 @@ pub data Shaped {
 fn is_way_to(cell: Cell, address: Address) -> Bool {
   match cell.value {
     :pointer(target) => target.covers(address)
-    :methods(_) => cell.address.covers(address)
+    :methods(_) | :instance(_) => cell.address.covers(address)
     :missing | :zero | :nonzero | :constant(_) => false
   }
 }

@@ -16,6 +16,7 @@ type Survey struct {
 	sites         map[*types.Var]token.Pos
 	fieldTargets  []*ast.SelectorExpr
 	exposedFields []*types.Var
+	used          map[*types.Func]bool
 	captured      map[*types.Var]bool
 	Captures      map[*ast.FuncLit][]*types.Var // the outer variables that each closure uses
 }
@@ -27,6 +28,7 @@ func NewSurvey(code *Code) *Survey {
 		assigned:  map[*types.Var]bool{},
 		replaced:  map[*types.Var]bool{},
 		sites:     map[*types.Var]token.Pos{},
+		used:      map[*types.Func]bool{},
 		captured:  map[*types.Var]bool{},
 		Captures:  map[*ast.FuncLit][]*types.Var{},
 	}
@@ -45,6 +47,12 @@ func (s *Survey) IsShared(variable *types.Var) bool {
 func (s *Survey) IsChanged(variable *types.Var) bool {
 	return s.addressed[variable] || s.assigned[variable]
 }
+
+// IsReplaced says whether a variable is assigned to anywhere but in its declaration.
+func (s *Survey) IsReplaced(variable *types.Var) bool { return s.replaced[variable] }
+
+// IsHelper says whether a method is only meant for the code that's seen to use it.
+func (s *Survey) IsHelper(method *types.Func) bool { return !method.Exported() && s.used[method] }
 
 func (s *Survey) visit(node ast.Node) bool {
 	switch node := node.(type) {
@@ -83,6 +91,8 @@ func (s *Survey) visit(node ast.Node) bool {
 			s.noteAddressed(node.X)
 		}
 	case *ast.SelectorExpr:
+		s.used[s.code.Named(node)] = true
+
 		// Calling a pointer method takes the variable's address.
 		selection := s.code.Info.Selections[node]
 		_, isPointer := Pointee(s.code.TypeOf(node.X))
