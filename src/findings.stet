@@ -16,7 +16,7 @@ pub fn find(code: Code) -> List<Finding> {
   var findings = List<Finding>()
   for index, site in code.program.sites {
     for field in code.program.structs[site.owner].fields {
-      if not field.can_fail or site.given.has(field.path[0]) { continue }
+      if not code.suspects.has(field) or site.given.has(field.path[0]) { continue }
       fault = first_fault(code, site, field.path) else continue
       findings.push(Finding { site: index, field: field.name, fault })
     }

@@ -219,14 +219,25 @@ func (t *translator) fieldsOf(owner *types.Struct) (fields []Field) {
 				fields = append(fields, part)
 			}
 		} else {
-			fields = append(fields, Field{Name: field.Name(), Path: path, CanFail: canFail(field.Type())})
+			fields = append(fields, Field{Name: field.Name(), Path: path, Hazard: hazardOf(field.Type())})
 		}
 	}
 	return fields
 }
 
-func canFail(t types.Type) bool {
-	return frontend.Is[*types.Map](t) || frontend.IsInteger(t) || frontend.Is[*types.Signature](t) || frontend.IsInterface(t)
+func hazardOf(t types.Type) *Hazard {
+	var hazard Hazard
+	switch {
+	case frontend.Is[*types.Map](t):
+		hazard = HazardMapWrite
+	case frontend.Is[*types.Signature](t) || frontend.IsInterface(t):
+		hazard = HazardCall
+	case frontend.IsInteger(t):
+		hazard = HazardDivision
+	default:
+		return nil
+	}
+	return &hazard
 }
 
 func (t *translator) constantNumber(value constant.Value) int {

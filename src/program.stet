@@ -75,8 +75,8 @@ pub data Function {
 pub fn Function.exit(self) -> Size { @blocks.size - 1 }
 
 // A struct that's held by value is listed by its own fields, such as stats.seen, whose `path` has
-// two ids. A field can fail if its type is one that some Hazard applies to.
-pub data Field { name: Text, path: List<FieldId>, can_fail: Bool }
+// two ids. The hazard is the one that applies to its type.
+pub data Field { name: Text, path: List<FieldId>, hazard: Hazard? }
 
 // `methods` are those that other code would call, and take a pointer to the struct.
 pub data Struct { name: Text, fields: List<Field>, methods: List<Method> }

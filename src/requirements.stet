@@ -19,7 +19,7 @@ pub fn learn(code: Code) -> List<Requirement> {
   for method, function in code.program.functions {
     receiver = function.receiver else continue
     for field in code.program.structs[receiver.owner].fields {
-      if not field.can_fail { continue }
+      if not code.suspects.has(field) { continue }
       var paths = Search.new()
       fault = paths.follow(code, method, receiver_without(field, receiver)) else continue
       requirements.push(Requirement { method, field: field.name, fault })

@@ -6,11 +6,13 @@ import ./liveness
 import ./memory { Address, Cell, Memory }
 import ./program { Call, FieldId, Place, Position, Program, Variable }
 import ./shapes { Shaped }
+import ./suspects { Suspects }
 
 // A program, with what every search of it shares. `usual` has what's known at the start of each
 // block when nothing is known about the function's arguments, or none if nothing gets there.
 pub type Code {
   pub readonly program: Program,
+  pub readonly suspects: Suspects,
   live: List<List<List<Variable>>>,
   callers: List<List<(Size, Size)>>,  // The function and block of each call to a function.
   pub readonly usual: List<List<Memory?>> = [],
@@ -34,7 +36,8 @@ fn callers_in(program: Program) -> List<List<(Size, Size)>> {
 pub fn Code.new(take program: Program) -> Code {
   live = program.functions.map(function => liveness.live_variables(function))
   callers = callers_in(program)
-  var code = Code { program, live, callers }, search = Search.new()
+  suspects = Suspects.new(program)
+  var code = Code { program, suspects, live, callers }, search = Search.new()
   for function in 0..code.program.functions.size { _ = search.follow(code, function, Memory {}) }
 
   code.usual = code.program.functions.map(each => List.filled<Memory?>(each.blocks.size, none))

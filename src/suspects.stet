@@ -1,0 +1,104 @@
+// Finds the fields whose values could ever reach an operation that fails, whatever the order of the
+// code. Most can't, and following only the others makes the search far quicker.
+import ./program {
+  Call, Field, FieldId, Hazard, Instruction, Method, Place, Program, Variable, payload,
+}
+
+// Somewhere that a value can be. All the structs with a field share its holder.
+type Holder =
+  | field(FieldId)
+  | variable(function: Size, variable: Variable)
+  | pointed_to
+  | argument(method: Text, index: Size)
+  | result(method: Text, index: Size)
+
+fn holder_of(function: Size, place: Place) -> Holder {
+  step = place.steps.last() else return :variable(function, place.variable)
+  match step {
+    :field(field) => :field(field)
+    :deref => :pointed_to
+  }
+}
+
+type Flows { sources: Map<Holder, List<Holder>> = Map(), needed: List<(Holder, Hazard)> = [] }
+
+fn Flows.add(edit self, to: Holder, take from: Holder) { @sources.get_or_insert(to, []).push(from) }
+
+fn Flows.add_instruction(edit self, program: Program, function: Size, instruction: Instruction) {
+  match instruction {
+    :assign(to, from, _) => @add(holder_of(function, to), holder_of(function, from))
+    :scale(to, from) => @add(:variable(function, to), holder_of(function, from))
+    :point(_, at) => {
+      @add(:pointed_to, holder_of(function, at))
+      @add(holder_of(function, at), :pointed_to)
+    }
+    :need(place, operation) => {
+      @needed.push((holder_of(function, place), program.operations[operation].hazard))
+    }
+    :set(_, _) | :allocate(_) | :look_up(_, _) | :build(_, _) => {}
+    :release(_, _) | :assume(_, _) | :compare(_) => {}
+  }
+}
+
+fn Flows.add_call(edit self, program: Program, caller: Size, call: Call) {
+  for index, argument in call.arguments {
+    from = holder_of(caller, argument else continue)
+    match call.callee {
+      :function(callee) => @add(:variable(callee, index), from)
+      :method(name) => @add(:argument(name, index), from)
+      :unknown => {}
+    }
+  }
+
+  for index, result in call.results {
+    @add(:variable(caller, result), match call.callee {
+      :function(callee) => :variable(callee, program.functions[callee].parameter_count + index)
+      :method(name) => :result(name, index)
+      :unknown => continue
+    })
+  }
+}
+
+fn Flows.add_method(edit self, program: Program, method: Method) {
+  function = program.functions[method.function]
+  for parameter in 0..function.parameter_count {
+    index = if method.is_bound { parameter } else { parameter + 1 }
+    from: Holder = if index == 0 { :field(payload) } else { :argument(method.name, index) }
+    @add(:variable(method.function, parameter), from)
+  }
+
+  for index in 0..function.result_count {
+    @add(:result(method.name, index), :variable(method.function, function.parameter_count + index))
+  }
+}
+
+pub type Suspects { reached: Set<(Holder, Hazard)> }
+
+pub fn Suspects.new(program: Program) -> Suspects {
+  var flows = Flows {}
+  for index, function in program.functions {
+    for block in function.blocks {
+      for instruction in block.instructions { flows.add_instruction(program, index, instruction) }
+      if block.call is some(call) { flows.add_call(program, index, call) }
+    }
+  }
+
+  for methods in program.method_lists {
+    for method in methods { flows.add_method(program, method) }
+  }
+
+  var unexplored = take flows.needed, reached = Set<(Holder, Hazard)>()
+  while unexplored.pop() is some(found) {
+    if reached.has(found) { continue }
+    reached.add(found)
+    sources = flows.sources.get(found.0) else continue
+    for source in sources { unexplored.push((source, found.1)) }
+  }
+
+  Suspects { reached }
+}
+
+pub fn Suspects.has(self, field: Field) -> Bool {
+  hazard = field.hazard else return false
+  @reached.has((Holder.field(field.path[field.path.size - 1]), hazard))
+}
