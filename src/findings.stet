@@ -1,29 +1,43 @@
 // Follows each new value from where it's built to the first operation that needs what it lacks.
 import ./memory { Address, Part }
-import ./program { Site }
+import ./program { Program }
 import ./search { Code, Fault, Search }
 
-pub data Finding { site: Size, field: Text, fault: Fault }
+// A field that a site leaves empty.
+pub data Omission { site: Size, field: Text }
 
-fn first_fault(code: Code, site: Site, path: [Size]) -> Fault? {
-  var memory = try code.usual[site.function][site.block], paths = Search.new(site.written_later)
-  memory.write(Address { root: site.variable, fields: path }, [Part { value: :missing }])
-  paths.follow_outward(code, site.function, site.block, memory)
+pub data Finding { omission: Omission, fault: Fault }
+
+// `unfinished` has the omissions that weren't followed everywhere, and had no fault up to there.
+pub data Results { findings: List<Finding> = [], unfinished: List<Omission> = [] }
+
+fn sites_in_order(program: Program) -> List<Int> {
+  List.filled_by(program.sites.size, at => at).sorted_by(at => {
+    position = program.sites[at].position
+    (program.files[position.file][..], position.line, position.column)
+  })
 }
 
 // Returns at most one finding for each field of each site, in the order of the source.
-pub fn find(code: Code) -> List<Finding> {
-  var findings = List<Finding>()
-  for index, site in code.program.sites {
+pub fn find(code: Code) -> Results {
+  var results = Results {}
+  for index in sites_in_order(code.program) {
+    site = code.program.sites[index]
+    usual = code.usual[site.function][site.block] else continue
     for field in code.program.structs[site.owner].fields {
       if not code.suspects.has(field) or site.given.has(field.path[0]) { continue }
-      fault = first_fault(code, site, field.path) else continue
-      findings.push(Finding { site: index, field: field.name, fault })
+      var memory = copy usual, paths = Search.new(copy site.written_later)
+      memory.write(Address { root: site.variable, fields: copy field.path }, [
+        Part { value: :missing },
+      ])
+      omission = Omission { site: index, field: field.name }
+      if paths.follow_outward(code, site.function, site.block, memory) is some(fault) {
+        results.findings.push(Finding { omission, fault })
+      } else if paths.is_cut_short {
+        results.unfinished.push(omission)
+      }
     }
   }
 
-  findings.sorted_by(finding => {
-    position = code.program.sites[finding.site].position
-    (code.program.files[position.file][..], position.line, position.column)
-  })
+  results
 }

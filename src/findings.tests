@@ -22,8 +22,8 @@ const controller = `
 // Returns each field that's reported, as in "C.m".
 fn found(declarations: Str) -> Text {
   code = Code.new(samples.translated("{controller}\n{declarations}"))
-  names = find(code).map(finding => {
-    "{code.program.structs[code.program.sites[finding.site].owner].name}.{finding.field}"
+  names = find(code).findings.map(finding => {
+    "{code.program.structs[code.program.sites[finding.omission.site].owner].name}.{finding.omission.field}"
   })
 
   names.join(" ")
@@ -265,6 +265,22 @@ test "a value that's handed over isn't reported if the field may be filled in, o
 test "a use that's seen is reported in place of one that's only possible" {
   source =
     `func New() *W { w := &W{on: true}; dep.Register(w); return w }; func run() { New().Run() }`
-  [finding] = find(Code.new(samples.translated("{worker}\n{source}"))) else panic("not one finding")
+  [finding] =
+    find(Code.new(samples.translated("{worker}\n{source}"))).findings else panic("not one finding")
   expect finding.fault.hops.map(hop => hop.kind) == [:returned, :into_call, :into_call]
+}
+
+test "a value that's linked into an endless list is followed only so far, which is said" {
+  list = `
+    type Node struct { next *Node; seen map[int]int }
+    func (n *Node) mark() { n.seen[0] = 1 }
+    func grow(n *Node, x int) { if x > 0 { grow(&Node{n, map[int]int{}}, x-1) } }
+    `
+  body = each(`var n *Node; for range x { n = &Node{next: n} }; _ = n.next`, `grow(&Node{}, x)`)
+
+  results = find(Code.new(samples.translated("{list}\nfunc run(x int) \{ {body} }")))
+  expect results.findings == [] and results.unfinished.map(omission => omission.field) == ["seen"]
+  expect found(
+    "{list}\nfunc run(x int) \{ var n *Node; for range x \{ n = &Node\{next: n} }; n.next.mark() }"
+  ) == "Node.seen"
 }

@@ -53,7 +53,12 @@ fn main() -> u8 {
   lines = if options.requirements {
     requirements.learn(code).map(each => report.of_requirement(code.program, each))
   } else {
-    findings.find(code).map(each => report.of_finding(code.program, each))
+    results = findings.find(code)
+    for each in results.unfinished {
+      complain("note: {report.of_unfinished(code.program, each).trim_end()}")
+    }
+
+    results.findings.map(each => report.of_finding(code.program, each))
   }
 
   io.write_stdout(lines.join("")) catch e {

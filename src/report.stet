@@ -1,6 +1,6 @@
 // Words the results, with positions that an editor can jump to.
 import printf
-import ./findings { Finding }
+import ./findings { Finding, Omission }
 import ./program { Operation, Position, Program }
 import ./requirements { Requirement }
 
@@ -17,11 +17,19 @@ pub fn of_requirement(program: Program, requirement: Requirement) -> Text {
   line(program, operation.position, message)
 }
 
+fn of_omission(program: Program, omission: Omission, remark: Str = "") -> Text {
+  site = program.sites[omission.site]
+  owner = program.structs[site.owner].name
+  line(program, site.position, "{owner} is built without {omission.field}{remark}")
+}
+
+pub fn of_unfinished(program: Program, omission: Omission) -> Text {
+  of_omission(program, omission, ", and is linked in too many ways to follow them all")
+}
+
 // The site, and below it each step on the way to the operation that fails.
 pub fn of_finding(program: Program, finding: Finding) -> Text {
-  site = program.sites[finding.site]
-  owner = program.structs[site.owner].name
-  var text = line(program, site.position, "{owner} is built without {finding.field}")
+  var text = of_omission(program, finding.omission)
   for hop in finding.fault.hops {
     text.add(
       "    "

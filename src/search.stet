@@ -89,6 +89,10 @@ data Run {
 // have in common. Otherwise each branch in a chain of helpers could double the number of runs.
 const exact_runs = 8
 
+// A loop or a recursion that links the value into a list or a tree makes new shapes forever. So a
+// search takes only this many at the start of any one block, and says if it had to leave some out.
+const max_shapes = 64
+
 // What's known at the start of a block, on all of a run's paths that have one shape.
 data State { run: Size, block: Size, memory: Memory, is_pending: Bool = false }
 
@@ -98,6 +102,8 @@ pub type Search {
   runs_of: Map<(Size, List<Cell>), List<Size>> = Map(),  // by function and shape
   states: List<State> = [],
   state_of: Map<(Size, Size, List<Cell>), Size> = Map(),  // by run, block and shape
+  shapes_at: Map<(Size, Size), Set<List<Cell>>> = Map(),  // by function and block
+  pub readonly is_cut_short: Bool = false,
   pending: Heap<(Int, Size, Size)> = Heap(),
 }
 
@@ -117,6 +123,16 @@ fn Search.arrive(edit self, code: Code, run: Size, block: Size, take memory: Mem
 
   // Once the field is gone, a path only matters to a caller that may still have a copy of it.
   if arrival.shape.is_empty() and not @runs[run].is_called { return }
+  edit known_shapes = @shapes_at.get_or_insert((function, block), Set())
+  if not known_shapes.has(arrival.shape) {
+    if known_shapes.size == max_shapes {
+      @is_cut_short = true
+      return
+    }
+
+    known_shapes.add(arrival.shape)
+  }
+
   index = @state_of.get_or_insert((run, block, arrival.shape), @states.size)
   if index == @states.size {
     @states.push(State { run, block, memory: arrival.memory })
