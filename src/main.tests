@@ -120,3 +120,14 @@ test "a finding names the field, the site and the operation, across packages" wi
     expect run_command("") == CommandResult { exit_code: 1, stdout }
   })
 }
+
+test "code that uses cgo can be checked" with scenarios {
+  source = `
+    package a
+    import "C"
+    type flags = C.int
+    func address() *flags { return nil }
+    func set() { *address() = C.FLAG }
+    `
+  with_files([("a.go", source)], () => { expect run_command("") == CommandResult {} })
+}

@@ -14,6 +14,7 @@ import (
 	"path"
 	"runtime"
 	"strconv"
+	"strings"
 )
 
 type File struct {
@@ -106,7 +107,12 @@ func (c *checker) check(index int) *types.Package {
 	if source.IsChecked {
 		info = c.code.Info
 		c.code.Files = append(c.code.Files, files...)
-		config.Error = func(err error) { c.code.TypeErrors = append(c.code.TypeErrors, err.Error()) }
+		config.Error = func(err error) {
+			// Such an error only echoes another, or comes from a C type, which isn't read.
+			if !strings.Contains(err.Error(), "invalid type") {
+				c.code.TypeErrors = append(c.code.TypeErrors, err.Error())
+			}
+		}
 	}
 	// Every error has already gone to config.Error.
 	c.done[index], _ = config.Check(source.Folder, c.code.Positions, files, info)
