@@ -371,9 +371,14 @@ func (b *builder) open() *block {
 	return b.current
 }
 
+// Temporaries are only forgotten between blocks, so a long block would take quadratic time.
+const maxBlockSize = 32
+
 func (b *builder) emit(instruction Instruction) {
-	current := b.open()
-	current.Instructions = append(current.Instructions, instruction)
+	if len(b.open().Instructions) == maxBlockSize {
+		b.enter(&block{})
+	}
+	b.current.Instructions = append(b.current.Instructions, instruction)
 }
 
 func (b *builder) temporary() *Place {
@@ -710,10 +715,14 @@ func (b *builder) structLiteral(e *ast.CompositeLit, t types.Type, fields *types
 func (b *builder) collection(e *ast.CompositeLit, t types.Type) *Place {
 	for _, element := range e.Elts {
 		if pair, isKeyed := element.(*ast.KeyValueExpr); isKeyed {
-			b.release(nil, b.value(pair.Key))
+			if !b.IsConstant(pair.Key) {
+				b.release(nil, b.value(pair.Key))
+			}
 			element = pair.Value
 		}
-		b.release(b.at(element), b.valueAs(element, frontend.ItemType(t)))
+		if !b.IsConstant(element) {
+			b.release(b.at(element), b.valueAs(element, frontend.ItemType(t)))
+		}
 	}
 	if frontend.Is[*types.Map](t) || frontend.Is[*types.Slice](t) && len(e.Elts) > 0 {
 		return b.scalar(ScalarNonzero{})
