@@ -36,7 +36,7 @@ fn callers_in(program: Program) -> List<List<(Size, Size)>> {
 pub fn Code.new(take program: Program) -> Code {
   live = program.functions.map(function => liveness.live_variables(function))
   callers = callers_in(program)
-  suspects = Suspects.new(program)
+  suspects = Suspects.new(program, live)
   var code = Code { program, suspects, live, callers }, search = Search.new()
   for function in 0..code.program.functions.size { _ = search.follow(code, function, Memory {}) }
 

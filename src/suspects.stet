@@ -1,5 +1,6 @@
-// Finds the fields whose values could ever reach an operation that fails, whatever the order of the
-// code. Most can't, and following only the others makes the search far quicker.
+// Finds the fields whose values could ever reach an operation that fails, without a check right
+// there. Most can't, and following only the others makes the search far quicker.
+import ./guards { Guarded }
 import ./program {
   Call, Field, FieldId, Hazard, Instruction, Method, Place, Program, Variable, payload,
 }
@@ -24,8 +25,15 @@ type Flows { sources: Map<Holder, List<Holder>> = Map(), needed: List<(Holder, H
 
 fn Flows.add(edit self, to: Holder, take from: Holder) { @sources.get_or_insert(to, []).push(from) }
 
-fn Flows.add_instruction(edit self, program: Program, function: Size, instruction: Instruction) {
+fn Flows.add_instruction(
+  edit self,
+  program: Program,
+  function: Size,
+  instruction: Instruction,
+  guarded: Guarded,
+) {
   match instruction {
+    :assign(_, from, _) | :scale(_, from) | :need(from, _) if guarded.has(from) => {}
     :assign(to, from, _) => @add(holder_of(function, to), holder_of(function, from))
     :scale(to, from) => @add(:variable(function, to), holder_of(function, from))
     :point(_, at) => {
@@ -40,9 +48,11 @@ fn Flows.add_instruction(edit self, program: Program, function: Size, instructio
   }
 }
 
-fn Flows.add_call(edit self, program: Program, caller: Size, call: Call) {
+fn Flows.add_call(edit self, program: Program, caller: Size, call: Call, guarded: Guarded) {
   for index, argument in call.arguments {
-    from = holder_of(caller, argument else continue)
+    place = argument else continue
+    if guarded.has(place) { continue }
+    from = holder_of(caller, place)
     match call.callee {
       :function(callee) => @add(:variable(callee, index), from)
       :method(name) => @add(:argument(name, index), from)
@@ -74,12 +84,18 @@ fn Flows.add_method(edit self, program: Program, method: Method) {
 
 pub type Suspects { reached: Set<(Holder, Hazard)> }
 
-pub fn Suspects.new(program: Program) -> Suspects {
+pub fn Suspects.new(program: Program, live: [List<List<Variable>>]) -> Suspects {
   var flows = Flows {}
   for index, function in program.functions {
-    for block in function.blocks {
-      for instruction in block.instructions { flows.add_instruction(program, index, instruction) }
-      if block.call is some(call) { flows.add_call(program, index, call) }
+    for at, start in guards.at_each_block(function, live[index]) {
+      var guarded = copy (start else continue)
+      block = function.blocks[at]
+      for instruction in block.instructions {
+        flows.add_instruction(program, index, instruction, guarded)
+        guarded.apply(instruction)
+      }
+
+      if block.call is some(call) { flows.add_call(program, index, call, guarded) }
     }
   }
 
