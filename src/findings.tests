@@ -23,7 +23,7 @@ const controller = `
 fn found(declarations: Str) -> Text {
   code = Code.new(samples.translated("{controller}\n{declarations}"))
   names = find(code).findings.map(finding => {
-    "{code.program.structs[code.program.sites[finding.omission.site].owner].name}.{finding.omission.field}"
+    "{code.program.structs[code.program.sites[finding.omission.site].owner].name}.{finding.omission.field.name}"
   })
 
   names.join(" ")
@@ -279,7 +279,8 @@ test "a value that's linked into an endless list is followed only so far, which 
   body = each(`var n *Node; for range x { n = &Node{next: n} }; _ = n.next`, `grow(&Node{}, x)`)
 
   results = find(Code.new(samples.translated("{list}\nfunc run(x int) \{ {body} }")))
-  expect results.findings == [] and results.unfinished.map(omission => omission.field) == ["seen"]
+  expect results.findings == []
+    and results.unfinished.map(omission => omission.field.name) == ["seen"]
   expect found(
     "{list}\nfunc run(x int) \{ var n *Node; for range x \{ n = &Node\{next: n} }; n.next.mark() }"
   ) == "Node.seen"

@@ -20,11 +20,11 @@ pub fn of_requirement(program: Program, requirement: Requirement) -> Text {
 fn of_omission(program: Program, omission: Omission, remark: Str = "") -> Text {
   site = program.sites[omission.site]
   owner = program.structs[site.owner].name
-  line(program, site.position, "{owner} is built without {omission.field}{remark}")
+  line(program, site.position, "{owner} is built without {omission.field.name}{remark}")
 }
 
 pub fn of_unfinished(program: Program, omission: Omission) -> Text {
-  of_omission(program, omission, ", and is linked in too many ways to follow them all")
+  of_omission(program, omission, ", and has too many paths to follow them all")
 }
 
 // The site, and below it each step on the way to the operation that fails.

@@ -93,16 +93,20 @@ const exact_runs = 8
 // search takes only this many at the start of any one block, and says if it had to leave some out.
 const max_shapes = 64
 
+// The same goes for its states in all. This many take a few seconds, and about half a gigabyte.
+const max_states = 250_000
+
 // What's known at the start of a block, on all of a run's paths that have one shape.
 data State { run: Size, block: Size, memory: Memory, is_pending: Bool = false }
 
 pub type Search {
   written_later: List<FieldId>,  // These may still be filled in after the value is handed over.
+  shape_numbers: Map<List<Cell>, Size> = Map(),
   runs: List<Run> = [],
   runs_of: Map<(Size, List<Cell>), List<Size>> = Map(),  // by function and shape
   states: List<State> = [],
-  state_of: Map<(Size, Size, List<Cell>), Size> = Map(),  // by run, block and shape
-  shapes_at: Map<(Size, Size), Set<List<Cell>>> = Map(),  // by function and block
+  state_of: Map<(Size, Size, Size), Size> = Map(),   // by run, block and shape
+  shapes_at: Map<(Size, Size), List<Size>> = Map(),  // by function and block
   pub readonly is_cut_short: Bool = false,
   pending: Heap<(Int, Size, Size)> = Heap(),
 }
@@ -117,23 +121,29 @@ fn Search.schedule(edit self, index: Size) {
   @pending.push((-state.run, state.block, index), (a, b) => a < b)
 }
 
+// Returns whether there's room for one more state with this shape.
+fn Search.admit(edit self, function: Size, block: Size, shape: Size) -> Bool {
+  edit known = @shapes_at.get_or_insert((function, block), [])
+  if known.size < max_shapes { known.push_unique(shape) }
+  known.has(shape) and @states.size < max_states
+}
+
 fn Search.arrive(edit self, code: Code, run: Size, block: Size, take memory: Memory) {
   function = @runs[run].function
   arrival = shapes.shaped(memory, code.live[function][block], @runs[run].entry.object_count)
 
   // Once the field is gone, a path only matters to a caller that may still have a copy of it.
-  if arrival.shape.is_empty() and not @runs[run].is_called { return }
-  edit known_shapes = @shapes_at.get_or_insert((function, block), Set())
-  if not known_shapes.has(arrival.shape) {
-    if known_shapes.size == max_shapes {
-      @is_cut_short = true
-      return
-    }
-
-    known_shapes.add(arrival.shape)
+  is_following = not arrival.shape.is_empty()
+  if not is_following and not @runs[run].is_called { return }
+  shape = @shape_numbers.get_or_insert(arrival.shape, @shape_numbers.size)
+  if is_following
+      and not @state_of.has((run, block, shape))
+      and not @admit(function, block, shape) {
+    @is_cut_short = true
+    return
   }
 
-  index = @state_of.get_or_insert((run, block, arrival.shape), @states.size)
+  index = @state_of.get_or_insert((run, block, shape), @states.size)
   if index == @states.size {
     @states.push(State { run, block, memory: arrival.memory })
     if block == code.program.functions[function].exit() { @runs[run].exits.push(index) }
