@@ -22,8 +22,9 @@ const controller = `
 // Returns each field that's reported, as in "C.m".
 fn found(declarations: Str) -> Text {
   code = Code.new(samples.translated("{controller}\n{declarations}"))
-  names = find(code).findings.map(finding => {
-    "{code.program.structs[code.program.sites[finding.omission.site].owner].name}.{finding.omission.field.name}"
+  names = find(code).map(finding => {
+    expect finding.verdict is :faulty(_)
+    "{code.program.structs[code.program.sites[finding.site].owner].name}.{finding.field}"
   })
 
   names.join(" ")
@@ -265,9 +266,9 @@ test "a value that's handed over isn't reported if the field may be filled in, o
 test "a use that's seen is reported in place of one that's only possible" {
   source =
     `func New() *W { w := &W{on: true}; dep.Register(w); return w }; func run() { New().Run() }`
-  [finding] =
-    find(Code.new(samples.translated("{worker}\n{source}"))).findings else panic("not one finding")
-  expect finding.fault.hops.map(hop => hop.kind) == [:returned, :into_call, :into_call]
+  [finding] = find(Code.new(samples.translated("{worker}\n{source}"))) else panic("not one finding")
+  expect finding.verdict is :faulty(fault)
+    and fault.hops.map(hop => hop.kind) == [:returned, :into_call, :into_call]
 }
 
 test "a value that's linked into an endless list is followed only so far, which is said" {
@@ -279,8 +280,7 @@ test "a value that's linked into an endless list is followed only so far, which 
   body = each(`var n *Node; for range x { n = &Node{next: n} }; _ = n.next`, `grow(&Node{}, x)`)
 
   results = find(Code.new(samples.translated("{list}\nfunc run(x int) \{ {body} }")))
-  expect results.findings == []
-    and results.unfinished.map(omission => omission.field.name) == ["seen"]
+  expect results.map(finding => (finding.field[..], finding.verdict)) == [("seen", :unfinished)]
   expect found(
     "{list}\nfunc run(x int) \{ var n *Node; for range x \{ n = &Node\{next: n} }; n.next.mark() }"
   ) == "Node.seen"

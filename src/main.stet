@@ -50,22 +50,18 @@ fn main() -> u8 {
 
   for message in program.type_errors { complain(message) }
   code = Code.new(program)
-  lines = if options.requirements {
-    requirements.learn(code).map(each => report.of_requirement(code.program, each))
+  results = if options.requirements {
+    report.of_requirements(code.program, requirements.learn(code))
   } else {
-    results = findings.find(code)
-    for each in results.unfinished {
-      complain("note: {report.of_unfinished(code.program, each).trim_end()}")
-    }
-
-    results.findings.map(each => report.of_finding(code.program, each))
+    report.of_findings(code.program, findings.find(code))
   }
 
-  io.write_stdout(lines.join("")) catch e {
+  for note in results.notes { complain("note: {note}") }
+  io.write_stdout(results.entries.map(entry => entry + "\n").join("")) catch e {
     complain("the output is incomplete: {e.unquoted()}")
     return incomplete
   }
 
-  finding_count = if options.requirements { 0 } else { lines.size }
+  finding_count = if options.requirements { 0 } else { results.entries.size }
   exit_code(finding_count, is_complete: code.program.type_errors.is_empty())
 }

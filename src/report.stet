@@ -1,42 +1,59 @@
 // Words the results, with positions that an editor can jump to.
 import printf
-import ./findings { Finding, Omission }
+import ./findings { Finding }
 import ./program { Operation, Position, Program }
 import ./requirements { Requirement }
 
+// `entries` are for standard output, and `notes` for standard error. Neither ends in a newline.
+pub data Report { entries: List<Text> = [], notes: List<Text> = [] }
+
 fn line(program: Program, at: Position, message: Str) -> Text {
-  printf.replace_control_chars("{program.files[at.file]}:{at.line}:{at.column}: {message}") + "\n"
+  printf.replace_control_chars("{program.files[at.file]}:{at.line}:{at.column}: {message}")
 }
 
 fn failure(operation: Operation) -> Text { "{operation.source} {operation.hazard.failure}" }
 
-pub fn of_requirement(program: Program, requirement: Requirement) -> Text {
-  method = program.functions[requirement.method].name
-  operation = program.operations[requirement.fault.operation]
-  message = "{method} requires {requirement.field}, or {failure(operation)}"
-  line(program, operation.position, message)
-}
+const too_many_paths = "has too many paths to follow them all"
 
-fn of_omission(program: Program, omission: Omission, remark: Str = "") -> Text {
-  site = program.sites[omission.site]
-  owner = program.structs[site.owner].name
-  line(program, site.position, "{owner} is built without {omission.field.name}{remark}")
-}
-
-pub fn of_unfinished(program: Program, omission: Omission) -> Text {
-  of_omission(program, omission, ", and has too many paths to follow them all")
-}
-
-// The site, and below it each step on the way to the operation that fails.
-pub fn of_finding(program: Program, finding: Finding) -> Text {
-  var text = of_omission(program, finding.omission)
-  for hop in finding.fault.hops {
-    text.add(
-      "    "
-        + line(program, hop.position, "{hop.kind.phrase} {program.functions[hop.function].name}")
-    )
+pub fn of_requirements(program: Program, requirements: [Requirement]) -> Report {
+  var report = Report {}
+  for each in requirements {
+    method = program.functions[each.method].name
+    match each.verdict {
+      :harmless => {}
+      :unfinished => report.notes.push("{method} without {each.field} {too_many_paths}")
+      :faulty(fault) => {
+        operation = program.operations[fault.operation]
+        message = "{method} requires {each.field}, or {failure(operation)}"
+        report.entries.push(line(program, operation.position, message))
+      }
+    }
   }
 
-  operation = program.operations[finding.fault.operation]
-  text + "    " + line(program, operation.position, failure(operation))
+  report
+}
+
+// Each entry has the site, and below it each step on the way to the operation that fails.
+pub fn of_findings(program: Program, findings: [Finding]) -> Report {
+  var report = Report {}
+  for each in findings {
+    site = program.sites[each.site]
+    omission = "{program.structs[site.owner].name} is built without {each.field}"
+    heading = line(program, site.position, omission)
+    match each.verdict {
+      :harmless => {}
+      :unfinished => report.notes.push("{heading}, and {too_many_paths}")
+      :faulty(fault) => {
+        hops = fault.hops.map(hop => {
+          line(program, hop.position, "{hop.kind.phrase} {program.functions[hop.function].name}")
+        })
+
+        operation = program.operations[fault.operation]
+        last = line(program, operation.position, failure(operation))
+        report.entries.push(([heading] + hops + [last]).join("\n    "))
+      }
+    }
+  }
+
+  report
 }

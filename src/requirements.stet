@@ -1,9 +1,12 @@
 // Learns which fields each method can't do without.
+import cores
 import ./memory { Address, Memory, Part }
 import ./program { Field, Receiver }
-import ./search { Code, Fault, Search }
+import ./search { Code }
+import ./faults { Verdict }
 
-pub data Requirement { method: Size, field: Text, fault: Fault }
+// What happens if a method is called while one of its receiver's fields is empty.
+pub data Requirement { method: Size, field: Text, verdict: Verdict }
 
 // A receiver of which nothing is known, except that the field is empty.
 fn receiver_without(field: Field, receiver: Receiver) -> Memory {
@@ -14,17 +17,20 @@ fn receiver_without(field: Field, receiver: Receiver) -> Memory {
   entry
 }
 
+// Leaves out the fields that are known to be harmless.
 pub fn learn(code: Code) -> List<Requirement> {
-  var requirements = List<Requirement>()
+  var questions = List<(Size, Receiver, Field)>()
   for method, function in code.program.functions {
     receiver = function.receiver else continue
     for field in code.program.structs[receiver.owner].fields {
-      if not code.suspects.has(field) { continue }
-      var paths = Search.new()
-      fault = paths.follow(code, method, receiver_without(field, receiver)) else continue
-      requirements.push(Requirement { method, field: field.name, fault })
+      if code.suspects.has(field) { questions.push((method, receiver, field)) }
     }
   }
 
-  requirements
+  answers = cores.map(questions, ((method, receiver, field)) => {
+    verdict = search.from_entry(code, method, receiver_without(field, receiver))
+    Requirement { method, field: field.name, verdict }
+  })
+
+  answers.filter(answer => answer.verdict is not :harmless)
 }

@@ -19,7 +19,10 @@ const controller = `
 // Returns each requirement of these declarations, as in "C.M m".
 fn learned(declarations: Str) -> List<Text> {
   code = Code.new(samples.translated("{controller}\n{declarations}"))
-  learn(code).map(each => "{code.program.functions[each.method].name} {each.field}")
+  learn(code).map(each => {
+    expect each.verdict is :faulty(_)
+    "{code.program.functions[each.method].name} {each.field}"
+  })
 }
 
 // Returns the fields that a method with this body requires.

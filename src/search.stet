@@ -1,10 +1,11 @@
 // Follows a missing field along every path, to the operations that fail without it.
 import ./calls
 import ./escapes { Handover }
+import ./faults { Fault, Hop, HopKind, Verdict, hops_at, improves_on }
 import ./instructions
 import ./liveness
-import ./memory { Address, Cell, Memory }
-import ./program { Call, FieldId, Place, Position, Program, Variable }
+import ./memory { Address, Cell, Memory, Part }
+import ./program { Call, FieldId, Place, Program, Site, Variable }
 import ./shapes { Shaped }
 import ./suspects { Suspects }
 
@@ -15,7 +16,7 @@ pub type Code {
   pub readonly suspects: Suspects,
   live: List<List<List<Variable>>>,
   callers: List<List<(Size, Size)>>,  // The function and block of each call to a function.
-  pub readonly usual: List<List<Memory?>> = [],
+  usual: List<List<Memory?>> = [],
 }
 
 fn callers_in(program: Program) -> List<List<(Size, Size)>> {
@@ -37,7 +38,7 @@ pub fn Code.new(take program: Program) -> Code {
   live = program.functions.map(function => liveness.live_variables(function))
   callers = callers_in(program)
   suspects = Suspects.new(program, live)
-  var code = Code { program, suspects, live, callers }, search = Search.new()
+  var code = Code { program, suspects, live, callers }, search = Search {}
   for function in 0..code.program.functions.size { _ = search.follow(code, function, Memory {}) }
 
   code.usual = code.program.functions.map(each => List.filled<Memory?>(each.blocks.size, none))
@@ -46,32 +47,6 @@ pub fn Code.new(take program: Program) -> Code {
   }
 
   code
-}
-
-// A step on the way to a fault.
-pub data Hop { kind: HopKind, position: Position, function: Size }
-
-pub table HopKind  | phrase: Str {
-  into_call        | "calls"
-  returned         | "gets it from"
-  handed_over      | "hands it to code that may call"
-  returned_outside | "returns it to code that may call"
-}
-
-fn hops_at(call: Call, kind: HopKind, function: Size) -> List<Hop> {
-  [Hop { kind, position: call.position else return [], function }]
-}
-
-pub data Fault { operation: Size, hops: List<Hop> = [] }
-
-// Otherwise the fault depends on what code out of sight does with the value.
-pub fn Fault.is_direct(self) -> Bool { @hops.all(hop => hop.kind is :into_call | :returned) }
-
-fn Fault.after(self, hops: [Hop]) -> Fault { Fault { ..self, hops: hops + @hops } }
-
-fn improves_on(fault: Fault, known: Fault?) -> Bool {
-  earlier = known else return true
-  fault.is_direct() and not earlier.is_direct()
 }
 
 // One function, followed from one starting state. Every call that starts it that way shares the
@@ -91,27 +66,27 @@ const exact_runs = 8
 
 // A loop or a recursion that links the value into a list or a tree makes new shapes forever. So a
 // search takes only this many at the start of any one block, and says if it had to leave some out.
-const max_shapes = 64
+const max_shapes = 16
 
-// The same goes for its states in all. This many take a few seconds, and about half a gigabyte.
-const max_states = 250_000
+// The same goes for the cells in all of its states. This many take a few seconds, and about 500 MB.
+const max_cells = 5_000_000
 
 // What's known at the start of a block, on all of a run's paths that have one shape.
 data State { run: Size, block: Size, memory: Memory, is_pending: Bool = false }
 
-pub type Search {
-  written_later: List<FieldId>,  // These may still be filled in after the value is handed over.
+type Search {
+  // These may still be filled in after the value is handed over.
+  written_later: List<FieldId> = [],
   shape_numbers: Map<List<Cell>, Size> = Map(),
   runs: List<Run> = [],
   runs_of: Map<(Size, List<Cell>), List<Size>> = Map(),  // by function and shape
   states: List<State> = [],
+  cell_count: Int = 0,
   state_of: Map<(Size, Size, Size), Size> = Map(),   // by run, block and shape
   shapes_at: Map<(Size, Size), List<Size>> = Map(),  // by function and block
-  pub readonly is_cut_short: Bool = false,
+  is_cut_short: Bool = false,
   pending: Heap<(Int, Size, Size)> = Heap(),
 }
-
-pub fn Search.new(take written_later: List<FieldId> = []) -> Search { Search { written_later } }
 
 // The newest run goes first, and its blocks go in order, so that few have to be visited twice.
 fn Search.schedule(edit self, index: Size) {
@@ -125,7 +100,7 @@ fn Search.schedule(edit self, index: Size) {
 fn Search.admit(edit self, function: Size, block: Size, shape: Size) -> Bool {
   edit known = @shapes_at.get_or_insert((function, block), [])
   if known.size < max_shapes { known.push_unique(shape) }
-  known.has(shape) and @states.size < max_states
+  known.has(shape) and @cell_count < max_cells
 }
 
 fn Search.arrive(edit self, code: Code, run: Size, block: Size, take memory: Memory) {
@@ -145,6 +120,7 @@ fn Search.arrive(edit self, code: Code, run: Size, block: Size, take memory: Mem
 
   index = @state_of.get_or_insert((run, block, shape), @states.size)
   if index == @states.size {
+    @cell_count += arrival.memory.cells.size
     @states.push(State { run, block, memory: arrival.memory })
     if block == code.program.functions[function].exit() { @runs[run].exits.push(index) }
   } else {
@@ -305,7 +281,7 @@ fn Search.finish(edit self, code: Code) {
 }
 
 // Returns an operation that's the first to fail on some path, if the function starts this way.
-pub fn Search.follow(edit self, code: Code, function: Size, take memory: Memory) -> Fault? {
+fn Search.follow(edit self, code: Code, function: Size, take memory: Memory) -> Fault? {
   run = @run_for(code, function, shapes.shaped(memory, code.live[function][0], pinned: 0))
   @finish(code)
   @runs[run].fault
@@ -337,7 +313,7 @@ fn Search.resume(edit self, code: Code, run: Size, block: Size, callee: Size, ex
 
 // Follows a new value from the start of a block, and then out through the function's callers,
 // nearest first.
-pub fn Search.follow_outward(
+fn Search.follow_outward(
   edit self,
   code: Code,
   function: Size,
@@ -369,4 +345,30 @@ pub fn Search.follow_outward(
   }
 
   best
+}
+
+fn Search.verdict(self, take fault: Fault?) -> Verdict {
+  if fault is some(found) {
+    :faulty(found)
+  } else if @is_cut_short {
+    :unfinished
+  } else {
+    :harmless
+  }
+}
+
+// Says what happens if the function is called with this memory.
+pub fn from_entry(code: Code, function: Size, take memory: Memory) -> Verdict {
+  var search = Search {}
+  fault = search.follow(code, function, memory)
+  search.verdict(fault)
+}
+
+// Says what comes of the site's leaving this field empty.
+pub fn from_site(code: Code, site: Site, field: [FieldId]) -> Verdict {
+  var memory = code.usual[site.function][site.block] else return :harmless
+  memory.write(Address { root: site.variable, fields: field }, [Part { value: :missing }])
+  var search = Search { written_later: site.written_later }
+  fault = search.follow_outward(code, site.function, site.block, memory)
+  search.verdict(fault)
 }
