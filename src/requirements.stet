@@ -17,20 +17,28 @@ fn receiver_without(field: Field, receiver: Receiver) -> Memory {
   entry
 }
 
-// Leaves out the fields that are known to be harmless.
+// Returns the requirements in the order of the methods, leaving out what's known to be harmless.
 pub fn learn(code: Code) -> List<Requirement> {
-  var questions = List<(Size, Receiver, Field)>()
+  var methods_by_field = Map<(Size, Field), List<(Size, Memory)>>()
   for method, function in code.program.functions {
     receiver = function.receiver else continue
     for field in code.program.structs[receiver.owner].fields {
-      if code.suspects.has(field) { questions.push((method, receiver, field)) }
+      if not code.suspects.has(field) { continue }
+      methods_by_field.get_or_insert((receiver.owner, field), [])
+        .push((method, receiver_without(field, receiver)))
     }
   }
 
-  answers = cores.map(questions, ((method, receiver, field)) => {
-    verdict = search.from_entry(code, method, receiver_without(field, receiver))
-    Requirement { method, field: field.name, verdict }
+  answers = cores.map(methods_by_field.into_list(), (((_, field), methods)) => {
+    verdicts = search.from_entries(code, methods)
+    List.filled_by(methods.size, at => Requirement {
+      method: methods[at].0,
+      field: field.name,
+      verdict: verdicts[at],
+    })
   })
 
-  answers.filter(answer => answer.verdict is not :harmless)
+  answers.flatten()
+    .filter(answer => answer.verdict is not :harmless)
+    .sorted_by(answer => answer.method)
 }

@@ -276,14 +276,18 @@ fn Search.visit(edit self, code: Code, index: Size) {
   }
 }
 
-fn Search.finish(edit self, code: Code) {
-  while @pending.pop((a, b) => a < b) is some((_, _, index)) { @visit(code, index) }
+// Visits the pending states, unless the run meets a fault that nothing could improve on.
+fn Search.finish(edit self, code: Code, run: Size) {
+  while not (@runs[run].fault?.is_direct() else false) {
+    (_, _, index) = @pending.pop((a, b) => a < b) else return
+    @visit(code, index)
+  }
 }
 
 // Returns an operation that's the first to fail on some path, if the function starts this way.
 fn Search.follow(edit self, code: Code, function: Size, take memory: Memory) -> Fault? {
   run = @run_for(code, function, shapes.shaped(memory, code.live[function][0], pinned: 0))
-  @finish(code)
+  @finish(code, run)
   @runs[run].fault
 }
 
@@ -325,7 +329,7 @@ fn Search.follow_outward(
   var waiting = Deque.of([(first, List<Hop>())]), resumed = Map<(Size, Size), Size>()
   var best: Fault? = none
   while waiting.pop_front() is some((run, hops)) {
-    @finish(code)
+    @finish(code, run)
     if @runs[run].fault is some(fault) and improves_on(fault, best) {
       best = fault.after(hops)
       if fault.is_direct() { break }
@@ -357,11 +361,21 @@ fn Search.verdict(self, take fault: Fault?) -> Verdict {
   }
 }
 
-// Says what happens if the function is called with this memory.
-pub fn from_entry(code: Code, function: Size, take memory: Memory) -> Verdict {
-  var search = Search {}
+fn from_entry(edit search: Search, code: Code, function: Size, memory: Memory) -> Verdict {
   fault = search.follow(code, function, memory)
   search.verdict(fault)
+}
+
+// Says what happens if each function is called with its memory. They share one search, which is far
+// quicker where they call each other. That can merge facts away, so any trouble is checked alone.
+pub fn from_entries(code: Code, entries: [(Size, Memory)]) -> List<Verdict> {
+  var common = Search {}
+  entries.map(((function, memory)) => {
+    if from_entry(edit common, code, function, memory) is :harmless { return :harmless }
+    if common.is_cut_short { common = Search {} }
+    var alone = Search {}
+    from_entry(edit alone, code, function, memory)
+  })
 }
 
 // Says what comes of the site's leaving this field empty.
