@@ -81,12 +81,9 @@ pub fn take_back(
   }
 }
 
-fn test_for(value: Value) -> Test {
-  match value {
-    :missing | :zero => :empty
-    :constant(number) => :equals(number)
-    :nonzero | :pointer(_) | :methods(_) | :instance(_) => :filled
-  }
+fn test_for(value: Value) -> Test? {
+  if value is :one_of([number]) { return :equals(number) }
+  if value.is_empty() { :empty } else if value.is_filled() { :filled } else { none }
 }
 
 // Returns false if the function can't have taken that way out with this call's arguments, as when
@@ -95,10 +92,9 @@ pub fn assume_arguments(edit caller: Memory, call: Call, exit: Memory) -> Bool {
   for cell in exit.cells {
     argument = call.arguments.get(cell.address.root) else continue
     place = argument else continue
+    wanted = test_for(cell.value) else continue
     steps = place.steps + cell.address.fields.map(field => Step.field(field))
-    if not caller.assume(Place { variable: place.variable, steps }, test_for(cell.value)) {
-      return false
-    }
+    if not caller.assume(Place { variable: place.variable, steps }, wanted) { return false }
   }
 
   true

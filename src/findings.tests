@@ -285,3 +285,9 @@ test "a value that's linked into an endless list is followed only so far, which 
     "{list}\nfunc run(x int) \{ var n *Node; for range x \{ n = &Node\{next: n} }; n.next.mark() }"
   ) == "Node.seen"
 }
+
+test "a field that's filled in for just the kind of value that needs it isn't reported" {
+  choose = `c := &C{}; if x { c.mode = 2 } else if c.Get() > 0 || dep.Check() == nil { c.mode = 1; c.Init() }`
+  expect found_in("{choose}; c.ByMode()") == ""
+  expect found_in("{choose}; if c.mode == 2 \{ c.Put() }") == "C.m"
+}

@@ -78,7 +78,7 @@ func translate(code *frontend.Code) Program {
 		program:     Program{TypeErrors: mapped(code.TypeErrors, validText)},
 		files:       numbering[string]{},
 		fields:      numbering[*types.Var]{nil: payload},
-		constants:   numbering[string]{},
+		constants:   numbering[string]{"": 0},
 		structs:     numbering[types.Type]{},
 		functions:   map[*types.Func]int{},
 		methodLists: map[conversion]int{},

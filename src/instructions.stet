@@ -9,7 +9,7 @@ table known_value(scalar: Scalar) -> Value? {
   :unknown          => none
   :zero             => :zero
   :nonzero          => :nonzero
-  :constant(number) => :constant(number)
+  :constant(number) => :one_of([number])
   :methods(list)    => :methods(list)
 }
 

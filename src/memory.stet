@@ -16,12 +16,16 @@ pub type Value =
   | missing  // the empty field that's being followed, or a copy of it
   | zero     // any other empty value
   | nonzero
-  | constant(Size)
+  | one_of(List<Size>)  // constants, in order, where 0 stands for the empty value
   | pointer(Address)
   | methods(Size)   // a closure or an interface
   | instance(Size)  // This marks the start of a struct that has methods.
 
 pub fn Value.is_empty(self) -> Bool { self is :missing | :zero }
+
+pub fn Value.is_filled(self) -> Bool {
+  if self is :one_of(numbers) { not numbers.has(0) } else { not @is_empty() }
+}
 
 pub data Cell { address: Address, value: Value }
 
@@ -83,26 +87,47 @@ pub fn Memory.allocate(edit self) -> Address {
   Address { root: -@object_count }
 }
 
-fn can_pass(value: Value, test: Test) -> Bool {
+fn passes(number: Size, test: Test) -> Bool {
   match test {
-    :empty => value.is_empty()
-    :filled => not value.is_empty()
-    :equals(number) => value is :nonzero or value == :constant(number)
-    :differs(number) => value != :constant(number)
+    :empty => number == 0
+    :filled => number != 0
+    :equals(other) => number == other
+    :differs(other) => number != other
+  }
+}
+
+// Returns what's known about a value that passes the test, or none if it can't pass.
+fn narrowed(value: Value, test: Test) -> Value? {
+  match value {
+    :missing | :zero => if test is :empty | :differs(_) { value } else { none }
+    :one_of(numbers) => {
+      left = numbers.filter(number => passes(number, test))
+      if left.is_empty() { none } else if left == [0] { :zero } else { :one_of(left) }
+    }
+    :nonzero => match test {
+      :empty => none
+      :equals(number) => :one_of([number])
+      :filled | :differs(_) => value
+    }
+    :pointer(_) | :methods(_) | :instance(_) => if test is :empty { none } else { value }
   }
 }
 
 table learned_from(test: Test) -> Value? {
   :empty          => :zero
   :filled         => :nonzero
-  :equals(number) => :constant(number)
+  :equals(number) => :one_of([number])
   :differs(_)     => none
 }
 
 // Enters a branch. Returns false if these paths can't take it.
 pub fn Memory.assume(edit self, place: Place, test: Test) -> Bool {
   address = @locate(place) else return true
-  if @value_at(address) is some(value) { return can_pass(value, test) }
-  if learned_from(test) is some(value) { @cells.push(Cell { address, value }) }
+  if @cells.find_where(cell => cell.address == address) is some(at) {
+    @cells[at].value = narrowed(@cells[at].value, test) else return false
+  } else if learned_from(test) is some(value) {
+    @cells.push(Cell { address, value })
+  }
+
   true
 }

@@ -7,7 +7,8 @@ pub type FieldId = Size
 pub data Place { variable: Variable, steps: List<Step> = [] }
 pub type Step = deref | field(FieldId)
 
-// What a branch knows about a value. Equal constants have the same number, and none is empty.
+// What a branch knows about a value. Equal constants that aren't empty have the same number,
+// from 1.
 pub type Test = empty | filled | equals(Size) | differs(Size)
 
 // A closure or an interface is a list of methods, and keeps what it's bound to in this field.

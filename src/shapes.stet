@@ -14,7 +14,7 @@ fn is_way_to(cell: Cell, address: Address) -> Bool {
   match cell.value {
     :pointer(target) => target.covers(address)
     :methods(_) | :instance(_) => cell.address.covers(address)
-    :missing | :zero | :nonzero | :constant(_) => false
+    :missing | :zero | :nonzero | :one_of(_) => false
   }
 }
 
@@ -87,8 +87,21 @@ pub fn shaped(take memory: Memory, live: [Variable], pinned: Size) -> Shaped {
   Shaped { memory: Memory { cells: kept, object_count: origins.size }, shape, origins }
 }
 
+table constants_in(value: Value) -> List<Size>? {
+  :zero            => [0]
+  :one_of(numbers) => numbers
+  else             => none
+}
+
 fn common_value(a: Value, b: Value) -> Value? {
-  if a == b { a } else if a.is_empty() or b.is_empty() { none } else { :nonzero }
+  if a == b { return a }
+  if constants_in(a) is some(first) and constants_in(b) is some(second) {
+    var either = (first + second).sorted()
+    either.dedup()
+    return :one_of(either)
+  }
+
+  if a.is_filled() and b.is_filled() { :nonzero } else { none }
 }
 
 // Returns what's known on both sets of paths.

@@ -41,6 +41,9 @@ fn after_merging(take first: Value, take second: Value) -> Value? {
 test after_merging {
   :missing, :missing         => :missing
   :zero, :nonzero            => none
-  :constant(1), :constant(1) => :constant(1)
-  :constant(1), :constant(2) => :nonzero
+  :one_of([1]), :one_of([1]) => :one_of([1])
+  :one_of([2]), :one_of([1]) => :one_of([1, 2])
+  :one_of([1]), :zero        => :one_of([0, 1])
+  :one_of([1]), :nonzero     => :nonzero
+  :one_of([0, 1]), :nonzero  => none
 }
