@@ -291,3 +291,21 @@ test "a field that's filled in for just the kind of value that needs it isn't re
   expect found_in("{choose}; c.ByMode()") == ""
   expect found_in("{choose}; if c.mode == 2 \{ c.Put() }") == "C.m"
 }
+
+test "an interface that holds a zero constant isn't nil" {
+  level = `
+    type Level int
+    const Info Level = 0
+    func (l Level) Show() {}
+    type L struct { level interface{ Show() } }
+    `
+  expect found(
+    level
+      + "\n"
+      + each(
+        `func run() { L{level: Info}.level.Show() }`,
+        `func run() { l := L{}; l.level = Info; l.level.Show() }`,
+        `func run() { if l := (L{}); l.level == Info { l.level.Show() } }`,
+      )
+  ) == ""
+}

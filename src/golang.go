@@ -705,7 +705,7 @@ func (b *builder) structLiteral(e *ast.CompositeLit, t types.Type, fields *types
 			field = fields.Field(i)
 		}
 		// Writing nil or 0 is the same as leaving the field out.
-		if field != nil && !b.IsEmpty(element) {
+		if field != nil && (!b.IsEmpty(element) || b.IsConstant(element) && frontend.IsInterface(field.Type())) {
 			given, values = append(given, b.fieldID(field)), append(values, b.valueAs(element, field.Type()))
 		}
 	}
@@ -1066,7 +1066,7 @@ func (b *builder) condition(e ast.Expr, yes, no *block) {
 			}
 			b.branch(b.value(left), TestFilled{}, yes, TestEmpty{}, no)
 		} else {
-			b.comparison(b.operand(left), operator, right, yes, no)
+			b.comparison(b.operand(left), b.TypeOf(left), operator, right, yes, no)
 		}
 	}
 }
@@ -1084,11 +1084,13 @@ func (b *builder) operand(e ast.Expr) *Place {
 }
 
 // comparison jumps to yes or no by `left operator right`.
-func (b *builder) comparison(left *Place, operator token.Token, right ast.Expr, yes, no *block) {
+func (b *builder) comparison(left *Place, leftType types.Type, operator token.Token, right ast.Expr, yes, no *block) {
 	limit := b.Info.Types[right].Value
 	switch {
 	case operator == token.NEQ:
-		b.comparison(left, token.EQL, right, no, yes)
+		b.comparison(left, leftType, token.EQL, right, no, yes)
+	case limit != nil && frontend.IsInterface(leftType):
+		b.branch(left, TestFilled{}, yes, nil, no)
 	case operator == token.EQL && b.IsEmpty(right):
 		b.branch(left, TestEmpty{}, yes, TestFilled{}, no)
 	case limit == nil:
@@ -1298,7 +1300,9 @@ func (b *builder) switchStatement(s *ast.SwitchStmt) {
 		return
 	}
 	tag := b.operand(s.Tag)
-	b.cases(s.Body.List, func(item ast.Expr, yes, no *block) { b.comparison(tag, token.EQL, item, yes, no) })
+	b.cases(s.Body.List, func(item ast.Expr, yes, no *block) {
+		b.comparison(tag, b.TypeOf(s.Tag), token.EQL, item, yes, no)
+	})
 }
 
 func (b *builder) typeSwitch(s *ast.TypeSwitchStmt) {
