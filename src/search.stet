@@ -66,7 +66,7 @@ const exact_runs = 8
 
 // A loop or a recursion that links the value into a list or a tree makes new shapes forever. So a
 // search takes only this many at the start of any one block, and says if it had to leave some out.
-const max_shapes = 16
+const max_shapes = 48
 
 // The same goes for the cells in all of its states. This many take a few seconds, and about 500 MB.
 const max_cells = 5_000_000
@@ -100,7 +100,9 @@ fn Search.schedule(edit self, index: Size) {
 fn Search.admit(edit self, function: Size, block: Size, shape: Size) -> Bool {
   edit known = @shapes_at.get_or_insert((function, block), [])
   if known.size < max_shapes { known.push_unique(shape) }
-  known.has(shape) and @cell_count < max_cells
+
+  // A search that's already incomplete isn't worth as much effort.
+  known.has(shape) and @cell_count < if @is_cut_short { max_cells / 10 } else { max_cells }
 }
 
 fn Search.arrive(edit self, code: Code, run: Size, block: Size, take memory: Memory) {

@@ -1,0 +1,199 @@
+#!/usr/bin/env python3
+"""Compares the built program with what Go itself does, on random programs.
+
+Each case builds structs, passes them around, checks them, fills them in and uses them. Its choices
+come from flip(), and the harness runs it on every sequence of flips. Every field that's seen to
+crash has to be reported, and nothing else, with an operation that really crashed.
+
+To search further by hand, pass a seed and a number of cases. If a reported line didn't crash, try a
+larger maxFlips first, since the way to it may need more.
+"""
+import os
+import random
+import re
+import subprocess
+import sys
+
+# A field's type, a value for it, an operation that needs it, and a harmless use.
+KINDS = [
+    ("map[int]int", "map[int]int{}", "{}.f[0] = 1", "_ = {}.f[0]", "nil"),
+    ("func()", "func() {}", "{}.f()", "_ = {}.f", "nil"),
+    ("int", "3", "_ = 10 / {}.f", "_ = {}.f / 10", "0"),
+    ("runner", "idle{}", "{}.f.run()", "_ = {}.f", "nil"),
+]
+HELPERS = 3
+
+HARNESS = """package main
+
+import "runtime"
+
+type runner interface{ run() }
+type idle struct{}
+
+func (idle) run() {}
+
+const maxFlips = 14
+
+var flips []bool
+var used int
+var picked bool
+
+func flip() bool {
+	if used == len(flips) && used < maxFlips {
+		flips = append(flips, false)
+	}
+	used++
+	return used <= maxFlips && flips[used-1]
+}
+
+// lacks picks at most one value in a run to be incomplete, so that no other's crash hides its own.
+func lacks() bool {
+	if picked || !flip() {
+		return false
+	}
+	picked = true
+	return true
+}
+
+// try prints the line of the case at which it panics, if it does.
+func try(number int, run func()) {
+	defer func() {
+		if recover() == nil {
+			return
+		}
+		for depth := 1; ; depth++ {
+			if _, file, line, _ := runtime.Caller(depth); file[len(file)-8:] == "cases.go" {
+				println(number, line)
+				return
+			}
+		}
+	}()
+	used, picked = 0, false
+	run()
+}
+
+func main() {
+	for number, run := range cases {
+		for flips = nil; ; flips[len(flips)-1] = true {
+			try(number, run)
+			for len(flips) > 0 && flips[len(flips)-1] {
+				flips = flips[:len(flips)-1]
+			}
+			if len(flips) == 0 {
+				break
+			}
+		}
+	}
+}
+"""
+
+
+class Case:
+    """One struct type and its functions. Only the site in old() leaves the field out."""
+
+    def __init__(self, number, rng):
+        self.number, self.rng = number, rng
+        self.type, self.filled, self.use, self.read, self.empty = rng.choice(KINDS)
+
+    def block(self, names, depth, helper):
+        count = self.rng.randint(1, 3)
+        return "\n".join(self.statement(names, depth, helper) for _ in range(count))
+
+    def statement(self, names, depth, helper):
+        """`helper` is the one that's being written, which may only call later ones for certain."""
+        rng, n = self.rng, self.number
+        x, y = rng.choice(names), rng.choice(names)
+        use, fill = self.use.format(x), f"{x}.f = {self.filled}"
+        callee = rng.randrange(HELPERS)
+        call = rng.choice([
+            f"{x}.h{callee}({y})",
+            f"i{n}({x}).h{callee}({y})",
+            f"{{ m := {x}.h{callee}; m({y}) }}",
+            f"{x} = {y}.h{callee}({x})",
+        ])
+        choices = [
+            use,
+            fill,
+            fill,
+            self.read.format(x),
+            f"{x} = {y}",
+            f"{{ v := *{y}; {x} = &v }}",
+            f"{x}.fillCopy()",
+            f"if {x}.f != {self.empty} {{ {use} }}",
+            f"if {x}.f == {self.empty} {{ {fill} }}",
+            f"if {x}.ready() {{ {use} }}",
+            "if flip() { return a }",
+        ] + 3 * [call if callee > helper else f"if flip() {{ {call} }}"]
+        if depth > 0:
+            first, second = (self.block(names, depth - 1, helper) for _ in range(2))
+            choices += [
+                f"if flip() {{\n{first}\n}}",
+                f"if flip() {{\n{first}\n}} else {{\n{second}\n}}",
+                f"for flip() {{\n{first}\nif flip() {{ break }}\n{second}\n}}",
+                f"switch {{\ncase flip():\n{first}\nfallthrough\ncase flip():\n{second}\n}}",
+                f"{{ c := {x}; func() *t{n} {{ a := c; _ = a\n{self.block(['a'], 0, helper)}\nreturn a }}() }}",
+            ]
+        return rng.choice(choices)
+
+    def source(self):
+        n = self.number
+        t = f"*t{n}"
+        methods = "; ".join(f"h{h}({t}) {t}" for h in range(HELPERS))
+        parts = [
+            f"type t{n} struct{{ f {self.type} }}",
+            f"type i{n} interface{{ {methods} }}",
+            f"func (a t{n}) ready() bool {{ return a.f != {self.empty} }}",
+            f"func (a t{n}) fillCopy() {{ a.f = {self.filled} }}",
+            f"func old{n}() {t} {{\nif lacks() {{ return &t{n}{{}} }}\nreturn &t{n}{{f: {self.filled}}}\n}}",
+        ]
+        for h in range(HELPERS):
+            body = self.block(["a", "b"], 1, h)
+            parts.append(f"func (a {t}) h{h}(b {t}) {t} {{\n{body}\nreturn b\n}}")
+        second = self.rng.choice([f"old{n}()", "a", f"&t{n}{{f: {self.filled}}}"])
+        body = self.block(["a", "b"], 2, -1)
+        parts.append(f"func run{n}() {t} {{\na := old{n}()\nb := {second}\n_ = b\n{body}\nreturn a\n}}")
+        return "\n".join(parts) + "\n"
+
+
+def main():
+    seed, count = map(int, sys.argv[1:]) if len(sys.argv) > 1 else (1, 2000)
+    rng = random.Random(seed)
+    cases = [Case(number, rng).source() for number in range(count)]
+    runs = ", ".join(f"func() {{ run{number}() }}" for number in range(count))
+    files = {
+        "main.go": HARNESS,
+        "cases.go": f"package main\n{''.join(cases)}var cases = []func(){{{runs}}}\n",
+    }
+    for name, text in files.items():
+        with open(name, "w") as file:
+            file.write(text)
+
+    # Without optimizing, each panic is at its own line.
+    environment = dict(os.environ, GOCACHE=os.path.abspath(".cache"))
+    subprocess.run(["go", "build", "-gcflags=-N -l", "-o", "cases", *files], env=environment, check=True)
+    crashes = {}
+    printed = subprocess.run(["./cases"], stderr=subprocess.PIPE, text=True, check=True).stderr
+    for line in printed.splitlines():
+        number, at = map(int, line.split())
+        crashes.setdefault(number, set()).add(at)
+
+    checked = subprocess.run([os.environ["PROGRAM"]], capture_output=True, text=True)
+    assert (checked.returncode, checked.stderr) == (1, ""), checked.stderr
+    reports = {}
+    for entry in re.split(r"\n(?=\S)", checked.stdout.strip()):
+        number = int(re.search(r": t(\d+) is built without f\n", entry)[1])
+        reports[number] = int(entry.splitlines()[-1].split(":")[1])
+
+    wrong = [
+        number
+        for number in range(count)
+        if (number in reports or number in crashes)
+        and reports.get(number) not in crashes.get(number, [])
+    ]
+    for number in wrong[:3]:
+        print(f"reported line {reports.get(number)}, crashed at {crashes.get(number)}:\n{cases[number]}")
+    print(f"{len(crashes)} of {count} cases crash, and {len(wrong)} were judged wrongly")
+    assert not wrong and count / 10 < len(crashes) < count * 9 / 10
+
+
+main()
