@@ -242,6 +242,7 @@ test "a value that's handed over is reported if a method that can be called need
     `func run(all map[int]W) { all[0] = W{on: true} }`,
     `type Host struct{ w *W }; func (h *Host) Start() { h.w = &W{on: true} }`,
     `var Default = &W{on: true}`,
+    `var idle = &W{}; func main() { idle.work() }`,
     `func New() (*W, error) { return &W{on: true}, nil }`,
   )
 
@@ -251,6 +252,7 @@ test "a value that's handed over is reported if a method that can be called need
 test "a value that's handed over isn't reported if the field may be filled in, or isn't needed" {
   code = each(
     `func run() { dep.Register(&W{}) }`,
+    `var Default = &W{}`,
     `func run() { w := &W{on: true}; dep.Every(w.Name); dep.Print(w); dep.Check(w) }`,
     `func run() { w := &W{on: true}; dep.Register(w); w.hook = func() {} }`,
     `func (w *W) Set(f func()) { w.hook = f }; var Default = &W{on: true}`,

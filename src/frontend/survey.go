@@ -16,24 +16,31 @@ type Survey struct {
 	sites         map[*types.Var]token.Pos
 	fieldTargets  []*ast.SelectorExpr
 	exposedFields []*types.Var
-	used          map[*types.Func]bool
+	isInternal    map[*types.Func]bool // for each method that's used, whether only its own type does so
+	receiver      types.Type           // of the method being visited
 	captured      map[*types.Var]bool
 	Captures      map[*ast.FuncLit][]*types.Var // the outer variables that each closure uses
 }
 
 func NewSurvey(code *Code) *Survey {
 	s := &Survey{
-		code:      code,
-		addressed: map[*types.Var]bool{},
-		assigned:  map[*types.Var]bool{},
-		replaced:  map[*types.Var]bool{},
-		sites:     map[*types.Var]token.Pos{},
-		used:      map[*types.Func]bool{},
-		captured:  map[*types.Var]bool{},
-		Captures:  map[*ast.FuncLit][]*types.Var{},
+		code:       code,
+		addressed:  map[*types.Var]bool{},
+		assigned:   map[*types.Var]bool{},
+		replaced:   map[*types.Var]bool{},
+		sites:      map[*types.Var]token.Pos{},
+		isInternal: map[*types.Func]bool{},
+		captured:   map[*types.Var]bool{},
+		Captures:   map[*ast.FuncLit][]*types.Var{},
 	}
 	for _, file := range code.Files {
-		ast.Inspect(file, s.visit)
+		for _, declaration := range file.Decls {
+			s.receiver = nil
+			if function, isFunction := declaration.(*ast.FuncDecl); isFunction {
+				s.receiver = receiverOf(code.Info.Defs[function.Name])
+			}
+			ast.Inspect(declaration, s.visit)
+		}
 	}
 	return s
 }
@@ -51,8 +58,18 @@ func (s *Survey) IsChanged(variable *types.Var) bool {
 // IsReplaced says whether a variable is assigned to anywhere but in its declaration.
 func (s *Survey) IsReplaced(variable *types.Var) bool { return s.replaced[variable] }
 
-// IsHelper says whether a method is only meant for the code that's seen to use it.
-func (s *Survey) IsHelper(method *types.Func) bool { return !method.Exported() && s.used[method] }
+// IsHelper says whether a method is only for its type's other methods, which may check for it.
+func (s *Survey) IsHelper(method *types.Func) bool { return !method.Exported() && s.isInternal[method] }
+
+// receiverOf returns the type that declares a method, and nil for anything else.
+func receiverOf(object types.Object) types.Type {
+	method, _ := object.(*types.Func)
+	if method == nil || method.Signature().Recv() == nil {
+		return nil
+	}
+	owner, _ := Pointee(method.Signature().Recv().Type())
+	return Origin(owner)
+}
 
 func (s *Survey) visit(node ast.Node) bool {
 	switch node := node.(type) {
@@ -91,7 +108,10 @@ func (s *Survey) visit(node ast.Node) bool {
 			s.noteAddressed(node.X)
 		}
 	case *ast.SelectorExpr:
-		s.used[s.code.Named(node)] = true
+		if method := s.code.Named(node); method != nil {
+			wasInternal, wasUsed := s.isInternal[method]
+			s.isInternal[method] = (wasInternal || !wasUsed) && s.receiver == receiverOf(method)
+		}
 
 		// Calling a pointer method takes the variable's address.
 		selection := s.code.Info.Selections[node]
