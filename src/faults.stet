@@ -22,9 +22,10 @@ pub fn Fault.is_direct(self) -> Bool { @hops.all(hop => hop.kind is :into_call |
 
 pub fn Fault.after(self, hops: [Hop]) -> Fault { Fault { ..self, hops: hops + @hops } }
 
+// A direct fault is best. Of the others, the shortest is the easiest to judge.
 pub fn improves_on(fault: Fault, known: Fault?) -> Bool {
   earlier = known else return true
-  fault.is_direct() and not earlier.is_direct()
+  not earlier.is_direct() and (fault.is_direct() or fault.hops.size < earlier.hops.size)
 }
 
 // A search is unfinished if it had to leave some paths out, and found no fault on the others.

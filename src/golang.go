@@ -931,12 +931,15 @@ func (b *builder) receiverFor(value *Place, t types.Type, path []int, method *ty
 // arguments returns a value for each parameter. The signature is nil after a type error.
 func (b *builder) arguments(e *ast.CallExpr, signature *types.Signature) []*Place {
 	values := b.valueList(e.Args, b.ParameterTypes(e, signature))
+	if signature == nil && b.OnlyPrints(e) {
+		return nil
+	}
 	if signature == nil || !signature.Variadic() || e.Ellipsis.IsValid() {
 		return values
 	}
 	fixed := signature.Params().Len() - 1
 	if len(values) > fixed {
-		if !frontend.OnlyPrints(b.Called(e)) {
+		if !b.OnlyPrints(e) {
 			b.release(b.at(e), values[fixed:]...)
 		}
 		return append(values[:fixed], b.scalar(ScalarNonzero{}))

@@ -131,3 +131,32 @@ test "code that uses cgo can be checked" with scenarios {
     `
   with_files([("a.go", source)], () => { expect run_command("") == CommandResult {} })
 }
+
+test "an operator is still checked when its dependencies are missing" with scenarios {
+  source = `
+    package app
+    import ("k8s.io/klog/v2"; ctrl "sigs.k8s.io/controller-runtime")
+    type Reconciler struct{ Counts, Seen map[string]int }
+    func (r *Reconciler) Reconcile(request ctrl.Request) {
+      if r.Seen != nil { r.Seen[request.Name]++ }
+      r.Counts[request.Name]++
+    }
+    func (r *Reconciler) SetUp(manager ctrl.Manager) {
+      klog.Infof("starting %v", r)
+      ctrl.NewControllerManagedBy(manager).Complete(r)
+    }
+    func Start(manager ctrl.Manager) { (&Reconciler{}).SetUp(manager) }
+    `
+  stdout = """
+    a.go:12:38: Reconciler is built without Counts
+        a.go:12:36: calls Reconciler.SetUp
+        a.go:10:3: hands it to code that may call Reconciler.Reconcile
+        a.go:6:3: r.Counts[request.Name] writes to a nil map
+
+    """
+  with_files([("a.go", source)], () => {
+    result = run_command("")
+    expect (result.exit_code, result.stdout) == (1, stdout)
+    expect result.stderr.lines().map(line => line.contains("could not import")) == [true, true]
+  })
+}

@@ -332,7 +332,7 @@ fn Search.follow_outward(
   var best: Fault? = none
   while waiting.pop_front() is some((run, hops)) {
     @finish(code, run)
-    if @runs[run].fault is some(fault) and improves_on(fault, best) {
+    if @runs[run].fault is some(fault) and improves_on(fault.after(hops), best) {
       best = fault.after(hops)
       if fault.is_direct() { break }
     }

@@ -77,9 +77,15 @@ func IsOnce(function *types.Func) bool {
 }
 
 // OnlyPrints recognizes fmt.Printf and the like, which neither change nor keep their arguments.
-func OnlyPrints(function *types.Func) bool {
-	return function != nil && function.Pkg() != nil && !strings.Contains(strings.ToLower(function.Name()), "scan") &&
-		slices.Contains([]string{"fmt", "log", "slog", "klog", "logr"}, function.Pkg().Name())
+func (c *Code) OnlyPrints(call *ast.CallExpr) bool {
+	var home *types.Package
+	if function := c.Called(call); function != nil {
+		home = function.Pkg()
+	} else if selector, isSelector := call.Fun.(*ast.SelectorExpr); isSelector && c.IsPackage(selector.X) {
+		home = c.Info.Uses[selector.X.(*ast.Ident)].(*types.PkgName).Imported()
+	}
+	return home != nil && slices.Contains([]string{"fmt", "log", "slog", "klog", "logr"}, home.Name()) &&
+		!strings.Contains(strings.ToLower(CalledName(call)), "scan")
 }
 
 // The bodies of dependencies aren't read, so what they do is judged by Go's naming conventions.

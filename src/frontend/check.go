@@ -12,6 +12,7 @@ import (
 	"go/types"
 	"io"
 	"path"
+	"regexp"
 	"runtime"
 	"strconv"
 	"strings"
@@ -131,12 +132,19 @@ func (i importer) Import(path string) (*types.Package, error) {
 	}
 	index, isFound := i.imports[path]
 	if !isFound {
-		return nil, errors.New("it isn't in GOROOT, this module, vendor or the module cache")
+		// The empty package only gives the import its likely name, so that its uses aren't errors.
+		return types.NewPackage(path, likelyName(path)), errors.New("it isn't in GOROOT, this module, vendor or the module cache")
 	}
 	if imported := i.checker.check(index); imported != nil {
 		return imported, nil
 	}
 	return nil, errors.New("import cycle")
+}
+
+var versionSuffix = regexp.MustCompile(`[./]v\d+$`)
+
+func likelyName(importPath string) string {
+	return strings.TrimPrefix(path.Base(versionSuffix.ReplaceAllString(importPath, "")), "go-")
 }
 
 func (c *checker) parse(source Package) (files []*ast.File) {
