@@ -45,6 +45,13 @@ fn run(
   edit memory: Memory,
   edit handovers: List<Handover>,
 ) -> Outcome {
+  // Only an operation that needs a value can fail, and it does just when that's the missing field.
+  claim if instruction is :need(place, operation) and (old memory).value_of(place) == :missing {
+    result == :fault(operation)
+  } else {
+    result is not :fault(_)
+  }
+
   match instruction {
     :assign(to, from, handed_at) => match memory.locate(to) {
       some(address) => store(edit memory, address, memory.read(from))

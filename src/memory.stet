@@ -69,6 +69,18 @@ pub fn Memory.parts_at(self, address: Address) -> List<Part> {
 pub fn Memory.read(self, place: Place) -> List<Part> { @parts_at(@locate(place) else return []) }
 
 pub fn Memory.write(edit self, address: Address, parts: [Part]) {
+  // What has been filled in is no longer missing.
+  claim if parts.all(part => part.value is not :missing) {
+    every cell in @cells {
+      if address.covers(cell.address) { cell.value is not :missing }
+    }
+  }
+
+  // Filling in one thing never hides that another is missing.
+  claim every cell in old @cells {
+    if not address.covers(cell.address) { @cells.has(cell) }
+  }
+
   @cells.retain(cell => not address.covers(cell.address))
   for part in parts {
     @cells.push(Cell {
@@ -122,6 +134,14 @@ table learned_from(test: Test) -> Value? {
 
 // Enters a branch. Returns false if these paths can't take it.
 pub fn Memory.assume(edit self, place: Place, test: Test) -> Bool {
+  // A missing field takes just the branches that an empty value would, and stays missing there.
+  claim if (old self).value_of(place) == :missing {
+    result == (test is :empty | :differs(_)) and self == old self
+  }
+
+  // No branch is ruled out by a value that isn't known.
+  claim if (old self).value_of(place) is none { result }
+
   address = @locate(place) else return true
   if @cells.find_where(cell => cell.address == address) is some(at) {
     @cells[at].value = narrowed(@cells[at].value, test) else return false

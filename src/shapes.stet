@@ -48,7 +48,7 @@ pub fn shaped(take memory: Memory, live: [Variable], pinned: Size) -> Shaped {
   var origins = List.filled_by(pinned, at => -1 - at), reached = List<Size>()
   var is_reached = cells.map(cell => {
     root = cell.address.root
-    if root < 0 { root >= -pinned } else { live.has(root) }
+    if root < 0 { root >= -pinned } else { live.has(Size(root)) }
   })
 
   for at, is_root in is_reached {
@@ -106,6 +106,16 @@ fn common_value(a: Value, b: Value) -> Value? {
 
 // Returns what's known on both sets of paths.
 pub fn merged(a: Memory, b: Memory) -> Memory {
+  // Merging never makes up a missing field.
+  claim every cell in result.cells {
+    if cell.value is :missing { a.cells.has(cell) and b.value_at(cell.address) == :missing }
+  }
+
+  // Nor does it lose one that's missing on both.
+  claim every cell in a.cells {
+    if cell.value is :missing and b.value_at(cell.address) == :missing { result.cells.has(cell) }
+  }
+
   cells = a.cells.filter_map(cell => {
     Cell { ..cell, value: try common_value(cell.value, try b.value_at(cell.address)) }
   })
