@@ -1,0 +1,51 @@
+#!/usr/bin/env python3
+"""Runs the built program on large code: many controllers, a wide struct and a deep call chain."""
+import os
+import subprocess
+import time
+
+CONTROLLERS, FIELDS, DEPTH = 5000, 300, 2000
+
+
+def write(folder, lines):
+    os.makedirs(folder)
+    with open(f"{folder}/code.go", "w") as file:
+        file.write("package p\n" + "\n".join(lines) + "\n")
+
+
+def controller(n):
+    return f"""
+type C{n} struct {{ cache map[int]int; shards int; hook func() }}
+func New{n}() *C{n} {{ return &C{n}{{shards: 2}} }}
+func (c *C{n}) Sync(keys []int) {{
+	for _, key := range keys {{
+		if c.hook != nil {{ c.hook() }}
+		c.put(key % c.shards)
+	}}
+}}
+func (c *C{n}) put(key int) {{ c.cache[key]++ }}
+func run{n}(keys []int) {{ New{n}().Sync(keys) }}"""
+
+
+for first in range(0, CONTROLLERS, 50):
+    write(f"many/p{first}", [controller(n) for n in range(first, first + 50)])
+
+write("wide", [
+    "type W struct {", *(f"m{n} map[int]int" for n in range(FIELDS)), "}",
+    "func (w *W) Run(x int) {", *(f"if x > {n} {{ w.m{n}[0] = 1 }}" for n in range(FIELDS)), "}",
+    "func run(x int) { (&W{}).Run(x) }",
+])
+
+write("deep", [
+    "type D struct{ n int }",
+    *(f"func (d *D) h{n}() int {{ return d.h{n + 1}() }}" for n in range(DEPTH)),
+    f"func (d *D) h{DEPTH}() int {{ return 1 / d.n }}",
+    "func run() { new(D).h0() }",
+])
+
+for folder, expected in [("many", CONTROLLERS), ("wide", FIELDS), ("deep", 1)]:
+    start = time.time()
+    result = subprocess.run([os.environ["PROGRAM"], folder], capture_output=True, text=True)
+    print(f"{folder}: {time.time() - start:.1f} s")
+    assert (result.returncode, result.stderr) == (1, ""), result.stderr[:1000]
+    assert result.stdout.count("is built without") == expected
