@@ -1060,7 +1060,7 @@ func (b *builder) condition(e ast.Expr, yes, no *block) {
 		b.condition(binary.Y, yes, no)
 	default:
 		left, operator, right := binary.X, binary.Op, binary.Y
-		if b.IsEmpty(left) || b.IsConstant(left) {
+		if b.IsEmpty(left) || b.IsConstant(left) || b.IsLength(right) {
 			left, operator, right = right, mirrored[operator], left
 		}
 		if holdsIfEmpty, is := b.IsEmptinessTest(left, operator, right); is {
@@ -1068,6 +1068,11 @@ func (b *builder) condition(e ast.Expr, yes, no *block) {
 				yes, no = no, yes
 			}
 			b.branch(b.value(left), TestFilled{}, yes, TestEmpty{}, no)
+		} else if b.IsLength(left) && operator == token.GTR && !b.IsConstant(right) {
+			// As in i < len(x), the other side is taken not to be negative.
+			length := b.value(left)
+			b.compare(b.operand(right))
+			b.branch(length, TestFilled{}, yes, nil, no)
 		} else {
 			b.comparison(b.operand(left), b.TypeOf(left), operator, right, yes, no)
 		}

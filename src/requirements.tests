@@ -168,6 +168,8 @@ test "a length, a lookup or a panic can be the check" {
       `if len(c.m) == 0 { c.m = map[int]int{} }; c.m[x] = 1`,
       `if count, ok := c.m[x]; ok { c.m[x] = count + 1 }`,
       `if c.m[x] > 0 { c.m[x]-- }`,
+      `for i := 0; i < len(c.m); i++ { c.m[i] = 1 }`,
+      `if len(c.m) > x { c.m[x] = 1 }`,
       `if c.m == nil { panic("no map") }; c.m[x] = 1`,
       `if float64(c.n) > 0.5 { x /= c.n }`,
       `x /= max(c.n, 1)`,
@@ -176,6 +178,10 @@ test "a length, a lookup or a panic can be the check" {
       `*c = C{n: 1}; x /= c.n`,
     )
   ) == ""
+}
+
+test "a limit on a map's size doesn't check that it's there" {
+  expect required(each(`if len(c.m) < x { c.m[x] = 1 }`, `if len(c.m) < 9 { c.m[x] = 1 }`)) == "m"
 }
 
 test "what's read from an empty map isn't blamed on the map" {

@@ -88,13 +88,17 @@ func (c *Code) IsEmpty(e ast.Expr) bool {
 	return value.IsNil() || value.Value != nil && constant.Compare(value.Value, token.EQL, Zero(value.Value))
 }
 
+// IsLength recognizes len(x), unless it's a constant.
+func (c *Code) IsLength(e ast.Expr) bool {
+	call, isCall := ast.Unparen(e).(*ast.CallExpr)
+	return isCall && CalledName(call) == "len" && c.Info.Types[call.Fun].IsBuiltin() && !c.IsConstant(e)
+}
+
 // IsEmptinessTest recognizes len(x) > 0, len(x) < 1 and the like. Since a length is never negative,
 // they ask only whether it's zero.
 func (c *Code) IsEmptinessTest(left ast.Expr, operator token.Token, right ast.Expr) (holdsIfEmpty, is bool) {
-	call, isCall := ast.Unparen(left).(*ast.CallExpr)
 	limit := c.Info.Types[right].Value
-	if !isCall || CalledName(call) != "len" || !c.Info.Types[call.Fun].IsBuiltin() ||
-		limit == nil || !IsNumber(c.TypeOf(right)) || operator == token.EQL || operator == token.NEQ {
+	if !c.IsLength(left) || limit == nil || !IsNumber(c.TypeOf(right)) || operator == token.EQL || operator == token.NEQ {
 		return false, false
 	}
 	holdsIfEmpty = Holds(constant.MakeInt64(0), operator, limit)
