@@ -23,11 +23,13 @@ test "what can't be checked is never called fine" with scenarios {
     ("syntax/a.go", "package a\nfunc \{"),
     ("types/deep/a.go", "package a\nvar A = b"),
     ("empty/README", ""),
+    ("wording/a.go", "package a\nvar A int = \"invalid type\""),
   ]
 
   with_files(files, () => {
     expect run_command("syntax") == refusal("syntax/a.go:2:6: expected 'IDENT', found '\{'")
     expect run_command("types") == refusal("types/deep/a.go:2:9: undefined: b")
+    expect run_command("wording").exit_code == 2
     expect run_command("empty") == refusal("there are no Go files in empty")
     expect run_command("absent") == refusal("absent: no such file or folder")
   })

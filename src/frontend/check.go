@@ -14,6 +14,7 @@ import (
 	"path"
 	"regexp"
 	"runtime"
+	"slices"
 	"strconv"
 	"strings"
 )
@@ -109,8 +110,8 @@ func (c *checker) check(index int) *types.Package {
 		info = c.code.Info
 		c.code.Files = append(c.code.Files, files...)
 		config.Error = func(err error) {
-			// Such an error only echoes another, or comes from a C type, which isn't read.
-			if !strings.Contains(err.Error(), "invalid type") {
+			// C's declarations aren't read, so its types are all invalid.
+			if !slices.ContainsFunc(files, importsC) || !strings.Contains(err.Error(), "invalid type") {
 				c.code.TypeErrors = append(c.code.TypeErrors, err.Error())
 			}
 		}
@@ -119,6 +120,10 @@ func (c *checker) check(index int) *types.Package {
 	c.done[index], _ = config.Check(source.Folder, c.code.Positions, files, info)
 	c.code.IsChecked[c.done[index]] = source.IsChecked
 	return c.done[index]
+}
+
+func importsC(file *ast.File) bool {
+	return slices.ContainsFunc(file.Imports, func(spec *ast.ImportSpec) bool { return spec.Path.Value == `"C"` })
 }
 
 type importer struct {
