@@ -105,6 +105,7 @@ const constructors = `
   func Completed() *C      { c := Old(); c.Init(); return c }
   func Deep(n int) *C      { if n == 0 { return Old() }; return Deep(n - 1) }
   func Sized(big bool) *C  { c := &C{}; if big { c.Init() }; return c }
+  func Kind(kind int) *C   { c := &C{}; if kind == 1 { return c }; c.Init(); return c }
   func With(options ...int) *C { c := &C{}; for range options { c.Init() }; return c }
   func Parse(err error) (C, error) {
     if err != nil { return C{n: 1}, err }
@@ -125,6 +126,7 @@ test "a value is followed out of its constructor" {
     `a, b := Old(), Old(); a.Init(); b.Put()`,
     `Sized(false).Put()`,
     `With().Put()`,
+    `Kind(1).Put()`,
     `c, _ := Parse(dep.Check()); c.Put()`,
   )
 
@@ -137,6 +139,7 @@ test "a constructor or its caller can complete the value" {
     `Completed().Put()`,
     `Sized(true).Put()`,
     `With(1).Put()`,
+    `Kind(2).Put()`,
     `if c, err := Parse(dep.Check()); err == nil { c.Put() }`,
     `if c, err := Open(true); err == nil { c.Put() }`,
   )

@@ -162,3 +162,32 @@ test "an operator is still checked when its dependencies are missing" with scena
     expect result.stderr.lines().map(line => line.contains("could not import")) == [true, true]
   })
 }
+
+test "a search that's cut short says so" with scenarios {
+  source = `
+    package a
+    type Node struct{ next *Node; seen map[int]int }
+    func (n *Node) mark() { n.seen[0] = 1 }
+    func (n *Node) grow(x int) { if x > 0 { (&Node{n, map[int]int{}}).grow(x - 1) } }
+    func run(x int) { new(Node).grow(x) }
+    `
+  with_files([("a.go", source)], () => {
+    note = "a.go:5:19: Node is built without seen, and has too many paths to follow them all"
+    expect run_command("") == CommandResult { stderr: "reqfields: note: {note}\n" }
+    expect run_command("--requirements").stderr
+      == "reqfields: note: Node.grow without seen has too many paths to follow them all\n"
+  })
+}
+
+test "each module's imports are looked for in that module first" with scenarios {
+  files: List<(Str, [u8])> = [
+    ("one/go.mod", "module m"),
+    ("one/a.go", "package a\nimport \"m/b\"\nconst A = b.One"),
+    ("one/b/b.go", "package b\nconst One = 1"),
+    ("two/go.mod", "module m"),
+    ("two/a.go", "package a\nimport \"m/b\"\nconst A = b.Two"),
+    ("two/b/b.go", "package b\nconst Two = 2"),
+  ]
+
+  with_files(files, () => { expect run_command("") == CommandResult {} })
+}
