@@ -8,6 +8,9 @@
   `r.Recorder.Event(…)` is how operators usually crash. Following a nil pointer isn't in the spec's
   list, and isn't reported.
 - **Is dividing a float by zero a fault?** Taken as no. It gives an infinity, and nothing fails.
+- **Is handing a value to code out of sight a "use"?** Taken as yes, if nothing can fill the field in
+  afterward and a method that could be called needs it. Otherwise a reconciler that's given to a
+  manager, or a constructor with no caller here, would never be reported.
 
 ## Rules that must always hold
 1. A field that my method checks or fills in before it uses it is never called required.
@@ -15,5 +18,25 @@
 3. What a helper requires, its callers require too, however deep or recursive the calls are.
 4. If I build a struct without a field, and it reaches an operation that needs the field, I'm told
    the field, the construction site and the operation. If I fill it in on the way, I'm not.
-5. I'm never told that my code is fine when some of it couldn't be checked.
+5. I'm never told that my code is fine when some of it couldn't be read, and I'm told if a search
+   was cut short.
 6. My code is only read. It's never changed or run.
+
+## Other rules
+- A literal, `new(T)`, `var x T` and a named result all build a struct. Writing `nil` or `0` for a
+  field is the same as leaving it out, but a field that's given a variable counts as filled in.
+- The `T{}` in `return T{}, err` or `return T{}, false` isn't a construction site.
+- A site gets one report for each field. A use that's seen is shown in place of one that may happen.
+- Uses in plain functions count, as well as those in methods.
+- An empty field of a struct that's held by value is reported as `inner.field`, at the outer site.
+- Only structs that are declared in the checked folder are reported.
+- A field counts as filled in later if any code assigns to it or takes its address, or it has a tag.
+  A constructor's assignment to the value that it has just built counts only for that site.
+- A function that nothing in the checked code calls is taken to have a caller that checks its error.
+- A dependency's bodies aren't read. By their names, calls like `os.Exit` and `log.Fatalf` never
+  return, `errors.New`, `fmt.Errorf` and package-level errors aren't nil, `sync.Once.Do` calls its
+  argument, and fmt, log, slog, klog and logr only print theirs.
+- A syntax error stops the run. A type error or a missing import is printed, and the rest is checked.
+- Folders named vendor or testdata, and names that begin with `.` or `_`, are passed over. So are
+  links to folders.
+- `--requirements` exits with 0 however many it lists.

@@ -1,3 +1,61 @@
 # reqfields
 
-Finds the places in Go code that build a struct without a field that it needs.
+Learns which fields of a Go struct can't be left empty, from how they're used, and then finds the
+places that build the struct without them.
+
+A field is required where it's a map that's written to, a function or interface that's called, or an
+integer that's divided by, and nothing has checked it or filled it in first. Each new value is
+followed through assignments, helpers and its constructor's callers to the first such use.
+
+## Running it
+Building needs Stet, Go 1.23 or later and a C compiler. Keep the files in out/ together.
+
+    stet release -o out/reqfields
+
+Give it the top of a module, or run it there with no argument:
+
+    $ out/reqfields testdata/operator
+    testdata/operator/controller/controller.go:27:10: Controller is built without retries
+        testdata/operator/main.go:10:46: gets it from ForCanary
+        testdata/operator/main.go:13:3: calls Controller.Reconcile
+        testdata/operator/controller/controller.go:35:3: calls Controller.retry
+        testdata/operator/controller/controller.go:45:2: c.retries[key] writes to a nil map
+
+`out/reqfields --requirements testdata/operator` lists what each method requires instead.
+
+It exits with 1 if it reports a site, and otherwise with 2 if some code couldn't be read or
+type-checked, or else with 0. Imports are looked for in GOROOT, the module, vendor/ and the module
+cache, so run `go mod download` first. Tests, and files for other values of GOOS and GOARCH, are
+left out.
+
+## What it can and can't see
+- Once a value goes into a dependency, a global, a slice, a map or a channel, it's only followed for
+  fields that no code fills in later. It's then reported if a method that its holder could call needs
+  one, with the words "code that may call". That's how a reconciler that's registered with a manager
+  is caught.
+- It can report a path that never runs, where a use is guarded by something that only implies that
+  the field is set, such as the option that it was built from, or is tested by reflection.
+- It trusts a comparison of the field with a variable, as in `if i < c.n`, to be a check.
+- If a value has too many paths to follow, as a node of a syntax tree can, it prints a note on
+  standard error. That doesn't change the exit code.
+
+## What's proved, and what's tested
+These single steps of the analysis are proved, for every input:
+- Filling in a place clears what was missing there, and nothing that's missing elsewhere.
+- An empty field takes only the branches that an empty value would, and a value that isn't known
+  rules out no branch.
+- A step fails exactly when it's marked as needing a value, and that value is the missing field.
+- Merging two paths neither makes up a missing field nor loses one that both have.
+
+Everything else is only tested: the Go code that turns source into those steps (and so the rule that
+reading a map or appending is harmless), and the search through helpers, recursion and callers.
+test/real_go.py runs 2,000 random programs under Go itself, and expects a report for exactly the ones
+that crash.
+
+The limits in package.stet are enforced as it runs. It can't write a file, start a program or use
+the network, and its Go half runs in a sandbox and is handed the source.
+
+## The code
+src/sources.stet finds the files. src/frontend/ parses and type-checks them, and src/golang.go turns
+them into the small language of src/program.stet. src/search.stet follows one missing field through
+that, and src/requirements.stet and src/findings.stet say where it starts.
