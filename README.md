@@ -47,8 +47,9 @@ These single steps of the analysis are proved, for every input:
 - A step fails exactly when it's marked as needing a value, and that value is the missing field.
 - Merging two paths neither makes up a missing field nor loses one that both have.
 
-Everything else is only tested: the Go code that turns source into those steps (and so the rule that
-reading a map or appending is harmless), and the search through helpers, recursion and callers.
+Everything else is only tested: working out which place a name or a pointer leads to, the Go code
+that turns source into those steps (and so the rule that reading a map or appending is harmless),
+and the search through helpers, recursion and callers.
 test/real_go.py runs 2,000 random programs under Go itself, and expects a report for exactly the ones
 that crash.
 
