@@ -191,3 +191,97 @@ test "each module's imports are looked for in that module first" with scenarios 
 
   with_files(files, () => { expect run_command("") == CommandResult {} })
 }
+
+test "a loop up to a field doesn't hide a later method's use of it" with scenarios {
+  source = `
+    package main
+
+    type Pool struct {
+      name    string
+      workers int
+    }
+
+    func (p *Pool) Start() {
+      for i := 0; i < p.workers; i++ {
+        println("worker", i)
+      }
+    }
+
+    func (p *Pool) Shard(key string) int {
+      return len(key) % p.workers
+    }
+
+    func main() {
+      p := &Pool{name: "nodes"}
+      p.Start()
+      p.Shard("a")
+    }
+    `
+  stdout = """
+    main.go:19:9: Pool is built without workers
+        main.go:21:3: calls Pool.Shard
+        main.go:15:10: len(key) % p.workers divides by zero
+
+    """
+  with_files([("main.go", source)], () => {
+    expect run_command("") == CommandResult { exit_code: 1, stdout }
+  })
+}
+
+test "a comparison with a variable is trusted only for the code that it decides" with scenarios {
+  source = `
+    package main
+
+    type Pager struct {
+      batch int
+    }
+
+    func (p *Pager) Warns(count int) int {
+      if count > p.batch {
+        println("more than one page")
+      }
+      return count / p.batch
+    }
+
+    func (p *Pager) Leaves(index int) int {
+      if index >= p.batch {
+        return 0
+      }
+      return 100 / p.batch
+    }
+
+    func (p *Pager) Raises(least int) int {
+      if p.batch < least {
+        p.batch = least
+      }
+      return 200 / p.batch
+    }
+
+    func (p *Pager) Inside() {
+      for i := 0; i < p.batch; i++ {
+        println(300 / p.batch)
+      }
+    }
+
+    func main() {
+      a := &Pager{}
+      a.Leaves(3)
+      a.Inside()
+      a.Raises(5)
+      b := &Pager{}
+      b.Leaves(3)
+      b.Warns(7)
+    }
+    `
+  required = "main.go:11:10: Pager.Warns requires batch, or count / p.batch divides by zero\n"
+  stdout = """
+    main.go:39:9: Pager is built without batch
+        main.go:41:3: calls Pager.Warns
+        main.go:11:10: count / p.batch divides by zero
+
+    """
+  with_files([("main.go", source)], () => {
+    expect run_command("--requirements") == CommandResult { stdout: required }
+    expect run_command("") == CommandResult { exit_code: 1, stdout }
+  })
+}

@@ -326,3 +326,105 @@ test "calling a method of an interface field requires it, unless it's checked" {
     )
   ) == ""
 }
+
+// These compare n with a variable, and none of them requires it.
+const comparers = `
+  func (c *C) fits(x int) bool { return x < c.n }
+  func (c *C) refuse(x int) error { if x >= c.n { return dep.Errorf("too big") }; return nil }
+  func (c *C) index(x int) int { if x >= c.n { return -1 }; return x }
+  func (c *C) clamp(x int) int { if x > c.n { return c.n }; return x }
+  func (c *C) share(x int) int { if x >= c.n { return 0 }; return x / c.n }
+  func (c *C) raise(x int) { if c.n < x { c.n = x } }
+  func (c *C) insist(x int) { if c.n < x { panic("too small") } }
+  func (c *C) start() error {
+    for i := 0; i < c.n; i++ { if err := dep.Check(); err != nil { return err } }
+    return nil
+  }
+  func divide(x, by int) int { return x / by }
+  `
+
+fn required_with_comparers(body: Str) -> List<Text> {
+  learned("{comparers}\nfunc (c *C) M(x, y int) \{\n{body}\n}")
+}
+
+test "a comparison with a variable hides nothing once the code goes on either way" {
+  comparison = each(
+    `if x > c.n { println() }`,
+    `if x == c.n { println() } else { y++ }`,
+    `if x < c.n-1 { y /= c.n }`,
+    `if c.n+1 > 2 { y = divide(y, c.n) }`,
+    `if c.n < len(c.items) { println() }`,
+    `if x < c.n && y < c.n || c.on { println() }`,
+    `if x > c.n { if c.on { return } }`,
+    `if x > c.n { x = c.n }`,
+    `switch c.n { case x: case y: println() }`,
+    `switch { case x < c.n: y = 1; case x > c.n: y = 2 }`,
+    `for i := 0; i < c.n; i++ { y /= c.n }`,
+    `for i := y; i < c.n; i++ { for j := i; j < c.n; j++ { if c.on { return } } }`,
+    `for { if y >= c.n { break }; y++ }`,
+    `for c.fits(y) { y++ }`,
+    `ok := x < c.n; if ok { y /= c.n }`,
+    `ok := x < c.n; if !ok && c.on { return }`,
+    `if ok := c.on || x < c.n; !ok { return }`,
+    `size := 1; if x < c.n { size = 2 }; if size == 0 { return }`,
+    `over := 0; if x > c.n { over++ }; if over > 9 { return }`,
+    `c.fits(x); c.refuse(x); c.share(x)`,
+    `x = c.clamp(x)`,
+    `if c.start() != nil { return }`,
+    `m := c.n; c.raise(x); c.n = m`,
+  )
+
+  expect required_with_comparers("{comparison}; x /= c.n") == ["C.M n"]
+}
+
+test "a comparison with a variable is trusted for the code that it decides about" {
+  expect required_with_comparers(
+    each(
+      `if x < c.n { x /= c.n } else { x %= c.n }`,
+      `if x < c.n { divide(x, c.n) }`,
+      `if x >= c.n { return }; x /= c.n`,
+      `if x >= c.n || y >= c.n { return }; x /= c.n`,
+      `if x > c.n { if y > c.n { c.n = y } }; x /= c.n`,
+      `if x > c.n { c.raise(x) }; x /= c.n`,
+      `if x > c.n { dep.Check(&c.n) }; x /= c.n`,
+      `for c.n < x { c.n++ }; x /= c.n`,
+      `for _, i := range c.items { if i >= c.n { continue }; x /= c.n; return }`,
+      `for { if x < c.n { x /= c.n; break }; x-- }`,
+      `c.raise(x); x /= c.n`,
+      `c.insist(x); x /= c.n`,
+      `p := &y; if c.n < x { p = &c.n }; *p = x; x /= c.n`,
+      `fix := func() {}; if c.n < x { fix = func() { c.n = x } }; fix(); x /= c.n`,
+    )
+  ) == []
+}
+
+test "a comparison's answer is trusted by way of a variable or a helper's result" {
+  expect required_with_comparers(
+    each(
+      `ok := x < c.n; println(); if ok { x /= c.n }`,
+      `ok := y > 0 && x < c.n; if !ok { return }; x /= c.n`,
+      `ok := x < c.n; if ok { println() }; if ok { x /= c.n }`,
+      `if c.on = c.n < x; c.on { c.n = x }; x /= c.n`,
+      `mode := 1; if x < c.n { mode = 2 }; switch mode { case 2: x /= c.n }`,
+      `var all []int; for i := 0; i < c.n; i++ { all = append(all, i) }; for range all { x /= c.n }`,
+      `var seen map[int]int; if x < c.n { seen = map[int]int{1: 1} }; if len(seen) > 0 { x /= c.n }`,
+      `if c.fits(x) { x /= c.n }`,
+      `if c.fits(x) == c.on { x /= c.n }`,
+      `if err := c.refuse(x); err != nil { return }; x /= c.n`,
+      `if c.index(x) >= 0 { x /= c.n }`,
+      `if int64(c.index(x)) < 0 { return }; x /= c.n`,
+      `x = c.clamp(x); for i := 0; i < x; i++ { y /= c.n }`,
+    )
+  ) == []
+}
+
+test "== and != on an interface field or a whole struct follow the same rule" {
+  source = `
+    type P struct { n int; log Logger }
+    func (p P) Whole(q P)        { if p == q { println() }; _ = 1 / p.n }
+    func (p P) WholeChecked(q P) { if p != q { _ = 1 / p.n } }
+    func (p P) Field(l Logger)   { if l != p.log { println() }; p.log.Log(1) }
+    func (p P) FieldChecked(l Logger) { if p.log == l { return }; p.log.Log(1) }
+    `
+  expect learned(source) == ["P.Whole n", "P.Field log"]
+}
