@@ -52,6 +52,9 @@ fn run(
     result is not :fault(_)
   }
 
+  // A path is only given up at a branch that it can't take.
+  claim if result is :ended { instruction is :assume(_, _) }
+
   match instruction {
     :assign(to, from, handed_at) => match memory.locate(to) {
       some(address) => store(edit memory, address, memory.read(from))

@@ -23,6 +23,13 @@ KINDS = [
 ]
 HELPERS = 3
 
+# Comparisons with a variable, by the field's type. The first holds just when the field is filled
+# in. The others may go either way, so nothing but note() depends on them.
+COMPARISONS = {
+    "int": ["zero < {}.f", "{}.f == either()", "either() >= {}.f-1"],
+    "runner": ["{}.f != nobody", "{}.f == someone()", "*{0} != *{0}"],
+}
+
 HARNESS = """package main
 
 import "runtime"
@@ -37,6 +44,12 @@ const maxFlips = 14
 var flips []bool
 var used int
 var picked bool
+var zero int
+var nobody runner
+
+func note()           {}
+func either() int     { return used % 4 }
+func someone() runner { return []runner{nil, idle{}}[used%2] }
 
 func flip() bool {
 	if used == len(flips) && used < maxFlips {
@@ -99,6 +112,23 @@ class Case:
         count = self.rng.randint(1, 3)
         return "\n".join(self.statement(names, depth, helper) for _ in range(count))
 
+    def comparison(self, x):
+        """Returns a statement that compares x's field with a variable, and can't crash."""
+        use, fill = self.use.format(x), f"{x}.f = {self.filled}"
+        is_filled, *others = (each.format(x) for each in COMPARISONS[self.type])
+        idle = self.rng.choice(others)
+        return self.rng.choice([
+            f"if {idle} {{ note() }}",
+            f"if {idle} && {is_filled} {{ note() }} else {{ note() }}",
+            f"if {is_filled} {{ {use} }}",
+            f"if !({is_filled}) {{ {fill} }}",
+            f"{{ ok := {is_filled}; note(); if ok {{ {use} }} }}",
+            f"if {x}.compared() {{ {use} }}",
+            f"func() {{ if !{x}.compared() {{ return }}; {use} }}()",
+            f"for i := 0; i < 2 && {is_filled}; i++ {{ {use} }}",
+            f"for i := 0; ; i++ {{ if !({is_filled}) {{ break }}; {use}; if i > 1 {{ break }} }}",
+        ])
+
     def statement(self, names, depth, helper):
         """`helper` is the one that's being written, which may only call later ones for certain."""
         rng, n = self.rng, self.number
@@ -124,6 +154,8 @@ class Case:
             f"if {x}.ready() {{ {use} }}",
             "if flip() { return a }",
         ] + 3 * [call if callee > helper else f"if flip() {{ {call} }}"]
+        if self.type in COMPARISONS:
+            choices += [self.comparison(x) for _ in range(4)]
         if depth > 0:
             first, second = (self.block(names, depth - 1, helper) for _ in range(2))
             choices += [
@@ -146,6 +178,8 @@ class Case:
             f"func (a t{n}) fillCopy() {{ a.f = {self.filled} }}",
             f"func old{n}() {t} {{\nif lacks() {{ return &t{n}{{}} }}\nreturn &t{n}{{f: {self.filled}}}\n}}",
         ]
+        if self.type in COMPARISONS:
+            parts.append(f"func (a {t}) compared() bool {{ return {COMPARISONS[self.type][0].format('a')} }}")
         for h in range(HELPERS):
             body = self.block(["a", "b"], 1, h)
             parts.append(f"func (a {t}) h{h}(b {t}) {t} {{\n{body}\nreturn b\n}}")
