@@ -1,16 +1,7 @@
 # Notes
 
 ## Open questions
-- **Does any check count, or only one that protects the use?** Only one that keeps the empty value
-  from the operation. `if c.m == nil { log.Print("oops") }` before `c.m[k] = v` still crashes, so
-  `m` is required.
-- **Is calling a method of a nil interface field "calling a function"?** Taken as yes, since
-  `r.Recorder.Event(…)` is how operators usually crash. Following a nil pointer isn't in the spec's
-  list, and isn't reported.
-- **Is dividing a float by zero a fault?** Taken as no. It gives an infinity, and nothing fails.
-- **Is handing a value to code out of sight a "use"?** Taken as yes, if nothing can fill the field in
-  afterward and a method that could be called needs it. Otherwise a reconciler that's given to a
-  manager, or a constructor with no caller here, would never be reported.
+None.
 
 ## Rules that must always hold
 1. A field that my method checks or fills in before it uses it is never called required.
@@ -21,8 +12,16 @@
 5. I'm never told that my code is fine when some of it couldn't be read, and I'm told if a search
    was cut short.
 6. My code is only read. It's never changed or run.
+7. A check that doesn't keep an empty field from a use never hides that use, in the same method or
+   in a later one.
 
 ## Other rules
+- Calling a method of a nil interface field is a fault. Following a nil pointer isn't, and neither
+  is dividing a float by zero.
+- Handing a value to code out of sight is a use, if nothing can fill the field in afterward and a
+  method that could be called needs it.
+- Comparing arithmetic on the field, as in `c.n-1 > 0`, counts as comparing it with a variable.
+- A variable holds a comparison's answer if it's known to differ between the two ways.
 - A literal, `new(T)`, `var x T` and a named result all build a struct. Writing `nil` or `0` for a
   field is the same as leaving it out, but a field that's given a variable counts as filled in.
 - The `T{}` in `return T{}, err` or `return T{}, false` isn't a construction site.

@@ -35,7 +35,12 @@ left out.
   is caught.
 - It can report a path that never runs, where a use is guarded by something that only implies that
   the field is set, such as the option that it was built from, or is tested by reflection.
-- It trusts a comparison of the field with a variable, as in `if i < c.n`, to be a check.
+- It trusts a comparison of the field with a variable, as in `if i < c.n`, for the code that it
+  decides about: its branches, its loop's body, and what follows when one branch leaves early or
+  fills the field in. A crash there isn't reported. The same goes for code that its answer guards by
+  way of a variable or a helper's result, and for `==` and `!=` on an interface field or a whole
+  struct. Once the code goes on with the field empty whichever way it went, uses count again, after
+  a loop and in the caller too.
 - If a value has too many paths to follow, as a node of a syntax tree can, it prints a note on
   standard error. That doesn't change the exit code.
 

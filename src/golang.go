@@ -264,16 +264,17 @@ type builder struct {
 	leave          *block   // where it goes then
 	deferred       []invocation
 	labels         map[string]*label
-	nearest        label // where a break, continue or fallthrough with no label goes
-	isComparing    bool  // whether this is an operand of a comparison
+	nearest        label    // where a break, continue or fallthrough with no label goes
+	terms          []*Place // what the arithmetic in a comparison's operand has used so far
 }
 
 type label struct{ start, breakTo, continueTo, nextCase *block }
 
 type block struct {
 	Block
-	index int
-	next  []*block
+	index     int
+	next      []*block
+	afterLoop *block
 }
 
 func (t *translator) newBuilder(index int, signature *types.Signature, hasReceiver bool) *builder {
@@ -330,6 +331,9 @@ func (b *builder) finish(name string, at *Position) {
 		// A goto to a label that isn't defined is a type error, and leads nowhere.
 		each.next = slices.DeleteFunc(each.next, func(next *block) bool { return next == nil || b.blocks[next.index] != next })
 		each.Next = mapped(each.next, func(next *block) int { return next.index })
+		if each.afterLoop != nil {
+			each.AfterLoop = &each.afterLoop.index
+		}
 	}
 	b.program.Functions[b.index] = Function{
 		Name:           name,
@@ -361,6 +365,12 @@ func (b *builder) jump(targets ...*block) {
 		b.current.next = targets
 		b.current = nil
 	}
+}
+
+// repeat ends a loop's body.
+func (b *builder) repeat(after *block, targets ...*block) {
+	b.open().afterLoop = after
+	b.jump(targets...)
 }
 
 // open returns the block to add to. Code after a jump gets one that nothing leads to.
@@ -643,9 +653,7 @@ func (b *builder) arithmetic(e *ast.BinaryExpr, left *Place) *Place {
 	case e.Op == token.MUL && b.IsConstant(e.X):
 		return b.scale(right)
 	}
-	if b.isComparing {
-		b.compare(left, right)
-	}
+	b.terms = append(b.terms, left, right)
 	return nil
 }
 
@@ -1071,7 +1079,7 @@ func (b *builder) condition(e ast.Expr, yes, no *block) {
 		} else if b.IsLength(left) && operator == token.GTR && !b.IsConstant(right) {
 			// As in i < len(x), the other side is taken not to be negative.
 			length := b.value(left)
-			b.compare(b.operand(right))
+			b.compare(b.operand(right)...)
 			b.branch(length, TestFilled{}, yes, nil, no)
 		} else {
 			b.comparison(b.operand(left), b.TypeOf(left), operator, right, yes, no)
@@ -1085,25 +1093,32 @@ var mirrored = map[token.Token]token.Token{
 	token.LEQ: token.GEQ, token.GEQ: token.LEQ,
 }
 
-func (b *builder) operand(e ast.Expr) *Place {
-	defer func(was bool) { b.isComparing = was }(b.isComparing)
-	b.isComparing = true
-	return b.value(e)
+// operand returns e's value, followed by the terms of any arithmetic in it.
+func (b *builder) operand(e ast.Expr) []*Place {
+	defer func(outer []*Place) { b.terms = outer }(b.terms)
+	b.terms = nil
+	value := b.value(e)
+	return append([]*Place{value}, b.terms...)
 }
 
-// comparison jumps to yes or no by `left operator right`.
-func (b *builder) comparison(left *Place, leftType types.Type, operator token.Token, right ast.Expr, yes, no *block) {
-	limit := b.Info.Types[right].Value
+// comparison jumps to yes or no by `operand operator right`.
+func (b *builder) comparison(operand []*Place, leftType types.Type, operator token.Token, right ast.Expr, yes, no *block) {
+	if operator == token.NEQ {
+		operator, yes, no = token.EQL, no, yes
+	}
+	left, limit := operand[0], b.Info.Types[right].Value
+	if limit == nil && !(operator == token.EQL && b.IsEmpty(right)) {
+		b.compare(slices.Concat(operand, b.operand(right))...)
+		b.jump(yes, no)
+		return
+	}
+	b.compare(operand[1:]...)
+	b.choice().IsByOrder = operator != token.EQL
 	switch {
-	case operator == token.NEQ:
-		b.comparison(left, leftType, token.EQL, right, no, yes)
 	case limit != nil && frontend.IsInterface(leftType):
 		b.branch(left, TestFilled{}, yes, nil, no)
 	case operator == token.EQL && b.IsEmpty(right):
 		b.branch(left, TestEmpty{}, yes, TestFilled{}, no)
-	case limit == nil:
-		b.compare(left, b.operand(right))
-		b.jump(yes, no)
 	case operator == token.EQL && limit.Kind() == constant.Bool:
 		b.branch(left, TestFilled{}, yes, TestEmpty{}, no)
 	case operator == token.EQL:
@@ -1116,17 +1131,26 @@ func (b *builder) comparison(left *Place, leftType types.Type, operator token.To
 	}
 }
 
+// choice returns the condition of the block that's about to end in two ways.
+func (b *builder) choice() *Condition {
+	if b.open().Condition == nil {
+		b.current.Condition = &Condition{}
+	}
+	return b.current.Condition
+}
+
 func (b *builder) compare(values ...*Place) {
 	for _, value := range values {
 		if value != nil {
-			b.emit(InstructionCompare{Place: *value})
+			b.choice().Compared = append(b.choice().Compared, *value)
 		}
 	}
 }
 
 // branch jumps to each target on the paths where the value passes its test, if it has one.
 func (b *builder) branch(value *Place, yesTest Test, yes *block, noTest Test, no *block) {
-	from := b.open()
+	b.choice().Tested = value
+	from := b.current
 	way := func(test Test, target *block) *block {
 		if value == nil || test == nil {
 			return target
@@ -1245,7 +1269,7 @@ func (b *builder) forStatement(s *ast.ForStmt) {
 	b.statement(s.Body)
 	b.enter(b.nearest.continueTo)
 	b.statement(s.Post)
-	b.jump(head)
+	b.repeat(b.nearest.breakTo, head)
 }
 
 func (b *builder) rangeStatement(s *ast.RangeStmt) {
@@ -1270,7 +1294,7 @@ func (b *builder) rangeStatement(s *ast.RangeStmt) {
 	}
 	b.statement(s.Body)
 	b.enter(b.nearest.continueTo)
-	b.jump(body, done)
+	b.repeat(done, body, done)
 }
 
 // cases translates a switch's clauses. match jumps to yes or no for one item of a clause's list.

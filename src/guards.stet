@@ -19,7 +19,7 @@ pub fn Guarded.apply(edit self, instruction: Instruction) {
     :point(to, _) | :allocate(to) | :scale(to, _) | :look_up(to, _) | :build(to, _) => {
       @overwrite(Place { variable: to }, is_filled: false)
     }
-    :assume(place, :filled | :equals(_)) | :compare(place) => @places.push_unique(place)
+    :assume(place, :filled | :equals(_)) => @places.push_unique(place)
     :assume(_, _) | :release(_, _) | :need(_, _) => {}
   }
 }

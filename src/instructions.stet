@@ -1,9 +1,9 @@
 // What each instruction does to what's known.
 import ./escapes { Handover }
-import ./memory { Address, Memory, Part, Value }
+import ./memory { Address, Memory, Part, Value, single }
 import ./program { Instruction, Place, Position, Program, Scalar }
 
-pub type Outcome = continued | ended | fault(operation: Size)
+type Outcome = continued | ended | fault(operation: Size)
 
 table known_value(scalar: Scalar) -> Value? {
   :unknown          => none
@@ -13,7 +13,14 @@ table known_value(scalar: Scalar) -> Value? {
   :methods(list)    => :methods(list)
 }
 
-fn single(take value: Value?) -> List<Part> { [Part { value: value else return [] }] }
+// Returns what's known of something that's empty whenever the value is.
+fn derived(value: Value?) -> Value? {
+  match try value {
+    :missing | :zero => :zero
+    :decided(answer) => answer.derived()
+    else => none
+  }
+}
 
 fn empty_struct(program: Program, owner: Size) -> List<Part> {
   built = program.structs[owner]
@@ -71,34 +78,36 @@ fn run(
       memory.set(to, :pointer(object))
     }
     :scale(to, from) => {
-      memory.write(Address { root: to }, memory.read(from).filter(part => part.value.is_empty()))
+      value = memory.value_of(from)
+      memory.write(
+        Address { root: to },
+        single(if value == :missing { value } else { derived(value) }),
+      )
     }
-    :look_up(to, from) => {
-      is_empty = memory.value_of(from) is some(value) and value.is_empty()
-      memory.write(Address { root: to }, single(if is_empty { :zero } else { none }))
-    }
+    :look_up(to, from) => memory.write(Address { root: to }, single(derived(memory.value_of(from))))
     :build(to, owner) => memory.write(Address { root: to }, empty_struct(program, owner))
     :release(place, handed_at) =>
       release(program, edit memory, edit handovers, memory.read(place), handed_at)
     :need(place, operation) => if memory.value_of(place) == :missing { return :fault(operation) }
     :assume(place, test) => if not memory.assume(place, test) { return :ended }
-    // There's no telling which way such a check goes, so it's trusted.
-    :compare(place) => if memory.read(place).any(part => part.value is :missing) { return :ended }
   }
 
   :continued
 }
 
-pub fn run_all(
-  program: Program,
-  instructions: [Instruction],
-  edit memory: Memory,
-  edit handovers: List<Handover>,
-) -> Outcome {
+// What a block's instructions did. They go on past an operation that fails, since it may be
+// trusted.
+pub data Effects { handovers: List<Handover> = [], faults: List<Size> = [], is_ended: Bool = false }
+
+pub fn run_all(program: Program, instructions: [Instruction], edit memory: Memory) -> Effects {
+  var effects = Effects {}
   for instruction in instructions {
-    outcome = run(program, instruction, edit memory, edit handovers)
-    if outcome is not :continued { return outcome }
+    match run(program, instruction, edit memory, edit effects.handovers) {
+      :continued => {}
+      :ended => return Effects { ..effects, is_ended: true }
+      :fault(operation) => effects.faults.push(operation)
+    }
   }
 
-  :continued
+  effects
 }

@@ -18,14 +18,18 @@ fn step_back(edit live: Set<Variable>, instruction: Instruction) {
       live.swap_remove(to)
       live.add(from.variable)
     }
-    :need(place, _) | :assume(place, _) | :compare(place) | :release(place, _) =>
-      live.add(place.variable)
+    :need(place, _) | :assume(place, _) | :release(place, _) => live.add(place.variable)
   }
 }
 
 fn live_before(block: Block, live_at: [List<Variable>]) -> Set<Variable> {
   var live = Set<Variable>()
   for next in block.next { live.extend(live_at[next]) }
+  if block.after_loop is some(next) { live.extend(live_at[next]) }
+  if block.condition is some(condition) {
+    live.extend(condition.compared.map(place => place.variable))
+  }
+
   if block.call is some(call) {
     for result in call.results { live.swap_remove(result) }
     live.extend(call.arguments.filter_map(argument => argument?.variable))

@@ -1,4 +1,5 @@
 // What's known about a Go function's variables, and what they point to, on a set of paths.
+import ./answers { Answer }
 import ./program { FieldId, Place, Test, Variable }
 
 // A variable, or an object on the heap, and then fields within it. Objects count down from -1.
@@ -18,19 +19,26 @@ pub type Value =
   | nonzero
   | one_of(List<Size>)  // constants, in order, where 0 stands for the empty value
   | pointer(Address)
-  | methods(Size)   // a closure or an interface
-  | instance(Size)  // This marks the start of a struct that has methods.
+  | methods(Size)         // a closure or an interface
+  | instance(Size)        // This marks the start of a struct that has methods.
+  | decided(Box<Answer>)  // It depends on a trusted comparison.
 
 pub fn Value.is_empty(self) -> Bool { self is :missing | :zero }
 
 pub fn Value.is_filled(self) -> Bool {
-  if self is :one_of(numbers) { not numbers.has(0) } else { not @is_empty() }
+  match self {
+    :one_of(numbers) => not numbers.has(0)
+    :decided(answer) => not answer.possible.has(0)
+    else => not @is_empty()
+  }
 }
 
 pub data Cell { address: Address, value: Value }
 
 // A value on its way somewhere. A struct has a part for each field that's known.
 pub data Part { fields: List<FieldId> = [], value: Value }
+
+pub fn single(take value: Value?) -> List<Part> { [Part { value: value else return [] }] }
 
 // Nothing is known about an address that has no cell.
 pub data Memory { cells: List<Cell> = [], object_count: Size = 0 }
@@ -122,6 +130,7 @@ fn narrowed(value: Value, test: Test) -> Value? {
       :filled | :differs(_) => value
     }
     :pointer(_) | :methods(_) | :instance(_) => if test is :empty { none } else { value }
+    :decided(answer) => answer.narrowed(test)
   }
 }
 

@@ -42,7 +42,6 @@ pub type Instruction =
   | release(place: Place, handed_at: Position?)  // Code that isn't followed can now reach it.
   | need(place: Place, operation: Size)
   | assume(place: Place, test: Test)
-  | compare(place: Place)  // It's checked against something that isn't a constant.
 
 // A method is looked up in the first argument.
 pub type Callee = function(Size) | method(name: Text) | unknown
@@ -55,9 +54,22 @@ pub data Call {
   position: Position?,  // An adapter's call isn't in the source.
 }
 
-// The call comes after the instructions. Any of the next blocks may follow, and if there's none,
-// the path ends.
-pub data Block { instructions: List<Instruction>, call: Call?, next: List<Size> }
+// What a choice between two next blocks depends on.
+pub data Condition {
+  compared: List<Place>,  // with something that isn't a constant, or as part of a sum or the like
+  tested: Place?,         // against a constant. The next blocks assume what follows from that.
+  is_by_order: Bool,      // That test is by < or the like.
+}
+
+// The call or the condition comes after the instructions. Any of the next blocks may follow, and if
+// there's none, the path ends.
+pub data Block {
+  instructions: List<Instruction>,
+  call: Call?,
+  condition: Condition?,
+  next: List<Size>,
+  after_loop: Size?,  // If it goes back to the start of a loop, this is what follows the loop.
+}
 
 pub data Receiver { owner: Size, is_pointer: Bool }
 

@@ -1,11 +1,12 @@
 // Follows a missing field along every path, to the operations that fail without it.
 import ./calls
+import ./comparisons
 import ./escapes { Handover }
 import ./faults { Fault, Hop, HopKind, Verdict, hops_at, improves_on }
 import ./instructions
 import ./liveness
 import ./memory { Address, Cell, Memory, Part }
-import ./program { Call, FieldId, Place, Program, Site, Variable }
+import ./program { Block, Call, FieldId, Place, Program, Site, Variable }
 import ./shapes { Shaped }
 import ./suspects { Suspects }
 
@@ -43,7 +44,7 @@ pub fn Code.new(take program: Program) -> Code {
 
   code.usual = code.program.functions.map(each => List.filled<Memory?>(each.blocks.size, none))
   for state in take search.states {
-    code.usual[search.runs[state.run].function][state.block] = take state.memory
+    code.usual[search.runs[state.at.run].function][state.at.block] = take state.memory
   }
 
   code
@@ -54,7 +55,8 @@ pub fn Code.new(take program: Program) -> Code {
 data Run {
   function: Size,
   entry: Memory,
-  is_called: Bool,  // Otherwise it starts partway through the function.
+  is_called: Bool,           // Otherwise it starts partway through the function.
+  is_trusted: Bool = false,  // A comparison decides whether it's called, so no fault ends a path.
   callers: Set<Size> = Set(),
   exits: List<Size> = [],
   fault: Fault? = none,
@@ -71,60 +73,89 @@ const max_shapes = 48
 // The same goes for the cells in all of its states. This many take a few seconds, and about 500 MB.
 const max_cells = 5_000_000
 
-// What's known at the start of a block, on all of a run's paths that have one shape.
-data State { run: Size, block: Size, memory: Memory, is_pending: Bool = false }
+// One of the two ways out of a trusted comparison, which was made in the state `fork`. The objects
+// that there were then keep their numbers, so that the two can be joined.
+data Way { fork: Size, is_first: Bool, pinned: Size }
+
+fn Way.other(self) -> Way { Way { ..self, is_first: not @is_first } }
+
+// Where a path is. If it's on a way, that's the innermost one that hasn't met the other yet.
+data Point { run: Size, way: Way? = none, block: Size }
+
+// What's known at the start of a block, on all the paths to that point that have one shape.
+data State { at: Point, memory: Memory, is_pending: Bool = false }
 
 type Search {
   // These may still be filled in after the value is handed over.
   written_later: List<FieldId> = [],
   shape_numbers: Map<List<Cell>, Size> = Map(),
   runs: List<Run> = [],
-  runs_of: Map<(Size, List<Cell>), List<Size>> = Map(),  // by function and shape
+  runs_of: Map<(Size, Bool, List<Cell>), List<Size>> = Map(),  // by function, trust and shape
   states: List<State> = [],
   cell_count: Int = 0,
-  state_of: Map<(Size, Size, Size), Size> = Map(),   // by run, block and shape
-  shapes_at: Map<(Size, Size), List<Size>> = Map(),  // by function and block
+  state_of: Map<(Point, Size), Size> = Map(),  // by point and shape
+  on_ways: Map<Point, List<Size>> = Map(),  // the states at each point that's on a way
+  shapes_at: Map<(Size, Size, Bool), List<Size>> = Map(),  // by function, block and trust
   is_cut_short: Bool = false,
-  pending: Heap<(Int, Size, Size)> = Heap(),
+  pending: Heap<(Int, Size, Int, Size)> = Heap(),
 }
 
 // The newest run goes first, and its blocks go in order, so that few have to be visited twice.
+// Within a block the innermost way goes first, since it may join the one around it.
 fn Search.schedule(edit self, index: Size) {
   edit state = @states[index]
   if state.is_pending { return }
   state.is_pending = true
-  @pending.push((-state.run, state.block, index), (a, b) => a < b)
+  @pending.push(
+    (-state.at.run, state.at.block, -(state.at.way?.fork else -1), index),
+    (a, b) => a < b,
+  )
 }
 
+fn Search.is_trusted(self, at: Point) -> Bool { at.way is not none or @runs[at.run].is_trusted }
+
 // Returns whether there's room for one more state with this shape.
-fn Search.admit(edit self, function: Size, block: Size, shape: Size) -> Bool {
-  edit known = @shapes_at.get_or_insert((function, block), [])
+fn Search.admit(edit self, at: Point, shape: Size) -> Bool {
+  key = (@runs[at.run].function, at.block, @is_trusted(at))
+  edit known = @shapes_at.get_or_insert(key, [])
   if known.size < max_shapes { known.push_unique(shape) }
 
   // A search that's already incomplete isn't worth as much effort.
   known.has(shape) and @cell_count < if @is_cut_short { max_cells / 10 } else { max_cells }
 }
 
-fn Search.arrive(edit self, code: Code, run: Size, block: Size, take memory: Memory) {
-  function = @runs[run].function
-  arrival = shapes.shaped(memory, code.live[function][block], @runs[run].entry.object_count)
+fn Search.shaped_at(self, code: Code, at: Point, take memory: Memory) -> Shaped {
+  run = @runs[at.run]
+  shapes.shaped(
+    memory,
+    code.live[run.function][at.block],
+    at.way?.pinned else run.entry.object_count,
+  )
+}
+
+fn Search.arrive(edit self, code: Code, at: Point, take memory: Memory) {
+  arrival = @shaped_at(code, at, memory)
 
   // Once the field is gone, a path only matters to a caller that may still have a copy of it.
   is_following = not arrival.shape.is_empty()
-  if not is_following and not @runs[run].is_called { return }
+  if not is_following and not @runs[at.run].is_called { return }
   shape = @shape_numbers.get_or_insert(arrival.shape, @shape_numbers.size)
-  if is_following
-      and not @state_of.has((run, block, shape))
-      and not @admit(function, block, shape) {
+  if (is_following or at.way is not none)
+      and not @state_of.has((at, shape))
+      and not @admit(at, shape) {
     @is_cut_short = true
     return
   }
 
-  index = @state_of.get_or_insert((run, block, shape), @states.size)
+  index = @state_of.get_or_insert((at, shape), @states.size)
   if index == @states.size {
     @cell_count += arrival.memory.cells.size
-    @states.push(State { run, block, memory: arrival.memory })
-    if block == code.program.functions[function].exit() { @runs[run].exits.push(index) }
+    @states.push(State { at, memory: arrival.memory })
+    if at.way is not none {
+      @on_ways.get_or_insert(at, []).push(index)
+    } else if at.block == code.program.functions[@runs[at.run].function].exit() {
+      @runs[at.run].exits.push(index)
+    }
   } else {
     merged = shapes.merged(@states[index].memory, arrival.memory)
     if merged.cells == @states[index].memory.cells { return }
@@ -134,8 +165,14 @@ fn Search.arrive(edit self, code: Code, run: Size, block: Size, take memory: Mem
   @schedule(index)
 }
 
-fn Search.run_for(edit self, code: Code, function: Size, start: Shaped) -> Size {
-  edit alike = @runs_of.get_or_insert((function, start.shape), [])
+fn Search.run_for(
+  edit self,
+  code: Code,
+  function: Size,
+  start: Shaped,
+  is_trusted: Bool = false,
+) -> Size {
+  edit alike = @runs_of.get_or_insert((function, is_trusted, start.shape), [])
   entry = if alike.size < exact_runs {
     start.memory
   } else {
@@ -145,8 +182,8 @@ fn Search.run_for(edit self, code: Code, function: Size, start: Shaped) -> Size 
   if alike.first_where(run => @runs[run].entry == entry) is some(run) { return run }
   run = @runs.size
   alike.push(run)
-  @runs.push(Run { function, entry, is_called: true })
-  @arrive(code, run, 0, entry)
+  @runs.push(Run { function, entry, is_called: true, is_trusted })
+  @arrive(code, Point { run, block: 0 }, entry)
   run
 }
 
@@ -154,27 +191,28 @@ fn Search.wake_callers(edit self, run: Size) {
   for caller in @runs[run].callers.keys() { @schedule(caller) }
 }
 
-fn Search.note_fault(edit self, run: Size, take fault: Fault) {
-  if not improves_on(fault, @runs[run].fault) { return }
-  @runs[run].fault = fault
-  @wake_callers(run)
+fn Search.note_fault(edit self, at: Point, take fault: Fault) {
+  if at.way is not none or not improves_on(fault, @runs[at.run].fault) { return }
+  @runs[at.run].fault = fault
+  @wake_callers(at.run)
 }
 
 // Tries each method that the value's new holder may call.
 fn Search.hand_over(edit self, code: Code, index: Size, handover: Handover, kind: HopKind) {
+  if @is_trusted(@states[index].at) { return }
   for callback in escapes.callbacks(code.program, handover, @written_later) {
     run = @run_for(code, callback.function, callback.start)
     @runs[run].callers.add(index)
     fault = @runs[run].fault else continue
     hop = Hop { kind, position: handover.position, function: callback.function }
-    @note_fault(@states[index].run, fault.after([hop]))
+    @note_fault(@states[index].at, fault.after([hop]))
   }
 }
 
 // A function that nothing here calls is taken to be called from outside, by code that checks
 // errors.
 fn Search.return_outside(edit self, code: Code, index: Size) {
-  function = code.program.functions[@runs[@states[index].run].function]
+  function = code.program.functions[@runs[@states[index].at.run].function]
   var memory = copy @states[index].memory
   results_end = function.parameter_count + function.result_count
   if function.returns_error and not memory.assume(Place { variable: results_end - 1 }, :empty) {
@@ -224,11 +262,11 @@ fn Search.call(
   if start.shape.is_empty() and code.usual.get(function) is some(usual) {
     if usual[callee.exit()] is some(exit) { exits.push(exit) }
   } else {
-    run = @run_for(code, function, start)
+    run = @run_for(code, function, start, @is_trusted(@states[index].at))
     @runs[run].callers.add(index)
     exits = @runs[run].exits.map(exit => @states[exit].memory)
     if @runs[run].fault is some(fault) {
-      @note_fault(@states[index].run, fault.after(hops_at(call, :into_call, function)))
+      @note_fault(@states[index].at, fault.after(hops_at(call, :into_call, function)))
     }
   }
 
@@ -239,28 +277,71 @@ fn Search.call(
   })
 }
 
+// Joins the state with those that came to its block the other way. Returns whether the code around
+// the comparison now stands for it, so that it needn't go on by itself.
+fn Search.meet(edit self, code: Code, index: Size, way: Way) -> Bool {
+  at = @states[index].at
+  outer = Point { ..at, way: @states[way.fork].at.way }
+  others = copy (@on_ways.get(Point { ..at, way: way.other() }) else [])
+  for other in others {
+    joined = comparisons.joined(code.program, @states[index].memory, @states[other].memory)
+    @arrive(code, outer, joined)
+  }
+
+  // A way inside another needn't have met. Else each `if a && x < c.n { return }` would double
+  // them.
+  if others.is_empty() and outer.way is none { return false }
+  shape = @shape_numbers.get(@shaped_at(code, outer, @states[index].memory).shape) else return false
+  @state_of.has((outer, shape))
+}
+
+// A way doesn't go round a loop that its comparison is in. It's taken to leave the loop in the end.
+fn Search.go_on(edit self, code: Code, at: Point, block: Block, memory: Memory) {
+  for next in block.next {
+    goes_round = at.way is some(way) and next <= @states[way.fork].at.block
+    target = if goes_round { block.after_loop else continue } else { next }
+    @arrive(code, Point { ..at, block: target }, memory)
+  }
+}
+
+// Starts a way for each next block. Returns whether those are all that can come of the condition.
+fn Search.fork(edit self, code: Code, index: Size, block: Block, memory: Memory) -> Bool {
+  condition = block.condition else return false
+  decider = comparisons.decider(memory, condition)
+  if decider is :other_code { return false }
+  for side, next in block.next {
+    way = Way { fork: index, is_first: side == 0, pinned: memory.object_count }
+    at = Point { run: @states[index].at.run, way, block: next }
+    @arrive(code, at, comparisons.opened(memory, condition))
+  }
+
+  decider is :comparison
+}
+
 fn Search.visit(edit self, code: Code, index: Size) {
   @states[index].is_pending = false
-  run = @states[index].run
-  function = code.program.functions[@runs[run].function]
-  if @states[index].block == function.exit() {
-    if not @runs[run].is_called and code.callers[@runs[run].function].is_empty() {
+  at = @states[index].at
+  if at.way is some(way) and @meet(code, index, way) { return }
+  function = code.program.functions[@runs[at.run].function]
+  if at.block == function.exit() {
+    if at.way is not none { return }
+    if not @runs[at.run].is_called and code.callers[@runs[at.run].function].is_empty() {
       @return_outside(code, index)
     }
 
-    return @wake_callers(run)
+    return @wake_callers(at.run)
   }
 
-  block = function.blocks[@states[index].block]
+  block = function.blocks[at.block]
   var memory = copy @states[index].memory
-  var handovers = List<Handover>()
-  outcome = instructions.run_all(code.program, block.instructions, edit memory, edit handovers)
-  for handover in handovers { @hand_over(code, index, handover, :handed_over) }
-  match outcome {
-    :continued => {}
-    :ended => return
-    :fault(operation) => return @note_fault(run, Fault { operation })
+  effects = instructions.run_all(code.program, block.instructions, edit memory)
+  for handover in effects.handovers { @hand_over(code, index, handover, :handed_over) }
+  for operation in effects.faults {
+    @note_fault(at, Fault { operation })
+    if not @is_trusted(at) { return }
   }
+
+  if effects.is_ended or @fork(code, index, block, memory) { return }
 
   outcomes: List<Memory> = if block.call is some(call) {
     direct = calls.resolved(code.program, memory, call)
@@ -273,15 +354,13 @@ fn Search.visit(edit self, code: Code, index: Size) {
     [memory]
   }
 
-  for after in outcomes {
-    for next in block.next { @arrive(code, run, next, after) }
-  }
+  for after in outcomes { @go_on(code, at, block, after) }
 }
 
 // Visits the pending states, unless the run meets a fault that nothing could improve on.
 fn Search.finish(edit self, code: Code, run: Size) {
   while not (@runs[run].fault?.is_direct() else false) {
-    (_, _, index) = @pending.pop((a, b) => a < b) else return
+    (_, _, _, index) = @pending.pop((a, b) => a < b) else return
     @visit(code, index)
   }
 }
@@ -305,16 +384,16 @@ fn Search.resume(edit self, code: Code, run: Size, block: Size, callee: Size, ex
   calling = code.program.functions[caller].blocks[block]
   call = calling.call else panic("a caller's block has a call")
   var memory = code.usual[caller][block] else return
-  var handovers = List<Handover>()  // This stays empty, since the field isn't missing yet.
-  if instructions.run_all(code.program, calling.instructions, edit memory, edit handovers)
-        is not :continued
+
+  // There's no fault or handover here, since the field isn't missing yet.
+  if instructions.run_all(code.program, calling.instructions, edit memory).is_ended
       or not calls.assume_arguments(edit memory, call, exit) {
     return
   }
 
   calls.skip(code.program, edit memory, call)
   calls.take_back(edit memory, [], code.program.functions[callee], exit, call.results)
-  for next in calling.next { @arrive(code, run, next, memory) }
+  @go_on(code, Point { run, block }, calling, memory)
 }
 
 // Follows a new value from the start of a block, and then out through the function's callers,
@@ -327,7 +406,7 @@ fn Search.follow_outward(
   take memory: Memory,
 ) -> Fault? {
   first = @start_partway(function)
-  @arrive(code, first, block, memory)
+  @arrive(code, Point { run: first, block }, memory)
   var waiting = Deque.of([(first, List<Hop>())]), resumed = Map<(Size, Size), Size>()
   var best: Fault? = none
   while waiting.pop_front() is some((run, hops)) {

@@ -1,0 +1,71 @@
+// There's no telling which way it goes when the missing field is compared with a variable. So both
+// ways are followed, but a use only counts after they've met again with the field still missing.
+import ./answers
+import ./escapes
+import ./memory { Cell, Memory, Part, Value, single }
+import ./program { Condition, Program }
+
+// What settles the way that a block takes. A flag may be set by a comparison on some paths only.
+pub type Decider = other_code | comparison | both
+
+fn is_trusted_operand(value: Value) -> Bool {
+  value is :missing or (value is :decided(answer) and not answer.either_way.has_all_filled)
+}
+
+pub fn decider(memory: Memory, condition: Condition) -> Decider {
+  for place in condition.compared {
+    if memory.read(place).any(part => is_trusted_operand(part.value)) { return :comparison }
+  }
+
+  tested = condition.tested else return :other_code
+  some(:decided(answer)) = memory.value_of(tested) else return :other_code
+
+  // A test by < or the like can tell whether an empty value passes, but not another constant.
+  is_known = answer.either_way.has_all_filled or answer.either_way.constants == [0]
+  if condition.is_by_order and not is_known { :comparison } else { :both }
+}
+
+// Returns what each way starts with, where the tested value may be anything that it can be.
+pub fn opened(take memory: Memory, condition: Condition) -> Memory {
+  if condition.tested is some(place)
+      and memory.locate(place) is some(address)
+      and memory.value_at(address) is some(:decided(answer)) {
+    memory.write(address, single(answer.possible.value()))
+  }
+
+  memory
+}
+
+// A pointer or a closure that the other way doesn't share can't be followed any further, so the
+// field may yet be filled in through it.
+fn without_unshared(program: Program, own: Memory, other: Memory) -> Memory {
+  var result = copy own
+  for cell in own.cells {
+    if cell.value is :pointer(_) | :methods(_) and other.value_at(cell.address) != cell.value {
+      escapes.forget(program, edit result, own.parts_at(cell.address))
+      result.write(cell.address, [Part { value: :nonzero }])
+    }
+  }
+
+  result
+}
+
+fn joined_value(a: Value?, b: Value?) -> Value? {
+  if a == b { a } else { answers.of_both_ways(a, b) }
+}
+
+fn joined_cells(a: Memory, b: Memory) -> List<Cell> {
+  addresses = a.cells.map(cell => cell.address)
+    + b.cells.map(cell => cell.address).filter(address => a.value_at(address) is none)
+  addresses.filter_map(address => {
+    Cell { address, value: try joined_value(a.value_at(address), b.value_at(address)) }
+  })
+}
+
+// Returns what's known where the two ways meet. Both number their common objects alike.
+pub fn joined(program: Program, a: Memory, b: Memory) -> Memory {
+  Memory {
+    cells: joined_cells(without_unshared(program, a, b), without_unshared(program, b, a)),
+    object_count: max(a.object_count, b.object_count),
+  }
+}
