@@ -66,6 +66,10 @@ table opposite(test: Test) -> Test {
 // `ok := x < c.n` there's none of those, and after `ok := x > 0 && x < c.n` there's false.
 pub data Answer { possible: Choices, either_way: Choices }
 
+pub fn any_answer() -> Value {
+  :decided(Box.of(Answer { possible: anything, either_way: Choices {} }))
+}
+
 fn answer_for(value: Value?) -> Answer {
   if value is some(:decided(answer)) { return answer.value }
   Answer { possible: choices_for(value), either_way: choices_for(value) }

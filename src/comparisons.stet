@@ -2,8 +2,8 @@
 // ways are followed, but a use only counts after they've met again with the field still missing.
 import ./answers
 import ./escapes
-import ./memory { Cell, Memory, Part, Value, single }
-import ./program { Condition, Program }
+import ./memory { Address, Cell, Memory, Part, Value, single }
+import ./program { Condition, Function, Program }
 
 // What settles the way that a block takes. A flag may be set by a comparison on some paths only.
 pub type Decider = other_code | comparison | both
@@ -34,6 +34,16 @@ pub fn opened(take memory: Memory, condition: Condition) -> Memory {
   }
 
   memory
+}
+
+// Where comparisons weren't kept track of, any result that isn't settled may be their answer.
+pub fn doubt_results(edit exit: Memory, function: Function) {
+  for result in function.parameter_count..function.parameter_count + function.result_count {
+    parts = exit.parts_at(Address { root: result })
+    if parts is [] | [Part { fields: [], value: :one_of([_, _, ..]) | :decided(_) }] {
+      exit.set(result, answers.any_answer())
+    }
+  }
 }
 
 // A pointer or a closure that the other way doesn't share can't be followed any further, so the

@@ -268,7 +268,10 @@ type builder struct {
 	terms          []*Place // what the arithmetic in a comparison's operand has used so far
 }
 
-type label struct{ start, breakTo, continueTo, nextCase *block }
+type label struct {
+	start, breakTo, continueTo, nextCase *block
+	afterGoto                            *block // follows the statement that has just gone back to start
+}
 
 type block struct {
 	Block
@@ -311,6 +314,12 @@ func (b *builder) body(name string, at positioned, body *ast.BlockStmt) {
 		b.results = append(b.results, result)
 	}
 	b.statement(body)
+	// Only a comparison's way that's taken to leave an endless loop gets here without its results.
+	for i, result := range b.results {
+		if b.current != nil && results.At(i).Name() == "" {
+			b.emit(InstructionSet{To: *result, Value: ScalarAnswer{}})
+		}
+	}
 	b.enter(b.leave)
 	// On a path that didn't pass a defer, nothing is known of its arguments, so it does nothing.
 	for _, call := range slices.Backward(b.deferred) {
@@ -327,11 +336,12 @@ func (b *builder) body(name string, at positioned, body *ast.BlockStmt) {
 func (b *builder) finish(name string, at *Position) {
 	results := frontend.TypesIn(b.signature.Results())
 	b.enter(&block{})
+	// A goto to a label that isn't defined is a type error.
+	leadsNowhere := func(next *block) bool { return next == nil || b.blocks[next.index] != next }
 	for _, each := range b.blocks {
-		// A goto to a label that isn't defined is a type error, and leads nowhere.
-		each.next = slices.DeleteFunc(each.next, func(next *block) bool { return next == nil || b.blocks[next.index] != next })
+		each.next = slices.DeleteFunc(each.next, leadsNowhere)
 		each.Next = mapped(each.next, func(next *block) int { return next.index })
-		if each.afterLoop != nil {
+		if !leadsNowhere(each.afterLoop) {
 			each.AfterLoop = &each.afterLoop.index
 		}
 	}
@@ -1229,7 +1239,10 @@ func (b *builder) branchStatement(s *ast.BranchStmt) {
 	case token.FALLTHROUGH:
 		b.jump(to.nextCase)
 	case token.GOTO:
-		b.jump(to.start)
+		if isBackward := to.start.index > 0; isBackward && to.afterGoto == nil {
+			to.afterGoto = &block{}
+		}
+		b.repeat(to.afterGoto, to.start)
 	}
 }
 
@@ -1420,8 +1433,18 @@ func (b *builder) ifStatement(s *ast.IfStmt) {
 }
 
 func (b *builder) statements(list []ast.Stmt) {
+	var labels []*label
 	for _, s := range list {
+		if labeled, isLabeled := s.(*ast.LabeledStmt); isLabeled {
+			labels = append(labels, b.label(labeled.Label))
+		}
 		b.statement(s)
+		for _, each := range labels {
+			if each.afterGoto != nil {
+				b.enter(each.afterGoto)
+				each.afterGoto = nil
+			}
+		}
 	}
 }
 

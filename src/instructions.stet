@@ -1,4 +1,5 @@
 // What each instruction does to what's known.
+import ./answers
 import ./escapes { Handover }
 import ./memory { Address, Memory, Part, Value, single }
 import ./program { Instruction, Place, Position, Program, Scalar }
@@ -7,6 +8,7 @@ type Outcome = continued | ended | fault(operation: Size)
 
 table known_value(scalar: Scalar) -> Value? {
   :unknown          => none
+  :answer           => answers.any_answer()
   :zero             => :zero
   :nonzero          => :nonzero
   :constant(number) => :one_of([number])

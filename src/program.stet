@@ -19,7 +19,8 @@ pub data Method { name: Text, function: Size, is_bound: Bool }
 
 pub data Position { file: Size, line: Int, column: Int }
 
-pub type Scalar = unknown | zero | nonzero | constant(Size) | methods(Size)
+// An answer is unknown too, but it's up to a trusted comparison.
+pub type Scalar = unknown | answer | zero | nonzero | constant(Size) | methods(Size)
 
 // The only operations that fail on an empty value.
 pub table Hazard | failure: Str {

@@ -428,3 +428,38 @@ test "== and != on an interface field or a whole struct follow the same rule" {
     `
   expect learned(source) == ["P.Whole n", "P.Field log"]
 }
+
+test "a loop that's written with recursion or goto hides nothing after it" {
+  source = `
+    func (c *C) spawn(i int) { if i < c.n { _ = 1 / c.n; c.spawn(i + 1) } }
+    func (c *C) even(i int)  { if i >= c.n { return }; c.odd(i + 1); _ = 1 / c.n }
+    func (c *C) odd(i int)   { c.even(i + 1) }
+    func (c *C) grow(i int)  { if c.n < i { c.n++; c.grow(i) } }
+    `
+  (body, expected) = each(
+    (`c.spawn(x)`, "C.M n"),
+    (`c.even(x)`, "C.M n"),
+    (`c.odd(x)`, "C.M n"),
+    (`var up func(int); up = func(i int) { if i < c.n { up(i + 1) } }; up(x)`, "C.M n"),
+    (`again: if x < c.n { x++; goto again }`, "C.M n"),
+    (`again: if x >= c.n { goto done }; x++; goto again; done: println()`, "C.M n"),
+    (`again: if x < c.n { x /= c.n } else { x--; goto again }; c.n = 1`, ""),
+    (`c.grow(x)`, ""),
+  )
+
+  expect learned("{source}\nfunc (c *C) M(x int) \{ {body}; x /= c.n }").join(" ") == expected
+}
+
+test "a helper that compares again and again still gives an answer" {
+  body = each(
+    `if x < c.n { return true }; if x <= 0 { return false }; return c.fits(x / 2)`,
+    `for { if x < c.n { return true }; if x <= 0 { return false }; x /= 2 }`,
+  )
+
+  source = """
+    func (c *C) fits(x int) bool \{ {body} }
+    func (c *C) Heeds(x int)   \{ if c.fits(x) \{ x /= c.n } }
+    func (c *C) Ignores(x int) \{ c.fits(x); x /= c.n }
+    """
+  expect learned(source) == ["C.Ignores n"]
+}

@@ -50,13 +50,18 @@ pub fn Code.new(take program: Program) -> Code {
   code
 }
 
+// How a run was called. If a comparison decides whether it is, no fault ends a path. If that call
+// is also recursive, comparisons simply go both ways, or else each would wait on the next forever.
+type Mode = plain | trusted | recursive
+
 // One function, followed from one starting state. Every call that starts it that way shares the
 // run, which is why recursion ends. `callers` and `exits` are indexes of states.
 data Run {
   function: Size,
   entry: Memory,
-  is_called: Bool,           // Otherwise it starts partway through the function.
-  is_trusted: Bool = false,  // A comparison decides whether it's called, so no fault ends a path.
+  is_called: Bool,  // Otherwise it starts partway through the function.
+  mode: Mode = :plain,
+  first_caller: Size? = none,  // a run
   callers: Set<Size> = Set(),
   exits: List<Size> = [],
   fault: Fault? = none,
@@ -90,7 +95,7 @@ type Search {
   written_later: List<FieldId> = [],
   shape_numbers: Map<List<Cell>, Size> = Map(),
   runs: List<Run> = [],
-  runs_of: Map<(Size, Bool, List<Cell>), List<Size>> = Map(),  // by function, trust and shape
+  runs_of: Map<(Size, Mode, List<Cell>), List<Size>> = Map(),  // by function, mode and shape
   states: List<State> = [],
   cell_count: Int = 0,
   state_of: Map<(Point, Size), Size> = Map(),  // by point and shape
@@ -112,7 +117,9 @@ fn Search.schedule(edit self, index: Size) {
   )
 }
 
-fn Search.is_trusted(self, at: Point) -> Bool { at.way is not none or @runs[at.run].is_trusted }
+fn Search.is_trusted(self, at: Point) -> Bool {
+  at.way is not none or @runs[at.run].mode is not :plain
+}
 
 // Returns whether there's room for one more state with this shape.
 fn Search.admit(edit self, at: Point, shape: Size) -> Bool {
@@ -165,14 +172,23 @@ fn Search.arrive(edit self, code: Code, at: Point, take memory: Memory) {
   @schedule(index)
 }
 
+fn Search.mode_for(self, caller: Point, function: Size) -> Mode {
+  if not @is_trusted(caller) { return :plain }
+  if @runs[caller.run].mode is :recursive { return :recursive }
+  var run = caller.run
+  while @runs[run].function != function { run = @runs[run].first_caller else return :trusted }
+  :recursive
+}
+
 fn Search.run_for(
   edit self,
   code: Code,
   function: Size,
   start: Shaped,
-  is_trusted: Bool = false,
+  caller: Point? = none,
 ) -> Size {
-  edit alike = @runs_of.get_or_insert((function, is_trusted, start.shape), [])
+  mode: Mode = if caller is some(at) { @mode_for(at, function) } else { :plain }
+  edit alike = @runs_of.get_or_insert((function, mode, start.shape), [])
   entry = if alike.size < exact_runs {
     start.memory
   } else {
@@ -182,7 +198,7 @@ fn Search.run_for(
   if alike.first_where(run => @runs[run].entry == entry) is some(run) { return run }
   run = @runs.size
   alike.push(run)
-  @runs.push(Run { function, entry, is_called: true, is_trusted })
+  @runs.push(Run { function, entry, is_called: true, mode, first_caller: caller?.run })
   @arrive(code, Point { run, block: 0 }, entry)
   run
 }
@@ -262,9 +278,13 @@ fn Search.call(
   if start.shape.is_empty() and code.usual.get(function) is some(usual) {
     if usual[callee.exit()] is some(exit) { exits.push(exit) }
   } else {
-    run = @run_for(code, function, start, @is_trusted(@states[index].at))
+    run = @run_for(code, function, start, caller: @states[index].at)
     @runs[run].callers.add(index)
     exits = @runs[run].exits.map(exit => @states[exit].memory)
+    if @runs[run].mode is :recursive {
+      for edit exit in exits { comparisons.doubt_results(edit exit, callee) }
+    }
+
     if @runs[run].fault is some(fault) {
       @note_fault(@states[index].at, fault.after(hops_at(call, :into_call, function)))
     }
@@ -309,10 +329,16 @@ fn Search.fork(edit self, code: Code, index: Size, block: Block, memory: Memory)
   condition = block.condition else return false
   decider = comparisons.decider(memory, condition)
   if decider is :other_code { return false }
+  at = @states[index].at
+  opened = comparisons.opened(memory, condition)
+  if @runs[at.run].mode is :recursive {
+    @go_on(code, at, block, opened)
+    return true
+  }
+
   for side, next in block.next {
     way = Way { fork: index, is_first: side == 0, pinned: memory.object_count }
-    at = Point { run: @states[index].at.run, way, block: next }
-    @arrive(code, at, comparisons.opened(memory, condition))
+    @arrive(code, Point { run: at.run, way, block: next }, opened)
   }
 
   decider is :comparison
