@@ -36,6 +36,10 @@ pub fn opened(take memory: Memory, condition: Condition) -> Memory {
   memory
 }
 
+pub fn is_given_answer(entry: Memory) -> Bool {
+  entry.cells.any(cell => cell.address.root >= 0 and cell.value is :decided(_))
+}
+
 // Where comparisons weren't kept track of, any result that isn't settled may be their answer.
 pub fn doubt_results(edit exit: Memory, function: Function) {
   for result in function.parameter_count..function.parameter_count + function.result_count {

@@ -463,3 +463,22 @@ test "a helper that compares again and again still gives an answer" {
     """
   expect learned(source) == ["C.Ignores n"]
 }
+
+test "an answer is followed into a helper that acts on it" {
+  source = `
+    func assert(ok bool)  { if !ok { panic("no") } }
+    func must(err error)  { assert(err == nil) }
+    func not(ok bool) bool { return !ok }
+    func note(ok bool)    { if ok { println() } }
+    `
+  (body, expected) = each(
+    (`assert(x < c.n)`, ""),
+    (`must(c.refuse(x))`, ""),
+    (`if not(c.fits(x)) { return }`, ""),
+    (`note(x < c.n)`, "C.M n"),
+    (`assert(c.on || x < c.n)`, "C.M n"),
+  )
+
+  method = "func (c *C) M(x int) \{ {body}; x /= c.n }"
+  expect learned("{comparers}\n{source}\n{method}").join(" ") == expected
+}

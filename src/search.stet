@@ -264,9 +264,11 @@ fn Search.call(
     return [memory]
   }
 
-  // A call that isn't given the missing field is treated like every other such call.
+  // A call that isn't given the missing field is treated like every other such call, unless it may
+  // act on a comparison's answer.
   var start = calls.entry(memory, call)
-  if start.shape.is_empty() {
+  is_usual = start.shape.is_empty() and not comparisons.is_given_answer(start.memory)
+  if is_usual {
     calls.skip(code.program, edit memory, call)
     start = shapes.shaped(Memory {}, [], pinned: 0)
   } else {
@@ -275,7 +277,7 @@ fn Search.call(
 
   callee = code.program.functions[function]
   var exits = List<Memory>()
-  if start.shape.is_empty() and code.usual.get(function) is some(usual) {
+  if is_usual and code.usual.get(function) is some(usual) {
     if usual[callee.exit()] is some(exit) { exits.push(exit) }
   } else {
     run = @run_for(code, function, start, caller: @states[index].at)
