@@ -21,6 +21,8 @@ None.
 - Handing a value to code out of sight is a use, if nothing can fill the field in afterward and a
   method that could be called needs it.
 - Comparing arithmetic on the field, as in `c.n-1 > 0`, counts as comparing it with a variable.
+- A loop such as `for i := 0; i < c.n; i++` is known not to run while `n` is empty, so what follows
+  it counts whatever its body does.
 - A variable holds a comparison's answer if it's known to differ between the two ways.
 - A literal, `new(T)`, `var x T` and a named result all build a struct. Writing `nil` or `0` for a
   field is the same as leaving it out, but a field that's given a variable counts as filled in.

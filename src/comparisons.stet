@@ -6,13 +6,14 @@ import ./memory { Address, Cell, Memory, Part, Value, single }
 import ./program { Condition, Function, Program }
 
 // What settles the way that a block takes. A flag may be set by a comparison on some paths only.
-pub type Decider = other_code | comparison | both
+pub type Decider = other_code | comparison | both | empty_limit
 
 fn is_trusted_operand(value: Value) -> Bool {
   value is :missing or (value is :decided(answer) and not answer.either_way.has_all_filled)
 }
 
 pub fn decider(memory: Memory, condition: Condition) -> Decider {
+  if condition.limit is some(limit) and memory.value_of(limit) == :missing { return :empty_limit }
   for place in condition.compared {
     if memory.read(place).any(part => is_trusted_operand(part.value)) { return :comparison }
   }

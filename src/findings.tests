@@ -314,3 +314,14 @@ test "an interface that holds a zero constant isn't nil" {
       )
   ) == ""
 }
+
+test "a loop that an empty field is sure to skip hides nothing, whatever its body does" {
+  head = each(`i := 0; i < c.n; i++`, `i := 1; i <= c.n; i++`, `i := 0; c.n > i; i += 2`)
+  body = each(`go c.Get()`, `dep.Check(c)`, `c.Share()`)
+  expect found_in("c := &C\{}; for {head} \{ {body} }; c.Share()") == "C.n"
+}
+
+test "a loop that an empty field enters may fill it in" {
+  head = each(`i := 0; i <= c.n; i++`, `i := c.n; i < c.Get(); i++`, `i := 0; i < c.n+1; i++`)
+  expect found_in("c := &C\{}; for {head} \{ dep.Check(c) }; c.Share()") == ""
+}

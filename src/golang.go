@@ -1275,7 +1275,12 @@ func (b *builder) forStatement(s *ast.ForStmt) {
 	head, body := &block{}, &block{}
 	b.statement(s.Init)
 	b.enter(head)
-	if s.Cond != nil {
+	if counter, limit := b.countedLoop(s); limit != nil {
+		operand := b.operand(limit)
+		b.compare(append(operand, b.value(counter))...)
+		b.choice().Limit = operand[0]
+		b.jump(body, b.nearest.breakTo)
+	} else if s.Cond != nil {
 		b.condition(s.Cond, body, b.nearest.breakTo)
 	}
 	b.enter(body)
@@ -1283,6 +1288,25 @@ func (b *builder) forStatement(s *ast.ForStmt) {
 	b.enter(b.nearest.continueTo)
 	b.statement(s.Post)
 	b.repeat(b.nearest.breakTo, head)
+}
+
+// countedLoop recognizes for i := 0; i < n; … and the like, which don't run at all if n is zero.
+func (b *builder) countedLoop(s *ast.ForStmt) (counter, limit ast.Expr) {
+	start, isAssignment := s.Init.(*ast.AssignStmt)
+	test, isBinary := ast.Unparen(s.Cond).(*ast.BinaryExpr)
+	if !isAssignment || start.Tok != token.DEFINE || !isBinary || !isComparison(test.Op) {
+		return nil, nil
+	}
+	counter, operator, limit := test.X, test.Op, test.Y
+	if b.Variable(counter) != b.Variable(start.Lhs[0]) {
+		counter, operator, limit = limit, mirrored[operator], counter
+	}
+	first := b.Info.Types[start.Rhs[0]].Value
+	if b.Variable(counter) != b.Variable(start.Lhs[0]) || !frontend.IsInteger(b.TypeOf(counter)) || first == nil ||
+		b.IsConstant(limit) || b.IsLength(limit) || frontend.Holds(first, operator, frontend.Zero(first)) {
+		return nil, nil
+	}
+	return counter, limit
 }
 
 func (b *builder) rangeStatement(s *ast.RangeStmt) {

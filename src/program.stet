@@ -58,8 +58,9 @@ pub data Call {
 // What a choice between two next blocks depends on.
 pub data Condition {
   compared: List<Place>,  // with something that isn't a constant, or as part of a sum or the like
-  tested: Place?,         // against a constant. The next blocks assume what follows from that.
-  is_by_order: Bool,      // That test is by < or the like.
+  tested: Place?,  // against a constant. The next blocks assume what follows from that.
+  is_by_order: Bool,  // That test is by < or the like.
+  limit: Place?,  // A loop counts up to this, so it goes to the second block if this is empty.
 }
 
 // The call or the condition comes after the instructions. Any of the next blocks may follow, and if

@@ -332,6 +332,11 @@ fn Search.fork(edit self, code: Code, index: Size, block: Block, memory: Memory)
   decider = comparisons.decider(memory, condition)
   if decider is :other_code { return false }
   at = @states[index].at
+  if decider is :empty_limit {
+    @arrive(code, Point { ..at, block: block.next[1] }, memory)
+    return true
+  }
+
   opened = comparisons.opened(memory, condition)
   if @runs[at.run].mode is :recursive {
     @go_on(code, at, block, opened)
