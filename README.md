@@ -40,7 +40,8 @@ left out.
   fills the field in. A crash there isn't reported. The same goes for code that its answer guards by
   way of a variable or a helper's result, and for `==` and `!=` on an interface field or a whole
   struct. Once the code goes on with the field empty whichever way it went, uses count again, after
-  a loop and in the caller too.
+  a loop and in the caller too. A branch is taken to fill the field in if it passes the value to
+  code out of sight that could, or if it alone returns a new pointer to it and the field has a setter.
 - If a value has too many paths to follow, as a node of a syntax tree can, it prints a note on
   standard error. That doesn't change the exit code.
 

@@ -325,3 +325,15 @@ test "a loop that an empty field enters may fill it in" {
   head = each(`i := 0; i <= c.n; i++`, `i := c.n; i < c.Get(); i++`, `i := 0; i < c.n+1; i++`)
   expect found_in("c := &C\{}; for {head} \{ dep.Check(c) }; c.Share()") == ""
 }
+
+test "a use that both ways reach counts, even if just one keeps a pointer to the value" {
+  (branch, expected) = each(
+    (`defer c.Get()`, "C.n"),
+    (`d = c`, "C.n"),
+    (`if c.Get() < c.n { d = c }`, "C.n"),
+    (`d = c; c.Resize()`, ""),
+  )
+
+  body = "c := &C\{}; var d *C; if c.Get() > c.n \{ {branch} }; c.Share(); println(d)"
+  expect found_in(body) == expected
+}

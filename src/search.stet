@@ -100,6 +100,7 @@ type Search {
   cell_count: Int = 0,
   state_of: Map<(Point, Size), Size> = Map(),  // by point and shape
   on_ways: Map<Point, List<Size>> = Map(),  // the states at each point that's on a way
+  trusted_faults: Set<(Point, Size)> = Set(),  // by point and operation
   shapes_at: Map<(Size, Size, Bool), List<Size>> = Map(),  // by function, block and trust
   is_cut_short: Bool = false,
   pending: Heap<(Int, Size, Int, Size)> = Heap(),
@@ -207,8 +208,17 @@ fn Search.wake_callers(edit self, run: Size) {
   for caller in @runs[run].callers.keys() { @schedule(caller) }
 }
 
-fn Search.note_fault(edit self, at: Point, take fault: Fault) {
-  if at.way is not none or not improves_on(fault, @runs[at.run].fault) { return }
+// An operation that fails on a way only counts if it fails in the same block on the other. Joining
+// them doesn't always show that, since it can lose sight of the field.
+fn Search.note_fault(edit self, point: Point, take fault: Fault) {
+  var at = point
+  while at.way is some(way) {
+    @trusted_faults.add((at, fault.operation))
+    if not @trusted_faults.has((Point { ..at, way: way.other() }, fault.operation)) { return }
+    at.way = @states[way.fork].at.way
+  }
+
+  if not improves_on(fault, @runs[at.run].fault) { return }
   @runs[at.run].fault = fault
   @wake_callers(at.run)
 }
