@@ -482,3 +482,20 @@ test "an answer is followed into a helper that acts on it" {
   method = "func (c *C) M(x int) \{ {body}; x /= c.n }"
   expect learned("{comparers}\n{source}\n{method}").join(" ") == expected
 }
+
+test "many comparisons in a row don't multiply the paths" {
+  step = each(
+    `if x > d.n { d.v# = 1 }`,
+    `if d.v# > d.n { d.v# = d.n }`,
+    `if d.v# == 0 && x > d.n { return }`,
+  )
+
+  fields = List.filled_by(40, at => "v{at}").join(", ")
+  steps = List.filled_by(40, at => step.replace("#", "{at}")).join("\n")
+  source = """
+    type D struct \{ n, {fields} int }
+    func (d *D) check(x int) \{ {steps} }
+    func (d *D) M(x int)     \{ d.check(x); x /= d.n }
+    """
+  expect learned(source) == ["D.M n"]
+}

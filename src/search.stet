@@ -315,15 +315,24 @@ fn Search.meet(edit self, code: Code, index: Size, way: Way) -> Bool {
   at = @states[index].at
   outer = Point { ..at, way: @states[way.fork].at.way }
   others = copy (@on_ways.get(Point { ..at, way: way.other() }) else [])
+  var own = copy @states[index].memory
   for other in others {
     joined = comparisons.joined(code.program, @states[index].memory, @states[other].memory)
     @arrive(code, outer, joined)
   }
 
+  // A copy of the field that only this way has made, as in `x = c.n`, is no reason to go on.
+  if not others.is_empty() {
+    related = others + [way.fork]
+    own.cells.retain(cell => {
+      cell.value is not :missing or related.any(state => @states[state].memory.cells.has(cell))
+    })
+  }
+
   // A way inside another needn't have met. Else each `if a && x < c.n { return }` would double
   // them.
   if others.is_empty() and outer.way is none { return false }
-  shape = @shape_numbers.get(@shaped_at(code, outer, @states[index].memory).shape) else return false
+  shape = @shape_numbers.get(@shaped_at(code, outer, own).shape) else return false
   @state_of.has((outer, shape))
 }
 
