@@ -337,3 +337,73 @@ test "a use that both ways reach counts, even if just one keeps a pointer to the
   body = "c := &C\{}; var d *C; if c.Get() > c.n \{ {branch} }; c.Share(); println(d)"
   expect found_in(body) == expected
 }
+
+const roles = `
+  type Putter interface { Put() }
+  type Initer interface { Init() }
+  type Closer interface { Close() }
+  type Alias = *C
+  `
+
+// The body has c, which was built without m, and v, which holds c.
+fn found_through_interface(body: Str) -> Text {
+  found("{roles}\nfunc run() \{ c := &C\{n: 1}; var v any = c; {body} }")
+}
+
+test "an assertion or a type switch gives back the same value" {
+  expect found_through_interface(
+    each(
+      `v.(*C).Put()`,
+      `v.(Alias).m[0] = 1`,
+      `v.(Putter).Put()`,
+      `v.(Initer).(Putter).(*C).Put()`,
+      `var p, ok = v.(Putter); if ok { p.Put() }`,
+      `if p, _ := v.(Putter); p != nil { p.Put() }`,
+      `switch d := v.(type) { case Closer: case *C: d.Put() }`,
+      `switch d := v.(type) { case Putter: func() { d.Put() }() }`,
+      `switch d := v.(type) { case *C, *Outer: d.(Putter).Put() }`,
+      `switch d := v.(type) { case nil: default: d.(Putter).Put() }`,
+      `v = *c; d := v.(C); d.Init(); v.(C).m[0] = 1`,
+      `v = c.m; v.(map[int]int)[0] = 1`,
+      `v.(*C).Resize(); c.Put()`,
+    )
+  ) == "C.m"
+
+  expect found_in(`var v any = C{}.n; _ = 1 / v.(int)`) == "C.n"
+  expect found_in(`var v any = &Outer{}; v.(interface{ Put() }).Put()`) == "Outer.C.m"
+}
+
+test "a field that's filled in through an assertion isn't reported" {
+  fill = each(
+    `v.(*C).m = map[int]int{}`,
+    `if i, ok := v.(Initer); ok { i.Init() }`,
+    `switch d := v.(type) { case Closer: case Initer: d.Init() }`,
+    `v = &c.m; *v.(*map[int]int) = map[int]int{}`,
+  )
+
+  expect found_through_interface("{fill}; c.Put()") == ""
+}
+
+test "a branch that the value's type can't take gives no report, and hides nothing" {
+  branch = each(
+    `if _, ok := v.(Closer); ok { # }`,
+    `if _, ok := v.(C); ok { # }`,
+    `if _, ok := v.(Putter); !ok { # }`,
+    `if _, ok := v.(interface{ Put() int }); ok { # }`,
+    `if _, ok := any(*c).(Putter); ok { # }`,
+    `if d, _ := v.(*Outer); d != nil { # }`,
+    `if c.Get() > 0 { v.(Closer).Close(); # }`,
+    `switch v.(type) { case nil, *Outer, int: # }`,
+    `switch v.(type) { case Putter: case *C: # }`,
+    `switch v.(type) { default: #; case *C: }`,
+  )
+
+  expect found_through_interface(branch.replace("#", "c.Put()")) == ""
+  expect found_through_interface(branch.replace("#", "c.Init()") + "; c.Put()") == "C.m"
+}
+
+test "a value that's handed over after an assertion is treated as if there were none" {
+  expect found("{worker}\nfunc run() \{ dep.Register(any(&W\{on: true}).(Runner)) }") == "W.hook"
+  expect found("{worker}\nfunc run() \{ dep.Every(any(&W\{on: true}).(*W).Run) }") == "W.hook"
+  expect found("{worker}\nfunc run() \{ dep.Check(any(&W\{on: true}).(*W)) }") == ""
+}

@@ -499,3 +499,20 @@ test "many comparisons in a row don't multiply the paths" {
     """
   expect learned(source) == ["D.M n"]
 }
+
+test "an interface field that's asserted is still required where it's called" {
+  expect required(
+    each(
+      `c.log.(error).Error()`,
+      `l, _ := any(c.log).(Logger); l.Log(x)`,
+      `switch l := c.log.(type) { case error: default: l.Log(x) }`,
+    )
+  ) == "log"
+
+  expect required(
+    each(
+      `if e, ok := c.log.(error); ok { e.Error() }`,
+      `switch e := c.log.(type) { case error: e.Error() }`,
+    )
+  ) == ""
+}
