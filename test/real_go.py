@@ -129,15 +129,35 @@ class Case:
             f"for i := 0; ; i++ {{ if !({is_filled}) {{ break }}; {use}; if i > 1 {{ break }} }}",
         ])
 
+    def asserted(self, x):
+        """Returns an expression for the same value as x, which may go through interfaces."""
+        t, i = f"*t{self.number}", f"i{self.number}"
+        return self.rng.choice(4 * [x] + [f"any({x}).({t})", f"{i}({x}).({t})", f"any({x}).({i}).({t})"])
+
+    def assertion(self, x, first, second):
+        """Returns a statement that runs just one of two blocks, by x's type."""
+        t, i = f"*t{self.number}", f"i{self.number}"
+        right = self.rng.choice([t, i, "interface{ ready() bool }", "any"])
+        wrong = self.rng.choice([t[1:], "runner", "*idle", "interface{ ready() int }"])
+        asked = self.rng.choice([right, wrong])
+        arms = [f"case {right}:\n{x} = any(v).({t})\n{first}", f"case {wrong}, nil:\n{second}"]
+        self.rng.shuffle(arms)
+        return self.rng.choice([
+            f"if _, ok := any({x}).({asked}); ok {{\n{first}\n}} else {{\n{second}\n}}",
+            f"switch any({x}).(type) {{\ncase {asked}:\n{first}\ndefault:\n{second}\n}}",
+            f"switch v := any({x}).(type) {{\n{arms[0]}\n{arms[1]}\n}}",
+        ])
+
     def statement(self, names, depth, helper):
         """`helper` is the one that's being written, which may only call later ones for certain."""
         rng, n = self.rng, self.number
         x, y = rng.choice(names), rng.choice(names)
-        use, fill = self.use.format(x), f"{x}.f = {self.filled}"
+        use, fill = self.use.format(self.asserted(x)), f"{self.asserted(x)}.f = {self.filled}"
         callee = rng.randrange(HELPERS)
         call = rng.choice([
             f"{x}.h{callee}({y})",
             f"i{n}({x}).h{callee}({y})",
+            f"any({x}).(i{n}).h{callee}({self.asserted(y)})",
             f"{{ m := {x}.h{callee}; m({y}) }}",
             f"{x} = {y}.h{callee}({x})",
         ])
@@ -149,6 +169,8 @@ class Case:
             f"{x} = {y}",
             f"{{ v := *{y}; {x} = &v }}",
             f"{x}.fillCopy()",
+            f"{{ v := any(*{y}).(t{n}); {x} = &v }}",
+            f"{x}.f, _ = any({y}.f).({self.type})",
             f"if {x}.f != {self.empty} {{ {use} }}",
             f"if {x}.f == {self.empty} {{ {fill} }}",
             f"if {x}.ready() {{ {use} }}",
@@ -164,6 +186,7 @@ class Case:
                 f"for flip() {{\n{first}\nif flip() {{ break }}\n{second}\n}}",
                 f"switch {{\ncase flip():\n{first}\nfallthrough\ncase flip():\n{second}\n}}",
                 f"{{ c := {x}; func() *t{n} {{ a := c; _ = a\n{self.block(['a'], 0, helper)}\nreturn a }}() }}",
+                self.assertion(x, first, second),
             ]
         return rng.choice(choices)
 
