@@ -14,6 +14,7 @@ None.
 6. My code is only read. It's never changed or run.
 7. A check that doesn't keep an empty field from a use never hides that use, in the same method or
    in a later one.
+8. Passing my value through an interface and asserting it back changes nothing about what I'm told.
 
 ## Other rules
 - Calling a method of a nil interface field is a fault. Following a nil pointer isn't, and neither
@@ -24,6 +25,9 @@ None.
 - A loop such as `for i := 0; i < c.n; i++` is known not to run while `n` is empty, so what follows
   it counts whatever its body does.
 - A variable holds a comparison's answer if it's known to differ between the two ways.
+- A branch or an arm that my value's type can't take gives no report for it, and neither does the
+  code after an `x.(T)` that's sure to panic. Asserting a nil interface field isn't a fault by
+  itself, but calling what comes back is.
 - A literal, `new(T)`, `var x T` and a named result all build a struct. Writing `nil` or `0` for a
   field is the same as leaving it out, but a field that's given a variable counts as filled in.
 - The `T{}` in `return T{}, err` or `return T{}, false` isn't a construction site.

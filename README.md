@@ -5,7 +5,8 @@ places that build the struct without them.
 
 A field is required where it's a map that's written to, a function or interface that's called, or an
 integer that's divided by, and nothing has checked it or filled it in first. Each new value is
-followed through assignments, helpers and its constructor's callers to the first such use.
+followed through assignments, interfaces, type assertions, helpers and its constructor's callers to
+the first such use.
 
 ## Running it
 Building needs Stet, Go 1.23 or later and a C compiler. Keep the files in out/ together.

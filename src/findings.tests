@@ -347,7 +347,7 @@ const roles = `
 
 // The body has c, which was built without m, and v, which holds c.
 fn found_through_interface(body: Str) -> Text {
-  found("{roles}\nfunc run() \{ c := &C\{n: 1}; var v any = c; {body} }")
+  found("{roles}\nfunc run() \{ c := &C\{n: 1}; var v any = c; _ = v; {body} }")
 }
 
 test "an assertion or a type switch gives back the same value" {

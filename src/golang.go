@@ -6,6 +6,7 @@ import (
 	"go/constant"
 	"go/token"
 	"go/types"
+	"maps"
 	"slices"
 	"strings"
 
@@ -67,6 +68,8 @@ type translator struct {
 	fields      numbering[*types.Var]
 	constants   numbering[string]
 	structs     numbering[types.Type]
+	types       frontend.TypeSet
+	targets     numbering[int] // the types that assertions ask for
 	methodLists map[conversion]int
 	functions   map[*types.Func]int // Only those with a body in the checked code.
 }
@@ -75,11 +78,12 @@ func translate(code *frontend.Code) Program {
 	t := &translator{
 		Code:        code,
 		survey:      frontend.NewSurvey(code),
-		program:     Program{TypeErrors: mapped(code.TypeErrors, validText)},
+		program:     Program{TypeErrors: mapped(code.TypeErrors, validText), HeldTypes: map[int]int{}},
 		files:       numbering[string]{},
 		fields:      numbering[*types.Var]{nil: payload},
 		constants:   numbering[string]{"": 0},
 		structs:     numbering[types.Type]{},
+		targets:     numbering[int]{},
 		functions:   map[*types.Func]int{},
 		methodLists: map[conversion]int{},
 	}
@@ -103,6 +107,7 @@ func translate(code *frontend.Code) Program {
 	}
 	t.translateGlobals()
 	t.listStructMethods()
+	t.describeTargets()
 	t.describeFields()
 	return t.program
 }
@@ -576,9 +581,8 @@ func (b *builder) values(e ast.Expr, count int) []*Place {
 		b.evaluate(e.Index)
 		values = []*Place{b.lookUp(source), b.lookUp(source)}
 	case *ast.TypeAssertExpr:
-		source := b.value(e.X)
-		values = []*Place{nil, b.lookUp(source)}
-		b.release(nil, source)
+		result, ok := b.assert(b.value(e.X), b.TypeOf(e.Type), count > 1)
+		values = []*Place{result, ok}
 	default:
 		b.evaluate(e)
 	}
@@ -825,9 +829,8 @@ func (t *translator) adapter(from types.Type, path []int, method *types.Func) in
 // Interfaces
 
 type conversion struct {
-	from      types.Type
-	isPointer bool
-	to        *types.Interface
+	from int
+	to   *types.Interface
 }
 
 // converted returns the value as it's held by a variable of type to.
@@ -835,10 +838,7 @@ func (b *builder) converted(value *Place, from, to types.Type) *Place {
 	if !frontend.IsInterface(to) || types.IsInterface(from) || !frontend.IsValid(from) || from == types.Typ[types.UntypedNil] {
 		return value
 	}
-	if frontend.Is[*types.Basic](from) {
-		return b.scalar(ScalarNonzero{})
-	}
-	return b.bind(b.implementation(from, to.Underlying().(*types.Interface)), value)
+	return b.bind(b.implementation(types.Default(from), to.Underlying().(*types.Interface)), value)
 }
 
 func (b *builder) valueAs(e ast.Expr, to types.Type) *Place {
@@ -847,8 +847,7 @@ func (b *builder) valueAs(e ast.Expr, to types.Type) *Place {
 
 // implementation lists the translated methods by which from implements to.
 func (t *translator) implementation(from types.Type, to *types.Interface) int {
-	owner, isPointer := frontend.Pointee(from)
-	key := conversion{frontend.Origin(owner), isPointer, to}
+	key := conversion{t.types.Number(from), to}
 	if list, isKnown := t.methodLists[key]; isKnown {
 		return list
 	}
@@ -860,6 +859,7 @@ func (t *translator) implementation(from types.Type, to *types.Interface) int {
 		}
 	}
 	t.methodLists[key] = t.methodList(methods...)
+	t.program.HeldTypes[t.methodLists[key]] = key.from
 	return t.methodLists[key]
 }
 
@@ -868,6 +868,51 @@ func (t *translator) withMethod(methods []Method, from types.Type, path []int, m
 		return methods
 	}
 	return append(methods, Method{Name: method.Name(), Function: t.adapter(from, path, method), IsBound: true})
+}
+
+// assert translates value.(target). Unless ok is asked for, a value that doesn't pass ends the path.
+func (b *builder) assert(value *Place, target types.Type, isOkAsked bool) (result, ok *Place) {
+	if value == nil {
+		return nil, nil
+	}
+	result, ok = b.temporary(), b.temporary()
+	index, _ := b.targets.of(b.types.Number(target))
+	b.emit(InstructionAssert{Value: Assertion{
+		To: result.Variable, Ok: ok.Variable, From: *value, Target: index, IsOkAsked: isOkAsked,
+	}})
+	if !isOkAsked {
+		b.assume(ok, TestFilled{})
+	}
+	return result, ok
+}
+
+// describeTargets has to wait until every type that's put in an interface is known.
+func (t *translator) describeTargets() {
+	heldTypes := slices.Compact(slices.Sorted(maps.Values(t.program.HeldTypes)))
+	t.program.Targets = make([]Target, len(t.targets))
+	for _, number := range slices.Sorted(maps.Keys(t.targets)) {
+		target, described := t.types.All[number], &t.program.Targets[t.targets[number]]
+		described.Hazard = hazardOf(target.Type)
+		if frontend.IsValid(target.Underlying()) && frontend.IsInterface(target.Type) == types.IsInterface(target.Type) {
+			described.Matches = t.matches(heldTypes, target)
+		}
+	}
+}
+
+func (t *translator) matches(heldTypes []int, target frontend.NumberedType) *map[int]Match {
+	matches := map[int]Match{}
+	for _, number := range heldTypes {
+		held := t.types.All[number]
+		if may, must := held.Passes(target); may {
+			match := Match{IsCertain: must}
+			if frontend.IsInterface(target.Type) {
+				list := t.implementation(held.Type, target.Underlying().(*types.Interface))
+				match.Methods = &list
+			}
+			matches[number] = match
+		}
+	}
+	return &matches
 }
 
 // Calls
@@ -1335,7 +1380,8 @@ func (b *builder) rangeStatement(s *ast.RangeStmt) {
 }
 
 // cases translates a switch's clauses. match jumps to yes or no for one item of a clause's list.
-func (b *builder) cases(clauses []ast.Stmt, match func(item ast.Expr, yes, no *block)) {
+// The subject is a type switch's.
+func (b *builder) cases(clauses []ast.Stmt, subject *Place, match func(item ast.Expr, yes, no *block)) {
 	bodies := mapped(clauses, func(ast.Stmt) *block { return &block{} })
 	otherwise := b.nearest.breakTo
 	for i, clause := range clauses {
@@ -1354,7 +1400,11 @@ func (b *builder) cases(clauses []ast.Stmt, match func(item ast.Expr, yes, no *b
 	for i, clause := range clauses {
 		b.begin(bodies[i])
 		if variable, _ := b.Info.Implicits[clause].(*types.Var); variable != nil {
-			b.declare(variable, nil)
+			value := subject
+			if list := clause.(*ast.CaseClause).List; len(list) == 1 && !b.IsEmpty(list[0]) {
+				value, _ = b.assert(subject, variable.Type(), true)
+			}
+			b.declare(variable, value)
 		}
 		b.nearest.nextCase = bodies[i+1]
 		b.statements(clause.(*ast.CaseClause).Body)
@@ -1365,11 +1415,11 @@ func (b *builder) cases(clauses []ast.Stmt, match func(item ast.Expr, yes, no *b
 func (b *builder) switchStatement(s *ast.SwitchStmt) {
 	b.statement(s.Init)
 	if s.Tag == nil || b.IsConstant(s.Tag) && b.Info.Types[s.Tag].Value.ExactString() == "true" {
-		b.cases(s.Body.List, b.condition)
+		b.cases(s.Body.List, nil, b.condition)
 		return
 	}
 	tag := b.operand(s.Tag)
-	b.cases(s.Body.List, func(item ast.Expr, yes, no *block) {
+	b.cases(s.Body.List, nil, func(item ast.Expr, yes, no *block) {
 		b.comparison(tag, b.TypeOf(s.Tag), token.EQL, item, yes, no)
 	})
 }
@@ -1384,13 +1434,16 @@ func (b *builder) typeSwitch(s *ast.TypeSwitchStmt) {
 		assertion = guard.X
 	}
 	subject := b.value(assertion.(*ast.TypeAssertExpr).X)
-	b.release(nil, subject)
-	b.cases(s.Body.List, func(item ast.Expr, yes, no *block) {
+	b.cases(s.Body.List, subject, func(item ast.Expr, yes, no *block) {
 		if b.IsEmpty(item) {
 			b.branch(subject, TestEmpty{}, yes, TestFilled{}, no)
-		} else {
-			b.branch(subject, TestFilled{}, yes, nil, no)
+			return
 		}
+		filled := &block{}
+		b.branch(subject, TestFilled{}, filled, TestEmpty{}, no)
+		b.begin(filled)
+		_, ok := b.assert(subject, b.TypeOf(item), true)
+		b.branch(ok, TestFilled{}, yes, TestEmpty{}, no)
 	})
 }
 

@@ -19,6 +19,9 @@ pub fn Guarded.apply(edit self, instruction: Instruction) {
     :point(to, _) | :allocate(to) | :scale(to, _) | :look_up(to, _) | :build(to, _) => {
       @overwrite(Place { variable: to }, is_filled: false)
     }
+    :assert(assertion) => for variable in [assertion.to, assertion.ok] {
+      @overwrite(Place { variable }, is_filled: false)
+    }
     :assume(place, :filled | :equals(_)) => @places.push_unique(place)
     :assume(_, _) | :release(_, _) | :need(_, _) => {}
   }

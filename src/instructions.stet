@@ -1,8 +1,9 @@
 // What each instruction does to what's known.
 import ./answers
+import ./assertions { Asserted }
 import ./escapes { Handover }
 import ./memory { Address, Memory, Part, Value, single }
-import ./program { Instruction, Place, Position, Program, Scalar }
+import ./program { Assertion, Instruction, Place, Position, Program, Scalar }
 
 type Outcome = continued | ended | fault(operation: Size)
 
@@ -46,6 +47,22 @@ fn store(edit memory: Memory, address: Address, parts: [Part]) {
   // Emptying a field that's already missing doesn't take the blame off its site.
   if parts == single(:zero) and memory.value_at(address) == :missing { return }
   memory.write(address, parts)
+}
+
+fn assert(program: Program, edit memory: Memory, assertion: Assertion) {
+  value = memory.value_of(assertion.from)
+  target = program.targets[assertion.target]
+  known = assertions.asserted(program, memory, assertion.from, target)
+  if known is none {
+    escapes.forget(program, edit memory, memory.read(assertion.from))
+  }
+
+  outcome = known else Asserted { result: single(derived(value)), ok: derived(value) }
+  memory.write(Address { root: assertion.to }, outcome.result)
+
+  // Asserting an empty interface isn't one of the faults, so the path goes on to one that is.
+  is_let_off = not assertion.is_ok_asked and value is some(:missing | :zero | :decided(_))
+  memory.write(Address { root: assertion.ok }, single(if is_let_off { none } else { outcome.ok }))
 }
 
 fn run(
@@ -92,6 +109,7 @@ fn run(
       release(program, edit memory, edit handovers, memory.read(place), handed_at)
     :need(place, operation) => if memory.value_of(place) == :missing { return :fault(operation) }
     :assume(place, test) => if not memory.assume(place, test) { return :ended }
+    :assert(assertion) => assert(program, edit memory, assertion)
   }
 
   :continued

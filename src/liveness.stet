@@ -18,6 +18,11 @@ fn step_back(edit live: Set<Variable>, instruction: Instruction) {
       live.swap_remove(to)
       live.add(from.variable)
     }
+    :assert(assertion) => {
+      live.swap_remove(assertion.to)
+      live.swap_remove(assertion.ok)
+      live.add(assertion.from.variable)
+    }
     :need(place, _) | :assume(place, _) | :release(place, _) => live.add(place.variable)
   }
 }

@@ -31,6 +31,16 @@ pub table Hazard | failure: Str {
 
 pub data Operation { hazard: Hazard, position: Position, source: Text }
 
+// What an assertion gives back for a type that passes it. That's the payload itself, unless it asks
+// for an interface, which has these `methods`. With type parameters it may not be certain to pass.
+pub data Match { methods: Size?, is_certain: Bool }
+
+// A type that an assertion asks for. `matches` has each held type that passes, if that's known.
+pub data Target { matches: Map<Size, Match>?, hazard: Hazard? }
+
+// to, ok := from.(target). Unless the source asks for `ok`, an assume of it follows.
+pub data Assertion { to: Variable, ok: Variable, from: Place, target: Size, is_ok_asked: Bool }
+
 // If a value goes out of sight at `handed_at`, whoever gets it may call its methods.
 pub type Instruction =
   | assign(to: Place, from: Place, handed_at: Position?)
@@ -43,6 +53,7 @@ pub type Instruction =
   | release(place: Place, handed_at: Position?)  // Code that isn't followed can now reach it.
   | need(place: Place, operation: Size)
   | assume(place: Place, test: Test)
+  | assert(Assertion)
 
 // A method is looked up in the first argument.
 pub type Callee = function(Size) | method(name: Text) | unknown
@@ -112,6 +123,8 @@ pub data Program {
   functions: List<Function>,
   structs: List<Struct>,
   method_lists: List<List<Method>>,
+  held_types: Map<Size, Size>,  // For an interface's method list, the number of its payload's type.
+  targets: List<Target>,
   sites: List<Site>,
   written_fields: Set<FieldId>,   // Code that's given a struct may write these.
   exported_fields: Set<FieldId>,  // Reflection may write these.

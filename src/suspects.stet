@@ -9,6 +9,7 @@ import ./program {
 type Holder =
   | field(FieldId)
   | variable(function: Size, variable: Variable)
+  | held(held_type: Size)  // by an interface
   | pointed_to
   | argument(method: Text, index: Size)
   | result(method: Text, index: Size)
@@ -21,7 +22,15 @@ fn holder_of(function: Size, place: Place) -> Holder {
   }
 }
 
-type Flows { sources: Map<Holder, List<Holder>> = Map(), needed: List<(Holder, Hazard)> = [] }
+fn payload_holder(program: Program, method_list: Size) -> Holder {
+  :held(program.held_types.get(method_list) else return :field(payload))
+}
+
+type Flows {
+  sources: Map<Holder, List<Holder>> = Map(),
+  needed: List<(Holder, Hazard)> = [],
+  bound_to: Holder = :field(payload),  // A payload is always assigned right after its methods.
+}
 
 fn Flows.add(edit self, to: Holder, take from: Holder) { @sources.get_or_insert(to, []).push(from) }
 
@@ -34,11 +43,24 @@ fn Flows.add_instruction(
 ) {
   match instruction {
     :assign(_, from, _) | :scale(_, from) | :need(from, _) if guarded.has(from) => {}
+    :set(_, :methods(list)) => @bound_to = payload_holder(program, list)
+    :assign(to, from, _) if to.steps == [:field(payload)] =>
+      @add(@bound_to, holder_of(function, from))
     :assign(to, from, _) => @add(holder_of(function, to), holder_of(function, from))
     :scale(to, from) => @add(:variable(function, to), holder_of(function, from))
     :point(_, at) => {
       @add(:pointed_to, holder_of(function, at))
       @add(holder_of(function, at), :pointed_to)
+    }
+    :assert(assertion) => {
+      to: Holder = :variable(function, assertion.to)
+      target = program.targets[assertion.target]
+      if target.hazard == :call { @add(to, holder_of(function, assertion.from)) }
+      if target.hazard is not none and target.matches is some(matches) {
+        for held_type, found in matches {
+          if found.methods is none { @add(to, :held(held_type)) }
+        }
+      }
     }
     :need(place, operation) => {
       @needed.push((holder_of(function, place), program.operations[operation].hazard))
@@ -69,11 +91,16 @@ fn Flows.add_call(edit self, program: Program, caller: Size, call: Call, guarded
   }
 }
 
-fn Flows.add_method(edit self, program: Program, method: Method) {
+fn Flows.add_method(edit self, program: Program, list: Size, method: Method) {
   function = program.functions[method.function]
   for parameter in 0..function.parameter_count {
     index = if method.is_bound { parameter } else { parameter + 1 }
-    from: Holder = if index == 0 { :field(payload) } else { :argument(method.name, index) }
+    from: Holder = if index == 0 {
+      payload_holder(program, list)
+    } else {
+      :argument(method.name, index)
+    }
+
     @add(:variable(method.function, parameter), from)
   }
 
@@ -99,8 +126,8 @@ pub fn Suspects.new(program: Program, live: [List<List<Variable>>]) -> Suspects 
     }
   }
 
-  for methods in program.method_lists {
-    for method in methods { flows.add_method(program, method) }
+  for list, methods in program.method_lists {
+    for method in methods { flows.add_method(program, list, method) }
   }
 
   var unexplored = take flows.needed, reached = Set<(Holder, Hazard)>()

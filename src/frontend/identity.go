@@ -1,0 +1,102 @@
+package frontend
+
+import (
+	"go/types"
+	"reflect"
+	"slices"
+)
+
+// TypeSet gives identical types the same number, however they're spelled.
+type TypeSet struct {
+	All      []NumberedType
+	byFamily map[family][]int
+}
+
+type NumberedType struct {
+	types.Type
+	family    family
+	isGeneric bool
+}
+
+// Only types of one family can be identical, whatever their type parameters stand for.
+type family struct {
+	name      *types.TypeName
+	kind      reflect.Type
+	isPointer bool
+}
+
+func familyOf(t types.Type) family {
+	t = types.Unalias(t)
+	pointer, isPointer := t.(*types.Pointer)
+	if isPointer {
+		t = types.Unalias(pointer.Elem())
+	}
+	if named, isNamed := t.(*types.Named); isNamed {
+		return family{name: named.Obj(), isPointer: isPointer}
+	}
+	return family{kind: reflect.TypeOf(t), isPointer: isPointer}
+}
+
+func (s *TypeSet) Number(t types.Type) int {
+	key := familyOf(t)
+	for _, number := range s.byFamily[key] {
+		if types.Identical(s.All[number].Type, t) {
+			return number
+		}
+	}
+	if s.byFamily == nil {
+		s.byFamily = map[family][]int{}
+	}
+	s.byFamily[key] = append(s.byFamily[key], len(s.All))
+	s.All = append(s.All, NumberedType{t, key, isGeneric(t)})
+	return len(s.All) - 1
+}
+
+// Passes says whether an interface that holds this type passes an assertion to the target. That may
+// depend on what a type parameter stands for.
+func (held NumberedType) Passes(target NumberedType) (may, must bool) {
+	isOpen := held.isGeneric || target.isGeneric
+	if !IsInterface(target.Type) {
+		must = held.Type == target.Type
+		return must || isOpen && held.family == target.family, must
+	}
+	wanted := target.Underlying().(*types.Interface)
+	if must = types.Implements(held.Type, wanted); must || !isOpen {
+		return must, must
+	}
+	for i := range wanted.NumMethods() {
+		method, _, _ := types.LookupFieldOrMethod(held.Type, false, wanted.Method(i).Pkg(), wanted.Method(i).Name())
+		if method == nil || !isGeneric(method.Type()) && !isGeneric(wanted.Method(i).Type()) && !types.Identical(method.Type(), wanted.Method(i).Type()) {
+			return false, false
+		}
+	}
+	return true, false
+}
+
+// isGeneric says whether t is written with a type parameter.
+func isGeneric(t types.Type) bool {
+	var parts []types.Type
+	switch t := types.Unalias(t).(type) {
+	case *types.TypeParam:
+		return true
+	case *types.Named:
+		for i := range t.TypeArgs().Len() {
+			parts = append(parts, t.TypeArgs().At(i))
+		}
+	case *types.Signature:
+		parts = slices.Concat(TypesIn(t.Params()), TypesIn(t.Results()))
+	case *types.Struct:
+		for i := range t.NumFields() {
+			parts = append(parts, t.Field(i).Type())
+		}
+	case *types.Interface:
+		for i := range t.NumMethods() {
+			parts = append(parts, t.Method(i).Type())
+		}
+	case *types.Map:
+		parts = []types.Type{t.Key(), t.Elem()}
+	case interface{ Elem() types.Type }:
+		parts = []types.Type{t.Elem()}
+	}
+	return slices.ContainsFunc(parts, isGeneric)
+}
