@@ -43,6 +43,9 @@ left out.
   struct. Once the code goes on with the field empty whichever way it went, uses count again, after
   a loop and in the caller too. A branch is taken to fill the field in if it passes the value to
   code out of sight that could, or if it alone returns a new pointer to it and the field has a setter.
+- In generic code, an assertion may not be followed if a type parameter stands for a number, a map, a
+  function, several interfaces or another type parameter, or is a generic type's own. The value then
+  counts as out of sight.
 - If a value has too many paths to follow, as a node of a syntax tree can, it prints a note on
   standard error. That doesn't change the exit code.
 

@@ -407,3 +407,45 @@ test "a value that's handed over after an assertion is treated as if there were 
   expect found("{worker}\nfunc run() \{ dep.Every(any(&W\{on: true}).(*W).Run) }") == "W.hook"
   expect found("{worker}\nfunc run() \{ dep.Check(any(&W\{on: true}).(*W)) }") == ""
 }
+
+test "an assertion tells a generic type's instances apart" {
+  source = `
+    type Box[T any] struct { m map[int]T }
+    func (b *Box[T]) Put(item T) { b.m[0] = item }
+    func (b *Box[T]) Boxed() any { return b }
+    func put[T any](v any, item T) { if b, ok := v.(*Box[T]); ok { b.Put(item) } }
+    `
+  (body, expected) = each(
+    (`if b, ok := v.(*Box[int]); ok { b.Put(1) }`, "Box.m"),
+    (`if b, ok := v.(*Box[bool]); ok { b.Put(true) }`, ""),
+    (`if b, ok := v.(interface{ Put(bool) }); ok { b.Put(true) }`, ""),
+    (`v.(*Box[int]).Boxed().(interface{ Put(int) }).Put(1)`, "Box.m"),
+    (`put(v, 1)`, "Box.m"),
+  )
+
+  expect found("{source}\nfunc run() \{ var v any = &Box[int]\{}; {body} }") == expected
+}
+
+test "an assertion is followed from a type parameter, and to one" {
+  source = `
+    type Event struct { done func() }
+    func put[T any](v T) { if p, ok := any(v).(Putter); ok { p.Put() } }
+    func fill[T any](v T) { if i, ok := any(v).(Initer); ok { i.Init() } }
+    func finish[T any](v T) { switch e := any(v).(type) { case Event: e.done(); case *Event: } }
+    func as[T any](v any) (T, bool) { t, ok := v.(T); return t, ok }
+    func must[T any](v any) T { return v.(T) }
+    `
+  (body, expected) = each(
+    (`put(&C{})`, "C.m"),
+    (`put(C{}); put(&Event{})`, ""),
+    (`c := &C{}; fill(c); put(c)`, ""),
+    (`c := &C{}; finish(c); c.Put()`, "C.m"),
+    (`finish(Event{}); finish(&Event{})`, "Event.done"),
+    (`must[*C](&C{}).Put(); must[*Event](nil)`, "C.m"),
+    (`if p, ok := as[Putter](&C{}); ok { p.Put() }`, "C.m"),
+    (`c := &C{}; if _, ok := as[Closer](c); ok { c.Put() }`, ""),
+    (`c := &C{}; must[Initer](c).Init(); must[*C](c).Put()`, ""),
+  )
+
+  expect found("{roles}\n{source}\nfunc run() \{ {body} }") == expected
+}

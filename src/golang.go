@@ -2,6 +2,7 @@
 package main
 
 import (
+	"cmp"
 	"go/ast"
 	"go/constant"
 	"go/token"
@@ -888,31 +889,66 @@ func (b *builder) assert(value *Place, target types.Type, isOkAsked bool) (resul
 
 // describeTargets has to wait until every type that's put in an interface is known.
 func (t *translator) describeTargets() {
-	heldTypes := slices.Compact(slices.Sorted(maps.Values(t.program.HeldTypes)))
+	byParameter, arguments := t.TypeArguments()
+	t.describeBareStructs(arguments)
+	heldTypes := slices.Collect(maps.Values(t.program.HeldTypes))
+	heldTypes = slices.AppendSeq(heldTypes, maps.Values(t.program.BareStructs))
+	heldTypes = slices.AppendSeq(heldTypes, maps.Values(t.program.BarePointers))
+	slices.Sort(heldTypes)
+	heldTypes = slices.Compact(heldTypes)
 	t.program.Targets = make([]Target, len(t.targets))
 	for _, number := range slices.Sorted(maps.Keys(t.targets)) {
-		target, described := t.types.All[number], &t.program.Targets[t.targets[number]]
-		described.Hazard = hazardOf(target.Type)
-		if frontend.IsValid(target.Underlying()) && frontend.IsInterface(target.Type) == types.IsInterface(target.Type) {
-			described.Matches = t.matches(heldTypes, target)
+		if meanings := byParameter.Meanings(t.types.All[number].Type); meanings != nil {
+			t.program.Targets[t.targets[number]] = t.target(heldTypes, mapped(meanings, t.types.Number))
 		}
 	}
 }
 
-func (t *translator) matches(heldTypes []int, target frontend.NumberedType) *map[int]Match {
-	matches := map[int]Match{}
-	for _, number := range heldTypes {
-		held := t.types.All[number]
-		if may, must := held.Passes(target); may {
-			match := Match{IsCertain: must}
-			if frontend.IsInterface(target.Type) {
-				list := t.implementation(held.Type, target.Underlying().(*types.Interface))
-				match.Methods = &list
+// describeBareStructs leaves out a field that's shared by two of the type arguments.
+func (t *translator) describeBareStructs(arguments []types.Type) {
+	const shared = -1
+	t.program.BareStructs, t.program.BarePointers = map[int]int{}, map[int]int{}
+	for _, argument := range arguments {
+		owner, isPointer := frontend.Pointee(argument)
+		fields, isStruct := owner.Underlying().(*types.Struct)
+		byField := t.program.BareStructs
+		if isPointer {
+			byField = t.program.BarePointers
+		}
+		for i := 0; isStruct && i < fields.NumFields(); i++ {
+			id, number := t.fieldID(fields.Field(i)), t.types.Number(argument)
+			if earlier, isKnown := byField[id]; isKnown && earlier != number {
+				number = shared
 			}
-			matches[number] = match
+			byField[id] = number
 		}
 	}
-	return &matches
+	for _, byField := range []map[int]int{t.program.BareStructs, t.program.BarePointers} {
+		maps.DeleteFunc(byField, func(_, number int) bool { return number == shared })
+	}
+}
+
+// target describes an asserted type that may stand for any of these.
+func (t *translator) target(heldTypes, meanings []int) Target {
+	slices.Sort(meanings)
+	meanings = slices.Compact(meanings)
+	target := Target{Matches: &map[int]Match{}}
+	for _, meaning := range meanings {
+		asked := t.types.All[meaning]
+		target.Hazard = cmp.Or(target.Hazard, hazardOf(asked.Type))
+		for _, number := range heldTypes {
+			held := t.types.All[number]
+			if may, must := held.Passes(asked); may {
+				match := Match{IsCertain: must && len(meanings) == 1}
+				if frontend.IsInterface(asked.Type) {
+					list := t.implementation(held.Type, asked.Underlying().(*types.Interface))
+					match.Methods = &list
+				}
+				(*target.Matches)[number] = match
+			}
+		}
+	}
+	return target
 }
 
 // Calls

@@ -124,6 +124,9 @@ pub data Program {
   structs: List<Struct>,
   method_lists: List<List<Method>>,
   held_types: Map<Size, Size>,  // For an interface's method list, the number of its payload's type.
+  // A type parameter's value is put in an interface as it is, so only a field can tell its type.
+  bare_structs: Map<FieldId, Size>,
+  bare_pointers: Map<FieldId, Size>,
   targets: List<Target>,
   sites: List<Site>,
   written_fields: Set<FieldId>,   // Code that's given a struct may write these.
