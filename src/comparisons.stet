@@ -66,6 +66,9 @@ fn without_unshared(program: Program, own: Memory, other: Memory) -> Memory {
 }
 
 fn joined_value(a: Value?, b: Value?) -> Value? {
+  // A place is still missing just if it's missing both ways.
+  claim (result == :missing) == (a == :missing and b == :missing)
+
   if a == b { a } else { answers.of_both_ways(a, b) }
 }
 
