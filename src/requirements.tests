@@ -494,8 +494,8 @@ test "many comparisons in a row don't multiply the paths" {
   steps = List.filled_by(40, at => step.replace("#", "{at}")).join("\n")
   source = """
     type D struct \{ n, {fields} int }
-    func (d *D) check(x int) \{ {steps} }
-    func (d *D) M(x int)     \{ d.check(x); x /= d.n }
+    func check(d *D, x int) \{ {steps} }
+    func (d *D) M(x int)    \{ check(d, x); x /= d.n }
     """
   expect learned(source) == ["D.M n"]
 }
@@ -515,4 +515,24 @@ test "an interface field that's asserted is still required where it's called" {
       `switch e := c.log.(type) { case error: e.Error() }`,
     )
   ) == ""
+}
+
+test "ways that multiply all the same are followed only so far, which is said" {
+  fields = List.filled_by(40, at => "v{at}").join(", ")
+  steps = List.filled_by(40, at => "if d.v{at} && x > d.n \{ return }").join("\n")
+  source = """
+    type D struct \{ n int; {fields} bool }
+    func (d *D) M(x int) \{ {steps}; if x < d.n \{ x /= d.n } }
+    """
+  expect learn(Code.new(samples.translated(source))).map(each => each.verdict) == [:unfinished]
+}
+
+test "a comparison that's mixed with other conditions hides nothing either" {
+  body = each(
+    `if x < c.n && c.on { println() }; if c.on { x /= c.n }`,
+    `ok := x < c.n; if y < c.n { if ok { println() } }; x /= c.n`,
+    `if x < c.n { if c.on && y < c.n { println() } else { y++ } }; if c.on { x /= c.n }`,
+  )
+
+  expect required_with_comparers(body) == ["C.M n"]
 }

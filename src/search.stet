@@ -75,7 +75,12 @@ const exact_runs = 8
 // search takes only this many at the start of any one block, and says if it had to leave some out.
 const max_shapes = 48
 
-// The same goes for the cells in all of its states. This many take a few seconds, and about 500 MB.
+// Each `if a && x < c.n { return }` doubles the ways that haven't met. Past this many at one block,
+// they're left out wherever the code around them has got there too.
+const max_ways = 48
+
+// The cells in all of a search's states are limited too. This many take a few seconds, and about
+// 500 MB.
 const max_cells = 5_000_000
 
 // One of the two ways out of a trusted comparison, which was made in the state `fork`. The objects
@@ -100,6 +105,8 @@ type Search {
   cell_count: Int = 0,
   state_of: Map<(Point, Size), Size> = Map(),  // by point and shape
   on_ways: Map<Point, List<Size>> = Map(),  // the states at each point that's on a way
+  way_counts: Map<(Size, Size), Int> = Map(),  // how many those are, by run and block
+  furthest: Map<Way, Size> = Map(),  // the last block that a way, or one inside it, has got to
   trusted_faults: Set<(Point, Size)> = Set(),  // by point and operation
   shapes_at: Map<(Size, Size, Bool), List<Size>> = Map(),  // by function, block and trust
   is_cut_short: Bool = false,
@@ -117,6 +124,8 @@ fn Search.schedule(edit self, index: Size) {
     (a, b) => a < b,
   )
 }
+
+fn Search.around(self, way: Way) -> Way? { @states[way.fork].at.way }
 
 fn Search.is_trusted(self, at: Point) -> Bool {
   at.way is not none or @runs[at.run].mode is not :plain
@@ -141,6 +150,16 @@ fn Search.shaped_at(self, code: Code, at: Point, take memory: Memory) -> Shaped 
   )
 }
 
+fn Search.note_on_way(edit self, at: Point, index: Size) {
+  @on_ways.get_or_insert(at, []).push(index)
+  @way_counts.increment((at.run, at.block))
+  var inner = at.way
+  while inner is some(way) and (@furthest.get(way) else 0) < at.block {
+    @furthest[way] = at.block
+    inner = @around(way)
+  }
+}
+
 fn Search.arrive(edit self, code: Code, at: Point, take memory: Memory) {
   arrival = @shaped_at(code, at, memory)
 
@@ -160,7 +179,7 @@ fn Search.arrive(edit self, code: Code, at: Point, take memory: Memory) {
     @cell_count += arrival.memory.cells.size
     @states.push(State { at, memory: arrival.memory })
     if at.way is not none {
-      @on_ways.get_or_insert(at, []).push(index)
+      @note_on_way(at, index)
     } else if at.block == code.program.functions[@runs[at.run].function].exit() {
       @runs[at.run].exits.push(index)
     }
@@ -215,7 +234,7 @@ fn Search.note_fault(edit self, point: Point, take fault: Fault) {
   while at.way is some(way) {
     @trusted_faults.add((at, fault.operation))
     if not @trusted_faults.has((Point { ..at, way: way.other() }, fault.operation)) { return }
-    at.way = @states[way.fork].at.way
+    at.way = @around(way)
   }
 
   if not improves_on(fault, @runs[at.run].fault) { return }
@@ -309,31 +328,40 @@ fn Search.call(
   })
 }
 
-// Joins the state with those that came to its block the other way. Returns whether the code around
-// the comparison now stands for it, so that it needn't go on by itself.
-fn Search.meet(edit self, code: Code, index: Size, way: Way) -> Bool {
-  at = @states[index].at
-  outer = Point { ..at, way: @states[way.fork].at.way }
-  others = copy (@on_ways.get(Point { ..at, way: way.other() }) else [])
+// Joins the state with those that came to its block the other way. Returns what of it may still be
+// of use: a copy of the field that only this way has made, as in `x = c.n`, isn't.
+fn Search.meet(edit self, code: Code, index: Size, way: Way, others: [Size]) -> Memory {
   var own = copy @states[index].memory
   for other in others {
-    joined = comparisons.joined(code.program, @states[index].memory, @states[other].memory)
-    @arrive(code, outer, joined)
+    joined = comparisons.joined(code.program, own, @states[other].memory)
+    @arrive(code, Point { ..@states[index].at, way: @around(way) }, joined)
   }
 
-  // A copy of the field that only this way has made, as in `x = c.n`, is no reason to go on.
-  if not others.is_empty() {
-    related = others + [way.fork]
-    own.cells.retain(cell => {
-      cell.value is not :missing or related.any(state => @states[state].memory.cells.has(cell))
-    })
-  }
+  related = others + [way.fork]
+  own.cells.retain(cell => {
+    cell.value is not :missing
+      or others.is_empty()
+      or related.any(state => @states[state].memory.cells.has(cell))
+  })
 
-  // A way inside another needn't have met. Else each `if a && x < c.n { return }` would double
-  // them.
-  if others.is_empty() and outer.way is none { return false }
-  shape = @shape_numbers.get(@shaped_at(code, outer, own).shape) else return false
-  @state_of.has((outer, shape))
+  own
+}
+
+// Returns whether the code around the comparison stands for the state, so that it needn't go on.
+fn Search.rejoin(edit self, code: Code, index: Size, way: Way) -> Bool {
+  at = @states[index].at
+  outer = Point { ..at, way: @around(way) }
+  others = copy (@on_ways.get(Point { ..at, way: way.other() }) else [])
+  own = @shaped_at(code, outer, @meet(code, index, way, others))
+  shape = @shape_numbers.get(own.shape) else return false
+  known = @states[@state_of.get((outer, shape)) else return false].memory
+  if shapes.merged(known, own.memory).cells == known.cells { return true }
+
+  // It knows something of its own, which matters if it can still meet the other way further on.
+  if not others.is_empty() and @furthest.get(way.other()) == at.block { return true }
+  if (@way_counts.get((at.run, at.block)) else 0) <= max_ways { return false }
+  @is_cut_short = true
+  true
 }
 
 // A way doesn't go round a loop that its comparison is in. It's taken to leave the loop in the end.
@@ -373,7 +401,7 @@ fn Search.fork(edit self, code: Code, index: Size, block: Block, memory: Memory)
 fn Search.visit(edit self, code: Code, index: Size) {
   @states[index].is_pending = false
   at = @states[index].at
-  if at.way is some(way) and @meet(code, index, way) { return }
+  if at.way is some(way) and @rejoin(code, index, way) { return }
   function = code.program.functions[@runs[at.run].function]
   if at.block == function.exit() {
     if at.way is not none { return }
