@@ -55,13 +55,17 @@ These single steps of the analysis are proved, for every input:
 - An empty field takes only the branches that an empty value would, and a value that isn't known
   rules out no branch.
 - A step fails exactly when it's marked as needing a value, and that value is the missing field.
+- No step gives up a path, other than a branch.
 - Merging two paths neither makes up a missing field nor loses one that both have.
+- Joining a place's values from a comparison's two ways leaves it missing just if both are.
 
 Everything else is only tested: working out which place a name or a pointer leads to, the Go code
 that turns source into those steps (and so the rule that reading a map or appending is harmless),
-and the search through helpers, recursion and callers.
+what an assertion gives back, which code a comparison decides about, and the search through helpers,
+recursion and callers.
 test/real_go.py runs 2,000 random programs under Go itself, and expects a report for exactly the ones
-that crash.
+that crash. test/comparisons.py checks 2,000 random methods against a slow model of the rule for
+comparisons.
 
 The limits in package.stet are enforced as it runs. It can't write a file, start a program or use
 the network, and its Go half runs in a sandbox and is handed the source.
@@ -69,4 +73,5 @@ the network, and its Go half runs in a sandbox and is handed the source.
 ## The code
 src/sources.stet finds the files. src/frontend/ parses and type-checks them, and src/golang.go turns
 them into the small language of src/program.stet. src/search.stet follows one missing field through
-that, and src/requirements.stet and src/findings.stet say where it starts.
+that, and src/requirements.stet and src/findings.stet say where it starts. src/comparisons.stet and
+src/answers.stet have the rules for a trusted comparison, and src/assertions.stet those for types.

@@ -1,10 +1,11 @@
 #!/usr/bin/env python3
-"""Runs the built program on large code: many controllers, a wide struct and a deep call chain."""
+"""Runs the built program on large code: many controllers, a wide struct, a deep call chain, and
+long switches on a field and on a type."""
 import os
 import subprocess
 import time
 
-CONTROLLERS, FIELDS, DEPTH = 5000, 300, 2000
+CONTROLLERS, FIELDS, DEPTH, CASES = 5000, 300, 2000, 500
 
 
 def write(folder, lines):
@@ -43,7 +44,20 @@ write("deep", [
     "func run() { new(D).h0() }",
 ])
 
-for folder, expected in [("many", CONTROLLERS), ("wide", FIELDS), ("deep", 1)]:
+write("compared", [
+    "type S struct{ n int }",
+    "func run(x int) { s := &S{}; switch s.n {", *(f"case x + {n}: x++" for n in range(CASES)), "}",
+    "_ = x / s.n }",
+])
+
+write("asserted", [
+    *(f"type E{n} struct{{ done func() }}; func run{n}() {{ handle(&E{n}{{}}) }}" for n in range(CASES)),
+    "func handle(event any) { switch e := event.(type) {",
+    *(f"case *E{n}: e.done()" for n in range(CASES)), "}}",
+])
+
+sizes = {"many": CONTROLLERS, "wide": FIELDS, "deep": 1, "compared": 1, "asserted": CASES}
+for folder, expected in sizes.items():
     start = time.time()
     result = subprocess.run([os.environ["PROGRAM"], folder], capture_output=True, text=True)
     print(f"{folder}: {time.time() - start:.1f} s")
