@@ -42,10 +42,11 @@ left out.
   way of a variable or a helper's result, and for `==` and `!=` on an interface field or a whole
   struct. Once the code goes on with the field empty whichever way it went, uses count again, after
   a loop and in the caller too. A branch is taken to fill the field in if it passes the value to
-  code out of sight that could, or if it alone returns a new pointer to it and the field has a setter.
+  code out of sight that could, or if it alone returns a pointer to the value and the field is
+  exported or has a setter.
 - In generic code, an assertion may not be followed if a type parameter stands for a number, a map, a
-  function, several interfaces or another type parameter, or is a generic type's own. The value then
-  counts as out of sight.
+  function, several interfaces or another type parameter, or is a generic type's own, or if the
+  interface was made from a `*T`. The value then counts as out of sight.
 - If a value has too many paths to follow, as a node of a syntax tree can, it prints a note on
   standard error. That doesn't change the exit code.
 
@@ -55,7 +56,7 @@ These single steps of the analysis are proved, for every input:
 - An empty field takes only the branches that an empty value would, and a value that isn't known
   rules out no branch.
 - A step fails exactly when it's marked as needing a value, and that value is the missing field.
-- No step gives up a path, other than a branch.
+- No step gives up a path, unless it tests a value for a branch or an assertion.
 - Merging two paths neither makes up a missing field nor loses one that both have.
 - Joining a place's values from a comparison's two ways leaves it missing just if both are.
 

@@ -434,6 +434,8 @@ test "an assertion is followed from a type parameter, and to one" {
     func finish[T any](v T) { switch e := any(v).(type) { case Event: e.done(); case *Event: } }
     func as[T any](v any) (T, bool) { t, ok := v.(T); return t, ok }
     func must[T any](v any) T { return v.(T) }
+    func pointer[T any](v any) *T { return v.(*T) }
+    func check[T any](p *T) { _ = any(p).(Putter) }
     `
   (body, expected) = each(
     (`put(&C{})`, "C.m"),
@@ -442,6 +444,8 @@ test "an assertion is followed from a type parameter, and to one" {
     (`c := &C{}; finish(c); c.Put()`, "C.m"),
     (`finish(Event{}); finish(&Event{})`, "Event.done"),
     (`must[*C](&C{}).Put(); must[*Event](nil)`, "C.m"),
+    (`pointer[C](&C{}).Put()`, "C.m"),
+    (`c := &C{}; check(new(Outer)); c.Put()`, "C.m"),
     (`if p, ok := as[Putter](&C{}); ok { p.Put() }`, "C.m"),
     (`c := &C{}; if _, ok := as[Closer](c); ok { c.Put() }`, ""),
     (`c := &C{}; must[Initer](c).Init(); must[*C](c).Put()`, ""),

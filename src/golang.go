@@ -860,7 +860,9 @@ func (t *translator) implementation(from types.Type, to *types.Interface) int {
 		}
 	}
 	t.methodLists[key] = t.methodList(methods...)
-	t.program.HeldTypes[t.methodLists[key]] = key.from
+	if !frontend.PointsToParameter(from) {
+		t.program.HeldTypes[t.methodLists[key]] = key.from
+	}
 	return t.methodLists[key]
 }
 

@@ -18,7 +18,7 @@ type NumberedType struct {
 	isGeneric bool
 }
 
-// Only types of one family can be identical, whatever their type parameters stand for.
+// Only types of one family can be identical, whatever their type arguments are.
 type family struct {
 	name      *types.TypeName
 	kind      reflect.Type
@@ -35,6 +35,11 @@ func familyOf(t types.Type) family {
 		return family{name: named.Obj(), isPointer: isPointer}
 	}
 	return family{kind: reflect.TypeOf(t), isPointer: isPointer}
+}
+
+// PointsToParameter recognizes *T, which may stand for any pointer.
+func PointsToParameter(t types.Type) bool {
+	return familyOf(t) == family{kind: reflect.TypeFor[*types.TypeParam](), isPointer: true}
 }
 
 func (s *TypeSet) Number(t types.Type) int {
@@ -58,7 +63,8 @@ func (held NumberedType) Passes(target NumberedType) (may, must bool) {
 	isOpen := held.isGeneric || target.isGeneric
 	if !IsInterface(target.Type) {
 		must = held.Type == target.Type
-		return must || isOpen && held.family == target.family, must
+		isAlike := held.family == target.family || held.family.isPointer && PointsToParameter(target.Type)
+		return must || isOpen && isAlike, must
 	}
 	wanted := target.Underlying().(*types.Interface)
 	if must = types.Implements(held.Type, wanted); must || !isOpen {
