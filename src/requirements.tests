@@ -536,3 +536,13 @@ test "a comparison that's mixed with other conditions hides nothing either" {
 
   expect required_with_comparers(body) == ["C.M n"]
 }
+
+test "what follows a loop counts just if the empty field can get out of it" {
+  (body, expected) = each(
+    (`for x < c.n || dep.Check() != nil { x++ }`, "C.M n"),
+    (`for { if x >= c.n && c.on { break }; x++ }`, "C.M n"),
+    (`for { if x > c.n { if c.on { c.n = x; break }; y = 1 } else { y = 2 }; x += y }`, ""),
+  )
+
+  expect required_with_comparers("{body}; x /= c.n").join(" ") == expected
+}

@@ -85,9 +85,13 @@ const max_cells = 5_000_000
 
 // One of the two ways out of a trusted comparison, which was made in the state `fork`. The objects
 // that there were then keep their numbers, so that the two can be joined.
-data Way { fork: Size, is_first: Bool, pinned: Size }
+data Way { fork: Size, is_first: Bool, pinned: Size, has_skipped_loop: Bool = false }
 
-fn Way.other(self) -> Way { Way { ..self, is_first: not @is_first } }
+// A loop only ends if one of the two ways really leaves it.
+fn Way.partners(self) -> List<Way> {
+  other = Way { ..self, is_first: not @is_first, has_skipped_loop: false }
+  if @has_skipped_loop { [other] } else { [other, Way { ..other, has_skipped_loop: true }] }
+}
 
 // Where a path is. If it's on a way, that's the innermost one that hasn't met the other yet.
 data Point { run: Size, way: Way? = none, block: Size }
@@ -233,7 +237,11 @@ fn Search.note_fault(edit self, point: Point, take fault: Fault) {
   var at = point
   while at.way is some(way) {
     @trusted_faults.add((at, fault.operation))
-    if not @trusted_faults.has((Point { ..at, way: way.other() }, fault.operation)) { return }
+    is_shared = way.partners().any(other => {
+      @trusted_faults.has((Point { ..at, way: other }, fault.operation))
+    })
+
+    if not is_shared { return }
     at.way = @around(way)
   }
 
@@ -351,25 +359,28 @@ fn Search.meet(edit self, code: Code, index: Size, way: Way, others: [Size]) -> 
 fn Search.rejoin(edit self, code: Code, index: Size, way: Way) -> Bool {
   at = @states[index].at
   outer = Point { ..at, way: @around(way) }
-  others = copy (@on_ways.get(Point { ..at, way: way.other() }) else [])
+  others = way.partners().flat_map(other => copy (@on_ways.get(Point { ..at, way: other }) else []))
   own = @shaped_at(code, outer, @meet(code, index, way, others))
   shape = @shape_numbers.get(own.shape) else return false
   known = @states[@state_of.get((outer, shape)) else return false].memory
-  if shapes.merged(known, own.memory).cells == known.cells { return true }
 
-  // It knows something of its own, which matters if it can still meet the other way further on.
-  if not others.is_empty() and @furthest.get(way.other()) == at.block { return true }
+  // It goes on by itself as long as it can still meet the other way further on.
+  is_last_meeting = way.partners().all(other => (@furthest.get(other) else 0) <= at.block)
+  if not others.is_empty() and is_last_meeting { return true }
   if (@way_counts.get((at.run, at.block)) else 0) <= max_ways { return false }
-  @is_cut_short = true
+  if shapes.merged(known, own.memory).cells != known.cells { @is_cut_short = true }
   true
 }
 
 // A way doesn't go round a loop that its comparison is in. It's taken to leave the loop in the end.
 fn Search.go_on(edit self, code: Code, at: Point, block: Block, memory: Memory) {
   for next in block.next {
-    goes_round = at.way is some(way) and next <= @states[way.fork].at.block
-    target = if goes_round { block.after_loop else continue } else { next }
-    @arrive(code, Point { ..at, block: target }, memory)
+    if at.way is some(way) and next <= @states[way.fork].at.block {
+      skipping = Way { ..way, has_skipped_loop: true }
+      @arrive(code, Point { ..at, way: skipping, block: block.after_loop else continue }, memory)
+    } else {
+      @arrive(code, Point { ..at, block: next }, memory)
+    }
   }
 }
 
