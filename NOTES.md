@@ -13,7 +13,8 @@ None.
    was cut short.
 6. My code is only read. It's never changed or run.
 7. A check that doesn't keep an empty field from a use never hides that use, in the same method or
-   in a later one.
+   in a later one. A comparison with a variable is taken to keep it from the code that it decides
+   about, as README.md says.
 8. Passing my value through an interface and asserting it back changes nothing about what I'm told.
 
 ## Other rules
@@ -24,7 +25,8 @@ None.
 - Comparing arithmetic on the field, as in `c.n-1 > 0`, counts as comparing it with a variable.
 - A loop such as `for i := 0; i < c.n; i++` is known not to run while `n` is empty, so what follows
   it counts whatever its body does.
-- A variable holds a comparison's answer if it's known to differ between the two ways.
+- A variable holds a comparison's answer if it's known to differ between the two ways. An answer
+  that goes through a global, a container or a dependency isn't followed, and guards nothing.
 - A branch or an arm that my value's type can't take gives no report for it, and neither does the
   code after an `x.(T)` that's sure to panic. Asserting a nil interface field isn't a fault by
   itself, but calling what comes back is.
