@@ -453,3 +453,74 @@ test "an assertion is followed from a type parameter, and to one" {
 
   expect found("{roles}\n{source}\nfunc run() \{ {body} }") == expected
 }
+
+const wrappers = `
+  type Putter interface { Put() }
+  type Getter interface { Get() int }
+  type Store interface { Putter; Getter; Init() }
+  type Wrap struct { Store; Seen map[int]int }
+  type Deep struct { Wrap }
+  type Far struct { *Wrap }
+  type Quiet struct { Wrap }
+  func (Quiet) Put() {}
+  type Generic[T any] struct { Store }
+  func put(p Putter) { p.Put() }
+  func wrap(s Store) Store { return &Wrap{Store: s} }
+  `
+
+fn found_with_wrappers(body: Str) -> Text { found("{wrappers}\nfunc run(x bool) \{ {body} }") }
+
+test "a call through another interface needs an embedded one" {
+  (body, expected) = each(
+    (`put(Wrap{})`, "Wrap.Store"),
+    (`put(&Deep{})`, "Deep.Wrap.Store"),
+    (`put(Far{&Wrap{}})`, "Wrap.Store"),
+    (`put(wrap(wrap(&Wrap{})))`, "Wrap.Store"),
+    (`put(Generic[int]{})`, "Generic.Store"),
+    (`put(struct{ Putter }{})`, "struct.Putter"),
+    (`any(&Wrap{}).(Putter).Put()`, "Wrap.Store"),
+    (`go Putter(&Wrap{}).Put()`, "Wrap.Store"),
+    (`defer Putter(&Wrap{}).Put()`, "Wrap.Store"),
+    (`type Host struct{ s Store }; put(wrap(Host{}.s))`, "Host.s"),
+    (`w := &Wrap{}; var p Putter = *w; w.Store = Quiet{}; p.Put()`, "Wrap.Store"),
+    (`w := &Wrap{}; var p Putter = w; w.Store = Quiet{}; p.Put()`, ""),
+    (`w := &Wrap{}; defer Putter(w).Put(); w.Store = Quiet{}`, ""),
+    (`if w := (&Wrap{}); w.Store != nil { put(w) }`, ""),
+    (`var s Store; if w := (&Wrap{}); w.Store != s { put(w) }`, ""),
+    (`put(Quiet{}); put(wrap(&Quiet{}))`, ""),
+  )
+
+  expect found_with_wrappers(body) == expected
+}
+
+test "a call on a wrapper is a call on what it wraps" {
+  wrapped = each(
+    `wrap(c)`,
+    `wrap(wrap(wrap(c)))`,
+    `Store(Wrap{Store: c})`,
+    `Store(&Deep{Wrap{Store: c}})`,
+    `Far{&Wrap{Store: Wrap{Store: c}}}`,
+    `any(Generic[int]{c}).(Store)`,
+  )
+
+  (calls, expected) = each(
+    (`s.Put()`, "C.m"),
+    (`s.Get(); c.Put()`, "C.m"),
+    (`s.Get()`, ""),
+    (`s.Init(); s.Put(); c.Put()`, ""),
+    (`put(Quiet{Wrap{Store: s}})`, ""),
+  )
+
+  expect found_with_wrappers("c := &C\{}; s := {wrapped}; {calls}") == expected
+}
+
+test "a wrapper's other fields are followed past a call, whatever it wraps" {
+  inner = each(`&C{}`, `dep.Check().(Store)`)
+  expect found_with_wrappers("w := &Wrap\{Store: {inner}}; Getter(w).Get(); w.Seen[0] = 1")
+    == "Wrap.Seen"
+}
+
+test "a wrapper that wraps itself is followed only once round" {
+  body = `w := &Wrap{}; w.Store = wrap(w); put(w); dep.Check(w)`
+  expect found_with_wrappers(body) == ""
+}
