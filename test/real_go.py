@@ -1,9 +1,9 @@
 #!/usr/bin/env python3
 """Compares the built program with what Go itself does, on random programs.
 
-Each case builds structs, passes them around, checks them, fills them in and uses them. Its choices
-come from flip(), and the harness runs it on every sequence of flips. Every field that's seen to
-crash has to be reported, and nothing else, with an operation that really crashed.
+Each case builds structs, passes them around or wraps them, checks them, fills them in and uses them.
+Its choices come from flip(), and the harness runs it on every sequence of flips. Every field that's
+seen to crash has to be reported, and nothing else, with an operation that really crashed.
 
 To search further by hand, pass a seed and a number of cases. If a reported line didn't crash, try a
 larger maxFlips first, since the way to it may need more.
@@ -38,6 +38,14 @@ type runner interface{ run() }
 type idle struct{}
 
 func (idle) run() {}
+
+type user interface{ Use() }
+type idler interface{ Idle() }
+type Store interface {
+	user
+	idler
+	Fill()
+}
 
 const maxFlips = 14
 
@@ -107,6 +115,7 @@ class Case:
     def __init__(self, number, rng):
         self.number, self.rng = number, rng
         self.type, self.filled, self.use, self.read, self.empty = rng.choice(KINDS)
+        self.omission = f"t{number} is built without f"
 
     def block(self, names, depth, helper):
         count = self.rng.randint(1, 3)
@@ -212,11 +221,109 @@ class Case:
         return "\n".join(parts) + "\n"
 
 
+class WrappedCase:
+    """A value inside wrappers, each of which embeds a Store that holds the one before. The site of
+    one of them leaves out the value's field, a wrapper's Store or a wrapper's own map."""
+
+    def __init__(self, number, rng):
+        self.number, self.rng = number, rng
+        self.type, self.filled, self.use, _, _ = rng.choice(KINDS)
+        self.layers = rng.randint(1, 3)
+        self.lacking = rng.choice(["f", "f", "Store", "Own"])
+        self.lacking_layer = 0 if self.lacking == "f" else rng.randint(1, self.layers)
+        self.has_setter = rng.random() < 0.5
+        self.declarations, self.types = [], []
+
+    def core(self):
+        """Declares the innermost struct, and returns an expression that builds it."""
+        t, star = f"t{self.number}", self.rng.choice(["*", "*", ""])
+        fill = f"a.f = {self.filled}" if self.has_setter and star else ""
+        self.types.append(star + t)
+        self.declarations += [
+            f"type {t} struct{{ f {self.type} }}",
+            f"func (a {star}{t}) Use() {{ {self.use.format('a')} }}",
+            f"func (a {star}{t}) Fill() {{ {fill} }}",
+            f"func (a {star}{t}) Idle() {{}}",
+        ]
+        if self.lacking == "f":
+            self.omission = f"{t} is built without f"
+        return star.replace("*", "&") + t + ("{}" if self.lacking == "f" else f"{{{self.filled}}}")
+
+    def wrapper(self, layer):
+        """The same for a wrapper, whose Store may be in a struct that it embeds, and so on."""
+        rng, lacking = self.rng, self.lacking if layer == self.lacking_layer else None
+        embedded, value = "Store", f"v{layer - 1}"
+        for depth in reversed(range(rng.randint(1, 3))):
+            name, star = f"{rng.choice('Ww')}{self.number}_{layer}_{depth}", rng.choice(["*", ""])
+            given = {embedded.lstrip("*"): value, "Own": "map[int]int{}"}
+            if lacking == embedded or lacking == "Own" and depth == 0:
+                self.omission = f"{name} is built without {lacking}"
+                del given[lacking]
+            self.declarations.append(f"type {name} struct{{ {embedded}; Own map[int]int }}")
+            for method in ["Use", "Fill"]:
+                if rng.random() < 0.1:
+                    body = rng.choice(["", f"a.Store.{method}()"])
+                    self.declarations.append(f"func (a {star}{name}) {method}() {{ {body} }}")
+            fields = ", ".join(f"{field}: {each}" for field, each in given.items())
+            embedded, value = star + name, f"{star.replace('*', '&')}{name}{{{fields}}}"
+        self.types.append(embedded)
+        return value
+
+    def call(self, layer, method):
+        x = f"v{layer}"
+        through = self.rng.choice([
+            x,
+            f"Store({x})",
+            f"interface{{ {method}() }}({x})",
+            f"any({x}).(Store)",
+            f"idler({x}).(interface{{ {method}() }})",
+            f"wrap{self.number}({x})",
+        ])
+        return self.rng.choice(3 * [f"{through}.{method}()"] + [
+            f"func(s Store) {{ s.{method}() }}({x})",
+            f"func() {{ defer {through}.{method}() }}()",
+            f"{{ m := {through}.{method}; m() }}",
+            f"Store.{method}({x})",
+            f"({self.types[layer]}).{method}({x})",
+        ])
+
+    def statement(self):
+        rng = self.rng
+        layer, outer = rng.randint(0, self.layers), rng.randint(1, self.layers)
+        choices = [self.call(layer, method) for method in ["Use", "Use", "Fill", "Idle"]]
+        choices.append(f"v{outer}.Own[0] = 1")
+        if self.lacking == "Store":
+            choices.append(f"v{outer}.Store = v0")
+        elif self.lacking == "Own":
+            choices.append(f"go idler(v{layer}).Idle()")
+        elif not self.has_setter:
+            # Out of sight, a value is only followed for a field that nothing fills in.
+            choices += [f"go idler(v{layer}).Idle()", f"_ = []idler{{v{layer}}}"]
+        return rng.choice(["%s", "%s", "if flip() { %s }"]) % rng.choice(choices)
+
+    def source(self):
+        n = self.number
+        values = [self.core()] + [self.wrapper(layer + 1) for layer in range(self.layers)]
+        return "\n".join([
+            *self.declarations,
+            f"func wrap{n}(s Store) Store {{ return &struct{{ Store }}{{s}} }}",
+            f"func run{n}() {{",
+            *(f"v{layer} := {value}; _ = v{layer}" for layer, value in enumerate(values)),
+            *(self.statement() for _ in range(self.rng.randint(1, 4))),
+            "}\n",
+        ])
+
+
 def main():
     seed, count = map(int, sys.argv[1:]) if len(sys.argv) > 1 else (1, 2000)
     rng = random.Random(seed)
-    cases = [Case(number, rng).source() for number in range(count)]
-    runs = ", ".join(f"func() {{ run{number}() }}" for number in range(count))
+    kinds = {Case: range(count), WrappedCase: range(count, count + count // 4)}
+    drawn, cases = [], []
+    for kind, numbers in kinds.items():
+        for number in numbers:
+            drawn.append(kind(number, rng))
+            cases.append(drawn[-1].source())
+    runs = ", ".join(f"func() {{ run{number}() }}" for number in range(len(cases)))
     files = {
         "main.go": HARNESS,
         "cases.go": f"package main\n{''.join(cases)}var cases = []func(){{{runs}}}\n",
@@ -238,19 +345,22 @@ def main():
     assert (checked.returncode, checked.stderr) == (1, ""), checked.stderr
     reports = {}
     for entry in re.split(r"\n(?=\S)", checked.stdout.strip()):
-        number = int(re.search(r": t(\d+) is built without f\n", entry)[1])
+        number = int(re.search(r": [tWw](\d+)", entry)[1])
+        assert f": {drawn[number].omission}\n" in entry and number not in reports, entry
         reports[number] = int(entry.splitlines()[-1].split(":")[1])
 
     wrong = [
         number
-        for number in range(count)
+        for number in range(len(cases))
         if (number in reports or number in crashes)
         and reports.get(number) not in crashes.get(number, [])
     ]
     for number in wrong[:3]:
         print(f"reported line {reports.get(number)}, crashed at {crashes.get(number)}:\n{cases[number]}")
-    print(f"{len(crashes)} of {count} cases crash, and {len(wrong)} were judged wrongly")
-    assert not wrong and count / 10 < len(crashes) < count * 9 / 10
+    for kind, numbers in kinds.items():
+        crashing, misjudged = (len(set(each) & set(numbers)) for each in (crashes, wrong))
+        print(f"{kind.__name__}: {crashing} of {len(numbers)} crash, and {misjudged} were judged wrongly")
+        assert not misjudged and 0.1 < crashing / len(numbers) < 0.9
 
 
 main()
