@@ -16,10 +16,16 @@ None.
    in a later one. A comparison with a variable is taken to keep it from the code that it decides
    about, as README.md says.
 8. Passing my value through an interface and asserting it back changes nothing about what I'm told.
+9. Wrapping my value in a struct that only embeds it as an interface never hides a crash in the calls
+   that I make on it.
+10. A struct whose empty embedded interface is never called isn't reported.
 
 ## Other rules
 - Calling a method of a nil interface field is a fault. Following a nil pointer isn't, and neither
   is dividing a float by zero.
+- A method that a struct gets from an embedded interface counts the same through another interface
+  as on the struct itself. If the embedded one is empty, it's a call on nil where it's written.
+  Otherwise it calls the held value's method, and the wrapper adds no line to the report.
 - Handing a value to code out of sight is a use, if nothing can fill the field in afterward and a
   method that could be called needs it.
 - Comparing arithmetic on the field, as in `c.n-1 > 0`, counts as comparing it with a variable.

@@ -4,20 +4,42 @@ import ./memory { Address, Cell, Memory, Part, Value }
 import ./program { Call, Function, Place, Program, Step, Test, Variable, payload }
 import ./shapes { Shaped }
 
-// Returns the call that a closure or an interface stands for, if it's known which one it is.
-pub fn resolved(program: Program, caller: Memory, call: Call) -> Call? {
-  :method(name) = call.callee else return none
-  holder = try call.arguments[0]
-  :methods(list) = try caller.value_of(holder) else return none
-  method = try program.method_lists[list].first_where(method => method.name == name)
-  var arguments = copy call.arguments
-  if method.is_bound {
-    arguments[0] = Place { ..holder, steps: holder.steps + [:field(payload)] }
-  } else {
-    arguments.remove(0)
+// There's a `fault` if a wrapper forwards the call to the missing field.
+pub data Resolved { call: Call, fault: Size? = none }
+
+// Returns the call that a closure or an interface stands for, through any wrappers. If it isn't
+// known which one that is, the call is left on the innermost interface.
+pub fn resolved(program: Program, caller: Memory, take written: Call) -> Resolved {
+  var call = written, visited = Set<Address>()
+  while call.callee is :method(name) {
+    holder = call.arguments[0] else break
+    address = caller.locate(holder) else break
+    value = caller.value_at(address)
+    if value == :missing and not visited.is_empty() {
+      return Resolved { call, fault: call.operation }
+    }
+
+    // A wrapper may wrap itself.
+    if visited.has(address) { break }
+    visited.add(address)
+    some(:methods(list)) = value else break
+    method = program.method_lists[list].first_where(method => method.name == name) else break
+    if method.is_bound {
+      call.arguments[0] = holder.then([:field(payload)])
+    } else {
+      call.arguments.remove(0)
+    }
+
+    match method.body {
+      :function(function) => call.callee = :function(function)
+      :forwarded(steps, inner_name) => {
+        call.arguments[0] = call.arguments[0].map(receiver => receiver.then(steps))
+        call.callee = :method(inner_name)
+      }
+    }
   }
 
-  Call { ..call, callee: :function(method.function), arguments }
+  Resolved { call }
 }
 
 pub fn arguments_of(caller: Memory, call: Call) -> List<List<Part>> {

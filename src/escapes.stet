@@ -53,9 +53,10 @@ fn callbacks_with(memory: Memory, methods: [Method], receiver: [Part]) -> List<C
   entry.write(Address { root: 0 }, receiver)
   start = shapes.shaped(entry, [0], pinned: 0)
   if start.shape.is_empty() { return [] }
-  methods
-    .filter(method => method.is_bound)
-    .map(method => Callback { function: method.function, start: copy start })
+  methods.filter(method => method.is_bound).filter_map(method => {
+    :function(function) = method.body else return none
+    Callback { function, start: copy start }
+  })
 }
 
 // Returns the methods of the outermost closures, interfaces and structs in the value, each with the
@@ -79,7 +80,8 @@ pub fn callbacks(program: Program, handover: Handover, written_later: [FieldId])
       if handled.any(outer => outer.covers(cell.address)) { continue }
       is_opaque = starts_opaque or opaque.any(outer => outer.covers(cell.address))
       match cell.value {
-        :methods(list) if program.method_lists[list].is_empty() => opaque.push(cell.address)
+        :methods(list) if not program.method_lists[list].any(method => method.has_code()) =>
+          opaque.push(cell.address)
         :methods(list) => {
           bound = Address { root: cell.address.root, fields: cell.address.fields + [payload] }
           found.append(callbacks_with(memory, program.method_lists[list], memory.parts_at(bound)))

@@ -499,25 +499,28 @@ func follow(place *Place, step Step) *Place {
 }
 
 // fieldsFrom follows a selector's field indexes, through any embedded pointers.
-func (b *builder) fieldsFrom(place *Place, t types.Type, indexes []int) (*Place, types.Type) {
+func (t *translator) fieldsFrom(place *Place, typ types.Type, indexes []int) (*Place, types.Type) {
 	for _, index := range indexes {
-		owner, isPointer := frontend.Pointee(t)
+		owner, isPointer := frontend.Pointee(typ)
 		if isPointer {
 			place = follow(place, StepDeref{})
 		}
 		field := owner.Underlying().(*types.Struct).Field(index)
-		place, t = follow(place, StepField{Value: b.fieldID(field)}), field.Type()
+		place, typ = follow(place, StepField{Value: t.fieldID(field)}), field.Type()
 	}
-	return place, t
+	return place, typ
 }
 
 // need marks an operation that fails if the value is empty.
-func (b *builder) need(value *Place, hazard Hazard, at ast.Node, source ast.Expr) {
-	if value != nil {
-		b.emit(InstructionNeed{Place: *value, Operation: len(b.program.Operations)})
-		b.program.Operations = append(b.program.Operations,
-			Operation{Hazard: hazard, Position: b.position(at), Source: validText(types.ExprString(source))})
+func (b *builder) need(value *Place, hazard Hazard, at ast.Node, source ast.Expr) (operation *int) {
+	if value == nil {
+		return nil
 	}
+	index := len(b.program.Operations)
+	b.emit(InstructionNeed{Place: *value, Operation: index})
+	b.program.Operations = append(b.program.Operations,
+		Operation{Hazard: hazard, Position: b.position(at), Source: validText(types.ExprString(source))})
+	return &index
 }
 
 // Expressions
@@ -776,7 +779,7 @@ func (b *builder) closure(e *ast.FuncLit) *Place {
 		return nil
 	}
 	inner := b.newBuilder(b.reserveFunction(), signature, true)
-	result := b.bind(b.methodList(Method{Function: inner.index, IsBound: true}), nil)
+	result := b.bind(b.methodList(Method{Body: BodyFunction{Value: inner.index}, IsBound: true}), nil)
 	for _, variable := range b.survey.Captures[e] {
 		field := StepField{Value: b.fieldID(variable)}
 		outside, inside := b.variables[variable], follow(&Place{Variable: 0}, field)
@@ -804,7 +807,7 @@ func (b *builder) functionValue(e ast.Expr, function *types.Func) *Place {
 		if selection != nil && !isBound {
 			index = b.adapter(selection.Recv(), selection.Index(), function)
 		}
-		methods = append(methods, Method{Function: index, IsBound: isBound})
+		methods = append(methods, Method{Body: BodyFunction{Value: index}, IsBound: isBound})
 	}
 	return b.bind(b.methodList(methods...), receiver)
 }
@@ -846,7 +849,7 @@ func (b *builder) valueAs(e ast.Expr, to types.Type) *Place {
 	return b.converted(b.value(e), b.TypeOf(e), to)
 }
 
-// implementation lists the translated methods by which from implements to.
+// implementation lists the methods by which from implements to, if they can be followed.
 func (t *translator) implementation(from types.Type, to *types.Interface) int {
 	key := conversion{t.types.Number(from), to}
 	if list, isKnown := t.methodLists[key]; isKnown {
@@ -867,10 +870,21 @@ func (t *translator) implementation(from types.Type, to *types.Interface) int {
 }
 
 func (t *translator) withMethod(methods []Method, from types.Type, path []int, method *types.Func) []Method {
-	if _, isTranslated := t.functions[method]; !isTranslated {
-		return methods
+	if body := t.methodBody(from, path, method); body != nil {
+		return append(methods, Method{Name: method.Name(), Body: body, IsBound: true})
 	}
-	return append(methods, Method{Name: method.Name(), Function: t.adapter(from, path, method), IsBound: true})
+	return methods
+}
+
+// methodBody says how the method at path takes a receiver of type from. It's nil for a dependency's code.
+func (t *translator) methodBody(from types.Type, path []int, method *types.Func) Body {
+	if holder, holderType := t.fieldsFrom(&Place{}, from, path[:len(path)-1]); frontend.IsInterface(holderType) {
+		return BodyForwarded{Steps: holder.Steps, Name: method.Name()}
+	}
+	if _, isTranslated := t.functions[method]; isTranslated {
+		return BodyFunction{Value: t.adapter(from, path, method)}
+	}
+	return nil
 }
 
 // assert translates value.(target). Unless ok is asked for, a value that doesn't pass ends the path.
@@ -979,6 +993,7 @@ type invocation struct {
 	arguments   []*Place
 	resultCount int
 	position    *Position
+	operation   *int
 }
 
 func (t *translator) calleeOf(function *types.Func) Callee {
@@ -1011,7 +1026,7 @@ func (b *builder) prepare(e *ast.CallExpr) invocation {
 	}
 	call.arguments = append(call.arguments, b.arguments(e, signature)...)
 	if _, isIndirect := call.callee.(CalleeMethod); isIndirect && signature != nil {
-		b.need(call.arguments[0], HazardCall, e, e)
+		call.operation = b.need(call.arguments[0], HazardCall, e, e)
 	}
 	return call
 }
@@ -1057,6 +1072,7 @@ func (b *builder) invoke(call invocation) (results []*Place) {
 		Arguments: call.arguments,
 		Results:   mapped(results, func(result *Place) int { return result.Variable }),
 		Position:  call.position,
+		Operation: call.operation,
 	}
 	b.enter(&block{})
 	return results

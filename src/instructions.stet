@@ -28,7 +28,7 @@ fn derived(value: Value?) -> Value? {
 fn empty_struct(program: Program, owner: Size) -> List<Part> {
   built = program.structs[owner]
   var parts = built.fields.map(field => Part { fields: field.path, value: :zero })
-  if not built.methods.is_empty() { parts.push(Part { value: :instance(owner) }) }
+  if built.methods.any(method => method.has_code()) { parts.push(Part { value: :instance(owner) }) }
   parts
 }
 

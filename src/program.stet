@@ -7,6 +7,8 @@ pub type FieldId = Size
 pub data Place { variable: Variable, steps: List<Step> = [] }
 pub type Step = deref | field(FieldId)
 
+pub fn Place.then(self, steps: [Step]) -> Place { Place { ..self, steps: @steps + steps } }
+
 // What a branch knows about a value. Equal constants that aren't empty have the same number,
 // from 1.
 pub type Test = empty | filled | equals(Size) | differs(Size)
@@ -15,7 +17,13 @@ pub type Test = empty | filled | equals(Size) | differs(Size)
 pub const payload: FieldId = 0
 
 // A closure has one method, whose name is empty. A bound method's first argument is the payload.
-pub data Method { name: Text, function: Size, is_bound: Bool }
+pub data Method { name: Text, body: Body, is_bound: Bool }
+
+// A method that's promoted from an embedded interface has no code. The call goes on to the method
+// of that interface, which these steps lead to from the first argument.
+pub type Body = function(Size) | forwarded(steps: List<Step>, name: Text)
+
+pub fn Method.has_code(self) -> Bool { @body is :function(_) }
 
 pub data Position { file: Size, line: Int, column: Int }
 
@@ -64,6 +72,7 @@ pub data Call {
   arguments: List<Place?>,
   results: List<Variable>,
   position: Position?,  // An adapter's call isn't in the source.
+  operation: Size?,     // This fails if the call is forwarded to an empty interface.
 }
 
 // What a choice between two next blocks depends on.

@@ -434,18 +434,14 @@ fn Search.visit(edit self, code: Code, index: Size) {
 
   if effects.is_ended or @fork(code, index, block, memory) { return }
 
-  outcomes: List<Memory> = if block.call is some(call) {
-    direct = calls.resolved(code.program, memory, call)
-    if direct is some(known) {
-      @call(code, index, known, memory)
-    } else {
-      @call(code, index, call, memory)
-    }
-  } else {
-    [memory]
+  call = block.call else return @go_on(code, at, block, memory)
+  resolved = calls.resolved(code.program, memory, call)
+  if resolved.fault is some(operation) {
+    @note_fault(at, Fault { operation })
+    if not @is_trusted(at) { return }
   }
 
-  for after in outcomes { @go_on(code, at, block, after) }
+  for after in @call(code, index, resolved.call, memory) { @go_on(code, at, block, after) }
 }
 
 // Visits the pending states, unless the run meets a fault that nothing could improve on.

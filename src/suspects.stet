@@ -2,7 +2,7 @@
 // there. Most can't, and following only the others makes the search far quicker.
 import ./guards { Guarded }
 import ./program {
-  Call, Field, FieldId, Hazard, Instruction, Method, Place, Program, Variable, payload,
+  Call, Field, FieldId, Hazard, Instruction, Method, Place, Program, Step, Variable, payload,
 }
 
 // Somewhere that a value can be. All the structs with a field share its holder.
@@ -14,12 +14,13 @@ type Holder =
   | argument(method: Text, index: Size)
   | result(method: Text, index: Size)
 
+table holder_after(step: Step) -> Holder {
+  :field(field) => :field(field)
+  :deref        => :pointed_to
+}
+
 fn holder_of(function: Size, place: Place) -> Holder {
-  step = place.steps.last() else return :variable(function, place.variable)
-  match step {
-    :field(field) => :field(field)
-    :deref => :pointed_to
-  }
+  holder_after(place.steps.last() else return :variable(function, place.variable))
 }
 
 fn payload_holder(program: Program, method_list: Size) -> Holder {
@@ -92,7 +93,14 @@ fn Flows.add_call(edit self, program: Program, caller: Size, call: Call, guarded
 }
 
 fn Flows.add_method(edit self, program: Program, list: Size, method: Method) {
-  function = program.functions[method.function]
+  match method.body {
+    :function(function) => @add_code(program, list, method, function)
+    :forwarded(steps, _) => @needed.push((holder_after(steps[steps.size - 1]), :call))
+  }
+}
+
+fn Flows.add_code(edit self, program: Program, list: Size, method: Method, callee: Size) {
+  function = program.functions[callee]
   for parameter in 0..function.parameter_count {
     index = if method.is_bound { parameter } else { parameter + 1 }
     from: Holder = if index == 0 {
@@ -101,11 +109,11 @@ fn Flows.add_method(edit self, program: Program, list: Size, method: Method) {
       :argument(method.name, index)
     }
 
-    @add(:variable(method.function, parameter), from)
+    @add(:variable(callee, parameter), from)
   }
 
   for index in 0..function.result_count {
-    @add(:result(method.name, index), :variable(method.function, function.parameter_count + index))
+    @add(:result(method.name, index), :variable(callee, function.parameter_count + index))
   }
 }
 
