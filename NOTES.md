@@ -27,7 +27,8 @@ None.
   as on the struct itself. If the embedded one is empty, it's a call on nil where it's written.
   Otherwise it calls the held value's method, and the wrapper adds no line to the report.
 - Handing a value to code out of sight is a use, if nothing can fill the field in afterward and a
-  method that could be called needs it.
+  method that could be called needs it. For a wrapper, those include the wrapped value's methods
+  that it promotes. An empty embedded interface is only needed by a method in the checked code.
 - Comparing arithmetic on the field, as in `c.n-1 > 0`, counts as comparing it with a variable.
 - A loop such as `for i := 0; i < c.n; i++` is known not to run while `n` is empty, so what follows
   it counts whatever its body does.

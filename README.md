@@ -33,7 +33,9 @@ left out.
 - Once a value goes into a dependency, a global, a slice, a map or a channel, it's only followed for
   fields that no code fills in later. It's then reported if a method that its holder could call needs
   one, with the words "code that may call". That's how a reconciler that's registered with a manager
-  is caught.
+  is caught. Stubs leave an embedded interface empty on purpose, so a method that's only promoted
+  from it doesn't count here: one that's written in your code has to need it. If code out of sight
+  calls the promoted one, that crash isn't reported.
 - It can report a path that never runs, where a use is guarded by something that only implies that
   the field is set, such as the option that it was built from, or is tested by reflection.
 - It trusts a comparison of the field with a variable, as in `if i < c.n`, for the code that it

@@ -1,8 +1,21 @@
 // Moves what's known from a caller to the function that it calls, and back.
 import ./escapes
 import ./memory { Address, Cell, Memory, Part, Value }
-import ./program { Call, Function, Place, Program, Step, Test, Variable, payload }
+import ./program { Body, Call, Function, Place, Program, Step, Test, Variable, payload }
 import ./shapes { Shaped }
+
+// Returns what the call comes to, if its first argument is the receiver of a method with this body.
+pub fn entered(take call: Call, body: Body) -> Call {
+  match body {
+    :function(function) => call.callee = :function(function)
+    :forwarded(steps, name) => {
+      call.callee = :method(name)
+      call.arguments[0] = call.arguments[0].map(receiver => receiver.then(steps))
+    }
+  }
+
+  call
+}
 
 // There's a `fault` if a wrapper forwards the call to the missing field.
 pub data Resolved { call: Call, fault: Size? = none }
@@ -30,13 +43,7 @@ pub fn resolved(program: Program, caller: Memory, take written: Call) -> Resolve
       call.arguments.remove(0)
     }
 
-    match method.body {
-      :function(function) => call.callee = :function(function)
-      :forwarded(steps, inner_name) => {
-        call.arguments[0] = call.arguments[0].map(receiver => receiver.then(steps))
-        call.callee = :method(inner_name)
-      }
-    }
+    call = entered(call, method.body)
   }
 
   Resolved { call }

@@ -1,6 +1,7 @@
 // What happens to a value that code out of sight can reach, as through a global or a dependency.
+import ./calls
 import ./memory { Address, Cell, Memory, Part }
-import ./program { FieldId, Method, Position, Program, payload }
+import ./program { Call, FieldId, Method, Place, Position, Program, Step, payload }
 import ./shapes { Shaped }
 
 // Returns the addresses that the value's pointers lead to, directly or not.
@@ -48,20 +49,55 @@ pub fn note_handover(edit all: List<Handover>, at: Position?, memory: Memory, va
 // A method that such code may call, and what it would start with.
 pub data Callback { function: Size, start: Shaped }
 
-fn callbacks_with(memory: Memory, methods: [Method], receiver: [Part]) -> List<Callback> {
-  var entry = Memory { ..memory, cells: memory.cells.filter(cell => cell.address.root < 0) }
-  entry.write(Address { root: 0 }, receiver)
-  start = shapes.shaped(entry, [0], pinned: 0)
-  if start.shape.is_empty() { return [] }
-  methods.filter(method => method.is_bound).filter_map(method => {
-    :function(function) = method.body else return none
-    Callback { function, start: copy start }
-  })
+// A walk through all that such code can reach. Each area says whether it's inside an opaque one.
+type Walk {
+  found: List<Callback> = [],
+  seen: List<Address> = [],
+  unexplored: List<(Address, Bool)> = [],
+}
+
+fn Walk.include(edit self, area: Address, is_opaque: Bool) {
+  if @seen.has(area) { return }
+  @seen.push(area)
+  @unexplored.push((area, is_opaque))
+}
+
+// A call is forwarded to this interface, whose own method for it can't be followed.
+fn Walk.include_embedded(edit self, memory: Memory, embedded: Place?) {
+  place = embedded else return
+  is_opaque = memory.value_of(place) is some(:methods(_))
+  area = memory.locate(if is_opaque { place.then([:field(payload)]) } else { place }) else return
+  @include(area, is_opaque)
+}
+
+// The steps lead to the methods' receiver from a pointer to `at`.
+fn Walk.call_each(
+  edit self,
+  program: Program,
+  take memory: Memory,
+  methods: [Method],
+  at: Address,
+  steps: [Step],
+) {
+  memory.set(0, :pointer(at))
+  unseen = Call { callee: :unknown, arguments: [Place { variable: 0, steps }] }
+  own_start = calls.entry(memory, unseen)
+  if own_start.shape.is_empty() { return }
+  for method in methods.filter(method => method.is_bound) {
+    call = calls.resolved(program, memory, calls.entered(copy unseen, method.body)).call
+    if call.callee is :function(function) {
+      start = if method.has_code() { copy own_start } else { calls.entry(memory, call) }
+      if not start.shape.is_empty() { @found.push(Callback { function, start }) }
+    } else {
+      @include_embedded(memory, call.arguments[0])
+    }
+  }
 }
 
 // Returns the methods of the outermost closures, interfaces and structs in the value, each with the
 // missing field if it can't be filled in meanwhile. Inside an interface that has no methods to
-// follow, such as `any`, only closures and other interfaces count.
+// follow, such as `any`, only closures and other interfaces count. A method that's forwarded to an
+// empty interface is left out, since a stub's is empty on purpose.
 pub fn callbacks(program: Program, handover: Handover, written_later: [FieldId]) -> List<Callback> {
   var memory = copy handover.memory
   home = Address { root: memory.allocate().root, fields: [payload] }
@@ -70,36 +106,30 @@ pub fn callbacks(program: Program, handover: Handover, written_later: [FieldId])
     program.written_fields.has(field) or written_later.has(field)
   })
 
-  var found = List<Callback>()
-  var seen: List<Address> = [home]
-  var unexplored: List<(Address, Bool)> = [(home, false)]
-  while unexplored.pop() is some((area, starts_opaque)) {
+  var walk = Walk {}
+  walk.include(home, is_opaque: false)
+  while walk.unexplored.pop() is some((area, starts_opaque)) {
     cells = memory.cells.filter(cell => area.covers(cell.address))
     var handled = List<Address>(), opaque = List<Address>()
     for cell in cells.sorted_by(cell => cell.address.fields.size) {
       if handled.any(outer => outer.covers(cell.address)) { continue }
       is_opaque = starts_opaque or opaque.any(outer => outer.covers(cell.address))
       match cell.value {
-        :methods(list) if not program.method_lists[list].any(method => method.has_code()) =>
-          opaque.push(cell.address)
+        :methods(list) if program.method_lists[list].is_empty() => opaque.push(cell.address)
         :methods(list) => {
-          bound = Address { root: cell.address.root, fields: cell.address.fields + [payload] }
-          found.append(callbacks_with(memory, program.method_lists[list], memory.parts_at(bound)))
+          methods = program.method_lists[list]
+          walk.call_each(program, memory, methods, cell.address, [:deref, :field(payload)])
           handled.push(cell.address)
         }
         :instance(owner) if not is_opaque => {
-          receiver = [Part { value: :pointer(cell.address) }]
-          found.append(callbacks_with(memory, program.structs[owner].methods, receiver))
+          walk.call_each(program, memory, program.structs[owner].methods, cell.address, [])
           handled.push(cell.address)
         }
-        :pointer(target) if not seen.has(target) => {
-          seen.push(target)
-          unexplored.push((target, is_opaque))
-        }
+        :pointer(target) => walk.include(target, is_opaque)
         else => {}
       }
     }
   }
 
-  found
+  walk.found
 }

@@ -524,3 +524,36 @@ test "a wrapper that wraps itself is followed only once round" {
   body = `w := &Wrap{}; w.Store = wrap(w); put(w); dep.Check(w)`
   expect found_with_wrappers(body) == ""
 }
+
+const handed_wrappers = `
+  type Service interface { Runner; Name() }
+  type Plain struct { Service }
+  type Named struct { Service }
+  func (Named) Name() {}
+  type Stub struct { Service }
+  func (Stub) Run() {}
+  type Eager struct { Service }
+  func (e *Eager) Run() { Service(e).Name() }
+  `
+
+test "a wrapper that's handed over is reported for the methods with code that can be called" {
+  (body, expected) = each(
+    (`dep.Register(Plain{w})`, "W.hook"),
+    (`dep.Register(&Plain{Named{w}})`, "W.hook"),
+    (`_ = []Service{&Named{w}}`, "W.hook"),
+    (`_ = []*Named{{w}}`, "W.hook"),
+    (`_ = []*Plain{{w}}`, "W.hook"),
+    (`dep.Check(Plain{w})`, "W.hook"),
+    (`dep.Register(struct{ Runner }{dep.Task(w.work)})`, "W.hook"),
+    (`dep.Register(&Eager{})`, "Eager.Service"),
+    (`dep.Register(Plain{&Eager{}})`, "Eager.Service"),
+    (`_ = []interface{ Name() }{Plain{w}}`, ""),
+    (`_ = []Service{Stub{w}, Plain{Stub{w}}}`, ""),
+    (`dep.Register(Plain{}); dep.Register(&Named{}); dep.Check(&Plain{})`, ""),
+    (`_ = []Service{Stub{}, Plain{Stub{}}}; _ = []*Stub{{}}`, ""),
+    (`p := &Plain{}; p.Service = p; dep.Register(p)`, ""),
+  )
+
+  expect found("{worker}\n{handed_wrappers}\nfunc run() \{ w := &W\{on: true}; _ = w; {body} }")
+    == expected
+}

@@ -70,9 +70,9 @@ pub type Callee = function(Size) | method(name: Text) | unknown
 pub data Call {
   callee: Callee,
   arguments: List<Place?>,
-  results: List<Variable>,
-  position: Position?,  // An adapter's call isn't in the source.
-  operation: Size?,     // This fails if the call is forwarded to an empty interface.
+  results: List<Variable> = [],
+  position: Position? = none,  // An adapter's call isn't in the source.
+  operation: Size? = none,     // This fails if the call is forwarded to an empty interface.
 }
 
 // What a choice between two next blocks depends on.

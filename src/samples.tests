@@ -8,6 +8,8 @@ const dependency = `
   func Check(values ...any) error
   func Register(runner interface{ Run() })
   func Every(work func())
+  type Task func()
+  func (Task) Run()
   func Errorf(format string, values ...any) error
   func Fatal(values ...any)
   func Print(values ...any)
