@@ -8,9 +8,11 @@ import ./shapes { Shaped }
 pub fn entered(take call: Call, body: Body) -> Call {
   match body {
     :function(function) => call.callee = :function(function)
-    :forwarded(steps, name) => {
-      call.callee = :method(name)
-      call.arguments[0] = call.arguments[0].map(receiver => receiver.then(steps))
+    :forwarded(to) => {
+      call.callee = :method(to.name)
+
+      // A call with a type error may have no receiver.
+      if call.arguments is [some(receiver), ..] { call.arguments[0] = receiver.then(to.steps) }
     }
   }
 
@@ -25,7 +27,7 @@ pub data Resolved { call: Call, fault: Size? = none }
 pub fn resolved(program: Program, caller: Memory, take written: Call) -> Resolved {
   var call = written, visited = Set<Address>()
   while call.callee is :method(name) {
-    holder = call.arguments[0] else break
+    [some(holder), ..] = call.arguments else break
     address = caller.locate(holder) else break
     value = caller.value_at(address)
     if value == :missing and not visited.is_empty() {

@@ -557,3 +557,40 @@ test "a wrapper that's handed over is reported for the methods with code that ca
   expect found("{worker}\n{handed_wrappers}\nfunc run() \{ w := &W\{on: true}; _ = w; {body} }")
     == expected
 }
+
+test "a method value or a method expression is followed through an interface" {
+  (body, expected) = each(
+    (`m := wrap(&C{}).Put; m()`, "C.m"),
+    (`m := Wrap{Store: &C{}}.Put; m()`, "C.m"),
+    (`m := Store(&C{}).Put; m()`, "C.m"),
+    (`c := &C{}; m := wrap(c).Init; m(); c.Put()`, ""),
+    (`c := &C{}; m := wrap(c).Get; m(); c.Put()`, "C.m"),
+    (`m := Putter(&Wrap{}).Put; m()`, "Wrap.Store"),
+    (`w := &Wrap{}; m := Putter(w).Put; w.Store = Quiet{}; m()`, ""),
+    (`Store.Put(wrap(&C{}))`, "C.m"),
+    (`(*Deep).Put(&Deep{})`, "Deep.Wrap.Store"),
+    (`type Host struct{ p Putter }; Putter.Put(Host{}.p)`, "Host.p"),
+    (`type Host struct{ p Putter }; m := Host{}.p.Put; m()`, "Host.p"),
+    (`dep.Every(Putter(&Wrap{}).Put)`, ""),
+  )
+
+  expect found_with_wrappers(body) == expected
+}
+
+test "a field is followed in and out of a wrapper's method value" {
+  source = `
+    type Sizes struct { given, kept int }
+    type Divider interface { Divide(by int); Kept() int }
+    func (s Sizes) Divide(by int) { _ = 1 / by }
+    func (s Sizes) Kept() int     { return s.kept }
+    type Wrap struct { Divider }
+    func run() { s := Sizes{}; w := Wrap{s}; divide, kept := w.Divide, w.Kept; # }
+    `
+  (body, expected) = each(
+    (`divide(s.given); kept()`, "Sizes.given"),
+    (`Wrap.Divide(w, s.given); _, _ = divide, kept`, "Sizes.given"),
+    (`divide(1); _ = 1 / kept()`, "Sizes.kept"),
+  )
+
+  expect found(source.replace("#", body)) == expected
+}

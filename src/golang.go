@@ -803,11 +803,17 @@ func (b *builder) functionValue(e ast.Expr, function *types.Func) *Place {
 	if isBound {
 		receiver = b.receiverFor(b.value(selector.X), b.TypeOf(selector.X), selection.Index(), function)
 	}
-	if index, isTranslated := b.functions[function]; isTranslated {
-		if selection != nil && !isBound {
-			index = b.adapter(selection.Recv(), selection.Index(), function)
-		}
-		methods = append(methods, Method{Body: BodyFunction{Value: index}, IsBound: isBound})
+	var body Body
+	switch index, isTranslated := b.functions[function]; {
+	case selection != nil && !isBound:
+		body = b.methodBody(selection.Recv(), selection.Index(), function)
+	case isBound && frontend.IsInterfaceMethod(selection):
+		body = forwarded(nil, function)
+	case isTranslated:
+		body = BodyFunction{Value: index}
+	}
+	if body != nil {
+		methods = append(methods, Method{Body: body, IsBound: isBound})
 	}
 	return b.bind(b.methodList(methods...), receiver)
 }
@@ -879,12 +885,20 @@ func (t *translator) withMethod(methods []Method, from types.Type, path []int, m
 // methodBody says how the method at path takes a receiver of type from. It's nil for a dependency's code.
 func (t *translator) methodBody(from types.Type, path []int, method *types.Func) Body {
 	if holder, holderType := t.fieldsFrom(&Place{}, from, path[:len(path)-1]); frontend.IsInterface(holderType) {
-		return BodyForwarded{Steps: holder.Steps, Name: method.Name()}
+		return forwarded(holder.Steps, method)
 	}
 	if _, isTranslated := t.functions[method]; isTranslated {
 		return BodyFunction{Value: t.adapter(from, path, method)}
 	}
 	return nil
+}
+
+func forwarded(steps []Step, method *types.Func) Body {
+	signature := method.Signature()
+	return BodyForwarded{Value: Forward{
+		Steps: steps, Name: method.Name(),
+		ParameterCount: 1 + signature.Params().Len(), ResultCount: signature.Results().Len(),
+	}}
 }
 
 // assert translates value.(target). Unless ok is asked for, a value that doesn't pass ends the path.

@@ -738,3 +738,9 @@ test "an interface that's embedded deeper is followed after an assertion" with s
     expect run_command("") == CommandResult { exit_code: 1, stdout }
   })
 }
+
+test "a method expression that's called with no receiver is only a type error" with scenarios {
+  with_files([("a.go", "package a\ntype I interface\{ M() }\nfunc f() \{ I.M() }")], () => {
+    expect run_command("").exit_code == 2
+  })
+}

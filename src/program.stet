@@ -19,9 +19,10 @@ pub const payload: FieldId = 0
 // A closure has one method, whose name is empty. A bound method's first argument is the payload.
 pub data Method { name: Text, body: Body, is_bound: Bool }
 
-// A method that's promoted from an embedded interface has no code. The call goes on to the method
-// of that interface, which these steps lead to from the first argument.
-pub type Body = function(Size) | forwarded(steps: List<Step>, name: Text)
+// An interface's method has no code, whether it's promoted to a struct or used as a value. The call
+// goes on to that interface, which these steps lead to from the first argument.
+pub type Body = function(Size) | forwarded(Forward)
+pub data Forward { steps: List<Step>, name: Text, parameter_count: Size, result_count: Size }
 
 pub fn Method.has_code(self) -> Bool { @body is :function(_) }
 

@@ -92,28 +92,33 @@ fn Flows.add_call(edit self, program: Program, caller: Size, call: Call, guarded
   }
 }
 
-fn Flows.add_method(edit self, program: Program, list: Size, method: Method) {
-  match method.body {
-    :function(function) => @add_code(program, list, method, function)
-    :forwarded(steps, _) => @needed.push((holder_after(steps[steps.size - 1]), :call))
-  }
+// Returns where a method's body gets an argument from.
+fn source_of(program: Program, list: Size, method: Method, parameter: Size) -> Holder {
+  index = if method.is_bound { parameter } else { parameter + 1 }
+  if index == 0 { payload_holder(program, list) } else { :argument(method.name, index) }
 }
 
-fn Flows.add_code(edit self, program: Program, list: Size, method: Method, callee: Size) {
-  function = program.functions[callee]
-  for parameter in 0..function.parameter_count {
-    index = if method.is_bound { parameter } else { parameter + 1 }
-    from: Holder = if index == 0 {
-      payload_holder(program, list)
-    } else {
-      :argument(method.name, index)
+fn Flows.add_method(edit self, program: Program, list: Size, method: Method) {
+  match method.body {
+    :function(callee) => {
+      function = program.functions[callee]
+      for parameter in 0..function.parameter_count {
+        @add(:variable(callee, parameter), source_of(program, list, method, parameter))
+      }
+
+      for index in 0..function.result_count {
+        @add(:result(method.name, index), :variable(callee, function.parameter_count + index))
+      }
     }
+    :forwarded(to) => {
+      embedded = to.steps.last().map(step => holder_after(step))
+      @needed.push((embedded else source_of(program, list, method, 0), :call))
+      for parameter in 1..to.parameter_count {
+        @add(:argument(to.name, parameter), source_of(program, list, method, parameter))
+      }
 
-    @add(:variable(callee, parameter), from)
-  }
-
-  for index in 0..function.result_count {
-    @add(:result(method.name, index), :variable(callee, function.parameter_count + index))
+      for index in 0..to.result_count { @add(:result(method.name, index), :result(to.name, index)) }
+    }
   }
 }
 
