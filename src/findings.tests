@@ -594,3 +594,13 @@ test "a field is followed in and out of a wrapper's method value" {
 
   expect found(source.replace("#", body)) == expected
 }
+
+test "a goroutine that a wrapper forwards can only fill in what it's given" {
+  (body, expected) = each(
+    (`w := &Wrap{Store: &C{}}; go Getter(w).Get(); w.Seen[0] = 1`, "Wrap.Seen"),
+    (`c := &C{}; go wrap(c).Init(); c.Put()`, ""),
+    (`w := &Wrap{Store: &C{}}; go put(w); w.Seen[0] = 1`, "C.m"),
+  )
+
+  expect found_with_wrappers(body) == expected
+}

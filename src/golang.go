@@ -1562,7 +1562,7 @@ func (b *builder) goStatement(s *ast.GoStmt) {
 	b.invoke(call)
 	b.jump()
 	b.begin(rest)
-	b.release(nil, call.arguments...)
+	b.emit(InstructionStart{Value: Call{Callee: call.callee, Arguments: call.arguments}})
 }
 
 func (b *builder) ifStatement(s *ast.IfStmt) {

@@ -23,7 +23,7 @@ pub fn Guarded.apply(edit self, instruction: Instruction) {
       @overwrite(Place { variable }, is_filled: false)
     }
     :assume(place, :filled | :equals(_)) => @places.push_unique(place)
-    :assume(_, _) | :release(_, _) | :need(_, _) => {}
+    :assume(_, _) | :release(_, _) | :start(_) | :need(_, _) => {}
   }
 }
 

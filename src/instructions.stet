@@ -1,6 +1,7 @@
 // What each instruction does to what's known.
 import ./answers
 import ./assertions { Asserted }
+import ./calls
 import ./escapes { Handover }
 import ./memory { Address, Memory, Part, Value, single }
 import ./program { Assertion, Instruction, Place, Position, Program, Scalar }
@@ -107,6 +108,7 @@ fn run(
     :build(to, owner) => memory.write(Address { root: to }, empty_struct(program, owner))
     :release(place, handed_at) =>
       release(program, edit memory, edit handovers, memory.read(place), handed_at)
+    :start(call) => calls.skip(program, edit memory, calls.resolved(program, memory, call).call)
     :need(place, operation) => if memory.value_of(place) == :missing { return :fault(operation) }
     :assume(place, test) => if not memory.assume(place, test) { return :ended }
     :assert(assertion) => assert(program, edit memory, assertion)

@@ -1,9 +1,13 @@
 // Finds the variables that may still be read, so that the others can be forgotten.
-import ./program { Block, Function, Instruction, Place, Variable }
+import ./program { Block, Call, Function, Instruction, Place, Variable }
 
 // Writing to part of a variable, or through it, still depends on the rest.
 fn note_write(edit live: Set<Variable>, place: Place) {
   if place.steps.is_empty() { live.swap_remove(place.variable) } else { live.add(place.variable) }
+}
+
+fn note_arguments(edit live: Set<Variable>, call: Call) {
+  live.extend(call.arguments.filter_map(argument => argument?.variable))
 }
 
 fn step_back(edit live: Set<Variable>, instruction: Instruction) {
@@ -24,6 +28,7 @@ fn step_back(edit live: Set<Variable>, instruction: Instruction) {
       live.add(assertion.from.variable)
     }
     :need(place, _) | :assume(place, _) | :release(place, _) => live.add(place.variable)
+    :start(call) => note_arguments(edit live, call)
   }
 }
 
@@ -37,7 +42,7 @@ fn live_before(block: Block, live_at: [List<Variable>]) -> Set<Variable> {
 
   if block.call is some(call) {
     for result in call.results { live.swap_remove(result) }
-    live.extend(call.arguments.filter_map(argument => argument?.variable))
+    note_arguments(edit live, call)
   }
 
   for instruction in reverse block.instructions { step_back(edit live, instruction) }

@@ -60,6 +60,7 @@ pub type Instruction =
   | look_up(to: Variable, from: Place)  // The same, but the result is never to blame for a fault.
   | build(to: Variable, owner: Size)  // A struct with every field empty.
   | release(place: Place, handed_at: Position?)  // Code that isn't followed can now reach it.
+  | start(Call)  // The same for what a goroutine is given, while this path goes on without it.
   | need(place: Place, operation: Size)
   | assume(place: Place, test: Test)
   | assert(Assertion)

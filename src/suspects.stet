@@ -67,7 +67,7 @@ fn Flows.add_instruction(
       @needed.push((holder_of(function, place), program.operations[operation].hazard))
     }
     :set(_, _) | :allocate(_) | :look_up(_, _) | :build(_, _) => {}
-    :release(_, _) | :assume(_, _) => {}
+    :release(_, _) | :start(_) | :assume(_, _) => {}
   }
 }
 
