@@ -23,18 +23,42 @@ fn can_change(cell: Cell, is_written: fn(FieldId) -> Bool) -> Bool {
   cell.address.fields.is_empty() or cell.address.fields.any(field => is_written(field))
 }
 
-fn forget_where(edit memory: Memory, value: [Part], is_written: fn(FieldId) -> Bool) {
+fn forget_where(edit memory: Memory, value: [Part], is_lost: fn(Cell) -> Bool) {
   reached = reached_from(memory, value)
   if reached.is_empty() { return }
-  memory.cells.retain(cell => {
-    not (reached.any(area => area.covers(cell.address)) and can_change(cell, is_written))
-  })
+  memory.cells.retain(
+    cell => not (reached.any(area => area.covers(cell.address)) and is_lost(cell))
+  )
+}
+
+// Returns the fields that lead to what a wrapper holds, if the cell is that or a part of it.
+fn way_to_wrapped(program: Program, cell: Cell) -> [FieldId]? {
+  fields = cell.address.fields
+  for at, field in fields {
+    is_held = if fields.get(at + 1) is some(next) {
+      next == payload
+    } else {
+      cell.value.is_filled()
+    }
+
+    if is_held and program.wrapping_fields.has(field) { return fields[..at + 1] }
+  }
+
+  none
 }
 
 // Forgets all that such code could change. A field that nothing ever writes stays as it was built.
+// Reflection is taken to fill in an embedded interface, but not to replace what it holds.
 pub fn forget(program: Program, edit memory: Memory, value: [Part]) {
-  forget_where(edit memory, value, field => {
-    program.written_fields.has(field) or program.exported_fields.has(field)
+  forget_where(edit memory, value, cell => {
+    way = way_to_wrapped(program, cell) else return can_change(cell, field => {
+      program.written_fields.has(field) or program.exported_fields.has(field)
+    })
+
+    way.any(field => {
+      program.written_fields.has(field)
+        or (program.exported_fields.has(field) and not program.wrapping_fields.has(field))
+    })
   })
 }
 
@@ -102,8 +126,8 @@ pub fn callbacks(program: Program, handover: Handover, written_later: [FieldId])
   var memory = copy handover.memory
   home = Address { root: memory.allocate().root, fields: [payload] }
   memory.write(home, handover.value)
-  forget_where(edit memory, [Part { value: :pointer(home) }], field => {
-    program.written_fields.has(field) or written_later.has(field)
+  forget_where(edit memory, [Part { value: :pointer(home) }], cell => {
+    can_change(cell, field => program.written_fields.has(field) or written_later.has(field))
   })
 
   var walk = Walk {}

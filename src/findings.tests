@@ -604,3 +604,27 @@ test "a goroutine that a wrapper forwards can only fill in what it's given" {
 
   expect found_with_wrappers(body) == expected
 }
+
+test "a wrapper that has been out of sight still holds its value, unless some code replaces that" {
+  wrapped = each(`&Wrap{w}`, `&Deep{Wrap{w}}`, `&Far{&Wrap{w}}`, `&Wrap{&Wrap{w}}`)
+  (other_code, expected) = each(("", "W.hook"), (`func (w *Wrap) Set() { w.Service = nil }`, ""))
+  source = """
+    type Namer interface \{ Name() }
+    type Service interface \{ Runner; Namer }
+    type Wrap struct \{ Service }
+    type Deep struct \{ Wrap }
+    type Far struct \{ *Wrap }
+    func run() \{ w := &W\{on: true}; s := {wrapped}; _ = []Namer\{s}; s.Run() }
+    """
+  expect found("{worker}\n{source}\n{other_code}") == expected
+}
+
+test "code out of sight may still fill in an embedded interface, or a field of what it holds" {
+  body = each(
+    `w := &Wrap{}; dep.Check(w); put(w)`,
+    `d := &Deep{}; dep.Check(d); put(d)`,
+    `w := &Wrap{Store: &C{}}; dep.Check(w); put(w); w.Seen[0] = 1`,
+  )
+
+  expect found_with_wrappers(body) == ""
+}

@@ -145,12 +145,16 @@ func (t *translator) listStructMethods() {
 
 func (t *translator) describeFields() {
 	t.program.WrittenFields, t.program.ExportedFields = map[int]struct{}{}, map[int]struct{}{}
+	t.program.WrappingFields = map[int]struct{}{}
 	for _, field := range t.writes.Anywhere {
 		t.program.WrittenFields[t.fieldID(field)] = struct{}{}
 	}
 	for field, id := range t.fields {
 		if field != nil && field.IsField() && field.Exported() {
 			t.program.ExportedFields[id] = struct{}{}
+		}
+		if field != nil && t.IsChecked[field.Pkg()] && frontend.EmbedsInterface(field) {
+			t.program.WrappingFields[id] = struct{}{}
 		}
 	}
 }

@@ -142,6 +142,7 @@ pub data Program {
   sites: List<Site>,
   written_fields: Set<FieldId>,   // Code that's given a struct may write these.
   exported_fields: Set<FieldId>,  // Reflection may write these.
+  wrapping_fields: Set<FieldId>,  // Each embeds an interface, directly or not.
   operations: List<Operation>,
   type_errors: List<Text>,  // What go/types complained of. The rest can still be checked.
 }

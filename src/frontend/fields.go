@@ -32,6 +32,24 @@ func (s *Survey) FieldWrites() FieldWrites {
 	return writes
 }
 
+// EmbedsInterface recognizes an embedded interface, and an embedded struct that has one at any depth.
+func EmbedsInterface(field *types.Var) bool { return embedsInterface(field, map[*types.Var]bool{}) }
+
+func embedsInterface(field *types.Var, seen map[*types.Var]bool) bool {
+	if !field.Embedded() || seen[field.Origin()] {
+		return false
+	}
+	seen[field.Origin()] = true
+	inner, _ := Pointee(field.Type())
+	fields, isStruct := inner.Underlying().(*types.Struct)
+	for i := 0; isStruct && i < fields.NumFields(); i++ {
+		if embedsInterface(fields.Field(i), seen) {
+			return true
+		}
+	}
+	return IsInterface(inner)
+}
+
 // noteFieldWrite looks at the left side of an assignment.
 func (s *Survey) noteFieldWrite(target ast.Expr) {
 	switch target := ast.Unparen(target).(type) {
