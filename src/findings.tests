@@ -628,3 +628,15 @@ test "code out of sight may still fill in an embedded interface, or a field of w
 
   expect found_with_wrappers(body) == ""
 }
+
+test "a struct type that has no name is the same type wherever it's written" {
+  (body, expected) = each(
+    (`put(struct{ Store }{Quiet{}}); put(struct{ Store }{&C{}})`, "C.m"),
+    (`put(&struct{ Store }{Quiet{}}); any(&struct{ Store }{}).(Putter).Put()`, "struct.Store"),
+    (`var w struct{ Store } = struct{ Store }{&C{}}; put(w)`, "C.m"),
+    (`put(struct{ *C }{&C{m: map[int]int{}}}); put(struct{ *C }{&C{}})`, "C.m"),
+    (`w := &struct{ Store }{}; func(p *struct{ Store }) { p.Store = Quiet{} }(w); put(w)`, ""),
+  )
+
+  expect found_with_wrappers(body) == expected
+}

@@ -197,7 +197,7 @@ func (t *translator) at(node positioned) *Position {
 }
 
 func (t *translator) fieldID(field *types.Var) int {
-	id, _ := t.fields.of(field.Origin())
+	id, _ := t.fields.of(t.survey.FirstField(field))
 	return id
 }
 

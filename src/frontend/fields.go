@@ -1,6 +1,7 @@
 package frontend
 
 import (
+	"cmp"
 	"go/ast"
 	"go/token"
 	"go/types"
@@ -72,6 +73,21 @@ func (s *Survey) noteFieldAddress(operand ast.Expr) {
 	if selection := s.code.Info.Selections[selector]; selection != nil && !Is[*types.Struct](selection.Type()) {
 		if field, isField := selection.Obj().(*types.Var); isField {
 			s.exposedFields = append(s.exposedFields, field)
+		}
+	}
+}
+
+// FirstField returns the same field for every place that a struct type with no name is written.
+func (s *Survey) FirstField(field *types.Var) *types.Var {
+	return cmp.Or(s.firstFields[field.Origin()], field.Origin())
+}
+
+func (s *Survey) noteUnnamed(owner *ast.StructType) {
+	if fields, isStruct := s.code.TypeOf(owner).(*types.Struct); isStruct && !s.definitions[owner] {
+		number := s.unnamed.Number(fields)
+		first := s.unnamed.All[number].Type.(*types.Struct)
+		for i := range fields.NumFields() {
+			s.firstFields[fields.Field(i)] = first.Field(i)
 		}
 	}
 }

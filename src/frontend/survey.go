@@ -16,6 +16,9 @@ type Survey struct {
 	sites         map[*types.Var]token.Pos
 	fieldTargets  []*ast.SelectorExpr
 	exposedFields []*types.Var
+	definitions   map[ast.Expr]bool // what follows the name in each type declaration but an alias's
+	unnamed       TypeSet           // the other struct types
+	firstFields   map[*types.Var]*types.Var
 	isInternal    map[*types.Func]bool // for each method that's used, whether only its own type does so
 	receiver      types.Type           // of the method being visited
 	captured      map[*types.Var]bool
@@ -24,14 +27,16 @@ type Survey struct {
 
 func NewSurvey(code *Code) *Survey {
 	s := &Survey{
-		code:       code,
-		addressed:  map[*types.Var]bool{},
-		assigned:   map[*types.Var]bool{},
-		replaced:   map[*types.Var]bool{},
-		sites:      map[*types.Var]token.Pos{},
-		isInternal: map[*types.Func]bool{},
-		captured:   map[*types.Var]bool{},
-		Captures:   map[*ast.FuncLit][]*types.Var{},
+		code:        code,
+		addressed:   map[*types.Var]bool{},
+		assigned:    map[*types.Var]bool{},
+		replaced:    map[*types.Var]bool{},
+		sites:       map[*types.Var]token.Pos{},
+		definitions: map[ast.Expr]bool{},
+		firstFields: map[*types.Var]*types.Var{},
+		isInternal:  map[*types.Func]bool{},
+		captured:    map[*types.Var]bool{},
+		Captures:    map[*ast.FuncLit][]*types.Var{},
 	}
 	for _, file := range code.Files {
 		for _, declaration := range file.Decls {
@@ -86,8 +91,11 @@ func (s *Survey) visit(node ast.Node) bool {
 				s.noteSite(name, node.Values[i])
 			}
 		}
+	case *ast.TypeSpec:
+		s.definitions[ast.Unparen(node.Type)] = !node.Assign.IsValid()
 	case *ast.StructType:
 		s.noteTags(node)
+		s.noteUnnamed(node)
 	case *ast.FuncLit:
 		s.noteCaptures(node)
 	case *ast.FuncType:
