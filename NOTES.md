@@ -49,7 +49,7 @@ None.
 - A field counts as filled in later if any code assigns to it or takes its address, or it has a tag.
   A constructor's assignment to the value that it has just built counts only for that site.
 - Code out of sight may fill in an exported embedded interface. It isn't taken to replace what one
-  holds, unless the checked code does that somewhere.
+  holds, unless the checked code assigns to that field somewhere.
 - A function that nothing in the checked code calls is taken to have a caller that checks its error.
 - A dependency's bodies aren't read. By their names, calls like `os.Exit` and `log.Fatalf` never
   return, `errors.New`, `fmt.Errorf` and package-level errors aren't nil, `sync.Once.Do` calls its

@@ -5,8 +5,8 @@ places that build the struct without them.
 
 A field is required where it's a map that's written to, a function or interface that's called, or an
 integer that's divided by, and nothing has checked it or filled it in first. Each new value is
-followed through assignments, interfaces, type assertions, helpers and its constructor's callers to
-the first such use.
+followed through assignments, interfaces, type assertions, wrappers that embed an interface, helpers
+and its constructor's callers to the first such use.
 
 ## Running it
 Building needs Stet, Go 1.23 or later and a C compiler. Keep the files in out/ together.
@@ -48,25 +48,28 @@ left out.
   exported or has a setter.
 - In generic code, an assertion may not be followed if a type parameter stands for a number, a map, a
   function, several interfaces or another type parameter, or is a generic type's own, or if the
-  interface was made from a `*T`. The value then counts as out of sight.
+  interface was made from a `*T`. The value then counts as out of sight. So does one whose method is
+  called through a type parameter.
 - If a value has too many paths to follow, as a node of a syntax tree can, it prints a note on
-  standard error. That doesn't change the exit code.
+  standard error. That doesn't change the exit code. So it may for a value that's wrapped in a loop,
+  by recursion, or some 48 times by one helper.
 
 ## What's proved, and what's tested
 These single steps of the analysis are proved, for every input:
 - Filling in a place clears what was missing there, and nothing that's missing elsewhere.
 - An empty field takes only the branches that an empty value would, and a value that isn't known
   rules out no branch.
-- A step fails exactly when it's marked as needing a value, and that value is the missing field.
+- A step other than a call fails exactly when it's marked as needing a value, and that value is the
+  missing field.
 - No step gives up a path, unless it tests a value for a branch or an assertion.
 - Merging two paths neither makes up a missing field nor loses one that both have.
 - Joining a place's values from a comparison's two ways leaves it missing just if both are.
 
 Everything else is only tested: working out which place a name or a pointer leads to, the Go code
 that turns source into those steps (and so the rule that reading a map or appending is harmless),
-what an assertion gives back, which code a comparison decides about, and the search through helpers,
-recursion and callers.
-test/real_go.py runs 2,000 random programs under Go itself, and expects a report for exactly the ones
+what an assertion gives back, where a wrapper forwards a call and whether it fails there, which code
+a comparison decides about, and the search through helpers, recursion and callers.
+test/real_go.py runs 2,500 random programs under Go itself, and expects a report for exactly the ones
 that crash. test/comparisons.py checks 2,000 random methods against a slow model of the rule for
 comparisons.
 
@@ -78,3 +81,4 @@ src/sources.stet finds the files. src/frontend/ parses and type-checks them, and
 them into the small language of src/program.stet. src/search.stet follows one missing field through
 that, and src/requirements.stet and src/findings.stet say where it starts. src/comparisons.stet and
 src/answers.stet have the rules for a trusted comparison, and src/assertions.stet those for types.
+src/calls.stet finds where a call goes, and src/escapes.stet what code out of sight may do.

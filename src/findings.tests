@@ -640,3 +640,13 @@ test "a struct type that has no name is the same type wherever it's written" {
 
   expect found_with_wrappers(body) == expected
 }
+
+test "a value that's wrapped more often than a search can follow is never called fine" {
+  body =
+    each("var s Store = &C\{n: 1}; {"s = wrap(s); ".repeat(60)}s.Put()", `nest(&C{n: 1}, 5).Put()`)
+
+  nest = `func nest(s Store, n int) Store { if n == 0 { return s }; return nest(wrap(s), n-1) }`
+  source = "{controller}\n{wrappers}\n{nest}\nfunc run() \{ {body} }"
+  results = find(Code.new(samples.translated(source)))
+  expect results.map(finding => (finding.field[..], finding.verdict)) == [("m", :unfinished)]
+}

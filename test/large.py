@@ -1,11 +1,11 @@
 #!/usr/bin/env python3
-"""Runs the built program on large code: many controllers, a wide struct, a deep call chain, and
-long switches on a field and on a type."""
+"""Runs the built program on large code: many controllers, a wide struct, a deep call chain, long
+switches on a field and on a type, and many layers of wrapping and of embedding."""
 import os
 import subprocess
 import time
 
-CONTROLLERS, FIELDS, DEPTH, CASES = 5000, 300, 2000, 500
+CONTROLLERS, FIELDS, DEPTH, CASES, LAYERS = 5000, 300, 2000, 500, 100
 
 
 def write(folder, lines):
@@ -56,7 +56,20 @@ write("asserted", [
     *(f"case *E{n}: e.done()" for n in range(CASES)), "}}",
 ])
 
-sizes = {"many": CONTROLLERS, "wide": FIELDS, "deep": 1, "compared": 1, "asserted": CASES}
+write("wrapped", [
+    "type Store interface{ Put() }",
+    "type M struct{ rows map[int]int }; func (m *M) Put() { m.rows[0] = 1 }",
+    "type W0 struct{ Store }",
+    *(f"type W{n + 1} struct{{ W{n} }}" for n in range(LAYERS)),
+    f"func embedded() {{ Store(&W{LAYERS}{{}}).Put() }}",
+    "func wrapped() { var s Store = &M{}", *(LAYERS * ["s = &W0{s}"]), "s.Put() }",
+    "func wrap(s Store) Store { return &W0{s} }",
+    "func helped() { var s Store = &M{}", *(40 * ["s = wrap(s)"]), "s.Put() }",
+])
+
+sizes = {
+    "many": CONTROLLERS, "wide": FIELDS, "deep": 1, "compared": 1, "asserted": CASES, "wrapped": 3,
+}
 for folder, expected in sizes.items():
     start = time.time()
     result = subprocess.run([os.environ["PROGRAM"], folder], capture_output=True, text=True)
