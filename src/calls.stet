@@ -14,6 +14,7 @@ pub fn entered(take call: Call, body: Body) -> Call {
       // A call with a type error may have no receiver.
       if call.arguments is [some(receiver), ..] { call.arguments[0] = receiver.then(to.steps) }
     }
+    :unread => call.callee = :unknown
   }
 
   call
@@ -39,6 +40,7 @@ pub fn resolved(program: Program, caller: Memory, take written: Call) -> Resolve
     visited.add(address)
     some(:methods(list)) = value else break
     method = program.method_lists[list].first_where(method => method.name == name) else break
+    if method.body is :unread { break }
     if method.is_bound {
       call.arguments[0] = holder.then([:field(payload)])
     } else {

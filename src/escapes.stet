@@ -73,6 +73,12 @@ pub fn note_handover(edit all: List<Handover>, at: Position?, memory: Memory, va
 // A method that such code may call, and what it would start with.
 pub data Callback { function: Size, start: Shaped }
 
+// Says whether an interface with these methods leaves it open what's done with its value.
+fn is_opaque_with(methods: [Method]) -> Bool {
+  is_unread = methods.is_empty() or methods.any(method => method.body is :unread)
+  is_unread and not methods.any(method => method.has_code())
+}
+
 // A walk through all that such code can reach. Each area says whether it's inside an opaque one.
 type Walk {
   found: List<Callback> = [],
@@ -107,7 +113,7 @@ fn Walk.call_each(
   unseen = Call { callee: :unknown, arguments: [Place { variable: 0, steps }] }
   own_start = calls.entry(memory, unseen)
   if own_start.shape.is_empty() { return }
-  for method in methods.filter(method => method.is_bound) {
+  for method in methods.filter(method => method.is_bound and method.body is not :unread) {
     call = calls.resolved(program, memory, calls.entered(copy unseen, method.body)).call
     if call.callee is :function(function) {
       start = if method.has_code() { copy own_start } else { calls.entry(memory, call) }
@@ -139,7 +145,7 @@ pub fn callbacks(program: Program, handover: Handover, written_later: [FieldId])
       if handled.any(outer => outer.covers(cell.address)) { continue }
       is_opaque = starts_opaque or opaque.any(outer => outer.covers(cell.address))
       match cell.value {
-        :methods(list) if program.method_lists[list].is_empty() => opaque.push(cell.address)
+        :methods(list) if is_opaque_with(program.method_lists[list]) => opaque.push(cell.address)
         :methods(list) => {
           methods = program.method_lists[list]
           walk.call_each(program, memory, methods, cell.address, [:deref, :field(payload)])

@@ -532,6 +532,8 @@ const handed_wrappers = `
   func (Named) Name() {}
   type Stub struct { Service }
   func (Stub) Run() {}
+  type Namer interface { Name() }
+  type Mixed struct { dep.Task; Namer }
   type Eager struct { Service }
   func (e *Eager) Run() { Service(e).Name() }
   `
@@ -545,6 +547,7 @@ test "a wrapper that's handed over is reported for the methods with code that ca
     (`_ = []*Plain{{w}}`, "W.hook"),
     (`dep.Check(Plain{w})`, "W.hook"),
     (`dep.Register(struct{ Runner }{dep.Task(w.work)})`, "W.hook"),
+    (`_ = []Service{Mixed{Task: w.work}}`, "W.hook"),
     (`dep.Register(&Eager{})`, "Eager.Service"),
     (`dep.Register(Plain{&Eager{}})`, "Eager.Service"),
     (`_ = []interface{ Name() }{Plain{w}}`, ""),

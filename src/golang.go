@@ -799,7 +799,6 @@ func (b *builder) closure(e *ast.FuncLit) *Place {
 
 // functionValue translates f, x.Method or T.Method where it isn't being called.
 func (b *builder) functionValue(e ast.Expr, function *types.Func) *Place {
-	var methods []Method
 	var receiver *Place
 	selector, _ := ast.Unparen(e).(*ast.SelectorExpr)
 	selection := b.Info.Selections[selector]
@@ -807,7 +806,7 @@ func (b *builder) functionValue(e ast.Expr, function *types.Func) *Place {
 	if isBound {
 		receiver = b.receiverFor(b.value(selector.X), b.TypeOf(selector.X), selection.Index(), function)
 	}
-	var body Body
+	var body Body = BodyUnread{}
 	switch index, isTranslated := b.functions[function]; {
 	case selection != nil && !isBound:
 		body = b.methodBody(selection.Recv(), selection.Index(), function)
@@ -816,10 +815,7 @@ func (b *builder) functionValue(e ast.Expr, function *types.Func) *Place {
 	case isTranslated:
 		body = BodyFunction{Value: index}
 	}
-	if body != nil {
-		methods = append(methods, Method{Body: body, IsBound: isBound})
-	}
-	return b.bind(b.methodList(methods...), receiver)
+	return b.bind(b.methodList(Method{Body: body, IsBound: isBound}), receiver)
 }
 
 // adapter returns a function that takes a receiver of type from, and calls the method at path.
@@ -859,7 +855,7 @@ func (b *builder) valueAs(e ast.Expr, to types.Type) *Place {
 	return b.converted(b.value(e), b.TypeOf(e), to)
 }
 
-// implementation lists the methods by which from implements to, if they can be followed.
+// implementation lists the methods by which from implements to.
 func (t *translator) implementation(from types.Type, to *types.Interface) int {
 	key := conversion{t.types.Number(from), to}
 	if list, isKnown := t.methodLists[key]; isKnown {
@@ -880,13 +876,10 @@ func (t *translator) implementation(from types.Type, to *types.Interface) int {
 }
 
 func (t *translator) withMethod(methods []Method, from types.Type, path []int, method *types.Func) []Method {
-	if body := t.methodBody(from, path, method); body != nil {
-		return append(methods, Method{Name: method.Name(), Body: body, IsBound: true})
-	}
-	return methods
+	return append(methods, Method{Name: method.Name(), Body: t.methodBody(from, path, method), IsBound: true})
 }
 
-// methodBody says how the method at path takes a receiver of type from. It's nil for a dependency's code.
+// methodBody says how the method at path takes a receiver of type from.
 func (t *translator) methodBody(from types.Type, path []int, method *types.Func) Body {
 	if holder, holderType := t.fieldsFrom(&Place{}, from, path[:len(path)-1]); frontend.IsInterface(holderType) {
 		return forwarded(holder.Steps, method)
@@ -894,7 +887,7 @@ func (t *translator) methodBody(from types.Type, path []int, method *types.Func)
 	if _, isTranslated := t.functions[method]; isTranslated {
 		return BodyFunction{Value: t.adapter(from, path, method)}
 	}
-	return nil
+	return BodyUnread{}
 }
 
 func forwarded(steps []Step, method *types.Func) Body {

@@ -20,8 +20,9 @@ pub const payload: FieldId = 0
 pub data Method { name: Text, body: Body, is_bound: Bool }
 
 // An interface's method has no code, whether it's promoted to a struct or used as a value. The call
-// goes on to that interface, which these steps lead to from the first argument.
-pub type Body = function(Size) | forwarded(Forward)
+// goes on to that interface, which these steps lead to from the first argument. A dependency's code
+// is unread.
+pub type Body = function(Size) | forwarded(Forward) | unread
 pub data Forward { steps: List<Step>, name: Text, parameter_count: Size, result_count: Size }
 
 pub fn Method.has_code(self) -> Bool { @body is :function(_) }

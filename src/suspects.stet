@@ -119,6 +119,7 @@ fn Flows.add_method(edit self, program: Program, list: Size, method: Method) {
 
       for index in 0..to.result_count { @add(:result(method.name, index), :result(to.name, index)) }
     }
+    :unread => {}
   }
 }
 
