@@ -47,7 +47,9 @@ None.
 - An empty field of a struct that's held by value is reported as `inner.field`, at the outer site.
 - Only structs that are declared in the checked folder are reported.
 - A field counts as filled in later if any code assigns to it or takes its address, or it has a tag.
-  A constructor's assignment to the value that it has just built counts only for that site.
+  A constructor's assignment to the value that it has just built counts only for that site, and so
+  does assigning a whole struct to the variable that the site declared. If a closure assigns a whole
+  struct to a variable from outside it, that counts for whatever is in that variable.
 - Code out of sight may fill in an exported embedded interface. It isn't taken to replace what one
   holds, unless the checked code assigns to that field somewhere.
 - A function that nothing in the checked code calls is taken to have a caller that checks its error.

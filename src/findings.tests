@@ -653,3 +653,31 @@ test "a value that's wrapped more often than a search can follow is never called
   results = find(Code.new(samples.translated(source)))
   expect results.map(finding => (finding.field[..], finding.verdict)) == [("m", :unfinished)]
 }
+
+test "a variable that a closure out of sight may replace isn't reported" {
+  start = each(`var c C`, `c := func() C { return C{} }()`)
+  replacing = each(
+    `dep.Every(func() { c = C{m: map[int]int{}} })`,
+    `dep.Every(func() { func() { (c), x = C{m: map[int]int{}}, true }() })`,
+    `dep.Every(func() { for _, c = range []C{{m: map[int]int{}}} {} })`,
+    `all := []func(){func() { c = C{m: map[int]int{}} }}; all[0]()`,
+    `done := make(chan bool); go func() { c = C{m: map[int]int{}}; close(done) }(); <-done`,
+  )
+
+  // Unlike the other tests' C, this one has no code that assigns to its field.
+  expect found_in("type C struct\{ m map[int]int }; {start}; {replacing}; c.m[0] = 1") == ""
+}
+
+test "replacing a variable fills in nothing else" {
+  (body, expected) = each(
+    (`var v, w W; dep.Every(func() { v = full; w.Name() }); v.work(); w.work()`, "W.hook"),
+    (`var w W; v := w; dep.Every(func() { w = full }); v.work()`, "W.hook"),
+    (`var w W; w.work(); dep.Every(func() { w = full })`, "W.hook"),
+    (`var w W; func() { w = W{} }(); w.work()`, "W.hook"),
+    (`var w W; w = W{on: true}; dep.Register(&w)`, "W.hook"),
+    (`w := W{on: true}; dep.Register(&w); w = full`, ""),
+    (`var w W; all := []func(){func() { w.work() }}; w = full; all[0]()`, ""),
+  )
+
+  expect found("{worker}\nfunc run(full W) \{ {body} }") == expected
+}

@@ -479,12 +479,16 @@ func (b *builder) addressOf(place *Place) *Place {
 
 // A shared variable is put on the heap, so no pointer ever leads to a function's own variables.
 func (b *builder) declare(variable *types.Var, value *Place) {
+	place := b.temporary()
 	if b.survey.IsShared(variable) {
-		b.variables[variable] = follow(b.allocate(value), StepDeref{})
-		return
+		b.emit(InstructionAllocate{To: place.Variable})
+		place = follow(place, StepDeref{})
 	}
-	b.variables[variable] = b.temporary()
-	b.assign(b.variables[variable], value)
+	if b.survey.IsReplaceable(variable) {
+		place = follow(place, StepField{Value: b.fieldID(frontend.Whole)})
+	}
+	b.variables[variable] = place
+	b.assign(place, value)
 }
 
 // A parameter that changes is copied, so that what's known at the exit is true of the argument.

@@ -114,3 +114,24 @@ func main() {
 END
 expect_exit 0 "$PROGRAM"
 diff /dev/null out
+
+# A closure out of sight may replace a whole variable.
+mkdir ../replaced
+cd ../replaced
+cat > main.go <<'END'
+package main
+
+import "sort"
+
+type c struct{ m map[int]int }
+
+func (x *c) put() { x.m[0] = 1 }
+
+func main() {
+	var x c
+	sort.Search(1, func(int) bool { x = c{m: map[int]int{}}; return true })
+	x.put()
+}
+END
+expect_exit 0 "$PROGRAM"
+diff /dev/null out

@@ -16,8 +16,17 @@ type FieldWrites struct {
 	AtSite map[token.Pos][]*types.Var
 }
 
+// Whole is a made-up field that holds all of a replaceable variable. It counts as written, so any
+// part of that variable may change out of sight, while other values of its type stay as they are.
+var Whole = types.NewVar(token.NoPos, nil, "whole", nil)
+
 func (s *Survey) FieldWrites() FieldWrites {
-	writes := FieldWrites{Anywhere: s.exposedFields, AtSite: map[token.Pos][]*types.Var{}}
+	writes := FieldWrites{Anywhere: append(s.exposedFields, Whole), AtSite: map[token.Pos][]*types.Var{}}
+	for variable, site := range s.sites {
+		if s.replaced[variable] {
+			writes.AtSite[site] = fieldsIn(variable.Type())
+		}
+	}
 	for _, target := range s.fieldTargets {
 		selection := s.code.Info.Selections[target]
 		field := selection.Obj().(*types.Var)
@@ -31,6 +40,16 @@ func (s *Survey) FieldWrites() FieldWrites {
 		}
 	}
 	return writes
+}
+
+// fieldsIn returns nil if t isn't a struct.
+func fieldsIn(t types.Type) (fields []*types.Var) {
+	if owner, isStruct := t.Underlying().(*types.Struct); isStruct {
+		for i := range owner.NumFields() {
+			fields = append(fields, owner.Field(i))
+		}
+	}
+	return fields
 }
 
 // EmbedsInterface recognizes an embedded interface, and an embedded struct that has one at any depth.
@@ -59,10 +78,10 @@ func (s *Survey) noteFieldWrite(target ast.Expr) {
 			s.fieldTargets = append(s.fieldTargets, target)
 		}
 	case *ast.StarExpr:
-		if owner, isStruct := s.code.TypeOf(target).Underlying().(*types.Struct); isStruct {
-			for i := range owner.NumFields() {
-				s.exposedFields = append(s.exposedFields, owner.Field(i))
-			}
+		s.exposedFields = append(s.exposedFields, fieldsIn(s.code.TypeOf(target))...)
+	case *ast.Ident:
+		if s.capturing[target] && Is[*types.Struct](s.code.TypeOf(target)) {
+			s.replaceable[s.code.Local(target)] = true
 		}
 	}
 }

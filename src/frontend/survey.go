@@ -22,6 +22,8 @@ type Survey struct {
 	isInternal    map[*types.Func]bool // for each method that's used, whether only its own type does so
 	receiver      types.Type           // of the method being visited
 	captured      map[*types.Var]bool
+	capturing     map[*ast.Ident]bool // each use of an outer variable in a closure
+	replaceable   map[*types.Var]bool
 	Captures      map[*ast.FuncLit][]*types.Var // the outer variables that each closure uses
 }
 
@@ -36,6 +38,8 @@ func NewSurvey(code *Code) *Survey {
 		firstFields: map[*types.Var]*types.Var{},
 		isInternal:  map[*types.Func]bool{},
 		captured:    map[*types.Var]bool{},
+		capturing:   map[*ast.Ident]bool{},
+		replaceable: map[*types.Var]bool{},
 		Captures:    map[*ast.FuncLit][]*types.Var{},
 	}
 	for _, file := range code.Files {
@@ -62,6 +66,9 @@ func (s *Survey) IsChanged(variable *types.Var) bool {
 
 // IsReplaced says whether a variable is assigned to anywhere but in its declaration.
 func (s *Survey) IsReplaced(variable *types.Var) bool { return s.replaced[variable] }
+
+// IsReplaceable says whether a closure assigns a whole struct to this variable from outside it.
+func (s *Survey) IsReplaceable(variable *types.Var) bool { return s.replaceable[variable] }
 
 // IsHelper says whether a method is only for its type's other methods, which may check for it.
 func (s *Survey) IsHelper(method *types.Func) bool { return !method.Exported() && s.isInternal[method] }
@@ -135,9 +142,11 @@ func (s *Survey) noteCaptures(closure *ast.FuncLit) {
 	ast.Inspect(closure.Body, func(node ast.Node) bool {
 		if name, isName := node.(*ast.Ident); isName {
 			variable := s.code.Local(name)
-			if variable != nil && variable.Pos() < closure.Pos() && !slices.Contains(s.Captures[closure], variable) {
-				s.captured[variable] = true
-				s.Captures[closure] = append(s.Captures[closure], variable)
+			if variable != nil && variable.Pos() < closure.Pos() {
+				s.captured[variable], s.capturing[name] = true, true
+				if !slices.Contains(s.Captures[closure], variable) {
+					s.Captures[closure] = append(s.Captures[closure], variable)
+				}
 			}
 		}
 		return true
@@ -148,7 +157,7 @@ func (s *Survey) noteAssigned(targets ...ast.Expr) {
 	for _, target := range targets {
 		if name, isName := target.(*ast.Ident); !isName || s.code.Info.Defs[name] == nil {
 			s.assigned[s.owner(target)] = true
-			s.replaced[s.code.Variable(target)] = true
+			s.replaced[s.code.Variable(ast.Unparen(target))] = true
 			s.noteFieldWrite(target)
 		}
 	}
