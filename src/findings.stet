@@ -15,14 +15,14 @@ fn sites_in_order(program: Program) -> List<Int> {
 }
 
 // Returns the findings in the order of the source, leaving out those that are known to be harmless.
-pub fn find(code: Code) -> List<Finding> {
+pub fn find(code: Code) -> List<Finding> { find_among(code, field => code.suspects.has(field)) }
+
+pub fn find_among(code: Code, is_searched: fn(Field) -> Bool) -> List<Finding> {
   var omissions = List<(Size, Field)>()
   for index in sites_in_order(code.program) {
     site = code.program.sites[index]
     for field in code.program.structs[site.owner].fields {
-      if code.suspects.has(field) and not site.given.has(field.path[0]) {
-        omissions.push((index, field))
-      }
+      if is_searched(field) and not site.given.has(field.path[0]) { omissions.push((index, field)) }
     }
   }
 

@@ -12,9 +12,16 @@ fn Guarded.overwrite(edit self, target: Place, is_filled: Bool) {
   if is_filled { @places.push(target) }
 }
 
+// Any two pointers may lead to the same place, so a copy through one may undo a check on the other.
+fn Guarded.doubt_pointers(edit self) { @places.retain(place => not place.is_behind_pointer()) }
+
 pub fn Guarded.apply(edit self, instruction: Instruction) {
   match instruction {
-    :assign(to, from, _) => @overwrite(to, is_filled: @has(from))
+    :assign(to, from, _) => {
+      is_filled = @has(from)
+      if to.is_behind_pointer() { @doubt_pointers() }
+      @overwrite(to, is_filled)
+    }
     :set(to, value) => @overwrite(to, is_filled: value is not :zero)
     :point(to, _) | :allocate(to) | :scale(to, _) | :look_up(to, _) | :build(to, _) => {
       @overwrite(Place { variable: to }, is_filled: false)
@@ -30,6 +37,7 @@ pub fn Guarded.apply(edit self, instruction: Instruction) {
 fn after(block: Block, take guarded: Guarded) -> Guarded {
   for instruction in block.instructions { guarded.apply(instruction) }
   if block.call is some(call) {
+    if call.callee is not :unknown { guarded.doubt_pointers() }
     for variable in call.results { guarded.overwrite(Place { variable }, is_filled: false) }
   }
 

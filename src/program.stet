@@ -9,6 +9,8 @@ pub type Step = deref | field(FieldId)
 
 pub fn Place.then(self, steps: [Step]) -> Place { Place { ..self, steps: @steps + steps } }
 
+pub fn Place.is_behind_pointer(self) -> Bool { @steps.has(:deref) }
+
 // What a branch knows about a value. Equal constants that aren't empty have the same number,
 // from 1.
 pub type Test = empty | filled | equals(Size) | differs(Size)

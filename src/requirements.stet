@@ -19,11 +19,15 @@ fn receiver_without(field: Field, receiver: Receiver) -> Memory {
 
 // Returns the requirements in the order of the methods, leaving out what's known to be harmless.
 pub fn learn(code: Code) -> List<Requirement> {
+  learn_among(code, field => code.suspects.has(field))
+}
+
+pub fn learn_among(code: Code, is_searched: fn(Field) -> Bool) -> List<Requirement> {
   var methods_by_field = Map<(Size, Field), List<(Size, Memory)>>()
   for method, function in code.program.functions {
     receiver = function.receiver else continue
     for field in code.program.structs[receiver.owner].fields {
-      if not code.suspects.has(field) { continue }
+      if not is_searched(field) { continue }
       methods_by_field.get_or_insert((receiver.owner, field), [])
         .push((method, receiver_without(field, receiver)))
     }

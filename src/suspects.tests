@@ -1,5 +1,9 @@
+import ./findings
 import ./liveness
+import ./requirements
+import ./routes { Carrier, Check, Kind, Meddling, Route }
 import ./samples
+import ./search { Code }
 
 test "only fields that can reach a failing operation are suspects" {
   source = `
@@ -32,4 +36,36 @@ test "only fields that can reach a failing operation are suspects" {
     "divisor", "passed", "returned", "viaClosure", "viaPointer", "viaAny", "written",
     "checkedInOther", "called",
   ]
+}
+
+// Expects the same answers as when every field is searched. Returns whether C.M requires its field.
+fn checked_against_all(take program: Program) -> Bool {
+  code = Code.new(program)
+  learned = requirements.learn_among(code, field => field.hazard is not none)
+  expect requirements.learn(code) == learned
+  expect findings.find(code) == findings.find_among(code, field => field.hazard is not none)
+  not learned.is_empty()
+}
+
+test "ruling fields out changes no answer, however a field gets to its use" {
+  carrier = each(Carrier.all)
+  kind = each(Kind.all)
+  is_safe = carrier is :checked or (carrier is :switched and kind is :of_interface)
+  expect checked_against_all(routes.carried(kind, [carrier])) == not is_safe
+}
+
+test "ruling fields out changes no answer, whatever happens between a check and a use" {
+  meddling = each(Meddling.all)
+  sample = routes.meddled(each(Kind.all), each(Check.all), meddling, [])
+  expect checked_against_all(sample) == (meddling is not :nothing | :other_variable)
+}
+
+test "ruling fields out changes no answer on a longer route" (
+  kind: Kind,
+  check: Check,
+  meddling: Meddling,
+  route: Route,
+) {
+  _ = checked_against_all(routes.carried(kind, route))
+  _ = checked_against_all(routes.meddled(kind, check, meddling, route))
 }
