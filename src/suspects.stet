@@ -33,7 +33,15 @@ type Flows {
   bound_to: Holder = :field(payload),  // A payload is always assigned right after its methods.
 }
 
-fn Flows.add(edit self, to: Holder, take from: Holder) { @sources.get_or_insert(to, []).push(from) }
+spec fn Flows.has(self, to: Holder, from: Holder) -> Bool {
+  @sources.get(to) is some(known) and known.has(from)
+}
+
+fn Flows.add(edit self, to: Holder, take from: Holder) {
+  claim @has(to, old from)
+
+  @sources.get_or_insert(to, []).push(from)
+}
 
 fn Flows.add_instruction(
   edit self,
@@ -42,6 +50,18 @@ fn Flows.add_instruction(
   instruction: Instruction,
   guarded: Guarded,
 ) {
+  // Only a check rules out a use, or a copy.
+  claim if instruction is :need(place, operation) and not guarded.has(place) {
+    @needed.has((holder_of(function, place), program.operations[operation].hazard))
+  }
+
+  claim if instruction is :assign(to, from, _) and not guarded.has(from) {
+    @has(
+      if to.steps == [:field(payload)] { @bound_to } else { holder_of(function, to) },
+      holder_of(function, from),
+    )
+  }
+
   match instruction {
     :assign(_, from, _) | :scale(_, from) | :need(from, _) if guarded.has(from) => {}
     :set(_, :methods(list)) => @bound_to = payload_holder(program, list)
@@ -123,6 +143,32 @@ fn Flows.add_method(edit self, program: Program, list: Size, method: Method) {
   }
 }
 
+// Returns each holder whose value may get to a use, with that use's hazard.
+fn Flows.traced_back(self) -> Set<(Holder, Hazard)> {
+  // None is left out, however many copies lie between it and the use.
+  claim every use in @needed { result.has(use) }
+  claim every found: (Holder, Hazard), from: Holder {
+    if result.has(found) and @has(found.0, from) { result.has((from, found.1)) }
+  }
+
+  var unexplored = copy @needed, reached = Set<(Holder, Hazard)>()
+  while unexplored.pop() is some(found) {
+    invariant every use in @needed { reached.has(use) or unexplored.has(use) }
+    invariant every known: (Holder, Hazard), from: Holder {
+      if reached.has(known) and @has(known.0, from) {
+        reached.has((from, known.1)) or unexplored.has((from, known.1))
+      }
+    }
+
+    if reached.has(found) { continue }
+    reached.add(found)
+    sources = @sources.get(found.0) else continue
+    unexplored.append(sources.map(source => (source, found.1)))
+  }
+
+  reached
+}
+
 pub type Suspects { reached: Set<(Holder, Hazard)> }
 
 pub fn Suspects.new(program: Program, live: [List<List<Variable>>]) -> Suspects {
@@ -144,15 +190,7 @@ pub fn Suspects.new(program: Program, live: [List<List<Variable>>]) -> Suspects 
     for method in methods { flows.add_method(program, list, method) }
   }
 
-  var unexplored = take flows.needed, reached = Set<(Holder, Hazard)>()
-  while unexplored.pop() is some(found) {
-    if reached.has(found) { continue }
-    reached.add(found)
-    sources = flows.sources.get(found.0) else continue
-    for source in sources { unexplored.push((source, found.1)) }
-  }
-
-  Suspects { reached }
+  Suspects { reached: flows.traced_back() }
 }
 
 pub fn Suspects.has(self, field: Field) -> Bool {
