@@ -3,7 +3,7 @@ import ./answers
 import ./assertions { Asserted }
 import ./calls
 import ./escapes { Handover }
-import ./memory { Address, Memory, Part, Value, single }
+import ./memory { Address, Cell, Memory, Part, Value, single }
 import ./program { Assertion, Instruction, Place, Position, Program, Scalar }
 
 type Outcome = continued | ended | fault(operation: Size)
@@ -44,7 +44,26 @@ fn release(
   escapes.forget(program, edit memory, value)
 }
 
+spec fn is_just_zero(parts: [Part]) -> Bool { parts is [Part { fields: [], value: :zero }] }
+
 fn store(edit memory: Memory, address: Address, parts: [Part]) {
+  // What's missing afterward was put there, or was missing before and hasn't been filled in.
+  claim every cell in memory.cells {
+    if cell.value is :missing and address.covers(cell.address) {
+      parts.any(part => part.value is :missing)
+        or (is_just_zero(parts) and (old memory).cells.has(cell))
+    }
+  }
+
+  // An empty value fills nothing in, and nothing else is touched.
+  claim if is_just_zero(parts) and (old memory).value_at(address) == :missing {
+    memory.value_at(address) == :missing
+  }
+
+  claim every cell: Cell {
+    if not address.covers(cell.address) { memory.cells.has(cell) == (old memory).cells.has(cell) }
+  }
+
   // Emptying a field that's already missing doesn't take the blame off its site.
   if parts == single(:zero) and memory.value_at(address) == :missing { return }
   memory.write(address, parts)
@@ -66,6 +85,12 @@ fn assert(program: Program, edit memory: Memory, assertion: Assertion) {
   memory.write(Address { root: assertion.ok }, single(if is_let_off { none } else { outcome.ok }))
 }
 
+spec fn lacks_nothing(memory: Memory, address: Address) -> Bool {
+  every cell in memory.cells {
+    if address.covers(cell.address) { cell.value is not :missing }
+  }
+}
+
 fn run(
   program: Program,
   instruction: Instruction,
@@ -81,6 +106,27 @@ fn run(
 
   // A path is only given up at a branch that it can't take.
   claim if result is :ended { instruction is :assume(_, _) }
+
+  // Assigning anything but an empty value fills in the place, and all of its fields.
+  claim if instruction is :set(to, scalar)
+      and scalar is not :zero
+      and (old memory).locate(to) is some(address) {
+    lacks_nothing(memory, address)
+  }
+
+  claim if instruction is :assign(to, from, _) and (old memory).locate(to) is some(address) {
+    parts = (old memory).read(from)
+    is_just_zero(parts)
+      or parts.any(part => part.value is :missing)
+      or lacks_nothing(memory, address)
+  }
+
+  // A copy of the missing field is missing too.
+  claim if instruction is :assign(to, from, _)
+      and (old memory).locate(to) is some(address)
+      and (old memory).read(from).any(part => part.value is :missing) {
+    not lacks_nothing(memory, address)
+  }
 
   match instruction {
     :assign(to, from, handed_at) => match memory.locate(to) {

@@ -89,6 +89,15 @@ pub fn Memory.write(edit self, address: Address, parts: [Part]) {
     if not address.covers(cell.address) { @cells.has(cell) }
   }
 
+  // Each part gets there.
+  claim every part in parts {
+    any cell in @cells {
+      cell.address.root == address.root
+        and cell.address.fields == address.fields + part.fields
+        and cell.value == part.value
+    }
+  }
+
   @cells.retain(cell => not address.covers(cell.address))
   for part in parts {
     @cells.push(Cell {
