@@ -1,5 +1,8 @@
 // A quick look at one function, for places that were checked or filled in on every path to a point.
-import ./program { Block, Function, Instruction, Place }
+part proofs/guards
+
+import ./memory { Address, Memory, Part, Spot }
+import ./program { Block, Function, Instruction, Place, Step, Variable }
 
 pub type Guarded { places: List<Place> = [] }
 

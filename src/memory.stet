@@ -1,6 +1,6 @@
 // What's known about a Go function's variables, and what they point to, on a set of paths.
 import ./answers { Answer }
-import ./program { FieldId, Place, Test, Variable }
+import ./program { FieldId, Place, Step, Test, Variable }
 
 // A variable, or an object on the heap, and then fields within it. Objects count down from -1.
 pub data Address { root: Int, fields: List<FieldId> = [] }
@@ -46,13 +46,55 @@ pub data Memory { cells: List<Cell> = [], object_count: Size = 0 }
 pub fn Memory.has_missing(self) -> Bool { @cells.any(cell => cell.value is :missing) }
 
 pub fn Memory.value_at(self, address: Address) -> Value? {
+  claim result == @held_at(address.spot())
+
   (try @cells.first_where(cell => cell.address == address)).value
+}
+
+// An address for proofs, whose lists have no limit.
+pub spec data Spot { root: Int, fields: List<FieldId> }
+
+pub spec fn Spot.covers(self, other: Spot) -> Bool {
+  @root == other.root and @fields.is_prefix_of(other.fields)
+}
+
+pub spec fn Address.spot(self) -> Spot { Spot { root: @root, fields: @fields } }
+
+pub spec fn Memory.held_at(self, spot: Spot) -> Value? {
+  (try @cells.first_where(cell => cell.address.spot() == spot)).value
+}
+
+pub spec fn Memory.reached_by(self, variable: Variable, steps: [Step]) -> Spot? {
+  last = steps.last() else return Spot { root: variable, fields: [] }
+  before = try @reached_by(variable, steps[..steps.size - 1])
+  match last {
+    :field(field) => Spot { root: before.root, fields: before.fields + [field] }
+    :deref => if @held_at(before) is some(:pointer(target)) { target.spot() } else { none }
+  }
+}
+
+proof fn stays_unknown(memory: Memory, variable: Variable, steps: [Step], count: Int) {
+  require 0 <= count <= steps.size
+  claim if memory.reached_by(variable, steps[..count]) is none {
+    memory.reached_by(variable, steps) is none
+  }
+
+  decreases steps.size
+
+  if count < steps.size {
+    stays_unknown(memory, variable, steps[..steps.size - 1], count)
+  }
 }
 
 // Returns none if the way leads through a pointer that isn't known.
 pub fn Memory.locate(self, place: Place) -> Address? {
+  claim result?.spot() == @reached_by(place.variable, place.steps)
+
   var address = Address { root: place.variable }
-  for step in place.steps {
+  for at, step in place.steps {
+    invariant @reached_by(place.variable, place.steps[..at]) == address.spot()
+
+    proof stays_unknown(self, place.variable, place.steps, at + 1)
     match step {
       :field(field) => address.fields.push(field)
       :deref => {
@@ -87,6 +129,10 @@ pub fn Memory.write(edit self, address: Address, parts: [Part]) {
   // Filling in one thing never hides that another is missing.
   claim every cell in old @cells {
     if not address.covers(cell.address) { @cells.has(cell) }
+  }
+
+  claim every spot: Spot {
+    if not address.spot().covers(spot) { @held_at(spot) == (old self).held_at(spot) }
   }
 
   // Each part gets there.
