@@ -28,6 +28,8 @@ fn exit_code(finding_count: Size, is_complete: Bool) -> u8 {
 
 fn complain(message: Str) { Log.line("reqfields: {system.unquoted_line(message)}") }
 
+fn print_note(note: Str) { complain("note: {note}") }
+
 fn read_program(options: Options) -> Program {
   // Go's own commands spell "here and below" as ./...
   folder = if options.folder is some(named) { named.text().trim_suffix("...") } else { "." }
@@ -36,8 +38,30 @@ fn read_program(options: Options) -> Program {
   Golang.translate(packages)
 }
 
-fn main() -> u8 {
-  options = cli.read<Options>("reqfields") catch e { return cli.report(e) }
+// Returns the exit code.
+fn check_folder(options: Options) -> u8 {
+  // It's 0 only if all the code that was found was read, parsed and type-checked.
+  claim result != 0 or sources.is_all_read()
+  claim result != 0 or any sources.load(_) returned loaded {
+    any Golang.translate(given) returned translated {
+      identical(given, loaded[..]) and not loaded.is_empty() and translated.type_errors.is_empty()
+    }
+  }
+
+  // Nor is it 0 if there's a site to report, or the output was lost.
+  claim result != 0
+    or every findings.find(_) returned found { found.all(each => each.verdict is not :faulty(_)) }
+  claim result != 0 or io.write_stdout returned _
+
+  // A note is printed for each search that was cut short.
+  claim every findings.find(_) returned found {
+    print_note.calls.size == found.count(each => each.verdict is :unfinished)
+  }
+
+  claim every requirements.learn(_) returned found {
+    print_note.calls.size == found.count(each => each.verdict is :unfinished)
+  }
+
   program = read_program(options) catch e {
     match e {
       io.Error(reason) => complain(reason.unquoted())
@@ -56,7 +80,7 @@ fn main() -> u8 {
     report.of_findings(code.program, findings.find(code))
   }
 
-  for note in results.notes { complain("note: {note}") }
+  for note in results.notes { print_note(note) }
   io.write_stdout(results.entries.map(entry => entry + "\n").join("")) catch e {
     complain("the output is incomplete: {e.unquoted()}")
     return incomplete
@@ -64,4 +88,11 @@ fn main() -> u8 {
 
   finding_count = if options.requirements { 0 } else { results.entries.size }
   exit_code(finding_count, is_complete: code.program.type_errors.is_empty())
+}
+
+fn main() -> u8 {
+  claim every check_folder(_) returned code { result == code }
+
+  options = cli.read<Options>("reqfields") catch e { return cli.report(e) }
+  check_folder(options)
 }

@@ -744,3 +744,25 @@ test "a method expression that's called with no receiver is only a type error" w
     expect run_command("").exit_code == 2
   })
 }
+
+test "a file or a folder that can't be read is never called fine" with scenarios {
+  files: List<(Str, [u8])> = [
+    ("app/go.mod", "module app"),
+    ("app/a.go", "package a\nimport _ \"lib\""),
+    ("app/deep/b.go", "package b"),
+    ("app/vendor/lib/c.go", "package lib"),
+  ]
+
+  with_files(files, () => {
+    command = each("app", "--requirements app")
+    expect run_command(command) == CommandResult {}
+
+    denied = each("app/go.mod", "app/deep", "app/deep/b.go", "app/vendor/lib/c.go")
+    scenarios.main_host().edit_disk((edit disk) => disk.denied = [denied])
+
+    // It's the listing of its folder that fails first.
+    result = run_command(command)
+    expect result.exit_code == 2
+    expect result.stderr.ends_with("{denied.cut_last('/').0}: access is denied\n")
+  })
+}

@@ -16,6 +16,10 @@ fn failure(operation: Operation) -> Text { "{operation.source} {operation.hazard
 const too_many_paths = "has too many paths to follow them all"
 
 pub fn of_requirements(program: Program, requirements: [Requirement]) -> Report {
+  // Each fault has its entry, and each search that was cut short has its note.
+  claim result.entries.size == requirements.count(each => each.verdict is :faulty(_))
+  claim result.notes.size == requirements.count(each => each.verdict is :unfinished)
+
   var report = Report {}
   for each in requirements {
     method = program.functions[each.method].name
@@ -35,6 +39,9 @@ pub fn of_requirements(program: Program, requirements: [Requirement]) -> Report 
 
 // Each entry has the site, and below it each step on the way to the operation that fails.
 pub fn of_findings(program: Program, findings: [Finding]) -> Report {
+  claim result.entries.size == findings.count(each => each.verdict is :faulty(_))
+  claim result.notes.size == findings.count(each => each.verdict is :unfinished)
+
   var report = Report {}
   for each in findings {
     site = program.sites[each.site]

@@ -36,6 +36,8 @@ fn callers_in(program: Program) -> List<List<(Size, Size)>> {
 }
 
 pub fn Code.new(take program: Program) -> Code {
+  claim result.program.type_errors == (old program).type_errors
+
   live = program.functions.map(function => liveness.live_variables(function))
   callers = callers_in(program)
   suspects = Suspects.new(program, live)
@@ -116,6 +118,8 @@ type Search {
   is_cut_short: Bool = false,
   pending: Heap<(Int, Size, Int, Size)> = Heap(),
 }
+  // A search never forgets that it was cut short.
+  claim every method { @is_cut_short or not old @is_cut_short }
 
 // The newest run goes first, and its blocks go in order, so that few have to be visited twice.
 // Within a block the innermost way goes first, since it may join the one around it.
@@ -165,6 +169,8 @@ fn Search.note_on_way(edit self, at: Point, index: Size) {
 }
 
 fn Search.arrive(edit self, code: Code, at: Point, take memory: Memory) {
+  claim @is_cut_short or not Search.admit returned false
+
   arrival = @shaped_at(code, at, memory)
 
   // Once the field is gone, a path only matters to a caller that may still have a copy of it.
@@ -520,6 +526,8 @@ fn Search.follow_outward(
 }
 
 fn Search.verdict(self, take fault: Fault?) -> Verdict {
+  claim (result is :harmless) == (old fault is none and not @is_cut_short)
+
   if fault is some(found) {
     :faulty(found)
   } else if @is_cut_short {

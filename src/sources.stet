@@ -23,9 +23,16 @@ fn is_source(file_name: Str) -> Bool {
   file_name.ends_with(".go") and not file_name.ends_with("_test.go") and not is_hidden(file_name)
 }
 
+// No folder or file was passed over because it couldn't be read.
+pub spec fn is_all_read() -> Bool {
+  io.list never failed and io.read never failed and io.read_text never failed
+}
+
 data Sources { files: List<SourceFile> = [], imports: Set<Text> = Set() }
 
 fn read_sources(folder: Str) -> Sources {
+  claim fails or is_all_read()
+
   var sources = Sources {}
   for entry in io.list(path_of(folder)) {
     if entry.stat.kind is not :file | :link or not is_source(entry.name) { continue }
@@ -40,6 +47,8 @@ fn read_sources(folder: Str) -> Sources {
 
 // Returns `top` and the folders below it, without following links.
 fn folders_from(top: Str) -> List<Text> {
+  claim fails or is_all_read()
+
   var folders: List<Text> = [top]
   for entry in io.list(path_of(top)) {
     if entry.stat.kind is :folder and is_searched(entry.name) {
@@ -103,6 +112,8 @@ fn Loader.add(edit self, folder: Str, is_checked: Bool) -> Size? {
 }
 
 fn Loader.find(edit self, import_path: Str, modules: [Module]) -> Size? {
+  claim fails or is_all_read()
+
   for folder in @toolchain.folders_for(import_path, modules) {
     path = path_of(folder)
     if not path.is_valid() or io.stat(path)?.kind != :folder { continue }
@@ -114,6 +125,8 @@ fn Loader.find(edit self, import_path: Str, modules: [Module]) -> Size? {
 
 // An import that isn't found is left out, and go/types then reports it.
 fn Loader.add_imports(edit self, importer: Size, modules: [Module]) {
+  claim fails or is_all_read()
+
   for import_path in replace(edit @wanted[importer], Set()) {
     imported = @find(import_path, modules) else continue
     @packages[importer].imports[import_path] = imported
@@ -123,6 +136,8 @@ fn Loader.add_imports(edit self, importer: Size, modules: [Module]) {
 
 // Returns the packages in `top` and below it, and then all that they import.
 pub fn load(top: Str) -> List<Package> {
+  claim fails or is_all_read()
+
   var loader = Loader { toolchain: find_toolchain() }
   var modules = Map<Text, Module>(), homes = List<Text?>()
   for folder in folders_from(top) {
