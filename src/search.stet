@@ -1,4 +1,5 @@
 // Follows a missing field along every path, to the operations that fail without it.
+import ./blame { Blame }
 import ./calls
 import ./comparisons
 import ./escapes { Handover }
@@ -66,7 +67,6 @@ data Run {
   first_caller: Size? = none,  // a run
   callers: Set<Size> = Set(),
   exits: List<Size> = [],
-  fault: Fault? = none,
 }
 
 // After this many runs of one function with one shape, the next ones keep only the facts that they
@@ -106,6 +106,7 @@ type Search {
   written_later: List<FieldId> = [],
   shape_numbers: Map<List<Cell>, Size> = Map(),
   runs: List<Run> = [],
+  blame: Blame = Blame(),
   runs_of: Map<(Size, Mode, List<Cell>), List<Size>> = Map(),  // by function, mode and shape
   states: List<State> = [],
   cell_count: Int = 0,
@@ -120,6 +121,9 @@ type Search {
 }
   // A search never forgets that it was cut short.
   claim every method { @is_cut_short or not old @is_cut_short }
+
+  // Nor does it forget a call or a fault.
+  claim every method { @blame.keeps(old @blame) }
 
 // The newest run goes first, and its blocks go in order, so that few have to be visited twice.
 // Within a block the innermost way goes first, since it may join the one around it.
@@ -240,6 +244,8 @@ fn Search.wake_callers(edit self, run: Size) {
 // An operation that fails on a way only counts if it fails in the same block on the other. Joining
 // them doesn't always show that, since it can lose sight of the field.
 fn Search.note_fault(edit self, point: Point, take fault: Fault) {
+  claim if point.way is none { @blame.fault_of(point.run) is not none }
+
   var at = point
   while at.way is some(way) {
     @trusted_faults.add((at, fault.operation))
@@ -251,9 +257,22 @@ fn Search.note_fault(edit self, point: Point, take fault: Fault) {
     at.way = @around(way)
   }
 
-  if not improves_on(fault, @runs[at.run].fault) { return }
-  @runs[at.run].fault = fault
-  @wake_callers(at.run)
+  for run in @blame.add_fault(at.run, fault) { @wake_callers(run) }
+}
+
+// The state calls the run. On a way, its fault has to wait for one on the other way.
+fn Search.note_call(edit self, index: Size, run: Size, hops: [Hop]) {
+  claim if (old @states)[index].at is Point { run: caller, way: none, .. } {
+    @blame.has_call(caller, run)
+  }
+
+  at = @states[index].at
+  @runs[run].callers.add(index)
+  if at.way is none {
+    for changed in @blame.add_call(at.run, run, hops) { @wake_callers(changed) }
+  } else if @blame.fault_of(run) is some(fault) {
+    @note_fault(at, fault.after(hops))
+  }
 }
 
 // Tries each method that the value's new holder may call.
@@ -261,10 +280,7 @@ fn Search.hand_over(edit self, code: Code, index: Size, handover: Handover, kind
   if @is_trusted(@states[index].at) { return }
   for callback in escapes.callbacks(code.program, handover, @written_later) {
     run = @run_for(code, callback.function, callback.start)
-    @runs[run].callers.add(index)
-    fault = @runs[run].fault else continue
-    hop = Hop { kind, position: handover.position, function: callback.function }
-    @note_fault(@states[index].at, fault.after([hop]))
+    @note_call(index, run, [Hop { kind, position: handover.position, function: callback.function }])
   }
 }
 
@@ -296,6 +312,11 @@ fn Search.call(
   call: Call,
   take memory: Memory,
 ) -> List<Memory> {
+  // Each call that's followed is noted.
+  claim after Search.run_for(_, _, _, _, _) returned followed {
+    Search.note_call(_, index, followed, _) called
+  }
+
   :function(function) = call.callee else {
     var handovers = List<Handover>()
     for argument in calls.arguments_of(memory, call) {
@@ -324,14 +345,10 @@ fn Search.call(
     if usual[callee.exit()] is some(exit) { exits.push(exit) }
   } else {
     run = @run_for(code, function, start, caller: @states[index].at)
-    @runs[run].callers.add(index)
+    @note_call(index, run, hops_at(call, :into_call, function))
     exits = @runs[run].exits.map(exit => @states[exit].memory)
     if @runs[run].mode is :recursive {
       for edit exit in exits { comparisons.doubt_results(edit exit, callee) }
-    }
-
-    if @runs[run].fault is some(fault) {
-      @note_fault(@states[index].at, fault.after(hops_at(call, :into_call, function)))
     }
   }
 
@@ -452,7 +469,7 @@ fn Search.visit(edit self, code: Code, index: Size) {
 
 // Visits the pending states, unless the run meets a fault that nothing could improve on.
 fn Search.finish(edit self, code: Code, run: Size) {
-  while not (@runs[run].fault?.is_direct() else false) {
+  while not (@blame.fault_of(run)?.is_direct() else false) {
     (_, _, _, index) = @pending.pop((a, b) => a < b) else return
     @visit(code, index)
   }
@@ -462,7 +479,7 @@ fn Search.finish(edit self, code: Code, run: Size) {
 fn Search.follow(edit self, code: Code, function: Size, take memory: Memory) -> Fault? {
   run = @run_for(code, function, shapes.shaped(memory, code.live[function][0], pinned: 0))
   @finish(code, run)
-  @runs[run].fault
+  @blame.fault_of(run)
 }
 
 fn Search.start_partway(edit self, function: Size) -> Size {
@@ -504,7 +521,7 @@ fn Search.follow_outward(
   var best: Fault? = none
   while waiting.pop_front() is some((run, hops)) {
     @finish(code, run)
-    if @runs[run].fault is some(fault) and improves_on(fault.after(hops), best) {
+    if @blame.fault_of(run) is some(fault) and improves_on(fault.after(hops), best) {
       best = fault.after(hops)
       if fault.is_direct() { break }
     }
