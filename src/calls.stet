@@ -67,6 +67,14 @@ pub fn entry(caller: Memory, call: Call) -> Shaped {
   shapes.shaped(callee, List.filled_by(call.arguments.size, at => at), pinned: 0)
 }
 
+// Says whether the missing field goes to a closure or an interface that's only known not to be nil.
+pub fn is_target_lost(caller: Memory, call: Call) -> Bool {
+  call.callee is :method(_)
+    and call.arguments is [some(holder), ..]
+    and caller.value_of(holder) == :nonzero
+    and not entry(caller, call).shape.is_empty()
+}
+
 fn clear_results(edit caller: Memory, call: Call) {
   for result in call.results { caller.write(Address { root: result }, []) }
 }

@@ -681,3 +681,17 @@ test "replacing a variable fills in nothing else" {
 
   expect found("{worker}\nfunc run(full W) \{ {body} }") == expected
 }
+
+// The first two are what test/real_go.py found with the seeds 17 and 3.
+test "an empty field is followed when it's copied into a struct that had one" {
+  start = `c, a, b := &C{}, &C{m: map[int]int{}}, &C{m: map[int]int{}}; _ = b`
+  (body, expected) = each(
+    (`d := a; if x { d = b }; d.m = c.m; a.Put()`, "C.m"),
+    (`a = func(d *C) *C { return d }(a); a.m = c.m; a.Put()`, "C.m"),
+    (`d := a; if x { d = b }; *d = *c; b.Put()`, "C.m"),
+    (`d := a; if x { d = b }; d.m = c.m; d.Init(); a.Put()`, ""),
+    (`if x { a, b = b, a }; b.m = c.m; a.Put()`, ""),
+  )
+
+  expect found_in("{start}; {body}") == expected
+}

@@ -165,11 +165,25 @@ fn run(
 
 // What a block's instructions did. They go on past an operation that fails, since it may be
 // trusted.
-pub data Effects { handovers: List<Handover> = [], faults: List<Size> = [], is_ended: Bool = false }
+pub data Effects {
+  handovers: List<Handover> = [],
+  faults: List<Size> = [],
+  is_ended: Bool = false,
+  // The missing field was copied through a variable whose target isn't known.
+  is_copy_lost: Bool = false,
+}
+
+fn loses_copy(instruction: Instruction, memory: Memory) -> Bool {
+  instruction is :assign(to, from, _)
+    and to.steps.count(step => step is :deref) == 1
+    and memory.locate(to) is none
+    and memory.read(from).any(part => part.value is :missing)
+}
 
 pub fn run_all(program: Program, instructions: [Instruction], edit memory: Memory) -> Effects {
   var effects = Effects {}
   for instruction in instructions {
+    if loses_copy(instruction, memory) { effects.is_copy_lost = true }
     match run(program, instruction, edit memory, edit effects.handovers) {
       :continued => {}
       :ended => return Effects { ..effects, is_ended: true }

@@ -546,3 +546,34 @@ test "what follows a loop counts just if the empty field can get out of it" {
 
   expect required_with_comparers("{body}; x /= c.n").join(" ") == expected
 }
+
+test "a requirement passes through a helper that many methods give their own closures" {
+  methods =
+    List.filled_by(20, at => "func (c *C) M{at}() \{ c.with(func(d *C) \{ d.m[{at}] = 1 }) }")
+  expect learned("func (c *C) with(work func(*C)) \{ work(c) }\n{methods.join("\n")}")
+    == List.filled_by(20, at => "C.M{at} m")
+}
+
+test "a requirement passes through whichever closure or method is called" {
+  source = `
+    type Step interface{ Do(*C) }
+    type idle struct{}
+    type busy struct{}
+    func (idle) Do(*C)               {}
+    func (busy) Do(c *C)             { put(c) }
+    func put(c *C)                   { c.m[0] = 1 }
+    func fill(c *C)                  { c.m = map[int]int{} }
+    func with(c *C, work func(c *C)) { work(c) }
+    `
+  idling = "with(c, func(*C) \{}); ".repeat(12) + "with(c, put)"
+  (body, expected) = each(
+    (`work := fill; if x { work = put }; work(c)`, "C.M m"),
+    (`var work func(*C); if x { work = put }; if work != nil { work(c) }`, "C.M m"),
+    (`var step Step = idle{}; if x { step = busy{} }; step.Do(c)`, "C.M m"),
+    (idling[..], "C.M m"),
+    (`work := fill; if x { work = func(c *C) { fill(c) } }; work(c); put(c)`, ""),
+    (`a, b := fill, put; if x { a, b = idle{}.Do, fill }; a(c); b(c)`, ""),
+  )
+
+  expect learned("{source}\nfunc (c *C) M(x bool) \{ {body} }").join(" ") == expected
+}

@@ -117,6 +117,11 @@ type Search {
   trusted_faults: Set<(Point, Size)> = Set(),  // by point and operation
   shapes_at: Map<(Size, Size, Bool), List<Size>> = Map(),  // by function, block and trust
   is_cut_short: Bool = false,
+  // A quick search may forget a pointer or a closure that doesn't lead to the missing field. If the
+  // field is then passed to such a one, a careful search follows, which keeps them all.
+  is_careful: Bool = false,
+  has_merged_methods: Bool = false,
+  has_lost_track: Bool = false,
   pending: Heap<(Int, Size, Int, Size)> = Heap(),
 }
   // A search never forgets that it was cut short.
@@ -162,6 +167,11 @@ fn Search.shaped_at(self, code: Code, at: Point, take memory: Memory) -> Shaped 
   )
 }
 
+// Paths are only merged if they agree on these cells.
+fn Search.shape_of(self, known: Shaped) -> List<Cell> {
+  if @is_careful { known.full_shape() } else { known.shape }
+}
+
 fn Search.note_on_way(edit self, at: Point, index: Size) {
   @on_ways.get_or_insert(at, []).push(index)
   @way_counts.increment((at.run, at.block))
@@ -178,10 +188,10 @@ fn Search.arrive(edit self, code: Code, at: Point, take memory: Memory) {
   arrival = @shaped_at(code, at, memory)
 
   // Once the field is gone, a path only matters to a caller that may still have a copy of it.
-  is_following = not arrival.shape.is_empty()
-  if not is_following and not @runs[at.run].is_called { return }
-  shape = @shape_numbers.get_or_insert(arrival.shape, @shape_numbers.size)
-  if (is_following or at.way is not none)
+  if arrival.shape.is_empty() and not @runs[at.run].is_called { return }
+  cells = @shape_of(arrival)
+  shape = @shape_numbers.get_or_insert(cells, @shape_numbers.size)
+  if (not cells.is_empty() or at.way is not none)
       and not @state_of.has((at, shape))
       and not @admit(at, shape) {
     @is_cut_short = true
@@ -198,6 +208,10 @@ fn Search.arrive(edit self, code: Code, at: Point, take memory: Memory) {
       @runs[at.run].exits.push(index)
     }
   } else {
+    if shapes.differ_in_methods(@states[index].memory, arrival.memory) {
+      @has_merged_methods = true
+    }
+
     merged = shapes.merged(@states[index].memory, arrival.memory)
     if merged.cells == @states[index].memory.cells { return }
     @states[index].memory = merged
@@ -222,11 +236,13 @@ fn Search.run_for(
   caller: Point? = none,
 ) -> Size {
   mode: Mode = if caller is some(at) { @mode_for(at, function) } else { :plain }
-  edit alike = @runs_of.get_or_insert((function, mode, start.shape), [])
+  edit alike = @runs_of.get_or_insert((function, mode, @shape_of(start)), [])
   entry = if alike.size < exact_runs {
     start.memory
   } else {
-    shapes.merged(start.memory, @runs[alike[alike.size - 1]].entry)
+    latest = @runs[alike[alike.size - 1]].entry
+    if shapes.differ_in_methods(start.memory, latest) { @has_merged_methods = true }
+    shapes.merged(start.memory, latest)
   }
 
   if alike.first_where(run => @runs[run].entry == entry) is some(run) { return run }
@@ -318,6 +334,7 @@ fn Search.call(
   }
 
   :function(function) = call.callee else {
+    if @has_merged_methods and calls.is_target_lost(memory, call) { @has_lost_track = true }
     var handovers = List<Handover>()
     for argument in calls.arguments_of(memory, call) {
       escapes.note_handover(edit handovers, call.position, memory, argument)
@@ -331,7 +348,7 @@ fn Search.call(
   // A call that isn't given the missing field is treated like every other such call, unless it may
   // act on a comparison's answer.
   var start = calls.entry(memory, call)
-  is_usual = start.shape.is_empty() and not comparisons.is_given_answer(start.memory)
+  is_usual = @shape_of(start).is_empty() and not comparisons.is_given_answer(start.memory)
   if is_usual {
     calls.skip(code.program, edit memory, call)
     start = shapes.shaped(Memory {}, [], pinned: 0)
@@ -449,6 +466,7 @@ fn Search.visit(edit self, code: Code, index: Size) {
   block = function.blocks[at.block]
   var memory = copy @states[index].memory
   effects = instructions.run_all(code.program, block.instructions, edit memory)
+  if effects.is_copy_lost { @has_lost_track = true }
   for handover in effects.handovers { @hand_over(code, index, handover, :handed_over) }
   for operation in effects.faults {
     @note_fault(at, Fault { operation })
@@ -554,9 +572,14 @@ fn Search.verdict(self, take fault: Fault?) -> Verdict {
   }
 }
 
-fn from_entry(edit search: Search, code: Code, function: Size, memory: Memory) -> Verdict {
-  fault = search.follow(code, function, memory)
-  search.verdict(fault)
+// Runs a search of its own, and then a careful one if that may find more.
+fn searched(follow: fn(edit Search) -> Fault?) -> Verdict {
+  var quick = Search {}, careful = Search { is_careful: true }
+  fault = follow(edit quick)
+  verdict = quick.verdict(fault)
+  if verdict is not :harmless or not quick.has_lost_track { return verdict }
+  hidden = follow(edit careful)
+  careful.verdict(hidden)
 }
 
 // Says what happens if each function is called with its memory. They share one search, which is far
@@ -564,10 +587,14 @@ fn from_entry(edit search: Search, code: Code, function: Size, memory: Memory) -
 pub fn from_entries(code: Code, entries: [(Size, Memory)]) -> List<Verdict> {
   var common = Search {}
   entries.map(((function, memory)) => {
-    if from_entry(edit common, code, function, memory) is :harmless { return :harmless }
-    if common.is_cut_short { common = Search {} }
-    var alone = Search {}
-    from_entry(edit alone, code, function, memory)
+    fault = common.follow(code, function, memory)
+    if common.is_cut_short or common.has_lost_track {
+      common = Search {}
+    } else if fault is none {
+      return :harmless
+    }
+
+    searched((edit alone) => alone.follow(code, function, memory))
   })
 }
 
@@ -575,7 +602,8 @@ pub fn from_entries(code: Code, entries: [(Size, Memory)]) -> List<Verdict> {
 pub fn from_site(code: Code, site: Site, field: [FieldId]) -> Verdict {
   var memory = code.usual[site.function][site.block] else return :harmless
   memory.write(Address { root: site.variable, fields: field }, [Part { value: :missing }])
-  var search = Search { written_later: site.written_later }
-  fault = search.follow_outward(code, site.function, site.block, memory)
-  search.verdict(fault)
+  searched((edit search) => {
+    search.written_later = site.written_later
+    search.follow_outward(code, site.function, site.block, memory)
+  })
 }

@@ -11,6 +11,11 @@ pub data Shaped {
   origins: List<Int>,  // The root that each object had before it was renumbered.
 }
 
+// Returns the missing field, and every pointer, closure and interface, wherever it leads.
+pub fn Shaped.full_shape(self) -> List<Cell> {
+  @memory.cells.filter(cell => cell.value is :missing | :pointer(_) | :methods(_) | :instance(_))
+}
+
 fn is_way_to(cell: Cell, address: Address) -> Bool {
   match cell.value {
     :pointer(target) => target.covers(address)
@@ -123,4 +128,13 @@ pub fn merged(a: Memory, b: Memory) -> Memory {
   })
 
   Memory { cells, object_count: a.object_count }
+}
+
+fn has_other_methods(own: Memory, other: Memory) -> Bool {
+  own.cells.any(cell => cell.value is :methods(_) and not other.cells.has(cell))
+}
+
+// Says whether merging them forgets which closure, or which type's methods, a place holds.
+pub fn differ_in_methods(a: Memory, b: Memory) -> Bool {
+  has_other_methods(a, b) or has_other_methods(b, a)
 }
