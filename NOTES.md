@@ -1,7 +1,9 @@
 # Notes
 
 ## Open questions
-None.
+- Should `ok := x < c.n; if other { ok = !ok }; if ok { x /= c.n }` require `n`? Some `other` gets to
+  the use whichever way the comparison goes, but its answer guards that use, which rule 7 trusts.
+  Today it doesn't.
 
 ## Rules that must always hold
 1. A field that my method checks or fills in before it uses it is never called required.

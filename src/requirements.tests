@@ -577,3 +577,17 @@ test "a requirement passes through whichever closure or method is called" {
 
   expect learned("{source}\nfunc (c *C) M(x bool) \{ {body} }").join(" ") == expected
 }
+
+// The model in test/comparisons.py counts these uses, since y could suit either outcome.
+test "an answer is still trusted when another condition may have turned it round" {
+  turn = each(`ok = !ok`, `ok = y >= c.n`)
+  (rest, expected) = each(
+    (`if ok { x /= c.n }`, ""),
+    (`if ok { return }; x /= c.n`, ""),
+    (`if ok { c.n = 1 }; x /= c.n`, ""),
+    (`if ok { println() }; x /= c.n`, "C.M n"),
+  )
+
+  expect required_with_comparers("ok := x < c.n; if y > 0 \{ {turn} }; {rest}").join(" ")
+    == expected
+}

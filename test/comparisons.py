@@ -6,7 +6,8 @@ field empty, for every outcome of its comparisons and its other conditions. A us
 be reached whichever way the comparisons go. The methods have no loops. Each has either a flag in
 its struct, or a local one and helpers, since the search doesn't know how two values go together.
 
-To search further by hand, pass a seed and a number of methods.
+To search further by hand, pass a seed and a number of methods. About one in 20,000 then gets a note
+for having more than max_ways, and one in 13,000 differs for the reason in why_unlisted.
 """
 import itertools
 import os
@@ -16,6 +17,10 @@ import subprocess
 import sys
 
 MAX_OF_EACH = 4  # comparisons, and other conditions
+
+
+def every(count):
+    return itertools.product([False, True], repeat=count)
 
 
 class Method:
@@ -117,13 +122,19 @@ class Method:
         return reached
 
     def uses_that_count(self):
-        def every(count):
-            return itertools.product([False, True], repeat=count)
-
         return set.intersection(*(
             set.union(*(self.uses_reached(outcomes, flips) for flips in every(self.counts["flip"] + 1)))
             for outcomes in every(self.counts["compare"])
         ))
+
+    def why_unlisted(self):
+        """The model lets the other conditions suit the comparisons' outcomes. So it counts the use in
+        `ok := x < c.n; if flip() { ok = !ok }; if ok { use }`, which README.md says is trusted."""
+        is_sure = any(
+            set.intersection(*(self.uses_reached(outcomes, flips) for outcomes in every(self.counts["compare"])))
+            for flips in every(self.counts["flip"] + 1)
+        )
+        return "a bug" if is_sure else "a comparison can avoid it, whatever the other conditions are"
 
 
 def main():
@@ -136,12 +147,13 @@ def main():
         file.writelines(method.source() for method in methods)
 
     checked = subprocess.run([os.environ["PROGRAM"], "--requirements"], capture_output=True, text=True)
-    assert (checked.returncode, checked.stderr) == (0, ""), checked.stderr
     listed = {int(number): int(use) for number, use in re.findall(r"C.M(\d+) requires n, or (\d+)", checked.stdout)}
     wrong = [each for each in methods if listed.get(each.number) not in (each.uses_that_count() or [None])]
     for each in sorted(wrong, key=lambda each: len(each.source()))[:3]:
-        print(f"listed use {listed.get(each.number)}, expected {each.uses_that_count()}:\n{each.source()}")
+        reason = "a bug" if each.number in listed else each.why_unlisted()
+        print(f"listed use {listed.get(each.number)}, expected {each.uses_that_count()} ({reason}):\n{each.source()}")
     print(f"{len(listed)} of {count} methods require the field, and {len(wrong)} were judged wrongly")
+    assert (checked.returncode, checked.stderr) == (0, ""), checked.stderr
     assert not wrong and count / 10 < len(listed) < count * 9 / 10
 
 
