@@ -695,3 +695,9 @@ test "an empty field is followed when it's copied into a struct that had one" {
 
   expect found_in("{start}; {body}") == expected
 }
+
+test "passing a value to one of two known functions doesn't hand it over" {
+  (other, expected) = each((`(*W).Name`, ""), (`(*W).Run`, "W.hook"))
+  body = "w := &W\{on: true}; work := func(*W) \{}; if x \{ work = {other} }; work(w)"
+  expect found("{worker}\nfunc run(x bool) \{ {body} }") == expected
+}

@@ -572,14 +572,15 @@ fn Search.verdict(self, take fault: Fault?) -> Verdict {
   }
 }
 
-// Runs a search of its own, and then a careful one if that may find more.
+// Runs a search of its own, and then a careful one if that lost track of the field.
 fn searched(follow: fn(edit Search) -> Fault?) -> Verdict {
   var quick = Search {}, careful = Search { is_careful: true }
   fault = follow(edit quick)
   verdict = quick.verdict(fault)
-  if verdict is not :harmless or not quick.has_lost_track { return verdict }
-  hidden = follow(edit careful)
-  careful.verdict(hidden)
+  if quick.is_cut_short or not quick.has_lost_track { return verdict }
+  surer_fault = follow(edit careful)
+  surer = careful.verdict(surer_fault)
+  if surer is :unfinished and verdict is :faulty(_) { verdict } else { surer }
 }
 
 // Says what happens if each function is called with its memory. They share one search, which is far

@@ -1,0 +1,168 @@
+"""Has Go itself judge both kinds of output, for a module of several packages.
+
+The module is written twice, with the same line numbers. The copy that's checked leaves out all that's
+between ⟦ and ⟧. In the one that's run, those parts tag each struct with where it came from, and go on
+past a crash, so that one empty field doesn't hide another.
+"""
+import os
+import re
+import subprocess
+
+# A dependency, so its bodies are out of sight.
+TRIAL = """package trial
+
+import (
+	"fmt"
+	"runtime"
+	"strings"
+)
+
+const maxFlips = 14
+
+var flips []bool
+var used int
+var printed = map[string]bool{}
+
+func Flip() bool {
+	if used == len(flips) && used < maxFlips {
+		flips = append(flips, false)
+	}
+	used++
+	return used <= maxFlips && flips[used-1]
+}
+
+// Try runs it on every sequence of flips.
+func Try(run func()) {
+	for flips = nil; ; flips[len(flips)-1] = true {
+		used = 0
+		run()
+		for len(flips) > 0 && flips[len(flips)-1] {
+			flips = flips[:len(flips)-1]
+		}
+		if len(flips) == 0 {
+			return
+		}
+	}
+}
+
+// A Tag has how a report on its struct begins, up to the field's name.
+type Tag struct {
+	heading   string
+	crashed   string
+	IsExcused bool
+}
+
+func Site(words string) *Tag     { return &Tag{heading: callersLine() + ": " + words} }
+func Receiver(words string) *Tag { return &Tag{heading: words} }
+
+func callersLine() string {
+	_, file, line, _ := runtime.Caller(2)
+	return fmt.Sprint(strings.TrimPrefix(file, "cases/"), ":", line)
+}
+
+// A crash out of sight leaves room for a later one, since a use that's seen is shown in its place.
+var IsOutOfSight bool
+
+// Use prints the first crash on each field of a value. A field's name is one letter.
+func Use(tag *Tag, field string, use func()) {
+	if !strings.Contains(tag.crashed, field) && panics(use) && !tag.IsExcused {
+		if !IsOutOfSight {
+			tag.crashed += field
+		}
+		if line := tag.heading + field + " at " + callersLine(); !printed[line] {
+			printed[line] = true
+			fmt.Println(line)
+		}
+	}
+}
+
+func panics(use func()) (does bool) {
+	defer func() { does = recover() != nil }()
+	use()
+	return
+}
+
+type Runner interface{ Run() }
+type Idle struct{}
+
+func (Idle) Run()       {}
+func Register(r Runner) { r.Run() }
+func Call(work func())  { work() }
+func Keep(any)          {}
+"""
+
+GO_MOD = "module cases\ngo 1.23\nrequire trial v0.0.0\nreplace trial => ../trial\n"
+
+
+class Field:
+    KINDS = [
+        ("map[int]int", "map[int]int{}", "{}[0] = 1", "_ = {}[0]", "nil"),
+        ("func()", "func() {}", "{}()", "_ = {}", "nil"),
+        ("int", "3", "_ = 10 / {}", "_ = {} / 10", "0"),
+        ("trial.Runner", "trial.Idle{}", "{}.Run()", "_ = {}", "nil"),
+    ]
+
+    def __init__(self, name, rng):
+        self.name = name
+        self.type, self.filled, self.need, self.harmless, self.empty = rng.choice(self.KINDS)
+
+    def use(self, x):
+        operation = self.need.format(f"{x}.{self.name}")
+        return f'⟦trial.Use({x}.Tag, "{self.name}", func() {{ ⟧{operation}⟦ }})⟧'
+
+    def read(self, x):
+        return self.harmless.format(f"{x}.{self.name}")
+
+    def fill(self, x):
+        return f"{x}.{self.name} = {self.filled}"
+
+    def test(self, x, operator):
+        return f"{x}.{self.name} {operator} {self.empty}"
+
+
+def write(folder, files):
+    for name, text in files.items():
+        os.makedirs(os.path.dirname(f"{folder}/{name}"), exist_ok=True)
+        with open(f"{folder}/{name}", "w") as file:
+            file.write(text)
+
+
+def crashes_in(packages):
+    """Writes and runs the module. Returns the lines that crashed, by the heading of their report."""
+    files = {"go.mod": GO_MOD, **packages}
+    write("trial", {"go.mod": "module trial\ngo 1.23\n", "trial.go": TRIAL})
+    write("checked", {name: re.sub("⟦.*?⟧", "", text) for name, text in files.items()})
+    write("run", {name: re.sub("[⟦⟧]", "", text) for name, text in files.items()})
+    environment = dict(os.environ, GOCACHE=os.path.abspath(".cache"), GOWORK="off")
+    build = ["go", "build", "-trimpath", "-buildvcs=false", "-gcflags=cases/...=-N -l", "-o", "../cases"]
+    subprocess.run(build, cwd="run", env=environment, check=True)
+    crashes = {}
+    for line in subprocess.check_output(["./cases"], text=True).splitlines():
+        heading, at = line.split(" at ")
+        crashes.setdefault(heading, set()).add(at)
+    return crashes
+
+
+def output(code, *arguments):
+    result = subprocess.run([os.environ["PROGRAM"], *arguments], cwd="checked", capture_output=True, text=True)
+    assert (result.returncode, result.stderr) == (code, ""), result.stderr[:2000]
+    return re.sub(r"(\.go:\d+):\d+", r"\1", result.stdout.strip())
+
+
+def reports():
+    """Returns the heading of each report, and the line of its operation."""
+    sites = [entry.split("\n    ") for entry in re.split(r"\n(?=\S)", output(1))]
+    requirements = [line.split(", or ")[0].split(": ") for line in output(0, "--requirements").splitlines()]
+    return [(lines[0], lines[-1].split(": ")[0]) for lines in sites] + [(each, at) for at, each in requirements]
+
+
+def judge(packages, at_least):
+    """Expects a report for just the fields that crash, with a line that really was the first to."""
+    crashes, listed = crashes_in(packages), reports()
+    reported = dict(listed)
+    wrong = [each for each in {**crashes, **reported} if reported.get(each) not in crashes.get(each, [])]
+    for each in wrong[:5]:
+        print(f"{each}: reported at {reported.get(each)}, crashed at {crashes.get(each)}")
+    sites = sum("is built without" in each for each in crashes)
+    print(f"{sites} omissions and {len(crashes) - sites} requirements crash, and {len(wrong)} were judged wrongly")
+    assert not wrong and len(reported) == len(listed) and min(sites, len(crashes) - sites) >= at_least
