@@ -574,6 +574,8 @@ fn Search.verdict(self, take fault: Fault?) -> Verdict {
 
 // Runs a search of its own, and then a careful one if that lost track of the field.
 fn searched(follow: fn(edit Search) -> Fault?) -> Verdict {
+  claim result is not :harmless or not Search.verdict returned :unfinished
+
   var quick = Search {}, careful = Search { is_careful: true }
   fault = follow(edit quick)
   verdict = quick.verdict(fault)
