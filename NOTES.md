@@ -45,6 +45,8 @@
   field is the same as leaving it out, but a field that's given a variable counts as filled in.
 - The `T{}` in `return T{}, err` or `return T{}, false` isn't a construction site.
 - A site gets one report for each field. A use that's seen is shown in place of one that may happen.
+- A global that's assigned to outside its declaration may hold any of its values, so putting one
+  there isn't a use.
 - Uses in plain functions count, as well as those in methods.
 - An empty field of a struct that's held by value is reported as `inner.field`, at the outer site.
 - Only structs that are declared in the checked folder are reported.

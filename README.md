@@ -36,6 +36,11 @@ left out.
   is caught. Stubs leave an embedded interface empty on purpose, so a method that's only promoted
   from it doesn't count here: one that's written in your code has to need it. If code out of sight
   calls the promoted one, that crash isn't reported.
+- A value is out of sight too if it's stored through a pointer, or passed to a function value, whose
+  target isn't known. That may be a parameter, one of several that was chosen before the value was
+  built, or a function that a helper has only passed back.
+- A field isn't followed if its type is a type parameter or a float, even by way of `int(c.ratio)`, or
+  once its struct is converted to another that's declared with the same fields.
 - It can report a path that never runs, where a use is guarded by something that only implies that
   the field is set, such as the option that it was built from, or is tested by reflection.
 - It trusts a comparison of the field with a variable, as in `if i < c.n`, for the code that it
@@ -55,8 +60,26 @@ left out.
   by recursion, or some 48 times by one helper.
 
 ## What's proved, and what's tested
-These single steps of the analysis are proved, for every input:
-- Filling in a place clears what was missing there, and nothing that's missing elsewhere.
+These are proved, for every input:
+- **A check never exits with 0 if some code couldn't be read.** That covers a folder or a file that
+  failed to read, a syntax error and a type error. Nor does it if the search found a site to report,
+  or the output was lost. Which files count, and that the Go half passes its errors on, are only tested.
+- **A search that's cut short says so.** One that has no room for a path is marked, stays marked and
+  isn't called harmless, and a note is printed for each such result. That the limit on a comparison's
+  ways marks it too, and gathering the results, are only tested.
+- **What a helper requires, its callers require too,** along any chain of the calls that the search
+  followed, however long or recursive. That it follows every call that it should, and a call that a
+  comparison decides about, are only tested.
+- **An assignment fills in its place,** where that place is known, unless it assigns an empty value or
+  a copy of the missing field. Such a copy is missing too, and nothing elsewhere changes.
+- **A check only rules out searching for a field if it still holds.** The place has to be checked or
+  filled in on every way there, and not overwritten since by its name, through another pointer or by
+  a call that's followed. This takes it that no pointer leads to a function's own variables, which the
+  Go half sees to. Every other operation and assignment is recorded, and traced back to all its
+  sources. The routes through calls, pointers and interfaces, and putting these steps together, are
+  only tested.
+
+So are these single steps of the search:
 - An empty field takes only the branches that an empty value would, and a value that isn't known
   rules out no branch.
 - A step other than a call fails exactly when it's marked as needing a value, and that value is the
@@ -65,13 +88,17 @@ These single steps of the analysis are proved, for every input:
 - Merging two paths neither makes up a missing field nor loses one that both have.
 - Joining a place's values from a comparison's two ways leaves it missing just if both are.
 
-Everything else is only tested: working out which place a name or a pointer leads to, the Go code
-that turns source into those steps (and so the rule that reading a map or appending is harmless),
-what an assertion gives back, where a wrapper forwards a call and whether it fails there, which code
-a comparison decides about, and the search through helpers, recursion and callers.
-test/real_go.py runs 2,500 random programs under Go itself, and expects a report for exactly the ones
-that crash. test/comparisons.py checks 2,000 random methods against a slow model of the rule for
-comparisons.
+Everything else is only tested: the Go code that turns source into those steps (and so the rule that
+reading a map or appending is harmless), what an assertion gives back, where a wrapper forwards a call
+and whether it fails there, which code a comparison decides about, what code out of sight may do, and
+following a value out to its constructor's callers.
+- Three scripts run random programs under Go itself, and expect a report for exactly those that crash.
+  test/real_go.py has 2,500 with one empty field. test/real_go_packages.py has 500 in three packages,
+  with several empty fields and a struct held by value, and judges `--requirements` too.
+  test/real_go_out_of_sight.py has 1,000 that send a value or a closure out of sight, and excuses a
+  crash only by the first limit above.
+- test/comparisons.py checks 2,000 random methods against a slow model of the rule for comparisons.
+- src/suspects.tests expects the same answers with and without ruling fields out.
 
 The limits in package.stet are enforced as it runs. It can't write a file, start a program or use
 the network, and its Go half runs in a sandbox and is handed the source.
@@ -82,3 +109,5 @@ them into the small language of src/program.stet. src/search.stet follows one mi
 that, and src/requirements.stet and src/findings.stet say where it starts. src/comparisons.stet and
 src/answers.stet have the rules for a trusted comparison, and src/assertions.stet those for types.
 src/calls.stet finds where a call goes, and src/escapes.stet what code out of sight may do.
+src/blame.stet passes a fault up to its callers. src/suspects.stet and src/guards.stet rule out the
+fields that needn't be searched.
