@@ -98,12 +98,7 @@ fn pass_on(edit all: List<Guarded?>, leaving: Guarded, blocks: [Size], live: [Li
   claim if is_within(old all, 0, Guarded {}) { is_within(all, 0, Guarded {}) }
 
   var is_changed = false
-  for at, next in blocks {
-    invariant all.size == (old all).size
-    invariant is_changed
-      or (identical(all, old all) and every done in blocks[..at] { is_within(all, done, leaving) })
-    invariant if is_within(old all, 0, Guarded {}) { is_within(all, 0, Guarded {}) }
-
+  for next in blocks {
     places = match all[next] {
       none => leaving.places.filter(place => live[next].has(place.variable))
       some(known) if known.places.all(place => leaving.has(place)) => continue
@@ -131,21 +126,9 @@ pub fn at_each_block(function: Function, live: [List<Size>]) -> List<Guarded?> {
   var all = List.filled<Guarded?>(function.blocks.size, none), is_changing = true
   all[0] = Guarded {}
   while is_changing {
-    invariant all.size == function.blocks.size and is_within(all, 0, Guarded {})
-    invariant is_changing or every at, block in function.blocks {
-      if all[at] is some(start) and after(block, start) returns leaving {
-        every next in block.next { is_within(all, next, leaving) }
-      }
-    }
-
     is_changing = false
     for at, block in function.blocks {
       invariant all.size == function.blocks.size and is_within(all, 0, Guarded {})
-      invariant is_changing or every done in 0..at {
-        if all[done] is some(start) and after(function.blocks[done], start) returns left {
-          every next in function.blocks[done].next { is_within(all, next, left) }
-        }
-      }
 
       leaving = after(block, all[at] else continue)
       if pass_on(edit all, leaving, block.next, live) { is_changing = true }

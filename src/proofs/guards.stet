@@ -67,6 +67,7 @@ proof fn leads_the_same_way(
   claim now.reached_by(variable, steps) == was.reached_by(variable, steps)
   claim if was.reached_by(variable, steps) is some(spot) { not changed.covers(spot) }
 
+  // At most one of the two is on the heap, and the other is in its own variable.
   where_it_leads(was, variable, steps)
   where_it_leads(was, target.variable, target.steps)
   if not steps.is_empty() {
