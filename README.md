@@ -68,16 +68,16 @@ These are proved, for every input:
   isn't called harmless, and a note is printed for each such result. That the limit on a comparison's
   ways marks it too, and gathering the results, are only tested.
 - **What a helper requires, its callers require too,** along any chain of the calls that the search
-  followed, however long or recursive. That it follows every call that it should, and a call that a
-  comparison decides about, are only tested.
+  followed, however long or recursive. That it follows every call that it should, a call that a
+  comparison decides about, and turning the result into a report, are only tested.
 - **An assignment fills in its place,** where that place is known, unless it assigns an empty value or
   a copy of the missing field. Such a copy is missing too, and nothing elsewhere changes.
 - **A check only rules out searching for a field if it still holds.** The place has to be checked or
-  filled in on every way there, and not overwritten since by its name, through another pointer or by
-  a call that's followed. This takes it that no pointer leads to a function's own variables, which the
-  Go half sees to. Every other operation and assignment is recorded, and traced back to all its
-  sources. The routes through calls, pointers and interfaces, and putting these steps together, are
-  only tested.
+  filled in on every way there, with nothing copied to it since by its name, through another pointer or
+  by a call that's followed. Every other marked use and plain copy is recorded, and traced back to all
+  its sources. The routes through calls, arithmetic, pointers and interfaces, and putting these steps
+  together, are only tested. So is what the proof takes as given: that the Go half puts a variable on
+  the heap if its address is taken.
 
 So are these single steps of the search:
 - An empty field takes only the branches that an empty value would, and a value that isn't known

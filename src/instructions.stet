@@ -121,6 +121,14 @@ fn run(
       or lacks_nothing(memory, address)
   }
 
+  // It changes nothing elsewhere.
+  claim if instruction is :set(to, _) | :assign(to, _, _)
+      and (old memory).locate(to) is some(address) {
+    every cell: Cell {
+      address.covers(cell.address) or memory.cells.has(cell) == (old memory).cells.has(cell)
+    }
+  }
+
   // A copy of the missing field is missing too.
   claim if instruction is :assign(to, from, _)
       and (old memory).locate(to) is some(address)
