@@ -701,3 +701,21 @@ test "passing a value to one of two known functions doesn't hand it over" {
   body = "w := &W\{on: true}; work := func(*W) \{}; if x \{ work = {other} }; work(w)"
   expect found("{worker}\nfunc run(x bool) \{ {body} }") == expected
 }
+
+test "a call or a global that's only named like a way out hides nothing after it" {
+  declarations = `
+    type State interface { Exit(); LastError() error }
+    type idle struct{}
+    func (idle) Exit()            {}
+    func (idle) LastError() error { return nil }
+    var setupErr error
+    `
+  step = each(
+    `s.Exit()`,
+    `State(idle{}).Exit()`,
+    `if s.LastError() != nil { return }`,
+    `if setupErr != nil { return }`,
+  )
+
+  expect found("{declarations}\nfunc run(s State) \{ c := &C\{}; {step}; c.Put() }") == "C.m"
+}
