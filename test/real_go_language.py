@@ -1,0 +1,66 @@
+#!/usr/bin/env python3
+"""Compares the built program with what Go does, on the many ways that Go has to say one thing.
+
+Each case is a method that takes no choices, called with its field empty. The site has to be reported,
+and the field required, just if it crashes.
+"""
+import itertools
+
+from judge import Field, judge
+
+MAP = Field.KINDS[0][0]
+WRITE = "a.f[0] = 1"
+
+
+# Each family yields the field's type, some declarations, and the method's body. The struct is t#, and
+# # stands for the case's number.
+def names():
+    """What code that's in sight does is up to its body, whatever it's called and however it's reached."""
+    def calls(name, signature, body, argument):
+        method = f"type o# struct{{}}; func (o#) {name}{signature} {{ {body} }}"
+        yield method, f"o#{{}}.{name}({argument})"
+        yield method, f"interface{{ {name}{signature} }}(o#{{}}).{name}({argument})"
+        yield method, f"interface{{ {name}{signature} }}.{name}(o#{{}}, {argument})"
+        yield "", f"struct{{ {name} func{signature} }}{{func{signature} {{ {body} }}}}.{name}({argument})"
+
+    arguments = [("", ""), ("int", "1"), ("string", '"a"'), ("error", "io.EOF")]
+    for name, (parameter, argument) in itertools.product(["Exit", "Fatal", "Panicf", "FailNow"], arguments):
+        for declarations, call in calls(name, f"({parameter})", "", argument):
+            yield MAP, declarations, f"{call}; {WRITE}"
+
+    errors = ["nil", 'errors.New("a")', 'fmt.Errorf("%w", error(nil))', "io.EOF"]
+    for name, (parameter, argument), error in itertools.product(["LastError", "New", "Wrap", "Errorf"], arguments, errors):
+        for declarations, call in calls(name, f"({parameter}) error", f"return {error}", argument):
+            yield MAP, declarations, f"if ({call}) == nil {{ {WRITE} }}"
+
+    errors += ['os.NewSyscallError("a", nil)', 'os.NewSyscallError("a", io.EOF)', "csv.NewWriter(nil).Error()"]
+    for error in errors:
+        yield MAP, "", f"if error({error}) == nil {{ {WRITE} }}"
+        yield MAP, f"var last# error = {error}", f"if last# == nil {{ {WRITE} }}"
+        yield MAP, f"var ErrA# error = {error}", f"ErrA# = nil; if ErrA# == nil {{ {WRITE} }}"
+    yield MAP, "var ErrA# error", f"if ErrA# == nil {{ {WRITE} }}"
+
+
+FAMILIES = [names]
+
+TOP = """package main
+import ("encoding/csv"; "errors"; "fmt"; "io"; "os"; "trial")
+var _ trial.Runner
+func main() {}
+"""
+
+
+def case(number, field_type, declarations, body):
+    """It's all on one line, which is then that of the operation too."""
+    field = "f"
+    return "; ".join(filter(None, [
+        f"type t# struct{{ f {field_type}⟦; Tag *trial.Tag⟧ }}",
+        declarations,
+        f'func (a *t#) Run() {{ ⟦trial.Use(a.Tag, "{field}", func() {{ ⟧{body}⟦ }})⟧ }}',
+        'func init() { (&t#{⟦Tag: trial.Site("t# is built without ")⟧}).Run()'
+        '⟦; (&t#{Tag: trial.Receiver("t#.Run requires ")}).Run()⟧ }\n',
+    ])).replace("#", str(number))
+
+
+cases = [each for family in FAMILIES for each in family()]
+judge({"main.go": TOP + "".join(case(n, *each) for n, each in enumerate(cases))}, at_least=len(cases) // 4)
