@@ -57,9 +57,13 @@
 - Code out of sight may fill in an exported embedded interface. It isn't taken to replace what one
   holds, unless the checked code assigns to that field somewhere.
 - A function that nothing in the checked code calls is taken to have a caller that checks its error.
-- A dependency's bodies aren't read. By their names, calls like `os.Exit` and `log.Fatalf` never
-  return, `errors.New`, `fmt.Errorf` and package-level errors aren't nil, `sync.Once.Do` calls its
-  argument, and fmt, log, slog, klog and logr only print theirs.
+- A dependency's bodies aren't read. By their names, `errors.New`, `fmt.Errorf` and its package-level
+  errors aren't nil, `errors.Wrap` isn't unless its cause is, `sync.Once.Do` calls its argument, and
+  fmt, log, slog, klog and logr only print theirs.
+- A call that's named like `os.Exit` or `log.Fatalf` never returns, unless its body is in sight. A
+  method named `Exit` has to be given an exit code for that.
+- My own package-level error isn't nil if it's declared with a value and never assigned to. If that
+  value comes from a call other than `errors.New` or the like, its name has to be like `ErrX` or `errX`.
 - A syntax error stops the run. A type error or a missing import is printed, and the rest is checked.
 - Folders named vendor or testdata, and names that begin with `.` or `_`, are passed over. So are
   links to folders.

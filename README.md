@@ -97,6 +97,7 @@ following a value out to its constructor's callers.
   with several empty fields and a struct held by value, and judges `--requirements` too.
   test/real_go_out_of_sight.py has 1,000 that send a value or a closure out of sight, and excuses a
   crash only by the first limit above.
+- test/real_go_language.py has Go judge the many ways to say one thing, for sites and requirements.
 - test/comparisons.py checks 2,000 random methods against a slow model of the rule for comparisons.
 - src/suspects.tests expects the same answers with and without ruling fields out.
 

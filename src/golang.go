@@ -553,7 +553,7 @@ func (b *builder) value(e ast.Expr) *Place {
 	case *ast.ParenExpr:
 		return b.value(e.X)
 	case *ast.Ident:
-		if b.IsNamedError(e) {
+		if b.survey.IsNamedError(e) {
 			return b.scalar(ScalarNonzero{})
 		}
 		return b.variables[b.Local(e)]
@@ -991,24 +991,35 @@ func (b *builder) call(e *ast.CallExpr) []*Place {
 	case kind.IsBuiltin() && len(e.Args) > 0:
 		return []*Place{b.builtin(e)}
 	}
-	results := b.invoke(b.prepare(e))
-	switch {
-	case b.calleeOf(b.Called(e)) != (CalleeUnknown{}):
-	case b.NeverReturns(e):
-		b.jump()
-	case b.MakesError(e):
+	call := b.prepare(e)
+	call.neverReturns = b.NeverReturns(e)
+	results := b.invoke(call)
+	if cause, is := b.MakesError(e); is && cause < 0 {
 		return []*Place{b.scalar(ScalarNonzero{})}
+	} else if is && cause < len(call.arguments) {
+		return []*Place{b.wrapped(call.arguments[cause])}
 	}
 	return results
 }
 
+// wrapped returns an error that's only known not to be nil if its cause isn't.
+func (b *builder) wrapped(cause *Place) *Place {
+	result, filled, done := b.scalar(ScalarUnknown{}), &block{}, &block{}
+	b.branch(cause, TestFilled{}, filled, TestEmpty{}, done)
+	b.begin(filled)
+	b.emit(InstructionSet{To: *result, Value: ScalarNonzero{}})
+	b.enter(done)
+	return result
+}
+
 // invocation is a call whose function and arguments have been evaluated.
 type invocation struct {
-	callee      Callee
-	arguments   []*Place
-	resultCount int
-	position    *Position
-	operation   *int
+	callee       Callee
+	arguments    []*Place
+	resultCount  int
+	position     *Position
+	operation    *int
+	neverReturns bool
 }
 
 func (t *translator) calleeOf(function *types.Func) Callee {
@@ -1083,11 +1094,12 @@ func (b *builder) invoke(call invocation) (results []*Place) {
 		results = append(results, b.temporary())
 	}
 	b.open().Call = &Call{
-		Callee:    call.callee,
-		Arguments: call.arguments,
-		Results:   mapped(results, func(result *Place) int { return result.Variable }),
-		Position:  call.position,
-		Operation: call.operation,
+		Callee:       call.callee,
+		Arguments:    call.arguments,
+		Results:      mapped(results, func(result *Place) int { return result.Variable }),
+		Position:     call.position,
+		Operation:    call.operation,
+		NeverReturns: call.neverReturns,
 	}
 	b.enter(&block{})
 	return results

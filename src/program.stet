@@ -76,8 +76,9 @@ pub data Call {
   callee: Callee,
   arguments: List<Place?>,
   results: List<Variable> = [],
-  position: Position? = none,  // An adapter's call isn't in the source.
-  operation: Size? = none,     // This fails if the call is forwarded to an empty interface.
+  position: Position? = none,   // An adapter's call isn't in the source.
+  operation: Size? = none,      // This fails if the call is forwarded to an empty interface.
+  never_returns: Bool = false,  // That's a guess by its name, for when its body isn't found.
 }
 
 // What a choice between two next blocks depends on.

@@ -591,3 +591,23 @@ test "an answer is still trusted when another condition may have turned it round
   expect required_with_comparers("ok := x < c.n; if y > 0 \{ {turn} }; {rest}").join(" ")
     == expected
 }
+
+test "a call out of sight is the check if its name says that it stops, or makes an error" {
+  declarations = `
+    type Host interface { Exit(int); Fatalf(string, ...any) }
+    func newError() error { return dep.Check() }
+    var errEmpty = newError()
+    func (c *C) check(h Host, cause error) error { if c.m == nil { # }; return nil }
+    func (c *C) M(h Host, cause error) { if c.check(h, cause) == nil { c.m[0] = 1 } }
+    `
+  (refusal, is_check) = each(
+    (`h.Exit(1)`, true),
+    (`h.Fatalf("no")`, true),
+    (`return errEmpty`, true),
+    (`return dep.Wrap(errEmpty, "no")`, true),
+    (`return dep.Wrap(cause, "no")`, false),
+    (`return dep.NewCluster("a")`, false),
+  )
+
+  expect learned(declarations.replace("#", refusal)).is_empty() == is_check
+}

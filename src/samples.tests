@@ -11,6 +11,8 @@ const dependency = `
   type Task func()
   func (Task) Run()
   func Errorf(format string, values ...any) error
+  func Wrap(cause error, message string) error
+  func NewCluster(name string) error
   func Fatal(values ...any)
   func Print(values ...any)
   `

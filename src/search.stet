@@ -341,6 +341,7 @@ fn Search.call(
     }
 
     for handover in handovers { @hand_over(code, index, handover, :handed_over) }
+    if call.never_returns { return [] }
     calls.skip(code.program, edit memory, call)
     return [memory]
   }

@@ -76,40 +76,88 @@ func IsOnce(function *types.Func) bool {
 	return function != nil && function.Name() == "Do" && function.Pkg().Name() == "sync"
 }
 
+// home returns the package that declares what's called. It's nil for a function value.
+func (c *Code) home(call *ast.CallExpr) *types.Package {
+	if function := c.Called(call); function != nil {
+		return function.Pkg()
+	}
+	if selector, isSelector := call.Fun.(*ast.SelectorExpr); isSelector && c.IsPackage(selector.X) {
+		return c.Info.Uses[selector.X.(*ast.Ident)].(*types.PkgName).Imported()
+	}
+	return nil
+}
+
+// isPlainCall recognizes a call of a package's function, as opposed to a method or a function value.
+func (c *Code) isPlainCall(call *ast.CallExpr) bool {
+	function := c.Called(call)
+	return c.home(call) != nil && (function == nil || function.Signature().Recv() == nil)
+}
+
 // OnlyPrints recognizes fmt.Printf and the like, which neither change nor keep their arguments.
 func (c *Code) OnlyPrints(call *ast.CallExpr) bool {
-	var home *types.Package
-	if function := c.Called(call); function != nil {
-		home = function.Pkg()
-	} else if selector, isSelector := call.Fun.(*ast.SelectorExpr); isSelector && c.IsPackage(selector.X) {
-		home = c.Info.Uses[selector.X.(*ast.Ident)].(*types.PkgName).Imported()
-	}
+	home := c.home(call)
 	return home != nil && slices.Contains([]string{"fmt", "log", "slog", "klog", "logr"}, home.Name()) &&
 		!strings.Contains(strings.ToLower(CalledName(call)), "scan")
 }
 
 // The bodies of dependencies aren't read, so what they do is judged by Go's naming conventions.
 var (
-	exitNames  = regexp.MustCompile(`^((Fatal|Panic|Exit)(f|ln|w|Depth|Depthf)?|FailNow|Goexit|FlushAndExit)$`)
-	errorNames = regexp.MustCompile(`^(New|Wrap)|Error`)
-	errorType  = types.Universe.Lookup("error").Type()
+	exitNames     = regexp.MustCompile(`^((Fatal|Panic|Exit)(f|ln|w|Depth|Depthf)?|FailNow|Goexit|FlushAndExit)$`)
+	sentinelNames = regexp.MustCompile(`^[Ee]rr[A-Z]`)
+	errorType     = types.Universe.Lookup("error").Type()
 )
 
-// NeverReturns recognizes calls such as os.Exit, log.Fatalf and t.FailNow.
+// NeverReturns recognizes calls such as os.Exit, log.Fatalf and t.FailNow. A method named Exit may
+// only leave a state or a scope, so it has to be given an exit code.
 func (c *Code) NeverReturns(call *ast.CallExpr) bool {
+	if CalledName(call) == "Exit" && !c.isPlainCall(call) && (len(call.Args) != 1 || !IsInteger(c.TypeOf(call.Args[0]))) {
+		return false
+	}
 	results, isTuple := c.TypeOf(call).(*types.Tuple)
 	return exitNames.MatchString(CalledName(call)) && (isTuple && results.Len() == 0 || !IsValid(c.TypeOf(call)))
 }
 
-// MakesError recognizes calls such as errors.New and fmt.Errorf, which don't return nil.
-func (c *Code) MakesError(call *ast.CallExpr) bool {
-	return errorNames.MatchString(CalledName(call)) && (IsError(c.TypeOf(call)) || !IsValid(c.TypeOf(call)))
+// MakesError recognizes a dependency's calls such as errors.New and fmt.Errorf, which don't return
+// nil. Those like errors.Wrap may if their cause is nil, which is then that argument's index, or else -1.
+func (c *Code) MakesError(call *ast.CallExpr) (cause int, is bool) {
+	home, name := c.home(call), CalledName(call)
+	if home == nil || c.IsChecked[home] || !IsError(c.TypeOf(call)) && IsValid(c.TypeOf(call)) {
+		return -1, false
+	}
+	if strings.HasSuffix(name, "Errorf") {
+		return -1, true
+	}
+	cause = slices.IndexFunc(c.ValueTypes(call.Args), func(t types.Type) bool { return IsError(t) || t == types.Typ[types.UntypedNil] })
+	switch {
+	case !c.isPlainCall(call) || len(call.Args) == 0 && !strings.HasPrefix(name, "New"):
+		return -1, false
+	case strings.HasPrefix(name, "Wrap"):
+		return max(cause, 0), true
+	case strings.HasPrefix(name, "New"):
+		return cause, strings.Contains(name, "Error") || strings.Contains(home.Name(), "err")
+	}
+	return -1, cause < 0 && strings.Contains(name, "Error")
 }
 
 // IsNamedError recognizes package-level errors such as io.EOF, which aren't nil.
-func (c *Code) IsNamedError(name *ast.Ident) bool {
-	object := c.Info.Uses[name]
-	return object != nil && IsGlobal(object) && IsError(object.Type())
+func (s *Survey) IsNamedError(e ast.Expr) bool { return s.isNamedError(e, nil) }
+
+// The errors that are being declared by way of e are in outer. One of them recurs after a type error.
+func (s *Survey) isNamedError(e ast.Expr, outer []*types.Var) bool {
+	global := s.code.Variable(e)
+	if global == nil || !IsGlobal(global) || !IsError(global.Type()) || s.replaced[global] || slices.Contains(outer, global) {
+		return false
+	}
+	switch value := s.initializers[global].(type) {
+	case nil:
+		return !s.code.IsChecked[global.Pkg()]
+	case *ast.CallExpr:
+		cause, is := s.code.MakesError(value)
+		return sentinelNames.MatchString(global.Name()) ||
+			is && (cause < 0 || cause < len(value.Args) && s.isNamedError(value.Args[cause], append(outer, global)))
+	default:
+		return !s.code.IsEmpty(value) && (!IsInterface(s.code.TypeOf(value)) || s.isNamedError(value, append(outer, global)))
+	}
 }
 
 func IsError(t types.Type) bool { return types.Identical(t, errorType) }

@@ -14,6 +14,7 @@ type Survey struct {
 	assigned      map[*types.Var]bool
 	replaced      map[*types.Var]bool // assigned as a whole, which includes globals
 	sites         map[*types.Var]token.Pos
+	initializers  map[*types.Var]ast.Expr
 	fieldTargets  []*ast.SelectorExpr
 	exposedFields []*types.Var
 	definitions   map[ast.Expr]bool // what follows the name in each type declaration but an alias's
@@ -29,18 +30,19 @@ type Survey struct {
 
 func NewSurvey(code *Code) *Survey {
 	s := &Survey{
-		code:        code,
-		addressed:   map[*types.Var]bool{},
-		assigned:    map[*types.Var]bool{},
-		replaced:    map[*types.Var]bool{},
-		sites:       map[*types.Var]token.Pos{},
-		definitions: map[ast.Expr]bool{},
-		firstFields: map[*types.Var]*types.Var{},
-		isInternal:  map[*types.Func]bool{},
-		captured:    map[*types.Var]bool{},
-		capturing:   map[*ast.Ident]bool{},
-		replaceable: map[*types.Var]bool{},
-		Captures:    map[*ast.FuncLit][]*types.Var{},
+		code:         code,
+		addressed:    map[*types.Var]bool{},
+		assigned:     map[*types.Var]bool{},
+		replaced:     map[*types.Var]bool{},
+		sites:        map[*types.Var]token.Pos{},
+		initializers: map[*types.Var]ast.Expr{},
+		definitions:  map[ast.Expr]bool{},
+		firstFields:  map[*types.Var]*types.Var{},
+		isInternal:   map[*types.Func]bool{},
+		captured:     map[*types.Var]bool{},
+		capturing:    map[*ast.Ident]bool{},
+		replaceable:  map[*types.Var]bool{},
+		Captures:     map[*ast.FuncLit][]*types.Var{},
 	}
 	for _, file := range code.Files {
 		for _, declaration := range file.Decls {
@@ -96,6 +98,7 @@ func (s *Survey) visit(node ast.Node) bool {
 				s.noteSite(name, nil)
 			} else if i < len(node.Values) {
 				s.noteSite(name, node.Values[i])
+				s.initializers[s.code.Variable(name)] = ast.Unparen(node.Values[i])
 			}
 		}
 	case *ast.TypeSpec:
