@@ -611,3 +611,9 @@ test "a call out of sight is the check if its name says that it stops, or makes 
 
   expect learned(declarations.replace("#", refusal)).is_empty() == is_check
 }
+
+test "dividing by something that's zero whenever the field is requires it" {
+  expect required(each(`x /= c.n * x`, `x /= c.n << 10`, `x %= c.n / 2`, `c.n *= x; x /= c.n`))
+    == "n"
+  expect required(`x /= int(c.ratio)`) == "ratio"
+}
