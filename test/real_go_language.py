@@ -41,10 +41,32 @@ def names():
     yield MAP, "var ErrA# error", f"if ErrA# == nil {{ {WRITE} }}"
 
 
-FAMILIES = [names]
+def arithmetic():
+    """A divisor is to blame if the field makes it zero, and a test of that divisor is a check."""
+    operators = ["*", "/", "%", "<<", ">>", "&", "&^", "+", "|", "^", "-"]
+    integers = [f"($ {operator} {other})" for operator in operators for other in ["3", "k"]]
+    integers += [f"({other} {operator} $)" for operator in ["*", "&", "<<", ">>", "&^", "+"] for other in ["3", "k"]]
+    integers += ["(-$)", "(^$)", "min($, 8)", "min($, len(os.Args))", "min($, -1)", "max($, 1)", "int(uint8($))"]
+    floats = [("float64", each) for each in ["int(a.f)", "int(a.f * float64(k))", "int(a.f / 100)", "int(a.f + 1)"]]
+    units = ["Hours", "Minutes", "Seconds", "Milliseconds", "Microseconds", "Nanoseconds", "Abs"]
+    durations = [("time.Duration", f"int(a.f.{unit}())") for unit in units]
+    divisors = [("int", each.replace("$", "a.f")) for each in integers] + floats + durations
+    divisors += [("int", outer.replace("$", "(a.f * k)")) for outer in integers]
+    k = "k := len(os.Args); _ = k"
+    for field_type, divisor in divisors:
+        yield field_type, "", f"{k}; _ = 7 / {divisor}"
+        yield field_type, "", f"{k}; if d := {divisor}; d != 0 {{ _ = 7 % d }}"
+    for operator in operators:
+        yield "int", "", f"{k}; a.f {operator}= k; _ = 7 / a.f"
+    for field_type, divisor in durations:
+        yield field_type, "", f"if {divisor} > 0 {{ _ = time.Hour / a.f }}"
+    yield "float64", "", "_ = 7 / a.f"
+
+
+FAMILIES = [names, arithmetic]
 
 TOP = """package main
-import ("encoding/csv"; "errors"; "fmt"; "io"; "os"; "trial")
+import ("encoding/csv"; "errors"; "fmt"; "io"; "os"; "time"; "trial")
 var _ trial.Runner
 func main() {}
 """
