@@ -33,7 +33,10 @@
 - Handing a value to code out of sight is a use, if nothing can fill the field in afterward and a
   method that could be called needs it. For a wrapper, those include the wrapped value's methods
   that it promotes. An empty embedded interface is only needed by a method in the checked code.
-- Comparing arithmetic on the field, as in `c.n-1 > 0`, counts as comparing it with a variable.
+- A number that's zero whenever the field is stands for the field, in a divisor and in a check. That
+  covers `c.n * k`, `c.n / 2`, `c.n << k`, `int(c.ratio)`, `min(c.n, 8)` and `c.period.Seconds()`. A sum
+  doesn't, and nor does a length or a map's item.
+- Comparing other arithmetic on the field, as in `c.n-1 > 0`, counts as comparing it with a variable.
 - A loop such as `for i := 0; i < c.n; i++` is known not to run while `n` is empty, so what follows
   it counts whatever its body does.
 - A variable holds a comparison's answer if it's known to differ between the two ways. An answer

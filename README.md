@@ -3,8 +3,8 @@
 Learns which fields of a Go struct can't be left empty, from how they're used, and then finds the
 places that build the struct without them.
 
-A field is required where it's a map that's written to, a function or interface that's called, or an
-integer that's divided by, and nothing has checked it or filled it in first. Each new value is
+A field is required where it's a map that's written to, a function or interface that's called, or a
+number that's divided by, and nothing has checked it or filled it in first. Each new value is
 followed through assignments, interfaces, type assertions, wrappers that embed an interface, helpers
 and its constructor's callers to the first such use.
 
@@ -39,8 +39,8 @@ left out.
 - A value is out of sight too if it's stored through a pointer, or passed to a function value, whose
   target isn't known. That may be a parameter, one of several that was chosen before the value was
   built, or a function that a helper has only passed back.
-- A field isn't followed if its type is a type parameter or a float, even by way of `int(c.ratio)`, or
-  once its struct is converted to another that's declared with the same fields.
+- A field isn't followed if its type is a type parameter, or once its struct is converted to another
+  that's declared with the same fields.
 - It can report a path that never runs, where a use is guarded by something that only implies that
   the field is set, such as the option that it was built from, or is tested by reflection.
 - It trusts a comparison of the field with a variable, as in `if i < c.n`, for the code that it

@@ -242,7 +242,7 @@ func hazardOf(t types.Type) *Hazard {
 		hazard = HazardMapWrite
 	case frontend.Is[*types.Signature](t) || frontend.IsInterface(t):
 		hazard = HazardCall
-	case frontend.IsInteger(t):
+	case frontend.IsNumber(t):
 		hazard = HazardDivision
 	default:
 		return nil
@@ -659,28 +659,44 @@ func (b *builder) unary(e *ast.UnaryExpr) *Place {
 	return nil
 }
 
-func (b *builder) scale(operand *Place) *Place {
-	if operand == nil {
+// scale returns a number that's zero if any of the factors is.
+func (b *builder) scale(factors ...*Place) *Place {
+	factors = slices.DeleteFunc(factors, func(factor *Place) bool { return factor == nil })
+	if len(factors) == 0 {
 		return nil
 	}
 	result := b.temporary()
-	b.emit(InstructionScale{To: result.Variable, From: *operand})
+	b.emit(InstructionScale{To: result.Variable, Factors: mapped(factors, func(factor *Place) Place { return *factor })})
 	return result
 }
 
 // arithmetic translates e, whose left operand has been evaluated already.
 func (b *builder) arithmetic(e *ast.BinaryExpr, left *Place) *Place {
 	right := b.value(e.Y)
-	switch {
-	case (e.Op == token.QUO || e.Op == token.REM) && frontend.IsInteger(b.TypeOf(e.Y)) && !b.IsConstant(e.Y):
+	if (e.Op == token.QUO || e.Op == token.REM) && frontend.IsInteger(b.TypeOf(e.Y)) && !b.IsConstant(e.Y) {
 		b.need(right, HazardDivision, e, e)
-	case e.Op == token.MUL && b.IsConstant(e.Y):
+	}
+	switch e.Op {
+	case token.MUL, token.AND:
+		return b.scale(left, right)
+	case token.QUO, token.REM, token.SHL, token.SHR, token.AND_NOT:
+		b.terms = append(b.terms, right)
 		return b.scale(left)
-	case e.Op == token.MUL && b.IsConstant(e.X):
-		return b.scale(right)
 	}
 	b.terms = append(b.terms, left, right)
 	return nil
+}
+
+// least translates min, which is zero if one argument is, and the others can't be negative.
+func (b *builder) least(arguments []ast.Expr) *Place {
+	signed := slices.DeleteFunc(slices.Clone(arguments), b.IsNeverNegative)
+	var factors []*Place
+	for _, argument := range arguments {
+		if value := b.value(argument); len(signed) == 0 || len(signed) == 1 && signed[0] == argument {
+			factors = append(factors, value)
+		}
+	}
+	return b.scale(factors...)
 }
 
 // New values
@@ -993,6 +1009,9 @@ func (b *builder) call(e *ast.CallExpr) []*Place {
 	}
 	call := b.prepare(e)
 	call.neverReturns = b.NeverReturns(e)
+	if frontend.IsUnitOfDuration(b.Called(e)) && call.callee != (CalleeMethod{}) && len(call.arguments) > 0 {
+		return []*Place{b.scale(call.arguments[0])}
+	}
 	results := b.invoke(call)
 	if cause, is := b.MakesError(e); is && cause < 0 {
 		return []*Place{b.scalar(ScalarNonzero{})}
@@ -1139,6 +1158,8 @@ func (b *builder) builtin(e *ast.CallExpr) *Place {
 		} else if frontend.Is[*types.Map](b.TypeOf(first)) {
 			return b.lookUp(b.value(first))
 		}
+	case "min":
+		return b.least(e.Args)
 	case "append":
 		if len(e.Args) > 1 && !e.Ellipsis.IsValid() {
 			b.evaluate(first)

@@ -26,6 +26,13 @@ fn derived(value: Value?) -> Value? {
   }
 }
 
+// Returns what's known of something that's empty whenever one of the factors is.
+fn product(factors: [Value]) -> Value? {
+  if factors.has(:missing) { return :missing }
+  if factors.has(:zero) { return :zero }
+  factors.filter_map(factor => derived(factor)).first()
+}
+
 fn empty_struct(program: Program, owner: Size) -> List<Part> {
   built = program.structs[owner]
   var parts = built.fields.map(field => Part { fields: field.path, value: :zero })
@@ -151,12 +158,9 @@ fn run(
       object = memory.allocate()
       memory.set(to, :pointer(object))
     }
-    :scale(to, from) => {
-      value = memory.value_of(from)
-      memory.write(
-        Address { root: to },
-        single(if value == :missing { value } else { derived(value) }),
-      )
+    :scale(to, factors) => {
+      values = factors.filter_map(factor => memory.value_of(factor))
+      memory.write(Address { root: to }, single(product(values)))
     }
     :look_up(to, from) => memory.write(Address { root: to }, single(derived(memory.value_of(from))))
     :build(to, owner) => memory.write(Address { root: to }, empty_struct(program, owner))

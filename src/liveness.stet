@@ -18,7 +18,11 @@ fn step_back(edit live: Set<Variable>, instruction: Instruction) {
     }
     :set(to, _) => note_write(edit live, to)
     :allocate(to) | :build(to, _) => live.swap_remove(to)
-    :point(to, from) | :scale(to, from) | :look_up(to, from) => {
+    :scale(to, factors) => {
+      live.swap_remove(to)
+      live.extend(factors.map(factor => factor.variable))
+    }
+    :point(to, from) | :look_up(to, from) => {
       live.swap_remove(to)
       live.add(from.variable)
     }

@@ -59,8 +59,8 @@ pub type Instruction =
   | set(to: Place, value: Scalar)
   | point(to: Variable, at: Place)
   | allocate(to: Variable)
-  | scale(to: Variable, from: Place)  // The result is empty if the operand is.
-  | look_up(to: Variable, from: Place)  // The same, but the result is never to blame for a fault.
+  | scale(to: Variable, factors: List<Place>)  // The result is empty if any of them is.
+  | look_up(to: Variable, from: Place)  // It's empty if that is, but is never to blame for a fault.
   | build(to: Variable, owner: Size)  // A struct with every field empty.
   | release(place: Place, handed_at: Position?)  // Code that isn't followed can now reach it.
   | start(Call)  // The same for what a goroutine is given, while this path goes on without it.

@@ -71,6 +71,7 @@ const helpers = `
   type passer interface{ pass(T) T }
   type wrapper struct{ passer }
   type idle struct{}
+  var names []string
   func (idle) do()                  {}
   func (idle) pass(v T) T           { return v }
   func x() bool                     { return dep.Check() == nil }
@@ -85,7 +86,7 @@ const helpers = `
 
 table own_route(kind: Kind) -> Str {
   :of_interface => `func own(v T) T { return v.(interface{ do(); more() }) }`
-  :of_integer   => `func own(v T) T { return T(2 * -int64(v)) }`
+  :of_integer   => `func own(v T) T { return T(float64(len(names) * -int(v)) / 2) }`
   else          => `type N T; func (n N) get() T { return T(n) }; func own(v T) T { return interface{ get() T }(N(v)).get() }`
 }
 

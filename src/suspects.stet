@@ -63,12 +63,14 @@ fn Flows.add_instruction(
   }
 
   match instruction {
-    :assign(_, from, _) | :scale(_, from) | :need(from, _) if guarded.has(from) => {}
+    :assign(_, from, _) | :need(from, _) if guarded.has(from) => {}
     :set(_, :methods(list)) => @bound_to = payload_holder(program, list)
     :assign(to, from, _) if to.steps == [:field(payload)] =>
       @add(@bound_to, holder_of(function, from))
     :assign(to, from, _) => @add(holder_of(function, to), holder_of(function, from))
-    :scale(to, from) => @add(:variable(function, to), holder_of(function, from))
+    :scale(to, factors) => for from in factors {
+      if not guarded.has(from) { @add(:variable(function, to), holder_of(function, from)) }
+    }
     :point(_, at) => {
       @add(:pointed_to, holder_of(function, at))
       @add(holder_of(function, at), :pointed_to)

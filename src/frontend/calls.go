@@ -76,6 +76,12 @@ func IsOnce(function *types.Func) bool {
 	return function != nil && function.Name() == "Do" && function.Pkg().Name() == "sync"
 }
 
+// IsUnitOfDuration recognizes time.Duration's Seconds and the like, which are zero if it is.
+func IsUnitOfDuration(function *types.Func) bool {
+	owner, _ := receiverOf(function).(*types.Named)
+	return owner != nil && owner.Obj().Name() == "Duration" && function.Pkg().Name() == "time" && function.Name() != "String"
+}
+
 // home returns the package that declares what's called. It's nil for a function value.
 func (c *Code) home(call *ast.CallExpr) *types.Package {
 	if function := c.Called(call); function != nil {

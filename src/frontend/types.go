@@ -94,6 +94,14 @@ func (c *Code) IsLength(e ast.Expr) bool {
 	return isCall && CalledName(call) == "len" && c.Info.Types[call.Fun].IsBuiltin() && !c.IsConstant(e)
 }
 
+// IsNeverNegative recognizes a length, an unsigned number and a constant that's at least 0.
+func (c *Code) IsNeverNegative(e ast.Expr) bool {
+	if value := c.Info.Types[e].Value; value != nil {
+		return Holds(Zero(value), token.LEQ, value)
+	}
+	return c.IsLength(e) || isBasic(c.TypeOf(e), types.IsUnsigned)
+}
+
 // IsEmptinessTest recognizes len(x) > 0, len(x) < 1 and the like. Since a length is never negative,
 // they ask only whether it's zero.
 func (c *Code) IsEmptinessTest(left ast.Expr, operator token.Token, right ast.Expr) (holdsIfEmpty, is bool) {
