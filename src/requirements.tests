@@ -617,3 +617,15 @@ test "dividing by something that's zero whenever the field is requires it" {
     == "n"
   expect required(`x /= int(c.ratio)`) == "ratio"
 }
+
+test "a requirement passes through a generic helper, and a generic struct has its own" {
+  generic = `
+    func put[M ~map[K]V, K comparable, V any](m M, key K, value V) { m[key] = value }
+    func has[M ~map[int]int](m M) bool { return len(m) > 0 }
+    func (c *C) M() { put(c.m, 1, 2) }
+    func (c *C) Checked() { if has(c.m) { c.m[0] = 1 } }
+    type Ring[N ~int | ~int64] struct { size N }
+    func (r *Ring[N]) Slot(key N) N { return key % r.size }
+    `
+  expect learned(generic) == ["C.M m", "Ring.Slot size"]
+}
