@@ -63,7 +63,29 @@ def arithmetic():
     yield "float64", "", "_ = 7 / a.f"
 
 
-FAMILIES = [names, arithmetic]
+def generics():
+    """It makes no difference whether the operation, the check or the field has a type parameter's type."""
+    constraints = ["{}", "~{}", "interface{{ ~{}; any }}", "interface{{ limit#; ~{} }}"]
+    for kind, filled, need, harmless, empty in Field.KINDS[:3]:
+        bodies = [need, harmless, f"if {{0}} != {empty} {{{{ {need} }}}}", f"if {{0}} == {empty} {{{{ {need} }}}}"]
+        if kind == MAP:
+            bodies += [f"{head} {{{{ {need} }}}}" for head in ["if len({0}) > 0", "if len({0}) < 1", "for range {0}"]]
+        for body in (each.replace("{}", "{0}") for each in bodies):
+            for constraint in [each.format(kind) for each in constraints] + ["~int8 | ~int"] * (kind == "int"):
+                limit = f"type limit# interface{{ ~string | ~{kind} }}; "
+                box = limit + f"type box#[T {constraint}] struct{{ v T }}"
+                yield kind, limit + f"func use#[T {constraint}](v T) {{ {body.format('v')} }}", "use#(a.f)"
+                yield f"box#[{kind}]", box + f"; func use#[T {constraint}](b *box#[T]) {{ {body.format('b.v')} }}", "use#(&a.f)"
+            yield f"box#[{kind}]", "type box#[T any] struct{ v T }", body.format("a.f.v")
+            yield f"box#[struct{{ w {kind} }}]", "type box#[T any] struct{ v T }", body.format("a.f.v.w")
+    yield "float64", "func use#[T ~int | ~float64](v T) { _ = 7 / v }", "use#(a.f)"
+    yield "int", "func use#[T ~int | ~float64](v T) { _ = 7 / int(v) }", "use#(a.f)"
+    for kind in ["time.Duration", "fmt.Stringer"]:
+        use = "func use#[T fmt.Stringer](v T) { _ = fmt.Stringer(v).String() }"
+        yield kind, use + "; func unused#(a *t#) { _ = 7 / any(a.f).(time.Duration) }", "use#(a.f)"
+
+
+FAMILIES = [names, arithmetic, generics]
 
 TOP = """package main
 import ("encoding/csv"; "errors"; "fmt"; "io"; "os"; "time"; "trial")
@@ -74,7 +96,7 @@ func main() {}
 
 def case(number, field_type, declarations, body):
     """It's all on one line, which is then that of the operation too."""
-    field = "f"
+    field = "f" + ".v" * ("box" in field_type) + ".w" * ("struct" in field_type)
     return "; ".join(filter(None, [
         f"type t# struct{{ f {field_type}⟦; Tag *trial.Tag⟧ }}",
         declarations,
