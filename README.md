@@ -39,8 +39,10 @@ left out.
 - A value is out of sight too if it's stored through a pointer, or passed to a function value, whose
   target isn't known. That may be a parameter, one of several that was chosen before the value was
   built, or a function that a helper has only passed back.
-- A field isn't followed if its type is a type parameter, or once its struct is converted to another
-  that's declared with the same fields.
+- A field isn't followed once its struct is converted to another that's declared with the same fields.
+- A type parameter only counts as a map, a function or an integer if its constraint allows nothing
+  else, so dividing by a `~int | ~float64` isn't a use. A field whose type is just `any`'s `T` is only
+  followed from a site that says what `T` is, as `Box[int]{}` does and a generic constructor doesn't.
 - It can report a path that never runs, where a use is guarded by something that only implies that
   the field is set, such as the option that it was built from, or is tested by reflection.
 - It trusts a comparison of the field with a variable, as in `if i < c.n`, for the code that it
@@ -83,7 +85,7 @@ So are these single steps of the search:
 - An empty field takes only the branches that an empty value would, and a value that isn't known
   rules out no branch.
 - A step other than a call fails exactly when it's marked as needing a value, and that value is the
-  missing field.
+  missing field. That this is only reported if the operation suits the field's type is tested.
 - No step gives up a path, unless it tests a value for a branch or an assertion.
 - Merging two paths neither makes up a missing field nor loses one that both have.
 - Joining a place's values from a comparison's two ways leaves it missing just if both are.

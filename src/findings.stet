@@ -27,7 +27,7 @@ pub fn find_among(code: Code, is_searched: fn(Field) -> Bool) -> List<Finding> {
   }
 
   findings = cores.map(omissions, ((site, field)) => {
-    verdict = search.from_site(code, code.program.sites[site], field.path)
+    verdict = search.from_site(code, code.program.sites[site], field)
     Finding { site, field: field.name, verdict }
   })
 

@@ -68,7 +68,7 @@ type translator struct {
 	files       numbering[string]
 	fields      numbering[*types.Var]
 	constants   numbering[string]
-	structs     numbering[types.Type]
+	structs     numbering[int] // by type number
 	types       frontend.TypeSet
 	targets     numbering[int] // the types that assertions ask for
 	methodLists map[conversion]int
@@ -83,7 +83,7 @@ func translate(code *frontend.Code) Program {
 		files:       numbering[string]{},
 		fields:      numbering[*types.Var]{nil: payload},
 		constants:   numbering[string]{"": 0},
-		structs:     numbering[types.Type]{},
+		structs:     numbering[int]{},
 		targets:     numbering[int]{},
 		functions:   map[*types.Func]int{},
 		methodLists: map[conversion]int{},
@@ -128,8 +128,8 @@ func (t *translator) translateGlobals() {
 
 func (t *translator) listStructMethods() {
 	owners := make([]types.Type, len(t.structs))
-	for owner, index := range t.structs {
-		owners[index] = owner
+	for number, index := range t.structs {
+		owners[index] = t.types.All[number].Type
 	}
 	for index, owner := range owners {
 		var methods []Method
@@ -201,14 +201,14 @@ func (t *translator) fieldID(field *types.Var) int {
 	return id
 }
 
-// structIndex returns false if typ isn't a struct.
+// structIndex returns false if typ isn't a struct. Each instance of a generic one has its own index,
+// since its type arguments decide what its fields are.
 func (t *translator) structIndex(typ types.Type) (index int, isStruct bool) {
-	typ = frontend.Origin(typ)
 	fields, isStruct := typ.Underlying().(*types.Struct)
 	if !isStruct {
 		return 0, false
 	}
-	index, isNew := t.structs.of(typ)
+	index, isNew := t.structs.of(t.types.Number(typ))
 	if isNew {
 		t.program.Structs = append(t.program.Structs, Struct{Name: typeName(typ), Fields: t.fieldsOf(fields)})
 	}
@@ -1065,7 +1065,7 @@ func (b *builder) prepare(e *ast.CallExpr) invocation {
 	case selection != nil || function == nil:
 		call.callee, call.arguments = CalleeMethod{}, []*Place{b.value(e.Fun)}
 	}
-	signature, _ := b.TypeOf(e.Fun).Underlying().(*types.Signature)
+	signature, _ := frontend.Underlying(b.TypeOf(e.Fun)).(*types.Signature)
 	if signature != nil {
 		call.resultCount = signature.Results().Len()
 	}
@@ -1131,7 +1131,7 @@ func (b *builder) conversion(e ast.Expr, to types.Type) *Place {
 		return b.scale(value)
 	case frontend.IsInterface(to):
 		return b.converted(value, from, to)
-	case b.IsEmpty(e) || types.Identical(from.Underlying(), to.Underlying()):
+	case b.IsEmpty(e) || types.Identical(frontend.Underlying(from), frontend.Underlying(to)):
 		return value
 	}
 	b.release(nil, value)
@@ -1458,7 +1458,7 @@ func (b *builder) countedLoop(s *ast.ForStmt) (counter, limit ast.Expr) {
 
 func (b *builder) rangeStatement(s *ast.RangeStmt) {
 	body, done, items := &block{}, b.nearest.breakTo, b.value(s.X)
-	switch b.TypeOf(s.X).Underlying().(type) {
+	switch frontend.Underlying(b.TypeOf(s.X)).(type) {
 	case *types.Slice:
 		// A slice's value stands for its length, so one that's filled has an item.
 		b.branch(items, TestFilled{}, body, TestEmpty{}, done)

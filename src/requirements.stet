@@ -34,7 +34,7 @@ pub fn learn_among(code: Code, is_searched: fn(Field) -> Bool) -> List<Requireme
   }
 
   answers = cores.map(methods_by_field.into_list(), (((_, field), methods)) => {
-    verdicts = search.from_entries(code, methods)
+    verdicts = search.from_entries(code, field.hazard, methods)
     List.filled_by(methods.size, at => Requirement {
       method: methods[at].0,
       field: field.name,

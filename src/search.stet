@@ -7,7 +7,7 @@ import ./faults { Fault, Hop, HopKind, Verdict, hops_at, improves_on }
 import ./instructions
 import ./liveness
 import ./memory { Address, Cell, Memory, Part }
-import ./program { Block, Call, FieldId, Place, Program, Site, Variable }
+import ./program { Block, Call, Field, FieldId, Hazard, Place, Program, Site, Variable }
 import ./shapes { Shaped }
 import ./suspects { Suspects }
 
@@ -102,6 +102,7 @@ data Point { run: Size, way: Way? = none, block: Size }
 data State { at: Point, memory: Memory, is_pending: Bool = false }
 
 type Search {
+  hazard: Hazard? = none,  // that of the missing field's type
   // These may still be filled in after the value is handed over.
   written_later: List<FieldId> = [],
   shape_numbers: Map<List<Cell>, Size> = Map(),
@@ -450,6 +451,11 @@ fn Search.fork(edit self, code: Code, index: Size, block: Block, memory: Memory)
   decider is :comparison
 }
 
+// A type parameter's value is put in an interface as it is, so an empty number can get to a call.
+fn Search.suits_field(self, code: Code, operation: Size) -> Bool {
+  code.program.operations[operation].hazard == @hazard
+}
+
 fn Search.visit(edit self, code: Code, index: Size) {
   @states[index].is_pending = false
   at = @states[index].at
@@ -470,6 +476,7 @@ fn Search.visit(edit self, code: Code, index: Size) {
   if effects.is_copy_lost { @has_lost_track = true }
   for handover in effects.handovers { @hand_over(code, index, handover, :handed_over) }
   for operation in effects.faults {
+    if not @suits_field(code, operation) { continue }
     @note_fault(at, Fault { operation })
     if not @is_trusted(at) { return }
   }
@@ -478,7 +485,7 @@ fn Search.visit(edit self, code: Code, index: Size) {
 
   call = block.call else return @go_on(code, at, block, memory)
   resolved = calls.resolved(code.program, memory, call)
-  if resolved.fault is some(operation) {
+  if resolved.fault is some(operation) and @suits_field(code, operation) {
     @note_fault(at, Fault { operation })
     if not @is_trusted(at) { return }
   }
@@ -574,10 +581,10 @@ fn Search.verdict(self, take fault: Fault?) -> Verdict {
 }
 
 // Runs a search of its own, and then a careful one if that lost track of the field.
-fn searched(follow: fn(edit Search) -> Fault?) -> Verdict {
+fn searched(hazard: Hazard?, follow: fn(edit Search) -> Fault?) -> Verdict {
   claim result is not :harmless or not Search.verdict returned :unfinished
 
-  var quick = Search {}, careful = Search { is_careful: true }
+  var quick = Search { hazard }, careful = Search { hazard, is_careful: true }
   fault = follow(edit quick)
   verdict = quick.verdict(fault)
   if quick.is_cut_short or not quick.has_lost_track { return verdict }
@@ -588,25 +595,25 @@ fn searched(follow: fn(edit Search) -> Fault?) -> Verdict {
 
 // Says what happens if each function is called with its memory. They share one search, which is far
 // quicker where they call each other. That can merge facts away, so any trouble is checked alone.
-pub fn from_entries(code: Code, entries: [(Size, Memory)]) -> List<Verdict> {
-  var common = Search {}
+pub fn from_entries(code: Code, hazard: Hazard?, entries: [(Size, Memory)]) -> List<Verdict> {
+  var common = Search { hazard }
   entries.map(((function, memory)) => {
     fault = common.follow(code, function, memory)
     if common.is_cut_short or common.has_lost_track {
-      common = Search {}
+      common = Search { hazard }
     } else if fault is none {
       return :harmless
     }
 
-    searched((edit alone) => alone.follow(code, function, memory))
+    searched(hazard, (edit alone) => alone.follow(code, function, memory))
   })
 }
 
 // Says what comes of the site's leaving this field empty.
-pub fn from_site(code: Code, site: Site, field: [FieldId]) -> Verdict {
+pub fn from_site(code: Code, site: Site, field: Field) -> Verdict {
   var memory = code.usual[site.function][site.block] else return :harmless
-  memory.write(Address { root: site.variable, fields: field }, [Part { value: :missing }])
-  searched((edit search) => {
+  memory.write(Address { root: site.variable, fields: field.path }, [Part { value: :missing }])
+  searched(field.hazard, (edit search) => {
     search.written_later = site.written_later
     search.follow_outward(code, site.function, site.block, memory)
   })

@@ -43,3 +43,42 @@ func (a TypeArguments) Meanings(t types.Type) []types.Type {
 	}
 	return meanings
 }
+
+// allowedBy returns the underlying types that a value of type t can have, or nil if it can have any.
+func allowedBy(t types.Type) []types.Type {
+	if IsInterface(t) {
+		return nil
+	}
+	return termsOf(t.Underlying(), nil)
+}
+
+// The constraints that embed t are in outer. One of them recurs after a type error.
+func termsOf(t types.Type, outer []types.Type) (terms []types.Type) {
+	if slices.Contains(outer, t) {
+		return nil
+	}
+	has := func(all []types.Type, term types.Type) bool {
+		return slices.ContainsFunc(all, func(other types.Type) bool { return types.Identical(term, other) })
+	}
+	switch t := t.(type) {
+	case *types.Union:
+		for i := range t.Len() {
+			part := termsOf(t.Term(i).Type().Underlying(), outer)
+			if part == nil {
+				return nil
+			}
+			terms = append(terms, slices.DeleteFunc(part, func(term types.Type) bool { return has(terms, term) })...)
+		}
+	case *types.Interface:
+		for i := range t.NumEmbeddeds() {
+			if part := termsOf(t.EmbeddedType(i).Underlying(), append(outer, t)); terms == nil {
+				terms = part
+			} else if part != nil {
+				terms = slices.DeleteFunc(terms, func(term types.Type) bool { return !has(part, term) })
+			}
+		}
+	default:
+		return []types.Type{t}
+	}
+	return terms
+}

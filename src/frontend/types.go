@@ -131,17 +131,32 @@ func Zero(like constant.Value) constant.Value {
 
 // Is says whether t's underlying type is a T, such as a *types.Map.
 func Is[T types.Type](t types.Type) bool {
-	_, is := t.Underlying().(T)
+	_, is := Underlying(t).(T)
 	return is
+}
+
+// Underlying also sees through a type parameter that can only be one kind of map, slice or function.
+func Underlying(t types.Type) types.Type {
+	if all := allowedBy(t); len(all) == 1 {
+		switch all[0].(type) {
+		case *types.Map, *types.Slice, *types.Signature:
+			return all[0]
+		}
+	}
+	return t.Underlying()
 }
 
 func IsInteger(t types.Type) bool { return isBasic(t, types.IsInteger) }
 
 func IsNumber(t types.Type) bool { return isBasic(t, types.IsNumeric) }
 
+// A type parameter is of a kind if all that it can stand for are.
 func isBasic(t types.Type, kind types.BasicInfo) bool {
-	basic, is := t.Underlying().(*types.Basic)
-	return is && basic.Info()&kind != 0
+	all := allowedBy(t)
+	return len(all) > 0 && !slices.ContainsFunc(all, func(each types.Type) bool {
+		basic, is := each.(*types.Basic)
+		return !is || basic.Info()&kind == 0
+	})
 }
 
 // IsInterface is false for a type parameter, whose values needn't be interfaces.
@@ -160,7 +175,7 @@ func Pointee(t types.Type) (pointee types.Type, isPointer bool) {
 
 // ItemType returns the type of the items in a slice, an array, a map or a channel.
 func ItemType(t types.Type) types.Type {
-	if collection, is := t.Underlying().(interface{ Elem() types.Type }); is {
+	if collection, is := Underlying(t).(interface{ Elem() types.Type }); is {
 		return collection.Elem()
 	}
 	return types.Typ[types.Invalid]
