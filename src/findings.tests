@@ -719,3 +719,22 @@ test "a call or a global that's only named like a way out hides nothing after it
 
   expect found("{declarations}\nfunc run(s State) \{ c := &C\{}; {step}; c.Put() }") == "C.m"
 }
+
+test "a value is followed when its struct is converted to another" {
+  declarations = `
+    type D struct { m map[int]int; n int; on bool; mode int }
+    var all []D
+    `
+  (body, expected) = each(
+    (`D(C{}).m[0] = 1`, "C.m"),
+    (`(*D)(&C{}).m[0] = 1`, "C.m"),
+    (`d := D(C{n: 1}); d.m = map[int]int{}; c := C(d); c.Put()`, ""),
+    (`c := &C{}; (*D)(c).m = map[int]int{}; c.Put()`, ""),
+  )
+
+  expect found("{declarations}\nfunc run() \{ {body} }") == expected
+}
+
+test "a value that's converted no longer has its old type's methods" {
+  expect found("{worker}\ntype Copy W; var all = []Copy\{Copy(W\{on: true})}") == ""
+}
