@@ -85,7 +85,21 @@ def generics():
         yield kind, use + "; func unused#(a *t#) { _ = 7 / any(a.f).(time.Duration) }", "use#(a.f)"
 
 
-FAMILIES = [names, arithmetic, generics]
+def conversions():
+    """A converted pointer leads to the same field, and a converted struct has a copy of it."""
+    for kind, filled, need, _, _ in Field.KINDS:
+        fields = f"struct{{ f {kind}⟦; Tag *trial.Tag⟧ }}"
+        others = [f"type u# {fields}", "type u# t#", f"type u# = {fields}", "type u# " + fields.replace("⟦", ' `a:"b"`⟦')]
+        there = ["b := (*u#)(a)", "v := u#(*a); b := &v"]
+        back = ["c := (*t#)(b)", "w := t#(*b); c := &w"]
+        routes = list(itertools.product(others, there, back))
+        routes.append((others[2], "var v u# = *a; b := &v", "var w t# = *b; c := &w"))
+        for (other, first, second), fill, use in itertools.product(routes, ["", "a", "b"], "abc"):
+            filling = fill and f"{fill}.f = {filled}; "
+            yield kind, other, f"{first}; {filling}{second}; _ = c; {need.format(use + '.f')}"
+
+
+FAMILIES = [names, arithmetic, generics, conversions]
 
 TOP = """package main
 import ("encoding/csv"; "errors"; "fmt"; "io"; "os"; "time"; "trial")
