@@ -52,6 +52,7 @@
   there isn't a use.
 - Uses in plain functions count, as well as those in methods.
 - An empty field of a struct that's held by value is reported as `inner.field`, at the outer site.
+- Converting a struct isn't a construction site. What it lacks is reported where it was first built.
 - Only structs that are declared in the checked folder are reported.
 - A field counts as filled in later if any code assigns to it or takes its address, or it has a tag.
   A constructor's assignment to the value that it has just built counts only for that site, and so

@@ -5,8 +5,8 @@ places that build the struct without them.
 
 A field is required where it's a map that's written to, a function or interface that's called, or a
 number that's divided by, and nothing has checked it or filled it in first. Each new value is
-followed through assignments, interfaces, type assertions, wrappers that embed an interface, helpers
-and its constructor's callers to the first such use.
+followed through assignments, conversions, interfaces, type assertions, wrappers that embed an
+interface, helpers and its constructor's callers to the first such use.
 
 ## Running it
 Building needs Stet, Go 1.23 or later and a C compiler. Keep the files in out/ together.
@@ -39,7 +39,6 @@ left out.
 - A value is out of sight too if it's stored through a pointer, or passed to a function value, whose
   target isn't known. That may be a parameter, one of several that was chosen before the value was
   built, or a function that a helper has only passed back.
-- A field isn't followed once its struct is converted to another that's declared with the same fields.
 - A type parameter only counts as a map, a function or an integer if its constraint allows nothing
   else, so dividing by a `~int | ~float64` isn't a use. A field whose type is just `any`'s `T` is only
   followed from a site that says what `T` is, as `Box[int]{}` does and a generic constructor doesn't.

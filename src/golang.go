@@ -865,10 +865,26 @@ type conversion struct {
 
 // converted returns the value as it's held by a variable of type to.
 func (b *builder) converted(value *Place, from, to types.Type) *Place {
+	if value != nil && frontend.Is[*types.Struct](to) && !types.Identical(from, to) && frontend.AreAlike(from, to) {
+		return b.rebuilt(value, from, to)
+	}
 	if !frontend.IsInterface(to) || types.IsInterface(from) || !frontend.IsValid(from) || from == types.Typ[types.UntypedNil] {
 		return value
 	}
 	return b.bind(b.implementation(types.Default(from), to.Underlying().(*types.Interface)), value)
+}
+
+// rebuilt copies a struct to another type, whose fields have their own ids.
+func (b *builder) rebuilt(value *Place, from, to types.Type) *Place {
+	owner, _ := b.structIndex(to)
+	result := b.temporary()
+	b.emit(InstructionBuild{To: result.Variable, Owner: owner})
+	for i := range to.Underlying().(*types.Struct).NumFields() {
+		source, sourceType := b.fieldsFrom(value, from, []int{i})
+		target, targetType := b.fieldsFrom(result, to, []int{i})
+		b.assign(target, b.converted(source, sourceType, targetType))
+	}
+	return result
 }
 
 func (b *builder) valueAs(e ast.Expr, to types.Type) *Place {
@@ -1129,9 +1145,9 @@ func (b *builder) conversion(e ast.Expr, to types.Type) *Place {
 	switch {
 	case frontend.IsNumber(from) && frontend.IsNumber(to):
 		return b.scale(value)
-	case frontend.IsInterface(to):
+	case frontend.IsInterface(to) || frontend.AreAlike(from, to):
 		return b.converted(value, from, to)
-	case b.IsEmpty(e) || types.Identical(frontend.Underlying(from), frontend.Underlying(to)):
+	case b.IsEmpty(e) || frontend.PointToAlike(from, to):
 		return value
 	}
 	b.release(nil, value)

@@ -1,7 +1,6 @@
 package frontend
 
 import (
-	"cmp"
 	"go/ast"
 	"go/token"
 	"go/types"
@@ -96,17 +95,38 @@ func (s *Survey) noteFieldAddress(operand ast.Expr) {
 	}
 }
 
-// FirstField returns the same field for every place that a struct type with no name is written.
+// FirstField returns the same field for every place that a struct type with no name is written, and
+// for two struct types if a pointer to one is converted to a pointer to the other.
 func (s *Survey) FirstField(field *types.Var) *types.Var {
-	return cmp.Or(s.firstFields[field.Origin()], field.Origin())
+	field = field.Origin()
+	for s.sameFields[field] != nil {
+		field = s.sameFields[field]
+	}
+	return field
+}
+
+func (s *Survey) unite(first, other types.Type) {
+	firstFields, otherFields := fieldsIn(first), fieldsIn(other)
+	for i := range min(len(firstFields), len(otherFields)) {
+		if a, b := s.FirstField(firstFields[i]), s.FirstField(otherFields[i]); a != b {
+			s.sameFields[b] = a
+		}
+	}
 }
 
 func (s *Survey) noteUnnamed(owner *ast.StructType) {
 	if fields, isStruct := s.code.TypeOf(owner).(*types.Struct); isStruct && !s.definitions[owner] {
 		number := s.unnamed.Number(fields)
-		first := s.unnamed.All[number].Type.(*types.Struct)
-		for i := range fields.NumFields() {
-			s.firstFields[fields.Field(i)] = first.Field(i)
+		s.unite(s.unnamed.All[number].Type, fields)
+	}
+}
+
+func (s *Survey) noteConversion(call *ast.CallExpr) {
+	if to := s.code.Info.Types[call.Fun]; to.IsType() && len(call.Args) == 1 {
+		if from := s.code.TypeOf(call.Args[0]); PointToAlike(from, to.Type) {
+			first, _ := Pointee(from)
+			other, _ := Pointee(to.Type)
+			s.unite(first, other)
 		}
 	}
 }

@@ -19,7 +19,7 @@ type Survey struct {
 	exposedFields []*types.Var
 	definitions   map[ast.Expr]bool // what follows the name in each type declaration but an alias's
 	unnamed       TypeSet           // the other struct types
-	firstFields   map[*types.Var]*types.Var
+	sameFields    map[*types.Var]*types.Var
 	isInternal    map[*types.Func]bool // for each method that's used, whether only its own type does so
 	receiver      types.Type           // of the method being visited
 	captured      map[*types.Var]bool
@@ -37,7 +37,7 @@ func NewSurvey(code *Code) *Survey {
 		sites:        map[*types.Var]token.Pos{},
 		initializers: map[*types.Var]ast.Expr{},
 		definitions:  map[ast.Expr]bool{},
-		firstFields:  map[*types.Var]*types.Var{},
+		sameFields:   map[*types.Var]*types.Var{},
 		isInternal:   map[*types.Func]bool{},
 		captured:     map[*types.Var]bool{},
 		capturing:    map[*ast.Ident]bool{},
@@ -106,6 +106,8 @@ func (s *Survey) visit(node ast.Node) bool {
 	case *ast.StructType:
 		s.noteTags(node)
 		s.noteUnnamed(node)
+	case *ast.CallExpr:
+		s.noteConversion(node)
 	case *ast.FuncLit:
 		s.noteCaptures(node)
 	case *ast.FuncType:

@@ -173,6 +173,16 @@ func Pointee(t types.Type) (pointee types.Type, isPointer bool) {
 	return t, false
 }
 
+// AreAlike says whether a value of one type can be converted to the other without changing it.
+func AreAlike(a, b types.Type) bool { return types.IdenticalIgnoreTags(Underlying(a), Underlying(b)) }
+
+// PointToAlike says whether both are pointers, to types that are alike.
+func PointToAlike(a, b types.Type) bool {
+	first, isPointer := Pointee(a)
+	second, isOtherPointer := Pointee(b)
+	return isPointer && isOtherPointer && AreAlike(first, second)
+}
+
 // ItemType returns the type of the items in a slice, an array, a map or a channel.
 func ItemType(t types.Type) types.Type {
 	if collection, is := Underlying(t).(interface{ Elem() types.Type }); is {
