@@ -629,3 +629,15 @@ test "a requirement passes through a generic helper, and a generic struct has it
     `
   expect learned(generic) == ["C.M m", "Ring.Slot size"]
 }
+
+test "ranging over a function calls it" {
+  iterators = `
+    func (c *C) marked(yield func(int) bool) { c.m[0] = 1; yield(0) }
+    func (c *C) made(yield func(int) bool)   { c.m = map[int]int{}; yield(0) }
+    func (c *C) keys(yield func(int) bool)   { for key := range c.m { yield(key) } }
+    func (c *C) Marks()  { for range c.marked {} }
+    func (c *C) Makes()  { for key := range c.made { c.m[key]++ } }
+    func (c *C) Counts() { for key := range c.keys { c.m[key]++ } }
+    `
+  expect learned(iterators) == ["C.marked m", "C.Marks m"]
+}
