@@ -99,10 +99,29 @@ def conversions():
             yield kind, other, f"{first}; {filling}{second}; _ = c; {need.format(use + '.f')}"
 
 
-FAMILIES = [names, arithmetic, generics, conversions]
+def unwritten_calls():
+    """A call counts the same if it's Go that makes it."""
+    for kind, filled, need, _, empty in Field.KINDS:
+        use, fill = need.format("a.f"), f"a.f = {filled}"
+        for inside, after in itertools.product([use, fill, ""], [use, ""]):
+            for call in ["func() { $ }()", "func() { defer func() { $ }() }()", "new(sync.Once).Do(func() { $ })"]:
+                yield kind, "", f"{call.replace('$', inside)}; {after}"
+        iterators = [f"{step}; yield(1)" for step in [use, fill]] + [
+            "", "yield(1)", f"if a.f != {empty} {{ yield(1) }}", f"if yield(1) {{ {fill} }}", "for yield(1) {}",
+        ]
+        for iterator, body, after in itertools.product(iterators, [use, fill, "", "break"], [use, ""]):
+            if iterator != "for yield(1) {}" or body == "break":
+                declarations = f"func all#(a *t#) func(func(int) bool) {{ return func(yield func(int) bool) {{ {iterator} }} }}"
+                yield kind, declarations, f"for range all#(a) {{ {body} }}; {after}"
+        yield kind, "", f"for b := range func(yield func(*t#) bool) {{ yield(a) }} {{ b.f = {filled} }}; {use}"
+    yield "func()", "", "new(sync.Once).Do(a.f)"
+    yield "func(func() bool)", "", "for range a.f {}"
+
+
+FAMILIES = [names, arithmetic, generics, conversions, unwritten_calls]
 
 TOP = """package main
-import ("encoding/csv"; "errors"; "fmt"; "io"; "os"; "time"; "trial")
+import ("encoding/csv"; "errors"; "fmt"; "io"; "os"; "sync"; "time"; "trial")
 var _ trial.Runner
 func main() {}
 """
