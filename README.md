@@ -42,6 +42,9 @@ left out.
 - A type parameter only counts as a map, a function or an integer if its constraint allows nothing
   else, so dividing by a `~int | ~float64` isn't a use. A field whose type is just `any`'s `T` is only
   followed from a site that says what `T` is, as `Box[int]{}` does and a generic constructor doesn't.
+- An iterator function is followed up to its first item before its loop's body, and in full when the
+  loop runs out. So what it does on being stopped, or without asking whether to go on, counts as coming
+  before the body. Its items are out of sight, and it's never taken to be sure to have one.
 - It can report a path that never runs, where a use is guarded by something that only implies that
   the field is set, such as the option that it was built from, or is tested by reflection.
 - It trusts a comparison of the field with a variable, as in `if i < c.n`, for the code that it

@@ -1071,6 +1071,7 @@ func (b *builder) prepare(e *ast.CallExpr) invocation {
 	switch selection := b.Info.Selections[selector]; {
 	case frontend.IsOnce(function) && len(e.Args) == 1:
 		call.callee, call.arguments = CalleeMethod{}, []*Place{b.value(e.Args[0])}
+		call.operation = b.need(call.arguments[0], HazardCall, e, e)
 		return call
 	case selection != nil && selection.Kind() == types.MethodVal:
 		receiver := b.receiverFor(b.value(selector.X), b.TypeOf(selector.X), selection.Index(), function)
@@ -1473,18 +1474,22 @@ func (b *builder) countedLoop(s *ast.ForStmt) (counter, limit ast.Expr) {
 }
 
 func (b *builder) rangeStatement(s *ast.RangeStmt) {
-	body, done, items := &block{}, b.nearest.breakTo, b.value(s.X)
+	body, done, items := &block{}, &block{}, b.value(s.X)
+	yield := frontend.YieldOf(b.TypeOf(s.X))
 	switch frontend.Underlying(b.TypeOf(s.X)).(type) {
 	case *types.Slice:
 		// A slice's value stands for its length, so one that's filled has an item.
 		b.branch(items, TestFilled{}, body, TestEmpty{}, done)
 	case *types.Map, *types.Basic:
 		b.branch(items, TestFilled{}, body, nil, done)
-	case *types.Signature:
-		b.need(items, HazardCall, s.X, s.X)
-		b.jump(body, done)
 	default:
-		b.jump(body, done)
+		if yield != nil {
+			// An iterator can't be resumed. It's run up to its first item here, and in full at the end.
+			items = b.snapshot(items)
+			b.branch(b.iterate(s.X, items, yield, ScalarZero{}), TestFilled{}, body, TestEmpty{}, done)
+		} else {
+			b.jump(body, done)
+		}
 	}
 	b.begin(body)
 	for _, target := range []ast.Expr{s.Key, s.Value} {
@@ -1495,6 +1500,36 @@ func (b *builder) rangeStatement(s *ast.RangeStmt) {
 	b.statement(s.Body)
 	b.enter(b.nearest.continueTo)
 	b.repeat(done, body, done)
+	b.begin(done)
+	if yield != nil {
+		b.iterate(s.X, items, yield, ScalarNonzero{})
+	}
+	b.jump(b.nearest.breakTo)
+}
+
+// iterate calls an iterator, and returns whether that had an item.
+func (b *builder) iterate(e ast.Expr, iterator *Place, yield *types.Signature, answer Scalar) *Place {
+	hasItem := b.allocate(b.scalar(ScalarZero{}))
+	b.invoke(invocation{
+		callee:    CalleeMethod{},
+		arguments: []*Place{iterator, b.bind(b.yielder(yield, answer), hasItem)},
+		position:  b.at(e),
+		operation: b.need(iterator, HazardCall, e, e),
+	})
+	return follow(hasItem, StepDeref{})
+}
+
+// yielder lists a function that sets the flag that it's bound to, and always gives this answer. Its
+// items go out of sight, as those of a slice do.
+func (t *translator) yielder(yield *types.Signature, answer Scalar) int {
+	b := t.newBuilder(t.reserveFunction(), yield, true)
+	for item := 1; item < b.parameterCount; item++ {
+		b.release(nil, &Place{Variable: item})
+	}
+	b.emit(InstructionSet{To: *follow(&Place{Variable: 0}, StepDeref{}), Value: ScalarNonzero{}})
+	b.emit(InstructionSet{To: Place{Variable: b.parameterCount}, Value: answer})
+	b.finish("a loop's body", nil)
+	return t.methodList(Method{Body: BodyFunction{Value: b.index}, IsBound: true})
 }
 
 // cases translates a switch's clauses. match jumps to yes or no for one item of a clause's list.

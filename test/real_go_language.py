@@ -1,8 +1,8 @@
 #!/usr/bin/env python3
 """Compares the built program with what Go does, on the many ways that Go has to say one thing.
 
-Each case is a method that takes no choices, called with its field empty. The site has to be reported,
-and the field required, just if it crashes.
+Each case is a method that's called with its field empty. The site has to be reported, and the field
+required, just if it can crash.
 """
 import itertools
 
@@ -106,13 +106,13 @@ def unwritten_calls():
         for inside, after in itertools.product([use, fill, ""], [use, ""]):
             for call in ["func() { $ }()", "func() { defer func() { $ }() }()", "new(sync.Once).Do(func() { $ })"]:
                 yield kind, "", f"{call.replace('$', inside)}; {after}"
-        iterators = [f"{step}; yield(1)" for step in [use, fill]] + [
-            "", "yield(1)", f"if a.f != {empty} {{ yield(1) }}", f"if yield(1) {{ {fill} }}", "for yield(1) {}",
-        ]
+        item = "if trial.Flip() && !yield(1) { return }"
+        iterators = [item, f"if a.f != {empty} {{ {item} }}", f"for trial.Flip() {{ {item} }}"]
+        iterators += [each for step in [use, fill] for each in [f"{step}; {item}", f"{item}; {step}"]]
         for iterator, body, after in itertools.product(iterators, [use, fill, "", "break"], [use, ""]):
-            if iterator != "for yield(1) {}" or body == "break":
-                declarations = f"func all#(a *t#) func(func(int) bool) {{ return func(yield func(int) bool) {{ {iterator} }} }}"
-                yield kind, declarations, f"for range all#(a) {{ {body} }}; {after}"
+            declarations = f"func all#(a *t#) func(func(int) bool) {{ return func(yield func(int) bool) {{ {iterator} }} }}"
+            yield kind, declarations, f"for range all#(a) {{ {body} }}; {after}"
+        yield kind, "", f"for range func(yield func(int) bool) {{ for yield(1) {{}} }} {{ break }}; {use}"
         yield kind, "", f"for b := range func(yield func(*t#) bool) {{ yield(a) }} {{ b.f = {filled} }}; {use}"
     yield "func()", "", "new(sync.Once).Do(a.f)"
     yield "func(func() bool)", "", "for range a.f {}"
@@ -122,7 +122,6 @@ FAMILIES = [names, arithmetic, generics, conversions, unwritten_calls]
 
 TOP = """package main
 import ("encoding/csv"; "errors"; "fmt"; "io"; "os"; "sync"; "time"; "trial")
-var _ trial.Runner
 func main() {}
 """
 
@@ -134,8 +133,8 @@ def case(number, field_type, declarations, body):
         f"type t# struct{{ f {field_type}⟦; Tag *trial.Tag⟧ }}",
         declarations,
         f'func (a *t#) Run() {{ ⟦trial.Use(a.Tag, "{field}", func() {{ ⟧{body}⟦ }})⟧ }}',
-        'func init() { (&t#{⟦Tag: trial.Site("t# is built without ")⟧}).Run()'
-        '⟦; (&t#{Tag: trial.Receiver("t#.Run requires ")}).Run()⟧ }\n',
+        'func init() { ⟦trial.Try(func() { ⟧(&t#{⟦Tag: trial.Site("t# is built without ")⟧}).Run()⟦ })'
+        '; trial.Try(func() { (&t#{Tag: trial.Receiver("t#.Run requires ")}).Run() })⟧ }\n',
     ])).replace("#", str(number))
 
 

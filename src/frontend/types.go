@@ -183,6 +183,16 @@ func PointToAlike(a, b types.Type) bool {
 	return isPointer && isOtherPointer && AreAlike(first, second)
 }
 
+// YieldOf returns the type of the function that an iterator is given, or nil if t isn't an iterator.
+func YieldOf(t types.Type) *types.Signature {
+	if iterator, is := Underlying(t).(*types.Signature); is && iterator.Params().Len() == 1 {
+		if yield, is := Underlying(iterator.Params().At(0).Type()).(*types.Signature); is && yield.Results().Len() == 1 {
+			return yield
+		}
+	}
+	return nil
+}
+
 // ItemType returns the type of the items in a slice, an array, a map or a channel.
 func ItemType(t types.Type) types.Type {
 	if collection, is := Underlying(t).(interface{ Elem() types.Type }); is {
