@@ -738,3 +738,9 @@ test "a value is followed when its struct is converted to another" {
 test "a value that's converted no longer has its old type's methods" {
   expect found("{worker}\ntype Copy W; var all = []Copy\{Copy(W\{on: true})}") == ""
 }
+
+test "an assignment to several places settles on all of them first" {
+  start = `c := &C{}; first, full := c, &C{m: map[int]int{}}`
+  expect found_in("{start}; c, c.m = full, full.m; first.Put()") == ""
+  expect found_in("{start}; first.m, c.m[0] = full.m, 1") == "C.m"
+}
