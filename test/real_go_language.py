@@ -118,7 +118,16 @@ def unwritten_calls():
     yield "func(func() bool)", "", "for range a.f {}"
 
 
-FAMILIES = [names, arithmetic, generics, conversions, unwritten_calls]
+def assignments():
+    """Go finds all the places of an assignment, and all its values, before it assigns to any."""
+    pairs = [("p", "q"), ("q", "p"), ("p.f", "q.f"), ("q.f", "p.f"), ("*p", "*q"), ("p.f[0]", "1"), ("*m", "q.f"), ("m", "&q.f")]
+    start = "q := &t#{f: map[int]int{}}; p, m := a, &a.f; _, _, _ = p, q, m"
+    for (first, second), use in itertools.product(itertools.permutations(pairs, 2), ["", "a", "p", "q"]):
+        assignment = f"{first[0]}, {second[0]} = {first[1]}, {second[1]}"
+        yield MAP, "", f"{start}; {assignment}; {use and use + '.f[0] = 1'}"
+
+
+FAMILIES = [names, arithmetic, generics, conversions, unwritten_calls, assignments]
 
 TOP = """package main
 import ("encoding/csv"; "errors"; "fmt"; "io"; "os"; "sync"; "time"; "trial")
