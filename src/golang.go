@@ -1731,9 +1731,26 @@ func (b *builder) assignAll(targets, sources []ast.Expr) {
 	if len(sources) > 1 {
 		values = mapped(values, b.snapshot)
 	}
+	for i := 1; i < len(targets); i++ {
+		destinations[i] = b.settled(targets[i], destinations[i])
+	}
 	for i, target := range targets {
 		b.store(target, destinations[i], values[i])
 	}
+}
+
+// settled copies the map or the pointer that a destination depends on, in case that's assigned first.
+func (b *builder) settled(target ast.Expr, destination *Place) *Place {
+	if _, is := b.isMapItem(target); is || destination == nil {
+		return b.snapshot(destination)
+	}
+	for at, step := range slices.Backward(destination.Steps) {
+		if step == Step(StepDeref{}) {
+			pointer := b.snapshot(&Place{Variable: destination.Variable, Steps: destination.Steps[:at]})
+			return &Place{Variable: pointer.Variable, Steps: destination.Steps[at:]}
+		}
+	}
+	return destination
 }
 
 func (b *builder) declaration(d *ast.GenDecl) {
