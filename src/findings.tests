@@ -744,3 +744,16 @@ test "an assignment to several places settles on all of them first" {
   expect found_in("{start}; c, c.m = full, full.m; first.Put()") == ""
   expect found_in("{start}; first.m, c.m[0] = full.m, 1") == "C.m"
 }
+
+test "a value is followed out of a constructor that's a closure, or is behind an interface" {
+  factory =
+    `type Maker interface { New() *C }; type maker struct{}; func (maker) New() *C { return &C{} }`
+  body = each(
+    `func() *C { return &C{} }().Put()`,
+    `build := func() C { return C{} }; c := build(); c.m[0] = 1`,
+    `var m Maker = maker{}; m.New().Put()`,
+  )
+
+  expect found("{factory}\nfunc run() \{ {body} }") == "C.m"
+  expect found("{worker}\nfunc run() \{ func() *W \{ return &W\{on: true} }().Name() }") == ""
+}
