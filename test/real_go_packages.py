@@ -42,6 +42,13 @@ class Struct:
         return self.rng.choice([
             f"{x} := &{self.site()}",
             f"{x} := {self.type}New()",
+            self.rng.choice([
+                f"{x} := func() *{self.type} {{ return &{self.site()} }}()",
+                f"{x}0 := func() ({self.type}, bool) {{ return {self.site()}, true }}; {x}1, _ := {x}0(); {x} := &{x}1",
+                f"{x}0 := {self.type}New; {x} := {x}0()",
+                f"{x} := interface{{ New() *{self.type} }}({self.rng.choice(['', '&'])}{self.type}Maker{{}}).New()",
+                f"{x}0 := struct{{ {self.type}Maker }}{{}}.New; {x} := {x}0()",
+            ]),
             f"{x} := new({self.type})⟦; *{x} = {zero}⟧",
             f"var {x}0 {self.type}⟦ = {zero}⟧; {x} := &{x}0",
             f"{x} := &{self.site()}; {x}.{self.holder} = *{self.inner.type}New()",
@@ -89,6 +96,7 @@ class Struct:
         lines = [
             f"type {self.name} struct{{ {fields}⟦Tag *trial.Tag⟧ }}",
             f"func {self.name}New() *{self.name} {{ return &{self.site()} }}",
+            f"type {self.name}Maker struct{{}}; func ({self.name}Maker) New() *{self.name} {{ return &{self.site()} }}",
             f"func {self.name}With(a *{self.name}, work func(*{self.name})) {{ work(a) }}",
         ]
         for method in range(METHODS):
@@ -98,13 +106,13 @@ class Struct:
 
     def trials(self):
         """Calls each method with each field empty, whether or not the one beside it is. It also calls
-        the constructor, whose value would otherwise count as returned to code out of sight."""
+        the constructors, whose values would otherwise count as returned to code out of sight."""
         calls = [
             f"⟦trial.Try(func() {{ (&{self.receiver(f'{self.name}.M{method} requires ', given)}).M{method}() }})⟧\n"
             for method in range(METHODS)
             for given in [[], [0], [1]]
         ]
-        return f"func init() {{\n{self.type}New()\n{''.join(calls)}}}\n"
+        return f"func init() {{\n{self.type}New()\n{self.type}Maker{{}}.New()\n{''.join(calls)}}}\n"
 
 
 def unmarked(code):
