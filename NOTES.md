@@ -60,7 +60,8 @@
   struct to a variable from outside it, that counts for whatever is in that variable.
 - Code out of sight may fill in an exported embedded interface. It isn't taken to replace what one
   holds, unless the checked code assigns to that field somewhere.
-- A function that nothing in the checked code calls is taken to have a caller that checks its error.
+- A function that the checked code never calls, or only through an interface, is taken to have a caller
+  out of sight that checks its error.
 - A dependency's bodies aren't read. By their names, `errors.New`, `fmt.Errorf` and its package-level
   errors aren't nil, `errors.Wrap` isn't unless its cause is, `sync.Once.Do` calls its argument, and
   fmt, log, slog, klog and logr only print theirs.

@@ -39,6 +39,9 @@ left out.
 - A value is out of sight too if it's stored through a pointer, or passed to a function value, whose
   target isn't known. That may be a parameter, one of several that was chosen before the value was
   built, or a function that a helper has only passed back.
+- A value is followed out to a call through an interface or a function value only if the calling
+  function alone shows where that goes. Other such calls count as out of sight, and are missed if the
+  constructor is also called by name.
 - A type parameter only counts as a map, a function or an integer if its constraint allows nothing
   else, so dividing by a `~int | ~float64` isn't a use. A field whose type is just `any`'s `T` is only
   followed from a site that says what `T` is, as `Box[int]{}` does and a generic constructor doesn't.
@@ -113,6 +116,7 @@ src/sources.stet finds the files. src/frontend/ parses and type-checks them, and
 them into the small language of src/program.stet. src/search.stet follows one missing field through
 that, and src/requirements.stet and src/findings.stet say where it starts. src/comparisons.stet and
 src/answers.stet have the rules for a trusted comparison, and src/assertions.stet those for types.
-src/calls.stet finds where a call goes, and src/escapes.stet what code out of sight may do.
+src/calls.stet finds where a call goes, src/callers.stet where it comes from, and src/escapes.stet
+what code out of sight may do.
 src/blame.stet passes a fault up to its callers. src/suspects.stet and src/guards.stet rule out the
 fields that needn't be searched.

@@ -1,5 +1,6 @@
 // Follows a missing field along every path, to the operations that fail without it.
 import ./blame { Blame }
+import ./callers { Callers }
 import ./calls
 import ./comparisons
 import ./escapes { Handover }
@@ -17,32 +18,16 @@ pub type Code {
   pub readonly program: Program,
   pub readonly suspects: Suspects,
   live: List<List<List<Variable>>>,
-  callers: List<List<(Size, Size)>>,  // The function and block of each call to a function.
   usual: List<List<Memory?>> = [],
-}
-
-fn callers_in(program: Program) -> List<List<(Size, Size)>> {
-  var callers = List.filled(program.functions.size, List<(Size, Size)>())
-  for caller, function in program.functions {
-    for at, block in function.blocks {
-      if block.call is some(call)
-          and call.callee is :function(callee)
-          and call.position is not none {
-        callers[callee].push((caller, at))
-      }
-    }
-  }
-
-  callers
+  callers: List<Callers> = [],  // of each function
 }
 
 pub fn Code.new(take program: Program) -> Code {
   claim result.program.type_errors == (old program).type_errors
 
   live = program.functions.map(function => liveness.live_variables(function))
-  callers = callers_in(program)
   suspects = Suspects.new(program, live)
-  var code = Code { program, suspects, live, callers }, search = Search {}
+  var code = Code { program, suspects, live }, search = Search {}
   for function in 0..code.program.functions.size { _ = search.follow(code, function, Memory {}) }
 
   code.usual = code.program.functions.map(each => List.filled<Memory?>(each.blocks.size, none))
@@ -50,6 +35,7 @@ pub fn Code.new(take program: Program) -> Code {
     code.usual[search.runs[state.at.run].function][state.at.block] = take state.memory
   }
 
+  code.callers = callers.of_each(code.program, code.usual)
   code
 }
 
@@ -463,7 +449,7 @@ fn Search.visit(edit self, code: Code, index: Size) {
   function = code.program.functions[@runs[at.run].function]
   if at.block == function.exit() {
     if at.way is not none { return }
-    if not @runs[at.run].is_called and code.callers[@runs[at.run].function].is_empty() {
+    if not @runs[at.run].is_called and code.callers[@runs[at.run].function].may_be_outside {
       @return_outside(code, index)
     }
 
@@ -518,15 +504,9 @@ fn Search.start_partway(edit self, function: Size) -> Size {
 fn Search.resume(edit self, code: Code, run: Size, block: Size, callee: Size, exit: Memory) {
   caller = @runs[run].function
   calling = code.program.functions[caller].blocks[block]
-  call = calling.call else panic("a caller's block has a call")
-  var memory = code.usual[caller][block] else return
-
-  // There's no fault or handover here, since the field isn't missing yet.
-  if instructions.run_all(code.program, calling.instructions, edit memory).is_ended
-      or not calls.assume_arguments(edit memory, call, exit) {
-    return
-  }
-
+  (before, call) = callers.at_call(code.program, calling, code.usual[caller][block]) else return
+  var memory = before
+  if not calls.assume_arguments(edit memory, call, exit) { return }
   calls.skip(code.program, edit memory, call)
   calls.take_back(edit memory, [], code.program.functions[callee], exit, call.results)
   @go_on(code, Point { run, block }, calling, memory)
@@ -555,7 +535,7 @@ fn Search.follow_outward(
     callee = @runs[run].function
     exits = @runs[run].exits.map(exit => @states[exit].memory)
     if exits.is_empty() { continue }
-    for (caller, at) in code.callers[callee] {
+    for (caller, at) in code.callers[callee].blocks {
       next = resumed.get_or_insert_by((caller, at), () => @start_partway(caller))
       before = @pending.size
       for exit in exits { @resume(code, next, at, callee, exit) }
