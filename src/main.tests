@@ -766,3 +766,12 @@ test "a file or a folder that can't be read is never called fine" with scenarios
     expect result.stderr.ends_with("{denied.cut_last('/').0}: access is denied\n")
   })
 }
+
+test "an interface that embeds itself in a method's result is checked" with scenarios {
+  source = `
+    package a
+    type I interface{ M() interface{ I } }
+    func f(i I) { _, _ = i.M().(interface{ I }) }
+    `
+  with_files([("a.go", source)], () => { expect run_command("") == CommandResult {} })
+}
