@@ -775,3 +775,19 @@ test "an interface that embeds itself in a method's result is checked" with scen
     `
   with_files([("a.go", source)], () => { expect run_command("") == CommandResult {} })
 }
+
+test "a type that leads back to itself, in any way, is checked or refused" with scenarios {
+  (declaration, expected) = each(
+    (`type T interface{ M() # }`, 0),
+    (`type T interface{ M(#) }`, 0),
+    (`type T interface{ U }; type U interface{ M() # }`, 0),
+    (`type T interface{ T; M() # }`, 2),
+    (`type T interface{ ~int | T; M() # }`, 2),
+  )
+
+  inner =
+    each(`interface{ T }`, `*interface{ T }`, `map[int]interface{ T }`, `struct{ T }`, `func() T`)
+  uses = `func f[P T](p P, v #) { _, _ = any(v).(#); _ = struct{ v #; p P }{}; _ = p.M }`
+  source = "package a\n{declaration}\n{uses}".replace("#", inner)
+  with_files([("a.go", source)], () => { expect run_command("").exit_code == expected })
+}
