@@ -80,7 +80,14 @@ func (held NumberedType) Passes(target NumberedType) (may, must bool) {
 }
 
 // isGeneric says whether t is written with a type parameter.
-func isGeneric(t types.Type) bool {
+func isGeneric(t types.Type) bool { return hasParameter(t, map[types.Type]bool{}) }
+
+// An interface with no name can lead back to itself, through the methods of one that it embeds.
+func hasParameter(t types.Type, seen map[types.Type]bool) bool {
+	if seen[t] {
+		return false
+	}
+	seen[t] = true
 	var parts []types.Type
 	switch t := types.Unalias(t).(type) {
 	case *types.TypeParam:
@@ -104,5 +111,5 @@ func isGeneric(t types.Type) bool {
 	case interface{ Elem() types.Type }:
 		parts = []types.Type{t.Elem()}
 	}
-	return slices.ContainsFunc(parts, isGeneric)
+	return slices.ContainsFunc(parts, func(part types.Type) bool { return hasParameter(part, seen) })
 }
