@@ -757,3 +757,7 @@ test "a value is followed out of a constructor that's a closure, or is behind an
   expect found("{factory}\nfunc run() \{ {body} }") == "C.m"
   expect found("{worker}\nfunc run() \{ func() *W \{ return &W\{on: true} }().Name() }") == ""
 }
+
+test "a field that's given a nil with a type is left empty" {
+  expect found_in(`(&C{m: map[int]int(nil)}).Put()`) == "C.m"
+}
