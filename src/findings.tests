@@ -761,3 +761,20 @@ test "a value is followed out of a constructor that's a closure, or is behind an
 test "a field that's given a nil with a type is left empty" {
   expect found_in(`(&C{m: map[int]int(nil)}).Put()`) == "C.m"
 }
+
+test "a field is left empty by just the values that Go compares equal to an empty one" {
+  (declared, use, empty) = each(
+    (`map[int]int`, `d.f[0] = 1`, `nil`),
+    (`func()`, `d.f()`, `nil`),
+    (`int`, `_ = 1 / d.f`, `0`),
+    (`interface{ Run() }`, `d.f.Run()`, `nil`),
+  )
+
+  spelling = each(`#`, `(#)`, `F(#)`, `(F)((#))`, `F(G(#))`).replace("#", empty)
+  types = "type F {declared}; type G F; type D struct\{ f F; held interface\{ Run() } }"
+  expect found("{types}\nfunc run() \{ d := D\{f: {spelling}}; {use} }") == "D.f"
+
+  // An interface that holds a nil of another type isn't empty.
+  held = each(`dep.Task(nil)`, `interface{ Run() }(dep.Task(nil))`)
+  expect found("{types}\nfunc run() \{ D\{held: {held}}.held.Run() }") == ""
+}
