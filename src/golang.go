@@ -755,7 +755,7 @@ func (b *builder) structLiteral(e *ast.CompositeLit, t types.Type, fields *types
 			field = fields.Field(i)
 		}
 		// Writing nil or 0 is the same as leaving the field out.
-		if field != nil && (!b.IsEmpty(element) || b.IsConstant(element) && frontend.IsInterface(field.Type())) {
+		if field != nil && !b.IsEmptyAs(element, field.Type()) {
 			given, values = append(given, b.fieldID(field)), append(values, b.valueAs(element, field.Type()))
 		}
 	}

@@ -88,6 +88,18 @@ func (c *Code) IsEmpty(e ast.Expr) bool {
 	return value.IsNil() || value.Value != nil && constant.Compare(value.Value, token.EQL, Zero(value.Value))
 }
 
+// IsEmptyAs says whether e, which may be converted, leaves a variable of type t empty. An interface
+// that's given anything but a nil interface holds it.
+func (c *Code) IsEmptyAs(e ast.Expr, t types.Type) bool {
+	if IsInterface(t) && !IsInterface(c.TypeOf(e)) {
+		return c.Info.Types[e].IsNil()
+	}
+	if call, isCall := ast.Unparen(e).(*ast.CallExpr); isCall && !c.IsConstant(e) && len(call.Args) == 1 && c.Info.Types[call.Fun].IsType() {
+		return c.IsEmptyAs(call.Args[0], c.TypeOf(e))
+	}
+	return c.IsEmpty(e)
+}
+
 // IsLength recognizes len(x), unless it's a constant.
 func (c *Code) IsLength(e ast.Expr) bool {
 	call, isCall := ast.Unparen(e).(*ast.CallExpr)
