@@ -563,6 +563,7 @@ fn Search.verdict(self, take fault: Fault?) -> Verdict {
 // Runs a search of its own, and then a careful one if that lost track of the field.
 fn searched(hazard: Hazard?, follow: fn(edit Search) -> Fault?) -> Verdict {
   claim result is not :harmless or not Search.verdict returned :unfinished
+  claim result is not :harmless or Search.verdict returned :harmless
 
   var quick = Search { hazard }, careful = Search { hazard, is_careful: true }
   fault = follow(edit quick)
@@ -573,20 +574,23 @@ fn searched(hazard: Hazard?, follow: fn(edit Search) -> Fault?) -> Verdict {
   if surer is :unfinished and verdict is :faulty(_) { verdict } else { surer }
 }
 
+// The common search can merge facts away, so any trouble is checked alone.
+fn from_entry(code: Code, edit common: Search, function: Size, memory: Memory) -> Verdict {
+  // It's only harmless if a search that wasn't cut short says so.
+  claim result is not :harmless or Search.verdict returned :harmless
+
+  hazard = common.hazard
+  fault = common.follow(code, function, memory)
+  if common.verdict(fault) is :harmless and not common.has_lost_track { return :harmless }
+  if common.is_cut_short or common.has_lost_track { common = Search { hazard } }
+  searched(hazard, (edit alone) => alone.follow(code, function, memory))
+}
+
 // Says what happens if each function is called with its memory. They share one search, which is far
-// quicker where they call each other. That can merge facts away, so any trouble is checked alone.
+// quicker where they call each other.
 pub fn from_entries(code: Code, hazard: Hazard?, entries: [(Size, Memory)]) -> List<Verdict> {
   var common = Search { hazard }
-  entries.map(((function, memory)) => {
-    fault = common.follow(code, function, memory)
-    if common.is_cut_short or common.has_lost_track {
-      common = Search { hazard }
-    } else if fault is none {
-      return :harmless
-    }
-
-    searched(hazard, (edit alone) => alone.follow(code, function, memory))
-  })
+  entries.map(((function, memory)) => from_entry(code, edit common, function, memory))
 }
 
 // Says what comes of the site's leaving this field empty.
