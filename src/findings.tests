@@ -778,3 +778,8 @@ test "a field is left empty by just the values that Go compares equal to an empt
   held = each(`dep.Task(nil)`, `interface{ Run() }(dep.Task(nil))`)
   expect found("{types}\nfunc run() \{ D\{held: {held}}.held.Run() }") == ""
 }
+
+test "variables that are declared together have the same struct type" {
+  use = each(`a.m[0] = 1; _ = b`, `b.m[0] = 1; _ = a`, `b.m = map[int]int{}; b = a; b.m[0] = 1`)
+  expect found_in("var a, b struct\{ m map[int]int }; {use}") == "struct.m"
+}
