@@ -94,9 +94,12 @@ def conversions():
         back = ["c := (*t#)(b)", "w := t#(*b); c := &w"]
         routes = list(itertools.product(others, there, back))
         routes.append((others[2], "var v u# = *a; b := &v", "var w t# = *b; c := &w"))
+        for v, w in ["vw", "wv"]:
+            routes.append(("", f"var v, w {fields}; {v} = *a; b := &{v}", f"{w} = *b; c := &{w}"))
+            routes.append(("", f"var v, w struct{{ p *{fields} }}; {v}.p = (*{fields})(a); b := {v}.p", f"{w} = {v}; c := {w}.p"))
         for (other, first, second), fill, use in itertools.product(routes, ["", "a", "b"], "abc"):
             filling = fill and f"{fill}.f = {filled}; "
-            yield kind, other, f"{first}; {filling}{second}; _ = c; {need.format(use + '.f')}"
+            yield kind, other, f"{first}; {filling}{second}; _, _ = b, c; {need.format(use + '.f')}"
 
 
 def unwritten_calls():
