@@ -114,10 +114,17 @@ func (s *Survey) unite(first, other types.Type) {
 	}
 }
 
-func (s *Survey) noteUnnamed(owner *ast.StructType) {
-	if fields, isStruct := s.code.TypeOf(owner).(*types.Struct); isStruct && !s.definitions[owner] {
-		number := s.unnamed.Number(fields)
-		s.unite(s.unnamed.All[number].Type, fields)
+// noteUnnamed looks at a type as it's written, down to the names in it.
+func (s *Survey) noteUnnamed(t types.Type) {
+	switch t := t.(type) {
+	case *types.Struct:
+		number := s.unnamed.Number(t)
+		s.unite(s.unnamed.All[number].Type, t)
+		for _, field := range fieldsIn(t) {
+			s.noteUnnamed(field.Type())
+		}
+	case interface{ Elem() types.Type }:
+		s.noteUnnamed(t.Elem())
 	}
 }
 

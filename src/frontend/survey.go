@@ -94,6 +94,8 @@ func (s *Survey) visit(node ast.Node) bool {
 		}
 	case *ast.ValueSpec:
 		for i, name := range node.Names {
+			// go/types makes the written type anew for each name, and only records the last.
+			s.noteUnnamed(s.code.TypeOf(name))
 			if len(node.Values) == 0 {
 				s.noteSite(name, nil)
 			} else if i < len(node.Values) {
@@ -105,7 +107,9 @@ func (s *Survey) visit(node ast.Node) bool {
 		s.definitions[ast.Unparen(node.Type)] = !node.Assign.IsValid()
 	case *ast.StructType:
 		s.noteTags(node)
-		s.noteUnnamed(node)
+		if !s.definitions[node] {
+			s.noteUnnamed(s.code.TypeOf(node))
+		}
 	case *ast.CallExpr:
 		s.noteConversion(node)
 	case *ast.FuncLit:
