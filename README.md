@@ -43,13 +43,19 @@ left out.
   function alone shows where that goes. Other such calls count as out of sight, and are missed if the
   constructor is also called by name.
 - A type parameter only counts as a map, a function or an integer if its constraint allows nothing
-  else, so dividing by a `~int | ~float64` isn't a use. A field whose type is just `any`'s `T` is only
+  else, so dividing by a `~int | ~float64` isn't a use. A field of type `T`, for `T any`, is only
   followed from a site that says what `T` is, as `Box[int]{}` does and a generic constructor doesn't.
 - An iterator function is followed up to its first item before its loop's body, and in full when the
   loop runs out. So what it does on being stopped, or without asking whether to go on, counts as coming
   before the body. Its items are out of sight, and it's never taken to be sure to have one.
+- A dependency's own use of a field isn't seen, as in `c.header.Set(k, v)` on a nil `http.Header`.
+- A path ends at a `panic`, without its deferred calls, even if one would recover. A slice that isn't
+  nil is taken to have an item.
+- What's learned of a struct, or stored in it, after it has gone out of sight is trusted from then on,
+  though other code may change it. That can hide a crash, or give a false report.
 - It can report a path that never runs, where a use is guarded by something that only implies that
-  the field is set, such as the option that it was built from, or is tested by reflection.
+  the field is set, such as the option that it was built from, or is tested by reflection. A goroutine
+  is taken to run at once, even if it waits for the field to be filled in.
 - It trusts a comparison of the field with a variable, as in `if i < c.n`, for the code that it
   decides about: its branches, its loop's body, and what follows when one branch leaves early or
   fills the field in. A crash there isn't reported. The same goes for code that its answer guards by
@@ -91,7 +97,7 @@ So are these single steps of the search:
   rules out no branch.
 - A step other than a call fails exactly when it's marked as needing a value, and that value is the
   missing field. That this is only reported if the operation suits the field's type is tested.
-- No step gives up a path, unless it tests a value for a branch or an assertion.
+- No such step gives up a path, unless it tests a value for a branch or an assertion.
 - Merging two paths neither makes up a missing field nor loses one that both have.
 - Joining a place's values from a comparison's two ways leaves it missing just if both are.
 
@@ -104,11 +110,12 @@ following a value out to its constructor's callers.
   with several empty fields and a struct held by value, and judges `--requirements` too.
   test/real_go_out_of_sight.py has 1,000 that send a value or a closure out of sight, and excuses a
   crash only by the first limit above.
-- test/real_go_language.py has Go judge the many ways to say one thing, for sites and requirements.
+- test/real_go_language.py has Go judge sites and requirements on some 2,000 ways to write a use or a
+  check: names, arithmetic, type parameters, conversions, iterators and assignments to several places.
 - test/comparisons.py checks 2,000 random methods against a slow model of the rule for comparisons.
 - src/suspects.tests expects the same answers with and without ruling fields out.
 
-The limits in package.stet are enforced as it runs. It can't write a file, start a program or use
+The limits in package.stet are checked when it's built. It can't write a file, start a program or use
 the network, and its Go half runs in a sandbox and is handed the source.
 
 ## The code
