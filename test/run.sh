@@ -135,3 +135,173 @@ func main() {
 END
 expect_exit 0 "$PROGRAM"
 diff /dev/null out
+
+# A method of a dependency's map type may write to it.
+mkdir ../header
+cd ../header
+cat > main.go <<'END'
+package main
+
+import "net/http"
+
+type Client struct {
+	name   string
+	header http.Header
+}
+
+func (c *Client) Token() string {
+	c.header.Del("Cookie")
+	return c.header.Get("Token")
+}
+
+func (c *Client) Sign(token string) {
+	c.header.Set("Token", token)
+}
+
+func main() {
+	reader := &Client{name: "reader"}
+	reader.Token()
+	writer := &Client{name: "writer"}
+	writer.Token()
+	writer.Sign("a")
+}
+END
+cat > expected <<'END'
+main.go:22:13: Client is built without header
+    main.go:24:2: calls Client.Sign
+    main.go:16:2: c.header.Set("Token", token) writes to a nil map
+END
+expect_exit 1 "$PROGRAM"
+diff expected out
+
+# So may a generic one, and maps.Copy.
+mkdir ../sets
+cd ../sets
+cat > go.mod <<'END'
+module example.test/a
+
+go 1.24
+
+require example.test/kit v1.0.0
+END
+cat > main.go <<'END'
+package main
+
+import (
+	"maps"
+
+	"example.test/kit/sets"
+)
+
+type Tracker struct {
+	names  sets.Set[string]
+	labels map[string]string
+}
+
+func (t *Tracker) Add(name string) {
+	if !t.names.Has(name) {
+		t.names.Insert(name)
+	}
+}
+
+func (t *Tracker) AddSafely(name string) {
+	t.names.TryInsert(name)
+	t.names.Ensure()
+	t.names.Insert(name)
+}
+
+func (t *Tracker) Forget(name string) {
+	t.names.Delete(name)
+	t.names.Clone().Insert(name)
+}
+
+func (t *Tracker) Label(more map[string]string) {
+	maps.Copy(t.labels, more)
+}
+
+func (t *Tracker) Snapshot(into map[string]string) {
+	maps.Copy(into, t.labels)
+}
+
+func main() {}
+END
+mkdir -p vendor/example.test/kit/sets
+cat > vendor/example.test/kit/sets/sets.go <<'END'
+package sets
+
+type Set[T comparable] map[T]struct{}
+
+func (s Set[T]) Insert(items ...T) Set[T] {
+	for _, item := range items {
+		s[item] = struct{}{}
+	}
+	return s
+}
+
+func (s Set[T]) Has(item T) bool {
+	_, ok := s[item]
+	return ok
+}
+
+func (s Set[T]) Delete(item T) { delete(s, item) }
+
+func (s Set[T]) Clone() Set[T] {
+	result := make(Set[T], len(s))
+	for item := range s {
+		result.Insert(item)
+	}
+	return result
+}
+
+func (s Set[T]) TryInsert(item T) {
+	if s != nil {
+		s.Insert(item)
+	}
+}
+
+func (s *Set[T]) Ensure() {
+	if *s == nil {
+		*s = Set[T]{}
+	}
+}
+END
+cat > expected <<'END'
+main.go:16:3: Tracker.Add requires names, or t.names.Insert(name) writes to a nil map
+main.go:32:2: Tracker.Label requires labels, or maps.Copy(t.labels, more) writes to a nil map
+END
+expect_exit 0 "$PROGRAM" --requirements
+diff expected out
+
+# One that makes the map fills it in.
+cat > main.go <<'END'
+package main
+
+import "example.test/kit/sets"
+
+type Tracker struct {
+	names sets.Set[string]
+}
+
+func (t *Tracker) Reset() { t.names = sets.Set[string]{} }
+
+func remember(names sets.Set[string], name string) {
+	names.Insert(name)
+}
+
+func main() {
+	ready := &Tracker{}
+	ready.names.Ensure()
+	remember(ready.names, "a")
+
+	old := &Tracker{}
+	old.names.TryInsert("a")
+	remember(old.names, "b")
+}
+END
+cat > expected <<'END'
+main.go:20:10: Tracker is built without names
+    main.go:22:2: calls remember
+    main.go:12:2: names.Insert(name) writes to a nil map
+END
+expect_exit 1 "$PROGRAM"
+diff expected out
