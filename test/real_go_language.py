@@ -6,7 +6,7 @@ required, just if it can crash.
 """
 import itertools
 
-from judge import Field, judge
+from judge import Field, judge, write
 
 MAP = Field.KINDS[0][0]
 WRITE = "a.f[0] = 1"
@@ -130,10 +130,75 @@ def assignments():
         yield MAP, "", f"{start}; {assignment}; {use and use + '.f[0] = 1'}"
 
 
-FAMILIES = [names, arithmetic, generics, conversions, unwritten_calls, assignments]
+# The bodies of a dependency's methods, whose receiver is m, or else the pointer p.
+MAP_METHODS = [
+    "m[0] = 1", "m[0]++", "_ = m[0]", "delete(m, 0)", "clear(m)", "m.Has()", "m.Put()", "put(m)",
+    "inner.Put(m)", "inner.Table(m).Put()", "(&writer{m}).put()", "maps.Copy(m, full)", "maps.Copy(full, m)",
+    "func() { m[0] = 1 }()", "defer m.Put()", "m.Clone().Put()", "m.Fresh().Put()", "nested(m, 2)",
+    "if m != nil { m.Put() }", "if len(m) == 0 { return }; m[0] = 1", "if m.Has() { put(m) }",
+    "if !m.Has() { put(m) }", "for key := range m { m[key]++ }", "if m == nil { m = m.Fresh() }; m[0] = 1",
+]
+POINTER_METHODS = [
+    "(*p)[0] = 1", "p.Put()", "_ = (*p)[0]", "*p = p.Fresh()", "*p = nil", "*p = p.Clone()",
+    "if *p == nil { *p = map[int]int{} }; p.Put()", "if trial.Flip() { *p = p.Fresh() }", "ensure(p)",
+]
+
+
+def dependency():
+    lines = [
+        'package kit\nimport ("maps"; "trial"; "trial/kit/inner")',
+        "type Plain map[int]int; type Generic[T any] map[int]int; var full = map[int]int{0: 1}",
+        "type writer struct{ to map[int]int }; func (w *writer) put() { w.to[0] = 1 }",
+        "func put[M ~map[int]int](m M) { m[0] = 1 }; func ensure[M ~map[int]int](p *M) { *p = M{} }",
+        "func nested(m map[int]int, n int) { if n == 0 { m[0] = 1 } else { nested(m, n-1) } }",
+    ]
+    for t in ["Plain", "Generic[T]"]:
+        lines += [
+            f"func (m {t}) Put() {{ m[0] = 1 }}; func (m {t}) Has() bool {{ _, ok := m[0]; return ok }}",
+            f"func (m {t}) Fresh() {t} {{ return {t}{{}} }}",
+            f"func (m {t}) Clone() {t} {{ if m == nil {{ return nil }}; return m.Fresh() }}",
+            f"func (m {t}) Putter() func() {{ return func() {{ m[0] = 1 }} }}",
+            *(f"func (m {t}) M{at}() {{ {body} }}" for at, body in enumerate(MAP_METHODS)),
+            *(f"func (p *{t}) P{at}() {{ {body} }}" for at, body in enumerate(POINTER_METHODS)),
+        ]
+    inner = "package inner\ntype Table map[int]int; func (t Table) Put() { Put(t) }; func Put(m map[int]int) { m[0] = 1 }"
+    return {"kit/kit.go": "\n".join(lines), "kit/inner/inner.go": inner}
+
+
+def dependency_maps():
+    """A method of a dependency's map counts by what it does with the map, however it's called."""
+    for t in ["kit.Plain", "kit.Generic[int]"]:
+        methods = [(f"M{at}", "a.f", t) for at in range(len(MAP_METHODS))]
+        methods += [(f"P{at}", "&a.f", f"*{t}") for at in range(len(POINTER_METHODS))]
+        for name, receiver, receiver_type in methods:
+            calls = [
+                f"a.f.{name}()", f"a.f.{name}(); {WRITE}", f"m := a.f.{name}; m()", f"defer a.f.{name}()",
+                f"({receiver_type}).{name}({receiver})", f"interface{{ {name}() }}({receiver}).{name}()",
+                f"interface{{ {name}() }}(&struct{{ {receiver_type} }}{{{receiver}}}).{name}()",
+                f"if a.f != nil {{ a.f.{name}() }}",
+            ]
+            yield from ((t, "", call) for call in calls)
+        for body in ["if a.f.Has() { a.f.Put() }", "if !a.f.Has() { a.f.Put() }", "a.f.Putter()", "a.f.Putter()()"]:
+            yield t, "", body
+        for method in ["Clone", "Fresh"]:
+            yield t, "", f"a.f = a.f.{method}(); a.f.Put()"
+
+    others = ["a.f", "map[int]int{0: 1}"]
+    for first, second in itertools.product(others, others):
+        yield MAP, "", f"maps.Copy({first}, {second})"
+        yield MAP, "", f"f := maps.Copy[map[int]int, map[int]int]; f({first}, {second})"
+    for body in ["maps.Insert(a.f, maps.All(%s))", "maps.Insert(%s, maps.All(a.f))", "maps.Equal(a.f, %s)"]:
+        yield MAP, "", body % others[1]
+    for method in ['Set("a", "b")', 'Add("a", "b")', 'Get("a")', 'Del("a")']:
+        for t in ["textproto.MIMEHeader", "url.Values"]:
+            yield t, "", f"a.f.{method}"
+
+
+FAMILIES = [names, arithmetic, generics, conversions, unwritten_calls, assignments, dependency_maps]
 
 TOP = """package main
-import ("encoding/csv"; "errors"; "fmt"; "io"; "os"; "sync"; "time"; "trial")
+import ("encoding/csv"; "errors"; "fmt"; "io"; "maps"; "net/textproto"; "net/url"; "os"; "sync"; "time")
+import ("trial"; "trial/kit")
 func main() {}
 """
 
@@ -150,5 +215,6 @@ def case(number, field_type, declarations, body):
     ])).replace("#", str(number))
 
 
+write("trial", dependency())
 cases = [each for family in FAMILIES for each in family()]
 judge({"main.go": TOP + "".join(case(n, *each) for n, each in enumerate(cases))}, at_least=len(cases) // 4)
