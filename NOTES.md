@@ -4,9 +4,6 @@
 - Should `ok := x < c.n; if other { ok = !ok }; if ok { x /= c.n }` require `n`? Some `other` gets to
   the use whichever way the comparison goes, but its answer guards that use, which rule 7 trusts.
   Today it doesn't.
-- Should a write that a dependency makes to my map count? `c.header.Set(k, v)`, `c.names.Insert(x)` and
-  `maps.Copy(c.m, other)` crash on a nil map. Today they aren't uses, since a dependency's bodies aren't
-  read. The other choice is to read the methods of its map types, and a few named functions.
 - Should `m.ctrl = &Ctrl{}` be followed on, where `m` is a receiver or a parameter? Today the value is
   then out of sight, so its crash is missed if `Ctrl` has a setter for the field, or no method needs
   it. Following it would catch those, but give a false report where another pointer to `m` fills it in.
@@ -20,7 +17,8 @@
 
 ## Rules that must always hold
 1. A field that my method checks or fills in before it uses it is never called required.
-2. Reading an empty map, or appending to an empty slice, is never called a fault.
+2. Reading an empty map, or appending to an empty slice, is never called a fault, whoever's method
+   does it.
 3. What a helper requires, its callers require too, however deep or recursive the calls are.
 4. If I build a struct without a field, and it reaches an operation that needs the field, I'm told
    the field, the construction site and the operation. If I fill it in on the way, I'm not.
@@ -76,9 +74,12 @@
   holds, unless the checked code assigns to that field somewhere.
 - A function that the checked code never calls, or only through an interface, is taken to have a caller
   out of sight that checks its error.
-- A dependency's bodies aren't read. By their names, `errors.New`, `fmt.Errorf` and its package-level
-  errors aren't nil, `errors.Wrap` isn't unless its cause is, `sync.Once.Do` calls its argument, and
-  fmt, log, slog, klog and logr only print theirs.
+- A method of a dependency's map is handed any argument but a map, a slice, a number or the like, as
+  other code out of sight is. It's never one of the methods that such code "may call".
+- Only the standard library's `maps` is read, and copying from a map that's known to be nil writes nothing.
+- A dependency's other bodies aren't read. By their names, `errors.New`, `fmt.Errorf` and its
+  package-level errors aren't nil, `errors.Wrap` isn't unless its cause is, `sync.Once.Do` calls its
+  argument, and fmt, log, slog, klog and logr only print theirs.
 - A call that's named like `os.Exit` or `log.Fatalf` never returns, unless its body is in sight. A
   method named `Exit` has to be given an exit code for that.
 - My own package-level error isn't nil if it's declared with a value and never assigned to. If that

@@ -48,7 +48,10 @@ left out.
 - An iterator function is followed up to its first item before its loop's body, and in full when the
   loop runs out. So what it does on being stopped, or without asking whether to go on, counts as coming
   before the body. Its items are out of sight, and it's never taken to be sure to have one.
-- A dependency's own use of a field isn't seen, as in `c.header.Set(k, v)` on a nil `http.Header`.
+- A method of a dependency's map type counts by what it and its helpers do with the map, as in
+  `c.header.Set(k, v)`. So do `maps.Copy` and `maps.Insert`. The report ends at your call. A helper is
+  a function that takes a map, or a struct with one. A dependency's other functions stay unread, so their
+  use of a field isn't seen, and nor is that of a body with a syntax error.
 - A path ends at a `panic`, without its deferred calls, even if one would recover. A slice that isn't
   nil is taken to have an item.
 - What's learned of a struct, or stored in it, after it has gone out of sight is trusted from then on,
@@ -110,8 +113,9 @@ following a value out to its constructor's callers.
   with several empty fields and a struct held by value, and judges `--requirements` too.
   test/real_go_out_of_sight.py has 1,000 that send a value or a closure out of sight, and excuses a
   crash only by the first limit above.
-- test/real_go_language.py has Go judge sites and requirements on some 2,000 ways to write a use or a
-  check: names, arithmetic, type parameters, conversions, iterators and assignments to several places.
+- test/real_go_language.py has Go judge sites and requirements on some 2,500 ways to write a use or a
+  check: names, arithmetic, type parameters, conversions, iterators, assignments to several places and
+  the methods of a dependency's maps.
 - test/comparisons.py checks 2,000 random methods against a slow model of the rule for comparisons.
 - src/suspects.tests expects the same answers with and without ruling fields out.
 

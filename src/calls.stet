@@ -7,7 +7,7 @@ import ./shapes { Shaped }
 // Returns what the call comes to, if its first argument is the receiver of a method with this body.
 pub fn entered(take call: Call, body: Body) -> Call {
   match body {
-    :function(function) => call.callee = :function(function)
+    :function(function) | :of_map(function) => call.callee = :function(function)
     :forwarded(to) => {
       call.callee = :method(to.name)
 
@@ -51,6 +51,18 @@ pub fn resolved(program: Program, caller: Memory, take written: Call) -> Resolve
   }
 
   Resolved { call }
+}
+
+// Takes the arguments that a dependency's function isn't read for, as a call of their own.
+pub fn split_off_unread(program: Program, edit call: Call) -> Call? {
+  :function(function) = call.callee else return none
+  dependency = try program.functions[function].dependency
+  var unread = Call { callee: :unknown, arguments: [], position: try call.position }
+  for index, edit argument in call.arguments {
+    if dependency.unread_parameters.has(index) { unread.arguments.push(argument.take()) }
+  }
+
+  unread
 }
 
 pub fn arguments_of(caller: Memory, call: Call) -> List<List<Part>> {

@@ -75,7 +75,7 @@ pub data Callback { function: Size, start: Shaped }
 
 // Says whether an interface with these methods leaves it open what's done with its value.
 fn is_opaque_with(methods: [Method]) -> Bool {
-  is_unread = methods.is_empty() or methods.any(method => method.body is :unread)
+  is_unread = methods.is_empty() or methods.any(method => method.is_in_dependency())
   is_unread and not methods.any(method => method.has_code())
 }
 
@@ -113,13 +113,17 @@ fn Walk.call_each(
   unseen = Call { callee: :unknown, arguments: [Place { variable: 0, steps }] }
   own_start = calls.entry(memory, unseen)
   if own_start.shape.is_empty() { return }
-  for method in methods.filter(method => method.is_bound and method.body is not :unread) {
+  for method in methods.filter(method => method.is_bound and not method.is_in_dependency()) {
     call = calls.resolved(program, memory, calls.entered(copy unseen, method.body)).call
-    if call.callee is :function(function) {
-      start = if method.has_code() { copy own_start } else { calls.entry(memory, call) }
-      if not start.shape.is_empty() { @found.push(Callback { function, start }) }
-    } else {
-      @include_embedded(memory, call.arguments[0])
+    match call.callee {
+      :function(function) if program.functions[function].dependency is none => {
+        start = if method.has_code() { copy own_start } else { calls.entry(memory, call) }
+        if not start.shape.is_empty() { @found.push(Callback { function, start }) }
+      }
+      :function(_) => if call.arguments[0] is some(held) and memory.locate(held) is some(area) {
+        @include(area, is_opaque: true)
+      }
+      :method(_) | :unknown => @include_embedded(memory, call.arguments[0])
     }
   }
 }

@@ -1,8 +1,8 @@
 // What a search finds.
 import ./program { Call, Position }
 
-// A step on the way to a fault.
-pub data Hop { kind: HopKind, position: Position, function: Size }
+// A step on the way to a fault. A call may have an operation, which is how it's written.
+pub data Hop { kind: HopKind, position: Position, function: Size, operation: Size? = none }
 
 pub table HopKind  | phrase: Str {
   into_call        | "calls"
@@ -12,7 +12,7 @@ pub table HopKind  | phrase: Str {
 }
 
 pub fn hops_at(call: Call, kind: HopKind, function: Size) -> List<Hop> {
-  [Hop { kind, position: call.position else return [], function }]
+  [Hop { kind, position: call.position else return [], function, operation: call.operation }]
 }
 
 pub data Fault { operation: Size, hops: List<Hop> = [] }

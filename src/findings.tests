@@ -783,3 +783,19 @@ test "variables that are declared together have the same struct type" {
   use = each(`a.m[0] = 1; _ = b`, `b.m[0] = 1; _ = a`, `b.m = map[int]int{}; b = a; b.m[0] = 1`)
   expect found_in("var a, b struct\{ m map[int]int }; {use}") == "struct.m"
 }
+
+test "a dependency's body only counts for its map, and only if it's a method of that map" {
+  types =
+    `type D struct { dep.Set; n int }; type Adder interface{ Add() }; type Wrap struct{ Adder }`
+  (body, expected) = each(
+    (`d.Add()`, "D.Set"),
+    (`d.Add(); dep.Put(d.Set)`, "D.Set"),
+    (`dep.Put(d.Set); dep.Set{}.Add()`, ""),
+    (`d.Share(d.n)`, ""),
+    (`_ = []Adder{d, d.Set, Wrap{d}}; dep.Every(d.Add)`, ""),
+    (`d.Each((&W{on: true}).Run)`, "W.hook"),
+    (`c := &C{}; d.Each(c.Init); c.Put()`, ""),
+  )
+
+  expect found("{worker}\n{types}\nfunc run() \{ d := &D\{}; {body} }") == expected
+}

@@ -72,7 +72,8 @@ type translator struct {
 	types       frontend.TypeSet
 	targets     numbering[int] // the types that assertions ask for
 	methodLists map[conversion]int
-	functions   map[*types.Func]int // Only those with a body in the checked code.
+	functions   map[*types.Func]int  // Only those with a body in the checked code.
+	read        map[*types.Func]Body // a dependency's, for those that may act on a map
 }
 
 func translate(code *frontend.Code) Program {
@@ -86,6 +87,7 @@ func translate(code *frontend.Code) Program {
 		structs:     numbering[int]{},
 		targets:     numbering[int]{},
 		functions:   map[*types.Func]int{},
+		read:        map[*types.Func]Body{},
 		methodLists: map[conversion]int{},
 	}
 	t.writes = t.survey.FieldWrites()
@@ -164,6 +166,26 @@ func (t *translator) reserveFunction() int {
 	return len(t.program.Functions) - 1
 }
 
+// bodyOf reads a dependency's function if it acts on a map, or is a helper that may be given that map.
+func (t *translator) bodyOf(function *types.Func, isHelper bool) Body {
+	if index, isTranslated := t.functions[function]; isTranslated {
+		return BodyFunction{Value: index}
+	}
+	if function == nil || function.Type() == nil || !t.ActsOnMap(function) && !(isHelper && frontend.MayBeGivenMap(function)) {
+		return BodyUnread{}
+	}
+	if t.read[function] == nil {
+		t.read[function] = BodyUnread{}
+		if declaration := t.survey.Read(function); declaration != nil {
+			signature := t.Info.Defs[declaration.Name].(*types.Func).Signature()
+			b := t.newBuilder(t.reserveFunction(), signature, signature.Recv() != nil)
+			b.isDependency, t.read[function] = true, BodyOfMap{Value: b.index}
+			b.body(functionName(function), declaration.Name, declaration.Body)
+		}
+	}
+	return t.read[function]
+}
+
 func functionName(function *types.Func) string {
 	if receiver := function.Signature().Recv(); receiver != nil {
 		owner, _ := frontend.Pointee(receiver.Type())
@@ -189,11 +211,6 @@ func (t *translator) position(node positioned) Position {
 		t.program.Files = append(t.program.Files, position.Filename)
 	}
 	return Position{File: file, Line: position.Line, Column: position.Column}
-}
-
-func (t *translator) at(node positioned) *Position {
-	position := t.position(node)
-	return &position
 }
 
 func (t *translator) fieldID(field *types.Var) int {
@@ -263,6 +280,7 @@ func (t *translator) constantNumber(value constant.Value) int {
 type builder struct {
 	*translator
 	index          int
+	isDependency   bool
 	signature      *types.Signature
 	receiver       *Receiver
 	parameterCount int
@@ -306,7 +324,7 @@ func (b *builder) body(name string, at positioned, body *ast.BlockStmt) {
 	if receiver := b.signature.Recv(); receiver != nil {
 		b.declareParameter(receiver, 0)
 		owner, isPointer := frontend.Pointee(receiver.Type())
-		if index, isStruct := b.structIndex(owner); isStruct {
+		if index, isStruct := b.structIndex(owner); isStruct && !b.isDependency {
 			b.receiver = &Receiver{Owner: index, IsPointer: isPointer}
 		}
 	}
@@ -363,7 +381,31 @@ func (b *builder) finish(name string, at *Position) {
 		ParameterCount: b.parameterCount,
 		ResultCount:    len(results),
 		Blocks:         mapped(b.blocks, func(each *block) Block { return each.Block }),
+		Dependency:     b.dependency(),
 	}
+}
+
+func (b *builder) dependency() *Dependency {
+	if !b.isDependency {
+		return nil
+	}
+	var unread []int
+	parameters := frontend.TypesIn(b.signature.Params())
+	for i, parameter := range parameters {
+		if !frontend.IsMapOrPlain(parameter) {
+			unread = append(unread, b.parameterCount-len(parameters)+i)
+		}
+	}
+	return &Dependency{UnreadParameters: unread}
+}
+
+// at returns nil in a dependency, since a report has no line there.
+func (b *builder) at(node positioned) *Position {
+	if b.isDependency {
+		return nil
+	}
+	position := b.position(node)
+	return &position
 }
 
 // begin continues in a block that only its own jumps lead to.
@@ -521,11 +563,16 @@ func (t *translator) fieldsFrom(place *Place, typ types.Type, indexes []int) (*P
 
 // need marks an operation that fails if the value is empty.
 func (b *builder) need(value *Place, hazard Hazard, at ast.Node, source ast.Expr) (operation *int) {
-	if value == nil {
+	if value == nil || b.isDependency && hazard != HazardMapWrite {
 		return nil
 	}
+	operation = b.operation(hazard, at, source)
+	b.emit(InstructionNeed{Place: *value, Operation: *operation})
+	return operation
+}
+
+func (b *builder) operation(hazard Hazard, at ast.Node, source ast.Expr) *int {
 	index := len(b.program.Operations)
-	b.emit(InstructionNeed{Place: *value, Operation: index})
 	b.program.Operations = append(b.program.Operations,
 		Operation{Hazard: hazard, Position: b.position(at), Source: validText(types.ExprString(source))})
 	return &index
@@ -716,7 +763,7 @@ func (b *builder) build(t types.Type, at positioned, given []int, values []*Plac
 	for i, field := range given {
 		b.assign(follow(result, StepField{Value: field}), values[i])
 	}
-	if len(b.program.Structs[owner].Fields) > 0 {
+	if len(b.program.Structs[owner].Fields) > 0 && !b.isDependency {
 		b.enter(&block{})
 		b.program.Sites = append(b.program.Sites, Site{
 			Position: b.position(at), Owner: owner, Given: given,
@@ -803,7 +850,8 @@ func (b *builder) closure(e *ast.FuncLit) *Place {
 		return nil
 	}
 	inner := b.newBuilder(b.reserveFunction(), signature, true)
-	result := b.bind(b.methodList(Method{Body: BodyFunction{Value: inner.index}, IsBound: true}), nil)
+	inner.isDependency = b.isDependency
+	result := b.bind(b.methodList(Method{Body: inner.asBody(), IsBound: true}), nil)
 	for _, variable := range b.survey.Captures[e] {
 		field := StepField{Value: b.fieldID(variable)}
 		outside, inside := b.variables[variable], follow(&Place{Variable: 0}, field)
@@ -817,6 +865,13 @@ func (b *builder) closure(e *ast.FuncLit) *Place {
 	return result
 }
 
+func (b *builder) asBody() Body {
+	if b.isDependency {
+		return BodyOfMap{Value: b.index}
+	}
+	return BodyFunction{Value: b.index}
+}
+
 // functionValue translates f, x.Method or T.Method where it isn't being called.
 func (b *builder) functionValue(e ast.Expr, function *types.Func) *Place {
 	var receiver *Place
@@ -826,25 +881,28 @@ func (b *builder) functionValue(e ast.Expr, function *types.Func) *Place {
 	if isBound {
 		receiver = b.receiverFor(b.value(selector.X), b.TypeOf(selector.X), selection.Index(), function)
 	}
-	var body Body = BodyUnread{}
-	switch index, isTranslated := b.functions[function]; {
+	var body Body
+	switch {
 	case selection != nil && !isBound:
 		body = b.methodBody(selection.Recv(), selection.Index(), function)
 	case isBound && frontend.IsInterfaceMethod(selection):
 		body = forwarded(nil, function)
-	case isTranslated:
-		body = BodyFunction{Value: index}
+	default:
+		body = b.bodyOf(function, b.isDependency)
 	}
 	return b.bind(b.methodList(Method{Body: body, IsBound: isBound}), receiver)
 }
 
 // adapter returns a function that takes a receiver of type from, and calls the method at path.
-func (t *translator) adapter(from types.Type, path []int, method *types.Func) int {
-	if _, isPointer := frontend.Pointee(from); len(path) == 1 && isPointer == frontend.HasPointerReceiver(method) {
-		return t.functions[method]
+func (t *translator) adapter(from types.Type, path []int, method *types.Func) Body {
+	body := t.bodyOf(method, false)
+	_, isPointer := frontend.Pointee(from)
+	if body == (BodyUnread{}) || len(path) == 1 && isPointer == frontend.HasPointerReceiver(method) {
+		return body
 	}
 	b := t.newBuilder(t.reserveFunction(), method.Signature(), true)
-	call := invocation{callee: t.calleeOf(method), resultCount: method.Signature().Results().Len()}
+	_, b.isDependency = body.(BodyOfMap)
+	call := invocation{callee: calleeOf(body), resultCount: method.Signature().Results().Len()}
 	call.arguments = []*Place{b.receiverFor(&Place{Variable: 0}, from, path, method)}
 	for parameter := 1; parameter < b.parameterCount; parameter++ {
 		call.arguments = append(call.arguments, &Place{Variable: parameter})
@@ -853,7 +911,7 @@ func (t *translator) adapter(from types.Type, path []int, method *types.Func) in
 		b.assign(&Place{Variable: b.parameterCount + i}, result)
 	}
 	b.finish(functionName(method), nil)
-	return b.index
+	return b.asBody()
 }
 
 // Interfaces
@@ -870,6 +928,10 @@ func (b *builder) converted(value *Place, from, to types.Type) *Place {
 	}
 	if !frontend.IsInterface(to) || types.IsInterface(from) || !frontend.IsValid(from) || from == types.Typ[types.UntypedNil] {
 		return value
+	}
+	if b.isDependency {
+		b.release(nil, value)
+		return b.scalar(ScalarNonzero{})
 	}
 	return b.bind(b.implementation(types.Default(from), to.Underlying().(*types.Interface)), value)
 }
@@ -920,10 +982,7 @@ func (t *translator) methodBody(from types.Type, path []int, method *types.Func)
 	if holder, holderType := t.fieldsFrom(&Place{}, from, path[:len(path)-1]); frontend.IsInterface(holderType) {
 		return forwarded(holder.Steps, method)
 	}
-	if _, isTranslated := t.functions[method]; isTranslated {
-		return BodyFunction{Value: t.adapter(from, path, method)}
-	}
-	return BodyUnread{}
+	return t.adapter(from, path, method)
 }
 
 func forwarded(steps []Step, method *types.Func) Body {
@@ -936,7 +995,7 @@ func forwarded(steps []Step, method *types.Func) Body {
 
 // assert translates value.(target). Unless ok is asked for, a value that doesn't pass ends the path.
 func (b *builder) assert(value *Place, target types.Type, isOkAsked bool) (result, ok *Place) {
-	if value == nil {
+	if value == nil || b.isDependency {
 		return nil, nil
 	}
 	result, ok = b.temporary(), b.temporary()
@@ -1057,16 +1116,20 @@ type invocation struct {
 	neverReturns bool
 }
 
-func (t *translator) calleeOf(function *types.Func) Callee {
-	if index, isTranslated := t.functions[function]; isTranslated {
-		return CalleeFunction{Value: index}
+func calleeOf(body Body) Callee {
+	switch body := body.(type) {
+	case BodyFunction:
+		return CalleeFunction{Value: body.Value}
+	case BodyOfMap:
+		return CalleeFunction{Value: body.Value}
 	}
 	return CalleeUnknown{}
 }
 
 func (b *builder) prepare(e *ast.CallExpr) invocation {
 	function := b.Called(e)
-	call := invocation{callee: b.calleeOf(function), position: b.at(e)}
+	body := b.bodyOf(function, b.isDependency)
+	call := invocation{callee: calleeOf(body), position: b.at(e)}
 	selector, _ := ast.Unparen(e.Fun).(*ast.SelectorExpr)
 	switch selection := b.Info.Selections[selector]; {
 	case frontend.IsOnce(function) && len(e.Args) == 1:
@@ -1087,8 +1150,11 @@ func (b *builder) prepare(e *ast.CallExpr) invocation {
 		call.resultCount = signature.Results().Len()
 	}
 	call.arguments = append(call.arguments, b.arguments(e, signature)...)
-	if _, isIndirect := call.callee.(CalleeMethod); isIndirect && signature != nil {
+	_, isIndirect := call.callee.(CalleeMethod)
+	if _, isOfMap := body.(BodyOfMap); isIndirect && signature != nil {
 		call.operation = b.need(call.arguments[0], HazardCall, e, e)
+	} else if isIndirect || isOfMap {
+		call.operation = b.operation(HazardMapWrite, e, e)
 	}
 	return call
 }

@@ -7,7 +7,7 @@ pub data Package {
   folder: Text,
   files: List<SourceFile>,
   imports: Map<Text, Size>,  // Each import path that was found, with its package's index.
-  is_checked: Bool,          // Otherwise it's a dependency, and only its declarations are read.
+  is_checked: Bool,          // Otherwise it's a dependency, and few of its bodies are read.
 }
 
 // Each message begins with its file, line and column.

@@ -791,3 +791,53 @@ test "a type that leads back to itself, in any way, is checked or refused" with 
   source = "package a\n{declaration}\n{uses}".replace("#", inner)
   with_files([("a.go", source)], () => { expect run_command("").exit_code == expected })
 }
+
+const tracker = `
+  package a
+  import "sets"
+  type Tracker struct{ sets.Set }
+  func add(to interface{ Add(int) }) { to.Add(1 << 3) }
+  func run() { add(&Tracker{}) }
+  `
+
+fn with_dependency(source: Str, scene: fn()) {
+  dependency = "package sets\nimport \"absent\"\ntype Set map[int]int\n{source}"
+  with_files([("go.mod", "module a"), ("a.go", tracker), ("vendor/sets/s.go", dependency)], scene)
+}
+
+test "a dependency's write is shown at my call, whatever else is wrong there" with scenarios {
+  source = each(
+    `func (s Set) Add(n int) { s.put(n) }; func (s Set) put(n int) { s[n] = 1 }`,
+    `func (s Set) Add(n int) { unused := absent.F(undefined); s[n] = "1" }`,
+    `func (s Set) Add(n int) { s[n] = 1 }; func (s Set) Broken() { s[ }`,
+  )
+
+  stdout = """
+    a.go:5:19: Tracker is built without Set
+        a.go:5:14: calls add
+        a.go:4:38: to.Add(1 << 3) writes to a nil map
+
+    """
+  with_dependency(source, () => {
+    expect run_command("") == CommandResult { exit_code: 1, stdout }
+  })
+}
+
+test "trouble in a dependency's body adds no error" with scenarios {
+  body = each("", `{ absent.F(s) }`, `{ _ = s[undefined]; goto nowhere }`, `{ if s[ }`)
+  with_dependency("func (s Set) Add(n int) {body}", () => {
+    expect run_command(each("", "--requirements")) == CommandResult {}
+  })
+}
+
+test "a dependency's method is followed through a variable whose type isn't known" with scenarios {
+  source = `
+    package a
+    import "sets"
+    func run(t struct{ s sets.Set }) { t = struct{ s sets.Set }{}; var add absent = t.s.Add; add() }
+    `
+  dependency = `package sets; type Set map[int]int; func (s Set) Add() { s[0] = 1 }`
+  with_files([("go.mod", "module a"), ("a.go", source), ("vendor/sets/s.go", dependency)], () => {
+    expect run_command("").stdout.ends_with("a.go:3:90: add() writes to a nil map\n")
+  })
+}

@@ -23,11 +23,13 @@ pub data Method { name: Text, body: Body, is_bound: Bool }
 
 // An interface's method has no code, whether it's promoted to a struct or used as a value. The call
 // goes on to that interface, which these steps lead to from the first argument. A dependency's code
-// is unread.
-pub type Body = function(Size) | forwarded(Forward) | unread
+// is unread, except for what it does with a map.
+pub type Body = function(Size) | forwarded(Forward) | of_map(Size) | unread
 pub data Forward { steps: List<Step>, name: Text, parameter_count: Size, result_count: Size }
 
 pub fn Method.has_code(self) -> Bool { @body is :function(_) }
+
+pub fn Method.is_in_dependency(self) -> Bool { @body is :of_map(_) | :unread }
 
 pub data Position { file: Size, line: Int, column: Int }
 
@@ -76,8 +78,8 @@ pub data Call {
   callee: Callee,
   arguments: List<Place?>,
   results: List<Variable> = [],
-  position: Position? = none,   // An adapter's call isn't in the source.
-  operation: Size? = none,      // This fails if the call is forwarded to an empty interface.
+  position: Position? = none,   // An adapter's call isn't in the source, nor is a dependency's.
+  operation: Size? = none,      // This fails if it's forwarded to nil, or fails in a dependency.
   never_returns: Bool = false,  // That's a guess by its name, for when its body isn't found.
 }
 
@@ -101,6 +103,10 @@ pub data Block {
 
 pub data Receiver { owner: Size, is_pointer: Bool }
 
+// A dependency's function is only read for what it does with maps. It's handed its other arguments,
+// as one that isn't read would be.
+pub data Dependency { unread_parameters: List<Variable> }
+
 // The first variables are the parameters, beginning with any receiver, and the results follow.
 pub data Function {
   name: Text,
@@ -110,6 +116,7 @@ pub data Function {
   parameter_count: Size,
   result_count: Size,
   blocks: List<Block>,
+  dependency: Dependency?,
 }
 
 // A function starts at its first block. It returns by going to its last, which is empty.

@@ -1,5 +1,6 @@
 // Words the results, with positions that an editor can jump to.
 import printf
+import ./faults { Fault, Hop }
 import ./findings { Finding }
 import ./program { Operation, Position, Program }
 import ./requirements { Requirement }
@@ -12,6 +13,17 @@ fn line(program: Program, at: Position, message: Str) -> Text {
 }
 
 fn failure(operation: Operation) -> Text { "{operation.source} {operation.hazard.failure}" }
+
+// Returns the steps to show, and the operation. A fault in a dependency is shown at the call of it.
+fn shown(program: Program, fault: Fault) -> (List<Hop>, Operation) {
+  failing = program.operations[fault.operation]
+  if fault.hops.last() is some(last) and program.functions[last.function].dependency is not none {
+    call = program.operations[last.operation else panic("a dependency's call has an operation")]
+    return (copy fault.hops[..fault.hops.size - 1], Operation { ..call, hazard: failing.hazard })
+  }
+
+  (fault.hops, failing)
+}
 
 const too_many_paths = "has too many paths to follow them all"
 
@@ -27,7 +39,7 @@ pub fn of_requirements(program: Program, requirements: [Requirement]) -> Report 
       :harmless => {}
       :unfinished => report.notes.push("{method} without {each.field} {too_many_paths}")
       :faulty(fault) => {
-        operation = program.operations[fault.operation]
+        (_, operation) = shown(program, fault)
         message = "{method} requires {each.field}, or {failure(operation)}"
         report.entries.push(line(program, operation.position, message))
       }
@@ -51,11 +63,11 @@ pub fn of_findings(program: Program, findings: [Finding]) -> Report {
       :harmless => {}
       :unfinished => report.notes.push("{heading}, and {too_many_paths}")
       :faulty(fault) => {
-        hops = fault.hops.map(hop => {
+        (steps, operation) = shown(program, fault)
+        hops = steps.map(hop => {
           line(program, hop.position, "{hop.kind.phrase} {program.functions[hop.function].name}")
         })
 
-        operation = program.operations[fault.operation]
         last = line(program, operation.position, failure(operation))
         report.entries.push(([heading] + hops + [last]).join("\n    "))
       }

@@ -2,7 +2,7 @@
 import ./golang { Golang, Package, SourceFile }
 import ./program { Program }
 
-// A stand-in for the packages whose bodies aren't read, which every sample can use as `dep`.
+// A stand-in for the packages that aren't checked, which every sample can use as `dep`.
 const dependency = `
   package dep
   func Check(values ...any) error
@@ -15,6 +15,11 @@ const dependency = `
   func NewCluster(name string) error
   func Fatal(values ...any)
   func Print(values ...any)
+  type Set map[int]int
+  func (s Set) Add()                { Put(s) }
+  func (s Set) Each(work func())    { for range s { work() } }
+  func (s Set) Share(among int) int { return len(s) / among }
+  func Put(s Set)                   { s[0] = 1 }
   `
 
 fn package_of(name: Str, source: Str, is_checked: Bool) -> Package {

@@ -307,6 +307,16 @@ fn Search.return_outside(edit self, code: Code, index: Size) {
   for handover in handovers { @hand_over(code, index, handover, :returned_outside) }
 }
 
+fn Search.call_unread(edit self, code: Code, index: Size, call: Call, edit memory: Memory) {
+  var handovers = List<Handover>()
+  for argument in calls.arguments_of(memory, call) {
+    escapes.note_handover(edit handovers, call.position, memory, argument)
+  }
+
+  for handover in handovers { @hand_over(code, index, handover, :handed_over) }
+  calls.skip(code.program, edit memory, call)
+}
+
 // Returns what may be known after the call. If more turns up later, the state is visited again.
 fn Search.call(
   edit self,
@@ -322,15 +332,8 @@ fn Search.call(
 
   :function(function) = call.callee else {
     if @has_merged_methods and calls.is_target_lost(memory, call) { @has_lost_track = true }
-    var handovers = List<Handover>()
-    for argument in calls.arguments_of(memory, call) {
-      escapes.note_handover(edit handovers, call.position, memory, argument)
-    }
-
-    for handover in handovers { @hand_over(code, index, handover, :handed_over) }
-    if call.never_returns { return [] }
-    calls.skip(code.program, edit memory, call)
-    return [memory]
+    @call_unread(code, index, call, edit memory)
+    return if call.never_returns { [] } else { [memory] }
   }
 
   // A call that isn't given the missing field is treated like every other such call, unless it may
@@ -476,7 +479,12 @@ fn Search.visit(edit self, code: Code, index: Size) {
     if not @is_trusted(at) { return }
   }
 
-  for after in @call(code, index, resolved.call, memory) { @go_on(code, at, block, after) }
+  var followed = take resolved.call
+  if calls.split_off_unread(code.program, edit followed) is some(unread) {
+    @call_unread(code, index, unread, edit memory)
+  }
+
+  for after in @call(code, index, followed, memory) { @go_on(code, at, block, after) }
 }
 
 // Visits the pending states, unless the run meets a fault that nothing could improve on.

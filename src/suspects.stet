@@ -122,7 +122,7 @@ fn source_of(program: Program, list: Size, method: Method, parameter: Size) -> H
 
 fn Flows.add_method(edit self, program: Program, list: Size, method: Method) {
   match method.body {
-    :function(callee) => {
+    :function(callee) | :of_map(callee) => {
       function = program.functions[callee]
       for parameter in 0..function.parameter_count {
         @add(:variable(callee, parameter), source_of(program, list, method, parameter))

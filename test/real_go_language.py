@@ -156,7 +156,7 @@ def dependency():
         lines += [
             f"func (m {t}) Put() {{ m[0] = 1 }}; func (m {t}) Has() bool {{ _, ok := m[0]; return ok }}",
             f"func (m {t}) Fresh() {t} {{ return {t}{{}} }}",
-            f"func (m {t}) Clone() {t} {{ if m == nil {{ return nil }}; return m.Fresh() }}",
+            f"func (m {t}) Clone() {t} {{ if m == nil {{ return m }}; return m.Fresh() }}",
             f"func (m {t}) Putter() func() {{ return func() {{ m[0] = 1 }} }}",
             *(f"func (m {t}) M{at}() {{ {body} }}" for at, body in enumerate(MAP_METHODS)),
             *(f"func (p *{t}) P{at}() {{ {body} }}" for at, body in enumerate(POINTER_METHODS)),

@@ -106,7 +106,7 @@ func (c *Code) OnlyPrints(call *ast.CallExpr) bool {
 		!strings.Contains(strings.ToLower(CalledName(call)), "scan")
 }
 
-// The bodies of dependencies aren't read, so what they do is judged by Go's naming conventions.
+// Few bodies of dependencies are read, so what they do is judged by Go's naming conventions.
 var (
 	exitNames     = regexp.MustCompile(`^((Fatal|Panic|Exit)(f|ln|w|Depth|Depthf)?|FailNow|Goexit|FlushAndExit)$`)
 	sentinelNames = regexp.MustCompile(`^[Ee]rr[A-Z]`)

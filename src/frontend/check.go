@@ -38,6 +38,7 @@ type Code struct {
 	Files      []*ast.File
 	IsChecked  map[*types.Package]bool
 	TypeErrors []string
+	checker    *checker
 }
 
 // IsBuilt says whether the file's name and build constraints include it on this platform.
@@ -68,6 +69,9 @@ type checker struct {
 	code         *Code
 	packages     []Package
 	syntaxErrors []string
+	dependencies map[*types.Package]int
+	maps         *types.Package // the standard library's
+	parsedAgain  map[string]parsedFile
 }
 
 // Check parses and type-checks the packages. The code is only usable if there's no syntax error.
@@ -84,10 +88,21 @@ func Check(packages []Package) (code *Code, syntaxErrors []string) {
 			Selections: map[*ast.SelectorExpr]*types.Selection{},
 		},
 	}}
+	c.code.checker, c.dependencies, c.parsedAgain = &c, map[*types.Package]int{}, map[string]parsedFile{}
 	for index := range packages {
 		c.check(index)
 	}
 	return c.code, c.syntaxErrors
+}
+
+func (c *checker) config(index int) *types.Config {
+	return &types.Config{
+		Importer:    importer{c, c.packages[index].Imports},
+		Sizes:       types.SizesFor(runtime.Compiler, build.Default.GOARCH),
+		FakeImportC: true,
+		// A dependency's errors only matter where they cause one in the checked code.
+		Error: func(error) {},
+	}
 }
 
 // check returns nil if the package imports itself, directly or not.
@@ -98,14 +113,8 @@ func (c *checker) check(index int) *types.Package {
 	c.done[index] = nil
 	source := c.packages[index]
 	files := c.parse(source)
-	config := types.Config{
-		Importer:         importer{c, source.Imports},
-		Sizes:            types.SizesFor(runtime.Compiler, build.Default.GOARCH),
-		FakeImportC:      true,
-		IgnoreFuncBodies: !source.IsChecked,
-		// A dependency's errors only matter where they cause one in the checked code.
-		Error: func(error) {},
-	}
+	config := c.config(index)
+	config.IgnoreFuncBodies = !source.IsChecked
 	var info *types.Info
 	if source.IsChecked {
 		info = c.code.Info
@@ -120,6 +129,9 @@ func (c *checker) check(index int) *types.Package {
 	// Every error has already gone to config.Error.
 	c.done[index], _ = config.Check(source.Folder, c.code.Positions, files, info)
 	c.code.IsChecked[c.done[index]] = source.IsChecked
+	if !source.IsChecked {
+		c.dependencies[c.done[index]] = index
+	}
 	return c.done[index]
 }
 
@@ -142,6 +154,9 @@ func (i importer) Import(path string) (*types.Package, error) {
 		return types.NewPackage(path, likelyName(path)), errors.New("it isn't in GOROOT, this module, vendor or the module cache")
 	}
 	if imported := i.checker.check(index); imported != nil {
+		if path == "maps" {
+			i.checker.maps = imported
+		}
 		return imported, nil
 	}
 	return nil, errors.New("import cycle")

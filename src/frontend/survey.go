@@ -46,14 +46,18 @@ func NewSurvey(code *Code) *Survey {
 	}
 	for _, file := range code.Files {
 		for _, declaration := range file.Decls {
-			s.receiver = nil
-			if function, isFunction := declaration.(*ast.FuncDecl); isFunction {
-				s.receiver = receiverOf(code.Info.Defs[function.Name])
-			}
-			ast.Inspect(declaration, s.visit)
+			s.add(declaration)
 		}
 	}
 	return s
+}
+
+func (s *Survey) add(declaration ast.Decl) {
+	s.receiver = nil
+	if function, isFunction := declaration.(*ast.FuncDecl); isFunction {
+		s.receiver = receiverOf(s.code.Info.Defs[function.Name])
+	}
+	ast.Inspect(declaration, s.visit)
 }
 
 // IsShared says whether a local variable can be changed other than by its name.
