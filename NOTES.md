@@ -1,19 +1,12 @@
 # Notes
 
 ## Open questions
-- Should `ok := x < c.n; if other { ok = !ok }; if ok { x /= c.n }` require `n`? Some `other` gets to
-  the use whichever way the comparison goes, but its answer guards that use, which rule 7 trusts.
-  Today it doesn't.
 - Should `m.ctrl = &Ctrl{}` be followed on, where `m` is a receiver or a parameter? Today the value is
   then out of sight, so its crash is missed if `Ctrl` has a setter for the field, or no method needs
   it. Following it would catch those, but give a false report where another pointer to `m` fills it in.
 - Should a struct that has gone out of sight stay so? Today only what it held then is forgotten. So
   `global = h; h.c = &C{}; fillThroughGlobal(); h.c.Put()` is reported, against rule 4. Treating all
   that's stored there later as out of sight would end that, and miss real crashes on such values.
-- Should `i % len(c.backends)` require `backends`? It crashes, but reading an empty slice or map is
-  taken to be harmless, so today it doesn't.
-- Should `make([]C, n)` and an array of structs be construction sites? Today they aren't, since which
-  items get filled in isn't followed.
 
 ## Rules that must always hold
 1. A field that my method checks or fills in before it uses it is never called required.

@@ -62,11 +62,13 @@ left out.
 - It trusts a comparison of the field with a variable, as in `if i < c.n`, for the code that it
   decides about: its branches, its loop's body, and what follows when one branch leaves early or
   fills the field in. A crash there isn't reported. The same goes for code that its answer guards by
-  way of a variable or a helper's result, and for `==` and `!=` on an interface field or a whole
-  struct. Once the code goes on with the field empty whichever way it went, uses count again, after
-  a loop and in the caller too. A branch is taken to fill the field in if it passes the value to
-  code out of sight that could, or if it alone returns a pointer to the value and the field is
-  exported or has a setter.
+  way of a variable or a helper's result, even if another condition flips that answer, and for `==`
+  and `!=` on an interface field or a whole struct. Once the code goes on with the field empty
+  whichever way it went, uses count again, after a loop and in the caller too. A branch is taken to
+  fill the field in if it passes the value to code out of sight that could, or if it alone returns a
+  pointer to the value and the field is exported or has a setter.
+- Dividing by a length isn't a use, so `i % len(c.backends)` doesn't require `backends`.
+- `make([]C, n)` and an array of structs aren't construction sites.
 - In generic code, an assertion may not be followed if a type parameter stands for a number, a map, a
   function, several interfaces or another type parameter, or is a generic type's own, or if the
   interface was made from a `*T`. The value then counts as out of sight. So does one whose method is

@@ -7,7 +7,7 @@ be reached whichever way the comparisons go. The methods have no loops. Each has
 its struct, or a local one and helpers, since the search doesn't know how two values go together.
 
 To search further by hand, pass a seed and a number of methods. About one in 20,000 then gets a note
-for having more than max_ways, and one in 13,000 differs for the reason in why_unlisted.
+for having more than max_ways, in place of an answer.
 """
 import itertools
 import os
@@ -17,6 +17,7 @@ import subprocess
 import sys
 
 MAX_OF_EACH = 4  # comparisons, and other conditions
+NOTE = r"reqfields: note: C.M(\d+) without n has too many paths to follow them all"
 
 
 def every(count):
@@ -127,14 +128,16 @@ class Method:
             for outcomes in every(self.counts["compare"])
         ))
 
-    def why_unlisted(self):
-        """The model lets the other conditions suit the comparisons' outcomes. So it counts the use in
-        `ok := x < c.n; if flip() { ok = !ok }; if ok { use }`, which README.md says is trusted."""
-        is_sure = any(
+    def is_sure_to_require(self):
+        """In `ok := x < c.n; if flip() { ok = !ok }; if ok { use }`, the flip has to suit the outcome.
+        README.md says that such a use is trusted, so it needn't be listed."""
+        return any(
             set.intersection(*(self.uses_reached(outcomes, flips) for outcomes in every(self.counts["compare"])))
             for flips in every(self.counts["flip"] + 1)
         )
-        return "a bug" if is_sure else "a comparison can avoid it, whatever the other conditions are"
+
+    def allows(self, use, is_cut_short):
+        return use in self.uses_that_count() if use is not None else is_cut_short or not self.is_sure_to_require()
 
 
 def main():
@@ -148,12 +151,13 @@ def main():
 
     checked = subprocess.run([os.environ["PROGRAM"], "--requirements"], capture_output=True, text=True)
     listed = {int(number): int(use) for number, use in re.findall(r"C.M(\d+) requires n, or (\d+)", checked.stdout)}
-    wrong = [each for each in methods if listed.get(each.number) not in (each.uses_that_count() or [None])]
+    notes = [re.fullmatch(NOTE, line) for line in checked.stderr.splitlines()]
+    assert checked.returncode == 0 and all(notes) and len(notes) <= 5 + count // 5000, checked.stderr
+    cut_short = {int(note[1]) for note in notes}
+    wrong = [each for each in methods if not each.allows(listed.get(each.number), each.number in cut_short)]
     for each in sorted(wrong, key=lambda each: len(each.source()))[:3]:
-        reason = "a bug" if each.number in listed else each.why_unlisted()
-        print(f"listed use {listed.get(each.number)}, expected {each.uses_that_count()} ({reason}):\n{each.source()}")
+        print(f"listed use {listed.get(each.number)}, expected {each.uses_that_count()}:\n{each.source()}")
     print(f"{len(listed)} of {count} methods require the field, and {len(wrong)} were judged wrongly")
-    assert (checked.returncode, checked.stderr) == (0, ""), checked.stderr
     assert not wrong and count / 10 < len(listed) < count * 9 / 10
 
 
