@@ -149,20 +149,22 @@ def output(code, *arguments):
     return re.sub(r"(\.go:\d+):\d+", r"\1", result.stdout.strip())
 
 
-def reports():
+def reports(has_requirements):
     """Returns the heading of each report, and the line of its operation."""
     sites = [entry.split("\n    ") for entry in re.split(r"\n(?=\S)", output(1))]
-    requirements = [line.split(", or ")[0].split(": ") for line in output(0, "--requirements").splitlines()]
+    listed = output(0, "--requirements") if has_requirements else ""
+    requirements = [line.split(", or ")[0].split(": ") for line in listed.splitlines()]
     return [(lines[0], lines[-1].split(": ")[0]) for lines in sites] + [(each, at) for at, each in requirements]
 
 
-def judge(packages, at_least):
+def judge(packages, at_least, has_requirements=True):
     """Expects a report for just the fields that crash, with a line that really was the first to."""
-    crashes, listed = crashes_in(packages), reports()
+    crashes, listed = crashes_in(packages), reports(has_requirements)
     reported = dict(listed)
     wrong = [each for each in {**crashes, **reported} if reported.get(each) not in crashes.get(each, [])]
     for each in wrong[:5]:
         print(f"{each}: reported at {reported.get(each)}, crashed at {crashes.get(each)}")
     sites = sum("is built without" in each for each in crashes)
     print(f"{sites} omissions and {len(crashes) - sites} requirements crash, and {len(wrong)} were judged wrongly")
-    assert not wrong and len(reported) == len(listed) and min(sites, len(crashes) - sites) >= at_least
+    assert not wrong and len(reported) == len(listed) and sites >= at_least
+    assert len(crashes) - sites >= at_least or not has_requirements

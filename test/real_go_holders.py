@@ -1,0 +1,119 @@
+#!/usr/bin/env python3
+"""Compares the built program with what Go does, where a new value is stored in a holder.
+
+The holder is passed down through some functions, the last of which stores the value. Each of them goes
+on to use it, check it or fill it in, and the site has to be reported just if that can crash.
+To search further by hand, pass a seed and a number of cases.
+"""
+import random
+import sys
+
+from judge import Field, judge
+
+# In each piece of Go, t# is the value's struct, h# is its holder's, and # stands for the case's number.
+# A holder has these fields, is built with a value $, and keeps it in this place, which has this type.
+HOLDERS = [
+    ("c *t#", "c: &$", "m.c", "*t#"),
+    ("c t#", "c: $", "m.c", "t#"),
+    ("c i#", "c: &$", "m.c", "i#"),
+    ("*t#", "t#: &$", "m.t#", "*t#"),
+    ("in *w#", "in: &w#{&$}", "m.in.c", "*t#"),
+    ("in w#", "in: w#{&$}", "m.in.c", "*t#"),
+    ("*w#", "w#: &w#{&$}", "m.c", "*t#"),
+]
+
+# A function's heading, and a call of it. @ stands for its name.
+CALLS = [
+    ("func (m *h#) @()", "m.@()"),
+    ("func (m *h#) @()", "{ f := m.@; f() }"),
+    ("func (m *h#) @()", "(*h#).@(m)"),
+    ("func (m *h#) @()", "func() { m.@() }()"),
+    ("func (m *h#) @()", "func() { defer m.@() }()"),
+    ("func @(_ int, m *h#)", "@(1, m)"),
+    ("func @(given struct{ m *h# })", "@(struct{ m *h# }{m})"),
+]
+
+
+class Case:
+    def __init__(self, rng):
+        self.rng, self.field = rng, Field("f", rng)
+        self.fields, self.start, self.place, self.type = rng.choice(HOLDERS)
+        self.full = f"t#{{f: {self.field.filled}⟦, Tag: &trial.Tag{{}}⟧}}"
+        self.address = "" if self.type == "t#" else "&"
+        self.declarations = {}
+
+    def declared(self, declaration, use):
+        self.declarations[declaration] = None
+        return use
+
+    def store(self):
+        place, new = self.place, 't#{⟦Tag: trial.Site("t# is built without ")⟧}'
+        value = self.address + new
+        choices = [
+            (f"{place} = {value}", ""),
+            (f"{{ c := {value}; {place} = c }}", ""),
+            (f"{{ same := m; same{place[1:]} = {value} }}", ""),
+            (f"m.on, {place} = true, {value}", ""),
+            (f"func() {{ {place} = {value} }}()", ""),
+            (f"{place} = new#()", f"func new#() {self.type} {{ return {value} }}"),
+            (f"m.set({value})", f"func (m *h#) set(c {self.type}) {{ {place} = c }}"),
+            (f"put#(&{place})", f"func put#(to *{self.type}) {{ *to = {value} }}"),
+        ]
+        if self.type == "*t#":
+            choices += [(f"*{place} = {new}", ""), (f"{place}.wipe()", f"func (c *t#) wipe() {{ *c = {new} }}")]
+        statement, declaration = self.rng.choice(choices)
+        return self.declared(declaration, statement)
+
+    def step(self):
+        rng, place = self.rng, self.place
+        choices = 3 * [f"{place}.Use()"] + [
+            f"{place}.Fill()",
+            f"{place}.Checked()",
+            f"{place} = {self.address}{self.full}",
+            f"{{ other := &{self.full}; other.Fill() }}",
+            "spare#()",
+            "m.lock.Lock(); m.lock.Unlock()",
+            "if trial.Flip() { return }",
+        ]
+        if self.type != "i#":
+            choices += [self.field.use(place), self.field.read(place), self.field.fill(place)]
+        statement = rng.choice(choices)
+        if "return" not in statement and rng.random() < 0.3:
+            name = f"step{len(self.declarations)}"
+            statement = self.declared(f"func (m *h#) {name}() {{ {statement} }}", f"m.{name}()")
+        return rng.choice(["%s", "%s", "if trial.Flip() { %s }"]) % statement
+
+    def body(self, middle):
+        before, after = ([self.step() for _ in range(self.rng.randint(0, most))] for most in [1, 2])
+        return "\n".join([*before, middle, *after])
+
+    def source(self, number):
+        middle = self.store()
+        for level in range(self.rng.randint(1, 3)):
+            heading, call = (each.replace("@", f"level#_{level}") for each in self.rng.choice(CALLS))
+            start = "m := given.m" if "given" in heading else ""
+            middle = self.declared(f"{heading} {{ {start}\n{self.body(middle)}\n}}", call)
+        body = self.body(middle)
+        return "\n".join([
+            f"type t# struct{{ f {self.field.type}⟦; Tag *trial.Tag⟧ }}",
+            f"type h# struct{{ {self.fields}; on bool; lock sync.Mutex }}",
+            "type w# struct{ c *t# }; type i# interface{ Use(); Fill(); Checked() }",
+            f"func (a *t#) Use() {{ {self.field.use('a')} }}",
+            f"func (a *t#) Fill() {{ {self.field.fill('a')} }}",
+            f"func (a *t#) Checked() {{ if {self.field.test('a', '!=')} {{ a.Use() }} }}",
+            f"func spare#() {{ other := &{self.full}; other.Fill() }}",
+            *self.declarations,
+            f"func run#() {{\nm := &h#{{{self.start.replace('$', self.full)}}}\n{body}\n}}",
+            "⟦func init() { trial.Try(run#) }⟧\n",
+        ]).replace("#", str(number))
+
+
+def main():
+    seed, count = map(int, sys.argv[1:]) if len(sys.argv) > 1 else (1, 1500)
+    rng = random.Random(seed)
+    top = 'package main\nimport ("sync"; "trial")\nfunc main() {}\n'
+    cases = "".join(Case(rng).source(number) for number in range(count))
+    judge({"main.go": top + cases}, at_least=count // 4, has_requirements=False)
+
+
+main()
