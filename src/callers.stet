@@ -2,7 +2,7 @@
 import ./calls
 import ./instructions
 import ./memory { Memory }
-import ./program { Block, Call, Program }
+import ./program { Call, Function, Program }
 
 pub data Callers {
   blocks: List<(Size, Size)> = [],  // The function and block of each call.
@@ -11,12 +11,16 @@ pub data Callers {
 }
 
 // Returns what's known at the block's call, and what that comes to, or none if no path gets there.
-pub fn at_call(program: Program, block: Block, start: Memory?) -> (Memory, Call)? {
+pub fn at_call(program: Program, function: Function, at: Size, start: Memory?) -> (Memory, Call)? {
+  block = function.blocks[at]
   call = try block.call
   var memory = copy try start
 
   // There's no fault or handover here, since no field is missing yet.
-  if instructions.run_all(program, block.instructions, edit memory).is_ended { return none }
+  if instructions.run_all(program, function, block.instructions, edit memory).is_ended {
+    return none
+  }
+
   resolved = calls.resolved(program, memory, call).call
   (memory, resolved)
 }
@@ -28,7 +32,7 @@ pub fn of_each(program: Program, usual: [List<Memory?>]) -> List<Callers> {
     for at, block in function.blocks {
       written = block.call else continue
       callee = if written.callee is :method(_) {
-        (at_call(program, block, usual[caller][at]) else continue).1.callee
+        (at_call(program, function, at, usual[caller][at]) else continue).1.callee
       } else {
         written.callee
       }

@@ -1,8 +1,9 @@
 // Moves what's known from a caller to the function that it calls, and back.
 import ./escapes
-import ./memory { Address, Cell, Memory, Part, Value }
-import ./program { Body, Call, Function, Place, Program, Step, Test, Variable, payload }
+import ./memory { Address, Cell, Marked, Memory, Part, Value }
+import ./program { Body, Call, Function, Place, Program, Test, payload }
 import ./shapes { Shaped }
+import ./stand_ins { Exit }
 
 // Returns what the call comes to, if its first argument is the receiver of a method with this body.
 pub fn entered(take call: Call, body: Body) -> Call {
@@ -101,37 +102,79 @@ pub fn lend(edit caller: Memory, call: Call, passed: Shaped) {
   clear_results(edit caller, call)
 }
 
-// Removes what a function could change, where it isn't followed with these arguments.
+// Removes what a function could change, where it isn't followed at all.
 pub fn skip(program: Program, edit caller: Memory, call: Call) {
+  escapes.let_go(program, edit caller, arguments_of(caller, call).flatten(), :by_unread_code)
+  clear_results(edit caller, call)
+}
+
+// The same for one that's only been followed without these arguments.
+pub fn skip_to(program: Program, edit caller: Memory, call: Call, exit: Exit) {
+  stand_ins.pass_on_leaks(edit caller, call, exit)
   escapes.forget(program, edit caller, arguments_of(caller, call).flatten())
   clear_results(edit caller, call)
 }
+
+// The way out that the function took may not suit what the caller knows of the value's holder.
+pub type Return = plain | to_unseen_holder | impossible
 
 // Adds what the function knows when it returns. Its first objects are the caller's `origins`.
 pub fn take_back(
   edit caller: Memory,
   origins: [Int],
   function: Function,
-  exit: Memory,
-  results: [Variable],
-) {
-  var roots = copy origins
-  while roots.size < exit.object_count { roots.push(caller.allocate().root) }
-  for cell in exit.cells {
-    root = if cell.address.root < 0 {
-      roots[-1 - cell.address.root]
+  exit: Exit,
+  call: Call,
+) -> Return {
+  var homes = origins.map(root => Address { root }), outcome = Return.plain
+  while homes.size < exit.memory.object_count { homes.push(caller.allocate()) }
+  for holder in exit.holders {
+    known = stand_ins.home_of(edit caller, call, holder)
+    if known is none { outcome = :to_unseen_holder }
+    homes[-1 - holder.root] = known else stand_ins.unseen_home(edit caller, call, holder)
+  }
+
+  for cell in exit.memory.cells {
+    root = cell.address.root
+    address = if root < 0 {
+      moved(cell.address, homes)
     } else {
-      results.get(cell.address.root - function.parameter_count) else continue
+      cell.address.moved_to(call.results.get(root - function.parameter_count) else continue)
     }
 
     value: Value = if cell.value is :pointer(target) {
-      :pointer(target.moved_to(roots[-1 - target.root]))
+      :pointer(moved(target, homes))
     } else {
       cell.value
     }
 
-    caller.cells.push(Cell { address: cell.address.moved_to(root), value })
+    if not exit.holders.any(holder => holder.root == root) {
+      caller.cells.push(Cell { address, value })
+    } else if not learn(edit caller, address, value) {
+      return :impossible
+    }
   }
+
+  for marked in exit.memory.marks { caller.mark(moved(marked.area, homes), marked.mark) }
+  for holder in exit.holders { escapes.spread(edit caller, homes[-1 - holder.root]) }
+  outcome
+}
+
+fn moved(address: Address, homes: [Address]) -> Address {
+  homes[-1 - address.root].then(address.fields)
+}
+
+// What the caller still knows of a holder hasn't changed. Returns false if the value contradicts
+// that.
+fn learn(edit caller: Memory, address: Address, take value: Value) -> Bool {
+  at = caller.cells.find_where(cell => cell.address == address) else {
+    caller.cells.push(Cell { address, value })
+    return true
+  }
+
+  test = test_for(value) else return true
+  caller.cells[at].value = memory.narrowed(caller.cells[at].value, test) else return false
+  true
 }
 
 fn test_for(value: Value) -> Test? {
@@ -146,8 +189,9 @@ pub fn assume_arguments(edit caller: Memory, call: Call, exit: Memory) -> Bool {
     argument = call.arguments.get(cell.address.root) else continue
     place = argument else continue
     wanted = test_for(cell.value) else continue
-    steps = place.steps + cell.address.fields.map(field => Step.field(field))
-    if not caller.assume(Place { variable: place.variable, steps }, wanted) { return false }
+    if not cell.is_link() and not caller.assume(place.within(cell.address.fields), wanted) {
+      return false
+    }
   }
 
   true

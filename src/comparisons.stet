@@ -57,8 +57,8 @@ fn without_unshared(program: Program, own: Memory, other: Memory) -> Memory {
   var result = copy own
   for cell in own.cells {
     if cell.value is :pointer(_) | :methods(_) and other.value_at(cell.address) != cell.value {
-      escapes.forget(program, edit result, own.parts_at(cell.address))
-      result.write(cell.address, [Part { value: :nonzero }])
+      escapes.let_go(program, edit result, own.parts_at(cell.address), :by_lost_pointer)
+      result.write(cell.address, single(if cell.is_link() { none } else { :nonzero }))
     }
   }
 
@@ -82,8 +82,10 @@ fn joined_cells(a: Memory, b: Memory) -> List<Cell> {
 
 // Returns what's known where the two ways meet. Both number their common objects alike.
 pub fn joined(program: Program, a: Memory, b: Memory) -> Memory {
+  (first, second) = (without_unshared(program, a, b), without_unshared(program, b, a))
   Memory {
-    cells: joined_cells(without_unshared(program, a, b), without_unshared(program, b, a)),
+    cells: joined_cells(first, second),
     object_count: max(a.object_count, b.object_count),
+    marks: first.marks + second.marks.filter(marked => not first.marks.has(marked)),
   }
 }

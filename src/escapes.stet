@@ -1,11 +1,11 @@
 // What happens to a value that code out of sight can reach, as through a global or a dependency.
 import ./calls
-import ./memory { Address, Cell, Memory, Part }
-import ./program { Call, FieldId, Method, Place, Position, Program, Step, payload }
+import ./memory { Address, Cell, Memory, Part, Reach }
+import ./program { Call, FieldId, Method, Place, Position, Program, Step, payload, stand_in }
 import ./shapes { Shaped }
 
 // Returns the addresses that the value's pointers lead to, directly or not.
-fn reached_from(memory: Memory, value: [Part]) -> List<Address> {
+pub fn reached_from(memory: Memory, value: [Part]) -> List<Address> {
   var reached = List<Address>(), unexplored = copy value
   while unexplored.pop() is some(part) {
     if part.value is :pointer(target) and not reached.has(target) {
@@ -17,17 +17,52 @@ fn reached_from(memory: Memory, value: [Part]) -> List<Address> {
   reached
 }
 
+pub fn reaches_missing(memory: Memory, start: Address) -> Bool {
+  memory.has_missing() and reached_from(memory, [Part { value: :pointer(start) }]).any(area => {
+    memory.cells.any(cell => cell.value is :missing and area.covers(cell.address))
+  })
+}
+
+// Notes that other code may reach all that the value leads to.
+pub fn expose(edit memory: Memory, value: [Part], reach: Reach) {
+  for area in reached_from(memory, value) { memory.mark(area, :reached(reach)) }
+}
+
+// Whoever may reach the address may reach all that it leads to.
+pub fn spread(edit memory: Memory, address: Address) {
+  around = memory.marks.filter(marked => marked.area.covers(address))
+  for reach in around.filter_map(marked => marked.mark.reach()) {
+    expose(edit memory, memory.parts_at(address), reach)
+  }
+}
+
 // An address with no fields is a variable that's on the heap, and any pointer to it can write it.
-fn can_change(cell: Cell, is_written: fn(FieldId) -> Bool) -> Bool {
+pub fn can_change(cell: Cell, is_written: fn(FieldId) -> Bool) -> Bool {
   if cell.value is :instance(_) { return false }
-  cell.address.fields.is_empty() or cell.address.fields.any(field => is_written(field))
+  cell.address.fields is [] | [program.stand_in]
+    or cell.address.fields.any(field => is_written(field))
+}
+
+// Storing the value in its holder writes these fields, which doesn't mean that it's replaced later.
+fn holding_fields(memory: Memory) -> List<FieldId> {
+  memory.marks.flat_map(marked => {
+    is_way = marked.mark is :holds and memory.value_at(marked.area) != :missing
+    if is_way { copy marked.area.fields } else { List<FieldId>() }
+  })
+}
+
+pub fn forget_cells(edit memory: Memory, is_lost: fn(Cell) -> Bool) {
+  pointers = memory.cells.filter(cell => cell.value is :pointer(_) and is_lost(cell))
+  expose(edit memory, pointers.map(cell => Part { value: cell.value }), :by_lost_pointer)
+  memory.cells.retain(cell => not is_lost(cell))
 }
 
 fn forget_where(edit memory: Memory, value: [Part], is_lost: fn(Cell) -> Bool) {
   reached = reached_from(memory, value)
   if reached.is_empty() { return }
-  memory.cells.retain(
-    cell => not (reached.any(area => area.covers(cell.address)) and is_lost(cell))
+  forget_cells(
+    edit memory,
+    cell => reached.any(area => area.covers(cell.address)) and is_lost(cell),
   )
 }
 
@@ -47,19 +82,29 @@ fn way_to_wrapped(program: Program, cell: Cell) -> [FieldId]? {
   none
 }
 
+fn is_assigned(program: Program, holding: [FieldId], field: FieldId) -> Bool {
+  program.written_fields.has(field) and not holding.has(field)
+}
+
 // Forgets all that such code could change. A field that nothing ever writes stays as it was built.
 // Reflection is taken to fill in an embedded interface, but not to replace what it holds.
 pub fn forget(program: Program, edit memory: Memory, value: [Part]) {
+  holding = holding_fields(memory)
   forget_where(edit memory, value, cell => {
     way = way_to_wrapped(program, cell) else return can_change(cell, field => {
-      program.written_fields.has(field) or program.exported_fields.has(field)
+      is_assigned(program, holding, field) or program.exported_fields.has(field)
     })
 
     way.any(field => {
-      program.written_fields.has(field)
+      is_assigned(program, holding, field)
         or (program.exported_fields.has(field) and not program.wrapping_fields.has(field))
     })
   })
+}
+
+pub fn let_go(program: Program, edit memory: Memory, value: [Part], reach: Reach) {
+  expose(edit memory, value, reach)
+  forget(program, edit memory, value)
 }
 
 // A value that was given to other code, and what was known at that moment.
@@ -132,12 +177,18 @@ fn Walk.call_each(
 // missing field if it can't be filled in meanwhile. Inside an interface that has no methods to
 // follow, such as `any`, only closures and other interfaces count. A method that's forwarded to an
 // empty interface is left out, since a stub's is empty on purpose.
-pub fn callbacks(program: Program, handover: Handover, written_later: [FieldId]) -> List<Callback> {
+pub fn callbacks(
+  program: Program,
+  handover: Handover,
+  written_later: [FieldId],
+  is_replaced: Bool,
+) -> List<Callback> {
   var memory = copy handover.memory
   home = Address { root: memory.allocate().root, fields: [payload] }
   memory.write(home, handover.value)
+  holding = if is_replaced { [] } else { holding_fields(memory) }
   forget_where(edit memory, [Part { value: :pointer(home) }], cell => {
-    can_change(cell, field => program.written_fields.has(field) or written_later.has(field))
+    can_change(cell, field => is_assigned(program, holding, field) or written_later.has(field))
   })
 
   var walk = Walk {}

@@ -799,3 +799,77 @@ test "a dependency's body only counts for its map, and only if it's a method of 
 
   expect found("{worker}\n{types}\nfunc run() \{ d := &D\{}; {body} }") == expected
 }
+
+const host = `
+  type Host struct { w *W; byValue W; next *Host }
+  func (h *Host) Run()   { h.w.Run() }
+  func (h *Host) Name()  {}
+  func (h *Host) Setup() { h.w = &W{on: true} }
+  func (h *Host) Set(w *W) { h.w = w }
+  func (h *Host) register() { dep.Register(h) }
+  func start(r Runner)   { dep.Register(r) }
+  var current *Host
+  `
+
+// Returns the steps to the fault for each site, as in "returned Host.Setup".
+fn steps_with_host(code: Str) -> List<Text> {
+  checked = Code.new(samples.translated("{worker}\n{host}\n{code}"))
+  find(checked).map(finding => {
+    :faulty(fault) = finding.verdict else panic("an unfinished search")
+    fault.hops.map(hop => "{hop.kind.name} {checked.program.functions[hop.function].name}")[0]
+  })
+}
+
+test "a value counts as handed over where it's stored, if its holder is out of sight" {
+  code = each(
+    "",
+    `func run() { current.Setup() }`,
+    `func run(all []*Host) { for _, h := range all { h.Setup() } }`,
+    `func run() { h := &Host{}; dep.Register(h); h.Setup() }`,
+    `func run() { h := &Host{}; h.register(); h.Setup() }`,
+    `func run() { h := &Host{}; start(h); h.Setup() }`,
+    `func run() { h := &Host{}; h.Setup(); current = h }`,
+    `func run() { h := &Host{}; go h.Setup() }`,
+    `func run() { h := &Host{}; h.register(); h.Setup(); dep.Check(); h.w = nil }`,
+    `func outer(h *Host) { h.Setup() }`,
+    `func outer(h *Host) { for ; h != nil; h = h.next { h.Setup() } }`,
+    `func outer(h *Host) { if h.next != nil { outer(h.next) }; h.Setup() }`,
+  )
+
+  expect steps_with_host(code) == ["handed_over W.Run"]
+}
+
+test "a holder that's handed over is reported for the methods that can be called" {
+  (body, expected) = each(
+    (`h.Setup(); dep.Register(h)`, "W.hook"),
+    (`h.Setup(); start(h)`, "W.hook"),
+    (`h.Setup(); _ = []*Host{h}`, "W.hook"),
+    (`h.Setup(); dep.Check(h); h.Run()`, "W.hook"),
+    (`h.Setup(); h.w = nil; h.Set(&W{on: true}); dep.Register(h)`, "W.hook"),
+    (`h.Setup(); dep.Every(h.Name)`, ""),
+    (`h.Setup(); dep.Register(h); h.Set(&W{hook: func() {}})`, ""),
+    (`dep.Register(h); h.Setup(); h.Set(&W{hook: func() {}})`, ""),
+  )
+
+  expect found("{worker}\n{host}\nfunc run() \{ h := &Host\{}; {body} }") == expected
+}
+
+test "a holder that stays in sight isn't handed over" {
+  body = each(`h.Setup()`, `h.Name(); h.Setup(); h.Name()`, `outer(h)`)
+  outer = `func outer(h *Host) { h.Setup(); if dep.Check() != nil { panic(0) } }`
+  expect found("{worker}\n{host}\n{outer}\nfunc run() \{ h := &Host\{}; outer(h); {body} }") == ""
+}
+
+test "a parameter that's been followed may still be nil, and fills nothing in if it is" {
+  body = each(
+    `if o == nil { (&C{}).Put() }`,
+    `o.child = nil; if o.child == nil { (&C{}).Put() }`,
+    `o.on = false; turnOn(); c := &C{}; if o.on { c.Put() }`,
+  )
+
+  others = `var global *Outer; func turnOn() { global.on = true }`
+  expect found("{others}\nfunc run(o *Outer) \{ {body} }") == "C.m"
+  expect found(
+    "{worker}\nfunc run(f func()) \{ w := &W\{}; if f == nil \{ w.hook = f; w.work() } }"
+  ) == "W.hook"
+}

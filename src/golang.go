@@ -58,7 +58,11 @@ func (n numbering[K]) of(key K) (number int, isNew bool) {
 
 // The whole program
 
-const payload = 0 // as in program.stet
+// These are as in program.stet.
+const (
+	payload = 0
+	standIn = 1
+)
 
 type translator struct {
 	*frontend.Code
@@ -82,7 +86,7 @@ func translate(code *frontend.Code) Program {
 		survey:      frontend.NewSurvey(code),
 		program:     Program{TypeErrors: mapped(code.TypeErrors, validText), HeldTypes: map[int]int{}},
 		files:       numbering[string]{},
-		fields:      numbering[*types.Var]{nil: payload},
+		fields:      numbering[*types.Var]{nil: payload, frontend.StandIn: standIn},
 		constants:   numbering[string]{"": 0},
 		structs:     numbering[int]{},
 		targets:     numbering[int]{},
@@ -511,7 +515,7 @@ func (b *builder) addressOf(place *Place) *Place {
 		return b.scalar(ScalarNonzero{})
 	}
 	// Any variable whose address is taken is on the heap already, so this is a literal.
-	if !slices.Contains(place.Steps, Step(StepDeref{})) {
+	if !isOnHeap(place) {
 		return b.allocate(place)
 	}
 	pointer := b.temporary()
@@ -536,9 +540,24 @@ func (b *builder) declare(variable *types.Var, value *Place) {
 // A parameter that changes is copied, so that what's known at the exit is true of the argument.
 func (b *builder) declareParameter(parameter *types.Var, index int) {
 	b.variables[parameter] = &Place{Variable: index}
+	b.receive(b.variables[parameter], parameter.Type())
 	if b.survey.IsChanged(parameter) {
 		b.declare(parameter, b.variables[parameter])
 	}
+}
+
+// receive marks a value that may come from a caller, if it can lead to a struct.
+func (b *builder) receive(place *Place, t types.Type) {
+	pointee, isPointer := frontend.Pointee(t)
+	if !isPointer && frontend.IsMapOrPlain(t) {
+		return
+	}
+	instruction := InstructionReceive{Place: *place}
+	if isPointer && b.IsCheckedStruct(pointee) {
+		owner, _ := b.structIndex(pointee)
+		instruction.Owner = &owner
+	}
+	b.emit(instruction)
 }
 
 func follow(place *Place, step Step) *Place {
@@ -560,6 +579,20 @@ func (t *translator) fieldsFrom(place *Place, typ types.Type, indexes []int) (*P
 	}
 	return place, typ
 }
+
+// selected does the same, and marks each pointer on the way that may come from a caller.
+func (b *builder) selected(place *Place, typ types.Type, indexes []int) (*Place, types.Type) {
+	for _, index := range indexes {
+		place, typ = b.fieldsFrom(place, typ, []int{index})
+		pointee, isPointer := frontend.Pointee(typ)
+		if isPointer && b.IsCheckedStruct(pointee) && place != nil && (place.Variable < b.parameterCount || isOnHeap(place)) {
+			b.receive(place, typ)
+		}
+	}
+	return place, typ
+}
+
+func isOnHeap(place *Place) bool { return slices.Contains(place.Steps, Step(StepDeref{})) }
 
 // need marks an operation that fails if the value is empty.
 func (b *builder) need(value *Place, hazard Hazard, at ast.Node, source ast.Expr) (operation *int) {
@@ -689,7 +722,7 @@ func (b *builder) selector(e *ast.SelectorExpr) *Place {
 	}
 	base := b.value(e.X)
 	if selection := b.Info.Selections[e]; selection != nil && selection.Kind() == types.FieldVal {
-		place, _ := b.fieldsFrom(base, b.TypeOf(e.X), selection.Index())
+		place, _ := b.selected(base, b.TypeOf(e.X), selection.Index())
 		return place
 	}
 	return nil
@@ -856,8 +889,10 @@ func (b *builder) closure(e *ast.FuncLit) *Place {
 		field := StepField{Value: b.fieldID(variable)}
 		outside, inside := b.variables[variable], follow(&Place{Variable: 0}, field)
 		if b.survey.IsShared(variable) {
+			inner.receive(inside, types.NewPointer(variable.Type()))
 			outside, inside = b.addressOf(outside), follow(inside, StepDeref{})
 		}
+		inner.receive(inside, variable.Type())
 		b.assign(follow(follow(result, StepField{Value: payload}), field), outside)
 		inner.variables[variable] = inside
 	}
@@ -902,9 +937,11 @@ func (t *translator) adapter(from types.Type, path []int, method *types.Func) Bo
 	}
 	b := t.newBuilder(t.reserveFunction(), method.Signature(), true)
 	_, b.isDependency = body.(BodyOfMap)
+	b.receive(&Place{Variable: 0}, from)
 	call := invocation{callee: calleeOf(body), resultCount: method.Signature().Results().Len()}
 	call.arguments = []*Place{b.receiverFor(&Place{Variable: 0}, from, path, method)}
 	for parameter := 1; parameter < b.parameterCount; parameter++ {
+		b.receive(&Place{Variable: parameter}, method.Signature().Params().At(parameter-1).Type())
 		call.arguments = append(call.arguments, &Place{Variable: parameter})
 	}
 	for i, result := range b.invoke(call) {
@@ -1161,7 +1198,7 @@ func (b *builder) prepare(e *ast.CallExpr) invocation {
 
 // receiverFor returns what the selected method is given, which may be an embedded field.
 func (b *builder) receiverFor(value *Place, t types.Type, path []int, method *types.Func) *Place {
-	value, t = b.fieldsFrom(value, t, path[:len(path)-1])
+	value, t = b.selected(value, t, path[:len(path)-1])
 	_, isPointer := frontend.Pointee(t)
 	switch wantsPointer := frontend.HasPointerReceiver(method); {
 	case wantsPointer && !isPointer:

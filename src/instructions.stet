@@ -3,8 +3,10 @@ import ./answers
 import ./assertions { Asserted }
 import ./calls
 import ./escapes { Handover }
+import ./holders { Fate }
 import ./memory { Address, Cell, Memory, Part, Value, single }
-import ./program { Assertion, Instruction, Place, Position, Program, Scalar }
+import ./program { Assertion, Function, Instruction, Place, Position, Program, Scalar }
+import ./stand_ins
 
 type Outcome = continued | ended | fault(operation: Size)
 
@@ -36,7 +38,7 @@ fn product(factors: [Value]) -> Value? {
 fn empty_struct(program: Program, owner: Size) -> List<Part> {
   built = program.structs[owner]
   var parts = built.fields.map(field => Part { fields: field.path, value: :zero })
-  if built.methods.any(method => method.has_code()) { parts.push(Part { value: :instance(owner) }) }
+  if built.has_code() { parts.push(Part { value: :instance(owner) }) }
   parts
 }
 
@@ -48,7 +50,7 @@ fn release(
   handed_at: Position?,
 ) {
   escapes.note_handover(edit handovers, handed_at, memory, value)
-  escapes.forget(program, edit memory, value)
+  escapes.let_go(program, edit memory, value, :by_unread_code)
 }
 
 spec fn is_just_zero(parts: [Part]) -> Bool { parts is [Part { fields: [], value: :zero }] }
@@ -81,7 +83,7 @@ fn assert(program: Program, edit memory: Memory, assertion: Assertion) {
   target = program.targets[assertion.target]
   known = assertions.asserted(program, memory, assertion.from, target)
   if known is none {
-    escapes.forget(program, edit memory, memory.read(assertion.from))
+    escapes.let_go(program, edit memory, memory.read(assertion.from), :by_unread_code)
   }
 
   outcome = known else Asserted { result: single(derived(value)), ok: derived(value) }
@@ -164,6 +166,7 @@ fn run(
     }
     :look_up(to, from) => memory.write(Address { root: to }, single(derived(memory.value_of(from))))
     :build(to, owner) => memory.write(Address { root: to }, empty_struct(program, owner))
+    :receive(place, owner) => stand_ins.receive(program, edit memory, place, owner)
     :release(place, handed_at) =>
       release(program, edit memory, edit handovers, memory.read(place), handed_at)
     :start(call) => calls.skip(program, edit memory, calls.resolved(program, memory, call).call)
@@ -183,24 +186,61 @@ pub data Effects {
   is_ended: Bool = false,
   // The missing field was copied through a variable whose target isn't known.
   is_copy_lost: Bool = false,
+  stores: List<Handover> = [],  // These count as handovers if the holder is out of sight.
+  fate: Fate = Fate {},
 }
 
 fn loses_copy(instruction: Instruction, memory: Memory) -> Bool {
   instruction is :assign(to, from, _)
     and to.steps.count(step => step is :deref) == 1
-    and memory.locate(to) is none
     and memory.read(from).any(part => part.value is :missing)
+    and (memory.locate(to).map(address => memory.is_stand_in(address)) else true)
 }
 
-pub fn run_all(program: Program, instructions: [Instruction], edit memory: Memory) -> Effects {
+// A nil parameter fills nothing in, though it may come with a stand-in.
+fn leaves_missing(instruction: Instruction, memory: Memory) -> Bool {
+  instruction is :assign(to, from, _)
+    and memory.value_of(from) == :zero
+    and memory.value_of(to) == :missing
+}
+
+fn Effects.note_store(
+  edit self,
+  edit memory: Memory,
+  function: Function,
+  to: Place,
+  at: Position?,
+) {
+  address = holders.note_store(edit memory, to, function.parameter_count) else return
+  if memory.is_out_of_sight(address) { @fate.is_unseen = true }
+  if memory.is_out_of_sight(address) or memory.is_stand_in(address) {
+    escapes.note_handover(edit @stores, at, memory, memory.parts_at(address))
+  }
+}
+
+pub fn run_all(
+  program: Program,
+  function: Function,
+  instructions: [Instruction],
+  edit memory: Memory,
+) -> Effects {
   var effects = Effects {}
   for instruction in instructions {
     if loses_copy(instruction, memory) { effects.is_copy_lost = true }
+    if leaves_missing(instruction, memory) { continue }
+    if instruction is :release(place, none) and holders.has_holder(memory, memory.read(place)) {
+      effects.fate.is_unseen = true
+    }
+
+    was_held = holders.is_held_out_of_sight(memory)
     match run(program, instruction, edit memory, edit effects.handovers) {
       :continued => {}
       :ended => return Effects { ..effects, is_ended: true }
       :fault(operation) => effects.faults.push(operation)
     }
+
+    if instruction is :assign(to, _, at) { effects.note_store(edit memory, function, to, at) }
+    if was_held and not holders.is_held_out_of_sight(memory) { effects.fate.is_replaced = true }
   }
 
   effects

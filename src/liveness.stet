@@ -31,7 +31,8 @@ fn step_back(edit live: Set<Variable>, instruction: Instruction) {
       live.swap_remove(assertion.ok)
       live.add(assertion.from.variable)
     }
-    :need(place, _) | :assume(place, _) | :release(place, _) => live.add(place.variable)
+    :need(place, _) | :assume(place, _) | :release(place, _) | :receive(place, _) =>
+      live.add(place.variable)
     :start(call) => note_arguments(edit live, call)
   }
 }

@@ -1,6 +1,6 @@
 // What's known about a Go function's variables, and what they point to, on a set of paths.
 import ./answers { Answer }
-import ./program { FieldId, Place, Step, Test, Variable }
+import ./program { FieldId, Place, Step, Test, Variable, stand_in }
 
 // A variable, or an object on the heap, and then fields within it. Objects count down from -1.
 pub data Address { root: Int, fields: List<FieldId> = [] }
@@ -12,6 +12,10 @@ pub fn Address.covers(self, other: Address) -> Bool {
 }
 
 pub fn Address.moved_to(self, root: Int) -> Address { Address { root, fields: @fields } }
+
+pub fn Address.then(self, fields: [FieldId]) -> Address {
+  Address { root: @root, fields: @fields + fields }
+}
 
 pub type Value =
   | missing  // the empty field that's being followed, or a copy of it
@@ -35,13 +39,64 @@ pub fn Value.is_filled(self) -> Bool {
 
 pub data Cell { address: Address, value: Value }
 
+// Says whether it's the one that leads from a pointer to its stand-in.
+pub fn Cell.is_link(self) -> Bool { @address.fields.last() == stand_in }
+
+// How code may get to an object, other than by the pointers that are known.
+pub type Reach = by_caller | by_lost_pointer | by_unread_code
+
+pub type Mark =
+  | stands_in(way: List<FieldId>)  // for what these pointer fields lead to, from a parameter
+  | reached(Reach)
+  | holds  // The value was stored here, in a receiver or a parameter.
+
+pub fn Mark.reach(self) -> Reach? {
+  match self {
+    :stands_in(_) => :by_caller
+    :reached(reach) => reach
+    :holds => none
+  }
+}
+
+// A cell is true on all the paths that have been merged, but a mark need only be true on one.
+pub data Marked { area: Address, mark: Mark }
+
 // A value on its way somewhere. A struct has a part for each field that's known.
 pub data Part { fields: List<FieldId> = [], value: Value }
 
 pub fn single(take value: Value?) -> List<Part> { [Part { value: value else return [] }] }
 
 // Nothing is known about an address that has no cell.
-pub data Memory { cells: List<Cell> = [], object_count: Size = 0 }
+pub data Memory { cells: List<Cell> = [], object_count: Size = 0, marks: List<Marked> = [] }
+
+pub fn Memory.mark(edit self, area: Address, take mark: Mark) {
+  @marks.push_unique(Marked { area, mark })
+}
+
+// The order of the marks doesn't matter.
+pub fn Memory.is_like(self, other: Memory) -> Bool {
+  (@object_count, @marks.size) == (other.object_count, other.marks.size)
+    and @cells == other.cells
+    and @marks.all(marked => other.marks.has(marked))
+}
+
+pub fn Memory.way_to(self, address: Address) -> List<FieldId>? {
+  for marked in @marks {
+    if marked.mark is :stands_in(way) and marked.area.root == address.root { return way }
+  }
+
+  none
+}
+
+pub fn Memory.is_stand_in(self, address: Address) -> Bool { @way_to(address) is not none }
+
+pub fn Memory.areas_reached(self, is_wanted: fn(Reach) -> Bool) -> List<Address> {
+  @marks.filter_map(marked => if is_wanted(try marked.mark.reach()) { marked.area } else { none })
+}
+
+pub fn Memory.is_out_of_sight(self, address: Address) -> Bool {
+  @marks.any(marked => marked.mark is :reached(:by_unread_code) and marked.area.covers(address))
+}
 
 pub fn Memory.has_missing(self) -> Bool { @cells.any(cell => cell.value is :missing) }
 
@@ -69,7 +124,11 @@ pub spec fn Memory.reached_by(self, variable: Variable, steps: [Step]) -> Spot? 
   before = try @reached_by(variable, steps[..steps.size - 1])
   match last {
     :field(field) => Spot { root: before.root, fields: before.fields + [field] }
-    :deref => if @held_at(before) is some(:pointer(target)) { target.spot() } else { none }
+    :deref => {
+      link = Spot { root: before.root, fields: before.fields + [stand_in] }
+      if @held_at(before) is some(:pointer(target)) { return target.spot() }
+      if @held_at(link) is some(:pointer(target)) { target.spot() } else { none }
+    }
   }
 }
 
@@ -97,7 +156,10 @@ pub fn Memory.locate(self, place: Place) -> Address? {
     proof stays_unknown(self, place.variable, place.steps, at + 1)
     match step {
       :field(field) => address.fields.push(field)
-      :deref => {
+      :deref => if @value_at(address) is some(:pointer(target)) {
+        address = target
+      } else {
+        address.fields.push(stand_in)
         :pointer(target) = try @value_at(address) else return none
         address = target
       }
@@ -172,7 +234,7 @@ fn passes(number: Size, test: Test) -> Bool {
 }
 
 // Returns what's known about a value that passes the test, or none if it can't pass.
-fn narrowed(value: Value, test: Test) -> Value? {
+pub fn narrowed(value: Value, test: Test) -> Value? {
   match value {
     :missing | :zero => if test is :empty | :differs(_) { value } else { none }
     :one_of(numbers) => {

@@ -9,6 +9,8 @@ pub type Step = deref | field(FieldId)
 
 pub fn Place.then(self, steps: [Step]) -> Place { Place { ..self, steps: @steps + steps } }
 
+pub fn Place.within(self, fields: [FieldId]) -> Place { @then(fields.map(id => Step.field(id))) }
+
 pub fn Place.is_behind_pointer(self) -> Bool { @steps.has(:deref) }
 
 // What a branch knows about a value. Equal constants that aren't empty have the same number,
@@ -17,6 +19,10 @@ pub type Test = empty | filled | equals(Size) | differs(Size)
 
 // A closure or an interface is a list of methods, and keeps what it's bound to in this field.
 pub const payload: FieldId = 0
+
+// A pointer that isn't known may have a stand-in for its target in this field, and may still be
+// nil.
+pub const stand_in: FieldId = 1
 
 // A closure has one method, whose name is empty. A bound method's first argument is the payload.
 pub data Method { name: Text, body: Body, is_bound: Bool }
@@ -64,6 +70,8 @@ pub type Instruction =
   | scale(to: Variable, factors: List<Place>)  // The result is empty if any of them is.
   | look_up(to: Variable, from: Place)  // It's empty if that is, but is never to blame for a fault.
   | build(to: Variable, owner: Size)  // A struct with every field empty.
+  // A caller may have given this, which points to the struct.
+  | receive(place: Place, owner: Size?)
   | release(place: Place, handed_at: Position?)  // Code that isn't followed can now reach it.
   | start(Call)  // The same for what a goroutine is given, while this path goes on without it.
   | need(place: Place, operation: Size)
@@ -128,6 +136,8 @@ pub data Field { name: Text, path: List<FieldId>, hazard: Hazard? }
 
 // `methods` are those that other code would call, and take a pointer to the struct.
 pub data Struct { name: Text, fields: List<Field>, methods: List<Method> }
+
+pub fn Struct.has_code(self) -> Bool { @methods.any(method => method.has_code()) }
 
 // A place that builds a struct. The new value is in `variable` at the start of `block`.
 pub data Site {

@@ -5,11 +5,13 @@ import ./calls
 import ./comparisons
 import ./escapes { Handover }
 import ./faults { Fault, Hop, HopKind, Verdict, hops_at, improves_on }
+import ./holders { Fate }
 import ./instructions
 import ./liveness
 import ./memory { Address, Cell, Memory, Part }
-import ./program { Block, Call, Field, FieldId, Hazard, Place, Program, Site, Variable }
+import ./program { Block, Call, Field, FieldId, Function, Hazard, Place, Program, Site, Variable }
 import ./shapes { Shaped }
+import ./stand_ins { Exit }
 import ./suspects { Suspects }
 
 // A program, with what every search of it shares. `usual` has what's known at the start of each
@@ -87,10 +89,16 @@ data Point { run: Size, way: Way? = none, block: Size }
 // What's known at the start of a block, on all the paths to that point that have one shape.
 data State { at: Point, memory: Memory, is_pending: Bool = false }
 
+// What's made of the value's being stored in a holder. Besides being followed, it may count as
+// handed over at that moment. Or else it may be replaced before any code out of sight gets to it.
+type Holders = followed | out_of_sight | replaced
+
 type Search {
   hazard: Hazard? = none,  // that of the missing field's type
   // These may still be filled in after the value is handed over.
   written_later: List<FieldId> = [],
+  holders: Holders = :followed,
+  fate: Fate = Fate {},
   shape_numbers: Map<List<Cell>, Size> = Map(),
   runs: List<Run> = [],
   blame: Blame = Blame(),
@@ -145,18 +153,23 @@ fn Search.admit(edit self, at: Point, shape: Size) -> Bool {
   known.has(shape) and @cell_count < if @is_cut_short { max_cells / 10 } else { max_cells }
 }
 
+fn Search.pinned_at(self, at: Point) -> Size {
+  at.way?.pinned else @runs[at.run].entry.object_count
+}
+
 fn Search.shaped_at(self, code: Code, at: Point, take memory: Memory) -> Shaped {
-  run = @runs[at.run]
-  shapes.shaped(
-    memory,
-    code.live[run.function][at.block],
-    at.way?.pinned else run.entry.object_count,
-  )
+  shapes.shaped(memory, code.live[@runs[at.run].function][at.block], @pinned_at(at))
 }
 
 // Paths are only merged if they agree on these cells.
 fn Search.shape_of(self, known: Shaped) -> List<Cell> {
   if @is_careful { known.full_shape() } else { known.shape }
+}
+
+fn Search.merged(edit self, known: Memory, arrival: Shaped, pinned: Size) -> Memory {
+  other = shapes.aligned(arrival.memory, known, @shape_of(arrival), pinned)
+  if shapes.differ_in_methods(known, other) { @has_merged_methods = true }
+  shapes.merged(known, other)
 }
 
 fn Search.note_on_way(edit self, at: Point, index: Size) {
@@ -195,12 +208,8 @@ fn Search.arrive(edit self, code: Code, at: Point, take memory: Memory) {
       @runs[at.run].exits.push(index)
     }
   } else {
-    if shapes.differ_in_methods(@states[index].memory, arrival.memory) {
-      @has_merged_methods = true
-    }
-
-    merged = shapes.merged(@states[index].memory, arrival.memory)
-    if merged.cells == @states[index].memory.cells { return }
+    merged = @merged(@states[index].memory, arrival, @pinned_at(at))
+    if merged == @states[index].memory { return }
     @states[index].memory = merged
   }
 
@@ -223,18 +232,18 @@ fn Search.run_for(
   caller: Point? = none,
 ) -> Size {
   mode: Mode = if caller is some(at) { @mode_for(at, function) } else { :plain }
-  edit alike = @runs_of.get_or_insert((function, mode, @shape_of(start)), [])
+  key = (function, mode, @shape_of(start))
+  alike = copy (@runs_of.get(key) else [])
   entry = if alike.size < exact_runs {
     start.memory
   } else {
     latest = @runs[alike[alike.size - 1]].entry
-    if shapes.differ_in_methods(start.memory, latest) { @has_merged_methods = true }
-    shapes.merged(start.memory, latest)
+    @merged(start.memory, Shaped { ..start, memory: latest }, pinned: 0)
   }
 
-  if alike.first_where(run => @runs[run].entry == entry) is some(run) { return run }
+  if alike.first_where(run => @runs[run].entry.is_like(entry)) is some(run) { return run }
   run = @runs.size
-  alike.push(run)
+  @runs_of.get_or_insert(key, []).push(run)
   @runs.push(Run { function, entry, is_called: true, mode, first_caller: caller?.run })
   @arrive(code, Point { run, block: 0 }, entry)
   run
@@ -281,7 +290,7 @@ fn Search.note_call(edit self, index: Size, run: Size, hops: [Hop]) {
 // Tries each method that the value's new holder may call.
 fn Search.hand_over(edit self, code: Code, index: Size, handover: Handover, kind: HopKind) {
   if @is_trusted(@states[index].at) { return }
-  for callback in escapes.callbacks(code.program, handover, @written_later) {
+  for callback in escapes.callbacks(code.program, handover, @written_later, @holders is :replaced) {
     run = @run_for(code, callback.function, callback.start)
     @note_call(index, run, [Hop { kind, position: handover.position, function: callback.function }])
   }
@@ -297,6 +306,7 @@ fn Search.return_outside(edit self, code: Code, index: Size) {
     return
   }
 
+  if holders.holding(memory).any(place => memory.is_stand_in(place)) { @fate.is_unseen = true }
   var handovers = List<Handover>()
   for result in function.parameter_count..results_end {
     escapes.note_handover(edit handovers, function.position, memory, memory.parts_at(Address {
@@ -314,7 +324,22 @@ fn Search.call_unread(edit self, code: Code, index: Size, call: Call, edit memor
   }
 
   for handover in handovers { @hand_over(code, index, handover, :handed_over) }
+  if holders.is_held_out_of_sight(memory) { @fate.is_within_reach = true }
   calls.skip(code.program, edit memory, call)
+}
+
+// Returns false if the caller can't get this exit.
+fn Search.take_back(
+  edit self,
+  edit memory: Memory,
+  origins: [Int],
+  callee: Function,
+  exit: Exit,
+  call: Call,
+) -> Bool {
+  outcome = calls.take_back(edit memory, origins, callee, exit, call)
+  if outcome is :to_unseen_holder { @fate.is_unseen = true }
+  outcome is not :impossible
 }
 
 // Returns what may be known after the call. If more turns up later, the state is visited again.
@@ -341,7 +366,6 @@ fn Search.call(
   var start = calls.entry(memory, call)
   is_usual = @shape_of(start).is_empty() and not comparisons.is_given_answer(start.memory)
   if is_usual {
-    calls.skip(code.program, edit memory, call)
     start = shapes.shaped(Memory {}, [], pinned: 0)
   } else {
     calls.lend(edit memory, call, start)
@@ -360,10 +384,11 @@ fn Search.call(
     }
   }
 
-  exits.map(exit => {
+  exits.filter_map(known => {
+    exit = stand_ins.exit_of(code.program, callee, known, start.origins.size)
     var after = copy memory
-    calls.take_back(edit after, start.origins, callee, exit, call.results)
-    after
+    if is_usual { calls.skip_to(code.program, edit after, call, exit) }
+    if @take_back(edit after, start.origins, callee, exit, call) { after } else { none }
   })
 }
 
@@ -461,7 +486,9 @@ fn Search.visit(edit self, code: Code, index: Size) {
 
   block = function.blocks[at.block]
   var memory = copy @states[index].memory
-  effects = instructions.run_all(code.program, block.instructions, edit memory)
+  var effects = instructions.run_all(code.program, function, block.instructions, edit memory)
+  @fate.add(effects.fate)
+  if @holders is :out_of_sight { effects.handovers.append(take effects.stores) }
   if effects.is_copy_lost { @has_lost_track = true }
   for handover in effects.handovers { @hand_over(code, index, handover, :handed_over) }
   for operation in effects.faults {
@@ -482,6 +509,10 @@ fn Search.visit(edit self, code: Code, index: Size) {
   var followed = take resolved.call
   if calls.split_off_unread(code.program, edit followed) is some(unread) {
     @call_unread(code, index, unread, edit memory)
+  }
+
+  if code.usual.is_empty() and followed.callee is not :unknown {
+    stand_ins.forget_values(code.program, edit memory)
   }
 
   for after in @call(code, index, followed, memory) { @go_on(code, at, block, after) }
@@ -509,14 +540,24 @@ fn Search.start_partway(edit self, function: Size) -> Size {
 
 // Goes on after a call that returned the new value, in a caller that was doing whatever it usually
 // does.
-fn Search.resume(edit self, code: Code, run: Size, block: Size, callee: Size, exit: Memory) {
+fn Search.resume(edit self, code: Code, run: Size, block: Size, callee: Size, known: Memory) {
   caller = @runs[run].function
-  calling = code.program.functions[caller].blocks[block]
-  (before, call) = callers.at_call(code.program, calling, code.usual[caller][block]) else return
-  var memory = before
-  if not calls.assume_arguments(edit memory, call, exit) { return }
-  calls.skip(code.program, edit memory, call)
-  calls.take_back(edit memory, [], code.program.functions[callee], exit, call.results)
+  (function, called) = (code.program.functions[caller], code.program.functions[callee])
+  (before, call) =
+    callers.at_call(code.program, function, block, code.usual[caller][block]) else return
+  var memory = copy before
+  if not calls.assume_arguments(edit memory, call, known) { return }
+  exit = stand_ins.exit_of(code.program, called, known, lent: 0)
+  calls.skip_to(code.program, edit memory, call, exit)
+  if not @take_back(edit memory, [], called, exit, call) { return }
+
+  // The path that follows a goroutine ends here, and the other one knows nothing of the value.
+  calling = function.blocks[block]
+  is_last = calling.next.all(next => function.blocks[next].next.is_empty())
+  if holders.holding(memory).any(place => is_last or before.is_out_of_sight(place)) {
+    @fate.is_unseen = true
+  }
+
   @go_on(code, Point { run, block }, calling, memory)
 }
 
@@ -569,11 +610,11 @@ fn Search.verdict(self, take fault: Fault?) -> Verdict {
 }
 
 // Runs a search of its own, and then a careful one if that lost track of the field.
-fn searched(hazard: Hazard?, follow: fn(edit Search) -> Fault?) -> Verdict {
+fn searched(hazard: Hazard?, holders: Holders, follow: fn(edit Search) -> Fault?) -> Verdict {
   claim result is not :harmless or not Search.verdict returned :unfinished
   claim result is not :harmless or Search.verdict returned :harmless
 
-  var quick = Search { hazard }, careful = Search { hazard, is_careful: true }
+  var quick = Search { hazard, holders }, careful = Search { hazard, holders, is_careful: true }
   fault = follow(edit quick)
   verdict = quick.verdict(fault)
   if quick.is_cut_short or not quick.has_lost_track { return verdict }
@@ -590,23 +631,42 @@ fn from_entry(code: Code, edit common: Search, function: Size, memory: Memory) -
   hazard = common.hazard
   fault = common.follow(code, function, memory)
   if common.verdict(fault) is :harmless and not common.has_lost_track { return :harmless }
-  if common.is_cut_short or common.has_lost_track { common = Search { hazard } }
-  searched(hazard, (edit alone) => alone.follow(code, function, memory))
+  if common.is_cut_short or common.has_lost_track {
+    common = Search { hazard, holders: :out_of_sight }
+  }
+
+  searched(hazard, :out_of_sight, (edit alone) => alone.follow(code, function, memory))
 }
 
 // Says what happens if each function is called with its memory. They share one search, which is far
 // quicker where they call each other.
 pub fn from_entries(code: Code, hazard: Hazard?, entries: [(Size, Memory)]) -> List<Verdict> {
-  var common = Search { hazard }
+  var common = Search { hazard, holders: :out_of_sight }
   entries.map(((function, memory)) => from_entry(code, edit common, function, memory))
 }
 
-// Says what comes of the site's leaving this field empty.
-pub fn from_site(code: Code, site: Site, field: Field) -> Verdict {
+fn search_site(code: Code, site: Site, field: Field, holders: Holders, edit fate: Fate) -> Verdict {
   var memory = code.usual[site.function][site.block] else return :harmless
   memory.write(Address { root: site.variable, fields: field.path }, [Part { value: :missing }])
-  searched(field.hazard, (edit search) => {
+  searched(field.hazard, holders, (edit search) => {
     search.written_later = site.written_later
-    search.follow_outward(code, site.function, site.block, memory)
+    fault = search.follow_outward(code, site.function, site.block, memory)
+    fate.add(search.fate)
+    fault
   })
+}
+
+// Says what comes of the site's leaving this field empty. What code out of sight may do with a
+// value in a holder depends on all that becomes of that holder, so it may take a second search.
+pub fn from_site(code: Code, site: Site, field: Field) -> Verdict {
+  var fate = Fate {}
+  verdict = search_site(code, site, field, :followed, edit fate)
+  is_replaced = fate.is_replaced and not fate.is_within_reach
+  holders: Holders = match verdict {
+    :faulty(fault) if is_replaced and not fault.is_direct() => :replaced
+    :harmless | :unfinished if fate.is_unseen and not is_replaced => :out_of_sight
+    else => return verdict
+  }
+
+  search_site(code, site, field, holders, edit fate)
 }

@@ -2,7 +2,7 @@
 // every way to reach it. Paths with the same shape are merged, and keep the facts that they share.
 // Paths with different shapes are kept apart, so the field is never lost in a merge.
 import ./answers
-import ./memory { Address, Cell, Memory, Value }
+import ./memory { Address, Cell, Marked, Memory, Value }
 import ./program { Variable }
 
 pub data Shaped {
@@ -11,9 +11,14 @@ pub data Shaped {
   origins: List<Int>,  // The root that each object had before it was renumbered.
 }
 
-// Returns the missing field, and every pointer, closure and interface, wherever it leads.
+// Returns the missing field, and every pointer, closure and interface, wherever it leads. A
+// stand-in that doesn't lead to the field is left out, since any function that needs one makes it.
 pub fn Shaped.full_shape(self) -> List<Cell> {
-  @memory.cells.filter(cell => cell.value is :missing | :pointer(_) | :methods(_) | :instance(_))
+  @memory.cells.filter(cell => {
+    is_idle = cell.is_link() or (cell.value is :instance(_) and @memory.is_stand_in(cell.address))
+    cell.value is :missing | :pointer(_) | :methods(_) | :instance(_)
+      and (not is_idle or @shape.has(cell))
+  })
 }
 
 fn is_way_to(cell: Cell, address: Address) -> Bool {
@@ -38,6 +43,19 @@ pub fn leads_to_missing(cells: [Cell]) -> List<Bool> {
   }
 
   leads
+}
+
+fn renumbered_cell(cell: Cell, origins: [Int]) -> Cell {
+  Cell {
+    address: renumbered(cell.address, origins),
+    value: if cell.value is :pointer(to) { :pointer(renumbered(to, origins)) } else { cell.value },
+  }
+}
+
+fn renumbered_marks(marks: [Marked], origins: [Int]) -> List<Marked> {
+  marks.filter_map(marked => {
+    Marked { ..marked, area: marked.area.moved_to(-1 - try origins.find(marked.area.root)) }
+  })
 }
 
 fn renumbered(address: Address, origins: [Int]) -> Address {
@@ -80,17 +98,46 @@ pub fn shaped(take memory: Memory, live: [Variable], pinned: Size) -> Shaped {
 
   var kept = List<Cell>(), shape = List<Cell>()
   for at in reached {
-    value = cells[at].value
-    cell = Cell {
-      address: renumbered(cells[at].address, origins),
-      value: if value is :pointer(target) { :pointer(renumbered(target, origins)) } else { value },
-    }
-
+    cell = renumbered_cell(cells[at], origins)
     if leads[at] { shape.push(cell) }
     kept.push(cell)
   }
 
-  Shaped { memory: Memory { cells: kept, object_count: origins.size }, shape, origins }
+  marks = renumbered_marks(memory.marks, origins)
+  Shaped { memory: Memory { cells: kept, object_count: origins.size, marks }, shape, origins }
+}
+
+// Numbers the objects like those that the same pointers lead to in `model`, which has the same
+// shape. Otherwise an object that only one of them has would shift the rest, and a merge would lose
+// those.
+pub fn aligned(take memory: Memory, model: Memory, shape: [Cell], pinned: Size) -> Memory {
+  unmatched = 0
+
+  var origins =
+    List.filled_by(model.object_count, at => if at < pinned { -1 - at } else { unmatched })
+  for cell in shape {
+    if cell.value is :pointer(target) { origins[-1 - target.root] = target.root }
+  }
+
+  for cell in model.cells {
+    :pointer(target) = cell.value else continue
+    root = if cell.address.root < 0 { origins[-1 - cell.address.root] } else { cell.address.root }
+    if origins[-1 - target.root] != unmatched or (cell.address.root < 0 and root == unmatched) {
+      continue
+    }
+
+    if memory.value_at(cell.address.moved_to(root)) is some(:pointer(own))
+        and not origins.has(own.root) {
+      origins[-1 - target.root] = own.root
+    }
+  }
+
+  for at in 0..memory.object_count { origins.push_unique(-1 - at) }
+  Memory {
+    cells: memory.cells.map(cell => renumbered_cell(cell, origins)),
+    object_count: origins.size,
+    marks: renumbered_marks(memory.marks, origins),
+  }
 }
 
 table constants_in(value: Value) -> List<Size>? {
@@ -127,7 +174,24 @@ pub fn merged(a: Memory, b: Memory) -> Memory {
     Cell { ..cell, value: try common_value(cell.value, try b.value_at(cell.address)) }
   })
 
-  Memory { cells, object_count: a.object_count }
+  Memory { cells, object_count: a.object_count, marks: merged_marks(a, b) }
+}
+
+// An object may still be reached by a pointer that only one of them has.
+fn merged_marks(a: Memory, b: Memory) -> List<Marked> {
+  var marks = copy a.marks
+  for marked in b.marks + lost_pointers(a, b) + lost_pointers(b, a) {
+    if marked.area.root >= -a.object_count { marks.push_unique(marked) }
+  }
+
+  marks
+}
+
+fn lost_pointers(own: Memory, other: Memory) -> List<Marked> {
+  own.cells.filter_map(cell => {
+    :pointer(area) = cell.value else return none
+    if other.cells.has(cell) { none } else { Marked { area, mark: :reached(:by_lost_pointer) } }
+  })
 }
 
 fn has_other_methods(own: Memory, other: Memory) -> Bool {

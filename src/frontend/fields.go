@@ -19,6 +19,15 @@ type FieldWrites struct {
 // part of that variable may change out of sight, while other values of its type stay as they are.
 var Whole = types.NewVar(token.NoPos, nil, "whole", nil)
 
+// StandIn is a made-up field of a pointer, which leads to what stands in for its target.
+var StandIn = types.NewVar(token.NoPos, nil, "standIn", nil)
+
+// IsCheckedStruct recognizes a struct whose fields are declared in the checked code.
+func (c *Code) IsCheckedStruct(t types.Type) bool {
+	fields, isStruct := t.Underlying().(*types.Struct)
+	return isStruct && fields.NumFields() > 0 && c.IsChecked[fields.Field(0).Pkg()]
+}
+
 func (s *Survey) FieldWrites() FieldWrites {
 	writes := FieldWrites{Anywhere: append(s.exposedFields, Whole), AtSite: map[token.Pos][]*types.Var{}}
 	for variable, site := range s.sites {
