@@ -2,8 +2,8 @@
 """Compares the built program with what Go does, where a new value is stored in a holder.
 
 The holder is passed down through some functions, the last of which stores the value. Each of them goes
-on to use it, check it or fill it in, and the site has to be reported just if that can crash.
-To search further by hand, pass a seed and a number of cases.
+on to use it, check it or fill it in, and the site has to be reported just if that can crash. In half of
+the cases, they also do that through other pointers to the holder. To search further by hand, pass a seed and a number of cases.
 """
 import random
 import sys
@@ -33,6 +33,31 @@ CALLS = [
     ("func @(given struct{ m *h# })", "@(struct{ m *h# }{m})"),
 ]
 
+# Ways to keep another pointer to the holder, and to run a statement $ on it, as m.
+ALIASES = [
+    ("kept# = m", "{ m := kept#; $ }"),
+    ("kept# = m", "if m := kept#; m != nil { $ }"),
+    ("m.keep()", "{ m := kept#; $ }"),
+    ("keepAny#(m)", "{ m := keptAny#.(*h#); $ }"),
+    ("all# = []*h#{m}", "for _, m := range all# { $ }"),
+    ("m.link()", "{ m := m.back.m; $ }"),
+    ("m.back = newBack#(m)", "{ m := m.back.m; $ }"),
+]
+KEEPERS = """var kept# *h#; var keptAny# any; var all# []*h#; type back# struct{ m *h# }
+func (m *h#) keep() { kept# = m }; func keepAny#(v any) { keptAny# = v }
+func (m *h#) link() { m.back = &back#{m} }; func newBack#(m *h#) *back# { return &back#{m} }"""
+
+# Declarations that put a statement $ somewhere else, and ways to run it there.
+DETOURS = [
+    ("func @(m *h#) { $ }", "@(m)"),
+    ("func @(m *h#, n int) { if n > 0 { @(m, n-1) } else { $ } }", "@(m, 2)"),
+    ("var @ = func(m *h#) { $ }", "@(m)"),
+    ("type @ struct{}; func (@) do@(m *h#) { $ }; var any@ interface{ do@(*h#) } = @{}", "any@.do@(m)"),
+    ("func @() { m := kept#; $ }", "@()"),
+    ("func @() { m := kept#; $ }", "trial.Call(@)"),
+    ("func @(done chan bool) { m := kept#; $; close(done) }", "{ done := make(chan bool); go @(done); <-done }"),
+]
+
 
 class Case:
     def __init__(self, rng):
@@ -40,7 +65,8 @@ class Case:
         self.fields, self.start, self.place, self.type = rng.choice(HOLDERS)
         self.full = f"t#{{f: {self.field.filled}⟦, Tag: &trial.Tag{{}}⟧}}"
         self.address = "" if self.type == "t#" else "&"
-        self.declarations = {}
+        self.declarations = {KEEPERS: None}
+        self.keep, self.alias = rng.choice(ALIASES) if rng.random() < 0.5 else ("", None)
 
     def declared(self, declaration, use):
         self.declarations[declaration] = None
@@ -64,7 +90,24 @@ class Case:
         statement, declaration = self.rng.choice(choices)
         return self.declared(declaration, statement)
 
+    def aliased_fill(self):
+        """Returns a statement that fills the field in, or replaces the value, through another pointer."""
+        rng, place = self.rng, self.place
+        choices = [f"{place}.Fill()", f"{place} = {self.address}{self.full}"]
+        if self.type != "i#":
+            choices += [self.field.fill(place), f"{{ p := &{place}.f; *p = {self.field.filled} }}"]
+        if self.type == "*t#":
+            choices.append(f"*{place} = {self.full}")
+        fill = rng.choice(choices)
+        detour, call = (each.replace("@", f"detour#_{len(self.declarations)}") for each in rng.choice(DETOURS))
+        is_global = "kept#" in detour
+        if rng.random() < 0.3 or is_global and "kept#" not in self.alias:
+            return self.alias.replace("$", fill)
+        return self.declared(detour.replace("$", fill if is_global else self.alias.replace("$", fill)), call)
+
     def step(self):
+        if self.alias and self.rng.random() < 0.3:
+            return self.aliased_fill()
         rng, place = self.rng, self.place
         choices = 3 * [f"{place}.Use()"] + [
             f"{place}.Fill()",
@@ -73,8 +116,10 @@ class Case:
             f"{{ other := &{self.full}; other.Fill() }}",
             "spare#()",
             "m.lock.Lock(); m.lock.Unlock()",
-            "if trial.Flip() { return }",
         ]
+
+        # A fill through another pointer counts even if a path gets round it, so Go can't judge that.
+        choices += [] if self.alias else ["if trial.Flip() { return }"]
         if self.type != "i#":
             choices += [self.field.use(place), self.field.read(place), self.field.fill(place)]
         statement = rng.choice(choices)
@@ -96,14 +141,14 @@ class Case:
         body = self.body(middle)
         return "\n".join([
             f"type t# struct{{ f {self.field.type}⟦; Tag *trial.Tag⟧ }}",
-            f"type h# struct{{ {self.fields}; on bool; lock sync.Mutex }}",
+            f"type h# struct{{ {self.fields}; on bool; back *back#; lock sync.Mutex }}",
             "type w# struct{ c *t# }; type i# interface{ Use(); Fill(); Checked() }",
             f"func (a *t#) Use() {{ {self.field.use('a')} }}",
             f"func (a *t#) Fill() {{ {self.field.fill('a')} }}",
             f"func (a *t#) Checked() {{ if {self.field.test('a', '!=')} {{ a.Use() }} }}",
             f"func spare#() {{ other := &{self.full}; other.Fill() }}",
             *self.declarations,
-            f"func run#() {{\nm := &h#{{{self.start.replace('$', self.full)}}}\n{body}\n}}",
+            f"func run#() {{\nm := &h#{{{self.start.replace('$', self.full)}}}\n{self.keep}\n{body}\n}}",
             "⟦func init() { trial.Try(run#) }⟧\n",
         ]).replace("#", str(number))
 
