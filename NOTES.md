@@ -1,12 +1,7 @@
 # Notes
 
 ## Open questions
-- Should `m.ctrl = &Ctrl{}` be followed on, where `m` is a receiver or a parameter? Today the value is
-  then out of sight, so its crash is missed if `Ctrl` has a setter for the field, or no method needs
-  it. Following it would catch those, but give a false report where another pointer to `m` fills it in.
-- Should a struct that has gone out of sight stay so? Today only what it held then is forgotten. So
-  `global = h; h.c = &C{}; fillThroughGlobal(); h.c.Put()` is reported, against rule 4. Treating all
-  that's stored there later as out of sight would end that, and miss real crashes on such values.
+None.
 
 ## Rules that must always hold
 1. A field that my method checks or fills in before it uses it is never called required.
@@ -25,6 +20,10 @@
 9. Wrapping my value in a struct that only embeds it as an interface never hides a crash in the calls
    that I make on it.
 10. A struct whose empty embedded interface is never called isn't reported.
+11. Storing a new value in my receiver or parameter never hides a crash in the calls that follow,
+    unless something on the way may fill the field in.
+12. If my own calls fill a field in before its use, through whichever pointer, I'm not told that it's
+    missing.
 
 ## Other rules
 - Calling a method of a nil interface field is a fault. Following a nil pointer isn't, and neither
@@ -63,6 +62,10 @@
   A constructor's assignment to the value that it has just built counts only for that site, and so
   does assigning a whole struct to the variable that the site declared. If a closure assigns a whole
   struct to a variable from outside it, that counts for whatever is in that variable.
+- Storing a value in a receiver or a parameter doesn't make the holder's field count as replaced later.
+  A holder that a goroutine sets up, or that's then put in a global that's assigned to, is out of sight.
+- Back in a caller that built the holder and kept it to itself, a write through another pointer fills
+  nothing in. Nor does writing `nil` or `0` to the field, through any pointer.
 - Code out of sight may fill in an exported embedded interface. It isn't taken to replace what one
   holds, unless the checked code assigns to that field somewhere.
 - A function that the checked code never calls, or only through an interface, is taken to have a caller

@@ -6,7 +6,8 @@ places that build the struct without them.
 A field is required where it's a map that's written to, a function or interface that's called, or a
 number that's divided by, and nothing has checked it or filled it in first. Each new value is
 followed through assignments, conversions, interfaces, type assertions, wrappers that embed an
-interface, helpers and its constructor's callers to the first such use.
+interface, helpers, the receiver or parameter that it's stored in, and its constructor's callers to the
+first such use.
 
 ## Running it
 Building needs Stet, Go 1.23 or later and a C compiler. Keep the files in out/ together.
@@ -37,8 +38,26 @@ left out.
   from it doesn't count here: one that's written in your code has to need it. If code out of sight
   calls the promoted one, that crash isn't reported.
 - A value is out of sight too if it's stored through a pointer, or passed to a function value, whose
-  target isn't known. That may be a parameter, one of several that was chosen before the value was
-  built, or a function that a helper has only passed back.
+  target isn't known. That may be one from a global or an interface, one of several that was chosen
+  before the value was built, a function that's a parameter, or one that a helper has only passed back.
+- A value that's stored in a receiver or a parameter is followed, as in `m.ctrl = &Ctrl{}` or
+  `*c = Ctrl{}`, and so is one in a struct that those point to, unless the way there has the same field
+  twice. The first limit applies when that holder goes out of sight. If it had before, or has no caller
+  in sight, the store itself counts as handing the value over. Neither is reported if your code
+  replaces the value before it makes any call out of sight.
+- Other code may reach a holder that has gone out of sight, that came in as a receiver or a parameter,
+  or that has a pointer to it which isn't followed. If your code on the way to the use may fill in the
+  field, or replace the value, through a pointer whose target isn't known, the field counts as filled
+  in. That's so even if it's really another struct that's written, or a branch gets round the write, so
+  it can hide a crash. Taking the field's address counts as a write. A setter that only exists, or runs
+  after the use, hides nothing.
+  - A helper that isn't given the value is judged by all its paths. It knows the structs that it builds
+    and those that it's passed, but not what their fields point to.
+  - A call through an interface that isn't known may run any of your methods with that name, and a call
+    of a function value that isn't known may run any that takes as many arguments.
+  - A dependency's call is taken to run just the closures and interfaces that it's known to be given. So
+    a fill by an earlier callback, or by a goroutine that started before the store, can give a false
+    report.
 - A value is followed out to a call through an interface or a function value only if the calling
   function alone shows where that goes. Other such calls count as out of sight, and are missed if the
   constructor is also called by name.
@@ -55,7 +74,7 @@ left out.
 - A path ends at a `panic`, without its deferred calls, even if one would recover. A slice that isn't
   nil is taken to have an item.
 - What's learned of a struct, or stored in it, after it has gone out of sight is trusted from then on,
-  though other code may change it. That can hide a crash, or give a false report.
+  except for the writes above, though other code may change it. That can hide a crash, or give a false report.
 - It can report a path that never runs, where a use is guarded by something that only implies that
   the field is set, such as the option that it was built from, or is tested by reflection. A goroutine
   is taken to run at once, even if it waits for the field to be filled in.
@@ -108,13 +127,15 @@ So are these single steps of the search:
 
 Everything else is only tested: the Go code that turns source into those steps (and so the rule that
 reading a map or appending is harmless), what an assertion gives back, where a wrapper forwards a call
-and whether it fails there, which code a comparison decides about, what code out of sight may do, and
-following a value out to its constructor's callers.
+and whether it fails there, which code a comparison decides about, what code out of sight may do, what a
+write through another pointer may fill in, and following a value into a holder and out to its callers.
 - Three scripts run random programs under Go itself, and expect a report for exactly those that crash.
   test/real_go.py has 2,500 with one empty field. test/real_go_packages.py has 500 in three packages,
   with several empty fields and a struct held by value, and judges `--requirements` too.
   test/real_go_out_of_sight.py has 1,000 that send a value or a closure out of sight, and excuses a
   crash only by the first limit above.
+- test/real_go_holders.py does the same for 1,500 that store a value in a receiver or a parameter. Half
+  of them also fill it in through other pointers.
 - test/real_go_language.py has Go judge sites and requirements on some 2,500 ways to write a use or a
   check: names, arithmetic, type parameters, conversions, iterators, assignments to several places and
   the methods of a dependency's maps.
@@ -130,6 +151,8 @@ them into the small language of src/program.stet. src/search.stet follows one mi
 that, and src/requirements.stet and src/findings.stet say where it starts. src/comparisons.stet and
 src/answers.stet have the rules for a trusted comparison, and src/assertions.stet those for types.
 src/calls.stet finds where a call goes, src/callers.stet where it comes from, and src/escapes.stet
-what code out of sight may do.
+what code out of sight may do. src/stand_ins.stet and src/holders.stet follow a value into a receiver or
+a parameter. src/writes.stet has the rule for other pointers, and src/summaries.stet finds what each
+function may write.
 src/blame.stet passes a fault up to its callers. src/suspects.stet and src/guards.stet rule out the
 fields that needn't be searched.

@@ -3,6 +3,7 @@ import ./calls
 import ./instructions
 import ./memory { Memory }
 import ./program { Call, Function, Program }
+import ./writes { Writes }
 
 pub data Callers {
   blocks: List<(Size, Size)> = [],  // The function and block of each call.
@@ -17,7 +18,7 @@ pub fn at_call(program: Program, function: Function, at: Size, start: Memory?) -
   var memory = copy try start
 
   // There's no fault or handover here, since no field is missing yet.
-  if instructions.run_all(program, function, block.instructions, edit memory).is_ended {
+  if instructions.run_all(program, Writes {}, function, block.instructions, edit memory).is_ended {
     return none
   }
 

@@ -70,6 +70,11 @@ pub fn arguments_of(caller: Memory, call: Call) -> List<List<Part>> {
   call.arguments.map(place => caller.read(place else return []))
 }
 
+// Returns where a pointer among the function's parameters leads.
+pub fn target_of(caller: Memory, call: Call, pointer: Place) -> Address? {
+  caller.locate((try stand_ins.in_caller(call, pointer)).then([:deref]))
+}
+
 // Returns what the function knows when it starts, which is all that its arguments reach.
 pub fn entry(caller: Memory, call: Call) -> Shaped {
   var callee = Memory { ..caller, cells: caller.cells.filter(cell => cell.address.root < 0) }

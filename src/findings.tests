@@ -865,6 +865,7 @@ test "a parameter that's been followed may still be nil, and fills nothing in if
     `if o == nil { (&C{}).Put() }`,
     `o.child = nil; if o.child == nil { (&C{}).Put() }`,
     `o.on = false; turnOn(); c := &C{}; if o.on { c.Put() }`,
+    `c := &C{}; o.on = false; turnOn(); if o.on { c.Put() }`,
   )
 
   others = `var global *Outer; func turnOn() { global.on = true }`
@@ -872,4 +873,84 @@ test "a parameter that's been followed may still be nil, and fills nothing in if
   expect found(
     "{worker}\nfunc run(f func()) \{ w := &W\{}; if f == nil \{ w.hook = f; w.work() } }"
   ) == "W.hook"
+}
+
+const other_pointers = `
+  var global *Outer
+  var all []*Outer
+  var hook func(int)
+  var initer interface{ Init() } = &C{m: map[int]int{}}
+  var getter interface{ Get() int } = &C{m: map[int]int{}}
+  func init()             { hook = func(int) { initGlobal() } }
+  func initGlobal()       { global.child.Init() }
+  func initAll()          { for _, o := range all { o.child.Init() } }
+  func (o *Outer) both()  { for range all { initGlobal() }; o.child.Get() }
+  func (c *C) replaced()  { global.child = &C{m: map[int]int{}} }
+  func fresh() *C         { c := &C{m: map[int]int{}}; c.Init(); return c }
+  func clearGlobal()      { global.child.m = nil }
+  `
+
+// The body comes between storing a value in o and using it.
+fn found_in_holder(body: Str) -> Text {
+  start = each(`o := p`, `o := &Outer{C: *fresh()}; global = o`)
+  run = "func run(p, q *Outer, x bool) \{ {start}; o.child = &C\{}; {body}; o.Run() }"
+  found("{other_pointers}\n{run}")
+}
+
+test "a field counts as filled in if my code may do that through a pointer that isn't known" {
+  body = each(
+    `q.child.Init()`,
+    `q.child = fresh()`,
+    `*q = Outer{C: *fresh(), child: fresh()}`,
+    `global.child.m = map[int]int{}`,
+    `dep.Check(&global.child.m)`,
+    `if global != nil { initGlobal() }`,
+    `for _, each := range all { each.child.Init() }`,
+    `initAll()`,
+    `for range all { o.both() }`,
+    `o.child.replaced()`,
+    `hook(1)`,
+    `initer.Init()`,
+    `dep.Every(initGlobal)`,
+    `go initGlobal()`,
+  )
+
+  expect found_in_holder(body) == ""
+}
+
+test "a write that's to something else, or isn't on the way, hides nothing" {
+  body = each(
+    `fresh()`,
+    `other := fresh(); other.Init(); func() { other.Init() }()`,
+    `q.child.Resize(); global.on = true`,
+    `clearGlobal()`,
+    `q.child = o.child`,
+    `defer initGlobal()`,
+    `if x { initGlobal(); return }`,
+    `for range all { o.Run(); initGlobal() }`,
+    `hook = func(int) { initGlobal() }`,
+    `getter.Get(); dep.Every(func() {}); dep.Print(q)`,
+  )
+
+  expect found_in_holder(body) == "C.m"
+}
+
+test "a holder that no other code can reach isn't filled in through another pointer" {
+  store = each(`o.child = &C{}`, `o.idle(); o.child = &C{}`, `o.setUp()`)
+  methods = `func (o *Outer) idle() { o.on = true }; func (o *Outer) setUp() { o.child = &C{} }`
+  run = "func run() \{ o := &Outer\{C: *fresh()}; {store}; initGlobal(); o.Run() }"
+  expect found("{other_pointers}\n{methods}\n{run}") == "C.m"
+}
+
+test "a value that's replaced through another pointer isn't handed over" {
+  code = `func run(h *Host) { current = h; h.Setup(); current.Set(&W{hook: func() {}}); h.Run() }`
+  expect found("{worker}\n{host}\n{code}") == ""
+}
+
+// This is what test/real_go_holders.py found with the seeds 2 and 9.
+test "storing a value through one parameter may replace what another was known to hold" {
+  store = each(`p.child = &C{}`, `p.setUp()`)
+  body = "q.child = &C\{m: map[int]int\{}}; {store}; q.child.Init(); p.Run()"
+  set_up = `func (o *Outer) setUp() { o.child = &C{} }`
+  expect found("{set_up}\nfunc run(p, q *Outer) \{ {body} }") == ""
 }

@@ -732,6 +732,10 @@ func (b *builder) unary(e *ast.UnaryExpr) *Place {
 	operand := b.value(e.X)
 	switch e.Op {
 	case token.AND:
+		// A dependency may write through the pointer.
+		if _, isField := ast.Unparen(e.X).(*ast.SelectorExpr); isField && !frontend.Is[*types.Struct](b.TypeOf(e.X)) {
+			b.overwrite(e.X, operand, nil)
+		}
 		return b.addressOf(operand)
 	case token.ADD, token.SUB:
 		return b.scale(operand)
@@ -1807,9 +1811,21 @@ func (b *builder) store(target ast.Expr, destination, value *Place) {
 		b.declare(b.Local(name), value)
 	} else if global := b.Variable(target); destination == nil && global != nil && b.survey.IsReplaced(global) {
 		// There's no telling which of its values a global has when it's used.
+		b.overwrite(target, nil, value)
 		b.release(nil, value)
 	} else {
+		b.overwrite(target, destination, value)
 		b.assignAt(b.at(target), destination, value)
+	}
+}
+
+// overwrite marks a write that another pointer may see.
+func (b *builder) overwrite(target ast.Expr, destination, value *Place) {
+	if destination != nil && !isOnHeap(destination) {
+		return
+	}
+	if fields := b.survey.WrittenBy(target); len(fields) > 0 {
+		b.emit(InstructionOverwrite{Place: destination, Fields: mapped(fields, b.fieldID), Value: value})
 	}
 }
 

@@ -26,6 +26,7 @@ spec fn may_empty(instruction: Instruction, place: Place) -> Bool {
       place.variable == to
     :assert(assertion) => place.variable == assertion.to or place.variable == assertion.ok
     :set(_, _) | :assume(_, _) | :release(_, _) | :start(_) | :need(_, _) | :receive(_, _) => false
+    :overwrite(_, _, _) => false
   }
 }
 
@@ -65,6 +66,7 @@ pub fn Guarded.apply(edit self, instruction: Instruction) {
     }
     :assume(place, :filled | :equals(_)) => @places.push_unique(place)
     :assume(_, _) | :release(_, _) | :start(_) | :need(_, _) | :receive(_, _) => {}
+    :overwrite(_, _, _) => {}
   }
 }
 

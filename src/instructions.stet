@@ -5,8 +5,10 @@ import ./calls
 import ./escapes { Handover }
 import ./holders { Fate }
 import ./memory { Address, Cell, Memory, Part, Value, single }
-import ./program { Assertion, Function, Instruction, Place, Position, Program, Scalar }
+import ./program { Assertion, FieldId, Function, Instruction, Place, Position, Program, Scalar }
+import ./shapes
 import ./stand_ins
+import ./writes { Overwrite, Write, Writes }
 
 type Outcome = continued | ended | fault(operation: Size)
 
@@ -166,6 +168,7 @@ fn run(
     }
     :look_up(to, from) => memory.write(Address { root: to }, single(derived(memory.value_of(from))))
     :build(to, owner) => memory.write(Address { root: to }, empty_struct(program, owner))
+    :overwrite(_, _, _) => {}  // That's up to overwrites_by.
     :receive(place, owner) => stand_ins.receive(program, edit memory, place, owner)
     :release(place, handed_at) =>
       release(program, edit memory, edit handovers, memory.read(place), handed_at)
@@ -188,6 +191,9 @@ pub data Effects {
   is_copy_lost: Bool = false,
   stores: List<Handover> = [],  // These count as handovers if the holder is out of sight.
   fate: Fate = Fate {},
+  overwrites: List<Overwrite> = [],
+  // Writing these may have filled the field in, or replaced the value.
+  doubted: List<FieldId> = [],
 }
 
 fn loses_copy(instruction: Instruction, memory: Memory) -> Bool {
@@ -218,8 +224,32 @@ fn Effects.note_store(
   }
 }
 
+fn overwrites_by(
+  program: Program,
+  summaries: Writes,
+  instruction: Instruction,
+  memory: Memory,
+) -> List<Overwrite> {
+  if instruction is :start(call) {
+    return summaries.of_unseen(program, memory, calls.resolved(program, memory, call).call)
+  }
+
+  :overwrite(place, fields, value) = instruction else return []
+  target = if place is some(known) { memory.locate(known) } else { none }
+  is_empty = value is some(source) and (memory.value_of(source)?.is_empty() else false)
+  fields.map(field => Overwrite { target, write: Write { field, is_empty } })
+}
+
+// Putting the value that's being followed in one more place isn't taken to replace it in another.
+fn spared_by(instruction: Instruction, memory: Memory) -> List<Address> {
+  :overwrite(_, _, some(value)) = instruction else return []
+  if not escapes.reaches_missing(memory, memory.locate(value) else return []) { return [] }
+  shapes.ways_to_missing(memory).map(cell => cell.address)
+}
+
 pub fn run_all(
   program: Program,
+  summaries: Writes,
   function: Function,
   instructions: [Instruction],
   edit memory: Memory,
@@ -233,6 +263,7 @@ pub fn run_all(
     }
 
     was_held = holders.is_held_out_of_sight(memory)
+    overwrites = overwrites_by(program, summaries, instruction, memory)
     match run(program, instruction, edit memory, edit effects.handovers) {
       :continued => {}
       :ended => return Effects { ..effects, is_ended: true }
@@ -240,6 +271,12 @@ pub fn run_all(
     }
 
     if instruction is :assign(to, _, at) { effects.note_store(edit memory, function, to, at) }
+    if not overwrites.is_empty() {
+      spared = spared_by(instruction, memory)
+      effects.doubted.append(writes.doubt(program, edit memory, overwrites, spared))
+      effects.overwrites.append(overwrites)
+    }
+
     if was_held and not holders.is_held_out_of_sight(memory) { effects.fate.is_replaced = true }
   }
 

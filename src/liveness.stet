@@ -33,6 +33,7 @@ fn step_back(edit live: Set<Variable>, instruction: Instruction) {
     }
     :need(place, _) | :assume(place, _) | :release(place, _) | :receive(place, _) =>
       live.add(place.variable)
+    :overwrite(place, _, value) => live.extend([place, value].filter_map(each => each?.variable))
     :start(call) => note_arguments(edit live, call)
   }
 }

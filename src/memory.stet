@@ -94,6 +94,10 @@ pub fn Memory.areas_reached(self, is_wanted: fn(Reach) -> Bool) -> List<Address>
   @marks.filter_map(marked => if is_wanted(try marked.mark.reach()) { marked.area } else { none })
 }
 
+pub fn Memory.is_exposed(self, address: Address) -> Bool {
+  @marks.any(marked => marked.mark is not :holds and marked.area.covers(address))
+}
+
 pub fn Memory.is_out_of_sight(self, address: Address) -> Bool {
   @marks.any(marked => marked.mark is :reached(:by_unread_code) and marked.area.covers(address))
 }

@@ -71,6 +71,9 @@ pub type Instruction =
   | look_up(to: Variable, from: Place)  // It's empty if that is, but is never to blame for a fault.
   | build(to: Variable, owner: Size)  // A struct with every field empty.
   // A caller may have given this, which points to the struct.
+  // An assignment to these fields follows. It's here even if nothing is known of its place or
+  // value.
+  | overwrite(place: Place?, fields: List<FieldId>, value: Place?)
   | receive(place: Place, owner: Size?)
   | release(place: Place, handed_at: Position?)  // Code that isn't followed can now reach it.
   | start(Call)  // The same for what a goroutine is given, while this path goes on without it.

@@ -12,7 +12,9 @@ import ./memory { Address, Cell, Memory, Part }
 import ./program { Block, Call, Field, FieldId, Function, Hazard, Place, Program, Site, Variable }
 import ./shapes { Shaped }
 import ./stand_ins { Exit }
+import ./summaries
 import ./suspects { Suspects }
+import ./writes { Overwrite, Write, Writes }
 
 // A program, with what every search of it shares. `usual` has what's known at the start of each
 // block when nothing is known about the function's arguments, or none if nothing gets there.
@@ -22,6 +24,7 @@ pub type Code {
   live: List<List<List<Variable>>>,
   usual: List<List<Memory?>> = [],
   callers: List<Callers> = [],  // of each function
+  writes: Writes = Writes {},
 }
 
 pub fn Code.new(take program: Program) -> Code {
@@ -38,6 +41,7 @@ pub fn Code.new(take program: Program) -> Code {
   }
 
   code.callers = callers.of_each(code.program, code.usual)
+  code.writes = summaries.of_each(code.program, code.usual)
   code
 }
 
@@ -110,6 +114,9 @@ type Search {
   way_counts: Map<(Size, Size), Int> = Map(),  // how many those are, by run and block
   furthest: Map<Way, Size> = Map(),  // the last block that a way, or one inside it, has got to
   trusted_faults: Set<(Point, Size)> = Set(),  // by point and operation
+  // By run and block, the fields that may have been written on some way there, to fill in the
+  // value.
+  doubted: Map<(Size, Size), Set<FieldId>> = Map(),
   shapes_at: Map<(Size, Size, Bool), List<Size>> = Map(),  // by function, block and trust
   is_cut_short: Bool = false,
   // A quick search may forget a pointer or a closure that doesn't lead to the missing field. If the
@@ -299,7 +306,9 @@ fn Search.hand_over(edit self, code: Code, index: Size, handover: Handover, kind
 // A function that nothing here calls is taken to be called from outside, by code that checks
 // errors.
 fn Search.return_outside(edit self, code: Code, index: Size) {
-  function = code.program.functions[@runs[@states[index].at.run].function]
+  returning = @runs[@states[index].at.run].function
+  (function, known) = (code.program.functions[returning], code.callers[returning])
+  if not known.may_be_outside and known.blocks.any(((caller, _)) => caller != returning) { return }
   var memory = copy @states[index].memory
   results_end = function.parameter_count + function.result_count
   if function.returns_error and not memory.assume(Place { variable: results_end - 1 }, :empty) {
@@ -307,6 +316,7 @@ fn Search.return_outside(edit self, code: Code, index: Size) {
   }
 
   if holders.holding(memory).any(place => memory.is_stand_in(place)) { @fate.is_unseen = true }
+  if not known.may_be_outside { return }
   var handovers = List<Handover>()
   for result in function.parameter_count..results_end {
     escapes.note_handover(edit handovers, function.position, memory, memory.parts_at(Address {
@@ -317,6 +327,37 @@ fn Search.return_outside(edit self, code: Code, index: Size) {
   for handover in handovers { @hand_over(code, index, handover, :returned_outside) }
 }
 
+// A write that may fill the field in counts for all that comes after it, even on a path that gets
+// round it. Otherwise `for _, m := range all { m.ctrl.Reset() }` wouldn't count, since `all` may be
+// empty.
+fn Search.note_doubted(edit self, code: Code, at: Point, fields: [FieldId]) {
+  blocks = code.program.functions[@runs[at.run].function].blocks
+  for field in fields {
+    var unexplored: List<Size> = [at.block]
+    while unexplored.pop() is some(from) {
+      for next in blocks[from].next + [blocks[from].after_loop else from] {
+        if next > from and @doubted.get_or_insert((at.run, next), Set()).add(field) {
+          unexplored.push(next)
+        }
+      }
+    }
+  }
+}
+
+fn Search.doubt(
+  edit self,
+  code: Code,
+  at: Point,
+  edit memory: Memory,
+  overwrites: [Overwrite],
+  spared: [Address] = [],
+) {
+  if overwrites.is_empty() { return }
+  was_held = holders.is_held_out_of_sight(memory)
+  @note_doubted(code, at, writes.doubt(code.program, edit memory, overwrites, spared))
+  if was_held and not holders.is_held_out_of_sight(memory) { @fate.is_replaced = true }
+}
+
 fn Search.call_unread(edit self, code: Code, index: Size, call: Call, edit memory: Memory) {
   var handovers = List<Handover>()
   for argument in calls.arguments_of(memory, call) {
@@ -325,7 +366,10 @@ fn Search.call_unread(edit self, code: Code, index: Size, call: Call, edit memor
 
   for handover in handovers { @hand_over(code, index, handover, :handed_over) }
   if holders.is_held_out_of_sight(memory) { @fate.is_within_reach = true }
+  escapes.expose(edit memory, calls.arguments_of(memory, call).flatten(), :by_unread_code)
+  overwrites = code.writes.of_unseen(code.program, memory, call)
   calls.skip(code.program, edit memory, call)
+  @doubt(code, @states[index].at, edit memory, overwrites)
 }
 
 // Returns false if the caller can't get this exit.
@@ -365,6 +409,16 @@ fn Search.call(
   // act on a comparison's answer.
   var start = calls.entry(memory, call)
   is_usual = @shape_of(start).is_empty() and not comparisons.is_given_answer(start.memory)
+
+  // What the function does to its arguments is seen if it's followed, but not what else it reaches.
+  at = @states[index].at
+  spared = if is_usual {
+    []
+  } else {
+    escapes.reached_from(memory, calls.arguments_of(memory, call).flatten())
+  }
+
+  @doubt(code, at, edit memory, code.writes.of_call(memory, call, function), spared)
   if is_usual {
     start = shapes.shaped(Memory {}, [], pinned: 0)
   } else {
@@ -376,8 +430,9 @@ fn Search.call(
   if is_usual and code.usual.get(function) is some(usual) {
     if usual[callee.exit()] is some(exit) { exits.push(exit) }
   } else {
-    run = @run_for(code, function, start, caller: @states[index].at)
+    run = @run_for(code, function, start, caller: at)
     @note_call(index, run, hops_at(call, :into_call, function))
+    if @doubted.get((run, callee.exit())) is some(fields) { @note_doubted(code, at, fields.keys()) }
     exits = @runs[run].exits.map(exit => @states[exit].memory)
     if @runs[run].mode is :recursive {
       for edit exit in exits { comparisons.doubt_results(edit exit, callee) }
@@ -477,17 +532,22 @@ fn Search.visit(edit self, code: Code, index: Size) {
   function = code.program.functions[@runs[at.run].function]
   if at.block == function.exit() {
     if at.way is not none { return }
-    if not @runs[at.run].is_called and code.callers[@runs[at.run].function].may_be_outside {
-      @return_outside(code, index)
-    }
-
+    if not @runs[at.run].is_called { @return_outside(code, index) }
     return @wake_callers(at.run)
   }
 
   block = function.blocks[at.block]
   var memory = copy @states[index].memory
-  var effects = instructions.run_all(code.program, function, block.instructions, edit memory)
+  if @doubted.get((at.run, at.block)) is some(fields) {
+    overwrites =
+      fields.map(field => Overwrite { target: none, write: Write { field, is_empty: false } })
+    @doubt(code, at, edit memory, overwrites)
+  }
+
+  var effects =
+    instructions.run_all(code.program, code.writes, function, block.instructions, edit memory)
   @fate.add(effects.fate)
+  @note_doubted(code, at, effects.doubted)
   if @holders is :out_of_sight { effects.handovers.append(take effects.stores) }
   if effects.is_copy_lost { @has_lost_track = true }
   for handover in effects.handovers { @hand_over(code, index, handover, :handed_over) }
@@ -548,6 +608,7 @@ fn Search.resume(edit self, code: Code, run: Size, block: Size, callee: Size, kn
   var memory = copy before
   if not calls.assume_arguments(edit memory, call, known) { return }
   exit = stand_ins.exit_of(code.program, called, known, lent: 0)
+  _ = writes.doubt(code.program, edit memory, code.writes.of_call(memory, call, callee))
   calls.skip_to(code.program, edit memory, call, exit)
   if not @take_back(edit memory, [], called, exit, call) { return }
 

@@ -45,6 +45,15 @@ pub fn leads_to_missing(cells: [Cell]) -> List<Bool> {
   leads
 }
 
+pub fn ways_to_missing(memory: Memory) -> List<Cell> {
+  var cells = List<Cell>()
+  for at, leads in leads_to_missing(memory.cells) {
+    if leads { cells.push(memory.cells[at]) }
+  }
+
+  cells
+}
+
 fn renumbered_cell(cell: Cell, origins: [Int]) -> Cell {
   Cell {
     address: renumbered(cell.address, origins),

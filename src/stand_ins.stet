@@ -79,12 +79,7 @@ fn unlink(edit memory: Memory, function: Function, lent: Size) -> List<Link> {
 // The first `lent` objects are the caller's own.
 pub fn exit_of(program: Program, function: Function, take memory: Memory, lent: Size) -> Exit {
   if memory.marks.is_empty() { return Exit { memory } }
-  leads = shapes.leads_to_missing(memory.cells)
-  var holding = Set<Int>()
-  for at, cell in memory.cells {
-    if leads[at] { holding.add(cell.address.root) }
-  }
-
+  holding = shapes.ways_to_missing(memory).map(cell => cell.address.root)
   links = unlink(edit memory, function, lent)
   others = links.filter(link => not holding.has(link.root)).map(link => link.root)
   for cell in copy memory.cells {

@@ -89,7 +89,7 @@ fn Flows.add_instruction(
       @needed.push((holder_of(function, place), program.operations[operation].hazard))
     }
     :set(_, _) | :allocate(_) | :look_up(_, _) | :build(_, _) => {}
-    :receive(_, _) | :release(_, _) | :start(_) | :assume(_, _) => {}
+    :overwrite(_, _, _) | :receive(_, _) | :release(_, _) | :start(_) | :assume(_, _) => {}
   }
 }
 

@@ -111,7 +111,6 @@ class Case:
         rng, place = self.rng, self.place
         choices = 3 * [f"{place}.Use()"] + [
             f"{place}.Fill()",
-            f"{place}.Checked()",
             f"{place} = {self.address}{self.full}",
             f"{{ other := &{self.full}; other.Fill() }}",
             "spare#()",
@@ -120,6 +119,9 @@ class Case:
 
         # A fill through another pointer counts even if a path gets round it, so Go can't judge that.
         choices += [] if self.alias else ["if trial.Flip() { return }"]
+
+        # A call of a function value that isn't known may run any other case's, which may fill the field in.
+        choices += [] if self.field.type == "func()" else [f"{place}.Checked()"]
         if self.type != "i#":
             choices += [self.field.use(place), self.field.read(place), self.field.fill(place)]
         statement = rng.choice(choices)

@@ -4,6 +4,8 @@ import (
 	"go/ast"
 	"go/token"
 	"go/types"
+	"reflect"
+	"slices"
 )
 
 // FieldWrites says which fields can change after their struct has been built.
@@ -48,6 +50,51 @@ func (s *Survey) FieldWrites() FieldWrites {
 		}
 	}
 	return writes
+}
+
+// WrittenBy returns the fields that an assignment to the target may change. StandIn is among them if
+// it may be a variable that leads to a struct.
+func (s *Survey) WrittenBy(target ast.Expr) []*types.Var {
+	t := s.code.TypeOf(target)
+	fields := s.code.nestedFields(t)
+	switch target := ast.Unparen(target).(type) {
+	case *ast.SelectorExpr:
+		if selection := s.code.Info.Selections[target]; selection != nil && selection.Kind() == types.FieldVal {
+			fields = append(fields, selection.Obj().(*types.Var))
+		}
+		return fields
+	case *ast.StarExpr:
+		for _, field := range s.pointedFields {
+			if mayBeAlike(t, field.Type()) && !slices.Contains(fields, field) {
+				fields = append(fields, field)
+			}
+		}
+	case *ast.Ident:
+		if s.code.Local(target) == nil {
+			return fields
+		}
+	default:
+		return fields
+	}
+	if Is[*types.Pointer](t) || types.IsInterface(t) && !IsError(t) {
+		fields = append(fields, StandIn)
+	}
+	return fields
+}
+
+func mayBeAlike(a, b types.Type) bool {
+	isSameKind := reflect.TypeOf(Underlying(a)) == reflect.TypeOf(Underlying(b))
+	return AreAlike(a, b) || isGeneric(a) && (isSameKind || types.IsInterface(Underlying(a))) || isSameKind && isGeneric(b)
+}
+
+// nestedFields returns a checked struct's fields, and those of any that it holds by value.
+func (c *Code) nestedFields(t types.Type) (fields []*types.Var) {
+	if c.IsCheckedStruct(t) {
+		for _, field := range fieldsIn(t) {
+			fields = append(append(fields, field), c.nestedFields(field.Type())...)
+		}
+	}
+	return fields
 }
 
 // fieldsIn returns nil if t isn't a struct.
@@ -99,7 +146,7 @@ func (s *Survey) noteFieldAddress(operand ast.Expr) {
 	selector, _ := ast.Unparen(operand).(*ast.SelectorExpr)
 	if selection := s.code.Info.Selections[selector]; selection != nil && !Is[*types.Struct](selection.Type()) {
 		if field, isField := selection.Obj().(*types.Var); isField {
-			s.exposedFields = append(s.exposedFields, field)
+			s.exposedFields, s.pointedFields = append(s.exposedFields, field), append(s.pointedFields, field)
 		}
 	}
 }

@@ -17,6 +17,7 @@ type Survey struct {
 	initializers  map[*types.Var]ast.Expr
 	fieldTargets  []*ast.SelectorExpr
 	exposedFields []*types.Var
+	pointedFields []*types.Var      // those whose address is taken
 	definitions   map[ast.Expr]bool // what follows the name in each type declaration but an alias's
 	unnamed       TypeSet           // the other struct types
 	sameFields    map[*types.Var]*types.Var

@@ -1,0 +1,138 @@
+// A write through a pointer that isn't known may go to any object that other code can reach.
+import bitset { BitSet }
+import ./calls
+import ./escapes
+import ./memory { Address, Cell, Memory }
+import ./program { Body, Call, FieldId, Place, Program, stand_in }
+import ./shapes
+
+// The field is `stand_in` if what's written is a whole variable.
+pub data Write { field: FieldId, is_empty: Bool }
+
+// The target is none if it isn't known.
+pub data Overwrite { target: Address?, write: Write }
+
+fn fields_of(cell: Cell) -> List<FieldId> {
+  fields = cell.address.fields.filter(field => field != stand_in)
+  if fields.is_empty() { [stand_in] } else { fields }
+}
+
+// A stand-in may be any other object, but a new object can't be one that a caller had before.
+fn may_be_same(memory: Memory, target: Address?, other: Address) -> Bool {
+  known = target else return true
+  if known.root == other.root { return false }
+  memory.is_stand_in(known)
+    or (memory.is_exposed(known) and memory.is_stand_in(other) and memory.is_out_of_sight(other))
+}
+
+fn may_change(memory: Memory, overwrite: Overwrite, cell: Cell) -> Bool {
+  fields_of(cell).has(overwrite.write.field)
+    and not (overwrite.write.is_empty and cell.value.is_empty())
+    and may_be_same(memory, overwrite.target, cell.address)
+}
+
+// Forgets what may have been overwritten, except in the `spared` areas. Returns the fields that
+// were written if that was the missing field, or a way to it.
+pub fn doubt(
+  program: Program,
+  edit memory: Memory,
+  overwrites: [Overwrite],
+  spared: [Address] = [],
+) -> List<FieldId> {
+  lost = memory.cells.filter(cell => {
+    overwrites.any(overwrite => may_change(memory, overwrite, cell))
+      and memory.is_exposed(cell.address)
+      and escapes.can_change(cell, field => program.written_fields.has(field))
+      and not spared.any(area => area.covers(cell.address))
+  })
+
+  if lost.is_empty() { return [] }
+  ways = shapes.ways_to_missing(memory).filter(cell => lost.has(cell))
+  cutting = overwrites.filter(overwrite => ways.any(cell => may_change(memory, overwrite, cell)))
+  escapes.forget_cells(edit memory, cell => lost.has(cell))
+  cutting.map(overwrite => overwrite.write.field)
+}
+
+// What a function or its helpers may write in the struct that a parameter points to, and in any
+// other that they didn't build. There are often thousands of the latter, so those go by their
+// numbers.
+pub data Summary { by_parameter: Map<Place, Set<Write>> = Map(), elsewhere: BitSet = BitSet() }
+
+// There's a summary for each function, and after those for each name and number of arguments that a
+// closure or an interface's method has.
+pub data Writes {
+  summaries: List<Summary> = [],
+  dispatches: Map<(Text, Size), Size> = Map(),
+  numbers: Map<Write, Size> = Map(),
+}
+
+pub fn Writes.summary_for(self, body: Body) -> Size? {
+  match body {
+    :function(function) | :of_map(function) => function
+    :forwarded(to) => @dispatches.get((to.name, to.parameter_count))
+    :unread => none
+  }
+}
+
+// Returns what may run if the call isn't followed. That's any method that it could be, and the
+// closures and interfaces that it's given.
+pub fn Writes.run_unseen(self, program: Program, memory: Memory, call: Call) -> List<Size> {
+  var found = List<Size>()
+  match call.callee {
+    :function(function) => return [function]
+    :method(name) => if @dispatches.get((name, call.arguments.size)) is some(any_of_them) {
+      found.push(any_of_them)
+    }
+    :unknown => {}
+  }
+
+  given = calls.arguments_of(memory, call).flatten()
+  for part in given + escapes.reached_from(memory, given).flat_map(area => memory.parts_at(area)) {
+    :methods(list) = part.value else continue
+    found.extend(program.method_lists[list].filter_map(method => @summary_for(method.body)))
+  }
+
+  found
+}
+
+fn Writes.has_elsewhere(self, summary: Size, write: Write) -> Bool {
+  @summaries[summary].elsewhere.has(@numbers.get(write) else return false)
+}
+
+pub fn Writes.may_write(self, summary: Size, write: Write) -> Bool {
+  @has_elsewhere(summary, write) or @summaries[summary].by_parameter.any((_, all) => all.has(write))
+}
+
+// Only these can make a difference to what's known.
+fn writes_that_matter(memory: Memory) -> List<Write> {
+  var fields = Set<FieldId>()
+  for cell in memory.cells {
+    if memory.is_exposed(cell.address) { fields.extend(fields_of(cell)) }
+  }
+
+  fields.keys().flat_map(field => [false, true].map(is_empty => Write { field, is_empty }))
+}
+
+// Returns what a call may write, where what it does with its arguments isn't followed.
+pub fn Writes.of_unseen(self, program: Program, memory: Memory, call: Call) -> List<Overwrite> {
+  if @summaries.is_empty() or memory.marks.is_empty() { return [] }
+  run = @run_unseen(program, memory, call)
+  writes_that_matter(memory)
+    .filter(write => run.any(summary => @may_write(summary, write)))
+    .map(write => Overwrite { target: none, write })
+}
+
+pub fn Writes.of_call(self, memory: Memory, call: Call, function: Size) -> List<Overwrite> {
+  summary = @summaries.get(function) else return []
+  var found = List<Overwrite>()
+  for write in writes_that_matter(memory) {
+    if @has_elsewhere(function, write) { found.push(Overwrite { target: none, write }) }
+    for pointer, all in summary.by_parameter {
+      if all.has(write) {
+        found.push(Overwrite { target: calls.target_of(memory, call, pointer), write })
+      }
+    }
+  }
+
+  found
+}
