@@ -113,10 +113,24 @@ pub fn skip(program: Program, edit caller: Memory, call: Call) {
   clear_results(edit caller, call)
 }
 
-// The same for one that's only been followed without these arguments.
-pub fn skip_to(program: Program, edit caller: Memory, call: Call, exit: Exit) {
+// The same for one that's only been followed without these arguments. What it leaves alone in a
+// holder is still known, as it would be if the caller had stored the value itself.
+pub fn skip_to(
+  program: Program,
+  edit caller: Memory,
+  call: Call,
+  exit: Exit,
+  is_left_alone: fn(Cell) -> Bool,
+) {
   stand_ins.pass_on_leaks(edit caller, call, exit)
-  escapes.forget(program, edit caller, arguments_of(caller, call).flatten())
+  homes = exit.holders.filter_map(holder => target_of(caller, call, holder.pointer))
+  kept = caller.cells.filter(cell => {
+    homes.any(home => home.covers(cell.address))
+      and not caller.is_out_of_sight(cell.address)
+      and is_left_alone(cell)
+  })
+
+  escapes.forget(program, edit caller, arguments_of(caller, call).flatten(), kept)
   clear_results(edit caller, call)
 }
 

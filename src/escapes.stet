@@ -88,9 +88,10 @@ fn is_assigned(program: Program, holding: [FieldId], field: FieldId) -> Bool {
 
 // Forgets all that such code could change. A field that nothing ever writes stays as it was built.
 // Reflection is taken to fill in an embedded interface, but not to replace what it holds.
-pub fn forget(program: Program, edit memory: Memory, value: [Part]) {
+pub fn forget(program: Program, edit memory: Memory, value: [Part], kept: [Cell] = []) {
   holding = holding_fields(memory)
   forget_where(edit memory, value, cell => {
+    if kept.has(cell) { return false }
     way = way_to_wrapped(program, cell) else return can_change(cell, field => {
       is_assigned(program, holding, field) or program.exported_fields.has(field)
     })

@@ -954,3 +954,29 @@ test "storing a value through one parameter may replace what another was known t
   set_up = `func (o *Outer) setUp() { o.child = &C{} }`
   expect found("{set_up}\nfunc run(p, q *Outer) \{ {body} }") == ""
 }
+
+test "what a caller knows of the holder decides whether the value is stored, and used" {
+  methods = `
+    func (o *Outer) start()   { o.on = true }
+    func (o *Outer) setUp()   { o.child = &C{} }
+    func (o *Outer) restart() { o.setUp(); o.start() }
+    func (o *Outer) ensure()  { if o.child == nil { o.child = &C{} } }
+    func (o *Outer) eager()   { o.child = &C{}; if o.on { o.child.Init() } }
+    func (o *Outer) stopped() { o.on = false; o.child = &C{} }
+    func (o *Outer) lazy()    { if !o.on { o.child.Init() }; o.Run() }
+    `
+  (given, body, expected) = each(
+    (`on: false`, `o.setUp(); o.lazy()`, ""),
+    (`on: true`, `o.setUp(); o.lazy()`, "C.m"),
+    (`on: false`, `o.restart(); o.lazy()`, "C.m"),
+    (`on: true`, `o.stopped(); o.lazy()`, ""),
+    (`on: true`, `o.stopped(); o.Run()`, "C.m"),
+    (`on: true`, `o.eager(); o.Run()`, ""),
+    (`on: false`, `o.eager(); o.Run()`, "C.m"),
+    (`on: false`, `o.ensure(); o.Run()`, "C.m"),
+    (`on: false`, `o.child = &o.C; o.ensure(); o.Run()`, ""),
+  )
+
+  start = "o := &Outer\{C: C\{m: map[int]int\{}, {given}}}"
+  expect found("{methods}\nfunc run() \{ {start}; {body} }") == expected
+}

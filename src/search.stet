@@ -442,7 +442,10 @@ fn Search.call(
   exits.filter_map(known => {
     exit = stand_ins.exit_of(code.program, callee, known, start.origins.size)
     var after = copy memory
-    if is_usual { calls.skip_to(code.program, edit after, call, exit) }
+    if is_usual {
+      calls.skip_to(code.program, edit after, call, exit, _ => false)
+    }
+
     if @take_back(edit after, start.origins, callee, exit, call) { after } else { none }
   })
 }
@@ -598,19 +601,30 @@ fn Search.start_partway(edit self, function: Size) -> Size {
   @runs.size - 1
 }
 
-// Goes on after a call that returned the new value, in a caller that was doing whatever it usually
-// does.
-fn Search.resume(edit self, code: Code, run: Size, block: Size, callee: Size, known: Memory) {
-  caller = @runs[run].function
-  (function, called) = (code.program.functions[caller], code.program.functions[callee])
+// Says whether the function can get to the block, if it's called like this.
+fn gets_to(code: Code, function: Size, block: Size, caller: Memory, call: Call) -> Bool {
+  var search = Search {}
+  run = search.run_for(code, function, calls.entry(caller, call))
+  search.finish(code, run)
+  search.is_cut_short or search.states.any(state => (state.at.run, state.at.block) == (run, block))
+}
+
+// Goes on after a call that gave back the new value, in a caller that was doing whatever it usually
+// does. The value turned up in the callee at `origin`.
+fn Search.resume(edit self, code: Code, run: Size, block: Size, origin: Point, exit: Exit) {
+  (caller, callee) = (@runs[run].function, @runs[origin.run].function)
+  function = code.program.functions[caller]
   (before, call) =
     callers.at_call(code.program, function, block, code.usual[caller][block]) else return
   var memory = copy before
-  if not calls.assume_arguments(edit memory, call, known) { return }
-  exit = stand_ins.exit_of(code.program, called, known, lent: 0)
+  if not calls.assume_arguments(edit memory, call, exit.memory) { return }
+  if not exit.holders.is_empty() and not gets_to(code, callee, origin.block, before, call) {
+    return
+  }
+
   _ = writes.doubt(code.program, edit memory, code.writes.of_call(memory, call, callee))
-  calls.skip_to(code.program, edit memory, call, exit)
-  if not @take_back(edit memory, [], called, exit, call) { return }
+  calls.skip_to(code.program, edit memory, call, exit, cell => code.writes.leaves(callee, cell))
+  if not @take_back(edit memory, [], code.program.functions[callee], exit, call) { return }
 
   // The path that follows a goroutine ends here, and the other one knows nothing of the value.
   calling = function.blocks[block]
@@ -633,9 +647,11 @@ fn Search.follow_outward(
 ) -> Fault? {
   first = @start_partway(function)
   @arrive(code, Point { run: first, block }, memory)
-  var waiting = Deque.of([(first, List<Hop>())]), resumed = Map<(Size, Size), Size>()
+  var waiting = Deque.of([(Point { run: first, block }, List<Hop>())])
+  var resumed = Map<(Size, Size), Size>()
   var best: Fault? = none
-  while waiting.pop_front() is some((run, hops)) {
+  while waiting.pop_front() is some((origin, hops)) {
+    run = origin.run
     @finish(code, run)
     if @blame.fault_of(run) is some(fault) and improves_on(fault.after(hops), best) {
       best = fault.after(hops)
@@ -643,15 +659,18 @@ fn Search.follow_outward(
     }
 
     callee = @runs[run].function
-    exits = @runs[run].exits.map(exit => @states[exit].memory)
+    exits = @runs[run].exits.map(exit => {
+      stand_ins.exit_of(code.program, code.program.functions[callee], @states[exit].memory, lent: 0)
+    })
+
     if exits.is_empty() { continue }
     for (caller, at) in code.callers[callee].blocks {
       next = resumed.get_or_insert_by((caller, at), () => @start_partway(caller))
       before = @pending.size
-      for exit in exits { @resume(code, next, at, callee, exit) }
+      for exit in exits { @resume(code, next, at, origin, exit) }
       if @pending.size == before { continue }
       call = code.program.functions[caller].blocks[at].call else panic("a caller has a call")
-      waiting.push_back((next, hops + hops_at(call, :returned, callee)))
+      waiting.push_back((Point { run: next, block: at }, hops + hops_at(call, :returned, callee)))
     }
   }
 

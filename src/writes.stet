@@ -99,8 +99,19 @@ fn Writes.has_elsewhere(self, summary: Size, write: Write) -> Bool {
   @summaries[summary].elsewhere.has(@numbers.get(write) else return false)
 }
 
-pub fn Writes.may_write(self, summary: Size, write: Write) -> Bool {
+fn Writes.may_write(self, summary: Size, write: Write) -> Bool {
   @has_elsewhere(summary, write) or @summaries[summary].by_parameter.any((_, all) => all.has(write))
+}
+
+// Says whether the function writes none of the cell's fields, in any struct that it didn't build.
+pub fn Writes.leaves(self, function: Size, cell: Cell) -> Bool {
+  fields_of(cell).all(field => {
+    field != stand_in and not writes_to(field).any(write => @may_write(function, write))
+  })
+}
+
+fn writes_to(field: FieldId) -> List<Write> {
+  [false, true].map(is_empty => Write { field, is_empty })
 }
 
 // Only these can make a difference to what's known.
@@ -110,7 +121,7 @@ fn writes_that_matter(memory: Memory) -> List<Write> {
     if memory.is_exposed(cell.address) { fields.extend(fields_of(cell)) }
   }
 
-  fields.keys().flat_map(field => [false, true].map(is_empty => Write { field, is_empty }))
+  fields.keys().flat_map(field => writes_to(field))
 }
 
 // Returns what a call may write, where what it does with its arguments isn't followed.
