@@ -72,7 +72,7 @@ pub fn arguments_of(caller: Memory, call: Call) -> List<List<Part>> {
 
 // Returns where a pointer among the function's parameters leads.
 pub fn target_of(caller: Memory, call: Call, pointer: Place) -> Address? {
-  caller.locate((try stand_ins.in_caller(call, pointer)).then([:deref]))
+  caller.locate((try stand_ins.in_caller(caller, call, pointer)).then([:deref]))
 }
 
 // Returns what the function knows when it starts, which is all that its arguments reach.

@@ -980,3 +980,24 @@ test "what a caller knows of the holder decides whether the value is stored, and
   start = "o := &Outer\{C: C\{m: map[int]int\{}, {given}}}"
   expect found("{methods}\nfunc run() \{ {start}; {body} }") == expected
 }
+
+// This is what test/real_go_holders.py found with the seed 8.
+test "what a parameter's field points to may be a struct that was stored through another" {
+  body = `q.child = &C{m: map[int]int{}}; *p.child = C{}; q.child.Init(); p.Run()`
+  expect found("func run(p, q *Outer) \{ {body} }") == ""
+}
+
+test "a holder is followed through an assertion, even by a function that walks its own parts" {
+  walk = `
+    type Tree struct { left, right Outer }
+    var last *Outer
+    func walk(v any) {
+      switch n := v.(type) {
+      case *Tree: last = &n.left; walk(&n.left); walk(&n.right)
+      case *Outer: n.child = &C{}
+      }
+    }
+    `
+  (body, expected) = each((`walk(o); o.Run()`, "C.m"), (`walk(&Tree{}); o.Run()`, ""))
+  expect found("{walk}\nfunc run(o *Outer) \{ {body} }") == expected
+}

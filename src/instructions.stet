@@ -5,7 +5,9 @@ import ./calls
 import ./escapes { Handover }
 import ./holders { Fate }
 import ./memory { Address, Cell, Memory, Part, Value, single }
-import ./program { Assertion, FieldId, Function, Instruction, Place, Position, Program, Scalar }
+import ./program {
+  Assertion, FieldId, Function, Instruction, Place, Position, Program, Scalar, stand_in,
+}
 import ./shapes
 import ./stand_ins
 import ./writes { Overwrite, Write, Writes }
@@ -84,11 +86,14 @@ fn assert(program: Program, edit memory: Memory, assertion: Assertion) {
   value = memory.value_of(assertion.from)
   target = program.targets[assertion.target]
   known = assertions.asserted(program, memory, assertion.from, target)
-  if known is none {
+
+  // What comes out of a parameter's interface has the same stand-in.
+  link = memory.read(assertion.from).filter(part => part.fields == [stand_in])
+  if known is none and link.is_empty() {
     escapes.let_go(program, edit memory, memory.read(assertion.from), :by_unread_code)
   }
 
-  outcome = known else Asserted { result: single(derived(value)), ok: derived(value) }
+  outcome = known else Asserted { result: single(derived(value)) + link, ok: derived(value) }
   memory.write(Address { root: assertion.to }, outcome.result)
 
   // Asserting an empty interface isn't one of the faults, so the path goes on to one that is.

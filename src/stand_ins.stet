@@ -3,7 +3,7 @@
 // own.
 import ./escapes
 import ./memory { Address, Cell, Memory, Part, Reach, single }
-import ./program { Call, FieldId, Function, Place, Program, Step, stand_in }
+import ./program { Call, FieldId, Function, Place, Program, payload, stand_in }
 import ./shapes
 
 // Returns none if the way there has the same field twice, since a list would have no end of them.
@@ -111,14 +111,32 @@ pub fn exit_of(program: Program, function: Function, take memory: Memory, lent: 
   Exit { memory, holders: links.filter(link => holding.has(link.root)), leaks }
 }
 
-pub fn in_caller(call: Call, place: Place) -> Place? {
+fn as_passed(call: Call, place: Place) -> Place? {
   (try try call.arguments.get(place.variable)).then(place.steps)
 }
 
+// Returns the caller's place for a pointer in a parameter. If the function got that by an
+// assertion, it's what the caller's interface holds.
+pub fn in_caller(caller: Memory, call: Call, pointer: Place) -> Place? {
+  passed = try as_passed(call, pointer)
+  var found = Place { variable: passed.variable }
+  for step in passed.steps + [:deref] {
+    if step is :deref and caller.value_of(found) is some(:methods(_)) {
+      found.steps.push(:field(payload))
+    }
+
+    found.steps.push(step)
+  }
+
+  _ = found.steps.pop()
+  found
+}
+
+// An interface leaks as a whole, since the fields may be another type's, and could nest forever.
 pub fn pass_on_leaks(edit caller: Memory, call: Call, exit: Exit) {
   for leak in exit.leaks {
-    pointer = in_caller(call, leak.pointer) else continue
-    value = if leak.fields.is_empty() {
+    pointer = in_caller(caller, call, leak.pointer) else continue
+    value = if leak.fields.is_empty() or pointer != as_passed(call, leak.pointer) {
       caller.read(pointer)
     } else {
       single(:pointer(caller.locate(pointer.then([:deref]).within(leak.fields)) else continue))
@@ -131,7 +149,7 @@ pub fn pass_on_leaks(edit caller: Memory, call: Call, exit: Exit) {
 // Returns the caller's own object for a holder, if it knows that, or got the pointer from its
 // caller.
 pub fn home_of(edit caller: Memory, call: Call, holder: Link) -> Address? {
-  pointer = try in_caller(call, holder.pointer)
+  pointer = try in_caller(caller, call, holder.pointer)
   if caller.locate(pointer.then([:deref])) is some(known) { return known }
   address = try caller.locate(pointer)
   if caller.is_stand_in(address) { add(edit caller, address) } else { none }
@@ -140,7 +158,8 @@ pub fn home_of(edit caller: Memory, call: Call, holder: Link) -> Address? {
 // Returns an object for any other holder, which is out of sight.
 pub fn unseen_home(edit caller: Memory, call: Call, holder: Link) -> Address {
   var home: Address? = none
-  if in_caller(call, holder.pointer) is some(pointer) and caller.locate(pointer) is some(address) {
+  if in_caller(caller, call, holder.pointer) is some(pointer)
+      and caller.locate(pointer) is some(address) {
     home = add(edit caller, address)
   }
 

@@ -17,12 +17,13 @@ fn fields_of(cell: Cell) -> List<FieldId> {
   if fields.is_empty() { [stand_in] } else { fields }
 }
 
-// A stand-in may be any other object, but a new object can't be one that a caller had before.
+// A stand-in may be any other object. A new one can't be what a parameter itself points to, though.
 fn may_be_same(memory: Memory, target: Address?, other: Address) -> Bool {
   known = target else return true
   if known.root == other.root { return false }
-  memory.is_stand_in(known)
-    or (memory.is_exposed(known) and memory.is_stand_in(other) and memory.is_out_of_sight(other))
+  if memory.is_stand_in(known) { return true }
+  way = memory.way_to(other) else return false
+  memory.is_exposed(known) and (not way.is_empty() or memory.is_out_of_sight(other))
 }
 
 fn may_change(memory: Memory, overwrite: Overwrite, cell: Cell) -> Bool {

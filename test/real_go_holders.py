@@ -30,6 +30,7 @@ CALLS = [
     ("func (m *h#) @()", "func() { m.@() }()"),
     ("func (m *h#) @()", "func() { defer m.@() }()"),
     ("func @(_ int, m *h#)", "@(1, m)"),
+    ("func @(boxed any)", "@(m)"),
     ("func @(given struct{ m *h# })", "@(struct{ m *h# }{m})"),
 ]
 
@@ -138,7 +139,7 @@ class Case:
         middle = self.store()
         for level in range(self.rng.randint(1, 3)):
             heading, call = (each.replace("@", f"level#_{level}") for each in self.rng.choice(CALLS))
-            start = "m := given.m" if "given" in heading else ""
+            start = "m := given.m" if "given" in heading else "m := boxed.(*h#)" if "boxed" in heading else ""
             middle = self.declared(f"{heading} {{ {start}\n{self.body(middle)}\n}}", call)
         body = self.body(middle)
         return "\n".join([
