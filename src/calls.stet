@@ -120,14 +120,12 @@ pub fn skip_to(
   edit caller: Memory,
   call: Call,
   exit: Exit,
-  is_left_alone: fn(Cell) -> Bool,
+  left_alone: [Cell] = [],
 ) {
   stand_ins.pass_on_leaks(edit caller, call, exit)
   homes = exit.holders.filter_map(holder => target_of(caller, call, holder.pointer))
-  kept = caller.cells.filter(cell => {
-    homes.any(home => home.covers(cell.address))
-      and not caller.is_out_of_sight(cell.address)
-      and is_left_alone(cell)
+  kept = left_alone.filter(cell => {
+    homes.any(home => home.covers(cell.address)) and not caller.is_out_of_sight(cell.address)
   })
 
   escapes.forget(program, edit caller, arguments_of(caller, call).flatten(), kept)
@@ -191,8 +189,12 @@ fn learn(edit caller: Memory, address: Address, take value: Value) -> Bool {
     return true
   }
 
-  test = test_for(value) else return true
-  caller.cells[at].value = memory.narrowed(caller.cells[at].value, test) else return false
+  caller.cells[at].value = if value is :zero | :nonzero | :one_of(_) {
+    memory.narrowed(caller.cells[at].value, test_for(value) else return true) else return false
+  } else {
+    value
+  }
+
   true
 }
 

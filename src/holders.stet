@@ -23,7 +23,11 @@ pub fn holding(memory: Memory) -> List<Address> {
 }
 
 pub fn is_held_out_of_sight(memory: Memory) -> Bool {
-  holding(memory).any(place => memory.is_out_of_sight(place))
+  memory.marks.any(marked => {
+    marked.mark is :holds
+      and memory.is_out_of_sight(marked.area)
+      and escapes.reaches_missing(memory, marked.area)
+  })
 }
 
 pub fn has_holder(memory: Memory, value: [Part]) -> Bool {

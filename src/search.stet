@@ -23,6 +23,7 @@ pub type Code {
   pub readonly suspects: Suspects,
   live: List<List<List<Variable>>>,
   usual: List<List<Memory?>> = [],
+  usual_exits: List<Exit?> = [],
   callers: List<Callers> = [],  // of each function
   writes: Writes = Writes {},
 }
@@ -39,6 +40,11 @@ pub fn Code.new(take program: Program) -> Code {
   for state in take search.states {
     code.usual[search.runs[state.at.run].function][state.at.block] = take state.memory
   }
+
+  code.usual_exits = List.filled_by(code.usual.size, at => {
+    function = code.program.functions[at]
+    stand_ins.exit_of(code.program, function, try code.usual[at][function.exit()], lent: 0)
+  })
 
   code.callers = callers.of_each(code.program, code.usual)
   code.writes = summaries.of_each(code.program, code.usual)
@@ -73,8 +79,8 @@ const max_shapes = 48
 // they're left out wherever the code around them has got there too.
 const max_ways = 48
 
-// The cells in all of a search's states are limited too. This many take a few seconds, and about
-// 500 MB.
+// The cells and marks in all of a search's states are limited too. This many take a few seconds,
+// and about 500 MB.
 const max_cells = 5_000_000
 
 // One of the two ways out of a trusted comparison, which was made in the state `fork`. The objects
@@ -173,12 +179,6 @@ fn Search.shape_of(self, known: Shaped) -> List<Cell> {
   if @is_careful { known.full_shape() } else { known.shape }
 }
 
-fn Search.merged(edit self, known: Memory, arrival: Shaped, pinned: Size) -> Memory {
-  other = shapes.aligned(arrival.memory, known, @shape_of(arrival), pinned)
-  if shapes.differ_in_methods(known, other) { @has_merged_methods = true }
-  shapes.merged(known, other)
-}
-
 fn Search.note_on_way(edit self, at: Point, index: Size) {
   @on_ways.get_or_insert(at, []).push(index)
   @way_counts.increment((at.run, at.block))
@@ -207,7 +207,7 @@ fn Search.arrive(edit self, code: Code, at: Point, take memory: Memory) {
 
   index = @state_of.get_or_insert((at, shape), @states.size)
   if index == @states.size {
-    @cell_count += arrival.memory.cells.size
+    @cell_count += arrival.memory.cells.size + arrival.memory.marks.size
     @states.push(State { at, memory: arrival.memory })
     if at.way is not none {
       @note_on_way(at, index)
@@ -215,7 +215,9 @@ fn Search.arrive(edit self, code: Code, at: Point, take memory: Memory) {
       @runs[at.run].exits.push(index)
     }
   } else {
-    merged = @merged(@states[index].memory, arrival, @pinned_at(at))
+    other = shapes.aligned(take arrival.memory, @states[index].memory, cells, @pinned_at(at))
+    if shapes.differ_in_methods(@states[index].memory, other) { @has_merged_methods = true }
+    merged = shapes.merged(@states[index].memory, other)
     if merged == @states[index].memory { return }
     @states[index].memory = merged
   }
@@ -239,18 +241,19 @@ fn Search.run_for(
   caller: Point? = none,
 ) -> Size {
   mode: Mode = if caller is some(at) { @mode_for(at, function) } else { :plain }
-  key = (function, mode, @shape_of(start))
-  alike = copy (@runs_of.get(key) else [])
+  shape = @shape_of(start)
+  edit alike = @runs_of.get_or_insert((function, mode, shape), [])
   entry = if alike.size < exact_runs {
     start.memory
   } else {
-    latest = @runs[alike[alike.size - 1]].entry
-    @merged(start.memory, Shaped { ..start, memory: latest }, pinned: 0)
+    latest = shapes.aligned(@runs[alike[alike.size - 1]].entry, start.memory, shape, pinned: 0)
+    if shapes.differ_in_methods(start.memory, latest) { @has_merged_methods = true }
+    shapes.merged(start.memory, latest)
   }
 
   if alike.first_where(run => @runs[run].entry.is_like(entry)) is some(run) { return run }
   run = @runs.size
-  @runs_of.get_or_insert(key, []).push(run)
+  alike.push(run)
   @runs.push(Run { function, entry, is_called: true, mode, first_caller: caller?.run })
   @arrive(code, Point { run, block: 0 }, entry)
   run
@@ -419,35 +422,32 @@ fn Search.call(
   }
 
   @doubt(code, at, edit memory, code.writes.of_call(memory, call, function), spared)
+  callee = code.program.functions[function]
+  if is_usual and code.usual_exits.get(function) is some(usual) {
+    exit = usual else return []
+    calls.skip_to(code.program, edit memory, call, exit)
+    return if @take_back(edit memory, [], callee, exit, call) { [memory] } else { [] }
+  }
+
   if is_usual {
     start = shapes.shaped(Memory {}, [], pinned: 0)
   } else {
     calls.lend(edit memory, call, start)
   }
 
-  callee = code.program.functions[function]
-  var exits = List<Memory>()
-  if is_usual and code.usual.get(function) is some(usual) {
-    if usual[callee.exit()] is some(exit) { exits.push(exit) }
-  } else {
-    run = @run_for(code, function, start, caller: at)
-    @note_call(index, run, hops_at(call, :into_call, function))
-    if @doubted.get((run, callee.exit())) is some(fields) { @note_doubted(code, at, fields.keys()) }
-    exits = @runs[run].exits.map(exit => @states[exit].memory)
-    if @runs[run].mode is :recursive {
-      for edit exit in exits { comparisons.doubt_results(edit exit, callee) }
-    }
+  run = @run_for(code, function, start, caller: at)
+  @note_call(index, run, hops_at(call, :into_call, function))
+  if @doubted.get((run, callee.exit())) is some(fields) { @note_doubted(code, at, fields.keys()) }
+  var afterward = List<Memory>()
+  for state in copy @runs[run].exits {
+    var known = copy @states[state].memory, after = copy memory
+    if @runs[run].mode is :recursive { comparisons.doubt_results(edit known, callee) }
+    exit = stand_ins.exit_of(code.program, callee, known, start.origins.size)
+    if is_usual { calls.skip_to(code.program, edit after, call, exit) }
+    if @take_back(edit after, start.origins, callee, exit, call) { afterward.push(after) }
   }
 
-  exits.filter_map(known => {
-    exit = stand_ins.exit_of(code.program, callee, known, start.origins.size)
-    var after = copy memory
-    if is_usual {
-      calls.skip_to(code.program, edit after, call, exit, _ => false)
-    }
-
-    if @take_back(edit after, start.origins, callee, exit, call) { after } else { none }
-  })
+  afterward
 }
 
 // Joins the state with those that came to its block the other way. Returns what of it may still be
@@ -623,7 +623,7 @@ fn Search.resume(edit self, code: Code, run: Size, block: Size, origin: Point, e
   }
 
   _ = writes.doubt(code.program, edit memory, code.writes.of_call(memory, call, callee))
-  calls.skip_to(code.program, edit memory, call, exit, cell => code.writes.leaves(callee, cell))
+  calls.skip_to(code.program, edit memory, call, exit, code.writes.left_alone(memory, callee))
   if not @take_back(edit memory, [], code.program.functions[callee], exit, call) { return }
 
   // The path that follows a goroutine ends here, and the other one knows nothing of the value.
@@ -741,6 +741,9 @@ fn search_site(code: Code, site: Site, field: Field, holders: Holders, edit fate
 pub fn from_site(code: Code, site: Site, field: Field) -> Verdict {
   var fate = Fate {}
   verdict = search_site(code, site, field, :followed, edit fate)
+
+  // A field that has a setter isn't followed out of sight at all.
+  if field.path.any(id => code.program.written_fields.has(id)) { return verdict }
   is_replaced = fate.is_replaced and not fate.is_within_reach
   holders: Holders = match verdict {
     :faulty(fault) if is_replaced and not fault.is_direct() => :replaced

@@ -21,23 +21,34 @@ pub fn Shaped.full_shape(self) -> List<Cell> {
   })
 }
 
-fn is_way_to(cell: Cell, address: Address) -> Bool {
+// Returns the area that a cell is a way to.
+fn area_of(cell: Cell) -> read Address? {
   match cell.value {
-    :pointer(target) => target.covers(address)
-    :methods(_) | :instance(_) => cell.address.covers(address)
-    :missing | :zero | :nonzero | :one_of(_) | :decided(_) => false
+    :pointer(target) => target
+    :methods(_) | :instance(_) => cell.address
+    :missing | :zero | :nonzero | :one_of(_) | :decided(_) => none
   }
 }
 
 // Returns, for each cell, whether it's the missing field or a way to it.
-pub fn leads_to_missing(cells: [Cell]) -> List<Bool> {
-  var leads = cells.map(cell => cell.value is :missing)
-  var unexplored = cells.filter(cell => cell.value is :missing)
-  while unexplored.pop() is some(found) {
-    for at, cell in cells {
-      if not leads[at] and is_way_to(cell, found.address) {
+fn leads_to_missing(cells: [Cell]) -> List<Bool> {
+  var leads = cells.map(cell => cell.value is :missing), unexplored = List<Size>()
+  for at, is_missing in leads {
+    if is_missing { unexplored.push(at) }
+  }
+
+  if unexplored.is_empty() { return leads }
+  var ways = List<(Int, Size)>()
+  for at, cell in cells { ways.push(((area_of(cell) else continue).root, at)) }
+  while unexplored.pop() is some(next) {
+    found = cells[next].address
+    for (root, at) in ways {
+      if root == found.root
+          and not leads[at]
+          and area_of(cells[at]) is some(area)
+          and area.covers(found) {
         leads[at] = true
-        unexplored.push(cell)
+        unexplored.push(at)
       }
     }
   }
@@ -54,22 +65,18 @@ pub fn ways_to_missing(memory: Memory) -> List<Cell> {
   cells
 }
 
-fn renumbered_cell(cell: Cell, origins: [Int]) -> Cell {
-  Cell {
-    address: renumbered(cell.address, origins),
-    value: if cell.value is :pointer(to) { :pointer(renumbered(to, origins)) } else { cell.value },
-  }
+fn new_root(root: Int, origins: [Int]) -> Int {
+  if root >= 0 { root } else { -1 - (origins.find(root) else panic("an unreached object")) }
 }
 
-fn renumbered_marks(marks: [Marked], origins: [Int]) -> List<Marked> {
-  marks.filter_map(marked => {
-    Marked { ..marked, area: marked.area.moved_to(-1 - try origins.find(marked.area.root)) }
-  })
+fn renumber(edit cell: Cell, origins: [Int]) {
+  cell.address.root = new_root(cell.address.root, origins)
+  if edit cell.value is :pointer(target) { target.root = new_root(target.root, origins) }
 }
 
-fn renumbered(address: Address, origins: [Int]) -> Address {
-  if address.root >= 0 { return address }
-  address.moved_to(-1 - (origins.find(address.root) else panic("an unreached object")))
+fn renumber_marks(edit marks: List<Marked>, origins: [Int]) {
+  marks.retain(marked => origins.has(marked.area.root))
+  for edit marked in marks { marked.area.root = new_root(marked.area.root, origins) }
 }
 
 // Forgets what can't be reached, and numbers the objects in a standard order, so that equal shapes
@@ -96,8 +103,9 @@ pub fn shaped(take memory: Memory, live: [Variable], pinned: Size) -> Shaped {
       :pointer(target) = cells[from].value else continue
       if only_shape and not leads[from] { continue }
       origins.push_unique(target.root)
-      for at, cell in cells {
-        if not is_reached[at] and target.covers(cell.address) {
+      for at in cells.partition_point(cell => cell.address.root < target.root)..cells.size {
+        if cells[at].address.root != target.root { break }
+        if not is_reached[at] and target.covers(cells[at].address) {
           is_reached[at] = true
           reached.push(at)
         }
@@ -106,13 +114,16 @@ pub fn shaped(take memory: Memory, live: [Variable], pinned: Size) -> Shaped {
   }
 
   var kept = List<Cell>(), shape = List<Cell>()
+  kept.reserve(reached.size)
   for at in reached {
-    cell = renumbered_cell(cells[at], origins)
+    var cell = replace(edit cells[at], Cell { address: Address { root: 0 }, value: :zero })
+    renumber(edit cell, origins)
     if leads[at] { shape.push(cell) }
     kept.push(cell)
   }
 
-  marks = renumbered_marks(memory.marks, origins)
+  var marks = take memory.marks
+  renumber_marks(edit marks, origins)
   Shaped { memory: Memory { cells: kept, object_count: origins.size, marks }, shape, origins }
 }
 
@@ -142,11 +153,10 @@ pub fn aligned(take memory: Memory, model: Memory, shape: [Cell], pinned: Size) 
   }
 
   for at in 0..memory.object_count { origins.push_unique(-1 - at) }
-  Memory {
-    cells: memory.cells.map(cell => renumbered_cell(cell, origins)),
-    object_count: origins.size,
-    marks: renumbered_marks(memory.marks, origins),
-  }
+  for edit cell in memory.cells { renumber(edit cell, origins) }
+  renumber_marks(edit memory.marks, origins)
+  memory.object_count = origins.size
+  memory
 }
 
 table constants_in(value: Value) -> List<Size>? {
@@ -183,24 +193,28 @@ pub fn merged(a: Memory, b: Memory) -> Memory {
     Cell { ..cell, value: try common_value(cell.value, try b.value_at(cell.address)) }
   })
 
-  Memory { cells, object_count: a.object_count, marks: merged_marks(a, b) }
+  marks = merged_marks(a, b, cells)
+  Memory { cells, object_count: a.object_count, marks }
 }
 
-// An object may still be reached by a pointer that only one of them has.
-fn merged_marks(a: Memory, b: Memory) -> List<Marked> {
+// An object may still be reached by a pointer that isn't among the cells that are left.
+fn merged_marks(a: Memory, b: Memory, left: [Cell]) -> List<Marked> {
   var marks = copy a.marks
-  for marked in b.marks + lost_pointers(a, b) + lost_pointers(b, a) {
-    if marked.area.root >= -a.object_count { marks.push_unique(marked) }
+  for marked in b.marks {
+    if marked.area.root >= -a.object_count and not marks.has(marked) { marks.push(marked) }
+  }
+
+  left_count = left.count(cell => cell.value is :pointer(_))
+  for cells in [a.cells[..], b.cells[..]] {
+    if cells.count(cell => cell.value is :pointer(_)) == left_count { continue }
+    for cell in cells {
+      if cell.value is :pointer(area) and area.root >= -a.object_count and not left.has(cell) {
+        marks.push_unique(Marked { area, mark: :reached(:by_lost_pointer) })
+      }
+    }
   }
 
   marks
-}
-
-fn lost_pointers(own: Memory, other: Memory) -> List<Marked> {
-  own.cells.filter_map(cell => {
-    :pointer(area) = cell.value else return none
-    if other.cells.has(cell) { none } else { Marked { area, mark: :reached(:by_lost_pointer) } }
-  })
 }
 
 fn has_other_methods(own: Memory, other: Memory) -> Bool {

@@ -104,10 +104,12 @@ fn Writes.may_write(self, summary: Size, write: Write) -> Bool {
   @has_elsewhere(summary, write) or @summaries[summary].by_parameter.any((_, all) => all.has(write))
 }
 
-// Says whether the function writes none of the cell's fields, in any struct that it didn't build.
-pub fn Writes.leaves(self, function: Size, cell: Cell) -> Bool {
-  fields_of(cell).all(field => {
-    field != stand_in and not writes_to(field).any(write => @may_write(function, write))
+// Returns the cells whose fields the function never writes, in any struct that it didn't build.
+pub fn Writes.left_alone(self, memory: Memory, function: Size) -> List<Cell> {
+  memory.cells.filter(cell => {
+    fields_of(cell).all(field => {
+      field != stand_in and not writes_to(field).any(write => @may_write(function, write))
+    })
   })
 }
 

@@ -1,6 +1,6 @@
 #!/usr/bin/env python3
 """Runs the built program on large code: many controllers, a wide struct, a deep call chain, long
-switches on a field and on a type, and many layers of wrapping and of embedding."""
+switches on a field and on a type, many layers of wrapping and of embedding, and many holders."""
 import os
 import subprocess
 import time
@@ -67,8 +67,26 @@ write("wrapped", [
     "func helped() { var s Store = &M{}", *(40 * ["s = wrap(s)"]), "s.Put() }",
 ])
 
+write("held", [
+    "type C struct{ m map[int]int }; func (c *C) Reset() { c.m = map[int]int{} }",
+    "type M struct{ c *C }; var current *M",
+    "func (m *M) up0() { m.c = &C{} }",
+    *(f"func (m *M) up{n + 1}() {{ m.up{n}() }}" for n in range(DEPTH)),
+    "func reset0() { current.c.Reset() }",
+    *(f"func reset{n + 1}() {{ reset{n}() }}" for n in range(DEPTH)),
+    f"func late(m *M) {{ m.up{DEPTH}(); m.c.m[0] = 1; reset{DEPTH}() }}",
+    f"func early(m *M) {{ m.c = &C{{}}; reset{DEPTH}(); m.c.m[0] = 1 }}",
+    *(f"""
+type C{n} struct{{ m map[int]int }}; type M{n} struct{{ c *C{n} }}
+func (m *M{n}) Reset() {{ m.c.m = map[int]int{{}} }}
+func (m *M{n}) Setup() {{ m.c = &C{n}{{}} }}
+func run{n}(m *M{n}, hook func(int)) {{ m.Setup(); hook(0); m.c.m[0] = 1; func() {{ m.Reset() }}() }}
+""" for n in range(CONTROLLERS)),
+])
+
 sizes = {
     "many": CONTROLLERS, "wide": FIELDS, "deep": 1, "compared": 1, "asserted": CASES, "wrapped": 3,
+    "held": 1 + CONTROLLERS,
 }
 for folder, expected in sizes.items():
     start = time.time()
