@@ -2,7 +2,7 @@
 part proofs/guards
 
 import ./memory { Address, Memory, Part, Spot }
-import ./program { Block, Function, Instruction, Place, Step, Variable }
+import ./program { Block, Function, Instruction, Place, Step, Variable, stand_in }
 
 pub type Guarded { places: List<Place> = [] }
 

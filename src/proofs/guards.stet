@@ -8,6 +8,9 @@ spec fn points_only_to_heap(memory: Memory) -> Bool {
   }
 }
 
+// Nor does it name the field that leads to a stand-in, which only the search fills in.
+spec fn is_in_source(place: Place) -> Bool { not place.steps.has(:field(stand_in)) }
+
 fn written(take memory: Memory, target: Place, parts: [Part]) -> Memory {
   if memory.locate(target) is some(address) { memory.write(address, parts) }
   memory
@@ -19,7 +22,7 @@ pub proof fn a_write_keeps_what_is_apart(
   parts: [Part],
   place: Place,
 ) {
-  require points_only_to_heap(memory), are_apart(place, target)
+  require points_only_to_heap(memory), is_in_source(target), are_apart(place, target)
   claim written(memory, target, parts).value_of(place) == memory.value_of(place)
 
   if memory.reached_by(target.variable, target.steps) is some(changed) {
@@ -58,6 +61,7 @@ proof fn leads_the_same_way(
   steps: [Step],
 ) {
   require points_only_to_heap(was), was.reached_by(target.variable, target.steps) == changed
+  require is_in_source(target)
   require every spot: Spot {
     changed.covers(spot) or now.held_at(spot) == was.held_at(spot)
   }
