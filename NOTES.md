@@ -64,6 +64,7 @@ None.
   struct to a variable from outside it, that counts for whatever is in that variable.
 - Storing a value in a receiver or a parameter doesn't make the holder's field count as replaced later.
   A holder that a goroutine sets up, or that's then put in a global that's assigned to, is out of sight.
+  The value in the latter is still followed, even for a field that has a setter.
 - Back in a caller that built the holder and kept it to itself, a write through another pointer fills
   nothing in. Nor does writing `nil` or `0` to the field, through any pointer.
 - Code out of sight may fill in an exported embedded interface. It isn't taken to replace what one

@@ -1001,3 +1001,11 @@ test "a holder is followed through an assertion, even by a function that walks i
   (body, expected) = each((`walk(o); o.Run()`, "C.m"), (`walk(&Tree{}); o.Run()`, ""))
   expect found("{walk}\nfunc run(o *Outer) \{ {body} }") == expected
 }
+
+test "a holder is still followed once it's put in a global" {
+  (fill, expected) = each(("", "C.m"), ("initGlobal()", ""))
+  store = each(`p.child = &C{}; global = p`, `p.setUp(); global = p`)
+  set_up = `func (o *Outer) setUp() { o.child = &C{} }`
+  expect found("{other_pointers}\n{set_up}\nfunc run(p *Outer) \{ {store}; {fill}; p.Run() }")
+    == expected
+}

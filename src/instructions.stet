@@ -263,8 +263,13 @@ pub fn run_all(
   for instruction in instructions {
     if loses_copy(instruction, memory) { effects.is_copy_lost = true }
     if leaves_missing(instruction, memory) { continue }
+
+    // In a global that's assigned to, only the checked code gets at a holder, and its writes are
+    // seen.
     if instruction is :release(place, none) and holders.has_holder(memory, memory.read(place)) {
+      escapes.expose(edit memory, memory.read(place), :by_unread_code)
       effects.fate.is_unseen = true
+      continue
     }
 
     was_held = holders.is_held_out_of_sight(memory)
