@@ -55,9 +55,9 @@ left out.
     and those that it's passed, but not what their fields point to.
   - A call through an interface that isn't known may run any of your methods with that name, and a call
     of a function value that isn't known may run any that takes as many arguments.
-  - A dependency's call is taken to run just the closures and interfaces that it's known to be given. So
-    a fill by an earlier callback, or by a goroutine that started before the store, can give a false
-    report.
+  - A dependency's call is taken to run just the functions that it's given, and the interfaces that it's
+    known to be given. So a fill by an earlier callback, or by a goroutine that started before the
+    store, can give a false report.
 - A value is followed out to a call through an interface or a function value only if the calling
   function alone shows where that goes. Other such calls count as out of sight, and are missed if the
   constructor is also called by name.

@@ -58,9 +58,14 @@ pub fn resolved(program: Program, caller: Memory, take written: Call) -> Resolve
 pub fn split_off_unread(program: Program, edit call: Call) -> Call? {
   :function(function) = call.callee else return none
   dependency = try program.functions[function].dependency
-  var unread = Call { callee: :unknown, arguments: [], position: try call.position }
-  for index, edit argument in call.arguments {
-    if dependency.unread_parameters.has(index) { unread.arguments.push(argument.take()) }
+  if call.position is none { return none }
+  var unread = Call { ..call, callee: :unknown, results: [] }
+  for index in 0..call.arguments.size {
+    if dependency.unread_parameters.has(index) {
+      call.arguments[index] = none
+    } else {
+      unread.arguments[index] = none
+    }
   }
 
   unread

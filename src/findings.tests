@@ -912,6 +912,8 @@ test "a field counts as filled in if my code may do that through a pointer that 
     `hook(1)`,
     `initer.Init()`,
     `dep.Every(initGlobal)`,
+    `func(work func()) { dep.Every(work) }(initGlobal)`,
+    `work := []func(){initGlobal}[0]; dep.Every(work)`,
     `go initGlobal()`,
   )
 

@@ -1155,6 +1155,7 @@ type invocation struct {
 	position     *Position
 	operation    *int
 	neverReturns bool
+	callbacks    map[int]int
 }
 
 func calleeOf(body Body) Callee {
@@ -1190,6 +1191,9 @@ func (b *builder) prepare(e *ast.CallExpr) invocation {
 	if signature != nil {
 		call.resultCount = signature.Results().Len()
 	}
+	if _, isMine := body.(BodyFunction); !isMine && function != nil {
+		call.callbacks = callbacksAmong(b.ParameterTypes(e, signature), len(call.arguments))
+	}
 	call.arguments = append(call.arguments, b.arguments(e, signature)...)
 	_, isIndirect := call.callee.(CalleeMethod)
 	if _, isOfMap := body.(BodyOfMap); isIndirect && signature != nil {
@@ -1198,6 +1202,17 @@ func (b *builder) prepare(e *ast.CallExpr) invocation {
 		call.operation = b.operation(HazardMapWrite, e, e)
 	}
 	return call
+}
+
+// A call of a function value has that value as its first argument.
+func callbacksAmong(parameters []types.Type, firstIndex int) map[int]int {
+	callbacks := map[int]int{}
+	for i, parameter := range parameters {
+		if signature, is := frontend.Underlying(parameter).(*types.Signature); is {
+			callbacks[firstIndex+i] = 1 + signature.Params().Len()
+		}
+	}
+	return callbacks
 }
 
 // receiverFor returns what the selected method is given, which may be an embedded field.
@@ -1243,6 +1258,7 @@ func (b *builder) invoke(call invocation) (results []*Place) {
 		Position:     call.position,
 		Operation:    call.operation,
 		NeverReturns: call.neverReturns,
+		Callbacks:    call.callbacks,
 	}
 	b.enter(&block{})
 	return results

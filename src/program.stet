@@ -92,6 +92,8 @@ pub data Call {
   position: Position? = none,   // An adapter's call isn't in the source, nor is a dependency's.
   operation: Size? = none,      // This fails if it's forwarded to nil, or fails in a dependency.
   never_returns: Bool = false,  // That's a guess by its name, for when its body isn't found.
+  // By index, each function that a dependency is given, with the arguments in a call of that.
+  callbacks: Map<Size, Size> = Map(),
 }
 
 // What a choice between two next blocks depends on.

@@ -76,7 +76,7 @@ pub fn Writes.summary_for(self, body: Body) -> Size? {
 }
 
 // Returns what may run if the call isn't followed. That's any method that it could be, and the
-// closures and interfaces that it's given.
+// closures and interfaces that it's given. A function value that isn't known may be any closure.
 pub fn Writes.run_unseen(self, program: Program, memory: Memory, call: Call) -> List<Size> {
   var found = List<Size>()
   match call.callee {
@@ -85,6 +85,15 @@ pub fn Writes.run_unseen(self, program: Program, memory: Memory, call: Call) -> 
       found.push(any_of_them)
     }
     :unknown => {}
+  }
+
+  for index, argument_count in call.callbacks {
+    if call.arguments.get(index) is some(some(place))
+        and memory.value_of(place) is some(:methods(_) | :zero | :missing) {
+      continue
+    }
+
+    found.push(@dispatches.get(("", argument_count)) else continue)
   }
 
   given = calls.arguments_of(memory, call).flatten()
