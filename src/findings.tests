@@ -846,6 +846,7 @@ test "a holder that's handed over is reported for the methods that can be called
     (`h.Setup(); _ = []*Host{h}`, "W.hook"),
     (`h.Setup(); dep.Check(h); h.Run()`, "W.hook"),
     (`h.Setup(); h.w = nil; h.Set(&W{on: true}); dep.Register(h)`, "W.hook"),
+    (`h.Setup(); dep.Register(h); start(nil); h.Set(&W{hook: func() {}})`, "W.hook"),
     (`h.Setup(); dep.Every(h.Name)`, ""),
     (`h.Setup(); dep.Register(h); h.Set(&W{hook: func() {}})`, ""),
     (`dep.Register(h); h.Setup(); h.Set(&W{hook: func() {}})`, ""),

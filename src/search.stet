@@ -413,6 +413,12 @@ fn Search.call(
   var start = calls.entry(memory, call)
   is_usual = @shape_of(start).is_empty() and not comparisons.is_given_answer(start.memory)
 
+  if is_usual
+      and holders.is_held_out_of_sight(memory)
+      and code.writes.summaries[function].calls_out_of_sight {
+    @fate.is_within_reach = true
+  }
+
   // What the function does to its arguments is seen if it's followed, but not what else it reaches.
   at = @states[index].at
   spared = if is_usual {

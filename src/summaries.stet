@@ -51,6 +51,7 @@ fn Graph.add(edit self, function: Size, target: Target, write: Write) -> ignorab
 }
 
 fn Graph.add_unseen(edit self, program: Program, caller: Size, memory: Memory, call: Call) {
+  @writes.summaries[caller].calls_out_of_sight = true
   for callee in @writes.run_unseen(program, memory, call) {
     @edges_to[callee].push(Edge { caller })
   }
@@ -77,11 +78,14 @@ fn Graph.add_block(edit self, program: Program, caller: Size, at: Size, take mem
   }
 }
 
-// Returns whether the caller has a new write.
+// Returns whether that changed the caller's summary.
 fn Graph.pass_up(edit self, callee: Summary, edge: Edge) -> Bool {
-  var is_changed = not @writes.summaries[edge.caller].elsewhere.has_all(callee.elsewhere)
+  edit caller = @writes.summaries[edge.caller]
+  var is_changed = not caller.elsewhere.has_all(callee.elsewhere)
+    or (callee.calls_out_of_sight and not caller.calls_out_of_sight)
   if is_changed {
-    @writes.summaries[edge.caller].elsewhere.add_all(callee.elsewhere)
+    caller.elsewhere.add_all(callee.elsewhere)
+    caller.calls_out_of_sight = caller.calls_out_of_sight or callee.calls_out_of_sight
   }
 
   for pointer, all in callee.by_parameter {

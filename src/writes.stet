@@ -57,7 +57,11 @@ pub fn doubt(
 // What a function or its helpers may write in the struct that a parameter points to, and in any
 // other that they didn't build. There are often thousands of the latter, so those go by their
 // numbers.
-pub data Summary { by_parameter: Map<Place, Set<Write>> = Map(), elsewhere: BitSet = BitSet() }
+pub data Summary {
+  by_parameter: Map<Place, Set<Write>> = Map(),
+  elsewhere: BitSet = BitSet(),
+  calls_out_of_sight: Bool = false,
+}
 
 // There's a summary for each function, and after those for each name and number of arguments that a
 // closure or an interface's method has.
