@@ -134,6 +134,10 @@ pub fn skip_to(
   })
 
   escapes.forget(program, edit caller, arguments_of(caller, call).flatten(), kept)
+  for place in exit.filled {
+    _ = caller.assume(stand_ins.as_passed(call, place) else continue, :filled)
+  }
+
   clear_results(edit caller, call)
 }
 

@@ -977,6 +977,7 @@ test "what a caller knows of the holder decides whether the value is stored, and
     (`on: true`, `o.eager(); o.Run()`, ""),
     (`on: false`, `o.eager(); o.Run()`, "C.m"),
     (`on: false`, `o.ensure(); o.Run()`, "C.m"),
+    (`on: false`, `o.ensure(); o.child.Init(); o.ensure(); o.Run()`, ""),
     (`on: false`, `o.child = &o.C; o.ensure(); o.Run()`, ""),
   )
 

@@ -49,8 +49,13 @@ pub data Link { root: Int, pointer: Place }
 data Leak { pointer: Place, fields: List<FieldId>, reach: Reach }
 
 // What a function knows when it returns. The only stand-ins left are those that hold the missing
-// field.
-pub data Exit { memory: Memory, holders: List<Link> = [], leaks: List<Leak> = [] }
+// field. Of the others, it's only kept which places aren't nil.
+pub data Exit {
+  memory: Memory,
+  holders: List<Link> = [],
+  leaks: List<Leak> = [],
+  filled: List<Place> = [],
+}
 
 // Takes out the cells that lead from the parameters to their stand-ins. Returns those, nearest
 // first.
@@ -82,6 +87,16 @@ pub fn exit_of(program: Program, function: Function, take memory: Memory, lent: 
   holding = shapes.ways_to_missing(memory).map(cell => cell.address.root)
   links = unlink(edit memory, function, lent)
   others = links.filter(link => not holding.has(link.root)).map(link => link.root)
+  filled = memory.cells.filter_map(cell => {
+    if cell.value is not :pointer(_) | :nonzero or not others.has(cell.address.root) { return none }
+    if not cell.address.fields.any(field => program.written_fields.has(field)) or cell.is_link() {
+      return none
+    }
+
+    link = try links.first_where(link => link.root == cell.address.root)
+    link.pointer.then([:deref]).within(cell.address.fields)
+  })
+
   for cell in copy memory.cells {
     :pointer(target) = cell.value else continue
     if others.has(target.root) or others.has(cell.address.root) {
@@ -108,10 +123,10 @@ pub fn exit_of(program: Program, function: Function, take memory: Memory, lent: 
     :reached(_) | :stands_in(_) => not links.any(link => link.root == marked.area.root)
   })
 
-  Exit { memory, holders: links.filter(link => holding.has(link.root)), leaks }
+  Exit { memory, holders: links.filter(link => holding.has(link.root)), leaks, filled }
 }
 
-fn as_passed(call: Call, place: Place) -> Place? {
+pub fn as_passed(call: Call, place: Place) -> Place? {
   (try try call.arguments.get(place.variable)).then(place.steps)
 }
 
