@@ -108,13 +108,16 @@ These are proved, for every input:
   followed, however long or recursive. That it follows every call that it should, a call that a
   comparison decides about, and turning the result into a report, are only tested.
 - **An assignment fills in its place,** where that place is known, unless it assigns an empty value or
-  a copy of the missing field. Such a copy is missing too, and nothing elsewhere changes.
+  a copy of the missing field. Such a copy is missing too, and that step changes nothing elsewhere.
+- **A write through a pointer that isn't known fills in its field** in every object that other code can
+  reach. It hides nothing in any other object, or in another field. Which objects those are, and
+  finding such writes, are only tested. So is sparing the arguments of a call that's followed.
 - **A check only rules out searching for a field if it still holds.** The place has to be checked or
   filled in on every way there, with nothing copied to it since by its name, through another pointer or
   by a call that's followed. Every other marked use and plain copy is recorded, and traced back to all
   its sources. The routes through calls, arithmetic, pointers and interfaces, and putting these steps
   together, are only tested. So is what the proof takes as given: that the Go half puts a variable on
-  the heap if its address is taken.
+  the heap if its address is taken, and never assigns to the made-up field for a pointer's stand-in.
 
 So are these single steps of the search:
 - An empty field takes only the branches that an empty value would, and a value that isn't known
@@ -122,7 +125,8 @@ So are these single steps of the search:
 - A step other than a call fails exactly when it's marked as needing a value, and that value is the
   missing field. That this is only reported if the operation suits the field's type is tested.
 - No such step gives up a path, unless it tests a value for a branch or an assertion.
-- Merging two paths neither makes up a missing field nor loses one that both have.
+- Merging two paths neither makes up a missing field nor loses one that both have. Numbering their
+  objects alike, which comes first, is tested.
 - Joining a place's values from a comparison's two ways leaves it missing just if both are.
 
 Everything else is only tested: the Go code that turns source into those steps (and so the rule that

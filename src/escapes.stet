@@ -51,19 +51,19 @@ fn holding_fields(memory: Memory) -> List<FieldId> {
   })
 }
 
-pub fn forget_cells(edit memory: Memory, is_lost: fn(Cell) -> Bool) {
-  pointers = memory.cells.filter(cell => cell.value is :pointer(_) and is_lost(cell))
-  expose(edit memory, pointers.map(cell => Part { value: cell.value }), :by_lost_pointer)
-  memory.cells.retain(cell => not is_lost(cell))
+pub fn forget_cells(edit memory: Memory, lost: [Cell]) {
+  claim every cell in old memory.cells { memory.cells.has(cell) or lost.has(cell) }
+  claim every cell in memory.cells { (old memory).cells.has(cell) and not lost.has(cell) }
+
+  expose(edit memory, lost.map(cell => Part { value: cell.value }), :by_lost_pointer)
+  memory.cells.retain(cell => not lost.has(cell))
 }
 
 fn forget_where(edit memory: Memory, value: [Part], is_lost: fn(Cell) -> Bool) {
   reached = reached_from(memory, value)
-  if reached.is_empty() { return }
-  forget_cells(
-    edit memory,
-    cell => reached.any(area => area.covers(cell.address)) and is_lost(cell),
-  )
+  lost =
+    memory.cells.filter(cell => reached.any(area => area.covers(cell.address)) and is_lost(cell))
+  if not lost.is_empty() { forget_cells(edit memory, lost) }
 }
 
 // Returns the fields that lead to what a wrapper holds, if the cell is that or a part of it.

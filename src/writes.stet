@@ -40,6 +40,26 @@ pub fn doubt(
   overwrites: [Overwrite],
   spared: [Address] = [],
 ) -> List<FieldId> {
+  // It hides nothing in an object that no other code can reach, or in a field that nothing writes.
+  claim every cell in old memory.cells {
+    memory.cells.has(cell)
+      or ((old memory).is_exposed(cell.address)
+        and overwrites.any(each => fields_of(cell).has(each.write.field)))
+  }
+
+  // Where other code can reach it, a field that's given a value through any pointer isn't missing.
+  claim every cell in memory.cells, each in overwrites {
+    if spared.is_empty()
+        and each.target is none
+        and not each.write.is_empty
+        and each.write.field != stand_in
+        and cell.address.fields.has(each.write.field)
+        and program.written_fields.has(each.write.field)
+        and (old memory).is_exposed(cell.address) {
+      cell.value is not :missing
+    }
+  }
+
   lost = memory.cells.filter(cell => {
     overwrites.any(overwrite => may_change(memory, overwrite, cell))
       and memory.is_exposed(cell.address)
@@ -50,7 +70,7 @@ pub fn doubt(
   if lost.is_empty() { return [] }
   ways = shapes.ways_to_missing(memory).filter(cell => lost.has(cell))
   cutting = overwrites.filter(overwrite => ways.any(cell => may_change(memory, overwrite, cell)))
-  escapes.forget_cells(edit memory, cell => lost.has(cell))
+  escapes.forget_cells(edit memory, lost)
   cutting.map(overwrite => overwrite.write.field)
 }
 
