@@ -38,21 +38,23 @@ left out.
   from it doesn't count here: one that's written in your code has to need it. If code out of sight
   calls the promoted one, that crash isn't reported.
 - A value is out of sight too if it's stored through a pointer, or passed to a function value, whose
-  target isn't known. That may be one from a global or an interface, one of several that was chosen
+  target isn't known. That may be one from a global or a container, one of several that was chosen
   before the value was built, a function that's a parameter, or one that a helper has only passed back.
 - A value that's stored in a receiver or a parameter is followed, as in `m.ctrl = &Ctrl{}` or
   `*c = Ctrl{}`, and so is one in a struct that those point to, unless the way there has the same field
-  twice. The first limit applies when that holder goes out of sight. If it had before, or has no caller
-  in sight, the store itself counts as handing the value over. Neither is reported if your code
-  replaces the value before it makes any call out of sight.
+  twice. The first limit applies when that holder goes out of sight. If it had before, has no caller in
+  sight, or is then put in a global that's assigned to, the store itself counts as handing the value
+  over. No handover is reported if your code replaces the value before it makes any call out of sight.
+  Two parameters aren't known to be the same holder, and a store that only happens for some holders is
+  only ruled out by what the nearest caller knows.
 - Other code may reach a holder that has gone out of sight, that came in as a receiver or a parameter,
   or that has a pointer to it which isn't followed. If your code on the way to the use may fill in the
   field, or replace the value, through a pointer whose target isn't known, the field counts as filled
   in. That's so even if it's really another struct that's written, or a branch gets round the write, so
   it can hide a crash. Taking the field's address counts as a write. A setter that only exists, or runs
   after the use, hides nothing.
-  - A helper that isn't given the value is judged by all its paths. It knows the structs that it builds
-    and those that it's passed, but not what their fields point to.
+  - Except for a value that it's given, a helper is judged by all its paths. It knows the structs that
+    it builds and those that it's passed, but not what their fields point to.
   - A call through an interface that isn't known may run any of your methods with that name, and a call
     of a function value that isn't known may run any that takes as many arguments.
   - A dependency's call is taken to run just the functions that it's given, and the interfaces that it's
@@ -74,7 +76,8 @@ left out.
 - A path ends at a `panic`, without its deferred calls, even if one would recover. A slice that isn't
   nil is taken to have an item.
 - What's learned of a struct, or stored in it, after it has gone out of sight is trusted from then on,
-  except for the writes above, though other code may change it. That can hide a crash, or give a false report.
+  except for the writes above, though other code may change it. That can hide a crash, or give a false
+  report.
 - It can report a path that never runs, where a use is guarded by something that only implies that
   the field is set, such as the option that it was built from, or is tested by reflection. A goroutine
   is taken to run at once, even if it waits for the field to be filled in.

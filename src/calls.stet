@@ -1,6 +1,6 @@
 // Moves what's known from a caller to the function that it calls, and back.
 import ./escapes
-import ./memory { Address, Cell, Marked, Memory, Part, Value }
+import ./memory { Address, Cell, Memory, Part, Value }
 import ./program { Body, Call, Function, Place, Program, Test, payload }
 import ./shapes { Shaped }
 import ./stand_ins { Exit }
