@@ -1,7 +1,11 @@
 # Notes
 
 ## Open questions
-None.
+- Should waiting on a channel count as running the goroutines that were started earlier? One that
+  fills the field in after the store gives a false report, against rule 12. Today it doesn't count,
+  since README.md's limit on goroutines stands, and any such wait could otherwise hide a crash.
+- Should rule 11 outrank README.md's limits on globals and on calls through an interface parameter?
+  Today the limits win, so `current.Setup(); current.Run()` is missed if the field has a setter.
 
 ## Rules that must always hold
 1. A field that my method checks or fills in before it uses it is never called required.
