@@ -1,12 +1,5 @@
 # Notes
 
-## Open questions
-- Should waiting on a channel count as running the goroutines that were started earlier? One that
-  fills the field in after the store gives a false report, against rule 12. Today it doesn't count,
-  since README.md's limit on goroutines stands, and any such wait could otherwise hide a crash.
-- Should rule 11 outrank README.md's limits on globals and on calls through an interface parameter?
-  Today the limits win, so `current.Setup(); current.Run()` is missed if the field has a setter.
-
 ## Rules that must always hold
 1. A field that my method checks or fills in before it uses it is never called required.
 2. Reading an empty map, or appending to an empty slice, is never called a fault, whoever's method
@@ -25,9 +18,11 @@
    that I make on it.
 10. A struct whose empty embedded interface is never called isn't reported.
 11. Storing a new value in my receiver or parameter never hides a crash in the calls that follow,
-    unless something on the way may fill the field in.
+    unless something on the way may fill the field in. README.md's limits on globals and interface
+    parameters come first, so `current.Setup(); current.Run()` is missed if the field has a setter.
 12. If my own calls fill a field in before its use, through whichever pointer, I'm not told that it's
-    missing.
+    missing. A goroutine that started before the store isn't one of those calls, even if I wait for it
+    on a channel, and nor is a callback that a dependency was given earlier.
 
 ## Other rules
 - Calling a method of a nil interface field is a fault. Following a nil pointer isn't, and neither

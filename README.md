@@ -47,6 +47,8 @@ left out.
   over. No handover is reported if your code replaces the value before it makes any call out of sight.
   Two parameters aren't known to be the same holder, and a store that only happens for some holders is
   only ruled out by what the nearest caller knows.
+- A holder that's only reached through a global or an interface parameter is out of sight. So
+  `current.Setup(); current.Run()` is missed if the field has a setter.
 - Other code may reach a holder that has gone out of sight, that came in as a receiver or a parameter,
   or that has a pointer to it which isn't followed. If your code on the way to the use may fill in the
   field, or replace the value, through a pointer whose target isn't known, the field counts as filled
@@ -59,7 +61,7 @@ left out.
     of a function value that isn't known may run any that takes as many arguments.
   - A dependency's call is taken to run just the functions that it's given, and the interfaces that it's
     known to be given. So a fill by an earlier callback, or by a goroutine that started before the
-    store, can give a false report.
+    store, can give a false report. Waiting on a channel isn't taken to run that goroutine.
 - A value is followed out to a call through an interface or a function value only if the calling
   function alone shows where that goes. Other such calls count as out of sight, and are missed if the
   constructor is also called by name.
