@@ -23,10 +23,26 @@
 12. If my own calls fill a field in before its use, through whichever pointer, I'm not told that it's
     missing. A goroutine that started before the store isn't one of those calls, even if I wait for it
     on a channel, and nor is a callback that a dependency was given earlier.
+13. `--pointers` only adds. Each report or requirement that I get without it, I get with it, word for
+    word.
+14. A pointer that's checked or filled in before it's followed, or that's never followed, is never
+    called required.
+15. With `--pointers`, if my calls follow a pointer that I left out, I'm told the field, the site and
+    the operation, within README.md's limits.
 
 ## Other rules
-- Calling a method of a nil interface field is a fault. Following a nil pointer isn't, and neither
-  is dividing a float by zero.
+- Calling a method of a nil interface field is a fault. Dividing a float by zero isn't, and following a
+  nil pointer only is with `--pointers`.
+- Indexing or slicing a pointer to an array follows it, and so does ranging over its items. Its length
+  and its indexes need nothing.
+- Taking `c.cfg.Title` as a value follows `cfg` there, if the method takes its receiver by value. Where
+  a call through an interface or a function value has to follow a pointer to get to its receiver, the
+  report ends at that call. If code out of sight may make the call, it ends at my method's name.
+- If one statement follows a pointer twice, the first as written is shown. But a receiver is followed
+  after the call's arguments, and an assignment's left side after any call on its right, unless it has a
+  call of its own.
+- A variable that had a copy of an empty pointer field, and is then given another nil, no longer stands
+  for that field.
 - A method that a struct gets from an embedded interface counts the same through another interface
   as on the struct itself. If the embedded one is empty, it's a call on nil where it's written.
   Otherwise it calls the held value's method, and the wrapper adds no line to the report.
