@@ -22,7 +22,7 @@ func ImportsOf(file SourceFile) *[]string {
 	return &imports
 }
 
-func Translate(packages []Package) (Program, error) {
+func Translate(packages []Package, subject Subject) (Program, error) {
 	code, syntaxErrors := frontend.Check(mapped(packages, func(p Package) frontend.Package {
 		files := mapped(p.Files, func(file SourceFile) frontend.File { return frontend.File(file) })
 		return frontend.Package{Folder: p.Folder, Files: files, Imports: p.Imports, IsChecked: p.IsChecked}
@@ -30,7 +30,7 @@ func Translate(packages []Package) (Program, error) {
 	if len(syntaxErrors) > 0 {
 		return Program{}, SyntaxErrors{Messages: mapped(syntaxErrors, validText)}
 	}
-	return translate(code), nil
+	return translate(code, subject), nil
 }
 
 // A message may quote any bytes from the source, and Stet only takes UTF-8.
@@ -66,6 +66,7 @@ const (
 
 type translator struct {
 	*frontend.Code
+	forPointers bool
 	survey      *frontend.Survey
 	writes      frontend.FieldWrites
 	program     Program
@@ -80,9 +81,10 @@ type translator struct {
 	read        map[*types.Func]Body // a dependency's, for those that may act on a map
 }
 
-func translate(code *frontend.Code) Program {
+func translate(code *frontend.Code, subject Subject) Program {
 	t := &translator{
 		Code:        code,
+		forPointers: subject == SubjectPointers,
 		survey:      frontend.NewSurvey(code),
 		program:     Program{TypeErrors: mapped(code.TypeErrors, validText), HeldTypes: map[int]int{}},
 		files:       numbering[string]{},
@@ -250,20 +252,24 @@ func (t *translator) fieldsOf(owner *types.Struct) (fields []Field) {
 				fields = append(fields, part)
 			}
 		} else {
-			fields = append(fields, Field{Name: field.Name(), Path: path, Hazard: hazardOf(field.Type())})
+			fields = append(fields, Field{Name: field.Name(), Path: path, Hazard: t.hazardOf(field.Type())})
 		}
 	}
 	return fields
 }
 
-func hazardOf(t types.Type) *Hazard {
+func (t *translator) hazardOf(typ types.Type) *Hazard {
 	var hazard Hazard
 	switch {
-	case frontend.Is[*types.Map](t):
+	case t.forPointers && frontend.IsPointer(typ):
+		hazard = HazardDereference
+	case t.forPointers:
+		return nil
+	case frontend.Is[*types.Map](typ):
 		hazard = HazardMapWrite
-	case frontend.Is[*types.Signature](t) || frontend.IsInterface(t):
+	case frontend.Is[*types.Signature](typ) || frontend.IsInterface(typ):
 		hazard = HazardCall
-	case frontend.IsNumber(t):
+	case frontend.IsNumber(typ):
 		hazard = HazardDivision
 	default:
 		return nil
@@ -594,9 +600,9 @@ func (b *builder) selected(place *Place, typ types.Type, indexes []int) (*Place,
 
 func isOnHeap(place *Place) bool { return slices.Contains(place.Steps, Step(StepDeref{})) }
 
-// need marks an operation that fails if the value is empty.
+// need marks an operation that fails if the value, which isn't a pointer, is empty.
 func (b *builder) need(value *Place, hazard Hazard, at ast.Node, source ast.Expr) (operation *int) {
-	if value == nil || b.isDependency && hazard != HazardMapWrite {
+	if value == nil || b.forPointers || b.isDependency && hazard != HazardMapWrite {
 		return nil
 	}
 	operation = b.operation(hazard, at, source)
@@ -609,6 +615,77 @@ func (b *builder) operation(hazard Hazard, at ast.Node, source ast.Expr) *int {
 	b.program.Operations = append(b.program.Operations,
 		Operation{Hazard: hazard, Position: b.position(at), Source: validText(types.ExprString(source))})
 	return &index
+}
+
+// Pointers
+
+// needPointer marks e as following the value, if that's a pointer.
+func (b *builder) needPointer(value *Place, t types.Type, e ast.Expr) {
+	if b.forPointers && frontend.IsPointer(t) {
+		b.needAlong(value, []Step{StepDeref{}}, e)
+	}
+}
+
+// needAlong marks e as following each pointer on these steps from the value.
+func (b *builder) needAlong(value *Place, steps []Step, e ast.Expr) {
+	for _, pointer := range pointersAlong(value, steps) {
+		b.emit(InstructionNeed{Place: pointer, Operation: *b.operation(HazardDereference, e, e)})
+	}
+}
+
+func pointersAlong(value *Place, steps []Step) (pointers []Place) {
+	for _, step := range steps {
+		if value != nil && step == Step(StepDeref{}) {
+			pointers = append(pointers, *value)
+		}
+		value = follow(value, step)
+	}
+	return pointers
+}
+
+// wayTo returns the steps to a selected field, or to a method's receiver. Only pointers need them.
+func (t *translator) wayTo(member types.Object, from types.Type, path []int) []Step {
+	if !t.forPointers {
+		return nil
+	}
+	method, isMethod := member.(*types.Func)
+	if isMethod {
+		path = path[:len(path)-1]
+	}
+	end, endType := t.fieldsFrom(&Place{}, from, path)
+	if _, isPointer := frontend.Pointee(endType); isMethod && isPointer && !frontend.HasPointerReceiver(method) {
+		end = follow(end, StepDeref{})
+	}
+	return end.Steps
+}
+
+// replacing returns the value to assign to a variable, having cleared that if it's a pointer.
+// Otherwise a nil from elsewhere would be blamed on the field that the variable had a copy of.
+func (b *builder) replacing(variable *Place, t types.Type, value *Place) *Place {
+	if b.forPointers && variable != nil && frontend.IsPointer(t) {
+		value = b.snapshot(value)
+		b.assign(variable, nil)
+	}
+	return value
+}
+
+// hasCallFirst says whether an assignment's right side may fill in a pointer that its left follows.
+func (b *builder) hasCallFirst(targets, sources []ast.Expr) bool {
+	return b.forPointers && b.HasCall(sources...) && !b.HasCall(targets...)
+}
+
+// ranged evaluates what a loop ranges over. Go needs no array, or pointer to one, for just its indexes.
+func (b *builder) ranged(s *ast.RangeStmt) *Place {
+	name, _ := s.Value.(*ast.Ident)
+	hasItem := s.Value != nil && (name == nil || name.Name != "_")
+	if array, _ := frontend.Pointee(b.TypeOf(s.X)); b.forPointers && !hasItem && frontend.Is[*types.Array](array) && !b.HasCall(s.X) {
+		return nil
+	}
+	items := b.value(s.X)
+	if hasItem {
+		b.needPointer(items, b.TypeOf(s.X), s.X)
+	}
+	return items
 }
 
 // Expressions
@@ -640,7 +717,9 @@ func (b *builder) value(e ast.Expr) *Place {
 	case *ast.SelectorExpr:
 		return b.selector(e)
 	case *ast.StarExpr:
-		return follow(b.value(e.X), StepDeref{})
+		pointer := b.value(e.X)
+		b.needPointer(pointer, b.TypeOf(e.X), e)
+		return follow(pointer, StepDeref{})
 	case *ast.UnaryExpr:
 		return b.unary(e)
 	case *ast.BinaryExpr:
@@ -649,9 +728,9 @@ func (b *builder) value(e ast.Expr) *Place {
 		if _, is := b.isMapItem(e); is {
 			return b.values(e, 1)[0]
 		}
-		b.evaluate(e.X, e.Index)
+		b.indexed(e, e.X, e.Index)
 	case *ast.SliceExpr:
-		b.evaluate(e.X, e.Low, e.High, e.Max)
+		b.indexed(e, e.X, e.Low, e.High, e.Max)
 	case *ast.CompositeLit:
 		return b.literal(e)
 	case *ast.FuncLit:
@@ -660,6 +739,14 @@ func (b *builder) value(e ast.Expr) *Place {
 		return b.values(e, 1)[0]
 	}
 	return nil
+}
+
+// indexed translates e, which takes some of the items. Those may be an array behind a pointer.
+func (b *builder) indexed(e, items ast.Expr, indexes ...ast.Expr) {
+	if !b.IsConstant(items) {
+		b.needPointer(b.value(items), b.TypeOf(items), e)
+	}
+	b.evaluate(indexes...)
 }
 
 // values translates an expression that may have several results, and returns count of them.
@@ -722,6 +809,7 @@ func (b *builder) selector(e *ast.SelectorExpr) *Place {
 	}
 	base := b.value(e.X)
 	if selection := b.Info.Selections[e]; selection != nil && selection.Kind() == types.FieldVal {
+		b.needAlong(base, b.wayTo(selection.Obj(), b.TypeOf(e.X), selection.Index()), e)
 		place, _ := b.selected(base, b.TypeOf(e.X), selection.Index())
 		return place
 	}
@@ -1098,7 +1186,7 @@ func (t *translator) target(heldTypes, meanings []int) Target {
 	target := Target{Matches: &map[int]Match{}}
 	for _, meaning := range meanings {
 		asked := t.types.All[meaning]
-		target.Hazard = cmp.Or(target.Hazard, hazardOf(asked.Type))
+		target.Hazard = cmp.Or(target.Hazard, t.hazardOf(asked.Type))
 		for _, number := range heldTypes {
 			held := t.types.All[number]
 			if may, must := held.Passes(asked); may {
@@ -1297,6 +1385,10 @@ func (b *builder) builtin(e *ast.CallExpr) *Place {
 			return b.value(first)
 		} else if frontend.Is[*types.Map](b.TypeOf(first)) {
 			return b.lookUp(b.value(first))
+		}
+	case "Sizeof", "Alignof", "Offsetof":
+		if b.forPointers {
+			return nil
 		}
 	case "min":
 		return b.least(e.Args)
@@ -1597,7 +1689,7 @@ func (b *builder) countedLoop(s *ast.ForStmt) (counter, limit ast.Expr) {
 }
 
 func (b *builder) rangeStatement(s *ast.RangeStmt) {
-	body, done, items := &block{}, &block{}, b.value(s.X)
+	body, done, items := &block{}, &block{}, b.ranged(s)
 	yield := frontend.YieldOf(b.TypeOf(s.X))
 	switch frontend.Underlying(b.TypeOf(s.X)).(type) {
 	case *types.Slice:
@@ -1741,7 +1833,7 @@ func (b *builder) returnStatement(s *ast.ReturnStmt) {
 			values = mapped(values, b.snapshot)
 		}
 		for i, result := range b.results {
-			b.assign(result, values[i])
+			b.assign(result, b.replacing(result, b.signature.Results().At(i).Type(), values[i]))
 		}
 	}
 	b.jump(b.leave)
@@ -1830,6 +1922,9 @@ func (b *builder) store(target ast.Expr, destination, value *Place) {
 		b.overwrite(target, nil, value)
 		b.release(nil, value)
 	} else {
+		if isName {
+			value = b.replacing(destination, b.TypeOf(name), value)
+		}
 		b.overwrite(target, destination, value)
 		b.assignAt(b.at(target), destination, value)
 	}
@@ -1850,6 +1945,11 @@ func (b *builder) assignment(s *ast.AssignStmt) {
 		b.assignAll(s.Lhs, s.Rhs)
 		return
 	}
+	if b.hasCallFirst(s.Lhs, s.Rhs) {
+		b.evaluate(s.Rhs...)
+		b.store(s.Lhs[0], b.destination(s.Lhs[0]), nil)
+		return
+	}
 	// go/token lists the operators such as += in the same order as the plain ones.
 	e := &ast.BinaryExpr{X: s.Lhs[0], Op: s.Tok - token.ADD_ASSIGN + token.ADD, Y: s.Rhs[0]}
 	destination := b.destination(e.X)
@@ -1861,8 +1961,12 @@ func (b *builder) assignment(s *ast.AssignStmt) {
 }
 
 func (b *builder) assignAll(targets, sources []ast.Expr) {
-	destinations := mapped(targets, b.destination)
-	values := b.valueList(sources, mapped(targets, b.TypeOf))
+	var destinations, values []*Place
+	if b.hasCallFirst(targets, sources) {
+		values, destinations = b.valueList(sources, mapped(targets, b.TypeOf)), mapped(targets, b.destination)
+	} else {
+		destinations, values = mapped(targets, b.destination), b.valueList(sources, mapped(targets, b.TypeOf))
+	}
 	if len(sources) > 1 {
 		values = mapped(values, b.snapshot)
 	}

@@ -1,5 +1,5 @@
 // Reads Go source with go/parser and go/types. golang.go answers the port.
-import ./program { Program }
+import ./program { Program, Subject }
 
 pub data SourceFile { name: Text, contents: List<u8> }
 
@@ -17,5 +17,5 @@ pub port Golang {
   // Returns none if the file's name or its build constraints leave it out on this platform.
   imports_of(file: SourceFile) readonly -> List<Text>?
 
-  translate(packages: [Package]) readonly -> Program fails SyntaxErrors
+  translate(packages: [Package], subject: Subject) readonly -> Program fails SyntaxErrors
 }

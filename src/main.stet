@@ -35,7 +35,7 @@ fn read_program(options: Options) -> Program {
   folder = if options.folder is some(named) { named.text().trim_suffix("...") } else { "." }
   packages = sources.load(if folder == "./" or folder == "" { "." } else { folder })
   if packages.is_empty() { fail NoSources { folder } }
-  Golang.translate(packages)
+  Golang.translate(packages, :other_fields)
 }
 
 // Returns the exit code.
@@ -43,7 +43,7 @@ fn check_folder(options: Options) -> u8 {
   // It's 0 only if all the code that was found was read, parsed and type-checked.
   claim result != 0 or sources.is_all_read()
   claim result != 0 or any sources.load(_) returned loaded {
-    any Golang.translate(given) returned translated {
+    any Golang.translate(given, _) returned translated {
       identical(given, loaded[..]) and not loaded.is_empty() and translated.type_errors.is_empty()
     }
   }

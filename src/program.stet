@@ -47,7 +47,12 @@ pub table Hazard | failure: Str {
   map_write      | "writes to a nil map"
   call           | "is a call on nil"
   division       | "divides by zero"
+  dereference    | "follows a nil pointer"
 }
+
+// The fields that a program is made for. No other has a hazard in it, or is marked as needed.
+// Pointers get a program of their own, so that they can't change what's found for the rest.
+pub type Subject = pointers | other_fields
 
 pub data Operation { hazard: Hazard, position: Position, source: Text }
 

@@ -641,3 +641,60 @@ test "ranging over a function calls it" {
     `
   expect learned(iterators) == ["C.marked m", "C.Marks m"]
 }
+
+const pointers = `
+  type Limits struct { max int }
+  type Config struct { n int; limits Limits; sizes [2]int; next *Config }
+  type Base struct { name string }
+  type C struct { *Base; cfg, spare *Config; count *int; sizes *[2]int; m map[int]int }
+  func (c *C) fill() int { c.cfg = &Config{}; return 1 }
+  `
+
+// Returns the pointers that a method with this body requires, each with what follows it.
+fn followed(body: Str, declarations: Str = "") -> Text {
+  source = "{pointers}\n{declarations}\nfunc (c *C) M(x int) \{\n{body}\n}"
+  code = Code.new(samples.translated(source, :pointers))
+  own = learn(code).filter(each => code.program.functions[each.method].name == "C.M")
+  own
+    .map(each => {
+      :faulty(fault) = each.verdict else panic("cut short")
+      "{each.field}: {code.program.operations[fault.operation].source}"
+    })
+    .join(", ")
+}
+
+test "reading, writing or taking the address of what a pointer leads to requires it" {
+  expect followed("x = c.cfg.limits.max") == "cfg: c.cfg.limits"
+  expect followed("c.cfg.n++; *c.count = 3") == "cfg: c.cfg.n, count: *c.count"
+  expect followed("_ = &(*c.cfg).n") == "cfg: *c.cfg"
+  expect followed("p := c.cfg; c.fill(); _ = &p.n") == "cfg: p.n"
+  expect followed("_ = c.name") == "Base: c.name"
+  expect followed("c.sizes[x] = 1") == "sizes: c.sizes[x]"
+  expect followed("_ = c.sizes[1:]") == "sizes: c.sizes[1:]"
+  expect followed(`for _, x = range c.sizes {}`) == "sizes: c.sizes"
+}
+
+test "a pointer that's checked, filled in or never followed isn't required" {
+  expect followed(
+    each(
+      `if c.cfg != nil { x = c.cfg.n }`,
+      `if c.cfg == nil { c.fill() }; x = c.cfg.n`,
+      `c.cfg.n = c.fill()`,
+      `c.cfg.n += c.fill()`,
+      `c.spare = c.cfg; dep.Check(c.cfg, &c.count, c.cfg == c.spare)`,
+      `for p := c.cfg; p != nil; p = p.next { x += p.n }`,
+      `for x = range c.sizes {}; for x = range *c.sizes {}; for range c.cfg.sizes {}`,
+      `x = len(c.sizes) + len(c.cfg.sizes)`,
+      `var p *Config; x = p.n`,
+      `c.m[0] = 1`,
+    )
+  ) == ""
+}
+
+test "a variable that's given another nil no longer stands for the field" {
+  expect followed(`p := c.cfg; p = nil; x = p.n`) == ""
+  other = `func other(c *C) (p *Config) { if p = c.cfg; p == nil { return nil }; return }`
+  expect followed(`x = other(c).n`, other) == ""
+  expect followed(`p := c.cfg; p = (p); x = p.n`) == "cfg: p.n"
+  expect followed(`c.cfg = nil; x = c.cfg.n`) == "cfg: c.cfg.n"
+}

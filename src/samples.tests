@@ -1,6 +1,6 @@
 // Turns the Go source in a test into a Program.
 import ./golang { Golang, Package, SourceFile }
-import ./program { Program }
+import ./program { Program, Subject }
 
 // A stand-in for the packages that aren't checked, which every sample can use as `dep`.
 const dependency = `
@@ -28,12 +28,13 @@ fn package_of(name: Str, source: Str, is_checked: Bool) -> Package {
 }
 
 // The source is the body of a file named p.go, and has to be valid Go.
-pub fn translated(source: Str) -> Program {
-  result = Golang.translate([
+pub fn translated(source: Str, subject: Subject = :other_fields) -> Program {
+  packages = [
     package_of("p", `package p; import "dep"; var _ = dep.Print; ` + source, is_checked: true),
     package_of("dep", dependency, is_checked: false),
-  ])
+  ]
 
+  result = Golang.translate(packages, subject)
   expect result.type_errors == []
   result
 }

@@ -2,6 +2,7 @@ package frontend
 
 import (
 	"go/ast"
+	"go/token"
 	"go/types"
 	"regexp"
 	"slices"
@@ -37,6 +38,24 @@ func CalledName(call *ast.CallExpr) string {
 		return function.Sel.Name
 	}
 	return ""
+}
+
+// HasCall says whether evaluating these calls a function or receives from a channel.
+func (c *Code) HasCall(expressions ...ast.Expr) (has bool) {
+	for _, e := range expressions {
+		ast.Inspect(e, func(node ast.Node) bool {
+			switch node := node.(type) {
+			case *ast.FuncLit:
+				return false
+			case *ast.CallExpr:
+				has = has || c.Info.Types[node.Fun].IsValue()
+			case *ast.UnaryExpr:
+				has = has || node.Op == token.ARROW
+			}
+			return !has
+		})
+	}
+	return has
 }
 
 func HasPointerReceiver(method *types.Func) bool {

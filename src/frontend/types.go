@@ -158,6 +158,12 @@ func Underlying(t types.Type) types.Type {
 	return t.Underlying()
 }
 
+// IsPointer is also true of a type parameter that can only be a pointer.
+func IsPointer(t types.Type) bool {
+	all := allowedBy(t)
+	return len(all) > 0 && !slices.ContainsFunc(all, func(each types.Type) bool { return !Is[*types.Pointer](each) })
+}
+
 func IsInteger(t types.Type) bool { return isBasic(t, types.IsInteger) }
 
 func IsNumber(t types.Type) bool { return isBasic(t, types.IsNumeric) }
