@@ -1,11 +1,11 @@
-// reqfields [--requirements] [FOLDER]
+// reqfields [--requirements] [--pointers] [FOLDER]
 import cli
 import io
 import system
 import ./findings
 import ./golang { Golang, SyntaxErrors }
 import ./program { Program }
-import ./report
+import ./report { Report }
 import ./requirements
 import ./search { Code }
 import ./sources
@@ -14,6 +14,7 @@ import ./sources
 data Options {
   folder: cli.File?,   // check the packages here and below (default: the current folder)
   requirements: Bool,  // list the fields that each method requires
+  pointers: Bool,      // count the pointer fields that are followed as required too
 }
 
 Options is cli.Cli { folder as "FOLDER" }
@@ -30,12 +31,23 @@ fn complain(message: Str) { Log.line("reqfields: {system.unquoted_line(message)}
 
 fn print_note(note: Str) { complain("note: {note}") }
 
-fn read_program(options: Options) -> Program {
+// Returns the program for most fields, and the one for pointers if that's asked for.
+fn read_programs(options: Options) -> (Program, Program?) {
   // Go's own commands spell "here and below" as ./...
   folder = if options.folder is some(named) { named.text().trim_suffix("...") } else { "." }
   packages = sources.load(if folder == "./" or folder == "" { "." } else { folder })
   if packages.is_empty() { fail NoSources { folder } }
-  Golang.translate(packages, :other_fields)
+  program = Golang.translate(packages, :other_fields)
+  (program, if options.pointers { Golang.translate(packages, :pointers) } else { none })
+}
+
+fn report_on(take program: Program, options: Options) -> Report {
+  code = Code.new(program)
+  if options.requirements {
+    report.of_requirements(code.program, requirements.learn(code))
+  } else {
+    report.of_findings(code.program, findings.find(code))
+  }
 }
 
 // Returns the exit code.
@@ -62,7 +74,7 @@ fn check_folder(options: Options) -> u8 {
     print_note.calls.size == found.count(each => each.verdict is :unfinished)
   }
 
-  program = read_program(options) catch e {
+  (program, for_pointers) = read_programs(options) catch e {
     match e {
       io.Error(reason) => complain(reason.unquoted())
       NoSources(empty) => complain("there are no Go files in {empty.folder}")
@@ -73,21 +85,18 @@ fn check_folder(options: Options) -> u8 {
   }
 
   for message in program.type_errors { complain(message) }
-  code = Code.new(program)
-  results = if options.requirements {
-    report.of_requirements(code.program, requirements.learn(code))
-  } else {
-    report.of_findings(code.program, findings.find(code))
-  }
+  is_complete = program.type_errors.is_empty()
+  var results = report_on(program, options)
+  if take for_pointers is some(second) { results.add(report_on(second, options)) }
 
   for note in results.notes { print_note(note) }
-  io.write_stdout(results.entries.map(entry => entry + "\n").join("")) catch e {
+  io.write_stdout(results.output()) catch e {
     complain("the output is incomplete: {e.unquoted()}")
     return incomplete
   }
 
   finding_count = if options.requirements { 0 } else { results.entries.size }
-  exit_code(finding_count, is_complete: code.program.type_errors.is_empty())
+  exit_code(finding_count, is_complete)
 }
 
 fn main() -> u8 {

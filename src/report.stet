@@ -5,8 +5,23 @@ import ./findings { Finding }
 import ./program { Operation, Position, Program }
 import ./requirements { Requirement }
 
+// The rank puts entries in order, and is the same in each of the programs that the source makes.
+pub data Entry { rank: (Text, List<Int>), text: Text }
+
 // `entries` are for standard output, and `notes` for standard error. Neither ends in a newline.
-pub data Report { entries: List<Text> = [], notes: List<Text> = [] }
+pub data Report { entries: List<Entry> = [], notes: List<Text> = [] }
+
+pub fn Report.add(edit self, other: Report) {
+  @entries.extend(other.entries)
+  @entries.sort_by(entry => entry.rank)
+  @notes.extend(other.notes)
+}
+
+pub fn Report.output(self) -> Text { @entries.map(entry => entry.text + "\n").join("") }
+
+fn field_number(program: Program, owner: Size, name: Str) -> Int {
+  program.structs[owner].fields.find_where(field => field.name == name) else panic("no such field")
+}
 
 fn line(program: Program, at: Position, message: Str) -> Text {
   printf.replace_control_chars("{program.files[at.file]}:{at.line}:{at.column}: {message}")
@@ -41,7 +56,11 @@ pub fn of_requirements(program: Program, requirements: [Requirement]) -> Report 
       :faulty(fault) => {
         (_, operation) = shown(program, fault)
         message = "{method} requires {each.field}, or {failure(operation)}"
-        report.entries.push(line(program, operation.position, message))
+        receiver = program.functions[each.method].receiver else panic("a method has a receiver")
+        report.entries.push(Entry {
+          rank: ("", [each.method, field_number(program, receiver.owner, each.field)]),
+          text: line(program, operation.position, message),
+        })
       }
     }
   }
@@ -69,7 +88,11 @@ pub fn of_findings(program: Program, findings: [Finding]) -> Report {
         })
 
         last = line(program, operation.position, failure(operation))
-        report.entries.push(([heading] + hops + [last]).join("\n    "))
+        (at, field) = (site.position, field_number(program, site.owner, each.field))
+        report.entries.push(Entry {
+          rank: (program.files[at.file], [at.line, at.column, field]),
+          text: ([heading] + hops + [last]).join("\n    "),
+        })
       }
     }
   }

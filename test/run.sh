@@ -353,3 +353,93 @@ main.go:25:15: Counter is built without hits
 END
 expect_exit 1 "$PROGRAM"
 diff expected out
+
+# A pointer that's checked, filled in, passed or walked to its end isn't required.
+mkdir ../unfollowed
+cd ../unfollowed
+cat > main.go <<'END'
+package main
+
+import "fmt"
+
+type Config struct{ name string }
+
+func (c *Config) Name() string {
+	if c == nil {
+		return "default"
+	}
+	return c.name
+}
+
+type Node struct {
+	next *Node
+	size int
+}
+
+type Ctrl struct {
+	checked *Config
+	filled  *Config
+	asked   *Config
+	passed  *Config
+	head    *Node
+}
+
+func same(a, b *Config) bool { return a == b }
+
+func (c *Ctrl) Run() {
+	if c.checked != nil && c.checked.name != "" {
+		println(c.checked.name)
+	}
+	if c.filled == nil {
+		c.filled = &Config{}
+	}
+	println(c.filled.name, c.asked.Name())
+	fmt.Println(c.passed, same(c.passed, c.asked))
+	for n := c.head; n != nil; n = n.next {
+		println(n.size)
+	}
+}
+
+func main() {
+	(&Ctrl{}).Run()
+	(&Ctrl{head: &Node{size: 1}}).Run()
+}
+END
+expect_exit 0 "$PROGRAM" --pointers
+diff /dev/null out
+
+# Code out of sight may call a method that follows a pointer.
+mkdir ../paused
+cd ../paused
+cat > main.go <<'END'
+package main
+
+import (
+	"net/http"
+	"net/http/httptest"
+)
+
+type Config struct{ Paused bool }
+
+type Hook struct{ cfg *Config }
+
+func (h *Hook) ServeHTTP(w http.ResponseWriter, r *http.Request) {
+	if h.cfg.Paused {
+		w.WriteHeader(503)
+	}
+}
+
+func main() {
+	mux := http.NewServeMux()
+	mux.Handle("/new", &Hook{cfg: &Config{}})
+	mux.Handle("/old", &Hook{})
+	mux.ServeHTTP(httptest.NewRecorder(), httptest.NewRequest("GET", "/old", nil))
+}
+END
+cat > expected <<'END'
+main.go:21:22: Hook is built without cfg
+    main.go:21:2: hands it to code that may call Hook.ServeHTTP
+    main.go:13:5: h.cfg.Paused follows a nil pointer
+END
+expect_exit 1 "$PROGRAM" --pointers
+diff expected out
