@@ -1,7 +1,7 @@
 // Moves what's known from a caller to the function that it calls, and back.
 import ./escapes
 import ./memory { Address, Cell, Memory, Part, Value }
-import ./program { Body, Call, Function, Place, Program, Test, payload }
+import ./program { Body, Call, Function, Method, Place, Program, Test, payload }
 import ./shapes { Shaped }
 import ./stand_ins { Exit }
 
@@ -21,13 +21,30 @@ pub fn entered(take call: Call, body: Body) -> Call {
   call
 }
 
-// There's a `fault` if a wrapper forwards the call to the missing field.
+// There's a `fault` if a wrapper forwards the call to the missing field, or that's a pointer on the
+// way to the receiver.
 pub data Resolved { call: Call, fault: Size? = none }
+
+// Returns what the method starts from, given a call of the closure or the interface that has it.
+fn first_argument(call: Call, method: Method) -> Place? {
+  if method.is_bound {
+    call.arguments[0]?.then([:field(payload)])
+  } else {
+    try call.arguments.get(1)
+  }
+}
+
+fn follows_missing(caller: Memory, call: Call, method: Method) -> Bool {
+  method.followed_pointers().any(steps => {
+    first_argument(call, method) is some(first) and caller.value_of(first.then(steps)) == :missing
+  })
+}
 
 // Returns the call that a closure or an interface stands for, through any wrappers. If it isn't
 // known which one that is, the call is left on the innermost interface.
 pub fn resolved(program: Program, caller: Memory, take written: Call) -> Resolved {
   var call = written, visited = Set<Address>()
+  var fault: Size? = none
   while call.callee is :method(name) {
     [some(holder), ..] = call.arguments else break
     address = caller.locate(holder) else break
@@ -41,6 +58,7 @@ pub fn resolved(program: Program, caller: Memory, take written: Call) -> Resolve
     visited.add(address)
     some(:methods(list)) = value else break
     method = program.method_lists[list].first_where(method => method.name == name) else break
+    if follows_missing(caller, call, method) { fault = call.operation }
     if method.body is :unread { break }
     if method.is_bound {
       call.arguments[0] = holder.then([:field(payload)])
@@ -51,7 +69,7 @@ pub fn resolved(program: Program, caller: Memory, take written: Call) -> Resolve
     call = entered(call, method.body)
   }
 
-  Resolved { call }
+  Resolved { call, fault }
 }
 
 // Takes the arguments that a dependency's function isn't read for, as a call of their own.

@@ -602,6 +602,10 @@ func isOnHeap(place *Place) bool { return slices.Contains(place.Steps, Step(Step
 
 // need marks an operation that fails if the value, which isn't a pointer, is empty.
 func (b *builder) need(value *Place, hazard Hazard, at ast.Node, source ast.Expr) (operation *int) {
+	if b.forPointers && hazard == HazardCall {
+		// What's called may have to follow a pointer to get to its receiver.
+		return b.operation(HazardDereference, at, source)
+	}
 	if value == nil || b.forPointers || b.isDependency && hazard != HazardMapWrite {
 		return nil
 	}
@@ -626,21 +630,21 @@ func (b *builder) needPointer(value *Place, t types.Type, e ast.Expr) {
 	}
 }
 
-// needAlong marks e as following each pointer on these steps from the value.
-func (b *builder) needAlong(value *Place, steps []Step, e ast.Expr) {
-	for _, pointer := range pointersAlong(value, steps) {
-		b.emit(InstructionNeed{Place: pointer, Operation: *b.operation(HazardDereference, e, e)})
+// needSelected marks e as following each pointer from the base to what's selected in it.
+func (b *builder) needSelected(base *Place, selector *ast.SelectorExpr, e ast.Expr) {
+	if selection := b.Info.Selections[selector]; base != nil && selection != nil {
+		b.needAlong(base, b.wayTo(selection.Obj(), b.TypeOf(selector.X), selection.Index()), e)
 	}
 }
 
-func pointersAlong(value *Place, steps []Step) (pointers []Place) {
+// needAlong marks e as following each pointer on these steps from the value.
+func (b *builder) needAlong(value *Place, steps []Step, e ast.Expr) {
 	for _, step := range steps {
 		if value != nil && step == Step(StepDeref{}) {
-			pointers = append(pointers, *value)
+			b.emit(InstructionNeed{Place: *value, Operation: *b.operation(HazardDereference, e, e)})
 		}
 		value = follow(value, step)
 	}
-	return pointers
 }
 
 // wayTo returns the steps to a selected field, or to a method's receiver. Only pointers need them.
@@ -809,7 +813,7 @@ func (b *builder) selector(e *ast.SelectorExpr) *Place {
 	}
 	base := b.value(e.X)
 	if selection := b.Info.Selections[e]; selection != nil && selection.Kind() == types.FieldVal {
-		b.needAlong(base, b.wayTo(selection.Obj(), b.TypeOf(e.X), selection.Index()), e)
+		b.needSelected(base, e, e)
 		place, _ := b.selected(base, b.TypeOf(e.X), selection.Index())
 		return place
 	}
@@ -1006,18 +1010,22 @@ func (b *builder) functionValue(e ast.Expr, function *types.Func) *Place {
 	selection := b.Info.Selections[selector]
 	isBound := selection != nil && selection.Kind() == types.MethodVal
 	if isBound {
-		receiver = b.receiverFor(b.value(selector.X), b.TypeOf(selector.X), selection.Index(), function)
+		base := b.value(selector.X)
+		b.needSelected(base, selector, selector)
+		receiver = b.receiverFor(base, b.TypeOf(selector.X), selection.Index(), function)
 	}
 	var body Body
+	var toReceiver []Step
 	switch {
 	case selection != nil && !isBound:
 		body = b.methodBody(selection.Recv(), selection.Index(), function)
+		toReceiver = b.wayTo(function, selection.Recv(), selection.Index())
 	case isBound && frontend.IsInterfaceMethod(selection):
 		body = forwarded(nil, function)
 	default:
 		body = b.bodyOf(function, b.isDependency)
 	}
-	return b.bind(b.methodList(Method{Body: body, IsBound: isBound}), receiver)
+	return b.bind(b.methodList(Method{Body: body, IsBound: isBound, ToReceiver: toReceiver}), receiver)
 }
 
 // adapter returns a function that takes a receiver of type from, and calls the method at path.
@@ -1030,6 +1038,9 @@ func (t *translator) adapter(from types.Type, path []int, method *types.Func) Bo
 	b := t.newBuilder(t.reserveFunction(), method.Signature(), true)
 	_, b.isDependency = body.(BodyOfMap)
 	b.receive(&Place{Variable: 0}, from)
+	// A call that's in sight fails before it gets here. Any other is shown at the method's name.
+	name := &ast.Ident{NamePos: method.Pos(), Name: functionName(method)}
+	b.needAlong(&Place{Variable: 0}, t.wayTo(method, from, path), name)
 	call := invocation{callee: calleeOf(body), resultCount: method.Signature().Results().Len()}
 	call.arguments = []*Place{b.receiverFor(&Place{Variable: 0}, from, path, method)}
 	for parameter := 1; parameter < b.parameterCount; parameter++ {
@@ -1039,7 +1050,7 @@ func (t *translator) adapter(from types.Type, path []int, method *types.Func) Bo
 	for i, result := range b.invoke(call) {
 		b.assign(&Place{Variable: b.parameterCount + i}, result)
 	}
-	b.finish(functionName(method), nil)
+	b.finish(name.Name, nil)
 	return b.asBody()
 }
 
@@ -1103,7 +1114,9 @@ func (t *translator) implementation(from types.Type, to *types.Interface) int {
 }
 
 func (t *translator) withMethod(methods []Method, from types.Type, path []int, method *types.Func) []Method {
-	return append(methods, Method{Name: method.Name(), Body: t.methodBody(from, path, method), IsBound: true})
+	return append(methods, Method{
+		Name: method.Name(), Body: t.methodBody(from, path, method), IsBound: true, ToReceiver: t.wayTo(method, from, path),
+	})
 }
 
 // methodBody says how the method at path takes a receiver of type from.
@@ -1261,14 +1274,15 @@ func (b *builder) prepare(e *ast.CallExpr) invocation {
 	body := b.bodyOf(function, b.isDependency)
 	call := invocation{callee: calleeOf(body), position: b.at(e)}
 	selector, _ := ast.Unparen(e.Fun).(*ast.SelectorExpr)
+	var base *Place
 	switch selection := b.Info.Selections[selector]; {
 	case frontend.IsOnce(function) && len(e.Args) == 1:
 		call.callee, call.arguments = CalleeMethod{}, []*Place{b.value(e.Args[0])}
 		call.operation = b.need(call.arguments[0], HazardCall, e, e)
 		return call
 	case selection != nil && selection.Kind() == types.MethodVal:
-		receiver := b.receiverFor(b.value(selector.X), b.TypeOf(selector.X), selection.Index(), function)
-		call.arguments = []*Place{receiver}
+		base = b.value(selector.X)
+		call.arguments = []*Place{b.receiverFor(base, b.TypeOf(selector.X), selection.Index(), function)}
 		if frontend.IsInterfaceMethod(selection) {
 			call.callee = CalleeMethod{Name: function.Name()}
 		}
@@ -1283,6 +1297,7 @@ func (b *builder) prepare(e *ast.CallExpr) invocation {
 		call.callbacks = callbacksAmong(b.ParameterTypes(e, signature), len(call.arguments))
 	}
 	call.arguments = append(call.arguments, b.arguments(e, signature)...)
+	b.needSelected(base, selector, e)
 	_, isIndirect := call.callee.(CalleeMethod)
 	if _, isOfMap := body.(BodyOfMap); isIndirect && signature != nil {
 		call.operation = b.need(call.arguments[0], HazardCall, e, e)

@@ -1146,3 +1146,95 @@ test "--requirements lists pointers among the other fields" with scenarios {
     expect run_command("--requirements --pointers") == CommandResult { stdout }
   })
 }
+
+test "a method follows its pointer by its body, or by taking its receiver by value" with scenarios {
+  source = `
+    package main
+
+    type Metrics struct{ seen int }
+
+    func (m *Metrics) Observe() { m.seen++ }
+
+    type Config struct{ name string }
+
+    func (c Config) Title() string { return "config" }
+
+    type Base struct{ Name string }
+
+    type Ctrl struct {
+      *Base
+      metrics *Metrics
+      cfg     *Config
+    }
+
+    func (c *Ctrl) Run() {
+      println(c.Name)
+      c.metrics.Observe()
+      println(c.cfg.Title())
+    }
+
+    func New() *Ctrl { return &Ctrl{cfg: nil} }
+
+    func main() {
+      c := New()
+      c.Run()
+    }
+    `
+  stdout = """
+    main.go:25:28: Ctrl is built without Base
+        main.go:28:8: gets it from New
+        main.go:29:3: calls Ctrl.Run
+        main.go:20:11: c.Name follows a nil pointer
+    main.go:25:28: Ctrl is built without metrics
+        main.go:28:8: gets it from New
+        main.go:29:3: calls Ctrl.Run
+        main.go:21:3: calls Metrics.Observe
+        main.go:5:31: m.seen follows a nil pointer
+    main.go:25:28: Ctrl is built without cfg
+        main.go:28:8: gets it from New
+        main.go:29:3: calls Ctrl.Run
+        main.go:22:11: c.cfg.Title() follows a nil pointer
+
+    """
+  with_files([("main.go", source)], () => {
+    expect run_command("--pointers") == CommandResult { exit_code: 1, stdout }
+  })
+}
+
+test "an interface that holds a nil pointer isn't nil" with scenarios {
+  source = `
+    package main
+
+    type Observer interface{ Observe() }
+
+    type Metrics struct{ seen int }
+
+    func (m *Metrics) Observe() { m.seen++ }
+
+    func notify(o Observer) {
+      if o != nil {
+        o.Observe()
+      }
+    }
+
+    type Ctrl struct{ metrics *Metrics }
+
+    func (c *Ctrl) Run() { notify(c.metrics) }
+
+    func main() {
+      c := &Ctrl{}
+      c.Run()
+    }
+    `
+  stdout = """
+    main.go:20:9: Ctrl is built without metrics
+        main.go:21:3: calls Ctrl.Run
+        main.go:17:24: calls notify
+        main.go:11:5: calls Metrics.Observe
+        main.go:7:31: m.seen follows a nil pointer
+
+    """
+  with_files([("main.go", source)], () => {
+    expect run_command("--pointers") == CommandResult { exit_code: 1, stdout }
+  })
+}

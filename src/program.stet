@@ -25,7 +25,18 @@ pub const payload: FieldId = 0
 pub const stand_in: FieldId = 1
 
 // A closure has one method, whose name is empty. A bound method's first argument is the payload.
-pub data Method { name: Text, body: Body, is_bound: Bool }
+// In a program for pointers, `to_receiver` leads from that argument to what the method takes.
+pub data Method { name: Text, body: Body, is_bound: Bool, to_receiver: List<Step> }
+
+// Returns the steps to each pointer that a call has to follow before it gets to the method.
+pub fn Method.followed_pointers(self) -> List<List<Step>> {
+  var ways = List<List<Step>>()
+  for at, step in @to_receiver {
+    if step is :deref { ways.push(copy @to_receiver[..at]) }
+  }
+
+  ways
+}
 
 // An interface's method has no code, whether it's promoted to a struct or used as a value. The call
 // goes on to that interface, which these steps lead to from the first argument. A dependency's code

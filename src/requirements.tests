@@ -698,3 +698,42 @@ test "a variable that's given another nil no longer stands for the field" {
   expect followed(`p := c.cfg; p = (p); x = p.n`) == "cfg: p.n"
   expect followed(`c.cfg = nil; x = c.cfg.n`) == "cfg: c.cfg.n"
 }
+
+const config_methods = `
+  type Doer interface { Do() }
+  type Wrapper struct { *Config }
+  func (p *Config) Do()    { BODY }
+  func (Config) ByValue()  {}
+  func (Base) Run()        {}
+  `
+
+test "a pointer's method counts by its body, however it's called" {
+  call = each(
+    `c.cfg.Do()`,
+    `defer c.cfg.Do()`,
+    `f := c.cfg.Do; c.fill(); f()`,
+    `(*Config).Do(c.cfg)`,
+    `if d := Doer(c.cfg); d != nil { d.Do() }`,
+    `any(Wrapper{c.cfg}).(Doer).Do()`,
+  )
+
+  expect followed(call, config_methods.replace("BODY", `p.n++`)) == "cfg: p.n"
+  expect followed(call, config_methods.replace("BODY", `if p != nil { p.n++ }`)) == ""
+}
+
+test "a method that takes its receiver by value follows the pointer where it gets that" {
+  (before, operation) = each(
+    ("", "c.cfg.ByValue()"),
+    ("defer ", "c.cfg.ByValue()"),
+    ("_ = ", "c.cfg.ByValue"),
+    ("", "(*Config).ByValue(c.cfg)"),
+    (`var v interface{ ByValue() } = c.cfg; `, "v.ByValue()"),
+    (`var v interface{ ByValue() } = &Wrapper{c.cfg}; f := v.ByValue; `, "f()"),
+  )
+
+  expect followed(before + operation, config_methods.replace("BODY", "")) == "cfg: {operation}"
+}
+
+test "such a call by code out of sight is shown at the method's name" {
+  expect followed("dep.Register(c)", config_methods.replace("BODY", "")) == "Base: Base.Run"
+}

@@ -120,7 +120,16 @@ fn source_of(program: Program, list: Size, method: Method, parameter: Size) -> H
   if index == 0 { payload_holder(program, list) } else { :argument(method.name, index) }
 }
 
+// Returns where these steps lead from a method's first argument.
+fn holder_from(program: Program, list: Size, method: Method, steps: [Step]) -> Holder {
+  holder_after(steps.last() else return source_of(program, list, method, 0))
+}
+
 fn Flows.add_method(edit self, program: Program, list: Size, method: Method) {
+  for steps in method.followed_pointers() {
+    @needed.push((holder_from(program, list, method, steps), :dereference))
+  }
+
   match method.body {
     :function(callee) | :of_map(callee) => {
       function = program.functions[callee]
@@ -133,8 +142,7 @@ fn Flows.add_method(edit self, program: Program, list: Size, method: Method) {
       }
     }
     :forwarded(to) => {
-      embedded = to.steps.last().map(step => holder_after(step))
-      @needed.push((embedded else source_of(program, list, method, 0), :call))
+      @needed.push((holder_from(program, list, method, to.steps), :call))
       for parameter in 1..to.parameter_count {
         @add(:argument(to.name, parameter), source_of(program, list, method, parameter))
       }
