@@ -8,7 +8,8 @@ import ./stand_ins { Exit }
 // Returns what the call comes to, if its first argument is the receiver of a method with this body.
 pub fn entered(take call: Call, body: Body) -> Call {
   match body {
-    :function(function) | :of_map(function) => call.callee = :function(function)
+    :function(function) | :of_dependency(function) | :of_pointer(function) =>
+      call.callee = :function(function)
     :forwarded(to) => {
       call.callee = :method(to.name)
 
@@ -34,10 +35,13 @@ fn first_argument(call: Call, method: Method) -> Place? {
   }
 }
 
+fn is_missing(caller: Memory, argument: Place?) -> Bool {
+  argument is some(place) and caller.value_of(place) == :missing
+}
+
 fn follows_missing(caller: Memory, call: Call, method: Method) -> Bool {
-  method.followed_pointers().any(steps => {
-    first_argument(call, method) is some(first) and caller.value_of(first.then(steps)) == :missing
-  })
+  method.followed_pointers()
+    .any(steps => is_missing(caller, first_argument(call, method)?.then(steps)))
 }
 
 // Returns the call that a closure or an interface stands for, through any wrappers. If it isn't
@@ -60,13 +64,20 @@ pub fn resolved(program: Program, caller: Memory, take written: Call) -> Resolve
     method = program.method_lists[list].first_where(method => method.name == name) else break
     if follows_missing(caller, call, method) { fault = call.operation }
     if method.body is :unread { break }
-    if method.is_bound {
-      call.arguments[0] = holder.then([:field(payload)])
-    } else {
-      call.arguments.remove(0)
+    var first = first_argument(call, method)
+    if method.body is :of_pointer(_) {
+      first = first?.then(method.to_receiver)
+      if not is_missing(caller, first) { break }
     }
 
+    if not method.is_bound { call.arguments.remove(0) }
+    if first is not none { call.arguments[0] = first }
     call = entered(call, method.body)
+  }
+
+  if call.callee is :of_pointer(function) {
+    is_followed = call.arguments is [receiver, ..] and is_missing(caller, receiver)
+    call.callee = if is_followed { :function(function) } else { :unknown }
   }
 
   Resolved { call, fault }

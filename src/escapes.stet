@@ -169,7 +169,7 @@ fn Walk.call_each(
       :function(_) => if call.arguments[0] is some(held) and memory.locate(held) is some(area) {
         @include(area, is_opaque: true)
       }
-      :method(_) | :unknown => @include_embedded(memory, call.arguments[0])
+      :method(_) | :of_pointer(_) | :unknown => @include_embedded(memory, call.arguments[0])
     }
   }
 }

@@ -78,7 +78,8 @@ type translator struct {
 	targets     numbering[int] // the types that assertions ask for
 	methodLists map[conversion]int
 	functions   map[*types.Func]int  // Only those with a body in the checked code.
-	read        map[*types.Func]Body // a dependency's, for those that may act on a map
+	read        map[*types.Func]Body // a dependency's, for those that may act on a map or a pointer
+	pointees    frontend.Pointees    // It's empty unless this is for pointers.
 }
 
 func translate(code *frontend.Code, subject Subject) Program {
@@ -97,6 +98,9 @@ func translate(code *frontend.Code, subject Subject) Program {
 		methodLists: map[conversion]int{},
 	}
 	t.writes = t.survey.FieldWrites()
+	if t.forPointers {
+		t.pointees = code.Pointees()
+	}
 	var declarations []*ast.FuncDecl
 	for _, file := range code.Files {
 		for _, node := range file.Decls {
@@ -172,20 +176,30 @@ func (t *translator) reserveFunction() int {
 	return len(t.program.Functions) - 1
 }
 
-// bodyOf reads a dependency's function if it acts on a map, or is a helper that may be given that map.
+// bodyOf reads a dependency's function if it acts on a map or a pointer, or is a helper that may be given one.
 func (t *translator) bodyOf(function *types.Func, isHelper bool) Body {
 	if index, isTranslated := t.functions[function]; isTranslated {
 		return BodyFunction{Value: index}
 	}
-	if function == nil || function.Type() == nil || !t.ActsOnMap(function) && !(isHelper && frontend.MayBeGivenMap(function)) {
-		return BodyUnread{}
+	switch {
+	case function == nil || function.Type() == nil:
+	case t.ActsOnMap(function), isHelper && (frontend.MayBeGivenMap(function) || t.pointees.MayBeGivenTo(function)):
+		return t.readBody(function)
+	case t.pointees.HaveMethod(function):
+		if body, isRead := t.readBody(function).(BodyOfDependency); isRead {
+			return BodyOfPointer{Value: body.Value}
+		}
 	}
+	return BodyUnread{}
+}
+
+func (t *translator) readBody(function *types.Func) Body {
 	if t.read[function] == nil {
 		t.read[function] = BodyUnread{}
 		if declaration := t.survey.Read(function); declaration != nil {
 			signature := t.Info.Defs[declaration.Name].(*types.Func).Signature()
 			b := t.newBuilder(t.reserveFunction(), signature, signature.Recv() != nil)
-			b.isDependency, t.read[function] = true, BodyOfMap{Value: b.index}
+			b.isDependency, t.read[function] = true, BodyOfDependency{Value: b.index}
 			b.body(functionName(function), declaration.Name, declaration.Body)
 		}
 	}
@@ -998,7 +1012,7 @@ func (b *builder) closure(e *ast.FuncLit) *Place {
 
 func (b *builder) asBody() Body {
 	if b.isDependency {
-		return BodyOfMap{Value: b.index}
+		return BodyOfDependency{Value: b.index}
 	}
 	return BodyFunction{Value: b.index}
 }
@@ -1032,11 +1046,12 @@ func (b *builder) functionValue(e ast.Expr, function *types.Func) *Place {
 func (t *translator) adapter(from types.Type, path []int, method *types.Func) Body {
 	body := t.bodyOf(method, false)
 	_, isPointer := frontend.Pointee(from)
-	if body == (BodyUnread{}) || len(path) == 1 && isPointer == frontend.HasPointerReceiver(method) {
+	_, isOfPointer := body.(BodyOfPointer)
+	if body == (BodyUnread{}) || isOfPointer || len(path) == 1 && isPointer == frontend.HasPointerReceiver(method) {
 		return body
 	}
 	b := t.newBuilder(t.reserveFunction(), method.Signature(), true)
-	_, b.isDependency = body.(BodyOfMap)
+	_, b.isDependency = body.(BodyOfDependency)
 	b.receive(&Place{Variable: 0}, from)
 	// A call that's in sight fails before it gets here. Any other is shown at the method's name.
 	name := &ast.Ident{NamePos: method.Pos(), Name: functionName(method)}
@@ -1263,8 +1278,10 @@ func calleeOf(body Body) Callee {
 	switch body := body.(type) {
 	case BodyFunction:
 		return CalleeFunction{Value: body.Value}
-	case BodyOfMap:
+	case BodyOfDependency:
 		return CalleeFunction{Value: body.Value}
+	case BodyOfPointer:
+		return CalleeOfPointer{Value: body.Value}
 	}
 	return CalleeUnknown{}
 }
@@ -1277,6 +1294,9 @@ func (b *builder) prepare(e *ast.CallExpr) invocation {
 	var base *Place
 	switch selection := b.Info.Selections[selector]; {
 	case frontend.IsOnce(function) && len(e.Args) == 1:
+		if b.forPointers && selection != nil {
+			b.needAlong(b.value(selector.X), append(b.wayTo(function, b.TypeOf(selector.X), selection.Index()), StepDeref{}), e)
+		}
 		call.callee, call.arguments = CalleeMethod{}, []*Place{b.value(e.Args[0])}
 		call.operation = b.need(call.arguments[0], HazardCall, e, e)
 		return call
@@ -1299,10 +1319,13 @@ func (b *builder) prepare(e *ast.CallExpr) invocation {
 	call.arguments = append(call.arguments, b.arguments(e, signature)...)
 	b.needSelected(base, selector, e)
 	_, isIndirect := call.callee.(CalleeMethod)
-	if _, isOfMap := body.(BodyOfMap); isIndirect && signature != nil {
+	if _, isRead := body.(BodyOfDependency); isIndirect && signature != nil {
 		call.operation = b.need(call.arguments[0], HazardCall, e, e)
-	} else if isIndirect || isOfMap {
+	} else if isIndirect || isRead {
 		call.operation = b.operation(HazardMapWrite, e, e)
+	} else if _, isOfPointer := body.(BodyOfPointer); isOfPointer && len(call.arguments) > 0 {
+		// It's too late to fill in the receiver by way of another argument, as in c.mux.Handle("/", c).
+		call.arguments[0], call.operation = b.snapshot(call.arguments[0]), b.operation(HazardDereference, e, e)
 	}
 	return call
 }

@@ -40,13 +40,21 @@ pub fn Method.followed_pointers(self) -> List<List<Step>> {
 
 // An interface's method has no code, whether it's promoted to a struct or used as a value. The call
 // goes on to that interface, which these steps lead to from the first argument. A dependency's code
-// is unread, except for what it does with a map.
-pub type Body = function(Size) | forwarded(Forward) | of_map(Size) | unread
+// is unread, except for what it does with a map, or with a receiver that's the missing pointer.
+pub type Body =
+  | function(Size)
+  | forwarded(Forward)
+  | of_dependency(Size)
+  | of_pointer(Size)
+  | unread
+
 pub data Forward { steps: List<Step>, name: Text, parameter_count: Size, result_count: Size }
 
 pub fn Method.has_code(self) -> Bool { @body is :function(_) }
 
-pub fn Method.is_in_dependency(self) -> Bool { @body is :of_map(_) | :unread }
+pub fn Method.is_in_dependency(self) -> Bool {
+  @body is :of_dependency(_) | :of_pointer(_) | :unread
+}
 
 pub data Position { file: Size, line: Int, column: Int }
 
@@ -97,8 +105,9 @@ pub type Instruction =
   | assume(place: Place, test: Test)
   | assert(Assertion)
 
-// A method is looked up in the first argument.
-pub type Callee = function(Size) | method(name: Text) | unknown
+// A method is looked up in the first argument. That of a dependency's pointer is only followed if
+// that argument is missing, and is otherwise unknown.
+pub type Callee = function(Size) | method(name: Text) | of_pointer(Size) | unknown
 
 // An argument is none if nothing is known about it.
 pub data Call {
@@ -132,8 +141,8 @@ pub data Block {
 
 pub data Receiver { owner: Size, is_pointer: Bool }
 
-// A dependency's function is only read for what it does with maps. It's handed its other arguments,
-// as one that isn't read would be.
+// A dependency's function is only read for what it does with maps and its receiver. It's handed its
+// other arguments, as one that isn't read would be.
 pub data Dependency { unread_parameters: List<Variable> }
 
 // The first variables are the parameters, beginning with any receiver, and the results follow.

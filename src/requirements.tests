@@ -737,3 +737,19 @@ test "a method that takes its receiver by value follows the pointer where it get
 test "such a call by code out of sight is shown at the method's name" {
   expect followed("dep.Register(c)", config_methods.replace("BODY", "")) == "Base: Base.Run"
 }
+
+test "a dependency's pointer method is only read for what it does with its receiver" {
+  (body, is_required) = each(
+    ("c.Pool.Add(c)", true),
+    ("c.Self().Add(1)", true),
+    (`interface{ Add(any) }(c).Add(1)`, true),
+    ("c.Size()", false),
+    ("c.Unread()", false),
+    ("dep.Grow(c.Pool)", false),
+    ("new(dep.Pool).Take(c.Pool)", false),
+  )
+
+  source = "type C struct\{ *dep.Pool }\nfunc (c *C) M() \{ {body} }"
+  verdicts = learn(Code.new(samples.translated(source, :pointers))).map(each => each.verdict)
+  expect if is_required { verdicts is [:faulty(_)] } else { verdicts == [] }
+}

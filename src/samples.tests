@@ -20,6 +20,14 @@ const dependency = `
   func (s Set) Each(work func())    { for range s { work() } }
   func (s Set) Share(among int) int { return len(s) / among }
   func Put(s Set)                   { s[0] = 1 }
+  type Pool struct{ size int }
+  func (p *Pool) Add(value any) { Grow(p) }
+  func (p *Pool) Size() int     { if p.isNil() { return 0 }; return p.size }
+  func (p *Pool) Take(of *Pool) { Grow(of) }
+  func (p *Pool) Self() *Pool   { return p }
+  func (p *Pool) isNil() bool   { return p == nil }
+  func (p *Pool) Unread()
+  func Grow(p *Pool)            { p.size++ }
   `
 
 fn package_of(name: Str, source: Str, is_checked: Bool) -> Package {

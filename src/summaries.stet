@@ -103,9 +103,10 @@ fn graph_of(program: Program) -> Graph {
   for methods in program.method_lists {
     for method in methods {
       count = match method.body {
-        :function(function) | :of_map(function) => program.functions[function].parameter_count
+        :function(function) | :of_dependency(function) =>
+          program.functions[function].parameter_count
         :forwarded(to) => to.parameter_count
-        :unread => continue
+        :of_pointer(_) | :unread => continue
       }
 
       key = (method.name, if method.is_bound { count } else { count + 1 })

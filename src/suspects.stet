@@ -99,7 +99,7 @@ fn Flows.add_call(edit self, program: Program, caller: Size, call: Call, guarded
     if guarded.has(place) { continue }
     from = holder_of(caller, place)
     match call.callee {
-      :function(callee) => @add(:variable(callee, index), from)
+      :function(callee) | :of_pointer(callee) => @add(:variable(callee, index), from)
       :method(name) => @add(:argument(name, index), from)
       :unknown => {}
     }
@@ -107,7 +107,8 @@ fn Flows.add_call(edit self, program: Program, caller: Size, call: Call, guarded
 
   for index, result in call.results {
     @add(:variable(caller, result), match call.callee {
-      :function(callee) => :variable(callee, program.functions[callee].parameter_count + index)
+      :function(callee) | :of_pointer(callee) =>
+        :variable(callee, program.functions[callee].parameter_count + index)
       :method(name) => :result(name, index)
       :unknown => continue
     })
@@ -130,8 +131,12 @@ fn Flows.add_method(edit self, program: Program, list: Size, method: Method) {
     @needed.push((holder_from(program, list, method, steps), :dereference))
   }
 
+  if method.body is :of_pointer(callee) {
+    @add(:variable(callee, 0), holder_from(program, list, method, method.to_receiver))
+  }
+
   match method.body {
-    :function(callee) | :of_map(callee) => {
+    :function(callee) | :of_dependency(callee) | :of_pointer(callee) => {
       function = program.functions[callee]
       for parameter in 0..function.parameter_count {
         @add(:variable(callee, parameter), source_of(program, list, method, parameter))

@@ -93,9 +93,9 @@ pub data Writes {
 
 pub fn Writes.summary_for(self, body: Body) -> Size? {
   match body {
-    :function(function) | :of_map(function) => function
+    :function(function) | :of_dependency(function) => function
     :forwarded(to) => @dispatches.get((to.name, to.parameter_count))
-    :unread => none
+    :of_pointer(_) | :unread => none
   }
 }
 
@@ -108,7 +108,7 @@ pub fn Writes.run_unseen(self, program: Program, memory: Memory, call: Call) -> 
     :method(name) => if @dispatches.get((name, call.arguments.size)) is some(any_of_them) {
       found.push(any_of_them)
     }
-    :unknown => {}
+    :of_pointer(_) | :unknown => {}
   }
 
   for index, argument_count in call.callbacks {

@@ -20,20 +20,59 @@ func (c *Code) ActsOnMap(function *types.Func) bool {
 }
 
 // MayBeGivenMap recognizes the helpers that are read in turn. The map may come in a struct.
-func MayBeGivenMap(function *types.Func) bool {
+func MayBeGivenMap(function *types.Func) bool { return mayBeGiven(function, leadsToMap) }
+
+func mayBeGiven(function *types.Func, isWanted func(types.Type) bool) bool {
 	parameters := TypesIn(function.Signature().Params())
 	if receiver := function.Signature().Recv(); receiver != nil {
 		parameters = append(parameters, receiver.Type())
 	}
 	return slices.ContainsFunc(parameters, func(t types.Type) bool {
 		owner, _ := Pointee(t)
-		return leadsToMap(t) || slices.ContainsFunc(fieldsIn(owner), func(field *types.Var) bool { return leadsToMap(field.Type()) })
+		return isWanted(t) || slices.ContainsFunc(fieldsIn(owner), func(field *types.Var) bool { return isWanted(field.Type()) })
 	})
 }
 
 func leadsToMap(t types.Type) bool {
 	target, _ := Pointee(t)
 	return Is[*types.Map](target)
+}
+
+// Pointees has the underlying type of all that a field in the checked code may point to. Only such a
+// pointer can be missing, so a dependency's code isn't read for any other.
+type Pointees map[types.Type]bool
+
+func (c *Code) Pointees() Pointees {
+	pointees := Pointees{}
+	for _, object := range c.Info.Defs {
+		if field, _ := object.(*types.Var); field != nil && field.IsField() && Is[*types.Pointer](field.Type()) {
+			pointees[pointeeKey(field.Type())] = true
+		}
+	}
+	_, arguments := c.TypeArguments()
+	for _, argument := range arguments {
+		pointees[pointeeKey(argument)] = true
+	}
+	return pointees
+}
+
+func pointeeKey(t types.Type) types.Type {
+	target, _ := Pointee(t)
+	return Origin(target).Underlying()
+}
+
+// HaveMethod recognizes the pointer methods that are read when the checked code calls them.
+func (p Pointees) HaveMethod(function *types.Func) bool {
+	return len(p) > 0 && HasPointerReceiver(function) && p[pointeeKey(function.Signature().Recv().Type())]
+}
+
+// MayBeGivenTo recognizes the helpers of those.
+func (p Pointees) MayBeGivenTo(function *types.Func) bool {
+	return len(p) > 0 && mayBeGiven(function, func(t types.Type) bool {
+		target, isPointer := Pointee(t)
+		_, isParameter := types.Unalias(target).(*types.TypeParam)
+		return isParameter || isPointer && p[pointeeKey(target)]
+	})
 }
 
 // IsMapOrPlain says whether a value of this type is a map, or else can't bring any struct or code along.
