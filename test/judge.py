@@ -8,6 +8,9 @@ import os
 import re
 import subprocess
 
+# real_go_with_pointers.sh sets this, to have the random programs use pointer fields too.
+WITH_POINTERS = "WITH_POINTERS" in os.environ
+
 # A dependency, so its bodies are out of sight.
 TRIAL = """package trial
 
@@ -89,6 +92,12 @@ func (Idle) Run()       {}
 func Register(r Runner) { r.Run() }
 func Call(work func())  { work() }
 func Keep(any)          {}
+
+type Cell struct{ N int }
+
+func (c *Cell) Run()        { c.N++ }
+func (c *Cell) IsSet() bool { return c != nil && c.N > 0 }
+func (Cell) Copy()          {}
 """
 
 GO_MOD = "module cases\ngo 1.23\nrequire trial v0.0.0\nreplace trial => ../trial\n"
@@ -100,6 +109,10 @@ class Field:
         ("func()", "func() {}", "{}()", "_ = {}", "nil"),
         ("int", "3", "_ = 10 / {}", "_ = {} / 10", "0"),
         ("trial.Runner", "trial.Idle{}", "{}.Run()", "_ = {}", "nil"),
+    ] + WITH_POINTERS * [
+        ("*bool", "new(bool)", "*{} = true", "_ = {} == nil", "nil"),
+        *(("*trial.Cell", "&trial.Cell{}", need, "{}.IsSet()", "nil")
+          for need in ["{}.N++", "{}.Run()", "{}.Copy()", "trial.Runner({}).Run()"]),
     ]
 
     def __init__(self, name, rng):
@@ -149,17 +162,26 @@ def output(code, *arguments):
     return re.sub(r"(\.go:\d+):\d+", r"\1", result.stdout.strip())
 
 
-def reports(has_requirements):
+def reports(has_requirements, *options):
     """Returns the heading of each report, and the line of its operation."""
-    sites = [entry.split("\n    ") for entry in re.split(r"\n(?=\S)", output(1))]
-    listed = output(0, "--requirements") if has_requirements else ""
+    sites = [entry.split("\n    ") for entry in re.split(r"\n(?=\S)", output(1, *options))]
+    listed = output(0, "--requirements", *options) if has_requirements else ""
     requirements = [line.split(", or ")[0].split(": ") for line in listed.splitlines()]
     return [(lines[0], lines[-1].split(": ")[0]) for lines in sites] + [(each, at) for at, each in requirements]
 
 
-def judge(packages, at_least, has_requirements=True):
+def expect_only_added(*options):
+    """Expects the same entries without --pointers, in the same order, but for those on pointers."""
+    def entries(*more):
+        printed = subprocess.run([os.environ["PROGRAM"], *options, *more], cwd="checked", capture_output=True, text=True)
+        return re.findall(r"\S.*\n(?: .*\n)*", printed.stdout)
+
+    assert entries() == [each for each in entries("--pointers") if not each.endswith("follows a nil pointer\n")]
+
+
+def judge(packages, at_least, has_requirements=True, has_pointers=WITH_POINTERS):
     """Expects a report for just the fields that crash, with a line that really was the first to."""
-    crashes, listed = crashes_in(packages), reports(has_requirements)
+    crashes, listed = crashes_in(packages), reports(has_requirements, *["--pointers"] * has_pointers)
     reported = dict(listed)
     wrong = [each for each in {**crashes, **reported} if reported.get(each) not in crashes.get(each, [])]
     for each in wrong[:5]:
@@ -168,3 +190,6 @@ def judge(packages, at_least, has_requirements=True):
     print(f"{sites} omissions and {len(crashes) - sites} requirements crash, and {len(wrong)} were judged wrongly")
     assert not wrong and len(reported) == len(listed) and sites >= at_least
     assert len(crashes) - sites >= at_least or not has_requirements
+    if has_pointers:
+        expect_only_added()
+        expect_only_added("--requirements")

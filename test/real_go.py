@@ -14,12 +14,17 @@ import re
 import subprocess
 import sys
 
+from judge import WITH_POINTERS
+
 # A field's type, a value for it, an operation that needs it, and a harmless use.
 KINDS = [
     ("map[int]int", "map[int]int{}", "{}.f[0] = 1", "_ = {}.f[0]", "nil"),
     ("func()", "func() {}", "{}.f()", "_ = {}.f", "nil"),
     ("int", "3", "_ = 10 / {}.f", "_ = {}.f / 10", "0"),
     ("runner", "idle{}", "{}.f.run()", "_ = {}.f", "nil"),
+] + WITH_POINTERS * [
+    ("*cell", "&cell{}", need, "{}.f.isSet()", "nil")
+    for need in ["{}.f.n++", "_ = &{}.f.n", "*{}.f = cell{{}}", "{}.f.run()", "runner({}.f).run()"]
 ]
 HELPERS = 3
 
@@ -28,6 +33,7 @@ HELPERS = 3
 COMPARISONS = {
     "int": ["zero < {}.f", "{}.f == either()", "either() >= {}.f-1"],
     "runner": ["{}.f != nobody", "{}.f == someone()", "*{0} != *{0}"],
+    "*cell": ["{}.f != nowhere", "{}.f == somewhere()", "*{0} != *{0}"],
 }
 
 HARNESS = """package main
@@ -38,6 +44,11 @@ type runner interface{ run() }
 type idle struct{}
 
 func (idle) run() {}
+
+type cell struct{ n int }
+
+func (cell) run()           {}
+func (c *cell) isSet() bool { return c != nil && c.n > 0 }
 
 type user interface{ Use() }
 type idler interface{ Idle() }
@@ -54,10 +65,12 @@ var used int
 var picked bool
 var zero int
 var nobody runner
+var nowhere *cell
 
 func note()           {}
 func either() int     { return used % 4 }
 func someone() runner { return []runner{nil, idle{}}[used%2] }
+func somewhere() *cell { return []*cell{nil, {}}[used%2] }
 
 func flip() bool {
 	if used == len(flips) && used < maxFlips {
@@ -341,7 +354,7 @@ def main():
         number, at = map(int, line.split())
         crashes.setdefault(number, set()).add(at)
 
-    checked = subprocess.run([os.environ["PROGRAM"]], capture_output=True, text=True)
+    checked = subprocess.run([os.environ["PROGRAM"], *["--pointers"] * WITH_POINTERS], capture_output=True, text=True)
     assert (checked.returncode, checked.stderr) == (1, ""), checked.stderr
     reports = {}
     for entry in re.split(r"\n(?=\S)", checked.stdout.strip()):
