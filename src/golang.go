@@ -694,13 +694,11 @@ func (b *builder) hasCallFirst(targets, sources []ast.Expr) bool {
 
 // ranged evaluates what a loop ranges over. Go needs no array, or pointer to one, for just its indexes.
 func (b *builder) ranged(s *ast.RangeStmt) *Place {
-	name, _ := s.Value.(*ast.Ident)
-	hasItem := s.Value != nil && (name == nil || name.Name != "_")
-	if array, _ := frontend.Pointee(b.TypeOf(s.X)); b.forPointers && !hasItem && frontend.Is[*types.Array](array) && !b.HasCall(s.X) {
+	if array, _ := frontend.Pointee(b.TypeOf(s.X)); b.forPointers && s.Value == nil && frontend.Is[*types.Array](array) && !b.HasCall(s.X) {
 		return nil
 	}
 	items := b.value(s.X)
-	if hasItem {
+	if name, _ := s.Value.(*ast.Ident); s.Value != nil && (name == nil || name.Name != "_") {
 		b.needPointer(items, b.TypeOf(s.X), s.X)
 	}
 	return items
