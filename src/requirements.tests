@@ -753,3 +753,15 @@ test "a dependency's pointer method is only read for what it does with its recei
   verdicts = learn(Code.new(samples.translated(source, :pointers))).map(each => each.verdict)
   expect if is_required { verdicts is [:faulty(_)] } else { verdicts == [] }
 }
+
+test "a pointer with too many paths gets a note for each method, and a plain use is still found" {
+  growing = List.filled_by(8, at => "func (d *D) M{at}(x int) \{ grow(d, x) }").join("\n")
+  source = """
+    type D struct \{ next *D }
+    func grow(d *D, x int) \{ if x > 0 \{ grow(&D\{d}, x-1) } }
+    {growing}
+    func (d *D) Skip() *D \{ return d.next.next }
+    """
+  verdicts = learn(Code.new(samples.translated(source, :pointers))).map(each => each.verdict)
+  expect verdicts[..8].all(verdict => verdict is :unfinished) and verdicts[8..] is [:faulty(_)]
+}

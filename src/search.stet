@@ -83,6 +83,10 @@ const max_ways = 48
 // and about 500 MB.
 const max_cells = 5_000_000
 
+// If a pointer has too many paths from one method, it tends to from dozens that share its helpers.
+// So each such search leaves a quarter of the room for the struct's next method, down to this.
+const min_cells = 50_000
+
 // One of the two ways out of a trusted comparison, which was made in the state `fork`. The objects
 // that there were then keep their numbers, so that the two can be joined.
 data Way { fork: Size, is_first: Bool, pinned: Size, has_skipped_loop: Bool = false }
@@ -115,6 +119,7 @@ type Search {
   runs_of: Map<(Size, Mode, List<Cell>), List<Size>> = Map(),  // by function, mode and shape
   states: List<State> = [],
   cell_count: Int = 0,
+  room: Int = max_cells,
   state_of: Map<(Point, Size), Size> = Map(),  // by point and shape
   on_ways: Map<Point, List<Size>> = Map(),  // the states at each point that's on a way
   way_counts: Map<(Size, Size), Int> = Map(),  // how many those are, by run and block
@@ -130,6 +135,7 @@ type Search {
   is_careful: Bool = false,
   has_merged_methods: Bool = false,
   has_lost_track: Bool = false,
+  is_common: Bool = false,  // to several methods, and so of no use once it's in trouble
   pending: Heap<(Int, Size, Int, Size)> = Heap(),
 }
   // A search never forgets that it was cut short.
@@ -163,7 +169,7 @@ fn Search.admit(edit self, at: Point, shape: Size) -> Bool {
   if known.size < max_shapes { known.push_unique(shape) }
 
   // A search that's already incomplete isn't worth as much effort.
-  known.has(shape) and @cell_count < if @is_cut_short { max_cells / 10 } else { max_cells }
+  known.has(shape) and @cell_count < if @is_cut_short { min(@room, max_cells / 10) } else { @room }
 }
 
 fn Search.pinned_at(self, at: Point) -> Size {
@@ -590,6 +596,7 @@ fn Search.visit(edit self, code: Code, index: Size) {
 // Visits the pending states, unless the run meets a fault that nothing could improve on.
 fn Search.finish(edit self, code: Code, run: Size) {
   while not (@blame.fault_of(run)?.is_direct() else false) {
+    if @is_common and (@is_cut_short or @has_lost_track) { return }
     (_, _, _, index) = @pending.pop((a, b) => a < b) else return
     @visit(code, index)
   }
@@ -696,11 +703,17 @@ fn Search.verdict(self, take fault: Fault?) -> Verdict {
 }
 
 // Runs a search of its own, and then a careful one if that lost track of the field.
-fn searched(hazard: Hazard?, holders: Holders, follow: fn(edit Search) -> Fault?) -> Verdict {
+fn searched(
+  hazard: Hazard?,
+  holders: Holders,
+  room: Int,
+  follow: fn(edit Search) -> Fault?,
+) -> Verdict {
   claim result is not :harmless or not Search.verdict returned :unfinished
   claim result is not :harmless or Search.verdict returned :harmless
 
-  var quick = Search { hazard, holders }, careful = Search { hazard, holders, is_careful: true }
+  var quick = Search { hazard, holders, room }
+  var careful = Search { hazard, holders, room, is_careful: true }
   fault = follow(edit quick)
   verdict = quick.verdict(fault)
   if quick.is_cut_short or not quick.has_lost_track { return verdict }
@@ -714,27 +727,30 @@ fn from_entry(code: Code, edit common: Search, function: Size, memory: Memory) -
   // It's only harmless if a search that wasn't cut short says so.
   claim result is not :harmless or Search.verdict returned :harmless
 
-  hazard = common.hazard
+  (hazard, room) = (common.hazard, common.room)
   fault = common.follow(code, function, memory)
   if common.verdict(fault) is :harmless and not common.has_lost_track { return :harmless }
   if common.is_cut_short or common.has_lost_track {
-    common = Search { hazard, holders: :out_of_sight }
+    common = Search { hazard, holders: :out_of_sight, room, is_common: true }
   }
 
-  searched(hazard, :out_of_sight, (edit alone) => alone.follow(code, function, memory))
+  verdict =
+    searched(hazard, :out_of_sight, room, (edit alone) => alone.follow(code, function, memory))
+  if verdict is :unfinished and hazard == :dereference { common.room = max(room / 4, min_cells) }
+  verdict
 }
 
 // Says what happens if each function is called with its memory. They share one search, which is far
 // quicker where they call each other.
 pub fn from_entries(code: Code, hazard: Hazard?, entries: [(Size, Memory)]) -> List<Verdict> {
-  var common = Search { hazard, holders: :out_of_sight }
+  var common = Search { hazard, holders: :out_of_sight, is_common: true }
   entries.map(((function, memory)) => from_entry(code, edit common, function, memory))
 }
 
 fn search_site(code: Code, site: Site, field: Field, holders: Holders, edit fate: Fate) -> Verdict {
   var memory = code.usual[site.function][site.block] else return :harmless
   memory.write(Address { root: site.variable, fields: field.path }, [Part { value: :missing }])
-  searched(field.hazard, holders, (edit search) => {
+  searched(field.hazard, holders, max_cells, (edit search) => {
     search.written_later = site.written_later
     fault = search.follow_outward(code, site.function, site.block, memory)
     fate.add(search.fate)

@@ -1,6 +1,7 @@
 #!/usr/bin/env python3
 """Runs the built program on large code: many controllers, a wide struct, a deep call chain, long
-switches on a field and on a type, many layers of wrapping and of embedding, and many holders."""
+switches on a field and on a type, many layers of wrapping and of embedding, many holders, and
+100,000 lines of pointers."""
 import os
 import subprocess
 import time
@@ -84,13 +85,39 @@ func run{n}(m *M{n}, hook func(int)) {{ m.Setup(); hook(0); m.c.m[0] = 1; func()
 """ for n in range(CONTROLLERS)),
 ])
 
+write("pointers", [
+    'import "sync"',
+    "type Config struct{ n int }; func (c *Config) Bump() { c.n++ }",
+    *(f"""
+type C{n} struct {{
+	cfg, spare *Config
+	mu *sync.Mutex
+	cache map[int]int
+}}
+func New{n}() *C{n} {{ return &C{n}{{}} }}
+func (c *C{n}) Sync(keys []int) {{
+	c.mu.Lock()
+	defer c.mu.Unlock()
+	for _, key := range keys {{
+		if c.spare != nil {{ c.spare.Bump() }}
+		c.put(key)
+	}}
+}}
+func (c *C{n}) put(key int) {{
+	c.cfg.Bump()
+	c.cache[key]++
+}}
+func run{n}(keys []int) {{ New{n}().Sync(keys) }}""" for n in range(CONTROLLERS)),
+])
+
 sizes = {
     "many": CONTROLLERS, "wide": FIELDS, "deep": 1, "compared": 1, "asserted": CASES, "wrapped": 3,
-    "held": 1 + CONTROLLERS,
+    "held": 1 + CONTROLLERS, "pointers": 3 * CONTROLLERS,
 }
 for folder, expected in sizes.items():
     start = time.time()
-    result = subprocess.run([os.environ["PROGRAM"], folder], capture_output=True, text=True)
+    options = ["--pointers"] if folder == "pointers" else []
+    result = subprocess.run([os.environ["PROGRAM"], *options, folder], capture_output=True, text=True)
     print(f"{folder}: {time.time() - start:.1f} s")
     assert (result.returncode, result.stderr) == (1, ""), result.stderr[:1000]
     assert result.stdout.count("is built without") == expected
