@@ -41,9 +41,18 @@ fn read_programs(options: Options) -> (Program, Program?) {
   (program, if options.pointers { Golang.translate(packages, :pointers) } else { none })
 }
 
-fn report_on(take program: Program, options: Options) -> Report {
+fn report_on(take program: Program, lists_requirements: Bool) -> Report {
+  // There's a note for each search that was cut short.
+  claim every findings.find(_) returned found {
+    result.notes.size == found.count(each => each.verdict is :unfinished)
+  }
+
+  claim every requirements.learn(_) returned found {
+    result.notes.size == found.count(each => each.verdict is :unfinished)
+  }
+
   code = Code.new(program)
-  if options.requirements {
+  if lists_requirements {
     report.of_requirements(code.program, requirements.learn(code))
   } else {
     report.of_findings(code.program, findings.find(code))
@@ -66,12 +75,18 @@ fn check_folder(options: Options) -> u8 {
   claim result != 0 or io.write_stdout returned _
 
   // A note is printed for each search that was cut short.
-  claim every findings.find(_) returned found {
-    print_note.calls.size == found.count(each => each.verdict is :unfinished)
-  }
+  claim print_note.calls.size == report_on.calls.sum(call => call.result?.notes.size else 0)
+  claim report_on.calls.size == findings.find.calls.size + requirements.learn.calls.size
 
-  claim every requirements.learn(_) returned found {
-    print_note.calls.size == found.count(each => each.verdict is :unfinished)
+  // --pointers only adds. The other fields always get their own report, and all of it is output.
+  claim before Report.output(printed) {
+    any Golang.translate(_, subject) returned translated {
+      subject == :other_fields and any report_on(given, lists_requirements) returned own {
+        identical(given, translated)
+          and lists_requirements == options.requirements
+          and every entry in own.entries { printed.entries.has(entry) }
+      }
+    }
   }
 
   (program, for_pointers) = read_programs(options) catch e {
@@ -86,8 +101,8 @@ fn check_folder(options: Options) -> u8 {
 
   for message in program.type_errors { complain(message) }
   is_complete = program.type_errors.is_empty()
-  var results = report_on(program, options)
-  if take for_pointers is some(second) { results.add(report_on(second, options)) }
+  var results = report_on(program, options.requirements)
+  if take for_pointers is some(second) { results.add(report_on(second, options.requirements)) }
 
   for note in results.notes { print_note(note) }
   io.write_stdout(results.output()) catch e {

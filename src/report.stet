@@ -12,6 +12,12 @@ pub data Entry { rank: (Text, List<Int>), text: Text }
 pub data Report { entries: List<Entry> = [], notes: List<Text> = [] }
 
 pub fn Report.add(edit self, other: Report) {
+  // No entry is lost or reworded, and none is made up.
+  claim every entry in old @entries { @entries.has(entry) }
+  claim every entry in other.entries { @entries.has(entry) }
+  claim @entries.size == (old @entries).size + other.entries.size
+  claim @notes == old @notes + other.notes
+
   @entries.extend(other.entries)
   @entries.sort_by(entry => entry.rank)
   @notes.extend(other.notes)
