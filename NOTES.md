@@ -1,5 +1,10 @@
 # Notes
 
+## Open questions
+- Should `mux.Handle("/", c.hook)` require `hook`, where that's a pointer to a type of mine? Passing a
+  pointer to a dependency isn't a use, but the rules for code out of sight apply to pointers too. Today
+  it's reported as "code that may call", if a method of that interface follows it, since it does crash.
+
 ## Rules that must always hold
 1. A field that my method checks or fills in before it uses it is never called required.
 2. Reading an empty map, or appending to an empty slice, is never called a fault, whoever's method
@@ -34,7 +39,7 @@
 - Calling a method of a nil interface field is a fault. Dividing a float by zero isn't, and following a
   nil pointer only is with `--pointers`.
 - Indexing or slicing a pointer to an array follows it, and so does ranging over its items. Its length
-  and its indexes need nothing.
+  and its indexes alone need nothing.
 - Taking `c.cfg.Title` as a value follows `cfg` there, if the method takes its receiver by value. Where
   a call through an interface or a function value has to follow a pointer to get to its receiver, the
   report ends at that call. If code out of sight may make the call, it ends at my method's name.
@@ -86,8 +91,8 @@
   holds, unless the checked code assigns to that field somewhere.
 - A function that the checked code never calls, or only through an interface, is taken to have a caller
   out of sight that checks its error.
-- A method of a dependency's map is handed any argument but a map, a slice, a number or the like, as
-  other code out of sight is. It's never one of the methods that such code "may call".
+- A method of a dependency's map or pointer is handed any argument but a map, a slice, a number or the
+  like, as other code out of sight is. It's never one of the methods that such code "may call".
 - Only the standard library's `maps` is read, and copying from a map that's known to be nil writes nothing.
 - A dependency's other bodies aren't read. By their names, `errors.New`, `fmt.Errorf` and its
   package-level errors aren't nil, `errors.Wrap` isn't unless its cause is, `sync.Once.Do` calls its

@@ -7,7 +7,7 @@ A field is required where it's a map that's written to, a function or interface 
 number that's divided by, and nothing has checked it or filled it in first. Each new value is
 followed through assignments, conversions, interfaces, type assertions, wrappers that embed an
 interface, helpers, the receiver or parameter that it's stored in, and its constructor's callers to the
-first such use.
+first such use. With `--pointers`, a pointer that's followed is required too.
 
 ## Running it
 Building needs Stet, Go 1.23 or later and a C compiler. Keep the files in out/ together.
@@ -29,6 +29,44 @@ It exits with 1 if it reports a site, and otherwise with 2 if some code couldn't
 type-checked, or else with 0. Imports are looked for in GOROOT, the module, vendor/ and the module
 cache, so run `go mod download` first. Tests, and files for other values of GOOS and GOARCH, are
 left out.
+
+## Pointers
+`--pointers` adds the pointer fields, for sites and for `--requirements`. All else that's reported stays
+the same.
+
+    $ reqfields --pointers
+    main.go:20:8: Ctrl is built without cfg
+        main.go:21:2: calls Ctrl.Run
+        main.go:14:10: c.cfg.Limits follows a nil pointer
+
+A pointer is needed to read, write or take the address of what it points to, or to call a method that
+takes its receiver by value. An embedded one is no different. A method with a pointer receiver counts by
+what its body and helpers do, even through an interface, which isn't nil for holding a nil pointer.
+Copying, comparing, returning, printing or passing the pointer needs nothing. Only an empty field is
+blamed, and never another nil.
+
+The limits in the next section apply, and so do these:
+- A dependency's method counts by what it does with its receiver, and the report ends at your call. One
+  whose body can't be read needs nothing. Its helpers are the functions that take that type of pointer,
+  or a struct with one. What it does by way of an interface or `unsafe` isn't seen.
+- A dependency's other functions stay unread, so passing the pointer to one isn't a use, as in
+  `fmt.Fprint(c.buffer)`. Nor is passing it as an argument of a method. But one that's passed as an
+  interface is handed to "code that may call" that interface's methods, if they're your own.
+- A method that's called on a type parameter's value isn't followed, so `observe(c.metrics)` is missed
+  for `func observe[T Observer](o T)`.
+- If `--requirements` has too many paths for a pointer, it tries fewer for that field in the struct's
+  later methods. Each that's cut short gets a note.
+
+On Go's own source, it adds 109 reports and takes about twice as long: under two minutes for all of it,
+and 4 to 12 s for net, cmd/go or go, which have 50,000 to 70,000 lines each. With `--requirements`, go
+takes 35 s. Expect most reports on such well-tried code to be false. The usual causes there are:
+- **Something else implies that the pointer is set,** such as a flag, a kind, a count or a tree's height.
+  A TLS connection only has early data if it has a `quic`.
+- **An empty struct means "not found",** as in `return Reloc{}`, and the caller knows that it will be found.
+- **The input settles the order,** as in a compiler whose `break` only comes inside a loop, which has set
+  `breakTo` by then.
+- **A value is stored that nobody will call,** as when `heap[i] = timerWhen{}` clears a slot. That still
+  counts as handing it to code that may call its methods.
 
 ## What it can and can't see
 - Once a value goes into a dependency, a global, a slice, a map or a channel, it's only followed for
@@ -109,6 +147,9 @@ These are proved, for every input:
 - **A search that's cut short says so.** One that has no room for a path is marked, stays marked and
   isn't called harmless, and a note is printed for each such result. That the limit on a comparison's
   ways marks it too, and gathering the results, are only tested.
+- **`--pointers` only adds.** The other fields get a search of their own, which isn't told of the option,
+  and each of its entries is kept word for word in the report that's output. The entries' order, and
+  that the Go half translates the source alike each time, are only tested.
 - **What a helper requires, its callers require too,** along any chain of the calls that the search
   followed, however long or recursive. That it follows every call that it should, a call that a
   comparison decides about, and turning the result into a report, are only tested.
@@ -135,9 +176,10 @@ So are these single steps of the search:
 - Joining a place's values from a comparison's two ways leaves it missing just if both are.
 
 Everything else is only tested: the Go code that turns source into those steps (and so the rule that
-reading a map or appending is harmless), what an assertion gives back, where a wrapper forwards a call
-and whether it fails there, which code a comparison decides about, what code out of sight may do, what a
-write through another pointer may fill in, and following a value into a holder and out to its callers.
+reading a map or appending is harmless, and what follows a pointer), what an assertion gives back, where a
+wrapper forwards a call, whether a call fails on the way to its receiver, which code a comparison decides
+about, what code out of sight may do, what a write through another pointer may fill in, and following a
+value into a holder and out to its callers.
 - Three scripts run random programs under Go itself, and expect a report for exactly those that crash.
   test/real_go.py has 2,500 with one empty field. test/real_go_packages.py has 500 in three packages,
   with several empty fields and a struct held by value, and judges `--requirements` too.
@@ -148,6 +190,8 @@ write through another pointer may fill in, and following a value into a holder a
 - test/real_go_language.py has Go judge sites and requirements on some 2,500 ways to write a use or a
   check: names, arithmetic, type parameters, conversions, iterators, assignments to several places and
   the methods of a dependency's maps.
+- test/real_go_pointers.py does that for some 1,100 ways to follow a pointer or leave it alone, and
+  test/real_go_with_pointers.sh runs the four kinds of random programs with pointer fields among the rest.
 - test/comparisons.py checks 2,000 random methods against a slow model of the rule for comparisons.
 - src/suspects.tests expects the same answers with and without ruling fields out.
 
@@ -156,8 +200,9 @@ the network, and its Go half runs in a sandbox and is handed the source.
 
 ## The code
 src/sources.stet finds the files. src/frontend/ parses and type-checks them, and src/golang.go turns
-them into the small language of src/program.stet. src/search.stet follows one missing field through
-that, and src/requirements.stet and src/findings.stet say where it starts. src/comparisons.stet and
+them into the small language of src/program.stet. It does that a second time for `--pointers`, and
+src/report.stet puts the two reports together. src/search.stet follows one missing field through a
+program, and src/requirements.stet and src/findings.stet say where it starts. src/comparisons.stet and
 src/answers.stet have the rules for a trusted comparison, and src/assertions.stet those for types.
 src/calls.stet finds where a call goes, src/callers.stet where it comes from, and src/escapes.stet
 what code out of sight may do. src/stand_ins.stet and src/holders.stet follow a value into a receiver or
