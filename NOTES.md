@@ -1,9 +1,11 @@
 # Notes
 
 ## Open questions
-- Should `mux.Handle("/", c.hook)` require `hook`, where that's a pointer to a type of mine? Passing a
-  pointer to a dependency isn't a use, but the rules for code out of sight apply to pointers too. Today
-  it's reported as "code that may call", if a method of that interface follows it, since it does crash.
+- Without `--pointers`, should a comment that excuses a pointer be called unneeded, since it silences
+  nothing in that run? That report would go away with the option, against rule 13. So today a pointer's
+  name is judged as `--pointers` would judge it, in both kinds of run.
+- Is a name needed if its field's search was cut short? Nothing is silenced, but the field isn't known
+  to be safe either. Today the note is printed, and the name isn't reported.
 
 ## Rules that must always hold
 1. A field that my method checks or fills in before it uses it is never called required.
@@ -11,7 +13,8 @@
    does it.
 3. What a helper requires, its callers require too, however deep or recursive the calls are.
 4. If I build a struct without a field, and it reaches an operation that needs the field, I'm told
-   the field, the construction site and the operation. If I fill it in on the way, I'm not.
+   the field, the construction site and the operation, unless my comment excuses it. If I fill it in on
+   the way, I'm not.
 5. I'm never told that my code is fine when some of it couldn't be read, and I'm told if a search
    was cut short.
 6. My code is only read. It's never changed or run.
@@ -33,7 +36,11 @@
 14. A pointer that's checked or filled in before it's followed, or that's never followed, is never
     called required.
 15. With `--pointers`, if my calls follow a pointer that I left out, I'm told the field, the site and
-    the operation, within README.md's limits.
+    the operation, within README.md's limits, unless my comment excuses it.
+16. A `//reqfields:ignore` comment silences only the fields that it names, at the sites on the line that
+    it covers.
+17. Code with no such comment gets the answers that it would if they weren't looked for, and so does
+    `--requirements` on any code.
 
 ## Other rules
 - Calling a method of a nil interface field is a fault. Dividing a float by zero isn't, and following a
@@ -105,3 +112,8 @@
 - Folders named vendor or testdata, and names that begin with `.` or `_`, are passed over. So are
   links to folders.
 - `--requirements` exits with 0 however many it lists.
+- An empty name in a `//reqfields:ignore` comment is passed over, so `a, b` names only `a`. A tab isn't a
+  space. Such a comment that only follows another comment counts as alone on its line.
+- Each name is judged by itself. One that's written twice for a line is needed both times, or is reported
+  both times. A struct that's held by value has no name of its own, so `limits` doesn't cover `limits.shards`.
+- These comments are only read in the files that are checked. They're still judged after a type error.
