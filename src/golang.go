@@ -22,6 +22,13 @@ func ImportsOf(file SourceFile) *[]string {
 	return &imports
 }
 
+func CommentsOf(file SourceFile) []Comment {
+	return mapped(frontend.Comments(frontend.File(file)), func(comment frontend.Comment) Comment {
+		comment.Text = validText(comment.Text)
+		return Comment(comment)
+	})
+}
+
 func Translate(packages []Package, subject Subject) (Program, error) {
 	code, syntaxErrors := frontend.Check(mapped(packages, func(p Package) frontend.Package {
 		files := mapped(p.Files, func(file SourceFile) frontend.File { return frontend.File(file) })
