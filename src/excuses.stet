@@ -1,8 +1,13 @@
 // Reads the comments that let a site leave a field out, such as //reqfields:ignore retries,limits.n
 import ./golang { Comment, Golang, Package }
+import ./program { Program, Site }
 
 // A field that the sites on a line may be built without. It's spelled as in a report.
 pub data Omission { file: Text, line: Int, field: Text }
+
+pub fn omission_at(program: Program, site: Site, field: Str) -> Omission {
+  Omission { file: program.files[site.position.file], line: site.position.line, field }
+}
 
 // One of a comment's names. The line and the column are where the comment starts.
 pub data Excuse { omission: Omission, line: Int, column: Int }

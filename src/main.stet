@@ -2,6 +2,7 @@
 import cli
 import io
 import system
+import ./excuses { Excuse, Omission }
 import ./findings
 import ./golang { Golang, SyntaxErrors }
 import ./program { Program }
@@ -32,16 +33,17 @@ fn complain(message: Str) { Log.line("reqfields: {system.unquoted_line(message)}
 fn print_note(note: Str) { complain("note: {note}") }
 
 // Returns the program for most fields, and the one for pointers if that's asked for.
-fn read_programs(options: Options) -> (Program, Program?) {
+fn read_programs(options: Options) -> (Program, Program?, List<Excuse>) {
   // Go's own commands spell "here and below" as ./...
   folder = if options.folder is some(named) { named.text().trim_suffix("...") } else { "." }
   packages = sources.load(if folder == "./" or folder == "" { "." } else { folder })
   if packages.is_empty() { fail NoSources { folder } }
   program = Golang.translate(packages, :other_fields)
-  (program, if options.pointers { Golang.translate(packages, :pointers) } else { none })
+  for_pointers = if options.pointers { Golang.translate(packages, :pointers) } else { none }
+  (program, for_pointers, if options.requirements { [] } else { excuses.read(packages) })
 }
 
-fn report_on(take program: Program, lists_requirements: Bool) -> Report {
+fn report_on(take program: Program, lists_requirements: Bool, excused: Set<Omission>) -> Report {
   // There's a note for each search that was cut short.
   claim every findings.find(_) returned found {
     result.notes.size == found.count(each => each.verdict is :unfinished)
@@ -51,11 +53,18 @@ fn report_on(take program: Program, lists_requirements: Bool) -> Report {
     result.notes.size == found.count(each => each.verdict is :unfinished)
   }
 
+  // Each fault has its entry, unless it's excused.
+  claim every findings.find(searched) returned found {
+    not lists_requirements
+      and result.entries.size
+        == found.count(each => report.is_reported(searched.program, each, excused))
+  }
+
   code = Code.new(program)
   if lists_requirements {
     report.of_requirements(code.program, requirements.learn(code))
   } else {
-    report.of_findings(code.program, findings.find(code))
+    report.of_findings(code.program, findings.find(code), excused)
   }
 }
 
@@ -71,8 +80,16 @@ fn check_folder(options: Options) -> u8 {
 
   // Nor is it 0 if there's a site to report, or the output was lost.
   claim result != 0
-    or every findings.find(_) returned found { found.all(each => each.verdict is not :faulty(_)) }
+    or every report_on(_, _, _) returned own { options.requirements or own.entries.is_empty() }
+
   claim result != 0 or io.write_stdout returned _
+
+  // Nothing is excused but what the comments name.
+  claim before report_on(_, _, excused) {
+    every omission in excused {
+      any excuses.read(_) returned written { written.any(excuse => excuse.omission == omission) }
+    }
+  }
 
   // A note is printed for each search that was cut short.
   claim print_note.calls.size == report_on.calls.sum(call => call.result?.notes.size else 0)
@@ -81,7 +98,7 @@ fn check_folder(options: Options) -> u8 {
   // --pointers only adds. The other fields always get their own report, and all of it is output.
   claim before Report.output(printed) {
     any Golang.translate(_, subject) returned translated {
-      subject == :other_fields and any report_on(given, lists_requirements) returned own {
+      subject == :other_fields and any report_on(given, lists_requirements, _) returned own {
         identical(given, translated)
           and lists_requirements == options.requirements
           and every entry in own.entries { printed.entries.has(entry) }
@@ -89,7 +106,7 @@ fn check_folder(options: Options) -> u8 {
     }
   }
 
-  (program, for_pointers) = read_programs(options) catch e {
+  (program, for_pointers, written) = read_programs(options) catch e {
     match e {
       io.Error(reason) => complain(reason.unquoted())
       NoSources(empty) => complain("there are no Go files in {empty.folder}")
@@ -101,8 +118,11 @@ fn check_folder(options: Options) -> u8 {
 
   for message in program.type_errors { complain(message) }
   is_complete = program.type_errors.is_empty()
-  var results = report_on(program, options.requirements)
-  if take for_pointers is some(second) { results.add(report_on(second, options.requirements)) }
+  excused = Set.of(written.map(excuse => excuse.omission))
+  var results = report_on(program, options.requirements, excused)
+  if take for_pointers is some(second) {
+    results.add(report_on(second, options.requirements, excused))
+  }
 
   for note in results.notes { print_note(note) }
   io.write_stdout(results.output()) catch e {

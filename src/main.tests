@@ -1238,3 +1238,145 @@ test "an interface that holds a nil pointer isn't nil" with scenarios {
     expect run_command("--pointers") == CommandResult { exit_code: 1, stdout }
   })
 }
+
+// The first 12 lines of most of the cases on comments.
+const ctrl = `
+  package main
+
+  type Ctrl struct {
+  	retries map[string]int
+  	notify  func()
+  }
+
+  func (c *Ctrl) Run() {
+  	c.retries["a"]++
+  	c.notify()
+  }
+
+
+  `
+
+test "a comment after code silences a field on its own line" with scenarios {
+  source = ctrl + `
+    func main() {
+    	c := &Ctrl{notify: func() {}} //reqfields:ignore retries only built for a dry run
+    	c.Run()
+    }
+    `
+  with_files([("main.go", source)], () => { expect run_command("") == CommandResult {} })
+}
+
+test "a comment that's alone silences only what it names, on the next line" with scenarios {
+  source = ctrl + `
+    func main() {
+    	//reqfields:ignore retries notify is still to do
+    	a := &Ctrl{}
+    	b := &Ctrl{notify: func() {}}
+    	a.Run()
+    	b.Run()
+    }
+    `
+  stdout = """
+    main.go:15:8: Ctrl is built without notify
+        main.go:17:2: calls Ctrl.Run
+        main.go:10:2: c.notify() is a call on nil
+    main.go:16:8: Ctrl is built without retries
+        main.go:18:2: calls Ctrl.Run
+        main.go:9:2: c.retries["a"] writes to a nil map
+
+    """
+  with_files([("main.go", source)], () => {
+    expect run_command("") == CommandResult { exit_code: 1, stdout }
+  })
+}
+
+test "a comment can name several fields, and those of a struct that's held by value"
+    with scenarios {
+  source = `
+    package main
+
+    type Limits struct{ shards int }
+
+    type Ctrl struct {
+    	name    string
+    	retries map[string]int
+    	limits  Limits
+    }
+
+    func (c *Ctrl) Run(key string) {
+    	c.retries[key] = len(key) % c.limits.shards
+    }
+
+    func NewDry() *Ctrl {
+    	return &Ctrl{ //reqfields:ignore limits.shards,retries
+    		name: "dry",
+    	}
+    }
+
+    func main() { NewDry().Run("a") }
+    `
+  with_files([("main.go", source)], () => { expect run_command("") == CommandResult {} })
+}
+
+test "a comment that's written any other way is an ordinary one" with scenarios {
+  source = ctrl + `
+    func main() {
+    	// reqfields:ignore retries
+    	a := &Ctrl{notify: func() {}} //reqfields:ignore
+    	a.Run()
+    	b := &Ctrl{notify: func() { println("//reqfields:ignore retries ") }}
+    	b.Run()
+    }
+    `
+  stdout = """
+    main.go:15:8: Ctrl is built without retries
+        main.go:16:2: calls Ctrl.Run
+        main.go:9:2: c.retries["a"] writes to a nil map
+    main.go:17:8: Ctrl is built without retries
+        main.go:18:2: calls Ctrl.Run
+        main.go:9:2: c.retries["a"] writes to a nil map
+
+    """
+  with_files([("main.go", source)], () => {
+    expect run_command("") == CommandResult { exit_code: 1, stdout }
+  })
+}
+
+test "--requirements pays no attention to the comments" with scenarios {
+  source = ctrl + `
+    func main() {
+    	c := &Ctrl{} //reqfields:ignore retries,nothing
+    	c.Run()
+    }
+    `
+  stdout = """
+    main.go:9:2: Ctrl.Run requires retries, or c.retries["a"] writes to a nil map
+    main.go:10:2: Ctrl.Run requires notify, or c.notify() is a call on nil
+
+    """
+  with_files([("main.go", source)], () => {
+    expect run_command("--requirements") == CommandResult { stdout }
+  })
+}
+
+test "a comment doesn't silence the same line of another file" with scenarios {
+  files: List<(Str, [u8])> = [
+    ("a.go", "package main\nfunc a() \{ new(C).f() } //reqfields:ignore f"),
+    ("b.go", "package main\nfunc b() \{ new(C).f() }\ntype C struct\{ f func() }"),
+  ]
+
+  stdout = "b.go:2:12: C is built without f\n    b.go:2:12: new(C).f() is a call on nil\n"
+  with_files(files, () => {
+    expect run_command("") == CommandResult { exit_code: 1, stdout }
+  })
+}
+
+test "silencing every report doesn't hide a type error" with scenarios {
+  source = ctrl + `
+    func main() { new(Ctrl).Run() } //reqfields:ignore retries,notify
+    var A = b
+    `
+  with_files([("main.go", source)], () => {
+    expect run_command("") == refusal("main.go:14:9: undefined: b")
+  })
+}

@@ -1,5 +1,6 @@
 // Words the results, with positions that an editor can jump to.
 import printf
+import ./excuses { Omission }
 import ./faults { Fault, Hop }
 import ./findings { Finding }
 import ./program { Operation, Position, Program }
@@ -74,9 +75,20 @@ pub fn of_requirements(program: Program, requirements: [Requirement]) -> Report 
   report
 }
 
+// It's a fault, and no comment that covers its site's line names its field.
+pub spec fn is_reported(program: Program, finding: Finding, excused: Set<Omission>) -> Bool {
+  finding.verdict is :faulty(_)
+    and program.sites.get(finding.site) is some(site)
+    and not any each in excused {
+      program.files.get(site.position.file) == each.file
+        and site.position.line == each.line
+        and finding.field == each.field
+    }
+}
+
 // Each entry has the site, and below it each step on the way to the operation that fails.
-pub fn of_findings(program: Program, findings: [Finding]) -> Report {
-  claim result.entries.size == findings.count(each => each.verdict is :faulty(_))
+pub fn of_findings(program: Program, findings: [Finding], excused: Set<Omission>) -> Report {
+  claim result.entries.size == findings.count(each => is_reported(program, each, excused))
   claim result.notes.size == findings.count(each => each.verdict is :unfinished)
 
   var report = Report {}
@@ -88,6 +100,7 @@ pub fn of_findings(program: Program, findings: [Finding]) -> Report {
       :harmless => {}
       :unfinished => report.notes.push("{heading}, and {too_many_paths}")
       :faulty(fault) => {
+        if excused.has(excuses.omission_at(program, site, each.field)) { continue }
         (steps, operation) = shown(program, fault)
         hops = steps.map(hop => {
           line(program, hop.position, "{hop.kind.phrase} {program.functions[hop.function].name}")
