@@ -124,6 +124,8 @@ fn check_folder(options: Options) -> u8 {
     results.add(report_on(second, options.requirements, excused))
   }
 
+  results.add(report.of_unneeded(written, results.needed))
+
   for note in results.notes { print_note(note) }
   io.write_stdout(results.output()) catch e {
     complain("the output is incomplete: {e.unquoted()}")

@@ -1380,3 +1380,107 @@ test "silencing every report doesn't hide a type error" with scenarios {
     expect run_command("") == refusal("main.go:14:9: undefined: b")
   })
 }
+
+test "a name that isn't needed is reported among the others, in the order written" with scenarios {
+  source = ctrl + `
+    func main() {
+    	//reqfields:ignore retrys,notify
+    	a := &Ctrl{notify: func() {}}
+    	a.Run()
+    	b := &Ctrl{retries: map[string]int{}} //reqfields:ignore retries
+    	b.Run()
+    }
+    `
+  stdout = """
+    main.go:14:2: ignoring retrys isn't needed
+    main.go:14:2: ignoring notify isn't needed
+    main.go:15:8: Ctrl is built without retries
+        main.go:16:2: calls Ctrl.Run
+        main.go:9:2: c.retries["a"] writes to a nil map
+    main.go:17:8: Ctrl is built without notify
+        main.go:18:2: calls Ctrl.Run
+        main.go:10:2: c.notify() is a call on nil
+    main.go:17:40: ignoring retries isn't needed
+
+    """
+  with_files([("main.go", source)], () => {
+    expect run_command("") == CommandResult { exit_code: 1, stdout }
+  })
+}
+
+test "a name isn't needed on a line where nothing is built" with scenarios {
+  source = ctrl + `
+    func main() {
+    	println("start") //reqfields:ignore retries
+    	c := &Ctrl{notify: func() {}}
+    	c.Run() //reqfields:ignore retries
+    }
+    `
+  stdout = """
+    main.go:14:19: ignoring retries isn't needed
+    main.go:15:8: Ctrl is built without retries
+        main.go:16:2: calls Ctrl.Run
+        main.go:9:2: c.retries["a"] writes to a nil map
+    main.go:16:10: ignoring retries isn't needed
+
+    """
+  with_files([("main.go", source)], () => {
+    expect run_command("") == CommandResult { exit_code: 1, stdout }
+  })
+}
+
+test "a comment covers each site on its line" with scenarios {
+  source = ctrl + `
+    func main() {
+    	quiet := func() {}
+    	a, b := &Ctrl{notify: quiet}, &Ctrl{notify: quiet} //reqfields:ignore notify,retries
+    	a.Run()
+    	b.Run()
+    }
+    `
+  stdout = """
+    main.go:15:53: ignoring notify isn't needed
+
+    """
+  with_files([("main.go", source)], () => {
+    expect run_command("") == CommandResult { exit_code: 1, stdout }
+  })
+}
+
+test "an unneeded name is reported in its file's turn, even with no code there" with scenarios {
+  files: List<(Str, [u8])> = [
+    ("a.go", "package main\n\n\n//reqfields:ignore f"),
+    ("b.go", "package main\nfunc b() \{ new(C).f() }\ntype C struct\{ f func() }"),
+    ("c.go", "package main //reqfields:ignore f,\u{1b}[0m,f"),
+    ("vendor/d/d.go", "package d //reqfields:ignore f"),
+    ("e.go", "package main\nimport _ \"d\""),
+    ("go.mod", "module m"),
+  ]
+
+  stdout = """
+    a.go:4:1: ignoring f isn't needed
+    b.go:2:12: C is built without f
+        b.go:2:12: new(C).f() is a call on nil
+    c.go:1:14: ignoring f isn't needed
+    c.go:1:14: ignoring \u{fffd}[0m isn't needed
+    c.go:1:14: ignoring f isn't needed
+
+    """
+  with_files(files, () => {
+    expect run_command(each("", "--pointers")) == CommandResult { exit_code: 1, stdout }
+  })
+}
+
+test "a name isn't called unneeded if its search was cut short" with scenarios {
+  source = `
+    package a
+    type Node struct{ next *Node; seen map[int]int }
+    func (n *Node) mark() { n.seen[0] = 1 }
+    func (n *Node) grow(x int) { if x > 0 { (&Node{n, map[int]int{}}).grow(x - 1) } }
+    func run(x int) { new(Node).grow(x) } //reqfields:ignore seen
+    `
+  note = "a.go:5:19: Node is built without seen, and has too many paths to follow them all"
+  with_files([("a.go", source)], () => {
+    expect run_command("") == CommandResult { stderr: "reqfields: note: {note}\n" }
+  })
+}

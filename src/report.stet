@@ -1,6 +1,6 @@
 // Words the results, with positions that an editor can jump to.
 import printf
-import ./excuses { Omission }
+import ./excuses { Excuse, Omission }
 import ./faults { Fault, Hop }
 import ./findings { Finding }
 import ./program { Operation, Position, Program }
@@ -10,7 +10,8 @@ import ./requirements { Requirement }
 pub data Entry { rank: (Text, List<Int>), text: Text }
 
 // `entries` are for standard output, and `notes` for standard error. Neither ends in a newline.
-pub data Report { entries: List<Entry> = [], notes: List<Text> = [] }
+// `needed` has what's excused and would otherwise be reported, or might if its search had finished.
+pub data Report { entries: List<Entry> = [], notes: List<Text> = [], needed: Set<Omission> = Set() }
 
 pub fn Report.add(edit self, other: Report) {
   // No entry is lost or reworded, and none is made up.
@@ -22,6 +23,7 @@ pub fn Report.add(edit self, other: Report) {
   @entries.extend(other.entries)
   @entries.sort_by(entry => entry.rank)
   @notes.extend(other.notes)
+  @needed.add_all(other.needed)
 }
 
 pub fn Report.output(self) -> Text { @entries.map(entry => entry.text + "\n").join("") }
@@ -31,7 +33,11 @@ fn field_number(program: Program, owner: Size, name: Str) -> Int {
 }
 
 fn line(program: Program, at: Position, message: Str) -> Text {
-  printf.replace_control_chars("{program.files[at.file]}:{at.line}:{at.column}: {message}")
+  line_in(program.files[at.file], at.line, at.column, message)
+}
+
+fn line_in(file: Str, line_number: Int, column: Int, message: Str) -> Text {
+  printf.replace_control_chars("{file}:{line_number}:{column}: {message}")
 }
 
 fn failure(operation: Operation) -> Text { "{operation.source} {operation.hazard.failure}" }
@@ -94,13 +100,16 @@ pub fn of_findings(program: Program, findings: [Finding], excused: Set<Omission>
   var report = Report {}
   for each in findings {
     site = program.sites[each.site]
-    omission = "{program.structs[site.owner].name} is built without {each.field}"
-    heading = line(program, site.position, omission)
+    message = "{program.structs[site.owner].name} is built without {each.field}"
+    heading = line(program, site.position, message)
+    omission = excuses.omission_at(program, site, each.field)
+    is_excused = excused.has(omission)
+    if is_excused and each.verdict is not :harmless { report.needed.add(omission) }
     match each.verdict {
       :harmless => {}
       :unfinished => report.notes.push("{heading}, and {too_many_paths}")
       :faulty(fault) => {
-        if excused.has(excuses.omission_at(program, site, each.field)) { continue }
+        if is_excused { continue }
         (steps, operation) = shown(program, fault)
         hops = steps.map(hop => {
           line(program, hop.position, "{hop.kind.phrase} {program.functions[hop.function].name}")
@@ -114,6 +123,23 @@ pub fn of_findings(program: Program, findings: [Finding], excused: Set<Omission>
         })
       }
     }
+  }
+
+  report
+}
+
+pub fn of_unneeded(written: [Excuse], needed: Set<Omission>) -> Report {
+  claim result.entries.size == written.count(each => not needed.has(each.omission))
+  claim result.notes.is_empty()
+
+  var report = Report {}
+  for order, each in written {
+    if needed.has(each.omission) { continue }
+    Omission { file, field, .. } = each.omission
+    report.entries.push(Entry {
+      rank: (file, [each.line, each.column, order]),
+      text: line_in(file, each.line, each.column, "ignoring {field} isn't needed"),
+    })
   }
 
   report
