@@ -1,7 +1,8 @@
 // Follows each new value from where it's built to the first operation that needs what it lacks.
 import cores
+import ./excuses { Omission }
 import ./faults { Verdict }
-import ./program { Field, Program }
+import ./program { Field, Program, Site }
 import ./search { Code }
 
 // What comes of a site's leaving a field empty.
@@ -15,14 +16,22 @@ fn sites_in_order(program: Program) -> List<Int> {
 }
 
 // Returns the findings in the order of the source, leaving out those that are known to be harmless.
-pub fn find(code: Code) -> List<Finding> { find_among(code, field => code.suspects.has(field)) }
+// If `only` is given, nothing else is searched.
+pub fn find(code: Code, only: Set<Omission>? = none) -> List<Finding> {
+  find_among(code, (site, field) => {
+    code.suspects.has(field)
+      and (only?.has(excuses.omission_at(code.program, site, field.name)) else true)
+  })
+}
 
-pub fn find_among(code: Code, is_searched: fn(Field) -> Bool) -> List<Finding> {
+pub fn find_among(code: Code, is_searched: fn(Site, Field) -> Bool) -> List<Finding> {
   var omissions = List<(Size, Field)>()
   for index in sites_in_order(code.program) {
     site = code.program.sites[index]
     for field in code.program.structs[site.owner].fields {
-      if is_searched(field) and not site.given.has(field.path[0]) { omissions.push((index, field)) }
+      if is_searched(site, field) and not site.given.has(field.path[0]) {
+        omissions.push((index, field))
+      }
     }
   }
 

@@ -2,9 +2,9 @@
 import cli
 import io
 import system
-import ./excuses { Excuse, Omission }
+import ./excuses { Omission }
 import ./findings
-import ./golang { Golang, SyntaxErrors }
+import ./golang { Golang, Package, SyntaxErrors }
 import ./program { Program }
 import ./report { Report }
 import ./requirements
@@ -32,20 +32,20 @@ fn complain(message: Str) { Log.line("reqfields: {system.unquoted_line(message)}
 
 fn print_note(note: Str) { complain("note: {note}") }
 
-// Returns the program for most fields, and the one for pointers if that's asked for.
-fn read_programs(options: Options) -> (Program, Program?, List<Excuse>) {
+fn read_packages(options: Options) -> List<Package> {
   // Go's own commands spell "here and below" as ./...
   folder = if options.folder is some(named) { named.text().trim_suffix("...") } else { "." }
   packages = sources.load(if folder == "./" or folder == "" { "." } else { folder })
   if packages.is_empty() { fail NoSources { folder } }
-  program = Golang.translate(packages, :other_fields)
-  for_pointers = if options.pointers { Golang.translate(packages, :pointers) } else { none }
-  (program, for_pointers, if options.requirements { [] } else { excuses.read(packages) })
+  packages
 }
 
-fn report_on(take program: Program, lists_requirements: Bool, excused: Set<Omission>) -> Report {
+// The last only searches what's excused, to learn whether that's needed, so it gives no entries.
+type Goal = requirements | sites | excuses
+
+fn report_on(take program: Program, goal: Goal, excused: Set<Omission>) -> Report {
   // There's a note for each search that was cut short.
-  claim every findings.find(_) returned found {
+  claim every findings.find(_, _) returned found {
     result.notes.size == found.count(each => each.verdict is :unfinished)
   }
 
@@ -54,18 +54,41 @@ fn report_on(take program: Program, lists_requirements: Bool, excused: Set<Omiss
   }
 
   // Each fault has its entry, unless it's excused.
-  claim every findings.find(searched) returned found {
-    not lists_requirements
+  claim every findings.find(searched, _) returned found {
+    goal != :requirements
       and result.entries.size
         == found.count(each => report.is_reported(searched.program, each, excused))
   }
 
   code = Code.new(program)
-  if lists_requirements {
-    report.of_requirements(code.program, requirements.learn(code))
-  } else {
-    report.of_findings(code.program, findings.find(code), excused)
+  match goal {
+    :requirements => report.of_requirements(code.program, requirements.learn(code))
+    :sites => report.of_findings(code.program, findings.find(code), excused)
+    :excuses => report.of_findings(code.program, findings.find(code, only: excused), excused)
   }
+}
+
+// Also says whether all of the code could be type-checked.
+fn report_on_folder(options: Options) -> (Report, Bool) {
+  packages = read_packages(options)
+  program = Golang.translate(packages, :other_fields)
+  for message in program.type_errors { complain(message) }
+  is_complete = program.type_errors.is_empty()
+
+  goal: Goal = if options.requirements { :requirements } else { :sites }
+  written = if options.requirements { [] } else { excuses.read(packages) }
+  excused = Set.of(written.map(excuse => excuse.omission))
+  var results = report_on(program, goal, excused)
+  left_over = excused.difference(results.needed)
+  if options.pointers {
+    results.add(report_on(Golang.translate(packages, :pointers), goal, excused))
+  } else if not left_over.is_empty() {
+    // These may be pointers. A report that one isn't needed mustn't go away with --pointers.
+    results.add(report_on(Golang.translate(packages, :pointers), :excuses, left_over))
+  }
+
+  results.add(report.of_unneeded(written, results.needed))
+  (results, is_complete)
 }
 
 // Returns the exit code.
@@ -98,15 +121,15 @@ fn check_folder(options: Options) -> u8 {
   // --pointers only adds. The other fields always get their own report, and all of it is output.
   claim before Report.output(printed) {
     any Golang.translate(_, subject) returned translated {
-      subject == :other_fields and any report_on(given, lists_requirements, _) returned own {
+      subject == :other_fields and any report_on(given, goal, _) returned own {
         identical(given, translated)
-          and lists_requirements == options.requirements
+          and goal == (if options.requirements { Goal.requirements } else { Goal.sites })
           and every entry in own.entries { printed.entries.has(entry) }
       }
     }
   }
 
-  (program, for_pointers, written) = read_programs(options) catch e {
+  (results, is_complete) = report_on_folder(options) catch e {
     match e {
       io.Error(reason) => complain(reason.unquoted())
       NoSources(empty) => complain("there are no Go files in {empty.folder}")
@@ -115,16 +138,6 @@ fn check_folder(options: Options) -> u8 {
 
     return incomplete
   }
-
-  for message in program.type_errors { complain(message) }
-  is_complete = program.type_errors.is_empty()
-  excused = Set.of(written.map(excuse => excuse.omission))
-  var results = report_on(program, options.requirements, excused)
-  if take for_pointers is some(second) {
-    results.add(report_on(second, options.requirements, excused))
-  }
-
-  results.add(report.of_unneeded(written, results.needed))
 
   for note in results.notes { print_note(note) }
   io.write_stdout(results.output()) catch e {

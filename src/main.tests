@@ -1484,3 +1484,44 @@ test "a name isn't called unneeded if its search was cut short" with scenarios {
     expect run_command("") == CommandResult { stderr: "reqfields: note: {note}\n" }
   })
 }
+
+test "a pointer's name is judged the same with and without --pointers" with scenarios {
+  source = `
+    package main
+    type C struct{ p, spare *int; done func() }
+    func (c *C) Run() { println(*c.p); c.done() }
+    func needed()  { new(C).Run() } //reqfields:ignore p,done
+    func filled()  { (&C{p: new(int)}).Run() } //reqfields:ignore p,done
+    func unused()  { new(C).Run() } //reqfields:ignore spare,done
+    `
+  filled = "main.go:5:44: ignoring p isn't needed\n"
+  unused = "main.go:6:33: ignoring spare isn't needed\n"
+  unnamed = """
+    main.go:6:18: C is built without p
+        main.go:6:18: calls C.Run
+        main.go:3:29: *c.p follows a nil pointer
+
+    """
+  with_files([("main.go", source)], () => {
+    expect run_command("") == CommandResult { exit_code: 1, stdout: filled + unused }
+    expect run_command("--pointers")
+      == CommandResult { exit_code: 1, stdout: filled + unnamed + unused }
+    expect run_command("--pointers --requirements").stdout.lines().size == 2
+  })
+}
+
+test "without --pointers, only a pointer that's named can get a note" with scenarios {
+  source = `
+    package a
+    type Node struct{ next *Node; seen *int }
+    func (n *Node) mark() { *n.seen = 1 }
+    func (n *Node) grow(x int) { if x > 0 { (&Node{n, new(int)}).grow(x - 1) } }
+    func run(x int)   { new(Node).grow(x) } //reqfields:ignore seen
+    func other(x int) { new(Node).grow(x) }
+    `
+  note = "a.go:5:21: Node is built without seen, and has too many paths to follow them all"
+  with_files([("a.go", source)], () => {
+    expect run_command("") == CommandResult { stderr: "reqfields: note: {note}\n" }
+    expect run_command("--pointers").stderr.lines().size == 2
+  })
+}

@@ -43,7 +43,7 @@ fn checked_against_all(take program: Program) -> Bool {
   code = Code.new(program)
   learned = requirements.learn_among(code, field => field.hazard is not none)
   expect requirements.learn(code) == learned
-  expect findings.find(code) == findings.find_among(code, field => field.hazard is not none)
+  expect findings.find(code) == findings.find_among(code, (_, field) => field.hazard is not none)
   not learned.is_empty()
 }
 
