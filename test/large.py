@@ -1,7 +1,7 @@
 #!/usr/bin/env python3
 """Runs the built program on large code: many controllers, a wide struct, a deep call chain, long
-switches on a field and on a type, many layers of wrapping and of embedding, many holders, and
-100,000 lines of pointers."""
+switches on a field and on a type, many layers of wrapping and of embedding, many holders,
+100,000 lines of pointers, and many comments that excuse fields."""
 import os
 import subprocess
 import time
@@ -110,9 +110,15 @@ func (c *C{n}) put(key int) {{
 func run{n}(keys []int) {{ New{n}().Sync(keys) }}""" for n in range(CONTROLLERS)),
 ])
 
+write("excused", [
+    "type C struct{ m map[int]int; p *int; done func() }",
+    "func (c *C) Run() { c.m[*c.p] = 1; c.done() }",
+    *(f"func run{n}() {{ new(C).Run() }} //reqfields:ignore m,p,gone" for n in range(4 * CONTROLLERS)),
+])
+
 sizes = {
     "many": CONTROLLERS, "wide": FIELDS, "deep": 1, "compared": 1, "asserted": CASES, "wrapped": 3,
-    "held": 1 + CONTROLLERS, "pointers": 3 * CONTROLLERS,
+    "held": 1 + CONTROLLERS, "pointers": 3 * CONTROLLERS, "excused": 4 * CONTROLLERS,
 }
 for folder, expected in sizes.items():
     start = time.time()
@@ -121,3 +127,4 @@ for folder, expected in sizes.items():
     print(f"{folder}: {time.time() - start:.1f} s")
     assert (result.returncode, result.stderr) == (1, ""), result.stderr[:1000]
     assert result.stdout.count("is built without") == expected
+    assert result.stdout.count("isn't needed") == (expected if folder == "excused" else 0)
