@@ -21,6 +21,15 @@ fn names_in(comment: Str) -> List<Str> {
 }
 
 fn excuses_in(file: Str, comment: Comment) -> List<Excuse> {
+  // It excuses just its names, in its own file, on its own line after code and otherwise on the
+  // next.
+  claim result.size == names_in(comment.text).size
+  claim every at, each in result {
+    each.omission.file == file
+      and each.omission.field == names_in(comment.text)[at]
+      and each.omission.line - comment.line == if comment.is_after_code { 0 } else { 1 }
+  }
+
   covered = if comment.is_after_code { comment.line } else { comment.line + 1 }
   names_in(comment.text).map(field => Excuse {
     omission: Omission { file, line: covered, field },

@@ -40,6 +40,10 @@ fn read_packages(options: Options) -> List<Package> {
   packages
 }
 
+fn program_for_pointers(packages: [Package]) -> Program {
+  Golang.translate(packages, :pointers) catch _ { panic("the same source has parsed once already") }
+}
+
 // The last only searches what's excused, to learn whether that's needed, so it gives no entries.
 type Goal = requirements | sites | excuses
 
@@ -54,8 +58,9 @@ fn report_on(take program: Program, goal: Goal, excused: Set<Omission>) -> Repor
   }
 
   // Each fault has its entry, unless it's excused.
-  claim every findings.find(searched, _) returned found {
+  claim every findings.find(searched, only) returned found {
     goal != :requirements
+      and (goal == :excuses or only is none)
       and result.entries.size
         == found.count(each => report.is_reported(searched.program, each, excused))
   }
@@ -70,6 +75,24 @@ fn report_on(take program: Program, goal: Goal, excused: Set<Omission>) -> Repor
 
 // Also says whether all of the code could be type-checked.
 fn report_on_folder(options: Options) -> (Report, Bool) {
+  // Nothing is excused but what the comments name.
+  claim before report_on(_, _, excused) {
+    every omission in excused {
+      any excuses.read(_) returned written { written.any(excuse => excuse.omission == omission) }
+    }
+  }
+
+  // A name that any search needed is never called unneeded.
+  claim before report.of_unneeded(_, needed) {
+    every report_on(_, _, _) returned own {
+      every omission in own.needed { needed.has(omission) }
+    }
+  }
+
+  // No search's note is lost.
+  claim fails or result.0.notes.size == report_on.calls.sum(call => call.result?.notes.size else 0)
+  claim succeeds or report_on never called
+
   packages = read_packages(options)
   program = Golang.translate(packages, :other_fields)
   for message in program.type_errors { complain(message) }
@@ -81,10 +104,10 @@ fn report_on_folder(options: Options) -> (Report, Bool) {
   var results = report_on(program, goal, excused)
   left_over = excused.difference(results.needed)
   if options.pointers {
-    results.add(report_on(Golang.translate(packages, :pointers), goal, excused))
+    results.add(report_on(program_for_pointers(packages), goal, excused))
   } else if not left_over.is_empty() {
     // These may be pointers. A report that one isn't needed mustn't go away with --pointers.
-    results.add(report_on(Golang.translate(packages, :pointers), :excuses, left_over))
+    results.add(report_on(program_for_pointers(packages), :excuses, left_over))
   }
 
   results.add(report.of_unneeded(written, results.needed))
@@ -101,18 +124,13 @@ fn check_folder(options: Options) -> u8 {
     }
   }
 
-  // Nor is it 0 if there's a site to report, or the output was lost.
+  // Nor is it 0 if there's a site or an unneeded name to report, or the output was lost.
   claim result != 0
-    or every report_on(_, _, _) returned own { options.requirements or own.entries.is_empty() }
+    or every report_on(_, goal, _) returned own { goal == :requirements or own.entries.is_empty() }
 
+  claim result != 0
+    or any report.of_unneeded(_, _) returned unneeded { unneeded.entries.is_empty() }
   claim result != 0 or io.write_stdout returned _
-
-  // Nothing is excused but what the comments name.
-  claim before report_on(_, _, excused) {
-    every omission in excused {
-      any excuses.read(_) returned written { written.any(excuse => excuse.omission == omission) }
-    }
-  }
 
   // A note is printed for each search that was cut short.
   claim print_note.calls.size == report_on.calls.sum(call => call.result?.notes.size else 0)

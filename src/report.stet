@@ -19,6 +19,9 @@ pub fn Report.add(edit self, other: Report) {
   claim every entry in other.entries { @entries.has(entry) }
   claim @entries.size == (old @entries).size + other.entries.size
   claim @notes == old @notes + other.notes
+  claim every each: Omission {
+    @needed.has(each) == ((old @needed).has(each) or other.needed.has(each))
+  }
 
   @entries.extend(other.entries)
   @entries.sort_by(entry => entry.rank)
@@ -96,6 +99,21 @@ pub spec fn is_reported(program: Program, finding: Finding, excused: Set<Omissio
 pub fn of_findings(program: Program, findings: [Finding], excused: Set<Omission>) -> Report {
   claim result.entries.size == findings.count(each => is_reported(program, each, excused))
   claim result.notes.size == findings.count(each => each.verdict is :unfinished)
+
+  // A name that silences a report is needed, so taking out one that isn't brings no report back.
+  claim every each in findings {
+    each.verdict is :harmless
+      or not excused.has(excuses.omission_at(program, program.sites[each.site], each.field))
+      or result.needed.has(excuses.omission_at(program, program.sites[each.site], each.field))
+  }
+
+  // No other name is needed.
+  claim every omission in result.needed {
+    any each in findings {
+      each.verdict is not :harmless
+        and omission == excuses.omission_at(program, program.sites[each.site], each.field)
+    }
+  }
 
   var report = Report {}
   for each in findings {
