@@ -39,8 +39,8 @@
     the operation, within README.md's limits, unless my comment excuses it.
 16. A `//reqfields:ignore` comment silences only the fields that it names, at the sites on the line that
     it covers.
-17. Code with no such comment gets the answers that it would if they weren't looked for, and so does
-    `--requirements` on any code.
+17. Code with no such comment has nothing silenced, and gets no report or note on their account.
+    `--requirements` gives the same answers with or without them.
 
 ## Other rules
 - Calling a method of a nil interface field is a fault. Dividing a float by zero isn't, and following a

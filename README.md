@@ -25,10 +25,31 @@ Give it the top of a module, or run it there with no argument:
 
 `out/reqfields --requirements testdata/operator` lists what each method requires instead.
 
-It exits with 1 if it reports a site, and otherwise with 2 if some code couldn't be read or
+It exits with 1 if it prints a report, and otherwise with 2 if some code couldn't be read or
 type-checked, or else with 0. Imports are looked for in GOROOT, the module, vendor/ and the module
 cache, so run `go mod download` first. Tests, and files for other values of GOOS and GOARCH, are
 left out.
+
+## Silencing a report
+A comment excuses fields at the place that builds the struct:
+
+    c := &Ctrl{} //reqfields:ignore retries,limits.shards only built for a dry run
+
+The names follow one space, are separated by commas alone, and are spelled as in the report. What follows
+the next space is your reason. With no name, or written any other way, it's an ordinary comment.
+
+After code, the comment covers its own line. Alone on a line, it covers the next one. A report is silenced
+if its field is named and the position in its first line is on the covered line. It isn't printed, and
+doesn't count for the exit code. `--requirements` pays no attention to these comments.
+
+A name that isn't needed gets a report of its own, which does count. The field may have been filled in
+since, or be misspelled, or nothing may be built on that line:
+
+    main.go:12:15: ignoring retries isn't needed
+
+The same comments suit runs with and without `--pointers`, since a name is needed if either would report
+its field. So without the option, a pointer's name or an unneeded one costs a second reading of the code.
+A name whose search was cut short isn't reported, and the note is still printed.
 
 ## Pointers
 `--pointers` adds the pointer fields, for sites and for `--requirements`. All else that's reported stays
@@ -142,14 +163,22 @@ takes 35 s. Expect most reports on such well-tried code to be false. The usual c
 ## What's proved, and what's tested
 These are proved, for every input:
 - **A check never exits with 0 if some code couldn't be read.** That covers a folder or a file that
-  failed to read, a syntax error and a type error. Nor does it if the search found a site to report,
-  or the output was lost. Which files count, and that the Go half passes its errors on, are only tested.
+  failed to read, a syntax error and a type error. Nor does it if the search found a site to report
+  that no comment excuses, or a name was found to be unneeded, or the output was lost. Which files count,
+  and that the Go half passes its errors on, are only tested.
+- **A comment silences only the fields that it names, on the line that it covers.** Each search gives as
+  many entries as it found faults, less those whose file, line and field were read from a comment. Finding
+  the comments, splitting their names, telling whether they follow code, and gathering them from the
+  files, are only tested.
+- **A name that silences a report is never called unneeded.** A search marks a name as needed just if it
+  found a fault for it or was cut short, and no such mark is lost. That pointers are searched for this
+  without `--pointers`, and the wording and order of these reports, are only tested.
 - **A search that's cut short says so.** One that has no room for a path is marked, stays marked and
   isn't called harmless, and a note is printed for each such result. That the limit on a comparison's
   ways marks it too, and gathering the results, are only tested.
 - **`--pointers` only adds.** The other fields get a search of their own, which isn't told of the option,
-  and each of its entries is kept word for word in the report that's output. The entries' order, and
-  that the Go half translates the source alike each time, are only tested.
+  and each of its entries is kept word for word in the report that's output. The entries' order, that the
+  Go half translates the source alike each time, and that the same names are unneeded, are only tested.
 - **What a helper requires, its callers require too,** along any chain of the calls that the search
   followed, however long or recursive. That it follows every call that it should, a call that a
   comparison decides about, and turning the result into a report, are only tested.
@@ -193,6 +222,7 @@ value into a holder and out to its callers.
 - test/real_go_pointers.py does that for some 1,100 ways to follow a pointer or leave it alone, and
   test/real_go_with_pointers.sh runs the four kinds of random programs with pointer fields among the rest.
 - test/comparisons.py checks 2,000 random methods against a slow model of the rule for comparisons.
+- test/excuses.py checks some 7,000 names in random comments against a plain model.
 - src/suspects.tests expects the same answers with and without ruling fields out.
 
 The limits in package.stet are checked when it's built. It can't write a file, start a program or use
@@ -209,4 +239,4 @@ what code out of sight may do. src/stand_ins.stet and src/holders.stet follow a 
 a parameter. src/writes.stet has the rule for other pointers, and src/summaries.stet finds what each
 function may write.
 src/blame.stet passes a fault up to its callers. src/suspects.stet and src/guards.stet rule out the
-fields that needn't be searched.
+fields that needn't be searched. src/excuses.stet reads the comments that silence a report.
