@@ -161,54 +161,54 @@ takes 35 s. Expect most reports on such well-tried code to be false. The usual c
   by recursion, or some 48 times by one helper.
 
 ## What's proved, and what's tested
+It isn't proved that every crash is reported, or that every report is a real crash. That's only tested,
+and REVIEWS.md has cases where it fails. What each report says, and their order, are only tested too.
+
 These are proved, for every input:
-- **A check never exits with 0 if some code couldn't be read.** That covers a folder or a file that
-  failed to read, a syntax error and a type error. Nor does it if the search found a site to report
-  that no comment excuses, or a name was found to be unneeded, or the output was lost. Which files count,
-  and that the Go half passes its errors on, are only tested.
-- **A comment silences only the fields that it names, on the line that it covers.** Each search gives as
-  many entries as it found faults, less those whose file, line and field were read from a comment. Finding
-  the comments, splitting their names, telling whether they follow code, and gathering them from the
-  files, are only tested.
-- **A name that silences a report is never called unneeded.** A search marks a name as needed just if it
-  found a fault for it or was cut short, and no such mark is lost. That pointers are searched for this
-  without `--pointers`, and the wording and order of these reports, are only tested.
-- **A search that's cut short says so.** One that has no room for a path is marked, stays marked and
-  isn't called harmless, and a note is printed for each such result. That the limit on a comparison's
-  ways marks it too, and gathering the results, are only tested.
+- **A check never exits with 0 if your code couldn't be read,** or has a syntax error or a type error. Those
+  two don't count inside a dependency. Finding the files, and that the half that's written in Go passes its
+  errors on, are only tested.
+- **Nor does it exit with 0 if it found something to report,** or couldn't write its output. That covers
+  a site that no comment excuses, and a name that was found to be unneeded.
+- **A comment silences only the fields that it names, on the line that it covers.** There are as many
+  reports as faults found, less those. Finding the comments, splitting their names, and telling whether
+  they follow code, are only tested.
+- **A name that silences a report is never called unneeded.** Two parts of this are proved. A name is
+  marked as needed just when a search finds a fault for it or is cut short, and only the unmarked names
+  are counted for a report. That every mark gets from the first part to the second is only tested, and so
+  is judging a pointer's name without `--pointers`.
+- **A search that's cut short says so.** One that has no room for a path is never called harmless, and
+  each unfinished result gets a note. The exit code can still be 0. Collecting the results, and noticing
+  that there are too many comparisons to follow, are only tested.
 - **`--pointers` only adds.** The other fields get a search of their own, which isn't told of the option,
-  and each of its entries is kept word for word in the report that's output. The entries' order, that the
-  Go half translates the source alike each time, and that the same names are unneeded, are only tested.
+  and each of its reports is kept word for word. That the Go half reads the source alike each time, and
+  that the same names are unneeded, are only tested.
 - **What a helper requires, its callers require too,** along any chain of the calls that the search
-  followed, however long or recursive. That it follows every call that it should, a call that a
-  comparison decides about, and turning the result into a report, are only tested.
-- **An assignment fills in its place,** where that place is known, unless it assigns an empty value or
-  a copy of the missing field. Such a copy is missing too, and that step changes nothing elsewhere.
-- **A write through a pointer that isn't known fills in its field** in every object that other code can
-  reach. It hides nothing in any other object, or in another field. Which objects those are, and
-  finding such writes, are only tested. So is sparing the arguments of a call that's followed.
-- **A check only rules out searching for a field if it still holds.** The place has to be checked or
-  filled in on every way there, with nothing copied to it since by its name, through another pointer or
-  by a call that's followed. Every other marked use and plain copy is recorded, and traced back to all
-  its sources. The routes through calls, arithmetic, pointers and interfaces, and putting these steps
-  together, are only tested. So is what the proof takes as given: that the Go half puts a variable on
-  the heap if its address is taken, and never assigns to the made-up field for a pointer's stand-in.
+  followed, however long or recursive. That it follows the right calls, a call that a comparison decides
+  about, and turning the result into a report, are only tested.
 
-So are these single steps of the search:
-- An empty field takes only the branches that an empty value would, and a value that isn't known
-  rules out no branch.
-- A step other than a call fails exactly when it's marked as needing a value, and that value is the
-  missing field. That this is only reported if the operation suits the field's type is tested.
-- No such step gives up a path, unless it tests a value for a branch or an assertion.
-- Merging two paths neither makes up a missing field nor loses one that both have. Numbering their
-  objects alike, which comes first, is tested.
-- Joining a place's values from a comparison's two ways leaves it missing just if both are.
+The search works on small steps that the Go half makes from your source. These rules are proved of one
+step at a time, and not of a whole search:
+- **Assigning to a field fills it in,** if the search knows which struct it's in, and changes nothing
+  else. Assigning an empty value doesn't, and a copy of the missing field is missing too.
+- **A write through an unknown pointer fills in its field** in each struct that other code can reach,
+  unless it writes an empty value. It hides nothing in another struct or field. Finding those writes and
+  structs is only tested, and so is leaving out the arguments of a call that's followed.
+- **A use fails just when it's given the missing field.** That the use suits the field's type is only
+  tested, and so is a call that fails on the way to its receiver, as through a wrapper.
+- **An empty field takes only the branches that an empty value would.** A value that isn't known rules
+  out no branch. Apart from a call, only a branch or a type assertion can make a step drop a path.
+- **Where two paths are merged, a field is still missing just if it's missing on both.** Telling which struct
+  on one path is which on the other is only tested.
+- **A check only saves searching for a field if it still holds.** The field has to be checked or
+  filled in on every way to the use, with nothing copied over it since. Every other use is traced back
+  through plain copies. Tracing it through calls, arithmetic, pointers and interfaces is only tested. So
+  is what this proof assumes of the Go half, such as that it notices when a variable's address is taken.
 
-Everything else is only tested: the Go code that turns source into those steps (and so the rule that
-reading a map or appending is harmless, and what follows a pointer), what an assertion gives back, where a
-wrapper forwards a call, whether a call fails on the way to its receiver, which code a comparison decides
-about, what code out of sight may do, what a write through another pointer may fill in, and following a
-value into a holder and out to its callers.
+Everything else is only tested. That includes all of the Go half, and so the rule that reading a map or
+appending is harmless, and what counts as following a pointer. It also includes type assertions, wrappers,
+which code a comparison decides about, what goroutines and code out of sight may do, and following a value
+into a holder and out to its callers.
 - Three scripts run random programs under Go itself, and expect a report for exactly those that crash.
   test/real_go.py has 2,500 with one empty field. test/real_go_packages.py has 500 in three packages,
   with several empty fields and a struct held by value, and judges `--requirements` too.
