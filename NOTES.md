@@ -1,11 +1,7 @@
 # Notes
 
 ## Open questions
-- Without `--pointers`, should a comment that excuses a pointer be called unneeded, since it silences
-  nothing in that run? That report would go away with the option, against rule 13. So today a pointer's
-  name is judged as `--pointers` would judge it, in both kinds of run.
-- Is a name needed if its field's search was cut short? Nothing is silenced, but the field isn't known
-  to be safe either. Today the note is printed, and the name isn't reported.
+None.
 
 ## Rules that must always hold
 1. A field that my method checks or fills in before it uses it is never called required.
