@@ -482,3 +482,96 @@ main.go:24:8: Ctrl is built without mu
 END
 expect_exit 1 "$PROGRAM" --pointers
 diff expected out
+
+# A dependency's check may give nil, even with Error in its name.
+mkdir ../status
+cd ../status
+cat > go.mod <<'END'
+module example.test/a
+
+go 1.24
+
+require example.test/dep v1.0.0
+END
+cat > main.go <<'END'
+package main
+
+import "example.test/dep"
+
+type Ctrl struct{ retries map[string]int }
+
+func (c *Ctrl) AfterStatus(status int) {
+	if dep.CheckError(status) != nil {
+		return
+	}
+	c.retries["a"]++
+}
+
+func (c *Ctrl) AfterList(errs []error) {
+	if dep.ErrorOrNil(errs) != nil {
+		return
+	}
+	c.retries["b"]++
+}
+
+func (c *Ctrl) validate() error {
+	if c.retries == nil {
+		return dep.NewFieldError("retries")
+	}
+	return nil
+}
+
+func (c *Ctrl) AfterCheck() {
+	if c.validate() != nil {
+		return
+	}
+	c.retries["c"]++
+}
+
+func main() {
+	a := &Ctrl{}
+	a.AfterStatus(200)
+	b := &Ctrl{}
+	b.AfterList(nil)
+	c := &Ctrl{}
+	c.AfterCheck()
+}
+END
+mkdir vendor
+cat > vendor/modules.txt <<'END'
+# example.test/dep v1.0.0
+## explicit; go 1.24
+example.test/dep
+END
+mkdir -p vendor/example.test/dep
+cat > vendor/example.test/dep/dep.go <<'END'
+package dep
+
+import "errors"
+
+func CheckError(status int) error {
+	if status >= 400 {
+		return errors.New("failed")
+	}
+	return nil
+}
+
+func ErrorOrNil(errs []error) error {
+	if len(errs) > 0 {
+		return errs[0]
+	}
+	return nil
+}
+
+func NewFieldError(name string) error { return errors.New(name + " is required") }
+END
+cat > expected <<'END'
+main.go:36:8: Ctrl is built without retries
+    main.go:37:2: calls Ctrl.AfterStatus
+    main.go:11:2: c.retries["a"] writes to a nil map
+main.go:38:8: Ctrl is built without retries
+    main.go:39:2: calls Ctrl.AfterList
+    main.go:18:2: c.retries["b"] writes to a nil map
+END
+expect_exit 1 "$PROGRAM"
+diff expected out
