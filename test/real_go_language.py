@@ -143,6 +143,16 @@ POINTER_METHODS = [
     "if *p == nil { *p = map[int]int{} }; p.Put()", "if trial.Flip() { *p = p.Fresh() }", "ensure(p)",
 ]
 
+# A dependency's functions that give nil, with their parameters and arguments, and some that never do.
+ARGUMENTS = [("", ""), ("int", "200"), ("string", '"a"'), ("error", "nil"), ("[]error", "nil"), ("...error", "")]
+CHECKS = [
+    (form.format(word + "X" * at), f"({parameter})", argument)
+    for at, (parameter, argument) in enumerate(ARGUMENTS)
+    for word in ["Check", "Last", "OrNil", "From"]
+    for form in ["{}", "{}Error", "{}Errors", "{}Errorf", "Error{}", "{}Err"]
+] + [("NewMultiError", "([]error)", "nil"), ("NewJoinedError", "(...error)", "")]
+MAKERS = ["Error", "Errorf", "NewError", "NewFieldError", "NewErrorf"]
+
 
 def dependency():
     lines = [
@@ -161,8 +171,14 @@ def dependency():
             *(f"func (m {t}) M{at}() {{ {body} }}" for at, body in enumerate(MAP_METHODS)),
             *(f"func (p *{t}) P{at}() {{ {body} }}" for at, body in enumerate(POINTER_METHODS)),
         ]
+    lines += [
+        *(f"func {name}{signature} error {{ return nil }}" for name, signature, _ in CHECKS),
+        "type failure struct{}; func (failure) Error() string { return `` }",
+        *(f"func {name}(string) error {{ return failure{{}} }}" for name in MAKERS),
+    ]
     inner = "package inner\ntype Table map[int]int; func (t Table) Put() { Put(t) }; func Put(m map[int]int) { m[0] = 1 }"
-    return {"kit/kit.go": "\n".join(lines), "kit/inner/inner.go": inner}
+    terraform = "package terraform\nfunc NewWorkspace(string) error { return nil }"
+    return {"kit/kit.go": "\n".join(lines), "kit/inner/inner.go": inner, "kit/terraform/terraform.go": terraform}
 
 
 def dependency_maps():
@@ -194,11 +210,21 @@ def dependency_maps():
             yield t, "", f"a.f.{method}"
 
 
-FAMILIES = [names, arithmetic, generics, conversions, unwritten_calls, assignments, dependency_maps]
+def dependency_errors():
+    """A dependency's check hides nothing, whatever it's called, and the errors that it makes still count."""
+    calls = [f"kit.{name}({argument})" for name, _, argument in CHECKS] + [f'kit.{name}("a")' for name in MAKERS]
+    for call in calls + ['terraform.NewWorkspace("a")']:
+        yield MAP, "", f"if {call} != nil {{ return }}; {WRITE}"
+        yield MAP, f"var last# = {call}", f"if last# != nil {{ return }}; {WRITE}"
+
+
+FAMILIES = [
+    names, arithmetic, generics, conversions, unwritten_calls, assignments, dependency_maps, dependency_errors,
+]
 
 TOP = """package main
 import ("encoding/csv"; "errors"; "fmt"; "io"; "maps"; "net/textproto"; "net/url"; "os"; "sync"; "time")
-import ("trial"; "trial/kit")
+import ("trial"; "trial/kit"; "trial/kit/terraform")
 func main() {}
 """
 
