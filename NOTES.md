@@ -97,9 +97,9 @@ None.
 - A method of a dependency's map or pointer is handed any argument but a map, a slice, a number or the
   like, as other code out of sight is. It's never one of the methods that such code "may call".
 - Only the standard library's `maps` is read, and copying from a map that's known to be nil writes nothing.
-- A dependency's other bodies aren't read. By their names, `errors.New`, `fmt.Errorf` and its
-  package-level errors aren't nil, `errors.Wrap` isn't unless its cause is, `sync.Once.Do` calls its
-  argument, and fmt, log, slog, klog and logr only print theirs.
+- A dependency's other bodies aren't read. Its package-level errors aren't nil. By their names,
+  `errors.Wrap` isn't nil unless its cause is, `sync.Once.Do` calls its argument, and fmt, log, slog, klog
+  and logr only print theirs.
 - A call that's named like `os.Exit` or `log.Fatalf` never returns, unless its body is in sight. A
   method named `Exit` has to be given an exit code for that.
 - My own package-level error isn't nil if it's declared with a value and never assigned to. If that

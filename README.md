@@ -134,6 +134,10 @@ takes 35 s. Expect most reports on such well-tried code to be false. The usual c
   `c.header.Set(k, v)`. So do `maps.Copy` and `maps.Insert`. The report ends at your call. A helper is
   a function that takes a map, or a struct with one. A dependency's other functions stay unread, so their
   use of a field isn't seen, and nor is that of a body with a syntax error.
+- A dependency's error is never nil just if its function is named like a maker of errors: `Error`,
+  `Errorf`, `New…Error…`, or any `New…` in a package such as errors or apierrors. If it's given an error to
+  wrap, that mustn't be nil either. So a check of yours that returns `dep.Invalid("x")` or `dep.BadErrorf("x")`
+  gives a false report, and a `NewStatusError(200)` that gives nil hides what follows your test of it.
 - A path ends at a `panic`, without its deferred calls, even if one would recover. A slice that isn't
   nil is taken to have an item.
 - What's learned of a struct, or stored in it, after it has gone out of sight is trusted from then on,

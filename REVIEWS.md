@@ -117,19 +117,6 @@ panic or hang, and three runs on each of five real folders gave the same output.
 The inputs are written as above, and the worst is first. The numbers go on from the first review's, whose
 bugs still stand.
 
-### 6. A dependency's function with `Error` in its name hides every crash after its check
-    // In a dependency:
-    func CheckError(status int) error { if status >= 400 { return errors.New("failed") }; return nil }
-
-    type C struct{ m map[string]int }
-    func (c *C) Run(status int) { if dep.CheckError(status) != nil { return }; c.m["a"]++ }
-    func main()                 { (&C{}).Run(200) }
-
-- **Right:** `C is built without m`, and exit 1, since Go panics (rule 4). It isn't among the calls that
-  NOTES.md says are never nil.
-- **Got:** nothing, and exit 0. `--requirements` lists nothing either. Named `CheckStatus`, it's reported.
-  `LastError("x")` and `ErrorOrNil(errs)` hide the crash too.
-
 ### 7. A method that's taken from an empty interface field and given to a dependency is missed
     type API interface{ List(http.ResponseWriter, *http.Request) }
     type S struct{ api API }

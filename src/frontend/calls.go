@@ -129,6 +129,7 @@ func (c *Code) OnlyPrints(call *ast.CallExpr) bool {
 var (
 	exitNames     = regexp.MustCompile(`^((Fatal|Panic|Exit)(f|ln|w|Depth|Depthf)?|FailNow|Goexit|FlushAndExit)$`)
 	sentinelNames = regexp.MustCompile(`^[Ee]rr[A-Z]`)
+	errorPackages = regexp.MustCompile(`^err|err(or)?s?$`)
 	errorType     = types.Universe.Lookup("error").Type()
 )
 
@@ -149,19 +150,29 @@ func (c *Code) MakesError(call *ast.CallExpr) (cause int, is bool) {
 	if home == nil || c.IsChecked[home] || !IsError(c.TypeOf(call)) && IsValid(c.TypeOf(call)) {
 		return -1, false
 	}
-	if strings.HasSuffix(name, "Errorf") {
+	if name == "Errorf" {
 		return -1, true
 	}
 	cause = slices.IndexFunc(c.ValueTypes(call.Args), func(t types.Type) bool { return IsError(t) || t == types.Typ[types.UntypedNil] })
 	switch {
 	case !c.isPlainCall(call) || len(call.Args) == 0 && !strings.HasPrefix(name, "New"):
 		return -1, false
+	case slices.ContainsFunc(parametersOf(c.Called(call)), IsErrorList):
+		return -1, false
 	case strings.HasPrefix(name, "Wrap"):
 		return max(cause, 0), true
 	case strings.HasPrefix(name, "New"):
-		return cause, strings.Contains(name, "Error") || strings.Contains(home.Name(), "err")
+		return cause, strings.Contains(name, "Error") || errorPackages.MatchString(home.Name())
 	}
-	return -1, cause < 0 && strings.Contains(name, "Error")
+	return -1, cause < 0 && name == "Error"
+}
+
+// parametersOf returns nil for a function whose package wasn't found.
+func parametersOf(function *types.Func) []types.Type {
+	if function == nil {
+		return nil
+	}
+	return TypesIn(function.Signature().Params())
 }
 
 // IsNamedError recognizes package-level errors such as io.EOF, which aren't nil.
@@ -186,5 +197,7 @@ func (s *Survey) isNamedError(e ast.Expr, outer []*types.Var) bool {
 }
 
 func IsError(t types.Type) bool { return types.Identical(t, errorType) }
+
+func IsErrorList(t types.Type) bool { return Is[*types.Slice](t) && IsError(ItemType(t)) }
 
 func IsValid(t types.Type) bool { return t != types.Typ[types.Invalid] }
