@@ -121,6 +121,21 @@ def unwritten_calls():
     yield "func(func() bool)", "", "for range a.f {}"
 
 
+def method_values():
+    """Go looks into an interface when it takes a method from it, whatever becomes of that."""
+    fates = [
+        "_ = $", "_ = ($)", "m := $; a.f = trial.Idle{}; m()", "trial.Keep($)", "_ = []func(){$}", "_ = fmt.Sprintf(`%p`, $)",
+        "_ = map[int]func(){0: $}", "_ = struct{ m func() }{$}", "make(chan func(), 1) <- $", "_ = $ == nil",
+        "_ = func() func() { return $ }()", "defer func(func()) {}($)", "_ = func() { _ = $ }",
+    ]
+    holders = ["a.f", "v", "struct{ trial.Runner }{a.f}", "(&struct{ w# }{w#{a.f}})", "interface{ Run() }(a.f)"]
+    starts = ["v := a.f; _ = v; $", "if v := a.f; v != nil { $ }", "a.f = trial.Idle{}; v := a.f; _ = v; $"]
+    for fate, holder, start in itertools.product(fates, holders, starts):
+        yield "trial.Runner", "type w# struct{ trial.Runner }", start.replace("$", fate.replace("$", holder + ".Run"))
+    for holder in ["trial.Runner", "trial.Runner(w#{a.f})", "trial.Runner(&w#{a.f})"]:
+        yield "trial.Runner", "type w# struct{ trial.Runner }", f"_ = {holder}.Run; _ = a.f == nil"
+
+
 def assignments():
     """Go finds all the places of an assignment, and all its values, before it assigns to any."""
     pairs = [("p", "q"), ("q", "p"), ("p.f", "q.f"), ("q.f", "p.f"), ("*p", "*q"), ("p.f[0]", "1"), ("*m", "q.f"), ("m", "&q.f")]
@@ -219,7 +234,8 @@ def dependency_errors():
 
 
 FAMILIES = [
-    names, arithmetic, generics, conversions, unwritten_calls, assignments, dependency_maps, dependency_errors,
+    names, arithmetic, generics, conversions, unwritten_calls, method_values, assignments, dependency_maps,
+    dependency_errors,
 ]
 
 TOP = """package main
