@@ -54,8 +54,9 @@ None.
 - A method that a struct gets from an embedded interface counts the same through another interface
   as on the struct itself. If the embedded one is empty, it's a call on nil where it's written.
   Otherwise it calls the held value's method, and the wrapper adds no line to the report.
-- An interface's method that's used as a value, as in `put := s.Put` or `Store.Put`, is followed to
-  where that value is called. A call on nil is shown there.
+- Taking a method from an empty interface field, as in `put := s.store.Put`, is a call on nil right there,
+  whatever becomes of it. One from an interface that holds something, or `Store.Put`, is followed to where
+  that value is called.
 - Handing a value to code out of sight is a use, if nothing can fill the field in afterward and a
   method that could be called needs it. For a wrapper, those include the wrapped value's methods
   that it promotes. An empty embedded interface is only needed by a method in the checked code.

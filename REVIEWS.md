@@ -117,16 +117,6 @@ panic or hang, and three runs on each of five real folders gave the same output.
 The inputs are written as above, and the worst is first. The numbers go on from the first review's, whose
 bugs still stand.
 
-### 7. A method that's taken from an empty interface field and given to a dependency is missed
-    type API interface{ List(http.ResponseWriter, *http.Request) }
-    type S struct{ api API }
-    func (s *S) Routes() { http.HandleFunc("/", s.api.List) }
-    func main()          { (&S{}).Routes() }
-
-- **Right:** `S is built without api`, and exit 1. Go panics in `Routes`, on every run (rule 4). Nothing fills
-  the field in, and it isn't embedded, so the exception for stubs doesn't apply.
-- **Got:** nothing, and exit 0. With a closure that calls `s.api.List(w, r)`, it's reported.
-
 ### 8. A value that's kept as a map's key is never reported
     type Client struct{ sent map[string]int }
     func (c *Client) Send() { c.sent["a"]++ }

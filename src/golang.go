@@ -1040,6 +1040,7 @@ func (b *builder) functionValue(e ast.Expr, function *types.Func) *Place {
 		body = b.methodBody(selection.Recv(), selection.Index(), function)
 		toReceiver = b.wayTo(function, selection.Recv(), selection.Index())
 	case isBound && frontend.IsInterfaceMethod(selection):
+		b.need(receiver, HazardCall, selector, selector)
 		body = forwarded(nil, function)
 	default:
 		body = b.bodyOf(function, b.isDependency)
