@@ -623,3 +623,143 @@ main.go:28:8: Server is built without api
 END
 expect_exit 1 "$PROGRAM"
 diff expected out
+
+# A check counts when its answer goes through a helper, unless that only logs it.
+mkdir ../helpers
+cd ../helpers
+cat > main.go <<'END'
+package main
+
+import (
+	"errors"
+	"fmt"
+	"log"
+	"os"
+)
+
+type Ctrl struct{ retries map[string]int }
+
+func must(err error) {
+	if err != nil {
+		log.Fatal(err)
+	}
+}
+
+func warn(err error) {
+	if err != nil {
+		log.Print(err)
+	}
+}
+
+func assert(ok bool) {
+	if !ok {
+		os.Exit(3)
+	}
+}
+
+func wrap(err error) error {
+	if err == nil {
+		return nil
+	}
+	return fmt.Errorf("invalid: %w", err)
+}
+
+func (c *Ctrl) validate() error {
+	if c.retries == nil {
+		return errors.New("no retries")
+	}
+	return nil
+}
+
+func (c *Ctrl) Must() {
+	must(c.validate())
+	c.retries["a"]++
+}
+
+func (c *Ctrl) Assert() {
+	assert(c.retries != nil)
+	c.retries["b"]++
+}
+
+func (c *Ctrl) Wrap() {
+	if wrap(c.validate()) != nil {
+		return
+	}
+	c.retries["c"]++
+}
+
+func (c *Ctrl) Warn() {
+	warn(c.validate())
+	c.retries["d"]++
+}
+
+func main() {}
+END
+cat > expected <<'END'
+main.go:63:2: Ctrl.Warn requires retries, or c.retries["d"] writes to a nil map
+END
+expect_exit 0 "$PROGRAM" --requirements
+diff expected out
+
+# Such a check only covers its own field.
+mkdir ../failing
+cd ../failing
+cat > main.go <<'END'
+package main
+
+import (
+	"errors"
+	"log"
+)
+
+type Ctrl struct {
+	retries map[string]int
+	notify  func()
+}
+
+func must(err error) {
+	if err != nil {
+		log.Fatal(err)
+	}
+}
+
+func fail(err error) error {
+	log.Print(err)
+	return err
+}
+
+func (c *Ctrl) validate() error {
+	if c.retries == nil {
+		return fail(errors.New("no retries"))
+	}
+	return nil
+}
+
+func (c *Ctrl) Run() {
+	must(c.validate())
+	c.retries["a"]++
+	c.notify()
+}
+
+func checked() {
+	a := &Ctrl{notify: func() {}}
+	a.Run()
+}
+
+func unchecked() {
+	b := &Ctrl{retries: map[string]int{}}
+	b.Run()
+}
+
+func main() {
+	unchecked()
+	checked()
+}
+END
+cat > expected <<'END'
+main.go:43:8: Ctrl is built without notify
+    main.go:44:2: calls Ctrl.Run
+    main.go:34:2: c.notify() is a call on nil
+END
+expect_exit 1 "$PROGRAM"
+diff expected out
