@@ -1,0 +1,120 @@
+#!/usr/bin/env python3
+"""Compares the built program with what Go does, where a check's answer goes a long way round.
+
+Each case checks its empty field, passes the answer through some random steps, acts on what comes out,
+and uses the field. Some steps lose the answer, and some endings only log it. The site has to be reported,
+and the field required, just if it can crash. To search further by hand, pass a seed and a number of cases.
+"""
+import random
+import sys
+
+from judge import Field, judge
+
+# All the cases share these.
+HELPERS = """
+func stop()                          { panic("stopped") }
+func must(err error)                 { if err != nil { stop() } }
+func warn(err error)                 { if err != nil { trial.Keep(err) } }
+func assert(ok bool, _ string)       { if !ok { stop() } }
+func insist(err error)               { assert(err == nil, "a") }
+func mustGet[T any](v T, err error) T { must(err); return v }
+func fail(err error) error           { trial.Keep(err); return err }
+func swallow(error) error            { return nil }
+func same[T any](v T) T              { return v }
+func not(ok bool) bool               { return !ok }
+func both(a, b bool) bool            { return a && b }
+func isFine(err error) bool          { return err == nil }
+func pair(err error) (int, error)    { return 1, err }
+func maybe() error                   { if trial.Flip() { return io.EOF }; return nil }
+func unless(ok bool) error           { if ok { return nil }; return &problem{} }
+func sometimes(err error) error      { if trial.Flip() { return nil }; return err }
+func first(a, b error) error         { if a != nil { return a }; return b }
+func wrap(err error) error           { if err == nil { return nil }; return fmt.Errorf("a: %w", err) }
+func wrapTimes(err error, n int) error { if n == 0 { return err }; return wrapTimes(wrap(err), n-1) }
+func annotate(err *error)            { if *err != nil { *err = wrap(*err) } }
+func deferred(cause error) (err error) { defer func() { if err != nil { err = wrap(err) } }(); return cause }
+func annotated(cause error) (err error) { defer annotate(&err); return cause }
+func code(err error) int             { if err != nil { return 2 }; return 0 }
+func exitOn(code int)                { if code != 0 { stop() } }
+func words(err error) string         { if err != nil { return "bad" }; return "" }
+func refuse(words string) error      { if words != "" { return errors.New(words) }; return nil }
+
+type problem struct{}
+func (*problem) Error() string { return "" }
+
+type outcome struct{ err error; ok bool }
+func (o outcome) Err() error { return o.err }
+func (o outcome) Is() bool   { return o.ok }
+
+type checker struct{ err error }
+func (c *checker) note(err error) *checker          { if c.err == nil { c.err = err }; return c }
+func (c *checker) want(ok bool, what string) *checker { if !ok { c.err = errors.New(what) }; return c }
+func (c *checker) Err() error                       { return c.err }
+"""
+
+
+def row(call, answer):
+    """A long row of one helper's calls, each with its own words, around the one that matters."""
+    others = [f'{call}(len(os.Args) > 0, "{n}")' for n in range(10)]
+    return "; ".join([*others, f'{call}({answer}, "a")', *others])
+
+
+# By the type of the answer so far, which is $, what can be made of it, and of which type.
+STEPS = {
+    "error": [
+        *(("error", f"{name}($)") for name in [
+            "fail", "wrap", "same", "deferred", "annotated", "swallow", "sometimes", "a.fail",
+        ]),
+        ("error", "first($, maybe())"), ("error", "first(maybe(), $)"), ("error", "wrapTimes($, 3)"),
+        ("error", "(outcome{err: $}).Err()"), ("error", "refuse(words($))"),
+        ("error", "func(f func(error) error) error { return f($) }(wrap)"),
+        ("error", "func(err error) error { return func() error { return err }() }($)"),
+        ("error", "interface{ fail(error) error }(a).fail($)"),
+        ("bool", "isFine($)"), ("bool", "($ == nil)"),
+    ],
+    "bool": [
+        ("bool", "not(not($))"), ("bool", "not($)"), ("bool", "same($)"), ("bool", "both($, trial.Flip())"),
+        ("bool", "(outcome{ok: $}).Is()"), ("error", "unless($)"),
+    ],
+}
+ENDINGS = {
+    "error": [
+        "must($)", "insist($)", "warn($)", "mustGet(pair($))", "exitOn(code($))", "a.must($)", "fail($)",
+        "if $ != nil { return }", "if $ == nil { return }", "if trial.Flip() { must($) }", "defer must($)",
+        "func() { defer must($) }()", "must(new(checker).note($).Err())",
+    ],
+    "bool": [
+        'assert($, "a")', "if !$ { return }", "not($)", row("assert", "$"), row("a.assert", "$"),
+        f"v := new(checker); {row('v.want', '$')}; must(v.Err())",
+    ],
+}
+
+
+def case(number, rng):
+    """It's all on one line, which is then that of the operation too."""
+    field = Field("f", rng)
+    kind, answer = rng.choice([("bool", f"({field.test('a', '!=')})"), ("error", "a.validate()")])
+    for _ in range(rng.randint(0, 4)):
+        kind, step = rng.choice(STEPS[kind])
+        answer = step.replace("$", answer)
+    made = rng.choice(['errors.New("a")', 'fail(errors.New("a"))', "wrap(io.EOF)", "a.fail(&problem{})", "maybe()"])
+    ending = rng.choice(ENDINGS[kind]).replace("$", f"({answer})")
+    return "; ".join([
+        f"type t# struct{{ f {field.type}⟦; Tag *trial.Tag⟧ }}",
+        f"func (a *t#) validate() error {{ if {field.test('a', '==')} {{ return {made} }}; return nil }}",
+        "func (a *t#) fail(err error) error { return fail(err) }; func (a *t#) must(err error) { must(err) }",
+        "func (a *t#) assert(ok bool, what string) { assert(ok, what) }",
+        f"func (a *t#) Run() {{ ⟦defer func() {{ recover() }}(); ⟧{ending}; {field.use('a')} }}",
+        'func init() { ⟦trial.Try(func() { ⟧(&t#{⟦Tag: trial.Site("t# is built without ")⟧}).Run()⟦ })'
+        '; trial.Try(func() { (&t#{Tag: trial.Receiver("t#.Run requires ")}).Run() })⟧ }\n',
+    ]).replace("#", str(number))
+
+
+def main():
+    seed, count = map(int, sys.argv[1:]) if len(sys.argv) > 1 else (1, 1500)
+    rng = random.Random(seed)
+    top = 'package main\nimport ("errors"; "fmt"; "io"; "os"; "trial")\nfunc main() {}' + HELPERS
+    judge({"main.go": top + "".join(case(n, rng) for n in range(count))}, at_least=count // 4)
+
+
+main()
