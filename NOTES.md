@@ -37,6 +37,8 @@ None.
     it covers.
 17. Code with no such comment has nothing silenced, and gets no report or note on their account.
     `--requirements` gives the same answers with or without them.
+18. A check that keeps an empty field from its use still counts when its answer goes through my helpers.
+    One that doesn't keep it away hides nothing.
 
 ## Other rules
 - Calling a method of a nil interface field is a fault. Dividing a float by zero isn't, and following a

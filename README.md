@@ -146,6 +146,11 @@ takes 35 s. Expect most reports on such well-tried code to be false. The usual c
 - It can report a path that never runs, where a use is guarded by something that only implies that
   the field is set, such as the option that it was built from, or is tested by reflection. A goroutine
   is taken to run at once, even if it waits for the field to be filled in.
+- A check's answer is followed through your helpers, as in `must(c.validate())` or `assert(c.m != nil)`. It
+  can be an error, a flag, or a list of errors or of texts, in an argument, a captured variable or a field of
+  a struct that's passed. Any other type only counts for a helper that tests that very parameter. A constant
+  isn't an answer, and nor is an empty field behind a pointer. There can be a false report after a chain such
+  as `v.want(a).want(b).Err()`, or once one search has followed answers into 500 different calls.
 - It trusts a comparison of the field with a variable, as in `if i < c.n`, for the code that it
   decides about: its branches, its loop's body, and what follows when one branch leaves early or
   fills the field in. A crash there isn't reported. The same goes for code that its answer guards by

@@ -30,24 +30,6 @@ The crash is also missed with any of these in place of `go c.watch()`:
 So is a call on an exported `Client` interface after that `sort.Slice`, and with `--pointers`, a use of an
 exported pointer after the goroutine. An operator's reconciler usually has just such fields.
 
-### 2. A check doesn't count if its answer goes through a helper such as `must`
-    type C struct{ m map[string]int }
-    func must(err error)         { if err != nil { log.Fatal(err) } }
-    func (c *C) validate() error { if c.m == nil { return errors.New("no m") }; return nil }
-    func (c *C) Run()            { must(c.validate()); c.m["a"]++ }
-    func main()                  { (&C{}).Run() }
-
-- **Right:** nothing, and exit 0. `Run` checks the field, and never gets to the write without it (SPEC.md,
-  and rule 1). All of the check is in sight, and no limit in README.md covers it.
-- **Got:** `C is built without m`, and exit 1. `--requirements` says `C.Run requires m`. With
-  `if c.validate() != nil { return }` there's no report.
-
-There's the same false report for these, where each helper is in the same file:
-
-    assert(c.m != nil)                                     // exits unless it's true
-    if wrap(c.validate()) != nil { return }                // nil for nil, or else fmt.Errorf
-    if c.m == nil { return r.fail(errors.New("no m")) }    // returns its error, which the caller checks
-
 ### 3. A `defer` that's never reached can hide every crash after its function
     type C struct{ m map[string]int }
     func quit()             { os.Exit(0) }
@@ -202,7 +184,6 @@ a check that counts, as in `if c.m == nil { bad++ }; if bad > 0 { return }`.
 ### More inputs for the first review's bugs
 - **Bug 1 needs no goroutine or callback.** `e := &E{}; all["a"] = e; e.Hits["a"]++` exits with 0. Spelled
   `hits`, it's reported.
-- **Bug 2** also shows if `validate` wraps its error in a deferred closure, with `if err != nil { err = … }`.
 - **As in bug 5, time grows with the cube of a struct's fields.** With 200 maps that each have a lazy `init`
   helper and are used in turn, a run takes 1.6 s. With 600, in 2,400 lines, it takes 35 s and 1.5 GB.
 

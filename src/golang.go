@@ -317,6 +317,8 @@ type builder struct {
 	parameterCount int
 	variableCount  int
 	variables      map[*types.Var]*Place
+	answers        []Place
+	isConstant     map[int]bool // by variable
 	blocks         []*block
 	current        *block
 	results        []*Place // where a return statement puts its values
@@ -346,7 +348,7 @@ func (t *translator) newBuilder(index int, signature *types.Signature, hasReceiv
 		b.parameterCount++
 	}
 	b.variableCount = b.parameterCount + signature.Results().Len()
-	b.leave, b.labels = &block{}, map[string]*label{}
+	b.leave, b.labels, b.isConstant = &block{}, map[string]*label{}, map[int]bool{}
 	b.begin(&block{})
 	return b
 }
@@ -411,6 +413,7 @@ func (b *builder) finish(name string, at *Position) {
 		Receiver:       b.receiver,
 		ParameterCount: b.parameterCount,
 		ResultCount:    len(results),
+		Answers:        b.answers,
 		Blocks:         mapped(b.blocks, func(each *block) Block { return each.Block }),
 		Dependency:     b.dependency(),
 	}
@@ -495,6 +498,12 @@ func (b *builder) scalar(value Scalar) *Place {
 	return result
 }
 
+func (b *builder) constant(value Scalar) *Place {
+	result := b.scalar(value)
+	b.isConstant[result.Variable] = true
+	return result
+}
+
 func (b *builder) assign(to, from *Place) { b.assignAt(nil, to, from) }
 
 // assignAt hands the value over at this position, if it's assigned to a place out of sight.
@@ -567,9 +576,35 @@ func (b *builder) declare(variable *types.Var, value *Place) {
 // A parameter that changes is copied, so that what's known at the exit is true of the argument.
 func (b *builder) declareParameter(parameter *types.Var, index int) {
 	b.variables[parameter] = &Place{Variable: index}
-	b.receive(b.variables[parameter], parameter.Type())
+	b.receiveParameter(b.variables[parameter], parameter.Type())
 	if b.survey.IsChanged(parameter) {
 		b.declare(parameter, b.variables[parameter])
+	}
+}
+
+// receiveParameter also notes where in the value a caller may pass a check's answer.
+func (b *builder) receiveParameter(place *Place, t types.Type) {
+	b.receive(place, t)
+	target, isPointer := frontend.Pointee(t)
+	if frontend.IsAnswer(t) {
+		b.answers = append(b.answers, *place)
+	}
+	if isPointer {
+		place = follow(place, StepDeref{})
+	}
+	if isPointer && frontend.IsAnswer(target) {
+		b.answers = append(b.answers, *place)
+	}
+	for _, field := range b.AnswerFields(target) {
+		b.answers = append(b.answers, *follow(place, StepField{Value: b.fieldID(field)}))
+	}
+}
+
+// noteTested counts a parameter of any other type as an answer, if the function branches on it.
+func (b *builder) noteTested(value *Place) {
+	isSame := func(answer Place) bool { return answer.Variable == value.Variable && len(answer.Steps) == 0 }
+	if value != nil && value.Variable < b.parameterCount && len(value.Steps) == 0 && !slices.ContainsFunc(b.answers, isSame) {
+		b.answers = append(b.answers, *value)
 	}
 }
 
@@ -718,10 +753,10 @@ func (b *builder) value(e ast.Expr) *Place {
 		return nil
 	}
 	if b.IsEmpty(e) {
-		return b.scalar(ScalarZero{})
+		return b.constant(ScalarZero{})
 	}
 	if value := b.Info.Types[e].Value; value != nil {
-		return b.scalar(ScalarConstant{Value: b.constantNumber(value)})
+		return b.constant(ScalarConstant{Value: b.constantNumber(value)})
 	}
 	if isCondition(e) {
 		return b.truth(e)
@@ -1007,7 +1042,7 @@ func (b *builder) closure(e *ast.FuncLit) *Place {
 			inner.receive(inside, types.NewPointer(variable.Type()))
 			outside, inside = b.addressOf(outside), follow(inside, StepDeref{})
 		}
-		inner.receive(inside, variable.Type())
+		inner.receiveParameter(inside, variable.Type())
 		b.assign(follow(follow(result, StepField{Value: payload}), field), outside)
 		inner.variables[variable] = inside
 	}
@@ -1058,14 +1093,14 @@ func (t *translator) adapter(from types.Type, path []int, method *types.Func) Bo
 	}
 	b := t.newBuilder(t.reserveFunction(), method.Signature(), true)
 	_, b.isDependency = body.(BodyOfDependency)
-	b.receive(&Place{Variable: 0}, from)
+	b.receiveParameter(&Place{Variable: 0}, from)
 	// A call that's in sight fails before it gets here. Any other is shown at the method's name.
 	name := &ast.Ident{NamePos: method.Pos(), Name: functionName(method)}
 	b.needAlong(&Place{Variable: 0}, t.wayTo(method, from, path), name)
 	call := invocation{callee: calleeOf(body), resultCount: method.Signature().Results().Len()}
 	call.arguments = []*Place{b.receiverFor(&Place{Variable: 0}, from, path, method)}
 	for parameter := 1; parameter < b.parameterCount; parameter++ {
-		b.receive(&Place{Variable: parameter}, method.Signature().Params().At(parameter-1).Type())
+		b.receiveParameter(&Place{Variable: parameter}, method.Signature().Params().At(parameter-1).Type())
 		call.arguments = append(call.arguments, &Place{Variable: parameter})
 	}
 	for i, result := range b.invoke(call) {
@@ -1374,14 +1409,20 @@ func (b *builder) arguments(e *ast.CallExpr, signature *types.Signature) []*Plac
 		if !b.OnlyPrints(e) {
 			b.release(b.at(e), values[fixed:]...)
 		}
-		return append(values[:fixed], b.scalar(ScalarNonzero{}))
+		return append(values[:fixed], b.constant(ScalarNonzero{}))
 	}
-	return append(values, b.scalar(ScalarZero{}))
+	return append(values, b.constant(ScalarZero{}))
 }
 
 func (b *builder) invoke(call invocation) (results []*Place) {
 	for range call.resultCount {
 		results = append(results, b.temporary())
+	}
+	var constants []int
+	for _, argument := range call.arguments {
+		if argument != nil && b.isConstant[argument.Variable] {
+			constants = append(constants, argument.Variable)
+		}
 	}
 	b.open().Call = &Call{
 		Callee:       call.callee,
@@ -1391,6 +1432,7 @@ func (b *builder) invoke(call invocation) (results []*Place) {
 		Operation:    call.operation,
 		NeverReturns: call.neverReturns,
 		Callbacks:    call.callbacks,
+		Constants:    constants,
 	}
 	b.enter(&block{})
 	return results
@@ -1583,6 +1625,7 @@ func (b *builder) compare(values ...*Place) {
 // branch jumps to each target on the paths where the value passes its test, if it has one.
 func (b *builder) branch(value *Place, yesTest Test, yes *block, noTest Test, no *block) {
 	b.choice().Tested = value
+	b.noteTested(value)
 	from := b.current
 	way := func(test Test, target *block) *block {
 		if value == nil || test == nil {

@@ -2,6 +2,7 @@
 import ./answers
 import ./assertions { Asserted }
 import ./calls
+import ./checks
 import ./escapes { Handover }
 import ./holders { Fate }
 import ./memory { Address, Cell, Memory, Part, Value, single }
@@ -192,6 +193,7 @@ pub data Effects {
   handovers: List<Handover> = [],
   faults: List<Size> = [],
   is_ended: Bool = false,
+  has_checked: Bool = false,  // the missing field
   // The missing field was copied through a variable whose target isn't known.
   is_copy_lost: Bool = false,
   stores: List<Handover> = [],  // These count as handovers if the holder is out of sight.
@@ -262,6 +264,7 @@ pub fn run_all(
   var effects = Effects {}
   for instruction in instructions {
     if loses_copy(instruction, memory) { effects.is_copy_lost = true }
+    if checks.is_check(instruction, memory) { effects.has_checked = true }
     if leaves_missing(instruction, memory) { continue }
 
     // In a global that's assigned to, only the checked code gets at a holder, and its writes are

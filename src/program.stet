@@ -119,6 +119,7 @@ pub data Call {
   never_returns: Bool = false,  // That's a guess by its name, for when its body isn't found.
   // By index, each function that a dependency is given, with the arguments in a call of that.
   callbacks: Map<Size, Size> = Map(),
+  constants: List<Variable> = [],  // These hold the arguments that are written as constants.
 }
 
 // What a choice between two next blocks depends on.
@@ -153,6 +154,7 @@ pub data Function {
   receiver: Receiver?,  // Only a struct's method has one.
   parameter_count: Size,
   result_count: Size,
+  answers: List<Place>,  // Each may have a check's answer at the start, to judge by its type.
   blocks: List<Block>,
   dependency: Dependency?,
 }

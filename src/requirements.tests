@@ -277,6 +277,41 @@ test "a helper that fills in a copy, or whose answer is ignored, doesn't help" {
   ) == ["C.M m"]
 }
 
+test "a check's answer counts by what a helper does with it" {
+  source = `
+    func must(err error)       { if err != nil { die() } }
+    func warn(err error)       { if err != nil { dep.Print(err) } }
+    func assert(ok bool)       { if !ok { die() } }
+    func wrap(err error) error { if err == nil { return nil }; return dep.Errorf("%w", err) }
+    func fail(err error) error { return err }
+    func (c *C) refuse() error { if c.m == nil { return fail(dep.Errorf("no m")) }; return nil }
+    `
+  (check, expected) = each(
+    (`must(c.validate())`, ""),
+    (`assert(c.m != nil)`, ""),
+    (`assert(len(c.m) > 0)`, ""),
+    (`if wrap(c.validate()) != nil { return }`, ""),
+    (`if c.refuse() != nil { return }`, ""),
+    (`warn(c.validate())`, "C.M m"),
+    (`assert(c.m != nil || c.on)`, "C.M m"),
+    (`c.validate(); must(dep.Check())`, "C.M m"),
+  )
+
+  method = "func (c *C) M() \{ {check}; c.m[0] = 1 }"
+  expect learned("{helpers}\n{source}\n{method}").join(" ") == expected
+}
+
+test "helpers that pass on ever more flags don't multiply the runs" {
+  var source = "type Flags struct\{ {List.filled_by(40, at => "on{at}").join(", ")} bool }\n"
+  for at in 0..40 {
+    source.add("func h{at}(f *Flags) \{ g := *f; h{at + 1}(&g); f.on{at} = true; h{at + 1}(f) }\n")
+  }
+
+  source.add("func h40(*Flags) \{}\n")
+  body = `if c.m == nil { h0(&Flags{on0: true}) }; c.m[0] = 1`
+  expect learned(source + "func (c *C) M() \{ {body} }") == ["C.M m"]
+}
+
 test "calling a function field requires it, unless it's checked or filled in" {
   expect required(each(`c.hook(x)`, `hook := c.hook; hook(x)`, `(c.hook)(x)`)) == "hook"
   expect required(`for range c.seq {}`) == "seq"

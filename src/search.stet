@@ -2,6 +2,7 @@
 import ./blame { Blame }
 import ./callers { Callers }
 import ./calls
+import ./checks { Known }
 import ./comparisons
 import ./escapes { Handover }
 import ./faults { Fault, Hop, HopKind, Verdict, hops_at, improves_on }
@@ -62,6 +63,7 @@ data Run {
   entry: Memory,
   is_called: Bool,  // Otherwise it starts partway through the function.
   mode: Mode = :plain,
+  answers: List<Known> = [],
   first_caller: Size? = none,  // a run
   callers: Set<Size> = Set(),
   exits: List<Size> = [],
@@ -69,6 +71,7 @@ data Run {
 
 // After this many runs of one function with one shape, the next ones keep only the facts that they
 // have in common. Otherwise each branch in a chain of helpers could double the number of runs.
+// A run that's given other answers is still kept apart.
 const exact_runs = 8
 
 // A loop or a recursion that links the value into a list or a tree makes new shapes forever. So a
@@ -86,6 +89,10 @@ const max_cells = 5_000_000
 // If a pointer has too many paths from one method, it tends to from dozens that share its helpers.
 // So each such search leaves a quarter of the room for the struct's next method, down to this.
 const min_cells = 50_000
+
+// Any flag may be a check's answer, and a large program passes flags everywhere. After this many
+// runs that were given one, a search judges a helper without its answers.
+const max_answered_runs = 500
 
 // One of the two ways out of a trusted comparison, which was made in the state `fork`. The objects
 // that there were then keep their numbers, so that the two can be joined.
@@ -130,6 +137,8 @@ type Search {
   doubted: Map<(Size, Size), Set<FieldId>> = Map(),
   shapes_at: Map<(Size, Size, Bool), List<Size>> = Map(),  // by function, block and trust
   is_cut_short: Bool = false,
+  answered_runs: Int = 0,
+  has_checked: Bool = false,  // the missing field, on any path
   // A quick search may forget a pointer or a closure that doesn't lead to the missing field. If the
   // field is then passed to such a one, a careful search follows, which keeps them all.
   is_careful: Bool = false,
@@ -239,28 +248,37 @@ fn Search.mode_for(self, caller: Point, function: Size) -> Mode {
   :recursive
 }
 
+// Until the field has been checked, there's no answer to pass on.
+fn Search.answers_for(self, callee: Function, call: Call, start: Shaped) -> List<Known> {
+  if not @has_checked or @answered_runs >= max_answered_runs { return [] }
+  checks.known_answers(callee, call, start)
+}
+
 fn Search.run_for(
   edit self,
   code: Code,
   function: Size,
   start: Shaped,
   caller: Point? = none,
+  answers: [Known] = [],
 ) -> Size {
   mode: Mode = if caller is some(at) { @mode_for(at, function) } else { :plain }
   shape = @shape_of(start)
   edit alike = @runs_of.get_or_insert((function, mode, shape), [])
-  entry = if alike.size < exact_runs {
-    start.memory
-  } else {
-    latest = shapes.aligned(@runs[alike[alike.size - 1]].entry, start.memory, shape, pinned: 0)
+  entry = if alike.size >= exact_runs
+      and alike.last_where(run => @runs[run].answers == answers) is some(earlier) {
+    latest = shapes.aligned(@runs[earlier].entry, start.memory, shape, pinned: 0)
     if shapes.differ_in_methods(start.memory, latest) { @has_merged_methods = true }
     shapes.merged(start.memory, latest)
+  } else {
+    start.memory
   }
 
   if alike.first_where(run => @runs[run].entry.is_like(entry)) is some(run) { return run }
   run = @runs.size
   alike.push(run)
-  @runs.push(Run { function, entry, is_called: true, mode, first_caller: caller?.run })
+  if not answers.is_empty() { @answered_runs += 1 }
+  @runs.push(Run { function, entry, is_called: true, mode, answers, first_caller: caller?.run })
   @arrive(code, Point { run, block: 0 }, entry)
   run
 }
@@ -415,11 +433,13 @@ fn Search.call(
   }
 
   // A call that isn't given the missing field is treated like every other such call, unless it may
-  // act on a comparison's answer.
+  // act on the answer to a comparison or a check.
   var start = calls.entry(memory, call)
-  is_usual = @shape_of(start).is_empty() and not comparisons.is_given_answer(start.memory)
+  answers = @answers_for(code.program.functions[function], call, start)
+  is_unrelated = @shape_of(start).is_empty() and not comparisons.is_given_answer(start.memory)
+  is_usual = is_unrelated and answers.is_empty()
 
-  if is_usual
+  if is_unrelated
       and holders.is_held_out_of_sight(memory)
       and code.writes.summaries[function].calls_out_of_sight {
     @fate.is_within_reach = true
@@ -447,7 +467,7 @@ fn Search.call(
     calls.lend(edit memory, call, start)
   }
 
-  run = @run_for(code, function, start, caller: at)
+  run = @run_for(code, function, start, caller: at, answers: answers)
   @note_call(index, run, hops_at(call, :into_call, function))
   if @doubted.get((run, callee.exit())) is some(fields) { @note_doubted(code, at, fields.keys()) }
   var afterward = List<Memory>()
@@ -565,6 +585,7 @@ fn Search.visit(edit self, code: Code, index: Size) {
   @note_doubted(code, at, effects.doubted)
   if @holders is :out_of_sight { effects.handovers.append(take effects.stores) }
   if effects.is_copy_lost { @has_lost_track = true }
+  if effects.has_checked { @has_checked = true }
   for handover in effects.handovers { @hand_over(code, index, handover, :handed_over) }
   for operation in effects.faults {
     if not @suits_field(code, operation) { continue }

@@ -1,0 +1,33 @@
+// A helper that isn't given the missing field may still act on the answer to a check of it.
+import ./memory { Memory }
+import ./program { Call, Function, Instruction }
+import ./shapes { Shaped }
+import ./stand_ins
+
+pub fn is_check(instruction: Instruction, memory: Memory) -> Bool {
+  match instruction {
+    :assume(place, _) | :look_up(_, place) => memory.value_of(place) == :missing
+    :assert(assertion) => memory.value_of(assertion.from) == :missing
+    else => false
+  }
+}
+
+// What's known of one of a function's `answers`.
+pub data Known { index: Size, is_empty: Bool }
+
+// A struct begins with all its fields empty, so behind a pointer only a filled one tells anything.
+pub fn known_answers(function: Function, call: Call, start: Shaped) -> List<Known> {
+  var known = List<Known>()
+  for index, place in function.answers {
+    is_kept = place.steps is [.., :deref, :field(_)]
+    if is_kept and not start.shape.is_empty() { continue }
+    argument = stand_ins.as_passed(call, place) else continue
+    if call.constants.has(argument.variable) { continue }
+    value = start.memory.value_of(place) else continue
+    if value.is_filled() or (value.is_empty() and not is_kept) {
+      known.push(Known { index, is_empty: value.is_empty() })
+    }
+  }
+
+  known
+}
