@@ -2,8 +2,9 @@
 """Compares the built program with what Go does, where a check's answer goes a long way round.
 
 Each case checks its empty field, passes the answer through some random steps, acts on what comes out,
-and uses the field. Some steps lose the answer, and some endings only log it. The site has to be reported,
-and the field required, just if it can crash. To search further by hand, pass a seed and a number of cases.
+and uses the field. The steps are helpers and lists of errors. Some lose the answer, and some endings only log
+it. The site has to be reported, and the field required, just if it can crash. To search further by hand, pass
+a seed and a number of cases.
 """
 import random
 import sys
@@ -38,6 +39,19 @@ func code(err error) int             { if err != nil { return 2 }; return 0 }
 func exitOn(code int)                { if code != 0 { stop() } }
 func words(err error) string         { if err != nil { return "bad" }; return "" }
 func refuse(words string) error      { if words != "" { return errors.New(words) }; return nil }
+func listed(err error) (errs []error) { if err != nil { errs = append(errs, err) }; return }
+func add(errs []error, err error) []error { if err == nil { return errs }; return append(errs, err) }
+func collect(errs *[]error, err error) { if err != nil { *errs = append(*errs, err) } }
+func filtered(errs []error) (out []error) { for _, e := range errs { if e != nil { out = append(out, e) } }; return }
+func firstOf(errs ...error) error    { for _, e := range errs { if e == nil { continue }; return e }; return nil }
+func head(errs []error) error        { if len(errs) > 0 { return errs[0] }; return nil }
+func texts(errs []error) (all []string) { for range errs { all = append(all, "a") }; return }
+func mustAll(errs []error)           { if len(errs) != 0 { stop() } }
+func count[T any](all []T) int       { return len(all) }
+
+type problems []error
+func (p problems) Error() string { return "" }
+func (p problems) orNil() error  { if len(p) == 0 { return nil }; return p }
 
 type problem struct{}
 func (*problem) Error() string { return "" }
@@ -71,6 +85,24 @@ STEPS = {
         ("error", "func(err error) error { return func() error { return err }() }($)"),
         ("error", "interface{ fail(error) error }(a).fail($)"),
         ("bool", "isFine($)"), ("bool", "($ == nil)"),
+        ("error", "errors.Join(maybe(), $)"), ("error", "errors.Join($, nil, maybe())"), ("error", "firstOf(nil, $, maybe())"),
+        ("list", "listed($)"), ("list", "add(listed(maybe()), $)"), ("list", "add(listed($), maybe())"),
+        ("list", "func() (errs []error) { collect(&errs, $); collect(&errs, maybe()); return }()"),
+        ("mixed", "[]error{maybe(), $}"), ("mixed", "append(listed(maybe()), $)"), ("mixed", "append([]error{$}, nil, maybe())"),
+    ],
+
+    # No item of a list is nil, but one that's mixed may have some that are.
+    "list": [
+        ("list", "append($, listed(maybe())...)"), ("list", "append(listed(maybe()), $...)"), ("list", "same($)"),
+        ("list", "append(make([]error, 0, 2), $...)"), ("list", "append([]error{}, $...)"), ("list", "filtered($)"),
+        ("mixed", "append($, maybe())"),
+        ("list", "func() (out []error) { for _, e := range $ { out = append(out, e) }; return }()"),
+        ("error", "errors.Join($...)"), ("error", "head($)"), ("error", "problems($).orNil()"),
+        ("bool", "(len(append(texts(nil), texts($)...)) == 0)"),
+    ],
+    "mixed": [
+        ("mixed", "append($, listed(maybe())...)"), ("mixed", "append([]error{nil}, $...)"), ("list", "filtered($)"),
+        ("error", "errors.Join($...)"), ("error", "firstOf($...)"),
     ],
     "bool": [
         ("bool", "not(not($))"), ("bool", "not($)"), ("bool", "same($)"), ("bool", "both($, trial.Flip())"),
@@ -86,6 +118,16 @@ ENDINGS = {
     "bool": [
         'assert($, "a")', "if !$ { return }", "not($)", row("assert", "$"), row("a.assert", "$"),
         f"v := new(checker); {row('v.want', '$')}; must(v.Err())",
+    ],
+    "list": [
+        "if len($) > 0 { return }", "mustAll($)", "for _, e := range $ { must(e) }", "for _, e := range $ { warn(e) }",
+        "if count($) == 30 { return }", "exitOn(len($))", "if len($[:0]) > 0 { return }",
+    ],
+    "mixed": [
+        "must(errors.Join($...))", "for _, e := range $ { if e != nil { return } }", "must(head(append([]error{nil}, $...)))",
+        "errs := $; for i := range errs { errs[i] = nil }; must(errors.Join(errs...))",
+        "errs := $; clear(errs); must(errors.Join(errs...))",
+        "var last error; for _, e := range append($, nil) { last = e }; must(last)",
     ],
 }
 
@@ -111,7 +153,7 @@ def case(number, rng):
 
 
 def main():
-    seed, count = map(int, sys.argv[1:]) if len(sys.argv) > 1 else (1, 1500)
+    seed, count = map(int, sys.argv[1:]) if len(sys.argv) > 1 else (1, 2500)
     rng = random.Random(seed)
     top = 'package main\nimport ("errors"; "fmt"; "io"; "os"; "trial")\nfunc main() {}' + HELPERS
     judge({"main.go": top + "".join(case(n, rng) for n in range(count))}, at_least=count // 4)
