@@ -37,8 +37,8 @@ None.
     it covers.
 17. Code with no such comment has nothing silenced, and gets no report or note on their account.
     `--requirements` gives the same answers with or without them.
-18. A check that keeps an empty field from its use still counts when its answer goes through my helpers.
-    One that doesn't keep it away hides nothing.
+18. A check that keeps an empty field from its use still counts when its answer goes through my helpers
+    or a list of errors. One that doesn't keep it away hides nothing.
 
 ## Other rules
 - Calling a method of a nil interface field is a fault. Dividing a float by zero isn't, and following a
@@ -69,7 +69,8 @@ None.
 - A loop such as `for i := 0; i < c.n; i++` is known not to run while `n` is empty, so what follows
   it counts whatever its body does.
 - A variable holds a comparison's answer if it's known to differ between the two ways. An answer
-  that goes through a global, a container or a dependency isn't followed, and guards nothing.
+  that goes through a global, a dependency or a container other than a list of errors isn't followed, and
+  guards nothing.
 - A branch or an arm that my value's type can't take gives no report for it, and neither does the
   code after an `x.(T)` that's sure to panic. Asserting a nil interface field isn't a fault by
   itself, but calling what comes back is.

@@ -151,6 +151,10 @@ takes 35 s. Expect most reports on such well-tried code to be false. The usual c
   a struct that's passed. Any other type only counts for a helper that tests that very parameter. A constant
   isn't an answer, and nor is an empty field behind a pointer. There can be a false report after a chain such
   as `v.want(a).want(b).Err()`, or once one search has followed answers into 500 different calls.
+- A list that `append` makes isn't empty if either part isn't, and `errors.Join` isn't nil if it's given an
+  error that isn't. Other ways to gather them, such as `slices.Concat` or Kubernetes' `ToAggregate`, can give a
+  false report. Setting an item to nil is only seen through the same variable, so a helper that does that in
+  place can hide a crash.
 - It trusts a comparison of the field with a variable, as in `if i < c.n`, for the code that it
   decides about: its branches, its loop's body, and what follows when one branch leaves early or
   fills the field in. A crash there isn't reported. The same goes for code that its answer guards by

@@ -81,8 +81,6 @@ README.md or NOTES.md allows each of these. I tried them, and they could hurt a 
 - **A nil that's passed to a constructor is missed.** For `New(nil).Put()`, where `New` returns
   `&C{m: m}`, it exits with 0.
 - **`return C{}, check()` isn't a site,** even where `check` returns nil and the value is then used.
-- **`errors.Join` undoes a check.** A `Validate` that collects its errors and returns
-  `errors.Join(errs...)` gives a false report, though its caller stops on the error.
 - **A recovered panic hides all that follows.** After a call of a function that always panics and
   recovers, no site in the caller is reported.
 - **An empty slice that isn't nil hides a crash.** In `if s == nil { return }; if len(s) == 0 { c.m[k]++ }`,
@@ -157,20 +155,16 @@ In your own package `sync`, `(&Job{}).Do("a")` is missed in the same way, where 
   (rule 4). It's the usual way to test for an error that's held by value.
 - **Got:** `E is built without cause` at `var e`, shown as a sure call on nil, and exit 1.
 
-### 13. A check doesn't count if its errors are passed on with `append(errs, more...)`
+### 13. A check doesn't count if it's compared with one error, or counts its problems
     type C struct{ m map[string]int }
-    func (c *C) checkMap() (errs []error) { if c.m == nil { errs = append(errs, io.EOF) }; return }
-    func (c *C) validate() (errs []error) { return append(errs, c.checkMap()...) }
-    func (c *C) Run()                     { if len(c.validate()) > 0 { return }; c.m["a"]++ }
-    func main()                           { (&C{}).Run() }
+    func (c *C) check() error { if c.m == nil { return ErrNoMap }; return nil }
+    func (c *C) Run()         { if c.check() == ErrNoMap { return }; c.m["a"]++ }
+    func main()               { (&C{}).Run() }
 
-- **Right:** nothing, and exit 0, since `Run` never gets to the write without the field (rule 1). Kubernetes'
-  validation is written this way.
-- **Got:** `C is built without m`, and exit 1. `--requirements` says `C.Run requires m`. With
-  `return c.checkMap()` there's no report.
+- **Right:** nothing, and exit 0, since `Run` never gets to the write without the field (rule 1).
+- **Got:** `C is built without m`, and exit 1, where `ErrNoMap` is your own error.
 
-There's the same false report after `if c.check() == ErrNoMap { return }`, where that's your own error, and for
-a check that counts, as in `if c.m == nil { bad++ }; if bad > 0 { return }`.
+There's the same false report for a check that counts, as in `if c.m == nil { bad++ }; if bad > 0 { return }`.
 
 ### 14. A field that's filled in by a `select`'s channel expression is reported
     type C struct{ m map[string]int; done chan int }

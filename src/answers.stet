@@ -1,6 +1,6 @@
 // What's known of a value that depends on which way a trusted comparison went.
 import ./memory { Value }
-import ./program { Test }
+import ./program { Test, may_equal }
 
 // Some constants, in order, where 0 stands for the empty value. With `has_all_filled`, it has every
 // value that isn't empty, and doesn't list those.
@@ -50,7 +50,9 @@ fn Choices.passing(self, test: Test) -> Choices {
   match test {
     :empty => @intersection(Choices { constants: [0] })
     :filled => @intersection(Choices { has_all_filled: true })
-    :equals(number) => @intersection(Choices { constants: [number] })
+    :equals(number) => @intersection(Choices {
+      constants: @constants.filter(each => may_equal(each, number)) + [number],
+    })
     :differs(number) => Choices { ..self, constants: @constants.filter(each => each != number) }
   }
 }

@@ -67,8 +67,10 @@ func (n numbering[K]) of(key K) (number int, isNew bool) {
 
 // These are as in program.stet.
 const (
-	payload = 0
-	standIn = 1
+	payload    = 0
+	standIn    = 1
+	onlyErrors = 1
+	someErrors = 2
 )
 
 type translator struct {
@@ -97,7 +99,7 @@ func translate(code *frontend.Code, subject Subject) Program {
 		program:     Program{TypeErrors: mapped(code.TypeErrors, validText), HeldTypes: map[int]int{}},
 		files:       numbering[string]{},
 		fields:      numbering[*types.Var]{nil: payload, frontend.StandIn: standIn},
-		constants:   numbering[string]{"": 0},
+		constants:   numbering[string]{"": 0, "only errors": onlyErrors, "some errors": someErrors},
 		structs:     numbering[int]{},
 		targets:     numbering[int]{},
 		functions:   map[*types.Func]int{},
@@ -786,7 +788,9 @@ func (b *builder) value(e ast.Expr) *Place {
 		if _, is := b.isMapItem(e); is {
 			return b.values(e, 1)[0]
 		}
-		b.indexed(e, e.X, e.Index)
+		if list := b.indexed(e, e.X, e.Index); frontend.IsErrorList(b.TypeOf(e.X)) {
+			return b.errorFrom(list, true)
+		}
 	case *ast.SliceExpr:
 		b.indexed(e, e.X, e.Low, e.High, e.Max)
 	case *ast.CompositeLit:
@@ -799,12 +803,15 @@ func (b *builder) value(e ast.Expr) *Place {
 	return nil
 }
 
-// indexed translates e, which takes some of the items. Those may be an array behind a pointer.
-func (b *builder) indexed(e, items ast.Expr, indexes ...ast.Expr) {
+// indexed translates e, which takes some of the items, and returns them all. They may be an array
+// behind a pointer.
+func (b *builder) indexed(e, items ast.Expr, indexes ...ast.Expr) (all *Place) {
 	if !b.IsConstant(items) {
-		b.needPointer(b.value(items), b.TypeOf(items), e)
+		all = b.value(items)
+		b.needPointer(all, b.TypeOf(items), e)
 	}
 	b.evaluate(indexes...)
+	return all
 }
 
 // values translates an expression that may have several results, and returns count of them.
@@ -993,21 +1000,109 @@ func (b *builder) structLiteral(e *ast.CompositeLit, t types.Type, fields *types
 }
 
 func (b *builder) collection(e *ast.CompositeLit, t types.Type) *Place {
+	var items []*Place
 	for _, element := range e.Elts {
 		if pair, isKeyed := element.(*ast.KeyValueExpr); isKeyed {
 			if !b.IsConstant(pair.Key) {
 				b.release(nil, b.value(pair.Key))
 			}
-			element = pair.Value
+			// A key may leave a gap.
+			element, items = pair.Value, append(items, nil)
 		}
+		var item *Place
 		if !b.IsConstant(element) {
-			b.release(b.at(element), b.valueAs(element, frontend.ItemType(t)))
+			item = b.valueAs(element, frontend.ItemType(t))
+			b.release(b.at(element), item)
 		}
+		items = append(items, item)
 	}
 	if frontend.Is[*types.Map](t) || frontend.Is[*types.Slice](t) && len(e.Elts) > 0 {
+		return b.listOf(t, items)
+	}
+	return b.emptyList(t)
+}
+
+// Lists
+//
+// A slice's value stands for its length. One that has an error which isn't nil is a constant instead,
+// which says whether its other items may be nil.
+
+// lazy translates a value on just the paths that need it.
+type lazy func() *Place
+
+func given(value *Place) lazy { return func() *Place { return value } }
+
+func (b *builder) known(value Scalar) lazy { return func() *Place { return b.scalar(value) } }
+
+// either returns one of two values, by whether the tested one is this constant. 0 stands for empty.
+func (b *builder) either(tested *Place, number int, ifSo, otherwise lazy) *Place {
+	result, yes, no, done := b.temporary(), &block{}, &block{}, &block{}
+	if number == 0 {
+		b.branch(tested, TestEmpty{}, yes, TestFilled{}, no)
+	} else {
+		b.branch(tested, TestEquals{Value: number}, yes, TestDiffers{Value: number}, no)
+	}
+	b.begin(yes)
+	b.assign(result, ifSo())
+	b.jump(done)
+	b.begin(no)
+	b.assign(result, otherwise())
+	b.enter(done)
+	return result
+}
+
+// ifHasError is like either, for whether the list is known to have an error that isn't nil.
+func (b *builder) ifHasError(list *Place, ifSo, otherwise lazy) *Place {
+	return b.either(list, onlyErrors, ifSo, func() *Place { return b.either(list, someErrors, ifSo, otherwise) })
+}
+
+// emptyList has no items, but isn't nil either. So all that's known is that it has no error that's nil.
+func (b *builder) emptyList(t types.Type) *Place {
+	if !frontend.IsErrorList(t) {
+		return nil
+	}
+	return b.either(nil, 0, b.known(ScalarZero{}), b.known(ScalarConstant{Value: onlyErrors}))
+}
+
+// listOf returns a collection of type t with these items, of which a slice has at least one.
+func (b *builder) listOf(t types.Type, items []*Place) *Place {
+	if !frontend.IsErrorList(t) {
 		return b.scalar(ScalarNonzero{})
 	}
-	return nil
+	list := b.scalar(ScalarZero{})
+	for _, item := range items {
+		list = b.appended(t, list, b.either(item, 0, b.known(ScalarNonzero{}), b.known(ScalarConstant{Value: onlyErrors})))
+	}
+	return list
+}
+
+// appended returns a slice of type t with the items of both.
+func (b *builder) appended(t types.Type, first, second *Place) *Place {
+	filled, only, some := b.known(ScalarNonzero{}), b.known(ScalarConstant{Value: onlyErrors}), b.known(ScalarConstant{Value: someErrors})
+	if !frontend.IsErrorList(t) {
+		return b.either(first, 0, func() *Place { return b.either(second, 0, given(nil), filled) }, filled)
+	}
+	afterOnly := func() *Place { return b.either(second, onlyErrors, only, some) }
+	afterOther := func() *Place {
+		return b.either(first, someErrors, some, func() *Place { return b.ifHasError(second, some, filled) })
+	}
+	ofBoth := func() *Place { return b.either(first, onlyErrors, afterOnly, afterOther) }
+	return b.either(first, 0, given(second), func() *Place { return b.either(second, 0, given(first), ofBoth) })
+}
+
+// changeItems forgets what a list of errors has in it.
+func (b *builder) changeItems(list *Place) {
+	if list != nil {
+		b.assign(list, b.either(list, 0, given(list), b.known(ScalarNonzero{})))
+	}
+}
+
+// errorFrom returns an item of a list of errors. Unless it may be any, it's one that isn't nil if there is one.
+func (b *builder) errorFrom(list *Place, mayBeAny bool) *Place {
+	if mayBeAny {
+		return b.either(list, onlyErrors, b.known(ScalarNonzero{}), given(nil))
+	}
+	return b.ifHasError(list, b.known(ScalarNonzero{}), given(nil))
 }
 
 // Closures
@@ -1286,22 +1381,16 @@ func (b *builder) call(e *ast.CallExpr) []*Place {
 		return []*Place{b.scale(call.arguments[0])}
 	}
 	results := b.invoke(call)
+	if b.JoinsErrors(e) && len(call.arguments) == 1 {
+		list := call.arguments[0]
+		return []*Place{b.either(list, 0, given(list), func() *Place { return b.errorFrom(list, false) })}
+	}
 	if cause, is := b.MakesError(e); is && cause < 0 {
 		return []*Place{b.scalar(ScalarNonzero{})}
 	} else if is && cause < len(call.arguments) {
-		return []*Place{b.wrapped(call.arguments[cause])}
+		return []*Place{b.either(call.arguments[cause], 0, given(nil), b.known(ScalarNonzero{}))}
 	}
 	return results
-}
-
-// wrapped returns an error that's only known not to be nil if its cause isn't.
-func (b *builder) wrapped(cause *Place) *Place {
-	result, filled, done := b.scalar(ScalarUnknown{}), &block{}, &block{}
-	b.branch(cause, TestFilled{}, filled, TestEmpty{}, done)
-	b.begin(filled)
-	b.emit(InstructionSet{To: *result, Value: ScalarNonzero{}})
-	b.enter(done)
-	return result
 }
 
 // invocation is a call whose function and arguments have been evaluated.
@@ -1409,7 +1498,7 @@ func (b *builder) arguments(e *ast.CallExpr, signature *types.Signature) []*Plac
 		if !b.OnlyPrints(e) {
 			b.release(b.at(e), values[fixed:]...)
 		}
-		return append(values[:fixed], b.constant(ScalarNonzero{}))
+		return append(values[:fixed], b.listOf(signature.Params().At(fixed).Type(), values[fixed:]))
 	}
 	return append(values, b.constant(ScalarZero{}))
 }
@@ -1462,7 +1551,9 @@ func (b *builder) builtin(e *ast.CallExpr) *Place {
 		return b.allocate(b.value(first))
 	case "make":
 		b.evaluate(e.Args[1:]...)
-		if frontend.Is[*types.Slice](b.TypeOf(first)) {
+		if isSlice := frontend.Is[*types.Slice](b.TypeOf(first)); isSlice && len(e.Args) > 1 && b.IsEmpty(e.Args[1]) {
+			return b.emptyList(b.TypeOf(first))
+		} else if isSlice {
 			return nil
 		}
 		return b.scalar(ScalarNonzero{})
@@ -1479,12 +1570,14 @@ func (b *builder) builtin(e *ast.CallExpr) *Place {
 	case "min":
 		return b.least(e.Args)
 	case "append":
-		if len(e.Args) > 1 && !e.Ellipsis.IsValid() {
-			b.evaluate(first)
-			for _, item := range e.Args[1:] {
-				b.release(b.at(e), b.valueAs(item, frontend.ItemType(b.TypeOf(first))))
-			}
-			return b.scalar(ScalarNonzero{})
+		if len(e.Args) > 1 {
+			return b.appendCall(e)
+		}
+	case "clear", "copy":
+		if frontend.IsErrorList(b.TypeOf(first)) {
+			b.changeItems(b.value(first))
+			b.evaluate(e.Args[1:]...)
+			return nil
 		}
 	case "panic":
 		b.evaluate(first)
@@ -1493,6 +1586,22 @@ func (b *builder) builtin(e *ast.CallExpr) *Place {
 	}
 	b.evaluate(e.Args...)
 	return nil
+}
+
+func (b *builder) appendCall(e *ast.CallExpr) *Place {
+	t, list := b.TypeOf(e.Args[0]), b.value(e.Args[0])
+	if e.Ellipsis.IsValid() {
+		return b.appended(t, list, b.value(e.Args[1]))
+	}
+	more := b.listOf(t, mapped(e.Args[1:], func(argument ast.Expr) *Place {
+		item := b.valueAs(argument, frontend.ItemType(t))
+		b.release(b.at(e), item)
+		return item
+	}))
+	if !frontend.IsErrorList(t) {
+		return more
+	}
+	return b.appended(t, list, more)
 }
 
 // Conditions
@@ -1778,6 +1887,10 @@ func (b *builder) countedLoop(s *ast.ForStmt) (counter, limit ast.Expr) {
 func (b *builder) rangeStatement(s *ast.RangeStmt) {
 	body, done, items := &block{}, &block{}, b.ranged(s)
 	yield := frontend.YieldOf(b.TypeOf(s.X))
+	var item *Place
+	if frontend.IsErrorList(b.TypeOf(s.X)) && s.Value != nil {
+		item = b.errorFrom(items, !b.PassesOverNil(s))
+	}
 	switch frontend.Underlying(b.TypeOf(s.X)).(type) {
 	case *types.Slice:
 		// A slice's value stands for its length, so one that's filled has an item.
@@ -1794,10 +1907,11 @@ func (b *builder) rangeStatement(s *ast.RangeStmt) {
 		}
 	}
 	b.begin(body)
-	for _, target := range []ast.Expr{s.Key, s.Value} {
-		if target != nil {
-			b.store(target, b.destination(target), nil)
-		}
+	if s.Key != nil {
+		b.store(s.Key, b.destination(s.Key), nil)
+	}
+	if s.Value != nil {
+		b.store(s.Value, b.destination(s.Value), item)
 	}
 	b.statement(s.Body)
 	b.enter(b.nearest.continueTo)
@@ -1991,6 +2105,10 @@ func (b *builder) destination(target ast.Expr) *Place {
 		place := b.value(item.X)
 		b.release(nil, b.value(item.Index))
 		return place
+	}
+	if item, is := ast.Unparen(target).(*ast.IndexExpr); is && frontend.IsErrorList(b.TypeOf(item.X)) {
+		b.changeItems(b.indexed(item, item.X, item.Index))
+		return nil
 	}
 	return b.value(target)
 }

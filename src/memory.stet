@@ -1,6 +1,6 @@
 // What's known about a Go function's variables, and what they point to, on a set of paths.
 import ./answers { Answer }
-import ./program { FieldId, Place, Step, Test, Variable, stand_in }
+import ./program { FieldId, Place, Step, Test, Variable, may_equal, stand_in }
 
 // A variable, or an object on the heap, and then fields within it. Objects count down from -1.
 pub data Address { root: Int, fields: List<FieldId> = [] }
@@ -232,7 +232,7 @@ fn passes(number: Size, test: Test) -> Bool {
   match test {
     :empty => number == 0
     :filled => number != 0
-    :equals(other) => number == other
+    :equals(other) => may_equal(number, other)
     :differs(other) => number != other
   }
 }

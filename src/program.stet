@@ -17,6 +17,17 @@ pub fn Place.is_behind_pointer(self) -> Bool { @steps.has(:deref) }
 // from 1.
 pub type Test = empty | filled | equals(Size) | differs(Size)
 
+// A slice's value stands for its length. But these constants stand for a list of errors in which
+// none is nil, and for one in which at least one isn't. Either may have any length but 0.
+const only_errors = 1
+const some_errors = 2
+
+fn is_error_list(number: Size) -> Bool { number == only_errors or number == some_errors }
+
+pub fn may_equal(a: Size, b: Size) -> Bool {
+  a == b or (a != 0 and b != 0 and is_error_list(a) != is_error_list(b))
+}
+
 // A closure or an interface is a list of methods, and keeps what it's bound to in this field.
 pub const payload: FieldId = 0
 

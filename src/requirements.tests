@@ -301,6 +301,31 @@ test "a check's answer counts by what a helper does with it" {
   expect learned("{helpers}\n{source}\n{method}").join(" ") == expected
 }
 
+test "a check counts if its errors are gathered, and the list can't be empty" {
+  source = `
+    func (c *C) ofMap() (errs []error)  { if c.m == nil { errs = append(errs, ErrNoMap) }; return }
+    func (c *C) ofFlag() (errs []error) { if c.on { errs = append(errs, ErrNoMap) }; return }
+    func (c *C) ofSize(x int) []error   { if c.n < x { return []error{ErrNoMap} }; return nil }
+    `
+  (errors, expected) = each(
+    (`append(c.ofMap(), c.ofFlag()...)`, ""),
+    (`append(c.ofFlag(), c.ofMap()...)`, ""),
+    (`append(c.ofFlag(), c.ofFlag()...)`, "C.M m"),
+  )
+
+  method = "func (c *C) M() \{ if len({errors}) > 0 \{ return }; c.m[0] = 1 }"
+  expect learned("{helpers}\n{source}\n{method}").join(" ") == expected
+
+  compared = `func (c *C) M(x int) { if len(append(c.ofFlag(), c.ofSize(x)...)) == 0 { x /= c.n } }`
+  expect learned("{helpers}\n{source}\n{compared}") == []
+}
+
+test "a list of errors may have any length" {
+  length = each("len(errs) == 2", "len(errs) != 2", "len(errs) > 2", "len(errs) == 1")
+  expect required("errs := []error\{dep.Errorf(``), dep.Check()}; if {length} \{ c.m[0] = 1 }")
+    == "m"
+}
+
 test "helpers that pass on ever more flags don't multiply the runs" {
   var source = "type Flags struct\{ {List.filled_by(40, at => "on{at}").join(", ")} bool }\n"
   for at in 0..40 {

@@ -167,6 +167,13 @@ func (c *Code) MakesError(call *ast.CallExpr) (cause int, is bool) {
 	return -1, cause < 0 && name == "Error"
 }
 
+// JoinsErrors recognizes a dependency's errors.Join, which is only nil if all that it's given are.
+func (c *Code) JoinsErrors(call *ast.CallExpr) bool {
+	home := c.home(call)
+	return CalledName(call) == "Join" && c.isPlainCall(call) && !c.IsChecked[home] && errorPackages.MatchString(home.Name()) &&
+		slices.ContainsFunc(parametersOf(c.Called(call)), IsErrorList)
+}
+
 // parametersOf returns nil for a function whose package wasn't found.
 func parametersOf(function *types.Func) []types.Type {
 	if function == nil {
