@@ -833,3 +833,154 @@ main.go:55:8: Ctrl is built without retries
 END
 expect_exit 1 "$PROGRAM"
 diff expected out
+
+# Code that only reads a struct doesn't hide a crash on an exported field.
+mkdir ../exported
+cd ../exported
+cat > main.go <<'END'
+package main
+
+import (
+	"log/slog"
+	"sort"
+)
+
+type Ctrl struct {
+	Name    string
+	Retries map[string]int
+}
+
+func (c *Ctrl) watch() { println(c.Name) }
+
+func watched() {
+	c := &Ctrl{Name: "a"}
+	go c.watch()
+	c.Retries["a"]++
+}
+
+func sorted(names []string) {
+	c := &Ctrl{Name: "b"}
+	sort.Slice(names, func(i, j int) bool { return names[i] == c.Name })
+	c.Retries["b"]++
+}
+
+func listed() {
+	all := map[string]*Ctrl{}
+	c := &Ctrl{Name: "c"}
+	all[c.Name] = c
+	c.Retries["c"]++
+}
+
+func logged() {
+	c := &Ctrl{Name: "d"}
+	slog.Info("start", slog.Any("ctrl", c))
+	c.Retries["d"]++
+}
+
+func main() {
+	watched()
+	sorted([]string{"x", "y"})
+	listed()
+	logged()
+}
+END
+cat > expected <<'END'
+main.go:16:8: Ctrl is built without Retries
+    main.go:18:2: c.Retries["a"] writes to a nil map
+main.go:22:8: Ctrl is built without Retries
+    main.go:24:2: c.Retries["b"] writes to a nil map
+main.go:29:8: Ctrl is built without Retries
+    main.go:31:2: c.Retries["c"] writes to a nil map
+main.go:35:8: Ctrl is built without Retries
+    main.go:37:2: c.Retries["d"] writes to a nil map
+END
+expect_exit 1 "$PROGRAM"
+diff expected out
+
+# The same goes for requirements, and for interfaces and pointers.
+mkdir ../reconciler
+cd ../reconciler
+cat > main.go <<'END'
+package main
+
+import "sort"
+
+type Client interface{ Get(name string) }
+
+type Config struct{ Workers int }
+
+type Reconciler struct {
+	Name   string
+	Client Client
+	Config *Config
+}
+
+func (r *Reconciler) watch() { println(r.Name) }
+
+func (r *Reconciler) Reconcile(names []string) {
+	sort.Slice(names, func(i, j int) bool { return names[i] == r.Name })
+	r.Client.Get(r.Name)
+}
+
+func (r *Reconciler) Start() int {
+	go r.watch()
+	return r.Config.Workers
+}
+
+func main() {}
+END
+cat > expected <<'END'
+main.go:19:2: Reconciler.Reconcile requires Client, or r.Client.Get(r.Name) is a call on nil
+main.go:24:9: Reconciler.Start requires Config, or r.Config.Workers follows a nil pointer
+END
+expect_exit 0 "$PROGRAM" --requirements --pointers
+diff expected out
+
+# A decoder may fill the field in, from a goroutine or a callback, or inside a slice.
+mkdir ../decoded
+cd ../decoded
+cat > main.go <<'END'
+package main
+
+import (
+	"encoding/json"
+	"slices"
+)
+
+type Ctrl struct{ Retries map[string]int }
+
+func (c *Ctrl) load(done chan bool) {
+	json.Unmarshal([]byte(`{"Retries":{}}`), c)
+	done <- true
+}
+
+func inGoroutine() {
+	c := &Ctrl{}
+	done := make(chan bool)
+	go c.load(done)
+	<-done
+	c.Retries["a"]++
+}
+
+func inCallback(texts []string) {
+	c := &Ctrl{}
+	if slices.ContainsFunc(texts, func(t string) bool { return json.Unmarshal([]byte(t), c) == nil }) {
+		c.Retries["b"]++
+	}
+}
+
+func inSlice() {
+	c := &Ctrl{}
+	all := []*Ctrl{c}
+	json.Unmarshal([]byte(`[{"Retries":{}}]`), &all)
+	c.Retries["c"]++
+}
+
+func main() {
+	inGoroutine()
+	inCallback([]string{`{"Retries":{}}`})
+	inSlice()
+}
+END
+expect_exit 0 "$PROGRAM"
+diff /dev/null out
