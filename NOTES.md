@@ -39,6 +39,8 @@ None.
     `--requirements` gives the same answers with or without them.
 18. A check that keeps an empty field from its use still counts when its answer goes through my helpers
     or a list of errors. One that doesn't keep it away hides nothing.
+19. Code that only reads my struct never hides a crash because the field is exported. README.md says which
+    of a dependency's code is taken only to read.
 
 ## Other rules
 - Calling a method of a nil interface field is a fault. Dividing a float by zero isn't, and following a
@@ -94,7 +96,8 @@ None.
   The value in the latter is still followed, even for a field that has a setter.
 - Back in a caller that built the holder and kept it to itself, a write through another pointer fills
   nothing in. Nor does writing `nil` or `0` to the field, through any pointer.
-- Code out of sight may fill in an exported embedded interface. It isn't taken to replace what one
+- A dependency's code may set the exported fields of its own structs whenever it can get to them.
+- A decoder may fill in an exported embedded interface. It isn't taken to replace what one
   holds, unless the checked code assigns to that field somewhere.
 - A function that the checked code never calls, or only through an interface, is taken to have a caller
   out of sight that checks its error.

@@ -96,6 +96,20 @@ takes 35 s. Expect most reports on such well-tried code to be false. The usual c
   is caught. Stubs leave an embedded interface empty on purpose, so a method that's only promoted
   from it doesn't count here: one that's written in your code has to need it. If code out of sight
   calls the promoted one, that crash isn't reported.
+- An exported field counts like any other, except that a dependency that's given its struct may fill it in,
+  as a decoder does. That includes one that gets it by way of a container, an exported field, your goroutine or
+  your callback, but not one that only gets a closure. Any dependency is taken to be a decoder, unless its name
+  says that it only reads. So `manager.Add(c)` can hide a crash, and a reader that does write gives a false report.
+  - The readers are fmt (but for `Scan`), log, slog, klog and logr. So are the standard library's bufio,
+    container, context, html, io, maps, net/http, os, runtime, slices, sort, sync, text and time, and any call
+    that's named `Marshal`, `Encode`, `Equal`, `DeepEqual`, `Diff` or `Any`, or like `Printf`, `Logf` or `Info`.
+  - A function value or an interface that isn't known may be a dependency's. It's not if it's generic, or
+    takes one of your types and you have a function with the same parameters.
+  - Where it isn't known which struct a decoder gets, it may be any of that type that's out of sight. An
+    interface or a type parameter may have any type that your code puts in one, other than to pass it straight
+    to a dependency. Both can hide a crash.
+  - A goroutine that started earlier is only taken to decode a struct once you send something on a channel,
+    other than a number or the like. It can give a false report if it gets the struct another way.
 - A value is out of sight too if it's stored through a pointer, or passed to a function value, whose
   target isn't known. That may be one from a global or a container, one of several that was chosen
   before the value was built, a function that's a parameter, or one that a helper has only passed back.
@@ -162,7 +176,7 @@ takes 35 s. Expect most reports on such well-tried code to be false. The usual c
   and `!=` on an interface field or a whole struct. Once the code goes on with the field empty
   whichever way it went, uses count again, after a loop and in the caller too. A branch is taken to
   fill the field in if it passes the value to code out of sight that could, or if it alone returns a
-  pointer to the value and the field is exported or has a setter.
+  pointer to the value and the field has a setter.
 - Dividing by a length isn't a use, so `i % len(c.backends)` doesn't require `backends`.
 - `make([]C, n)` and an array of structs aren't construction sites.
 - In generic code, an assertion may not be followed if a type parameter stands for a number, a map, a

@@ -9,27 +9,6 @@ what TICKET.md says, and nothing panicked.
 
 Each input below is a main.go, without its package clause and imports. The worst is first.
 
-### 1. A goroutine or a callback that only reads the struct hides a crash on an exported field
-    type C struct { Name string; Retries map[string]int }
-    func (c *C) watch() { println(c.Name) }
-    func (c *C) Run()   { go c.watch(); c.Retries["a"]++ }
-    func main()         { (&C{Name: "a"}).Run() }
-
-- **Right:** `C is built without Retries`, and exit 1, since Go panics (rule 4). No code assigns to the
-  field or takes its address, and it has no tag. So by NOTES.md it isn't filled in later, and README.md
-  says that such a field is still followed out of sight.
-- **Got:** nothing, and exit 0. `--requirements` lists nothing either. With `//reqfields:ignore Retries`
-  on the site, it says that the name isn't needed. Spelled `retries`, the field is reported.
-
-The crash is also missed with any of these in place of `go c.watch()`:
-
-    sort.Slice(names, func(i, j int) bool { return names[i] == c.Name })
-    slices.ContainsFunc(names, func(n string) bool { return n == c.Name })
-    slog.Info("start", slog.Any("c", c))
-
-So is a call on an exported `Client` interface after that `sort.Slice`, and with `--pointers`, a use of an
-exported pointer after the goroutine. An operator's reconciler usually has just such fields.
-
 ### 3. A `defer` that's never reached can hide every crash after its function
     type C struct{ m map[string]int }
     func quit()             { os.Exit(0) }
@@ -176,8 +155,6 @@ There's the same false report for a check that counts, as in `if c.m == nil { ba
 - **Got:** `C is built without m`, and exit 1.
 
 ### More inputs for the first review's bugs
-- **Bug 1 needs no goroutine or callback.** `e := &E{}; all["a"] = e; e.Hits["a"]++` exits with 0. Spelled
-  `hits`, it's reported.
 - **As in bug 5, time grows with the cube of a struct's fields.** With 200 maps that each have a lazy `init`
   helper and are used in turn, a run takes 1.6 s. With 600, in 2,400 lines, it takes 35 s and 1.5 GB.
 

@@ -1,4 +1,5 @@
 // Moves what's known from a caller to the function that it calls, and back.
+import ./decoders
 import ./escapes
 import ./memory { Address, Cell, Memory, Part, Value }
 import ./program { Body, Call, Function, Method, Place, Program, Test, payload }
@@ -143,7 +144,9 @@ pub fn lend(edit caller: Memory, call: Call, passed: Shaped) {
 
 // Removes what a function could change, where it isn't followed at all.
 pub fn skip(program: Program, edit caller: Memory, call: Call) {
+  decoded = decoders.cells_set(program, caller, call)
   escapes.let_go(program, edit caller, arguments_of(caller, call).flatten(), :by_unread_code)
+  if not decoded.is_empty() { escapes.forget_cells(edit caller, decoded) }
   clear_results(edit caller, call)
 }
 
@@ -162,7 +165,8 @@ pub fn skip_to(
     homes.any(home => home.covers(cell.address)) and not caller.is_out_of_sight(cell.address)
   })
 
-  escapes.forget(program, edit caller, arguments_of(caller, call).flatten(), kept)
+  given = arguments_of(caller, call).flatten()
+  escapes.forget(program, edit caller, given, may_decode: true, kept: kept)
   for place in exit.filled {
     _ = caller.assume(stand_ins.as_passed(call, place) else continue, :filled)
   }

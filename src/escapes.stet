@@ -86,26 +86,38 @@ fn is_assigned(program: Program, holding: [FieldId], field: FieldId) -> Bool {
   program.written_fields.has(field) and not holding.has(field)
 }
 
-// Forgets all that such code could change. A field that nothing ever writes stays as it was built.
 // Reflection is taken to fill in an embedded interface, but not to replace what it holds.
-pub fn forget(program: Program, edit memory: Memory, value: [Part], kept: [Cell] = []) {
+pub fn can_reflect(program: Program, cell: Cell, is_set: fn(FieldId) -> Bool) -> Bool {
+  way = way_to_wrapped(program, cell) else return can_change(cell, is_set)
+  way.any(field => is_set(field) and not program.wrapping_fields.has(field))
+}
+
+// Forgets all that such code could change. A field that nothing ever writes stays as it was built.
+pub fn forget(
+  program: Program,
+  edit memory: Memory,
+  value: [Part],
+  may_decode: Bool,
+  kept: [Cell] = [],
+) {
   holding = holding_fields(memory)
   forget_where(edit memory, value, cell => {
     if kept.has(cell) { return false }
-    way = way_to_wrapped(program, cell) else return can_change(cell, field => {
-      is_assigned(program, holding, field) or program.exported_fields.has(field)
+    is_reflected = can_reflect(program, cell, field => {
+      program.foreign_fields.has(field) or (may_decode and program.decoded_fields.has(field))
     })
 
-    way.any(field => {
-      is_assigned(program, holding, field)
-        or (program.exported_fields.has(field) and not program.wrapping_fields.has(field))
-    })
+    way = way_to_wrapped(program, cell) else cell.address.fields
+    is_reflected
+      or (cell.value is not :instance(_) and way.any(id => is_assigned(program, holding, id)))
   })
 }
 
+// While there's a missing field, each decoder counts when it runs. Before that, it may not be known
+// yet which functions lead to one.
 pub fn let_go(program: Program, edit memory: Memory, value: [Part], reach: Reach) {
   expose(edit memory, value, reach)
-  forget(program, edit memory, value)
+  forget(program, edit memory, value, may_decode: not memory.has_missing())
 }
 
 // A value that was given to other code, and what was known at that moment.

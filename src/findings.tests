@@ -228,6 +228,44 @@ test found_after_escape {
   "N int", ""                                        => ""
 }
 
+// Returns what's reported if the step comes between building a D and using its exported field.
+fn found_if_exported(step: Str) -> Text {
+  found("""
+    type D struct \{ N int; On bool }
+    type Event struct \{ Name string }
+    func load(into any) \{ dep.Check(into) }
+    func loadAs[T any](into *T) \{ dep.Check(into) }
+    func (d *D) load() \{ load(d) }
+    func (d *D) watch() \{ var e Event; load(&e); loadAs(&e); dep.Print(d) }
+    func run(hook func(*D), unknown func(*D, int), decode func(any), x bool) \{
+      d := &D\{}; {step}; _ = 1 / d.N
+    }
+    func main() \{ run(func(*D) \{}, nil, nil, true) }
+    """)
+}
+
+test found_if_exported {
+  `go d.watch()`                           => "D.N"
+  `hook(d)`                                => "D.N"
+  `_ = []*D{d}; load(&D{N: 1})`            => "D.N"
+  `read := func(any) {}; read(d)`          => "D.N"
+  `if x { dep.Check(d) }`                  => "D.N"
+  `defer d.load()`                         => "D.N"
+  `go d.load()`                            => ""
+  `go dep.Check(d)`                        => ""
+  `go loadAs(d)`                           => ""
+  `decode(d)`                              => ""
+  `unknown(d, 1)`                          => ""
+  `for _, e := range []*D{d} { e.load() }` => ""
+}
+
+test "a flag that a decoder may have set hides nothing" {
+  load = each(`load(o)`, `go load(o)`, `dep.Every(func() { load(o) })`, `load([]*Options{o}[0])`)
+  body = each("{load}; if o.On \{ new(C).Put() }", "c := &C\{}; {load}; if o.On \{ c.Put() }")
+  options = `type Options struct{ On bool }; func load(o *Options) { dep.Check(o) }`
+  expect found("{options}\nfunc run() \{ o := &Options\{}; {body} }") == "C.m"
+}
+
 const worker = `
   type W struct { hook func(); on bool }
   type Runner interface { Run() }
@@ -602,7 +640,7 @@ test "a goroutine that a wrapper forwards can only fill in what it's given" {
   (body, expected) = each(
     (`w := &Wrap{Store: &C{}}; go Getter(w).Get(); w.Seen[0] = 1`, "Wrap.Seen"),
     (`c := &C{}; go wrap(c).Init(); c.Put()`, ""),
-    (`w := &Wrap{Store: &C{}}; go put(w); w.Seen[0] = 1`, "C.m"),
+    (`w := &Wrap{Store: &C{}}; go put(w); w.Seen[0] = 1`, "Wrap.Seen C.m"),
   )
 
   expect found_with_wrappers(body) == expected

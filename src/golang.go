@@ -89,6 +89,8 @@ type translator struct {
 	functions   map[*types.Func]int  // Only those with a body in the checked code.
 	read        map[*types.Func]Body // a dependency's, for those that may act on a map or a pointer
 	pointees    frontend.Pointees    // It's empty unless this is for pointers.
+	decodings   numbering[int]       // the types that a decoder may be given
+	boxed       []int                // by number, the types that are put in an interface, other than for a dependency
 }
 
 func translate(code *frontend.Code, subject Subject) Program {
@@ -105,6 +107,7 @@ func translate(code *frontend.Code, subject Subject) Program {
 		functions:   map[*types.Func]int{},
 		read:        map[*types.Func]Body{},
 		methodLists: map[conversion]int{},
+		decodings:   numbering[int]{},
 	}
 	t.writes = t.survey.FieldWrites()
 	if t.forPointers {
@@ -130,6 +133,7 @@ func translate(code *frontend.Code, subject Subject) Program {
 	t.translateGlobals()
 	t.listStructMethods()
 	t.describeTargets()
+	t.describeDecodings()
 	t.describeFields()
 	return t.program
 }
@@ -165,14 +169,14 @@ func (t *translator) listStructMethods() {
 }
 
 func (t *translator) describeFields() {
-	t.program.WrittenFields, t.program.ExportedFields = map[int]struct{}{}, map[int]struct{}{}
+	t.program.WrittenFields, t.program.ForeignFields = map[int]struct{}{}, map[int]struct{}{}
 	t.program.WrappingFields = map[int]struct{}{}
 	for _, field := range t.writes.Anywhere {
 		t.program.WrittenFields[t.fieldID(field)] = struct{}{}
 	}
 	for field, id := range t.fields {
-		if field != nil && field.IsField() && field.Exported() {
-			t.program.ExportedFields[id] = struct{}{}
+		if field != nil && field.IsField() && field.Exported() && !t.IsChecked[field.Pkg()] {
+			t.program.ForeignFields[id] = struct{}{}
 		}
 		if field != nil && t.IsChecked[field.Pkg()] && frontend.EmbedsInterface(field) {
 			t.program.WrappingFields[id] = struct{}{}
@@ -835,13 +839,17 @@ func (b *builder) values(e ast.Expr, count int) []*Place {
 
 // valueList translates the right side of an assignment, or the like, to a value of each type.
 func (b *builder) valueList(sources []ast.Expr, to []types.Type) []*Place {
-	var values []*Place
-	if len(sources) == 1 && len(to) > 1 {
-		values = b.values(sources[0], len(to))
-	} else {
-		values = mapped(sources, b.value)
+	return b.convertedList(b.plainValues(sources, len(to)), sources, to)
+}
+
+func (b *builder) plainValues(sources []ast.Expr, count int) []*Place {
+	if len(sources) == 1 && count > 1 {
+		return b.values(sources[0], count)
 	}
-	values = append(values, make([]*Place, len(to))...)[:len(to)]
+	return append(mapped(sources, b.value), make([]*Place, count)...)[:count]
+}
+
+func (b *builder) convertedList(values []*Place, sources []ast.Expr, to []types.Type) []*Place {
 	for i, from := range b.ValueTypes(sources) {
 		if i < len(to) {
 			values[i] = b.converted(values[i], from, to[i])
@@ -1224,6 +1232,7 @@ func (b *builder) converted(value *Place, from, to types.Type) *Place {
 		b.release(nil, value)
 		return b.scalar(ScalarNonzero{})
 	}
+	b.boxed = append(b.boxed, b.types.Number(types.Default(from)))
 	return b.bind(b.implementation(types.Default(from), to.Underlying().(*types.Interface)), value)
 }
 
@@ -1366,6 +1375,61 @@ func (t *translator) target(heldTypes, meanings []int) Target {
 	return target
 }
 
+// Decoders
+
+// Reflection can't get at what a closure has captured.
+func mayLeadToStruct(t types.Type) bool {
+	return !frontend.Is[*types.Basic](t) && !frontend.Is[*types.Signature](t)
+}
+
+// decoded returns what a decoder is given, where the values have these types.
+func (b *builder) decoded(values []*Place, given []types.Type) (all []Decoded) {
+	for i, t := range given {
+		if mayLeadToStruct(t) {
+			index, _ := b.decodings.of(b.types.Number(t))
+			all = append(all, Decoded{Value: values[i], Decoding: index})
+		}
+	}
+	return all
+}
+
+// describeDecodings has to wait until every type that's put in an interface is known.
+func (t *translator) describeDecodings() {
+	held := slices.Concat(t.boxed, mapped(t.OwnTypeArguments(), t.types.Number))
+	slices.Sort(held)
+	reflection := frontend.NewReflection(mapped(slices.Compact(held), func(number int) frontend.NumberedType { return t.types.All[number] }))
+	t.program.Decodings, t.program.DecodedFields = make([]Decoding, len(t.decodings)), map[int]struct{}{}
+	sets := numbering[*frontend.Way]{}
+	for _, number := range slices.Sorted(maps.Keys(t.decodings)) {
+		nearest := reflection.Nearest(t.types.All[number].Type)
+		described := Decoding{Fields: t.noteDecoded(nearest.Fields)}
+		for _, exit := range nearest.Exits {
+			set, isNew := sets.of(exit.Way)
+			if isNew {
+				t.program.FieldSets = append(t.program.FieldSets, t.noteDecoded(reflection.Beyond(exit.Way)))
+			}
+			steps := mapped(exit.Path, func(field *types.Var) Step { return StepField{Value: t.fieldID(field)} })
+			if exit.IsInTarget {
+				steps = slices.Insert(steps, 0, Step(StepDeref{}))
+			}
+			described.Onward = append(described.Onward, Onward{Steps: steps, FieldSet: set})
+		}
+		t.program.Decodings[t.decodings[number]] = described
+	}
+}
+
+// noteDecoded leaves out a dependency's fields, which any of its code may set.
+func (t *translator) noteDecoded(fields []*types.Var) map[int]struct{} {
+	ids := map[int]struct{}{}
+	for _, field := range fields {
+		if t.IsChecked[field.Pkg()] {
+			id := t.fieldID(field)
+			ids[id], t.program.DecodedFields[id] = struct{}{}, struct{}{}
+		}
+	}
+	return ids
+}
+
 // Calls
 
 func (b *builder) call(e *ast.CallExpr) []*Place {
@@ -1402,6 +1466,7 @@ type invocation struct {
 	operation    *int
 	neverReturns bool
 	callbacks    map[int]int
+	decoded      []Decoded
 }
 
 func calleeOf(body Body) Callee {
@@ -1446,9 +1511,16 @@ func (b *builder) prepare(e *ast.CallExpr) invocation {
 	if _, isMine := body.(BodyFunction); !isMine && function != nil {
 		call.callbacks = callbacksAmong(b.ParameterTypes(e, signature), len(call.arguments))
 	}
-	call.arguments = append(call.arguments, b.arguments(e, signature)...)
-	b.needSelected(base, selector, e)
 	_, isIndirect := call.callee.(CalleeMethod)
+	values := b.arguments(e, signature, !isIndirect && !b.IsChecked[b.Home(e)])
+	if !b.isDependency && b.survey.MayDecode(e, signature, isIndirect) {
+		if !isIndirect && len(call.arguments) == 1 {
+			call.decoded = b.decoded(call.arguments, []types.Type{function.Signature().Recv().Type()})
+		}
+		call.decoded = append(call.decoded, b.decoded(values, b.ValueTypes(e.Args))...)
+	}
+	call.arguments = append(call.arguments, b.packed(e, signature, values)...)
+	b.needSelected(base, selector, e)
 	if _, isRead := body.(BodyOfDependency); isIndirect && signature != nil {
 		call.operation = b.need(call.arguments[0], HazardCall, e, e)
 	} else if isIndirect || isRead {
@@ -1484,9 +1556,18 @@ func (b *builder) receiverFor(value *Place, t types.Type, path []int, method *ty
 	return value
 }
 
-// arguments returns a value for each parameter. The signature is nil after a type error.
-func (b *builder) arguments(e *ast.CallExpr, signature *types.Signature) []*Place {
-	values := b.valueList(e.Args, b.ParameterTypes(e, signature))
+// arguments returns a value for each that's written. The signature is nil after a type error.
+func (b *builder) arguments(e *ast.CallExpr, signature *types.Signature, isForDependency bool) []*Place {
+	parameters := b.ParameterTypes(e, signature)
+	values := b.plainValues(e.Args, len(parameters))
+	if isForDependency {
+		defer func(count int) { b.boxed = b.boxed[:count] }(len(b.boxed))
+	}
+	return b.convertedList(values, e.Args, parameters)
+}
+
+// packed returns a value for each parameter.
+func (b *builder) packed(e *ast.CallExpr, signature *types.Signature, values []*Place) []*Place {
 	if signature == nil && b.OnlyPrints(e) {
 		return nil
 	}
@@ -1522,6 +1603,7 @@ func (b *builder) invoke(call invocation) (results []*Place) {
 		NeverReturns: call.neverReturns,
 		Callbacks:    call.callbacks,
 		Constants:    constants,
+		Decoded:      call.decoded,
 	}
 	b.enter(&block{})
 	return results
@@ -1775,6 +1857,9 @@ func (b *builder) statement(s ast.Stmt) {
 	case *ast.SendStmt:
 		b.evaluate(s.Chan)
 		b.release(b.at(s), b.valueAs(s.Value, frontend.ItemType(b.TypeOf(s.Chan))))
+		if mayLeadToStruct(b.TypeOf(s.Value)) {
+			b.emit(InstructionWake{})
+		}
 	case *ast.DeferStmt:
 		if call, isCall := b.prepareForLater(s.Call); isCall {
 			b.deferred = append(b.deferred, call)
@@ -2048,6 +2133,9 @@ func (b *builder) prepareForLater(e *ast.CallExpr) (call invocation, isCall bool
 	}
 	call = b.prepare(e)
 	call.arguments = mapped(call.arguments, b.snapshot)
+	for i, each := range call.decoded {
+		call.decoded[i].Value = b.snapshot(each.Value)
+	}
 	return call, true
 }
 
@@ -2063,7 +2151,7 @@ func (b *builder) goStatement(s *ast.GoStmt) {
 	b.invoke(call)
 	b.jump()
 	b.begin(rest)
-	b.emit(InstructionStart{Value: Call{Callee: call.callee, Arguments: call.arguments}})
+	b.emit(InstructionStart{Value: Call{Callee: call.callee, Arguments: call.arguments, Decoded: call.decoded}})
 }
 
 func (b *builder) ifStatement(s *ast.IfStmt) {

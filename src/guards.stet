@@ -26,7 +26,7 @@ spec fn may_empty(instruction: Instruction, place: Place) -> Bool {
       place.variable == to
     :assert(assertion) => place.variable == assertion.to or place.variable == assertion.ok
     :set(_, _) | :assume(_, _) | :release(_, _) | :start(_) | :need(_, _) | :receive(_, _) => false
-    :overwrite(_, _, _) => false
+    :overwrite(_, _, _) | :wake => false
   }
 }
 
@@ -66,7 +66,7 @@ pub fn Guarded.apply(edit self, instruction: Instruction) {
     }
     :assume(place, :filled | :equals(_)) => @places.push_unique(place)
     :assume(_, _) | :release(_, _) | :start(_) | :need(_, _) | :receive(_, _) => {}
-    :overwrite(_, _, _) => {}
+    :overwrite(_, _, _) | :wake => {}
   }
 }
 

@@ -3,6 +3,7 @@ import ./answers
 import ./assertions { Asserted }
 import ./calls
 import ./checks
+import ./decoders
 import ./escapes { Handover }
 import ./holders { Fate }
 import ./memory { Address, Cell, Memory, Part, Value, single }
@@ -174,7 +175,7 @@ fn run(
     }
     :look_up(to, from) => memory.write(Address { root: to }, single(derived(memory.value_of(from))))
     :build(to, owner) => memory.write(Address { root: to }, empty_struct(program, owner))
-    :overwrite(_, _, _) => {}  // That's up to overwrites_by.
+    :overwrite(_, _, _) | :wake => {}  // That's up to overwrites_by.
     :receive(place, owner) => stand_ins.receive(program, edit memory, place, owner)
     :release(place, handed_at) =>
       release(program, edit memory, edit handovers, memory.read(place), handed_at)
@@ -238,9 +239,13 @@ fn overwrites_by(
   memory: Memory,
 ) -> List<Overwrite> {
   if instruction is :start(call) {
-    return summaries.of_unseen(program, memory, calls.resolved(program, memory, call).call)
+    started = calls.resolved(program, memory, call).call
+    return summaries.of_unseen(program, memory, started)
+      + decoders.overwrites(program, memory, started)
   }
 
+  if instruction is :release(place, _) { return summaries.of_release(program, memory, place) }
+  if instruction is :wake { return summaries.of_waking(program, memory) }
   :overwrite(place, fields, value) = instruction else return []
   target = if place is some(known) { memory.locate(known) } else { none }
   is_empty = value is some(source) and (memory.value_of(source)?.is_empty() else false)

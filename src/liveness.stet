@@ -8,6 +8,7 @@ fn note_write(edit live: Set<Variable>, place: Place) {
 
 fn note_arguments(edit live: Set<Variable>, call: Call) {
   live.extend(call.arguments.filter_map(argument => argument?.variable))
+  live.extend(call.decoded.filter_map(each => each.value?.variable))
 }
 
 fn step_back(edit live: Set<Variable>, instruction: Instruction) {
@@ -35,6 +36,7 @@ fn step_back(edit live: Set<Variable>, instruction: Instruction) {
       live.add(place.variable)
     :overwrite(place, _, value) => live.extend([place, value].filter_map(each => each?.variable))
     :start(call) => note_arguments(edit live, call)
+    :wake => {}
   }
 }
 

@@ -112,6 +112,7 @@ pub type Instruction =
   | receive(place: Place, owner: Size?)
   | release(place: Place, handed_at: Position?)  // Code that isn't followed can now reach it.
   | start(Call)  // The same for what a goroutine is given, while this path goes on without it.
+  | wake  // A struct may have been sent on a channel, which any goroutine may be waiting for.
   | need(place: Place, operation: Size)
   | assume(place: Place, test: Test)
   | assert(Assertion)
@@ -119,6 +120,15 @@ pub type Instruction =
 // A method is looked up in the first argument. That of a dependency's pointer is only followed if
 // that argument is missing, and is otherwise unknown.
 pub type Callee = function(Size) | method(name: Text) | of_pointer(Size) | unknown
+
+// What a decoder can set by reflection, in a value of some type. `fields` are in what that points
+// to.
+pub data Decoding { fields: Set<FieldId>, onward: List<Onward> }
+
+// These steps lead from the value to a pointer, a container or an interface, which leads to more.
+pub data Onward { steps: List<Step>, field_set: Size }
+
+pub data Decoded { value: Place?, decoding: Size }
 
 // An argument is none if nothing is known about it.
 pub data Call {
@@ -130,6 +140,7 @@ pub data Call {
   never_returns: Bool = false,  // That's a guess by its name, for when its body isn't found.
   // By index, each function that a dependency is given, with the arguments in a call of that.
   callbacks: Map<Size, Size> = Map(),
+  decoded: List<Decoded> = [],     // what it's given, unless it's known only to read that
   constants: List<Variable> = [],  // These hold the arguments that are written as constants.
 }
 
@@ -203,9 +214,12 @@ pub data Program {
   bare_structs: Map<FieldId, Size>,
   bare_pointers: Map<FieldId, Size>,
   targets: List<Target>,
+  decodings: List<Decoding>,
+  field_sets: List<Set<FieldId>>,
   sites: List<Site>,
   written_fields: Set<FieldId>,   // Code that's given a struct may write these.
-  exported_fields: Set<FieldId>,  // Reflection may write these.
+  foreign_fields: Set<FieldId>,   // These are a dependency's, and exported.
+  decoded_fields: Set<FieldId>,   // Each is in some decoding.
   wrapping_fields: Set<FieldId>,  // Each embeds an interface, directly or not.
   operations: List<Operation>,
   type_errors: List<Text>,  // What go/types complained of. The rest can still be checked.

@@ -4,6 +4,7 @@ import ./callers { Callers }
 import ./calls
 import ./checks { Known }
 import ./comparisons
+import ./decoders
 import ./escapes { Handover }
 import ./faults { Fault, Hop, HopKind, Verdict, hops_at, improves_on }
 import ./holders { Fate }
@@ -394,7 +395,12 @@ fn Search.call_unread(edit self, code: Code, index: Size, call: Call, edit memor
   for handover in handovers { @hand_over(code, index, handover, :handed_over) }
   if holders.is_held_out_of_sight(memory) { @fate.is_within_reach = true }
   escapes.expose(edit memory, calls.arguments_of(memory, call).flatten(), :by_unread_code)
-  overwrites = code.writes.of_unseen(code.program, memory, call)
+  var overwrites = code.writes.of_unseen(code.program, memory, call)
+  if not call.decoded.is_empty() {
+    known = memory.cells.flat_map(cell => copy cell.address.fields)
+    overwrites.append(decoders.overwrites(code.program, memory, call, known[..]))
+  }
+
   calls.skip(code.program, edit memory, call)
   @doubt(code, @states[index].at, edit memory, overwrites)
 }
@@ -453,7 +459,7 @@ fn Search.call(
     escapes.reached_from(memory, calls.arguments_of(memory, call).flatten())
   }
 
-  @doubt(code, at, edit memory, code.writes.of_call(memory, call, function), spared)
+  @doubt(code, at, edit memory, code.writes.of_call(code.program, memory, call, function), spared)
   callee = code.program.functions[function]
   if is_usual and code.usual_exits.get(function) is some(usual) {
     exit = usual else return []
@@ -656,7 +662,11 @@ fn Search.resume(edit self, code: Code, run: Size, block: Size, origin: Point, e
     return
   }
 
-  _ = writes.doubt(code.program, edit memory, code.writes.of_call(memory, call, callee))
+  _ = writes.doubt(
+    code.program,
+    edit memory,
+    code.writes.of_call(code.program, memory, call, callee),
+  )
   calls.skip_to(code.program, edit memory, call, exit, code.writes.left_alone(memory, callee))
   if not @take_back(edit memory, [], code.program.functions[callee], exit, call) { return }
 

@@ -1,5 +1,6 @@
 // Finds what each function may write, in structs that it didn't build, by way of all that it calls.
 import ./calls
+import ./decoders
 import ./instructions
 import ./memory { Address, Memory }
 import ./program { Call, Function, Place, Program }
@@ -29,8 +30,11 @@ fn edge_for(caller: Size, function: Function, memory: Memory, call: Call) -> Edg
   for parameter, parts in calls.arguments_of(memory, call) {
     for part in parts {
       :pointer(address) = part.value else continue
-      pointer =
-        Place { variable: parameter }.within(part.fields.filter(id => id != program.stand_in))
+      var fields = part.fields.filter(id => id != program.stand_in)
+
+      // The callee knows what an interface points to by the interface's own place.
+      if fields.last() == program.payload { _ = fields.pop() }
+      pointer = Place { variable: parameter }.within(fields)
       edge.targets[pointer] = target_in(function, memory, address)
     }
   }
@@ -52,6 +56,10 @@ fn Graph.add(edit self, function: Size, target: Target, write: Write) -> ignorab
 
 fn Graph.add_unseen(edit self, program: Program, caller: Size, memory: Memory, call: Call) {
   @writes.summaries[caller].calls_out_of_sight = true
+  for each in decoders.overwrites(program, memory, call) {
+    @add(caller, target_in(program.functions[caller], memory, each.target), each.write)
+  }
+
   for callee in @writes.run_unseen(program, memory, call) {
     @edges_to[callee].push(Edge { caller })
   }
@@ -60,6 +68,11 @@ fn Graph.add_unseen(edit self, program: Program, caller: Size, memory: Memory, c
 fn Graph.add_block(edit self, program: Program, caller: Size, at: Size, take memory: Memory) {
   function = program.functions[caller]
   block = function.blocks[at]
+  if block.instructions is [:start(call), ..] {
+    started = calls.resolved(program, memory, call).call
+    @writes.goroutines.extend(@writes.run_unseen(program, memory, started))
+  }
+
   effects = instructions.run_all(program, Writes {}, function, block.instructions, edit memory)
   for each in effects.overwrites {
     @add(caller, target_in(function, memory, each.target), each.write)

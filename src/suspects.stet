@@ -88,7 +88,7 @@ fn Flows.add_instruction(
     :need(place, operation) => {
       @needed.push((holder_of(function, place), program.operations[operation].hazard))
     }
-    :set(_, _) | :allocate(_) | :look_up(_, _) | :build(_, _) => {}
+    :set(_, _) | :allocate(_) | :look_up(_, _) | :build(_, _) | :wake => {}
     :overwrite(_, _, _) | :receive(_, _) | :release(_, _) | :start(_) | :assume(_, _) => {}
   }
 }

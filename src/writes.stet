@@ -63,7 +63,8 @@ pub fn doubt(
   lost = memory.cells.filter(cell => {
     overwrites.any(overwrite => may_change(memory, overwrite, cell))
       and memory.is_exposed(cell.address)
-      and escapes.can_change(cell, field => program.written_fields.has(field))
+      and (escapes.can_change(cell, field => program.written_fields.has(field))
+        or escapes.can_reflect(program, cell, field => program.decoded_fields.has(field)))
       and not spared.any(area => area.covers(cell.address))
   })
 
@@ -89,6 +90,7 @@ pub data Writes {
   summaries: List<Summary> = [],
   dispatches: Map<(Text, Size), Size> = Map(),
   numbers: Map<Write, Size> = Map(),
+  goroutines: Set<Size> = Set(),  // the summaries of all that a go statement may start
 }
 
 pub fn Writes.summary_for(self, body: Body) -> Size? {
@@ -150,11 +152,17 @@ fn writes_to(field: FieldId) -> List<Write> {
   [false, true].map(is_empty => Write { field, is_empty })
 }
 
-// Only these can make a difference to what's known.
-fn writes_that_matter(memory: Memory) -> List<Write> {
+// Only these can make a difference to what's known. A decoder may get to what's only now let go.
+fn writes_that_matter(program: Program, memory: Memory) -> List<Write> {
   var fields = Set<FieldId>()
   for cell in memory.cells {
-    if memory.is_exposed(cell.address) { fields.extend(fields_of(cell)) }
+    if memory.is_exposed(cell.address) {
+      fields.extend(fields_of(cell))
+    } else if cell.address.root < 0 {
+      for field in cell.address.fields {
+        if program.decoded_fields.has(field) { fields.add(field) }
+      }
+    }
   }
 
   fields.keys().flat_map(field => writes_to(field))
@@ -162,17 +170,45 @@ fn writes_that_matter(memory: Memory) -> List<Write> {
 
 // Returns what a call may write, where what it does with its arguments isn't followed.
 pub fn Writes.of_unseen(self, program: Program, memory: Memory, call: Call) -> List<Overwrite> {
-  if @summaries.is_empty() or memory.marks.is_empty() { return [] }
+  if @summaries.is_empty() { return [] }
+  wanted = writes_that_matter(program, memory)
+  if wanted.is_empty() { return [] }
   run = @run_unseen(program, memory, call)
-  writes_that_matter(memory)
+  wanted
     .filter(write => run.any(summary => @may_write(summary, write)))
     .map(write => Overwrite { target: none, write })
 }
 
-pub fn Writes.of_call(self, memory: Memory, call: Call, function: Size) -> List<Overwrite> {
+// A field that's assigned to somewhere is forgotten as soon as it's out of sight.
+fn is_only_decoded(program: Program, write: Write) -> Bool {
+  program.decoded_fields.has(write.field) and not program.written_fields.has(write.field)
+}
+
+// Returns what may be decoded by the closures and interfaces in a value that goes out of sight.
+pub fn Writes.of_release(self, program: Program, memory: Memory, value: Place) -> List<Overwrite> {
+  if program.decoded_fields.is_empty() { return [] }
+  @of_unseen(program, memory, Call { callee: :unknown, arguments: [value] })
+    .filter(each => is_only_decoded(program, each.write))
+}
+
+// Returns what a goroutine may decode in a struct that it wasn't started with.
+pub fn Writes.of_waking(self, program: Program, memory: Memory) -> List<Overwrite> {
+  writes_that_matter(program, memory)
+    .filter(write => is_only_decoded(program, write))
+    .filter(write => @goroutines.any(goroutine => @has_elsewhere(goroutine, write)))
+    .map(write => Overwrite { target: none, write })
+}
+
+pub fn Writes.of_call(
+  self,
+  program: Program,
+  memory: Memory,
+  call: Call,
+  function: Size,
+) -> List<Overwrite> {
   summary = @summaries.get(function) else return []
   var found = List<Overwrite>()
-  for write in writes_that_matter(memory) {
+  for write in writes_that_matter(program, memory) {
     if @has_elsewhere(function, write) { found.push(Overwrite { target: none, write }) }
     for pointer, all in summary.by_parameter {
       if all.has(write) {

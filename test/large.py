@@ -1,7 +1,7 @@
 #!/usr/bin/env python3
 """Runs the built program on large code: many controllers, a wide struct, a deep call chain, long
 switches on a field and on a type, many layers of wrapping and of embedding, many holders,
-100,000 lines of pointers, and many comments that excuse fields."""
+100,000 lines of pointers, many structs that are decoded, and many comments that excuse fields."""
 import os
 import subprocess
 import time
@@ -110,6 +110,18 @@ func (c *C{n}) put(key int) {{
 func run{n}(keys []int) {{ New{n}().Sync(keys) }}""" for n in range(CONTROLLERS)),
 ])
 
+write("decoded", [
+    'import "encoding/json"',
+    "var all []any; func load(into any) { json.Unmarshal(nil, into) }",
+    *(f"""
+type C{n} struct {{ Name string; Cache map[int]int; Extra any; Next *C{n - n % 50} }}
+func (c *C{n}) watch() {{ println(c.Name) }}
+func (c *C{n}) load(done chan bool) {{ json.Unmarshal(nil, c); done <- true }}
+func read{n}() {{ c := &C{n}{{}}; go c.watch(); all = append(all, c); c.Cache[0]++ }}
+func fill{n}(done chan bool) {{ c := &C{n}{{}}; go c.load(done); <-done; c.Cache[0]++ }}
+func help{n}() {{ c := &C{n}{{}}; load(c); c.Cache[0]++ }}""" for n in range(CONTROLLERS)),
+])
+
 write("excused", [
     "type C struct{ m map[int]int; p *int; done func() }",
     "func (c *C) Run() { c.m[*c.p] = 1; c.done() }",
@@ -119,6 +131,7 @@ write("excused", [
 sizes = {
     "many": CONTROLLERS, "wide": FIELDS, "deep": 1, "compared": 1, "asserted": CASES, "wrapped": 3,
     "held": 1 + CONTROLLERS, "pointers": 3 * CONTROLLERS, "excused": 4 * CONTROLLERS,
+    "decoded": CONTROLLERS,
 }
 for folder, expected in sizes.items():
     start = time.time()

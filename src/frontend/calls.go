@@ -101,8 +101,8 @@ func IsUnitOfDuration(function *types.Func) bool {
 	return owner != nil && owner.Obj().Name() == "Duration" && function.Pkg().Name() == "time" && function.Name() != "String"
 }
 
-// home returns the package that declares what's called. It's nil for a function value.
-func (c *Code) home(call *ast.CallExpr) *types.Package {
+// Home returns the package that declares what's called. It's nil for a function value.
+func (c *Code) Home(call *ast.CallExpr) *types.Package {
 	if function := c.Called(call); function != nil {
 		return function.Pkg()
 	}
@@ -115,12 +115,12 @@ func (c *Code) home(call *ast.CallExpr) *types.Package {
 // isPlainCall recognizes a call of a package's function, as opposed to a method or a function value.
 func (c *Code) isPlainCall(call *ast.CallExpr) bool {
 	function := c.Called(call)
-	return c.home(call) != nil && (function == nil || function.Signature().Recv() == nil)
+	return c.Home(call) != nil && (function == nil || function.Signature().Recv() == nil)
 }
 
 // OnlyPrints recognizes fmt.Printf and the like, which neither change nor keep their arguments.
 func (c *Code) OnlyPrints(call *ast.CallExpr) bool {
-	home := c.home(call)
+	home := c.Home(call)
 	return home != nil && slices.Contains([]string{"fmt", "log", "slog", "klog", "logr"}, home.Name()) &&
 		!strings.Contains(strings.ToLower(CalledName(call)), "scan")
 }
@@ -146,7 +146,7 @@ func (c *Code) NeverReturns(call *ast.CallExpr) bool {
 // MakesError recognizes a dependency's calls such as errors.New and fmt.Errorf, which don't return
 // nil. Those like errors.Wrap may if their cause is nil, which is then that argument's index, or else -1.
 func (c *Code) MakesError(call *ast.CallExpr) (cause int, is bool) {
-	home, name := c.home(call), CalledName(call)
+	home, name := c.Home(call), CalledName(call)
 	if home == nil || c.IsChecked[home] || !IsError(c.TypeOf(call)) && IsValid(c.TypeOf(call)) {
 		return -1, false
 	}
@@ -169,7 +169,7 @@ func (c *Code) MakesError(call *ast.CallExpr) (cause int, is bool) {
 
 // JoinsErrors recognizes a dependency's errors.Join, which is only nil if all that it's given are.
 func (c *Code) JoinsErrors(call *ast.CallExpr) bool {
-	home := c.home(call)
+	home := c.Home(call)
 	return CalledName(call) == "Join" && c.isPlainCall(call) && !c.IsChecked[home] && errorPackages.MatchString(home.Name()) &&
 		slices.ContainsFunc(parametersOf(c.Called(call)), IsErrorList)
 }

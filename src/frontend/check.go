@@ -70,13 +70,13 @@ type checker struct {
 	packages     []Package
 	syntaxErrors []string
 	dependencies map[*types.Package]int
-	maps         *types.Package // the standard library's
+	paths        map[*types.Package]string // by which each was imported
 	parsedAgain  map[string]parsedFile
 }
 
 // Check parses and type-checks the packages. The code is only usable if there's no syntax error.
 func Check(packages []Package) (code *Code, syntaxErrors []string) {
-	c := checker{packages: packages, done: map[int]*types.Package{}, code: &Code{
+	c := checker{packages: packages, done: map[int]*types.Package{}, paths: map[*types.Package]string{}, code: &Code{
 		Positions: token.NewFileSet(),
 		IsChecked: map[*types.Package]bool{},
 		Info: &types.Info{
@@ -151,12 +151,12 @@ func (i importer) Import(path string) (*types.Package, error) {
 	index, isFound := i.imports[path]
 	if !isFound {
 		// The empty package only gives the import its likely name, so that its uses aren't errors.
-		return types.NewPackage(path, likelyName(path)), errors.New("it isn't in GOROOT, this module, vendor or the module cache")
+		empty := types.NewPackage(path, likelyName(path))
+		i.checker.paths[empty] = path
+		return empty, errors.New("it isn't in GOROOT, this module, vendor or the module cache")
 	}
 	if imported := i.checker.check(index); imported != nil {
-		if path == "maps" {
-			i.checker.maps = imported
-		}
+		i.checker.paths[imported] = path
 		return imported, nil
 	}
 	return nil, errors.New("import cycle")

@@ -13,8 +13,7 @@ type TypeArguments map[*types.TypeParam][]types.Type
 
 func (c *Code) TypeArguments() (byParameter TypeArguments, all []types.Type) {
 	byParameter = TypeArguments{}
-	inOrder := func(a, b *ast.Ident) int { return cmp.Compare(a.Pos(), b.Pos()) }
-	for _, name := range slices.SortedFunc(maps.Keys(c.Info.Instances), inOrder) {
+	for _, name := range c.instancesInOrder() {
 		arguments := c.Info.Instances[name].TypeArgs
 		for i := range arguments.Len() {
 			all = append(all, arguments.At(i))
@@ -25,6 +24,10 @@ func (c *Code) TypeArguments() (byParameter TypeArguments, all []types.Type) {
 		}
 	}
 	return byParameter, all
+}
+
+func (c *Code) instancesInOrder() []*ast.Ident {
+	return slices.SortedFunc(maps.Keys(c.Info.Instances), func(a, b *ast.Ident) int { return cmp.Compare(a.Pos(), b.Pos()) })
 }
 
 // Meanings returns the types that t can stand for, or nil unless they're all concrete or it has

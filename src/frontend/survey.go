@@ -9,41 +9,43 @@ import (
 
 // Survey says how the code treats its variables and fields, which translation has to know first.
 type Survey struct {
-	code          *Code
-	addressed     map[*types.Var]bool
-	assigned      map[*types.Var]bool
-	replaced      map[*types.Var]bool // assigned as a whole, which includes globals
-	sites         map[*types.Var]token.Pos
-	initializers  map[*types.Var]ast.Expr
-	fieldTargets  []*ast.SelectorExpr
-	exposedFields []*types.Var
-	pointedFields []*types.Var      // those whose address is taken
-	definitions   map[ast.Expr]bool // what follows the name in each type declaration but an alias's
-	unnamed       TypeSet           // the other struct types
-	sameFields    map[*types.Var]*types.Var
-	isInternal    map[*types.Func]bool // for each method that's used, whether only its own type does so
-	receiver      types.Type           // of the method being visited
-	captured      map[*types.Var]bool
-	capturing     map[*ast.Ident]bool // each use of an outer variable in a closure
-	replaceable   map[*types.Var]bool
-	Captures      map[*ast.FuncLit][]*types.Var // the outer variables that each closure uses
+	code           *Code
+	addressed      map[*types.Var]bool
+	assigned       map[*types.Var]bool
+	replaced       map[*types.Var]bool // assigned as a whole, which includes globals
+	sites          map[*types.Var]token.Pos
+	initializers   map[*types.Var]ast.Expr
+	fieldTargets   []*ast.SelectorExpr
+	exposedFields  []*types.Var
+	pointedFields  []*types.Var      // those whose address is taken
+	definitions    map[ast.Expr]bool // what follows the name in each type declaration but an alias's
+	unnamed        TypeSet           // the other struct types
+	sameFields     map[*types.Var]*types.Var
+	isInternal     map[*types.Func]bool // for each method that's used, whether only its own type does so
+	receiver       types.Type           // of the method being visited
+	captured       map[*types.Var]bool
+	capturing      map[*ast.Ident]bool // each use of an outer variable in a closure
+	replaceable    map[*types.Var]bool
+	parameterLists map[string]bool               // of the checked code's functions
+	Captures       map[*ast.FuncLit][]*types.Var // the outer variables that each closure uses
 }
 
 func NewSurvey(code *Code) *Survey {
 	s := &Survey{
-		code:         code,
-		addressed:    map[*types.Var]bool{},
-		assigned:     map[*types.Var]bool{},
-		replaced:     map[*types.Var]bool{},
-		sites:        map[*types.Var]token.Pos{},
-		initializers: map[*types.Var]ast.Expr{},
-		definitions:  map[ast.Expr]bool{},
-		sameFields:   map[*types.Var]*types.Var{},
-		isInternal:   map[*types.Func]bool{},
-		captured:     map[*types.Var]bool{},
-		capturing:    map[*ast.Ident]bool{},
-		replaceable:  map[*types.Var]bool{},
-		Captures:     map[*ast.FuncLit][]*types.Var{},
+		code:           code,
+		addressed:      map[*types.Var]bool{},
+		assigned:       map[*types.Var]bool{},
+		replaced:       map[*types.Var]bool{},
+		sites:          map[*types.Var]token.Pos{},
+		initializers:   map[*types.Var]ast.Expr{},
+		definitions:    map[ast.Expr]bool{},
+		sameFields:     map[*types.Var]*types.Var{},
+		isInternal:     map[*types.Func]bool{},
+		captured:       map[*types.Var]bool{},
+		capturing:      map[*ast.Ident]bool{},
+		replaceable:    map[*types.Var]bool{},
+		parameterLists: map[string]bool{},
+		Captures:       map[*ast.FuncLit][]*types.Var{},
 	}
 	for _, file := range code.Files {
 		for _, declaration := range file.Decls {
@@ -57,6 +59,7 @@ func (s *Survey) add(declaration ast.Decl) {
 	s.receiver = nil
 	if function, isFunction := declaration.(*ast.FuncDecl); isFunction {
 		s.receiver = receiverOf(s.code.Info.Defs[function.Name])
+		s.noteFunction(function.Name)
 	}
 	ast.Inspect(declaration, s.visit)
 }
@@ -119,6 +122,7 @@ func (s *Survey) visit(node ast.Node) bool {
 		s.noteConversion(node)
 	case *ast.FuncLit:
 		s.noteCaptures(node)
+		s.noteFunction(node)
 	case *ast.FuncType:
 		// A return statement assigns to the named results.
 		if node.Results != nil {
@@ -142,8 +146,12 @@ func (s *Survey) visit(node ast.Node) bool {
 			s.isInternal[method] = (wasInternal || !wasUsed) && s.receiver == receiverOf(method)
 		}
 
-		// Calling a pointer method takes the variable's address.
 		selection := s.code.Info.Selections[node]
+		if selection != nil && selection.Kind() == types.MethodExpr {
+			s.noteFunction(node)
+		}
+
+		// Calling a pointer method takes the variable's address.
 		_, isPointer := Pointee(s.code.TypeOf(node.X))
 		if selection != nil && selection.Kind() == types.MethodVal && HasPointerReceiver(selection.Obj().(*types.Func)) && !isPointer {
 			s.noteAddressed(node.X)
