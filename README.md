@@ -164,7 +164,8 @@ takes 35 s. Expect most reports on such well-tried code to be false. The usual c
   can be an error, a flag, or a list of errors or of texts, in an argument, a captured variable or a field of
   a struct that's passed. Any other type only counts for a helper that tests that very parameter. A constant
   isn't an answer, and nor is an empty field behind a pointer. There can be a false report after a chain such
-  as `v.want(a).want(b).Err()`, or once one search has followed answers into 500 different calls.
+  as `v.want(a).want(b).Err()`, after a helper that's a function value whose target isn't known, or once one
+  search has followed answers into 500 different calls.
 - A list that `append` makes isn't empty if either part isn't, and `errors.Join` isn't nil if it's given an
   error that isn't. Other ways to gather them, such as `slices.Concat` or Kubernetes' `ToAggregate`, can give a
   false report. Setting an item to nil is only seen through the same variable, so a helper that does that in
@@ -234,8 +235,8 @@ step at a time, and not of a whole search:
 
 Everything else is only tested. That includes all of the Go half, and so the rule that reading a map or
 appending is harmless, and what counts as following a pointer. It also includes type assertions, wrappers,
-which code a comparison decides about, what goroutines and code out of sight may do, and following a value
-into a holder and out to its callers.
+which code a comparison decides about, following a check's answer, what goroutines, decoders and other code
+out of sight may do, and following a value into a holder and out to its callers.
 - Three scripts run random programs under Go itself, and expect a report for exactly those that crash.
   test/real_go.py has 2,500 with one empty field. test/real_go_packages.py has 500 in three packages,
   with several empty fields and a struct held by value, and judges `--requirements` too.
@@ -243,11 +244,13 @@ into a holder and out to its callers.
   crash only by the first limit above.
 - test/real_go_holders.py does the same for 1,500 that store a value in a receiver or a parameter. Half
   of them also fill it in through other pointers.
-- test/real_go_language.py has Go judge sites and requirements on some 2,500 ways to write a use or a
-  check: names, arithmetic, type parameters, conversions, iterators, assignments to several places and
-  the methods of a dependency's maps.
+- test/real_go_language.py has Go judge sites and requirements on some 3,000 ways to write a use or a
+  check: names, arithmetic, type parameters, conversions, iterators, method values, assignments to several
+  places, and a dependency's maps and errors.
+- test/real_go_checks.py does that for 2,500 checks whose answers go through random helpers and lists of
+  errors, and test/real_go_exported.py for 400 exported fields among readers and real decoders.
 - test/real_go_pointers.py does that for some 1,100 ways to follow a pointer or leave it alone, and
-  test/real_go_with_pointers.sh runs the four kinds of random programs with pointer fields among the rest.
+  test/real_go_with_pointers.sh runs the six kinds of random programs with pointer fields among the rest.
 - test/comparisons.py checks 2,000 random methods against a slow model of the rule for comparisons.
 - test/excuses.py checks some 7,000 names in random comments against a plain model.
 - src/suspects.tests expects the same answers with and without ruling fields out.
@@ -264,6 +267,7 @@ src/answers.stet have the rules for a trusted comparison, and src/assertions.ste
 src/calls.stet finds where a call goes, src/callers.stet where it comes from, and src/escapes.stet
 what code out of sight may do. src/stand_ins.stet and src/holders.stet follow a value into a receiver or
 a parameter. src/writes.stet has the rule for other pointers, and src/summaries.stet finds what each
-function may write.
+function may write. src/decoders.stet has the rule for exported fields, and src/checks.stet says when a
+helper is given a check's answer.
 src/blame.stet passes a fault up to its callers. src/suspects.stet and src/guards.stet rule out the
 fields that needn't be searched. src/excuses.stet reads the comments that silence a report.

@@ -61,7 +61,6 @@ TOP = """package main
 import ("context"; "encoding/json"; "fmt"; "log/slog"; "net/http"; "reflect"; "slices"; "sort"; "sync")
 import ("trial"; "trial/decoder")
 func main() {}
-var _, _, _, _, _, _, _, _ = context.TODO, json.Valid, slog.Any, http.Handle, reflect.ValueOf, slices.Min[[]int], sort.Ints, sync.OnceFunc
 var kept any
 var client, unmarshal = decoder.New(), decoder.Load
 type event struct{ F int; Data any; Items []*event }
