@@ -78,7 +78,7 @@ The limits in the next section apply, and so do these:
 - If `--requirements` has too many paths for a pointer, it tries fewer for that field in the struct's
   later methods. Each that's cut short gets a note.
 
-On Go's own source, it adds 109 reports and takes about twice as long: under two minutes for all of it,
+On Go's own source, it adds about 100 reports and takes about twice as long: under two minutes for all of it,
 and 4 to 12 s for net, cmd/go or go, which have 50,000 to 70,000 lines each. With `--requirements`, go
 takes 35 s. Expect most reports on such well-tried code to be false. The usual causes there are:
 - **Something else implies that the pointer is set,** such as a flag, a kind, a count or a tree's height.
@@ -98,8 +98,8 @@ takes 35 s. Expect most reports on such well-tried code to be false. The usual c
   calls the promoted one, that crash isn't reported.
 - An exported field counts like any other, except that a dependency that's given its struct may fill it in,
   as a decoder does. That includes one that gets it by way of a container, an exported field, your goroutine or
-  your callback, but not one that only gets a closure. Any dependency is taken to be a decoder, unless its name
-  says that it only reads. So `manager.Add(c)` can hide a crash, and a reader that does write gives a false report.
+  your callback. A closure counts by what its own code does. Any dependency is taken to be a decoder, unless its
+  name says that it only reads. So `manager.Add(c)` can hide a crash, and a reader that does write gives a false report.
   - The readers are fmt (but for `Scan`), log, slog, klog and logr. So are the standard library's bufio,
     container, context, html, io, maps, net/http, os, runtime, slices, sort, sync, text and time, and any call
     that's named `Marshal`, `Encode`, `Equal`, `DeepEqual`, `Diff` or `Any`, or like `Printf`, `Logf` or `Info`.
