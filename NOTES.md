@@ -1,46 +1,34 @@
 # Notes
 
-## Open questions
-None.
-
 ## Rules that must always hold
-1. A field that my method checks or fills in before it uses it is never called required.
+They hold within the limits in README.md, which also explains the words that they use.
+
+1. A field that my method checks or fills in before it uses it is never called required, and nor is a
+   pointer that's never followed. A check still counts when its answer goes through my helpers or a list
+   of errors.
 2. Reading an empty map, or appending to an empty slice, is never called a fault, whoever's method
    does it.
 3. What a helper requires, its callers require too, however deep or recursive the calls are.
 4. If I build a struct without a field, and it reaches an operation that needs the field, I'm told
-   the field, the construction site and the operation, unless my comment excuses it. If I fill it in on
-   the way, I'm not.
-5. I'm never told that my code is fine when some of it couldn't be read, and I'm told if a search
+   the field, the construction site and the operation, unless my comment excuses it. With `--pointers`,
+   following a pointer is such an operation.
+5. If my own calls fill a field in before its use, through whichever pointer, I'm not told that it's
+   missing.
+6. None of these hides a crash:
+   - A check that doesn't keep the empty field from the use, wherever its answer goes, and whether the use
+     is in the same method or a later one.
+   - Wrapping my value in a struct that only embeds it as an interface, and making my calls on that.
+   - Storing a new value in my receiver or parameter, unless something on the way may fill the field in.
+   - Code that only reads my struct, even if the field is exported.
+7. Passing my value through an interface and asserting it back changes nothing about what I'm told.
+8. A struct whose empty embedded interface is never called isn't reported.
+9. I'm never told that my code is fine when some of it couldn't be read, and I'm told if a search
    was cut short.
-6. My code is only read. It's never changed or run.
-7. A check that doesn't keep an empty field from a use never hides that use, in the same method or
-   in a later one. A comparison with a variable is taken to keep it from the code that it decides
-   about, as README.md says.
-8. Passing my value through an interface and asserting it back changes nothing about what I'm told.
-9. Wrapping my value in a struct that only embeds it as an interface never hides a crash in the calls
-   that I make on it.
-10. A struct whose empty embedded interface is never called isn't reported.
-11. Storing a new value in my receiver or parameter never hides a crash in the calls that follow,
-    unless something on the way may fill the field in. README.md's limits on globals and interface
-    parameters come first, so `current.Setup(); current.Run()` is missed if the field has a setter.
-12. If my own calls fill a field in before its use, through whichever pointer, I'm not told that it's
-    missing. A goroutine that started before the store isn't one of those calls, even if I wait for it
-    on a channel, and nor is a callback that a dependency was given earlier.
-13. `--pointers` only adds. Each report or requirement that I get without it, I get with it, word for
+10. My code is only read. It's never changed or run.
+11. `--pointers` only adds. Each report or requirement that I get without it, I get with it, word for
     word.
-14. A pointer that's checked or filled in before it's followed, or that's never followed, is never
-    called required.
-15. With `--pointers`, if my calls follow a pointer that I left out, I'm told the field, the site and
-    the operation, within README.md's limits, unless my comment excuses it.
-16. A `//reqfields:ignore` comment silences only the fields that it names, at the sites on the line that
-    it covers.
-17. Code with no such comment has nothing silenced, and gets no report or note on their account.
-    `--requirements` gives the same answers with or without them.
-18. A check that keeps an empty field from its use still counts when its answer goes through my helpers
-    or a list of errors. One that doesn't keep it away hides nothing.
-19. Code that only reads my struct never hides a crash because the field is exported. README.md says which
-    of a dependency's code is taken only to read.
+12. A `//reqfields:ignore` comment silences only the fields that it names, at the sites on the line that
+    it covers. It never changes what `--requirements` lists.
 
 ## Other rules
 - Calling a method of a nil interface field is a fault. Dividing a float by zero isn't, and following a
