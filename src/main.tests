@@ -9,6 +9,39 @@ fn refusal(message: Str) -> CommandResult {
   CommandResult { exit_code: 2, stderr: "reqfields: {message}\n" }
 }
 
+// testdata/README.md says how these are written.
+const cases = embed "../testdata/cases/"
+
+fn transcript_of(command: Str) -> Text {
+  result = run_command(command.trim_prefix("reqfields").trim())
+  errors = result.stderr.lines().map(line => "stderr: {line}\n").join("")
+  expect result.stderr.is_empty() or result.stderr.ends_with("\n")
+  "{result.stdout}{errors}exit {result.exit_code}\n"
+}
+
+fn check_case(text: Str) {
+  sections = text.split_text("\n-- ").list()
+  files: List<(Str, [u8])> = sections[1..].map(section => {
+    (name, contents) = section.cut_text(" --\n")
+    (name, (contents else panic("a file's heading ends with --")).bytes)
+  })
+
+  runs = sections[0].split_text("\n$ ").list()
+  expect runs.size > 1
+  with_files(files, () => {
+    for run in runs[1..] {
+      (command, expected) = run.cut('\n')
+      expect transcript_of(command) == expected
+    }
+  })
+}
+
+test "each case in testdata/cases prints just what it says" with scenarios {
+  name = each(cases.map(case => case.0))
+  (_, contents) = cases.first_where(case => case.0 == name) else panic("it's one of them")
+  check_case(contents.utf8() else panic("a case is text"))
+}
+
 test "code with nothing wrong passes silently" with scenarios {
   with_files(
     [("app/a.go", "package a\nconst A = B"), ("app/b.go", "package a\nconst B = 1")],
