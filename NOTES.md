@@ -58,7 +58,7 @@ They hold within the limits in README.md, which also explains the words that the
 - Comparing other arithmetic on the field, as in `c.n-1 > 0`, counts as comparing it with a variable.
 - A loop such as `for i := 0; i < c.n; i++` is known not to run while `n` is empty, so what follows
   it counts whatever its body does.
-- A variable holds a comparison's answer if it's known to differ between the two ways. An answer
+- A variable holds a comparison's decision if it's known to differ between the two ways. A decision
   that goes through a global, a dependency or a container other than a list of errors isn't followed, and
   guards nothing.
 - A branch or an arm that my value's type can't take gives no report for it, and neither does the

@@ -263,7 +263,7 @@ src/sources.stet finds the files. src/frontend/ parses and type-checks them, and
 them into the small language of src/program.stet. It does that a second time for `--pointers`, and
 src/report.stet puts the two reports together. src/search.stet follows one missing field through a
 program, and src/requirements.stet and src/findings.stet say where it starts. src/comparisons.stet and
-src/answers.stet have the rules for a trusted comparison, and src/assertions.stet those for types.
+src/decisions.stet have the rules for a trusted comparison, and src/assertions.stet those for types.
 src/calls.stet finds where a call goes, src/callers.stet where it comes from, and src/escapes.stet
 what code out of sight may do. src/stand_ins.stet and src/holders.stet follow a value into a receiver or
 a parameter. src/writes.stet has the rule for other pointers, and src/summaries.stet finds what each

@@ -1,6 +1,6 @@
 // There's no telling which way it goes when the missing field is compared with a variable. So both
 // ways are followed, but a use only counts after they've met again with the field still missing.
-import ./answers
+import ./decisions
 import ./escapes
 import ./memory { Address, Cell, Memory, Part, Value, single }
 import ./program { Condition, Function, Program }
@@ -9,7 +9,7 @@ import ./program { Condition, Function, Program }
 pub type Decider = other_code | comparison | both | empty_limit
 
 fn is_trusted_operand(value: Value) -> Bool {
-  value is :missing or (value is :decided(answer) and not answer.either_way.has_all_filled)
+  value is :missing or (value is :decided(decision) and not decision.either_way.has_all_filled)
 }
 
 pub fn decider(memory: Memory, condition: Condition) -> Decider {
@@ -19,10 +19,10 @@ pub fn decider(memory: Memory, condition: Condition) -> Decider {
   }
 
   tested = condition.tested else return :other_code
-  some(:decided(answer)) = memory.value_of(tested) else return :other_code
+  some(:decided(decision)) = memory.value_of(tested) else return :other_code
 
   // A test by < or the like can tell whether an empty value passes, but not another constant.
-  is_known = answer.either_way.has_all_filled or answer.either_way.constants == [0]
+  is_known = decision.either_way.has_all_filled or decision.either_way.constants == [0]
   if condition.is_by_order and not is_known { :comparison } else { :both }
 }
 
@@ -30,23 +30,23 @@ pub fn decider(memory: Memory, condition: Condition) -> Decider {
 pub fn opened(take memory: Memory, condition: Condition) -> Memory {
   if condition.tested is some(place)
       and memory.locate(place) is some(address)
-      and memory.value_at(address) is some(:decided(answer)) {
-    memory.write(address, single(answer.possible.value()))
+      and memory.value_at(address) is some(:decided(decision)) {
+    memory.write(address, single(decision.possible.value()))
   }
 
   memory
 }
 
-pub fn is_given_answer(entry: Memory) -> Bool {
+pub fn is_given_decision(entry: Memory) -> Bool {
   entry.cells.any(cell => cell.address.root >= 0 and cell.value is :decided(_))
 }
 
-// Where comparisons weren't kept track of, any result that isn't settled may be their answer.
+// Where comparisons weren't kept track of, any result that isn't settled may be decided by one.
 pub fn doubt_results(edit exit: Memory, function: Function) {
   for result in function.parameter_count..function.parameter_count + function.result_count {
     parts = exit.parts_at(Address { root: result })
     if parts is [] | [Part { fields: [], value: :one_of([_, _, ..]) | :decided(_) }] {
-      exit.set(result, answers.any_answer())
+      exit.set(result, decisions.any_decision())
     }
   }
 }
@@ -69,7 +69,7 @@ fn joined_value(a: Value?, b: Value?) -> Value? {
   // A place is still missing just if it's missing both ways.
   claim (result == :missing) == (a == :missing and b == :missing)
 
-  if a == b { a } else { answers.of_both_ways(a, b) }
+  if a == b { a } else { decisions.of_both_ways(a, b) }
 }
 
 fn joined_cells(a: Memory, b: Memory) -> List<Cell> {

@@ -384,7 +384,7 @@ func (b *builder) body(name string, at positioned, body *ast.BlockStmt) {
 	// Only a comparison's way that's taken to leave an endless loop gets here without its results.
 	for i, result := range b.results {
 		if b.current != nil && results.At(i).Name() == "" {
-			b.emit(InstructionSet{To: *result, Value: ScalarAnswer{}})
+			b.emit(InstructionSet{To: *result, Value: ScalarDecided{}})
 		}
 	}
 	b.enter(b.leave)
@@ -2009,26 +2009,26 @@ func (b *builder) rangeStatement(s *ast.RangeStmt) {
 }
 
 // iterate calls an iterator, and returns whether that had an item.
-func (b *builder) iterate(e ast.Expr, iterator *Place, yield *types.Signature, answer Scalar) *Place {
+func (b *builder) iterate(e ast.Expr, iterator *Place, yield *types.Signature, goesOn Scalar) *Place {
 	hasItem := b.allocate(b.scalar(ScalarZero{}))
 	b.invoke(invocation{
 		callee:    CalleeMethod{},
-		arguments: []*Place{iterator, b.bind(b.yielder(yield, answer), hasItem)},
+		arguments: []*Place{iterator, b.bind(b.yielder(yield, goesOn), hasItem)},
 		position:  b.at(e),
 		operation: b.need(iterator, HazardCall, e, e),
 	})
 	return follow(hasItem, StepDeref{})
 }
 
-// yielder lists a function that sets the flag that it's bound to, and always gives this answer. Its
+// yielder lists a function that sets the flag that it's bound to, and always returns goesOn. Its
 // items go out of sight, as those of a slice do.
-func (t *translator) yielder(yield *types.Signature, answer Scalar) int {
+func (t *translator) yielder(yield *types.Signature, goesOn Scalar) int {
 	b := t.newBuilder(t.reserveFunction(), yield, true)
 	for item := 1; item < b.parameterCount; item++ {
 		b.release(nil, &Place{Variable: item})
 	}
 	b.emit(InstructionSet{To: *follow(&Place{Variable: 0}, StepDeref{}), Value: ScalarNonzero{}})
-	b.emit(InstructionSet{To: Place{Variable: b.parameterCount}, Value: answer})
+	b.emit(InstructionSet{To: Place{Variable: b.parameterCount}, Value: goesOn})
 	b.finish("a loop's body", nil)
 	return t.methodList(Method{Body: BodyFunction{Value: b.index}, IsBound: true})
 }

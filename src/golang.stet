@@ -1,4 +1,4 @@
-// Reads Go source with go/parser and go/types. golang.go answers the port.
+// Reads Go source with go/parser and go/types. golang.go implements the port.
 import ./program { Program, Subject }
 
 pub data SourceFile { name: Text, contents: List<u8> }

@@ -1,5 +1,5 @@
 // What each instruction does to what's known.
-import ./answers
+import ./decisions
 import ./assertions { Asserted }
 import ./calls
 import ./checks
@@ -18,7 +18,7 @@ type Outcome = continued | ended | fault(operation: Size)
 
 table known_value(scalar: Scalar) -> Value? {
   :unknown          => none
-  :answer           => answers.any_answer()
+  :decided          => decisions.any_decision()
   :zero             => :zero
   :nonzero          => :nonzero
   :constant(number) => :one_of([number])
@@ -29,7 +29,7 @@ table known_value(scalar: Scalar) -> Value? {
 fn derived(value: Value?) -> Value? {
   match try value {
     :missing | :zero => :zero
-    :decided(answer) => answer.derived()
+    :decided(decision) => decision.derived()
     else => none
   }
 }

@@ -1,5 +1,5 @@
 // What's known about a Go function's variables, and what they point to, on a set of paths.
-import ./answers { Answer }
+import ./decisions { Decision }
 import ./program { FieldId, Place, Step, Test, Variable, may_equal, stand_in }
 
 // A variable, or an object on the heap, and then fields within it. Objects count down from -1.
@@ -23,16 +23,16 @@ pub type Value =
   | nonzero
   | one_of(List<Size>)  // constants, in order, where 0 stands for the empty value
   | pointer(Address)
-  | methods(Size)         // a closure or an interface
-  | instance(Size)        // This marks the start of a struct that has methods.
-  | decided(Box<Answer>)  // It depends on a trusted comparison.
+  | methods(Size)           // a closure or an interface
+  | instance(Size)          // This marks the start of a struct that has methods.
+  | decided(Box<Decision>)  // It depends on a trusted comparison.
 
 pub fn Value.is_empty(self) -> Bool { self is :missing | :zero }
 
 pub fn Value.is_filled(self) -> Bool {
   match self {
     :one_of(numbers) => not numbers.has(0)
-    :decided(answer) => not answer.possible.has(0)
+    :decided(decision) => not decision.possible.has(0)
     else => not @is_empty()
   }
 }
@@ -251,7 +251,7 @@ pub fn narrowed(value: Value, test: Test) -> Value? {
       :filled | :differs(_) => value
     }
     :pointer(_) | :methods(_) | :instance(_) => if test is :empty { none } else { value }
-    :decided(answer) => answer.narrowed(test)
+    :decided(decision) => decision.narrowed(test)
   }
 }
 

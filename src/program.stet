@@ -69,8 +69,8 @@ pub fn Method.is_in_dependency(self) -> Bool {
 
 pub data Position { file: Size, line: Int, column: Int }
 
-// An answer is unknown too, but it's up to a trusted comparison.
-pub type Scalar = unknown | answer | zero | nonzero | constant(Size) | methods(Size)
+// A value that's `decided` is unknown too, but it's up to a trusted comparison.
+pub type Scalar = unknown | decided | zero | nonzero | constant(Size) | methods(Size)
 
 // The only operations that fail on an empty value.
 pub table Hazard | failure: Str {

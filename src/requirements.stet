@@ -33,7 +33,7 @@ pub fn learn_among(code: Code, is_searched: fn(Field) -> Bool) -> List<Requireme
     }
   }
 
-  answers = cores.map(methods_by_field.into_list(), (((_, field), methods)) => {
+  by_field = cores.map(methods_by_field.into_list(), (((_, field), methods)) => {
     verdicts = search.from_entries(code, field.hazard, methods)
     List.filled_by(methods.size, at => Requirement {
       method: methods[at].0,
@@ -42,7 +42,5 @@ pub fn learn_among(code: Code, is_searched: fn(Field) -> Bool) -> List<Requireme
     })
   })
 
-  answers.flatten()
-    .filter(answer => answer.verdict is not :harmless)
-    .sorted_by(answer => answer.method)
+  by_field.flatten().filter(each => each.verdict is not :harmless).sorted_by(each => each.method)
 }

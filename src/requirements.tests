@@ -458,7 +458,7 @@ test "a comparison with a variable is trusted for the code that it decides about
   ) == []
 }
 
-test "a comparison's answer is trusted by way of a variable or a helper's result" {
+test "a comparison's decision is trusted by way of a variable or a helper's result" {
   expect required_with_comparers(
     each(
       `ok := x < c.n; println(); if ok { x /= c.n }`,
@@ -510,7 +510,7 @@ test "a loop that's written with recursion or goto hides nothing after it" {
   expect learned("{source}\nfunc (c *C) M(x int) \{ {body}; x /= c.n }").join(" ") == expected
 }
 
-test "a helper that compares again and again still gives an answer" {
+test "a helper that compares again and again still gets a verdict" {
   body = each(
     `if x < c.n { return true }; if x <= 0 { return false }; return c.fits(x / 2)`,
     `for { if x < c.n { return true }; if x <= 0 { return false }; x /= 2 }`,
@@ -524,7 +524,7 @@ test "a helper that compares again and again still gives an answer" {
   expect learned(source) == ["C.Ignores n"]
 }
 
-test "an answer is followed into a helper that acts on it" {
+test "a decision is followed into a helper that acts on it" {
   source = `
     func assert(ok bool)  { if !ok { panic("no") } }
     func must(err error)  { assert(err == nil) }
@@ -639,7 +639,7 @@ test "a requirement passes through whichever closure or method is called" {
 }
 
 // The model in test/comparisons.py counts these uses, since y could suit either outcome.
-test "an answer is still trusted when another condition may have turned it round" {
+test "a decision is still trusted when another condition may have turned it round" {
   turn = each(`ok = !ok`, `ok = y >= c.n`)
   (rest, expected) = each(
     (`if ok { x /= c.n }`, ""),

@@ -1,5 +1,5 @@
 // Small programs in which a field takes one route to the only operation that could fail. Nothing
-// else makes it a suspect, so ruling it out wrongly at any point of the route changes the answer.
+// else makes it a suspect, so ruling it out wrongly at any point of the route changes the verdict.
 import ./program { Program }
 import ./samples
 

@@ -2,7 +2,7 @@
 import ./blame { Blame }
 import ./callers { Callers }
 import ./calls
-import ./checks { Known }
+import ./checks { KnownAnswer }
 import ./comparisons
 import ./decoders
 import ./escapes { Handover }
@@ -64,7 +64,7 @@ data Run {
   entry: Memory,
   is_called: Bool,  // Otherwise it starts partway through the function.
   mode: Mode = :plain,
-  answers: List<Known> = [],
+  answers: List<KnownAnswer> = [],
   first_caller: Size? = none,  // a run
   callers: Set<Size> = Set(),
   exits: List<Size> = [],
@@ -250,7 +250,7 @@ fn Search.mode_for(self, caller: Point, function: Size) -> Mode {
 }
 
 // Until the field has been checked, there's no answer to pass on.
-fn Search.answers_for(self, callee: Function, call: Call, start: Shaped) -> List<Known> {
+fn Search.answers_for(self, callee: Function, call: Call, start: Shaped) -> List<KnownAnswer> {
   if not @has_checked or @answered_runs >= max_answered_runs { return [] }
   checks.known_answers(callee, call, start)
 }
@@ -261,7 +261,7 @@ fn Search.run_for(
   function: Size,
   start: Shaped,
   caller: Point? = none,
-  answers: [Known] = [],
+  answers: [KnownAnswer] = [],
 ) -> Size {
   mode: Mode = if caller is some(at) { @mode_for(at, function) } else { :plain }
   shape = @shape_of(start)
@@ -439,10 +439,10 @@ fn Search.call(
   }
 
   // A call that isn't given the missing field is treated like every other such call, unless it may
-  // act on the answer to a comparison or a check.
+  // act on a comparison's decision or a check's answer.
   var start = calls.entry(memory, call)
   answers = @answers_for(code.program.functions[function], call, start)
-  is_unrelated = @shape_of(start).is_empty() and not comparisons.is_given_answer(start.memory)
+  is_unrelated = @shape_of(start).is_empty() and not comparisons.is_given_decision(start.memory)
   is_usual = is_unrelated and answers.is_empty()
 
   if is_unrelated

@@ -1,7 +1,7 @@
 // Decides which paths are followed together. A memory's shape is where the missing field is, and
 // every way to reach it. Paths with the same shape are merged, and keep the facts that they share.
 // Paths with different shapes are kept apart, so the field is never lost in a merge.
-import ./answers
+import ./decisions
 import ./memory { Address, Cell, Marked, Memory, Value }
 import ./program { Variable }
 
@@ -167,7 +167,7 @@ table constants_in(value: Value) -> List<Size>? {
 
 fn common_value(a: Value, b: Value) -> Value? {
   if a == b { return a }
-  if a is :decided(_) or b is :decided(_) { return answers.of_either_path(a, b) }
+  if a is :decided(_) or b is :decided(_) { return decisions.of_either_path(a, b) }
   if constants_in(a) is some(first) and constants_in(b) is some(second) {
     var either = (first + second).sorted()
     either.dedup()

@@ -38,7 +38,8 @@ test "only fields that can reach a failing operation are suspects" {
   ]
 }
 
-// Expects the same answers as when every field is searched. Returns whether C.M requires its field.
+// Expects the same verdicts as when every field is searched. Returns whether C.M requires its
+// field.
 fn checked_against_all(take program: Program) -> Bool {
   code = Code.new(program)
   learned = requirements.learn_among(code, field => field.hazard is not none)
@@ -47,20 +48,20 @@ fn checked_against_all(take program: Program) -> Bool {
   not learned.is_empty()
 }
 
-test "ruling fields out changes no answer, however a field gets to its use" {
+test "ruling fields out changes no verdict, however a field gets to its use" {
   carrier = each(Carrier.all)
   kind = each(Kind.all)
   is_safe = carrier is :checked or (carrier is :switched and kind is :of_interface)
   expect checked_against_all(routes.carried(kind, [carrier])) == not is_safe
 }
 
-test "ruling fields out changes no answer, whatever happens between a check and a use" {
+test "ruling fields out changes no verdict, whatever happens between a check and a use" {
   meddling = each(Meddling.all)
   sample = routes.meddled(each(Kind.all), each(Check.all), meddling, [])
   expect checked_against_all(sample) == (meddling is not :nothing | :other_variable)
 }
 
-test "ruling fields out changes no answer on a longer route" (
+test "ruling fields out changes no verdict on a longer route" (
   kind: Kind,
   check: Check,
   meddling: Meddling,

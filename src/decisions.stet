@@ -1,4 +1,4 @@
-// What's known of a value that depends on which way a trusted comparison went.
+// A decision is what's known of a value that depends on which way a trusted comparison went.
 import ./memory { Value }
 import ./program { Test, may_equal }
 
@@ -66,18 +66,18 @@ table opposite(test: Test) -> Test {
 
 // The value may be any of `possible`, but only one of `either_way` whichever way that went. After
 // `ok := x < c.n` there's none of those, and after `ok := x > 0 && x < c.n` there's false.
-pub data Answer { possible: Choices, either_way: Choices }
+pub data Decision { possible: Choices, either_way: Choices }
 
-pub fn any_answer() -> Value {
-  :decided(Box.of(Answer { possible: anything, either_way: Choices {} }))
+pub fn any_decision() -> Value {
+  :decided(Box.of(Decision { possible: anything, either_way: Choices {} }))
 }
 
-fn answer_for(value: Value?) -> Answer {
-  if value is some(:decided(answer)) { return answer.value }
-  Answer { possible: choices_for(value), either_way: choices_for(value) }
+fn decision_for(value: Value?) -> Decision {
+  if value is some(:decided(decision)) { return decision.value }
+  Decision { possible: choices_for(value), either_way: choices_for(value) }
 }
 
-fn Answer.as_value(take self) -> Value? {
+fn Decision.as_value(take self) -> Value? {
   if @possible == @either_way { @possible.value() } else { :decided(Box.of(self)) }
 }
 
@@ -85,9 +85,9 @@ fn Answer.as_value(take self) -> Value? {
 pub fn of_both_ways(a: Value?, b: Value?) -> Value? {
   claim result != :missing
 
-  first = answer_for(a)
-  second = answer_for(b)
-  Answer {
+  first = decision_for(a)
+  second = decision_for(b)
+  Decision {
     possible: first.possible.union(second.possible),
     either_way: first.either_way.intersection(second.either_way),
   }.as_value()
@@ -97,24 +97,24 @@ pub fn of_both_ways(a: Value?, b: Value?) -> Value? {
 pub fn of_either_path(a: Value, b: Value) -> Value? {
   claim result != :missing
 
-  first = answer_for(a)
-  second = answer_for(b)
-  Answer {
+  first = decision_for(a)
+  second = decision_for(b)
+  Decision {
     possible: first.possible.union(second.possible),
     either_way: first.either_way.union(second.either_way),
   }.as_value()
 }
 
 // Returns what's known once it has passed the test, or none if that's up to the comparison.
-pub fn Answer.narrowed(self, test: Test) -> Value? {
+pub fn Decision.narrowed(self, test: Test) -> Value? {
   if @possible.passing(opposite(test)).is_empty() { return @as_value() }
   either_way = @either_way.passing(test)
   if either_way.is_empty() { return none }
-  Answer { possible: @possible.passing(test), either_way }.as_value()
+  Decision { possible: @possible.passing(test), either_way }.as_value()
 }
 
 // Returns what's known of something that's empty whenever this is, such as its length.
-pub fn Answer.derived(self) -> Value? {
+pub fn Decision.derived(self) -> Value? {
   if @either_way.has_all_filled { return none }
-  Answer { possible: anything, either_way: @either_way.passing(:empty) }.as_value()
+  Decision { possible: anything, either_way: @either_way.passing(:empty) }.as_value()
 }
