@@ -1,6 +1,6 @@
 // What a type assertion, or one case of a type switch, makes of a value.
 import ./memory { Memory, Part, Value, single }
-import ./program { FieldId, Match, Place, Program, Target, payload }
+import ./program { AssertedType, FieldId, Match, Place, Program, payload }
 
 // `ok` is none if there's no telling whether the value passes.
 pub data Asserted { result: List<Part>, ok: Value? }
@@ -29,17 +29,14 @@ fn held(program: Program, memory: Memory, place: Place) -> (Size, List<Part>)? {
 }
 
 // Returns none if the value's type, or the one that's asked for, isn't known.
-pub fn asserted(program: Program, memory: Memory, place: Place, target: Target) -> Asserted? {
+pub fn asserted(program: Program, memory: Memory, place: Place, asked: AssertedType) -> Asserted? {
   // What comes of a missing interface is still to blame if it's called.
   if memory.value_of(place) is some(value) and value.is_empty() {
-    return Asserted {
-      result: single(if target.hazard == :call { value } else { :zero }),
-      ok: :zero,
-    }
+    return Asserted { result: single(if asked.hazard == :call { value } else { :zero }), ok: :zero }
   }
 
   (held_type, contents) = try held(program, memory, place)
-  matches = try target.matches
+  matches = try asked.matches
   found = matches.get(held_type) else return Asserted { result: single(:zero), ok: :zero }
   Asserted {
     result: unwrapped(contents, found),

@@ -51,8 +51,8 @@ pub fn resolved(program: Program, caller: Memory, take written: Call) -> Resolve
   var call = written, visited = Set<Address>()
   var fault: Size? = none
   while call.callee is :method(name) {
-    [some(holder), ..] = call.arguments else break
-    address = caller.locate(holder) else break
+    [some(called), ..] = call.arguments else break
+    address = caller.locate(called) else break
     value = caller.value_at(address)
     if value == :missing and not visited.is_empty() {
       return Resolved { call, fault: call.operation }
@@ -123,8 +123,8 @@ pub fn entry(caller: Memory, call: Call) -> Shaped {
 // Says whether the missing field goes to a closure or an interface that's only known not to be nil.
 pub fn is_target_lost(caller: Memory, call: Call) -> Bool {
   call.callee is :method(_)
-    and call.arguments is [some(holder), ..]
-    and caller.value_of(holder) == :nonzero
+    and call.arguments is [some(called), ..]
+    and caller.value_of(called) == :nonzero
     and not entry(caller, call).shape.is_empty()
 }
 

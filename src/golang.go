@@ -84,7 +84,7 @@ type translator struct {
 	constants   numbering[string]
 	structs     numbering[int] // by type number
 	types       frontend.TypeSet
-	targets     numbering[int] // the types that assertions ask for
+	asserted    numbering[int] // the types that assertions ask for
 	methodLists map[conversion]int
 	functions   map[*types.Func]int  // Only those with a body in the checked code.
 	read        map[*types.Func]Body // a dependency's, for those that may act on a map or a pointer
@@ -103,7 +103,7 @@ func translate(code *frontend.Code, subject Subject) Program {
 		fields:      numbering[*types.Var]{nil: payload, frontend.StandIn: standIn},
 		constants:   numbering[string]{"": 0, "only errors": onlyErrors, "some errors": someErrors},
 		structs:     numbering[int]{},
-		targets:     numbering[int]{},
+		asserted:    numbering[int]{},
 		functions:   map[*types.Func]int{},
 		read:        map[*types.Func]Body{},
 		methodLists: map[conversion]int{},
@@ -132,7 +132,7 @@ func translate(code *frontend.Code, subject Subject) Program {
 	}
 	t.translateGlobals()
 	t.listStructMethods()
-	t.describeTargets()
+	t.describeAssertedTypes()
 	t.describeDecodings()
 	t.describeFields()
 	return t.program
@@ -1281,8 +1281,8 @@ func (t *translator) withMethod(methods []Method, from types.Type, path []int, m
 
 // methodBody says how the method at path takes a receiver of type from.
 func (t *translator) methodBody(from types.Type, path []int, method *types.Func) Body {
-	if holder, holderType := t.fieldsFrom(&Place{}, from, path[:len(path)-1]); frontend.IsInterface(holderType) {
-		return forwarded(holder.Steps, method)
+	if embedded, embeddedType := t.fieldsFrom(&Place{}, from, path[:len(path)-1]); frontend.IsInterface(embeddedType) {
+		return forwarded(embedded.Steps, method)
 	}
 	return t.adapter(from, path, method)
 }
@@ -1295,15 +1295,15 @@ func forwarded(steps []Step, method *types.Func) Body {
 	}}
 }
 
-// assert translates value.(target). Unless ok is asked for, a value that doesn't pass ends the path.
-func (b *builder) assert(value *Place, target types.Type, isOkAsked bool) (result, ok *Place) {
+// assert translates value.(asked). Unless ok is asked for, a value that doesn't pass ends the path.
+func (b *builder) assert(value *Place, asked types.Type, isOkAsked bool) (result, ok *Place) {
 	if value == nil || b.isDependency {
 		return nil, nil
 	}
 	result, ok = b.temporary(), b.temporary()
-	index, _ := b.targets.of(b.types.Number(target))
+	index, _ := b.asserted.of(b.types.Number(asked))
 	b.emit(InstructionAssert{Value: Assertion{
-		To: result.Variable, Ok: ok.Variable, From: *value, Target: index, IsOkAsked: isOkAsked,
+		To: result.Variable, Ok: ok.Variable, From: *value, Asked: index, IsOkAsked: isOkAsked,
 	}})
 	if !isOkAsked {
 		b.assume(ok, TestFilled{})
@@ -1311,8 +1311,8 @@ func (b *builder) assert(value *Place, target types.Type, isOkAsked bool) (resul
 	return result, ok
 }
 
-// describeTargets has to wait until every type that's put in an interface is known.
-func (t *translator) describeTargets() {
+// describeAssertedTypes has to wait until every type that's put in an interface is known.
+func (t *translator) describeAssertedTypes() {
 	byParameter, arguments := t.TypeArguments()
 	t.describeBareStructs(arguments)
 	heldTypes := slices.Collect(maps.Values(t.program.HeldTypes))
@@ -1320,10 +1320,10 @@ func (t *translator) describeTargets() {
 	heldTypes = slices.AppendSeq(heldTypes, maps.Values(t.program.BarePointers))
 	slices.Sort(heldTypes)
 	heldTypes = slices.Compact(heldTypes)
-	t.program.Targets = make([]Target, len(t.targets))
-	for _, number := range slices.Sorted(maps.Keys(t.targets)) {
+	t.program.AssertedTypes = make([]AssertedType, len(t.asserted))
+	for _, number := range slices.Sorted(maps.Keys(t.asserted)) {
 		if meanings := byParameter.Meanings(t.types.All[number].Type); meanings != nil {
-			t.program.Targets[t.targets[number]] = t.target(heldTypes, mapped(meanings, t.types.Number))
+			t.program.AssertedTypes[t.asserted[number]] = t.assertedType(heldTypes, mapped(meanings, t.types.Number))
 		}
 	}
 }
@@ -1352,14 +1352,14 @@ func (t *translator) describeBareStructs(arguments []types.Type) {
 	}
 }
 
-// target describes an asserted type that may stand for any of these.
-func (t *translator) target(heldTypes, meanings []int) Target {
+// assertedType describes a type that may stand for any of these.
+func (t *translator) assertedType(heldTypes, meanings []int) AssertedType {
 	slices.Sort(meanings)
 	meanings = slices.Compact(meanings)
-	target := Target{Matches: &map[int]Match{}}
+	described := AssertedType{Matches: &map[int]Match{}}
 	for _, meaning := range meanings {
 		asked := t.types.All[meaning]
-		target.Hazard = cmp.Or(target.Hazard, t.hazardOf(asked.Type))
+		described.Hazard = cmp.Or(described.Hazard, t.hazardOf(asked.Type))
 		for _, number := range heldTypes {
 			held := t.types.All[number]
 			if may, must := held.Passes(asked); may {
@@ -1368,11 +1368,11 @@ func (t *translator) target(heldTypes, meanings []int) Target {
 					list := t.implementation(held.Type, asked.Underlying().(*types.Interface))
 					match.Methods = &list
 				}
-				(*target.Matches)[number] = match
+				(*described.Matches)[number] = match
 			}
 		}
 	}
-	return target
+	return described
 }
 
 // Decoders
@@ -1399,17 +1399,17 @@ func (t *translator) describeDecodings() {
 	slices.Sort(held)
 	reflection := frontend.NewReflection(mapped(slices.Compact(held), func(number int) frontend.NumberedType { return t.types.All[number] }))
 	t.program.Decodings, t.program.DecodedFields = make([]Decoding, len(t.decodings)), map[int]struct{}{}
-	sets := numbering[*frontend.Way]{}
+	sets := numbering[*frontend.Reachable]{}
 	for _, number := range slices.Sorted(maps.Keys(t.decodings)) {
 		nearest := reflection.Nearest(t.types.All[number].Type)
 		described := Decoding{Fields: t.noteDecoded(nearest.Fields)}
-		for _, exit := range nearest.Exits {
-			set, isNew := sets.of(exit.Way)
+		for _, onward := range nearest.Onward {
+			set, isNew := sets.of(onward.To)
 			if isNew {
-				t.program.FieldSets = append(t.program.FieldSets, t.noteDecoded(reflection.Beyond(exit.Way)))
+				t.program.FieldSets = append(t.program.FieldSets, t.noteDecoded(reflection.Beyond(onward.To)))
 			}
-			steps := mapped(exit.Path, func(field *types.Var) Step { return StepField{Value: t.fieldID(field)} })
-			if exit.IsInTarget {
+			steps := mapped(onward.Path, func(field *types.Var) Step { return StepField{Value: t.fieldID(field)} })
+			if onward.IsInTarget {
 				steps = slices.Insert(steps, 0, Step(StepDeref{}))
 			}
 			described.Onward = append(described.Onward, Onward{Steps: steps, FieldSet: set})

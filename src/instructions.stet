@@ -86,8 +86,8 @@ fn store(edit memory: Memory, address: Address, parts: [Part]) {
 
 fn assert(program: Program, edit memory: Memory, assertion: Assertion) {
   value = memory.value_of(assertion.from)
-  target = program.targets[assertion.target]
-  known = assertions.asserted(program, memory, assertion.from, target)
+  asked = program.asserted_types[assertion.asked]
+  known = assertions.asserted(program, memory, assertion.from, asked)
 
   // What comes out of a parameter's interface has the same stand-in.
   link = memory.read(assertion.from).filter(part => part.fields == [stand_in])

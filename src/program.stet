@@ -91,10 +91,10 @@ pub data Operation { hazard: Hazard, position: Position, source: Text }
 pub data Match { methods: Size?, is_certain: Bool }
 
 // A type that an assertion asks for. `matches` has each held type that passes, if that's known.
-pub data Target { matches: Map<Size, Match>?, hazard: Hazard? }
+pub data AssertedType { matches: Map<Size, Match>?, hazard: Hazard? }
 
-// to, ok := from.(target). Unless the source asks for `ok`, an assume of it follows.
-pub data Assertion { to: Variable, ok: Variable, from: Place, target: Size, is_ok_asked: Bool }
+// to, ok := from.(asked). Unless the source asks for `ok`, an assume of it follows.
+pub data Assertion { to: Variable, ok: Variable, from: Place, asked: Size, is_ok_asked: Bool }
 
 // If a value goes out of sight at `handed_at`, whoever gets it may call its methods.
 pub type Instruction =
@@ -105,10 +105,10 @@ pub type Instruction =
   | scale(to: Variable, factors: List<Place>)  // The result is empty if any of them is.
   | look_up(to: Variable, from: Place)  // It's empty if that is, but is never to blame for a fault.
   | build(to: Variable, owner: Size)  // A struct with every field empty.
-  // A caller may have given this, which points to the struct.
   // An assignment to these fields follows. It's here even if nothing is known of its place or
   // value.
   | overwrite(place: Place?, fields: List<FieldId>, value: Place?)
+  // A caller may have given this, which points to the struct.
   | receive(place: Place, owner: Size?)
   | release(place: Place, handed_at: Position?)  // Code that isn't followed can now reach it.
   | start(Call)  // The same for what a goroutine is given, while this path goes on without it.
@@ -213,7 +213,7 @@ pub data Program {
   // A type parameter's value is put in an interface as it is, so only a field can tell its type.
   bare_structs: Map<FieldId, Size>,
   bare_pointers: Map<FieldId, Size>,
-  targets: List<Target>,
+  asserted_types: List<AssertedType>,
   decodings: List<Decoding>,
   field_sets: List<Set<FieldId>>,
   sites: List<Site>,

@@ -322,7 +322,7 @@ fn Search.note_call(edit self, index: Size, run: Size, hops: [Hop]) {
   }
 }
 
-// Tries each method that the value's new holder may call.
+// Tries each method that whoever is handed the value may call.
 fn Search.hand_over(edit self, code: Code, index: Size, handover: Handover, kind: HopKind) {
   if @is_trusted(@states[index].at) { return }
   for callback in escapes.callbacks(code.program, handover, @written_later, @holders is :replaced) {

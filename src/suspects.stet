@@ -5,8 +5,8 @@ import ./program {
   Call, Field, FieldId, Hazard, Instruction, Method, Place, Program, Step, Variable, payload,
 }
 
-// Somewhere that a value can be. All the structs with a field share its holder.
-type Holder =
+// Somewhere that a value can be. All the structs with a field share its slot.
+type Slot =
   | field(FieldId)
   | variable(function: Size, variable: Variable)
   | held(held_type: Size)  // by an interface
@@ -14,30 +14,30 @@ type Holder =
   | argument(method: Text, index: Size)
   | result(method: Text, index: Size)
 
-table holder_after(step: Step) -> Holder {
+table slot_after(step: Step) -> Slot {
   :field(field) => :field(field)
   :deref        => :pointed_to
 }
 
-fn holder_of(function: Size, place: Place) -> Holder {
-  holder_after(place.steps.last() else return :variable(function, place.variable))
+fn slot_of(function: Size, place: Place) -> Slot {
+  slot_after(place.steps.last() else return :variable(function, place.variable))
 }
 
-fn payload_holder(program: Program, method_list: Size) -> Holder {
+fn payload_slot(program: Program, method_list: Size) -> Slot {
   :held(program.held_types.get(method_list) else return :field(payload))
 }
 
 type Flows {
-  sources: Map<Holder, List<Holder>> = Map(),
-  needed: List<(Holder, Hazard)> = [],
-  bound_to: Holder = :field(payload),  // A payload is always assigned right after its methods.
+  sources: Map<Slot, List<Slot>> = Map(),
+  needed: List<(Slot, Hazard)> = [],
+  bound_to: Slot = :field(payload),  // A payload is always assigned right after its methods.
 }
 
-spec fn Flows.has(self, to: Holder, from: Holder) -> Bool {
+spec fn Flows.has(self, to: Slot, from: Slot) -> Bool {
   @sources.get(to) is some(known) and known.has(from)
 }
 
-fn Flows.add(edit self, to: Holder, take from: Holder) {
+fn Flows.add(edit self, to: Slot, take from: Slot) {
   claim @has(to, old from)
 
   @sources.get_or_insert(to, []).push(from)
@@ -52,41 +52,41 @@ fn Flows.add_instruction(
 ) {
   // Only a check rules out a use, or a copy.
   claim if instruction is :need(place, operation) and not guarded.has(place) {
-    @needed.has((holder_of(function, place), program.operations[operation].hazard))
+    @needed.has((slot_of(function, place), program.operations[operation].hazard))
   }
 
   claim if instruction is :assign(to, from, _) and not guarded.has(from) {
     @has(
-      if to.steps == [:field(payload)] { @bound_to } else { holder_of(function, to) },
-      holder_of(function, from),
+      if to.steps == [:field(payload)] { @bound_to } else { slot_of(function, to) },
+      slot_of(function, from),
     )
   }
 
   match instruction {
     :assign(_, from, _) | :need(from, _) if guarded.has(from) => {}
-    :set(_, :methods(list)) => @bound_to = payload_holder(program, list)
+    :set(_, :methods(list)) => @bound_to = payload_slot(program, list)
     :assign(to, from, _) if to.steps == [:field(payload)] =>
-      @add(@bound_to, holder_of(function, from))
-    :assign(to, from, _) => @add(holder_of(function, to), holder_of(function, from))
+      @add(@bound_to, slot_of(function, from))
+    :assign(to, from, _) => @add(slot_of(function, to), slot_of(function, from))
     :scale(to, factors) => for from in factors {
-      if not guarded.has(from) { @add(:variable(function, to), holder_of(function, from)) }
+      if not guarded.has(from) { @add(:variable(function, to), slot_of(function, from)) }
     }
     :point(_, at) => {
-      @add(:pointed_to, holder_of(function, at))
-      @add(holder_of(function, at), :pointed_to)
+      @add(:pointed_to, slot_of(function, at))
+      @add(slot_of(function, at), :pointed_to)
     }
     :assert(assertion) => {
-      to: Holder = :variable(function, assertion.to)
-      target = program.targets[assertion.target]
-      if target.hazard == :call { @add(to, holder_of(function, assertion.from)) }
-      if target.hazard is not none and target.matches is some(matches) {
+      to: Slot = :variable(function, assertion.to)
+      asked = program.asserted_types[assertion.asked]
+      if asked.hazard == :call { @add(to, slot_of(function, assertion.from)) }
+      if asked.hazard is not none and asked.matches is some(matches) {
         for held_type, found in matches {
           if found.methods is none { @add(to, :held(held_type)) }
         }
       }
     }
     :need(place, operation) => {
-      @needed.push((holder_of(function, place), program.operations[operation].hazard))
+      @needed.push((slot_of(function, place), program.operations[operation].hazard))
     }
     :set(_, _) | :allocate(_) | :look_up(_, _) | :build(_, _) | :wake => {}
     :overwrite(_, _, _) | :receive(_, _) | :release(_, _) | :start(_) | :assume(_, _) => {}
@@ -97,7 +97,7 @@ fn Flows.add_call(edit self, program: Program, caller: Size, call: Call, guarded
   for index, argument in call.arguments {
     place = argument else continue
     if guarded.has(place) { continue }
-    from = holder_of(caller, place)
+    from = slot_of(caller, place)
     match call.callee {
       :function(callee) | :of_pointer(callee) => @add(:variable(callee, index), from)
       :method(name) => @add(:argument(name, index), from)
@@ -116,23 +116,23 @@ fn Flows.add_call(edit self, program: Program, caller: Size, call: Call, guarded
 }
 
 // Returns where a method's body gets an argument from.
-fn source_of(program: Program, list: Size, method: Method, parameter: Size) -> Holder {
+fn source_of(program: Program, list: Size, method: Method, parameter: Size) -> Slot {
   index = if method.is_bound { parameter } else { parameter + 1 }
-  if index == 0 { payload_holder(program, list) } else { :argument(method.name, index) }
+  if index == 0 { payload_slot(program, list) } else { :argument(method.name, index) }
 }
 
 // Returns where these steps lead from a method's first argument.
-fn holder_from(program: Program, list: Size, method: Method, steps: [Step]) -> Holder {
-  holder_after(steps.last() else return source_of(program, list, method, 0))
+fn slot_from(program: Program, list: Size, method: Method, steps: [Step]) -> Slot {
+  slot_after(steps.last() else return source_of(program, list, method, 0))
 }
 
 fn Flows.add_method(edit self, program: Program, list: Size, method: Method) {
   for steps in method.followed_pointers() {
-    @needed.push((holder_from(program, list, method, steps), :dereference))
+    @needed.push((slot_from(program, list, method, steps), :dereference))
   }
 
   if method.body is :of_pointer(callee) {
-    @add(:variable(callee, 0), holder_from(program, list, method, method.to_receiver))
+    @add(:variable(callee, 0), slot_from(program, list, method, method.to_receiver))
   }
 
   match method.body {
@@ -147,7 +147,7 @@ fn Flows.add_method(edit self, program: Program, list: Size, method: Method) {
       }
     }
     :forwarded(to) => {
-      @needed.push((holder_from(program, list, method, to.steps), :call))
+      @needed.push((slot_from(program, list, method, to.steps), :call))
       for parameter in 1..to.parameter_count {
         @add(:argument(to.name, parameter), source_of(program, list, method, parameter))
       }
@@ -158,18 +158,18 @@ fn Flows.add_method(edit self, program: Program, list: Size, method: Method) {
   }
 }
 
-// Returns each holder whose value may get to a use, with that use's hazard.
-fn Flows.traced_back(self) -> Set<(Holder, Hazard)> {
+// Returns each slot whose value may get to a use, with that use's hazard.
+fn Flows.traced_back(self) -> Set<(Slot, Hazard)> {
   // None is left out, however many copies lie between it and the use.
   claim every use in @needed { result.has(use) }
-  claim every found: (Holder, Hazard), from: Holder {
+  claim every found: (Slot, Hazard), from: Slot {
     if result.has(found) and @has(found.0, from) { result.has((from, found.1)) }
   }
 
-  var unexplored = copy @needed, reached = Set<(Holder, Hazard)>()
+  var unexplored = copy @needed, reached = Set<(Slot, Hazard)>()
   while unexplored.pop() is some(found) {
     invariant every use in @needed { reached.has(use) or unexplored.has(use) }
-    invariant every known: (Holder, Hazard), from: Holder {
+    invariant every known: (Slot, Hazard), from: Slot {
       if reached.has(known) and @has(known.0, from) {
         reached.has((from, known.1)) or unexplored.has((from, known.1))
       }
@@ -184,7 +184,7 @@ fn Flows.traced_back(self) -> Set<(Holder, Hazard)> {
   reached
 }
 
-pub type Suspects { reached: Set<(Holder, Hazard)> }
+pub type Suspects { reached: Set<(Slot, Hazard)> }
 
 pub fn Suspects.new(program: Program, live: [List<List<Variable>>]) -> Suspects {
   var flows = Flows {}
@@ -210,5 +210,5 @@ pub fn Suspects.new(program: Program, live: [List<List<Variable>>]) -> Suspects 
 
 pub fn Suspects.has(self, field: Field) -> Bool {
   hazard = field.hazard else return false
-  @reached.has((Holder.field(field.path[field.path.size - 1]), hazard))
+  @reached.has((Slot.field(field.path[field.path.size - 1]), hazard))
 }

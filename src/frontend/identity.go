@@ -57,16 +57,16 @@ func (s *TypeSet) Number(t types.Type) int {
 	return len(s.All) - 1
 }
 
-// Passes says whether an interface that holds this type passes an assertion to the target. That may
+// Passes says whether an interface that holds this type passes an assertion to the asked type. That may
 // depend on what a type parameter stands for.
-func (held NumberedType) Passes(target NumberedType) (may, must bool) {
-	isOpen := held.isGeneric || target.isGeneric
-	if !IsInterface(target.Type) {
-		must = held.Type == target.Type
-		isAlike := held.family == target.family || held.family.isPointer && PointsToParameter(target.Type)
+func (held NumberedType) Passes(asked NumberedType) (may, must bool) {
+	isOpen := held.isGeneric || asked.isGeneric
+	if !IsInterface(asked.Type) {
+		must = held.Type == asked.Type
+		isAlike := held.family == asked.family || held.family.isPointer && PointsToParameter(asked.Type)
 		return must || isOpen && isAlike, must
 	}
-	wanted := target.Underlying().(*types.Interface)
+	wanted := asked.Underlying().(*types.Interface)
 	if must = types.Implements(held.Type, wanted); must || !isOpen {
 		return must, must
 	}

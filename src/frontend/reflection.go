@@ -7,14 +7,14 @@ import (
 
 // Reflection finds the fields that a decoder can set, by the type of what it's given.
 type Reflection struct {
-	held    []NumberedType
-	nearest map[given]Settable
-	ways    map[given]*Way
+	held      []NumberedType
+	nearest   map[given]Settable
+	reachable map[given]*Reachable
 }
 
 // NewReflection takes the types that an interface may hold.
 func NewReflection(held []NumberedType) *Reflection {
-	return &Reflection{held, map[given]Settable{}, map[given]*Way{}}
+	return &Reflection{held, map[given]Settable{}, map[given]*Reachable{}}
 }
 
 // OwnTypeArguments returns what the checked code's type parameters stand for, and pointers to that.
@@ -34,28 +34,28 @@ func withPointers(arguments *types.TypeList) (all []types.Type) {
 	return all
 }
 
-// Settable has the fields in what a value points to, and the exits from that or the value itself.
+// Settable has the fields in what a value points to, and what leads onward from that or the value itself.
 type Settable struct {
 	Fields []*types.Var
-	Exits  []Exit
+	Onward []Onward
 }
 
-// An Exit is a pointer, a container or an interface.
-type Exit struct {
+// Onward is a pointer, a container or an interface, as in program.stet.
+type Onward struct {
 	IsInTarget bool
 	Path       []*types.Var // the fields that it's in
-	Way        *Way
+	To         *Reachable
 }
 
-// A Way leads to values of these types. All the exits of one type share it.
-type Way struct{ to []types.Type }
+// Reachable has the types of the values that an Onward leads to. All those of one type share it.
+type Reachable struct{ types []types.Type }
 
-func (r *Reflection) wayTo(t types.Type) *Way {
+func (r *Reflection) reachableAs(t types.Type) *Reachable {
 	key := givenAs(t)
-	if r.ways[key] == nil {
-		r.ways[key] = &Way{[]types.Type{t}}
+	if r.reachable[key] == nil {
+		r.reachable[key] = &Reachable{[]types.Type{t}}
 	}
-	return r.ways[key]
+	return r.reachable[key]
 }
 
 // given is a type, in a form that's the same wherever it's written.
@@ -89,7 +89,7 @@ func (r *Reflection) Nearest(t types.Type) Settable {
 	items, isContainer := key.target.Underlying().(interface{ Elem() types.Type })
 	switch {
 	case !key.isPointer && isContainer:
-		found.Exits = []Exit{{Way: r.wayTo(items.Elem())}}
+		found.Onward = []Onward{{To: r.reachableAs(items.Elem())}}
 	case key.isOpen():
 		found = r.inInterface(key.target)
 	default:
@@ -101,7 +101,7 @@ func (r *Reflection) Nearest(t types.Type) Settable {
 
 func (r *Reflection) add(s *Settable, t types.Type, isInTarget bool, path []*types.Var) {
 	if !Is[*types.Struct](t) && !Is[*types.Basic](t) && !Is[*types.Signature](t) {
-		s.Exits = append(s.Exits, Exit{isInTarget, path, r.wayTo(t)})
+		s.Onward = append(s.Onward, Onward{isInTarget, path, r.reachableAs(t)})
 	}
 	for _, field := range fieldsIn(t) {
 		if field.Exported() && isInTarget {
@@ -113,26 +113,26 @@ func (r *Reflection) add(s *Settable, t types.Type, isInTarget bool, path []*typ
 	}
 }
 
-// inInterface has just one exit, since it isn't known which type is held.
+// inInterface has just one Onward, since it isn't known which type is held.
 func (r *Reflection) inInterface(t types.Type) Settable {
-	way := &Way{}
-	found, wanted := Settable{Exits: []Exit{{Way: way}}}, NumberedType{Type: t, isGeneric: isGeneric(t)}
+	reachable := &Reachable{}
+	found, wanted := Settable{Onward: []Onward{{To: reachable}}}, NumberedType{Type: t, isGeneric: isGeneric(t)}
 	for _, held := range r.held {
 		if may, _ := held.Passes(wanted); may && !givenAs(held.Type).isOpen() {
 			inner := r.Nearest(held.Type)
 			found.Fields = append(found.Fields, inner.Fields...)
-			for _, exit := range inner.Exits {
-				way.to = append(way.to, exit.Way.to...)
+			for _, onward := range inner.Onward {
+				reachable.types = append(reachable.types, onward.To.types...)
 			}
 		}
 	}
 	return found
 }
 
-// Beyond returns the fields that can be set on this way, at any depth.
-func (r *Reflection) Beyond(way *Way) (fields []*types.Var) {
+// Beyond returns the fields that can be set in these values, at any depth.
+func (r *Reflection) Beyond(reachable *Reachable) (fields []*types.Var) {
 	seen := map[given]bool{}
-	for unexplored := slices.Clone(way.to); len(unexplored) > 0; unexplored = unexplored[1:] {
+	for unexplored := slices.Clone(reachable.types); len(unexplored) > 0; unexplored = unexplored[1:] {
 		key := givenAs(unexplored[0])
 		if seen[key] {
 			continue
@@ -151,8 +151,8 @@ func (r *Reflection) Beyond(way *Way) (fields []*types.Var) {
 		}
 		found := r.Nearest(unexplored[0])
 		fields = append(fields, found.Fields...)
-		for _, exit := range found.Exits {
-			unexplored = append(unexplored, exit.Way.to...)
+		for _, onward := range found.Onward {
+			unexplored = append(unexplored, onward.To.types...)
 		}
 	}
 	return fields
