@@ -1449,10 +1449,13 @@ func (b *builder) call(e *ast.CallExpr) []*Place {
 		list := call.arguments[0]
 		return []*Place{b.either(list, 0, given(list), func() *Place { return b.errorFrom(list, false) })}
 	}
-	if cause, is := b.MakesError(e); is && cause < 0 {
+	switch guess := b.GuessError(e).(type) {
+	case frontend.NewError:
 		return []*Place{b.scalar(ScalarNonzero{})}
-	} else if is && cause < len(call.arguments) {
-		return []*Place{b.either(call.arguments[cause], 0, given(nil), b.known(ScalarNonzero{}))}
+	case frontend.WrappedError:
+		if guess.Cause < len(call.arguments) {
+			return []*Place{b.either(call.arguments[guess.Cause], 0, given(nil), b.known(ScalarNonzero{}))}
+		}
 	}
 	return results
 }

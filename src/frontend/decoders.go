@@ -4,26 +4,19 @@ import (
 	"fmt"
 	"go/ast"
 	"go/types"
-	"regexp"
 	"slices"
 )
 
-// A dependency may set the exported fields of what it's given, unless its name says that it only reads.
-var (
-	readingPackages = regexp.MustCompile(`^(bufio|container|context|html|io|maps|net/http|os|runtime|slices|sort|sync|text|time)(/|$)`)
-	readingNames    = regexp.MustCompile(`(?i)^(marshal(indent)?|encode|(deep)?equal|diff|any|[sf]?print(f|ln)?|(log|debug|info|warn|error)[fws]?)$`)
-)
-
-// MayDecode says whether the call may go to such a dependency. One through an interface or a function
-// value may, unless it's plainly meant for the checked code. The signature is nil after a type error.
+// MayDecode says whether the call may go to a dependency that sets the exported fields of what it's
+// given. Any may, unless its name says that it only reads. So may a call through an interface or a function
+// value, unless it's plainly meant for the checked code. The signature is nil after a type error.
 func (s *Survey) MayDecode(call *ast.CallExpr, signature *types.Signature, isIndirect bool) bool {
 	c := s.code
-	home := c.Home(call)
-	if c.OnlyPrints(call) || readingNames.MatchString(CalledName(call)) || readingPackages.MatchString(c.checker.paths[home]) {
+	if c.onlyReads(call) {
 		return false
 	}
 	if !isIndirect || signature == nil {
-		return !c.IsChecked[home]
+		return !c.IsChecked[c.Home(call)]
 	}
 	parameters := TypesIn(signature.Params())
 	isOwn := slices.ContainsFunc(parameters, c.isOwnType) && s.parameterLists[fmt.Sprint(parameters)]

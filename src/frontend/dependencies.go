@@ -16,7 +16,7 @@ func (c *Code) ActsOnMap(function *types.Func) bool {
 	if owner := receiverOf(function); owner != nil {
 		return Is[*types.Map](owner)
 	}
-	return c.checker.paths[function.Pkg()] == "maps" && (function.Name() == "Copy" || function.Name() == "Insert")
+	return c.copiesIntoMap(function)
 }
 
 // MayBeGivenMap recognizes the helpers that are read in turn. The map may come in a struct.

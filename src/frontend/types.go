@@ -164,6 +164,14 @@ func IsPointer(t types.Type) bool {
 	return len(all) > 0 && !slices.ContainsFunc(all, func(each types.Type) bool { return !Is[*types.Pointer](each) })
 }
 
+var errorType = types.Universe.Lookup("error").Type()
+
+func IsError(t types.Type) bool { return types.Identical(t, errorType) }
+
+func IsErrorList(t types.Type) bool { return Is[*types.Slice](t) && IsError(ItemType(t)) }
+
+func IsValid(t types.Type) bool { return t != types.Typ[types.Invalid] }
+
 func IsInteger(t types.Type) bool { return isBasic(t, types.IsInteger) }
 
 func IsNumber(t types.Type) bool { return isBasic(t, types.IsNumeric) }
