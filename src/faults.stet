@@ -1,8 +1,8 @@
 // What a search finds.
 import ./program { Call, Position }
 
-// A step on the way to a fault. A call may have an operation, which is how it's written.
-pub data Hop { kind: HopKind, position: Position, function: Size, operation: Size? = none }
+// A step on the way to a fault. The source is its call's.
+pub data Hop { kind: HopKind, position: Position, function: Size, source: Size? = none }
 
 pub table HopKind  | phrase: Str {
   into_call        | "calls"
@@ -12,7 +12,7 @@ pub table HopKind  | phrase: Str {
 }
 
 pub fn hops_at(call: Call, kind: HopKind, function: Size) -> List<Hop> {
-  [Hop { kind, position: call.position else return [], function, operation: call.operation }]
+  [Hop { kind, position: call.position else return [], function, source: call.source }]
 }
 
 pub data Fault { operation: Size, hops: List<Hop> = [] }

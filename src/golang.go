@@ -662,26 +662,32 @@ func (b *builder) selected(place *Place, typ types.Type, indexes []int) (*Place,
 
 func isOnHeap(place *Place) bool { return slices.Contains(place.Steps, Step(StepDeref{})) }
 
-// need marks an operation that fails if the value, which isn't a pointer, is empty.
-func (b *builder) need(value *Place, hazard Hazard, at ast.Node, source ast.Expr) (operation *int) {
-	if b.forPointers && hazard == HazardCall {
-		// What's called may have to follow a pointer to get to its receiver.
-		return b.operation(HazardDereference, at, source)
-	}
+// need marks e as failing if the value, which isn't a pointer, is empty.
+func (b *builder) need(value *Place, hazard Hazard, e ast.Expr) (operation *int) {
 	if value == nil || b.forPointers || b.isDependency && hazard != HazardMapWrite {
 		return nil
 	}
-	operation = b.operation(hazard, at, source)
+	operation = b.operation(hazard, e)
 	b.emit(InstructionNeed{Place: *value, Operation: *operation})
 	return operation
 }
 
-func (b *builder) operation(hazard Hazard, at ast.Node, source ast.Expr) *int {
+// needCallable marks e as calling the value. It returns the operation that fails on the way to the method.
+func (b *builder) needCallable(value *Place, e ast.Expr) (operation *int) {
+	if b.forPointers {
+		// What's called may have to follow a pointer to get to its receiver.
+		return b.operation(HazardDereference, e)
+	}
+	return b.need(value, HazardCall, e)
+}
+
+func (b *builder) operation(hazard Hazard, e ast.Expr) *int {
 	index := len(b.program.Operations)
-	b.program.Operations = append(b.program.Operations,
-		Operation{Hazard: hazard, Position: b.position(at), Source: validText(types.ExprString(source))})
+	b.program.Operations = append(b.program.Operations, Operation{Hazard: hazard, Position: b.position(e), Source: sourceOf(e)})
 	return &index
 }
+
+func sourceOf(e ast.Expr) string { return validText(types.ExprString(e)) }
 
 // Pointers
 
@@ -699,11 +705,19 @@ func (b *builder) needSelected(base *Place, selector *ast.SelectorExpr, e ast.Ex
 	}
 }
 
+// needOnce marks a call of sync.Once's Do as following each pointer to the Once, and the one that Do takes.
+func (b *builder) needOnce(w writtenCall) {
+	if b.forPointers && w.selection != nil {
+		base := b.value(w.selector.X)
+		b.needAlong(base, append(b.wayTo(w.function, b.TypeOf(w.selector.X), w.selection.Index()), StepDeref{}), w.CallExpr)
+	}
+}
+
 // needAlong marks e as following each pointer on these steps from the value.
 func (b *builder) needAlong(value *Place, steps []Step, e ast.Expr) {
 	for _, step := range steps {
 		if value != nil && step == Step(StepDeref{}) {
-			b.emit(InstructionNeed{Place: *value, Operation: *b.operation(HazardDereference, e, e)})
+			b.emit(InstructionNeed{Place: *value, Operation: *b.operation(HazardDereference, e)})
 		}
 		value = follow(value, step)
 	}
@@ -919,7 +933,7 @@ func (b *builder) scale(factors ...*Place) *Place {
 func (b *builder) arithmetic(e *ast.BinaryExpr, left *Place) *Place {
 	right := b.value(e.Y)
 	if (e.Op == token.QUO || e.Op == token.REM) && frontend.IsInteger(b.TypeOf(e.Y)) && !b.IsConstant(e.Y) {
-		b.need(right, HazardDivision, e, e)
+		b.need(right, HazardDivision, e)
 	}
 	switch e.Op {
 	case token.MUL, token.AND:
@@ -1178,7 +1192,7 @@ func (b *builder) functionValue(e ast.Expr, function *types.Func) *Place {
 		body = b.methodBody(selection.Recv(), selection.Index(), function)
 		toReceiver = b.wayTo(function, selection.Recv(), selection.Index())
 	case isBound && frontend.IsInterfaceMethod(selection):
-		b.need(receiver, HazardCall, selector, selector)
+		b.need(receiver, HazardCall, selector)
 		body = forwarded(nil, function)
 	default:
 		body = b.bodyOf(function, b.isDependency)
@@ -1382,6 +1396,17 @@ func mayLeadToStruct(t types.Type) bool {
 	return !frontend.Is[*types.Basic](t) && !frontend.Is[*types.Signature](t)
 }
 
+// decodedBy returns what the call is given, if it may go to a decoder.
+func (b *builder) decodedBy(w writtenCall, leading, values []*Place) (all []Decoded) {
+	if b.isDependency || !b.survey.MayDecode(w.CallExpr, w.signature, w.isIndirect()) {
+		return nil
+	}
+	if w.hasReceiver() && !w.isIndirect() {
+		all = b.decoded(leading, []types.Type{w.function.Signature().Recv().Type()})
+	}
+	return append(all, b.decoded(values, b.ValueTypes(w.Args))...)
+}
+
 // decoded returns what a decoder is given, where the values have these types.
 func (b *builder) decoded(values []*Place, given []types.Type) (all []Decoded) {
 	for i, t := range given {
@@ -1439,25 +1464,97 @@ func (b *builder) call(e *ast.CallExpr) []*Place {
 	case kind.IsBuiltin() && len(e.Args) > 0:
 		return []*Place{b.builtin(e)}
 	}
+	return b.functionCall(e)
+}
+
+// functionCall goes by what's guessed from the function's name, where there's a guess.
+func (b *builder) functionCall(e *ast.CallExpr) []*Place {
 	call := b.prepare(e)
 	call.neverReturns = b.NeverReturns(e)
 	if frontend.IsUnitOfDuration(b.Called(e)) && call.callee != (CalleeMethod{}) && len(call.arguments) > 0 {
 		return []*Place{b.scale(call.arguments[0])}
 	}
 	results := b.invoke(call)
-	if b.JoinsErrors(e) && len(call.arguments) == 1 {
-		list := call.arguments[0]
-		return []*Place{b.either(list, 0, given(list), func() *Place { return b.errorFrom(list, false) })}
+	if guessed := b.guessedError(e, call.arguments); guessed != nil {
+		return []*Place{guessed}
+	}
+	return results
+}
+
+// guessedError returns the error that a dependency's call gives, or nil if there's no guess.
+func (b *builder) guessedError(e *ast.CallExpr, arguments []*Place) *Place {
+	if b.JoinsErrors(e) && len(arguments) == 1 {
+		list := arguments[0]
+		return b.either(list, 0, given(list), func() *Place { return b.errorFrom(list, false) })
 	}
 	switch guess := b.GuessError(e).(type) {
 	case frontend.NewError:
-		return []*Place{b.scalar(ScalarNonzero{})}
+		return b.scalar(ScalarNonzero{})
 	case frontend.WrappedError:
-		if guess.Cause < len(call.arguments) {
-			return []*Place{b.either(call.arguments[guess.Cause], 0, given(nil), b.known(ScalarNonzero{}))}
+		if guess.Cause < len(arguments) {
+			return b.either(arguments[guess.Cause], 0, given(nil), b.known(ScalarNonzero{}))
 		}
 	}
-	return results
+	return nil
+}
+
+// writtenCall is what's known of a call before anything in it is evaluated.
+type writtenCall struct {
+	*ast.CallExpr
+	function  *types.Func // It's nil for a function value.
+	body      Body
+	signature *types.Signature  // It's nil after a type error.
+	selector  *ast.SelectorExpr // These two are for x.f(…).
+	selection *types.Selection
+}
+
+func (b *builder) written(e *ast.CallExpr) writtenCall {
+	w := writtenCall{CallExpr: e, function: b.Called(e)}
+	w.body = b.bodyOf(w.function, b.isDependency)
+	w.signature, _ = frontend.Underlying(b.TypeOf(e.Fun)).(*types.Signature)
+	w.selector, _ = ast.Unparen(e.Fun).(*ast.SelectorExpr)
+	w.selection = b.Info.Selections[w.selector]
+	return w
+}
+
+func (w writtenCall) hasReceiver() bool {
+	return w.selection != nil && w.selection.Kind() == types.MethodVal
+}
+
+// isOfValue recognizes a call of a function value, which may be a method expression such as T.Method.
+func (w writtenCall) isOfValue() bool {
+	return !w.hasReceiver() && (w.selection != nil || w.function == nil)
+}
+
+// isIndirect recognizes a call of a function value, or of an interface's method.
+func (w writtenCall) isIndirect() bool {
+	return w.isOfValue() || w.hasReceiver() && frontend.IsInterfaceMethod(w.selection)
+}
+
+func (w writtenCall) callee() Callee {
+	switch {
+	case w.isOfValue():
+		return CalleeMethod{}
+	case w.isIndirect():
+		return CalleeMethod{Name: w.function.Name()}
+	}
+	return calleeOf(w.body)
+}
+
+func (w writtenCall) resultCount() int {
+	if w.signature == nil {
+		return 0
+	}
+	return w.signature.Results().Len()
+}
+
+// mayEnterDependency says whether the search may follow the call into a dependency's body.
+func (w writtenCall) mayEnterDependency() bool {
+	switch w.body.(type) {
+	case BodyOfDependency, BodyOfPointer:
+		return true
+	}
+	return w.isIndirect()
 }
 
 // invocation is a call whose function and arguments have been evaluated.
@@ -1466,6 +1563,7 @@ type invocation struct {
 	arguments    []*Place
 	resultCount  int
 	position     *Position
+	source       *int
 	operation    *int
 	neverReturns bool
 	callbacks    map[int]int
@@ -1484,66 +1582,97 @@ func calleeOf(body Body) Callee {
 	return CalleeUnknown{}
 }
 
+// prepare evaluates a call's function and arguments.
 func (b *builder) prepare(e *ast.CallExpr) invocation {
-	function := b.Called(e)
-	body := b.bodyOf(function, b.isDependency)
-	call := invocation{callee: calleeOf(body), position: b.at(e)}
-	selector, _ := ast.Unparen(e.Fun).(*ast.SelectorExpr)
-	var base *Place
-	switch selection := b.Info.Selections[selector]; {
-	case frontend.IsOnce(function) && len(e.Args) == 1:
-		if b.forPointers && selection != nil {
-			b.needAlong(b.value(selector.X), append(b.wayTo(function, b.TypeOf(selector.X), selection.Index()), StepDeref{}), e)
-		}
-		call.callee, call.arguments = CalleeMethod{}, []*Place{b.value(e.Args[0])}
-		call.operation = b.need(call.arguments[0], HazardCall, e, e)
-		return call
-	case selection != nil && selection.Kind() == types.MethodVal:
-		base = b.value(selector.X)
-		call.arguments = []*Place{b.receiverFor(base, b.TypeOf(selector.X), selection.Index(), function)}
-		if frontend.IsInterfaceMethod(selection) {
-			call.callee = CalleeMethod{Name: function.Name()}
-		}
-	case selection != nil || function == nil:
-		call.callee, call.arguments = CalleeMethod{}, []*Place{b.value(e.Fun)}
+	w := b.written(e)
+	if frontend.IsOnce(w.function) && len(e.Args) == 1 {
+		b.needOnce(w)
+		return b.callOfValue(e, b.value(e.Args[0]))
 	}
-	signature, _ := frontend.Underlying(b.TypeOf(e.Fun)).(*types.Signature)
-	if signature != nil {
-		call.resultCount = signature.Results().Len()
-	}
-	if _, isMine := body.(BodyFunction); !isMine && function != nil {
-		call.callbacks = callbacksAmong(b.ParameterTypes(e, signature), len(call.arguments))
-	}
-	_, isIndirect := call.callee.(CalleeMethod)
-	values := b.arguments(e, signature, !isIndirect && !b.IsChecked[b.Home(e)])
-	if !b.isDependency && b.survey.MayDecode(e, signature, isIndirect) {
-		if !isIndirect && len(call.arguments) == 1 {
-			call.decoded = b.decoded(call.arguments, []types.Type{function.Signature().Recv().Type()})
-		}
-		call.decoded = append(call.decoded, b.decoded(values, b.ValueTypes(e.Args))...)
-	}
-	call.arguments = append(call.arguments, b.packed(e, signature, values)...)
-	b.needSelected(base, selector, e)
-	if _, isRead := body.(BodyOfDependency); isIndirect && signature != nil {
-		call.operation = b.need(call.arguments[0], HazardCall, e, e)
-	} else if isIndirect || isRead {
-		call.operation = b.operation(HazardMapWrite, e, e)
-	} else if _, isOfPointer := body.(BodyOfPointer); isOfPointer && len(call.arguments) > 0 {
-		// It's too late to fill in the receiver by way of another argument, as in c.mux.Handle("/", c).
-		call.arguments[0], call.operation = b.snapshot(call.arguments[0]), b.operation(HazardDereference, e, e)
+	base, leading := b.leadingArgument(w)
+	values := b.arguments(w)
+	call := invocation{callee: w.callee(), resultCount: w.resultCount(), position: b.at(e)}
+	call.callbacks = b.callbacks(w, len(leading))
+	call.decoded = b.decodedBy(w, leading, values)
+	call.arguments = append(leading, b.packed(w, values)...)
+	b.needSelected(base, w.selector, e)
+	b.settleReceiver(call)
+	call.operation = b.needCalled(w, call.arguments)
+	if w.mayEnterDependency() {
+		call.source = b.callSource(e)
 	}
 	return call
 }
 
+// callOfValue prepares a call that Go makes at e, of the function value that's its first argument.
+func (b *builder) callOfValue(e ast.Expr, arguments ...*Place) invocation {
+	return invocation{
+		callee:    CalleeMethod{},
+		arguments: arguments,
+		position:  b.at(e),
+		source:    b.callSource(e),
+		operation: b.needCallable(arguments[0], e),
+	}
+}
+
+// leadingArgument evaluates the receiver or the function value, if there is one, which goes before the
+// written arguments. A receiver is selected from base.
+func (b *builder) leadingArgument(w writtenCall) (base *Place, leading []*Place) {
+	switch {
+	case w.hasReceiver():
+		base = b.value(w.selector.X)
+		return base, []*Place{b.receiverFor(base, b.TypeOf(w.selector.X), w.selection.Index(), w.function)}
+	case w.isOfValue():
+		return nil, []*Place{b.value(w.Fun)}
+	}
+	return nil, nil
+}
+
+// callbacks finds the functions that a dependency is given, and how many arguments each is called with.
 // A call of a function value has that value as its first argument.
-func callbacksAmong(parameters []types.Type, firstIndex int) map[int]int {
+func (b *builder) callbacks(w writtenCall, firstIndex int) map[int]int {
+	if _, isMine := w.body.(BodyFunction); isMine || w.function == nil {
+		return nil
+	}
 	callbacks := map[int]int{}
-	for i, parameter := range parameters {
+	for i, parameter := range b.ParameterTypes(w.CallExpr, w.signature) {
 		if signature, is := frontend.Underlying(parameter).(*types.Signature); is {
 			callbacks[firstIndex+i] = 1 + signature.Params().Len()
 		}
 	}
 	return callbacks
+}
+
+// settleReceiver copies a pointer whose method is a dependency's. It's too late to fill that in by way of
+// another argument, as in c.mux.Handle("/", c).
+func (b *builder) settleReceiver(call invocation) {
+	if _, isOfPointer := call.callee.(CalleeOfPointer); isOfPointer && len(call.arguments) > 0 {
+		call.arguments[0] = b.snapshot(call.arguments[0])
+	}
+}
+
+// needCalled marks an indirect call as needing what it calls. It returns the operation that fails if a
+// wrapper forwards the call to the missing field.
+func (b *builder) needCalled(w writtenCall, arguments []*Place) (operation *int) {
+	switch {
+	case !w.isIndirect():
+		return nil
+	case w.signature == nil:
+		// After a type error this may not be a call at all. It only fails if it's forwarded to an empty
+		// map, which is one of README.md's false reports.
+		return b.operation(HazardMapWrite, w.CallExpr)
+	}
+	return b.needCallable(arguments[0], w.CallExpr)
+}
+
+// callSource keeps a call's text, which a report shows in place of an operation inside a dependency.
+func (b *builder) callSource(e ast.Expr) *int {
+	if b.isDependency {
+		return nil
+	}
+	index := len(b.program.CallSources)
+	b.program.CallSources = append(b.program.CallSources, sourceOf(e))
+	return &index
 }
 
 // receiverFor returns what the selected method is given, which may be an embedded field.
@@ -1559,30 +1688,30 @@ func (b *builder) receiverFor(value *Place, t types.Type, path []int, method *ty
 	return value
 }
 
-// arguments returns a value for each that's written. The signature is nil after a type error.
-func (b *builder) arguments(e *ast.CallExpr, signature *types.Signature, isForDependency bool) []*Place {
-	parameters := b.ParameterTypes(e, signature)
-	values := b.plainValues(e.Args, len(parameters))
-	if isForDependency {
+// arguments returns a value for each that's written.
+func (b *builder) arguments(w writtenCall) []*Place {
+	parameters := b.ParameterTypes(w.CallExpr, w.signature)
+	values := b.plainValues(w.Args, len(parameters))
+	if isForDependency := !w.isIndirect() && !b.IsChecked[b.Home(w.CallExpr)]; isForDependency {
 		defer func(count int) { b.boxed = b.boxed[:count] }(len(b.boxed))
 	}
-	return b.convertedList(values, e.Args, parameters)
+	return b.convertedList(values, w.Args, parameters)
 }
 
 // packed returns a value for each parameter.
-func (b *builder) packed(e *ast.CallExpr, signature *types.Signature, values []*Place) []*Place {
-	if signature == nil && b.OnlyPrints(e) {
+func (b *builder) packed(w writtenCall, values []*Place) []*Place {
+	if w.signature == nil && b.OnlyPrints(w.CallExpr) {
 		return nil
 	}
-	if signature == nil || !signature.Variadic() || e.Ellipsis.IsValid() {
+	if w.signature == nil || !w.signature.Variadic() || w.Ellipsis.IsValid() {
 		return values
 	}
-	fixed := signature.Params().Len() - 1
+	fixed := w.signature.Params().Len() - 1
 	if len(values) > fixed {
-		if !b.OnlyPrints(e) {
-			b.release(b.at(e), values[fixed:]...)
+		if !b.OnlyPrints(w.CallExpr) {
+			b.release(b.at(w), values[fixed:]...)
 		}
-		return append(values[:fixed], b.listOf(signature.Params().At(fixed).Type(), values[fixed:]))
+		return append(values[:fixed], b.listOf(w.signature.Params().At(fixed).Type(), values[fixed:]))
 	}
 	return append(values, b.constant(ScalarZero{}))
 }
@@ -1602,6 +1731,7 @@ func (b *builder) invoke(call invocation) (results []*Place) {
 		Arguments:    call.arguments,
 		Results:      mapped(results, func(result *Place) int { return result.Variable }),
 		Position:     call.position,
+		Source:       call.source,
 		Operation:    call.operation,
 		NeverReturns: call.neverReturns,
 		Callbacks:    call.callbacks,
@@ -2014,12 +2144,7 @@ func (b *builder) rangeStatement(s *ast.RangeStmt) {
 // iterate calls an iterator, and returns whether that had an item.
 func (b *builder) iterate(e ast.Expr, iterator *Place, yield *types.Signature, goesOn Scalar) *Place {
 	hasItem := b.allocate(b.scalar(ScalarZero{}))
-	b.invoke(invocation{
-		callee:    CalleeMethod{},
-		arguments: []*Place{iterator, b.bind(b.yielder(yield, goesOn), hasItem)},
-		position:  b.at(e),
-		operation: b.need(iterator, HazardCall, e, e),
-	})
+	b.invoke(b.callOfValue(e, iterator, b.bind(b.yielder(yield, goesOn), hasItem)))
 	return follow(hasItem, StepDeref{})
 }
 
@@ -2207,7 +2332,7 @@ func (b *builder) destination(target ast.Expr) *Place {
 func (b *builder) store(target ast.Expr, destination, value *Place) {
 	name, isName := ast.Unparen(target).(*ast.Ident)
 	if item, is := b.isMapItem(target); is {
-		b.need(destination, HazardMapWrite, item, item)
+		b.need(destination, HazardMapWrite, item)
 		b.release(b.at(target), value)
 	} else if isName && name.Name == "_" {
 		return

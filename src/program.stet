@@ -135,8 +135,9 @@ pub data Call {
   callee: Callee,
   arguments: List<Place?>,
   results: List<Variable> = [],
-  position: Position? = none,   // An adapter's call isn't in the source, nor is a dependency's.
-  operation: Size? = none,      // This fails if it's forwarded to nil, or fails in a dependency.
+  position: Position? = none,  // An adapter's call isn't in the source, nor is a dependency's.
+  source: Size? = none,  // It's among `call_sources` if it may lead into a dependency's body.
+  operation: Size? = none,  // This fails if the missing field is on the way to the method.
   never_returns: Bool = false,  // That's a guess by its name, for when its body isn't found.
   // By index, each function that a dependency is given, with the arguments in a call of that.
   callbacks: Map<Size, Size> = Map(),
@@ -222,5 +223,6 @@ pub data Program {
   decoded_fields: Set<FieldId>,   // Each is in some decoding.
   wrapping_fields: Set<FieldId>,  // Each embeds an interface, directly or not.
   operations: List<Operation>,
+  call_sources: List<Text>,
   type_errors: List<Text>,  // What go/types complained of. The rest can still be checked.
 }

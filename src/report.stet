@@ -49,8 +49,9 @@ fn failure(operation: Operation) -> Text { "{operation.source} {operation.hazard
 fn shown(program: Program, fault: Fault) -> (List<Hop>, Operation) {
   failing = program.operations[fault.operation]
   if fault.hops.last() is some(last) and program.functions[last.function].dependency is not none {
-    call = program.operations[last.operation else panic("a dependency's call has an operation")]
-    return (copy fault.hops[..fault.hops.size - 1], Operation { ..call, hazard: failing.hazard })
+    source = program.call_sources[last.source else panic("a dependency's call has a source")]
+    call = Operation { hazard: failing.hazard, position: last.position, source }
+    return (copy fault.hops[..fault.hops.size - 1], call)
   }
 
   (fault.hops, failing)
