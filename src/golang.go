@@ -314,7 +314,16 @@ func (t *translator) constantNumber(value constant.Value) int {
 // An expression is translated to the *Place that holds its value, which is nil if nothing can be
 // known about it, as for a global or an item of a slice.
 
+// A builder adds to a function from one place in its source. It knows what surrounds that place, so an
+// operand, a loop or a switch has a builder of its own.
 type builder struct {
+	*draft
+	nearest label     // where a break, continue or fallthrough with no label goes
+	terms   *[]*Place // In a comparison's operand, this gathers what its arithmetic uses.
+}
+
+// draft is a function as far as it's been translated.
+type draft struct {
 	*translator
 	index          int
 	isDependency   bool
@@ -331,8 +340,6 @@ type builder struct {
 	leave          *block   // where it goes then
 	deferred       []invocation
 	labels         map[string]*label
-	nearest        label    // where a break, continue or fallthrough with no label goes
-	terms          []*Place // what the arithmetic in a comparison's operand has used so far
 }
 
 type label struct {
@@ -348,7 +355,7 @@ type block struct {
 }
 
 func (t *translator) newBuilder(index int, signature *types.Signature, hasReceiver bool) *builder {
-	b := &builder{translator: t, index: index, signature: signature, variables: map[*types.Var]*Place{}}
+	b := &builder{draft: &draft{translator: t, index: index, signature: signature, variables: map[*types.Var]*Place{}}}
 	b.parameterCount = signature.Params().Len()
 	if hasReceiver {
 		b.parameterCount++
@@ -853,7 +860,7 @@ func (b *builder) values(e ast.Expr, count int) []*Place {
 
 // valueList translates the right side of an assignment, or the like, to a value of each type.
 func (b *builder) valueList(sources []ast.Expr, to []types.Type) []*Place {
-	return b.convertedList(b.plainValues(sources, len(to)), sources, to)
+	return b.convertEach(b.plainValues(sources, len(to)), sources, to, b.converted)
 }
 
 func (b *builder) plainValues(sources []ast.Expr, count int) []*Place {
@@ -863,10 +870,10 @@ func (b *builder) plainValues(sources []ast.Expr, count int) []*Place {
 	return append(mapped(sources, b.value), make([]*Place, count)...)[:count]
 }
 
-func (b *builder) convertedList(values []*Place, sources []ast.Expr, to []types.Type) []*Place {
+func (b *builder) convertEach(values []*Place, sources []ast.Expr, to []types.Type, convert func(*Place, types.Type, types.Type) *Place) []*Place {
 	for i, from := range b.ValueTypes(sources) {
 		if i < len(to) {
-			values[i] = b.converted(values[i], from, to[i])
+			values[i] = convert(values[i], from, to[i])
 		}
 	}
 	return values
@@ -939,11 +946,18 @@ func (b *builder) arithmetic(e *ast.BinaryExpr, left *Place) *Place {
 	case token.MUL, token.AND:
 		return b.scale(left, right)
 	case token.QUO, token.REM, token.SHL, token.SHR, token.AND_NOT:
-		b.terms = append(b.terms, right)
+		b.noteTerms(right)
 		return b.scale(left)
 	}
-	b.terms = append(b.terms, left, right)
+	b.noteTerms(left, right)
 	return nil
+}
+
+// noteTerms takes the operands that a result doesn't stand for, though a comparison of it depends on them.
+func (b *builder) noteTerms(terms ...*Place) {
+	if b.terms != nil {
+		*b.terms = append(*b.terms, terms...)
+	}
 }
 
 // least translates min, which is zero if one argument is, and the others can't be negative.
@@ -1234,19 +1248,26 @@ type conversion struct {
 	to   *types.Interface
 }
 
-// converted returns the value as it's held by a variable of type to.
+// converted is heldAs, for a value that the checked code keeps. If it's put in an interface, a decoder
+// that's given any such interface may find this type there.
 func (b *builder) converted(value *Place, from, to types.Type) *Place {
-	if value != nil && frontend.Is[*types.Struct](to) && !types.Identical(from, to) && frontend.AreAlike(from, to) {
+	if frontend.IsBoxing(from, to) && !b.isDependency {
+		b.boxed = append(b.boxed, b.types.Number(types.Default(from)))
+	}
+	return b.heldAs(value, from, to)
+}
+
+// heldAs returns the value as it's held by a variable of type to.
+func (b *builder) heldAs(value *Place, from, to types.Type) *Place {
+	switch {
+	case value != nil && frontend.Is[*types.Struct](to) && !types.Identical(from, to) && frontend.AreAlike(from, to):
 		return b.rebuilt(value, from, to)
-	}
-	if !frontend.IsInterface(to) || types.IsInterface(from) || !frontend.IsValid(from) || from == types.Typ[types.UntypedNil] {
+	case !frontend.IsBoxing(from, to):
 		return value
-	}
-	if b.isDependency {
+	case b.isDependency:
 		b.release(nil, value)
 		return b.scalar(ScalarNonzero{})
 	}
-	b.boxed = append(b.boxed, b.types.Number(types.Default(from)))
 	return b.bind(b.implementation(types.Default(from), to.Underlying().(*types.Interface)), value)
 }
 
@@ -1258,7 +1279,7 @@ func (b *builder) rebuilt(value *Place, from, to types.Type) *Place {
 	for i := range to.Underlying().(*types.Struct).NumFields() {
 		source, sourceType := b.fieldsFrom(value, from, []int{i})
 		target, targetType := b.fieldsFrom(result, to, []int{i})
-		b.assign(target, b.converted(source, sourceType, targetType))
+		b.assign(target, b.heldAs(source, sourceType, targetType))
 	}
 	return result
 }
@@ -1693,9 +1714,10 @@ func (b *builder) arguments(w writtenCall) []*Place {
 	parameters := b.ParameterTypes(w.CallExpr, w.signature)
 	values := b.plainValues(w.Args, len(parameters))
 	if isForDependency := !w.isIndirect() && !b.IsChecked[b.Home(w.CallExpr)]; isForDependency {
-		defer func(count int) { b.boxed = b.boxed[:count] }(len(b.boxed))
+		// No other call can get these interfaces, so their types aren't noted as boxed.
+		return b.convertEach(values, w.Args, parameters, b.heldAs)
 	}
-	return b.convertedList(values, w.Args, parameters)
+	return b.convertEach(values, w.Args, parameters, b.converted)
 }
 
 // packed returns a value for each parameter.
@@ -1878,7 +1900,7 @@ func (b *builder) condition(e ast.Expr, yes, no *block) {
 		} else if b.IsLength(left) && operator == token.GTR && !b.IsConstant(right) {
 			// As in i < len(x), the other side is taken not to be negative.
 			length := b.value(left)
-			b.compare(b.operand(right)...)
+			b.compare(b.operand(right).all()...)
 			b.branch(length, TestFilled{}, yes, nil, no)
 		} else {
 			b.comparison(b.operand(left), b.TypeOf(left), operator, right, yes, no)
@@ -1892,41 +1914,48 @@ var mirrored = map[token.Token]token.Token{
 	token.LEQ: token.GEQ, token.GEQ: token.LEQ,
 }
 
-// operand returns e's value, followed by the terms of any arithmetic in it.
-func (b *builder) operand(e ast.Expr) []*Place {
-	defer func(outer []*Place) { b.terms = outer }(b.terms)
-	b.terms = nil
-	value := b.value(e)
-	return append([]*Place{value}, b.terms...)
+// operand is one side of a comparison.
+type operand struct {
+	value *Place
+	terms []*Place // of any arithmetic in it
 }
 
-// comparison jumps to yes or no by `operand operator right`.
-func (b *builder) comparison(operand []*Place, leftType types.Type, operator token.Token, right ast.Expr, yes, no *block) {
+func (b *builder) operand(e ast.Expr) operand {
+	var terms []*Place
+	inner := &builder{draft: b.draft, terms: &terms}
+	value := inner.value(e)
+	return operand{value, terms}
+}
+
+func (o operand) all() []*Place { return append([]*Place{o.value}, o.terms...) }
+
+// comparison jumps to yes or no by `left operator right`.
+func (b *builder) comparison(left operand, leftType types.Type, operator token.Token, right ast.Expr, yes, no *block) {
 	if operator == token.NEQ {
 		operator, yes, no = token.EQL, no, yes
 	}
-	left, limit := operand[0], b.Info.Types[right].Value
+	limit := b.Info.Types[right].Value
 	if limit == nil && !(operator == token.EQL && b.IsEmpty(right)) {
-		b.compare(slices.Concat(operand, b.operand(right))...)
+		b.compare(slices.Concat(left.all(), b.operand(right).all())...)
 		b.jump(yes, no)
 		return
 	}
-	b.compare(operand[1:]...)
+	b.compare(left.terms...)
 	b.choice().IsByOrder = operator != token.EQL
 	switch {
 	case limit != nil && frontend.IsInterface(leftType):
-		b.branch(left, TestFilled{}, yes, nil, no)
+		b.branch(left.value, TestFilled{}, yes, nil, no)
 	case operator == token.EQL && b.IsEmpty(right):
-		b.branch(left, TestEmpty{}, yes, TestFilled{}, no)
+		b.branch(left.value, TestEmpty{}, yes, TestFilled{}, no)
 	case operator == token.EQL && limit.Kind() == constant.Bool:
-		b.branch(left, TestFilled{}, yes, TestEmpty{}, no)
+		b.branch(left.value, TestFilled{}, yes, TestEmpty{}, no)
 	case operator == token.EQL:
 		number := b.constantNumber(limit)
-		b.branch(left, TestEquals{Value: number}, yes, TestDiffers{Value: number}, no)
+		b.branch(left.value, TestEquals{Value: number}, yes, TestDiffers{Value: number}, no)
 	case frontend.Holds(frontend.Zero(limit), operator, limit):
-		b.branch(left, nil, yes, TestFilled{}, no)
+		b.branch(left.value, nil, yes, TestFilled{}, no)
 	default:
-		b.branch(left, TestFilled{}, yes, nil, no)
+		b.branch(left.value, TestFilled{}, yes, nil, no)
 	}
 }
 
@@ -2041,22 +2070,22 @@ func (b *builder) branchStatement(s *ast.BranchStmt) {
 
 // breakable translates a loop, a switch or a select. It returns false for any other statement.
 func (b *builder) breakable(s ast.Stmt, named *label) bool {
-	defer func(outer label) { b.nearest = outer }(b.nearest)
 	named.breakTo, named.continueTo = &block{}, &block{}
-	b.nearest.breakTo = named.breakTo
+	inner := &builder{draft: b.draft, nearest: b.nearest}
+	inner.nearest.breakTo = named.breakTo
 	switch s := s.(type) {
 	case *ast.ForStmt:
-		b.nearest.continueTo = named.continueTo
-		b.forStatement(s)
+		inner.nearest.continueTo = named.continueTo
+		inner.forStatement(s)
 	case *ast.RangeStmt:
-		b.nearest.continueTo = named.continueTo
-		b.rangeStatement(s)
+		inner.nearest.continueTo = named.continueTo
+		inner.rangeStatement(s)
 	case *ast.SwitchStmt:
-		b.switchStatement(s)
+		inner.switchStatement(s)
 	case *ast.TypeSwitchStmt:
-		b.typeSwitch(s)
+		inner.typeSwitch(s)
 	case *ast.SelectStmt:
-		b.selectStatement(s)
+		inner.selectStatement(s)
 	default:
 		return false
 	}
@@ -2069,9 +2098,9 @@ func (b *builder) forStatement(s *ast.ForStmt) {
 	b.statement(s.Init)
 	b.enter(head)
 	if counter, limit := b.countedLoop(s); limit != nil {
-		operand := b.operand(limit)
-		b.compare(append(operand, b.value(counter))...)
-		b.choice().Limit = operand[0]
+		end := b.operand(limit)
+		b.compare(append(end.all(), b.value(counter))...)
+		b.choice().Limit = end.value
 		b.jump(body, b.nearest.breakTo)
 	} else if s.Cond != nil {
 		b.condition(s.Cond, body, b.nearest.breakTo)

@@ -191,6 +191,11 @@ func IsInterface(t types.Type) bool {
 	return !isParameter && types.IsInterface(t)
 }
 
+// IsBoxing says whether a conversion puts a value of a known type in an interface.
+func IsBoxing(from, to types.Type) bool {
+	return IsInterface(to) && !types.IsInterface(from) && IsValid(from) && from != types.Typ[types.UntypedNil]
+}
+
 // Pointee returns what t points to, or t itself if it isn't a pointer.
 func Pointee(t types.Type) (pointee types.Type, isPointer bool) {
 	if pointer, isPointer := t.Underlying().(*types.Pointer); isPointer {
