@@ -814,7 +814,7 @@ func (b *builder) value(e ast.Expr) *Place {
 			return b.values(e, 1)[0]
 		}
 		if list := b.indexed(e, e.X, e.Index); frontend.IsErrorList(b.TypeOf(e.X)) {
-			return b.errorFrom(list, true)
+			return b.anyErrorFrom(list)
 		}
 	case *ast.SliceExpr:
 		b.indexed(e, e.X, e.Low, e.High, e.Max)
@@ -1070,14 +1070,27 @@ func given(value *Place) lazy { return func() *Place { return value } }
 
 func (b *builder) known(value Scalar) lazy { return func() *Place { return b.scalar(value) } }
 
-// either returns one of two values, by whether the tested one is this constant. 0 stands for empty.
-func (b *builder) either(tested *Place, number int, ifSo, otherwise lazy) *Place {
-	result, yes, no, done := b.temporary(), &block{}, &block{}, &block{}
-	if number == 0 {
-		b.branch(tested, TestEmpty{}, yes, TestFilled{}, no)
-	} else {
+// ifEmpty returns one of two values, by whether the tested one is empty.
+func (b *builder) ifEmpty(tested *Place, ifSo, otherwise lazy) *Place {
+	return b.choose(ifSo, otherwise, func(yes, no *block) { b.branch(tested, TestEmpty{}, yes, TestFilled{}, no) })
+}
+
+// ifEquals does the same by whether it's the constant with this number.
+func (b *builder) ifEquals(tested *Place, number int, ifSo, otherwise lazy) *Place {
+	return b.choose(ifSo, otherwise, func(yes, no *block) {
 		b.branch(tested, TestEquals{Value: number}, yes, TestDiffers{Value: number}, no)
-	}
+	})
+}
+
+// eitherOf returns a value that may be either one.
+func (b *builder) eitherOf(first, second lazy) *Place {
+	return b.choose(first, second, func(yes, no *block) { b.branch(nil, nil, yes, nil, no) })
+}
+
+// choose returns ifSo on the paths where decide jumps to yes, and otherwise on the rest.
+func (b *builder) choose(ifSo, otherwise lazy, decide func(yes, no *block)) *Place {
+	result, yes, no, done := b.temporary(), &block{}, &block{}, &block{}
+	decide(yes, no)
 	b.begin(yes)
 	b.assign(result, ifSo())
 	b.jump(done)
@@ -1087,9 +1100,9 @@ func (b *builder) either(tested *Place, number int, ifSo, otherwise lazy) *Place
 	return result
 }
 
-// ifHasError is like either, for whether the list is known to have an error that isn't nil.
+// ifHasError is like ifEmpty, for whether the list is known to have an error that isn't nil.
 func (b *builder) ifHasError(list *Place, ifSo, otherwise lazy) *Place {
-	return b.either(list, onlyErrors, ifSo, func() *Place { return b.either(list, someErrors, ifSo, otherwise) })
+	return b.ifEquals(list, onlyErrors, ifSo, func() *Place { return b.ifEquals(list, someErrors, ifSo, otherwise) })
 }
 
 // emptyList has no items, but isn't nil either. So all that's known is that it has no error that's nil.
@@ -1097,7 +1110,7 @@ func (b *builder) emptyList(t types.Type) *Place {
 	if !frontend.IsErrorList(t) {
 		return nil
 	}
-	return b.either(nil, 0, b.known(ScalarZero{}), b.known(ScalarConstant{Value: onlyErrors}))
+	return b.eitherOf(b.known(ScalarZero{}), b.known(ScalarConstant{Value: onlyErrors}))
 }
 
 // listOf returns a collection of type t with these items, of which a slice has at least one.
@@ -1107,7 +1120,7 @@ func (b *builder) listOf(t types.Type, items []*Place) *Place {
 	}
 	list := b.scalar(ScalarZero{})
 	for _, item := range items {
-		list = b.appended(t, list, b.either(item, 0, b.known(ScalarNonzero{}), b.known(ScalarConstant{Value: onlyErrors})))
+		list = b.appended(t, list, b.ifEmpty(item, b.known(ScalarNonzero{}), b.known(ScalarConstant{Value: onlyErrors})))
 	}
 	return list
 }
@@ -1116,28 +1129,30 @@ func (b *builder) listOf(t types.Type, items []*Place) *Place {
 func (b *builder) appended(t types.Type, first, second *Place) *Place {
 	filled, only, some := b.known(ScalarNonzero{}), b.known(ScalarConstant{Value: onlyErrors}), b.known(ScalarConstant{Value: someErrors})
 	if !frontend.IsErrorList(t) {
-		return b.either(first, 0, func() *Place { return b.either(second, 0, given(nil), filled) }, filled)
+		return b.ifEmpty(first, func() *Place { return b.ifEmpty(second, given(nil), filled) }, filled)
 	}
-	afterOnly := func() *Place { return b.either(second, onlyErrors, only, some) }
+	afterOnly := func() *Place { return b.ifEquals(second, onlyErrors, only, some) }
 	afterOther := func() *Place {
-		return b.either(first, someErrors, some, func() *Place { return b.ifHasError(second, some, filled) })
+		return b.ifEquals(first, someErrors, some, func() *Place { return b.ifHasError(second, some, filled) })
 	}
-	ofBoth := func() *Place { return b.either(first, onlyErrors, afterOnly, afterOther) }
-	return b.either(first, 0, given(second), func() *Place { return b.either(second, 0, given(first), ofBoth) })
+	ofBoth := func() *Place { return b.ifEquals(first, onlyErrors, afterOnly, afterOther) }
+	return b.ifEmpty(first, given(second), func() *Place { return b.ifEmpty(second, given(first), ofBoth) })
 }
 
 // changeItems forgets what a list of errors has in it.
 func (b *builder) changeItems(list *Place) {
 	if list != nil {
-		b.assign(list, b.either(list, 0, given(list), b.known(ScalarNonzero{})))
+		b.assign(list, b.ifEmpty(list, given(list), b.known(ScalarNonzero{})))
 	}
 }
 
-// errorFrom returns an item of a list of errors. Unless it may be any, it's one that isn't nil if there is one.
-func (b *builder) errorFrom(list *Place, mayBeAny bool) *Place {
-	if mayBeAny {
-		return b.either(list, onlyErrors, b.known(ScalarNonzero{}), given(nil))
-	}
+// anyErrorFrom returns an item of a list of errors, which may be any of them.
+func (b *builder) anyErrorFrom(list *Place) *Place {
+	return b.ifEquals(list, onlyErrors, b.known(ScalarNonzero{}), given(nil))
+}
+
+// realErrorFrom returns one that isn't nil, if the list has one.
+func (b *builder) realErrorFrom(list *Place) *Place {
 	return b.ifHasError(list, b.known(ScalarNonzero{}), given(nil))
 }
 
@@ -1506,14 +1521,14 @@ func (b *builder) functionCall(e *ast.CallExpr) []*Place {
 func (b *builder) guessedError(e *ast.CallExpr, arguments []*Place) *Place {
 	if b.JoinsErrors(e) && len(arguments) == 1 {
 		list := arguments[0]
-		return b.either(list, 0, given(list), func() *Place { return b.errorFrom(list, false) })
+		return b.ifEmpty(list, given(list), func() *Place { return b.realErrorFrom(list) })
 	}
 	switch guess := b.GuessError(e).(type) {
 	case frontend.NewError:
 		return b.scalar(ScalarNonzero{})
 	case frontend.WrappedError:
 		if guess.Cause < len(arguments) {
-			return b.either(arguments[guess.Cause], 0, given(nil), b.known(ScalarNonzero{}))
+			return b.ifEmpty(arguments[guess.Cause], given(nil), b.known(ScalarNonzero{}))
 		}
 	}
 	return nil
@@ -2133,26 +2148,46 @@ func (b *builder) countedLoop(s *ast.ForStmt) (counter, limit ast.Expr) {
 
 func (b *builder) rangeStatement(s *ast.RangeStmt) {
 	body, done, items := &block{}, &block{}, b.ranged(s)
-	yield := frontend.YieldOf(b.TypeOf(s.X))
-	var item *Place
-	if frontend.IsErrorList(b.TypeOf(s.X)) && s.Value != nil {
-		item = b.errorFrom(items, !b.PassesOverNil(s))
+	item := b.itemOf(s, items)
+	if yield := frontend.YieldOf(b.TypeOf(s.X)); yield != nil {
+		// An iterator can't be resumed. It's run up to its first item here, and in full at the end.
+		iterator := b.snapshot(items)
+		b.branch(b.iterate(s.X, iterator, yield, ScalarZero{}), TestFilled{}, body, TestEmpty{}, done)
+		b.rangeBody(s, item, body, done)
+		b.iterate(s.X, iterator, yield, ScalarNonzero{})
+	} else {
+		b.ifHasItem(items, b.TypeOf(s.X), body, done)
+		b.rangeBody(s, item, body, done)
 	}
-	switch frontend.Underlying(b.TypeOf(s.X)).(type) {
+	b.jump(b.nearest.breakTo)
+}
+
+// itemOf returns what's known of a loop's item, which is nothing unless it's from a list of errors.
+func (b *builder) itemOf(s *ast.RangeStmt, items *Place) *Place {
+	switch {
+	case !frontend.IsErrorList(b.TypeOf(s.X)) || s.Value == nil:
+		return nil
+	case b.PassesOverNil(s):
+		return b.realErrorFrom(items)
+	}
+	return b.anyErrorFrom(items)
+}
+
+// ifHasItem jumps to yes or no, for a collection of type t.
+func (b *builder) ifHasItem(items *Place, t types.Type, yes, no *block) {
+	switch frontend.Underlying(t).(type) {
 	case *types.Slice:
 		// A slice's value stands for its length, so one that's filled has an item.
-		b.branch(items, TestFilled{}, body, TestEmpty{}, done)
+		b.branch(items, TestFilled{}, yes, TestEmpty{}, no)
 	case *types.Map, *types.Basic:
-		b.branch(items, TestFilled{}, body, nil, done)
+		b.branch(items, TestFilled{}, yes, nil, no)
 	default:
-		if yield != nil {
-			// An iterator can't be resumed. It's run up to its first item here, and in full at the end.
-			items = b.snapshot(items)
-			b.branch(b.iterate(s.X, items, yield, ScalarZero{}), TestFilled{}, body, TestEmpty{}, done)
-		} else {
-			b.jump(body, done)
-		}
+		b.jump(yes, no)
 	}
+}
+
+// rangeBody translates the loop's body, and goes on in done.
+func (b *builder) rangeBody(s *ast.RangeStmt, item *Place, body, done *block) {
 	b.begin(body)
 	if s.Key != nil {
 		b.store(s.Key, b.destination(s.Key), nil)
@@ -2164,10 +2199,6 @@ func (b *builder) rangeStatement(s *ast.RangeStmt) {
 	b.enter(b.nearest.continueTo)
 	b.repeat(done, body, done)
 	b.begin(done)
-	if yield != nil {
-		b.iterate(s.X, items, yield, ScalarNonzero{})
-	}
-	b.jump(b.nearest.breakTo)
 }
 
 // iterate calls an iterator, and returns whether that had an item.
