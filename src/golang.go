@@ -110,9 +110,7 @@ func translate(code *frontend.Code, subject Subject) Program {
 		decodings:   numbering[int]{},
 	}
 	t.writes = t.survey.FieldWrites()
-	if t.forPointers {
-		t.pointees = code.Pointees()
-	}
+	t.pointees = t.wantedPointees()
 	var declarations []*ast.FuncDecl
 	for _, file := range code.Files {
 		for _, node := range file.Decls {
@@ -128,7 +126,7 @@ func translate(code *frontend.Code, subject Subject) Program {
 	for _, declaration := range declarations {
 		function := t.Info.Defs[declaration.Name].(*types.Func)
 		b := t.newBuilder(t.functions[function], function.Signature(), function.Signature().Recv() != nil)
-		b.body(functionName(function), declaration.Name, declaration.Body)
+		b.body(frontend.FunctionName(function), declaration.Name, declaration.Body)
 	}
 	t.translateGlobals()
 	t.listStructMethods()
@@ -213,25 +211,10 @@ func (t *translator) readBody(function *types.Func) Body {
 			signature := t.Info.Defs[declaration.Name].(*types.Func).Signature()
 			b := t.newBuilder(t.reserveFunction(), signature, signature.Recv() != nil)
 			b.isDependency, t.read[function] = true, BodyOfDependency{Value: b.index}
-			b.body(functionName(function), declaration.Name, declaration.Body)
+			b.body(frontend.FunctionName(function), declaration.Name, declaration.Body)
 		}
 	}
 	return t.read[function]
-}
-
-func functionName(function *types.Func) string {
-	if receiver := function.Signature().Recv(); receiver != nil {
-		owner, _ := frontend.Pointee(receiver.Type())
-		return typeName(owner) + "." + function.Name()
-	}
-	return function.Name()
-}
-
-func typeName(t types.Type) string {
-	if named, isNamed := types.Unalias(t).(*types.Named); isNamed {
-		return named.Obj().Name()
-	}
-	return "struct"
 }
 
 // positioned is a piece of syntax, or something that's declared.
@@ -260,7 +243,7 @@ func (t *translator) structIndex(typ types.Type) (index int, isStruct bool) {
 	}
 	index, isNew := t.structs.of(t.types.Number(typ))
 	if isNew {
-		t.program.Structs = append(t.program.Structs, Struct{Name: typeName(typ), Fields: t.fieldsOf(fields)})
+		t.program.Structs = append(t.program.Structs, Struct{Name: frontend.TypeName(typ), Fields: t.fieldsOf(fields)})
 	}
 	return index, true
 }
@@ -283,25 +266,6 @@ func (t *translator) fieldsOf(owner *types.Struct) (fields []Field) {
 		}
 	}
 	return fields
-}
-
-func (t *translator) hazardOf(typ types.Type) *Hazard {
-	var hazard Hazard
-	switch {
-	case t.forPointers && frontend.IsPointer(typ):
-		hazard = HazardDereference
-	case t.forPointers:
-		return nil
-	case frontend.Is[*types.Map](typ):
-		hazard = HazardMapWrite
-	case frontend.Is[*types.Signature](typ) || frontend.IsInterface(typ):
-		hazard = HazardCall
-	case frontend.IsNumber(typ):
-		hazard = HazardDivision
-	default:
-		return nil
-	}
-	return &hazard
 }
 
 func (t *translator) constantNumber(value constant.Value) int {
@@ -669,6 +633,47 @@ func (b *builder) selected(place *Place, typ types.Type, indexes []int) (*Place,
 
 func isOnHeap(place *Place) bool { return slices.Contains(place.Steps, Step(StepDeref{})) }
 
+func (b *builder) operation(hazard Hazard, e ast.Expr) *int {
+	index := len(b.program.Operations)
+	b.program.Operations = append(b.program.Operations, Operation{Hazard: hazard, Position: b.position(e), Source: sourceOf(e)})
+	return &index
+}
+
+func sourceOf(e ast.Expr) string { return validText(types.ExprString(e)) }
+
+// Pointers
+//
+// The source is translated once for its pointer fields and once for the others. All that differs between
+// the two is in this section, and nothing outside it tests forPointers.
+
+// wantedPointees returns the types whose pointer methods are read in a dependency.
+func (t *translator) wantedPointees() frontend.Pointees {
+	if !t.forPointers {
+		return nil
+	}
+	return t.Pointees()
+}
+
+// hazardOf returns nil for a field that isn't this program's subject.
+func (t *translator) hazardOf(typ types.Type) *Hazard {
+	var hazard Hazard
+	switch {
+	case t.forPointers && frontend.IsPointer(typ):
+		hazard = HazardDereference
+	case t.forPointers:
+		return nil
+	case frontend.Is[*types.Map](typ):
+		hazard = HazardMapWrite
+	case frontend.Is[*types.Signature](typ) || frontend.IsInterface(typ):
+		hazard = HazardCall
+	case frontend.IsNumber(typ):
+		hazard = HazardDivision
+	default:
+		return nil
+	}
+	return &hazard
+}
+
 // need marks e as failing if the value, which isn't a pointer, is empty.
 func (b *builder) need(value *Place, hazard Hazard, e ast.Expr) (operation *int) {
 	if value == nil || b.forPointers || b.isDependency && hazard != HazardMapWrite {
@@ -687,16 +692,6 @@ func (b *builder) needCallable(value *Place, e ast.Expr) (operation *int) {
 	}
 	return b.need(value, HazardCall, e)
 }
-
-func (b *builder) operation(hazard Hazard, e ast.Expr) *int {
-	index := len(b.program.Operations)
-	b.program.Operations = append(b.program.Operations, Operation{Hazard: hazard, Position: b.position(e), Source: sourceOf(e)})
-	return &index
-}
-
-func sourceOf(e ast.Expr) string { return validText(types.ExprString(e)) }
-
-// Pointers
 
 // needPointer marks e as following the value, if that's a pointer.
 func (b *builder) needPointer(value *Place, t types.Type, e ast.Expr) {
@@ -761,13 +756,20 @@ func (b *builder) hasCallFirst(targets, sources []ast.Expr) bool {
 	return b.forPointers && b.HasCall(sources...) && !b.HasCall(targets...)
 }
 
+// measure translates the operand of unsafe.Sizeof or the like, where Go follows no pointer.
+func (b *builder) measure(operands ...ast.Expr) {
+	if !b.forPointers {
+		b.evaluate(operands...)
+	}
+}
+
 // ranged evaluates what a loop ranges over. Go needs no array, or pointer to one, for just its indexes.
 func (b *builder) ranged(s *ast.RangeStmt) *Place {
-	if array, _ := frontend.Pointee(b.TypeOf(s.X)); b.forPointers && s.Value == nil && frontend.Is[*types.Array](array) && !b.HasCall(s.X) {
+	if b.forPointers && b.TakesOnlyIndexes(s) {
 		return nil
 	}
 	items := b.value(s.X)
-	if name, _ := s.Value.(*ast.Ident); s.Value != nil && (name == nil || name.Name != "_") {
+	if frontend.TakesItems(s) {
 		b.needPointer(items, b.TypeOf(s.X), s.X)
 	}
 	return items
@@ -785,7 +787,7 @@ func (b *builder) value(e ast.Expr) *Place {
 	if value := b.Info.Types[e].Value; value != nil {
 		return b.constant(ScalarConstant{Value: b.constantNumber(value)})
 	}
-	if isCondition(e) {
+	if frontend.IsCondition(e) {
 		return b.truth(e)
 	}
 	if function := b.Named(e); function != nil {
@@ -810,7 +812,7 @@ func (b *builder) value(e ast.Expr) *Place {
 	case *ast.BinaryExpr:
 		return b.arithmetic(e, b.value(e.X))
 	case *ast.IndexExpr:
-		if _, is := b.isMapItem(e); is {
+		if _, is := b.MapItem(e); is {
 			return b.values(e, 1)[0]
 		}
 		if list := b.indexed(e, e.X, e.Index); frontend.IsErrorList(b.TypeOf(e.X)) {
@@ -1241,7 +1243,7 @@ func (t *translator) adapter(from types.Type, path []int, method *types.Func) Bo
 	_, b.isDependency = body.(BodyOfDependency)
 	b.receiveParameter(&Place{Variable: 0}, from)
 	// A call that's in sight fails before it gets here. Any other is shown at the method's name.
-	name := &ast.Ident{NamePos: method.Pos(), Name: functionName(method)}
+	name := &ast.Ident{NamePos: method.Pos(), Name: frontend.FunctionName(method)}
 	b.needAlong(&Place{Variable: 0}, t.wayTo(method, from, path), name)
 	call := invocation{callee: calleeOf(body), resultCount: method.Signature().Results().Len()}
 	call.arguments = []*Place{b.receiverFor(&Place{Variable: 0}, from, path, method)}
@@ -1427,11 +1429,6 @@ func (t *translator) assertedType(heldTypes, meanings []int) AssertedType {
 
 // Decoders
 
-// Reflection can't get at what a closure has captured.
-func mayLeadToStruct(t types.Type) bool {
-	return !frontend.Is[*types.Basic](t) && !frontend.Is[*types.Signature](t)
-}
-
 // decodedBy returns what the call is given, if it may go to a decoder.
 func (b *builder) decodedBy(w writtenCall, leading, values []*Place) (all []Decoded) {
 	if b.isDependency || !b.survey.MayDecode(w.CallExpr, w.signature, w.isIndirect()) {
@@ -1446,7 +1443,7 @@ func (b *builder) decodedBy(w writtenCall, leading, values []*Place) (all []Deco
 // decoded returns what a decoder is given, where the values have these types.
 func (b *builder) decoded(values []*Place, given []types.Type) (all []Decoded) {
 	for i, t := range given {
-		if mayLeadToStruct(t) {
+		if frontend.MayLeadToStruct(t) {
 			index, _ := b.decodings.of(b.types.Number(t))
 			all = append(all, Decoded{Value: values[i], Decoding: index})
 		}
@@ -1816,9 +1813,8 @@ func (b *builder) builtin(e *ast.CallExpr) *Place {
 			return b.lookUp(b.value(first))
 		}
 	case "Sizeof", "Alignof", "Offsetof":
-		if b.forPointers {
-			return nil
-		}
+		b.measure(e.Args...)
+		return nil
 	case "min":
 		return b.least(e.Args)
 	case "append":
@@ -1858,18 +1854,6 @@ func (b *builder) appendCall(e *ast.CallExpr) *Place {
 
 // Conditions
 
-func isComparison(operator token.Token) bool { return operator.Precedence() == token.EQL.Precedence() }
-
-func isCondition(e ast.Expr) bool {
-	switch e := e.(type) {
-	case *ast.UnaryExpr:
-		return e.Op == token.NOT
-	case *ast.BinaryExpr:
-		return e.Op == token.LAND || e.Op == token.LOR || isComparison(e.Op)
-	}
-	return false
-}
-
 // truth returns a condition's value.
 func (b *builder) truth(e ast.Expr) *Place {
 	result, yes, no, done := b.temporary(), &block{}, &block{}, &block{}
@@ -1888,7 +1872,7 @@ func (b *builder) condition(e ast.Expr, yes, no *block) {
 	e = ast.Unparen(e)
 	binary, _ := e.(*ast.BinaryExpr)
 	switch {
-	case !isCondition(e) || b.IsConstant(e):
+	case !frontend.IsCondition(e) || b.IsConstant(e):
 		b.branch(b.value(e), TestFilled{}, yes, TestEmpty{}, no)
 	case binary == nil:
 		b.condition(e.(*ast.UnaryExpr).X, no, yes)
@@ -1903,10 +1887,7 @@ func (b *builder) condition(e ast.Expr, yes, no *block) {
 		b.begin(second)
 		b.condition(binary.Y, yes, no)
 	default:
-		left, operator, right := binary.X, binary.Op, binary.Y
-		if b.IsEmpty(left) || b.IsConstant(left) || b.IsLength(right) {
-			left, operator, right = right, mirrored[operator], left
-		}
+		left, operator, right := b.Oriented(binary)
 		if holdsIfEmpty, is := b.IsEmptinessTest(left, operator, right); is {
 			if holdsIfEmpty {
 				yes, no = no, yes
@@ -1921,12 +1902,6 @@ func (b *builder) condition(e ast.Expr, yes, no *block) {
 			b.comparison(b.operand(left), b.TypeOf(left), operator, right, yes, no)
 		}
 	}
-}
-
-var mirrored = map[token.Token]token.Token{
-	token.EQL: token.EQL, token.NEQ: token.NEQ,
-	token.LSS: token.GTR, token.GTR: token.LSS,
-	token.LEQ: token.GEQ, token.GEQ: token.LEQ,
 }
 
 // operand is one side of a comparison.
@@ -2034,7 +2009,7 @@ func (b *builder) statement(s ast.Stmt) {
 	case *ast.SendStmt:
 		b.evaluate(s.Chan)
 		b.release(b.at(s), b.valueAs(s.Value, frontend.ItemType(b.TypeOf(s.Chan))))
-		if mayLeadToStruct(b.TypeOf(s.Value)) {
+		if frontend.MayLeadToStruct(b.TypeOf(s.Value)) {
 			b.emit(InstructionWake{})
 		}
 	case *ast.DeferStmt:
@@ -2112,7 +2087,7 @@ func (b *builder) forStatement(s *ast.ForStmt) {
 	head, body := &block{}, &block{}
 	b.statement(s.Init)
 	b.enter(head)
-	if counter, limit := b.countedLoop(s); limit != nil {
+	if counter, limit := b.CountedLoop(s); limit != nil {
 		end := b.operand(limit)
 		b.compare(append(end.all(), b.value(counter))...)
 		b.choice().Limit = end.value
@@ -2125,25 +2100,6 @@ func (b *builder) forStatement(s *ast.ForStmt) {
 	b.enter(b.nearest.continueTo)
 	b.statement(s.Post)
 	b.repeat(b.nearest.breakTo, head)
-}
-
-// countedLoop recognizes for i := 0; i < n; … and the like, which don't run at all if n is zero.
-func (b *builder) countedLoop(s *ast.ForStmt) (counter, limit ast.Expr) {
-	start, isAssignment := s.Init.(*ast.AssignStmt)
-	test, isBinary := ast.Unparen(s.Cond).(*ast.BinaryExpr)
-	if !isAssignment || start.Tok != token.DEFINE || !isBinary || !isComparison(test.Op) {
-		return nil, nil
-	}
-	counter, operator, limit := test.X, test.Op, test.Y
-	if b.Variable(counter) != b.Variable(start.Lhs[0]) {
-		counter, operator, limit = limit, mirrored[operator], counter
-	}
-	first := b.Info.Types[start.Rhs[0]].Value
-	if b.Variable(counter) != b.Variable(start.Lhs[0]) || !frontend.IsInteger(b.TypeOf(counter)) || first == nil ||
-		b.IsConstant(limit) || b.IsLength(limit) || frontend.Holds(first, operator, frontend.Zero(first)) {
-		return nil, nil
-	}
-	return counter, limit
 }
 
 func (b *builder) rangeStatement(s *ast.RangeStmt) {
@@ -2268,14 +2224,7 @@ func (b *builder) switchStatement(s *ast.SwitchStmt) {
 
 func (b *builder) typeSwitch(s *ast.TypeSwitchStmt) {
 	b.statement(s.Init)
-	var assertion ast.Expr
-	switch guard := s.Assign.(type) {
-	case *ast.AssignStmt:
-		assertion = guard.Rhs[0]
-	case *ast.ExprStmt:
-		assertion = guard.X
-	}
-	subject := b.value(assertion.(*ast.TypeAssertExpr).X)
+	subject := b.value(frontend.SubjectOf(s))
 	b.cases(s.Body.List, subject, func(item ast.Expr, yes, no *block) {
 		if b.IsEmpty(item) {
 			b.branch(subject, TestEmpty{}, yes, TestFilled{}, no)
@@ -2370,14 +2319,9 @@ func (b *builder) statements(list []ast.Stmt) {
 	}
 }
 
-func (b *builder) isMapItem(e ast.Expr) (item *ast.IndexExpr, is bool) {
-	item, isIndex := ast.Unparen(e).(*ast.IndexExpr)
-	return item, isIndex && frontend.Is[*types.Map](b.TypeOf(item.X))
-}
-
 // destination evaluates the left side of an assignment. For a map's item, it returns the map.
 func (b *builder) destination(target ast.Expr) *Place {
-	if item, is := b.isMapItem(target); is {
+	if item, is := b.MapItem(target); is {
 		place := b.value(item.X)
 		b.release(nil, b.value(item.Index))
 		return place
@@ -2391,7 +2335,7 @@ func (b *builder) destination(target ast.Expr) *Place {
 
 func (b *builder) store(target ast.Expr, destination, value *Place) {
 	name, isName := ast.Unparen(target).(*ast.Ident)
-	if item, is := b.isMapItem(target); is {
+	if item, is := b.MapItem(target); is {
 		b.need(destination, HazardMapWrite, item)
 		b.release(b.at(target), value)
 	} else if isName && name.Name == "_" {
@@ -2435,7 +2379,7 @@ func (b *builder) assignment(s *ast.AssignStmt) {
 	e := &ast.BinaryExpr{X: s.Lhs[0], Op: s.Tok - token.ADD_ASSIGN + token.ADD, Y: s.Rhs[0]}
 	destination := b.destination(e.X)
 	left := destination
-	if _, is := b.isMapItem(e.X); is {
+	if _, is := b.MapItem(e.X); is {
 		left = nil
 	}
 	b.store(e.X, destination, b.arithmetic(e, left))
@@ -2461,7 +2405,7 @@ func (b *builder) assignAll(targets, sources []ast.Expr) {
 
 // settled copies the map or the pointer that a destination depends on, in case that's assigned first.
 func (b *builder) settled(target ast.Expr, destination *Place) *Place {
-	if _, is := b.isMapItem(target); is || destination == nil {
+	if _, is := b.MapItem(target); is || destination == nil {
 		return b.snapshot(destination)
 	}
 	for at, step := range slices.Backward(destination.Steps) {

@@ -38,6 +38,15 @@ func CalledName(call *ast.CallExpr) string {
 	return ""
 }
 
+// FunctionName returns a function's name as a report has it, such as Pool.Add.
+func FunctionName(function *types.Func) string {
+	if receiver := function.Signature().Recv(); receiver != nil {
+		owner, _ := Pointee(receiver.Type())
+		return TypeName(owner) + "." + function.Name()
+	}
+	return function.Name()
+}
+
 // HasCall says whether evaluating these calls a function or receives from a channel.
 func (c *Code) HasCall(expressions ...ast.Expr) (has bool) {
 	for _, e := range expressions {

@@ -232,6 +232,17 @@ func ItemType(t types.Type) types.Type {
 	return types.Typ[types.Invalid]
 }
 
+// MayLeadToStruct is false for a function, since reflection can't get at what a closure has captured.
+func MayLeadToStruct(t types.Type) bool { return !Is[*types.Basic](t) && !Is[*types.Signature](t) }
+
+// TypeName returns a struct's name as a report has it.
+func TypeName(t types.Type) string {
+	if named, isNamed := types.Unalias(t).(*types.Named); isNamed {
+		return named.Obj().Name()
+	}
+	return "struct"
+}
+
 // Origin returns the declared type that t is an alias or an instance of.
 func Origin(t types.Type) types.Type {
 	if named, isNamed := types.Unalias(t).(*types.Named); isNamed {
