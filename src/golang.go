@@ -94,6 +94,17 @@ type translator struct {
 }
 
 func translate(code *frontend.Code, subject Subject) Program {
+	t := newTranslator(code, subject)
+	t.translateFunctions()
+	t.translateGlobals()
+	t.listStructMethods()
+	t.describeAssertedTypes()
+	t.describeDecodings()
+	t.describeFields()
+	return t.program
+}
+
+func newTranslator(code *frontend.Code, subject Subject) *translator {
 	t := &translator{
 		Code:        code,
 		forPointers: subject == SubjectPointers,
@@ -111,29 +122,20 @@ func translate(code *frontend.Code, subject Subject) Program {
 	}
 	t.writes = t.survey.FieldWrites()
 	t.pointees = t.wantedPointees()
-	var declarations []*ast.FuncDecl
-	for _, file := range code.Files {
-		for _, node := range file.Decls {
-			if declaration, isFunction := node.(*ast.FuncDecl); isFunction && declaration.Body != nil {
-				// A function that's declared twice has no type the second time.
-				if function, _ := t.Info.Defs[declaration.Name].(*types.Func); function != nil && function.Type() != nil {
-					t.functions[function] = t.reserveFunction()
-					declarations = append(declarations, declaration)
-				}
-			}
-		}
+	return t
+}
+
+// translateFunctions numbers them all first, since any may call a later one.
+func (t *translator) translateFunctions() {
+	declarations := t.FunctionsWithBodies()
+	for _, declaration := range declarations {
+		t.functions[t.Declared(declaration)] = t.reserveFunction()
 	}
 	for _, declaration := range declarations {
-		function := t.Info.Defs[declaration.Name].(*types.Func)
+		function := t.Declared(declaration)
 		b := t.newBuilder(t.functions[function], function.Signature(), function.Signature().Recv() != nil)
 		b.body(frontend.FunctionName(function), declaration.Name, declaration.Body)
 	}
-	t.translateGlobals()
-	t.listStructMethods()
-	t.describeAssertedTypes()
-	t.describeDecodings()
-	t.describeFields()
-	return t.program
 }
 
 // translateGlobals makes a function for each declaration of package-level variables.
@@ -208,7 +210,7 @@ func (t *translator) readBody(function *types.Func) Body {
 	if t.read[function] == nil {
 		t.read[function] = BodyUnread{}
 		if declaration := t.survey.Read(function); declaration != nil {
-			signature := t.Info.Defs[declaration.Name].(*types.Func).Signature()
+			signature := t.Declared(declaration).Signature()
 			b := t.newBuilder(t.reserveFunction(), signature, signature.Recv() != nil)
 			b.isDependency, t.read[function] = true, BodyOfDependency{Value: b.index}
 			b.body(frontend.FunctionName(function), declaration.Name, declaration.Body)
@@ -331,6 +333,18 @@ func (t *translator) newBuilder(index int, signature *types.Signature, hasReceiv
 }
 
 func (b *builder) body(name string, at positioned, body *ast.BlockStmt) {
+	b.declareReceiver()
+	b.declareParameters()
+	b.declareResults()
+	b.statement(body)
+	b.doubtResults()
+	b.enter(b.leave)
+	b.invokeDeferred()
+	b.returnNamedResults()
+	b.finish(name, b.at(at))
+}
+
+func (b *builder) declareReceiver() {
 	if receiver := b.signature.Recv(); receiver != nil {
 		b.declareParameter(receiver, 0)
 		owner, isPointer := frontend.Pointee(receiver.Type())
@@ -338,42 +352,53 @@ func (b *builder) body(name string, at positioned, body *ast.BlockStmt) {
 			b.receiver = &Receiver{Owner: index, IsPointer: isPointer}
 		}
 	}
+}
+
+func (b *builder) declareParameters() {
 	parameters := b.signature.Params()
 	for i := range parameters.Len() {
 		b.declareParameter(parameters.At(i), b.parameterCount-parameters.Len()+i)
 	}
-	results := b.signature.Results()
-	for i := range results.Len() {
+}
+
+func (b *builder) declareResults() {
+	for i := range b.signature.Results().Len() {
 		result := &Place{Variable: b.parameterCount + i}
-		if named := results.At(i); named.Name() != "" {
+		if named := b.signature.Results().At(i); named.Name() != "" {
 			b.declare(named, b.zero(named.Type(), named))
 			result = b.variables[named]
 		}
 		b.results = append(b.results, result)
 	}
-	b.statement(body)
-	// Only a comparison's way that's taken to leave an endless loop gets here without its results.
+}
+
+// doubtResults is for a path that gets to the end of the body without its results. Only a comparison's
+// way does, if it's taken to leave an endless loop.
+func (b *builder) doubtResults() {
 	for i, result := range b.results {
-		if b.current != nil && results.At(i).Name() == "" {
+		if b.current != nil && b.signature.Results().At(i).Name() == "" {
 			b.emit(InstructionSet{To: *result, Value: ScalarDecided{}})
 		}
 	}
-	b.enter(b.leave)
-	// On a path that didn't pass a defer, nothing is known of its arguments, so it does nothing.
+}
+
+// On a path that didn't pass a defer, nothing is known of its arguments, so it does nothing.
+func (b *builder) invokeDeferred() {
 	for _, call := range slices.Backward(b.deferred) {
 		b.invoke(call)
 	}
+}
+
+func (b *builder) returnNamedResults() {
 	for i, result := range b.results {
-		if results.At(i).Name() != "" {
+		if b.signature.Results().At(i).Name() != "" {
 			b.assign(&Place{Variable: b.parameterCount + i}, result)
 		}
 	}
-	b.finish(name, b.at(at))
 }
 
-func (b *builder) finish(name string, at *Position) {
-	results := frontend.TypesIn(b.signature.Results())
-	b.enter(&block{})
+// linkBlocks turns each jump into the index of its block.
+func (b *builder) linkBlocks() {
 	// A goto to a label that isn't defined is a type error.
 	leadsNowhere := func(next *block) bool { return next == nil || b.blocks[next.index] != next }
 	for _, each := range b.blocks {
@@ -383,6 +408,13 @@ func (b *builder) finish(name string, at *Position) {
 			each.AfterLoop = &each.afterLoop.index
 		}
 	}
+}
+
+// finish adds the function to the program.
+func (b *builder) finish(name string, at *Position) {
+	b.enter(&block{})
+	b.linkBlocks()
+	results := frontend.TypesIn(b.signature.Results())
 	b.program.Functions[b.index] = Function{
 		Name:           name,
 		Position:       at,
@@ -559,9 +591,13 @@ func (b *builder) declareParameter(parameter *types.Var, index int) {
 	}
 }
 
-// receiveParameter also notes where in the value a caller may pass a check's answer.
 func (b *builder) receiveParameter(place *Place, t types.Type) {
 	b.receive(place, t)
+	b.noteAnswers(place, t)
+}
+
+// noteAnswers notes where in a parameter a caller may pass a check's answer.
+func (b *builder) noteAnswers(place *Place, t types.Type) {
 	target, isPointer := frontend.Pointee(t)
 	if frontend.IsAnswer(t) {
 		b.answers = append(b.answers, *place)
@@ -992,14 +1028,19 @@ func (b *builder) build(t types.Type, at positioned, given []int, values []*Plac
 		b.assign(follow(result, StepField{Value: field}), values[i])
 	}
 	if len(b.program.Structs[owner].Fields) > 0 && !b.isDependency {
-		b.enter(&block{})
-		b.program.Sites = append(b.program.Sites, Site{
-			Position: b.position(at), Owner: owner, Given: given,
-			WrittenLater: mapped(b.writes.AtSite[at.Pos()], b.fieldID),
-			Function:     b.index, Block: b.current.index, Variable: result.Variable,
-		})
+		b.addSite(at, owner, given, result)
 	}
 	return result
+}
+
+// addSite begins a block, since a search can only start at one.
+func (b *builder) addSite(at positioned, owner int, given []int, value *Place) {
+	b.enter(&block{})
+	b.program.Sites = append(b.program.Sites, Site{
+		Position: b.position(at), Owner: owner, Given: given,
+		WrittenLater: mapped(b.writes.AtSite[at.Pos()], b.fieldID),
+		Function:     b.index, Block: b.current.index, Variable: value.Variable,
+	})
 }
 
 func (b *builder) literal(e *ast.CompositeLit) *Place {
@@ -1184,18 +1225,23 @@ func (b *builder) closure(e *ast.FuncLit) *Place {
 	inner.isDependency = b.isDependency
 	result := b.bind(b.methodList(Method{Body: inner.asBody(), IsBound: true}), nil)
 	for _, variable := range b.survey.Captures[e] {
-		field := StepField{Value: b.fieldID(variable)}
-		outside, inside := b.variables[variable], follow(&Place{Variable: 0}, field)
-		if b.survey.IsShared(variable) {
-			inner.receive(inside, types.NewPointer(variable.Type()))
-			outside, inside = b.addressOf(outside), follow(inside, StepDeref{})
-		}
-		inner.receiveParameter(inside, variable.Type())
-		b.assign(follow(follow(result, StepField{Value: payload}), field), outside)
-		inner.variables[variable] = inside
+		b.capture(variable, follow(result, StepField{Value: payload}), inner)
 	}
 	inner.body("a function literal", e, e.Body)
 	return result
+}
+
+// capture puts a variable in the struct that a closure is bound to, by its address if it's shared.
+func (b *builder) capture(variable *types.Var, bound *Place, inner *builder) {
+	field := StepField{Value: b.fieldID(variable)}
+	outside, inside := b.variables[variable], follow(&Place{Variable: 0}, field)
+	if b.survey.IsShared(variable) {
+		inner.receive(inside, types.NewPointer(variable.Type()))
+		outside, inside = b.addressOf(outside), follow(inside, StepDeref{})
+	}
+	inner.receiveParameter(inside, variable.Type())
+	b.assign(follow(bound, field), outside)
+	inner.variables[variable] = inside
 }
 
 func (b *builder) asBody() Body {
@@ -1207,55 +1253,66 @@ func (b *builder) asBody() Body {
 
 // functionValue translates f, x.Method or T.Method where it isn't being called.
 func (b *builder) functionValue(e ast.Expr, function *types.Func) *Place {
-	var receiver *Place
 	selector, _ := ast.Unparen(e).(*ast.SelectorExpr)
-	selection := b.Info.Selections[selector]
-	isBound := selection != nil && selection.Kind() == types.MethodVal
-	if isBound {
-		base := b.value(selector.X)
-		b.needSelected(base, selector, selector)
-		receiver = b.receiverFor(base, b.TypeOf(selector.X), selection.Index(), function)
-	}
-	var body Body
-	var toReceiver []Step
-	switch {
-	case selection != nil && !isBound:
-		body = b.methodBody(selection.Recv(), selection.Index(), function)
-		toReceiver = b.wayTo(function, selection.Recv(), selection.Index())
-	case isBound && frontend.IsInterfaceMethod(selection):
-		b.need(receiver, HazardCall, selector)
-		body = forwarded(nil, function)
+	switch selection := b.Info.Selections[selector]; {
+	case selection == nil:
+		return b.bind(b.methodList(Method{Body: b.bodyOf(function, b.isDependency)}), nil)
+	case selection.Kind() == types.MethodVal:
+		return b.methodValue(selector, selection, function)
 	default:
-		body = b.bodyOf(function, b.isDependency)
+		body := b.methodBody(selection.Recv(), selection.Index(), function)
+		toReceiver := b.wayTo(function, selection.Recv(), selection.Index())
+		return b.bind(b.methodList(Method{Body: body, ToReceiver: toReceiver}), nil)
 	}
-	return b.bind(b.methodList(Method{Body: body, IsBound: isBound, ToReceiver: toReceiver}), receiver)
 }
 
-// adapter returns a function that takes a receiver of type from, and calls the method at path.
-func (t *translator) adapter(from types.Type, path []int, method *types.Func) Body {
+// methodValue binds a method to its receiver. Go looks into an interface at once for that.
+func (b *builder) methodValue(e *ast.SelectorExpr, selection *types.Selection, method *types.Func) *Place {
+	base := b.value(e.X)
+	b.needSelected(base, e, e)
+	receiver := b.receiverFor(base, b.TypeOf(e.X), selection.Index(), method)
+	if frontend.IsInterfaceMethod(selection) {
+		b.need(receiver, HazardCall, e)
+		return b.bind(b.methodList(Method{Body: forwarded(nil, method), IsBound: true}), receiver)
+	}
+	return b.bind(b.methodList(Method{Body: b.bodyOf(method, b.isDependency), IsBound: true}), receiver)
+}
+
+// adapted returns a body that takes a receiver of type from, and does what the method at path does.
+func (t *translator) adapted(from types.Type, path []int, method *types.Func) Body {
 	body := t.bodyOf(method, false)
 	_, isPointer := frontend.Pointee(from)
 	_, isOfPointer := body.(BodyOfPointer)
 	if body == (BodyUnread{}) || isOfPointer || len(path) == 1 && isPointer == frontend.HasPointerReceiver(method) {
 		return body
 	}
+	return t.adapter(body, from, path, method)
+}
+
+// adapter makes a function that finds the method's receiver in its own, and calls the body.
+func (t *translator) adapter(body Body, from types.Type, path []int, method *types.Func) Body {
 	b := t.newBuilder(t.reserveFunction(), method.Signature(), true)
 	_, b.isDependency = body.(BodyOfDependency)
 	b.receiveParameter(&Place{Variable: 0}, from)
 	// A call that's in sight fails before it gets here. Any other is shown at the method's name.
 	name := &ast.Ident{NamePos: method.Pos(), Name: frontend.FunctionName(method)}
 	b.needAlong(&Place{Variable: 0}, t.wayTo(method, from, path), name)
-	call := invocation{callee: calleeOf(body), resultCount: method.Signature().Results().Len()}
-	call.arguments = []*Place{b.receiverFor(&Place{Variable: 0}, from, path, method)}
-	for parameter := 1; parameter < b.parameterCount; parameter++ {
-		b.receiveParameter(&Place{Variable: parameter}, method.Signature().Params().At(parameter-1).Type())
-		call.arguments = append(call.arguments, &Place{Variable: parameter})
+	b.passOn(calleeOf(body), b.receiverFor(&Place{Variable: 0}, from, path, method))
+	b.finish(name.Name, nil)
+	return b.asBody()
+}
+
+// passOn calls a method with this function's other arguments, and returns its results.
+func (b *builder) passOn(method Callee, receiver *Place) {
+	call := invocation{callee: method, arguments: []*Place{receiver}, resultCount: b.signature.Results().Len()}
+	for i, t := range frontend.TypesIn(b.signature.Params()) {
+		parameter := &Place{Variable: 1 + i}
+		b.receiveParameter(parameter, t)
+		call.arguments = append(call.arguments, parameter)
 	}
 	for i, result := range b.invoke(call) {
 		b.assign(&Place{Variable: b.parameterCount + i}, result)
 	}
-	b.finish(name.Name, nil)
-	return b.asBody()
 }
 
 // Interfaces
@@ -1336,7 +1393,7 @@ func (t *translator) methodBody(from types.Type, path []int, method *types.Func)
 	if embedded, embeddedType := t.fieldsFrom(&Place{}, from, path[:len(path)-1]); frontend.IsInterface(embeddedType) {
 		return forwarded(embedded.Steps, method)
 	}
-	return t.adapter(from, path, method)
+	return t.adapted(from, path, method)
 }
 
 func forwarded(steps []Step, method *types.Func) Body {

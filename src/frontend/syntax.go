@@ -6,6 +6,27 @@ import (
 	"go/types"
 )
 
+// FunctionsWithBodies returns the checked code's functions and methods, in the source's order.
+func (c *Code) FunctionsWithBodies() (all []*ast.FuncDecl) {
+	for _, file := range c.Files {
+		for _, node := range file.Decls {
+			if declaration, isFunction := node.(*ast.FuncDecl); isFunction && declaration.Body != nil {
+				// A function that's declared twice has no type the second time.
+				if function := c.Declared(declaration); function != nil && function.Type() != nil {
+					all = append(all, declaration)
+				}
+			}
+		}
+	}
+	return all
+}
+
+// Declared may return nil after a type error.
+func (c *Code) Declared(declaration *ast.FuncDecl) *types.Func {
+	function, _ := c.Info.Defs[declaration.Name].(*types.Func)
+	return function
+}
+
 // IsCondition recognizes a comparison, and an expression whose operator is !, && or ||.
 func IsCondition(e ast.Expr) bool {
 	switch e := e.(type) {
