@@ -1,4 +1,10 @@
-// The Go side of golang.stet. stet adds its types and a main function to this package.
+// The Go side of golang.stet, which turns checked Go source into the small language of program.stet.
+//
+// stet builds this file alone, with Stet's types and a main function added to its package. So all that
+// names those types has to be here, and all that only looks at Go's syntax and types is in frontend/.
+//
+// The sections are: The whole program, One function, Pointers, Expressions, New values, Lists, Closures,
+// Interfaces, Decoders, Calls, Conditions, Statements and Assignments.
 package main
 
 import (
@@ -49,6 +55,12 @@ func mapped[T, U any](items []T, f func(T) U) []U {
 		results[i] = f(item)
 	}
 	return results
+}
+
+// distinct sorts the numbers in place, and returns one of each.
+func distinct(numbers []int) []int {
+	slices.Sort(numbers)
+	return slices.Compact(numbers)
 }
 
 // numbering gives each distinct key the next number.
@@ -1424,17 +1436,21 @@ func (b *builder) assert(value *Place, asked types.Type, isOkAsked bool) (result
 func (t *translator) describeAssertedTypes() {
 	byParameter, arguments := t.TypeArguments()
 	t.describeBareStructs(arguments)
-	heldTypes := slices.Collect(maps.Values(t.program.HeldTypes))
-	heldTypes = slices.AppendSeq(heldTypes, maps.Values(t.program.BareStructs))
-	heldTypes = slices.AppendSeq(heldTypes, maps.Values(t.program.BarePointers))
-	slices.Sort(heldTypes)
-	heldTypes = slices.Compact(heldTypes)
+	heldTypes := t.heldTypes()
 	t.program.AssertedTypes = make([]AssertedType, len(t.asserted))
 	for _, number := range slices.Sorted(maps.Keys(t.asserted)) {
 		if meanings := byParameter.Meanings(t.types.All[number].Type); meanings != nil {
-			t.program.AssertedTypes[t.asserted[number]] = t.assertedType(heldTypes, mapped(meanings, t.types.Number))
+			t.program.AssertedTypes[t.asserted[number]] = t.assertedType(heldTypes, distinct(mapped(meanings, t.types.Number)))
 		}
 	}
+}
+
+// heldTypes returns, by number and in order, each type that an assertion may find.
+func (t *translator) heldTypes() (all []int) {
+	for _, byKey := range []map[int]int{t.program.HeldTypes, t.program.BareStructs, t.program.BarePointers} {
+		all = slices.AppendSeq(all, maps.Values(byKey))
+	}
+	return distinct(all)
 }
 
 // describeBareStructs leaves out a field that's shared by two of the type arguments.
@@ -1463,8 +1479,6 @@ func (t *translator) describeBareStructs(arguments []types.Type) {
 
 // assertedType describes a type that may stand for any of these.
 func (t *translator) assertedType(heldTypes, meanings []int) AssertedType {
-	slices.Sort(meanings)
-	meanings = slices.Compact(meanings)
 	described := AssertedType{Matches: &map[int]Match{}}
 	for _, meaning := range meanings {
 		asked := t.types.All[meaning]
@@ -1510,27 +1524,35 @@ func (b *builder) decoded(values []*Place, given []types.Type) (all []Decoded) {
 
 // describeDecodings has to wait until every type that's put in an interface is known.
 func (t *translator) describeDecodings() {
-	held := slices.Concat(t.boxed, mapped(t.OwnTypeArguments(), t.types.Number))
-	slices.Sort(held)
-	reflection := frontend.NewReflection(mapped(slices.Compact(held), func(number int) frontend.NumberedType { return t.types.All[number] }))
+	held := distinct(slices.Concat(t.boxed, mapped(t.OwnTypeArguments(), t.types.Number)))
+	reflection := frontend.NewReflection(mapped(held, func(number int) frontend.NumberedType { return t.types.All[number] }))
 	t.program.Decodings, t.program.DecodedFields = make([]Decoding, len(t.decodings)), map[int]struct{}{}
 	sets := numbering[*frontend.Reachable]{}
 	for _, number := range slices.Sorted(maps.Keys(t.decodings)) {
-		nearest := reflection.Nearest(t.types.All[number].Type)
-		described := Decoding{Fields: t.noteDecoded(nearest.Fields)}
-		for _, onward := range nearest.Onward {
-			set, isNew := sets.of(onward.To)
-			if isNew {
-				t.program.FieldSets = append(t.program.FieldSets, t.noteDecoded(reflection.Beyond(onward.To)))
-			}
-			steps := mapped(onward.Path, func(field *types.Var) Step { return StepField{Value: t.fieldID(field)} })
-			if onward.IsInTarget {
-				steps = slices.Insert(steps, 0, Step(StepDeref{}))
-			}
-			described.Onward = append(described.Onward, Onward{Steps: steps, FieldSet: set})
-		}
-		t.program.Decodings[t.decodings[number]] = described
+		t.program.Decodings[t.decodings[number]] = t.decoding(t.types.All[number].Type, reflection, sets)
 	}
+}
+
+// decoding says what a decoder can set in a value of this type. sets numbers the program's field sets.
+func (t *translator) decoding(typ types.Type, reflection *frontend.Reflection, sets numbering[*frontend.Reachable]) Decoding {
+	nearest := reflection.Nearest(typ)
+	described := Decoding{Fields: t.noteDecoded(nearest.Fields)}
+	for _, onward := range nearest.Onward {
+		set, isNew := sets.of(onward.To)
+		if isNew {
+			t.program.FieldSets = append(t.program.FieldSets, t.noteDecoded(reflection.Beyond(onward.To)))
+		}
+		described.Onward = append(described.Onward, Onward{Steps: t.stepsTo(onward), FieldSet: set})
+	}
+	return described
+}
+
+func (t *translator) stepsTo(onward frontend.Onward) []Step {
+	steps := mapped(onward.Path, func(field *types.Var) Step { return StepField{Value: t.fieldID(field)} })
+	if onward.IsInTarget {
+		return slices.Insert(steps, 0, Step(StepDeref{}))
+	}
+	return steps
 }
 
 // noteDecoded leaves out a dependency's fields, which any of its code may set.
@@ -1848,48 +1870,45 @@ func (b *builder) conversion(e ast.Expr, to types.Type) *Place {
 }
 
 func (b *builder) builtin(e *ast.CallExpr) *Place {
-	first := e.Args[0]
-	switch frontend.CalledName(e) {
-	case "new":
-		if b.Info.Types[first].IsType() {
-			return b.allocate(b.zero(b.TypeOf(first), e))
-		}
+	first, rest := e.Args[0], e.Args[1:]
+	switch name := frontend.CalledName(e); {
+	case name == "new" && b.Info.Types[first].IsType():
+		return b.allocate(b.zero(b.TypeOf(first), e))
+	case name == "new":
 		return b.allocate(b.value(first))
-	case "make":
-		b.evaluate(e.Args[1:]...)
-		if isSlice := frontend.Is[*types.Slice](b.TypeOf(first)); isSlice && len(e.Args) > 1 && b.IsEmpty(e.Args[1]) {
-			return b.emptyList(b.TypeOf(first))
-		} else if isSlice {
-			return nil
-		}
-		return b.scalar(ScalarNonzero{})
-	case "len":
-		if frontend.Is[*types.Slice](b.TypeOf(first)) {
-			return b.value(first)
-		} else if frontend.Is[*types.Map](b.TypeOf(first)) {
-			return b.lookUp(b.value(first))
-		}
-	case "Sizeof", "Alignof", "Offsetof":
-		b.measure(e.Args...)
-		return nil
-	case "min":
+	case name == "make":
+		return b.made(b.TypeOf(first), rest)
+	case name == "len" && frontend.Is[*types.Slice](b.TypeOf(first)):
+		return b.value(first)
+	case name == "len" && frontend.Is[*types.Map](b.TypeOf(first)):
+		return b.lookUp(b.value(first))
+	case name == "min":
 		return b.least(e.Args)
-	case "append":
-		if len(e.Args) > 1 {
-			return b.appendCall(e)
-		}
-	case "clear", "copy":
-		if frontend.IsErrorList(b.TypeOf(first)) {
-			b.changeItems(b.value(first))
-			b.evaluate(e.Args[1:]...)
-			return nil
-		}
-	case "panic":
+	case name == "append" && len(rest) > 0:
+		return b.appendCall(e)
+	case name == "Sizeof", name == "Alignof", name == "Offsetof":
+		b.measure(e.Args...)
+	case (name == "clear" || name == "copy") && frontend.IsErrorList(b.TypeOf(first)):
+		b.changeItems(b.value(first))
+		b.evaluate(rest...)
+	case name == "panic":
 		b.evaluate(first)
 		b.jump()
-		return nil
+	default:
+		b.evaluate(e.Args...)
 	}
-	b.evaluate(e.Args...)
+	return nil
+}
+
+// made translates make(t, sizes…).
+func (b *builder) made(t types.Type, sizes []ast.Expr) *Place {
+	b.evaluate(sizes...)
+	switch {
+	case !frontend.Is[*types.Slice](t):
+		return b.scalar(ScalarNonzero{})
+	case len(sizes) > 0 && b.IsEmpty(sizes[0]):
+		return b.emptyList(t)
+	}
 	return nil
 }
 
@@ -1944,26 +1963,32 @@ func (b *builder) condition(e ast.Expr, yes, no *block) {
 		b.begin(second)
 		b.condition(binary.Y, yes, no)
 	default:
-		left, operator, right := b.Oriented(binary)
-		if holdsIfEmpty, is := b.IsEmptinessTest(left, operator, right); is {
-			if holdsIfEmpty {
-				yes, no = no, yes
-			}
-			b.branch(b.value(left), TestFilled{}, yes, TestEmpty{}, no)
-		} else if b.IsLength(left) && operator == token.GTR && !b.IsConstant(right) {
-			// As in i < len(x), the other side is taken not to be negative.
-			length := b.value(left)
-			b.compare(b.operand(right).all()...)
-			b.branch(length, TestFilled{}, yes, nil, no)
-		} else {
-			b.comparison(b.operand(left), b.TypeOf(left), operator, right, yes, no)
-		}
+		b.comparison(binary, yes, no)
+	}
+}
+
+// comparison jumps to yes or no. One of a length may only ask whether that's zero.
+func (b *builder) comparison(e *ast.BinaryExpr, yes, no *block) {
+	left, operator, right := b.Oriented(e)
+	switch holdsIfEmpty, isEmptinessTest := b.IsEmptinessTest(left, operator, right); {
+	case isEmptinessTest && holdsIfEmpty:
+		b.branch(b.value(left), TestFilled{}, no, TestEmpty{}, yes)
+	case isEmptinessTest:
+		b.branch(b.value(left), TestFilled{}, yes, TestEmpty{}, no)
+	case b.IsLength(left) && operator == token.GTR && !b.IsConstant(right):
+		// As in i < len(x), the other side is taken not to be negative.
+		length := b.value(left)
+		b.noteCompared(b.operand(right).all()...)
+		b.branch(length, TestFilled{}, yes, nil, no)
+	default:
+		b.compare(b.operand(left), operator, right, yes, no)
 	}
 }
 
 // operand is one side of a comparison.
 type operand struct {
 	value *Place
+	typ   types.Type
 	terms []*Place // of any arithmetic in it
 }
 
@@ -1971,39 +1996,44 @@ func (b *builder) operand(e ast.Expr) operand {
 	var terms []*Place
 	inner := &builder{draft: b.draft, terms: &terms}
 	value := inner.value(e)
-	return operand{value, terms}
+	return operand{value, b.TypeOf(e), terms}
 }
 
 func (o operand) all() []*Place { return append([]*Place{o.value}, o.terms...) }
 
-// comparison jumps to yes or no by `left operator right`.
-func (b *builder) comparison(left operand, leftType types.Type, operator token.Token, right ast.Expr, yes, no *block) {
+// compare jumps to yes or no by `left operator right`.
+func (b *builder) compare(left operand, operator token.Token, right ast.Expr, yes, no *block) {
 	if operator == token.NEQ {
 		operator, yes, no = token.EQL, no, yes
 	}
-	limit := b.Info.Types[right].Value
-	if limit == nil && !(operator == token.EQL && b.IsEmpty(right)) {
-		b.compare(slices.Concat(left.all(), b.operand(right).all())...)
+	if isKnown := b.IsConstant(right) || operator == token.EQL && b.IsEmpty(right); !isKnown {
+		b.noteCompared(slices.Concat(left.all(), b.operand(right).all())...)
 		b.jump(yes, no)
 		return
 	}
-	b.compare(left.terms...)
+	b.noteCompared(left.terms...)
 	b.choice().IsByOrder = operator != token.EQL
-	switch {
-	case limit != nil && frontend.IsInterface(leftType):
-		b.branch(left.value, TestFilled{}, yes, nil, no)
+	ifSo, otherwise := b.testsAgainst(left.typ, operator, right)
+	b.branch(left.value, ifSo, yes, otherwise, no)
+}
+
+// testsAgainst returns what's learned of a value of type t on each side of a comparison with a constant
+// or nil. A test is nil where nothing is.
+func (b *builder) testsAgainst(t types.Type, operator token.Token, right ast.Expr) (ifSo, otherwise Test) {
+	switch limit := b.Info.Types[right].Value; {
+	case limit != nil && frontend.IsInterface(t):
+		return TestFilled{}, nil
 	case operator == token.EQL && b.IsEmpty(right):
-		b.branch(left.value, TestEmpty{}, yes, TestFilled{}, no)
+		return TestEmpty{}, TestFilled{}
 	case operator == token.EQL && limit.Kind() == constant.Bool:
-		b.branch(left.value, TestFilled{}, yes, TestEmpty{}, no)
+		return TestFilled{}, TestEmpty{}
 	case operator == token.EQL:
 		number := b.constantNumber(limit)
-		b.branch(left.value, TestEquals{Value: number}, yes, TestDiffers{Value: number}, no)
+		return TestEquals{Value: number}, TestDiffers{Value: number}
 	case frontend.Holds(frontend.Zero(limit), operator, limit):
-		b.branch(left.value, nil, yes, TestFilled{}, no)
-	default:
-		b.branch(left.value, TestFilled{}, yes, nil, no)
+		return nil, TestFilled{}
 	}
+	return TestFilled{}, nil
 }
 
 // choice returns the condition of the block that's about to end in two ways.
@@ -2014,7 +2044,7 @@ func (b *builder) choice() *Condition {
 	return b.current.Condition
 }
 
-func (b *builder) compare(values ...*Place) {
+func (b *builder) noteCompared(values ...*Place) {
 	for _, value := range values {
 		if value != nil {
 			b.choice().Compared = append(b.choice().Compared, *value)
@@ -2064,11 +2094,7 @@ func (b *builder) statement(s ast.Stmt) {
 	case *ast.IfStmt:
 		b.ifStatement(s)
 	case *ast.SendStmt:
-		b.evaluate(s.Chan)
-		b.release(b.at(s), b.valueAs(s.Value, frontend.ItemType(b.TypeOf(s.Chan))))
-		if frontend.MayLeadToStruct(b.TypeOf(s.Value)) {
-			b.emit(InstructionWake{})
-		}
+		b.sendStatement(s)
 	case *ast.DeferStmt:
 		if call, isCall := b.prepareForLater(s.Call); isCall {
 			b.deferred = append(b.deferred, call)
@@ -2078,13 +2104,25 @@ func (b *builder) statement(s ast.Stmt) {
 	case *ast.BranchStmt:
 		b.branchStatement(s)
 	case *ast.LabeledStmt:
-		named := b.label(s.Label)
-		b.enter(named.start)
-		if !b.breakable(s.Stmt, named) {
-			b.statement(s.Stmt)
-		}
+		b.labeledStatement(s)
 	default:
 		b.breakable(s, &label{})
+	}
+}
+
+func (b *builder) sendStatement(s *ast.SendStmt) {
+	b.evaluate(s.Chan)
+	b.release(b.at(s), b.valueAs(s.Value, frontend.ItemType(b.TypeOf(s.Chan))))
+	if frontend.MayLeadToStruct(b.TypeOf(s.Value)) {
+		b.emit(InstructionWake{})
+	}
+}
+
+func (b *builder) labeledStatement(s *ast.LabeledStmt) {
+	named := b.label(s.Label)
+	b.enter(named.start)
+	if !b.breakable(s.Stmt, named) {
+		b.statement(s.Stmt)
 	}
 }
 
@@ -2146,7 +2184,7 @@ func (b *builder) forStatement(s *ast.ForStmt) {
 	b.enter(head)
 	if counter, limit := b.CountedLoop(s); limit != nil {
 		end := b.operand(limit)
-		b.compare(append(end.all(), b.value(counter))...)
+		b.noteCompared(append(end.all(), b.value(counter))...)
 		b.choice().Limit = end.value
 		b.jump(body, b.nearest.breakTo)
 	} else if s.Cond != nil {
@@ -2234,36 +2272,48 @@ func (t *translator) yielder(yield *types.Signature, goesOn Scalar) int {
 	return t.methodList(Method{Body: BodyFunction{Value: b.index}, IsBound: true})
 }
 
-// cases translates a switch's clauses. match jumps to yes or no for one item of a clause's list.
-// The subject is a type switch's.
-func (b *builder) cases(clauses []ast.Stmt, subject *Place, match func(item ast.Expr, yes, no *block)) {
-	bodies := mapped(clauses, func(ast.Stmt) *block { return &block{} })
-	otherwise := b.nearest.breakTo
+// matcher jumps to yes or no for one item of a clause's list.
+type matcher func(item ast.Expr, yes, no *block)
+
+// cases translates a switch's clauses. The subject is a type switch's.
+func (b *builder) cases(list []ast.Stmt, subject *Place, match matcher) {
+	clauses := mapped(list, func(s ast.Stmt) *ast.CaseClause { return s.(*ast.CaseClause) })
+	bodies := append(b.chooseClause(clauses, match), nil)
 	for i, clause := range clauses {
-		list := clause.(*ast.CaseClause).List
-		if list == nil {
-			otherwise = bodies[i]
+		b.begin(bodies[i])
+		b.declareSwitched(clause, subject)
+		b.nearest.nextCase = bodies[i+1]
+		b.statements(clause.Body)
+		b.jump(b.nearest.breakTo)
+	}
+}
+
+// chooseClause jumps to the first clause that matches. It returns the block at which each begins.
+func (b *builder) chooseClause(clauses []*ast.CaseClause, match matcher) (bodies []*block) {
+	otherwise := b.nearest.breakTo
+	for _, clause := range clauses {
+		body := &block{}
+		bodies = append(bodies, body)
+		if clause.List == nil {
+			otherwise = body
 		}
-		for _, item := range list {
+		for _, item := range clause.List {
 			no := &block{}
-			match(item, bodies[i], no)
+			match(item, body, no)
 			b.begin(no)
 		}
 	}
 	b.jump(otherwise)
-	bodies = append(bodies, nil)
-	for i, clause := range clauses {
-		b.begin(bodies[i])
-		if variable, _ := b.Info.Implicits[clause].(*types.Var); variable != nil {
-			value := subject
-			if list := clause.(*ast.CaseClause).List; len(list) == 1 && !b.IsEmpty(list[0]) {
-				value, _ = b.assert(subject, variable.Type(), true)
-			}
-			b.declare(variable, value)
+	return bodies
+}
+
+// declareSwitched declares a clause's v, if the switch is on v := x.(type).
+func (b *builder) declareSwitched(clause *ast.CaseClause, subject *Place) {
+	if variable, _ := b.Info.Implicits[clause].(*types.Var); variable != nil {
+		if len(clause.List) == 1 && !b.IsEmpty(clause.List[0]) {
+			subject, _ = b.assert(subject, variable.Type(), true)
 		}
-		b.nearest.nextCase = bodies[i+1]
-		b.statements(clause.(*ast.CaseClause).Body)
-		b.jump(b.nearest.breakTo)
+		b.declare(variable, subject)
 	}
 }
 
@@ -2275,7 +2325,7 @@ func (b *builder) switchStatement(s *ast.SwitchStmt) {
 	}
 	tag := b.operand(s.Tag)
 	b.cases(s.Body.List, nil, func(item ast.Expr, yes, no *block) {
-		b.comparison(tag, b.TypeOf(s.Tag), token.EQL, item, yes, no)
+		b.compare(tag, token.EQL, item, yes, no)
 	})
 }
 
@@ -2376,6 +2426,8 @@ func (b *builder) statements(list []ast.Stmt) {
 	}
 }
 
+// Assignments
+
 // destination evaluates the left side of an assignment. For a map's item, it returns the map.
 func (b *builder) destination(target ast.Expr) *Place {
 	if item, is := b.MapItem(target); is {
@@ -2390,26 +2442,32 @@ func (b *builder) destination(target ast.Expr) *Place {
 	return b.value(target)
 }
 
+// store assigns to the target, whose destination has been evaluated already.
 func (b *builder) store(target ast.Expr, destination, value *Place) {
+	item, isMapItem := b.MapItem(target)
 	name, isName := ast.Unparen(target).(*ast.Ident)
-	if item, is := b.MapItem(target); is {
+	global := b.Variable(target)
+	switch {
+	case isMapItem:
 		b.need(destination, HazardMapWrite, item)
 		b.release(b.at(target), value)
-	} else if isName && name.Name == "_" {
-		return
-	} else if isName && b.Info.Defs[name] != nil && b.Local(name) != nil {
+	case isName && name.Name == "_":
+	case isName && b.Info.Defs[name] != nil && b.Local(name) != nil:
 		b.declare(b.Local(name), value)
-	} else if global := b.Variable(target); destination == nil && global != nil && b.survey.IsReplaced(global) {
+	case destination == nil && global != nil && b.survey.IsReplaced(global):
 		// There's no telling which of its values a global has when it's used.
 		b.overwrite(target, nil, value)
 		b.release(nil, value)
-	} else {
-		if isName {
-			value = b.replacing(destination, b.TypeOf(name), value)
-		}
-		b.overwrite(target, destination, value)
-		b.assignAt(b.at(target), destination, value)
+	case isName:
+		b.write(target, destination, b.replacing(destination, b.TypeOf(name), value))
+	default:
+		b.write(target, destination, value)
 	}
+}
+
+func (b *builder) write(target ast.Expr, destination, value *Place) {
+	b.overwrite(target, destination, value)
+	b.assignAt(b.at(target), destination, value)
 }
 
 // overwrite marks a write that another pointer may see.
@@ -2425,8 +2483,13 @@ func (b *builder) overwrite(target ast.Expr, destination, value *Place) {
 func (b *builder) assignment(s *ast.AssignStmt) {
 	if s.Tok == token.ASSIGN || s.Tok == token.DEFINE {
 		b.assignAll(s.Lhs, s.Rhs)
-		return
+	} else {
+		b.update(s)
 	}
+}
+
+// update translates x += y and the like.
+func (b *builder) update(s *ast.AssignStmt) {
 	if b.hasCallFirst(s.Lhs, s.Rhs) {
 		b.evaluate(s.Rhs...)
 		b.store(s.Lhs[0], b.destination(s.Lhs[0]), nil)
