@@ -3,7 +3,6 @@ import ./calls
 import ./instructions
 import ./memory { Memory }
 import ./program { Call, Function, Program }
-import ./writes { Writes }
 
 pub data Callers {
   blocks: List<(Size, Size)> = [],  // The function and block of each call.
@@ -17,8 +16,8 @@ pub fn at_call(program: Program, function: Function, at: Size, start: Memory?) -
   call = try block.call
   var memory = copy try start
 
-  // There's no fault or handover here, since no field is missing yet.
-  if instructions.run_all(program, Writes {}, function, block.instructions, edit memory).is_ended {
+  // This repeats a step of the first pass. No field is missing, so there's no fault or handover.
+  if instructions.run_all(program, :first, function, block.instructions, edit memory).is_ended {
     return none
   }
 

@@ -3,7 +3,8 @@ import cores
 import ./excuses { Omission }
 import ./faults { Verdict }
 import ./program { Field, Program, Site }
-import ./search { Code }
+import ./code { Code }
+import ./search
 
 // What comes of a site's leaving a field empty.
 pub data Finding { site: Size, field: Text, verdict: Verdict }

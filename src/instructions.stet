@@ -7,6 +7,7 @@ import ./decoders
 import ./escapes { Handover }
 import ./holders { Fate }
 import ./memory { Address, Cell, Memory, Part, Value, single }
+import ./passes { Pass }
 import ./program {
   Assertion, FieldId, Function, Instruction, Place, Position, Program, Scalar, stand_in,
 }
@@ -234,18 +235,21 @@ fn Effects.note_store(
 
 fn overwrites_by(
   program: Program,
-  summaries: Writes,
+  pass: Pass,
   instruction: Instruction,
   memory: Memory,
 ) -> List<Overwrite> {
   if instruction is :start(call) {
     started = calls.resolved(program, memory, call).call
-    return summaries.of_unseen(program, memory, started)
+    return (pass.writes()?.of_unseen(program, memory, started) else [])
       + decoders.overwrites(program, memory, started)
   }
 
-  if instruction is :release(place, _) { return summaries.of_release(program, memory, place) }
-  if instruction is :wake { return summaries.of_waking(program, memory) }
+  if instruction is :release(place, _) {
+    return pass.writes()?.of_release(program, memory, place) else []
+  }
+
+  if instruction is :wake { return pass.writes()?.of_waking(program, memory) else [] }
   :overwrite(place, fields, value) = instruction else return []
   target = if place is some(known) { memory.locate(known) } else { none }
   is_empty = value is some(source) and (memory.value_of(source)?.is_empty() else false)
@@ -261,7 +265,7 @@ fn spared_by(instruction: Instruction, memory: Memory) -> List<Address> {
 
 pub fn run_all(
   program: Program,
-  summaries: Writes,
+  pass: Pass,
   function: Function,
   instructions: [Instruction],
   edit memory: Memory,
@@ -281,7 +285,7 @@ pub fn run_all(
     }
 
     was_held = holders.is_held_out_of_sight(memory)
-    overwrites = overwrites_by(program, summaries, instruction, memory)
+    overwrites = overwrites_by(program, pass, instruction, memory)
     match run(program, instruction, edit memory, edit effects.handovers) {
       :continued => {}
       :ended => return Effects { ..effects, is_ended: true }

@@ -8,7 +8,7 @@ import ./golang { Golang, Package, SyntaxErrors }
 import ./program { Program }
 import ./report { Report }
 import ./requirements
-import ./search { Code }
+import ./code { Code }
 import ./sources
 
 // Finds the places in Go code that build a struct without a field that it needs.

@@ -2,7 +2,8 @@
 import cores
 import ./memory { Address, Memory, Part }
 import ./program { Field, Receiver }
-import ./search { Code }
+import ./code { Code }
+import ./search
 import ./faults { Verdict }
 
 // What happens if a method is called while one of its receiver's fields is empty.

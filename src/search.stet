@@ -3,55 +3,19 @@ import ./blame { Blame }
 import ./callers { Callers }
 import ./calls
 import ./checks { KnownAnswer }
+import ./code { Code }
 import ./comparisons
 import ./decoders
 import ./escapes { Handover }
 import ./faults { Fault, Hop, HopKind, Verdict, hops_at, improves_on }
 import ./holders { Fate }
 import ./instructions
-import ./liveness
 import ./memory { Address, Cell, Memory, Part }
 import ./program { Block, Call, Field, FieldId, Function, Hazard, Place, Program, Site, Variable }
 import ./shapes { Shaped }
 import ./stand_ins { Exit }
-import ./summaries
 import ./suspects { Suspects }
 import ./writes { Overwrite, Write, Writes }
-
-// A program, with what every search of it shares. `usual` has what's known at the start of each
-// block when nothing is known about the function's arguments, or none if nothing gets there.
-pub type Code {
-  pub readonly program: Program,
-  pub readonly suspects: Suspects,
-  live: List<List<List<Variable>>>,
-  usual: List<List<Memory?>> = [],
-  usual_exits: List<Exit?> = [],
-  callers: List<Callers> = [],  // of each function
-  writes: Writes = Writes {},
-}
-
-pub fn Code.new(take program: Program) -> Code {
-  claim result.program.type_errors == (old program).type_errors
-
-  live = program.functions.map(function => liveness.live_variables(function))
-  suspects = Suspects.new(program, live)
-  var code = Code { program, suspects, live }, search = Search {}
-  for function in 0..code.program.functions.size { _ = search.follow(code, function, Memory {}) }
-
-  code.usual = code.program.functions.map(each => List.filled<Memory?>(each.blocks.size, none))
-  for state in take search.states {
-    code.usual[search.runs[state.at.run].function][state.at.block] = take state.memory
-  }
-
-  code.usual_exits = List.filled_by(code.usual.size, at => {
-    function = code.program.functions[at]
-    stand_ins.exit_of(code.program, function, try code.usual[at][function.exit()], lent: 0)
-  })
-
-  code.callers = callers.of_each(code.program, code.usual)
-  code.writes = summaries.of_each(code.program, code.usual)
-  code
-}
 
 // How a run was called. If a comparison decides whether it is, no fault ends a path. If that call
 // is also recursive, comparisons simply go both ways, or else each would wait on the next forever.
@@ -335,7 +299,7 @@ fn Search.hand_over(edit self, code: Code, index: Size, handover: Handover, kind
 // errors.
 fn Search.return_outside(edit self, code: Code, index: Size) {
   returning = @runs[@states[index].at.run].function
-  (function, known) = (code.program.functions[returning], code.callers[returning])
+  (function, known) = (code.program.functions[returning], code.usual().callers[returning])
   if not known.may_be_outside and known.blocks.any(((caller, _)) => caller != returning) { return }
   var memory = copy @states[index].memory
   results_end = function.parameter_count + function.result_count
@@ -395,7 +359,7 @@ fn Search.call_unread(edit self, code: Code, index: Size, call: Call, edit memor
   for handover in handovers { @hand_over(code, index, handover, :handed_over) }
   if holders.is_held_out_of_sight(memory) { @fate.is_within_reach = true }
   escapes.expose(edit memory, calls.arguments_of(memory, call).flatten(), :by_unread_code)
-  var overwrites = code.writes.of_unseen(code.program, memory, call)
+  var overwrites = code.pass.writes()?.of_unseen(code.program, memory, call) else []
   if not call.decoded.is_empty() {
     known = memory.cells.flat_map(cell => copy cell.address.fields)
     overwrites.append(decoders.overwrites(code.program, memory, call, known[..]))
@@ -447,7 +411,7 @@ fn Search.call(
 
   if is_unrelated
       and holders.is_held_out_of_sight(memory)
-      and code.writes.summaries[function].calls_out_of_sight {
+      and code.usual().writes.summaries[function].calls_out_of_sight {
     @fate.is_within_reach = true
   }
 
@@ -459,10 +423,11 @@ fn Search.call(
     escapes.reached_from(memory, calls.arguments_of(memory, call).flatten())
   }
 
-  @doubt(code, at, edit memory, code.writes.of_call(code.program, memory, call, function), spared)
+  overwrites = code.pass.writes()?.of_call(code.program, memory, call, function) else []
+  @doubt(code, at, edit memory, overwrites, spared)
   callee = code.program.functions[function]
-  if is_usual and code.usual_exits.get(function) is some(usual) {
-    exit = usual else return []
+  if is_usual and code.pass is :later(usual) {
+    exit = usual.exits[function] else return []
     calls.skip_to(code.program, edit memory, call, exit)
     return if @take_back(edit memory, [], callee, exit, call) { [memory] } else { [] }
   }
@@ -586,7 +551,7 @@ fn Search.visit(edit self, code: Code, index: Size) {
   }
 
   var effects =
-    instructions.run_all(code.program, code.writes, function, block.instructions, edit memory)
+    instructions.run_all(code.program, code.pass, function, block.instructions, edit memory)
   @fate.add(effects.fate)
   @note_doubted(code, at, effects.doubted)
   if @holders is :out_of_sight { effects.handovers.append(take effects.stores) }
@@ -613,7 +578,7 @@ fn Search.visit(edit self, code: Code, index: Size) {
     @call_unread(code, index, unread, edit memory)
   }
 
-  if code.usual.is_empty() and followed.callee is not :unknown {
+  if code.pass is :first and followed.callee is not :unknown {
     stand_ins.forget_values(code.program, edit memory)
   }
 
@@ -636,6 +601,19 @@ fn Search.follow(edit self, code: Code, function: Size, take memory: Memory) -> 
   @blame.fault_of(run)
 }
 
+// Returns what's known at the start of each function's blocks, if nothing is about its arguments.
+pub fn first_pass(code: Code) -> List<List<Memory?>> {
+  var search = Search {}
+  for function in 0..code.program.functions.size { _ = search.follow(code, function, Memory {}) }
+
+  var starts = code.program.functions.map(each => List.filled<Memory?>(each.blocks.size, none))
+  for state in take search.states {
+    starts[search.runs[state.at.run].function][state.at.block] = take state.memory
+  }
+
+  starts
+}
+
 fn Search.start_partway(edit self, function: Size) -> Size {
   @runs.push(Run { function, entry: Memory {}, is_called: false })
   @runs.size - 1
@@ -655,7 +633,7 @@ fn Search.resume(edit self, code: Code, run: Size, block: Size, origin: Point, e
   (caller, callee) = (@runs[run].function, @runs[origin.run].function)
   function = code.program.functions[caller]
   (before, call) =
-    callers.at_call(code.program, function, block, code.usual[caller][block]) else return
+    callers.at_call(code.program, function, block, code.usual().starts[caller][block]) else return
   var memory = copy before
   if not calls.assume_arguments(edit memory, call, exit.memory) { return }
   if not exit.holders.is_empty() and not gets_to(code, callee, origin.block, before, call) {
@@ -665,9 +643,15 @@ fn Search.resume(edit self, code: Code, run: Size, block: Size, origin: Point, e
   _ = writes.doubt(
     code.program,
     edit memory,
-    code.writes.of_call(code.program, memory, call, callee),
+    code.usual().writes.of_call(code.program, memory, call, callee),
   )
-  calls.skip_to(code.program, edit memory, call, exit, code.writes.left_alone(memory, callee))
+  calls.skip_to(
+    code.program,
+    edit memory,
+    call,
+    exit,
+    code.usual().writes.left_alone(memory, callee),
+  )
   if not @take_back(edit memory, [], code.program.functions[callee], exit, call) { return }
 
   // The path that follows a goroutine ends here, and the other one knows nothing of the value.
@@ -708,7 +692,7 @@ fn Search.follow_outward(
     })
 
     if exits.is_empty() { continue }
-    for (caller, at) in code.callers[callee].blocks {
+    for (caller, at) in code.usual().callers[callee].blocks {
       next = resumed.get_or_insert_by((caller, at), () => @start_partway(caller))
       before = @pending.size
       for exit in exits { @resume(code, next, at, origin, exit) }
@@ -779,7 +763,7 @@ pub fn from_entries(code: Code, hazard: Hazard?, entries: [(Size, Memory)]) -> L
 }
 
 fn search_site(code: Code, site: Site, field: Field, holders: Holders, edit fate: Fate) -> Verdict {
-  var memory = code.usual[site.function][site.block] else return :harmless
+  var memory = code.usual().starts[site.function][site.block] else return :harmless
   memory.write(Address { root: site.variable, fields: field.path }, [Part { value: :missing }])
   searched(field.hazard, holders, max_cells, (edit search) => {
     search.written_later = site.written_later

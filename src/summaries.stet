@@ -73,7 +73,7 @@ fn Graph.add_block(edit self, program: Program, caller: Size, at: Size, take mem
     @writes.goroutines.extend(@writes.run_unseen(program, memory, started))
   }
 
-  effects = instructions.run_all(program, Writes {}, function, block.instructions, edit memory)
+  effects = instructions.run_all(program, :first, function, block.instructions, edit memory)
   for each in effects.overwrites {
     @add(caller, target_in(function, memory, each.target), each.write)
   }

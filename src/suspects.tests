@@ -3,7 +3,7 @@ import ./liveness
 import ./requirements
 import ./routes { Carrier, Check, Kind, Meddling, Route }
 import ./samples
-import ./search { Code }
+import ./code { Code }
 
 test "only fields that can reach a failing operation are suspects" {
   source = `

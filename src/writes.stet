@@ -170,7 +170,6 @@ fn writes_that_matter(program: Program, memory: Memory) -> List<Write> {
 
 // Returns what a call may write, where what it does with its arguments isn't followed.
 pub fn Writes.of_unseen(self, program: Program, memory: Memory, call: Call) -> List<Overwrite> {
-  if @summaries.is_empty() { return [] }
   wanted = writes_that_matter(program, memory)
   if wanted.is_empty() { return [] }
   run = @run_unseen(program, memory, call)
@@ -206,7 +205,7 @@ pub fn Writes.of_call(
   call: Call,
   function: Size,
 ) -> List<Overwrite> {
-  summary = @summaries.get(function) else return []
+  summary = @summaries[function]
   var found = List<Overwrite>()
   for write in writes_that_matter(program, memory) {
     if @has_elsewhere(function, write) { found.push(Overwrite { target: none, write }) }
