@@ -1,17 +1,8 @@
 // A check's answer is the error, the flag or the like that says whether the field is empty. A
 // helper that isn't given the missing field may still act on one.
-import ./memory { Memory }
-import ./program { Call, Function, Instruction }
+import ./program { Call, Function }
 import ./shapes { Shaped }
 import ./stand_ins
-
-pub fn is_check(instruction: Instruction, memory: Memory) -> Bool {
-  match instruction {
-    :assume(place, _) | :look_up(_, place) => memory.value_of(place) == :missing
-    :assert(assertion) => memory.value_of(assertion.from) == :missing
-    else => false
-  }
-}
 
 // What's known of one of a function's `answers`.
 pub data KnownAnswer { index: Size, is_empty: Bool }

@@ -531,7 +531,7 @@ func (b *builder) assign(to, from *Place) { b.assignAt(nil, to, from) }
 func (b *builder) assignAt(at *Position, to, from *Place) {
 	switch {
 	case to == nil:
-		b.release(at, from)
+		b.handOver(at, from)
 	case from == nil:
 		b.emit(InstructionSet{To: *to, Value: ScalarUnknown{}})
 	default:
@@ -539,12 +539,21 @@ func (b *builder) assignAt(at *Position, to, from *Place) {
 	}
 }
 
-// release marks values that go where they can't be followed, such as into a slice or a global.
-// Given a position, they're handed over there, to code that may call their methods.
-func (b *builder) release(at *Position, values ...*Place) {
+// release marks a value that goes where it can't be followed, though nobody is taken to call its methods.
+func (b *builder) release(value *Place) {
+	if value != nil {
+		b.emit(InstructionRelease{Value: *value})
+	}
+}
+
+// handOver marks values that go to code that may call their methods, such as into a slice. With no
+// position to report that at, as in a dependency, they're only released.
+func (b *builder) handOver(at *Position, values ...*Place) {
 	for _, value := range values {
-		if value != nil {
-			b.emit(InstructionRelease{Place: *value, HandedAt: at})
+		if value != nil && at != nil {
+			b.emit(InstructionHandOver{Place: *value, At: *at})
+		} else {
+			b.release(value)
 		}
 	}
 }
@@ -1095,7 +1104,7 @@ func (b *builder) collection(e *ast.CompositeLit, t types.Type) *Place {
 	for _, element := range e.Elts {
 		if pair, isKeyed := element.(*ast.KeyValueExpr); isKeyed {
 			if !b.IsConstant(pair.Key) {
-				b.release(nil, b.value(pair.Key))
+				b.release(b.value(pair.Key))
 			}
 			// A key may leave a gap.
 			element, items = pair.Value, append(items, nil)
@@ -1103,7 +1112,7 @@ func (b *builder) collection(e *ast.CompositeLit, t types.Type) *Place {
 		var item *Place
 		if !b.IsConstant(element) {
 			item = b.valueAs(element, frontend.ItemType(t))
-			b.release(b.at(element), item)
+			b.handOver(b.at(element), item)
 		}
 		items = append(items, item)
 	}
@@ -1351,7 +1360,7 @@ func (b *builder) heldAs(value *Place, from, to types.Type) *Place {
 	case !frontend.IsBoxing(from, to):
 		return value
 	case b.isDependency:
-		b.release(nil, value)
+		b.release(value)
 		return b.scalar(ScalarNonzero{})
 	}
 	return b.bind(b.implementation(types.Default(from), to.Underlying().(*types.Interface)), value)
@@ -1822,7 +1831,7 @@ func (b *builder) packed(w writtenCall, values []*Place) []*Place {
 	fixed := w.signature.Params().Len() - 1
 	if len(values) > fixed {
 		if !b.OnlyPrints(w.CallExpr) {
-			b.release(b.at(w), values[fixed:]...)
+			b.handOver(b.at(w), values[fixed:]...)
 		}
 		return append(values[:fixed], b.listOf(w.signature.Params().At(fixed).Type(), values[fixed:]))
 	}
@@ -1865,7 +1874,7 @@ func (b *builder) conversion(e ast.Expr, to types.Type) *Place {
 	case b.IsEmpty(e) || frontend.PointToAlike(from, to):
 		return value
 	}
-	b.release(nil, value)
+	b.release(value)
 	return nil
 }
 
@@ -1919,7 +1928,7 @@ func (b *builder) appendCall(e *ast.CallExpr) *Place {
 	}
 	more := b.listOf(t, mapped(e.Args[1:], func(argument ast.Expr) *Place {
 		item := b.valueAs(argument, frontend.ItemType(t))
-		b.release(b.at(e), item)
+		b.handOver(b.at(e), item)
 		return item
 	}))
 	if !frontend.IsErrorList(t) {
@@ -2112,7 +2121,7 @@ func (b *builder) statement(s ast.Stmt) {
 
 func (b *builder) sendStatement(s *ast.SendStmt) {
 	b.evaluate(s.Chan)
-	b.release(b.at(s), b.valueAs(s.Value, frontend.ItemType(b.TypeOf(s.Chan))))
+	b.handOver(b.at(s), b.valueAs(s.Value, frontend.ItemType(b.TypeOf(s.Chan))))
 	if frontend.MayLeadToStruct(b.TypeOf(s.Value)) {
 		b.emit(InstructionWake{})
 	}
@@ -2264,7 +2273,7 @@ func (b *builder) iterate(e ast.Expr, iterator *Place, yield *types.Signature, g
 func (t *translator) yielder(yield *types.Signature, goesOn Scalar) int {
 	b := t.newBuilder(t.reserveFunction(), yield, true)
 	for item := 1; item < b.parameterCount; item++ {
-		b.release(nil, &Place{Variable: item})
+		b.release(&Place{Variable: item})
 	}
 	b.emit(InstructionSet{To: *follow(&Place{Variable: 0}, StepDeref{}), Value: ScalarNonzero{}})
 	b.emit(InstructionSet{To: Place{Variable: b.parameterCount}, Value: goesOn})
@@ -2432,7 +2441,7 @@ func (b *builder) statements(list []ast.Stmt) {
 func (b *builder) destination(target ast.Expr) *Place {
 	if item, is := b.MapItem(target); is {
 		place := b.value(item.X)
-		b.release(nil, b.value(item.Index))
+		b.release(b.value(item.Index))
 		return place
 	}
 	if item, is := ast.Unparen(target).(*ast.IndexExpr); is && frontend.IsErrorList(b.TypeOf(item.X)) {
@@ -2450,14 +2459,14 @@ func (b *builder) store(target ast.Expr, destination, value *Place) {
 	switch {
 	case isMapItem:
 		b.need(destination, HazardMapWrite, item)
-		b.release(b.at(target), value)
+		b.handOver(b.at(target), value)
 	case isName && name.Name == "_":
 	case isName && b.Info.Defs[name] != nil && b.Local(name) != nil:
 		b.declare(b.Local(name), value)
 	case destination == nil && global != nil && b.survey.IsReplaced(global):
 		// There's no telling which of its values a global has when it's used.
 		b.overwrite(target, nil, value)
-		b.release(nil, value)
+		b.release(value)
 	case isName:
 		b.write(target, destination, b.replacing(destination, b.TypeOf(name), value))
 	default:

@@ -25,7 +25,13 @@ spec fn may_empty(instruction: Instruction, place: Place) -> Bool {
     :point(to, _) | :allocate(to) | :scale(to, _) | :look_up(to, _) | :build(to, _) =>
       place.variable == to
     :assert(assertion) => place.variable == assertion.to or place.variable == assertion.ok
-    :set(_, _) | :assume(_, _) | :release(_, _) | :start(_) | :need(_, _) | :receive(_, _) => false
+    :set(_, _)
+      | :assume(_, _)
+      | :hand_over(_, _)
+      | :release(_)
+      | :start(_)
+      | :need(_, _)
+      | :receive(_, _) => false
     :overwrite(_, _, _) | :wake => false
   }
 }
@@ -65,7 +71,7 @@ pub fn Guarded.apply(edit self, instruction: Instruction) {
       @overwrite(Place { variable }, is_filled: false)
     }
     :assume(place, :filled | :equals(_)) => @places.push_unique(place)
-    :assume(_, _) | :release(_, _) | :start(_) | :need(_, _) | :receive(_, _) => {}
+    :assume(_, _) | :hand_over(_, _) | :release(_) | :start(_) | :need(_, _) | :receive(_, _) => {}
     :overwrite(_, _, _) | :wake => {}
   }
 }

@@ -30,6 +30,13 @@ pub fn is_held_out_of_sight(memory: Memory) -> Bool {
   })
 }
 
+// Makes the change. Returns whether the value was held out of sight before it, and no longer is.
+pub fn is_replaced_by(edit memory: Memory, change: fn(edit Memory)) -> Bool {
+  was_held = is_held_out_of_sight(memory)
+  change(edit memory)
+  was_held and not is_held_out_of_sight(memory)
+}
+
 pub fn has_holder(memory: Memory, value: [Part]) -> Bool {
   holding(memory).any(place => escapes.reached_from(memory, value).any(area => area.covers(place)))
 }

@@ -1,21 +1,68 @@
-// What each instruction does to what's known.
+// What each instruction does to what's known. `run` has a case for each, and nothing else looks at
+// which one it is.
 import ./decisions
 import ./assertions { Asserted }
 import ./calls
-import ./checks
 import ./decoders
 import ./escapes { Handover }
 import ./holders { Fate }
 import ./memory { Address, Cell, Memory, Part, Value, single }
 import ./passes { Pass }
 import ./program {
-  Assertion, FieldId, Function, Instruction, Place, Position, Program, Scalar, stand_in,
+  Assertion, Call, FieldId, Function, Instruction, Place, Position, Program, Scalar, stand_in,
 }
 import ./shapes
 import ./stand_ins
 import ./writes { Overwrite, Write, Writes }
 
 type Outcome = continued | ended | fault(operation: Size)
+
+// What a block's instructions did. They go on past an operation that fails, since it may be
+// trusted.
+pub data Effects {
+  handovers: List<Handover> = [],
+  faults: List<Size> = [],
+  is_ended: Bool = false,
+  has_checked: Bool = false,  // the missing field
+  // The missing field was copied through a variable whose target isn't known.
+  is_copy_lost: Bool = false,
+  stores: List<Handover> = [],  // These count as handovers if the holder is out of sight.
+  fate: Fate = Fate {},
+  overwrites: List<Overwrite> = [],
+  // Writing these may have filled the field in, or replaced the value.
+  doubted: List<FieldId> = [],
+}
+
+fn Effects.note_check(edit self, memory: Memory, checked: Place) {
+  if memory.value_of(checked) == :missing { @has_checked = true }
+}
+
+fn Effects.note_store(
+  edit self,
+  edit memory: Memory,
+  function: Function,
+  to: Place,
+  at: Position?,
+) {
+  address = holders.note_store(edit memory, to, function.parameter_count) else return
+  if memory.is_out_of_sight(address) { @fate.is_unseen = true }
+  if memory.is_out_of_sight(address) or memory.is_stand_in(address) {
+    escapes.note_handover(edit @stores, at, memory, memory.parts_at(address))
+  }
+}
+
+// Forgets what these writes may have changed, except in the `spared` areas.
+fn Effects.doubt(
+  edit self,
+  program: Program,
+  edit memory: Memory,
+  take overwrites: List<Overwrite>,
+  spared: [Address] = [],
+) {
+  if overwrites.is_empty() { return }
+  @doubted.append(writes.doubt(program, edit memory, overwrites, spared))
+  @overwrites.append(overwrites)
+}
 
 table known_value(scalar: Scalar) -> Value? {
   :unknown          => none
@@ -49,7 +96,7 @@ fn empty_struct(program: Program, owner: Size) -> List<Part> {
   parts
 }
 
-fn release(
+fn let_go(
   program: Program,
   edit memory: Memory,
   edit handovers: List<Handover>,
@@ -85,6 +132,80 @@ fn store(edit memory: Memory, address: Address, parts: [Part]) {
   memory.write(address, parts)
 }
 
+fn loses_copy(memory: Memory, to: Place, from: Place) -> Bool {
+  to.steps.count(step => step is :deref) == 1
+    and memory.read(from).any(part => part.value is :missing)
+    and (memory.locate(to).map(address => memory.is_stand_in(address)) else true)
+}
+
+fn assign(
+  program: Program,
+  function: Function,
+  edit memory: Memory,
+  edit effects: Effects,
+  to: Place,
+  from: Place,
+  handed_at: Position?,
+) {
+  if loses_copy(memory, to, from) { effects.is_copy_lost = true }
+
+  // A nil parameter fills nothing in, though it may come with a stand-in.
+  if memory.value_of(from) == :zero and memory.value_of(to) == :missing { return }
+  match memory.locate(to) {
+    some(address) => store(edit memory, address, memory.read(from))
+    none => let_go(program, edit memory, edit effects.handovers, memory.read(from), handed_at)
+  }
+
+  effects.note_store(edit memory, function, to, handed_at)
+}
+
+fn overwrites_of(
+  memory: Memory,
+  place: Place?,
+  fields: [FieldId],
+  value: Place?,
+) -> List<Overwrite> {
+  target = if place is some(known) { memory.locate(known) } else { none }
+  is_empty = value is some(source) and (memory.value_of(source)?.is_empty() else false)
+  fields.map(field => Overwrite { target, write: Write { field, is_empty } })
+}
+
+// Putting the value that's being followed in one more place isn't taken to replace it in another.
+fn spared_by(memory: Memory, value: Place?) -> List<Address> {
+  address = memory.locate(value else return []) else return []
+  if not escapes.reaches_missing(memory, address) { return [] }
+  shapes.ways_to_missing(memory).map(cell => cell.address)
+}
+
+// The value goes out of sight, where any closure or interface in it may be run.
+fn send_away(
+  program: Program,
+  pass: Pass,
+  edit memory: Memory,
+  edit effects: Effects,
+  place: Place,
+  handed_at: Position?,
+) {
+  overwrites = pass.writes()?.of_release(program, memory, place) else []
+  let_go(program, edit memory, edit effects.handovers, memory.read(place), handed_at)
+  effects.doubt(program, edit memory, overwrites)
+}
+
+// Nobody is handed a holder that's released, as into a global that's assigned to. So only the
+// checked code is taken to get at it, and that code's writes are seen.
+fn release_holder(edit memory: Memory, edit effects: Effects, place: Place) {
+  escapes.expose(edit memory, memory.read(place), :by_unread_code)
+  effects.fate.is_unseen = true
+}
+
+fn start(program: Program, pass: Pass, edit memory: Memory, edit effects: Effects, call: Call) {
+  started = calls.resolved(program, memory, call).call
+  var overwrites = pass.writes()?.of_unseen(program, memory, started) else []
+  overwrites.append(decoders.overwrites(program, memory, started))
+  calls.skip(program, edit memory, started)
+  effects.doubt(program, edit memory, overwrites)
+}
+
 fn assert(program: Program, edit memory: Memory, assertion: Assertion) {
   value = memory.value_of(assertion.from)
   asked = program.asserted_types[assertion.asked]
@@ -110,11 +231,17 @@ spec fn lacks_nothing(memory: Memory, address: Address) -> Bool {
   }
 }
 
+spec fn is_still_missing(before: Memory, to: Place, from: Place) -> Bool {
+  before.value_of(to) == :missing and before.value_of(from) == :zero
+}
+
 fn run(
   program: Program,
+  pass: Pass,
+  function: Function,
   instruction: Instruction,
   edit memory: Memory,
-  edit handovers: List<Handover>,
+  edit effects: Effects,
 ) -> Outcome {
   // Only an operation that needs a value can fail, and it does just when that's the missing field.
   claim if instruction is :need(place, operation) and (old memory).value_of(place) == :missing {
@@ -136,11 +263,17 @@ fn run(
   claim if instruction is :assign(to, from, _) and (old memory).locate(to) is some(address) {
     parts = (old memory).read(from)
     is_just_zero(parts)
+      or is_still_missing(old memory, to, from)
       or parts.any(part => part.value is :missing)
       or lacks_nothing(memory, address)
   }
 
-  // It changes nothing elsewhere.
+  // Assigning an empty value to the missing field doesn't.
+  claim if instruction is :assign(to, from, _) and is_still_missing(old memory, to, from) {
+    memory.value_of(to) == :missing
+  }
+
+  // An assignment changes nothing elsewhere.
   claim if instruction is :set(to, _) | :assign(to, _, _)
       and (old memory).locate(to) is some(address) {
     every cell: Cell {
@@ -156,10 +289,8 @@ fn run(
   }
 
   match instruction {
-    :assign(to, from, handed_at) => match memory.locate(to) {
-      some(address) => store(edit memory, address, memory.read(from))
-      none => release(program, edit memory, edit handovers, memory.read(from), handed_at)
-    }
+    :assign(to, from, handed_at) =>
+      assign(program, function, edit memory, edit effects, to, from, handed_at)
     :set(to, scalar) => if memory.locate(to) is some(address) {
       store(edit memory, address, single(known_value(scalar)))
     }
@@ -174,93 +305,36 @@ fn run(
       values = factors.filter_map(factor => memory.value_of(factor))
       memory.write(Address { root: to }, single(product(values)))
     }
-    :look_up(to, from) => memory.write(Address { root: to }, single(derived(memory.value_of(from))))
+    :look_up(to, from) => {
+      effects.note_check(memory, from)
+      memory.write(Address { root: to }, single(derived(memory.value_of(from))))
+    }
     :build(to, owner) => memory.write(Address { root: to }, empty_struct(program, owner))
-    :overwrite(_, _, _) | :wake => {}  // That's up to overwrites_by.
+    :overwrite(place, fields, value) => {
+      overwrites = overwrites_of(memory, place, fields, value)
+      effects.doubt(program, edit memory, overwrites, spared_by(memory, value))
+    }
     :receive(place, owner) => stand_ins.receive(program, edit memory, place, owner)
-    :release(place, handed_at) =>
-      release(program, edit memory, edit handovers, memory.read(place), handed_at)
-    :start(call) => calls.skip(program, edit memory, calls.resolved(program, memory, call).call)
+    :hand_over(place, at) => send_away(program, pass, edit memory, edit effects, place, at)
+    :release(place) => if holders.has_holder(memory, memory.read(place)) {
+      release_holder(edit memory, edit effects, place)
+    } else {
+      send_away(program, pass, edit memory, edit effects, place, handed_at: none)
+    }
+    :start(call) => start(program, pass, edit memory, edit effects, call)
+    :wake => effects.doubt(program, edit memory, pass.writes()?.of_waking(program, memory) else [])
     :need(place, operation) => if memory.value_of(place) == :missing { return :fault(operation) }
-    :assume(place, test) => if not memory.assume(place, test) { return :ended }
-    :assert(assertion) => assert(program, edit memory, assertion)
+    :assume(place, test) => {
+      effects.note_check(memory, place)
+      if not memory.assume(place, test) { return :ended }
+    }
+    :assert(assertion) => {
+      effects.note_check(memory, assertion.from)
+      assert(program, edit memory, assertion)
+    }
   }
 
   :continued
-}
-
-// What a block's instructions did. They go on past an operation that fails, since it may be
-// trusted.
-pub data Effects {
-  handovers: List<Handover> = [],
-  faults: List<Size> = [],
-  is_ended: Bool = false,
-  has_checked: Bool = false,  // the missing field
-  // The missing field was copied through a variable whose target isn't known.
-  is_copy_lost: Bool = false,
-  stores: List<Handover> = [],  // These count as handovers if the holder is out of sight.
-  fate: Fate = Fate {},
-  overwrites: List<Overwrite> = [],
-  // Writing these may have filled the field in, or replaced the value.
-  doubted: List<FieldId> = [],
-}
-
-fn loses_copy(instruction: Instruction, memory: Memory) -> Bool {
-  instruction is :assign(to, from, _)
-    and to.steps.count(step => step is :deref) == 1
-    and memory.read(from).any(part => part.value is :missing)
-    and (memory.locate(to).map(address => memory.is_stand_in(address)) else true)
-}
-
-// A nil parameter fills nothing in, though it may come with a stand-in.
-fn leaves_missing(instruction: Instruction, memory: Memory) -> Bool {
-  instruction is :assign(to, from, _)
-    and memory.value_of(from) == :zero
-    and memory.value_of(to) == :missing
-}
-
-fn Effects.note_store(
-  edit self,
-  edit memory: Memory,
-  function: Function,
-  to: Place,
-  at: Position?,
-) {
-  address = holders.note_store(edit memory, to, function.parameter_count) else return
-  if memory.is_out_of_sight(address) { @fate.is_unseen = true }
-  if memory.is_out_of_sight(address) or memory.is_stand_in(address) {
-    escapes.note_handover(edit @stores, at, memory, memory.parts_at(address))
-  }
-}
-
-fn overwrites_by(
-  program: Program,
-  pass: Pass,
-  instruction: Instruction,
-  memory: Memory,
-) -> List<Overwrite> {
-  if instruction is :start(call) {
-    started = calls.resolved(program, memory, call).call
-    return (pass.writes()?.of_unseen(program, memory, started) else [])
-      + decoders.overwrites(program, memory, started)
-  }
-
-  if instruction is :release(place, _) {
-    return pass.writes()?.of_release(program, memory, place) else []
-  }
-
-  if instruction is :wake { return pass.writes()?.of_waking(program, memory) else [] }
-  :overwrite(place, fields, value) = instruction else return []
-  target = if place is some(known) { memory.locate(known) } else { none }
-  is_empty = value is some(source) and (memory.value_of(source)?.is_empty() else false)
-  fields.map(field => Overwrite { target, write: Write { field, is_empty } })
-}
-
-// Putting the value that's being followed in one more place isn't taken to replace it in another.
-fn spared_by(instruction: Instruction, memory: Memory) -> List<Address> {
-  :overwrite(_, _, some(value)) = instruction else return []
-  if not escapes.reaches_missing(memory, memory.locate(value) else return []) { return [] }
-  shapes.ways_to_missing(memory).map(cell => cell.address)
 }
 
 pub fn run_all(
@@ -272,34 +346,16 @@ pub fn run_all(
 ) -> Effects {
   var effects = Effects {}
   for instruction in instructions {
-    if loses_copy(instruction, memory) { effects.is_copy_lost = true }
-    if checks.is_check(instruction, memory) { effects.has_checked = true }
-    if leaves_missing(instruction, memory) { continue }
+    is_replaced = holders.is_replaced_by(edit memory, (edit known) => {
+      match run(program, pass, function, instruction, edit known, edit effects) {
+        :continued => {}
+        :ended => effects.is_ended = true
+        :fault(operation) => effects.faults.push(operation)
+      }
+    })
 
-    // In a global that's assigned to, only the checked code gets at a holder, and its writes are
-    // seen.
-    if instruction is :release(place, none) and holders.has_holder(memory, memory.read(place)) {
-      escapes.expose(edit memory, memory.read(place), :by_unread_code)
-      effects.fate.is_unseen = true
-      continue
-    }
-
-    was_held = holders.is_held_out_of_sight(memory)
-    overwrites = overwrites_by(program, pass, instruction, memory)
-    match run(program, instruction, edit memory, edit effects.handovers) {
-      :continued => {}
-      :ended => return Effects { ..effects, is_ended: true }
-      :fault(operation) => effects.faults.push(operation)
-    }
-
-    if instruction is :assign(to, _, at) { effects.note_store(edit memory, function, to, at) }
-    if not overwrites.is_empty() {
-      spared = spared_by(instruction, memory)
-      effects.doubted.append(writes.doubt(program, edit memory, overwrites, spared))
-      effects.overwrites.append(overwrites)
-    }
-
-    if was_held and not holders.is_held_out_of_sight(memory) { effects.fate.is_replaced = true }
+    if is_replaced { effects.fate.is_replaced = true }
+    if effects.is_ended { break }
   }
 
   effects

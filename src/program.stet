@@ -96,7 +96,8 @@ pub data AssertedType { matches: Map<Size, Match>?, hazard: Hazard? }
 // to, ok := from.(asked). Unless the source asks for `ok`, an assume of it follows.
 pub data Assertion { to: Variable, ok: Variable, from: Place, asked: Size, is_ok_asked: Bool }
 
-// If a value goes out of sight at `handed_at`, whoever gets it may call its methods.
+// instructions.run says what each does. If `to` turns out to be out of sight, an assignment hands
+// its value over at `handed_at`.
 pub type Instruction =
   | assign(to: Place, from: Place, handed_at: Position?)
   | set(to: Place, value: Scalar)
@@ -110,8 +111,12 @@ pub type Instruction =
   | overwrite(place: Place?, fields: List<FieldId>, value: Place?)
   // A caller may have given this, which points to the struct.
   | receive(place: Place, owner: Size?)
-  | release(place: Place, handed_at: Position?)  // Code that isn't followed can now reach it.
-  | start(Call)  // The same for what a goroutine is given, while this path goes on without it.
+  // Code that isn't followed can now reach it, and may call its methods.
+  | hand_over(place: Place, at: Position)
+  // Such code can reach it, but isn't taken to call them. It's in a global that's assigned to, in a
+  // map's key, or the like.
+  | release(Place)
+  | start(Call)  // A goroutine can reach what it's given, while this path goes on without it.
   | wake  // A struct may have been sent on a channel, which any goroutine may be waiting for.
   | need(place: Place, operation: Size)
   | assume(place: Place, test: Test)

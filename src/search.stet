@@ -345,9 +345,11 @@ fn Search.doubt(
   spared: [Address] = [],
 ) {
   if overwrites.is_empty() { return }
-  was_held = holders.is_held_out_of_sight(memory)
-  @note_doubted(code, at, writes.doubt(code.program, edit memory, overwrites, spared))
-  if was_held and not holders.is_held_out_of_sight(memory) { @fate.is_replaced = true }
+  is_replaced = holders.is_replaced_by(edit memory, (edit known) => {
+    @note_doubted(code, at, writes.doubt(code.program, edit known, overwrites, spared))
+  })
+
+  if is_replaced { @fate.is_replaced = true }
 }
 
 fn Search.call_unread(edit self, code: Code, index: Size, call: Call, edit memory: Memory) {
