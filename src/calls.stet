@@ -1,6 +1,7 @@
 // Moves what's known from a caller to the function that it calls, and back.
 import ./decoders
 import ./escapes
+import ./holders { Fate }
 import ./memory { Address, Cell, Memory, Part, Value }
 import ./program { Body, Call, Function, Method, Place, Program, Test, payload }
 import ./shapes { Shaped }
@@ -174,22 +175,21 @@ pub fn skip_to(
   clear_results(edit caller, call)
 }
 
-// The way out that the function took may not suit what the caller knows of the value's holder.
-pub type Return = plain | to_unseen_holder | impossible
-
 // Adds what the function knows when it returns. Its first objects are the caller's `origins`.
+// Returns false if that way out doesn't suit what the caller knows of the value's holder.
 pub fn take_back(
   edit caller: Memory,
+  edit fate: Fate,
   origins: [Int],
   function: Function,
   exit: Exit,
   call: Call,
-) -> Return {
-  var homes = origins.map(root => Address { root }), outcome = Return.plain
+) -> Bool {
+  var homes = origins.map(root => Address { root }), has_unseen_holder = false
   while homes.size < exit.memory.object_count { homes.push(caller.allocate()) }
   for holder in exit.holders {
     known = stand_ins.home_of(edit caller, call, holder)
-    if known is none { outcome = :to_unseen_holder }
+    if known is none { has_unseen_holder = true }
     homes[-1 - holder.root] = known else stand_ins.unseen_home(edit caller, call, holder)
   }
 
@@ -210,13 +210,14 @@ pub fn take_back(
     if not exit.holders.any(holder => holder.root == root) {
       caller.cells.push(Cell { address, value })
     } else if not learn(edit caller, address, value) {
-      return :impossible
+      return false
     }
   }
 
   for marked in exit.memory.marks { caller.mark(moved(marked.area, homes), marked.mark) }
   for holder in exit.holders { escapes.spread(edit caller, homes[-1 - holder.root]) }
-  outcome
+  if has_unseen_holder { fate.is_unseen = true }
+  true
 }
 
 fn moved(address: Address, homes: [Address]) -> Address {

@@ -1,6 +1,5 @@
 // Follows a missing field along every path, to the operations that fail without it.
 import ./blame { Blame }
-import ./callers { Callers }
 import ./calls
 import ./checks { KnownAnswer }
 import ./code { Code }
@@ -12,6 +11,7 @@ import ./holders { Fate }
 import ./instructions
 import ./memory { Address, Cell, Memory, Part }
 import ./program { Block, Call, Field, FieldId, Function, Hazard, Place, Program, Site, Variable }
+import ./search/outward
 import ./shapes { Shaped }
 import ./stand_ins { Exit }
 import ./suspects { Suspects }
@@ -61,7 +61,7 @@ const max_answered_runs = 500
 
 // One of the two ways out of a trusted comparison, which was made in the state `fork`. The objects
 // that there were then keep their numbers, so that the two can be joined.
-data Way { fork: Size, is_first: Bool, pinned: Size, has_skipped_loop: Bool = false }
+pub data Way { fork: Size, is_first: Bool, pinned: Size, has_skipped_loop: Bool = false }
 
 // A loop only ends if one of the two ways really leaves it.
 fn Way.partners(self) -> List<Way> {
@@ -70,7 +70,7 @@ fn Way.partners(self) -> List<Way> {
 }
 
 // Where a path is. If it's on a way, that's the innermost one that hasn't met the other yet.
-data Point { run: Size, way: Way? = none, block: Size }
+pub data Point { run: Size, way: Way? = none, block: Size }
 
 // What's known at the start of a block, on all the paths to that point that have one shape.
 data State { at: Point, memory: Memory, is_pending: Bool = false }
@@ -79,12 +79,12 @@ data State { at: Point, memory: Memory, is_pending: Bool = false }
 // handed over at that moment. Or else it may be replaced before any code out of sight gets to it.
 type Holders = followed | out_of_sight | replaced
 
-type Search {
+pub type Search {
   hazard: Hazard? = none,  // that of the missing field's type
   // These may still be filled in after the value is handed over.
   written_later: List<FieldId> = [],
   holders: Holders = :followed,
-  fate: Fate = Fate {},
+  pub fate: Fate = Fate {},
   shape_numbers: Map<List<Cell>, Size> = Map(),
   runs: List<Run> = [],
   blame: Blame = Blame(),
@@ -169,7 +169,7 @@ fn Search.note_on_way(edit self, at: Point, index: Size) {
   }
 }
 
-fn Search.arrive(edit self, code: Code, at: Point, take memory: Memory) {
+pub fn Search.arrive(edit self, code: Code, at: Point, take memory: Memory) {
   claim @is_cut_short or not Search.admit returned false
 
   arrival = @shaped_at(code, at, memory)
@@ -371,18 +371,18 @@ fn Search.call_unread(edit self, code: Code, index: Size, call: Call, edit memor
   @doubt(code, @states[index].at, edit memory, overwrites)
 }
 
-// Returns false if the caller can't get this exit.
-fn Search.take_back(
-  edit self,
-  edit memory: Memory,
-  origins: [Int],
-  callee: Function,
-  exit: Exit,
-  call: Call,
-) -> Bool {
-  outcome = calls.take_back(edit memory, origins, callee, exit, call)
-  if outcome is :to_unseen_holder { @fate.is_unseen = true }
-  outcome is not :impossible
+pub fn Search.function_of(self, run: Size) -> Size { @runs[run].function }
+
+pub fn Search.pending_count(self) -> Size { @pending.size }
+
+// Returns the ways that the run has returned so far. The first `lent` objects are its caller's.
+pub fn Search.exits_of(self, code: Code, run: Size, lent: Size) -> List<Exit> {
+  function = code.program.functions[@function_of(run)]
+  @runs[run].exits.map(state => {
+    var known = copy @states[state].memory
+    if @runs[run].mode is :recursive { comparisons.doubt_results(edit known, function) }
+    stand_ins.exit_of(code.program, function, known, lent)
+  })
 }
 
 // Returns what may be known after the call. If more turns up later, the state is visited again.
@@ -431,7 +431,11 @@ fn Search.call(
   if is_usual and code.pass is :later(usual) {
     exit = usual.exits[function] else return []
     calls.skip_to(code.program, edit memory, call, exit)
-    return if @take_back(edit memory, [], callee, exit, call) { [memory] } else { [] }
+    return if calls.take_back(edit memory, edit @fate, [], callee, exit, call) {
+      [memory]
+    } else {
+      []
+    }
   }
 
   if is_usual {
@@ -444,12 +448,12 @@ fn Search.call(
   @note_call(index, run, hops_at(call, :into_call, function))
   if @doubted.get((run, callee.exit())) is some(fields) { @note_doubted(code, at, fields.keys()) }
   var afterward = List<Memory>()
-  for state in copy @runs[run].exits {
-    var known = copy @states[state].memory, after = copy memory
-    if @runs[run].mode is :recursive { comparisons.doubt_results(edit known, callee) }
-    exit = stand_ins.exit_of(code.program, callee, known, start.origins.size)
+  for exit in @exits_of(code, run, lent: start.origins.size) {
+    var after = copy memory
     if is_usual { calls.skip_to(code.program, edit after, call, exit) }
-    if @take_back(edit after, start.origins, callee, exit, call) { afterward.push(after) }
+    if calls.take_back(edit after, edit @fate, start.origins, callee, exit, call) {
+      afterward.push(after)
+    }
   }
 
   afterward
@@ -492,7 +496,7 @@ fn Search.rejoin(edit self, code: Code, index: Size, way: Way) -> Bool {
 }
 
 // A way doesn't go round a loop that its comparison is in. It's taken to leave the loop in the end.
-fn Search.go_on(edit self, code: Code, at: Point, block: Block, memory: Memory) {
+pub fn Search.go_on(edit self, code: Code, at: Point, block: Block, memory: Memory) {
   for next in block.next {
     if at.way is some(way) and next <= @states[way.fork].at.block {
       skipping = Way { ..way, has_skipped_loop: true }
@@ -587,20 +591,22 @@ fn Search.visit(edit self, code: Code, index: Size) {
   for after in @call(code, index, followed, memory) { @go_on(code, at, block, after) }
 }
 
-// Visits the pending states, unless the run meets a fault that nothing could improve on.
-fn Search.finish(edit self, code: Code, run: Size) {
+// Visits the pending states, unless the run meets a fault that nothing could improve on. Returns
+// its fault.
+pub fn Search.finish(edit self, code: Code, run: Size) -> Fault? {
   while not (@blame.fault_of(run)?.is_direct() else false) {
-    if @is_common and (@is_cut_short or @has_lost_track) { return }
-    (_, _, _, index) = @pending.pop((a, b) => a < b) else return
+    if @is_common and (@is_cut_short or @has_lost_track) { break }
+    (_, _, _, index) = @pending.pop((a, b) => a < b) else break
     @visit(code, index)
   }
+
+  @blame.fault_of(run)
 }
 
 // Returns an operation that's the first to fail on some path, if the function starts this way.
 fn Search.follow(edit self, code: Code, function: Size, take memory: Memory) -> Fault? {
   run = @run_for(code, function, shapes.shaped(memory, code.live[function][0], pinned: 0))
   @finish(code, run)
-  @blame.fault_of(run)
 }
 
 // Returns what's known at the start of each function's blocks, if nothing is about its arguments.
@@ -616,95 +622,17 @@ pub fn first_pass(code: Code) -> List<List<Memory?>> {
   starts
 }
 
-fn Search.start_partway(edit self, function: Size) -> Size {
+pub fn Search.start_partway(edit self, function: Size) -> Size {
   @runs.push(Run { function, entry: Memory {}, is_called: false })
   @runs.size - 1
 }
 
-// Says whether the function can get to the block, if it's called like this.
-fn gets_to(code: Code, function: Size, block: Size, caller: Memory, call: Call) -> Bool {
+// Says whether the function can get to the block, if it starts this way.
+pub fn gets_to(code: Code, function: Size, block: Size, start: Shaped) -> Bool {
   var search = Search {}
-  run = search.run_for(code, function, calls.entry(caller, call))
-  search.finish(code, run)
+  run = search.run_for(code, function, start)
+  _ = search.finish(code, run)
   search.is_cut_short or search.states.any(state => (state.at.run, state.at.block) == (run, block))
-}
-
-// Goes on after a call that gave back the new value, in a caller that was doing whatever it usually
-// does. The value turned up in the callee at `origin`.
-fn Search.resume(edit self, code: Code, run: Size, block: Size, origin: Point, exit: Exit) {
-  (caller, callee) = (@runs[run].function, @runs[origin.run].function)
-  function = code.program.functions[caller]
-  (before, call) =
-    callers.at_call(code.program, function, block, code.usual().starts[caller][block]) else return
-  var memory = copy before
-  if not calls.assume_arguments(edit memory, call, exit.memory) { return }
-  if not exit.holders.is_empty() and not gets_to(code, callee, origin.block, before, call) {
-    return
-  }
-
-  _ = writes.doubt(
-    code.program,
-    edit memory,
-    code.usual().writes.of_call(code.program, memory, call, callee),
-  )
-  calls.skip_to(
-    code.program,
-    edit memory,
-    call,
-    exit,
-    code.usual().writes.left_alone(memory, callee),
-  )
-  if not @take_back(edit memory, [], code.program.functions[callee], exit, call) { return }
-
-  // The path that follows a goroutine ends here, and the other one knows nothing of the value.
-  calling = function.blocks[block]
-  is_last = calling.next.all(next => function.blocks[next].next.is_empty())
-  if holders.holding(memory).any(place => is_last or before.is_out_of_sight(place)) {
-    @fate.is_unseen = true
-  }
-
-  @go_on(code, Point { run, block }, calling, memory)
-}
-
-// Follows a new value from the start of a block, and then out through the function's callers,
-// nearest first.
-fn Search.follow_outward(
-  edit self,
-  code: Code,
-  function: Size,
-  block: Size,
-  take memory: Memory,
-) -> Fault? {
-  first = @start_partway(function)
-  @arrive(code, Point { run: first, block }, memory)
-  var waiting = Deque.of([(Point { run: first, block }, List<Hop>())])
-  var resumed = Map<(Size, Size), Size>()
-  var best: Fault? = none
-  while waiting.pop_front() is some((origin, hops)) {
-    run = origin.run
-    @finish(code, run)
-    if @blame.fault_of(run) is some(fault) and improves_on(fault.after(hops), best) {
-      best = fault.after(hops)
-      if fault.is_direct() { break }
-    }
-
-    callee = @runs[run].function
-    exits = @runs[run].exits.map(exit => {
-      stand_ins.exit_of(code.program, code.program.functions[callee], @states[exit].memory, lent: 0)
-    })
-
-    if exits.is_empty() { continue }
-    for (caller, at) in code.usual().callers[callee].blocks {
-      next = resumed.get_or_insert_by((caller, at), () => @start_partway(caller))
-      before = @pending.size
-      for exit in exits { @resume(code, next, at, origin, exit) }
-      if @pending.size == before { continue }
-      call = code.program.functions[caller].blocks[at].call else panic("a caller has a call")
-      waiting.push_back((Point { run: next, block: at }, hops + hops_at(call, :returned, callee)))
-    }
-  }
-
-  best
 }
 
 fn Search.verdict(self, take fault: Fault?) -> Verdict {
@@ -769,7 +697,7 @@ fn search_site(code: Code, site: Site, field: Field, holders: Holders, edit fate
   memory.write(Address { root: site.variable, fields: field.path }, [Part { value: :missing }])
   searched(field.hazard, holders, max_cells, (edit search) => {
     search.written_later = site.written_later
-    fault = search.follow_outward(code, site.function, site.block, memory)
+    fault = outward.follow(code, edit search, site.function, site.block, memory)
     fate.add(search.fate)
     fault
   })
