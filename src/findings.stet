@@ -4,7 +4,7 @@ import ./excuses { Omission }
 import ./faults { Verdict }
 import ./program { Field, Program, Site }
 import ./code { Code }
-import ./search
+import ./verdicts
 
 // What comes of a site's leaving a field empty.
 pub data Finding { site: Size, field: Text, verdict: Verdict }
@@ -37,7 +37,7 @@ pub fn find_among(code: Code, is_searched: fn(Site, Field) -> Bool) -> List<Find
   }
 
   findings = cores.map(omissions, ((site, field)) => {
-    verdict = search.from_site(code, code.program.sites[site], field)
+    verdict = verdicts.from_site(code, code.program.sites[site], field)
     Finding { site, field: field.name, verdict }
   })
 

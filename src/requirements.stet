@@ -3,7 +3,7 @@ import cores
 import ./memory { Address, Memory, Part }
 import ./program { Field, Receiver }
 import ./code { Code }
-import ./search
+import ./verdicts
 import ./faults { Verdict }
 
 // What happens if a method is called while one of its receiver's fields is empty.
@@ -35,11 +35,11 @@ pub fn learn_among(code: Code, is_searched: fn(Field) -> Bool) -> List<Requireme
   }
 
   by_field = cores.map(methods_by_field.into_list(), (((_, field), methods)) => {
-    verdicts = search.from_entries(code, field.hazard, methods)
+    found = verdicts.from_entries(code, field.hazard, methods)
     List.filled_by(methods.size, at => Requirement {
       method: methods[at].0,
       field: field.name,
-      verdict: verdicts[at],
+      verdict: found[at],
     })
   })
 

@@ -11,7 +11,7 @@ import ./holders { Fate }
 import ./instructions
 import ./memory { Address, Cell, Memory, Part }
 import ./program { Block, Call, Field, FieldId, Function, Hazard, Place, Program, Site, Variable }
-import ./search/outward
+import ./search/budget { Budget, Gate, max_cells }
 import ./shapes { Shaped }
 import ./stand_ins { Exit }
 import ./suspects { Suspects }
@@ -39,21 +39,9 @@ data Run {
 // A run that's given other answers is still kept apart.
 const exact_runs = 8
 
-// A loop or a recursion that links the value into a list or a tree makes new shapes forever. So a
-// search takes only this many at the start of any one block, and says if it had to leave some out.
-const max_shapes = 48
-
 // Each `if a && x < c.n { return }` doubles the ways that haven't met. Past this many at one block,
 // they're left out wherever the code around them has got there too.
 const max_ways = 48
-
-// The cells and marks in all of a search's states are limited too. This many take a few seconds,
-// and about 500 MB.
-const max_cells = 5_000_000
-
-// If a pointer has too many paths from one method, it tends to from dozens that share its helpers.
-// So each such search leaves a quarter of the room for the struct's next method, down to this.
-const min_cells = 50_000
 
 // Any flag may be a check's answer, and a large program passes flags everywhere. After this many
 // runs that were given one, a search judges a helper without its answers.
@@ -77,21 +65,29 @@ data State { at: Point, memory: Memory, is_pending: Bool = false }
 
 // What's made of the value's being stored in a holder. Besides being followed, it may count as
 // handed over at that moment. Or else it may be replaced before any code out of sight gets to it.
-type Holders = followed | out_of_sight | replaced
+pub type StoreRule = followed | handed_over | replaced
 
-pub type Search {
+// What a search is asked to do.
+pub data Brief {
   hazard: Hazard? = none,  // that of the missing field's type
   // These may still be filled in after the value is handed over.
   written_later: List<FieldId> = [],
-  holders: Holders = :followed,
+  store_rule: StoreRule = :followed,
+  // A quick search may forget a pointer or a closure that doesn't lead to the missing field. If the
+  // field is then passed to such a one, a careful search follows, which keeps them all.
+  is_careful: Bool = false,
+  is_common: Bool = false,  // to several methods, and so of no use once it's in trouble
+}
+
+pub type Search {
+  brief: Brief,
+  budget: Budget,
   pub fate: Fate = Fate {},
   shape_numbers: Map<List<Cell>, Size> = Map(),
   runs: List<Run> = [],
   blame: Blame = Blame(),
   runs_of: Map<(Size, Mode, List<Cell>), List<Size>> = Map(),  // by function, mode and shape
   states: List<State> = [],
-  cell_count: Int = 0,
-  room: Int = max_cells,
   state_of: Map<(Point, Size), Size> = Map(),  // by point and shape
   on_ways: Map<Point, List<Size>> = Map(),  // the states at each point that's on a way
   way_counts: Map<(Size, Size), Int> = Map(),  // how many those are, by run and block
@@ -100,23 +96,21 @@ pub type Search {
   // By run and block, the fields that may have been written on some way there, to fill in the
   // value.
   doubted: Map<(Size, Size), Set<FieldId>> = Map(),
-  shapes_at: Map<(Size, Size, Bool), List<Size>> = Map(),  // by function, block and trust
-  is_cut_short: Bool = false,
   answered_runs: Int = 0,
   has_checked: Bool = false,  // the missing field, on any path
-  // A quick search may forget a pointer or a closure that doesn't lead to the missing field. If the
-  // field is then passed to such a one, a careful search follows, which keeps them all.
-  is_careful: Bool = false,
   has_merged_methods: Bool = false,
-  has_lost_track: Bool = false,
-  is_common: Bool = false,  // to several methods, and so of no use once it's in trouble
+  is_track_lost: Bool = false,
   pending: Heap<(Int, Size, Int, Size)> = Heap(),
 }
   // A search never forgets that it was cut short.
-  claim every method { @is_cut_short or not old @is_cut_short }
+  claim every method { @budget.is_cut_short or not old @budget.is_cut_short }
 
   // Nor does it forget a call or a fault.
   claim every method { @blame.keeps(old @blame) }
+
+pub fn Search.new(take brief: Brief, room: Int = max_cells) -> Search {
+  Search { brief, budget: Budget.new(room) }
+}
 
 // The newest run goes first, and its blocks go in order, so that few have to be visited twice.
 // Within a block the innermost way goes first, since it may join the one around it.
@@ -136,14 +130,8 @@ fn Search.is_trusted(self, at: Point) -> Bool {
   at.way is not none or @runs[at.run].mode is not :plain
 }
 
-// Returns whether there's room for one more state with this shape.
-fn Search.admit(edit self, at: Point, shape: Size) -> Bool {
-  key = (@runs[at.run].function, at.block, @is_trusted(at))
-  edit known = @shapes_at.get_or_insert(key, [])
-  if known.size < max_shapes { known.push_unique(shape) }
-
-  // A search that's already incomplete isn't worth as much effort.
-  known.has(shape) and @cell_count < if @is_cut_short { min(@room, max_cells / 10) } else { @room }
+fn Search.gate_at(self, at: Point) -> Gate {
+  Gate { function: @function_of(at.run), block: at.block, is_trusted: @is_trusted(at) }
 }
 
 fn Search.pinned_at(self, at: Point) -> Size {
@@ -156,7 +144,7 @@ fn Search.shaped_at(self, code: Code, at: Point, take memory: Memory) -> Shaped 
 
 // Paths are only merged if they agree on these cells.
 fn Search.shape_of(self, known: Shaped) -> List<Cell> {
-  if @is_careful { known.full_shape() } else { known.shape }
+  if @brief.is_careful { known.full_shape() } else { known.shape }
 }
 
 fn Search.note_on_way(edit self, at: Point, index: Size) {
@@ -170,7 +158,7 @@ fn Search.note_on_way(edit self, at: Point, index: Size) {
 }
 
 pub fn Search.arrive(edit self, code: Code, at: Point, take memory: Memory) {
-  claim @is_cut_short or not Search.admit returned false
+  claim @budget.is_cut_short or not Budget.admit returned false
 
   arrival = @shaped_at(code, at, memory)
 
@@ -180,14 +168,14 @@ pub fn Search.arrive(edit self, code: Code, at: Point, take memory: Memory) {
   shape = @shape_numbers.get_or_insert(cells, @shape_numbers.size)
   if (not cells.is_empty() or at.way is not none)
       and not @state_of.has((at, shape))
-      and not @admit(at, shape) {
-    @is_cut_short = true
+      and not @budget.admit(@gate_at(at), shape) {
+    @budget.cut_short()
     return
   }
 
   index = @state_of.get_or_insert((at, shape), @states.size)
   if index == @states.size {
-    @cell_count += arrival.memory.cells.size + arrival.memory.marks.size
+    @budget.spend(arrival.memory.cells.size + arrival.memory.marks.size)
     @states.push(State { at, memory: arrival.memory })
     if at.way is not none {
       @note_on_way(at, index)
@@ -289,7 +277,12 @@ fn Search.note_call(edit self, index: Size, run: Size, hops: [Hop]) {
 // Tries each method that whoever is handed the value may call.
 fn Search.hand_over(edit self, code: Code, index: Size, handover: Handover, kind: HopKind) {
   if @is_trusted(@states[index].at) { return }
-  for callback in escapes.callbacks(code.program, handover, @written_later, @holders is :replaced) {
+  for callback in escapes.callbacks(
+    code.program,
+    handover,
+    @brief.written_later,
+    @brief.store_rule is :replaced,
+  ) {
     run = @run_for(code, callback.function, callback.start)
     @note_call(index, run, [Hop { kind, position: handover.position, function: callback.function }])
   }
@@ -399,7 +392,7 @@ fn Search.call(
   }
 
   :function(function) = call.callee else {
-    if @has_merged_methods and calls.is_target_lost(memory, call) { @has_lost_track = true }
+    if @has_merged_methods and calls.is_target_lost(memory, call) { @is_track_lost = true }
     @call_unread(code, index, call, edit memory)
     return if call.never_returns { [] } else { [memory] }
   }
@@ -491,7 +484,7 @@ fn Search.rejoin(edit self, code: Code, index: Size, way: Way) -> Bool {
   is_last_meeting = way.partners().all(other => (@furthest.get(other) else 0) <= at.block)
   if not others.is_empty() and is_last_meeting { return true }
   if (@way_counts.get((at.run, at.block)) else 0) <= max_ways { return false }
-  if shapes.merged(known, own.memory).cells != known.cells { @is_cut_short = true }
+  if shapes.merged(known, own.memory).cells != known.cells { @budget.cut_short() }
   true
 }
 
@@ -534,7 +527,7 @@ fn Search.fork(edit self, code: Code, index: Size, block: Block, memory: Memory)
 
 // A type parameter's value is put in an interface as it is, so an empty number can get to a call.
 fn Search.suits_field(self, code: Code, operation: Size) -> Bool {
-  code.program.operations[operation].hazard == @hazard
+  code.program.operations[operation].hazard == @brief.hazard
 }
 
 fn Search.visit(edit self, code: Code, index: Size) {
@@ -560,8 +553,8 @@ fn Search.visit(edit self, code: Code, index: Size) {
     instructions.run_all(code.program, code.pass, function, block.instructions, edit memory)
   @fate.add(effects.fate)
   @note_doubted(code, at, effects.doubted)
-  if @holders is :out_of_sight { effects.handovers.append(take effects.stores) }
-  if effects.is_copy_lost { @has_lost_track = true }
+  if @brief.store_rule is :handed_over { effects.handovers.append(take effects.stores) }
+  if effects.is_copy_lost { @is_track_lost = true }
   if effects.has_checked { @has_checked = true }
   for handover in effects.handovers { @hand_over(code, index, handover, :handed_over) }
   for operation in effects.faults {
@@ -595,7 +588,7 @@ fn Search.visit(edit self, code: Code, index: Size) {
 // its fault.
 pub fn Search.finish(edit self, code: Code, run: Size) -> Fault? {
   while not (@blame.fault_of(run)?.is_direct() else false) {
-    if @is_common and (@is_cut_short or @has_lost_track) { break }
+    if @brief.is_common and @is_in_trouble() { break }
     (_, _, _, index) = @pending.pop((a, b) => a < b) else break
     @visit(code, index)
   }
@@ -604,14 +597,14 @@ pub fn Search.finish(edit self, code: Code, run: Size) -> Fault? {
 }
 
 // Returns an operation that's the first to fail on some path, if the function starts this way.
-fn Search.follow(edit self, code: Code, function: Size, take memory: Memory) -> Fault? {
+pub fn Search.follow(edit self, code: Code, function: Size, take memory: Memory) -> Fault? {
   run = @run_for(code, function, shapes.shaped(memory, code.live[function][0], pinned: 0))
   @finish(code, run)
 }
 
 // Returns what's known at the start of each function's blocks, if nothing is about its arguments.
 pub fn first_pass(code: Code) -> List<List<Memory?>> {
-  var search = Search {}
+  var search = Search.new(Brief {})
   for function in 0..code.program.functions.size { _ = search.follow(code, function, Memory {}) }
 
   var starts = code.program.functions.map(each => List.filled<Memory?>(each.blocks.size, none))
@@ -629,94 +622,31 @@ pub fn Search.start_partway(edit self, function: Size) -> Size {
 
 // Says whether the function can get to the block, if it starts this way.
 pub fn gets_to(code: Code, function: Size, block: Size, start: Shaped) -> Bool {
-  var search = Search {}
+  var search = Search.new(Brief {})
   run = search.run_for(code, function, start)
   _ = search.finish(code, run)
-  search.is_cut_short or search.states.any(state => (state.at.run, state.at.block) == (run, block))
+  search.is_cut_short()
+    or search.states.any(state => (state.at.run, state.at.block) == (run, block))
 }
 
-fn Search.verdict(self, take fault: Fault?) -> Verdict {
-  claim (result is :harmless) == (old fault is none and not @is_cut_short)
+pub fn Search.verdict(self, take fault: Fault?) -> Verdict {
+  claim (result is :harmless) == (old fault is none and not @budget.is_cut_short)
 
   if fault is some(found) {
     :faulty(found)
-  } else if @is_cut_short {
+  } else if @budget.is_cut_short {
     :unfinished
   } else {
     :harmless
   }
 }
 
-// Runs a search of its own, and then a careful one if that lost track of the field.
-fn searched(
-  hazard: Hazard?,
-  holders: Holders,
-  room: Int,
-  follow: fn(edit Search) -> Fault?,
-) -> Verdict {
-  claim result is not :harmless or not Search.verdict returned :unfinished
-  claim result is not :harmless or Search.verdict returned :harmless
+pub fn Search.is_cut_short(self) -> Bool { @budget.is_cut_short }
 
-  var quick = Search { hazard, holders, room }
-  var careful = Search { hazard, holders, room, is_careful: true }
-  fault = follow(edit quick)
-  verdict = quick.verdict(fault)
-  if quick.is_cut_short or not quick.has_lost_track { return verdict }
-  surer_fault = follow(edit careful)
-  surer = careful.verdict(surer_fault)
-  if surer is :unfinished and verdict is :faulty(_) { verdict } else { surer }
-}
+pub fn Search.has_lost_track(self) -> Bool { @is_track_lost }
 
-// The common search can merge facts away, so any trouble is checked alone.
-fn from_entry(code: Code, edit common: Search, function: Size, memory: Memory) -> Verdict {
-  // It's only harmless if a search that wasn't cut short says so.
-  claim result is not :harmless or Search.verdict returned :harmless
+pub fn Search.is_in_trouble(self) -> Bool { @is_cut_short() or @has_lost_track() }
 
-  (hazard, room) = (common.hazard, common.room)
-  fault = common.follow(code, function, memory)
-  if common.verdict(fault) is :harmless and not common.has_lost_track { return :harmless }
-  if common.is_cut_short or common.has_lost_track {
-    common = Search { hazard, holders: :out_of_sight, room, is_common: true }
-  }
+pub fn Search.room(self) -> Int { @budget.room }
 
-  verdict =
-    searched(hazard, :out_of_sight, room, (edit alone) => alone.follow(code, function, memory))
-  if verdict is :unfinished and hazard == :dereference { common.room = max(room / 4, min_cells) }
-  verdict
-}
-
-// Says what happens if each function is called with its memory. They share one search, which is far
-// quicker where they call each other.
-pub fn from_entries(code: Code, hazard: Hazard?, entries: [(Size, Memory)]) -> List<Verdict> {
-  var common = Search { hazard, holders: :out_of_sight, is_common: true }
-  entries.map(((function, memory)) => from_entry(code, edit common, function, memory))
-}
-
-fn search_site(code: Code, site: Site, field: Field, holders: Holders, edit fate: Fate) -> Verdict {
-  var memory = code.usual().starts[site.function][site.block] else return :harmless
-  memory.write(Address { root: site.variable, fields: field.path }, [Part { value: :missing }])
-  searched(field.hazard, holders, max_cells, (edit search) => {
-    search.written_later = site.written_later
-    fault = outward.follow(code, edit search, site.function, site.block, memory)
-    fate.add(search.fate)
-    fault
-  })
-}
-
-// Says what comes of the site's leaving this field empty. What code out of sight may do with a
-// value in a holder depends on all that becomes of that holder, so it may take a second search.
-pub fn from_site(code: Code, site: Site, field: Field) -> Verdict {
-  var fate = Fate {}
-  verdict = search_site(code, site, field, :followed, edit fate)
-
-  // A field that has a setter isn't followed out of sight at all.
-  if field.path.any(id => code.program.written_fields.has(id)) { return verdict }
-  is_replaced = fate.is_replaced and not fate.is_within_reach
-  holders: Holders = match verdict {
-    :faulty(fault) if is_replaced and not fault.is_direct() => :replaced
-    :harmless | :unfinished if fate.is_unseen and not is_replaced => :out_of_sight
-    else => return verdict
-  }
-
-  search_site(code, site, field, holders, edit fate)
-}
+pub fn Search.shrink_room(edit self) { @budget.shrink() }
