@@ -12,56 +12,15 @@ import ./instructions
 import ./memory { Address, Cell, Memory, Part }
 import ./program { Block, Call, Field, FieldId, Function, Hazard, Place, Program, Site, Variable }
 import ./search/budget { Budget, Gate, max_cells }
+import ./search/doubts { Doubts }
+import ./search/runs { Mode, Request, Runs }
+import ./search/states { Agenda, Point, States }
+import ./search/tracking { Tracking }
+import ./search/ways { Way, Ways }
 import ./shapes { Shaped }
 import ./stand_ins { Exit }
 import ./suspects { Suspects }
 import ./writes { Overwrite, Write, Writes }
-
-// How a run was called. If a comparison decides whether it is, no fault ends a path. If that call
-// is also recursive, comparisons simply go both ways, or else each would wait on the next forever.
-type Mode = plain | trusted | recursive
-
-// One function, followed from one starting state. Every call that starts it that way shares the
-// run, which is why recursion ends. `callers` and `exits` are indexes of states.
-data Run {
-  function: Size,
-  entry: Memory,
-  is_called: Bool,  // Otherwise it starts partway through the function.
-  mode: Mode = :plain,
-  answers: List<KnownAnswer> = [],
-  first_caller: Size? = none,  // a run
-  callers: Set<Size> = Set(),
-  exits: List<Size> = [],
-}
-
-// After this many runs of one function with one shape, the next ones keep only the facts that they
-// have in common. Otherwise each branch in a chain of helpers could double the number of runs.
-// A run that's given other answers is still kept apart.
-const exact_runs = 8
-
-// Each `if a && x < c.n { return }` doubles the ways that haven't met. Past this many at one block,
-// they're left out wherever the code around them has got there too.
-const max_ways = 48
-
-// Any flag may be a check's answer, and a large program passes flags everywhere. After this many
-// runs that were given one, a search judges a helper without its answers.
-const max_answered_runs = 500
-
-// One of the two ways out of a trusted comparison, which was made in the state `fork`. The objects
-// that there were then keep their numbers, so that the two can be joined.
-pub data Way { fork: Size, is_first: Bool, pinned: Size, has_skipped_loop: Bool = false }
-
-// A loop only ends if one of the two ways really leaves it.
-fn Way.partners(self) -> List<Way> {
-  other = Way { ..self, is_first: not @is_first, has_skipped_loop: false }
-  if @has_skipped_loop { [other] } else { [other, Way { ..other, has_skipped_loop: true }] }
-}
-
-// Where a path is. If it's on a way, that's the innermost one that hasn't met the other yet.
-pub data Point { run: Size, way: Way? = none, block: Size }
-
-// What's known at the start of a block, on all the paths to that point that have one shape.
-data State { at: Point, memory: Memory, is_pending: Bool = false }
 
 // What's made of the value's being stored in a holder. Besides being followed, it may count as
 // handed over at that moment. Or else it may be replaced before any code out of sight gets to it.
@@ -82,25 +41,15 @@ pub data Brief {
 pub type Search {
   brief: Brief,
   budget: Budget,
-  pub fate: Fate = Fate {},
-  shape_numbers: Map<List<Cell>, Size> = Map(),
-  runs: List<Run> = [],
+  runs: Runs = Runs(),
+  states: States = States(),
+  agenda: Agenda = Agenda(),
+  ways: Ways = Ways(),
+  doubts: Doubts = Doubts(),
+  tracking: Tracking = Tracking(),
   blame: Blame = Blame(),
-  runs_of: Map<(Size, Mode, List<Cell>), List<Size>> = Map(),  // by function, mode and shape
-  states: List<State> = [],
-  state_of: Map<(Point, Size), Size> = Map(),  // by point and shape
-  on_ways: Map<Point, List<Size>> = Map(),  // the states at each point that's on a way
-  way_counts: Map<(Size, Size), Int> = Map(),  // how many those are, by run and block
-  furthest: Map<Way, Size> = Map(),  // the last block that a way, or one inside it, has got to
-  trusted_faults: Set<(Point, Size)> = Set(),  // by point and operation
-  // By run and block, the fields that may have been written on some way there, to fill in the
-  // value.
-  doubted: Map<(Size, Size), Set<FieldId>> = Map(),
-  answered_runs: Int = 0,
+  pub fate: Fate = Fate {},
   has_checked: Bool = false,  // the missing field, on any path
-  has_merged_methods: Bool = false,
-  is_track_lost: Bool = false,
-  pending: Heap<(Int, Size, Int, Size)> = Heap(),
 }
   // A search never forgets that it was cut short.
   claim every method { @budget.is_cut_short or not old @budget.is_cut_short }
@@ -112,22 +61,10 @@ pub fn Search.new(take brief: Brief, room: Int = max_cells) -> Search {
   Search { brief, budget: Budget.new(room) }
 }
 
-// The newest run goes first, and its blocks go in order, so that few have to be visited twice.
-// Within a block the innermost way goes first, since it may join the one around it.
-fn Search.schedule(edit self, index: Size) {
-  edit state = @states[index]
-  if state.is_pending { return }
-  state.is_pending = true
-  @pending.push(
-    (-state.at.run, state.at.block, -(state.at.way?.fork else -1), index),
-    (a, b) => a < b,
-  )
-}
-
-fn Search.around(self, way: Way) -> Way? { @states[way.fork].at.way }
+fn Search.schedule(edit self, index: Size) { @agenda.add(index, @states.point(index)) }
 
 fn Search.is_trusted(self, at: Point) -> Bool {
-  at.way is not none or @runs[at.run].mode is not :plain
+  at.way is not none or @runs.get(at.run).mode is not :plain
 }
 
 fn Search.gate_at(self, at: Point) -> Gate {
@@ -135,11 +72,11 @@ fn Search.gate_at(self, at: Point) -> Gate {
 }
 
 fn Search.pinned_at(self, at: Point) -> Size {
-  at.way?.pinned else @runs[at.run].entry.object_count
+  at.way?.pinned else @runs.get(at.run).entry.object_count
 }
 
 fn Search.shaped_at(self, code: Code, at: Point, take memory: Memory) -> Shaped {
-  shapes.shaped(memory, code.live[@runs[at.run].function][at.block], @pinned_at(at))
+  shapes.shaped(memory, code.live[@runs.get(at.run).function][at.block], @pinned_at(at))
 }
 
 // Paths are only merged if they agree on these cells.
@@ -147,63 +84,48 @@ fn Search.shape_of(self, known: Shaped) -> List<Cell> {
   if @brief.is_careful { known.full_shape() } else { known.shape }
 }
 
-fn Search.note_on_way(edit self, at: Point, index: Size) {
-  @on_ways.get_or_insert(at, []).push(index)
-  @way_counts.increment((at.run, at.block))
-  var inner = at.way
-  while inner is some(way) and (@furthest.get(way) else 0) < at.block {
-    @furthest[way] = at.block
-    inner = @around(way)
-  }
-}
-
+// A path gets to the point, where this is known.
 pub fn Search.arrive(edit self, code: Code, at: Point, take memory: Memory) {
   claim @budget.is_cut_short or not Budget.admit returned false
 
   arrival = @shaped_at(code, at, memory)
 
   // Once the field is gone, a path only matters to a caller that may still have a copy of it.
-  if arrival.shape.is_empty() and not @runs[at.run].is_called { return }
+  if arrival.shape.is_empty() and not @runs.get(at.run).is_called { return }
   cells = @shape_of(arrival)
-  shape = @shape_numbers.get_or_insert(cells, @shape_numbers.size)
-  if (not cells.is_empty() or at.way is not none)
-      and not @state_of.has((at, shape))
-      and not @budget.admit(@gate_at(at), shape) {
-    @budget.cut_short()
-    return
-  }
-
-  index = @state_of.get_or_insert((at, shape), @states.size)
-  if index == @states.size {
-    @budget.spend(arrival.memory.cells.size + arrival.memory.marks.size)
-    @states.push(State { at, memory: arrival.memory })
-    if at.way is not none {
-      @note_on_way(at, index)
-    } else if at.block == code.program.functions[@runs[at.run].function].exit() {
-      @runs[at.run].exits.push(index)
-    }
+  shape = @states.number_shape(cells)
+  if @states.find(at, shape) is some(index) {
+    @merge_into(index, take arrival.memory, cells)
+  } else if (cells.is_empty() and at.way is none) or @budget.admit(@gate_at(at), shape) {
+    @add_state(code, at, shape, take arrival.memory)
   } else {
-    other = shapes.aligned(take arrival.memory, @states[index].memory, cells, @pinned_at(at))
-    if shapes.differ_in_methods(@states[index].memory, other) { @has_merged_methods = true }
-    merged = shapes.merged(@states[index].memory, other)
-    if merged == @states[index].memory { return }
-    @states[index].memory = merged
+    @budget.cut_short()
+  }
+}
+
+fn Search.add_state(edit self, code: Code, at: Point, shape: Size, take memory: Memory) {
+  @budget.spend(memory.cells.size + memory.marks.size)
+  index = @states.add(at, shape, memory)
+  if at.way is not none {
+    @ways.add(@states, index)
+  } else if at.block == @function_at(code, at).exit() {
+    @runs.add_exit(at.run, index)
   }
 
   @schedule(index)
 }
 
-fn Search.mode_for(self, caller: Point, function: Size) -> Mode {
-  if not @is_trusted(caller) { return :plain }
-  if @runs[caller.run].mode is :recursive { return :recursive }
-  var run = caller.run
-  while @runs[run].function != function { run = @runs[run].first_caller else return :trusted }
-  :recursive
+fn Search.merge_into(edit self, index: Size, take memory: Memory, shape: [Cell]) {
+  other = shapes.aligned(memory, @states.memory(index), shape, @pinned_at(@states.point(index)))
+  merged = @tracking.merge(@states.memory(index), other)
+  if merged == @states.memory(index) { return }
+  @states.update(index, merged)
+  @schedule(index)
 }
 
 // Until the field has been checked, there's no answer to pass on.
 fn Search.answers_for(self, callee: Function, call: Call, start: Shaped) -> List<KnownAnswer> {
-  if not @has_checked or @answered_runs >= max_answered_runs { return [] }
+  if not @has_checked or not @runs.has_room_for_answers() { return [] }
   checks.known_answers(callee, call, start)
 }
 
@@ -215,58 +137,37 @@ fn Search.run_for(
   caller: Point? = none,
   answers: [KnownAnswer] = [],
 ) -> Size {
-  mode: Mode = if caller is some(at) { @mode_for(at, function) } else { :plain }
-  shape = @shape_of(start)
-  edit alike = @runs_of.get_or_insert((function, mode, shape), [])
-  entry = if alike.size >= exact_runs
-      and alike.last_where(run => @runs[run].answers == answers) is some(earlier) {
-    latest = shapes.aligned(@runs[earlier].entry, start.memory, shape, pinned: 0)
-    if shapes.differ_in_methods(start.memory, latest) { @has_merged_methods = true }
-    shapes.merged(start.memory, latest)
+  mode: Mode = if caller is some(at) and @is_trusted(at) {
+    @runs.trusted_mode(at.run, function)
   } else {
-    start.memory
+    :plain
   }
 
-  if alike.first_where(run => @runs[run].entry.is_like(entry)) is some(run) { return run }
-  run = @runs.size
-  alike.push(run)
-  if not answers.is_empty() { @answered_runs += 1 }
-  @runs.push(Run { function, entry, is_called: true, mode, answers, first_caller: caller?.run })
-  @arrive(code, Point { run, block: 0 }, entry)
+  request = Request { function, mode, shape: @shape_of(start), caller: caller?.run }
+  (run, is_new) = @runs.find_or_add(edit @tracking, request, start.memory, answers)
+  if is_new { @arrive(code, Point { run, block: 0 }, @runs.get(run).entry) }
   run
 }
 
 fn Search.wake_callers(edit self, run: Size) {
-  for caller in @runs[run].callers.keys() { @schedule(caller) }
+  for caller in @runs.get(run).callers.keys() { @schedule(caller) }
 }
 
-// An operation that fails on a way only counts if it fails in the same block on the other. Joining
-// them doesn't always show that, since it can lose sight of the field.
-fn Search.note_fault(edit self, point: Point, take fault: Fault) {
-  claim if point.way is none { @blame.fault_of(point.run) is not none }
+fn Search.note_fault(edit self, at: Point, take fault: Fault) {
+  claim if at.way is none { @blame.fault_of(at.run) is not none }
 
-  var at = point
-  while at.way is some(way) {
-    @trusted_faults.add((at, fault.operation))
-    is_shared = way.partners().any(other => {
-      @trusted_faults.has((Point { ..at, way: other }, fault.operation))
-    })
-
-    if not is_shared { return }
-    at.way = @around(way)
-  }
-
+  if not @ways.add_fault(@states, at, fault.operation) { return }
   for run in @blame.add_fault(at.run, fault) { @wake_callers(run) }
 }
 
 // The state calls the run. On a way, its fault has to wait for one on the other way.
 fn Search.note_call(edit self, index: Size, run: Size, hops: [Hop]) {
-  claim if (old @states)[index].at is Point { run: caller, way: none, .. } {
+  claim if (old @states).all[index].at is Point { run: caller, way: none, .. } {
     @blame.has_call(caller, run)
   }
 
-  at = @states[index].at
-  @runs[run].callers.add(index)
+  at = @states.point(index)
+  @runs.add_caller(run, index)
   if at.way is none {
     for changed in @blame.add_call(at.run, run, hops) { @wake_callers(changed) }
   } else if @blame.fault_of(run) is some(fault) {
@@ -276,7 +177,7 @@ fn Search.note_call(edit self, index: Size, run: Size, hops: [Hop]) {
 
 // Tries each method that whoever is handed the value may call.
 fn Search.hand_over(edit self, code: Code, index: Size, handover: Handover, kind: HopKind) {
-  if @is_trusted(@states[index].at) { return }
+  if @is_trusted(@states.point(index)) { return }
   for callback in escapes.callbacks(
     code.program,
     handover,
@@ -291,10 +192,10 @@ fn Search.hand_over(edit self, code: Code, index: Size, handover: Handover, kind
 // A function that nothing here calls is taken to be called from outside, by code that checks
 // errors.
 fn Search.return_outside(edit self, code: Code, index: Size) {
-  returning = @runs[@states[index].at.run].function
+  returning = @runs.get(@states.point(index).run).function
   (function, known) = (code.program.functions[returning], code.usual().callers[returning])
   if not known.may_be_outside and known.blocks.any(((caller, _)) => caller != returning) { return }
-  var memory = copy @states[index].memory
+  var memory = copy @states.memory(index)
   results_end = function.parameter_count + function.result_count
   if function.returns_error and not memory.assume(Place { variable: results_end - 1 }, :empty) {
     return
@@ -312,21 +213,8 @@ fn Search.return_outside(edit self, code: Code, index: Size) {
   for handover in handovers { @hand_over(code, index, handover, :returned_outside) }
 }
 
-// A write that may fill the field in counts for all that comes after it, even on a path that gets
-// round it. Otherwise `for _, m := range all { m.ctrl.Reset() }` wouldn't count, since `all` may be
-// empty.
 fn Search.note_doubted(edit self, code: Code, at: Point, fields: [FieldId]) {
-  blocks = code.program.functions[@runs[at.run].function].blocks
-  for field in fields {
-    var unexplored: List<Size> = [at.block]
-    while unexplored.pop() is some(from) {
-      for next in blocks[from].next + [blocks[from].after_loop else from] {
-        if next > from and @doubted.get_or_insert((at.run, next), Set()).add(field) {
-          unexplored.push(next)
-        }
-      }
-    }
-  }
+  @doubts.add(code.program.functions[@function_of(at.run)], at, fields)
 }
 
 fn Search.doubt(
@@ -361,19 +249,23 @@ fn Search.call_unread(edit self, code: Code, index: Size, call: Call, edit memor
   }
 
   calls.skip(code.program, edit memory, call)
-  @doubt(code, @states[index].at, edit memory, overwrites)
+  @doubt(code, @states.point(index), edit memory, overwrites)
 }
 
-pub fn Search.function_of(self, run: Size) -> Size { @runs[run].function }
+pub fn Search.function_of(self, run: Size) -> Size { @runs.get(run).function }
 
-pub fn Search.pending_count(self) -> Size { @pending.size }
+fn Search.function_at(self, code: Code, at: Point) -> read Function {
+  code.program.functions[@function_of(at.run)]
+}
+
+pub fn Search.pending_count(self) -> Size { @agenda.size() }
 
 // Returns the ways that the run has returned so far. The first `lent` objects are its caller's.
 pub fn Search.exits_of(self, code: Code, run: Size, lent: Size) -> List<Exit> {
   function = code.program.functions[@function_of(run)]
-  @runs[run].exits.map(state => {
-    var known = copy @states[state].memory
-    if @runs[run].mode is :recursive { comparisons.doubt_results(edit known, function) }
+  @runs.get(run).exits.map(state => {
+    var known = copy @states.memory(state)
+    if @runs.get(run).mode is :recursive { comparisons.doubt_results(edit known, function) }
     stand_ins.exit_of(code.program, function, known, lent)
   })
 }
@@ -392,7 +284,7 @@ fn Search.call(
   }
 
   :function(function) = call.callee else {
-    if @has_merged_methods and calls.is_target_lost(memory, call) { @is_track_lost = true }
+    @tracking.note_unfollowed(memory, call)
     @call_unread(code, index, call, edit memory)
     return if call.never_returns { [] } else { [memory] }
   }
@@ -411,7 +303,7 @@ fn Search.call(
   }
 
   // What the function does to its arguments is seen if it's followed, but not what else it reaches.
-  at = @states[index].at
+  at = @states.point(index)
   spared = if is_usual {
     []
   } else {
@@ -439,7 +331,7 @@ fn Search.call(
 
   run = @run_for(code, function, start, caller: at, answers: answers)
   @note_call(index, run, hops_at(call, :into_call, function))
-  if @doubted.get((run, callee.exit())) is some(fields) { @note_doubted(code, at, fields.keys()) }
+  @note_doubted(code, at, @doubts.at(run, callee.exit()))
   var afterward = List<Memory>()
   for exit in @exits_of(code, run, lent: start.origins.size) {
     var after = copy memory
@@ -455,17 +347,17 @@ fn Search.call(
 // Joins the state with those that came to its block the other way. Returns what of it may still be
 // of use: a copy of the field that only this way has made, as in `x = c.n`, isn't.
 fn Search.meet(edit self, code: Code, index: Size, way: Way, others: [Size]) -> Memory {
-  var own = copy @states[index].memory
+  var own = copy @states.memory(index)
   for other in others {
-    joined = comparisons.joined(code.program, own, @states[other].memory)
-    @arrive(code, Point { ..@states[index].at, way: @around(way) }, joined)
+    joined = comparisons.joined(code.program, own, @states.memory(other))
+    @arrive(code, Point { ..@states.point(index), way: way.outer(@states) }, joined)
   }
 
   related = others + [way.fork]
   own.cells.retain(cell => {
     cell.value is not :missing
       or others.is_empty()
-      or related.any(state => @states[state].memory.cells.has(cell))
+      or related.any(state => @states.memory(state).cells.has(cell))
   })
 
   own
@@ -473,17 +365,15 @@ fn Search.meet(edit self, code: Code, index: Size, way: Way, others: [Size]) -> 
 
 // Returns whether the code around the comparison stands for the state, so that it needn't go on.
 fn Search.rejoin(edit self, code: Code, index: Size, way: Way) -> Bool {
-  at = @states[index].at
-  outer = Point { ..at, way: @around(way) }
-  others = way.partners().flat_map(other => copy (@on_ways.get(Point { ..at, way: other }) else []))
+  at = @states.point(index)
+  outer = Point { ..at, way: way.outer(@states) }
+  others = @ways.met_at(at, way)
   own = @shaped_at(code, outer, @meet(code, index, way, others))
-  shape = @shape_numbers.get(own.shape) else return false
-  known = @states[@state_of.get((outer, shape)) else return false].memory
+  known = @states.memory(@states.find_by_cells(outer, own.shape) else return false)
 
   // It goes on by itself as long as it can still meet the other way further on.
-  is_last_meeting = way.partners().all(other => (@furthest.get(other) else 0) <= at.block)
-  if not others.is_empty() and is_last_meeting { return true }
-  if (@way_counts.get((at.run, at.block)) else 0) <= max_ways { return false }
+  if not others.is_empty() and not @ways.can_meet_later(at, way) { return true }
+  if not @ways.are_too_many(at) { return false }
   if shapes.merged(known, own.memory).cells != known.cells { @budget.cut_short() }
   true
 }
@@ -491,7 +381,7 @@ fn Search.rejoin(edit self, code: Code, index: Size, way: Way) -> Bool {
 // A way doesn't go round a loop that its comparison is in. It's taken to leave the loop in the end.
 pub fn Search.go_on(edit self, code: Code, at: Point, block: Block, memory: Memory) {
   for next in block.next {
-    if at.way is some(way) and next <= @states[way.fork].at.block {
+    if at.way is some(way) and next <= @states.point(way.fork).block {
       skipping = Way { ..way, has_skipped_loop: true }
       @arrive(code, Point { ..at, way: skipping, block: block.after_loop else continue }, memory)
     } else {
@@ -505,14 +395,14 @@ fn Search.fork(edit self, code: Code, index: Size, block: Block, memory: Memory)
   condition = block.condition else return false
   decider = comparisons.decider(memory, condition)
   if decider is :other_code { return false }
-  at = @states[index].at
+  at = @states.point(index)
   if decider is :empty_limit {
     @arrive(code, Point { ..at, block: block.next[1] }, memory)
     return true
   }
 
   opened = comparisons.opened(memory, condition)
-  if @runs[at.run].mode is :recursive {
+  if @runs.get(at.run).mode is :recursive {
     @go_on(code, at, block, opened)
     return true
   }
@@ -531,30 +421,29 @@ fn Search.suits_field(self, code: Code, operation: Size) -> Bool {
 }
 
 fn Search.visit(edit self, code: Code, index: Size) {
-  @states[index].is_pending = false
-  at = @states[index].at
+  at = @states.point(index)
   if at.way is some(way) and @rejoin(code, index, way) { return }
-  function = code.program.functions[@runs[at.run].function]
+  function = code.program.functions[@runs.get(at.run).function]
   if at.block == function.exit() {
     if at.way is not none { return }
-    if not @runs[at.run].is_called { @return_outside(code, index) }
+    if not @runs.get(at.run).is_called { @return_outside(code, index) }
     return @wake_callers(at.run)
   }
 
   block = function.blocks[at.block]
-  var memory = copy @states[index].memory
-  if @doubted.get((at.run, at.block)) is some(fields) {
-    overwrites =
-      fields.map(field => Overwrite { target: none, write: Write { field, is_empty: false } })
-    @doubt(code, at, edit memory, overwrites)
-  }
+  var memory = copy @states.memory(index)
+  overwrites = @doubts.at(at.run, at.block).map(field => {
+    Overwrite { target: none, write: Write { field, is_empty: false } }
+  })
+
+  @doubt(code, at, edit memory, overwrites)
 
   var effects =
     instructions.run_all(code.program, code.pass, function, block.instructions, edit memory)
   @fate.add(effects.fate)
   @note_doubted(code, at, effects.doubted)
   if @brief.store_rule is :handed_over { effects.handovers.append(take effects.stores) }
-  if effects.is_copy_lost { @is_track_lost = true }
+  if effects.is_copy_lost { @tracking.note_lost_copy() }
   if effects.has_checked { @has_checked = true }
   for handover in effects.handovers { @hand_over(code, index, handover, :handed_over) }
   for operation in effects.faults {
@@ -589,8 +478,7 @@ fn Search.visit(edit self, code: Code, index: Size) {
 pub fn Search.finish(edit self, code: Code, run: Size) -> Fault? {
   while not (@blame.fault_of(run)?.is_direct() else false) {
     if @brief.is_common and @is_in_trouble() { break }
-    (_, _, _, index) = @pending.pop((a, b) => a < b) else break
-    @visit(code, index)
+    @visit(code, @agenda.take_next() else break)
   }
 
   @blame.fault_of(run)
@@ -608,17 +496,14 @@ pub fn first_pass(code: Code) -> List<List<Memory?>> {
   for function in 0..code.program.functions.size { _ = search.follow(code, function, Memory {}) }
 
   var starts = code.program.functions.map(each => List.filled<Memory?>(each.blocks.size, none))
-  for state in take search.states {
-    starts[search.runs[state.at.run].function][state.at.block] = take state.memory
+  for state in take (take search.states).into_list() {
+    starts[search.runs.get(state.at.run).function][state.at.block] = take state.memory
   }
 
   starts
 }
 
-pub fn Search.start_partway(edit self, function: Size) -> Size {
-  @runs.push(Run { function, entry: Memory {}, is_called: false })
-  @runs.size - 1
-}
+pub fn Search.start_partway(edit self, function: Size) -> Size { @runs.add_partway(function) }
 
 // Says whether the function can get to the block, if it starts this way.
 pub fn gets_to(code: Code, function: Size, block: Size, start: Shaped) -> Bool {
@@ -626,7 +511,7 @@ pub fn gets_to(code: Code, function: Size, block: Size, start: Shaped) -> Bool {
   run = search.run_for(code, function, start)
   _ = search.finish(code, run)
   search.is_cut_short()
-    or search.states.any(state => (state.at.run, state.at.block) == (run, block))
+    or search.states.all.any(state => (state.at.run, state.at.block) == (run, block))
 }
 
 pub fn Search.verdict(self, take fault: Fault?) -> Verdict {
@@ -643,7 +528,7 @@ pub fn Search.verdict(self, take fault: Fault?) -> Verdict {
 
 pub fn Search.is_cut_short(self) -> Bool { @budget.is_cut_short }
 
-pub fn Search.has_lost_track(self) -> Bool { @is_track_lost }
+pub fn Search.has_lost_track(self) -> Bool { @tracking.is_lost }
 
 pub fn Search.is_in_trouble(self) -> Bool { @is_cut_short() or @has_lost_track() }
 

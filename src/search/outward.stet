@@ -5,9 +5,10 @@ import ../code { Code }
 import ../faults { Fault, Hop, hops_at, improves_on }
 import ../holders { Fate }
 import ../memory { Memory }
-import ../search { Point, Search }
+import ../search { Search }
 import ../stand_ins { Exit }
 import ../writes
+import ./states { Point }
 
 // A call that gives back the value, in a caller that was doing whatever it usually does.
 data Return { caller: Size, block: Size, callee: Size }
