@@ -1,4 +1,7 @@
-// Follows a missing field along every path, to the operations that fail without it.
+// Follows a missing field along every path, to the operations that fail without it. This file takes
+// a path from block to block, and its parts deal with calls, comparisons and handovers.
+part search/calling, search/forks, search/handovers
+
 import ./blame { Blame }
 import ./calls
 import ./checks { KnownAnswer }
@@ -6,11 +9,11 @@ import ./code { Code }
 import ./comparisons
 import ./decoders
 import ./escapes { Handover }
-import ./faults { Fault, Hop, HopKind, Verdict, hops_at, improves_on }
+import ./faults { Fault, Hop, HopKind, Verdict, hops_at }
 import ./holders { Fate }
 import ./instructions
-import ./memory { Address, Cell, Memory, Part }
-import ./program { Block, Call, Field, FieldId, Function, Hazard, Place, Program, Site, Variable }
+import ./memory { Address, Cell, Memory }
+import ./program { Block, Call, FieldId, Function, Hazard, Place }
 import ./search/budget { Budget, Gate, max_cells }
 import ./search/doubts { Doubts }
 import ./search/runs { Mode, Request, Runs }
@@ -19,8 +22,7 @@ import ./search/tracking { Tracking }
 import ./search/ways { Way, Ways }
 import ./shapes { Shaped }
 import ./stand_ins { Exit }
-import ./suspects { Suspects }
-import ./writes { Overwrite, Write, Writes }
+import ./writes { Overwrite, Write }
 
 // What's made of the value's being stored in a holder. Besides being followed, it may count as
 // handed over at that moment. Or else it may be replaced before any code out of sight gets to it.
@@ -61,6 +63,20 @@ pub fn Search.new(take brief: Brief, room: Int = max_cells) -> Search {
   Search { brief, budget: Budget.new(room) }
 }
 
+pub fn Search.is_cut_short(self) -> Bool { @budget.is_cut_short }
+
+pub fn Search.has_lost_track(self) -> Bool { @tracking.is_lost }
+
+pub fn Search.is_in_trouble(self) -> Bool { @is_cut_short() or @has_lost_track() }
+
+pub fn Search.room(self) -> Int { @budget.room }
+
+pub fn Search.shrink_room(edit self) { @budget.shrink() }
+
+pub fn Search.function_of(self, run: Size) -> Size { @runs.get(run).function }
+
+pub fn Search.pending_count(self) -> Size { @agenda.size() }
+
 fn Search.schedule(edit self, index: Size) { @agenda.add(index, @states.point(index)) }
 
 fn Search.is_trusted(self, at: Point) -> Bool {
@@ -76,7 +92,7 @@ fn Search.pinned_at(self, at: Point) -> Size {
 }
 
 fn Search.shaped_at(self, code: Code, at: Point, take memory: Memory) -> Shaped {
-  shapes.shaped(memory, code.live[@runs.get(at.run).function][at.block], @pinned_at(at))
+  shapes.shaped(memory, code.live[@function_of(at.run)][at.block], @pinned_at(at))
 }
 
 // Paths are only merged if they agree on these cells.
@@ -108,7 +124,7 @@ fn Search.add_state(edit self, code: Code, at: Point, shape: Size, take memory: 
   index = @states.add(at, shape, memory)
   if at.way is not none {
     @ways.add(@states, index)
-  } else if at.block == @function_at(code, at).exit() {
+  } else if at.block == code.program.functions[@function_of(at.run)].exit() {
     @runs.add_exit(at.run, index)
   }
 
@@ -121,12 +137,6 @@ fn Search.merge_into(edit self, index: Size, take memory: Memory, shape: [Cell])
   if merged == @states.memory(index) { return }
   @states.update(index, merged)
   @schedule(index)
-}
-
-// Until the field has been checked, there's no answer to pass on.
-fn Search.answers_for(self, callee: Function, call: Call, start: Shaped) -> List<KnownAnswer> {
-  if not @has_checked or not @runs.has_room_for_answers() { return [] }
-  checks.known_answers(callee, call, start)
 }
 
 fn Search.run_for(
@@ -175,44 +185,6 @@ fn Search.note_call(edit self, index: Size, run: Size, hops: [Hop]) {
   }
 }
 
-// Tries each method that whoever is handed the value may call.
-fn Search.hand_over(edit self, code: Code, index: Size, handover: Handover, kind: HopKind) {
-  if @is_trusted(@states.point(index)) { return }
-  for callback in escapes.callbacks(
-    code.program,
-    handover,
-    @brief.written_later,
-    @brief.store_rule is :replaced,
-  ) {
-    run = @run_for(code, callback.function, callback.start)
-    @note_call(index, run, [Hop { kind, position: handover.position, function: callback.function }])
-  }
-}
-
-// A function that nothing here calls is taken to be called from outside, by code that checks
-// errors.
-fn Search.return_outside(edit self, code: Code, index: Size) {
-  returning = @runs.get(@states.point(index).run).function
-  (function, known) = (code.program.functions[returning], code.usual().callers[returning])
-  if not known.may_be_outside and known.blocks.any(((caller, _)) => caller != returning) { return }
-  var memory = copy @states.memory(index)
-  results_end = function.parameter_count + function.result_count
-  if function.returns_error and not memory.assume(Place { variable: results_end - 1 }, :empty) {
-    return
-  }
-
-  if holders.holding(memory).any(place => memory.is_stand_in(place)) { @fate.is_unseen = true }
-  if not known.may_be_outside { return }
-  var handovers = List<Handover>()
-  for result in function.parameter_count..results_end {
-    escapes.note_handover(edit handovers, function.position, memory, memory.parts_at(Address {
-      root: result,
-    }))
-  }
-
-  for handover in handovers { @hand_over(code, index, handover, :returned_outside) }
-}
-
 fn Search.note_doubted(edit self, code: Code, at: Point, fields: [FieldId]) {
   @doubts.add(code.program.functions[@function_of(at.run)], at, fields)
 }
@@ -233,211 +205,21 @@ fn Search.doubt(
   if is_replaced { @fate.is_replaced = true }
 }
 
-fn Search.call_unread(edit self, code: Code, index: Size, call: Call, edit memory: Memory) {
-  var handovers = List<Handover>()
-  for argument in calls.arguments_of(memory, call) {
-    escapes.note_handover(edit handovers, call.position, memory, argument)
-  }
-
-  for handover in handovers { @hand_over(code, index, handover, :handed_over) }
-  if holders.is_held_out_of_sight(memory) { @fate.is_within_reach = true }
-  escapes.expose(edit memory, calls.arguments_of(memory, call).flatten(), :by_unread_code)
-  var overwrites = code.pass.writes()?.of_unseen(code.program, memory, call) else []
-  if not call.decoded.is_empty() {
-    known = memory.cells.flat_map(cell => copy cell.address.fields)
-    overwrites.append(decoders.overwrites(code.program, memory, call, known[..]))
-  }
-
-  calls.skip(code.program, edit memory, call)
-  @doubt(code, @states.point(index), edit memory, overwrites)
+// Notes that the operation is given the missing field. Returns whether that ends the path.
+fn Search.fail_at(edit self, code: Code, at: Point, operation: Size) -> Bool {
+  // A type parameter's value is put in an interface as it is, so an empty number can get to a call.
+  if code.program.operations[operation].hazard != @brief.hazard { return false }
+  @note_fault(at, Fault { operation })
+  not @is_trusted(at)
 }
 
-pub fn Search.function_of(self, run: Size) -> Size { @runs.get(run).function }
-
-fn Search.function_at(self, code: Code, at: Point) -> read Function {
-  code.program.functions[@function_of(at.run)]
-}
-
-pub fn Search.pending_count(self) -> Size { @agenda.size() }
-
-// Returns the ways that the run has returned so far. The first `lent` objects are its caller's.
-pub fn Search.exits_of(self, code: Code, run: Size, lent: Size) -> List<Exit> {
-  function = code.program.functions[@function_of(run)]
-  @runs.get(run).exits.map(state => {
-    var known = copy @states.memory(state)
-    if @runs.get(run).mode is :recursive { comparisons.doubt_results(edit known, function) }
-    stand_ins.exit_of(code.program, function, known, lent)
-  })
-}
-
-// Returns what may be known after the call. If more turns up later, the state is visited again.
-fn Search.call(
-  edit self,
-  code: Code,
-  index: Size,
-  call: Call,
-  take memory: Memory,
-) -> List<Memory> {
-  // Each call that's followed is noted.
-  claim after Search.run_for(_, _, _, _, _) returned followed {
-    Search.note_call(_, index, followed, _) called
-  }
-
-  :function(function) = call.callee else {
-    @tracking.note_unfollowed(memory, call)
-    @call_unread(code, index, call, edit memory)
-    return if call.never_returns { [] } else { [memory] }
-  }
-
-  // A call that isn't given the missing field is treated like every other such call, unless it may
-  // act on a comparison's decision or a check's answer.
-  var start = calls.entry(memory, call)
-  answers = @answers_for(code.program.functions[function], call, start)
-  is_unrelated = @shape_of(start).is_empty() and not comparisons.is_given_decision(start.memory)
-  is_usual = is_unrelated and answers.is_empty()
-
-  if is_unrelated
-      and holders.is_held_out_of_sight(memory)
-      and code.usual().writes.summaries[function].calls_out_of_sight {
-    @fate.is_within_reach = true
-  }
-
-  // What the function does to its arguments is seen if it's followed, but not what else it reaches.
+// Returns whether the path gets past the block's instructions.
+fn Search.run_block(edit self, code: Code, index: Size, block: Block, edit memory: Memory) -> Bool {
   at = @states.point(index)
-  spared = if is_usual {
-    []
-  } else {
-    escapes.reached_from(memory, calls.arguments_of(memory, call).flatten())
-  }
+  earlier = @doubts.at(at.run, at.block).map(field => Write { field, is_empty: false })
+  @doubt(code, at, edit memory, earlier.map(write => Overwrite { target: none, write }))
 
-  overwrites = code.pass.writes()?.of_call(code.program, memory, call, function) else []
-  @doubt(code, at, edit memory, overwrites, spared)
-  callee = code.program.functions[function]
-  if is_usual and code.pass is :later(usual) {
-    exit = usual.exits[function] else return []
-    calls.skip_to(code.program, edit memory, call, exit)
-    return if calls.take_back(edit memory, edit @fate, [], callee, exit, call) {
-      [memory]
-    } else {
-      []
-    }
-  }
-
-  if is_usual {
-    start = shapes.shaped(Memory {}, [], pinned: 0)
-  } else {
-    calls.lend(edit memory, call, start)
-  }
-
-  run = @run_for(code, function, start, caller: at, answers: answers)
-  @note_call(index, run, hops_at(call, :into_call, function))
-  @note_doubted(code, at, @doubts.at(run, callee.exit()))
-  var afterward = List<Memory>()
-  for exit in @exits_of(code, run, lent: start.origins.size) {
-    var after = copy memory
-    if is_usual { calls.skip_to(code.program, edit after, call, exit) }
-    if calls.take_back(edit after, edit @fate, start.origins, callee, exit, call) {
-      afterward.push(after)
-    }
-  }
-
-  afterward
-}
-
-// Joins the state with those that came to its block the other way. Returns what of it may still be
-// of use: a copy of the field that only this way has made, as in `x = c.n`, isn't.
-fn Search.meet(edit self, code: Code, index: Size, way: Way, others: [Size]) -> Memory {
-  var own = copy @states.memory(index)
-  for other in others {
-    joined = comparisons.joined(code.program, own, @states.memory(other))
-    @arrive(code, Point { ..@states.point(index), way: way.outer(@states) }, joined)
-  }
-
-  related = others + [way.fork]
-  own.cells.retain(cell => {
-    cell.value is not :missing
-      or others.is_empty()
-      or related.any(state => @states.memory(state).cells.has(cell))
-  })
-
-  own
-}
-
-// Returns whether the code around the comparison stands for the state, so that it needn't go on.
-fn Search.rejoin(edit self, code: Code, index: Size, way: Way) -> Bool {
-  at = @states.point(index)
-  outer = Point { ..at, way: way.outer(@states) }
-  others = @ways.met_at(at, way)
-  own = @shaped_at(code, outer, @meet(code, index, way, others))
-  known = @states.memory(@states.find_by_cells(outer, own.shape) else return false)
-
-  // It goes on by itself as long as it can still meet the other way further on.
-  if not others.is_empty() and not @ways.can_meet_later(at, way) { return true }
-  if not @ways.are_too_many(at) { return false }
-  if shapes.merged(known, own.memory).cells != known.cells { @budget.cut_short() }
-  true
-}
-
-// A way doesn't go round a loop that its comparison is in. It's taken to leave the loop in the end.
-pub fn Search.go_on(edit self, code: Code, at: Point, block: Block, memory: Memory) {
-  for next in block.next {
-    if at.way is some(way) and next <= @states.point(way.fork).block {
-      skipping = Way { ..way, has_skipped_loop: true }
-      @arrive(code, Point { ..at, way: skipping, block: block.after_loop else continue }, memory)
-    } else {
-      @arrive(code, Point { ..at, block: next }, memory)
-    }
-  }
-}
-
-// Starts a way for each next block. Returns whether those are all that can come of the condition.
-fn Search.fork(edit self, code: Code, index: Size, block: Block, memory: Memory) -> Bool {
-  condition = block.condition else return false
-  decider = comparisons.decider(memory, condition)
-  if decider is :other_code { return false }
-  at = @states.point(index)
-  if decider is :empty_limit {
-    @arrive(code, Point { ..at, block: block.next[1] }, memory)
-    return true
-  }
-
-  opened = comparisons.opened(memory, condition)
-  if @runs.get(at.run).mode is :recursive {
-    @go_on(code, at, block, opened)
-    return true
-  }
-
-  for side, next in block.next {
-    way = Way { fork: index, is_first: side == 0, pinned: memory.object_count }
-    @arrive(code, Point { run: at.run, way, block: next }, opened)
-  }
-
-  decider is :comparison
-}
-
-// A type parameter's value is put in an interface as it is, so an empty number can get to a call.
-fn Search.suits_field(self, code: Code, operation: Size) -> Bool {
-  code.program.operations[operation].hazard == @brief.hazard
-}
-
-fn Search.visit(edit self, code: Code, index: Size) {
-  at = @states.point(index)
-  if at.way is some(way) and @rejoin(code, index, way) { return }
-  function = code.program.functions[@runs.get(at.run).function]
-  if at.block == function.exit() {
-    if at.way is not none { return }
-    if not @runs.get(at.run).is_called { @return_outside(code, index) }
-    return @wake_callers(at.run)
-  }
-
-  block = function.blocks[at.block]
-  var memory = copy @states.memory(index)
-  overwrites = @doubts.at(at.run, at.block).map(field => {
-    Overwrite { target: none, write: Write { field, is_empty: false } }
-  })
-
-  @doubt(code, at, edit memory, overwrites)
-
+  function = code.program.functions[@function_of(at.run)]
   var effects =
     instructions.run_all(code.program, code.pass, function, block.instructions, edit memory)
   @fate.add(effects.fate)
@@ -447,30 +229,32 @@ fn Search.visit(edit self, code: Code, index: Size) {
   if effects.has_checked { @has_checked = true }
   for handover in effects.handovers { @hand_over(code, index, handover, :handed_over) }
   for operation in effects.faults {
-    if not @suits_field(code, operation) { continue }
-    @note_fault(at, Fault { operation })
-    if not @is_trusted(at) { return }
+    if @fail_at(code, at, operation) { return false }
   }
 
-  if effects.is_ended or @fork(code, index, block, memory) { return }
+  not effects.is_ended
+}
 
+// The state is at its function's end. A way that hasn't met the other by now never returns.
+fn Search.leave(edit self, code: Code, index: Size) {
+  at = @states.point(index)
+  if at.way is not none { return }
+  if not @runs.get(at.run).is_called { @return_outside(code, index) }
+  @wake_callers(at.run)
+}
+
+// Takes a state through its block, and on to the blocks that may follow.
+fn Search.visit(edit self, code: Code, index: Size) {
+  at = @states.point(index)
+  if at.way is some(way) and @rejoin(code, index, way) { return }
+  function = code.program.functions[@function_of(at.run)]
+  if at.block == function.exit() { return @leave(code, index) }
+
+  block = function.blocks[at.block]
+  var memory = copy @states.memory(index)
+  if not @run_block(code, index, block, edit memory) or @fork(code, index, block, memory) { return }
   call = block.call else return @go_on(code, at, block, memory)
-  resolved = calls.resolved(code.program, memory, call)
-  if resolved.fault is some(operation) and @suits_field(code, operation) {
-    @note_fault(at, Fault { operation })
-    if not @is_trusted(at) { return }
-  }
-
-  var followed = take resolved.call
-  if calls.split_off_unread(code.program, edit followed) is some(unread) {
-    @call_unread(code, index, unread, edit memory)
-  }
-
-  if code.pass is :first and followed.callee is not :unknown {
-    stand_ins.forget_values(code.program, edit memory)
-  }
-
-  for after in @call(code, index, followed, memory) { @go_on(code, at, block, after) }
+  for after in @call(code, index, call, memory) { @go_on(code, at, block, after) }
 }
 
 // Visits the pending states, unless the run meets a fault that nothing could improve on. Returns
@@ -490,28 +274,16 @@ pub fn Search.follow(edit self, code: Code, function: Size, take memory: Memory)
   @finish(code, run)
 }
 
-// Returns what's known at the start of each function's blocks, if nothing is about its arguments.
-pub fn first_pass(code: Code) -> List<List<Memory?>> {
-  var search = Search.new(Brief {})
-  for function in 0..code.program.functions.size { _ = search.follow(code, function, Memory {}) }
-
-  var starts = code.program.functions.map(each => List.filled<Memory?>(each.blocks.size, none))
-  for state in take (take search.states).into_list() {
-    starts[search.runs.get(state.at.run).function][state.at.block] = take state.memory
-  }
-
-  starts
-}
-
 pub fn Search.start_partway(edit self, function: Size) -> Size { @runs.add_partway(function) }
 
-// Says whether the function can get to the block, if it starts this way.
-pub fn gets_to(code: Code, function: Size, block: Size, start: Shaped) -> Bool {
-  var search = Search.new(Brief {})
-  run = search.run_for(code, function, start)
-  _ = search.finish(code, run)
-  search.is_cut_short()
-    or search.states.all.any(state => (state.at.run, state.at.block) == (run, block))
+// Returns the ways that the run has returned so far. The first `lent` objects are its caller's.
+pub fn Search.exits_of(self, code: Code, run: Size, lent: Size) -> List<Exit> {
+  function = code.program.functions[@function_of(run)]
+  @runs.get(run).exits.map(state => {
+    var known = copy @states.memory(state)
+    if @runs.get(run).mode is :recursive { comparisons.doubt_results(edit known, function) }
+    stand_ins.exit_of(code.program, function, known, lent)
+  })
 }
 
 pub fn Search.verdict(self, take fault: Fault?) -> Verdict {
@@ -526,12 +298,24 @@ pub fn Search.verdict(self, take fault: Fault?) -> Verdict {
   }
 }
 
-pub fn Search.is_cut_short(self) -> Bool { @budget.is_cut_short }
+// Returns what's known at the start of each function's blocks, if nothing is about its arguments.
+pub fn first_pass(code: Code) -> List<List<Memory?>> {
+  var search = Search.new(Brief {})
+  for function in 0..code.program.functions.size { _ = search.follow(code, function, Memory {}) }
 
-pub fn Search.has_lost_track(self) -> Bool { @tracking.is_lost }
+  var starts = code.program.functions.map(each => List.filled<Memory?>(each.blocks.size, none))
+  for state in take (take search.states).into_list() {
+    starts[search.runs.get(state.at.run).function][state.at.block] = take state.memory
+  }
 
-pub fn Search.is_in_trouble(self) -> Bool { @is_cut_short() or @has_lost_track() }
+  starts
+}
 
-pub fn Search.room(self) -> Int { @budget.room }
-
-pub fn Search.shrink_room(edit self) { @budget.shrink() }
+// Says whether the function can get to the block, if it starts this way.
+pub fn gets_to(code: Code, function: Size, block: Size, start: Shaped) -> Bool {
+  var search = Search.new(Brief {})
+  run = search.run_for(code, function, start)
+  _ = search.finish(code, run)
+  search.is_cut_short()
+    or search.states.all.any(state => (state.at.run, state.at.block) == (run, block))
+}
