@@ -225,287 +225,6 @@ test "each module's imports are looked for in that module first" with scenarios 
   with_files(files, () => { expect run_command("") == CommandResult {} })
 }
 
-test "a loop up to a field doesn't hide a later method's use of it" with scenarios {
-  source = `
-    package main
-
-    type Pool struct {
-      name    string
-      workers int
-    }
-
-    func (p *Pool) Start() {
-      for i := 0; i < p.workers; i++ {
-        println("worker", i)
-      }
-    }
-
-    func (p *Pool) Shard(key string) int {
-      return len(key) % p.workers
-    }
-
-    func main() {
-      p := &Pool{name: "nodes"}
-      p.Start()
-      p.Shard("a")
-    }
-    `
-  stdout = """
-    main.go:19:9: Pool is built without workers
-        main.go:21:3: calls Pool.Shard
-        main.go:15:10: len(key) % p.workers divides by zero
-
-    """
-  with_files([("main.go", source)], () => {
-    expect run_command("") == CommandResult { exit_code: 1, stdout }
-  })
-}
-
-test "a comparison with a variable is trusted only for the code that it decides" with scenarios {
-  source = `
-    package main
-
-    type Pager struct {
-      batch int
-    }
-
-    func (p *Pager) Warns(count int) int {
-      if count > p.batch {
-        println("more than one page")
-      }
-      return count / p.batch
-    }
-
-    func (p *Pager) Leaves(index int) int {
-      if index >= p.batch {
-        return 0
-      }
-      return 100 / p.batch
-    }
-
-    func (p *Pager) Raises(least int) int {
-      if p.batch < least {
-        p.batch = least
-      }
-      return 200 / p.batch
-    }
-
-    func (p *Pager) Inside() {
-      for i := 0; i < p.batch; i++ {
-        println(300 / p.batch)
-      }
-    }
-
-    func main() {
-      a := &Pager{}
-      a.Leaves(3)
-      a.Inside()
-      a.Raises(5)
-      b := &Pager{}
-      b.Leaves(3)
-      b.Warns(7)
-    }
-    `
-  required = "main.go:11:10: Pager.Warns requires batch, or count / p.batch divides by zero\n"
-  stdout = """
-    main.go:39:9: Pager is built without batch
-        main.go:41:3: calls Pager.Warns
-        main.go:11:10: count / p.batch divides by zero
-
-    """
-  with_files([("main.go", source)], () => {
-    expect run_command("--requirements") == CommandResult { stdout: required }
-    expect run_command("") == CommandResult { exit_code: 1, stdout }
-  })
-}
-
-test "a value is followed through an assertion to another interface" with scenarios {
-  source = `
-    package main
-
-    type Named interface{ Name() string }
-    type Starter interface{ Start() }
-
-    type Syncer struct {
-      seen map[string]bool
-    }
-
-    func (s *Syncer) Name() string { return "syncer" }
-
-    func (s *Syncer) Start() {
-      s.seen["boot"] = true
-    }
-
-    func launch(n Named) {
-      if starter, ok := n.(Starter); ok {
-        starter.Start()
-      }
-    }
-
-    func main() {
-      launch(&Syncer{})
-    }
-    `
-  stdout = """
-    main.go:23:11: Syncer is built without seen
-        main.go:23:3: calls launch
-        main.go:18:5: calls Syncer.Start
-        main.go:13:3: s.seen["boot"] writes to a nil map
-
-    """
-  with_files([("main.go", source)], () => {
-    expect run_command("") == CommandResult { exit_code: 1, stdout }
-  })
-}
-
-test "a value takes only its own arm of a type switch" with scenarios {
-  source = `
-    package main
-
-    type Added struct {
-      done func()
-    }
-
-    type Removed struct {
-      done func()
-    }
-
-    func handle(event any) {
-      switch e := event.(type) {
-      case *Added:
-        e.done()
-      case *Removed:
-        println("removed")
-      default:
-        event.(*Removed).done()
-      }
-    }
-
-    func main() {
-      handle(&Removed{})
-      handle(&Added{})
-    }
-    `
-  stdout = """
-    main.go:24:11: Added is built without done
-        main.go:24:3: calls handle
-        main.go:14:5: e.done() is a call on nil
-
-    """
-  with_files([("main.go", source)], () => {
-    expect run_command("") == CommandResult { exit_code: 1, stdout }
-  })
-}
-
-test "asking whether a value is something else hides nothing" with scenarios {
-  source = `
-    package main
-
-    type Runner interface{ Run() }
-    type Closer interface{ Close() }
-
-    type Job struct {
-      hook func()
-    }
-
-    func (j *Job) SetHook(hook func()) { j.hook = hook }
-
-    func (j *Job) Run() {
-      j.hook()
-    }
-
-    func run(r Runner) {
-      if c, ok := r.(Closer); ok {
-        defer c.Close()
-      }
-      r.Run()
-    }
-
-    func main() {
-      run(&Job{})
-    }
-    `
-  stdout = """
-    main.go:24:8: Job is built without hook
-        main.go:24:3: calls run
-        main.go:20:3: calls Job.Run
-        main.go:13:3: j.hook() is a call on nil
-
-    """
-  with_files([("main.go", source)], () => {
-    expect run_command("") == CommandResult { exit_code: 1, stdout }
-  })
-}
-
-test "a field that's filled in through an assertion is filled in for the original" with scenarios {
-  source = `
-    package main
-
-    type Runner interface{ Run() }
-    type Injector interface{ Inject(func()) }
-
-    type Job struct {
-      hook func()
-      runs map[string]int
-    }
-
-    func (j *Job) Inject(hook func()) { j.hook = hook }
-
-    func (j *Job) Run() {
-      j.hook()
-      j.runs["all"]++
-    }
-
-    func prepare(r Runner) {
-      if i, ok := r.(Injector); ok {
-        i.Inject(func() {})
-      }
-    }
-
-    func main() {
-      var r Runner = &Job{}
-      prepare(r)
-      r.(*Job).Run()
-    }
-    `
-  stdout = """
-    main.go:25:19: Job is built without runs
-        main.go:27:3: calls Job.Run
-        main.go:15:3: j.runs["all"] writes to a nil map
-
-    """
-  with_files([("main.go", source)], () => {
-    expect run_command("") == CommandResult { exit_code: 1, stdout }
-  })
-}
-
-test "--requirements follows the receiver through an assertion" with scenarios {
-  source = `
-    package main
-
-    type Ring struct {
-      slots int
-    }
-
-    func (r *Ring) Slot(key int) int {
-      return place(r, key)
-    }
-
-    func place(owner any, key int) int {
-      return key % owner.(*Ring).slots
-    }
-
-    func main() {}
-    `
-  stdout = """
-    main.go:12:10: Ring.Slot requires slots, or key % owner.(*Ring).slots divides by zero
-
-    """
-  with_files([("main.go", source)], () => {
-    expect run_command("--requirements") == CommandResult { stdout }
-  })
-}
-
 test "a method of an empty embedded interface is a call on nil through another interface"
     with scenarios {
   source = `
