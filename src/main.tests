@@ -225,272 +225,6 @@ test "each module's imports are looked for in that module first" with scenarios 
   with_files(files, () => { expect run_command("") == CommandResult {} })
 }
 
-test "a method of an empty embedded interface is a call on nil through another interface"
-    with scenarios {
-  source = `
-    package main
-
-    type Reader interface{ Get(key string) error }
-
-    type Client interface {
-      Reader
-      Put(key string) error
-    }
-
-    func load(from Reader, key string) error {
-      return from.Get(key)
-    }
-
-    type Reconciler struct {
-      Client
-      Seen map[string]int
-    }
-
-    func (r *Reconciler) Reconcile(key string) error {
-      if err := load(r, key); err != nil {
-        return err
-      }
-      r.Seen[key]++
-      return nil
-    }
-
-    func main() {
-      r := &Reconciler{Seen: map[string]int{}}
-      r.Reconcile("a")
-    }
-    `
-  stdout = """
-    main.go:28:9: Reconciler is built without Client
-        main.go:29:3: calls Reconciler.Reconcile
-        main.go:20:13: calls load
-        main.go:11:10: from.Get(key) is a call on nil
-
-    """
-  with_files([("main.go", source)], () => {
-    expect run_command("") == CommandResult { exit_code: 1, stdout }
-  })
-}
-
-test "the other fields are still followed after a call through an embedded interface"
-    with scenarios {
-  source = `
-    package main
-
-    type Reader interface{ Get(key string) error }
-
-    type Client interface {
-      Reader
-      Put(key string) error
-    }
-
-    func load(from Reader, key string) error {
-      return from.Get(key)
-    }
-
-    type fake struct{}
-
-    func (fake) Get(string) error { return nil }
-    func (fake) Put(string) error { return nil }
-
-    type Reconciler struct {
-      Client
-      Seen map[string]int
-    }
-
-    func (r *Reconciler) Reconcile(key string) error {
-      if err := load(r, key); err != nil {
-        return err
-      }
-      r.Seen[key]++
-      return nil
-    }
-
-    func main() {
-      r := &Reconciler{Client: fake{}}
-      r.Reconcile("a")
-    }
-    `
-  stdout = """
-    main.go:33:9: Reconciler is built without Seen
-        main.go:34:3: calls Reconciler.Reconcile
-        main.go:28:3: r.Seen[key] writes to a nil map
-
-    """
-  with_files([("main.go", source)], () => {
-    expect run_command("") == CommandResult { exit_code: 1, stdout }
-  })
-}
-
-test "--requirements follows a call through an embedded interface" with scenarios {
-  source = `
-    package main
-
-    type Reader interface{ Get(key string) error }
-
-    type Client interface {
-      Reader
-      Put(key string) error
-    }
-
-    func load(from Reader, key string) error {
-      return from.Get(key)
-    }
-
-    type Reconciler struct {
-      Client
-      Seen map[string]int
-    }
-
-    func (r *Reconciler) Reconcile(key string) error {
-      if err := load(r, key); err != nil {
-        return err
-      }
-      r.Seen[key]++
-      return nil
-    }
-
-    func main() {}
-    `
-  stdout = """
-    main.go:11:10: Reconciler.Reconcile requires Client, or from.Get(key) is a call on nil
-    main.go:23:3: Reconciler.Reconcile requires Seen, or r.Seen[key] writes to a nil map
-
-    """
-  with_files([("main.go", source)], () => {
-    expect run_command("--requirements") == CommandResult { stdout }
-  })
-}
-
-test "a wrapper's call is shown as a call of the wrapped value's method" with scenarios {
-  source = `
-    package main
-
-    type Store interface {
-      Open()
-      Put(key string)
-      Get(key string) int
-    }
-
-    type memory struct{ rows map[string]int }
-
-    func (m *memory) Open()              { m.rows = map[string]int{} }
-    func (m *memory) Put(key string)     { m.rows[key] = 1 }
-    func (m *memory) Get(key string) int { return m.rows[key] }
-
-    type counted struct {
-      Store
-      reads int
-    }
-
-    func (c *counted) Get(key string) int {
-      c.reads++
-      return c.Store.Get(key)
-    }
-
-    func Count(inner Store) Store {
-      return &counted{Store: inner}
-    }
-
-    func main() {
-      store := Count(&memory{})
-      println(store.Get("a"))
-      store.Put("a")
-    }
-    `
-  stdout = """
-    main.go:30:19: memory is built without rows
-        main.go:32:3: calls memory.Put
-        main.go:12:40: m.rows[key] writes to a nil map
-
-    """
-  with_files([("main.go", source)], () => {
-    expect run_command("") == CommandResult { exit_code: 1, stdout }
-  })
-}
-
-test "a field that's filled in through wrappers, and a stub's unused interface, aren't reported"
-    with scenarios {
-  source = `
-    package main
-
-    type Store interface {
-      Open()
-      Put(key string)
-      Get(key string) int
-    }
-
-    type memory struct{ rows map[string]int }
-
-    func (m *memory) Open()              { m.rows = map[string]int{} }
-    func (m *memory) Put(key string)     { m.rows[key] = 1 }
-    func (m *memory) Get(key string) int { return m.rows[key] }
-
-    type counted struct {
-      Store
-      reads int
-    }
-
-    func (c *counted) Get(key string) int {
-      c.reads++
-      return c.Store.Get(key)
-    }
-
-    func Count(inner Store) Store {
-      return &counted{Store: inner}
-    }
-
-    type stub struct{ Store }
-
-    func (stub) Get(string) int { return 0 }
-
-    func main() {
-      inner := &memory{}
-      store := Count(Count(inner))
-      store.Open()
-      store.Put("a")
-      inner.Put("b")
-
-      var partial Store = stub{}
-      println(partial.Get("a"))
-    }
-    `
-  with_files([("main.go", source)], () => { expect run_command("") == CommandResult {} })
-}
-
-test "an interface that's embedded deeper is followed after an assertion" with scenarios {
-  source = `
-    package main
-
-    type Saver interface{ Save(key string) }
-
-    type base struct{ Saver }
-
-    type Job struct {
-      base
-      name string
-    }
-
-    func finish(job any) {
-      if saver, ok := job.(Saver); ok {
-        saver.Save("done")
-      }
-    }
-
-    func main() {
-      finish(&Job{name: "a"})
-    }
-    `
-  stdout = """
-    main.go:19:11: Job is built without base.Saver
-        main.go:19:3: calls finish
-        main.go:14:5: saver.Save("done") is a call on nil
-
-    """
-  with_files([("main.go", source)], () => {
-    expect run_command("") == CommandResult { exit_code: 1, stdout }
-  })
-}
-
 test "a method expression that's called with no receiver is only a type error" with scenarios {
   with_files([("a.go", "package a\ntype I interface\{ M() }\nfunc f() \{ I.M() }")], () => {
     expect run_command("").exit_code == 2

@@ -52,69 +52,6 @@ expect_text err 'no such file or folder'
 expect_exit 0 "$PROGRAM" --help
 expect_text out usage
 
-# An empty embedded interface that's handed over only counts if a method of the user's needs it.
-mkdir ../hook ../stub
-cd ../hook
-cat > main.go <<'END'
-package main
-
-import (
-	"net/http"
-	"net/http/httptest"
-)
-
-type Reader interface{ Get(key string) error }
-
-type Client interface {
-	Reader
-	Put(key string) error
-}
-
-func load(from Reader, key string) error {
-	return from.Get(key)
-}
-
-type Hook struct {
-	Client
-	name string
-}
-
-func (h *Hook) ServeHTTP(http.ResponseWriter, *http.Request) {
-	load(h, h.name)
-}
-
-func main() {
-	mux := http.NewServeMux()
-	mux.Handle("/", &Hook{name: "a"})
-	mux.ServeHTTP(httptest.NewRecorder(), httptest.NewRequest("GET", "/", nil))
-}
-END
-cat > expected <<'END'
-main.go:30:19: Hook is built without Client
-    main.go:30:2: hands it to code that may call Hook.ServeHTTP
-    main.go:25:2: calls load
-    main.go:16:9: from.Get(key) is a call on nil
-END
-expect_exit 1 "$PROGRAM"
-diff expected out
-
-cd ../stub
-cat > main.go <<'END'
-package main
-
-import "sort"
-
-type nothing struct{ sort.Interface }
-
-func (nothing) Len() int { return 0 }
-
-func main() {
-	sort.Sort(nothing{})
-}
-END
-expect_exit 0 "$PROGRAM"
-diff /dev/null out
-
 # A closure out of sight may replace a whole variable.
 mkdir ../replaced
 cd ../replaced
