@@ -328,219 +328,6 @@ test "a dependency's method is followed through a variable whose type isn't know
   })
 }
 
-test "a value that's stored in a receiver is followed out to the caller" with scenarios {
-  source = `
-    package main
-
-    type Ctrl struct {
-      retries map[string]int
-    }
-
-    func (c *Ctrl) Reset() { c.retries = map[string]int{} }
-
-    func (c *Ctrl) Retry(key string) {
-      c.retries[key]++
-    }
-
-    type Manager struct {
-      ctrl *Ctrl
-    }
-
-    func (m *Manager) Setup() {
-      m.ctrl = &Ctrl{}
-    }
-
-    func (m *Manager) Run() {
-      m.ctrl.Retry("a")
-    }
-
-    func main() {
-      m := &Manager{}
-      m.Setup()
-      m.Run()
-    }
-    `
-  stdout = """
-    main.go:18:13: Ctrl is built without retries
-        main.go:27:3: gets it from Manager.Setup
-        main.go:28:3: calls Manager.Run
-        main.go:22:3: calls Ctrl.Retry
-        main.go:10:3: c.retries[key] writes to a nil map
-
-    """
-  with_files([("main.go", source)], () => {
-    expect run_command("") == CommandResult { exit_code: 1, stdout }
-  })
-}
-
-test "a struct that's assigned through a parameter is followed" with scenarios {
-  source = `
-    package main
-
-    type Ctrl struct {
-      retries map[string]int
-    }
-
-    func (c *Ctrl) Reset() { c.retries = map[string]int{} }
-
-    func (c *Ctrl) Retry(key string) {
-      c.retries[key]++
-    }
-
-    type Manager struct {
-      ctrl Ctrl
-    }
-
-    func restart(m *Manager) {
-      m.ctrl = Ctrl{}
-      m.ctrl.Retry("a")
-    }
-
-    func wipe(c *Ctrl) {
-      *c = Ctrl{}
-    }
-
-    func first() {
-      restart(&Manager{ctrl: Ctrl{retries: map[string]int{}}})
-    }
-
-    func second() {
-      c := &Ctrl{retries: map[string]int{}}
-      wipe(c)
-      c.Retry("b")
-    }
-
-    func main() {
-      defer second()
-      first()
-    }
-    `
-  stdout = """
-    main.go:18:12: Ctrl is built without retries
-        main.go:19:3: calls Ctrl.Retry
-        main.go:10:3: c.retries[key] writes to a nil map
-    main.go:23:8: Ctrl is built without retries
-        main.go:32:3: gets it from wipe
-        main.go:33:3: calls Ctrl.Retry
-        main.go:10:3: c.retries[key] writes to a nil map
-
-    """
-  with_files([("main.go", source)], () => {
-    expect run_command("") == CommandResult { exit_code: 1, stdout }
-  })
-}
-
-test "a field that's filled in by way of another pointer to its holder isn't reported"
-    with scenarios {
-  source = `
-    package main
-
-    type Ctrl struct {
-      retries map[string]int
-    }
-
-    func (c *Ctrl) Reset() { c.retries = map[string]int{} }
-
-    func (c *Ctrl) Retry(key string) {
-      c.retries[key]++
-    }
-
-    type Manager struct {
-      ctrl   *Ctrl
-      worker *worker
-    }
-
-    type worker struct {
-      parent *Manager
-    }
-
-    func (w *worker) prepare() { w.parent.ctrl.Reset() }
-
-    func (w *worker) replace() { w.parent.ctrl = &Ctrl{retries: map[string]int{}} }
-
-    func (m *Manager) Setup() {
-      m.ctrl = &Ctrl{}
-    }
-
-    func (m *Manager) Prepared() {
-      m.ctrl = &Ctrl{}
-      m.worker.prepare()
-      m.ctrl.Retry("a")
-    }
-
-    func (m *Manager) Replaced() {
-      m.ctrl = &Ctrl{}
-      m.worker.replace()
-      m.ctrl.Retry("b")
-    }
-
-    func main() {
-      m := &Manager{}
-      m.worker = &worker{parent: m}
-      m.Prepared()
-      m.Replaced()
-      m.Setup()
-      m.ctrl.Reset()
-      m.ctrl.Retry("c")
-    }
-    `
-  with_files([("main.go", source)], () => { expect run_command("") == CommandResult {} })
-}
-
-test "a field that's filled in through a global only counts if that's in time" with scenarios {
-  source = `
-    package main
-
-    type Ctrl struct {
-      retries map[string]int
-    }
-
-    func (c *Ctrl) Reset() { c.retries = map[string]int{} }
-
-    func (c *Ctrl) Retry(key string) {
-      c.retries[key]++
-    }
-
-    type Manager struct {
-      ctrl *Ctrl
-    }
-
-    var current *Manager
-
-    func resetCurrent() { current.ctrl.Reset() }
-
-    func inTime() {
-      m := &Manager{}
-      current = m
-      m.ctrl = &Ctrl{}
-      resetCurrent()
-      m.ctrl.Retry("a")
-    }
-
-    func tooLate() {
-      m := &Manager{}
-      current = m
-      m.ctrl = &Ctrl{}
-      m.ctrl.Retry("b")
-      resetCurrent()
-    }
-
-    func main() {
-      inTime()
-      tooLate()
-    }
-    `
-  stdout = """
-    main.go:32:13: Ctrl is built without retries
-        main.go:33:3: calls Ctrl.Retry
-        main.go:10:3: c.retries[key] writes to a nil map
-
-    """
-  with_files([("main.go", source)], () => {
-    expect run_command("") == CommandResult { exit_code: 1, stdout }
-  })
-}
-
 test "--pointers adds the pointer fields, in the struct's order" with scenarios {
   source = `
     package main

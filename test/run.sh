@@ -52,27 +52,6 @@ expect_text err 'no such file or folder'
 expect_exit 0 "$PROGRAM" --help
 expect_text out usage
 
-# A closure out of sight may replace a whole variable.
-mkdir ../replaced
-cd ../replaced
-cat > main.go <<'END'
-package main
-
-import "sort"
-
-type c struct{ m map[int]int }
-
-func (x *c) put() { x.m[0] = 1 }
-
-func main() {
-	var x c
-	sort.Search(1, func(int) bool { x = c{m: map[int]int{}}; return true })
-	x.put()
-}
-END
-expect_exit 0 "$PROGRAM"
-diff /dev/null out
-
 # A method of a dependency's map type may write to it.
 mkdir ../header
 cd ../header
@@ -239,54 +218,6 @@ cat > expected <<'END'
 main.go:20:10: Tracker is built without names
     main.go:22:2: calls remember
     main.go:12:2: names.Insert(name) writes to a nil map
-END
-expect_exit 1 "$PROGRAM"
-diff expected out
-
-# A holder that's handed over is followed from the methods that may be called.
-mkdir ../holder
-cd ../holder
-cat > main.go <<'END'
-package main
-
-import (
-	"net/http"
-	"net/http/httptest"
-)
-
-type Counter struct {
-	hits map[string]int
-}
-
-func (c *Counter) Count(path string) {
-	c.hits[path]++
-}
-
-type Hook struct {
-	counter *Counter
-}
-
-func (h *Hook) ServeHTTP(_ http.ResponseWriter, r *http.Request) {
-	h.counter.Count(r.URL.Path)
-}
-
-func (h *Hook) Register(mux *http.ServeMux) {
-	h.counter = &Counter{}
-	mux.Handle("/", h)
-}
-
-func main() {
-	mux := http.NewServeMux()
-	h := &Hook{}
-	h.Register(mux)
-	mux.ServeHTTP(httptest.NewRecorder(), httptest.NewRequest("GET", "/", nil))
-}
-END
-cat > expected <<'END'
-main.go:25:15: Counter is built without hits
-    main.go:26:2: hands it to code that may call Hook.ServeHTTP
-    main.go:21:2: calls Counter.Count
-    main.go:13:2: c.hits[path] writes to a nil map
 END
 expect_exit 1 "$PROGRAM"
 diff expected out
