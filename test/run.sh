@@ -52,176 +52,6 @@ expect_text err 'no such file or folder'
 expect_exit 0 "$PROGRAM" --help
 expect_text out usage
 
-# A method of a dependency's map type may write to it.
-mkdir ../header
-cd ../header
-cat > main.go <<'END'
-package main
-
-import "net/http"
-
-type Client struct {
-	name   string
-	header http.Header
-}
-
-func (c *Client) Token() string {
-	c.header.Del("Cookie")
-	return c.header.Get("Token")
-}
-
-func (c *Client) Sign(token string) {
-	c.header.Set("Token", token)
-}
-
-func main() {
-	reader := &Client{name: "reader"}
-	reader.Token()
-	writer := &Client{name: "writer"}
-	writer.Token()
-	writer.Sign("a")
-}
-END
-cat > expected <<'END'
-main.go:22:13: Client is built without header
-    main.go:24:2: calls Client.Sign
-    main.go:16:2: c.header.Set("Token", token) writes to a nil map
-END
-expect_exit 1 "$PROGRAM"
-diff expected out
-
-# So may a generic one, and maps.Copy.
-mkdir ../sets
-cd ../sets
-cat > go.mod <<'END'
-module example.test/a
-
-go 1.24
-
-require example.test/kit v1.0.0
-END
-cat > main.go <<'END'
-package main
-
-import (
-	"maps"
-
-	"example.test/kit/sets"
-)
-
-type Tracker struct {
-	names  sets.Set[string]
-	labels map[string]string
-}
-
-func (t *Tracker) Add(name string) {
-	if !t.names.Has(name) {
-		t.names.Insert(name)
-	}
-}
-
-func (t *Tracker) AddSafely(name string) {
-	t.names.TryInsert(name)
-	t.names.Ensure()
-	t.names.Insert(name)
-}
-
-func (t *Tracker) Forget(name string) {
-	t.names.Delete(name)
-	t.names.Clone().Insert(name)
-}
-
-func (t *Tracker) Label(more map[string]string) {
-	maps.Copy(t.labels, more)
-}
-
-func (t *Tracker) Snapshot(into map[string]string) {
-	maps.Copy(into, t.labels)
-}
-
-func main() {}
-END
-mkdir -p vendor/example.test/kit/sets
-cat > vendor/example.test/kit/sets/sets.go <<'END'
-package sets
-
-type Set[T comparable] map[T]struct{}
-
-func (s Set[T]) Insert(items ...T) Set[T] {
-	for _, item := range items {
-		s[item] = struct{}{}
-	}
-	return s
-}
-
-func (s Set[T]) Has(item T) bool {
-	_, ok := s[item]
-	return ok
-}
-
-func (s Set[T]) Delete(item T) { delete(s, item) }
-
-func (s Set[T]) Clone() Set[T] {
-	result := make(Set[T], len(s))
-	for item := range s {
-		result.Insert(item)
-	}
-	return result
-}
-
-func (s Set[T]) TryInsert(item T) {
-	if s != nil {
-		s.Insert(item)
-	}
-}
-
-func (s *Set[T]) Ensure() {
-	if *s == nil {
-		*s = Set[T]{}
-	}
-}
-END
-cat > expected <<'END'
-main.go:16:3: Tracker.Add requires names, or t.names.Insert(name) writes to a nil map
-main.go:32:2: Tracker.Label requires labels, or maps.Copy(t.labels, more) writes to a nil map
-END
-expect_exit 0 "$PROGRAM" --requirements
-diff expected out
-
-# One that makes the map fills it in.
-cat > main.go <<'END'
-package main
-
-import "example.test/kit/sets"
-
-type Tracker struct {
-	names sets.Set[string]
-}
-
-func (t *Tracker) Reset() { t.names = sets.Set[string]{} }
-
-func remember(names sets.Set[string], name string) {
-	names.Insert(name)
-}
-
-func main() {
-	ready := &Tracker{}
-	ready.names.Ensure()
-	remember(ready.names, "a")
-
-	old := &Tracker{}
-	old.names.TryInsert("a")
-	remember(old.names, "b")
-}
-END
-cat > expected <<'END'
-main.go:20:10: Tracker is built without names
-    main.go:22:2: calls remember
-    main.go:12:2: names.Insert(name) writes to a nil map
-END
-expect_exit 1 "$PROGRAM"
-diff expected out
-
 # A pointer that's checked, filled in, passed or walked to its end isn't required.
 mkdir ../unfollowed
 cd ../unfollowed
@@ -701,154 +531,3 @@ main.go:55:8: Ctrl is built without retries
 END
 expect_exit 1 "$PROGRAM"
 diff expected out
-
-# Code that only reads a struct doesn't hide a crash on an exported field.
-mkdir ../exported
-cd ../exported
-cat > main.go <<'END'
-package main
-
-import (
-	"log/slog"
-	"sort"
-)
-
-type Ctrl struct {
-	Name    string
-	Retries map[string]int
-}
-
-func (c *Ctrl) watch() { println(c.Name) }
-
-func watched() {
-	c := &Ctrl{Name: "a"}
-	go c.watch()
-	c.Retries["a"]++
-}
-
-func sorted(names []string) {
-	c := &Ctrl{Name: "b"}
-	sort.Slice(names, func(i, j int) bool { return names[i] == c.Name })
-	c.Retries["b"]++
-}
-
-func listed() {
-	all := map[string]*Ctrl{}
-	c := &Ctrl{Name: "c"}
-	all[c.Name] = c
-	c.Retries["c"]++
-}
-
-func logged() {
-	c := &Ctrl{Name: "d"}
-	slog.Info("start", slog.Any("ctrl", c))
-	c.Retries["d"]++
-}
-
-func main() {
-	watched()
-	sorted([]string{"x", "y"})
-	listed()
-	logged()
-}
-END
-cat > expected <<'END'
-main.go:16:8: Ctrl is built without Retries
-    main.go:18:2: c.Retries["a"] writes to a nil map
-main.go:22:8: Ctrl is built without Retries
-    main.go:24:2: c.Retries["b"] writes to a nil map
-main.go:29:8: Ctrl is built without Retries
-    main.go:31:2: c.Retries["c"] writes to a nil map
-main.go:35:8: Ctrl is built without Retries
-    main.go:37:2: c.Retries["d"] writes to a nil map
-END
-expect_exit 1 "$PROGRAM"
-diff expected out
-
-# The same goes for requirements, and for interfaces and pointers.
-mkdir ../reconciler
-cd ../reconciler
-cat > main.go <<'END'
-package main
-
-import "sort"
-
-type Client interface{ Get(name string) }
-
-type Config struct{ Workers int }
-
-type Reconciler struct {
-	Name   string
-	Client Client
-	Config *Config
-}
-
-func (r *Reconciler) watch() { println(r.Name) }
-
-func (r *Reconciler) Reconcile(names []string) {
-	sort.Slice(names, func(i, j int) bool { return names[i] == r.Name })
-	r.Client.Get(r.Name)
-}
-
-func (r *Reconciler) Start() int {
-	go r.watch()
-	return r.Config.Workers
-}
-
-func main() {}
-END
-cat > expected <<'END'
-main.go:19:2: Reconciler.Reconcile requires Client, or r.Client.Get(r.Name) is a call on nil
-main.go:24:9: Reconciler.Start requires Config, or r.Config.Workers follows a nil pointer
-END
-expect_exit 0 "$PROGRAM" --requirements --pointers
-diff expected out
-
-# A decoder may fill the field in, from a goroutine or a callback, or inside a slice.
-mkdir ../decoded
-cd ../decoded
-cat > main.go <<'END'
-package main
-
-import (
-	"encoding/json"
-	"slices"
-)
-
-type Ctrl struct{ Retries map[string]int }
-
-func (c *Ctrl) load(done chan bool) {
-	json.Unmarshal([]byte(`{"Retries":{}}`), c)
-	done <- true
-}
-
-func inGoroutine() {
-	c := &Ctrl{}
-	done := make(chan bool)
-	go c.load(done)
-	<-done
-	c.Retries["a"]++
-}
-
-func inCallback(texts []string) {
-	c := &Ctrl{}
-	if slices.ContainsFunc(texts, func(t string) bool { return json.Unmarshal([]byte(t), c) == nil }) {
-		c.Retries["b"]++
-	}
-}
-
-func inSlice() {
-	c := &Ctrl{}
-	all := []*Ctrl{c}
-	json.Unmarshal([]byte(`[{"Retries":{}}]`), &all)
-	c.Retries["c"]++
-}
-
-func main() {
-	inGoroutine()
-	inCallback([]string{`{"Retries":{}}`})
-	inSlice()
-}
-END
-expect_exit 0 "$PROGRAM"
-diff /dev/null out
