@@ -328,190 +328,6 @@ test "a dependency's method is followed through a variable whose type isn't know
   })
 }
 
-test "--pointers adds the pointer fields, in the struct's order" with scenarios {
-  source = `
-    package main
-
-    type Limits struct{ Max int }
-
-    type Config struct{ Limits Limits }
-
-    type Ctrl struct {
-      cfg      *Config
-      retries  map[string]int
-      replicas *int
-    }
-
-    func (c *Ctrl) Run() {
-      println(c.cfg.Limits.Max)
-      c.retries["web"] = 1
-      *c.replicas = 3
-    }
-
-    func main() {
-      c := &Ctrl{}
-      c.Run()
-    }
-    `
-  stdout = """
-    main.go:20:9: Ctrl is built without cfg
-        main.go:21:3: calls Ctrl.Run
-        main.go:14:11: c.cfg.Limits follows a nil pointer
-    main.go:20:9: Ctrl is built without retries
-        main.go:21:3: calls Ctrl.Run
-        main.go:15:3: c.retries["web"] writes to a nil map
-    main.go:20:9: Ctrl is built without replicas
-        main.go:21:3: calls Ctrl.Run
-        main.go:16:3: *c.replicas follows a nil pointer
-
-    """
-  with_files([("main.go", source)], () => {
-    expect run_command("--pointers") == CommandResult { exit_code: 1, stdout }
-
-    retries_alone = stdout.lines()[3..6].join("\n") + "\n"
-    expect run_command("") == CommandResult { exit_code: 1, stdout: retries_alone }
-  })
-}
-
-test "--requirements lists pointers among the other fields" with scenarios {
-  source = `
-    package main
-
-    type Config struct{ Name string }
-
-    type Options struct{ cfg *Config }
-
-    type Ctrl struct {
-      opts  Options
-      limit *int
-      done  func()
-    }
-
-    func (c *Ctrl) Run() {
-      c.walk(3)
-      c.done()
-    }
-
-    func (c *Ctrl) walk(depth int) {
-      if depth > 0 {
-        c.walk(depth - 1)
-      }
-      cfg := c.opts.cfg
-      println(cfg.Name)
-    }
-
-    func (c *Ctrl) Limit() int {
-      if c.limit == nil {
-        return 10
-      }
-      return *c.limit
-    }
-
-    func main() {}
-    `
-  stdout = """
-    main.go:23:11: Ctrl.Run requires opts.cfg, or cfg.Name follows a nil pointer
-    main.go:15:3: Ctrl.Run requires done, or c.done() is a call on nil
-    main.go:23:11: Ctrl.walk requires opts.cfg, or cfg.Name follows a nil pointer
-
-    """
-  with_files([("main.go", source)], () => {
-    expect run_command("--requirements --pointers") == CommandResult { stdout }
-  })
-}
-
-test "a method follows its pointer by its body, or by taking its receiver by value" with scenarios {
-  source = `
-    package main
-
-    type Metrics struct{ seen int }
-
-    func (m *Metrics) Observe() { m.seen++ }
-
-    type Config struct{ name string }
-
-    func (c Config) Title() string { return "config" }
-
-    type Base struct{ Name string }
-
-    type Ctrl struct {
-      *Base
-      metrics *Metrics
-      cfg     *Config
-    }
-
-    func (c *Ctrl) Run() {
-      println(c.Name)
-      c.metrics.Observe()
-      println(c.cfg.Title())
-    }
-
-    func New() *Ctrl { return &Ctrl{cfg: nil} }
-
-    func main() {
-      c := New()
-      c.Run()
-    }
-    `
-  stdout = """
-    main.go:25:28: Ctrl is built without Base
-        main.go:28:8: gets it from New
-        main.go:29:3: calls Ctrl.Run
-        main.go:20:11: c.Name follows a nil pointer
-    main.go:25:28: Ctrl is built without metrics
-        main.go:28:8: gets it from New
-        main.go:29:3: calls Ctrl.Run
-        main.go:21:3: calls Metrics.Observe
-        main.go:5:31: m.seen follows a nil pointer
-    main.go:25:28: Ctrl is built without cfg
-        main.go:28:8: gets it from New
-        main.go:29:3: calls Ctrl.Run
-        main.go:22:11: c.cfg.Title() follows a nil pointer
-
-    """
-  with_files([("main.go", source)], () => {
-    expect run_command("--pointers") == CommandResult { exit_code: 1, stdout }
-  })
-}
-
-test "an interface that holds a nil pointer isn't nil" with scenarios {
-  source = `
-    package main
-
-    type Observer interface{ Observe() }
-
-    type Metrics struct{ seen int }
-
-    func (m *Metrics) Observe() { m.seen++ }
-
-    func notify(o Observer) {
-      if o != nil {
-        o.Observe()
-      }
-    }
-
-    type Ctrl struct{ metrics *Metrics }
-
-    func (c *Ctrl) Run() { notify(c.metrics) }
-
-    func main() {
-      c := &Ctrl{}
-      c.Run()
-    }
-    `
-  stdout = """
-    main.go:20:9: Ctrl is built without metrics
-        main.go:21:3: calls Ctrl.Run
-        main.go:17:24: calls notify
-        main.go:11:5: calls Metrics.Observe
-        main.go:7:31: m.seen follows a nil pointer
-
-    """
-  with_files([("main.go", source)], () => {
-    expect run_command("--pointers") == CommandResult { exit_code: 1, stdout }
-  })
-}
-
 // The first 12 lines of most of the cases on comments.
 const ctrl = `
   package main

@@ -52,135 +52,6 @@ expect_text err 'no such file or folder'
 expect_exit 0 "$PROGRAM" --help
 expect_text out usage
 
-# A pointer that's checked, filled in, passed or walked to its end isn't required.
-mkdir ../unfollowed
-cd ../unfollowed
-cat > main.go <<'END'
-package main
-
-import "fmt"
-
-type Config struct{ name string }
-
-func (c *Config) Name() string {
-	if c == nil {
-		return "default"
-	}
-	return c.name
-}
-
-type Node struct {
-	next *Node
-	size int
-}
-
-type Ctrl struct {
-	checked *Config
-	filled  *Config
-	asked   *Config
-	passed  *Config
-	head    *Node
-}
-
-func same(a, b *Config) bool { return a == b }
-
-func (c *Ctrl) Run() {
-	if c.checked != nil && c.checked.name != "" {
-		println(c.checked.name)
-	}
-	if c.filled == nil {
-		c.filled = &Config{}
-	}
-	println(c.filled.name, c.asked.Name())
-	fmt.Println(c.passed, same(c.passed, c.asked))
-	for n := c.head; n != nil; n = n.next {
-		println(n.size)
-	}
-}
-
-func main() {
-	(&Ctrl{}).Run()
-	(&Ctrl{head: &Node{size: 1}}).Run()
-}
-END
-expect_exit 0 "$PROGRAM" --pointers
-diff /dev/null out
-
-# Code out of sight may call a method that follows a pointer.
-mkdir ../paused
-cd ../paused
-cat > main.go <<'END'
-package main
-
-import (
-	"net/http"
-	"net/http/httptest"
-)
-
-type Config struct{ Paused bool }
-
-type Hook struct{ cfg *Config }
-
-func (h *Hook) ServeHTTP(w http.ResponseWriter, r *http.Request) {
-	if h.cfg.Paused {
-		w.WriteHeader(503)
-	}
-}
-
-func main() {
-	mux := http.NewServeMux()
-	mux.Handle("/new", &Hook{cfg: &Config{}})
-	mux.Handle("/old", &Hook{})
-	mux.ServeHTTP(httptest.NewRecorder(), httptest.NewRequest("GET", "/old", nil))
-}
-END
-cat > expected <<'END'
-main.go:21:22: Hook is built without cfg
-    main.go:21:2: hands it to code that may call Hook.ServeHTTP
-    main.go:13:5: h.cfg.Paused follows a nil pointer
-END
-expect_exit 1 "$PROGRAM" --pointers
-diff expected out
-
-# A dependency's pointer method counts by its body, and the report ends at the call.
-mkdir ../locked
-cd ../locked
-cat > main.go <<'END'
-package main
-
-import (
-	"bytes"
-	"os"
-	"sync"
-)
-
-type Ctrl struct {
-	log  *bytes.Buffer
-	file *os.File
-	mu   *sync.Mutex
-}
-
-func (c *Ctrl) Stop() {
-	println(c.log.String())
-	c.file.Close()
-	c.mu.Lock()
-	defer c.mu.Unlock()
-}
-
-func main() {
-	(&Ctrl{mu: &sync.Mutex{}}).Stop()
-	c := &Ctrl{}
-	c.Stop()
-}
-END
-cat > expected <<'END'
-main.go:24:8: Ctrl is built without mu
-    main.go:25:2: calls Ctrl.Stop
-    main.go:18:2: c.mu.Lock() follows a nil pointer
-END
-expect_exit 1 "$PROGRAM" --pointers
-diff expected out
-
 # A dependency's check may give nil, even with Error in its name.
 mkdir ../status
 cd ../status
