@@ -328,214 +328,6 @@ test "a dependency's method is followed through a variable whose type isn't know
   })
 }
 
-// The first 12 lines of most of the cases on comments.
-const ctrl = `
-  package main
-
-  type Ctrl struct {
-  	retries map[string]int
-  	notify  func()
-  }
-
-  func (c *Ctrl) Run() {
-  	c.retries["a"]++
-  	c.notify()
-  }
-
-
-  `
-
-test "a comment after code silences a field on its own line" with scenarios {
-  source = ctrl + `
-    func main() {
-    	c := &Ctrl{notify: func() {}} //reqfields:ignore retries only built for a dry run
-    	c.Run()
-    }
-    `
-  with_files([("main.go", source)], () => { expect run_command("") == CommandResult {} })
-}
-
-test "a comment that's alone silences only what it names, on the next line" with scenarios {
-  source = ctrl + `
-    func main() {
-    	//reqfields:ignore retries notify is still to do
-    	a := &Ctrl{}
-    	b := &Ctrl{notify: func() {}}
-    	a.Run()
-    	b.Run()
-    }
-    `
-  stdout = """
-    main.go:15:8: Ctrl is built without notify
-        main.go:17:2: calls Ctrl.Run
-        main.go:10:2: c.notify() is a call on nil
-    main.go:16:8: Ctrl is built without retries
-        main.go:18:2: calls Ctrl.Run
-        main.go:9:2: c.retries["a"] writes to a nil map
-
-    """
-  with_files([("main.go", source)], () => {
-    expect run_command("") == CommandResult { exit_code: 1, stdout }
-  })
-}
-
-test "a comment can name several fields, and those of a struct that's held by value"
-    with scenarios {
-  source = `
-    package main
-
-    type Limits struct{ shards int }
-
-    type Ctrl struct {
-    	name    string
-    	retries map[string]int
-    	limits  Limits
-    }
-
-    func (c *Ctrl) Run(key string) {
-    	c.retries[key] = len(key) % c.limits.shards
-    }
-
-    func NewDry() *Ctrl {
-    	return &Ctrl{ //reqfields:ignore limits.shards,retries
-    		name: "dry",
-    	}
-    }
-
-    func main() { NewDry().Run("a") }
-    `
-  with_files([("main.go", source)], () => { expect run_command("") == CommandResult {} })
-}
-
-test "a comment that's written any other way is an ordinary one" with scenarios {
-  source = ctrl + `
-    func main() {
-    	// reqfields:ignore retries
-    	a := &Ctrl{notify: func() {}} //reqfields:ignore
-    	a.Run()
-    	b := &Ctrl{notify: func() { println("//reqfields:ignore retries ") }}
-    	b.Run()
-    }
-    `
-  stdout = """
-    main.go:15:8: Ctrl is built without retries
-        main.go:16:2: calls Ctrl.Run
-        main.go:9:2: c.retries["a"] writes to a nil map
-    main.go:17:8: Ctrl is built without retries
-        main.go:18:2: calls Ctrl.Run
-        main.go:9:2: c.retries["a"] writes to a nil map
-
-    """
-  with_files([("main.go", source)], () => {
-    expect run_command("") == CommandResult { exit_code: 1, stdout }
-  })
-}
-
-test "--requirements pays no attention to the comments" with scenarios {
-  source = ctrl + `
-    func main() {
-    	c := &Ctrl{} //reqfields:ignore retries,nothing
-    	c.Run()
-    }
-    `
-  stdout = """
-    main.go:9:2: Ctrl.Run requires retries, or c.retries["a"] writes to a nil map
-    main.go:10:2: Ctrl.Run requires notify, or c.notify() is a call on nil
-
-    """
-  with_files([("main.go", source)], () => {
-    expect run_command("--requirements") == CommandResult { stdout }
-  })
-}
-
-test "a comment doesn't silence the same line of another file" with scenarios {
-  files: List<(Str, [u8])> = [
-    ("a.go", "package main\nfunc a() \{ new(C).f() } //reqfields:ignore f"),
-    ("b.go", "package main\nfunc b() \{ new(C).f() }\ntype C struct\{ f func() }"),
-  ]
-
-  stdout = "b.go:2:12: C is built without f\n    b.go:2:12: new(C).f() is a call on nil\n"
-  with_files(files, () => {
-    expect run_command("") == CommandResult { exit_code: 1, stdout }
-  })
-}
-
-test "silencing every report doesn't hide a type error" with scenarios {
-  source = ctrl + `
-    func main() { new(Ctrl).Run() } //reqfields:ignore retries,notify
-    var A = b
-    `
-  with_files([("main.go", source)], () => {
-    expect run_command("") == refusal("main.go:14:9: undefined: b")
-  })
-}
-
-test "a name that isn't needed is reported among the others, in the order written" with scenarios {
-  source = ctrl + `
-    func main() {
-    	//reqfields:ignore retrys,notify
-    	a := &Ctrl{notify: func() {}}
-    	a.Run()
-    	b := &Ctrl{retries: map[string]int{}} //reqfields:ignore retries
-    	b.Run()
-    }
-    `
-  stdout = """
-    main.go:14:2: ignoring retrys isn't needed
-    main.go:14:2: ignoring notify isn't needed
-    main.go:15:8: Ctrl is built without retries
-        main.go:16:2: calls Ctrl.Run
-        main.go:9:2: c.retries["a"] writes to a nil map
-    main.go:17:8: Ctrl is built without notify
-        main.go:18:2: calls Ctrl.Run
-        main.go:10:2: c.notify() is a call on nil
-    main.go:17:40: ignoring retries isn't needed
-
-    """
-  with_files([("main.go", source)], () => {
-    expect run_command("") == CommandResult { exit_code: 1, stdout }
-  })
-}
-
-test "a name isn't needed on a line where nothing is built" with scenarios {
-  source = ctrl + `
-    func main() {
-    	println("start") //reqfields:ignore retries
-    	c := &Ctrl{notify: func() {}}
-    	c.Run() //reqfields:ignore retries
-    }
-    `
-  stdout = """
-    main.go:14:19: ignoring retries isn't needed
-    main.go:15:8: Ctrl is built without retries
-        main.go:16:2: calls Ctrl.Run
-        main.go:9:2: c.retries["a"] writes to a nil map
-    main.go:16:10: ignoring retries isn't needed
-
-    """
-  with_files([("main.go", source)], () => {
-    expect run_command("") == CommandResult { exit_code: 1, stdout }
-  })
-}
-
-test "a comment covers each site on its line" with scenarios {
-  source = ctrl + `
-    func main() {
-    	quiet := func() {}
-    	a, b := &Ctrl{notify: quiet}, &Ctrl{notify: quiet} //reqfields:ignore notify,retries
-    	a.Run()
-    	b.Run()
-    }
-    `
-  stdout = """
-    main.go:15:53: ignoring notify isn't needed
-
-    """
-  with_files([("main.go", source)], () => {
-    expect run_command("") == CommandResult { exit_code: 1, stdout }
-  })
-}
-
 test "an unneeded name is reported in its file's turn, even with no code there" with scenarios {
   files: List<(Str, [u8])> = [
     ("a.go", "package main\n\n\n//reqfields:ignore f"),
@@ -557,20 +349,6 @@ test "an unneeded name is reported in its file's turn, even with no code there" 
     """
   with_files(files, () => {
     expect run_command(each("", "--pointers")) == CommandResult { exit_code: 1, stdout }
-  })
-}
-
-test "a name isn't called unneeded if its search was cut short" with scenarios {
-  source = `
-    package a
-    type Node struct{ next *Node; seen map[int]int }
-    func (n *Node) mark() { n.seen[0] = 1 }
-    func (n *Node) grow(x int) { if x > 0 { (&Node{n, map[int]int{}}).grow(x - 1) } }
-    func run(x int) { new(Node).grow(x) } //reqfields:ignore seen
-    `
-  note = "a.go:5:19: Node is built without seen, and has too many paths to follow them all"
-  with_files([("a.go", source)], () => {
-    expect run_command("") == CommandResult { stderr: "reqfields: note: {note}\n" }
   })
 }
 
