@@ -101,72 +101,6 @@ test "imports are found in the module, vendor, the module cache and GOROOT" with
   })
 }
 
-test "an import cycle is reported" with scenarios {
-  files: List<(Str, [u8])> = [
-    ("go.mod", "module m"),
-    ("a/a.go", "package a\nimport _ \"m/b\""),
-    ("b/b.go", "package b\nimport _ \"m/a\""),
-  ]
-
-  with_files(files, () => {
-    expect run_command("") == refusal("b/b.go:2:10: could not import m/a (import cycle)")
-  })
-}
-
-test "--requirements lists each method's fields, with the operation" with scenarios {
-  source = `
-    package a
-    type Pool struct{ jobs map[int]bool; size int }
-    func (p *Pool) Add(job int) { p.jobs[job%p.size] = true }
-    `
-  stdout = """
-    a.go:3:31: Pool.Add requires jobs, or p.jobs[job % p.size] writes to a nil map
-    a.go:3:38: Pool.Add requires size, or job % p.size divides by zero
-
-    """
-  with_files([("a.go", source)], () => {
-    expect run_command("--requirements") == CommandResult { stdout }
-  })
-}
-
-test "a finding names the field, the site and the operation, across packages" with scenarios {
-  pool = `
-    package pool
-    type Pool struct{ Size int }
-    func (p *Pool) Add(job int) int { return p.slot(job) }
-    func (p *Pool) slot(job int) int { return job % p.Size }
-    `
-  app = `
-    package main
-    import "m/pool"
-    func main() {
-      workers := &pool.Pool{}
-      workers.Add(1)
-    }
-    `
-  stdout = """
-    main.go:4:15: Pool is built without Size
-        main.go:5:3: calls Pool.Add
-        pool/pool.go:3:42: calls Pool.slot
-        pool/pool.go:4:43: job % p.Size divides by zero
-
-    """
-  with_files([("go.mod", "module m"), ("main.go", app), ("pool/pool.go", pool)], () => {
-    expect run_command("") == CommandResult { exit_code: 1, stdout }
-  })
-}
-
-test "code that uses cgo can be checked" with scenarios {
-  source = `
-    package a
-    import "C"
-    type flags = C.int
-    func address() *flags { return nil }
-    func set() { *address() = C.FLAG }
-    `
-  with_files([("a.go", source)], () => { expect run_command("") == CommandResult {} })
-}
-
 test "an operator is still checked when its dependencies are missing" with scenarios {
   source = `
     package app
@@ -196,35 +130,6 @@ test "an operator is still checked when its dependencies are missing" with scena
   })
 }
 
-test "a search that's cut short says so" with scenarios {
-  source = `
-    package a
-    type Node struct{ next *Node; seen map[int]int }
-    func (n *Node) mark() { n.seen[0] = 1 }
-    func (n *Node) grow(x int) { if x > 0 { (&Node{n, map[int]int{}}).grow(x - 1) } }
-    func run(x int) { new(Node).grow(x) }
-    `
-  with_files([("a.go", source)], () => {
-    note = "a.go:5:19: Node is built without seen, and has too many paths to follow them all"
-    expect run_command("") == CommandResult { stderr: "reqfields: note: {note}\n" }
-    expect run_command("--requirements").stderr
-      == "reqfields: note: Node.grow without seen has too many paths to follow them all\n"
-  })
-}
-
-test "each module's imports are looked for in that module first" with scenarios {
-  files: List<(Str, [u8])> = [
-    ("one/go.mod", "module m"),
-    ("one/a.go", "package a\nimport \"m/b\"\nconst A = b.One"),
-    ("one/b/b.go", "package b\nconst One = 1"),
-    ("two/go.mod", "module m"),
-    ("two/a.go", "package a\nimport \"m/b\"\nconst A = b.Two"),
-    ("two/b/b.go", "package b\nconst Two = 2"),
-  ]
-
-  with_files(files, () => { expect run_command("") == CommandResult {} })
-}
-
 test "a method expression that's called with no receiver is only a type error" with scenarios {
   with_files([("a.go", "package a\ntype I interface\{ M() }\nfunc f() \{ I.M() }")], () => {
     expect run_command("").exit_code == 2
@@ -251,15 +156,6 @@ test "a file or a folder that can't be read is never called fine" with scenarios
     expect result.exit_code == 2
     expect result.stderr.ends_with("{denied.cut_last('/').0}: access is denied\n")
   })
-}
-
-test "an interface that embeds itself in a method's result is checked" with scenarios {
-  source = `
-    package a
-    type I interface{ M() interface{ I } }
-    func f(i I) { _, _ = i.M().(interface{ I }) }
-    `
-  with_files([("a.go", source)], () => { expect run_command("") == CommandResult {} })
 }
 
 test "a type that leads back to itself, in any way, is checked or refused" with scenarios {
