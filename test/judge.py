@@ -5,8 +5,10 @@ between ⟦ and ⟧. In the one that's run, those parts tag each struct with whe
 past a crash, so that one empty field doesn't hide another.
 """
 import os
+import random
 import re
 import subprocess
+import sys
 
 # real_go_with_pointers.sh sets this, to have the random programs use pointer fields too.
 WITH_POINTERS = "WITH_POINTERS" in os.environ
@@ -103,6 +105,11 @@ func (Cell) Copy()          {}
 GO_MOD = "module cases\ngo 1.23\nrequire trial v0.0.0\nreplace trial => ../trial\n"
 
 
+def watched(x, name, statements):
+    """Blames a crash in the statements on x's field with this name."""
+    return f'⟦trial.Use({x}.Tag, "{name}", func() {{ ⟧{statements}⟦ }})⟧'
+
+
 class Field:
     KINDS = [
         ("map[int]int", "map[int]int{}", "{}[0] = 1", "_ = {}[0]", "nil"),
@@ -120,8 +127,7 @@ class Field:
         self.type, self.filled, self.need, self.harmless, self.empty = rng.choice(self.KINDS)
 
     def use(self, x):
-        operation = self.need.format(f"{x}.{self.name}")
-        return f'⟦trial.Use({x}.Tag, "{self.name}", func() {{ ⟧{operation}⟦ }})⟧'
+        return watched(x, self.name, self.need.format(f"{x}.{self.name}"))
 
     def read(self, x):
         return self.harmless.format(f"{x}.{self.name}")
@@ -131,6 +137,32 @@ class Field:
 
     def test(self, x, operator):
         return f"{x}.{self.name} {operator} {self.empty}"
+
+
+def empty_calls(method, arguments=""):
+    """Calls a method of the struct t# with its fields empty, once as a site and once as a requirement."""
+    site = f'(&t#{{⟦Tag: trial.Site("t# is built without ")⟧}}).{method}({arguments})'
+    requirement = f'(&t#{{Tag: trial.Receiver("t#.{method} requires ")}}).{method}({arguments})'
+    return f"func init() {{ ⟦trial.Try(func() {{ ⟧{site}⟦ }}); trial.Try(func() {{ {requirement} }})⟧ }}\n"
+
+
+def method_case(number, field, declarations, body, parameters="", arguments=""):
+    """Declares a struct t# with this field, whose method Run has this body, and is called with the field empty.
+
+    # stands for the case's number. It's all on one line, which is then that of the operation too.
+    """
+    return "; ".join(filter(None, [
+        f"type t# struct{{ {field}⟦; Tag *trial.Tag⟧ }}",
+        *declarations,
+        f"func (a *t#) Run({parameters}) {{ {body} }}",
+        empty_calls("Run", arguments),
+    ])).replace("#", str(number))
+
+
+def draws(usual_count):
+    """Returns the random numbers and how many cases to make. The command line may give a seed and a count."""
+    seed, count = map(int, sys.argv[1:]) if len(sys.argv) > 1 else (1, usual_count)
+    return random.Random(seed), count
 
 
 def write(folder, files):

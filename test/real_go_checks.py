@@ -6,10 +6,7 @@ and uses the field. The steps are helpers and lists of errors. Some lose the ans
 it. The site has to be reported, and the field required, just if it can crash. To search further by hand, pass
 a seed and a number of cases.
 """
-import random
-import sys
-
-from judge import Field, judge
+from judge import Field, draws, judge, method_case
 
 # All the cases share these.
 HELPERS = """
@@ -133,7 +130,6 @@ ENDINGS = {
 
 
 def case(number, rng):
-    """It's all on one line, which is then that of the operation too."""
     field = Field("f", rng)
     kind, answer = rng.choice([("bool", f"({field.test('a', '!=')})"), ("error", "a.validate()")])
     for _ in range(rng.randint(0, 4)):
@@ -141,20 +137,17 @@ def case(number, rng):
         answer = step.replace("$", answer)
     made = rng.choice(['errors.New("a")', 'fail(errors.New("a"))', "wrap(io.EOF)", "a.fail(&problem{})", "maybe()"])
     ending = rng.choice(ENDINGS[kind]).replace("$", f"({answer})")
-    return "; ".join([
-        f"type t# struct{{ f {field.type}⟦; Tag *trial.Tag⟧ }}",
+    declarations = [
         f"func (a *t#) validate() error {{ if {field.test('a', '==')} {{ return {made} }}; return nil }}",
         "func (a *t#) fail(err error) error { return fail(err) }; func (a *t#) must(err error) { must(err) }",
         "func (a *t#) assert(ok bool, what string) { assert(ok, what) }",
-        f"func (a *t#) Run() {{ ⟦defer func() {{ recover() }}(); ⟧{ending}; {field.use('a')} }}",
-        'func init() { ⟦trial.Try(func() { ⟧(&t#{⟦Tag: trial.Site("t# is built without ")⟧}).Run()⟦ })'
-        '; trial.Try(func() { (&t#{Tag: trial.Receiver("t#.Run requires ")}).Run() })⟧ }\n',
-    ]).replace("#", str(number))
+    ]
+    body = f"⟦defer func() {{ recover() }}(); ⟧{ending}; {field.use('a')}"
+    return method_case(number, f"f {field.type}", declarations, body)
 
 
 def main():
-    seed, count = map(int, sys.argv[1:]) if len(sys.argv) > 1 else (1, 2500)
-    rng = random.Random(seed)
+    rng, count = draws(2500)
     top = 'package main\nimport ("errors"; "fmt"; "io"; "os"; "trial")\nfunc main() {}' + HELPERS
     judge({"main.go": top + "".join(case(n, rng) for n in range(count))}, at_least=count // 4)
 

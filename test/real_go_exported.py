@@ -6,10 +6,7 @@ the value, decode something else, or have a dependency fill the field in by refl
 a decoder for its type that's never called. The site has to be reported, and the field required, just if it
 can crash. To search further by hand, pass a seed and a number of cases.
 """
-import random
-import sys
-
-from judge import Field, judge, write
+from judge import Field, draws, empty_calls, judge, write
 
 DECODER = """package decoder
 
@@ -126,14 +123,12 @@ def case(number, rng):
         DECLARATIONS,
         worker,
         f"func (a *t#) Try() {{ {'; '.join(body)} }}",
-        'func init() { (&t#{⟦Tag: trial.Site("t# is built without ")⟧}).Try()'
-        '⟦; (&t#{Tag: trial.Receiver("t#.Try requires ")}).Try()⟧ }\n',
+        empty_calls("Try"),
     ]).replace("#", str(number)).replace("FILLED", field.filled)
 
 
 def main():
-    seed, count = map(int, sys.argv[1:]) if len(sys.argv) > 1 else (1, 400)
-    rng = random.Random(seed)
+    rng, count = draws(400)
     write("trial", {"decoder/decoder.go": DECODER})
     judge({"main.go": TOP + "".join(case(n, rng) for n in range(count))}, at_least=count // 4)
 

@@ -5,10 +5,7 @@ The holder is passed down through some functions, the last of which stores the v
 on to use it, check it or fill it in, and the site has to be reported just if that can crash. In half of
 the cases, they also do that through other pointers to the holder. To search further by hand, pass a seed and a number of cases.
 """
-import random
-import sys
-
-from judge import Field, judge
+from judge import Field, draws, judge
 
 # In each piece of Go, t# is the value's struct, h# is its holder's, and # stands for the case's number.
 # A holder has these fields, is built with a value $, and keeps it in this place, which has this type.
@@ -157,8 +154,7 @@ class Case:
 
 
 def main():
-    seed, count = map(int, sys.argv[1:]) if len(sys.argv) > 1 else (1, 1500)
-    rng = random.Random(seed)
+    rng, count = draws(1500)
     top = 'package main\nimport ("sync"; "trial")\nfunc main() {}\n'
     cases = "".join(Case(rng).source(number) for number in range(count))
     judge({"main.go": top + cases}, at_least=count // 4, has_requirements=False)

@@ -6,7 +6,7 @@ required, just if it can crash.
 """
 import itertools
 
-from judge import Field, judge, write
+from judge import Field, judge, method_case, watched, write
 
 MAP = Field.KINDS[0][0]
 WRITE = "a.f[0] = 1"
@@ -246,15 +246,8 @@ func main() {}
 
 
 def case(number, field_type, declarations, body):
-    """It's all on one line, which is then that of the operation too."""
-    field = "f" + ".v" * ("box" in field_type) + ".w" * ("struct" in field_type)
-    return "; ".join(filter(None, [
-        f"type t# struct{{ f {field_type}⟦; Tag *trial.Tag⟧ }}",
-        declarations,
-        f'func (a *t#) Run() {{ ⟦trial.Use(a.Tag, "{field}", func() {{ ⟧{body}⟦ }})⟧ }}',
-        'func init() { ⟦trial.Try(func() { ⟧(&t#{⟦Tag: trial.Site("t# is built without ")⟧}).Run()⟦ })'
-        '; trial.Try(func() { (&t#{Tag: trial.Receiver("t#.Run requires ")}).Run() })⟧ }\n',
-    ])).replace("#", str(number))
+    name = "f" + ".v" * ("box" in field_type) + ".w" * ("struct" in field_type)
+    return method_case(number, f"f {field_type}", [declarations], watched("a", name, body))
 
 
 write("trial", dependency())

@@ -5,10 +5,7 @@ Whoever is handed the value calls its method, so every report has to be a real c
 be reported too, except as README.md says: after the value has gone out of sight, if some code fills in
 its field. To search further by hand, pass a seed and a number of cases.
 """
-import random
-import sys
-
-from judge import Field, judge
+from judge import Field, draws, judge
 
 # Ways to run a statement out of sight, and to send p there.
 CLOSURES = [
@@ -74,8 +71,7 @@ def case(n, rng):
 
 
 def main():
-    seed, count = map(int, sys.argv[1:]) if len(sys.argv) > 1 else (1, 1000)
-    rng = random.Random(seed)
+    rng, count = draws(1000)
     top = 'package main\nimport ("sort"; "trial")\nvar kept any\nfunc main() {}\n'
     judge({"main.go": top + "".join(case(n, rng) for n in range(count))}, at_least=count // 4)
 

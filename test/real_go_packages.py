@@ -4,10 +4,7 @@
 In each case a struct holds another by value, and any of their four fields may be empty at once. Their
 methods call each other, recursively too. To search further by hand, pass a seed and a number of cases.
 """
-import random
-import sys
-
-from judge import Field, judge
+from judge import Field, draws, judge
 
 METHODS = 3
 
@@ -120,8 +117,7 @@ def unmarked(code):
 
 
 def main():
-    seed, count = map(int, sys.argv[1:]) if len(sys.argv) > 1 else (1, 500)
-    rng = random.Random(seed)
+    rng, count = draws(500)
     parts = 'package parts\nimport "trial"\n'
     model = 'package model\nimport ("trial"; "cases/parts")\n'
     top = 'package main\nimport ("trial"; "cases/parts"; "cases/model")\nfunc main() {}\n'

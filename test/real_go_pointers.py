@@ -6,7 +6,7 @@ required, just if it can crash.
 """
 import itertools
 
-from judge import judge, write
+from judge import judge, method_case, watched, write
 
 # What the field points to, unless the case says otherwise. # stands for the case's number.
 TARGET = "type p# struct{ n int; in struct{ n int }; all [2]int; m map[int]int; c chan int; next *p#; sync.Mutex }"
@@ -123,16 +123,8 @@ func main() {}
 
 
 def case(number, field, declarations, body):
-    """It's all on one line, which is then that of the operation too."""
     name = field.split()[0].lstrip("*").split(".")[-1].split("[")[0]
-    return "; ".join(filter(None, [
-        f"type t# struct{{ {field}⟦; Tag *trial.Tag⟧ }}",
-        "p#" in field and TARGET,
-        declarations,
-        f'func (a *t#) Run(x int) {{ ⟦trial.Use(a.Tag, "{name}", func() {{ ⟧{body}⟦ }})⟧ }}',
-        'func init() { (&t#{⟦Tag: trial.Site("t# is built without ")⟧}).Run(0)'
-        '⟦; (&t#{Tag: trial.Receiver("t#.Run requires ")}).Run(0)⟧ }\n',
-    ])).replace("#", str(number))
+    return method_case(number, field, ["p#" in field and TARGET, declarations], watched("a", name, body), "x int", "0")
 
 
 kit = ['package kit\nimport "io"', *(with_method(f"K{at}", *method) for at, method in enumerate(METHODS))]
