@@ -13,6 +13,20 @@ import sys
 # real_go_with_pointers.sh sets this, to have the random programs use pointer fields too.
 WITH_POINTERS = "WITH_POINTERS" in os.environ
 
+# What the fields hold.
+TYPES = """
+type Runner interface{ Run() }
+type Idle struct{}
+
+func (Idle) Run() {}
+
+type Cell struct{ N int }
+
+func (c *Cell) Run()        { c.N++ }
+func (c *Cell) IsSet() bool { return c != nil && c.N > 0 }
+func (Cell) Copy()          {}
+"""
+
 # A dependency, so its bodies are out of sight.
 TRIAL = """package trial
 
@@ -35,6 +49,8 @@ func Flip() bool {
 	used++
 	return used <= maxFlips && flips[used-1]
 }
+
+func FlipsUsed() int { return used }
 
 // Try runs it on every sequence of flips.
 func Try(run func()) {
@@ -87,20 +103,26 @@ func panics(use func()) (does bool) {
 	return
 }
 
-type Runner interface{ Run() }
-type Idle struct{}
+// Catch prints the heading, and the module's line that crashed, if one does. It's for code with no Tags.
+func Catch(heading string, run func()) {
+	defer func() {
+		if recover() == nil {
+			return
+		}
+		for depth := 1; ; depth++ {
+			if _, file, line, _ := runtime.Caller(depth); strings.HasPrefix(file, "cases/") {
+				fmt.Printf("%s at %s:%d\\n", heading, strings.TrimPrefix(file, "cases/"), line)
+				return
+			}
+		}
+	}()
+	run()
+}
 
-func (Idle) Run()       {}
 func Register(r Runner) { r.Run() }
 func Call(work func())  { work() }
 func Keep(any)          {}
-
-type Cell struct{ N int }
-
-func (c *Cell) Run()        { c.N++ }
-func (c *Cell) IsSet() bool { return c != nil && c.N > 0 }
-func (Cell) Copy()          {}
-"""
+""" + TYPES
 
 GO_MOD = "module cases\ngo 1.23\nrequire trial v0.0.0\nreplace trial => ../trial\n"
 
@@ -110,24 +132,40 @@ def watched(x, name, statements):
     return f'⟦trial.Use({x}.Tag, "{name}", func() {{ ⟧{statements}⟦ }})⟧'
 
 
+def cell_kinds(*needs):
+    return [("*trial.Cell", "&trial.Cell{}", need, "{}.IsSet()", "nil") for need in needs]
+
+
 class Field:
-    KINDS = [
+    # A field's type, a value for it, an operation that needs it, a harmless use, and its empty value.
+    PLAIN_KINDS = [
         ("map[int]int", "map[int]int{}", "{}[0] = 1", "_ = {}[0]", "nil"),
         ("func()", "func() {}", "{}()", "_ = {}", "nil"),
         ("int", "3", "_ = 10 / {}", "_ = {} / 10", "0"),
         ("trial.Runner", "trial.Idle{}", "{}.Run()", "_ = {}", "nil"),
-    ] + WITH_POINTERS * [
+    ]
+    KINDS = PLAIN_KINDS + WITH_POINTERS * [
         ("*bool", "new(bool)", "*{} = true", "_ = {} == nil", "nil"),
-        *(("*trial.Cell", "&trial.Cell{}", need, "{}.IsSet()", "nil")
-          for need in ["{}.N++", "{}.Run()", "{}.Copy()", "trial.Runner({}).Run()"]),
+        *cell_kinds("{}.N++", "{}.Run()", "{}.Copy()", "trial.Runner({}).Run()"),
     ]
 
-    def __init__(self, name, rng):
+    # For a module that declares TYPES itself, so that their methods are in sight.
+    OWN_KINDS = [
+        [part.replace("trial.", "") for part in kind]
+        for kind in PLAIN_KINDS + WITH_POINTERS * cell_kinds(
+            "{}.N++", "_ = &{}.N", "*{} = Cell{{}}", "{}.Copy()", "interface{{ Copy() }}({}).Copy()",
+        )
+    ]
+
+    def __init__(self, name, rng, kinds=KINDS):
         self.name = name
-        self.type, self.filled, self.need, self.harmless, self.empty = rng.choice(self.KINDS)
+        self.type, self.filled, self.need, self.harmless, self.empty = rng.choice(kinds)
+
+    def plain_use(self, x):
+        return self.need.format(f"{x}.{self.name}")
 
     def use(self, x):
-        return watched(x, self.name, self.need.format(f"{x}.{self.name}"))
+        return watched(x, self.name, self.plain_use(x))
 
     def read(self, x):
         return self.harmless.format(f"{x}.{self.name}")
@@ -211,16 +249,23 @@ def expect_only_added(*options):
     assert entries() == [each for each in entries("--pointers") if not each.endswith("follows a nil pointer\n")]
 
 
-def judge(packages, at_least, has_requirements=True, has_pointers=WITH_POINTERS):
-    """Expects a report for just the fields that crash, with a line that really was the first to."""
-    crashes, listed = crashes_in(packages), reports(has_requirements, *["--pointers"] * has_pointers)
+def misjudged(crashes, listed):
+    """Returns each heading that crashes or is reported, unless its report has a line that did crash."""
     reported = dict(listed)
+    assert len(reported) == len(listed), "something is reported twice"
     wrong = [each for each in {**crashes, **reported} if reported.get(each) not in crashes.get(each, [])]
     for each in wrong[:5]:
         print(f"{each}: reported at {reported.get(each)}, crashed at {crashes.get(each)}")
+    return wrong
+
+
+def judge(packages, at_least, has_requirements=True, has_pointers=WITH_POINTERS):
+    """Expects a report for just the fields that crash, with a line that really was the first to."""
+    crashes = crashes_in(packages)
+    wrong = misjudged(crashes, reports(has_requirements, *["--pointers"] * has_pointers))
     sites = sum("is built without" in each for each in crashes)
     print(f"{sites} omissions and {len(crashes) - sites} requirements crash, and {len(wrong)} were judged wrongly")
-    assert not wrong and len(reported) == len(listed) and sites >= at_least
+    assert not wrong and sites >= at_least
     assert len(crashes) - sites >= at_least or not has_requirements
     if has_pointers:
         expect_only_added()

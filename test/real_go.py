@@ -6,49 +6,24 @@ Its choices come from flip(), and the harness runs it on every sequence of flips
 seen to crash has to be reported, and nothing else, with an operation that really crashed.
 
 To search further by hand, pass a seed and a number of cases. If a reported line didn't crash, try a
-larger maxFlips first, since the way to it may need more.
+larger maxFlips in judge.py first, since the way to it may need more.
 """
-import os
-import random
-import re
-import subprocess
-import sys
+from judge import TYPES, WITH_POINTERS, Field, crashes_in, draws, misjudged, reports
 
-from judge import WITH_POINTERS
-
-# A field's type, a value for it, an operation that needs it, and a harmless use.
-KINDS = [
-    ("map[int]int", "map[int]int{}", "{}.f[0] = 1", "_ = {}.f[0]", "nil"),
-    ("func()", "func() {}", "{}.f()", "_ = {}.f", "nil"),
-    ("int", "3", "_ = 10 / {}.f", "_ = {}.f / 10", "0"),
-    ("runner", "idle{}", "{}.f.run()", "_ = {}.f", "nil"),
-] + WITH_POINTERS * [
-    ("*cell", "&cell{}", need, "{}.f.isSet()", "nil")
-    for need in ["{}.f.n++", "_ = &{}.f.n", "*{}.f = cell{{}}", "{}.f.run()", "runner({}.f).run()"]
-]
 HELPERS = 3
 
 # Comparisons with a variable, by the field's type. The first holds just when the field is filled
 # in. The others may go either way, so nothing but note() depends on them.
 COMPARISONS = {
     "int": ["zero < {}.f", "{}.f == either()", "either() >= {}.f-1"],
-    "runner": ["{}.f != nobody", "{}.f == someone()", "*{0} != *{0}"],
-    "*cell": ["{}.f != nowhere", "{}.f == somewhere()", "*{0} != *{0}"],
+    "Runner": ["{}.f != nobody", "{}.f == someone()", "*{0} != *{0}"],
+    "*Cell": ["{}.f != nowhere", "{}.f == somewhere()", "*{0} != *{0}"],
 }
 
+# The cases call nothing out of sight, but by way of these.
 HARNESS = """package main
 
-import "runtime"
-
-type runner interface{ run() }
-type idle struct{}
-
-func (idle) run() {}
-
-type cell struct{ n int }
-
-func (cell) run()           {}
-func (c *cell) isSet() bool { return c != nil && c.n > 0 }
+import "trial"
 
 type user interface{ Use() }
 type idler interface{ Idle() }
@@ -58,27 +33,16 @@ type Store interface {
 	Fill()
 }
 
-const maxFlips = 14
-
-var flips []bool
-var used int
 var picked bool
 var zero int
-var nobody runner
-var nowhere *cell
+var nobody Runner
+var nowhere *Cell
 
-func note()           {}
-func either() int     { return used % 4 }
-func someone() runner { return []runner{nil, idle{}}[used%2] }
-func somewhere() *cell { return []*cell{nil, {}}[used%2] }
-
-func flip() bool {
-	if used == len(flips) && used < maxFlips {
-		flips = append(flips, false)
-	}
-	used++
-	return used <= maxFlips && flips[used-1]
-}
+func flip() bool       { return trial.Flip() }
+func note()            {}
+func either() int      { return trial.FlipsUsed() % 4 }
+func someone() Runner  { return []Runner{nil, Idle{}}[trial.FlipsUsed()%2] }
+func somewhere() *Cell { return []*Cell{nil, {}}[trial.FlipsUsed()%2] }
 
 // lacks picks at most one value in a run to be incomplete, so that no other's crash hides its own.
 func lacks() bool {
@@ -89,37 +53,12 @@ func lacks() bool {
 	return true
 }
 
-// try prints the line of the case at which it panics, if it does.
-func try(number int, run func()) {
-	defer func() {
-		if recover() == nil {
-			return
-		}
-		for depth := 1; ; depth++ {
-			if _, file, line, _ := runtime.Caller(depth); file[len(file)-8:] == "cases.go" {
-				println(number, line)
-				return
-			}
-		}
-	}()
-	used, picked = 0, false
-	run()
-}
-
 func main() {
-	for number, run := range cases {
-		for flips = nil; ; flips[len(flips)-1] = true {
-			try(number, run)
-			for len(flips) > 0 && flips[len(flips)-1] {
-				flips = flips[:len(flips)-1]
-			}
-			if len(flips) == 0 {
-				break
-			}
-		}
+	for omission, run := range cases {
+		trial.Try(func() { picked = false; trial.Catch(omission, run) })
 	}
 }
-"""
+""" + TYPES
 
 
 class Case:
@@ -127,7 +66,7 @@ class Case:
 
     def __init__(self, number, rng):
         self.number, self.rng = number, rng
-        self.type, self.filled, self.use, self.read, self.empty = rng.choice(KINDS)
+        self.field = Field("f", rng, Field.OWN_KINDS)
         self.omission = f"t{number} is built without f"
 
     def block(self, names, depth, helper):
@@ -136,8 +75,8 @@ class Case:
 
     def comparison(self, x):
         """Returns a statement that compares x's field with a variable, and can't crash."""
-        use, fill = self.use.format(x), f"{x}.f = {self.filled}"
-        is_filled, *others = (each.format(x) for each in COMPARISONS[self.type])
+        use, fill = self.field.plain_use(x), self.field.fill(x)
+        is_filled, *others = (each.format(x) for each in COMPARISONS[self.field.type])
         idle = self.rng.choice(others)
         return self.rng.choice([
             f"if {idle} {{ note() }}",
@@ -160,7 +99,7 @@ class Case:
         """Returns a statement that runs just one of two blocks, by x's type."""
         t, i = f"*t{self.number}", f"i{self.number}"
         right = self.rng.choice([t, i, "interface{ ready() bool }", "any"])
-        wrong = self.rng.choice([t[1:], "runner", "*idle", "interface{ ready() int }"])
+        wrong = self.rng.choice([t[1:], "Runner", "*Idle", "interface{ ready() int }"])
         asked = self.rng.choice([right, wrong])
         arms = [f"case {right}:\n{x} = any(v).({t})\n{first}", f"case {wrong}, nil:\n{second}"]
         self.rng.shuffle(arms)
@@ -174,7 +113,7 @@ class Case:
         """`helper` is the one that's being written, which may only call later ones for certain."""
         rng, n = self.rng, self.number
         x, y = rng.choice(names), rng.choice(names)
-        use, fill = self.use.format(self.asserted(x)), f"{self.asserted(x)}.f = {self.filled}"
+        use, fill = self.field.plain_use(self.asserted(x)), self.field.fill(self.asserted(x))
         callee = rng.randrange(HELPERS)
         call = rng.choice([
             f"{x}.h{callee}({y})",
@@ -187,18 +126,18 @@ class Case:
             use,
             fill,
             fill,
-            self.read.format(x),
+            self.field.read(x),
             f"{x} = {y}",
             f"{{ v := *{y}; {x} = &v }}",
             f"{x}.fillCopy()",
             f"{{ v := any(*{y}).(t{n}); {x} = &v }}",
-            f"{x}.f, _ = any({y}.f).({self.type})",
-            f"if {x}.f != {self.empty} {{ {use} }}",
-            f"if {x}.f == {self.empty} {{ {fill} }}",
+            f"{x}.f, _ = any({y}.f).({self.field.type})",
+            f"if {self.field.test(x, '!=')} {{ {use} }}",
+            f"if {self.field.test(x, '==')} {{ {fill} }}",
             f"if {x}.ready() {{ {use} }}",
             "if flip() { return a }",
         ] + 3 * [call if callee > helper else f"if flip() {{ {call} }}"]
-        if self.type in COMPARISONS:
+        if self.field.type in COMPARISONS:
             choices += [self.comparison(x) for _ in range(4)]
         if depth > 0:
             first, second = (self.block(names, depth - 1, helper) for _ in range(2))
@@ -217,18 +156,18 @@ class Case:
         t = f"*t{n}"
         methods = "; ".join(f"h{h}({t}) {t}" for h in range(HELPERS))
         parts = [
-            f"type t{n} struct{{ f {self.type} }}",
+            f"type t{n} struct{{ f {self.field.type} }}",
             f"type i{n} interface{{ {methods} }}",
-            f"func (a t{n}) ready() bool {{ return a.f != {self.empty} }}",
-            f"func (a t{n}) fillCopy() {{ a.f = {self.filled} }}",
-            f"func old{n}() {t} {{\nif lacks() {{ return &t{n}{{}} }}\nreturn &t{n}{{f: {self.filled}}}\n}}",
+            f"func (a t{n}) ready() bool {{ return {self.field.test('a', '!=')} }}",
+            f"func (a t{n}) fillCopy() {{ {self.field.fill('a')} }}",
+            f"func old{n}() {t} {{\nif lacks() {{ return &t{n}{{}} }}\nreturn &t{n}{{f: {self.field.filled}}}\n}}",
         ]
-        if self.type in COMPARISONS:
-            parts.append(f"func (a {t}) compared() bool {{ return {COMPARISONS[self.type][0].format('a')} }}")
+        if self.field.type in COMPARISONS:
+            parts.append(f"func (a {t}) compared() bool {{ return {COMPARISONS[self.field.type][0].format('a')} }}")
         for h in range(HELPERS):
             body = self.block(["a", "b"], 1, h)
             parts.append(f"func (a {t}) h{h}(b {t}) {t} {{\n{body}\nreturn b\n}}")
-        second = self.rng.choice([f"old{n}()", "a", f"&t{n}{{f: {self.filled}}}"])
+        second = self.rng.choice([f"old{n}()", "a", f"&t{n}{{f: {self.field.filled}}}"])
         body = self.block(["a", "b"], 2, -1)
         parts.append(f"func run{n}() {t} {{\na := old{n}()\nb := {second}\n_ = b\n{body}\nreturn a\n}}")
         return "\n".join(parts) + "\n"
@@ -240,7 +179,7 @@ class WrappedCase:
 
     def __init__(self, number, rng):
         self.number, self.rng = number, rng
-        self.type, self.filled, self.use, _, _ = rng.choice(KINDS)
+        self.field = Field("f", rng, Field.OWN_KINDS)
         self.layers = rng.randint(1, 3)
         self.lacking = rng.choice(["f", "f", "Store", "Own"])
         self.lacking_layer = 0 if self.lacking == "f" else rng.randint(1, self.layers)
@@ -250,17 +189,17 @@ class WrappedCase:
     def core(self):
         """Declares the innermost struct, and returns an expression that builds it."""
         t, star = f"t{self.number}", self.rng.choice(["*", "*", ""])
-        fill = f"a.f = {self.filled}" if self.has_setter and star else ""
+        fill = self.field.fill("a") if self.has_setter and star else ""
         self.types.append(star + t)
         self.declarations += [
-            f"type {t} struct{{ f {self.type} }}",
-            f"func (a {star}{t}) Use() {{ {self.use.format('a')} }}",
+            f"type {t} struct{{ f {self.field.type} }}",
+            f"func (a {star}{t}) Use() {{ {self.field.plain_use('a')} }}",
             f"func (a {star}{t}) Fill() {{ {fill} }}",
             f"func (a {star}{t}) Idle() {{}}",
         ]
         if self.lacking == "f":
             self.omission = f"{t} is built without f"
-        return star.replace("*", "&") + t + ("{}" if self.lacking == "f" else f"{{{self.filled}}}")
+        return star.replace("*", "&") + t + ("{}" if self.lacking == "f" else f"{{{self.field.filled}}}")
 
     def wrapper(self, layer):
         """The same for a wrapper, whose Store may be in a struct that it embeds, and so on."""
@@ -328,52 +267,27 @@ class WrappedCase:
 
 
 def main():
-    seed, count = map(int, sys.argv[1:]) if len(sys.argv) > 1 else (1, 2000)
-    rng = random.Random(seed)
-    kinds = {Case: range(count), WrappedCase: range(count, count + count // 4)}
-    drawn, cases = [], []
-    for kind, numbers in kinds.items():
+    rng, count = draws(2000)
+    sources, omissions = {}, {}
+    for kind, numbers in (Case, range(count)), (WrappedCase, range(count, count + count // 4)):
         for number in numbers:
-            drawn.append(kind(number, rng))
-            cases.append(drawn[-1].source())
-    runs = ", ".join(f"func() {{ run{number}() }}" for number in range(len(cases)))
-    files = {
-        "main.go": HARNESS,
-        "cases.go": f"package main\n{''.join(cases)}var cases = []func(){{{runs}}}\n",
-    }
-    for name, text in files.items():
-        with open(name, "w") as file:
-            file.write(text)
+            case = kind(number, rng)
+            source = case.source()
+            sources[case.omission] = source
+            omissions.setdefault(kind, []).append(case.omission)
+    runs = ", ".join(f'"{omission}": func() {{ run{number}() }}' for number, omission in enumerate(sources))
+    cases = f"package main\n{''.join(sources.values())}var cases = map[string]func(){{{runs}}}\n"
 
-    # Without optimizing, each panic is at its own line.
-    environment = dict(os.environ, GOCACHE=os.path.abspath(".cache"))
-    subprocess.run(["go", "build", "-gcflags=-N -l", "-o", "cases", *files], env=environment, check=True)
-    crashes = {}
-    printed = subprocess.run(["./cases"], stderr=subprocess.PIPE, text=True, check=True).stderr
-    for line in printed.splitlines():
-        number, at = map(int, line.split())
-        crashes.setdefault(number, set()).add(at)
-
-    checked = subprocess.run([os.environ["PROGRAM"], *["--pointers"] * WITH_POINTERS], capture_output=True, text=True)
-    assert (checked.returncode, checked.stderr) == (1, ""), checked.stderr
-    reports = {}
-    for entry in re.split(r"\n(?=\S)", checked.stdout.strip()):
-        number = int(re.search(r": [tWw](\d+)", entry)[1])
-        assert f": {drawn[number].omission}\n" in entry and number not in reports, entry
-        reports[number] = int(entry.splitlines()[-1].split(":")[1])
-
-    wrong = [
-        number
-        for number in range(len(cases))
-        if (number in reports or number in crashes)
-        and reports.get(number) not in crashes.get(number, [])
-    ]
-    for number in wrong[:3]:
-        print(f"reported line {reports.get(number)}, crashed at {crashes.get(number)}:\n{cases[number]}")
-    for kind, numbers in kinds.items():
-        crashing, misjudged = (len(set(each) & set(numbers)) for each in (crashes, wrong))
-        print(f"{kind.__name__}: {crashing} of {len(numbers)} crash, and {misjudged} were judged wrongly")
-        assert not misjudged and 0.1 < crashing / len(numbers) < 0.9
+    crashes = crashes_in({"main.go": HARNESS, "cases.go": cases})
+    listed = reports(False, *["--pointers"] * WITH_POINTERS)
+    wrong = misjudged(crashes, [(heading.split(": ")[1], at) for heading, at in listed])
+    for omission in wrong[:3]:
+        print(sources.get(omission))
+    assert not wrong, f"{len(wrong)} were judged wrongly"
+    for kind, drawn in omissions.items():
+        crashing = sum(each in crashes for each in drawn)
+        print(f"{kind.__name__}: {crashing} of {len(drawn)} crash")
+        assert 0.1 < crashing / len(drawn) < 0.9
 
 
 main()
