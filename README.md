@@ -1,20 +1,19 @@
 # reqfields
 
-Learns which fields of a Go struct can't be left empty, from how they're used, and then finds the
-places that build the struct without them.
+reqfields finds the places in Go code that build a struct without a field that it needs.
 
-A field is required where it's a map that's written to, a function or interface that's called, or a
-number that's divided by, and nothing has checked it or filled it in first. Each new value is
-followed through assignments, conversions, interfaces, type assertions, wrappers that embed an
-interface, helpers, the receiver or parameter that it's stored in, and its constructor's callers to the
-first such use. With `--pointers`, a pointer that's followed is required too.
+A struct often gains a field after some of the code that builds it was written. Go lets that older code
+leave the field empty, and the program may only crash weeks later. reqfields learns which fields can't be
+empty from how your code uses them. It then follows each new value to the first operation that would fail.
+It only reads your code, and never changes or runs it.
 
 ## Running it
-Building needs Stet, Go 1.23 or later and a C compiler. Keep the files in out/ together.
+Building it needs Stet, Go 1.23 or later and a C compiler. Keep the files in out/ together.
 
     stet release -o out/reqfields
 
-Give it the top of a module, or run it there with no argument:
+Give it the top folder of a Go module, or run it there with no argument. The examples on this page all run
+from the top of this repository.
 
     $ out/reqfields testdata/operator
     testdata/operator/controller/controller.go:27:10: Controller is built without retries
@@ -23,42 +22,68 @@ Give it the top of a module, or run it there with no argument:
         testdata/operator/controller/controller.go:35:3: calls Controller.retry
         testdata/operator/controller/controller.go:45:2: c.retries[key] writes to a nil map
 
-`out/reqfields --requirements testdata/operator` lists what each method requires instead.
+That's one report. Its first line says where the struct is built, and which field is left out. Its last line
+is the operation that would crash, and the lines between show how the value gets there. To mend it, set the
+field where the struct is built, or check the field before you use it.
 
-It exits with 1 if it prints a report, and otherwise with 2 if some code couldn't be read or
-type-checked, or else with 0. Imports are looked for in GOROOT, the module, vendor/ and the module
-cache, so run `go mod download` first. Tests, and files for other values of GOOS and GOARCH, are
-left out.
+To see which fields each method needs, wherever its struct is built, add `--requirements`.
 
-## Silencing a report
-A comment excuses fields at the place that builds the struct:
+    $ out/reqfields --requirements testdata/operator
+    testdata/operator/controller/controller.go:45:2: Controller.Reconcile requires retries, or c.retries[key] writes to a nil map
+    testdata/operator/controller/controller.go:39:53: Controller.Shard requires Shards, or len(key) % c.Shards divides by zero
+    testdata/operator/controller/controller.go:45:2: Controller.retry requires retries, or c.retries[key] writes to a nil map
 
-    c := &Ctrl{} //reqfields:ignore retries,limits.shards only built for a dry run
+The exit code is 1 if it prints a report. Otherwise it's 2 if some code couldn't be read or type-checked, and
+0 if all of it could. A list of requirements doesn't count as a report. A syntax error stops the run. After a
+type error or a missing import, it prints the error and checks the rest.
 
-The names follow one space, are separated by commas alone, and are spelled as in the report. What follows
-the next space is your reason. With no name, or written any other way, it's an ordinary comment.
+Imports are looked for in GOROOT, the module, vendor/ and the module cache, so run `go mod download` first.
 
-After code, the comment covers its own line. Alone on a line, it covers the next one. A report is silenced
-if its field is named and the position in its first line is on the covered line. It isn't printed, and
-doesn't count for the exit code. `--requirements` pays no attention to these comments.
+## What it looks for
+Three operations fail on an empty field: writing to a map, calling a function or an interface's method, and
+dividing by an integer. Each of those is a **use**. A field is **required** where it's used, and nothing has
+checked it or filled it in first. Reading an empty map and appending to an empty slice are always fine.
 
-A name that isn't needed gets a report of its own, which does count. The field may have been filled in
-since, or be misspelled, or nothing may be built on that line:
-
-    main.go:12:15: ignoring retries isn't needed
-
-The same comments suit runs with and without `--pointers`, since a name is needed if either would report
-its field. So without the option, a pointer's name or an unneeded one costs a second reading of the code.
-A name whose search was cut short isn't reported, and the note is still printed.
+The rest of this page also uses these words.
+- A **site** is a place that builds a struct: a literal, `new(T)`, `var x T` or a named result. Its new
+  value is followed through assignments, conversions, interfaces, type assertions and helpers, and out to
+  the callers of the function that built it.
+- **Your code** is the code in the folder that you gave it. Any other package is a **dependency**, even one
+  from the standard library.
+- A value is **out of sight** once it has gone where it can't be followed, such as into a dependency, a
+  global, a slice, a map or a channel.
+- A value is **handed over** when it goes out of sight to code that may call its methods, as a reconciler is
+  when it's registered with a manager. If one of those methods needs a field that nothing ever fills in, the
+  report says "hands it to code that may call" that method.
+- A **setter** is any code that may fill a field in after its struct was built, such as a `Reset` method.
+- A **holder** is a struct that came in as a receiver or a parameter, and has the new value stored in it. In
+  `m.ctrl = &Ctrl{}`, it's `m`.
+- A **wrapper** is a struct that embeds an interface, and passes calls on to it.
+- A check's **answer** is the error or the flag that says whether a field is empty, as `c.validate()` gives
+  in `must(c.validate())`.
 
 ## Pointers
-`--pointers` adds the pointer fields, for sites and for `--requirements`. All else that's reported stays
-the same.
+With `--pointers`, following a nil pointer is a use too, for sites and for `--requirements`. All else that's
+reported stays the same.
 
-    $ reqfields --pointers
-    main.go:20:8: Ctrl is built without cfg
-        main.go:21:2: calls Ctrl.Run
-        main.go:14:10: c.cfg.Limits follows a nil pointer
+    $ cat testdata/pointers/main.go
+    package main
+
+    type Config struct{ Workers int }
+
+    type Ctrl struct{ cfg *Config }
+
+    func (c *Ctrl) Run() { println(c.cfg.Workers) }
+
+    func main() {
+    	c := &Ctrl{}
+    	c.Run()
+    }
+
+    $ out/reqfields --pointers testdata/pointers
+    testdata/pointers/main.go:10:8: Ctrl is built without cfg
+        testdata/pointers/main.go:11:2: calls Ctrl.Run
+        testdata/pointers/main.go:7:32: c.cfg.Workers follows a nil pointer
 
 A pointer is needed to read, write or take the address of what it points to, or to call a method that
 takes its receiver by value. An embedded one is no different. A method with a pointer receiver counts by
@@ -66,6 +91,32 @@ what its body and helpers do, even through an interface, which isn't nil for hol
 Copying, comparing, returning, printing or passing the pointer needs nothing. Only an empty field is
 blamed, and never another nil.
 
+## Silencing a report
+A comment at a site excuses the fields that it names. This one silences a report on `retries`. It also names
+`shards`, which isn't needed, and a name like that gets a report of its own.
+
+    $ grep -n reqfields: testdata/silenced/main.go
+    12:	c := &Ctrl{} //reqfields:ignore retries,shards only built for a dry run
+
+    $ out/reqfields testdata/silenced
+    testdata/silenced/main.go:12:15: ignoring shards isn't needed
+
+The names follow one space, are separated by commas alone, and are spelled as in the report, such as
+`limits.shards`. What follows the next space is your reason. With no name, or written any other way, it's an
+ordinary comment.
+
+After code, the comment covers its own line. Alone on a line, it covers the next one. A report is silenced
+if its field is named and the position in its first line is on the covered line. It isn't printed, and
+doesn't count for the exit code. `--requirements` pays no attention to these comments.
+
+A report that a name isn't needed does count for the exit code. The field may have been filled in since, or
+be misspelled, or nothing may be built on that line. A name whose search was cut short isn't reported, and
+the note about that search is still printed.
+
+The same comments suit runs with and without `--pointers`, since a name is needed if either would report
+its field. So without the option, a pointer's name or an unneeded one costs a second reading of the code.
+
+## Limits with pointers
 The limits in the next section apply, and so do these:
 - A dependency's method counts by what it does with its receiver, and the report ends at your call. One
   whose body can't be read needs nothing. Its helpers are the functions that take that type of pointer,
@@ -90,6 +141,7 @@ takes 35 s. Expect most reports on such well-tried code to be false. The usual c
   counts as handing it to code that may call its methods.
 
 ## What it can and can't see
+- Tests, and files for other values of GOOS and GOARCH, are left out.
 - Once a value goes into a dependency, a global, a slice, a map or a channel, it's only followed for
   fields that no code fills in later. It's then reported if a method that its holder could call needs
   one, with the words "code that may call". That's how a reconciler that's registered with a manager

@@ -1,5 +1,6 @@
 #!/bin/sh
-# Tests the output and exit codes of the built program, $PROGRAM. It runs in an empty folder.
+# Uses the built program, $PROGRAM, as a new user would: on testdata/operator, before and after mending it.
+# It runs in an empty folder.
 set -eu
 
 # Runs a command, saves what it prints in the files out and err, and checks its exit code.
@@ -18,7 +19,6 @@ expect_text() {
   grep -qF -- "$2" "$1" || { echo "expected '$2' in $1, but got: $(cat "$1")"; exit 1; }
 }
 
-# The example in README.md, which also reads the installed standard library.
 cp -R "$(dirname "$0")/../testdata/operator" .
 cd operator
 cat > expected <<'END'

@@ -6,6 +6,7 @@ includes each case that a ticket has given.
 |-|-|-|
 | cases/ | The cases that don't import Go's standard library | src/main.tests, so `stet test` |
 | stdlib_cases/ | Those that do, and so need a real machine with Go on it | test/cases.py, so `stet test --scripts` |
+| operator/, pointers/, silenced/ | The examples in the project's README.md | test/readme.py, and test/run.sh for the first |
 
 A case says what it shows. Then comes each command, with its standard output, its standard error and its exit
 code. The files come last, and there's a blank line before each command and before the first file.
