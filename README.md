@@ -116,130 +116,6 @@ the note about that search is still printed.
 The same comments suit runs with and without `--pointers`, since a name is needed if either would report
 its field. So without the option, a pointer's name or an unneeded one costs a second reading of the code.
 
-## Limits with pointers
-The limits in the next section apply, and so do these:
-- A dependency's method counts by what it does with its receiver, and the report ends at your call. One
-  whose body can't be read needs nothing. Its helpers are the functions that take that type of pointer,
-  or a struct with one. What it does by way of an interface or `unsafe` isn't seen.
-- A dependency's other functions stay unread, so passing the pointer to one isn't a use, as in
-  `fmt.Fprint(c.buffer)`. Nor is passing it as an argument of a method. But one that's passed as an
-  interface is handed to "code that may call" that interface's methods, if they're your own.
-- A method that's called on a type parameter's value isn't followed, so `observe(c.metrics)` is missed
-  for `func observe[T Observer](o T)`.
-- If `--requirements` has too many paths for a pointer, it tries fewer for that field in the struct's
-  later methods. Each that's cut short gets a note.
-
-On Go's own source, it adds about 100 reports and takes about twice as long: under two minutes for all of it,
-and 4 to 12 s for net, cmd/go or go, which have 50,000 to 70,000 lines each. With `--requirements`, go
-takes 35 s. Expect most reports on such well-tried code to be false. The usual causes there are:
-- **Something else implies that the pointer is set,** such as a flag, a kind, a count or a tree's height.
-  A TLS connection only has early data if it has a `quic`.
-- **An empty struct means "not found",** as in `return Reloc{}`, and the caller knows that it will be found.
-- **The input settles the order,** as in a compiler whose `break` only comes inside a loop, which has set
-  `breakTo` by then.
-- **A value is stored that nobody will call,** as when `heap[i] = timerWhen{}` clears a slot. That still
-  counts as handing it to code that may call its methods.
-
-## What it can and can't see
-- Tests, and files for other values of GOOS and GOARCH, are left out.
-- Once a value goes into a dependency, a global, a slice, a map or a channel, it's only followed for
-  fields that no code fills in later. It's then reported if a method that its holder could call needs
-  one, with the words "code that may call". That's how a reconciler that's registered with a manager
-  is caught. Stubs leave an embedded interface empty on purpose, so a method that's only promoted
-  from it doesn't count here: one that's written in your code has to need it. If code out of sight
-  calls the promoted one, that crash isn't reported.
-- An exported field counts like any other, except that a dependency that's given its struct may fill it in,
-  as a decoder does. That includes one that gets it by way of a container, an exported field, your goroutine or
-  your callback. A closure counts by what its own code does. Any dependency is taken to be a decoder, unless its
-  name says that it only reads. So `manager.Add(c)` can hide a crash, and a reader that does write gives a false report.
-  - The readers are fmt (but for `Scan`), log, slog, klog and logr. So are the standard library's bufio,
-    container, context, html, io, maps, net/http, os, runtime, slices, sort, sync, text and time, and any call
-    that's named `Marshal`, `Encode`, `Equal`, `DeepEqual`, `Diff` or `Any`, or like `Printf`, `Logf` or `Info`.
-  - A function value or an interface that isn't known may be a dependency's. It's not if it's generic, or
-    takes one of your types and you have a function with the same parameters.
-  - Where it isn't known which struct a decoder gets, it may be any of that type that's out of sight. An
-    interface or a type parameter may have any type that your code puts in one, other than to pass it straight
-    to a dependency. Both can hide a crash.
-  - A goroutine that started earlier is only taken to decode a struct once you send something on a channel,
-    other than a number or the like. It can give a false report if it gets the struct another way.
-- A value is out of sight too if it's stored through a pointer, or passed to a function value, whose
-  target isn't known. That may be one from a global or a container, one of several that was chosen
-  before the value was built, a function that's a parameter, or one that a helper has only passed back.
-- A value that's stored in a receiver or a parameter is followed, as in `m.ctrl = &Ctrl{}` or
-  `*c = Ctrl{}`, and so is one in a struct that those point to, unless the way there has the same field
-  twice. The first limit applies when that holder goes out of sight. If it had before, has no caller in
-  sight, or is then put in a global that's assigned to, the store itself counts as handing the value
-  over. No handover is reported if your code replaces the value before it makes any call out of sight.
-  Two parameters aren't known to be the same holder, and a store that only happens for some holders is
-  only ruled out by what the nearest caller knows.
-- A holder that's only reached through a global or an interface parameter is out of sight. So
-  `current.Setup(); current.Run()` is missed if the field has a setter.
-- Other code may reach a holder that has gone out of sight, that came in as a receiver or a parameter,
-  or that has a pointer to it which isn't followed. If your code on the way to the use may fill in the
-  field, or replace the value, through a pointer whose target isn't known, the field counts as filled
-  in. That's so even if it's really another struct that's written, or a branch gets round the write, so
-  it can hide a crash. Taking the field's address counts as a write. A setter that only exists, or runs
-  after the use, hides nothing.
-  - Except for a value that it's given, a helper is judged by all its paths. It knows the structs that
-    it builds and those that it's passed, but not what their fields point to.
-  - A call through an interface that isn't known may run any of your methods with that name, and a call
-    of a function value that isn't known may run any that takes as many arguments.
-  - A dependency's call is taken to run just the functions that it's given, and the interfaces that it's
-    known to be given. So a fill by an earlier callback, or by a goroutine that started before the
-    store, can give a false report. Waiting on a channel isn't taken to run that goroutine.
-- A value is followed out to a call through an interface or a function value only if the calling
-  function alone shows where that goes. Other such calls count as out of sight, and are missed if the
-  constructor is also called by name.
-- A type parameter only counts as a map, a function or an integer if its constraint allows nothing
-  else, so dividing by a `~int | ~float64` isn't a use. A field of type `T`, for `T any`, is only
-  followed from a site that says what `T` is, as `Box[int]{}` does and a generic constructor doesn't.
-- An iterator function is followed up to its first item before its loop's body, and in full when the
-  loop runs out. So what it does on being stopped, or without asking whether to go on, counts as coming
-  before the body. Its items are out of sight, and it's never taken to be sure to have one.
-- A method of a dependency's map type counts by what it and its helpers do with the map, as in
-  `c.header.Set(k, v)`. So do `maps.Copy` and `maps.Insert`. The report ends at your call. A helper is
-  a function that takes a map, or a struct with one. A dependency's other functions stay unread, so their
-  use of a field isn't seen, and nor is that of a body with a syntax error.
-- A dependency's error is never nil just if its function is named like a maker of errors: `Error`,
-  `Errorf`, `New…Error…`, or any `New…` in a package such as errors or apierrors. If it's given an error to
-  wrap, that mustn't be nil either. So a check of yours that returns `dep.Invalid("x")` or `dep.BadErrorf("x")`
-  gives a false report, and a `NewStatusError(200)` that gives nil hides what follows your test of it.
-- A path ends at a `panic`, without its deferred calls, even if one would recover. A slice that isn't
-  nil is taken to have an item.
-- What's learned of a struct, or stored in it, after it has gone out of sight is trusted from then on,
-  except for the writes above, though other code may change it. That can hide a crash, or give a false
-  report.
-- It can report a path that never runs, where a use is guarded by something that only implies that
-  the field is set, such as the option that it was built from, or is tested by reflection. A goroutine
-  is taken to run at once, even if it waits for the field to be filled in.
-- A check's answer is followed through your helpers, as in `must(c.validate())` or `assert(c.m != nil)`. It
-  can be an error, a flag, or a list of errors or of texts, in an argument, a captured variable or a field of
-  a struct that's passed. Any other type only counts for a helper that tests that very parameter. A constant
-  isn't an answer, and nor is an empty field behind a pointer. There can be a false report after a chain such
-  as `v.want(a).want(b).Err()`, after a helper that's a function value whose target isn't known, or once one
-  search has followed answers into 500 different calls.
-- A list that `append` makes isn't empty if either part isn't, and `errors.Join` isn't nil if it's given an
-  error that isn't. Other ways to gather them, such as `slices.Concat` or Kubernetes' `ToAggregate`, can give a
-  false report. Setting an item to nil is only seen through the same variable, so a helper that does that in
-  place can hide a crash.
-- It trusts a comparison of the field with a variable, as in `if i < c.n`, for the code that it
-  decides about: its branches, its loop's body, and what follows when one branch leaves early or
-  fills the field in. A crash there isn't reported. The same goes for code that its answer guards by
-  way of a variable or a helper's result, even if another condition flips that answer, and for `==`
-  and `!=` on an interface field or a whole struct. Once the code goes on with the field empty
-  whichever way it went, uses count again, after a loop and in the caller too. A branch is taken to
-  fill the field in if it passes the value to code out of sight that could, or if it alone returns a
-  pointer to the value and the field has a setter.
-- Dividing by a length isn't a use, so `i % len(c.backends)` doesn't require `backends`.
-- `make([]C, n)` and an array of structs aren't construction sites.
-- In generic code, an assertion may not be followed if a type parameter stands for a number, a map, a
-  function, several interfaces or another type parameter, or is a generic type's own, or if the
-  interface was made from a `*T`. The value then counts as out of sight. So does one whose method is
-  called through a type parameter.
-- If a value has too many paths to follow, as a node of a syntax tree can, it prints a note on
-  standard error. That doesn't change the exit code. So it may for a value that's wrapped in a loop,
-  by recursion, or some 48 times by one helper.
-
 ## What's proved, and what's tested
 It isn't proved that every crash is reported, or that every report is a real crash. That's only tested,
 and REVIEWS.md has cases where it fails. What each report says, and their order, are only tested too.
@@ -309,6 +185,171 @@ out of sight may do, and following a value into a holder and out to its callers.
 
 The limits in package.stet are checked when it's built. It can't write a file, start a program or use
 the network, and its Go half runs in a sandbox and is handed the source.
+
+## Limits
+These are grouped by what you would see: [a crash that isn't reported](#a-crash-isnt-reported),
+[a report of something that can't happen](#a-report-is-false),
+[an exit code that you didn't expect](#the-exit-code-is-a-surprise), or [a slow run or a note](#its-slow-or-prints-a-note).
+All of them apply with `--pointers` too.
+
+### A crash isn't reported
+**The code wasn't checked.**
+- Tests, and files for other values of GOOS and GOARCH, are left out.
+- So are folders named vendor or testdata, names that begin with `.` or `_`, and links to folders.
+- Only structs that are declared in your code are reported.
+
+**It doesn't count as a site or a use.**
+- `make([]C, n)` and an array of structs aren't sites.
+- Dividing by a length isn't a use, so `i % len(c.backends)` doesn't require `backends`.
+
+**The value went out of sight.**
+- After that, it's only followed for fields that have no setter. It's then reported if it was handed over, and
+  a method that could be called needs one of those.
+- A value is also out of sight if it's stored through a pointer, or passed to a function value, whose target
+  isn't known. That may be one from a global or a container, one of several that was chosen before the value
+  was built, a function that's a parameter, or one that a helper has only passed back.
+- Stubs leave an embedded interface empty on purpose. So when a value is handed over, a method that's only
+  promoted from that interface doesn't count. One that's written in your code has to need it.
+- A value is followed out to a call through an interface or a function value only if the calling function
+  alone shows where that goes. Other such calls count as out of sight, and are missed if the constructor is
+  also called by name.
+- What's learned of a struct, or stored in it, after it has gone out of sight is trusted from then on, though
+  other code may change it. Only the writes and the decoders below are allowed for.
+
+**The value was stored in a holder.** It's followed there, as in `m.ctrl = &Ctrl{}` or `*c = Ctrl{}`, and in
+a struct that the holder points to, with these exceptions.
+- It isn't followed if the way to it has the same field twice, as in a linked list.
+- It goes out of sight when its holder does. If the holder had already, has no caller in sight, or is then put
+  in a global that's assigned to, the store itself counts as handing the value over.
+- No handover is reported if your code replaces the value before it makes any call out of sight.
+- A holder that's only reached through a global or an interface parameter is out of sight. So
+  `current.Setup(); current.Run()` is missed if the field has a setter.
+- Two parameters aren't known to be the same holder.
+
+**Another pointer might have filled the field in.** Other code may reach a holder that has gone out of sight,
+that came in as a receiver or a parameter, or that has a pointer to it which isn't followed.
+- If your code on the way to the use may fill in the field, or replace the value, through a pointer whose
+  target isn't known, the field counts as filled in. That's so even if it's really another struct that's
+  written, or a branch gets round the write. Taking the field's address counts as a write. A setter that only
+  exists, or runs after the use, hides nothing in this way.
+- Except for a value that it's given, a helper is judged by all its paths. It knows the structs that it builds
+  and those that it's passed, but not what their fields point to.
+- A call through an interface that isn't known may run any of your methods with that name. A call of a
+  function value that isn't known may run any of your functions that takes as many arguments.
+
+**A decoder might have filled an exported field in.** Any dependency that's given the struct is taken to be a
+decoder, unless its name says that it only reads. So `manager.Add(c)` can hide a crash.
+- That includes one that gets the struct by way of a container, an exported field, your goroutine or your
+  callback. A closure counts by what its own code does.
+- The readers are fmt (but for `Scan`), log, slog, klog and logr. So are the standard library's bufio,
+  container, context, html, io, maps, net/http, os, runtime, slices, sort, sync, text and time, and any call
+  that's named `Marshal`, `Encode`, `Equal`, `DeepEqual`, `Diff` or `Any`, or like `Printf`, `Logf` or `Info`.
+- A function value or an interface that isn't known may be a dependency's. It's not if it's generic, or
+  takes one of your types and you have a function with the same parameters.
+- Where it isn't known which struct a decoder gets, it may be any of that type that's out of sight. An
+  interface or a type parameter may have any type that your code puts in one, other than to pass it straight
+  to a dependency.
+
+**The field was compared with a variable.** A comparison such as `if i < c.n` is trusted for the code that it
+decides about, so a crash there isn't reported.
+- That code is its branches, its loop's body, and what follows when one branch leaves early or fills the field
+  in. Once the code goes on with the field empty whichever way it went, uses count again, after a loop and in
+  the caller too.
+- The same goes for code that the comparison guards by way of a variable or a helper's result, even if another
+  condition flips that result. `==` and `!=` on an interface field or a whole struct are trusted too.
+- A branch is taken to fill the field in if it passes the value to code out of sight that could, or if it
+  alone returns a pointer to the value and the field has a setter.
+
+**The crash is inside a dependency.**
+- A method of a dependency's map type counts by what it and its helpers do with the map, as in
+  `c.header.Set(k, v)`. So do `maps.Copy` and `maps.Insert`. The report ends at your call. A helper is a
+  function that takes a map, or a struct with one.
+- With `--pointers`, a dependency's method also counts by what it does with its receiver, and the report ends
+  at your call. Its helpers are the functions that take that type of pointer, or a struct with one. What it
+  does by way of an interface or `unsafe` isn't seen.
+- A dependency's other functions stay unread, so their use of a field isn't seen. A body that can't be read,
+  or has a syntax error, needs nothing.
+- So passing a pointer to such a function isn't a use, as in `fmt.Fprint(c.buffer)`, and nor is passing it as
+  an argument of a method. But one that's passed as an interface is handed over to code that may call that
+  interface's methods, if they're your own.
+
+**The path to the crash was taken never to run.**
+- A path ends at a `panic`, without its deferred calls, even if one would recover.
+- A slice that isn't nil is taken to have an item.
+- A dependency's error is taken never to be nil if its function is named like a maker of errors: `Error`,
+  `Errorf`, `New…Error…`, or any `New…` in a package such as errors or apierrors. If it's given an error to
+  wrap, that mustn't be nil either. So a `NewStatusError(200)` that gives nil hides what follows your test of it.
+- Setting an item of a list of errors to nil is only seen through the same variable. So a helper that does
+  that in place can hide a crash.
+
+**The code is generic, or an iterator.**
+- A type parameter only counts as a map, a function or an integer if its constraint allows nothing else, so
+  dividing by a `~int | ~float64` isn't a use.
+- A field of type `T`, for `T any`, is only followed from a site that says what `T` is. `Box[int]{}` does, and
+  a generic constructor doesn't.
+- An assertion may not be followed if a type parameter stands for a number, a map, a function, several
+  interfaces or another type parameter, or is a generic type's own, or if the interface was made from a `*T`.
+  The value then counts as out of sight.
+- So does a value whose method is called through a type parameter. With `--pointers`, that misses
+  `observe(c.metrics)` for `func observe[T Observer](o T)`.
+- An iterator function is followed up to its first item before its loop's body, and in full when the loop
+  runs out. So what it does on being stopped, or without asking whether to go on, counts as coming before the
+  body. Its items are out of sight.
+
+### A report is false
+You can [silence](#silencing-a-report) any of these.
+
+**Something else implies that the field is set.** It then reports a path that never runs. These are the usual
+causes with `--pointers`, which adds about 100 reports on Go's own source. Expect most reports on such
+well-tried code to be false.
+- The use is guarded by the option that the field was built from, or by a flag, a kind, a count or a tree's
+  height. A TLS connection only has early data if it has a `quic`.
+- The field is tested by reflection.
+- An empty struct means "not found", as in `return Reloc{}`, and the caller knows that it will be found.
+- The input settles the order, as in a compiler whose `break` only comes inside a loop, which has set
+  `breakTo` by then.
+- A value is stored that nobody will call, as when `heap[i] = timerWhen{}` clears a slot. That still counts as
+  handing it over.
+- A store only happens for some holders. That's only ruled out by what the nearest caller knows.
+
+**Your check wasn't recognized.** A check's answer is followed through your helpers, as in
+`must(c.validate())` or `assert(c.m != nil)`, with these exceptions.
+- It has to be an error, a flag, or a list of errors or of texts, in an argument, a captured variable or a
+  field of a struct that's passed. Any other type only counts for a helper that tests that very parameter. A
+  constant isn't an answer, and nor is an empty field behind a pointer.
+- It can be lost in a chain such as `v.want(a).want(b).Err()`, in a helper that's a function value whose
+  target isn't known, or once one search has followed answers into 500 different calls.
+- A list that `append` makes isn't empty if either part isn't, and `errors.Join` isn't nil if it's given an
+  error that isn't. Other ways to gather errors can lose the answer, such as `slices.Concat` or Kubernetes'
+  `ToAggregate`.
+- A dependency's error may be nil unless its function is named like a maker of errors, as above. So a check
+  that returns `dep.Invalid("x")` or `dep.BadErrorf("x")` doesn't count.
+
+**The field is filled in, but that wasn't seen.**
+- A goroutine is taken to run at once, even if it waits for the field to be filled in.
+- A dependency's call is taken to run just the functions that it's given, and the interfaces that it's known
+  to be given. So a fill by an earlier callback isn't seen, and nor is one by a goroutine that started before
+  the value was stored. Waiting on a channel isn't taken to run that goroutine.
+- A goroutine that started earlier is only taken to decode a struct once you send something on a channel,
+  other than a number or the like. It isn't if it gets the struct another way.
+- A dependency whose name says that it only reads may write after all.
+- Other code may change a struct after it has gone out of sight, though what was known of it is still trusted.
+- An iterator is never taken to be sure to have an item, so a fill in its loop's body may not count.
+
+**The code has a type error.** A call whose type isn't known can then be reported as a write to a nil map, if
+that map got into an interface by way of a type parameter.
+
+### The exit code is a surprise
+- A search that's cut short doesn't change the exit code, so a run can pass with a crash that it didn't get to.
+
+### It's slow, or prints a note
+- If a value has too many paths to follow, as a node of a syntax tree can, its search is cut short. It then
+  prints a note on standard error. So it may for a value that's wrapped in a loop, by recursion, or some 48
+  times by one helper.
+- If `--requirements` has too many paths for a pointer, it tries fewer for that field in the struct's later
+  methods. Each that's cut short gets a note.
+- `--pointers` takes about twice as long. That's under two minutes for all of Go's own source, and 4 to 12 s
+  for net, cmd/go or go, which have 50,000 to 70,000 lines each. With `--requirements` too, go takes 35 s.
 
 ## The code
 src/sources.stet finds the files. src/frontend/ parses and type-checks them, and src/golang.go turns
