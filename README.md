@@ -118,7 +118,7 @@ its field. So without the option, a pointer's name or an unneeded one costs a se
 
 ## What's proved, and what's tested
 It isn't proved that every crash is reported, or that every report is a real crash. That's only tested,
-and REVIEWS.md has cases where it fails. What each report says, and their order, are only tested too.
+and the [limits](#limits) have cases where it fails. What each report says, and their order, are only tested too.
 
 These are proved, for every input:
 - **A check never exits with 0 if your code couldn't be read,** or has a syntax error or a type error. Those
@@ -195,16 +195,35 @@ All of them apply with `--pointers` too.
 ### A crash isn't reported
 **The code wasn't checked.**
 - Tests, and files for other values of GOOS and GOARCH, are left out.
+- So are files behind a build tag, with no note, even with `GOFLAGS=-tags=enterprise`. A `!cgo` file is left
+  out even with `CGO_ENABLED=0`.
 - So are folders named vendor or testdata, names that begin with `.` or `_`, and links to folders.
 - Only structs that are declared in your code are reported.
+- So if tools/ has its own go.mod and a vendored copy of lib/, a run at the top misses a `lib.C{}` that tools/
+  builds. The same goes for a struct from your own package in `_gen` or `pkg/vendor`.
 
 **It doesn't count as a site or a use.**
 - `make([]C, n)` and an array of structs aren't sites.
+- Nor is the `C{}` in `return C{}, err` or `return C{}, false`. That includes `return C{}, check()`, even where
+  `check` returns nil and the value is then used.
+- A field that's given a variable counts as filled in. So `New(nil).Put()` is missed, where `New` returns
+  `&C{m: m}`.
 - Dividing by a length isn't a use, so `i % len(c.backends)` doesn't require `backends`.
 
 **The value went out of sight.**
 - After that, it's only followed for fields that have no setter. It's then reported if it was handed over, and
   a method that could be called needs one of those.
+- So one setter that nobody calls hides a crash after `go c.watch()`, after your own wrapper for `log.Printf`
+  is given `c`, or after a `slices.ContainsFunc` whose closure reads `c`.
+- Only its methods are tried, so a struct in a slice, a map or a channel is missed if only plain code uses it.
+  That's so for `all[k] = &E{}; all[k].m[k]++`, and for a table whose rows have a function field.
+- So is a global struct that only plain functions use, as in `var g = C{}` and then `g.m["a"] = 1`. A value in
+  a global that's assigned to isn't handed over at all, as in `var g *C; g = &C{}; g.Put()`.
+- Nor is a map's key handed over, as in `all[&Client{}] = true`.
+- An unexported method that only its own type calls isn't tried. So a child in a slice is missed if its parent
+  calls `k.visit()` on it.
+- A value that's passed as `any` is never reported. That misses an `UnmarshalJSON` that writes to a nil map
+  under `json.Unmarshal`, and a value from a `sync.Pool`, a `sync.Map` or a context.
 - A value is also out of sight if it's stored through a pointer, or passed to a function value, whose target
   isn't known. That may be one from a global or a container, one of several that was chosen before the value
   was built, a function that's a parameter, or one that a helper has only passed back.
@@ -274,13 +293,26 @@ decides about, so a crash there isn't reported.
   interface's methods, if they're your own.
 
 **The path to the crash was taken never to run.**
-- A path ends at a `panic`, without its deferred calls, even if one would recover.
-- A slice that isn't nil is taken to have an item.
+- A path ends at a `panic`, without its deferred calls, even if one would recover. So after a call of a
+  function that always panics and recovers, no site in the caller is reported.
+- A `defer` of a function that exits counts even where it's never reached, as in `if once { defer quit() }`.
+  That can hide every crash after its function returns.
+- A slice that isn't nil is taken to have an item. So in `if s == nil { return }; if len(s) == 0 { c.m[k]++ }`,
+  the write is never reported.
+- Your own package-level error is taken never to be nil if it has a value and a name like `errSetup`. So after
+  `var errSetup = setup()`, `if errSetup != nil { return }` hides all that follows.
 - A dependency's error is taken never to be nil if its function is named like a maker of errors: `Error`,
   `Errorf`, `New…Error…`, or any `New…` in a package such as errors or apierrors. If it's given an error to
   wrap, that mustn't be nil either. So a `NewStatusError(200)` that gives nil hides what follows your test of it.
 - Setting an item of a list of errors to nil is only seen through the same variable. So a helper that does
   that in place can hide a crash.
+
+**A call was judged by its name.**
+- What comes before `.Do` on a `sync.Once` isn't checked, as in `c.get(k).once.Do(f)` or `c.once[k%c.n].Do(f)`.
+- Each `Do` is taken to run its function. So with one `sync.Once` for two fills, a crash on the second field
+  is missed.
+- Your own package is misread if it's named log or sync. What you pass to the first as `...` arguments is taken
+  only to be printed, and a `Do` in the second is taken for that of a `sync.Once`.
 
 **The code is generic, or an iterator.**
 - A type parameter only counts as a map, a function or an integer if its constraint allows nothing else, so
@@ -311,6 +343,8 @@ well-tried code to be false.
 - A value is stored that nobody will call, as when `heap[i] = timerWhen{}` clears a slot. That still counts as
   handing it over.
 - A store only happens for some holders. That's only ruled out by what the nearest caller knows.
+- Labels are merged, by `if c.m == nil && len(more) > 0 { c.m = … }` and then a loop over the map `more` that
+  writes to `c.m`. With `more != nil`, or with a slice, there's no report.
 
 **Your check wasn't recognized.** A check's answer is followed through your helpers, as in
 `must(c.validate())` or `assert(c.m != nil)`, with these exceptions.
@@ -324,6 +358,9 @@ well-tried code to be false.
   `ToAggregate`.
 - A dependency's error may be nil unless its function is named like a maker of errors, as above. So a check
   that returns `dep.Invalid("x")` or `dep.BadErrorf("x")` doesn't count.
+- A check doesn't count if its answer is compared with one error, as in `if c.check() == ErrNoMap { return }`.
+- Nor does one that counts its problems, as in `if c.m == nil { bad++ }; if bad > 0 { return }`.
+- A dependency's `log.Fatal().Msg("…")` is taken to return, so a check that ends that way doesn't count.
 
 **The field is filled in, but that wasn't seen.**
 - A goroutine is taken to run at once, even if it waits for the field to be filled in.
@@ -335,12 +372,24 @@ well-tried code to be false.
 - A dependency whose name says that it only reads may write after all.
 - Other code may change a struct after it has gone out of sight, though what was known of it is still trusted.
 - An iterator is never taken to be sure to have an item, so a fill in its loop's body may not count.
+- Nor is a loop such as `for range 3`, or a range over an array, though `for i := 0; i < 3; i++` is.
+- `errors.As` isn't known to replace a struct that's held by value, as in `var e E; errors.As(err, &e)`.
+- A fill in a `select`'s channel, as in `case <-c.Done():`, doesn't count for the other cases.
+- Nor does a fill in what comes before `.Do` on a `sync.Once`.
+- A global config that `json.Unmarshal` fills in is reported if its fields have no tags.
 
 **The code has a type error.** A call whose type isn't known can then be reported as a write to a nil map, if
 that map got into an interface by way of a type parameter.
 
 ### The exit code is a surprise
-- A search that's cut short doesn't change the exit code, so a run can pass with a crash that it didn't get to.
+- A search that's cut short doesn't change the exit code, so a run can pass with a crash that it didn't get to,
+  such as one behind 60 wrappers.
+- A run on a subfolder can call a needed name unneeded, and exit with 1. That happens if `cmd` builds a struct
+  that `ctl` declares, and you check only `cmd`. Removing the comment then fails the run on the whole module.
+- A needed name is also called unneeded if its field's type is from a missing import. The exit code is then 1
+  in place of 2.
+- A run in one module of a go.work exits with 2, since it can't import the others. So does a run on a module
+  with Go templates in a folder that go.mod's `ignore` line leaves out.
 
 ### It's slow, or prints a note
 - If a value has too many paths to follow, as a node of a syntax tree can, its search is cut short. It then
@@ -350,6 +399,9 @@ that map got into an interface by way of a type parameter.
   methods. Each that's cut short gets a note.
 - `--pointers` takes about twice as long. That's under two minutes for all of Go's own source, and 4 to 12 s
   for net, cmd/go or go, which have 50,000 to 70,000 lines each. With `--requirements` too, go takes 35 s.
+- Time grows with about the cube of the number of controllers or fields in one struct. An app that holds 100
+  controllers takes 7 s, and one with 200 takes 70 s. A struct with 600 maps that are each made on first use
+  takes 35 s and 1.5 GB.
 
 ## The code
 src/sources.stet finds the files. src/frontend/ parses and type-checks them, and src/golang.go turns
