@@ -31,8 +31,6 @@ They hold within the limits in README.md, which also explains the words that the
     it covers. It never changes what `--requirements` lists.
 
 ## Other rules
-- Calling a method of a nil interface field is a fault. Dividing a float by zero isn't, and following a
-  nil pointer only is with `--pointers`.
 - Indexing or slicing a pointer to an array follows it, and so does ranging over its items. Its length
   and its indexes alone need nothing.
 - Taking `c.cfg.Title` as a value follows `cfg` there, if the method takes its receiver by value. Where
@@ -49,9 +47,7 @@ They hold within the limits in README.md, which also explains the words that the
 - Taking a method from an empty interface field, as in `put := s.store.Put`, is a call on nil right there,
   whatever becomes of it. One from an interface that holds something, or `Store.Put`, is followed to where
   that value is called.
-- Handing a value to code out of sight is a use, if nothing can fill the field in afterward and a
-  method that could be called needs it. For a wrapper, those include the wrapped value's methods
-  that it promotes. An empty embedded interface is only needed by a method in the checked code.
+- When a wrapper is handed over, the methods that may be called include the wrapped value's that it promotes.
 - A number that's zero whenever the field is stands for the field, in a divisor and in a check. That
   covers `c.n * k`, `c.n / 2`, `c.n << k`, `int(c.ratio)`, `min(c.n, 8)` and `c.period.Seconds()`. A sum
   doesn't, and nor does a length or a map's item.
@@ -64,24 +60,19 @@ They hold within the limits in README.md, which also explains the words that the
 - A branch or an arm that my value's type can't take gives no report for it, and neither does the
   code after an `x.(T)` that's sure to panic. Asserting a nil interface field isn't a fault by
   itself, but calling what comes back is.
-- A literal, `new(T)`, `var x T` and a named result all build a struct. Writing `nil` or `0` for a
-  field is the same as leaving it out, but a field that's given a variable counts as filled in.
-- The `T{}` in `return T{}, err` or `return T{}, false` isn't a construction site.
+- Writing `nil` or `0` for a field in a literal is the same as leaving it out.
 - A site gets one report for each field. A use that's seen is shown in place of one that may happen.
-- A global that's assigned to outside its declaration may hold any of its values, so putting one
-  there isn't a use.
 - Uses in plain functions count, as well as those in methods.
 - An empty field of a struct that's held by value is reported as `inner.field`, at the outer site.
 - Converting a struct isn't a construction site. What it lacks is reported where it was first built.
   Code out of sight that gets a converted pointer may still call the first type's methods.
-- Only structs that are declared in the checked folder are reported.
-- A field counts as filled in later if any code assigns to it or takes its address, or it has a tag.
+- A field has a setter if any code assigns to it or takes its address, or it has a tag.
   A constructor's assignment to the value that it has just built counts only for that site, and so
   does assigning a whole struct to the variable that the site declared. If a closure assigns a whole
   struct to a variable from outside it, that counts for whatever is in that variable.
 - Storing a value in a receiver or a parameter doesn't make the holder's field count as replaced later.
-  A holder that a goroutine sets up, or that's then put in a global that's assigned to, is out of sight.
-  The value in the latter is still followed, even for a field that has a setter.
+  A holder that a goroutine sets up is out of sight. The value in one that's put in a global that's
+  assigned to is still followed, even for a field that has a setter.
 - Back in a caller that built the holder and kept it to itself, a write through another pointer fills
   nothing in. Nor does writing `nil` or `0` to the field, through any pointer.
 - A dependency's code may set the exported fields of its own structs whenever it can get to them.
@@ -92,17 +83,12 @@ They hold within the limits in README.md, which also explains the words that the
 - A method of a dependency's map or pointer is handed any argument but a map, a slice, a number or the
   like, as other code out of sight is. It's never one of the methods that such code "may call".
 - Only the standard library's `maps` is read, and copying from a map that's known to be nil writes nothing.
-- A dependency's other bodies aren't read. Its package-level errors aren't nil. By their names,
-  `errors.Wrap` isn't nil unless its cause is, `sync.Once.Do` calls its argument, and fmt, log, slog, klog
-  and logr only print theirs.
+- A dependency's package-level errors aren't nil. By their names, `errors.Wrap` isn't nil unless its cause
+  is, and fmt, log, slog, klog and logr only print their arguments.
 - A call that's named like `os.Exit` or `log.Fatalf` never returns, unless its body is in sight. A
   method named `Exit` has to be given an exit code for that.
 - My own package-level error isn't nil if it's declared with a value and never assigned to. If that
   value comes from a call other than `errors.New` or the like, its name has to be like `ErrX` or `errX`.
-- A syntax error stops the run. A type error or a missing import is printed, and the rest is checked.
-- Folders named vendor or testdata, and names that begin with `.` or `_`, are passed over. So are
-  links to folders.
-- `--requirements` exits with 0 however many it lists.
 - An empty name in a `//reqfields:ignore` comment is passed over, so `a, b` names only `a`. A tab isn't a
   space. Such a comment that only follows another comment counts as alone on its line.
 - Each name is judged by itself. One that's written twice for a line is needed both times, or is reported

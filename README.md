@@ -120,10 +120,11 @@ its field. So without the option, a pointer's name or an unneeded one costs a se
 It isn't proved that every crash is reported, or that every report is a real crash. That's only tested,
 and the [limits](#limits) have cases where it fails. What each report says, and their order, are only tested too.
 
-These are proved, for every input:
-- **A check never exits with 0 if your code couldn't be read,** or has a syntax error or a type error. Those
-  two don't count inside a dependency. Finding the files, and that the half that's written in Go passes its
-  errors on, are only tested.
+The program has two halves. One is written in Go, reads your source, and is only tested. The other is written in
+Stet, whose compiler proves these rules for every input:
+- **A run never exits with 0 if your code couldn't be read,** or has a syntax error or a type error. Those
+  two don't count inside a dependency. Finding the files, and that the Go half passes its errors on,
+  are only tested.
 - **Nor does it exit with 0 if it found something to report,** or couldn't write its output. That covers
   a site that no comment excuses, and a name that was found to be unneeded.
 - **A comment silences only the fields that it names, on the line that it covers.** There are as many
@@ -165,11 +166,12 @@ Everything else is only tested. That includes all of the Go half, and so the rul
 appending is harmless, and what counts as following a pointer. It also includes type assertions, wrappers,
 which code a comparison decides about, following a check's answer, what goroutines, decoders and other code
 out of sight may do, and following a value into a holder and out to its callers.
+- testdata/ has fixed cases with the exact output of each, and test/readme.py runs the examples on this page.
 - Three scripts run random programs under Go itself, and expect a report for exactly those that crash.
   test/real_go.py has 2,500 with one empty field. test/real_go_packages.py has 500 in three packages,
   with several empty fields and a struct held by value, and judges `--requirements` too.
   test/real_go_out_of_sight.py has 1,000 that send a value or a closure out of sight, and excuses a
-  crash only by the first limit above.
+  crash only if the field has a setter.
 - test/real_go_holders.py does the same for 1,500 that store a value in a receiver or a parameter. Half
   of them also fill it in through other pointers.
 - test/real_go_language.py has Go judge sites and requirements on some 3,000 ways to write a use or a
@@ -181,10 +183,10 @@ out of sight may do, and following a value into a holder and out to its callers.
   test/real_go_with_pointers.sh runs the six kinds of random programs with pointer fields among the rest.
 - test/comparisons.py checks 2,000 random methods against a slow model of the rule for comparisons.
 - test/excuses.py checks some 7,000 names in random comments against a plain model.
-- src/suspects.tests expects the same answers with and without ruling fields out.
+- src/suspects.tests expects the same verdicts with and without ruling fields out.
 
-The limits in package.stet are checked when it's built. It can't write a file, start a program or use
-the network, and its Go half runs in a sandbox and is handed the source.
+What the program may access is listed in package.stet, and checked when it's built. It can't write a file,
+start a program or use the network, and its Go half runs in a sandbox and is handed the source.
 
 ## Limits
 These are grouped by what you would see: [a crash that isn't reported](#a-crash-isnt-reported),
@@ -222,8 +224,8 @@ All of them apply with `--pointers` too.
 - Nor is a map's key handed over, as in `all[&Client{}] = true`.
 - An unexported method that only its own type calls isn't tried. So a child in a slice is missed if its parent
   calls `k.visit()` on it.
-- A value that's passed as `any` is never reported. That misses an `UnmarshalJSON` that writes to a nil map
-  under `json.Unmarshal`, and a value from a `sync.Pool`, a `sync.Map` or a context.
+- A value that goes out of sight as `any` is never reported. That misses an `UnmarshalJSON` that writes to a
+  nil map under `json.Unmarshal`, and a value from a `sync.Pool`, a `sync.Map` or a context.
 - A value is also out of sight if it's stored through a pointer, or passed to a function value, whose target
   isn't known. That may be one from a global or a container, one of several that was chosen before the value
   was built, a function that's a parameter, or one that a helper has only passed back.
@@ -404,15 +406,40 @@ that map got into an interface by way of a type parameter.
   takes 35 s and 1.5 GB.
 
 ## The code
-src/sources.stet finds the files. src/frontend/ parses and type-checks them, and src/golang.go turns
-them into the small language of src/program.stet. It does that a second time for `--pointers`, and
-src/report.stet puts the two reports together. src/search.stet follows one missing field through a
-program, and src/requirements.stet and src/findings.stet say where it starts. src/comparisons.stet and
-src/decisions.stet have the rules for a trusted comparison, and src/assertions.stet those for types.
-src/calls.stet finds where a call goes, src/callers.stet where it comes from, and src/escapes.stet
-what code out of sight may do. src/stand_ins.stet and src/holders.stet follow a value into a receiver or
-a parameter. src/writes.stet has the rule for other pointers, and src/summaries.stet finds what each
-function may write. src/decoders.stet has the rule for exported fields, and src/checks.stet says when a
-helper is given a check's answer.
-src/blame.stet passes a fault up to its callers. src/suspects.stet and src/guards.stet rule out the
-fields that needn't be searched. src/excuses.stet reads the comments that silence a report.
+A run goes through four stages, which src/main.stet puts together. The names below are in src/.
+
+**1. Reading.** sources.stet finds the files, with the help of modules.stet. excuses.stet reads the comments
+that silence a report.
+
+**2. Translating.** This half is written in Go. frontend/ parses and type-checks the source, and
+frontend/guesses.go has all that's guessed from a dependency's names. golang.go turns the result into the small
+language of program.stet. It does that a second time for `--pointers`.
+
+**3. Searching.** findings.stet starts a search at each site, and requirements.stet at each method.
+
+| To see | Read |
+|-|-|
+| What all the searches share, and the first pass that learns it | code.stet, passes.stet |
+| Which fields needn't be searched | suspects.stet, guards.stet |
+| When a field is searched again, and how | verdicts.stet |
+| How a search takes one missing field from block to block | search.stet |
+| What it does at a call, a comparison or a handover | search/calling.stet, search/forks.stet, search/handovers.stet |
+| How it follows a value out to the callers | search/outward.stet, callers.stet |
+| What it keeps track of, and its budget | the rest of search/ |
+| What each instruction does | instructions.stet |
+| What's known on a path, and when paths are merged | memory.stet, shapes.stet, liveness.stet |
+| Where a call goes, and what it takes in and out | calls.stet |
+| How a fault is passed up to the callers | blame.stet, faults.stet |
+| A trusted comparison, and the values that it decides | comparisons.stet, decisions.stet |
+| A check's answer | checks.stet, frontend/answers.go |
+| Type assertions | assertions.stet |
+| What code out of sight may do | escapes.stet |
+| Holders | holders.stet, stand_ins.stet |
+| Writes through other pointers | writes.stet, summaries.stet |
+| Exported fields | decoders.stet, frontend/decoders.go, frontend/reflection.go |
+
+**4. Reporting.** report.stet words the results, and puts those for pointers together with the rest.
+
+`stet test` runs the .tests files beside the code, and `stet test --scripts` adds the scripts in test/. Those
+that Go judges share test/judge.py. testdata/README.md says how to add a case. Before a change lands,
+`stet prove --thorough` and `stet test --thorough --scripts` have to pass. NOTES.md has the rules that it must keep.
