@@ -191,7 +191,8 @@ start a program or use the network, and its Go half runs in a sandbox and is han
 ## Limits
 These are grouped by what you would see: [a crash that isn't reported](#a-crash-isnt-reported),
 [a report of something that can't happen](#a-report-is-false),
-[an exit code that you didn't expect](#the-exit-code-is-a-surprise), or [a slow run or a note](#its-slow-or-prints-a-note).
+[an exit code that you didn't expect](#the-exit-code-is-a-surprise), or
+[a slow run or a note](#its-slow-or-prints-a-note).
 All of them apply with `--pointers` too.
 
 ### A crash isn't reported

@@ -25,14 +25,8 @@ spec fn may_empty(instruction: Instruction, place: Place) -> Bool {
     :point(to, _) | :allocate(to) | :scale(to, _) | :look_up(to, _) | :build(to, _) =>
       place.variable == to
     :assert(assertion) => place.variable == assertion.to or place.variable == assertion.ok
-    :set(_, _)
-      | :assume(_, _)
-      | :hand_over(_, _)
-      | :release(_)
-      | :start(_)
-      | :need(_, _)
-      | :receive(_, _) => false
-    :overwrite(_, _, _) | :wake => false
+    :set(_, _) | :assume(_, _) | :start(_) | :need(_, _) | :receive(_, _) => false
+    :overwrite(_, _, _) | :hand_over(_, _) | :release(_) | :wake => false
   }
 }
 

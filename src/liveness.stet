@@ -32,11 +32,8 @@ fn step_back(edit live: Set<Variable>, instruction: Instruction) {
       live.swap_remove(assertion.ok)
       live.add(assertion.from.variable)
     }
-    :need(place, _)
-      | :assume(place, _)
-      | :hand_over(place, _)
-      | :release(place)
-      | :receive(place, _) => live.add(place.variable)
+    :need(place, _) | :assume(place, _) | :receive(place, _) => live.add(place.variable)
+    :hand_over(place, _) | :release(place) => live.add(place.variable)
     :overwrite(place, _, value) => live.extend([place, value].filter_map(each => each?.variable))
     :start(call) => note_arguments(edit live, call)
     :wake => {}

@@ -298,7 +298,7 @@ pub fn Search.verdict(self, take fault: Fault?) -> Verdict {
   }
 }
 
-// Returns what's known at the start of each function's blocks, if nothing is about its arguments.
+// Returns what's known at the start of each function's blocks, whatever its arguments are.
 pub fn first_pass(code: Code) -> List<List<Memory?>> {
   var search = Search.new(Brief {})
   for function in 0..code.program.functions.size { _ = search.follow(code, function, Memory {}) }

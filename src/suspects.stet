@@ -89,12 +89,8 @@ fn Flows.add_instruction(
       @needed.push((slot_of(function, place), program.operations[operation].hazard))
     }
     :set(_, _) | :allocate(_) | :look_up(_, _) | :build(_, _) | :wake => {}
-    :overwrite(_, _, _)
-      | :receive(_, _)
-      | :hand_over(_, _)
-      | :release(_)
-      | :start(_)
-      | :assume(_, _) => {}
+    :overwrite(_, _, _) | :receive(_, _) | :start(_) | :assume(_, _) => {}
+    :hand_over(_, _) | :release(_) => {}
   }
 }
 
